@@ -1,0 +1,1 @@
+# src/syntax.py needs only Python's standard library.

@@ -1,0 +1,110 @@
+// The part of Python's syntax that matters to the analysis. syntax.py reads a file with Python's
+// ast module, and rewrites the rest of the language in these terms.
+
+// Modules, classes and functions are numbered across all the files.
+pub type ScopeId = Size
+
+// No two expressions have the same id, even in different files.
+pub data Expr { id: Size, line: Size, form: Form }
+
+pub type Form =
+  | text(Text)
+  | position(Size)      // a whole number that can index a list
+  | scalar(List<Expr>)  // reads these, and gives a number, a string, a Bool or None
+  | variable(Text)
+  | attribute(Expr, Text)
+  | any_attribute(Expr)
+  | subscript(Expr, Expr)
+  | slice(Expr, List<Expr>)
+  | list(List<Expr>)  // a set too
+  | tuple(List<Expr>)
+  | starred(Expr)
+  | dict(List<Entry>)
+  | operation(Operator, Expr, Expr)
+  | choice(Expr, Expr, Expr)  // a test, and the value for each outcome
+  | shortcut(List<Expr>)      // `and` or `or`
+  | call(Call)
+  | definition(ScopeId)
+  | imported(Import)
+  | yielded(Expr)
+  | block(List<Statement>, Expr)  // runs the statements, and then gives the value
+
+// An entry with no key is `**value`.
+pub data Entry { key: Expr?, value: Expr }
+
+// The operators that lists, sets or dicts have. `difference` stands for `-`, `&` and `^`.
+pub type Operator = add | multiply | union | difference
+
+// In a Call and an Argument, `source` is how the code spells the callee or the value.
+pub data Call { callee: Expr, source: Text, arguments: List<Argument> }
+pub data Argument { passing: Passing, value: Expr, source: Text }
+pub type Passing = positional | keyword(Text) | star | double_star
+
+// `level` counts the leading dots. `member` is the x of `from module import x`.
+pub data Import { level: Size, path: List<Text>, member: Text? }
+
+// One of the types that an annotation allows. `dict[str, A | B]` has the arguments [[str], [A, B]].
+pub data Hint { name: Expr, arguments: List<List<Hint>> }
+
+pub type Statement =
+  | evaluate(Expr)
+  | assign(List<Expr>, Expr)
+  | annotate(Expr, List<Hint>)     // a target, and the types that it may have
+  | update(Expr, Operator?, Expr)  // `+=` and the like, with none for an operator of numbers
+  | delete(Expr)
+  | branch(List<Arm>)
+  | repeat(Loop)
+  | attempt(Attempt)
+  | leave(Exit, Expr)
+  | import_all(Import)
+
+pub type Exit = returns | raises | breaks | continues
+
+// The first arm whose test passes is run. An `else` has no test.
+pub data Arm { condition: Expr?, body: List<Statement> }
+
+pub data Loop { header: Header, body: List<Statement>, otherwise: List<Statement> }
+pub type Header = each_item(Expr, Expr) | condition(Expr) | endless
+
+pub data Attempt {
+  body: List<Statement>,
+  handlers: List<List<Statement>>,
+  otherwise: List<Statement>,
+  cleanup: List<Statement>,
+}
+
+pub type ParameterKind = positional_only | ordinary | keyword_only | star | double_star
+
+pub data Parameter {
+  name: Text,
+  kind: ParameterKind,
+  hints: List<Hint>,  // what its annotation allows
+  fallback: Text?,    // the hidden variable, in the enclosing scope, that holds its default
+}
+
+pub type ScopeKind = top_level | class_body | function | generator
+
+pub data Scope {
+  kind: ScopeKind,
+  name: Text,
+  line: Size,
+  parent: ScopeId?,
+  parameters: List<Parameter>,
+  bases: List<Expr>,
+  decorators: List<Expr>,
+  global_names: List<Text>,
+  nonlocal_names: List<Text>,
+  body: List<Statement>,
+}
+
+// The first scope is the file's top level. `next_id` is above the id of every expression.
+pub data Module { scopes: List<Scope>, lines: List<Text>, next_id: Size }
+
+pub data InvalidPython { line: Size, message: Text }
+
+// The hidden variable from which an `except … as` takes its value.
+pub const raised_name = "<raised>"
+
+pub port Parser {
+  parse(source: [u8], first_scope: ScopeId, first_id: Size) readonly -> Module fails InvalidPython
+}
