@@ -1,0 +1,64 @@
+// What a function does to an argument, and how deep a copy it takes to be safe from that.
+import ./places { Place, Step }
+
+pub type Certainty =
+  | known         // the code shows the change, though not every run need reach it
+  | if_container  // an operator such as `+=`, which changes a list and only replaces a number
+  | unknown_code  // code that we can't see was given it, and may change anything inside it
+
+// `slot` is the field or the item that's set, if the rest of the object is left alone.
+pub data Change { place: Place, slot: Step? = none, certainty: Certainty = :known }
+
+// How many levels of containers a copy duplicates. A shallow copy has one.
+pub type Depth = levels(Int) | deep
+
+// Says whether the original is safe when the change is made to a copy of this depth.
+pub spec fn protects(depth: Depth, change: Change) -> Bool {
+  match depth {
+    :deep => true
+    :levels(count) => change.certainty != :unknown_code
+      and not change.place.is_deep
+      and change.place.path.size < count
+  }
+}
+
+pub fn needed_depth(changes: [Change]) -> Depth {
+  // The copy is deep enough, and no shallower one would be.
+  claim every change in changes { protects(result, change) }
+  claim every count: Size {
+    if changes.all(change => protects(:levels(count), change)) {
+      result is :levels(needed) and needed <= count
+    }
+  }
+
+  // Nobody is told that a shallow copy will do if something nested may change, or that any but a
+  // deep one will if unknown code gets the data.
+  claim if changes.any(change => change.place.path.size > 0) {
+    result is :deep or (result is :levels(count) and count >= 2)
+  }
+
+  claim if changes.any(change => change.certainty == :unknown_code) { result == :deep }
+
+  var levels = 0
+  for change in changes {
+    if change.place.is_deep or change.certainty == :unknown_code { return :deep }
+    levels = max(levels, change.place.path.size + 1)
+  }
+
+  :levels(levels)
+}
+
+pub table Verdict | wording: Str {
+  harmless        | "not changed"
+  in_doubt        | "may be changed"
+  changed         | "changed"
+}
+
+pub fn verdict(changes: [Change]) -> Verdict {
+  claim (result == :harmless) == changes.is_empty()
+  claim (result == :changed) == changes.any(change => change.certainty == :known)
+  claim if changes.any(change => change.certainty == :unknown_code) { result != :harmless }
+
+  if changes.is_empty() { return :harmless }
+  if changes.any(change => change.certainty == :known) { :changed } else { :in_doubt }
+}
