@@ -4,6 +4,9 @@
 // Modules, classes and functions are numbered across all the files.
 pub type ScopeId = Size
 
+// `file` is a position in the program's list of files.
+pub data Location { file: Size, line: Size }
+
 // No two expressions have the same id, even in different files.
 pub data Expr { id: Size, line: Size, form: Form }
 

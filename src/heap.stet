@@ -1,0 +1,260 @@
+// Which objects may hold which, at one point in a function.
+//
+// An argument is *open*: we don't know what it holds, so its contents are named by their paths as
+// they're asked for. A list that the function builds is closed, and holds only what was put in it.
+import ./places { Creation, Place, Root, Step }
+import ./syntax { Location, ScopeId }
+import ./values { Object, Value }
+
+// A set counts as a list. A foreign object comes from code that we can't see.
+pub type Kind = list | tuple | dict | instance(ScopeId) | scalar | file | foreign | unknown
+
+pub data Shape {
+  kinds: List<Kind> = [:unknown],
+  is_open: Bool = false,
+  is_many: Bool = false,  // It stands for several objects, so a store can't replace what it holds.
+  copied_at: Location? = none,  // It's a shallow copy.
+}
+
+// What has been put in one object.
+pub data Node {
+  slots: Map<Step, Value> = Map(),
+  copy_of: Value = Value(),  // open places, whose original contents it shares
+  // slots that are sure to have lost their original or shared contents
+  replaced: Set<Step> = Set(),
+}
+
+// A root, and the places below it that have had something put in them.
+pub data Tree { shape: Shape = Shape { is_open: true }, nodes: Map<Place, Node> = Map() }
+
+pub type Heap { pub readonly trees: Map<Root, Frozen<Tree>> = Map() }
+
+pub fn Heap.new() -> Heap { Heap {} }
+
+pub fn Heap.create(edit self, creation: Creation, shape: Shape) -> Value {
+  place = Place { root: :made(creation) }
+  is_many = shape.is_many or @trees.has(place.root)
+  @absorb(place.root, Frozen.of(Tree { shape: Shape { ..shape, is_many } }))
+  Value.at(place)
+}
+
+pub fn Heap.kinds(self, place: Place) -> List<Kind> {
+  tree = @trees.get(place.root) else return [:unknown]
+  is_root = place.path.is_empty() and not place.is_deep
+  if is_root or tree.shape.kinds == [:foreign] { tree.shape.kinds } else { [:unknown] }
+}
+
+pub fn Heap.is_open(self, place: Place) -> Bool { @trees.get(place.root)?.shape.is_open else true }
+
+// Whether the place stands for exactly one object.
+pub fn Heap.is_single(self, place: Place) -> Bool {
+  place.is_exact() and not (@trees.get(place.root)?.shape.is_many else false)
+}
+
+// Returns what the step means for this kind of container, or none if it has no such part.
+fn Heap.fit(self, place: Place, step: Step) -> Step? {
+  match (@kinds(place), step) {
+    ([:list | :tuple], :member) => :any_item
+    ([:list | :tuple], :key(_) | :any_key) => none
+    ([:dict], :member) => :any_key
+    ([:list | :tuple | :dict], :field(_) | :any_field) => none
+    else => step
+  }
+}
+
+pub fn Heap.load(self, from: Value, step: Step) -> Value {
+  var found = Value()
+  for object in from.objects {
+    if object is :stored(place) and @fit(place, step) is some(fitted) {
+      @collect(place, fitted, edit found)
+    }
+  }
+
+  found
+}
+
+fn Heap.collect(self, place: Place, step: Step, edit found: Value) {
+  var has_original = @is_open(place)
+  if @trees.get(place.root) is some(tree) {
+    for at, node in tree.nodes {
+      if not at.overlaps(place) { continue }
+      for slot, held in node.slots {
+        if slot.overlaps(step) { found.include(held) }
+      }
+
+      if not node.replaced.has(step) {
+        found.include(node.copy_of.map_places(source => source.child(step)))
+      } else if at == place {
+        has_original = false
+      }
+    }
+  }
+
+  if has_original { found.add(:stored(place.child(step))) }
+}
+
+fn Heap.edit_node(edit self, place: Place, change: fn(edit Node)) {
+  @trees
+    .get_or_insert_by(place.root, () => Frozen.of(Tree {}))
+    .edit_value(tree => change(edit tree.nodes.get_or_insert(place, Node {})))
+}
+
+// Adds to what a slot may hold.
+pub fn Heap.insert(edit self, into: Value, step: Step, value: Value) {
+  if value.is_empty() { return }
+  for place in into.places() {
+    slot = @fit(place, step) else continue
+    @edit_node(place, node => { node.slots.get_or_insert(slot, Value()).include(value) })
+  }
+}
+
+// Like `insert`, but what the slot held is gone, if it's certain which slot that is.
+pub fn Heap.assign(edit self, into: Value, step: Step, value: Value) {
+  if step.is_exact() and into.only_place() is some(place) and @is_single(place) {
+    // A caller may see any value that an argument held for a while, so those are all kept.
+    is_open = @is_open(place)
+    @edit_node(place, node => {
+      node.replaced.add(step)
+      if not is_open { node.slots.swap_remove(step) }
+    })
+  }
+
+  @insert(into, step, value)
+}
+
+// Returns what a shallow copy of the source would hold.
+pub fn Heap.contents(self, source: Value) -> Node {
+  var contents = Node {}
+  for place in source.places() {
+    if @is_open(place) { contents.copy_of.add(:stored(place)) }
+    tree = @trees.get(place.root) else continue
+    for at, node in tree.nodes {
+      if at.overlaps(place) { contents.join(node) }
+    }
+
+    if source.objects.size == 1 and tree.nodes.get(place) is some(node) {
+      contents.replaced = node.replaced
+    }
+  }
+
+  contents
+}
+
+// Adds what the source holds, slot by slot, as a dict's `update` does.
+pub fn Heap.merge(edit self, into: Value, contents: Node) {
+  for slot, held in contents.slots { @insert(into, slot, held) }
+  if contents.copy_of.is_empty() { return }
+  for place in into.places() {
+    @edit_node(place, node => {
+      node.copy_of.include(contents.copy_of)
+      node.replaced.clear()
+    })
+  }
+}
+
+// Makes a new outer container, which holds the very same items.
+pub fn Heap.shallow_copy(edit self, source: Value, creation: Creation, shape: Shape) -> Value {
+  contents = @contents(source)
+  duplicate = @create(creation, shape)
+  @merge(duplicate, contents)
+  for step in contents.replaced {
+    @assign(duplicate, step, contents.slots.get(step) else Value())
+  }
+
+  duplicate
+}
+
+// Returns the objects, and all that's inside them.
+pub fn Heap.reach(self, from: Value) -> Set<Object> {
+  var reached = Set<Object>(), next = 0
+  @add_whole(from, edit reached)
+  while next < reached.size {
+    object = copy reached.key_at(next)
+    next += 1
+    :stored(place) = object else continue
+    tree = @trees.get(place.root) else continue
+    for at, node in tree.nodes {
+      if not place.may_hold(at) { continue }
+      for _, held in node.slots { @add_whole(held, edit reached) }
+      if node.copy_of.is_empty() { continue }
+      for step in [Step.any_item, Step.any_field, Step.any_key] {
+        if @fit(at, step) is none { continue }
+        @add_whole(node.copy_of.map_places(source => source.child(step)), edit reached)
+      }
+    }
+  }
+
+  reached
+}
+
+fn Heap.add_whole(self, value: Value, edit reached: Set<Object>) {
+  for object in value.objects {
+    if object is :stored(place) and @is_open(place) {
+      reached.put(:stored(place.with_contents()))
+    } else {
+      reached.add(object)
+    }
+  }
+}
+
+// Makes this heap allow whatever the other does. Returns whether it changed.
+pub fn Heap.join(edit self, other: Heap) -> ignorable Bool {
+  var has_grown = false
+  for root, edit tree in @trees {
+    if root is :made(_) or other.trees.has(root) { continue }
+
+    // On the other path, this input still has its original contents.
+    tree.edit_value(inner => {
+      if inner.join(Tree {}) { has_grown = true }
+    })
+  }
+
+  for root, tree in other.trees {
+    if root is not :made(_) and not @trees.has(root) { @trees[root] = Frozen.of(Tree {}) }
+    if @absorb(root, tree) { has_grown = true }
+  }
+
+  has_grown
+}
+
+fn Heap.absorb(edit self, root: Root, other: Frozen<Tree>) -> ignorable Bool {
+  edit tree = @trees.get(root) else {
+    @trees[root] = other
+    return true
+  }
+
+  tree != other and tree.edit_value(inner => inner.join(other.value))
+}
+
+fn Tree.join(edit self, other: Tree) -> Bool {
+  var has_grown = @shape.join(other.shape)
+  for place, edit node in @nodes {
+    if node.join(other.nodes.get(place) else Node {}) { has_grown = true }
+  }
+
+  for place, node in other.nodes {
+    if @nodes.has(place) { continue }
+    @nodes[place] = Node { ..node, replaced: Set() }
+    has_grown = true
+  }
+
+  has_grown
+}
+
+fn Shape.join(edit self, other: Shape) -> Bool {
+  before = copy self
+  for kind in other.kinds { @kinds.push_unique(kind) }
+  @is_open = @is_open or other.is_open
+  @is_many = @is_many or other.is_many
+  self != before
+}
+
+fn Node.join(edit self, other: Node) -> ignorable Bool {
+  var has_grown = @copy_of.include(other.copy_of) or not other.replaced.has_all(@replaced)
+  @replaced.retain_all(other.replaced)
+  for slot, held in other.slots {
+    if @slots.get_or_insert(slot, Value()).include(held) { has_grown = true }
+  }
+
+  has_grown
+}
