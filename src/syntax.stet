@@ -111,3 +111,76 @@ pub const raised_name = "<raised>"
 pub port Parser {
   parse(source: [u8], first_scope: ScopeId, first_id: Size) readonly -> Module fails InvalidPython
 }
+
+// Visits the statements of one scope, including those inside other statements and expressions.
+pub fn each_statement(body: [Statement], visit: fn(Statement)) {
+  for statement in body {
+    visit(statement)
+    match statement {
+      :evaluate(value) | :delete(value) | :annotate(value, _) | :leave(_, value) =>
+        search(value, visit)
+      :assign(targets, value) => {
+        search_all(targets, visit)
+        search(value, visit)
+      }
+      :update(target, _, value) => {
+        search(target, visit)
+        search(value, visit)
+      }
+      :branch(arms) => for arm in arms {
+        if arm.condition is some(condition) { search(condition, visit) }
+        each_statement(arm.body, visit)
+      }
+      :repeat(Loop { header, body: repeated, otherwise }) => {
+        if header is :each_item(_, value) | :condition(value) { search(value, visit) }
+        each_statement(repeated, visit)
+        each_statement(otherwise, visit)
+      }
+      :attempt(attempt) => {
+        each_statement(attempt.body, visit)
+        for handler in attempt.handlers { each_statement(handler, visit) }
+        each_statement(attempt.otherwise, visit)
+        each_statement(attempt.cleanup, visit)
+      }
+      :import_all(_) => {}
+    }
+  }
+}
+
+fn search_all(expressions: [Expr], visit: fn(Statement)) {
+  for expression in expressions { search(expression, visit) }
+}
+
+fn search(expression: Expr, visit: fn(Statement)) {
+  match expression.form {
+    :text(_) | :position(_) | :variable(_) | :definition(_) | :imported(_) => {}
+    :scalar(items) | :list(items) | :tuple(items) | :shortcut(items) => search_all(items, visit)
+    :attribute(inner, _) | :any_attribute(inner) | :starred(inner) | :yielded(inner) =>
+      search(inner, visit)
+    :subscript(left, right) | :operation(_, left, right) => {
+      search(left, visit)
+      search(right, visit)
+    }
+    :slice(inner, bounds) => {
+      search(inner, visit)
+      search_all(bounds, visit)
+    }
+    :dict(entries) => for entry in entries {
+      if entry.key is some(key) { search(key, visit) }
+      search(entry.value, visit)
+    }
+    :choice(condition, first, second) => {
+      search(condition, visit)
+      search(first, visit)
+      search(second, visit)
+    }
+    :call(call) => {
+      search(call.callee, visit)
+      for argument in call.arguments { search(argument.value, visit) }
+    }
+    :block(body, value) => {
+      each_statement(body, visit)
+      search(value, visit)
+    }
+  }
+}

@@ -1,0 +1,204 @@
+// The files that are analyzed together, and what each name in them refers to.
+import ./places { Place, Variable }
+import ./syntax { Expr, Hint, Import, Location, Parser, Scope, ScopeId, Statement }
+import ./values { Value }
+
+pub data File { name: Text, folder: List<Text>, lines: List<Text>, top: ScopeId }
+
+// One way in which the code gives a name a value or a type. The scope is where that's written.
+pub type Binding = assigned(ScopeId, Expr) | annotated(ScopeId, List<Hint>) | other
+
+pub data Namespace {
+  file: Size,
+  bindings: Map<Text, List<Binding>> = Map(),
+  star_imports: List<Import> = [],
+}
+
+pub type Program {
+  pub readonly files: List<File> = [],
+  pub readonly scopes: List<Scope> = [],
+  pub readonly namespaces: List<Namespace> = [],  // one for each scope
+  modules: Map<Text, ScopeId> = Map(),  // by path, which for an __init__.py is its folder's
+  folders: Set<Text> = Set(),
+  next_id: Size = 0,
+}
+
+pub fn Program.new() -> Program { Program {} }
+
+pub fn Program.add_file(edit self, name: Str, source: [u8]) {
+  top = @scopes.size
+  module = Parser.parse(source, top, @next_id)
+  var folder: List<Text> =
+    name.split('/').filter(piece => piece != "" and piece != ".").map(piece => copy piece)
+  stem = copy (folder.pop() else "").trim_suffix(".py")
+  @modules[if stem == "__init__" { folder.join("/") } else { below(folder.join("/"), stem) }] = top
+  for size in 0..=folder.size { @folders.put(folder[..size].join("/")) }
+
+  for _ in module.scopes { @namespaces.push(Namespace { file: @files.size }) }
+  @files.push(File { name, folder, lines: module.lines, top })
+  @scopes.extend(module.scopes)
+  @next_id = module.next_id
+  for offset, scope in module.scopes {
+    id = top + offset
+    for parameter in scope.parameters { @bind(id, parameter.name, :other) }
+    syntax.each_statement(scope.body, statement => @note_bindings(id, statement))
+  }
+}
+
+fn below(folder: Str, name: Str) -> Text {
+  if folder == "" or name == "" { folder + name } else { "{folder}/{name}" }
+}
+
+fn Program.note_bindings(edit self, scope: ScopeId, statement: Statement) {
+  match statement {
+    :assign(targets, value) => for target in targets {
+      @bind_target(scope, target, :assigned(scope, value))
+    }
+    :annotate(target, hints) => @bind_target(scope, target, :annotated(scope, hints))
+    :update(target, _, _) | :delete(target) => @bind_target(scope, target, :other)
+    :repeat(repeated) => if repeated.header is :each_item(target, _) {
+      @bind_target(scope, target, :other)
+    }
+    :import_all(source) => @namespaces[scope].star_imports.push(source)
+    :evaluate(_) | :branch(_) | :attempt(_) | :leave(_, _) => {}
+  }
+}
+
+fn Program.bind_target(edit self, scope: ScopeId, target: Expr, take binding: Binding) {
+  match target.form {
+    :variable(name) => @bind(scope, name, binding)
+    :list(items) | :tuple(items) => for item in items { @bind_target(scope, item, :other) }
+    :starred(inner) => @bind_target(scope, inner, :other)
+    else => {}
+  }
+}
+
+fn Program.bind(edit self, scope: ScopeId, name: Str, take binding: Binding) {
+  is_shared = @scopes[scope].global_names.has(name) or @scopes[scope].nonlocal_names.has(name)
+  owner = if is_shared { @variable(scope, name).scope } else { scope }
+  @namespaces[owner].bindings.get_or_insert(name, []).push(binding)
+}
+
+pub fn Program.file_of(self, scope: ScopeId) -> read File { @files[@namespaces[scope].file] }
+
+pub fn Program.location(self, scope: ScopeId, line: Size) -> Location {
+  Location { file: @namespaces[scope].file, line }
+}
+
+// Returns a name such as "Depot.withdraw".
+pub fn Program.full_name(self, id: ScopeId) -> Text {
+  scope = @scopes[id]
+  if scope.parent is some(parent) and @scopes[parent].kind != :top_level {
+    "{@full_name(parent)}.{scope.name}"
+  } else {
+    scope.name
+  }
+}
+
+// Finds the variable that a name means in a scope, by Python's rules.
+pub fn Program.variable(self, scope: ScopeId, name: Str) -> Variable {
+  var owner = scope
+  while @scopes[owner].parent is some(parent) and not @scopes[owner].global_names.has(name) {
+    is_visible = owner == scope or @scopes[owner].kind != :class_body
+    if is_visible and @namespaces[owner].bindings.has(name) {
+      return Variable { scope: owner, name }
+    }
+
+    owner = parent
+  }
+
+  Variable { scope: @file_of(scope).top, name }
+}
+
+pub fn Program.is_bound(self, variable: Variable) -> Bool {
+  @namespaces[variable.scope].bindings.has(variable.name)
+}
+
+// What a variable may hold, as far as code in another scope can tell.
+pub fn Program.outer_value(self, variable: Variable) -> Value {
+  var seen = Set<Variable>()
+  value = @look_up(variable, edit seen)
+  if value.is_empty() { Value.of(:external(variable.name)) } else { value }
+}
+
+// `seen` ends the search where modules import each other.
+fn Program.look_up(self, variable: Variable, edit seen: Set<Variable>) -> Value {
+  var value = Value()
+  if not seen.add(variable) { return value }
+  namespace = @namespaces[variable.scope]
+  if namespace.bindings.get(variable.name) is some(bindings) {
+    for binding in bindings {
+      match binding {
+        :assigned(_, Expr { form: :definition(id), .. }) => value.add(:definition(id))
+        :assigned(scope, Expr { form: :imported(source), .. }) =>
+          value.include(@follow(scope, source, edit seen))
+        else => value.add(:stored(Place { root: :outer(variable) }))
+      }
+    }
+  }
+
+  for source in namespace.star_imports {
+    path = @find_module(variable.scope, source) else continue
+    value.include(@look_in(path, variable.name, edit seen))
+  }
+
+  value
+}
+
+pub fn Program.imported(self, scope: ScopeId, source: Import) -> Value {
+  var seen = Set<Variable>()
+  @follow(scope, source, edit seen)
+}
+
+fn Program.follow(self, scope: ScopeId, source: Import, edit seen: Set<Variable>) -> Value {
+  if @find_module(scope, source) is some(path) {
+    name = source.member else return Value.of(:module(path))
+    value = @look_in(path, name, edit seen)
+    if not value.is_empty() { return value }
+  }
+
+  module = ".".repeat(source.level) + source.path.join(".")
+  Value.of(:external(if source.member is some(name) { "{module}.{name}" } else { module }))
+}
+
+pub fn Program.module_variable(self, path: Str, name: Str) -> Variable? {
+  Variable { scope: try @modules.get(path), name }
+}
+
+pub fn Program.module_member(self, path: Str, name: Str) -> Value {
+  var seen = Set<Variable>()
+  value = @look_in(path, name, edit seen)
+  if value.is_empty() { Value.of(:external("{path}.{name}")) } else { value }
+}
+
+fn Program.look_in(self, path: Str, name: Str, edit seen: Set<Variable>) -> Value {
+  var value = if @module_variable(path, name) is some(variable) {
+    @look_up(variable, edit seen)
+  } else {
+    Value()
+  }
+
+  if @has_module(below(path, name)) { value.add(:module(below(path, name))) }
+  value
+}
+
+fn Program.has_module(self, path: Str) -> Bool { @modules.has(path) or @folders.has(path) }
+
+// We don't know Python's search path. So an absolute import is looked for in the folders around the
+// file, nearest first, and then in any other, if only one has it. A package is never on the path.
+fn Program.find_module(self, scope: ScopeId, source: Import) -> Text? {
+  folder = @file_of(scope).folder
+  wanted = source.path.join("/")
+  if source.level > 0 {
+    path = below(folder[..try Size.of(folder.size + 1 - source.level)].join("/"), wanted)
+    return if @has_module(path) { path } else { none }
+  }
+
+  for size in reverse 0..folder.size + 1 {
+    base = folder[..size].join("/")
+    if not @modules.has(base) and @has_module(below(base, wanted)) { return below(base, wanted) }
+  }
+
+  bases = @folders.filter(base => not @modules.has(base) and @modules.has(below(base, wanted)))
+  if bases.size == 1 { below(bases.key_at(0), wanted) } else { none }
+}
