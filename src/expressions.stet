@@ -1,0 +1,149 @@
+part of walk
+
+fn Walk.evaluate(edit self, at: Expr) -> Value {
+  match at.form {
+    :text(_) | :position(_) => Value()
+    :scalar(operands) => {
+      for operand in operands { @consume(operand) }
+      Value()
+    }
+    :variable(name) => @value_of(@program.variable(@scope, name))
+    :attribute(owner, name) => @part(@evaluate(owner), :field(name), at)
+    :any_attribute(owner) => @part(@evaluate(owner), :any_field, at)
+    :subscript(owner, index) => {
+      container = @evaluate(owner)
+      _ = @evaluate(index)
+      @part(container, item_step(index), at)
+    }
+    :slice(owner, bounds) => {
+      container = @consume(owner)
+      for bound in bounds { @consume(bound) }
+      @copy_items(container, at)
+    }
+    :list(items) => @display(items, :list, at)
+    :tuple(items) => @display(items, :tuple, at)
+    :starred(inner) => @part(@evaluate(inner), :member, at)
+    :dict(entries) => @dict_display(entries, at)
+    :operation(operator, left, right) => {
+      first = @consume(left)
+      @combine(operator, first, @consume(right), at)
+    }
+    :choice(condition, first, second) => {
+      @check(condition)
+      before = copy @state
+      value = @evaluate(first)
+      after_first = replace(edit @state, before)
+      other = @evaluate(second)
+      @state.join(after_first)
+      value.union(other)
+    }
+    :shortcut(operands) => {
+      var value = Value(), ends = State.unreachable()
+      for operand in operands {
+        value.include(@check(operand))
+        ends.join(@state)
+      }
+
+      @state = ends
+      value
+    }
+    :call(call) => @call(call, at)
+    :definition(id) => @define(id)
+    :imported(source) => @program.imported(@scope, source)
+    :yielded(inner) => @consume(inner)
+    :block(body, value) => {
+      @run_all(body)
+      @evaluate(value)
+    }
+  }
+}
+
+// Evaluates something whose contents are all read.
+fn Walk.consume(edit self, at: Expr) -> ignorable Value { @evaluate(at) }
+
+// Evaluates something that's tested for being true.
+fn Walk.check(edit self, at: Expr) -> ignorable Value { @evaluate(at) }
+
+fn Walk.part(edit self, owner: Value, step: Step, _at: Expr) -> Value { @load(owner, step) }
+
+fn item_step(index: Expr) -> Step {
+  match index.form {
+    :text(text) => :key(text)
+    :position(position) => :position(position)
+    else => :any_item
+  }
+}
+
+fn Walk.display(edit self, items: [Expr], kind: Kind, at: Expr) -> Value {
+  made = @make(at, kind)
+  var is_position_known = true
+  for position, item in items {
+    if item.form is :starred(_) { is_position_known = false }
+    value = @evaluate(item)
+    @state.heap.insert(made, if is_position_known { :position(position) } else { :any_item }, value)
+  }
+
+  made
+}
+
+fn Walk.dict_display(edit self, entries: [Entry], at: Expr) -> Value {
+  is_copy = entries is [Entry { key: none, .. }, ..]
+  made = if is_copy {
+    @shallow_copy(@consume(entries[0].value), [:dict], at)
+  } else {
+    @make(at, :dict)
+  }
+
+  for entry in entries[if is_copy { 1 } else { 0 }..] {
+    if entry.key is some(key) {
+      @state.heap.insert(made, :any_key, @evaluate(key))
+      @state.heap.assign(made, item_step(key), @evaluate(entry.value))
+    } else {
+      source = @consume(entry.value)
+      @state.heap.merge(made, @state.heap.contents(source))
+    }
+  }
+
+  made
+}
+
+fn Walk.shallow_copy(edit self, source: Value, kinds: [Kind], at: Expr) -> Value {
+  @state.heap.shallow_copy(source, creation(at), Shape { kinds, copied_at: @location(at) })
+}
+
+// Makes a list of the same items, in any order.
+fn Walk.copy_items(edit self, source: Value, at: Expr) -> Value {
+  made = @state.heap.create(creation(at), Shape { kinds: [:list], copied_at: @location(at) })
+  @state.heap.insert(made, :any_item, @members(source))
+  made
+}
+
+// An operator on containers makes a new one, which shares their items.
+fn Walk.combine(edit self, operator: Operator, left: Value, right: Value, at: Expr) -> Value {
+  both = left.union(right)
+  if both.is_empty() or (operator != :multiply and (left.is_empty() or right.is_empty())) {
+    return Value()
+  }
+
+  made = @state.heap.create(creation(at), Shape { kinds: @kinds_of(both) })
+  @take_items(made, operator, both)
+  made
+}
+
+fn Walk.take_items(edit self, into: Value, operator: Operator, source: Value) {
+  if operator == :union {
+    @state.heap.merge(into, @state.heap.contents(source))
+  } else {
+    @state.heap.insert(into, :any_item, @members(source))
+  }
+}
+
+fn Walk.define(edit self, id: ScopeId) -> Value {
+  if @program.scopes[id].kind == :class_body {
+    enclosing = replace(edit @scope, id)
+    @run_all(@program.scopes[id].body)
+    @scope = enclosing
+  }
+
+  Value.of(:definition(id))
+}

@@ -1,0 +1,31 @@
+import ./program { Program }
+import ./walk
+
+// Lists what the function named f may change. "?" marks a change that depends on a type, "!" one by
+// unknown code, and "..." one that's any distance further down.
+pub fn changed_by_f(source: Str) -> Text {
+  var program = Program()
+  program.add_file("plan.py", source)
+  id = program.scopes.find_where(scope => scope.name == "f") else panic("the code defines f")
+  summary = walk.summarize(program, id)
+
+  var parts = List<Text>()
+  for index, parameter in program.scopes[id].parameters {
+    for change, _ in summary.changes.of_parameter(index) {
+      mark = match change.certainty {
+        :known => if change.place.is_deep { "..." } else { "" }
+        :if_container => "?"
+        :unknown_code => "!"
+      }
+
+      parts.push_unique(change.place.spelling(parameter.name).replace("\"", "'") + mark)
+    }
+  }
+
+  parts.sorted().join(" ")
+}
+
+// The same, for a function f(a, b) with this body.
+pub fn changed_by(body: Str) -> Text {
+  changed_by_f("import copy\ndef f(a, b):\n  " + body.replace("\n", "\n  "))
+}

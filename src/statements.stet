@@ -1,0 +1,106 @@
+part of walk
+
+fn Walk.run_all(edit self, body: [Statement]) {
+  for statement in body { @run(statement) }
+}
+
+fn Walk.run(edit self, statement: Statement) {
+  match statement {
+    :evaluate(value) => _ = @evaluate(value)
+    :assign(targets, source) => {
+      value = @evaluate(source)
+      for target in targets { @assign(target, value) }
+    }
+    :delete(target) => @delete(target)
+    :annotate(_, _) | :import_all(_) => {}
+    else => panic("this statement isn't followed yet")
+  }
+}
+
+fn Walk.assign(edit self, target: Expr, value: Value) {
+  // Giving a name a new value changes no object, whatever the name held.
+  claim if target.form is :variable(_) {
+    identical(@changes, old @changes) and identical(@state.heap, old @state.heap)
+  }
+
+  match target.form {
+    :variable(name) => @write(@program.variable(@scope, name), value)
+    :list(items) | :tuple(items) => @assign_each(items, value)
+    else => {
+      (owner, step) = @slot(target)
+      if target.form is :slice(_, _) {
+        @reorder(owner, target)
+        @store(owner, step, @members(value), target)
+      } else {
+        @store(owner, step, value, target)
+      }
+    }
+  }
+}
+
+fn Walk.assign_each(edit self, targets: [Expr], value: Value) {
+  // Everything is read first, since one target may be a part of the value.
+  var parts = List<Value>(), is_position_known = true
+  for position, target in targets {
+    if target.form is :starred(_) {
+      is_position_known = false
+      parts.push(@copy_items(value, target))
+    } else {
+      parts.push(if is_position_known { @unpack(value, position) } else { @members(value) })
+    }
+  }
+
+  for position, target in targets {
+    @assign(if target.form is :starred(inner) { inner } else { target }, parts[position])
+  }
+}
+
+// Evaluates a target such as `a.b` or `a[b]`, as far as the container and the step into it.
+fn Walk.slot(edit self, target: Expr) -> (Value, Step) {
+  match target.form {
+    :attribute(owner, name) => (@evaluate(owner), :field(name))
+    :subscript(owner, index) => {
+      container = @evaluate(owner)
+      @state.heap.insert(container, :any_key, @evaluate(index))
+      (container, item_step(index))
+    }
+    :slice(owner, bounds) => {
+      container = @evaluate(owner)
+      for bound in bounds { @consume(bound) }
+      (container, :any_item)
+    }
+    else => panic("Python's parser allows no other target")
+  }
+}
+
+fn Walk.store(edit self, owner: Value, step: Step, value: Value, at: Expr) {
+  @change(owner, step, at)
+  if @is_foreign(owner) { @expose(value, @location(at)) }
+  @state.heap.assign(owner, step, value)
+
+  :field(name) = step else return
+  for object in owner.objects {
+    match object {
+      :definition(scope) => @write(Variable { scope, name }, value)
+      :module(path) => if @program.module_variable(path, name) is some(variable) {
+        @write(variable, value)
+      }
+      :stored(_) | :external(_) => {}
+    }
+  }
+}
+
+fn Walk.delete(edit self, target: Expr) {
+  match target.form {
+    :variable(_) => @assign(target, Value())
+    :list(items) | :tuple(items) => for item in items { @delete(item) }
+    else => {
+      (owner, step) = @slot(target)
+      @remove(owner, step, target)
+    }
+  }
+}
+
+fn Walk.remove(edit self, owner: Value, step: Step, at: Expr) {
+  if step is :field(_) | :key(_) { @change(owner, step, at) } else { @reorder(owner, at) }
+}

@@ -1,0 +1,37 @@
+// What a caller needs to know about a function.
+import ./changes { Change }
+import ./places { Root }
+import ./syntax { Location }
+
+// The changes to what a function was given, each with the first line that makes it.
+pub type ChangeLog { pub readonly by_root: Map<Root, Map<Change, Location>> = Map() }
+
+const room_for_changes = 32
+
+pub fn ChangeLog.new() -> ChangeLog { ChangeLog {} }
+
+// Returns whether the change is new.
+pub fn ChangeLog.add(edit self, change: Change, cause: Location) -> ignorable Bool {
+  // However crowded the log is, the argument isn't left looking harmless.
+  claim @by_root.get(change.place.root) is some(logged) and logged.size > 0
+
+  edit logged = @by_root.get_or_insert(change.place.root, Map())
+  if logged.has(change) { return false }
+
+  var kept = copy change
+  if logged.size >= room_for_changes {
+    kept.slot = none
+    if logged.has(Change { ..kept, place: change.place.blurred() }) { return false }
+    kept.place = change.place.coarsened(logged.size, room_for_changes)
+    if logged.has(kept) { return false }
+  }
+
+  logged[kept] = cause
+  true
+}
+
+pub fn ChangeLog.of_parameter(self, index: Size) -> Map<Change, Location> {
+  @by_root.get(:parameter(index)) else Map()
+}
+
+pub data Summary { changes: ChangeLog = ChangeLog() }

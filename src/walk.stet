@@ -1,0 +1,127 @@
+// Summarizes one function by stepping through it, with places in place of real objects.
+part statements, expressions, calls
+
+import ./changes { Certainty, Change }
+import ./heap { Kind, Shape }
+import ./places { Creation, Place, Step, Variable }
+import ./program { Program }
+import ./state { State }
+import ./summary { ChangeLog, Summary }
+import ./syntax { Call, Entry, Expr, Location, Operator, ScopeId, Statement }
+import ./values { Value, union_of }
+
+type Walk {
+  program: read Program,
+  function: ScopeId,
+  scope: ScopeId,  // the function, or the body of a class inside it
+  state: State = State {},
+  changes: ChangeLog = ChangeLog(),
+}
+
+pub fn summarize(program: Program, function: ScopeId) -> Summary {
+  var walk = Walk { program, function, scope: function }
+  walk.enter()
+  walk.run_all(program.scopes[function].body)
+  Summary { changes: walk.changes }
+}
+
+fn Walk.enter(edit self) {
+  for index, parameter in @program.scopes[@function].parameters {
+    @write(@own(parameter.name), Value.at(Place { root: :parameter(index) }))
+  }
+}
+
+fn Walk.location(self, at: Expr) -> Location { @program.location(@function, at.line) }
+
+fn Walk.own(self, name: Str) -> Variable { Variable { scope: @function, name } }
+
+fn Walk.value_of(edit self, variable: Variable) -> Value {
+  assigned = @state.variables.get(variable) else Value()
+  if variable.scope == @function and @state.variables.has(variable) { return assigned }
+  @program.outer_value(variable).union(assigned)
+}
+
+fn Walk.write(edit self, variable: Variable, take value: Value) {
+  claim identical(@changes, old @changes) and identical(@state.heap, old @state.heap)
+
+  if variable.scope == @function {
+    @state.variables[variable] = value
+  } else {
+    @state.variables.get_or_insert(variable, Value()).include(value)
+  }
+}
+
+fn Walk.kinds(self, place: Place) -> List<Kind> { @state.heap.kinds(place) }
+
+fn Walk.kinds_of(self, value: Value) -> List<Kind> {
+  Set.of(value.places().flat_map(place => @kinds(place))).into_list()
+}
+
+fn creation(at: Expr, piece: Size = 0) -> Creation {
+  Creation { site: at.id, origin: at.id, piece }
+}
+
+fn Walk.make(edit self, at: Expr, kind: Kind, piece: Size = 0) -> Value {
+  @state.heap.create(creation(at, piece), Shape { kinds: [kind], is_open: kind == :foreign })
+}
+
+fn Walk.make_list(edit self, at: Expr, items: Value, piece: Size = 0) -> Value {
+  list = @make(at, :list, piece)
+  @state.heap.insert(list, :any_item, items)
+  list
+}
+
+fn Walk.members(self, container: Value) -> Value { @state.heap.load(container, :member) }
+
+fn Walk.load(edit self, from: Value, step: Step) -> Value {
+  var found = @state.heap.load(from, step)
+  for object in from.objects {
+    match (object, step) {
+      (:external(name), :field(field)) => found.add(:external("{name}.{field}"))
+      (:external(_), _) => found.add(object)
+      (:module(path), :field(name)) => {
+        found.include(@program.module_member(path, name))
+        if @program.module_variable(path, name) is some(variable) and @program.is_bound(variable) {
+          found.include(@value_of(variable))
+        }
+      }
+      else => {}
+    }
+  }
+
+  found
+}
+
+// What an assignment such as `a, b = pair` gives the target at this position.
+fn Walk.unpack(self, from: Value, position: Size) -> Value {
+  var found = @state.heap.load(from, :position(position))
+  if @kinds_of(from).has(:dict) { found.include(@members(from)) }
+  found
+}
+
+fn Walk.record(edit self, change: Change, cause: Location) {
+  if change.place.root is not :made(_) { @changes.add(change, cause) }
+}
+
+fn Walk.change(edit self, target: Value, slot: Step?, at: Expr) {
+  for place in target.places() { @record(Change { place, slot }, @location(at)) }
+}
+
+// After this change, any of a list's items may be at any position.
+fn Walk.reorder(edit self, target: Value, at: Expr) {
+  @change(target, none, at)
+  for place in target.places() {
+    @state.heap.insert(Value.at(place), :member, @members(Value.at(place)))
+  }
+}
+
+fn Walk.is_foreign(self, value: Value) -> Bool {
+  value.objects.any(object => object is :external(_)) or @kinds_of(value).has(:foreign)
+}
+
+// Unknown code may change the value, and anything inside it.
+fn Walk.expose(edit self, value: Value, cause: Location) {
+  for object in @state.heap.reach(value) {
+    if object is :stored(place) { @record(Change { place, certainty: :unknown_code }, cause) }
+  }
+}
