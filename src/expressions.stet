@@ -18,7 +18,7 @@ fn Walk.evaluate(edit self, at: Expr) -> Value {
     :slice(owner, bounds) => {
       container = @consume(owner)
       for bound in bounds { @consume(bound) }
-      @copy_items(container, at)
+      @copy_items(container, @kinds_of(container), at)
     }
     :list(items) => @display(items, :list, at)
     :tuple(items) => @display(items, :tuple, at)
@@ -50,7 +50,11 @@ fn Walk.evaluate(edit self, at: Expr) -> Value {
     :call(call) => @call(call, at)
     :definition(id) => @define(id)
     :imported(source) => @program.imported(@scope, source)
-    :yielded(inner) => @consume(inner)
+    :yielded(inner) => {
+      value = @consume(inner)
+      @yield_value(value)
+      if inner.form is :starred(_) { value } else { Value() }
+    }
     :block(body, value) => {
       @run_all(body)
       @evaluate(value)
@@ -111,9 +115,9 @@ fn Walk.shallow_copy(edit self, source: Value, kinds: [Kind], at: Expr) -> Value
   @state.heap.shallow_copy(source, creation(at), Shape { kinds, copied_at: @location(at) })
 }
 
-// Makes a list of the same items, in any order.
-fn Walk.copy_items(edit self, source: Value, at: Expr) -> Value {
-  made = @state.heap.create(creation(at), Shape { kinds: [:list], copied_at: @location(at) })
+// Makes a sequence of the same items, in any order.
+fn Walk.copy_items(edit self, source: Value, kinds: [Kind], at: Expr) -> Value {
+  made = @state.heap.create(creation(at), Shape { kinds, copied_at: @location(at) })
   @state.heap.insert(made, :any_item, @members(source))
   made
 }

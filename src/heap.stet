@@ -9,6 +9,9 @@ import ./values { Object, Value }
 // A set counts as a list. A foreign object comes from code that we can't see.
 pub type Kind = list | tuple | dict | instance(ScopeId) | scalar | file | foreign | unknown
 
+pub fn Kind.is_container(self) -> Bool { self is :list | :dict }
+pub fn Kind.is_immutable(self) -> Bool { self is :tuple | :scalar }
+
 pub data Shape {
   kinds: List<Kind> = [:unknown],
   is_open: Bool = false,
@@ -257,4 +260,34 @@ fn Node.join(edit self, other: Node) -> ignorable Bool {
   }
 
   has_grown
+}
+
+// Folds each of these objects into the one that stands for its like from earlier rounds of a loop.
+pub fn Heap.age(edit self, young: Set<Root>) {
+  for _, edit tree in @trees {
+    if tree.value.mentions(young) { tree = Frozen.of(tree.value.aged(young)) }
+  }
+
+  for root in young {
+    var tree = (@trees.swap_remove(root) else continue).into_owned()
+    tree.shape.is_many = true
+    @absorb(root.aged(young), Frozen.of(tree))
+  }
+}
+
+fn Tree.mentions(self, roots: Set<Root>) -> Bool {
+  @nodes.any(
+    (place, node) => roots.has(place.root)
+      or node.copy_of.mentions(roots)
+      or node.slots.any((_, held) => held.mentions(roots))
+  )
+}
+
+fn Tree.aged(self, young: Set<Root>) -> Tree {
+  nodes = @nodes.map((place, node) => {
+    slots = Map.of_pairs(node.slots.map((slot, held) => (slot, held.aged(young))))
+    (place.aged(young), Node { ..node, slots, copy_of: node.copy_of.aged(young) })
+  })
+
+  Tree { shape: @shape, nodes: Map.of_pairs(nodes) }
 }

@@ -17,6 +17,14 @@ pub type Root =
   | outer(Variable)  // what a variable of another scope held when the function was called
   | made(Creation)
 
+pub fn Root.aged(self, young: Set<Root>) -> Root {
+  if self is :made(creation) and young.has(self) {
+    :made(Creation { ..creation, is_earlier: true })
+  } else {
+    self
+  }
+}
+
 // One step from a container to something that it holds.
 pub type Step =
   | field(Text)
@@ -79,6 +87,8 @@ pub fn Place.child(self, step: Step) -> Place {
   if @is_deep { return self }
   Place { root: @root, path: @path + [step], is_deep: @path.size + 1 >= max_steps }
 }
+
+pub fn Place.aged(self, young: Set<Root>) -> Place { Place { ..self, root: @root.aged(young) } }
 
 pub fn Place.with_contents(self) -> Place { Place { ..self, is_deep: true } }
 

@@ -40,6 +40,7 @@ pub fn Program.add_file(edit self, name: Str, source: [u8]) {
   @next_id = module.next_id
   for offset, scope in module.scopes {
     id = top + offset
+    @bind(id, syntax.raised_name, :other)
     for parameter in scope.parameters { @bind(id, parameter.name, :other) }
     syntax.each_statement(scope.body, statement => @note_bindings(id, statement))
   }

@@ -1,6 +1,6 @@
 // What's known at one point in a function, over all the paths that lead there.
 import ./heap { Heap }
-import ./places { Variable }
+import ./places { Root, Variable }
 import ./values { Value }
 
 pub data State {
@@ -25,4 +25,21 @@ pub fn State.join(edit self, other: State) -> ignorable Bool {
   }
 
   has_grown
+}
+
+// Sets apart the objects that were made since a loop began, so that each one that the next round
+// makes is known to be new.
+pub fn State.end_round(edit self, before_loop: Heap) {
+  var young = Set<Root>()
+  for root, _ in @heap.trees {
+    if root is :made(creation) and not creation.is_earlier and not before_loop.trees.has(root) {
+      young.add(root)
+    }
+  }
+
+  if young.is_empty() { return }
+  @heap.age(young)
+  for _, edit value in @variables {
+    if value.mentions(young) { value = value.aged(young) }
+  }
 }

@@ -1,7 +1,11 @@
 part of walk
 
 fn Walk.run_all(edit self, body: [Statement]) {
-  for statement in body { @run(statement) }
+  for statement in body {
+    if not @state.is_reachable { return }
+    @run(statement)
+    @may_raise()
+  }
 }
 
 fn Walk.run(edit self, statement: Statement) {
@@ -11,9 +15,13 @@ fn Walk.run(edit self, statement: Statement) {
       value = @evaluate(source)
       for target in targets { @assign(target, value) }
     }
+    :update(target, operator, operand) => @update(target, operator, operand)
+    :branch(arms) => @branch(arms)
+    :repeat(repeated) => @repeat(repeated)
+    :attempt(attempt) => @attempt(attempt)
+    :leave(exit, outcome) => @leave(exit, outcome)
     :delete(target) => @delete(target)
     :annotate(_, _) | :import_all(_) => {}
-    else => panic("this statement isn't followed yet")
   }
 }
 
@@ -44,7 +52,7 @@ fn Walk.assign_each(edit self, targets: [Expr], value: Value) {
   for position, target in targets {
     if target.form is :starred(_) {
       is_position_known = false
-      parts.push(@copy_items(value, target))
+      parts.push(@copy_items(value, [:list], target))
     } else {
       parts.push(if is_position_known { @unpack(value, position) } else { @members(value) })
     }
@@ -103,4 +111,49 @@ fn Walk.delete(edit self, target: Expr) {
 
 fn Walk.remove(edit self, owner: Value, step: Step, at: Expr) {
   if step is :field(_) | :key(_) { @change(owner, step, at) } else { @reorder(owner, at) }
+}
+
+fn Walk.update(edit self, target: Expr, operator: Operator?, operand: Expr) {
+  if target.form is :variable(_) {
+    current = @check(target)
+    return @assign(target, @operate(current, operator, @consume(operand), target))
+  }
+
+  (owner, step) = @slot(target)
+  current = @part(owner, step, target)
+  @change(owner, step, target)
+  @store(owner, step, @operate(current, operator, @consume(operand), target), target)
+}
+
+// Applies an operator such as `+=`, and returns the value that's then assigned.
+fn Walk.operate(edit self, current: Value, used: Operator?, operand: Value, at: Expr) -> Value {
+  operator = used else return Value()
+  var in_place = Value(), replaced = Value()
+  for place in current.places() {
+    if in_place_certainty(@kinds(place), operator, @kinds_of(operand)) is some(certainty) {
+      @record(Change { place, certainty }, @location(at))
+      in_place.add(:stored(place))
+    } else {
+      replaced.add(:stored(place))
+    }
+  }
+
+  @take_items(in_place, operator, operand)
+  if replaced.is_empty() {
+    in_place
+  } else {
+    in_place.union(@combine(operator, replaced, operand, at))
+  }
+}
+
+// Says whether `target += operand` changes the target's object. It's none if it only makes a new
+// one.
+fn in_place_certainty(target: [Kind], operator: Operator, operand: [Kind]) -> Certainty? {
+  if target.any(kind => kind.is_container()) { return :known }
+  if target.all(kind => kind.is_immutable()) { return none }
+  if operator == :multiply { return :if_container }
+
+  // Where the target's type isn't known, the operand's gives it away.
+  if operand.all(kind => kind == :scalar) { return none }
+  if operand.any(kind => kind.is_container()) { :known } else { :if_container }
 }

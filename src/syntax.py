@@ -65,9 +65,12 @@ class Rewriter:
         yield
         self.depth -= levels
 
-    def new(self, node, form):
+    def new_id(self):
         self.next_id += 1
-        return Expr(self.next_id - 1, node.lineno, form)
+        return self.next_id - 1
+
+    def new(self, node, form):
+        return Expr(self.new_id(), node.lineno, form)
 
     def nothing(self, node):
         return self.new(node, Form.scalar([]))
@@ -76,8 +79,7 @@ class Rewriter:
         return self.new(node, Form.variable(name))
 
     def hidden_name(self):
-        self.next_id += 1
-        return f"<{self.next_id}>"
+        return f"<{self.new_id()}>"
 
     def bind(self, node, name, value):
         return Statement.assign([self.variable(node, name)], value)
@@ -95,8 +97,8 @@ class Rewriter:
         decorators = self.expressions(getattr(node, "decorator_list", []))
         enclosing, renamed = self.current, self.renamed
         parent = None if enclosing is None else self.first_scope + enclosing
-        scope = Scope(kind, name, getattr(node, "lineno", 1), parent, list(parameters), bases,
-                      decorators, global_names=[], nonlocal_names=[], body=[])
+        scope = Scope(kind, name, getattr(node, "lineno", 1), self.new_id(), parent,
+                      list(parameters), bases, decorators, global_names=[], nonlocal_names=[], body=[])
 
         position = self.current = len(self.scopes)
         self.scopes.append(scope)

@@ -91,6 +91,7 @@ pub data Scope {
   kind: ScopeKind,
   name: Text,
   line: Size,
+  site: Size,  // an id that no expression has
   parent: ScopeId?,
   parameters: List<Parameter>,
   bases: List<Expr>,

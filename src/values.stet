@@ -1,5 +1,5 @@
 // What a Python expression may refer to.
-import ./places { Place }
+import ./places { Place, Root }
 import ./syntax { ScopeId }
 
 pub type Object =
@@ -67,3 +67,9 @@ pub fn Value.map_places(self, change: fn(Place) -> Place) -> Value {
 
   mapped
 }
+
+pub fn Value.mentions(self, roots: Set<Root>) -> Bool {
+  @objects.any(object => object is :stored(place) and roots.has(place.root))
+}
+
+pub fn Value.aged(self, young: Set<Root>) -> Value { @map_places(place => place.aged(young)) }

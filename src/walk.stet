@@ -1,5 +1,5 @@
 // Summarizes one function by stepping through it, with places in place of real objects.
-part statements, expressions, calls
+part statements, flow, expressions, calls
 
 import ./changes { Certainty, Change }
 import ./heap { Kind, Shape }
@@ -7,14 +7,21 @@ import ./places { Creation, Place, Step, Variable }
 import ./program { Program }
 import ./state { State }
 import ./summary { ChangeLog, Summary }
-import ./syntax { Call, Entry, Expr, Location, Operator, ScopeId, Statement }
+import ./syntax {
+  Arm, Attempt, Call, Entry, Exit, Expr, Location, Loop, Operator, ScopeId, Statement,
+}
 import ./values { Value, union_of }
+
+// The hidden variable that holds what the function returns.
+const returned_name = "<returned>"
 
 type Walk {
   program: read Program,
   function: ScopeId,
   scope: ScopeId,  // the function, or the body of a class inside it
   state: State = State {},
+  jumps: Jumps = Jumps {},
+  is_in_attempt: Bool = false,
   changes: ChangeLog = ChangeLog(),
 }
 
@@ -26,6 +33,15 @@ pub fn summarize(program: Program, function: ScopeId) -> Summary {
 }
 
 fn Walk.enter(edit self) {
+  @write(@own(syntax.raised_name), Value())
+  if @is_generator() {
+    site = @program.scopes[@function].site
+    @write(
+      @own(returned_name),
+      @state.heap.create(Creation { site, origin: site }, Shape { kinds: [:list] }),
+    )
+  }
+
   for index, parameter in @program.scopes[@function].parameters {
     @write(@own(parameter.name), Value.at(Place { root: :parameter(index) }))
   }

@@ -41,3 +41,46 @@ test "unknown code may change all that it can reach" {
   expect changed_by("mystery(a[:])") == "a[*]!"
   expect changed_by("import vendor; vendor.cache['k'] = a") == "a!"
 }
+
+test "a name that's rebound on only some paths may still be the caller's" {
+  expect changed_by("if b: a = []\na[0] = 1") == "a"
+  expect changed_by("if b: a = []\nelse: a = a[:]\na[0] = 1") == ""
+  expect changed_by("if b: a = []\nelse: return\na[0] = 1") == ""
+  expect changed_by("for _ in b: a = []\na[0] = 1") == "a"
+}
+
+test "a loop carries aliases from one round to the next" {
+  expect changed_by("x = y = []\nwhile b:\n  x[0] = 1\n  x = y\n  y = a") == "a"
+  expect changed_by("x = []\nwhile True:\n  x = a\n  if b: break\n  x = b\nx[0] = 1") == "a"
+  expect changed_by("x = []\nfor _ in b:\n  x[0] = 1\n  x = a\n  if b: continue\n  x = []") == "a"
+  expect changed_by("while a:\n  a.seen = 1\n  a = a.next").ends_with("...")
+}
+
+test "a store in one round's object leaves the last round's alone" {
+  expect changed_by("y = [[]]\nwhile b:\n  x = [a]\n  y[0] = []\n  x[0].n = 1\n  y = x") == "a"
+  expect changed_by("while b:\n  x = [a]\n  x[0] = []\n  x[0].n = 1") == ""
+}
+
+test "a handler may start from any point of the body" {
+  expect changed_by("x = []\ntry:\n  x = a\n  x = []\nexcept E: x[0] = 1") == "a"
+  expect changed_by("try:\n  x = a\n  return\nfinally: x[0] = 1") == "a"
+  expect changed_by("try: raise a\nexcept E as e: e.n = 1") == "a"
+}
+
+test "a match captures parts of its subject" {
+  expect changed_by("match a:\n  case \{'stops': [first, *rest]}: first.n = rest[0] = 1")
+    == "a['stops'][*]"
+  expect changed_by("match a:\n  case Depot(stock=x): x[0] = 1") == "a.stock"
+}
+
+test "an operator changes a list in place, and only replaces a number" {
+  expect changed_by("a += [1]") == "a"
+  expect changed_by("a += 1; b /= a") == ""
+  expect changed_by("a += 'text'") == ""
+  expect changed_by("a += b") == "a?"
+  expect changed_by("a['water'] -= 1") == "a"
+  expect changed_by("a['water'] -= b") == "a a['water']?"
+  expect changed_by("x = 0\nfor row in a: x += row.weight") == ""
+  expect changed_by("x = []; x += a; x[0].n = 1") == "a[*]"
+  expect changed_by("x = (); x += (a,); x[0].n = 1") == "a"
+}

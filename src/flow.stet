@@ -1,0 +1,134 @@
+// Branches, loops and exceptions.
+part of walk
+
+// The states in which the code has jumped, which wait here until the walk gets to their target.
+type Jumps {
+  returns: State = State.unreachable(),
+  raises: State = State.unreachable(),
+  breaks: State = State.unreachable(),
+  continues: State = State.unreachable(),
+}
+
+fn Jumps.to(self, exit: Exit) -> edit State {
+  match exit {
+    :returns => @returns
+    :raises => @raises
+    :breaks => @breaks
+    :continues => @continues
+  }
+}
+
+fn Walk.take_state(edit self) -> State { replace(edit @state, State.unreachable()) }
+
+fn Walk.take_jumps(edit self, exit: Exit) -> State {
+  replace(edit @jumps.to(exit), State.unreachable())
+}
+
+fn Walk.jump(edit self, exit: Exit) {
+  left = @take_state()
+  @jumps.to(exit).join(left)
+}
+
+fn Walk.leave(edit self, exit: Exit, outcome: Expr) {
+  value = @consume(outcome)
+  @may_raise()
+  if exit == :raises {
+    @state.variables.get_or_insert(@own(syntax.raised_name), Value()).include(value)
+  } else if exit == :returns {
+    if @is_generator() { @yield_value(value) } else { @write(@own(returned_name), value) }
+  }
+
+  @jump(exit)
+}
+
+// Inside a `try`, a handler may start from any point.
+fn Walk.may_raise(edit self) {
+  if @is_in_attempt { @jumps.raises.join(@state) }
+}
+
+fn Walk.is_generator(self) -> Bool { @program.scopes[@function].kind == :generator }
+
+// A generator is taken to run when it's called, and to return a list of what it yields.
+fn Walk.yield_value(edit self, value: Value) {
+  if @state.variables.get(@own(returned_name)) is some(yields) {
+    @state.heap.insert(yields, :any_item, value)
+  }
+}
+
+fn Walk.branch(edit self, arms: [Arm]) {
+  var ends = State.unreachable()
+  for arm in arms {
+    var skipped = State.unreachable()
+    if arm.condition is some(condition) {
+      @check(condition)
+      skipped = @state
+    }
+
+    @run_all(arm.body)
+    ends.join(replace(edit @state, skipped))
+  }
+
+  @state.join(ends)
+}
+
+// Runs the body until another round would add nothing to what's known.
+fn Walk.repeat(edit self, repeated: Loop) {
+  container = if repeated.header is :each_item(_, items) { @evaluate(items) } else { Value() }
+  enclosing_breaks = @take_jumps(:breaks)
+  enclosing_continues = @take_jumps(:continues)
+  before = copy @state.heap
+  var start = copy @state, finished = State.unreachable()
+  loop {
+    match repeated.header {
+      :each_item(target, items) => {
+        item = @part(container, :member, items)
+        finished = @state
+        @assign(target, item)
+      }
+      :condition(condition) => {
+        @check(condition)
+        finished = @state
+      }
+      :endless => @jumps.raises.join(@state)
+    }
+
+    @run_all(repeated.body)
+    @state.join(@take_jumps(:continues))
+    @state.end_round(before)
+    if not start.join(@state) { break }
+    @state = start
+  }
+
+  broken = replace(edit @jumps.breaks, enclosing_breaks)
+  @jumps.continues = enclosing_continues
+  @state = finished
+  @run_all(repeated.otherwise)
+  @state.join(broken)
+}
+
+fn Walk.attempt(edit self, attempt: Attempt) {
+  enclosing = replace(edit @jumps, Jumps {})
+  was_in_attempt = replace(edit @is_in_attempt, true)
+  @may_raise()
+  @run_all(attempt.body)
+
+  raised = copy @jumps.raises
+  @run_all(attempt.otherwise)
+  var finished = @take_state()
+  for handler in attempt.handlers {
+    @state = raised
+    @run_all(handler)
+    finished.join(@state)
+  }
+
+  @is_in_attempt = was_in_attempt
+  inner = replace(edit @jumps, enclosing)
+  for exit in Exit.all {
+    @state = inner.to(exit)
+    @run_all(attempt.cleanup)
+    @jump(exit)
+  }
+
+  @state = finished
+  @run_all(attempt.cleanup)
+}
