@@ -1,16 +1,17 @@
 // Summarizes one function by stepping through it, with places in place of real objects.
-part statements, flow, expressions, calls
+part statements, flow, expressions, calls, builtins
 
 import ./changes { Certainty, Change }
 import ./heap { Kind, Shape }
+import ./library { Behavior }
 import ./places { Creation, Place, Step, Variable }
 import ./program { Program }
 import ./state { State }
 import ./summary { ChangeLog, Summary }
 import ./syntax {
-  Arm, Attempt, Call, Entry, Exit, Expr, Location, Loop, Operator, ScopeId, Statement,
+  Arm, Attempt, Call, Entry, Exit, Expr, Location, Loop, Operator, Passing, ScopeId, Statement,
 }
-import ./values { Value, union_of }
+import ./values { Object, Value, union_of }
 
 // The hidden variable that holds what the function returns.
 const returned_name = "<returned>"
@@ -70,7 +71,15 @@ fn Walk.write(edit self, variable: Variable, take value: Value) {
 fn Walk.kinds(self, place: Place) -> List<Kind> { @state.heap.kinds(place) }
 
 fn Walk.kinds_of(self, value: Value) -> List<Kind> {
-  Set.of(value.places().flat_map(place => @kinds(place))).into_list()
+  if value.is_empty() { return [:scalar] }
+  var kinds = List<Kind>()
+  for object in value.objects {
+    for kind in if object is :stored(place) { @kinds(place) } else { [:unknown] } {
+      kinds.push_unique(kind)
+    }
+  }
+
+  kinds
 }
 
 fn creation(at: Expr, piece: Size = 0) -> Creation {

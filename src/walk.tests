@@ -84,3 +84,9 @@ test "an operator changes a list in place, and only replaces a number" {
   expect changed_by("x = []; x += a; x[0].n = 1") == "a[*]"
   expect changed_by("x = (); x += (a,); x[0].n = 1") == "a"
 }
+
+test "a comprehension copies as many levels as it rebuilds" {
+  expect changed_by("x = [row for row in a]; x[0][0] = 1") == "a[*]"
+  expect changed_by("x = [row[:] for row in a]; x[0][0] = 1") == ""
+  expect changed_by("x = [a[:] for a in a]; x[0][0].n = 1; a[0] = 1") == "a a[*][*]"
+}

@@ -1,0 +1,211 @@
+// Carries out the behaviors in library.stet.
+part of walk
+
+// The objects that one call may make, apart from its result.
+const foreign_piece = 1
+const tuple_piece = 2
+
+fn is_understood(behavior: Behavior, arguments: [Passed]) -> Bool {
+  arguments.all(argument => match argument.passing {
+    :positional => true
+    :keyword(name) =>
+      behavior.understands(name) or (behavior == :reads and arguments[0].value.is_empty())
+    :star => behavior is :reads | :collects | :zips | :picks
+    :double_star => behavior is :makes_dict | :updates
+  })
+}
+
+fn keyword(arguments: [Passed], name: Str) -> read Passed? {
+  arguments.first_where(each => each.passing is :keyword(given) and given == name)
+}
+
+fn Walk.run_builtin(edit self, behavior: Behavior, arguments: [Passed], at: Expr) -> Value {
+  listed = arguments.filter(each => each.passing is :positional | :star)
+  values = listed.map(each => @received(each))
+  first = values.first() else Value()
+  others = union_of(values.last_items(max(values.size - 1, 0)), value => value)
+  third = values.get(2) else Value()
+  all = first.union(others)
+  step = listed.get(1)?.step else :any_item
+  if keyword(arguments, "key") is some(key) {
+    @call_back(key, [if behavior == :picks { @choices(listed) } else { @members(all) }], at)
+  }
+
+  match behavior {
+    :inspects | :reads => {}
+    :lists_scalars => return @make(at, :list)
+    :loads => return @make_nested(at, [:unknown])
+    :opens => return @make(at, :file)
+    :passes => return values.last() else Value()
+    :raises => return @make_error(all, at)
+    :collects => return @copy_items(all, [:list], at)
+    :freezes => return @copy_items(all, [:tuple], at)
+    :filters | :maps => {
+      [function, _, ..] = listed else return @run_unknown(arguments, at)
+      results = @call_back(function, values[1..].map(value => @members(value)), at)
+      return if behavior == :maps {
+        @make_list(at, results)
+      } else {
+        @copy_items(others, [:list], at)
+      }
+    }
+    :flattens => return @copy_items(@members(first), [:list], at)
+    :sums => return @combine(:add, others, @members(first).union(others), at)
+    :picks => return @choices(listed).union(keyword(arguments, "default")?.value else Value())
+    :takes_one => return @members(first).union(others)
+    :zips if listed.all(each => each.passing == :positional) =>
+      return @make_rows(values.map(value => @members(value)), at)
+    :zips | :combines => return @make_list(at, @make_list(at, @members(all), tuple_piece))
+    :enumerates => return @make_rows([Value(), @members(first)], at)
+    :makes_dict => return @make_dict(first, arguments, at)
+    :makes_default_dict => return @make_default_dict(listed, others, at)
+    :makes_dict_of_keys => return @make_entries(@members(first), others, at)
+    :makes_record => return @with_fields(@make(at, :unknown), arguments)
+    :copies => return @with_fields(@shallow_copy(first, @kinds_of(first), at), arguments)
+    :copies_deeply => return @make_nested(at, @kinds_of(first))
+    :gets_attribute => return @part(first, as_field(step), at).union(third)
+    :sets_attribute => @store(first, as_field(step), third, at)
+    :gets => return @part(first, step, at).union(third)
+    :lists_keys => return @make_list(at, @load(first, :any_key))
+    :lists_values => return @make_list(at, @part(first, :any_item, at))
+    :lists_entries => return @make_rows(@entries(first, at), at)
+    :appends | :inserts => {
+      if behavior == :inserts { @reorder(first, at) }
+      @store(first, :any_item, values.last() else Value(), at)
+    }
+    :extends => @store(first, :any_item, @members(others), at)
+    :updates => {
+      @change(first, none, at)
+      @update_entries(first, others, arguments)
+    }
+    :sets_default => {
+      @change(first, step, at)
+      @state.heap.insert(first, :any_key, values.get(1) else Value())
+      @state.heap.insert(first, step, third)
+      return @part(first, step, at)
+    }
+    :reorders => @reorder(first, at)
+    :pops => {
+      popped = @part(first, step, at).union(third)
+      @remove(first, step, at)
+      return popped
+    }
+    :pops_entry => {
+      @change(first, none, at)
+      return @members(@make_rows(@entries(first, at), at))
+    }
+  }
+
+  Value()
+}
+
+fn as_field(step: Step) -> Step {
+  if step is :key(name) { :field(name) } else { :any_field }
+}
+
+// What `min` and `max` choose from.
+fn Walk.choices(self, listed: [Passed]) -> Value {
+  if listed is [only] and only.passing == :positional { return @members(only.value) }
+  union_of(listed, each => @received(each))
+}
+
+// Calls a function that was passed to a builtin. None is allowed there, and does nothing.
+fn Walk.call_back(edit self, function: Passed, items: [Value], at: Expr) -> ignorable Value {
+  if function.value.is_empty() { return Value() }
+  arguments = items.map(value => Passed { value, source: "each item" })
+  before = copy @state.heap
+  results = @own("<results {at.id}>")
+  @write(results, Value())
+  loop {
+    var start = copy @state
+    @write(results, @call_value(function, arguments, at))
+    @state.end_round(before)
+    has_grown = start.join(@state)
+    @state = start
+    if not has_grown { return @value_of(results) }
+  }
+}
+
+// Nothing else refers to this object, or to anything inside it.
+fn Walk.make_nested(edit self, at: Expr, kinds: [Kind]) -> Value {
+  @state.heap.create(creation(at), Shape { kinds, is_open: true })
+}
+
+fn Walk.make_error(edit self, held: Value, at: Expr) -> Value {
+  error = @make(at, :unknown)
+  @state.heap.insert(error, :field("args"), @make_list(at, held, tuple_piece))
+  error
+}
+
+// Makes a list of tuples.
+fn Walk.make_rows(edit self, columns: [Value], at: Expr) -> Value {
+  row = @make(at, :tuple, tuple_piece)
+  for position, column in columns { @state.heap.insert(row, :position(position), column) }
+  @make_list(at, row)
+}
+
+fn Walk.entries(edit self, dict: Value, at: Expr) -> List<Value> {
+  [@load(dict, :any_key), @part(dict, :any_item, at)]
+}
+
+fn Walk.make_entries(edit self, keys: Value, items: Value, at: Expr) -> Value {
+  dict = @make(at, :dict)
+  @state.heap.insert(dict, :any_key, keys)
+  @state.heap.insert(dict, :any_item, items)
+  dict
+}
+
+fn Walk.make_dict(edit self, source: Value, arguments: [Passed], at: Expr) -> Value {
+  (sequences, mappings) = @split_sequences(source)
+  dict = @shallow_copy(mappings, [:dict], at)
+  @update_entries(dict, sequences, arguments)
+  dict
+}
+
+fn Walk.make_default_dict(edit self, listed: [Passed], source: Value, at: Expr) -> Value {
+  defaults = if listed.first() is some(factory) { @call_back(factory, [], at) } else { Value() }
+  dict = @make_entries(Value(), defaults, at)
+  @update_entries(dict, source, [])
+  dict
+}
+
+// Returns the objects that are known to be lists, sets or tuples, and the rest.
+fn Walk.split_sequences(self, value: Value) -> (Value, Value) {
+  var sequences = Value(), rest = Value()
+  for place in value.places() {
+    edit side = if @kinds(place).any(kind => kind is :list | :tuple) { sequences } else { rest }
+    side.add(:stored(place))
+  }
+
+  (sequences, rest)
+}
+
+// A dict takes a mapping, a list of pairs or keywords, and a set takes any items.
+fn Walk.update_entries(edit self, target: Value, source: Value, arguments: [Passed]) {
+  (sequences, mappings) = @split_sequences(source)
+  @state.heap.merge(target, @state.heap.contents(mappings))
+  pairs = @members(sequences)
+  if @kinds_of(target) != [:dict] { @state.heap.insert(target, :member, pairs) }
+  if @kinds_of(target) != [:list] {
+    @state.heap.insert(target, :any_key, @unpack(pairs, 0))
+    @state.heap.insert(target, :any_item, @unpack(pairs, 1))
+  }
+
+  for argument in arguments {
+    match argument.passing {
+      :keyword(name) => @state.heap.assign(target, :key(name), argument.value)
+      :double_star => @state.heap.merge(target, @state.heap.contents(argument.value))
+      :positional | :star => {}
+    }
+  }
+}
+
+fn Walk.with_fields(edit self, take record: Value, arguments: [Passed]) -> Value {
+  for argument in arguments {
+    if argument.passing is :keyword(name) {
+      @state.heap.assign(record, :field(name), argument.value)
+    }
+  }
+
+  record
+}

@@ -1,0 +1,163 @@
+// What Python's own functions and methods do. Anything that isn't listed here is unknown code.
+
+// "It" is the first argument, or the object whose method is called.
+pub type Behavior =
+  | inspects       // looks only at its outer container
+  | reads          // reads every argument, and returns a number or a string
+  | lists_scalars  // the same, but returns a new list of them
+  | loads          // returns new nested data
+  | opens          // returns a file, or a writer to one
+  | passes         // returns its last argument
+  | raises         // makes an exception, which holds the arguments
+  | collects       // returns a new list of the arguments' items
+  | freezes        // the same, but the result can't be changed
+  | filters        // the same, after calling its first argument on each
+  | maps           // returns a list of what its first argument returns
+  | flattens       // returns a list of its items' items
+  | sums
+  | picks      // returns one of its items, or one of the arguments
+  | takes_one  // returns one of its items, or else its second argument
+  | zips
+  | enumerates
+  | combines  // returns a list of tuples of its items
+  | makes_dict
+  | makes_default_dict
+  | makes_dict_of_keys
+  | makes_record
+  | copies
+  | copies_deeply
+  | gets_attribute
+  | sets_attribute
+  | gets
+  | lists_keys
+  | lists_values
+  | lists_entries
+  | appends  // adds its last argument
+  | inserts  // the same, but moves other items
+  | extends
+  | updates
+  | sets_default
+  | reorders  // moves or removes items
+  | pops
+  | pops_entry
+
+const functions = by_name([
+  (:inspects, "len bool id isinstance issubclass callable hasattr"),
+  (:reads, "print input str repr ascii format int float complex bytes abs round pow divmod hash"),
+  (:reads, "ord chr bin hex oct any all exit sys.exit json.dump json.dumps"),
+  (:reads, "pprint.pprint pprint.pformat sys.stdout.write sys.stderr.write warnings.warn"),
+  (:reads, "logging.debug logging.info logging.warning logging.error logging.exception"),
+  (:reads, "random.random random.randint random.randrange random.uniform random.gauss random.seed"),
+  (:reads, "statistics.mean statistics.fmean statistics.median statistics.stdev"),
+  (:reads, "bisect.bisect bisect.bisect_left bisect.bisect_right"),
+  (:lists_scalars, "range bytearray"),
+  (:loads, "json.load json.loads tomllib.load tomllib.loads csv.reader csv.DictReader"),
+  (:loads, "dataclasses.asdict dataclasses.astuple"),
+  (:opens, "open csv.writer csv.DictWriter logging.getLogger"),
+  (:passes, "typing.cast"),
+  (:raises, "Exception ValueError TypeError KeyError IndexError LookupError RuntimeError OSError"),
+  (
+    :raises,
+    "AssertionError AttributeError NotImplementedError FileNotFoundError StopIteration SystemExit",
+  ),
+  (:collects, "list set sorted reversed iter collections.deque random.sample random.choices"),
+  (:collects, "itertools.chain itertools.islice itertools.cycle heapq.nsmallest heapq.nlargest"),
+  (:freezes, "tuple frozenset"),
+  (:filters, "filter itertools.filterfalse itertools.takewhile itertools.dropwhile"),
+  (:maps, "map"),
+  (:flattens, "itertools.chain.from_iterable"),
+  (:sums, "sum"),
+  (:picks, "min max"),
+  (:takes_one, "next random.choice"),
+  (:zips, "zip itertools.zip_longest itertools.product"),
+  (:enumerates, "enumerate"),
+  (:combines, "itertools.combinations itertools.permutations itertools.pairwise"),
+  (:makes_dict, "dict collections.OrderedDict collections.Counter"),
+  (:makes_default_dict, "collections.defaultdict"),
+  (:makes_dict_of_keys, "dict.fromkeys"),
+  (:makes_record, "object types.SimpleNamespace"),
+  (:copies, "copy.copy dataclasses.replace"),
+  (:copies_deeply, "copy.deepcopy"),
+  (:gets_attribute, "getattr"),
+  (:sets_attribute, "setattr delattr object.__setattr__"),
+  (:inserts, "heapq.heappush bisect.insort bisect.insort_left bisect.insort_right"),
+  (:reorders, "random.shuffle heapq.heapify"),
+  (:pops, "heapq.heappop"),
+])
+
+// The methods of lists, sets, dicts and tuples, by their number of positional arguments. A call
+// with any other number is to some other type's method, such as a database's `insert(row)`.
+pub table container_method(name: Str, count: Int) -> Behavior? {
+  "count" or "index" or "issubset" or "issuperset" or "isdisjoint" | 1 => :reads
+  "union" or "intersection" or "difference" | _                        => :collects
+  "copy" or "_replace"                      | 0                        => :copies
+  "get"                                     | 1..=2                    => :gets
+  "keys"                                    | 0                        => :lists_keys
+  "values"                                  | 0                        => :lists_values
+  "items"                                   | 0                        => :lists_entries
+  "most_common"                             | 0..=1                    => :lists_entries
+  "append" or "add"                         | 1                        => :appends
+  "appendleft"                              | 1                        => :inserts
+  "insert"                                  | 2                        => :inserts
+  "extend"                                  | 1                        => :extends
+  "update" or "subtract"                    | 0..=1                    => :updates
+  "setdefault"                              | 1..=2                    => :sets_default
+  "sort" or "reverse" or "clear"            | 0                        => :reorders
+  "remove" or "discard" or "rotate" or "move_to_end" | 1               => :reorders
+  "difference_update" or "intersection_update" | 1                     => :reorders
+  "pop" or "popleft"                        | 0..=2                    => :pops
+  "popitem"                                 | 0                        => :pops_entry
+  _                                         | _                        => none
+}
+
+const text_methods = by_name([
+  (:reads, "join format lower upper title capitalize casefold replace zfill encode decode"),
+  (:reads, "strip lstrip rstrip ljust rjust center startswith endswith removeprefix removesuffix"),
+  (:reads, "find rfind isdigit isalpha isalnum isspace islower isupper"),
+  (:lists_scalars, "split rsplit splitlines partition rpartition"),
+])
+
+// These names are too common to trust on anything but what `:opens` returns.
+const file_methods = by_name([
+  (
+    :reads,
+    "read readline write writelines writerow writerows writeheader flush close seek __exit__",
+  ),
+  (:reads, "debug info warning error exception critical"),
+  (:lists_scalars, "readlines"),
+  (:passes, "__enter__"),
+])
+
+const plain_keywords = [
+  "key", "reverse", "strict", "sep", "end", "file", "flush", "indent", "sort_keys", "ensure_ascii",
+  "encoding", "newline", "mode", "delimiter", "fieldnames", "k", "weights", "maxlen", "maxsplit",
+  "ndigits",
+]
+
+fn by_name(groups: [(Behavior, Str)]) -> Map<Text, Behavior> {
+  var behaviors = Map<Text, Behavior>()
+  for (behavior, names) in groups {
+    for name in names.words() { behaviors[name] = behavior }
+  }
+
+  behaviors
+}
+
+pub fn function(name: Str) -> Behavior? {
+  if ["math.", "os.path.", "time."].any(prefix => name.starts_with(prefix)) { return :reads }
+  functions.get(name)
+}
+
+pub fn text_method(name: Str) -> Behavior? { text_methods.get(name) }
+
+pub fn file_method(name: Str) -> Behavior? { file_methods.get(name) }
+
+// Any other keyword could pass a hook or a filler, as `default=` does to json.dumps.
+pub fn Behavior.understands(self, keyword: Str) -> Bool {
+  match self {
+    :makes_dict | :makes_record | :copies | :updates => true
+    :picks if keyword == "default" => true
+    :enumerates if keyword == "start" => true
+    else => plain_keywords.has(keyword)
+  }
+}
