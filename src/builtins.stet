@@ -4,6 +4,8 @@ part of walk
 // The objects that one call may make, apart from its result.
 const foreign_piece = 1
 const tuple_piece = 2
+const star_piece = 3
+const double_star_piece = 4
 
 fn is_understood(behavior: Behavior, arguments: [Passed]) -> Bool {
   arguments.all(argument => match argument.passing {

@@ -4,7 +4,7 @@ part of walk
 // An evaluated argument. `step` is the item that it names when it's used as a key.
 data Passed { value: Value, source: Text, passing: Passing = :positional, step: Step = :any_item }
 
-type Code = builtin(Behavior) | unknown
+type Code = function(ScopeId) | builtin(Behavior) | unknown
 
 // Each piece of code that a call may run, with the object that it's a method of, if it is one.
 type Targets { receivers: Map<Code, Value?> = Map() }
@@ -46,6 +46,7 @@ fn Walk.find_code(edit self, callee: Value, edit targets: Targets) {
   for object in callee.objects {
     match object {
       :external(name) if library.function(name) is some(behavior) => targets.add(:builtin(behavior))
+      :definition(id) if @program.scopes[id].kind != :class_body => targets.add(:function(id))
       :stored(_) => targets.add_method(:unknown, Value.of(object))
       else => targets.add(:unknown)
     }
@@ -110,6 +111,7 @@ fn Walk.run_targets(
     if receiver is some(value) { all.push(Passed { value, source: receiver_source }) }
     all.extend(arguments)
     returned.include(match code {
+      :function(id) => @run_function(id, all, targets.receivers.size == 1, at)
       :builtin(behavior) if is_understood(behavior, all) => @run_builtin(behavior, all, at)
       :builtin(_) | :unknown => @run_unknown(all, at)
     })

@@ -35,10 +35,20 @@ pub type Heap { pub readonly trees: Map<Root, Frozen<Tree>> = Map() }
 pub fn Heap.new() -> Heap { Heap {} }
 
 pub fn Heap.create(edit self, creation: Creation, shape: Shape) -> Value {
-  place = Place { root: :made(creation) }
-  is_many = shape.is_many or @trees.has(place.root)
-  @absorb(place.root, Frozen.of(Tree { shape: Shape { ..shape, is_many } }))
-  Value.at(place)
+  @adopt(:made(creation), Tree { shape })
+  Value.at(Place { root: :made(creation) })
+}
+
+// Adds a new object. If its root is taken, that now stands for both.
+pub fn Heap.adopt(edit self, root: Root, take tree: Tree) {
+  if @trees.has(root) { tree.shape.is_many = true }
+  @absorb(root, Frozen.of(tree))
+}
+
+pub fn Heap.keep_only(edit self, objects: Set<Object>) {
+  roots =
+    Set.of(objects.filter_map(object => if object is :stored(place) { place.root } else { none }))
+  @trees.retain((root, _) => roots.has(root))
 }
 
 pub fn Heap.kinds(self, place: Place) -> List<Kind> {

@@ -1,5 +1,5 @@
+import ./analysis
 import ./program { Program }
-import ./walk
 
 // Lists what the function named f may change. "?" marks a change that depends on a type, "!" one by
 // unknown code, and "..." one that's any distance further down.
@@ -7,7 +7,7 @@ pub fn changed_by_f(source: Str) -> Text {
   var program = Program()
   program.add_file("plan.py", source)
   id = program.scopes.find_where(scope => scope.name == "f") else panic("the code defines f")
-  summary = walk.summarize(program, id)
+  summary = analysis.analyze(program).summaries[id]
 
   var parts = List<Text>()
   for index, parameter in program.scopes[id].parameters {

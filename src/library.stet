@@ -161,3 +161,12 @@ pub fn Behavior.understands(self, keyword: Str) -> Bool {
     else => plain_keywords.has(keyword)
   }
 }
+
+// These decorators pass arguments on untouched.
+const plain_decorators = [
+  "staticmethod", "classmethod", "property", "abc.abstractmethod", "dataclasses.dataclass",
+  "functools.wraps", "functools.cache", "functools.lru_cache", "functools.cached_property",
+  "functools.total_ordering", "typing.overload", "typing.final", "typing.override",
+]
+
+pub fn is_plain_decorator(name: Str) -> Bool { plain_decorators.has(name) }

@@ -1,4 +1,5 @@
 // The files that are analyzed together, and what each name in them refers to.
+import ./library
 import ./places { Place, Variable }
 import ./syntax { Expr, Hint, Import, Location, Parser, Scope, ScopeId, Statement }
 import ./values { Value }
@@ -202,4 +203,39 @@ fn Program.find_module(self, scope: ScopeId, source: Import) -> Text? {
 
   bases = @folders.filter(base => not @modules.has(base) and @modules.has(below(base, wanted)))
   if bases.size == 1 { below(bases.key_at(0), wanted) } else { none }
+}
+
+// What a dotted name means, such as a decorator or a type, without following any statements.
+pub fn Program.meaning(self, scope: ScopeId, name: Expr) -> Value {
+  match name.form {
+    :variable(plain) => @outer_value(@variable(scope, plain))
+    :attribute(owner, member) => values.union_of(
+      @meaning(scope, owner).objects.keys(),
+      object => match object {
+        :module(path) => @module_member(path, member)
+        :external(prefix) => Value.of(:external("{prefix}.{member}"))
+        :definition(id) if @scopes[id].kind == :class_body =>
+          @outer_value(Variable { scope: id, name: member })
+        :definition(_) if member == "setter" or member == "deleter" =>
+          Value.of(:external("property"))
+        else => Value()
+      },
+    )
+    else => Value()
+  }
+}
+
+fn Program.decorator_name(self, decorated: ScopeId, decorator: Expr) -> Text? {
+  name = if decorator.form is :call(call) { call.callee } else { decorator }
+  if @meaning(try @scopes[decorated].parent, name).objects.keys() is [:external(found)] {
+    found
+  } else {
+    none
+  }
+}
+
+pub fn Program.unknown_decorator(self, id: ScopeId) -> read Expr? {
+  @scopes[id].decorators.first_where(
+    each => not (@decorator_name(id, each) is some(name) and library.is_plain_decorator(name))
+  )
 }

@@ -1,6 +1,7 @@
 // What a caller needs to know about a function.
 import ./changes { Change }
-import ./places { Root }
+import ./places { Root, Variable }
+import ./state { State }
 import ./syntax { Location }
 
 // The changes to what a function was given, each with the first line that makes it.
@@ -34,4 +35,21 @@ pub fn ChangeLog.of_parameter(self, index: Size) -> Map<Change, Location> {
   @by_root.get(:parameter(index)) else Map()
 }
 
-pub data Summary { changes: ChangeLog = ChangeLog() }
+pub data Summary {
+  changes: ChangeLog = ChangeLog(),
+  reads: Set<Variable> = Set(),       // the data that it uses from other scopes
+  exit: State = State.unreachable(),  // what it returns, and what it leaves in its inputs
+}
+
+// Returns whether the summary grew.
+pub fn Summary.join(edit self, other: Summary) -> Bool {
+  var has_grown = @exit.join(other.exit) or not @reads.has_all(other.reads)
+  @reads.add_all(other.reads)
+  for _, changes in other.changes.by_root {
+    for change, cause in changes {
+      if @changes.add(change, cause) { has_grown = true }
+    }
+  }
+
+  has_grown
+}

@@ -17,6 +17,12 @@ pub fn Value.new() -> Value { Value {} }
 
 pub fn Value.of(object: Object) -> Value { Value { objects: Set.of([object]) } }
 
+pub fn Value.of_all(objects: Set<Object>) -> Value {
+  var value = Value()
+  for object in objects { value.add(object) }
+  value
+}
+
 pub fn Value.at(place: Place) -> Value { Value.of(:stored(place)) }
 
 pub fn Value.is_empty(self) -> Bool { @objects.is_empty() }

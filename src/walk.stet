@@ -1,10 +1,11 @@
 // Summarizes one function by stepping through it, with places in place of real objects.
-part statements, flow, expressions, calls, builtins
+part statements, flow, expressions, calls, builtins, callees
 
 import ./changes { Certainty, Change }
-import ./heap { Kind, Shape }
+import ./heap { Kind, Node, Shape, Tree }
 import ./library { Behavior }
-import ./places { Creation, Place, Step, Variable }
+import ./matching
+import ./places { Creation, Place, Root, Step, Variable }
 import ./program { Program }
 import ./state { State }
 import ./summary { ChangeLog, Summary }
@@ -18,19 +19,53 @@ const returned_name = "<returned>"
 
 type Walk {
   program: read Program,
+  summaries: [Frozen<Summary>],
   function: ScopeId,
   scope: ScopeId,  // the function, or the body of a class inside it
   state: State = State {},
   jumps: Jumps = Jumps {},
   is_in_attempt: Bool = false,
   changes: ChangeLog = ChangeLog(),
+  reads: Set<Variable> = Set(),
+  consulted: Set<ScopeId> = Set(),
 }
 
-pub fn summarize(program: Program, function: ScopeId) -> Summary {
-  var walk = Walk { program, function, scope: function }
+// `consulted` lists the functions whose summaries this one depends on.
+pub data Outcome { summary: Summary, consulted: Set<ScopeId> }
+
+pub fn summarize(program: Program, summaries: [Frozen<Summary>], function: ScopeId) -> Outcome {
+  var walk = Walk { program, summaries, function, scope: function }
   walk.enter()
   walk.run_all(program.scopes[function].body)
-  Summary { changes: walk.changes }
+  exit = if program.scopes[function].kind == :top_level {
+    State.unreachable()
+  } else {
+    walk.finish()
+  }
+
+  Outcome {
+    summary: Summary { changes: walk.changes, reads: walk.reads, exit },
+    consulted: walk.consulted,
+  }
+}
+
+fn Walk.finish(edit self) -> State {
+  @state.join(@take_jumps(:returns))
+
+  // Callers really call what the decorator returned, which may do anything with their arguments.
+  if @program.unknown_decorator(@function) is some(decorator) {
+    count = @program.scopes[@function].parameters.size
+    for index in 0..count {
+      @expose(Value.at(Place { root: :parameter(index) }), @location(decorator))
+    }
+
+    returned = @make(decorator, :foreign)
+    @state.variables.get_or_insert(@own(returned_name), Value()).include(returned)
+  }
+
+  var exit = @outliving(@take_state())
+  exit.join(@outliving(@take_jumps(:raises)))
+  exit
 }
 
 fn Walk.enter(edit self) {
@@ -55,7 +90,9 @@ fn Walk.own(self, name: Str) -> Variable { Variable { scope: @function, name } }
 fn Walk.value_of(edit self, variable: Variable) -> Value {
   assigned = @state.variables.get(variable) else Value()
   if variable.scope == @function and @state.variables.has(variable) { return assigned }
-  @program.outer_value(variable).union(assigned)
+  outer = @program.outer_value(variable)
+  if outer.objects.any(object => object is :stored(_)) { @reads.add(variable) }
+  outer.union(assigned)
 }
 
 fn Walk.write(edit self, variable: Variable, take value: Value) {
@@ -144,9 +181,24 @@ fn Walk.is_foreign(self, value: Value) -> Bool {
   value.objects.any(object => object is :external(_)) or @kinds_of(value).has(:foreign)
 }
 
-// Unknown code may change the value, and anything inside it.
-fn Walk.expose(edit self, value: Value, cause: Location) {
-  for object in @state.heap.reach(value) {
-    if object is :stored(place) { @record(Change { place, certainty: :unknown_code }, cause) }
+// Unknown code may change the value, anything inside it, and whatever a closure there has captured.
+fn Walk.expose(edit self, take value: Value, cause: Location) -> ignorable List<Change> {
+  reached = @state.heap.reach(value)
+  var has_grown = false
+  for object in reached {
+    :definition(closure) = object else continue
+    for variable in @captured_by(closure) {
+      if value.include(@value_of(variable)) { has_grown = true }
+    }
   }
+
+  if has_grown { return @expose(value, cause) }
+  changes = reached.filter_map(object => if object is :stored(place) {
+    Change { place, certainty: :unknown_code }
+  } else {
+    none
+  })
+
+  for change in changes { @record(change, cause) }
+  changes
 }

@@ -1,0 +1,43 @@
+// Summarizes every function, callees first, until no summary grows.
+import ./program { Program }
+import ./summary { Summary }
+import ./syntax { ScopeId }
+import ./walk
+
+// There's a summary for each scope. A class's is empty, as its body runs in the scope around it.
+pub data Analysis { summaries: List<Frozen<Summary>> }
+
+pub fn analyze(program: Program) -> Analysis {
+  count = program.scopes.size
+  var summaries = List.filled(count, Frozen.of(Summary {}))
+  var callers = List.filled(count, Set<ScopeId>()), started = Set<ScopeId>()
+  for first, scope in program.scopes {
+    if scope.kind == :class_body or started.has(first) { continue }
+
+    var waiting: List<ScopeId> = [first], stale = Set.of(waiting)
+    while waiting.pop() is some(function) {
+      if not stale.has(function) { continue }
+      started.add(function)
+      outcome = walk.summarize(program, summaries, function)
+
+      // What was learned without a callee's summary would only blur this one, so it's dropped.
+      missing = outcome.consulted.difference(started).keys()
+      if not missing.is_empty() {
+        waiting.push(function)
+        waiting.extend(missing)
+        stale.extend(missing)
+        continue
+      }
+
+      stale.swap_remove(function)
+      for callee in outcome.consulted { callers[callee].add(function) }
+      if summaries[function].edit_value(summary => summary.join(outcome.summary)) {
+        for caller in callers[function] {
+          if stale.add(caller) { waiting.push(caller) }
+        }
+      }
+    }
+  }
+
+  Analysis { summaries }
+}

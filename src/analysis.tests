@@ -1,0 +1,72 @@
+import ./helpers { changed_by, changed_by_f }
+
+const helper_functions = """
+  def drain(stock): stock['water'].pop()
+  def first(rows): return rows[0]
+  def clone(stock): return dict(stock)
+  def keep(log, row): log.append(row)
+  def detach(plan): plan.stops = list(plan.stops)
+  def second(x, y): y.clear()
+  def each(rows):
+    for row in rows: yield row
+  """
+
+fn with_helpers(line: Str) -> Text { changed_by_f("def f(a, b):\n  {line}\n{helper_functions}") }
+
+test "a callee's changes are the caller's" {
+  expect with_helpers("drain(a.depot)") == "a.depot['water']"
+  expect with_helpers("drain(dict(a))") == "a['water']"
+  expect with_helpers("drain(dict(a, water=b))") == "b"
+  expect with_helpers("keep(list(a), b)") == ""
+}
+
+test "what a callee returns or stores is followed" {
+  expect with_helpers("first(a).clear()") == "a[0]"
+  expect with_helpers("clone(a).clear()") == ""
+  expect with_helpers("x = clone(a); y = clone(b); drain(y)") == "b['water']"
+  expect with_helpers("x = []; keep(x, b); x[0].clear()") == "b"
+  expect with_helpers("detach(a); a.stops.clear()") == "a"
+  expect with_helpers("for row in each(a): row.clear()") == "a[*]"
+}
+
+test "arguments reach their parameters however they're passed" {
+  call = each("second(a, b)", "second(y=b, x=a)", "second(*(a, b))", "second(**dict(x=a, y=b))")
+  expect with_helpers(call) == "b"
+}
+
+test "recursion is followed to any depth" {
+  expect changed_by("a.seen = 1\nfor x in a.children: f(x, b)").contains("...")
+  expect changed_by_f("def f(a, b): g(b, a)\ndef g(x, y):\n  x.pop()\n  f(x, y)") == "a b"
+  expect changed_by("if b: return a\nf(a, b).pop()") == "a"
+}
+
+test "a closure changes what it captured" {
+  expect changed_by("def g(): a.pop()\ng()") == "a"
+  expect changed_by("def g(): a.pop()\na = []\ng()") == ""
+  expect changed_by("g = lambda x=a: x.pop()\ng()") == "a"
+  expect changed_by("sorted(a, key=lambda row: b.pop())") == "b"
+  expect changed_by("sorted(a, key=lambda row: b[row])") == ""
+  expect changed_by("x = []\ndef g():\n  nonlocal x\n  x = a\ng()\nx.pop()") == "a"
+  expect changed_by_f("def make(x): return lambda: x.pop()\ndef f(a): make(a)()") == "a"
+}
+
+test "unknown code is noticed through callees, closures and decorators" {
+  expect changed_by_f("def g(x): mystery(x)\ndef f(a): g([a])") == "a!"
+  expect changed_by("mystery(lambda: a)") == "a!"
+  expect changed_by("b(a)") == "a! b!"
+  expect changed_by_f("@mystery\ndef f(a): pass") == "a!"
+  expect changed_by_f("import functools\n@functools.lru_cache(9)\ndef f(a): pass") == ""
+}
+
+test "an argument is followed through a global" {
+  source = """
+    def hold(x):
+      global current
+      current = x
+    def spend(): current.pop()
+    def f(a):
+      hold(a)
+      spend()
+    """
+  expect changed_by_f(source) == "a"
+}

@@ -1,0 +1,238 @@
+// Applies a function's summary at a call of it.
+part of walk
+
+// Restates a callee's places as the caller's, as they are just before the call.
+type Translation { site: Size, parameters: List<Value>, known: Map<Place, Value> = Map() }
+
+fn Translation.made(self, creation: Creation) -> Root {
+  :made(Creation { ..creation, site: @site, is_earlier: false })
+}
+
+fn Walk.summary_of(edit self, function: ScopeId) -> Frozen<Summary> {
+  @consulted.add(function)
+  @summaries[function]
+}
+
+// `is_sole` says that the call can't run any other code in its place.
+fn Walk.run_function(
+  edit self,
+  function: ScopeId,
+  arguments: [Passed],
+  is_sole: Bool,
+  at: Expr,
+) -> Value {
+  summary = @summary_of(function)
+  var translation = Translation { site: at.id, parameters: @bind(function, arguments, at) }
+  for variable in summary.reads { _ = @value_of(variable) }
+  for _, changes in summary.changes.by_root {
+    for change, cause in changes { _ = @replay(edit translation, change, cause) }
+  }
+
+  // All that the callee stored is translated before any of it takes effect.
+  stored = summary.exit.heap.trees.map(
+    (root, tree) => (root, tree.shape, @translate_nodes(edit translation, tree.value))
+  )
+  assigned = summary.exit.variables.map(
+    (variable, value) => (variable, @translate_all(edit translation, value))
+  )
+  for (root, shape, nodes) in stored {
+    :made(made) = root else continue
+    pairs = nodes.filter_map(((target, node)) => (try target.only_place(), node))
+    @state.heap.adopt(translation.made(made), Tree { shape, nodes: Map.of_pairs(pairs) })
+  }
+
+  for (root, _, nodes) in stored {
+    if root is :made(_) { continue }
+    for (target, node) in nodes { @replay_stores(target, node, is_sole, at) }
+  }
+
+  var returned = Value()
+  for (variable, value) in assigned {
+    if variable.name == returned_name {
+      returned = value
+    } else {
+      target = if variable.name == syntax.raised_name { @own(variable.name) } else { variable }
+      @state.variables.get_or_insert(target, Value()).include(value)
+    }
+  }
+
+  returned
+}
+
+// Returns the caller's objects that the change reaches.
+fn Walk.replay(
+  edit self,
+  edit translation: Translation,
+  change: Change,
+  cause: Location,
+) -> List<Change> {
+  target = @translate(edit translation, change.place)
+  if change.certainty == :unknown_code { return @expose(target, cause) }
+
+  var replayed = List<Change>()
+  for place in target.places() {
+    kinds = @kinds(place)
+    if kinds.all(kind => kind.is_immutable()) { continue }
+    certainty = if kinds.all(kind => kind.is_container()) {
+      Certainty.known
+    } else {
+      change.certainty
+    }
+
+    replayed.push(Change { place, slot: change.slot, certainty })
+  }
+
+  for each in replayed { @record(each, cause) }
+  replayed
+}
+
+fn Walk.replay_stores(edit self, target: Value, node: Node, is_sole: Bool, at: Expr) {
+  if @is_foreign(target) {
+    @expose(union_of(node.slots.values(), held => held).union(node.copy_of), @location(at))
+  }
+
+  if is_sole {
+    for step in node.replaced { @state.heap.assign(target, step, Value()) }
+  }
+
+  @state.heap.merge(target, node)
+}
+
+fn Walk.translate(edit self, edit translation: Translation, place: Place) -> Value {
+  if translation.known.get(place) is some(known) { return known }
+  value = match place.root {
+    :made(made) => return Value.at(Place { ..place, root: translation.made(made) })
+    _ if place.is_deep => {
+      top = @translate(edit translation, Place { ..place, is_deep: false })
+      Value.of_all(@state.heap.reach(top))
+    }
+    _ if place.path.last() is some(step) => {
+      @load(
+        @translate(edit translation, Place { ..place, path: place.path[..place.path.size - 1] }),
+        step,
+      )
+    }
+    :parameter(index) => translation.parameters[index]
+    :outer(variable) => @value_of(variable)
+  }
+
+  translation.known[place] = value
+  value
+}
+
+fn Walk.translate_all(edit self, edit translation: Translation, value: Value) -> Value {
+  var translated = Value()
+  for object in value.objects {
+    if object is :stored(place) {
+      translated.include(@translate(edit translation, place))
+    } else {
+      translated.add(object)
+    }
+  }
+
+  translated
+}
+
+fn Walk.translate_nodes(
+  edit self,
+  edit translation: Translation,
+  tree: Tree,
+) -> List<(Value, Node)> {
+  tree.nodes.map((place, node) => {
+    var translated = @state.heap.contents(@translate_all(edit translation, node.copy_of))
+    if place.root is not :made(_) { translated.replaced.clear() }
+    translated.slots.retain((step, _) => not node.replaced.has(step))
+    translated.replaced.add_all(node.replaced)
+    for step, held in node.slots {
+      translated.slots.get_or_insert(step, Value()).include(@translate_all(edit translation, held))
+    }
+
+    (@translate(edit translation, place), translated)
+  })
+}
+
+// Returns the value of each parameter.
+fn Walk.bind(edit self, function: ScopeId, arguments: [Passed], at: Expr) -> List<Value> {
+  callee = @program.scopes[function]
+  passings = arguments.map(each => each.passing)
+  var values = List<Value>()
+  for index, parameter in callee.parameters {
+    var value = match parameter.kind {
+      :star => @make(at, :tuple, star_piece)
+      :double_star => @make(at, :dict, double_star_piece)
+      else => Value()
+    }
+
+    sources = matching.sources(callee.parameters, index, passings)
+    for source in sources {
+      whole = arguments[source.argument].value
+      given = match source.taken_from {
+        none => whole
+        some(:position(position)) => @unpack(whole, position)
+        some(step) => @state.heap.load(whole, step)
+      }
+
+      if source.put_in is some(step) {
+        @state.heap.insert(value, step, given)
+      } else {
+        value.include(given)
+      }
+    }
+
+    if parameter.fallback is some(name)
+        and callee.parent is some(scope)
+        and sources.all(source => source.taken_from is not none) {
+      value.include(@value_of(Variable { scope, name }))
+    }
+
+    values.push(value)
+  }
+
+  values
+}
+
+// The variables of enclosing functions that this function uses.
+fn Walk.captured_by(edit self, function: ScopeId) -> List<Variable> {
+  if @program.scopes[function].kind == :class_body { return [] }
+  var used = @summary_of(function).reads.keys()
+  if @program.scopes[function].parent is some(scope) {
+    used.extend(@program.scopes[function].parameters.filter_map(each => Variable {
+      scope,
+      name: try each.fallback,
+    }))
+  }
+
+  used.filter(variable => @program.scopes[variable.scope].kind is :function | :generator)
+}
+
+// Keeps only what a caller can still get at when the function ends in this state.
+fn Walk.outliving(edit self, take end: State) -> State {
+  var kept = end.variables.filter(
+    (variable, _) => variable.scope != @function
+      or variable.name == returned_name
+      or variable.name == syntax.raised_name
+  )
+  var roots = union_of(kept.values(), value => value)
+  for root, _ in end.heap.trees {
+    if root is not :made(_) { roots.add(:stored(Place { root })) }
+  }
+
+  loop {
+    size = kept.size
+    reached = end.heap.reach(roots)
+    for object in reached {
+      :definition(closure) = object else continue
+      for variable in @captured_by(closure) {
+        value = end.variables.get(variable) else continue
+        kept[variable] = value
+        roots.include(value)
+      }
+    }
+
+    if kept.size == size {
+      end.heap.keep_only(reached)
+      end.variables = kept
+      return end
+    }
+  }
+}
