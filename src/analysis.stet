@@ -1,4 +1,5 @@
 // Summarizes every function, callees first, until no summary grows.
+import ./classes { Classes }
 import ./program { Program }
 import ./summary { Summary }
 import ./syntax { ScopeId }
@@ -8,6 +9,7 @@ import ./walk
 pub data Analysis { summaries: List<Frozen<Summary>> }
 
 pub fn analyze(program: Program) -> Analysis {
+  hierarchy = Classes(program)
   count = program.scopes.size
   var summaries = List.filled(count, Frozen.of(Summary {}))
   var callers = List.filled(count, Set<ScopeId>()), started = Set<ScopeId>()
@@ -18,7 +20,7 @@ pub fn analyze(program: Program) -> Analysis {
     while waiting.pop() is some(function) {
       if not stale.has(function) { continue }
       started.add(function)
-      outcome = walk.summarize(program, summaries, function)
+      outcome = walk.summarize(program, hierarchy, summaries, function)
 
       // What was learned without a callee's summary would only blur this one, so it's dropped.
       missing = outcome.consulted.difference(started).keys()

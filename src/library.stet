@@ -1,4 +1,5 @@
 // What Python's own functions and methods do. Anything that isn't listed here is unknown code.
+import ./heap { Kind }
 
 // "It" is the first argument, or the object whose method is called.
 pub type Behavior =
@@ -170,3 +171,17 @@ const plain_decorators = [
 ]
 
 pub fn is_plain_decorator(name: Str) -> Bool { plain_decorators.has(name) }
+
+// What an annotation that names this type says about a value.
+pub fn type_kind(name: Str) -> Kind {
+  match name {
+    "int" | "float" | "complex" | "bool" | "str" | "bytes" | "decimal.Decimal"
+      | "fractions.Fraction" => :scalar
+    "list" | "set" | "typing.List" | "typing.Set" | "collections.deque" => :list
+    "tuple" | "frozenset" | "typing.Tuple" => :tuple
+    "dict" | "typing.Dict" | "collections.defaultdict" | "collections.OrderedDict" => :dict
+    _ if name == "object" or name.starts_with("typing.") or name.starts_with("collections.") =>
+      :unknown
+    else => :foreign
+  }
+}

@@ -239,3 +239,27 @@ pub fn Program.unknown_decorator(self, id: ScopeId) -> read Expr? {
     each => not (@decorator_name(id, each) is some(name) and library.is_plain_decorator(name))
   )
 }
+
+pub fn Program.is_class(self, id: ScopeId) -> Bool { @scopes[id].kind == :class_body }
+
+pub fn Program.class_of(self, method: ScopeId) -> ScopeId? {
+  parent = try @scopes[method].parent
+  if @is_class(parent) { parent } else { none }
+}
+
+pub fn Program.has_decorator(self, id: ScopeId, name: Str) -> Bool {
+  @scopes[id].decorators.any(each => @decorator_name(id, each) is some(found) and found == name)
+}
+
+// How a function acts when it's found in a class.
+pub type Role = method | static_method | class_method | property
+
+pub fn Program.role(self, function: ScopeId) -> Role {
+  if @has_decorator(function, "staticmethod") { return :static_method }
+  if @has_decorator(function, "classmethod") { return :class_method }
+  if @has_decorator(function, "property") or @has_decorator(function, "functools.cached_property") {
+    :property
+  } else {
+    :method
+  }
+}

@@ -2,6 +2,7 @@
 part statements, flow, expressions, calls, builtins, callees
 
 import ./changes { Certainty, Change }
+import ./classes { Classes }
 import ./heap { Kind, Node, Shape, Tree }
 import ./library { Behavior }
 import ./matching
@@ -19,6 +20,7 @@ const returned_name = "<returned>"
 
 type Walk {
   program: read Program,
+  classes: read Classes,
   summaries: [Frozen<Summary>],
   function: ScopeId,
   scope: ScopeId,  // the function, or the body of a class inside it
@@ -33,8 +35,13 @@ type Walk {
 // `consulted` lists the functions whose summaries this one depends on.
 pub data Outcome { summary: Summary, consulted: Set<ScopeId> }
 
-pub fn summarize(program: Program, summaries: [Frozen<Summary>], function: ScopeId) -> Outcome {
-  var walk = Walk { program, summaries, function, scope: function }
+pub fn summarize(
+  program: Program,
+  classes: Classes,
+  summaries: [Frozen<Summary>],
+  function: ScopeId,
+) -> Outcome {
+  var walk = Walk { program, classes, summaries, function, scope: function }
   walk.enter()
   walk.run_all(program.scopes[function].body)
   exit = if program.scopes[function].kind == :top_level {
@@ -105,7 +112,13 @@ fn Walk.write(edit self, variable: Variable, take value: Value) {
   }
 }
 
-fn Walk.kinds(self, place: Place) -> List<Kind> { @state.heap.kinds(place) }
+fn Walk.kinds(self, place: Place) -> List<Kind> {
+  if place.root is :made(_) {
+    @state.heap.kinds(place)
+  } else {
+    @classes.declared_kinds(@program, @function, place)
+  }
+}
 
 fn Walk.kinds_of(self, value: Value) -> List<Kind> {
   if value.is_empty() { return [:scalar] }

@@ -1,0 +1,205 @@
+// The program's classes, and the types that its annotations and constructors imply.
+import ./heap { Kind }
+import ./library
+import ./places { Place, Step, Variable }
+import ./program { Binding, Program }
+import ./syntax { Expr, Hint, ScopeId }
+import ./values { Object }
+
+pub data Class {
+  lineage: List<ScopeId>,      // itself and its ancestors, in the order in which they're searched
+  outside_bases: List<Text>,   // the ancestors that aren't in the program
+  family: List<ScopeId> = [],  // itself and its descendants
+}
+
+pub type Classes {
+  pub readonly all: Map<ScopeId, Class> = Map(),
+  pub readonly by_member: Map<Text, List<ScopeId>> = Map(),
+  fields: Map<Variable, List<Binding>> = Map(),
+}
+
+pub fn Classes.new(program: Program) -> Classes {
+  var classes = Classes {}
+  for id, scope in program.scopes {
+    if scope.kind == :class_body { classes.add(program, id) }
+    if program.class_of(id) is some(class) { classes.note_fields(program, class, id) }
+  }
+
+  for id in classes.all.keys() {
+    for ancestor in copy classes.all[id].lineage { classes.all[ancestor].family.push(id) }
+  }
+
+  classes
+}
+
+fn Classes.add(edit self, program: Program, id: ScopeId) {
+  var class = Class { lineage: [], outside_bases: [] }, seen = Set<ScopeId>()
+  class.inherit(program, id, edit seen)
+  @all[id] = class
+  for name, bindings in program.namespaces[id].bindings {
+    @by_member.get_or_insert(name, []).push(id)
+    @fields[Variable { scope: id, name }] = bindings
+  }
+}
+
+// Puts each class before its bases, and those from left to right.
+fn Class.inherit(edit self, program: Program, id: ScopeId, edit seen: Set<ScopeId>) {
+  if not seen.add(id) { return }
+  scope = program.scopes[id]
+  enclosing = scope.parent else panic("a class is inside a module")
+  for _, base in reverse scope.bases {
+    name = if base.form is :subscript(generic, _) { generic } else { base }
+    match program.meaning(enclosing, name).objects.keys() {
+      [:definition(ancestor)] if program.is_class(ancestor) =>
+        @inherit(program, ancestor, edit seen)
+      [:external(outside)] => @outside_bases.push(outside)
+      else => @outside_bases.push("<computed>")
+    }
+  }
+
+  @lineage.insert(0, id)
+}
+
+// Notes what a method assigns to `self.x`.
+fn Classes.note_fields(edit self, program: Program, class: ScopeId, method: ScopeId) {
+  receiver = program.scopes[method].parameters.first() else return
+  syntax.each_statement(program.scopes[method].body, statement => {
+    (target, binding) = match statement {
+      :assign([only], value) => (only, Binding.assigned(method, value))
+      :annotate(only, hints) => (only, Binding.annotated(method, hints))
+      else => return
+    }
+
+    if target.form is :attribute(owner, name) and owner.form == :variable(receiver.name) {
+      @fields.get_or_insert(Variable { scope: class, name }, []).push(binding)
+    }
+  })
+}
+
+// Finds a method or a class attribute. For `super()`, the search starts after a given ancestor.
+pub fn Classes.member(self, class: ScopeId, name: Str, after: ScopeId? = none) -> Variable? {
+  owners = try @by_member.get(name)
+  lineage = @all[class].lineage
+  start = if after is some(ancestor) { (try lineage.find(ancestor)) + 1 } else { 0 }
+  Variable { scope: try lineage[start..].first_where(each => owners.has(each)), name }
+}
+
+// A kind, with the types of its items as they're written in `scope`.
+data Typed { kind: Kind, scope: ScopeId = 0, arguments: List<List<Hint>> = [] }
+
+fn untyped() -> List<Typed> { [Typed { kind: :unknown }] }
+
+// Returns what the code declares about a place in one of the function's inputs.
+pub fn Classes.declared_kinds(
+  self,
+  program: Program,
+  function: ScopeId,
+  place: Place,
+) -> List<Kind> {
+  var types = match place.root {
+    :parameter(index) => @parameter_types(program, function, index)
+    :outer(variable) =>
+      @bound_types(program, program.namespaces[variable.scope].bindings[variable.name])
+    :made(_) => untyped()
+  }
+
+  for step in place.path {
+    types = Set.of(types.flat_map(typed => @part_types(program, typed, step))).into_list()
+  }
+
+  Set.of(types.map(typed => if place.is_deep and typed.kind is not (:scalar | :foreign) {
+    Kind.unknown
+  } else {
+    typed.kind
+  })).into_list()
+}
+
+fn Classes.parameter_types(self, program: Program, function: ScopeId, index: Size) -> List<Typed> {
+  parameter = program.scopes[function].parameters[index]
+  if parameter.kind == :star { return [Typed { kind: :tuple }] }
+  if parameter.kind == :double_star { return [Typed { kind: :dict }] }
+  if index == 0
+      and program.class_of(function) is some(class)
+      and program.role(function) is :method | :property {
+    return @all[class].family.map(each => Typed { kind: :instance(each) })
+  }
+
+  @hinted_types(
+    program,
+    program.scopes[function].parent else panic("a function is inside a module"),
+    parameter.hints,
+  )
+}
+
+fn Classes.part_types(self, program: Program, typed: Typed, step: Step) -> List<Typed> {
+  match (typed.kind, step) {
+    (:foreign, _) => [typed]
+    (:instance(class), :field(name)) => @bound_types(
+      program,
+      @all[class].lineage.flat_map(scope => @fields.get(Variable { scope, name }) else []),
+    )
+    (:dict, :member | :any_key) if typed.arguments is [keys, _] =>
+      @hinted_types(program, typed.scope, keys)
+    (:dict, _) if typed.arguments is [_, items] => @hinted_types(program, typed.scope, items)
+    (:list, _) if typed.arguments is [items] => @hinted_types(program, typed.scope, items)
+    else => untyped()
+  }
+}
+
+fn Classes.bound_types(self, program: Program, bindings: [Binding]) -> List<Typed> {
+  var types = List<Typed>()
+  for binding in bindings {
+    match binding {
+      :annotated(scope, hints) => return @hinted_types(program, scope, hints)
+      :assigned(scope, value) => types.extend(@assigned_types(program, scope, value))
+      :other => types.extend(untyped())
+    }
+  }
+
+  if types.is_empty() { untyped() } else { types }
+}
+
+fn Classes.assigned_types(self, program: Program, scope: ScopeId, value: Expr) -> List<Typed> {
+  kind: Kind = match value.form {
+    :scalar([]) => return []  // None says nothing about what's assigned later.
+    :text(_) | :position(_) => :scalar
+    :list(_) => :list
+    :dict(_) => :dict
+    :variable(name)
+      if program.scopes[scope].parameters.find_where(each => each.name == name) is some(index)
+        and program.namespaces[scope].bindings[name].size == 1 =>
+          return @parameter_types(program, scope, index)
+    :call(call) => match program.meaning(scope, call.callee).objects.keys() {
+      [:definition(id)] if program.is_class(id) => @kind_of(id)
+      [:external(name)] if library.function(name) is none => :foreign
+      [:external(name)] if library.function(name) == :opens => :file
+      else => :unknown
+    }
+    else => :unknown
+  }
+
+  [Typed { kind }]
+}
+
+fn Classes.hinted_types(self, program: Program, scope: ScopeId, hints: [Hint]) -> List<Typed> {
+  if hints.is_empty() { return untyped() }
+  hints.flat_map(
+    hint => @named_kinds(program.meaning(scope, hint.name).objects.keys())
+      .map(kind => Typed { kind, scope, arguments: hint.arguments })
+  )
+}
+
+fn Classes.named_kinds(self, meaning: [Object]) -> List<Kind> {
+  match meaning {
+    // Any class may follow a protocol, including one that we can't see.
+    [:definition(id)]
+      if @all.get(id) is some(class) and not class.outside_bases.has("typing.Protocol") =>
+        class.family.map(each => @kind_of(each))
+    [:external(name)] => [library.type_kind(name)]
+    else => [:unknown]
+  }
+}
+
+pub fn Classes.kind_of(self, class: ScopeId) -> Kind {
+  if @all[class].outside_bases.has("typing.TypedDict") { :dict } else { :instance(class) }
+}
