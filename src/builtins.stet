@@ -39,7 +39,7 @@ fn Walk.run_builtin(edit self, behavior: Behavior, arguments: [Passed], at: Expr
     :loads => return @make_nested(at, [:unknown])
     :opens => return @make(at, :file)
     :passes => return values.last() else Value()
-    :raises => return @make_error(all, at)
+    :raises => return @hold_arguments(@make(at, :unknown), all, at)
     :collects => return @copy_items(all, [:list], at)
     :freezes => return @copy_items(all, [:tuple], at)
     :filters | :maps => {
@@ -133,8 +133,7 @@ fn Walk.make_nested(edit self, at: Expr, kinds: [Kind]) -> Value {
   @state.heap.create(creation(at), Shape { kinds, is_open: true })
 }
 
-fn Walk.make_error(edit self, held: Value, at: Expr) -> Value {
-  error = @make(at, :unknown)
+fn Walk.hold_arguments(edit self, error: Value, held: Value, at: Expr) -> ignorable Value {
   @state.heap.insert(error, :field("args"), @make_list(at, held, tuple_piece))
   error
 }

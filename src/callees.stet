@@ -13,19 +13,34 @@ fn Walk.summary_of(edit self, function: ScopeId) -> Frozen<Summary> {
   @summaries[function]
 }
 
-// `is_sole` says that the call can't run any other code in its place.
+// Whether a function is the only code that a call can run, one of several, or just a guess.
+type Dispatch = sole | possible | guessed
+
 fn Walk.run_function(
   edit self,
   function: ScopeId,
   arguments: [Passed],
-  is_sole: Bool,
+  dispatch: Dispatch,
   at: Expr,
 ) -> Value {
   summary = @summary_of(function)
-  var translation = Translation { site: at.id, parameters: @bind(function, arguments, at) }
+  callee = @program.scopes[function]
+  enclosing = callee.parent else panic("a function is inside a module")
+  var translation = Translation {
+    site: at.id,
+    parameters: @bind(callee.parameters, enclosing, arguments, at),
+  }
+
   for variable in summary.reads { _ = @value_of(variable) }
   for _, changes in summary.changes.by_root {
-    for change, cause in changes { _ = @replay(edit translation, change, cause) }
+    for change, cause in changes {
+      is_guess = dispatch == :guessed and change.certainty != :unknown_code
+      _ = @replay(
+        edit translation,
+        if is_guess { Change { ..change, certainty: :if_instance } } else { change },
+        cause,
+      )
+    }
   }
 
   // All that the callee stored is translated before any of it takes effect.
@@ -43,7 +58,7 @@ fn Walk.run_function(
 
   for (root, _, nodes) in stored {
     if root is :made(_) { continue }
-    for (target, node) in nodes { @replay_stores(target, node, is_sole, at) }
+    for (target, node) in nodes { @replay_stores(target, node, dispatch == :sole, at) }
   }
 
   var returned = Value()
@@ -73,7 +88,9 @@ fn Walk.replay(
   for place in target.places() {
     kinds = @kinds(place)
     if kinds.all(kind => kind.is_immutable()) { continue }
-    certainty = if kinds.all(kind => kind.is_container()) {
+    is_container = kinds.all(kind => kind.is_container())
+    if is_container and change.slot is some(:field(_)) { continue }
+    certainty = if is_container and change.certainty == :if_container {
       Certainty.known
     } else {
       change.certainty
@@ -151,19 +168,24 @@ fn Walk.translate_nodes(
   })
 }
 
-// Returns the value of each parameter.
-fn Walk.bind(edit self, function: ScopeId, arguments: [Passed], at: Expr) -> List<Value> {
-  callee = @program.scopes[function]
+// Returns the value of each parameter. Their defaults are variables of `scope`.
+fn Walk.bind(
+  edit self,
+  parameters: [Parameter],
+  scope: ScopeId,
+  arguments: [Passed],
+  at: Expr,
+) -> List<Value> {
   passings = arguments.map(each => each.passing)
   var values = List<Value>()
-  for index, parameter in callee.parameters {
+  for index, parameter in parameters {
     var value = match parameter.kind {
       :star => @make(at, :tuple, star_piece)
       :double_star => @make(at, :dict, double_star_piece)
       else => Value()
     }
 
-    sources = matching.sources(callee.parameters, index, passings)
+    sources = matching.sources(parameters, index, passings)
     for source in sources {
       whole = arguments[source.argument].value
       given = match source.taken_from {
@@ -179,9 +201,7 @@ fn Walk.bind(edit self, function: ScopeId, arguments: [Passed], at: Expr) -> Lis
       }
     }
 
-    if parameter.fallback is some(name)
-        and callee.parent is some(scope)
-        and sources.all(source => source.taken_from is not none) {
+    if parameter.fallback is some(name) and sources.all(source => source.taken_from is not none) {
       value.include(@value_of(Variable { scope, name }))
     }
 
@@ -193,7 +213,7 @@ fn Walk.bind(edit self, function: ScopeId, arguments: [Passed], at: Expr) -> Lis
 
 // The variables of enclosing functions that this function uses.
 fn Walk.captured_by(edit self, function: ScopeId) -> List<Variable> {
-  if @program.scopes[function].kind == :class_body { return [] }
+  if @program.is_class(function) { return [] }
   var used = @summary_of(function).reads.keys()
   if @program.scopes[function].parent is some(scope) {
     used.extend(@program.scopes[function].parameters.filter_map(each => Variable {

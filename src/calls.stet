@@ -1,13 +1,19 @@
 // Works out what a call may run.
 part of walk
 
-// An evaluated argument. `step` is the item that it names when it's used as a key.
-data Passed { value: Value, source: Text, passing: Passing = :positional, step: Step = :any_item }
+// An evaluated argument or callee.
+data Passed {
+  value: Value,
+  source: Text = "",  // how the code spells it, unless Python passes it by itself
+  passing: Passing = :positional,
+  step: Step = :any_item,            // the item that it names when it's used as a key
+  attribute: (Value, Text)? = none,  // its owner and its name, if it's written as `owner.name`
+}
 
-type Code = function(ScopeId) | builtin(Behavior) | unknown
+type Code = function(ScopeId) | guess(ScopeId) | constructor(ScopeId) | builtin(Behavior) | unknown
 
 // Each piece of code that a call may run, with the object that it's a method of, if it is one.
-type Targets { receivers: Map<Code, Value?> = Map() }
+type Targets { receivers: Map<Code, Value?> = Map(), is_complete: Bool = true }
 
 fn Targets.add(edit self, code: Code) { _ = @receivers.get_or_insert(code, none) }
 
@@ -22,23 +28,60 @@ fn Walk.call(edit self, call: Call, at: Expr) -> Value {
     return @call_value(callee, @evaluate_arguments(call), at)
   }
 
-  receiver = Passed { value: @evaluate(owner), source: call.source.trim_suffix(".{name}") }
-  @call_method(receiver, name, @evaluate_arguments(call), at)
+  if owner.form is :call(inner)
+      and inner.source == "super"
+      and @program.class_of(@function) is some(class)
+      and @program.scopes[@function].parameters.first() is some(receiver) {
+    return @call_super(class, receiver.name, name, @evaluate_arguments(call), at)
+  }
+
+  method = Passed { value: Value(), source: call.source, attribute: (@evaluate(owner), name) }
+  @call_value(method, @evaluate_arguments(call), at)
 }
 
 fn Walk.evaluate_arguments(edit self, call: Call) -> List<Passed> {
-  call.arguments.map(each => Passed {
-    value: @evaluate(each.value),
-    source: each.source,
-    passing: each.passing,
-    step: item_step(each.value),
+  call.arguments.map(each => {
+    var passed = Passed {
+      value: Value(),
+      source: each.source,
+      passing: each.passing,
+      step: item_step(each.value),
+    }
+
+    if each.value.form is :attribute(inner, name) {
+      owner = @evaluate(inner)
+      passed.value = @part(owner, :field(name), each.value)
+      passed.attribute = (owner, name)
+    } else {
+      passed.value = @evaluate(each.value)
+    }
+
+    passed
   })
 }
 
 fn Walk.call_value(edit self, callee: Passed, arguments: [Passed], at: Expr) -> Value {
   var targets = Targets {}
-  @find_code(callee.value, edit targets)
-  @run_targets(targets, callee.source, arguments, at)
+  (receiver, name) = callee.attribute else {
+    @find_code(callee.value, edit targets)
+    return @run_targets(targets, "", arguments, at)
+  }
+
+  if receiver.is_empty() {
+    targets.add_method(builtin_method(:scalar, name, arguments), Value())
+  }
+
+  for object in receiver.objects {
+    match object {
+      :stored(place) => @find_method(place, name, arguments, edit targets)
+      :definition(class)
+        if @program.is_class(class) and @classes.member(class, name) is some(member) =>
+          @find_member(class, member, none, edit targets)
+      else => @find_code(@load(Value.of(object), :field(name)), edit targets)
+    }
+  }
+
+  @run_targets(targets, callee.source.trim_suffix(".{name}"), arguments, at)
 }
 
 fn Walk.find_code(edit self, callee: Value, edit targets: Targets) {
@@ -46,37 +89,12 @@ fn Walk.find_code(edit self, callee: Value, edit targets: Targets) {
   for object in callee.objects {
     match object {
       :external(name) if library.function(name) is some(behavior) => targets.add(:builtin(behavior))
-      :definition(id) if @program.scopes[id].kind != :class_body => targets.add(:function(id))
+      :definition(id) =>
+        targets.add(if @program.is_class(id) { :constructor(id) } else { :function(id) })
       :stored(_) => targets.add_method(:unknown, Value.of(object))
-      else => targets.add(:unknown)
+      :external(_) | :module(_) => targets.add(:unknown)
     }
   }
-}
-
-fn Walk.call_method(
-  edit self,
-  receiver: Passed,
-  name: Str,
-  arguments: [Passed],
-  at: Expr,
-) -> Value {
-  var targets = Targets {}
-  if receiver.value.is_empty() {
-    targets.add_method(builtin_method(:scalar, name, arguments), Value())
-  }
-
-  for object in receiver.value.objects {
-    one = Value.of(object)
-    if object is :stored(place) {
-      for kind in @kinds(place) {
-        targets.add_method(builtin_method(kind, name, arguments), one)
-      }
-    } else {
-      @find_code(@load(one, :field(name)), edit targets)
-    }
-  }
-
-  @run_targets(targets, receiver.source, arguments, at)
 }
 
 fn builtin_method(kind: Kind, name: Str, arguments: [Passed]) -> Code {
@@ -105,13 +123,21 @@ fn Walk.run_targets(
   arguments: [Passed],
   at: Expr,
 ) -> Value {
+  dispatch = if targets.is_complete and targets.receivers.size == 1 {
+    Dispatch.sole
+  } else {
+    :possible
+  }
+
   var returned = Value()
   for code, receiver in targets.receivers {
     var all = List<Passed>()
     if receiver is some(value) { all.push(Passed { value, source: receiver_source }) }
     all.extend(arguments)
     returned.include(match code {
-      :function(id) => @run_function(id, all, targets.receivers.size == 1, at)
+      :function(id) => @run_function(id, all, dispatch, at)
+      :guess(id) => @run_function(id, all, :guessed, at)
+      :constructor(class) => @construct(class, all, at)
       :builtin(behavior) if is_understood(behavior, all) => @run_builtin(behavior, all, at)
       :builtin(_) | :unknown => @run_unknown(all, at)
     })

@@ -4,6 +4,7 @@ import ./places { Place, Step }
 pub type Certainty =
   | known         // the code shows the change, though not every run need reach it
   | if_container  // an operator such as `+=`, which changes a list and only replaces a number
+  | if_instance   // by a method of the right name, called on an object whose class isn't known
   | unknown_code  // code that we can't see was given it, and may change anything inside it
 
 // `slot` is the field or the item that's set, if the rest of the object is left alone.

@@ -203,3 +203,23 @@ fn Classes.named_kinds(self, meaning: [Object]) -> List<Kind> {
 pub fn Classes.kind_of(self, class: ScopeId) -> Kind {
   if @all[class].outside_bases.has("typing.TypedDict") { :dict } else { :instance(class) }
 }
+
+// Returns the fields of a dataclass or a named tuple, in the order that its constructor takes them.
+pub fn Classes.record_fields(self, program: Program, class: ScopeId) -> List<Text> {
+  var fields = List<Text>()
+  for _, ancestor in reverse @all[class].lineage {
+    if not @is_named_tuple(class) and not program.has_decorator(ancestor, "dataclasses.dataclass") {
+      continue
+    }
+
+    for name, bindings in program.namespaces[ancestor].bindings {
+      if bindings.any(each => each is :annotated(_, _)) { fields.push_unique(name) }
+    }
+  }
+
+  fields
+}
+
+pub fn Classes.is_named_tuple(self, class: ScopeId) -> Bool {
+  @all[class].outside_bases.has("typing.NamedTuple")
+}

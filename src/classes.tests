@@ -29,3 +29,64 @@ test "an object from unknown code isn't mistaken for a set" {
   expect changed_by_f("class P:\n  def __init__(s): s.db = connect()\n  def f(s, a): s.db.add(a)")
     == "a! s.db!"
 }
+
+const depots = """
+  from dataclasses import dataclass, replace
+  class Depot:
+    def __init__(self, stock): self.stock = stock
+    def withdraw(self): self.stock.pop()
+    def total(self): return sum(self.stock)
+    def __setitem__(self, key, value): self.stock[key] = value
+    @property
+    def first(self): return self.stock[0]
+    @classmethod
+    def of(cls, stock): return cls(stock)
+    @staticmethod
+    def empty(stock): stock.clear()
+  class Camp(Depot):
+    def __init__(self, stock): super().__init__(list(stock))
+  @dataclass
+  class Plan:
+    stops: list
+    loads: list
+  """
+
+fn with_depots(line: Str) -> Text { changed_by_f("def f(a, b):\n  {line}\n{depots}") }
+
+test "an object shares what its constructor was given" {
+  expect with_depots("Depot(a).withdraw()") == "a"
+  expect with_depots("Depot(a).total()") == ""
+  expect with_depots("Camp(a).withdraw()") == ""
+  expect with_depots("Plan(a, loads=b).loads.pop()") == "b"
+  expect with_depots("x = replace(a, stops=[]); x.stops.pop(); x.loads.pop()") == "a.loads"
+}
+
+test "each kind of method is followed" {
+  expect with_depots("Depot.of(a).withdraw()") == "a"
+  expect with_depots("Depot(a).empty(b)") == "b"
+  expect with_depots("Depot.withdraw(a)") == "a.stock"
+  expect with_depots("Depot(a).first.pop()") == "a[0]"
+  expect with_depots("Depot(a)[0] = 1") == "a"
+  expect with_depots("g = Depot(a).withdraw; g()") == "a!"
+  expect with_depots("max(a, key=a.get)") == ""
+}
+
+test "a method of an object of unknown class is unknown code, with a guess at which it is" {
+  expect with_depots("a.withdraw()") == "a! a.stock?"
+  expect changed_by_f("def f(a: Depot): a.withdraw()\n{depots}") == "a.stock"
+  expect changed_by_f("class C:\n  def get(s, k): s.hits.pop()\ndef f(a): a.get(1)") == "a.hits?"
+}
+
+test "a subclass may override a method" {
+  source = "class A:\n  def f(s, a): s.step(a)\n  def step(s, a): pass\n"
+  expect changed_by_f(source) == ""
+  expect changed_by_f(source + "class B(A):\n  def step(s, a): a.pop()") == "a"
+}
+
+test "a method that's defined elsewhere is unknown code" {
+  expect changed_by_f("class A(Vendor):\n  def f(s, a): s.step(a)") == "a! s!"
+  expect changed_by_f("class A(Vendor): pass\ndef f(a): A(a)") == "a!"
+  abstract =
+    "import abc\nclass A:\n  def f(s, a): s.g(a)\n  @abc.abstractmethod\n  def g(s, a): ..."
+  expect changed_by_f(abstract) == "a! s!"
+}

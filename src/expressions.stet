@@ -26,7 +26,9 @@ fn Walk.evaluate(edit self, at: Expr) -> Value {
     :dict(entries) => @dict_display(entries, at)
     :operation(operator, left, right) => {
       first = @consume(left)
-      @combine(operator, first, @consume(right), at)
+      second = @consume(right)
+      @combine(operator, first, second, at)
+        .union(@call_special(first, "__{operator.method}__", [second], at))
     }
     :choice(condition, first, second) => {
       @check(condition)
@@ -68,7 +70,17 @@ fn Walk.consume(edit self, at: Expr) -> ignorable Value { @evaluate(at) }
 // Evaluates something that's tested for being true.
 fn Walk.check(edit self, at: Expr) -> ignorable Value { @evaluate(at) }
 
-fn Walk.part(edit self, owner: Value, step: Step, _at: Expr) -> Value { @load(owner, step) }
+fn Walk.part(edit self, owner: Value, step: Step, at: Expr) -> Value {
+  computed = match step {
+    :field(name) => @call_property(owner, name, [], at)
+    :member => @members(@call_special(owner, "__iter__", [], at))
+      .union(@call_special(owner, "__next__", [], at))
+    :key(_) | :position(_) | :any_item => @call_special(owner, "__getitem__", [Value()], at)
+    :any_field | :any_key => Value()
+  }
+
+  computed.union(@load(owner, step, has_run_code: true))
+}
 
 fn item_step(index: Expr) -> Step {
   match index.form {

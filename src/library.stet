@@ -185,3 +185,10 @@ pub fn type_kind(name: Str) -> Kind {
     else => :foreign
   }
 }
+
+// Whether a class that inherits from this one gets no methods that could change data.
+pub fn is_plain_base(name: Str) -> Bool {
+  name is "object" | "abc.ABC" | "enum.Enum" | "typing.Generic" | "typing.Protocol"
+      | "typing.NamedTuple"
+    or function(name) == :raises
+}

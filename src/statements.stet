@@ -86,7 +86,12 @@ fn Walk.store(edit self, owner: Value, step: Step, value: Value, at: Expr) {
   if @is_foreign(owner) { @expose(value, @location(at)) }
   @state.heap.assign(owner, step, value)
 
-  :field(name) = step else return
+  :field(name) = step else {
+    @call_special(owner, "__setitem__", [Value(), value], at)
+    return
+  }
+
+  @call_property(owner, name, [value], at)
   for object in owner.objects {
     match object {
       :definition(scope) => @write(Variable { scope, name }, value)
@@ -110,6 +115,7 @@ fn Walk.delete(edit self, target: Expr) {
 }
 
 fn Walk.remove(edit self, owner: Value, step: Step, at: Expr) {
+  if step is not :field(_) { @call_special(owner, "__delitem__", [Value()], at) }
   if step is :field(_) | :key(_) { @change(owner, step, at) } else { @reorder(owner, at) }
 }
 
@@ -139,6 +145,10 @@ fn Walk.operate(edit self, current: Value, used: Operator?, operand: Value, at: 
   }
 
   @take_items(in_place, operator, operand)
+  for prefix in ["__i", "__"] {
+    in_place.include(@call_special(current, "{prefix}{operator.method}__", [operand], at))
+  }
+
   if replaced.is_empty() {
     in_place
   } else {

@@ -147,7 +147,7 @@ class Rewriter:
                 parts = inside.elts if isinstance(inside, ast.Tuple) else [inside]
                 with self.nested():
                     arguments = [self.hints(part) for part in parts]
-                if last_name(name) in ("Optional", "Union", "Final", "ClassVar"):
+                if last_name(name) in ("Optional", "Union", "Final"):
                     return [hint for argument in arguments for hint in argument]
                 return [Hint(self.expression(name), arguments)]
         return [Hint(self.expression(node), [])]
@@ -165,7 +165,9 @@ class Rewriter:
             case ast.Assign(targets, value):
                 yield Statement.assign(self.expressions(targets), self.expression(value))
             case ast.AnnAssign(target, annotation, value):
-                yield Statement.annotate(self.expression(target), self.hints(annotation))
+                # A ClassVar's annotation would make it look like a field of a dataclass.
+                if "ClassVar" not in spelling(annotation):
+                    yield Statement.annotate(self.expression(target), self.hints(annotation))
                 if value:
                     yield Statement.assign([self.expression(target)], self.expression(value))
             case ast.AugAssign(target, op, value):

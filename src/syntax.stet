@@ -36,7 +36,12 @@ pub type Form =
 pub data Entry { key: Expr?, value: Expr }
 
 // The operators that lists, sets or dicts have. `difference` stands for `-`, `&` and `^`.
-pub type Operator = add | multiply | union | difference
+pub table Operator | method: Str {
+  add              | "add"
+  multiply         | "mul"
+  union            | "or"
+  difference       | "sub"
+}
 
 // In a Call and an Argument, `source` is how the code spells the callee or the value.
 pub data Call { callee: Expr, source: Text, arguments: List<Argument> }

@@ -1,5 +1,5 @@
 // Summarizes one function by stepping through it, with places in place of real objects.
-part statements, flow, expressions, calls, builtins, callees
+part statements, flow, expressions, calls, builtins, callees, methods
 
 import ./changes { Certainty, Change }
 import ./classes { Classes }
@@ -11,7 +11,8 @@ import ./program { Program }
 import ./state { State }
 import ./summary { ChangeLog, Summary }
 import ./syntax {
-  Arm, Attempt, Call, Entry, Exit, Expr, Location, Loop, Operator, Passing, ScopeId, Statement,
+  Arm, Attempt, Call, Entry, Exit, Expr, Location, Loop, Operator, Parameter, Passing, ScopeId,
+  Statement,
 }
 import ./values { Object, Value, union_of }
 
@@ -86,7 +87,14 @@ fn Walk.enter(edit self) {
   }
 
   for index, parameter in @program.scopes[@function].parameters {
-    @write(@own(parameter.name), Value.at(Place { root: :parameter(index) }))
+    var value = Value.at(Place { root: :parameter(index) })
+    if index == 0
+        and @program.class_of(@function) is some(class)
+        and @program.role(@function) == :class_method {
+      value = union_of(@classes.all[class].family, each => Value.of(:definition(each)))
+    }
+
+    @write(@own(parameter.name), value)
   }
 }
 
@@ -148,11 +156,17 @@ fn Walk.make_list(edit self, at: Expr, items: Value, piece: Size = 0) -> Value {
 
 fn Walk.members(self, container: Value) -> Value { @state.heap.load(container, :member) }
 
-fn Walk.load(edit self, from: Value, step: Step) -> Value {
-  var found = @state.heap.load(from, step)
+// `has_run_code` says that the caller has dealt with properties and special methods.
+fn Walk.load(edit self, from: Value, step: Step, has_run_code: Bool = false) -> Value {
+  var found = @state.heap.load(from, step).union(@load_through_class(from, step, has_run_code))
   for object in from.objects {
     match (object, step) {
       (:external(name), :field(field)) => found.add(:external("{name}.{field}"))
+      (:definition(class), :field(name)) if @program.is_class(class) => if @classes.member(
+        class, name,
+      ) is some(member) {
+        found.include(@value_of(member))
+      }
       (:external(_), _) => found.add(object)
       (:module(path), :field(name)) => {
         found.include(@program.module_member(path, name))

@@ -1,0 +1,233 @@
+// Calls that go through the program's own classes.
+part of walk
+
+fn Walk.find_method(
+  edit self,
+  place: Place,
+  name: Str,
+  arguments: [Passed],
+  edit targets: Targets,
+) {
+  receiver = Value.at(place)
+  for kind in @kinds(place) {
+    :instance(class) = kind else {
+      targets.add_method(builtin_method(kind, name, arguments), receiver)
+      if kind == :unknown { @guess_methods(receiver, name, arguments, edit targets) }
+      continue
+    }
+
+    if @classes.member(class, name) is some(member) {
+      @find_member(class, member, receiver, edit targets)
+    } else if @inherited_method(class, name, arguments) is some(code) {
+      targets.add_method(code, receiver)
+    } else {
+      @find_code(@load(receiver, :field(name)), edit targets)
+    }
+  }
+}
+
+// An object of unknown type may belong to any class that has such a method.
+fn Walk.guess_methods(
+  edit self,
+  receiver: Value,
+  name: Str,
+  arguments: [Passed],
+  edit targets: Targets,
+) {
+  for scope in @classes.by_member.get(name) else return {
+    for object in @program.outer_value(Variable { scope, name }).objects {
+      :definition(id) = object else continue
+      parameters = @program.scopes[id].parameters
+      has_room = parameters.size > arguments.count(each => each.passing == :positional)
+        or parameters.any(each => each.kind == :star)
+      if has_room and @program.role(id) == :method { targets.add_method(:guess(id), receiver) }
+    }
+  }
+}
+
+// `receiver` is none if the member is called on the class itself.
+fn Walk.find_member(
+  edit self,
+  class: ScopeId,
+  member: Variable,
+  receiver: Value?,
+  edit targets: Targets,
+) {
+  for object in @value_of(member).objects {
+    id = if object is :definition(found) and not @program.is_class(found) {
+      found
+    } else {
+      @find_code(Value.of(object), edit targets)
+      continue
+    }
+
+    // An abstract method that nothing here overrides is implemented in code that we can't see.
+    is_elsewhere =
+      @program.has_decorator(id, "abc.abstractmethod") and @classes.all[class].family.size == 1
+    code = if is_elsewhere { Code.unknown } else { :function(id) }
+    match (@program.role(id), receiver) {
+      (:class_method, _) => targets.add_method(code, Value.of(:definition(class)))
+      (:static_method, _) | (_, none) => targets.add(code)
+      (:method, some(value)) => targets.add_method(code, value)
+      (:property, some(value)) => targets.add_method(:unknown, value)
+    }
+  }
+}
+
+// Returns none if the class has no outside base that could have the method.
+fn Walk.inherited_method(self, class: ScopeId, name: Str, arguments: [Passed]) -> Code? {
+  bases = @classes.all[class].outside_bases.filter(base => not library.is_plain_base(base))
+  if name == "_replace" { return :builtin(:copies) }
+  match bases {
+    [] => none
+    [base] => builtin_method(library.type_kind(base), name, arguments)
+    else => :unknown
+  }
+}
+
+fn Walk.call_super(
+  edit self,
+  class: ScopeId,
+  receiver_name: Str,
+  name: Str,
+  arguments: [Passed],
+  at: Expr,
+) -> Value {
+  receiver = @value_of(@own(receiver_name))
+  var targets = Targets {}
+  for descendant in @classes.all[class].family {
+    if @classes.member(descendant, name, after: class) is some(member) {
+      @find_member(descendant, member, receiver, edit targets)
+    } else {
+      of_object = if name == "__init__" { Code.builtin(:inspects) } else { :unknown }
+      targets.add_method(@inherited_method(descendant, name, arguments) else of_object, receiver)
+    }
+  }
+
+  @run_targets(targets, receiver_name, arguments, at)
+}
+
+// Lists the instances among these objects whose class has this member.
+fn Walk.having_member(self, value: Value, name: Str) -> List<(Place, ScopeId, Variable)> {
+  if not @classes.by_member.has(name) { return [] }
+  value.places().flat_map(place => @kinds(place).filter_map(kind => {
+    :instance(class) = kind else return none
+    (place, class, try @classes.member(class, name))
+  }))
+}
+
+// Runs a method such as __setitem__, for the objects that are known to have one.
+fn Walk.call_special(
+  edit self,
+  owner: Value,
+  name: Str,
+  operands: [Value],
+  at: Expr,
+) -> ignorable Value {
+  var targets = Targets { is_complete: false }
+  for (place, class, member) in @having_member(owner, name) {
+    @find_member(class, member, Value.at(place), edit targets)
+  }
+
+  @run_targets(targets, "", operands.map(value => Passed { value }), at)
+}
+
+// Runs a property's getter, or its setter if it's given a value.
+fn Walk.call_property(
+  edit self,
+  owner: Value,
+  name: Str,
+  operands: [Value],
+  at: Expr,
+) -> ignorable Value {
+  var targets = Targets { is_complete: false }
+  for (place, _, member) in @having_member(owner, name) {
+    for object in @program.outer_value(member).objects {
+      if object is :definition(id)
+          and @program.role(id) == :property
+          and @program.scopes[id].parameters.size == operands.size + 1 {
+        targets.add_method(:function(id), Value.at(place))
+      }
+    }
+  }
+
+  @run_targets(targets, "", operands.map(value => Passed { value }), at)
+}
+
+// What a step gives by way of the object's class. A bound method holds its object, and a property
+// or a __getitem__ may return any part of it.
+fn Walk.load_through_class(edit self, from: Value, step: Step, has_run_code: Bool) -> Value {
+  name = match step {
+    :field(field) => field[..]
+    :member => "__iter__"
+    else => "__getitem__"
+  }
+
+  var found = Value(), holders = Value()
+  for (place, _, member) in @having_member(from, name) {
+    for object in @class_value(member).objects {
+      if object is :definition(id) and not @program.is_class(id) {
+        is_bound_method = step is :field(_) and @program.role(id) != :property
+        if is_bound_method or not has_run_code { holders.add(:stored(place)) }
+      } else {
+        found.add(object)
+      }
+    }
+  }
+
+  if name == "__dict__"
+      or [0, 1, 2].any(count => library.container_method(name, count) is not none) {
+    for place in from.places() {
+      if name == "__dict__" or @kinds(place).any(kind => kind.is_container()) {
+        holders.add(:stored(place))
+      }
+    }
+  }
+
+  found.union(Value.of_all(@state.heap.reach(holders)))
+}
+
+// A name that a class only annotates is a field of its instances, and has no value in the class.
+fn Walk.class_value(edit self, member: Variable) -> Value {
+  bindings = @program.namespaces[member.scope].bindings[member.name]
+  is_field = bindings.all(each => each is :annotated(_, _))
+    or @classes.record_fields(@program, member.scope).has(member.name)
+  if is_field { Value() } else { @value_of(member) }
+}
+
+fn Walk.construct(edit self, class: ScopeId, arguments: [Passed], at: Expr) -> Value {
+  if @classes.kind_of(class) == :dict { return @run_builtin(:makes_dict, arguments, at) }
+
+  instance = @make(at, :instance(class))
+  if @program.unknown_decorator(class) is not none
+      or @classes.member(class, "__new__") is not none {
+    _ = @run_unknown(arguments, at)
+  }
+
+  fields = @classes.record_fields(@program, class)
+  if @classes.member(class, "__init__") is some(member)
+      and (member.scope == class or not @program.has_decorator(class, "dataclasses.dataclass")) {
+    var targets = Targets {}
+    @find_member(class, member, instance, edit targets)
+    _ = @run_targets(targets, "", arguments, at)
+  } else if not fields.is_empty() {
+    parameters = fields.map(name => Parameter { name, kind: :ordinary, hints: [], fallback: none })
+    for index, value in @bind(parameters, class, arguments, at) {
+      @state.heap.insert(instance, :field(fields[index]), value)
+      if @classes.is_named_tuple(class) { @state.heap.insert(instance, :position(index), value) }
+    }
+
+    var targets = Targets {}
+    if @classes.member(class, "__post_init__") is some(member) {
+      @find_member(class, member, instance, edit targets)
+    }
+
+    _ = @run_targets(targets, "", [], at)
+  } else if @inherited_method(class, "__init__", arguments) is none {
+    @hold_arguments(instance, union_of(arguments, each => @received(each)), at)
+  } else {
+    _ = @run_unknown(arguments, at)
+  }
+
+  instance
+}
