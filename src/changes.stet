@@ -10,6 +10,16 @@ pub type Certainty =
 // `slot` is the field or the item that's set, if the rest of the object is left alone.
 pub data Change { place: Place, slot: Step? = none, certainty: Certainty = :known }
 
+// Restates a change to a container's contents as one to an item. It's none for the container
+// itself.
+pub fn Change.to_item(self) -> Change? {
+  if @place.path.is_empty() {
+    return if @place.is_deep { self } else { none }
+  }
+
+  Change { ..self, place: Place { ..@place, path: @place.path[1..] } }
+}
+
 // How many levels of containers a copy duplicates. A shallow copy has one.
 pub type Depth = levels(Int) | deep
 

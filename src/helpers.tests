@@ -11,7 +11,7 @@ pub fn changed_by_f(source: Str) -> Text {
 
   var parts = List<Text>()
   for index, parameter in program.scopes[id].parameters {
-    for change, _ in summary.changes.of_parameter(index) {
+    for change, _ in summary.changes.to_argument(index, parameter.kind) {
       mark = match change.certainty {
         :known => if change.place.is_deep { "..." } else { "" }
         :if_container | :if_instance => "?"

@@ -2,7 +2,7 @@
 import ./changes { Change }
 import ./places { Root, Variable }
 import ./state { State }
-import ./syntax { Location }
+import ./syntax { Location, ParameterKind }
 
 // The changes to what a function was given, each with the first line that makes it.
 pub type ChangeLog { pub readonly by_root: Map<Root, Map<Change, Location>> = Map() }
@@ -31,8 +31,16 @@ pub fn ChangeLog.add(edit self, change: Change, cause: Location) -> ignorable Bo
   true
 }
 
-pub fn ChangeLog.of_parameter(self, index: Size) -> Map<Change, Location> {
-  @by_root.get(:parameter(index)) else Map()
+// The tuple or dict of `*args` or `**kwargs` is the function's own, so for those the changes are
+// given as they affect each argument in it.
+pub fn ChangeLog.to_argument(self, index: Size, kind: ParameterKind) -> Map<Change, Location> {
+  claim if not kind.collects() and @by_root.get(:parameter(index)) is some(logged) {
+    identical(result, logged)
+  }
+
+  logged = @by_root.get(:parameter(index)) else return Map()
+  if not kind.collects() { return logged }
+  Map.of_pairs(logged.filter_map((change, cause) => (try change.to_item(), cause)))
 }
 
 pub data Summary {

@@ -83,6 +83,8 @@ pub data Attempt {
 
 pub type ParameterKind = positional_only | ordinary | keyword_only | star | double_star
 
+pub fn ParameterKind.collects(self) -> Bool { self is :star | :double_star }
+
 pub data Parameter {
   name: Text,
   kind: ParameterKind,

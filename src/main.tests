@@ -1,0 +1,66 @@
+import server/scenarios { CommandResult, run_command }
+
+fn with_files(files: [(Str, Str)], scene: fn()) {
+  scenarios.run(main, autostart: false, files: files.map(x => (x.0, x.1.bytes)), scene)
+}
+
+test "each argument is summarized" with scenarios {
+  source = """
+    def dispatch(stock, convoy, days, *routes, **options):
+        days = days + 1
+        options.pop("dry_run")
+        stock["water"] -= convoy.load
+        for route in routes:
+            route.stops.pop()
+        radio(convoy.crew)
+    """
+  expected = """
+    plan.py:1: def dispatch
+      stock: changed; needs a shallow copy (depth 1), or a copy of depth 2 if the condition below holds
+        changes the entry stock["water"] at plan.py:4: stock["water"] -= convoy.load
+        changes stock["water"], if that's a list, set or dict, at plan.py:4: stock["water"] -= convoy.load
+      convoy: may be changed; needs a deep copy
+        passes convoy.crew to unknown code at plan.py:7: radio(convoy.crew)
+      days: not changed
+      routes[*]: changed; needs a copy of depth 2
+        changes routes[*].stops at plan.py:6: route.stops.pop()
+      options[*]: not changed
+
+    """
+  with_files([("plan.py", source)], () => {
+    expect run_command("plan.py") == CommandResult { stdout: expected }
+  })
+}
+
+test "a folder's files are read together, and each only once" with scenarios {
+  files = [
+    ("p/plan.py", "import depots.stock as s\ndef run(x): s.drain(x)"),
+    ("p/depots/stock.py", "def drain(y): y.pop()"),
+    ("p/.venv/other.py", "not Python!"),
+  ]
+  with_files(files, () => {
+    result = run_command("p p/plan.py")
+    expect result.exit_code == 0 and result.stdout.count("def run") == 1
+    expect result.stdout.contains("changes x at p/depots/stock.py:1: def drain(y): y.pop()")
+  })
+}
+
+test "a file that can't be read is reported, and counts as unknown code" with scenarios {
+  with_files(
+    [
+      ("a.py", "from b import g\ndef f(x): g(x)"),
+      ("b.py", "\ndef g(x) pass"),
+      ("empty/notes.txt", ""),
+    ],
+    () => {
+      result = run_command("a.py b.py")
+      expect result.exit_code == 2 and result.stderr == "who-changed: b.py:2: expected ':'\n"
+      expect result.stdout.contains("passes x to unknown code")
+      expect run_command("c.py")
+        == CommandResult { exit_code: 2, stderr: "who-changed: c.py: no such file or folder\n" }
+      expect run_command("empty")
+        == CommandResult { exit_code: 2, stderr: "who-changed: empty: no Python files\n" }
+      expect run_command("").exit_code == 2
+    },
+  )
+}
