@@ -1,17 +1,19 @@
 // Summarizes every function, callees first, until no summary grows.
 import ./classes { Classes }
+import ./findings { Finding, Findings }
 import ./program { Program }
 import ./summary { Summary }
 import ./syntax { ScopeId }
 import ./walk
 
 // There's a summary for each scope. A class's is empty, as its body runs in the scope around it.
-pub data Analysis { summaries: List<Frozen<Summary>> }
+pub data Analysis { summaries: List<Frozen<Summary>>, findings: List<Finding> }
 
 pub fn analyze(program: Program) -> Analysis {
   hierarchy = Classes(program)
   count = program.scopes.size
   var summaries = List.filled(count, Frozen.of(Summary {}))
+  var found = List.filled(count, Findings {})
   var callers = List.filled(count, Set<ScopeId>()), started = Set<ScopeId>()
   for first, scope in program.scopes {
     if scope.kind == :class_body or started.has(first) { continue }
@@ -32,6 +34,7 @@ pub fn analyze(program: Program) -> Analysis {
       }
 
       stale.swap_remove(function)
+      found[function].renew(outcome.findings)
       for callee in outcome.consulted { callers[callee].add(function) }
       if summaries[function].edit_value(summary => summary.join(outcome.summary)) {
         for caller in callers[function] {
@@ -41,5 +44,5 @@ pub fn analyze(program: Program) -> Analysis {
     }
   }
 
-  Analysis { summaries }
+  Analysis { summaries, findings: findings.gather(found) }
 }

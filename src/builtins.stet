@@ -29,6 +29,10 @@ fn Walk.run_builtin(edit self, behavior: Behavior, arguments: [Passed], at: Expr
   third = values.get(2) else Value()
   all = first.union(others)
   step = listed.get(1)?.step else :any_item
+  if behavior is not (:gets | :gets_attribute | :sets_attribute) {
+    @use_part(if behavior is :appends | :inserts { first } else { all }, none, at)
+  }
+
   if keyword(arguments, "key") is some(key) {
     @call_back(key, [if behavior == :picks { @choices(listed) } else { @members(all) }], at)
   }

@@ -24,32 +24,59 @@ fn Walk.run_function(
   at: Expr,
 ) -> Value {
   summary = @summary_of(function)
-  callee = @program.scopes[function]
-  enclosing = callee.parent else panic("a function is inside a module")
-  var translation = Translation {
-    site: at.id,
-    parameters: @bind(callee.parameters, enclosing, arguments, at),
-  }
+  var translation = @translation(function, arguments, at)
 
   for variable in summary.reads { _ = @value_of(variable) }
-  for _, changes in summary.changes.by_root {
-    for change, cause in changes {
-      is_guess = dispatch == :guessed and change.certainty != :unknown_code
-      _ = @replay(
-        edit translation,
-        if is_guess { Change { ..change, certainty: :if_instance } } else { change },
-        cause,
-      )
-    }
+  for root, changes in summary.changes.by_root {
+    impacts = changes.map((made, cause) => {
+      is_guess = dispatch == :guessed and made.certainty != :unknown_code
+      change = if is_guess { Change { ..made, certainty: :if_instance } } else { made }
+      Impact { change, cause, landed: @replay(edit translation, change, cause) }
+    })
+
+    if root is :parameter(index) { @note_argument(function, index, arguments, impacts, at) }
   }
 
+  for alteration, objects in summary.exit.altered {
+    translated = @translate_all(edit translation, objects)
+    @state.altered.get_or_insert(alteration, Value()).include(translated)
+  }
+
+  @take_exit(edit translation, summary.exit, dispatch == :sole, at)
+}
+
+fn Walk.note_argument(
+  edit self,
+  function: ScopeId,
+  index: Size,
+  arguments: [Passed],
+  take impacts: List<Impact>,
+  at: Expr,
+) {
+  parameters = @program.scopes[function].parameters
+  if parameters[index].kind.collects() {
+    impacts = impacts.filter_map(each => Impact { ..each, change: try each.change.to_item() })
+  }
+
+  sources = matching.sources(parameters, index, arguments.map(each => each.passing))
+  given = sources.map(source => arguments[source.argument])
+  @note_altered(Input { site: at.id, callee: function, index }, given, impacts, at)
+}
+
+// Takes in what the callee made and stored, and returns its result.
+fn Walk.take_exit(
+  edit self,
+  edit translation: Translation,
+  exit: State,
+  is_sole: Bool,
+  at: Expr,
+) -> Value {
   // All that the callee stored is translated before any of it takes effect.
-  stored = summary.exit.heap.trees.map(
+  stored = exit.heap.trees.map(
     (root, tree) => (root, tree.shape, @translate_nodes(edit translation, tree.value))
   )
-  assigned = summary.exit.variables.map(
-    (variable, value) => (variable, @translate_all(edit translation, value))
-  )
+  assigned =
+    exit.variables.map((variable, value) => (variable, @translate_all(edit translation, value)))
   for (root, shape, nodes) in stored {
     :made(made) = root else continue
     pairs = nodes.filter_map(((target, node)) => (try target.only_place(), node))
@@ -58,7 +85,7 @@ fn Walk.run_function(
 
   for (root, _, nodes) in stored {
     if root is :made(_) { continue }
-    for (target, node) in nodes { @replay_stores(target, node, dispatch == :sole, at) }
+    for (target, node) in nodes { @replay_stores(target, node, is_sole, at) }
   }
 
   var returned = Value()
@@ -72,6 +99,26 @@ fn Walk.run_function(
   }
 
   returned
+}
+
+// Where a call counts as unknown code anyway, a guess at its method only makes the report clearer.
+fn Walk.name_likely_changes(edit self, method: ScopeId, arguments: [Passed], at: Expr) {
+  summary = @summary_of(method)
+  var translation = @translation(method, arguments, at)
+  for root, changes in summary.changes.by_root {
+    if root is not :parameter(_) { continue }
+    for change, cause in changes {
+      if change.certainty == :known {
+        _ = @replay(edit translation, Change { ..change, certainty: :if_instance }, cause)
+      }
+    }
+  }
+}
+
+fn Walk.translation(edit self, function: ScopeId, arguments: [Passed], at: Expr) -> Translation {
+  callee = @program.scopes[function]
+  enclosing = callee.parent else panic("a function is inside a module")
+  Translation { site: at.id, parameters: @bind(callee.parameters, enclosing, arguments, at) }
 }
 
 // Returns the caller's objects that the change reaches.
@@ -252,6 +299,7 @@ fn Walk.outliving(edit self, take end: State) -> State {
     if kept.size == size {
       end.heap.keep_only(reached)
       end.variables = kept
+      end.keep_outer_alterations()
       return end
     }
   }

@@ -6,6 +6,7 @@ data Passed {
   value: Value,
   source: Text = "",  // how the code spells it, unless Python passes it by itself
   passing: Passing = :positional,
+  is_variable: Bool = false,
   step: Step = :any_item,            // the item that it names when it's used as a key
   attribute: (Value, Text)? = none,  // its owner and its name, if it's written as `owner.name`
 }
@@ -45,6 +46,7 @@ fn Walk.evaluate_arguments(edit self, call: Call) -> List<Passed> {
       value: Value(),
       source: each.source,
       passing: each.passing,
+      is_variable: each.value.form is :variable(_),
       step: item_step(each.value),
     }
 
@@ -129,6 +131,7 @@ fn Walk.run_targets(
     :possible
   }
 
+  @use_arguments(targets, arguments, at)
   var returned = Value()
   for code, receiver in targets.receivers {
     var all = List<Passed>()
@@ -136,6 +139,10 @@ fn Walk.run_targets(
     all.extend(arguments)
     returned.include(match code {
       :function(id) => @run_function(id, all, dispatch, at)
+      :guess(id) if targets.receivers.has(:unknown) => {
+        @name_likely_changes(id, all, at)
+        Value()
+      }
       :guess(id) => @run_function(id, all, :guessed, at)
       :constructor(class) => @construct(class, all, at)
       :builtin(behavior) if is_understood(behavior, all) => @run_builtin(behavior, all, at)
@@ -146,9 +153,32 @@ fn Walk.run_targets(
   returned
 }
 
+// This comes before any target runs, so that one isn't taken to use what another has altered.
+fn Walk.use_arguments(edit self, targets: Targets, arguments: [Passed], at: Expr) {
+  is_builtin = targets.receivers.all(
+    (code, _) => code is :guess(_) or (code is :builtin(behavior) and not behavior.reads_contents())
+  )
+  if is_builtin { return }
+
+  var used = union_of(arguments, each => each.value)
+  for code, receiver in targets.receivers {
+    if receiver is some(value) { used.include(value) }
+    :function(id) = code else continue
+    for variable in @summary_of(id).reads { used.include(@value_of(variable)) }
+  }
+
+  @use_all(used, at)
+}
+
 // What it returns may be a part of an argument, but those are in doubt already.
 fn Walk.run_unknown(edit self, arguments: [Passed], at: Expr) -> Value {
-  for argument in arguments { @expose(@received(argument), @location(at)) }
+  cause = @location(at)
+  for index, argument in arguments {
+    change = Change { place: Place { root: :parameter(index) }.whole(), certainty: :unknown_code }
+    impact = Impact { change, cause, landed: @expose(@received(argument), cause) }
+    @note_altered(Input { site: at.id, callee: none, index }, [argument], [impact], at)
+  }
+
   @make(at, :foreign, foreign_piece)
 }
 

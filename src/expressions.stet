@@ -65,12 +65,21 @@ fn Walk.evaluate(edit self, at: Expr) -> Value {
 }
 
 // Evaluates something whose contents are all read.
-fn Walk.consume(edit self, at: Expr) -> ignorable Value { @evaluate(at) }
+fn Walk.consume(edit self, at: Expr) -> ignorable Value {
+  value = @evaluate(at)
+  @use_all(value, at)
+  value
+}
 
 // Evaluates something that's tested for being true.
-fn Walk.check(edit self, at: Expr) -> ignorable Value { @evaluate(at) }
+fn Walk.check(edit self, at: Expr) -> ignorable Value {
+  value = @evaluate(at)
+  @use_part(value, none, at)
+  value
+}
 
 fn Walk.part(edit self, owner: Value, step: Step, at: Expr) -> Value {
+  @use_part(owner, step, at)
   computed = match step {
     :field(name) => @call_property(owner, name, [], at)
     :member => @members(@call_special(owner, "__iter__", [], at))

@@ -54,7 +54,8 @@ pub fn Heap.keep_only(edit self, objects: Set<Object>) {
 pub fn Heap.kinds(self, place: Place) -> List<Kind> {
   tree = @trees.get(place.root) else return [:unknown]
   is_root = place.path.is_empty() and not place.is_deep
-  if is_root or tree.shape.kinds == [:foreign] { tree.shape.kinds } else { [:unknown] }
+  if is_root or tree.shape.kinds == [:foreign] { return tree.shape.kinds }
+  if tree.shape.kinds.has(:foreign) { [:foreign, :unknown] } else { [:unknown] }
 }
 
 pub fn Heap.is_open(self, place: Place) -> Bool { @trees.get(place.root)?.shape.is_open else true }
@@ -109,7 +110,19 @@ fn Heap.collect(self, place: Place, step: Step, edit found: Value) {
 fn Heap.edit_node(edit self, place: Place, change: fn(edit Node)) {
   @trees
     .get_or_insert_by(place.root, () => Frozen.of(Tree {}))
-    .edit_value(tree => change(edit tree.nodes.get_or_insert(place, Node {})))
+    .edit_value(tree => change(edit tree.nodes.get_or_insert(tree.admitted(place), Node {})))
+}
+
+const room_for_nodes = 16
+
+// Returns the place under which this one's node is kept.
+fn Tree.admitted(self, place: Place) -> Place {
+  if @nodes.size < room_for_nodes or place.path.is_empty() or @nodes.has(place) { return place }
+  if @nodes.has(place.blurred()) {
+    place.blurred()
+  } else {
+    place.coarsened(@nodes.size, room_for_nodes)
+  }
 }
 
 // Adds to what a slot may hold.
@@ -126,8 +139,10 @@ pub fn Heap.assign(edit self, into: Value, step: Step, value: Value) {
   if step.is_exact() and into.only_place() is some(place) and @is_single(place) {
     // A caller may see any value that an argument held for a while, so those are all kept.
     is_open = @is_open(place)
+    has_own_node =
+      (@trees.get(place.root).map(tree => tree.value.admitted(place)) else place) == place
     @edit_node(place, node => {
-      node.replaced.add(step)
+      if has_own_node { node.replaced.add(step) }
       if not is_open { node.slots.swap_remove(step) }
     })
   }
@@ -247,8 +262,7 @@ fn Tree.join(edit self, other: Tree) -> Bool {
 
   for place, node in other.nodes {
     if @nodes.has(place) { continue }
-    @nodes[place] = Node { ..node, replaced: Set() }
-    has_grown = true
+    if @nodes.get_or_insert(@admitted(place), Node {}).join(node) { has_grown = true }
   }
 
   has_grown
@@ -300,4 +314,36 @@ fn Tree.aged(self, young: Set<Root>) -> Tree {
   })
 
   Tree { shape: @shape, nodes: Map.of_pairs(nodes) }
+}
+
+// Counts the links between objects.
+pub fn Heap.link_count(self) -> Int {
+  var count = 0
+  for _, tree in @trees {
+    for _, node in tree.nodes {
+      count += node.copy_of.objects.size
+      for _, held in node.slots { count += held.objects.size }
+    }
+  }
+
+  count
+}
+
+// Returns a smaller heap, in which the places that `merged` gives one name are one object.
+pub fn Heap.folded(self, merged: fn(Place) -> Place) -> Heap {
+  var small = Heap()
+  for root, tree in @trees {
+    var folded = Tree { shape: Shape { ..tree.shape, is_many: root is :made(_) } }
+    for place, node in tree.nodes {
+      edit into = folded.nodes.get_or_insert(merged(place), Node {})
+      into.copy_of.include(node.copy_of.map_places(merged))
+      for slot, held in node.slots {
+        into.slots.get_or_insert(slot.blurred(), Value()).include(held.map_places(merged))
+      }
+    }
+
+    small.absorb(merged(Place { root }).root, Frozen.of(folded))
+  }
+
+  small
 }

@@ -192,3 +192,9 @@ pub fn is_plain_base(name: Str) -> Bool {
       | "typing.NamedTuple"
     or function(name) == :raises
 }
+
+// Whether a call counts as using all that's inside its arguments. The rest only pass it along.
+pub fn Behavior.reads_contents(self) -> Bool {
+  self is :reads | :lists_scalars | :loads | :raises | :sums | :picks | :collects | :freezes
+    | :filters | :flattens | :makes_dict | :copies | :copies_deeply | :updates | :extends
+}

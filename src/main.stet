@@ -70,5 +70,5 @@ fn main() -> u8 {
     return io.report(2, "who-changed: output was lost: {e}")
   }
 
-  if is_complete { 0 } else { 2 }
+  if not is_complete { 2 } else if found.findings.is_empty() { 0 } else { 1 }
 }

@@ -26,6 +26,8 @@ test "each argument is summarized" with scenarios {
         changes routes[*].stops at plan.py:6: route.stops.pop()
       options[*]: not changed
 
+    No altered input is used again.
+
     """
   with_files([("plan.py", source)], () => {
     expect run_command("plan.py") == CommandResult { stdout: expected }
@@ -63,4 +65,33 @@ test "a file that can't be read is reported, and counts as unknown code" with sc
       expect run_command("").exit_code == 2
     },
   )
+}
+
+test "a scenario that drains the next one's stock is reported" with scenarios {
+  source = """
+    def attempt(stock):
+        stock["water"].pop()
+
+    stock = dict(water=[200, 200])
+    for route in ["north", "south"]:
+        trial = stock.copy()
+        attempt(trial)
+    """
+  expected = """
+    plan.py:1: def attempt
+      stock: changed; needs a copy of depth 2
+        changes stock["water"] at plan.py:2: stock["water"].pop()
+
+    plan.py:7: attempt alters trial, which is used again
+      changes trial["water"] at plan.py:2: stock["water"].pop()
+      used again at plan.py:6: trial = stock.copy()
+      the shallow copy at plan.py:6 protects only the outer container
+      needs a copy of depth 2
+
+    Inputs that are used again: 1 altered, 0 possibly altered.
+
+    """
+  with_files([("plan.py", source)], () => {
+    expect run_command("plan.py") == CommandResult { exit_code: 1, stdout: expected }
+  })
 }

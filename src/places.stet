@@ -125,8 +125,12 @@ pub fn Place.coarsened(self, crowd: Size, room: Size) -> Place {
 
   if crowd < room { return self }
   if crowd < 2 * room { return @blurred() }
-  Place { root: @root, is_deep: true }
+  @whole()
 }
+
+pub fn Place.whole(self) -> Place { Place { root: @root, is_deep: true } }
+
+pub fn Place.is_below(self, root: Root) -> Bool { not @path.is_empty() and @root == root }
 
 pub fn Place.blurred(self) -> Place { Place { ..self, path: @path.map(step => step.blurred()) } }
 

@@ -2,6 +2,7 @@
 import printf
 import ./analysis { Analysis }
 import ./changes { Certainty, Change, Depth, needed_depth, verdict }
+import ./findings { Finding }
 import ./program { Program }
 import ./summary { Summary }
 import ./syntax { Location, ScopeId }
@@ -20,7 +21,42 @@ pub fn write(program: Program, found: Analysis) -> Text {
     }
   }
 
+  for finding in found.findings { add_paragraph(edit lines, finding_lines(program, finding)) }
+  add_paragraph(edit lines, [conclusion(found.findings)])
   lines.map(line => printf.replace_control_chars(line) + "\n").join("")
+}
+
+fn add_paragraph(edit lines: List<Text>, paragraph: [Text]) {
+  if not lines.is_empty() { lines.push("") }
+  lines.extend(paragraph)
+}
+
+fn conclusion(found: [Finding]) -> Text {
+  if found.is_empty() { return "No altered input is used again." }
+  known = found.count(finding => finding.is_known())
+  "Inputs that are used again: {known} altered, {found.size - known} possibly altered."
+}
+
+fn finding_lines(program: Program, finding: Finding) -> List<Text> {
+  input = finding.input
+  verb = if finding.is_known() { "alters" } else { "may alter" }
+  var details = cause_lines(program, input.argument, finding.causes)
+  for reuse in finding.reuses {
+    details.push(match reuse {
+      :later(at) => "used again at {quotation(program, at)}"
+      :shared => "used again within the call, since several items or arguments share it"
+    })
+  }
+
+  changes = input.changes.keys() + finding.causes.keys()
+  if input.copied_at is some(at) and needed_depth(finding.causes.keys()) != :levels(1) {
+    details.push("the shallow copy at {position(program, at)} protects only the outer container")
+  }
+
+  details.push("needs {advice(changes)}")
+  heading =
+    "{position(program, input.call)}: {input.callee} {verb} {input.argument}, which is used again"
+  [heading] + details.map(line => "  {line}")
 }
 
 fn function_lines(program: Program, id: ScopeId, summary: Summary) -> List<Text> {

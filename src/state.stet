@@ -1,12 +1,14 @@
 // What's known at one point in a function, over all the paths that lead there.
+import ./findings { Alteration }
 import ./heap { Heap }
-import ./places { Root, Variable }
+import ./places { Creation, Place, Root, Variable }
 import ./values { Value }
 
 pub data State {
   is_reachable: Bool = true,
   variables: Map<Variable, Value> = Map(),
   heap: Heap = Heap(),
+  altered: Map<Alteration, Value> = Map(),  // what calls have changed, and nothing has used since
 }
 
 pub fn State.unreachable() -> State { State { is_reachable: false } }
@@ -24,6 +26,10 @@ pub fn State.join(edit self, other: State) -> ignorable Bool {
     if @variables.get_or_insert(variable, Value()).include(value) { has_grown = true }
   }
 
+  for alteration, objects in other.altered {
+    if @altered.get_or_insert(alteration, Value()).include(objects) { has_grown = true }
+  }
+
   has_grown
 }
 
@@ -39,7 +45,30 @@ pub fn State.end_round(edit self, before_loop: Heap) {
 
   if young.is_empty() { return }
   @heap.age(young)
+  for _, edit objects in @altered { objects = objects.aged(young) }
   for _, edit value in @variables {
     if value.mentions(young) { value = value.aged(young) }
   }
+}
+
+// Merges all the objects that the function made into one, and each input with its parts.
+pub fn State.fold(edit self) {
+  @heap = @heap.folded(folded_place)
+  for _, edit value in @variables { value = value.map_places(folded_place) }
+}
+
+fn folded_place(place: Place) -> Place {
+  root = if place.root is :made(_) { :made(Creation { site: 0, origin: 0 }) } else { place.root }
+  Place { root, is_deep: place.is_deep or not place.path.is_empty() }
+}
+
+// A caller sees for itself that it's altered an argument, but has to be told about other variables.
+pub fn State.keep_outer_alterations(edit self) {
+  for _, edit objects in @altered {
+    objects = Value.of_all(
+      objects.objects.filter(object => object is :stored(place) and place.root is :outer(_))
+    )
+  }
+
+  @altered.retain((_, objects) => not objects.is_empty())
 }

@@ -47,11 +47,21 @@ pub data Summary {
   changes: ChangeLog = ChangeLog(),
   reads: Set<Variable> = Set(),       // the data that it uses from other scopes
   exit: State = State.unreachable(),  // what it returns, and what it leaves in its inputs
+  is_folded: Bool = false,
 }
 
+// Every caller takes in the whole exit state, so one with more links than this is folded.
+const room_for_links = 300
+
 // Returns whether the summary grew.
-pub fn Summary.join(edit self, other: Summary) -> Bool {
+pub fn Summary.join(edit self, take other: Summary) -> Bool {
+  if @is_folded { other.exit.fold() }
   var has_grown = @exit.join(other.exit) or not @reads.has_all(other.reads)
+  if not @is_folded and @exit.heap.link_count() > room_for_links {
+    @exit.fold()
+    @is_folded = true
+  }
+
   @reads.add_all(other.reads)
   for _, changes in other.changes.by_root {
     for change, cause in changes {

@@ -84,10 +84,10 @@ class Rewriter:
     def bind(self, node, name, value):
         return Statement.assign([self.variable(node, name)], value)
 
-    def method_call(self, node, name, source, method, values=()):
+    def method_call(self, node, name, method, values=()):
         callee = self.new(node, Form.attribute(self.variable(node, name), method))
         arguments = [Argument(Passing.positional, value, "") for value in values]
-        return self.new(node, Form.call(Call(callee, f"{source}.{method}", arguments)))
+        return self.new(node, Form.call(Call(callee, "", arguments)))
 
     # Scopes
 
@@ -243,10 +243,10 @@ class Rewriter:
         if not items:
             return self.statements(node.body)
         manager, target = items[0].context_expr, items[0].optional_vars
-        name, source = self.hidden_name(), spelling(manager)
+        name = self.hidden_name()
         prefix = "__a" if isinstance(node, ast.AsyncWith) else "__"
-        entered = self.method_call(manager, name, source, prefix + "enter__")
-        exited = self.method_call(manager, name, source, prefix + "exit__")
+        entered = self.method_call(manager, name, prefix + "enter__")
+        exited = self.method_call(manager, name, prefix + "exit__")
         swallows = isinstance(manager, ast.Call) and last_name(manager.func) in (
             "suppress", "raises", "assertRaises")
         return [
@@ -435,7 +435,7 @@ class Rewriter:
         else:
             empty = Form.list([])
             item = self.expression(node.elt)
-            fill = Statement.evaluate(self.method_call(node, result, result, "append", [item]))
+            fill = Statement.evaluate(self.method_call(node, result, "append", [item]))
         self.renamed = enclosing
 
         for header, conditions in reversed(loops):

@@ -29,20 +29,33 @@ pub fn Value.is_empty(self) -> Bool { @objects.is_empty() }
 
 // Returns whether the value grew.
 pub fn Value.add(edit self, object: Object) -> ignorable Bool {
-  if @objects.size < room_for_places or @objects.has(object) { return @objects.add(object) }
   :stored(place) = object else return @objects.add(object)
-  if place.path.is_empty() { return @objects.add(object) }
+  if @objects.has(object) { return false }
+  if place.path.is_empty() {
+    if place.is_deep {
+      @objects.retain(each => not (each is :stored(other) and other.is_below(place.root)))
+    }
+
+    return @objects.add(object)
+  }
+
+  if @objects.has(:stored(place.whole())) { return false }
+  if @objects.size < room_for_places { return @objects.add(object) }
   if @objects.has(:stored(place.blurred())) { return false }
 
   crowd = @objects.count(each => each is :stored(other) and other.root == place.root)
-  @objects.put(:stored(place.coarsened(crowd, room_for_places)))
+  kept = place.coarsened(crowd, room_for_places)
+  if kept.path.is_empty() { @add(:stored(kept)) } else { @objects.put(:stored(kept)) }
 }
 
 // Returns whether the value grew.
 pub fn Value.include(edit self, other: Value) -> ignorable Bool {
-  size = @objects.size
-  for object in other.objects { @add(object) }
-  @objects.size > size
+  var has_grown = false
+  for object in other.objects {
+    if @add(object) { has_grown = true }
+  }
+
+  has_grown
 }
 
 pub fn Value.union(take self, other: Value) -> Value {
@@ -79,3 +92,19 @@ pub fn Value.mentions(self, roots: Set<Root>) -> Bool {
 }
 
 pub fn Value.aged(self, young: Set<Root>) -> Value { @map_places(place => place.aged(young)) }
+
+// Many places, arranged so that it's quick to ask whether another could be one of them.
+pub type PlaceIndex { by_root: Map<Root, List<Place>> = Map() }
+
+pub fn PlaceIndex.of(objects: Set<Object>) -> PlaceIndex {
+  var index = PlaceIndex {}
+  for object in objects {
+    if object is :stored(place) { index.by_root.get_or_insert(place.root, []).push(place) }
+  }
+
+  index
+}
+
+pub fn PlaceIndex.overlaps(self, place: Place) -> Bool {
+  @by_root.get(place.root) is some(others) and others.any(other => other.overlaps(place))
+}

@@ -1,8 +1,9 @@
 // Summarizes one function by stepping through it, with places in place of real objects.
-part statements, flow, expressions, calls, builtins, callees, methods
+part statements, flow, expressions, calls, builtins, callees, methods, reuse
 
 import ./changes { Certainty, Change }
 import ./classes { Classes }
+import ./findings { Alteration, AlteredInput, Findings, Input }
 import ./heap { Kind, Node, Shape, Tree }
 import ./library { Behavior }
 import ./matching
@@ -14,7 +15,7 @@ import ./syntax {
   Arm, Attempt, Call, Entry, Exit, Expr, Location, Loop, Operator, Parameter, Passing, ScopeId,
   Statement,
 }
-import ./values { Object, Value, union_of }
+import ./values { Object, PlaceIndex, Value, union_of }
 
 // The hidden variable that holds what the function returns.
 const returned_name = "<returned>"
@@ -31,10 +32,11 @@ type Walk {
   changes: ChangeLog = ChangeLog(),
   reads: Set<Variable> = Set(),
   consulted: Set<ScopeId> = Set(),
+  findings: Findings = Findings {},
 }
 
 // `consulted` lists the functions whose summaries this one depends on.
-pub data Outcome { summary: Summary, consulted: Set<ScopeId> }
+pub data Outcome { summary: Summary, findings: Findings, consulted: Set<ScopeId> }
 
 pub fn summarize(
   program: Program,
@@ -53,6 +55,7 @@ pub fn summarize(
 
   Outcome {
     summary: Summary { changes: walk.changes, reads: walk.reads, exit },
+    findings: walk.findings,
     consulted: walk.consulted,
   }
 }

@@ -1,0 +1,63 @@
+// Calls that alter an input, and the later uses of what they altered.
+import ./changes { Change, verdict }
+import ./syntax { Location, ScopeId }
+
+// One input of one call. `callee` is none for unknown code, and then `index` counts the arguments
+// and not the parameters.
+pub data Input { site: Size, callee: ScopeId?, index: Size }
+
+// The change's path starts at the input.
+pub data Alteration { input: Input, change: Change, cause: Location }
+
+pub type Reuse =
+  | later(Location)
+  | shared  // The call itself gets to the same object twice.
+
+pub data AlteredInput {
+  call: Location,
+  callee: Text,
+  argument: Text,
+  copied_at: Location?,          // where the argument was made as a shallow copy
+  changes: Set<Change> = Set(),  // all that the call does to it, whether or not that's seen again
+}
+
+pub data Findings {
+  inputs: Map<Input, AlteredInput> = Map(),
+  reuses: Map<Alteration, Reuse> = Map(),
+}
+
+// A call to report, with the line behind each change that's seen again.
+pub data Finding {
+  input: AlteredInput,
+  causes: Map<Change, Location> = Map(),
+  reuses: List<Reuse> = [],
+}
+
+pub fn Finding.is_known(self) -> Bool { verdict(@causes.keys()) == :changed }
+
+// Puts together what was found in each function. An input may be altered in one and used in
+// another.
+pub fn gather(all: [Findings]) -> List<Finding> {
+  var inputs = Map<Input, AlteredInput>(), found = Map<Input, Finding>()
+  for findings in all {
+    for input, altered in findings.inputs { inputs[input] = altered }
+  }
+
+  for findings in all {
+    for alteration, reuse in findings.reuses {
+      edit finding =
+        found.get_or_insert_by(alteration.input, () => Finding { input: inputs[alteration.input] })
+      finding.causes[alteration.change] = alteration.cause
+      finding.reuses.push_unique(reuse)
+    }
+  }
+
+  found.values().sorted_by(finding => (finding.input.call.file, finding.input.call.line))
+}
+
+// Takes in a later pass over the same function. The earlier one's inputs are kept, since callers
+// may still refer to them.
+pub fn Findings.renew(edit self, take later: Findings) {
+  for input, altered in later.inputs { @inputs[input] = altered }
+  @reuses = later.reuses
+}

@@ -1,0 +1,93 @@
+import ./analysis
+import ./changes { needed_depth }
+import ./program { Program }
+
+const callees = """
+  import copy
+  def drain(stock):
+    stock['water'].pop()
+    return stock
+  def reset(stock): stock['water'] = 0
+  def spend(stock, amount): stock['water'] -= amount
+  def show(stock): print(stock)
+  """
+
+fn findings_in(source: Str) -> List<Finding> {
+  var loaded = Program()
+  loaded.add_file("plan.py", "{source}\n{callees}")
+  analysis.analyze(loaded).findings
+}
+
+// Gives "2>3" for a call on line 2 of f's body whose input is used on line 3, and "?" for a doubt.
+fn reported(body: Str) -> Text {
+  findings_in("def f(a, b):\n  " + body.replace("\n", "\n  "))
+    .map(finding => {
+      reuse = if finding.reuses[0] is :later(at) { "{at.line - 1}" } else { "shared" }
+      "{finding.input.call.line - 1}>{reuse}" + if finding.is_known() { "" } else { "?" }
+    })
+    .join(" ")
+}
+
+test "an altered input is reported when it's used again" {
+  later = each(
+    "show(a)",
+    "return a",
+    "x = a['water'][0]",
+    "if a['water']: pass",
+    "drain(a)",
+    "print([a])",
+    "for x in a['water']: pass",
+    `f'{a}'`,
+  )
+  expect reported("drain(a)\n{later}") == "1>2"
+}
+
+test "it isn't reported if the altered part is never seen" {
+  later = each("pass", "show(b)", "show(a['fuel'])", "len(a)", "a = []; show(a)", "b.append(a)")
+  expect reported("show(a)\ndrain(a)\n{later}") == ""
+  expect reported("reset(a)\nshow(a['fuel'])") == ""
+  expect reported("if b: drain(a)\nelse: show(a)") == ""
+}
+
+test "a use through an alias counts" {
+  expect reported("x = a['water']\ndrain(a)\nshow(x)") == "2>3"
+  expect reported("x = dict(water=b)\ndrain(x)\nshow(b)") == "2>3"
+  expect reported("try: drain(a)\nexcept E: show(a)") == "1>2"
+}
+
+test "only a deep enough copy protects the original" {
+  expect reported("reset(dict(a))\nshow(a)") == ""
+  expect reported("drain(dict(a))\nshow(a)") == "1>2"
+  expect reported("x = drain(\{k: list(v) for k, v in a.items()})\nshow([a, x])") == ""
+  expect reported("x = drain(copy.deepcopy(a))\nshow([a, x])") == ""
+}
+
+test "a loop's next round uses what the last one altered" {
+  expect reported("for _ in b:\n  drain(a)") == "2>2"
+  expect reported("x = copy.deepcopy(a)\nfor _ in b: drain(x)") == "2>2"
+  expect reported("for _ in b:\n  x = copy.deepcopy(a)\n  drain(x)") == ""
+  expect reported("min(b, key=lambda route: reset(a))") == "1>1"
+}
+
+test "unknown code may have altered it" {
+  expect reported("mystery(a)\nshow(a)") == "1>2?"
+  expect reported("mystery(copy.deepcopy(a))\nshow(a)") == ""
+}
+
+test "a global is used again by the next call" {
+  source = "STOCK = dict(water=[1])\ndef attempt(): drain(STOCK)\nattempt()\n"
+  expect findings_in(source).is_empty()
+  expect findings_in(source + "attempt()") is [finding] and finding.input.call.line == 2
+}
+
+test "the caller's data settles how deep an operator goes" {
+  (water, levels) = each(("9", 1), ("set()", 2))
+  [finding] = findings_in("def f(n):\n  s = dict(water={water})\n  spend(s, n)\n  show(s)")
+    else panic("one call is reported")
+  expect needed_depth(finding.input.changes.keys()) == :levels(levels)
+}
+
+test "building an object isn't altering it" {
+  source = "class D:\n  def __init__(s): s.fill(); print(s)\n  def fill(s): s.x = []\nprint(D())"
+  expect findings_in(source).is_empty()
+}

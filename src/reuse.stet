@@ -1,0 +1,115 @@
+// Remembers what each call has altered, and notices when it's used again.
+part of walk
+
+// A change that a call makes, and the caller's objects that it lands on.
+data Impact { change: Change, cause: Location, landed: List<Change> }
+
+fn Walk.note_altered(edit self, input: Input, given: [Passed], impacts: [Impact], at: Expr) {
+  if given.all(each => each.source == "") { return }
+
+  is_named = given.all(each => each.is_variable)
+  held = if is_named or impacts.is_empty() { none } else { some(@held_roots()) }
+  for impact in impacts {
+    for landed in impact.landed {
+      if not @is_worth_watching(landed) { continue }
+      change = Change { ..impact.change, certainty: landed.certainty }
+      if not @findings.inputs.has(input) { @findings.inputs[input] = @describe(input, given, at) }
+      @findings.inputs[input].changes.add(change)
+
+      // An object that was made just to be passed, such as a copy, isn't the caller's data.
+      if landed.place.root is :made(_)
+          and held is some(roots)
+          and not roots.has(landed.place.root) {
+        continue
+      }
+
+      alteration = Alteration { input, change, cause: impact.cause }
+      @state.altered.get_or_insert(alteration, Value()).add(:stored(landed.place))
+    }
+  }
+}
+
+fn Walk.is_worth_watching(self, change: Change) -> Bool {
+  is_being_built = change.place.root == :parameter(0)
+    and @program.scopes[@function].name is "__init__" | "__post_init__"
+  if is_being_built { return false }
+  change.certainty == :known
+    or not @kinds(change.place).all(kind => kind.is_immutable() or kind is :foreign | :file)
+}
+
+// The objects that the code has a name for, and those inside them.
+fn Walk.held_roots(self) -> Set<Root> {
+  var named = Value()
+  for variable, value in @state.variables {
+    if not variable.name.starts_with("<") { named.include(value) }
+  }
+
+  for root, _ in @state.heap.trees {
+    if root is not :made(_) { named.add(:stored(Place { root })) }
+  }
+
+  Set.of(Value.of_all(@state.heap.reach(named)).places().map(place => place.root))
+}
+
+fn Walk.describe(self, input: Input, given: [Passed], at: Expr) -> AlteredInput {
+  callee = match (input.callee, at.form) {
+    (some(function), _) => @program.full_name(function)
+    (none, :call(call)) => call.source
+    (none, _) => panic("only a call passes arguments that the code spells")
+  }
+
+  places = given.flat_map(each => each.value.places())
+  AlteredInput {
+    call: @location(at),
+    callee,
+    argument: given
+      .map(each => if each.passing is :star | :double_star {
+        "{each.source}[*]"
+      } else {
+        each.source
+      })
+      .join(" or "),
+    copied_at: places
+      .filter_map(place => @state.heap.trees.get(place.root)?.shape.copied_at)
+      .first(),
+  }
+}
+
+// All of the value is read, however deep.
+fn Walk.use_all(edit self, value: Value, at: Expr) {
+  if @state.altered.is_empty() or value.is_empty() { return }
+  @notice(@state.heap.reach(value), none, at)
+}
+
+// One part of the value is read, or with no step, its outer container.
+fn Walk.use_part(edit self, value: Value, step: Step?, at: Expr) {
+  if @state.altered.is_empty() or value.is_empty() { return }
+  @notice(value.objects, step, at)
+}
+
+fn Walk.notice(edit self, used: Set<Object>, step: Step?, at: Expr) {
+  for alteration in seen_alterations(@state.altered, used, step) {
+    @state.altered.swap_remove(alteration)
+    _ = @findings.reuses.get_or_insert(alteration, :later(@location(at)))
+  }
+}
+
+fn seen_alterations(
+  altered: Map<Alteration, Value>,
+  used: Set<Object>,
+  step: Step?,
+) -> List<Alteration> {
+  index = PlaceIndex.of(used)
+  altered.filter_map((alteration, objects) => {
+    is_other_slot = alteration.change.slot is some(slot)
+      and step is some(wanted)
+      and wanted.is_exact()
+      and not slot.overlaps(wanted)
+    if not is_other_slot
+        and objects.objects.any(object => object is :stored(place) and index.overlaps(place)) {
+      alteration
+    } else {
+      none
+    }
+  })
+}
