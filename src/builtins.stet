@@ -94,6 +94,7 @@ fn Walk.run_builtin(edit self, behavior: Behavior, arguments: [Passed], at: Expr
     :pops => {
       popped = @part(first, step, at).union(third)
       @remove(first, step, at)
+      if not @loops.is_empty() { @innermost_loop().items.include(popped) }
       return popped
     }
     :pops_entry => {
@@ -119,17 +120,20 @@ fn Walk.choices(self, listed: [Passed]) -> Value {
 fn Walk.call_back(edit self, function: Passed, items: [Value], at: Expr) -> ignorable Value {
   if function.value.is_empty() { return Value() }
   arguments = items.map(value => Passed { value, source: "each item" })
-  before = copy @state.heap
+  @begin_rounds(union_of(items, value => value), none)
   results = @own("<results {at.id}>")
   @write(results, Value())
   loop {
     var start = copy @state
     @write(results, @call_value(function, arguments, at))
-    @state.end_round(before)
+    has_set_aside = @end_round()
     has_grown = start.join(@state)
     @state = start
-    if not has_grown { return @value_of(results) }
+    if not has_grown and not has_set_aside { break }
   }
+
+  @state.add_altered(@finish_rounds())
+  @value_of(results)
 }
 
 // Nothing else refers to this object, or to anything inside it.

@@ -27,14 +27,17 @@ fn Walk.run_function(
   var translation = @translation(function, arguments, at)
 
   for variable in summary.reads { _ = @value_of(variable) }
+  var changed_before = Set<Place>()  // through an earlier argument
   for root, changes in summary.changes.by_root {
-    impacts = changes.map((made, cause) => {
+    var impacts = changes.map((made, cause) => {
       is_guess = dispatch == :guessed and made.certainty != :unknown_code
       change = if is_guess { Change { ..made, certainty: :if_instance } } else { made }
       Impact { change, cause, landed: @replay(edit translation, change, cause) }
     })
 
-    if root is :parameter(index) { @note_argument(function, index, arguments, impacts, at) }
+    :parameter(index) = root else continue
+    @mark_shared(edit translation, edit impacts, edit changed_before)
+    @note_argument(function, index, arguments, impacts, at)
   }
 
   for alteration, objects in summary.exit.altered {
@@ -167,14 +170,11 @@ fn Walk.translate(edit self, edit translation: Translation, place: Place) -> Val
   value = match place.root {
     :made(made) => return Value.at(Place { ..place, root: translation.made(made) })
     _ if place.is_deep => {
-      top = @translate(edit translation, Place { ..place, is_deep: false })
+      top = @translate(edit translation, place.top())
       Value.of_all(@state.heap.reach(top))
     }
-    _ if place.path.last() is some(step) => {
-      @load(
-        @translate(edit translation, Place { ..place, path: place.path[..place.path.size - 1] }),
-        step,
-      )
+    _ if place.parent() is some(parent) and place.path.last() is some(step) => {
+      @load(@translate(edit translation, parent), step)
     }
     :parameter(index) => translation.parameters[index]
     :outer(variable) => @value_of(variable)

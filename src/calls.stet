@@ -160,14 +160,12 @@ fn Walk.use_arguments(edit self, targets: Targets, arguments: [Passed], at: Expr
   )
   if is_builtin { return }
 
-  var used = union_of(arguments, each => each.value)
+  for argument in arguments { @use_all(argument.value, at) }
   for code, receiver in targets.receivers {
-    if receiver is some(value) { used.include(value) }
+    if receiver is some(value) { @use_all(value, at) }
     :function(id) = code else continue
-    for variable in @summary_of(id).reads { used.include(@value_of(variable)) }
+    for variable in @summary_of(id).reads { @use_all(@value_of(variable), at) }
   }
-
-  @use_all(used, at)
 }
 
 // What it returns may be a part of an argument, but those are in doubt already.

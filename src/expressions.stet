@@ -13,7 +13,9 @@ fn Walk.evaluate(edit self, at: Expr) -> Value {
     :subscript(owner, index) => {
       container = @evaluate(owner)
       _ = @evaluate(index)
-      @part(container, item_step(index), at)
+      item = @part(container, item_step(index), at)
+      @note_indexed(index, item)
+      item
     }
     :slice(owner, bounds) => {
       container = @consume(owner)

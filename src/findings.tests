@@ -91,3 +91,30 @@ test "building an object isn't altering it" {
   source = "class D:\n  def __init__(s): s.fill(); print(s)\n  def fill(s): s.x = []\nprint(D())"
   expect findings_in(source).is_empty()
 }
+
+test "a loop's other items aren't uses of the one that was altered" {
+  start = each("pass", "a = [dict(water=[1]), dict(water=[2])]", "a = [dict(water=[n]) for n in b]")
+  draining = each(
+    "for x in a: drain(x)",
+    "for n, x in enumerate(a): drain(dict(x))",
+    "for n in range(len(a)): drain(a[n])",
+    "while a: drain(a.pop())",
+    "map(drain, a)",
+  )
+  expect reported("{start}\n{draining}") == ""
+  expect reported("{start}\n{draining}\nshow(a)") == "2>3"
+}
+
+test "but the whole list, a fixed item and a second pass are" {
+  expect reported("for x in a:\n  show(a)\n  drain(x)") == "3>2"
+  expect reported("for x in a: drain(a[0])") == "1>1"
+  expect reported("for _ in b:\n  for x in a: drain(x)") == "2>2"
+}
+
+test "scenarios that share their stock are reported" {
+  scenarios = each("[dict(a), dict(a), dict(b)]", "[dict(a) for _ in b]")
+  expect reported("for x in {scenarios}: drain(x)") == "1>1"
+  expect reported("def run(all):\n  for x in all: drain(x)\nrun({scenarios})") == "3>shared"
+  expect reported("def run(x, y): drain(x); drain(y)\nrun(dict(a), dict(a))") == "2>shared"
+  expect reported("def run(x, y): drain(x); drain(y)\nrun(a, b)") == ""
+}

@@ -76,7 +76,10 @@ fn Walk.repeat(edit self, repeated: Loop) {
   container = if repeated.header is :each_item(_, items) { @evaluate(items) } else { Value() }
   enclosing_breaks = @take_jumps(:breaks)
   enclosing_continues = @take_jumps(:continues)
-  before = copy @state.heap
+  @begin_rounds(
+    @members(container),
+    if repeated.header is :each_item(target, _) { target } else { none },
+  )
   var start = copy @state, finished = State.unreachable()
   loop {
     match repeated.header {
@@ -94,12 +97,15 @@ fn Walk.repeat(edit self, repeated: Loop) {
 
     @run_all(repeated.body)
     @state.join(@take_jumps(:continues))
-    @state.end_round(before)
-    if not start.join(@state) { break }
+    has_set_aside = @end_round()
+    if not start.join(@state) and not has_set_aside { break }
     @state = start
   }
 
-  broken = replace(edit @jumps.breaks, enclosing_breaks)
+  var broken = replace(edit @jumps.breaks, enclosing_breaks)
+  set_aside = @finish_rounds()
+  broken.add_altered(set_aside)
+  finished.add_altered(set_aside)
   @jumps.continues = enclosing_continues
   @state = finished
   @run_all(repeated.otherwise)

@@ -90,6 +90,12 @@ pub fn Place.child(self, step: Step) -> Place {
 
 pub fn Place.aged(self, young: Set<Root>) -> Place { Place { ..self, root: @root.aged(young) } }
 
+pub fn Place.parent(self) -> Place? {
+  if @path.is_empty() { none } else { Place { root: @root, path: @path[..@path.size - 1] } }
+}
+
+pub fn Place.top(self) -> Place { Place { ..self, is_deep: false } }
+
 pub fn Place.with_contents(self) -> Place { Place { ..self, is_deep: true } }
 
 pub fn Place.is_exact(self) -> Bool { not @is_deep and @path.all(step => step.is_exact()) }

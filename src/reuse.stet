@@ -2,7 +2,7 @@
 part of walk
 
 // A change that a call makes, and the caller's objects that it lands on.
-data Impact { change: Change, cause: Location, landed: List<Change> }
+data Impact { change: Change, cause: Location, landed: List<Change>, is_shared: Bool = false }
 
 fn Walk.note_altered(edit self, input: Input, given: [Passed], impacts: [Impact], at: Expr) {
   if given.all(each => each.source == "") { return }
@@ -24,6 +24,7 @@ fn Walk.note_altered(edit self, input: Input, given: [Passed], impacts: [Impact]
       }
 
       alteration = Alteration { input, change, cause: impact.cause }
+      if impact.is_shared { @findings.reuses[alteration] = :shared }
       @state.altered.get_or_insert(alteration, Value()).add(:stored(landed.place))
     }
   }
@@ -77,18 +78,26 @@ fn Walk.describe(self, input: Input, given: [Passed], at: Expr) -> AlteredInput 
 
 // All of the value is read, however deep.
 fn Walk.use_all(edit self, value: Value, at: Expr) {
-  if @state.altered.is_empty() or value.is_empty() { return }
-  @notice(@state.heap.reach(value), none, at)
+  if @is_watching(value) { @notice(value, @state.heap.reach(value), none, at) }
 }
 
 // One part of the value is read, or with no step, its outer container.
 fn Walk.use_part(edit self, value: Value, step: Step?, at: Expr) {
-  if @state.altered.is_empty() or value.is_empty() { return }
-  @notice(value.objects, step, at)
+  if @is_watching(value) { @notice(value, value.objects, step, at) }
 }
 
-fn Walk.notice(edit self, used: Set<Object>, step: Step?, at: Expr) {
-  for alteration in seen_alterations(@state.altered, used, step) {
+fn Walk.is_watching(self, value: Value) -> Bool {
+  not value.is_empty()
+    and (not @state.altered.is_empty() or @loops.any(rounds => not rounds.set_aside.is_empty()))
+}
+
+fn Walk.notice(edit self, value: Value, used: Set<Object>, step: Step?, at: Expr) {
+  var seen = seen_alterations(@state.altered, used, step)
+  for rounds in @loops {
+    if @is_fixed(value, rounds) { seen.append(seen_alterations(rounds.set_aside, used, step)) }
+  }
+
+  for alteration in seen {
     @state.altered.swap_remove(alteration)
     _ = @findings.reuses.get_or_insert(alteration, :later(@location(at)))
   }

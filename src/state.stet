@@ -26,7 +26,13 @@ pub fn State.join(edit self, other: State) -> ignorable Bool {
     if @variables.get_or_insert(variable, Value()).include(value) { has_grown = true }
   }
 
-  for alteration, objects in other.altered {
+  @add_altered(other.altered) or has_grown
+}
+
+// Returns whether any of them is new.
+pub fn State.add_altered(edit self, more: Map<Alteration, Value>) -> ignorable Bool {
+  var has_grown = false
+  for alteration, objects in more {
     if @altered.get_or_insert(alteration, Value()).include(objects) { has_grown = true }
   }
 

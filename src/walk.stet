@@ -1,10 +1,10 @@
 // Summarizes one function by stepping through it, with places in place of real objects.
-part statements, flow, expressions, calls, builtins, callees, methods, reuse
+part statements, flow, expressions, calls, builtins, callees, methods, reuse, rounds
 
 import ./changes { Certainty, Change }
 import ./classes { Classes }
 import ./findings { Alteration, AlteredInput, Findings, Input }
-import ./heap { Kind, Node, Shape, Tree }
+import ./heap { Heap, Kind, Node, Shape, Tree }
 import ./library { Behavior }
 import ./matching
 import ./places { Creation, Place, Root, Step, Variable }
@@ -28,6 +28,7 @@ type Walk {
   scope: ScopeId,  // the function, or the body of a class inside it
   state: State = State {},
   jumps: Jumps = Jumps {},
+  loops: List<Rounds> = [],
   is_in_attempt: Bool = false,
   changes: ChangeLog = ChangeLog(),
   reads: Set<Variable> = Set(),
