@@ -36,7 +36,8 @@ pub fn analyze(program: Program) -> Analysis {
       stale.swap_remove(function)
       found[function].renew(outcome.findings)
       for callee in outcome.consulted { callers[callee].add(function) }
-      if summaries[function].edit_value(summary => summary.join(outcome.summary)) {
+      defined_at = program.location(function, program.scopes[function].line)
+      if summaries[function].edit_value(summary => summary.join(outcome.summary, defined_at)) {
         for caller in callers[function] {
           if stale.add(caller) { waiting.push(caller) }
         }

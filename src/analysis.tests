@@ -71,13 +71,15 @@ test "an argument is followed through a global" {
   expect changed_by_f(source) == "a"
 }
 
-test "a summary that's too large is folded, and loses no alias" {
+test "a summary that's too large leaves its inputs in doubt" {
   rows = "[0], ".repeat(400)
-  expect changed_by_f("def g(x): return [{rows}[x]]\ndef f(a, b): g(a)[400][0].pop()")
-    .starts_with("a")
+  expect changed_by_f("def g(x): return [{rows}[x]]\ndef f(a, b): g(a)[400][0].pop()") == "a!"
+  expect changed_by_f(
+    "def g(): return [{rows}]\ndef f(a, b): x = g(); x[0].append(a); x[0][1].pop()"
+  ) == "a"
 }
 
 test "a function that relinks a wide tree is summarized in good time" {
   body = List.filled_by(12, n => "a.p{n} = f(a.q{n}, a.p{n})").join("\n")
-  expect changed_by(body + "\nreturn b").contains("a.*...")
+  expect changed_by(body + "\nreturn b").contains("...")
 }

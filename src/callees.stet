@@ -30,7 +30,7 @@ fn Walk.run_function(
   var changed_before = Set<Place>()  // through an earlier argument
   for root, changes in summary.changes.by_root {
     var impacts = changes.map((made, cause) => {
-      is_guess = dispatch == :guessed and made.certainty != :unknown_code
+      is_guess = dispatch == :guessed and not made.certainty.is_out_of_sight()
       change = if is_guess { Change { ..made, certainty: :if_instance } } else { made }
       Impact { change, cause, landed: @replay(edit translation, change, cause) }
     })
@@ -131,9 +131,11 @@ fn Walk.replay(
   change: Change,
   cause: Location,
 ) -> List<Change> {
-  target = @translate(edit translation, change.place)
-  if change.certainty == :unknown_code { return @expose(target, cause) }
+  if change.certainty.is_out_of_sight() {
+    return @expose(@translate(edit translation, change.place.top()), cause, change.certainty)
+  }
 
+  target = @translate(edit translation, change.place)
   var replayed = List<Change>()
   for place in target.places() {
     kinds = @kinds(place)
@@ -153,9 +155,17 @@ fn Walk.replay(
   replayed
 }
 
+// Putting each of many objects in each of many others would swamp the heap.
+const many = 24
+
 fn Walk.replay_stores(edit self, target: Value, node: Node, is_sole: Bool, at: Expr) {
-  if @is_foreign(target) {
-    @expose(union_of(node.slots.values(), held => held).union(node.copy_of), @location(at))
+  held = node.held()
+  if @is_foreign(target) { @expose(held, @location(at)) }
+  if target.objects.size > many and held.objects.size > many {
+    @expose(held, @location(at), :untraced)
+    stand_in = @make(at, :foreign, foreign_piece)
+    for step in [Step.any_field, Step.any_item] { @state.heap.insert(target, step, stand_in) }
+    return @state.heap.reorder(target)
   }
 
   if is_sole {

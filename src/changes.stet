@@ -6,6 +6,9 @@ pub type Certainty =
   | if_container  // an operator such as `+=`, which changes a list and only replaces a number
   | if_instance   // by a method of the right name, called on an object whose class isn't known
   | unknown_code  // code that we can't see was given it, and may change anything inside it
+  | untraced      // it went into a structure that's too large to follow
+
+pub fn Certainty.is_out_of_sight(self) -> Bool { self is :unknown_code | :untraced }
 
 // `slot` is the field or the item that's set, if the rest of the object is left alone.
 pub data Change { place: Place, slot: Step? = none, certainty: Certainty = :known }
@@ -27,7 +30,7 @@ pub type Depth = levels(Int) | deep
 pub spec fn protects(depth: Depth, change: Change) -> Bool {
   match depth {
     :deep => true
-    :levels(count) => change.certainty != :unknown_code
+    :levels(count) => change.certainty is not (:unknown_code | :untraced)
       and not change.place.is_deep
       and change.place.path.size < count
   }
@@ -52,7 +55,7 @@ pub fn needed_depth(changes: [Change]) -> Depth {
 
   var levels = 0
   for change in changes {
-    if change.place.is_deep or change.certainty == :unknown_code { return :deep }
+    if change.place.is_deep or change.certainty.is_out_of_sight() { return :deep }
     levels = max(levels, change.place.path.size + 1)
   }
 

@@ -65,8 +65,8 @@ fn Classes.note_fields(edit self, program: Program, class: ScopeId, method: Scop
   receiver = program.scopes[method].parameters.first() else return
   syntax.each_statement(program.scopes[method].body, statement => {
     (target, binding) = match statement {
-      :assign([only], value) => (only, Binding.assigned(method, value))
-      :annotate(only, hints) => (only, Binding.annotated(method, hints))
+      :assign([only], value) => (copy only, Binding.assigned(method, value))
+      :annotate(only, hints) => (copy only, Binding.annotated(method, hints))
       else => return
     }
 

@@ -22,7 +22,8 @@ pub data Shape {
 // What has been put in one object.
 pub data Node {
   slots: Map<Step, Value> = Map(),
-  copy_of: Value = Value(),  // open places, whose original contents it shares
+  is_reordered: Bool = false,  // Any item may now be at any position.
+  copy_of: Value = Value(),    // open places, whose original contents it shares
   // slots that are sure to have lost their original or shared contents
   replaced: Set<Step> = Set(),
 }
@@ -92,6 +93,10 @@ fn Heap.collect(self, place: Place, step: Step, edit found: Value) {
   if @trees.get(place.root) is some(tree) {
     for at, node in tree.nodes {
       if not at.overlaps(place) { continue }
+      if node.is_reordered and step is :position(_) {
+        return @collect(place, :any_item, edit found)
+      }
+
       for slot, held in node.slots {
         if slot.overlaps(step) { found.include(held) }
       }
@@ -134,6 +139,12 @@ pub fn Heap.insert(edit self, into: Value, step: Step, value: Value) {
   }
 }
 
+pub fn Heap.reorder(edit self, list: Value) {
+  for place in list.places() {
+    @edit_node(place, node => { node.is_reordered = true })
+  }
+}
+
 // Like `insert`, but what the slot held is gone, if it's certain which slot that is.
 pub fn Heap.assign(edit self, into: Value, step: Step, value: Value) {
   if step.is_exact() and into.only_place() is some(place) and @is_single(place) {
@@ -171,6 +182,7 @@ pub fn Heap.contents(self, source: Value) -> Node {
 // Adds what the source holds, slot by slot, as a dict's `update` does.
 pub fn Heap.merge(edit self, into: Value, contents: Node) {
   for slot, held in contents.slots { @insert(into, slot, held) }
+  if contents.is_reordered { @reorder(into) }
   if contents.copy_of.is_empty() { return }
   for place in into.places() {
     @edit_node(place, node => {
@@ -194,7 +206,7 @@ pub fn Heap.shallow_copy(edit self, source: Value, creation: Creation, shape: Sh
 
 // Returns the objects, and all that's inside them.
 pub fn Heap.reach(self, from: Value) -> Set<Object> {
-  var reached = Set<Object>(), next = 0
+  var reached = Set<Object>(), opened = Set<Place>(), next = 0
   @add_whole(from, edit reached)
   while next < reached.size {
     object = copy reached.key_at(next)
@@ -202,7 +214,7 @@ pub fn Heap.reach(self, from: Value) -> Set<Object> {
     :stored(place) = object else continue
     tree = @trees.get(place.root) else continue
     for at, node in tree.nodes {
-      if not place.may_hold(at) { continue }
+      if not place.may_hold(at) or not opened.add(at) { continue }
       for _, held in node.slots { @add_whole(held, edit reached) }
       if node.copy_of.is_empty() { continue }
       for step in [Step.any_item, Step.any_field, Step.any_key] {
@@ -279,6 +291,7 @@ fn Shape.join(edit self, other: Shape) -> Bool {
 fn Node.join(edit self, other: Node) -> ignorable Bool {
   var has_grown = @copy_of.include(other.copy_of) or not other.replaced.has_all(@replaced)
   @replaced.retain_all(other.replaced)
+  if other.is_reordered and not replace(edit @is_reordered, true) { has_grown = true }
   for slot, held in other.slots {
     if @slots.get_or_insert(slot, Value()).include(held) { has_grown = true }
   }
@@ -313,7 +326,7 @@ fn Tree.aged(self, young: Set<Root>) -> Tree {
     (place.aged(young), Node { ..node, slots, copy_of: node.copy_of.aged(young) })
   })
 
-  Tree { shape: @shape, nodes: Map.of_pairs(nodes) }
+  Tree { shape: copy @shape, nodes: Map.of_pairs(nodes) }
 }
 
 // Counts the links between objects.
@@ -329,21 +342,18 @@ pub fn Heap.link_count(self) -> Int {
   count
 }
 
-// Returns a smaller heap, in which the places that `merged` gives one name are one object.
-pub fn Heap.folded(self, merged: fn(Place) -> Place) -> Heap {
-  var small = Heap()
-  for root, tree in @trees {
-    var folded = Tree { shape: Shape { ..tree.shape, is_many: root is :made(_) } }
-    for place, node in tree.nodes {
-      edit into = folded.nodes.get_or_insert(merged(place), Node {})
-      into.copy_of.include(node.copy_of.map_places(merged))
-      for slot, held in node.slots {
-        into.slots.get_or_insert(slot.blurred(), Value()).include(held.map_places(merged))
-      }
-    }
-
-    small.absorb(merged(Place { root }).root, Frozen.of(folded))
+// All that has been put in any object.
+pub fn Heap.all_held(self) -> Value {
+  var all = Value()
+  for _, tree in @trees {
+    for _, node in tree.nodes { all.include(node.held()) }
   }
 
-  small
+  all
+}
+
+pub fn Node.held(self) -> Value {
+  var all = copy @copy_of
+  for _, value in @slots { all.include(value) }
+  all
 }

@@ -15,7 +15,7 @@ pub fn changed_by_f(source: Str) -> Text {
       mark = match change.certainty {
         :known => if change.place.is_deep { "..." } else { "" }
         :if_container | :if_instance => "?"
-        :unknown_code => "!"
+        :unknown_code | :untraced => "!"
       }
 
       parts.push_unique(change.place.spelling(parameter.name).replace("\"", "'") + mark)

@@ -83,7 +83,8 @@ fn judgment(changes: [Change]) -> Text {
 
 fn advice(changes: [Change]) -> Text {
   safe = needed_depth(changes)
-  least = needed_depth(changes.filter(change => change.certainty is :known | :unknown_code))
+  least =
+    needed_depth(changes.filter(change => change.certainty is :known | :unknown_code | :untraced))
   if least == safe {
     copy_name(safe)
   } else {
@@ -121,13 +122,17 @@ fn deed(certainty: Certainty, parts: Str) -> Text {
     :known => "changes {parts}"
     :if_container => "changes {parts}, if that's a list, set or dict,"
     :if_instance => "changes {parts}, if this class's method is the one called,"
+    :untraced => "puts {parts} in a structure that's too large to follow"
     :unknown_code => "passes {parts} to unknown code"
   }
 }
 
 fn part_name(name: Str, change: Change) -> Text {
   place = change.place.spelling(name)
-  if change.place.is_deep and change.certainty != :unknown_code { return "anything in {place}" }
+  if change.place.is_deep and not change.certainty.is_out_of_sight() {
+    return "anything in {place}"
+  }
+
   match change.slot {
     some(:field(field)) => "the field {place}.{field}"
     some(slot) if slot.is_exact() => "the entry {place}{slot.spelling()}"

@@ -1,7 +1,7 @@
 // What's known at one point in a function, over all the paths that lead there.
 import ./findings { Alteration }
-import ./heap { Heap }
-import ./places { Creation, Place, Root, Variable }
+import ./heap { Heap, Shape }
+import ./places { Creation, Root, Step, Variable }
 import ./values { Value }
 
 pub data State {
@@ -57,15 +57,35 @@ pub fn State.end_round(edit self, before_loop: Heap) {
   }
 }
 
-// Merges all the objects that the function made into one, and each input with its parts.
-pub fn State.fold(edit self) {
-  @heap = @heap.folded(folded_place)
-  for _, edit value in @variables { value = value.map_places(folded_place) }
-}
+// Puts one new object in place of all that's been stored or assigned. Returns the inputs that were
+// among that, since there's no telling any more what happens to them.
+pub fn State.forget_links(edit self) -> Set<Root> {
+  var lost = @heap.all_held()
+  for _, value in @variables { lost.include(value) }
+  inputs = Set.of(lost.places().map(place => place.root)).filter(root => root is not :made(_))
 
-fn folded_place(place: Place) -> Place {
-  root = if place.root is :made(_) { :made(Creation { site: 0, origin: 0 }) } else { place.root }
-  Place { root, is_deep: place.is_deep or not place.path.is_empty() }
+  var small = Heap()
+  shape = Shape {
+    kinds: if inputs.is_empty() { [:unknown] } else { [:foreign] },
+    is_open: true,
+    is_many: true,
+  }
+
+  stand_in = small.create(Creation { site: 0, origin: 0 }, shape)
+  for root, tree in @heap.trees {
+    if root is :made(_) { continue }
+    for place, _ in tree.nodes {
+      small.reorder(Value.at(place))
+      for step in [Step.any_field, Step.any_item] { small.insert(Value.at(place), step, stand_in) }
+    }
+  }
+
+  @heap = small
+  for _, edit value in @variables {
+    if not value.is_empty() { value = stand_in }
+  }
+
+  inputs
 }
 
 // A caller sees for itself that it's altered an argument, but has to be told about other variables.

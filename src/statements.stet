@@ -146,7 +146,7 @@ fn Walk.operate(edit self, current: Value, used: Operator?, operand: Value, at: 
 
   @take_items(in_place, operator, operand)
   for prefix in ["__i", "__"] {
-    in_place.include(@call_special(current, "{prefix}{operator.method}__", [operand], at))
+    in_place.include(@call_special(current, "{prefix}{operator.method}__", [copy operand], at))
   }
 
   if replaced.is_empty() {

@@ -1,6 +1,6 @@
 // What a caller needs to know about a function.
 import ./changes { Change }
-import ./places { Root, Variable }
+import ./places { Place, Root, Variable }
 import ./state { State }
 import ./syntax { Location, ParameterKind }
 
@@ -47,19 +47,27 @@ pub data Summary {
   changes: ChangeLog = ChangeLog(),
   reads: Set<Variable> = Set(),       // the data that it uses from other scopes
   exit: State = State.unreachable(),  // what it returns, and what it leaves in its inputs
-  is_folded: Bool = false,
+  is_too_large: Bool = false,
 }
 
-// Every caller takes in the whole exit state, so one with more links than this is folded.
+// Every caller takes in the whole exit state, so one with more links than this isn't kept.
 const room_for_links = 300
 
-// Returns whether the summary grew.
-pub fn Summary.join(edit self, take other: Summary) -> Bool {
-  if @is_folded { other.exit.fold() }
-  var has_grown = @exit.join(other.exit) or not @reads.has_all(other.reads)
-  if not @is_folded and @exit.heap.link_count() > room_for_links {
-    @exit.fold()
-    @is_folded = true
+// Adds what another pass over the function found, and returns whether the summary grew.
+pub fn Summary.join(edit self, take other: Summary, function: Location) -> Bool {
+  var has_grown = not @reads.has_all(other.reads)
+  if not @is_too_large {
+    if @exit.join(other.exit) { has_grown = true }
+    @is_too_large = @exit.heap.link_count() > room_for_links
+    if @is_too_large { other.exit = replace(edit @exit, State.unreachable()) }
+  }
+
+  if @is_too_large {
+    for root in other.exit.forget_links() {
+      other.changes.add(Change { place: Place { root }.whole(), certainty: :untraced }, function)
+    }
+
+    if @exit.join(other.exit) { has_grown = true }
   }
 
   @reads.add_all(other.reads)

@@ -203,9 +203,7 @@ fn Walk.change(edit self, target: Value, slot: Step?, at: Expr) {
 // After this change, any of a list's items may be at any position.
 fn Walk.reorder(edit self, target: Value, at: Expr) {
   @change(target, none, at)
-  for place in target.places() {
-    @state.heap.insert(Value.at(place), :member, @members(Value.at(place)))
-  }
+  @state.heap.reorder(target)
 }
 
 fn Walk.is_foreign(self, value: Value) -> Bool {
@@ -213,7 +211,12 @@ fn Walk.is_foreign(self, value: Value) -> Bool {
 }
 
 // Unknown code may change the value, anything inside it, and whatever a closure there has captured.
-fn Walk.expose(edit self, take value: Value, cause: Location) -> ignorable List<Change> {
+fn Walk.expose(
+  edit self,
+  take value: Value,
+  cause: Location,
+  certainty: Certainty = :unknown_code,
+) -> ignorable List<Change> {
   reached = @state.heap.reach(value)
   var has_grown = false
   for object in reached {
@@ -223,9 +226,9 @@ fn Walk.expose(edit self, take value: Value, cause: Location) -> ignorable List<
     }
   }
 
-  if has_grown { return @expose(value, cause) }
+  if has_grown { return @expose(value, cause, certainty) }
   changes = reached.filter_map(object => if object is :stored(place) {
-    Change { place, certainty: :unknown_code }
+    Change { place, certainty }
   } else {
     none
   })
