@@ -13,7 +13,7 @@ pub fn analyze(program: Program) -> Analysis {
   hierarchy = Classes(program)
   count = program.scopes.size
   var summaries = List.filled(count, Frozen.of(Summary {}))
-  var found = List.filled(count, Findings {})
+  var found = List.filled(count, Findings {}), efforts = List.filled(count, 0)
   var callers = List.filled(count, Set<ScopeId>()), started = Set<ScopeId>()
   for first, scope in program.scopes {
     if scope.kind == :class_body or started.has(first) { continue }
@@ -22,7 +22,8 @@ pub fn analyze(program: Program) -> Analysis {
     while waiting.pop() is some(function) {
       if not stale.has(function) { continue }
       started.add(function)
-      outcome = walk.summarize(program, hierarchy, summaries, function)
+      outcome = walk.summarize(program, hierarchy, summaries, function, efforts[function])
+      efforts[function] = outcome.effort
 
       // What was learned without a callee's summary would only blur this one, so it's dropped.
       missing = outcome.consulted.difference(started).keys()

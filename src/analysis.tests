@@ -81,5 +81,18 @@ test "a summary that's too large leaves its inputs in doubt" {
 
 test "a function that relinks a wide tree is summarized in good time" {
   body = List.filled_by(12, n => "a.p{n} = f(a.q{n}, a.p{n})").join("\n")
-  expect changed_by(body + "\nreturn b").contains("...")
+  expect changed_by(body + "\nreturn b").starts_with("a a! ")
+}
+
+test "a list that a callee reorders may have any item first" {
+  expect changed_by("def g(x): x.reverse()\nx = [a, b]; g(x); x[0].pop()") == "a b"
+  expect changed_by("x = [a, []]; x.reverse(); x[0] = []; x[1].pop()") == "a"
+}
+
+test "unknown code may put its own objects in a list" {
+  expect changed_by("x = []; mystery(x); x[0].add(a)") == "a!"
+}
+
+test "a loop may go down an outside object forever" {
+  expect changed_by("import sys\nx = sys.last\nwhile x: x = x.next\nx(a)") == "a!"
 }

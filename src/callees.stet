@@ -24,9 +24,13 @@ fn Walk.run_function(
   at: Expr,
 ) -> Value {
   summary = @summary_of(function)
-  var translation = @translation(function, arguments, at)
+  outer = union_of(summary.reads.keys(), variable => @value_of(variable))
+  if not @can_afford(summary.value) {
+    @expose(outer, @location(at), :untraced)
+    return @run_unknown(arguments, at, :untraced)
+  }
 
-  for variable in summary.reads { _ = @value_of(variable) }
+  var translation = @translation(function, arguments, at)
   var changed_before = Set<Place>()  // through an earlier argument
   for root, changes in summary.changes.by_root {
     var impacts = changes.map((made, cause) => {
@@ -46,6 +50,21 @@ fn Walk.run_function(
   }
 
   @take_exit(edit translation, summary.exit, dispatch == :sole, at)
+}
+
+// This is about a second's work. Data that's shaped like a tree costs none of it, at any size.
+const max_effort = 1_000_000
+
+// Where objects all point at each other, calls get so slow that at some point they aren't followed.
+fn Walk.can_afford(edit self, callee: Summary) -> Bool {
+  if @effort > max_effort { return false }
+  size =
+    callee.changes.by_root.map((_, changes) => changes.size).sum() + callee.exit.heap.link_count()
+  if size > 0 {
+    @effort += size * max(@state.heap.link_count() - 4 * @state.heap.trees.size, 0)
+  }
+
+  true
 }
 
 fn Walk.note_argument(
@@ -163,9 +182,7 @@ fn Walk.replay_stores(edit self, target: Value, node: Node, is_sole: Bool, at: E
   if @is_foreign(target) { @expose(held, @location(at)) }
   if target.objects.size > many and held.objects.size > many {
     @expose(held, @location(at), :untraced)
-    stand_in = @make(at, :foreign, foreign_piece)
-    for step in [Step.any_field, Step.any_item] { @state.heap.insert(target, step, stand_in) }
-    return @state.heap.reorder(target)
+    return @state.heap.scramble(target, Value.unseen())
   }
 
   if is_sole {
@@ -215,7 +232,11 @@ fn Walk.translate_nodes(
   tree.nodes.map((place, node) => {
     var translated = @state.heap.contents(@translate_all(edit translation, node.copy_of))
     if place.root is not :made(_) { translated.replaced.clear() }
-    translated.slots.retain((step, _) => not node.replaced.has(step))
+    translated.is_reordered = translated.is_reordered or node.is_reordered
+    for step in node.replaced {
+      if translated.stays_put(step) { translated.slots.swap_remove(step) }
+    }
+
     translated.replaced.add_all(node.replaced)
     for step, held in node.slots {
       translated.slots.get_or_insert(step, Value()).include(@translate_all(edit translation, held))

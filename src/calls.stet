@@ -169,11 +169,16 @@ fn Walk.use_arguments(edit self, targets: Targets, arguments: [Passed], at: Expr
 }
 
 // What it returns may be a part of an argument, but those are in doubt already.
-fn Walk.run_unknown(edit self, arguments: [Passed], at: Expr) -> Value {
+fn Walk.run_unknown(
+  edit self,
+  arguments: [Passed],
+  at: Expr,
+  certainty: Certainty = :unknown_code,
+) -> Value {
   cause = @location(at)
   for index, argument in arguments {
-    change = Change { place: Place { root: :parameter(index) }.whole(), certainty: :unknown_code }
-    impact = Impact { change, cause, landed: @expose(@received(argument), cause) }
+    change = Change { place: Place { root: :parameter(index) }.whole(), certainty }
+    impact = Impact { change, cause, landed: @expose(@received(argument), cause, certainty) }
     @note_altered(Input { site: at.id, callee: none, index }, [argument], [impact], at)
   }
 

@@ -145,6 +145,12 @@ pub fn Heap.reorder(edit self, list: Value) {
   }
 }
 
+// After this, any part of the target may have moved, or been replaced with the value.
+pub fn Heap.scramble(edit self, target: Value, value: Value) {
+  @reorder(target)
+  for step in [Step.any_field, Step.any_item] { @insert(target, step, value) }
+}
+
 // Like `insert`, but what the slot held is gone, if it's certain which slot that is.
 pub fn Heap.assign(edit self, into: Value, step: Step, value: Value) {
   if step.is_exact() and into.only_place() is some(place) and @is_single(place) {
@@ -154,7 +160,7 @@ pub fn Heap.assign(edit self, into: Value, step: Step, value: Value) {
       (@trees.get(place.root).map(tree => tree.value.admitted(place)) else place) == place
     @edit_node(place, node => {
       if has_own_node { node.replaced.add(step) }
-      if not is_open { node.slots.swap_remove(step) }
+      if not is_open and node.stays_put(step) { node.slots.swap_remove(step) }
     })
   }
 
@@ -329,6 +335,18 @@ fn Tree.aged(self, young: Set<Root>) -> Tree {
   Tree { shape: copy @shape, nodes: Map.of_pairs(nodes) }
 }
 
+// The open places of which any of these objects is a shallow copy.
+pub fn Heap.copied_by(self, objects: Set<Object>) -> Value {
+  var copied = Value()
+  for object in objects {
+    :stored(place) = object else continue
+    tree = @trees.get(place.root) else continue
+    if tree.nodes.get(place) is some(node) { copied.include(node.copy_of) }
+  }
+
+  copied
+}
+
 // Counts the links between objects.
 pub fn Heap.link_count(self) -> Int {
   var count = 0
@@ -357,3 +375,6 @@ pub fn Node.held(self) -> Value {
   for _, value in @slots { all.include(value) }
   all
 }
+
+// Whether the slot still holds only what was put there, and none of that is anywhere else.
+pub fn Node.stays_put(self, step: Step) -> Bool { not (@is_reordered and step is :position(_)) }

@@ -144,8 +144,16 @@ fn by_name(groups: [(Behavior, Str)]) -> Map<Text, Behavior> {
   behaviors
 }
 
+// All the functions in these only read their arguments.
+const scalar_modules = ["math", "os.path", "time"]
+
+// Whether the dotted name is a known function, or leads to one.
+pub fn is_known_prefix(name: Str) -> Bool {
+  function(name) is not none or scalar_modules.has(name) or name is "sys.stdout" | "sys.stderr"
+}
+
 pub fn function(name: Str) -> Behavior? {
-  if ["math.", "os.path.", "time."].any(prefix => name.starts_with(prefix)) { return :reads }
+  if name.cut_last('.') is (module, some(_)) and scalar_modules.has(module) { return :reads }
   functions.get(name)
 }
 

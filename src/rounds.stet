@@ -71,7 +71,7 @@ fn Walk.holdings(self, items: Value) -> Holdings {
   var held = Set<Object>(), shared = Set<Object>()
   for item in @without_rows(items).places() {
     reached = @state.heap.reach(Value.at(item))
-    copied = @state.heap.contents(Value.of_all(reached)).copy_of
+    copied = @state.heap.copied_by(reached)
     for object in reached {
       :stored(place) = object else continue
       is_repeated = not held.add(object) or not @state.heap.is_single(item)

@@ -74,10 +74,7 @@ pub fn State.forget_links(edit self) -> Set<Root> {
   stand_in = small.create(Creation { site: 0, origin: 0 }, shape)
   for root, tree in @heap.trees {
     if root is :made(_) { continue }
-    for place, _ in tree.nodes {
-      small.reorder(Value.at(place))
-      for step in [Step.any_field, Step.any_item] { small.insert(Value.at(place), step, stand_in) }
-    }
+    for place, _ in tree.nodes { small.scramble(Value.at(place), stand_in) }
   }
 
   @heap = small

@@ -23,6 +23,9 @@ pub fn Value.of_all(objects: Set<Object>) -> Value {
   value
 }
 
+// Something that unknown code owns.
+pub fn Value.unseen() -> Value { Value.of(:external("?")) }
+
 pub fn Value.at(place: Place) -> Value { Value.of(:stored(place)) }
 
 pub fn Value.is_empty(self) -> Bool { @objects.is_empty() }

@@ -34,18 +34,20 @@ type Walk {
   reads: Set<Variable> = Set(),
   consulted: Set<ScopeId> = Set(),
   findings: Findings = Findings {},
+  effort: Int,  // spent on this function, including in earlier passes
 }
 
 // `consulted` lists the functions whose summaries this one depends on.
-pub data Outcome { summary: Summary, findings: Findings, consulted: Set<ScopeId> }
+pub data Outcome { summary: Summary, findings: Findings, effort: Int, consulted: Set<ScopeId> }
 
 pub fn summarize(
   program: Program,
   classes: Classes,
   summaries: [Frozen<Summary>],
   function: ScopeId,
+  effort: Int,
 ) -> Outcome {
-  var walk = Walk { program, classes, summaries, function, scope: function }
+  var walk = Walk { program, classes, summaries, function, scope: function, effort }
   walk.enter()
   walk.run_all(program.scopes[function].body)
   exit = if program.scopes[function].kind == :top_level {
@@ -57,6 +59,7 @@ pub fn summarize(
   Outcome {
     summary: Summary { changes: walk.changes, reads: walk.reads, exit },
     findings: walk.findings,
+    effort: walk.effort,
     consulted: walk.consulted,
   }
 }
@@ -165,13 +168,14 @@ fn Walk.load(edit self, from: Value, step: Step, has_run_code: Bool = false) -> 
   var found = @state.heap.load(from, step).union(@load_through_class(from, step, has_run_code))
   for object in from.objects {
     match (object, step) {
-      (:external(name), :field(field)) => found.add(:external("{name}.{field}"))
+      (:external(name), :field(field)) if library.is_known_prefix("{name}.{field}") =>
+        found.add(:external("{name}.{field}"))
       (:definition(class), :field(name)) if @program.is_class(class) => if @classes.member(
         class, name,
       ) is some(member) {
         found.include(@value_of(member))
       }
-      (:external(_), _) => found.add(object)
+      (:external(_), _) => found.include(Value.unseen())
       (:module(path), :field(name)) => {
         found.include(@program.module_member(path, name))
         if @program.module_variable(path, name) is some(variable) and @program.is_bound(variable) {
@@ -233,6 +237,12 @@ fn Walk.expose(
     none
   })
 
-  for change in changes { @record(change, cause) }
+  for change in changes {
+    @record(change, cause)
+    if not @state.heap.is_open(change.place) {
+      @state.heap.scramble(Value.at(change.place), Value.unseen())
+    }
+  }
+
   changes
 }
