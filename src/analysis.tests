@@ -96,3 +96,11 @@ test "unknown code may put its own objects in a list" {
 test "a loop may go down an outside object forever" {
   expect changed_by("import sys\nx = sys.last\nwhile x: x = x.next\nx(a)") == "a!"
 }
+
+test "unknown code can get at an argument that it isn't passed" {
+  expect changed_by("eval('a.clear()')") == "a! b!"
+  expect changed_by("mystery(**locals())") == "a! b!"
+  expect changed_by("@mystery\ndef g(): a.clear()") == "a!"
+  expect changed_by("class K:\n  def g(s): a.clear()\nmystery(K())") == "a!"
+  expect changed_by("print(type(a).__name__)") == ""
+}

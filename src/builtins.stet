@@ -6,6 +6,7 @@ const foreign_piece = 1
 const tuple_piece = 2
 const star_piece = 3
 const double_star_piece = 4
+const first_field_piece = 5
 
 fn is_understood(behavior: Behavior, arguments: [Passed]) -> Bool {
   arguments.all(argument => match argument.passing {
@@ -41,6 +42,15 @@ fn Walk.run_builtin(edit self, behavior: Behavior, arguments: [Passed], at: Expr
     :inspects | :reads => {}
     :lists_scalars => return @make(at, :list)
     :loads => return @make_nested(at, [:unknown])
+    :names_type => return Value.unseen()
+    :sees_variables => {
+      is_one_object = at.form is :call(call) and call.source == "vars" and not listed.is_empty()
+      if not is_one_object {
+        @expose(union_of(@state.variables.values(), value => value), @location(at))
+      }
+
+      return @run_unknown(arguments, at)
+    }
     :opens => return @make(at, :file)
     :passes => return values.last() else Value()
     :raises => return @hold_arguments(@make(at, :unknown), all, at)

@@ -81,7 +81,8 @@ fn Walk.note_argument(
   }
 
   sources = matching.sources(parameters, index, arguments.map(each => each.passing))
-  given = sources.map(source => arguments[source.argument])
+  var given = sources.map(source => arguments[source.argument])
+  if given.size > 1 { given.retain(each => @is_hit(each.value, impacts)) }
   @note_altered(Input { site: at.id, callee: function, index }, given, impacts, at)
 }
 
@@ -279,7 +280,7 @@ fn Walk.bind(
       }
     }
 
-    if parameter.fallback is some(name) and sources.all(source => source.taken_from is not none) {
+    if parameter.fallback is some(name) and matching.may_default(sources) {
       value.include(@value_of(Variable { scope, name }))
     }
 
@@ -289,9 +290,13 @@ fn Walk.bind(
   values
 }
 
-// The variables of enclosing functions that this function uses.
+// The variables of enclosing functions that a function, or a class's methods, use.
 fn Walk.captured_by(edit self, function: ScopeId) -> List<Variable> {
-  if @program.is_class(function) { return [] }
+  if not @program.is_nested(function) { return [] }
+  if @program.is_class(function) {
+    return @program.definitions_in(function).flat_map(method => @captured_by(method))
+  }
+
   var used = @summary_of(function).reads.keys()
   if @program.scopes[function].parent is some(scope) {
     used.extend(@program.scopes[function].parameters.filter_map(each => Variable {

@@ -90,3 +90,19 @@ test "a method that's defined elsewhere is unknown code" {
     "import abc\nclass A:\n  def f(s, a): s.g(a)\n  @abc.abstractmethod\n  def g(s, a): ..."
   expect changed_by_f(abstract) == "a! s!"
 }
+
+test "a record's default fields can hold an argument" {
+  source = """
+    from dataclasses import dataclass, field
+    @dataclass
+    class Plan:
+      stops: list = field(default_factory=list)
+      loads: list = field(default_factory=list)
+    def f(a, b):
+      plan = Plan()
+      plan.stops.append(a)
+      plan.loads.append(b)
+      plan.stops[0].clear()
+    """
+  expect changed_by_f(source) == "a"
+}

@@ -172,5 +172,7 @@ fn Walk.define(edit self, id: ScopeId) -> Value {
     @scope = enclosing
   }
 
-  Value.of(:definition(id))
+  defined = Value.of(:definition(id))
+  if @program.unknown_decorator(id) is some(decorator) { @expose(defined, @location(decorator)) }
+  defined
 }

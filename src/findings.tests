@@ -118,3 +118,8 @@ test "scenarios that share their stock are reported" {
   expect reported("def run(x, y): drain(x); drain(y)\nrun(dict(a), dict(a))") == "2>shared"
   expect reported("def run(x, y): drain(x); drain(y)\nrun(a, b)") == ""
 }
+
+test "of the arguments that a function collects, only the altered one is named" {
+  found = findings_in("def g(**all): all['x'].pop()\ndef f(a, b): g(x=a, y=b); show(a)")
+  expect found is [finding] and finding.input.argument == "a"
+}

@@ -15,6 +15,8 @@ pub type Behavior =
   | filters        // the same, after calling its first argument on each
   | maps           // returns a list of what its first argument returns
   | flattens       // returns a list of its items' items
+  | names_type
+  | sees_variables  // can get at any of the caller's variables, as `eval` can
   | sums
   | picks      // returns one of its items, or one of the arguments
   | takes_one  // returns one of its items, or else its second argument
@@ -65,6 +67,8 @@ const functions = by_name([
   (:collects, "itertools.chain itertools.islice itertools.cycle heapq.nsmallest heapq.nlargest"),
   (:freezes, "tuple frozenset"),
   (:filters, "filter itertools.filterfalse itertools.takewhile itertools.dropwhile"),
+  (:names_type, "type"),
+  (:sees_variables, "eval exec locals globals vars"),
   (:maps, "map"),
   (:flattens, "itertools.chain.from_iterable"),
   (:sums, "sum"),

@@ -59,3 +59,6 @@ pub fn sources(parameters: [Parameter], index: Size, passings: [Passing]) -> Lis
 fn takes_keyword(parameter: Parameter, name: Str) -> Bool {
   parameter.kind is :ordinary | :keyword_only and parameter.name == name
 }
+
+// Whether a parameter with these sources could still be left to its default.
+pub fn may_default(found: [Source]) -> Bool { found.all(source => source.taken_from is not none) }

@@ -211,12 +211,7 @@ fn Walk.construct(edit self, class: ScopeId, arguments: [Passed], at: Expr) -> V
     @find_member(class, member, instance, edit targets)
     _ = @run_targets(targets, "", arguments, at)
   } else if not fields.is_empty() {
-    parameters = fields.map(name => Parameter { name, kind: :ordinary, hints: [], fallback: none })
-    for index, value in @bind(parameters, class, arguments, at) {
-      @state.heap.insert(instance, :field(fields[index]), value)
-      if @classes.is_named_tuple(class) { @state.heap.insert(instance, :position(index), value) }
-    }
-
+    @fill_record(instance, class, fields, arguments, at)
     var targets = Targets {}
     if @classes.member(class, "__post_init__") is some(member) {
       @find_member(class, member, instance, edit targets)
@@ -230,4 +225,39 @@ fn Walk.construct(edit self, class: ScopeId, arguments: [Passed], at: Expr) -> V
   }
 
   instance
+}
+
+// Does what the __init__ that Python writes for a dataclass or a named tuple would.
+fn Walk.fill_record(
+  edit self,
+  instance: Value,
+  class: ScopeId,
+  fields: [Text],
+  arguments: [Passed],
+  at: Expr,
+) {
+  parameters = fields.map(name => Parameter { name, kind: :ordinary, hints: [], fallback: none })
+  passings = arguments.map(each => each.passing)
+  for index, given in @bind(parameters, class, arguments, at) {
+    var value = copy given
+    if matching.may_default(matching.sources(parameters, index, passings)) {
+      value.include(@field_default(class, fields[index], creation(at, first_field_piece + index)))
+    }
+
+    @state.heap.insert(instance, :field(fields[index]), value)
+    if @classes.is_named_tuple(class) { @state.heap.insert(instance, :position(index), value) }
+  }
+}
+
+fn Walk.field_default(edit self, class: ScopeId, name: Str, made: Creation) -> Value {
+  member = @classes.member(class, name) else panic("a field is a member of its class")
+  match @program.namespaces[member.scope].bindings[name].last() {
+    some(:assigned(_, Expr { form: :call(call), .. }))
+      if call.arguments.any(each => each.passing == :keyword("default_factory")) =>
+        @state.heap.create(made, Shape { is_open: true })
+    some(
+      :assigned(_, Expr { form: :text(_) | :position(_) | :scalar(_), .. }) | :annotated(_, _)
+    ) => Value()
+    else => @value_of(member)
+  }
 }

@@ -263,3 +263,20 @@ pub fn Program.role(self, function: ScopeId) -> Role {
     :method
   }
 }
+
+pub fn Program.definitions_in(self, scope: ScopeId) -> List<ScopeId> {
+  var found = List<ScopeId>()
+  for _, bindings in @namespaces[scope].bindings {
+    for binding in bindings {
+      if binding is :assigned(_, Expr { form: :definition(id), .. }) { found.push(id) }
+    }
+  }
+
+  found
+}
+
+// Whether there's a function around it, whose variables it could capture.
+pub fn Program.is_nested(self, id: ScopeId) -> Bool {
+  parent = @scopes[id].parent else return false
+  @scopes[parent].kind is :function | :generator or @is_nested(parent)
+}

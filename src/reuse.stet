@@ -30,6 +30,12 @@ fn Walk.note_altered(edit self, input: Input, given: [Passed], impacts: [Impact]
   }
 }
 
+// Whether any of the changes lands inside the value.
+fn Walk.is_hit(self, value: Value, impacts: [Impact]) -> Bool {
+  inside = PlaceIndex.of(@state.heap.reach(value))
+  impacts.any(impact => impact.landed.any(landed => inside.overlaps(landed.place)))
+}
+
 fn Walk.is_worth_watching(self, change: Change) -> Bool {
   is_being_built = change.place.root == :parameter(0)
     and @program.scopes[@function].name is "__init__" | "__post_init__"

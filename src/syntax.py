@@ -262,7 +262,8 @@ class Rewriter:
         yield self.bind(node, name, self.expression(node.subject))
         arms = []
         for case in node.cases:
-            setup = list(self.captures(case.pattern, self.variable(node, name)))
+            with self.nested(alternative_depth(case.pattern)):
+                setup = list(self.captures(case.pattern, self.variable(node, name)))
             setup.append(Statement.evaluate(self.optional(node, case.guard)))
             condition = self.new(node, Form.scalar([self.variable(node, name)]))
             arms.append(Arm(condition, setup + self.statements(case.body)))
@@ -282,8 +283,9 @@ class Rewriter:
                 if capture:
                     yield self.bind(node, capture, self.variable(node, name))
             case ast.MatchOr(patterns):
-                for inner in patterns:
-                    yield from self.captures(inner, self.variable(node, name))
+                yield Statement.branch([
+                    Arm(self.nothing(node), list(self.captures(inner, self.variable(node, name))))
+                    for inner in patterns])
             case ast.MatchSequence(patterns):
                 for inner in patterns:
                     if not isinstance(inner, ast.MatchStar):
@@ -444,6 +446,12 @@ class Rewriter:
             fill = Statement.repeat(Loop(header, [fill], []))
         start = self.bind(node, result, self.new(node, empty))
         return Form.block([start, fill], self.variable(node, result))
+
+
+def alternative_depth(pattern):
+    """How deeply a pattern's `|` are nested, since each becomes a branch."""
+    below = max(map(alternative_depth, ast.iter_child_nodes(pattern)), default=0)
+    return below + isinstance(pattern, ast.MatchOr)
 
 
 def spelling(node):

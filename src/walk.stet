@@ -224,7 +224,12 @@ fn Walk.expose(
   reached = @state.heap.reach(value)
   var has_grown = false
   for object in reached {
-    :definition(closure) = object else continue
+    closure = match object {
+      :definition(id) => id
+      :stored(place) if @state.heap.kinds(place) is [:instance(class)] => class
+      else => continue
+    }
+
     for variable in @captured_by(closure) {
       if value.include(@value_of(variable)) { has_grown = true }
     }

@@ -68,6 +68,7 @@ test "a handler may start from any point of the body" {
 }
 
 test "a match captures parts of its subject" {
+  expect changed_by("match a:\n  case P(p=x) | Q(q=x): x[0] = 1") == "a.p a.q"
   expect changed_by("match a:\n  case \{'stops': [first, *rest]}: first.n = rest[0] = 1")
     == "a['stops'][*]"
   expect changed_by("match a:\n  case Depot(stock=x): x[0] = 1") == "a.stock"
