@@ -6,10 +6,15 @@ import ./program { Program }
 import ./report
 import ./syntax
 
+// The user's code is only read.
+claim never uses files except [files.read]
+claim never uses programs
+
 type Paths = List<cli.File> where it.size > 0
 
 // Works out which Python functions change the lists and records that are passed to them, and how
-// deep a copy would protect the caller.
+// deep a copy would protect the caller. Exits with 1 if an altered input is used again, and with 2
+// if a file can't be read.
 data Options {
   paths: Paths,  // Python files, or folders to search for them
 }

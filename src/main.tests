@@ -16,7 +16,7 @@ test "each argument is summarized" with scenarios {
     """
   expected = """
     plan.py:1: def dispatch
-      stock: changed; needs a shallow copy (depth 1), or a copy of depth 2 if the condition below holds
+      stock: changed; needs a shallow copy (depth 1), or a copy of depth 2, depending on the types
         changes the entry stock["water"] at plan.py:4: stock["water"] -= convoy.load
         changes stock["water"], if that's a list, set or dict, at plan.py:4: stock["water"] -= convoy.load
       convoy: may be changed; needs a deep copy

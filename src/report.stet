@@ -88,7 +88,7 @@ fn advice(changes: [Change]) -> Text {
   if least == safe {
     copy_name(safe)
   } else {
-    "{copy_name(least)}, or {copy_name(safe)} if the condition below holds"
+    "{copy_name(least)}, or {copy_name(safe)}, depending on the types"
   }
 }
 
@@ -122,7 +122,7 @@ fn deed(certainty: Certainty, parts: Str) -> Text {
     :known => "changes {parts}"
     :if_container => "changes {parts}, if that's a list, set or dict,"
     :if_instance => "changes {parts}, if this class's method is the one called,"
-    :untraced => "puts {parts} in a structure that's too large to follow"
+    :untraced => "mixes {parts} with data that's too tangled to follow"
     :unknown_code => "passes {parts} to unknown code"
   }
 }
