@@ -30,6 +30,8 @@ warnings.simplefilter("ignore")
 
 def parse(source, first_scope, first_id):
     try:
+        # ast accepts some mistakes that the compiler doesn't, such as `*a = b`. This runs nothing.
+        compile(source, "<input>", "exec", ast.PyCF_ALLOW_TOP_LEVEL_AWAIT, dont_inherit=True)
         tree = ast.parse(source)
         rewriter = Rewriter(first_scope, first_id)
         rewriter.scope(tree, ScopeKind.top_level, "<module>", tree.body)

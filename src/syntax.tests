@@ -37,6 +37,7 @@ test "a string may hold half of a surrogate pair" { _ = parse(`f(x["\ud800"])`) 
 
 test "what isn't Python is refused" {
   expect parse("x = 1\ndef f(:\n") fails InvalidPython { line: 2, .. }
+  expect parse(each("*a = b", "break", "nonlocal x")) fails InvalidPython { line: 1, .. }
   expect Parser.parse([0], 0, 0) fails InvalidPython { .. }
   expect Parser.parse([0xff], 0, 0) fails InvalidPython { .. }
 }
