@@ -31,7 +31,8 @@
 - A part that's changed on several lines is shown with the first that was found.
 - Data eight or more levels down is said to need a deep copy. So is data that's too tangled to follow
   in good time, and the report says so.
-- A folder is searched for `.py` files, except in hidden folders and `site-packages`.
+- A folder is searched for `.py` files, except in hidden folders and `site-packages`. A link that
+  leads out of it counts as a file that can't be read.
 - A file that can't be read or parsed is named on standard error, and the rest are still reported.
   That includes syntax that's nested over 60 levels deep, as a chain of 30 method calls is, since
   Stet takes no deeper tree from Python.
