@@ -4,6 +4,12 @@ fn with_files(files: [(Str, Str)], scene: fn()) {
   scenarios.run(main, autostart: false, files: files.map(x => (x.0, x.1.bytes)), scene)
 }
 
+fn expect_report(source: Str, exit_code: u8, stdout: Str) {
+  with_files([("plan.py", source)], () => {
+    expect run_command("plan.py") == CommandResult { exit_code, stdout }
+  })
+}
+
 test "each argument is summarized" with scenarios {
   source = """
     def dispatch(stock, convoy, days, *routes, **options):
@@ -94,4 +100,91 @@ test "a scenario that drains the next one's stock is reported" with scenarios {
   with_files([("plan.py", source)], () => {
     expect run_command("plan.py") == CommandResult { exit_code: 1, stdout: expected }
   })
+}
+
+test "every round drains a cached loader's stock" with scenarios {
+  source = """
+    import copy, functools, json
+
+    @functools.lru_cache
+    def load_stock():
+        return json.load(open("stock.json"))
+
+    def try_convoy(stock):
+        stock["north"]["water"] -= 200
+
+    for n in range(3):
+        try_convoy(load_stock())
+    """
+  expected = """
+    plan.py:7: def try_convoy
+      stock: changed; needs a copy of depth 2
+        changes the entry stock["north"]["water"] at plan.py:8: stock["north"]["water"] -= 200
+
+    plan.py:11: try_convoy alters load_stock(), which is used again
+      changes the entry load_stock()["north"]["water"] at plan.py:8: stock["north"]["water"] -= 200
+      used again at plan.py:11: try_convoy(load_stock())
+      needs a copy of depth 2
+
+    Inputs that are used again: 1 altered, 0 possibly altered.
+
+    """
+  expect_report(source, 1, expected)
+}
+
+test "a shallow copy doesn't protect a cached result" with scenarios {
+  source = """
+    import copy, functools, json
+
+    @functools.cache
+    def load_stock():
+        return json.load(open("stock.json"))
+
+    def try_convoy(stock):
+        stock["north"]["water"] -= 200
+
+    try_convoy(dict(load_stock()))
+    print(load_stock())
+    """
+  expected = """
+    plan.py:7: def try_convoy
+      stock: changed; needs a copy of depth 2
+        changes the entry stock["north"]["water"] at plan.py:8: stock["north"]["water"] -= 200
+
+    plan.py:10: try_convoy alters dict(load_stock()), which is used again
+      changes the entry dict(load_stock())["north"]["water"] at plan.py:8: stock["north"]["water"] -= 200
+      used again at plan.py:11: print(load_stock())
+      the shallow copy at plan.py:10 protects only the outer container
+      needs a copy of depth 2
+
+    Inputs that are used again: 1 altered, 0 possibly altered.
+
+    """
+  expect_report(source, 1, expected)
+}
+
+test "a deep copy protects a cached result" with scenarios {
+  source = """
+    import copy, functools, json
+
+    @functools.lru_cache(maxsize=None)
+    def load_stock():
+        return json.load(open("stock.json"))
+
+    def try_convoy(stock):
+        stock["north"]["water"] -= 200
+
+    for n in range(3):
+        try_convoy(copy.deepcopy(load_stock()))
+    print(load_stock())
+    """
+  expected = """
+    plan.py:7: def try_convoy
+      stock: changed; needs a copy of depth 2
+        changes the entry stock["north"]["water"] at plan.py:8: stock["north"]["water"] -= 200
+
+    No altered input is used again.
+
+    """
+  expect_report(source, 0, expected)
 }
