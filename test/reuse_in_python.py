@@ -1,0 +1,110 @@
+#!/usr/bin/env python3
+"""Runs planners' scenarios in Python, and checks that a call is reported just when drained stock is
+really seen again.
+
+Every way of getting the stock is tried with every copy, order of events and place for the code.
+"""
+import itertools
+import os
+import re
+import subprocess
+import sys
+import types
+
+PRELUDE = """\
+import copy, functools, json
+from functools import cache, cached_property, lru_cache
+BASE = {"north": {"water": 900}}
+def try_convoy(stock):
+    print(stock)
+    stock["north"]["water"] -= 200
+def try_both(first, second):
+    try_convoy(first)
+    try_convoy(second)
+"""
+
+DATA = ['{"north": {"water": 900}}', """json.loads('{"north": {"water": 900}}')""", "dict(BASE)"]
+
+# Each has some definitions, and then an expression that gets the stock.
+PLANNER = "class Planner:\n  {}\n  def stock(self): return DATA\nplanner = Planner()"
+SOURCES = [
+    ("def load(): return DATA", "load()"),
+    ("STOCK = DATA\ndef load(): return STOCK", "load()"),
+    ("@cache\ndef load(): return DATA", "load()"),
+    ("@functools.lru_cache\ndef load(): return DATA", "load()"),
+    ("@lru_cache(maxsize=9)\ndef load(day): return day, DATA", "load(1)[1]"),
+    ("@cache\ndef read(): return DATA\ndef load(): return read()", "load()"),
+    ("@cache\ndef read(): return DATA\ndef load(): return copy.deepcopy(read())", "load()"),
+    ("@cache\ndef depots(): return {}\ndepots()['all'] = DATA", "depots()['all']"),
+    (PLANNER.format("@cache"), "planner.stock()"),
+    (PLANNER.format("@property\n  @cache"), "planner.stock"),
+    (PLANNER.format("@cached_property"), "planner.stock"),
+    (PLANNER.format("@cached_property"), "Planner().stock"),
+]
+
+COPIES = ["STOCK_", "dict(STOCK_)", "copy.deepcopy(STOCK_)"]
+
+SCENES = [
+    "print(STOCK_)\ntry_convoy(COPY_)",
+    "try_convoy(COPY_)\nprint(STOCK_)",
+    "kept = STOCK_\ntry_convoy(COPY_)\nprint(kept)",
+    "for n in range(3): try_convoy(COPY_)",
+    "list(map(lambda n: try_convoy(COPY_), range(3)))",
+    "def attempt(): try_convoy(COPY_)\nattempt()",
+    "def attempt(): try_convoy(COPY_)\nattempt()\nattempt()",
+    "def look(): print(STOCK_)\ntry_convoy(COPY_)\nlook()",
+    "for each in [dict(COPY_) for n in range(3)]: try_convoy(each)",
+    "try_both(COPY_, COPY_)",
+]
+
+
+def placed(definitions, scene):
+    """Gives the texts of stock.py and plan.py, for each place that the scene could be in."""
+    main = "def main():\n  " + scene.replace("\n", "\n  ") + "\nmain()"
+    imports = "import copy\nfrom stock import *"
+    return [("", f"{definitions}\n{scene}"), ("", f"{definitions}\n{main}"),
+            (definitions, f"{imports}\n{scene}")]
+
+
+def programs():
+    for (setup, stock), data, copied, scene in itertools.product(SOURCES, DATA, COPIES, SCENES):
+        scene = scene.replace("COPY_", copied).replace("STOCK_", stock)
+        yield from placed(PRELUDE + setup.replace("DATA", data), scene)
+
+
+def sees_drained_stock(stock, plan):
+    printed = []
+    scope = {"print": lambda value: printed.append(repr(value))}
+    module = sys.modules["stock"] = types.ModuleType("stock")
+    vars(module).update(scope)
+    exec(stock, vars(module))
+    exec(plan, scope)
+    return any("900" not in text for text in printed)
+
+
+def reported(batch):
+    """Returns the positions of the programs in which a call is reported."""
+    for position, texts in enumerate(batch):
+        os.makedirs(str(position), exist_ok=True)
+        for name, text in zip(["stock.py", "plan.py"], texts):
+            with open(f"{position}/{name}", "w") as file:
+                file.write(text)
+    run = subprocess.run([os.environ["PROGRAM"], *map(str, range(len(batch)))],
+                         capture_output=True, text=True, timeout=120)
+    assert run.returncode in (0, 1) and not run.stderr, run.stderr
+    return set(map(int, re.findall(r"^(\d+)/.*, which is used again$", run.stdout, re.M)))
+
+
+cases, missed, false_alarms = list(programs()), [], []
+for start in range(0, len(cases), 200):
+    batch = cases[start:start + 200]
+    found = reported(batch)
+    for position, texts in enumerate(batch):
+        if sees_drained_stock(*texts) != (position in found):
+            (false_alarms if position in found else missed).append("\n".join(texts))
+
+for title, wrong in [("Missed", missed), ("False alarm", false_alarms)]:
+    for text in wrong[:3]:
+        print(f"{title}:\n{text.replace(PRELUDE, '')}\n")
+print(f"Of {len(cases)} programs, {len(missed)} are missed and {len(false_alarms)} are false alarms")
+sys.exit(bool(missed or false_alarms))
