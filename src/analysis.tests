@@ -104,3 +104,12 @@ test "unknown code can get at an argument that it isn't passed" {
   expect changed_by("class K:\n  def g(s): a.clear()\nmystery(K())") == "a!"
   expect changed_by("print(type(a).__name__)") == ""
 }
+
+test "a cache's result is followed like any other, and so is what's put in it" {
+  cached = "import functools\n@functools.cache\ndef load(n=0): return "
+  expect changed_by_f("{cached}[]\ndef g(): load()[0].pop()\ndef f(a): load().append(a); g()")
+    == "a"
+  expect changed_by_f("{cached}dict(db=connect())\ndef f(a): load()['db'].add(a)") == "a!"
+  expect changed_by_f("{cached}[n]\ndef f(a, b): x = load(a); load(b)[0] = []; x[0].pop()")
+    .starts_with("a")
+}

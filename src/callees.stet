@@ -2,10 +2,24 @@
 part of walk
 
 // Restates a callee's places as the caller's, as they are just before the call.
-type Translation { site: Size, parameters: List<Value>, known: Map<Place, Value> = Map() }
+type Translation {
+  site: Size,
+  lifetime: Lifetime,  // of the objects that the callee makes
+  parameters: List<Value>,
+  known: Map<Place, Value> = Map(),
+}
 
 fn Translation.made(self, creation: Creation) -> Root {
-  :made(Creation { ..creation, site: @site, is_earlier: false })
+  :made(match (creation.lifetime, @lifetime) {
+    (:cached(_), _) => creation
+    (_, :cached(_)) => Creation { ..creation, lifetime: @lifetime }
+    (lifetime, :ordinary) | (_, lifetime) => Creation {
+      ..creation,
+      site: @site,
+      is_earlier: false,
+      lifetime,
+    }
+  })
 }
 
 fn Walk.summary_of(edit self, function: ScopeId) -> Frozen<Summary> {
@@ -47,9 +61,17 @@ fn Walk.run_function(
   for alteration, objects in summary.exit.altered {
     translated = @translate_all(edit translation, objects)
     @state.altered.get_or_insert(alteration, Value()).include(translated)
+    for place in objects.places() {
+      if place.root is :made(made) { @loaded.add((at.id, made.origin)) }
+    }
   }
 
-  @take_exit(edit translation, summary.exit, dispatch == :sole, at)
+  // A cached function's code doesn't run on every call.
+  is_sure = dispatch == :sole and translation.lifetime == :ordinary
+  returned = @take_exit(edit translation, summary.exit, is_sure, at)
+  @fill_cache(function, returned)
+  if not summary.is_too_large { @note_loaded(function, summary.exit, at) }
+  returned
 }
 
 // This is about a second's work. Data that's shaped like a tree costs none of it, at any size.
@@ -141,7 +163,11 @@ fn Walk.name_likely_changes(edit self, method: ScopeId, arguments: [Passed], at:
 fn Walk.translation(edit self, function: ScopeId, arguments: [Passed], at: Expr) -> Translation {
   callee = @program.scopes[function]
   enclosing = callee.parent else panic("a function is inside a module")
-  Translation { site: at.id, parameters: @bind(callee.parameters, enclosing, arguments, at) }
+  Translation {
+    site: at.id,
+    lifetime: @lifetime_of_result(function),
+    parameters: @bind(callee.parameters, enclosing, arguments, at),
+  }
 }
 
 // Returns the caller's objects that the change reaches.
@@ -335,7 +361,7 @@ fn Walk.outliving(edit self, take end: State) -> State {
     if kept.size == size {
       end.heap.keep_only(reached)
       end.variables = kept
-      end.keep_outer_alterations()
+      end.keep_outer_alterations(@loaded)
       return end
     }
   }

@@ -10,11 +10,13 @@ pub data Class {
   lineage: List<ScopeId>,      // itself and its ancestors, in the order in which they're searched
   outside_bases: List<Text>,   // the ancestors that aren't in the program
   family: List<ScopeId> = [],  // itself and its descendants
+  cached_properties: List<ScopeId> = [],
 }
 
 pub type Classes {
   pub readonly all: Map<ScopeId, Class> = Map(),
   pub readonly by_member: Map<Text, List<ScopeId>> = Map(),
+  pub readonly cached_names: Set<Text> = Set(),  // of all the cached properties
   fields: Map<Variable, List<Binding>> = Map(),
 }
 
@@ -35,6 +37,10 @@ pub fn Classes.new(program: Program) -> Classes {
 fn Classes.add(edit self, program: Program, id: ScopeId) {
   var class = Class { lineage: [], outside_bases: [] }, seen = Set<ScopeId>()
   class.inherit(program, id, edit seen)
+  class.cached_properties = class.lineage
+    .flat_map(each => program.definitions_in(each))
+    .filter(each => program.is_cached_property(each))
+  for getter in class.cached_properties { @cached_names.add(program.scopes[getter].name) }
   @all[id] = class
   for name, bindings in program.namespaces[id].bindings {
     @by_member.get_or_insert(name, []).push(id)

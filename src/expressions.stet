@@ -172,6 +172,7 @@ fn Walk.define(edit self, id: ScopeId) -> Value {
     @scope = enclosing
   }
 
+  if @program.cache_of(id) is some(cache) { @write(cache, Value()) }
   defined = Value.of(:definition(id))
   if @program.unknown_decorator(id) is some(decorator) { @expose(defined, @location(decorator)) }
   defined

@@ -40,9 +40,10 @@ pub fn Heap.create(edit self, creation: Creation, shape: Shape) -> Value {
   Value.at(Place { root: :made(creation) })
 }
 
-// Adds a new object. If its root is taken, that now stands for both.
+// Adds a new object. If its root is taken, that now stands for both, unless it's the same cached
+// one.
 pub fn Heap.adopt(edit self, root: Root, take tree: Tree) {
-  if @trees.has(root) { tree.shape.is_many = true }
+  if @trees.has(root) and not root.is_cached() { tree.shape.is_many = true }
   @absorb(root, Frozen.of(tree))
 }
 
@@ -153,7 +154,11 @@ pub fn Heap.scramble(edit self, target: Value, value: Value) {
 
 // Like `insert`, but what the slot held is gone, if it's certain which slot that is.
 pub fn Heap.assign(edit self, into: Value, step: Step, value: Value) {
-  if step.is_exact() and into.only_place() is some(place) and @is_single(place) {
+  // A cache may really hold several results, and the others would still have the old value.
+  if step.is_exact()
+      and into.only_place() is some(place)
+      and @is_single(place)
+      and not place.root.is_cached() {
     // A caller may see any value that an argument held for a while, so those are all kept.
     is_open = @is_open(place)
     has_own_node =
@@ -231,6 +236,12 @@ pub fn Heap.reach(self, from: Value) -> Set<Object> {
   }
 
   reached
+}
+
+pub fn Heap.roots_in(self, value: Value) -> Set<Root> {
+  Set.of(@reach(value)
+    .keys()
+    .filter_map(object => if object is :stored(place) { place.root } else { none }))
 }
 
 fn Heap.add_whole(self, value: Value, edit reached: Set<Object>) {

@@ -178,11 +178,16 @@ pub fn Behavior.understands(self, keyword: Str) -> Bool {
 // These decorators pass arguments on untouched.
 const plain_decorators = [
   "staticmethod", "classmethod", "property", "abc.abstractmethod", "dataclasses.dataclass",
-  "functools.wraps", "functools.cache", "functools.lru_cache", "functools.cached_property",
+  "functools.wraps", "functools.cached_property",
   "functools.total_ordering", "typing.overload", "typing.final", "typing.override",
 ]
 
-pub fn is_plain_decorator(name: Str) -> Bool { plain_decorators.has(name) }
+// So do these, but they return the same object again.
+pub const caching_decorators = ["functools.cache", "functools.lru_cache"]
+
+pub fn is_plain_decorator(name: Str) -> Bool {
+  plain_decorators.has(name) or caching_decorators.has(name)
+}
 
 // What an annotation that names this type says about a value.
 pub fn type_kind(name: Str) -> Kind {

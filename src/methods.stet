@@ -198,7 +198,7 @@ fn Walk.class_value(edit self, member: Variable) -> Value {
 fn Walk.construct(edit self, class: ScopeId, arguments: [Passed], at: Expr) -> Value {
   if @classes.kind_of(class) == :dict { return @run_builtin(:makes_dict, arguments, at) }
 
-  instance = @make(at, :instance(class))
+  instance = @make_instance(class, at)
   if @program.unknown_decorator(class) is not none
       or @classes.member(class, "__new__") is not none {
     _ = @run_unknown(arguments, at)
@@ -224,6 +224,18 @@ fn Walk.construct(edit self, class: ScopeId, arguments: [Passed], at: Expr) -> V
     @state.heap.scramble(instance, @run_unknown(arguments, at))
   }
 
+  @fill_cached_properties(instance, class, at)
+  instance
+}
+
+fn Walk.make_instance(edit self, class: ScopeId, at: Expr) -> Value {
+  if @program.cache_of(class) is none { return @make(at, :instance(class)) }
+  site = @program.scopes[class].site
+  instance = @state.heap.create(
+    Creation { site, origin: site, lifetime: :cached(class) },
+    Shape { kinds: [:instance(class)] },
+  )
+  @fill_cache(class, instance)
   instance
 }
 

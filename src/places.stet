@@ -4,18 +4,30 @@ import ./syntax { ScopeId }
 
 pub data Variable { scope: ScopeId, name: Text }
 
+pub type Lifetime =
+  | ordinary         // Each run of the code makes a new object.
+  | cached(ScopeId)  // It's made once, for all the calls of this cached function.
+  | recomputed       // A cached property's code made it, as a double of what the object holds.
+
 // Identifies an object by the code that made it.
 pub data Creation {
   site: Size,                // the expression in this function, which may be a call
   origin: Size,              // the expression that really made it, which may be in a callee
   piece: Size = 0,           // tells apart the objects that one expression makes
   is_earlier: Bool = false,  // stands for all those from a loop's finished rounds
+  lifetime: Lifetime = :ordinary,
 }
 
 pub type Root =
   | parameter(Size)
   | outer(Variable)  // what a variable of another scope held when the function was called
   | made(Creation)
+
+pub fn Root.lifetime(self) -> Lifetime {
+  if self is :made(creation) { creation.lifetime } else { :ordinary }
+}
+
+pub fn Root.is_cached(self) -> Bool { @lifetime() is :cached(_) }
 
 pub fn Root.aged(self, young: Set<Root>) -> Root {
   if self is :made(creation) and young.has(self) {

@@ -43,6 +43,7 @@ pub fn Program.add_file(edit self, name: Str, source: [u8]) {
     id = top + offset
     @bind(id, syntax.raised_name, :other)
     for parameter in scope.parameters { @bind(id, parameter.name, :other) }
+    if scope.kind is :generator | :class_body { @bind_cache(id, :other) }
     syntax.each_statement(scope.body, statement => @note_bindings(id, statement))
   }
 }
@@ -62,6 +63,8 @@ fn Program.note_bindings(edit self, scope: ScopeId, statement: Statement) {
       @bind_target(scope, target, :other)
     }
     :import_all(source) => @namespaces[scope].star_imports.push(source)
+    :leave(:returns, value) if @scopes[scope].kind == :function =>
+      @bind_cache(scope, :assigned(scope, value))
     :evaluate(_) | :branch(_) | :attempt(_) | :leave(_, _) => {}
   }
 }
@@ -79,6 +82,28 @@ fn Program.bind(edit self, scope: ScopeId, name: Str, take binding: Binding) {
   is_shared = @scopes[scope].global_names.has(name) or @scopes[scope].nonlocal_names.has(name)
   owner = if is_shared { @variable(scope, name).scope } else { scope }
   @namespaces[owner].bindings.get_or_insert(name, []).push(binding)
+}
+
+// Until all the files are read, there's no telling which decorators are caches.
+fn Program.bind_cache(edit self, function: ScopeId, take binding: Binding) {
+  if @scopes[function].decorators.is_empty() { return }
+  cache = @cache_variable(function)
+  @bind(cache.scope, cache.name, binding)
+}
+
+fn Program.cache_variable(self, function: ScopeId) -> Variable {
+  var scope = function
+  while scope == function or @is_class(scope) {
+    scope = @scopes[scope].parent else panic("a function is inside a module")
+  }
+
+  Variable { scope, name: "<kept {@scopes[function].site}>" }
+}
+
+// The hidden variable in which a cached function keeps its results, in the code that defines it.
+pub fn Program.cache_of(self, function: ScopeId) -> Variable? {
+  is_cached = library.caching_decorators.any(name => @has_decorator(function, name))
+  if is_cached { @cache_variable(function) } else { none }
 }
 
 pub fn Program.file_of(self, scope: ScopeId) -> read File { @files[@namespaces[scope].file] }
@@ -262,6 +287,11 @@ pub fn Program.role(self, function: ScopeId) -> Role {
   } else {
     :method
   }
+}
+
+pub fn Program.is_cached_property(self, function: ScopeId) -> Bool {
+  @has_decorator(function, "functools.cached_property")
+    or (@role(function) == :property and @cache_of(function) is not none)
 }
 
 pub fn Program.definitions_in(self, scope: ScopeId) -> List<ScopeId> {

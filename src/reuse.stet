@@ -48,14 +48,14 @@ fn Walk.is_worth_watching(self, change: Change) -> Bool {
 fn Walk.held_roots(self) -> Set<Root> {
   var named = Value()
   for variable, value in @state.variables {
-    if not variable.name.starts_with("<") { named.include(value) }
+    if not variable.name.starts_with("<") or syntax.is_kept(variable.name) { named.include(value) }
   }
 
   for root, _ in @state.heap.trees {
     if root is not :made(_) { named.add(:stored(Place { root })) }
   }
 
-  Set.of(Value.of_all(@state.heap.reach(named)).places().map(place => place.root))
+  @state.heap.roots_in(named)
 }
 
 fn Walk.describe(self, input: Input, given: [Passed], at: Expr) -> AlteredInput {

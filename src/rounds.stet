@@ -59,9 +59,11 @@ fn Walk.finish_rounds(edit self) -> Map<Alteration, Value> {
 
 // Whether the value is the same object in every round, such as the whole list or its first item.
 fn Walk.is_fixed(self, value: Value, rounds: Rounds) -> Bool {
-  value.only_place() is some(place)
+  without_doubles(value).only_place() is some(place)
     and @state.heap.is_single(place)
-    and (place.root is not :made(_) or rounds.before.trees.has(place.root))
+    and (place.root is not :made(_)
+      or place.root.is_cached()
+      or rounds.before.trees.has(place.root))
 }
 
 // What's inside any of some items, and what's known to be inside more than one.
@@ -117,9 +119,9 @@ fn Walk.mark_shared(
   for edit impact in impacts {
     if impact.change.certainty != :known { continue }
     impact.is_shared = @is_shared_by_items(edit translation, impact)
-    if impact.landed is [only] and @state.heap.is_single(only.place) {
-      if changed_before.has(only.place) { impact.is_shared = true }
-      changed.push(only.place)
+    if @sure_place(impact.landed) is some(only) and @state.heap.is_single(only) {
+      if changed_before.has(only) { impact.is_shared = true }
+      changed.push(only)
     }
   }
 

@@ -1,7 +1,8 @@
 // What's known at one point in a function, over all the paths that lead there.
 import ./findings { Alteration }
 import ./heap { Heap, Shape }
-import ./places { Creation, Root, Step, Variable }
+import ./places { Creation, Place, Root, Step, Variable }
+import ./syntax { ScopeId }
 import ./values { Value }
 
 pub data State {
@@ -44,6 +45,7 @@ pub fn State.add_altered(edit self, more: Map<Alteration, Value>) -> ignorable B
 pub fn State.end_round(edit self, before_loop: Heap) {
   var young = Set<Root>()
   for root, _ in @heap.trees {
+    if root.is_cached() { continue }
     if root is :made(creation) and not creation.is_earlier and not before_loop.trees.has(root) {
       young.add(root)
     }
@@ -85,11 +87,33 @@ pub fn State.forget_links(edit self) -> Set<Root> {
   inputs
 }
 
-// A caller sees for itself that it's altered an argument, but has to be told about other variables.
-pub fn State.keep_outer_alterations(edit self) {
+// The objects that a function, which ends in this state, has left in the variables of other scopes.
+pub fn State.left_outside(self, function: ScopeId) -> Set<Root> {
+  var outer = Value()
+  for variable, value in @variables {
+    if variable.scope != function { outer.include(value) }
+  }
+
+  for root, _ in @heap.trees {
+    if root is :outer(_) { outer.add(:stored(Place { root })) }
+  }
+
+  @heap.roots_in(outer)
+}
+
+// A caller sees for itself that it's altered an argument, but has to be told about other variables,
+// and about the objects in caches. `loaded` has the site and the origin of those in handwritten
+// ones.
+pub fn State.keep_outer_alterations(edit self, loaded: Set<(Size, Size)>) {
   for _, edit objects in @altered {
     objects = Value.of_all(
-      objects.objects.filter(object => object is :stored(place) and place.root is :outer(_))
+      objects.objects.filter(
+        object => object is :stored(place) and match place.root {
+          :outer(_) => true
+          :made(made) => place.root.is_cached() or loaded.has((made.site, made.origin))
+          :parameter(_) => false
+        }
+      )
     )
   }
 

@@ -116,6 +116,9 @@ pub data InvalidPython { line: Size, message: Text }
 // The hidden variable from which an `except … as` takes its value.
 pub const raised_name = "<raised>"
 
+// Whether it's a hidden variable that keeps data from one call to the next.
+pub fn is_kept(name: Str) -> Bool { name.starts_with("<kept ") }
+
 pub port Parser {
   parse(source: [u8], first_scope: ScopeId, first_id: Size) readonly -> Module fails InvalidPython
 }

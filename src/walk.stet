@@ -1,5 +1,5 @@
 // Summarizes one function by stepping through it, with places in place of real objects.
-part statements, flow, expressions, calls, builtins, callees, methods, reuse, rounds
+part statements, flow, expressions, calls, builtins, callees, methods, reuse, rounds, kept
 
 import ./changes { Certainty, Change }
 import ./classes { Classes }
@@ -7,7 +7,7 @@ import ./findings { Alteration, AlteredInput, Findings, Input }
 import ./heap { Heap, Kind, Node, Shape, Tree }
 import ./library { Behavior }
 import ./matching
-import ./places { Creation, Place, Root, Step, Variable }
+import ./places { Creation, Lifetime, Place, Root, Step, Variable }
 import ./program { Program }
 import ./state { State }
 import ./summary { ChangeLog, Summary }
@@ -34,7 +34,8 @@ type Walk {
   reads: Set<Variable> = Set(),
   consulted: Set<ScopeId> = Set(),
   findings: Findings = Findings {},
-  effort: Int,  // spent on this function, including in earlier passes
+  loaded: Set<(Size, Size)> = Set(),  // the sites and origins of what handwritten caches gave it
+  effort: Int,                        // spent on this function, including in earlier passes
 }
 
 // `consulted` lists the functions whose summaries this one depends on.
@@ -78,6 +79,7 @@ fn Walk.finish(edit self) -> State {
     @state.variables.get_or_insert(@own(returned_name), Value()).include(returned)
   }
 
+  if @program.cache_of(@function) is some(cache) { @reads.add(cache) }
   var exit = @outliving(@take_state())
   exit.join(@outliving(@take_jumps(:raises)))
   exit

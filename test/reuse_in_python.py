@@ -36,6 +36,8 @@ SOURCES = [
     ("@cache\ndef read(): return DATA\ndef load(): return read()", "load()"),
     ("@cache\ndef read(): return DATA\ndef load(): return copy.deepcopy(read())", "load()"),
     ("@cache\ndef depots(): return {}\ndepots()['all'] = DATA", "depots()['all']"),
+    ("@cache\ndef load(): return Depot(DATA)\nclass Depot:\n  def __init__(self, s): self.stock = s",
+     "load().stock"),
     (PLANNER.format("@cache"), "planner.stock()"),
     (PLANNER.format("@property\n  @cache"), "planner.stock"),
     (PLANNER.format("@cached_property"), "planner.stock"),
