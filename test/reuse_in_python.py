@@ -59,6 +59,23 @@ SCENES = [
     "try_both(COPY_, COPY_)",
 ]
 
+# These leave the stock to a default. Each has some definitions, and then a call.
+DEFAULTS = [
+    ("def run(stock=COPY_): DRAIN", "run()"),
+    ("def run(day, *, stock=COPY_): DRAIN", "run(1)"),
+    ("def run(day, stock=COPY_): DRAIN", "run(**dict(day=1))"),
+    ("def run(stock=COPY_): DRAIN", "run(copy.deepcopy(STOCK_))"),
+    ("def run(stock=COPY_): print(stock)", "run()"),
+    ("def run(stock=None):\n  if stock is None: stock = COPY_\n  try_convoy(stock)", "run()"),
+    ("def pick(stock=COPY_): return stock", "try_convoy(pick())"),
+    ("class Run:\n  def __init__(self, stock=COPY_): DRAIN", "Run()"),
+    ("class Run:\n  def __init__(self, s=COPY_): self.s = s\n  def go(self): try_convoy(self.s)",
+     "Run().go()"),
+    ("class Run:\n  def go(self, stock=COPY_): DRAIN\ndef run(untyped): untyped.go()", "run(Run())"),
+]
+DEFAULT_SOURCES = [("STOCK = DATA", "STOCK"), ("ALL = [DATA]", "ALL[0]"), SOURCES[0], SOURCES[2]]
+DRAIN = 'print(stock); stock["north"]["water"] -= 200'
+
 
 def placed(definitions, scene):
     """Gives the texts of stock.py and plan.py, for each place that the scene could be in."""
@@ -72,6 +89,13 @@ def programs():
     for (setup, stock), data, copied, scene in itertools.product(SOURCES, DATA, COPIES, SCENES):
         scene = scene.replace("COPY_", copied).replace("STOCK_", stock)
         yield from placed(PRELUDE + setup.replace("DATA", data), scene)
+
+    scenes = [scene for scene in SCENES if "try_convoy(COPY_)" in scene]
+    for (setup, stock), (run, call), copied, scene in itertools.product(
+            DEFAULT_SOURCES, DEFAULTS, COPIES, scenes):
+        texts = [f"{setup}\n{run}", scene.replace("try_convoy(COPY_)", call)]
+        setup, scene = (text.replace("COPY_", copied).replace("STOCK_", stock) for text in texts)
+        yield from placed(PRELUDE + setup.replace("DATA", DATA[0]).replace("DRAIN", DRAIN), scene)
 
 
 def sees_drained_stock(stock, plan):
