@@ -48,8 +48,7 @@ fn Walk.run_function(
   var changed_before = Set<Place>()  // through an earlier argument
   for root, changes in summary.changes.by_root {
     var impacts = changes.map((made, cause) => {
-      is_guess = dispatch == :guessed and not made.certainty.is_out_of_sight()
-      change = if is_guess { Change { ..made, certainty: :if_instance } } else { made }
+      change = if dispatch == :guessed { as_guess(made) } else { made }
       Impact { change, cause, landed: @replay(edit translation, change, cause) }
     })
 
@@ -72,6 +71,14 @@ fn Walk.run_function(
   @fill_cache(function, returned)
   if not summary.is_too_large { @note_loaded(function, summary.exit, at) }
   returned
+}
+
+fn as_guess(change: Change) -> Change {
+  if change.certainty.is_out_of_sight() {
+    change
+  } else {
+    Change { ..change, certainty: :if_instance }
+  }
 }
 
 // This is about a second's work. Data that's shaped like a tree costs none of it, at any size.
@@ -104,8 +111,19 @@ fn Walk.note_argument(
 
   sources = matching.sources(parameters, index, arguments.map(each => each.passing))
   var given = sources.map(source => arguments[source.argument])
-  if given.size > 1 { given.retain(each => @is_hit(each.value, impacts)) }
-  @note_altered(Input { site: at.id, callee: function, index }, given, impacts, at)
+  if given.size > 1 {
+    given.retain(each => not @hits(each.value, impacts).is_empty())
+  }
+
+  input = Input { site: at.id, callee: function, index }
+  if @default_input(function, index, arguments) is some(default) {
+    // With `*items` or `**options`, it may get either.
+    to_default = if given.is_empty() { copy impacts } else { @hits(default.value, impacts) }
+    @note_altered(Input { ..input, is_default: true }, [default], to_default, at)
+    impacts = @hits(union_of(given, each => each.value), impacts)
+  }
+
+  @note_altered(input, given, impacts, at)
 }
 
 // Takes in what the callee made and stored, and returns its result.
@@ -147,15 +165,23 @@ fn Walk.take_exit(
 }
 
 // Where a call counts as unknown code anyway, a guess at its method only makes the report clearer.
+// But the method's defaults aren't passed to that code, so they're watched here.
 fn Walk.name_likely_changes(edit self, method: ScopeId, arguments: [Passed], at: Expr) {
   summary = @summary_of(method)
   var translation = @translation(method, arguments, at)
   for root, changes in summary.changes.by_root {
-    if root is not :parameter(_) { continue }
-    for change, cause in changes {
-      if change.certainty == :known {
-        _ = @replay(edit translation, Change { ..change, certainty: :if_instance }, cause)
-      }
+    :parameter(index) = root else continue
+    default = @default_input(method, index, arguments)
+    var impacts = List<Impact>()
+    for made, cause in changes {
+      if made.certainty != :known and default is none { continue }
+      change = as_guess(made)
+      impacts.push(Impact { change, cause, landed: @replay(edit translation, change, cause) })
+    }
+
+    if default is some(used) {
+      input = Input { site: at.id, callee: method, index, is_default: true }
+      @note_altered(input, [used], @hits(used.value, impacts), at)
     }
   }
 }
@@ -307,7 +333,7 @@ fn Walk.bind(
     }
 
     if parameter.fallback is some(name) and matching.may_default(sources) {
-      value.include(@value_of(Variable { scope, name }))
+      value.include(@default_value(Variable { scope, name }))
     }
 
     values.push(value)

@@ -134,9 +134,7 @@ fn Walk.run_targets(
   @use_arguments(targets, arguments, at)
   var returned = Value()
   for code, receiver in targets.receivers {
-    var all = List<Passed>()
-    if receiver is some(value) { all.push(Passed { value, source: receiver_source }) }
-    all.extend(arguments)
+    all = with_receiver(receiver, receiver_source, arguments)
     returned.include(match code {
       :function(id) => @run_function(id, all, dispatch, at)
       :guess(id) if targets.receivers.has(:unknown) => {
@@ -153,8 +151,22 @@ fn Walk.run_targets(
   returned
 }
 
+fn with_receiver(receiver: Value?, source: Str, arguments: [Passed]) -> List<Passed> {
+  var all = List<Passed>()
+  if receiver is some(value) { all.push(Passed { value, source }) }
+  all.extend(arguments)
+  all
+}
+
 // This comes before any target runs, so that one isn't taken to use what another has altered.
 fn Walk.use_arguments(edit self, targets: Targets, arguments: [Passed], at: Expr) {
+  for code, receiver in targets.receivers {
+    if code is :function(id) | :guess(id)
+        and @program.scopes[id].parameters.any(each => each.fallback is not none) {
+      @use_defaults(id, with_receiver(receiver, "", arguments), at)
+    }
+  }
+
   is_builtin = targets.receivers.all(
     (code, _) => code is :guess(_) or (code is :builtin(behavior) and not behavior.reads_contents())
   )

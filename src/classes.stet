@@ -187,6 +187,57 @@ fn Classes.assigned_types(self, program: Program, scope: ScopeId, value: Expr) -
   [Typed { kind }]
 }
 
+// Whether the code shows that a variable holds only numbers, strings, None or tuples of them.
+pub fn Classes.is_constant(self, program: Program, variable: Variable) -> Bool {
+  var seen = Set<Variable>()
+  @holds_constant(program, variable, edit seen)
+}
+
+fn Classes.holds_constant(
+  self,
+  program: Program,
+  variable: Variable,
+  edit seen: Set<Variable>,
+) -> Bool {
+  if not seen.add(variable) { return true }
+  bindings = program.namespaces[variable.scope].bindings[variable.name]
+  @bound_types(program, bindings).all(typed => typed.kind == :scalar)
+    or bindings.all(binding => match binding {
+      :assigned(scope, value) => @gives_constant(program, scope, value, edit seen)
+      :annotated(_, _) => bindings.size > 1
+      :other => false
+    })
+}
+
+fn Classes.gives_constant(
+  self,
+  program: Program,
+  scope: ScopeId,
+  value: Expr,
+  edit seen: Set<Variable>,
+) -> Bool {
+  match value.form {
+    :text(_) | :position(_) | :scalar(_) => true
+    :tuple(items) | :shortcut(items) =>
+      items.all(item => @gives_constant(program, scope, item, edit seen))
+    :operation(_, left, right) | :choice(_, left, right) => @gives_constant(
+      program,
+      scope,
+      left,
+      edit seen,
+    ) and @gives_constant(program, scope, right, edit seen)
+    :block(_, last) => @gives_constant(program, scope, last, edit seen)
+    :call(call) => program.meaning(scope, call.callee).objects.keys() is [:external(name)]
+      and library.function(name) is some(:reads | :inspects)
+    else => match program.meaning(scope, value).objects.keys() {
+      [:stored(Place { root: :outer(variable), .. })] =>
+        @holds_constant(program, variable, edit seen)
+      [:external(name)] => library.is_known_prefix(name)
+      else => false
+    }
+  }
+}
+
 fn Classes.hinted_types(self, program: Program, scope: ScopeId, hints: [Hint]) -> List<Typed> {
   if hints.is_empty() { return untyped() }
   hints.flat_map(

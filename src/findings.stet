@@ -4,7 +4,7 @@ import ./syntax { Location, ScopeId }
 
 // One input of one call. `callee` is none for unknown code, and then `index` counts the arguments
 // and not the parameters.
-pub data Input { site: Size, callee: ScopeId?, index: Size }
+pub data Input { site: Size, callee: ScopeId?, index: Size, is_default: Bool = false }
 
 // The change's path starts at the input.
 pub data Alteration { input: Input, change: Change, cause: Location }
@@ -16,7 +16,8 @@ pub type Reuse =
 pub data AlteredInput {
   call: Location,
   callee: Text,
-  argument: Text,
+  argument: Text,  // or the parameter's name, for a default
+  is_default: Bool,
   copied_at: Location?,          // where the argument was made as a shallow copy
   changes: Set<Change> = Set(),  // all that the call does to it, whether or not that's seen again
 }

@@ -177,3 +177,38 @@ test "a cached property is a part of its own object" {
   expect findings_in(source + "for n in range(3): attempt(P()); attempt(copy.deepcopy(p))")
     .is_empty()
 }
+
+test "a default of None, a number or a string is never reported" {
+  default = each(
+    "None",
+    "-1",
+    "2.5",
+    "'x'",
+    "24 * 60 * 60",
+    "2 * math.pi",
+    "float('inf')",
+    "N",
+    "M",
+    "(N, 1)",
+  )
+  calls = each("g(); g()", "def f(): g(); g()", "def f(): g()\nf(); f()")
+  constants = "import math\nN = 2.5 * 2\nM: int = mystery()"
+  expect findings_in("{constants}\ndef g(n={default}): mystery(n)\n{calls}").is_empty()
+}
+
+test "a default that goes to unknown code may be altered" {
+  expect reported("def g(x=[]): mystery(x)\ng()\ng()") == "2>3?"
+  expect reported("def g(x=[]): mystery(x)\ng()\ng(b)") == ""
+}
+
+test "a default is told apart from the options that may replace it" {
+  source = "S = dict(water=[1])\ndef g(stock=S): drain(stock)\ndef f(options): g(**options); "
+  expect findings_in(source + "show(S)") is [first] and first.input.is_default
+  expect findings_in(source + "show(options)") is [second] and second.input.argument == "options[*]"
+}
+
+test "a default's code isn't run again by a call" {
+  source = "S = dict(water=[1])\ndef g(x=copy.deepcopy(S), y=[drain(dict(water=[1]))]): pass\n"
+  expect findings_in(source + "def f(): drain(S); g()\nf()").is_empty()
+  expect findings_in("def g(x=h()): x.pop()\ndef h(y=g()): return y\ndef f(): h()").is_empty()
+}

@@ -1,4 +1,4 @@
-// Data that Python keeps from one call to the next.
+// The results that caches keep from one call to the next.
 part of walk
 
 fn Walk.lifetime_of_result(self, function: ScopeId) -> Lifetime {

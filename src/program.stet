@@ -106,6 +106,12 @@ pub fn Program.cache_of(self, function: ScopeId) -> Variable? {
   if is_cached { @cache_variable(function) } else { none }
 }
 
+pub fn Program.default_expression(self, default: Variable) -> read Expr {
+  [:assigned(_, written)] =
+    @namespaces[default.scope].bindings[default.name] else panic("a default is assigned once")
+  written
+}
+
 pub fn Program.file_of(self, scope: ScopeId) -> read File { @files[@namespaces[scope].file] }
 
 pub fn Program.location(self, scope: ScopeId, line: Size) -> Location {

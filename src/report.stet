@@ -54,8 +54,8 @@ fn finding_lines(program: Program, finding: Finding) -> List<Text> {
   }
 
   details.push("needs {advice(changes)}")
-  heading =
-    "{position(program, input.call)}: {input.callee} {verb} {input.argument}, which is used again"
+  altered = if input.is_default { "its default {input.argument}" } else { input.argument }
+  heading = "{position(program, input.call)}: {input.callee} {verb} {altered}, which is used again"
   [heading] + details.map(line => "  {line}")
 }
 

@@ -30,10 +30,15 @@ fn Walk.note_altered(edit self, input: Input, given: [Passed], impacts: [Impact]
   }
 }
 
-// Whether any of the changes lands inside the value.
-fn Walk.is_hit(self, value: Value, impacts: [Impact]) -> Bool {
+// Keeps just what lands inside the value.
+fn Walk.hits(self, value: Value, impacts: [Impact]) -> List<Impact> {
   inside = PlaceIndex.of(@state.heap.reach(value))
-  impacts.any(impact => impact.landed.any(landed => inside.overlaps(landed.place)))
+  impacts
+    .map(impact => Impact {
+      ..impact,
+      landed: impact.landed.filter(each => inside.overlaps(each.place)),
+    })
+    .filter(impact => not impact.landed.is_empty())
 }
 
 fn Walk.is_worth_watching(self, change: Change) -> Bool {
@@ -69,6 +74,7 @@ fn Walk.describe(self, input: Input, given: [Passed], at: Expr) -> AlteredInput 
   AlteredInput {
     call: @location(at),
     callee,
+    is_default: input.is_default,
     argument: given
       .map(each => if each.passing is :star | :double_star {
         "{each.source}[*]"

@@ -127,7 +127,7 @@ class Rewriter:
                 continue
             default, fallback = defaults.get(arg), None
             if default and not isinstance(default, ast.Constant):
-                fallback = self.hidden_name()
+                fallback = f"<kept {self.new_id()}>"
                 setup.append(self.bind(default, fallback, self.expression(default)))
             parameters.append(Parameter(arg.arg, kind, self.hints(arg.annotation), fallback))
 

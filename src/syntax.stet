@@ -116,7 +116,7 @@ pub data InvalidPython { line: Size, message: Text }
 // The hidden variable from which an `except … as` takes its value.
 pub const raised_name = "<raised>"
 
-// Whether it's a hidden variable that keeps data from one call to the next.
+// Whether it's a hidden variable that keeps data from one call to the next: a default or a cache.
 pub fn is_kept(name: Str) -> Bool { name.starts_with("<kept ") }
 
 pub port Parser {

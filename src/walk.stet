@@ -1,5 +1,5 @@
 // Summarizes one function by stepping through it, with places in place of real objects.
-part statements, flow, expressions, calls, builtins, callees, methods, reuse, rounds, kept
+part statements, flow, expressions, calls, builtins, callees, methods, reuse, rounds, kept, defaults
 
 import ./changes { Certainty, Change }
 import ./classes { Classes }
@@ -30,6 +30,7 @@ type Walk {
   jumps: Jumps = Jumps {},
   loops: List<Rounds> = [],
   is_in_attempt: Bool = false,
+  is_aside: Bool = false,  // It only looks at a default, for another walk.
   changes: ChangeLog = ChangeLog(),
   reads: Set<Variable> = Set(),
   consulted: Set<ScopeId> = Set(),
@@ -107,7 +108,7 @@ fn Walk.enter(edit self) {
   }
 }
 
-fn Walk.location(self, at: Expr) -> Location { @program.location(@function, at.line) }
+fn Walk.location(self, at: Expr) -> Location { @program.location(@scope, at.line) }
 
 fn Walk.own(self, name: Str) -> Variable { Variable { scope: @function, name } }
 

@@ -1,0 +1,58 @@
+// A default is made once, where its function is defined, and is an input of each call that uses it.
+part of walk
+
+fn Walk.default_value(edit self, default: Variable) -> Value {
+  if @state.variables.get(default) is some(assigned) { return assigned }
+  value = @value_of(default)
+  if @is_aside { value } else { value.union(@shared_by_default(default)) }
+}
+
+// Where the definition isn't in view, we evaluate the default again to see what other data it
+// shares, as `stock=STOCK` does. Its code doesn't really run again, so it changes and uses nothing.
+fn Walk.shared_by_default(edit self, default: Variable) -> Value {
+  altered = replace(edit @state.altered, Map())
+  now = @take_state()
+  var aside = Walk {
+    program: @program,
+    classes: @classes,
+    summaries: @summaries,
+    function: @function,
+    scope: default.scope,
+    state: now,
+    is_aside: true,
+    effort: @effort,
+  }
+
+  value = aside.evaluate(@program.default_expression(default))
+  @state = State { ..aside.take_state(), altered }
+  @effort = aside.effort
+  @consulted.add_all(aside.consulted)
+
+  shared = @state.heap.roots_in(value).filter(root => root is not :made(_) or root.is_cached())
+  for root in shared {
+    if root is :outer(variable) { @reads.add(variable) }
+  }
+
+  if shared.is_empty() { Value() } else { value }
+}
+
+// Returns the parameter's default, if a call with these arguments may use it, and it can change.
+fn Walk.default_input(edit self, function: ScopeId, index: Size, arguments: [Passed]) -> Passed? {
+  callee = @program.scopes[function]
+  parameter = callee.parameters[index]
+  default = Variable { scope: try callee.parent, name: try parameter.fallback }
+  sources = matching.sources(callee.parameters, index, arguments.map(each => each.passing))
+  if not matching.may_default(sources)
+      or @classes.declared_kinds(@program, function, Place { root: :parameter(index) }) == [:scalar]
+      or @classes.is_constant(@program, default) {
+    return none
+  }
+
+  Passed { value: @default_value(default), source: parameter.name, is_variable: true }
+}
+
+fn Walk.use_defaults(edit self, function: ScopeId, arguments: [Passed], at: Expr) {
+  for index in 0..@program.scopes[function].parameters.size {
+    if @default_input(function, index, arguments) is some(default) { @use_all(default.value, at) }
+  }
+}
