@@ -241,3 +241,33 @@ test "a later call uses the same default again" with scenarios {
     """
   expect_report(source, 1, expected)
 }
+
+test "an annotation with an outside class doesn't hide a call" with scenarios {
+  source = """
+    from depots import Ledger
+
+    def ration(stock: Ledger):
+        stock.take(200)
+
+    def trial(stock: Ledger):
+        ration(stock)
+        print(stock)
+    """
+  expected = """
+    plan.py:3: def ration
+      stock: may be changed; needs a deep copy
+        passes stock to unknown code at plan.py:4: stock.take(200)
+    plan.py:6: def trial
+      stock: may be changed; needs a deep copy
+        passes stock to unknown code at plan.py:4: stock.take(200)
+
+    plan.py:7: ration may alter stock, which is used again
+      passes stock to unknown code at plan.py:4: stock.take(200)
+      used again at plan.py:8: print(stock)
+      needs a deep copy
+
+    Inputs that are used again: 0 altered, 1 possibly altered.
+
+    """
+  expect_report(source, 1, expected)
+}
