@@ -76,6 +76,42 @@ DEFAULTS = [
 DEFAULT_SOURCES = [("STOCK = DATA", "STOCK"), ("ALL = [DATA]", "ALL[0]"), SOURCES[0], SOURCES[2]]
 DRAIN = 'print(stock); stock["north"]["water"] -= 200'
 
+# The command isn't given this module, so it's unknown code.
+DEPOTS = """
+class Depot(dict):
+    def take(self, litres): self["water"] -= litres
+class Ledger(dict):
+    def take(self, litres): self["north"].take(litres)
+    def copy(self): return Ledger(self)
+def read(): return Ledger(north=Depot(water=900))
+def call(function, value): function(value)
+"""
+RATIONS = """\
+import depots
+from depots import Ledger
+def ration(stock): print(stock); stock.take(200)
+def typed(stock: Ledger): print(stock); stock.take(200)
+def relay(stock: Ledger): ration(stock)
+class Rations:
+  def give(self, stock): ration(stock)
+"""
+
+# Each has a function's parameter, its first line, an expression, and the argument that it's given.
+OUTSIDE_SOURCES = [
+    ("s", "", "s", "depots.read()"),
+    ("s: Ledger", "", "s", "depots.read()"),
+    ("s: 'depots.Ledger | None'", "", "s", "depots.read()"),
+    ("s: list[Ledger]", "", "s[0]", "[depots.read()]"),
+    ("_", "s = depots.read()", "s", "0"),
+]
+OWN_CALLS = [
+    "ration(STOCK_)", "typed(STOCK_)", "relay(STOCK_)", "Rations().give(STOCK_)", "ration(STOCK_.copy())",
+    "ration(copy.copy(STOCK_))", "ration(copy.deepcopy(STOCK_))", "ration(STOCK_['north'])",
+    "ration(STOCK_.get('north'))", "[ration(each) for each in STOCK_.values()]",
+    "functools.partial(ration)(STOCK_)", "depots.call(ration, STOCK_)",
+]
+UNSEEN_CALLS = [("other(STOCK_)", "ration"), ("other.give(STOCK_)", "Rations()")]
+
 
 def placed(definitions, scene):
     """Gives the texts of stock.py and plan.py, for each place that the scene could be in."""
@@ -96,6 +132,13 @@ def programs():
         texts = [f"{setup}\n{run}", scene.replace("try_convoy(COPY_)", call)]
         setup, scene = (text.replace("COPY_", copied).replace("STOCK_", stock) for text in texts)
         yield from placed(PRELUDE + setup.replace("DATA", DATA[0]).replace("DRAIN", DRAIN), scene)
+
+    calls = [(call, "0") for call in OWN_CALLS] + UNSEEN_CALLS
+    for (header, start, stock, argument), (call, other), scene in itertools.product(
+            OUTSIDE_SOURCES, calls, SCENES[:4]):
+        scene = scene.replace("try_convoy(COPY_)", call).replace("STOCK_", stock)
+        body = f"\n{start}\n{scene}".replace("\n", "\n  ")
+        yield "", f"{PRELUDE}{RATIONS}def trial({header}, other):{body}\ntrial({argument}, {other})"
 
 
 def sees_drained_stock(stock, plan):
@@ -121,6 +164,8 @@ def reported(batch):
     return set(map(int, re.findall(r"^(\d+)/.*, which is used again$", run.stdout, re.M)))
 
 
+sys.modules["depots"] = types.ModuleType("depots")
+exec(DEPOTS, vars(sys.modules["depots"]))
 cases, missed, false_alarms = list(programs()), [], []
 for start in range(0, len(cases), 200):
     batch = cases[start:start + 200]
