@@ -7,6 +7,7 @@ data Passed {
   source: Text = "",  // how the code spells it, unless Python passes it by itself
   passing: Passing = :positional,
   is_variable: Bool = false,
+  may_reach_own_code: Bool = false,  // though the call counts as unknown code
   step: Step = :any_item,            // the item that it names when it's used as a key
   attribute: (Value, Text)? = none,  // its owner and its name, if it's written as `owner.name`
 }
@@ -14,7 +15,12 @@ data Passed {
 type Code = function(ScopeId) | guess(ScopeId) | constructor(ScopeId) | builtin(Behavior) | unknown
 
 // Each piece of code that a call may run, with the object that it's a method of, if it is one.
-type Targets { receivers: Map<Code, Value?> = Map(), is_complete: Bool = true }
+type Targets {
+  receivers: Map<Code, Value?> = Map(),
+  is_complete: Bool = true,
+  // The unknown code may be one of the program's functions, as a callback may.
+  may_be_own: Bool = false,
+}
 
 fn Targets.add(edit self, code: Code) { _ = @receivers.get_or_insert(code, none) }
 
@@ -93,7 +99,10 @@ fn Walk.find_code(edit self, callee: Value, edit targets: Targets) {
       :external(name) if library.function(name) is some(behavior) => targets.add(:builtin(behavior))
       :definition(id) =>
         targets.add(if @program.is_class(id) { :constructor(id) } else { :function(id) })
-      :stored(_) => targets.add_method(:unknown, Value.of(object))
+      :stored(_) => {
+        targets.add_method(:unknown, Value.of(object))
+        targets.may_be_own = true
+      }
       :external(_) | :module(_) => targets.add(:unknown)
     }
   }
@@ -106,7 +115,7 @@ fn builtin_method(kind: Kind, name: Str, arguments: [Passed]) -> Code {
     :list | :tuple | :dict => of_container
     :scalar => of_container else library.text_method(name)
     :file => library.file_method(name)
-    :foreign | :instance(_) => none
+    :foreign | :constant | :instance(_) => none
 
     // Many types have a `format` or a `find`, so those aren't trusted with anything that can
     // change.
@@ -132,9 +141,19 @@ fn Walk.run_targets(
   }
 
   @use_arguments(targets, arguments, at)
+  may_be_own = targets.may_be_own
+    or arguments.any(
+      each => each.value.objects.any(
+        object => object is :definition(id) and not @program.is_class(id)
+      )
+    )
   var returned = Value()
   for code, receiver in targets.receivers {
-    all = with_receiver(receiver, receiver_source, arguments)
+    var all = with_receiver(receiver, receiver_source, arguments)
+    for edit argument in all[all.size - arguments.size..] {
+      argument.may_reach_own_code = may_be_own
+    }
+
     returned.include(match code {
       :function(id) => @run_function(id, all, dispatch, at)
       :guess(id) if targets.receivers.has(:unknown) => {
@@ -192,6 +211,11 @@ fn Walk.run_unknown(
     change = Change { place: Place { root: :parameter(index) }.whole(), certainty }
     impact = Impact { change, cause, landed: @expose(@received(argument), cause, certainty) }
     @note_altered(Input { site: at.id, callee: none, index }, [argument], [impact], at)
+  }
+
+  if at.form is :call(call)
+      and @program.meaning(@scope, call.callee).objects.keys() is [:external(name)] {
+    return @make(at, library.result_kind(name), foreign_piece)
   }
 
   @make(at, :foreign, foreign_piece)

@@ -113,11 +113,13 @@ pub fn Classes.declared_kinds(
     types = Set.of(types.flat_map(typed => @part_types(program, typed, step))).into_list()
   }
 
-  Set.of(types.map(typed => if place.is_deep and typed.kind is not (:scalar | :foreign) {
-    Kind.unknown
-  } else {
-    typed.kind
-  })).into_list()
+  Set.of(
+    types.map(typed => if place.is_deep and typed.kind is not (:scalar | :constant | :foreign) {
+      Kind.unknown
+    } else {
+      typed.kind
+    })
+  ).into_list()
 }
 
 fn Classes.parameter_types(self, program: Program, function: ScopeId, index: Size) -> List<Typed> {
@@ -139,7 +141,7 @@ fn Classes.parameter_types(self, program: Program, function: ScopeId, index: Siz
 
 fn Classes.part_types(self, program: Program, typed: Typed, step: Step) -> List<Typed> {
   match (typed.kind, step) {
-    (:foreign, _) => [typed]
+    (:foreign | :constant, _) => [typed]
     (:instance(class), :field(name)) => @bound_types(
       program,
       @all[class].lineage.flat_map(scope => @fields.get(Variable { scope, name }) else []),
@@ -177,7 +179,7 @@ fn Classes.assigned_types(self, program: Program, scope: ScopeId, value: Expr) -
           return @parameter_types(program, scope, index)
     :call(call) => match program.meaning(scope, call.callee).objects.keys() {
       [:definition(id)] if program.is_class(id) => @kind_of(id)
-      [:external(name)] if library.function(name) is none => :foreign
+      [:external(name)] if library.function(name) is none => library.result_kind(name)
       [:external(name)] if library.function(name) == :opens => :file
       else => :unknown
     }
@@ -187,7 +189,7 @@ fn Classes.assigned_types(self, program: Program, scope: ScopeId, value: Expr) -
   [Typed { kind }]
 }
 
-// Whether the code shows that a variable holds only numbers, strings, None or tuples of them.
+// Whether the code shows that a variable holds only what can't change, such as a number.
 pub fn Classes.is_constant(self, program: Program, variable: Variable) -> Bool {
   var seen = Set<Variable>()
   @holds_constant(program, variable, edit seen)
@@ -201,7 +203,7 @@ fn Classes.holds_constant(
 ) -> Bool {
   if not seen.add(variable) { return true }
   bindings = program.namespaces[variable.scope].bindings[variable.name]
-  @bound_types(program, bindings).all(typed => typed.kind == :scalar)
+  @bound_types(program, bindings).all(typed => typed.kind is :scalar | :constant)
     or bindings.all(binding => match binding {
       :assigned(scope, value) => @gives_constant(program, scope, value, edit seen)
       :annotated(_, _) => bindings.size > 1
@@ -228,7 +230,8 @@ fn Classes.gives_constant(
     ) and @gives_constant(program, scope, right, edit seen)
     :block(_, last) => @gives_constant(program, scope, last, edit seen)
     :call(call) => program.meaning(scope, call.callee).objects.keys() is [:external(name)]
-      and library.function(name) is some(:reads | :inspects)
+      and (library.function(name) is some(:reads | :inspects)
+        or library.result_kind(name) == :constant)
     else => match program.meaning(scope, value).objects.keys() {
       [:stored(Place { root: :outer(variable), .. })] =>
         @holds_constant(program, variable, edit seen)

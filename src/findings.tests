@@ -212,3 +212,21 @@ test "a default's code isn't run again by a call" {
   expect findings_in(source + "def f(): drain(S); g()\nf()").is_empty()
   expect findings_in("def g(x=h()): x.pop()\ndef h(y=g()): return y\ndef f(): h()").is_empty()
 }
+
+test "an outside object that goes straight to outside code isn't reported" {
+  call = each("x.take(200)", "x.get('north')", "mystery(x)", "connect().merge(x)")
+  expect reported("x = read_csv()\n{call}\nshow(x)") == ""
+}
+
+test "nor is a date or a path, which can't change" {
+  source = """
+    from datetime import date
+    from pathlib import Path
+    START = date.today()
+    def label(x, start=START): mystery(x, start)
+    def f(day: date):
+      folder = Path('plans')
+      for n in range(3): label(day); label(folder); label(START)
+    """
+  expect findings_in(source).is_empty()
+}

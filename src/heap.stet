@@ -6,11 +6,21 @@ import ./places { Creation, Place, Root, Step }
 import ./syntax { Location, ScopeId }
 import ./values { Object, Value }
 
-// A set counts as a list. A foreign object comes from code that we can't see.
-pub type Kind = list | tuple | dict | instance(ScopeId) | scalar | file | foreign | unknown
+// A set counts as a list. A foreign object comes from code that we can't see. So does a constant,
+// such as a date or a path, but it can't change.
+pub type Kind =
+  | list
+  | tuple
+  | dict
+  | instance(ScopeId)
+  | scalar
+  | constant
+  | file
+  | foreign
+  | unknown
 
 pub fn Kind.is_container(self) -> Bool { self is :list | :dict }
-pub fn Kind.is_immutable(self) -> Bool { self is :tuple | :scalar }
+pub fn Kind.is_immutable(self) -> Bool { self is :tuple | :scalar | :constant }
 
 pub data Shape {
   kinds: List<Kind> = [:unknown],

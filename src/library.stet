@@ -189,6 +189,29 @@ pub fn is_plain_decorator(name: Str) -> Bool {
   plain_decorators.has(name) or caching_decorators.has(name)
 }
 
+// The standard numbers, dates, times, durations and paths, apart from Python's builtin ones.
+const constant_types = [
+  "decimal.Decimal", "fractions.Fraction", "numbers.Number", "numbers.Complex", "numbers.Real",
+  "numbers.Rational", "numbers.Integral", "enum.IntEnum", "enum.IntFlag", "enum.Flag",
+  "enum.StrEnum", "datetime.date", "datetime.time", "datetime.datetime", "datetime.timedelta",
+  "datetime.timezone", "time.struct_time", "os.PathLike", "pathlib.Path", "pathlib.PosixPath",
+  "pathlib.WindowsPath", "pathlib.PurePath", "pathlib.PurePosixPath", "pathlib.PureWindowsPath",
+]
+
+// Their class methods that make one.
+const constant_makers = [
+  "today", "now", "utcnow", "combine", "strptime", "fromisoformat", "fromordinal", "fromtimestamp",
+  "cwd", "home",
+]
+
+// What a call returns, if the function is unknown code.
+pub fn result_kind(name: Str) -> Kind {
+  is_maker = name.cut_last('.') is (owner, some(method))
+    and constant_types.has(owner)
+    and constant_makers.has(method)
+  if is_maker or constant_types.has(name) { :constant } else { :foreign }
+}
+
 // What an annotation that names this type says about a value.
 pub fn type_kind(name: Str) -> Kind {
   match name {
@@ -197,6 +220,7 @@ pub fn type_kind(name: Str) -> Kind {
     "list" | "set" | "typing.List" | "typing.Set" | "collections.deque" => :list
     "tuple" | "frozenset" | "typing.Tuple" => :tuple
     "dict" | "typing.Dict" | "collections.defaultdict" | "collections.OrderedDict" => :dict
+    _ if constant_types.has(name) => :constant
     _ if name == "object" or name.starts_with("typing.") or name.starts_with("collections.") =>
       :unknown
     else => :foreign
@@ -209,6 +233,9 @@ pub fn is_plain_base(name: Str) -> Bool {
       | "typing.NamedTuple"
     or function(name) == :raises
 }
+
+// Whether it returns what the object holds, or a shallow copy, and changes nothing.
+pub fn Behavior.hands_out(self) -> Bool { self is :gets | :lists_values | :lists_entries | :copies }
 
 // Whether a call counts as using all that's inside its arguments. The rest only pass it along.
 pub fn Behavior.reads_contents(self) -> Bool {

@@ -13,6 +13,14 @@ fn Walk.find_method(
     :instance(class) = kind else {
       targets.add_method(builtin_method(kind, name, arguments), receiver)
       if kind == :unknown { @guess_methods(receiver, name, arguments, edit targets) }
+
+      // An outside class's `get` or `copy` may well share what it holds, as a dict's does.
+      if kind == :foreign
+          and builtin_method(:dict, name, arguments) is :builtin(behavior)
+          and behavior.hands_out() {
+        targets.add_method(:builtin(behavior), receiver)
+      }
+
       continue
     }
 
@@ -35,6 +43,7 @@ fn Walk.guess_methods(
   edit targets: Targets,
 ) {
   for scope in @classes.by_member.get(name) else return {
+    targets.may_be_own = true
     for object in @program.outer_value(Variable { scope, name }).objects {
       :definition(id) = object else continue
       parameters = @program.scopes[id].parameters
@@ -69,7 +78,10 @@ fn Walk.find_member(
       (:class_method, _) => targets.add_method(code, Value.of(:definition(class)))
       (:static_method, _) | (_, none) => targets.add(code)
       (:method, some(value)) => targets.add_method(code, value)
-      (:property, some(value)) => targets.add_method(:unknown, value)
+      (:property, some(value)) => {
+        targets.add_method(:unknown, value)
+        targets.may_be_own = true
+      }
     }
   }
 }

@@ -9,9 +9,10 @@ fn Walk.note_altered(edit self, input: Input, given: [Passed], impacts: [Impact]
 
   is_named = given.all(each => each.is_variable)
   held = if is_named or impacts.is_empty() { none } else { some(@held_roots()) }
+  is_own_code = input.callee is not none or given.any(each => each.may_reach_own_code)
   for impact in impacts {
     for landed in impact.landed {
-      if not @is_worth_watching(landed) { continue }
+      if not @is_worth_watching(landed, is_own_code) { continue }
       change = Change { ..impact.change, certainty: landed.certainty }
       if not @findings.inputs.has(input) { @findings.inputs[input] = @describe(input, given, at) }
       @findings.inputs[input].changes.add(change)
@@ -41,12 +42,15 @@ fn Walk.hits(self, value: Value, impacts: [Impact]) -> List<Impact> {
     .filter(impact => not impact.landed.is_empty())
 }
 
-fn Walk.is_worth_watching(self, change: Change) -> Bool {
+// What outside code does to its own kind of object is like a direct change, and isn't watched.
+fn Walk.is_worth_watching(self, change: Change, is_own_code: Bool) -> Bool {
   is_being_built = change.place.root == :parameter(0)
     and @program.scopes[@function].name is "__init__" | "__post_init__"
   if is_being_built { return false }
+  is_direct = not is_own_code and change.certainty != :untraced
   change.certainty == :known
-    or not @kinds(change.place).all(kind => kind.is_immutable() or kind is :foreign | :file)
+    or not @kinds(change.place)
+      .all(kind => kind.is_immutable() or kind == :file or (kind == :foreign and is_direct))
 }
 
 // The objects that the code has a name for, and those inside them.
