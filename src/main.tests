@@ -271,3 +271,55 @@ test "an annotation with an outside class doesn't hide a call" with scenarios {
     """
   expect_report(source, 1, expected)
 }
+
+test "an in-place operator passes an outside object to unknown code" with scenarios {
+  source = """
+    from depots import Ledger
+
+    def ration(stock: Ledger):
+        stock -= 200
+
+    def preview(stock: Ledger):
+        stock = stock - 200
+        return stock
+    """
+  expected = """
+    plan.py:3: def ration
+      stock: may be changed; needs a deep copy
+        passes stock to unknown code at plan.py:4: stock -= 200
+    plan.py:6: def preview
+      stock: not changed
+
+    No altered input is used again.
+
+    """
+  expect_report(source, 0, expected)
+}
+
+test "an in-place operator can't change a date or a path" with scenarios {
+  source = """
+    from datetime import date, timedelta
+    from pathlib import Path
+
+    def postpone(day: date, folder: Path, stops=None):
+        day += timedelta(days=1)
+        folder /= "late"
+        if stops is None:
+            stops = []
+        stops.append("north")
+
+    postpone(date(2027, 1, 8), Path("plans"))
+    postpone(date(2027, 1, 9), Path("plans"))
+    """
+  expected = """
+    plan.py:4: def postpone
+      day: not changed
+      folder: not changed
+      stops: changed; needs a shallow copy (depth 1)
+        changes stops at plan.py:9: stops.append("north")
+
+    No altered input is used again.
+
+    """
+  expect_report(source, 0, expected)
+}
