@@ -106,3 +106,78 @@ test "a record's default fields can hold an argument" {
     """
   expect changed_by_f(source) == "a"
 }
+
+const in_place_operators = ["+", "-", "*", "/", "//", "%", "**", "@", "&", "|", "^", "<<", ">>"]
+
+fn with_operator(function: Str, operator: Str) -> Text {
+  changed_by_f("""
+    import copy, datetime, decimal, depots, fractions, numbers, pathlib
+    from typing import Annotated, Optional, Sequence
+    from depots import Ledger
+    {function.replace("OP", operator)}
+    """)
+}
+
+test "every in-place operator passes an outside object to unknown code, however its class is shown" {
+  (function, exposed) = each(
+    ("def f(a: Ledger): a OP= 2", "a!"),
+    ("def f(a: 'depots.Array[float] | None'): x = a; x OP= [2]", "a!"),
+    ("def f(a: Annotated[Ledger, 'litres']): a OP= 2", "a!"),
+    ("def f(a: list[Ledger]):\n  for x in a: x OP= 2", "a[*]!"),
+    ("def f(a: Sequence[Ledger]):\n  for x in a: x OP= 2", "a[*]!"),
+    ("def f(a: tuple[Ledger, ...]): x = a[0]; x OP= 2", "a[0]!"),
+    ("def f(a: dict[str, Ledger]): a['north'] OP= 2", "a a['north']!"),
+    ("def f(a): x: Ledger = a.stock; x OP= 2", "a.stock!"),
+    ("class D:\n  def __init__(s): s.x = Ledger()\n  def f(s): s.x OP= 2", "s s.x!"),
+    ("class Mine(Ledger): pass\ndef f(a: Mine): a OP= 2", "a!"),
+    ("def f(a: Ledger): x = copy.copy(a); x OP= 2", "a.*! a.keys()[*]! a[*]!"),
+    ("def f(a: Ledger, b): a OP= b", "a! b!"),
+    ("def f(a: Ledger, b: int): a OP= b", "a!"),
+    ("def g(x: Ledger): x OP= 2\ndef f(a): g(a.stock)", "a.stock!"),
+  )
+  expect with_operator(function, each(in_place_operators)) == exposed
+}
+
+test "no in-place operator changes a number, a string, a date, a time, a duration or a path" {
+  name = each(
+    "int",
+    "float",
+    "complex",
+    "str",
+    "bytes",
+    "decimal.Decimal",
+    "fractions.Fraction",
+    "numbers.Real",
+    "datetime.date",
+    "datetime.datetime",
+    "datetime.time",
+    "Optional[datetime.timedelta]",
+    "pathlib.Path",
+    "pathlib.PurePosixPath",
+  )
+  function = each("def f(a: {name}, b):\n  while b: a OP= b", "def f(a, b): x: {name} = a; x OP= b")
+  expect with_operator(function, each(in_place_operators)) == ""
+}
+
+test "an operator that only makes a new value changes nothing" {
+  function = each(
+    "def f(a: Ledger): a = a OP 2",
+    "def f(a: Ledger): a = copy.deepcopy(a); a OP= 2",
+    "def f(a: Ledger, b: int): x = a.rate * b; x OP= 2",
+    "def f(a): x = datetime.date.today(); x OP= a",
+  )
+  expect with_operator(function, each(in_place_operators)) == ""
+}
+
+test "every in-place operator runs the user's own method" {
+  methods = [
+    "add", "sub", "mul", "truediv", "floordiv", "mod", "pow", "matmul", "and", "or", "xor",
+    "lshift", "rshift",
+  ]
+  at = each(0..methods.size)
+  function = "class D:\n  def __i{methods[at]}__(s, n): s.x.pop()\ndef f(a: D): a OP= 2"
+
+  // `*= 2` gets both answers for any object that might be a list.
+  expect with_operator(function, in_place_operators[at])
+    == if methods[at] == "mul" { "a.x a?" } else { "a.x" }
+}
