@@ -208,10 +208,15 @@ fn Walk.replay(
   }
 
   target = @translate(edit translation, change.place)
-  var replayed = List<Change>()
+  var replayed = List<Change>(), exposed = Value()
   for place in target.places() {
     kinds = @kinds(place)
     if kinds.all(kind => kind.is_immutable()) { continue }
+    if change.certainty == :if_container and @is_of_outside_class(place) {
+      exposed.add(:stored(place))
+      continue
+    }
+
     is_container = kinds.all(kind => kind.is_container())
     if is_container and change.slot is some(:field(_)) { continue }
     certainty = if is_container and change.certainty == :if_container {
@@ -224,6 +229,7 @@ fn Walk.replay(
   }
 
   for each in replayed { @record(each, cause) }
+  if not exposed.is_empty() { replayed.append(@expose(exposed, cause)) }
   replayed
 }
 

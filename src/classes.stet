@@ -150,8 +150,21 @@ fn Classes.part_types(self, program: Program, typed: Typed, step: Step) -> List<
       @hinted_types(program, typed.scope, keys)
     (:dict, _) if typed.arguments is [_, items] => @hinted_types(program, typed.scope, items)
     (:list, _) if typed.arguments is [items] => @hinted_types(program, typed.scope, items)
+
+    // We don't know where a type such as `Sequence[Ledger]` has its arguments, so any item may be
+    // one.
+    (:tuple | :unknown, :key(_) | :position(_) | :any_item | :member) => untyped()
+      + typed.arguments
+        .flat_map(hints => @hinted_types(program, typed.scope, hints))
+        .filter(item => item.kind == :foreign)
     else => untyped()
   }
+}
+
+// What a variable's own annotation says, as in `stock: Ledger = stocks[0]`.
+pub fn Classes.annotated_kinds(self, program: Program, variable: Variable) -> List<Kind> {
+  bindings = program.namespaces[variable.scope].bindings[variable.name]
+  @bound_types(program, bindings.filter(each => each is :annotated(_, _))).map(typed => typed.kind)
 }
 
 fn Classes.bound_types(self, program: Program, bindings: [Binding]) -> List<Typed> {

@@ -181,3 +181,13 @@ test "every in-place operator runs the user's own method" {
   expect with_operator(function, in_place_operators[at])
     == if methods[at] == "mul" { "a.x a?" } else { "a.x" }
 }
+
+test "a caller can show the class that an operator is applied to" {
+  expect with_operator("def g(x, y): x OP= y\ndef f(a: Ledger): g(a, 2)", "+") == "a!"
+}
+
+test "where the type isn't shown, an operator with a number only replaces a number" {
+  expect with_operator("def f(a): a OP= 1", "+") == ""
+  expect with_operator("def f(a: Ledger): a.litres OP= 1", "-") == "a"
+  expect with_operator("def f(a: Ledger): x = a[1:]; x OP= 1", "+") == ""
+}

@@ -97,6 +97,16 @@ fn Walk.inherited_method(self, class: ScopeId, name: Str, arguments: [Passed]) -
   }
 }
 
+fn Walk.inherits_from_outside(self, place: Place, method: Str) -> Bool {
+  @kinds(place).any(
+    kind => kind is :instance(class)
+      and @classes.member(class, method) is none
+      and @classes.all[class].outside_bases.any(
+        base => not library.is_plain_base(base) and library.type_kind(base) == :foreign
+      )
+  )
+}
+
 fn Walk.call_super(
   edit self,
   class: ScopeId,

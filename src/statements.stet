@@ -119,41 +119,79 @@ fn Walk.remove(edit self, owner: Value, step: Step, at: Expr) {
   if step is :field(_) | :key(_) { @change(owner, step, at) } else { @reorder(owner, at) }
 }
 
-fn Walk.update(edit self, target: Expr, operator: Operator?, operand: Expr) {
+fn Walk.update(edit self, target: Expr, used: InPlace, operand: Expr) {
   if target.form is :variable(_) {
     current = @check(target)
-    return @assign(target, @operate(current, operator, @consume(operand), target))
+    return @assign(target, @operate(current, used, @consume(operand), target))
   }
 
   (owner, step) = @slot(target)
   current = @part(owner, step, target)
   @change(owner, step, target)
-  @store(owner, step, @operate(current, operator, @consume(operand), target), target)
+  @store(owner, step, @operate(current, used, @consume(operand), target), target)
 }
 
-// Applies an operator such as `+=`, and returns the value that's then assigned.
-fn Walk.operate(edit self, current: Value, used: Operator?, operand: Value, at: Expr) -> Value {
-  operator = used else return Value()
-  var in_place = Value(), replaced = Value()
+// Applies an operator such as `+=` to the target's value, and returns what's then assigned.
+fn Walk.operate(edit self, current: Value, used: InPlace, operand: Value, target: Expr) -> Value {
+  annotated = if target.form is :variable(name) {
+    @classes.annotated_kinds(@program, @program.variable(@scope, name))
+  } else {
+    [Kind.unknown]
+  }
+
+  var outside = Value(), in_place = Value(), replaced = Value()
   for place in current.places() {
-    if in_place_certainty(@kinds(place), operator, @kinds_of(operand)) is some(certainty) {
-      @record(Change { place, certainty }, @location(at))
+    kinds = if annotated.all(kind => kind.is_immutable()) { copy annotated } else { @kinds(place) }
+    if annotated.has(:foreign)
+        or @is_of_outside_class(place)
+        or @inherits_from_outside(place, "__i{used.method}__") {
+      outside.add(:stored(place))
+      if not kinds.any(kind => kind.is_container()) { continue }
+    }
+
+    operator = used.operator else continue
+    if in_place_certainty(kinds, operator, @kinds_of(operand)) is some(certainty) {
+      @record(Change { place, certainty }, @location(target))
       in_place.add(:stored(place))
     } else {
       replaced.add(:stored(place))
     }
   }
 
-  @take_items(in_place, operator, operand)
-  for prefix in ["__i", "__"] {
-    in_place.include(@call_special(current, "{prefix}{operator.method}__", [copy operand], at))
+  if not outside.is_empty() {
+    @expose(outside.union(@changeable(operand)), @location(target))
   }
 
-  if replaced.is_empty() {
-    in_place
-  } else {
-    in_place.union(@combine(operator, replaced, operand, at))
+  if used.operator is some(operator) { @take_items(in_place, operator, operand) }
+  for prefix in ["__i", "__"] {
+    in_place.include(@call_special(current, "{prefix}{used.method}__", [copy operand], target))
   }
+
+  if used.operator is some(operator) and not replaced.is_empty() {
+    in_place.include(@combine(operator, replaced, operand, target))
+  }
+
+  in_place.union(outside)
+}
+
+// Whether the code shows that. It doesn't for a part of such an object, or a sum, which may well be
+// numbers.
+fn Walk.is_of_outside_class(self, place: Place) -> Bool {
+  if not @kinds(place).has(:foreign) { return false }
+  if place.parent() is some(parent) { return not @kinds(parent).has(:foreign) }
+  @state.heap.is_open(place)
+    or @state.heap.copied_by(Value.at(place).objects)
+      .places()
+      .any(source => @is_of_outside_class(source))
+}
+
+// Leaves out the numbers, strings and other constants.
+fn Walk.changeable(self, value: Value) -> Value {
+  Value.of_all(
+    value.objects.filter(
+      object => not @kinds_of(Value.of(object)).all(kind => kind is :scalar | :constant)
+    )
+  )
 }
 
 // Says whether `target += operand` changes the target's object. It's none if it only makes a new

@@ -8,8 +8,9 @@ import importlib.util
 import warnings
 
 from stet import (
-    Argument, Arm, Attempt, Call, Entry, Exit, Expr, Form, Header, Hint, Import, InvalidPython,
-    Loop, Module, Operator, Parameter, ParameterKind, Passing, Scope, ScopeKind, Statement,
+    Argument, Arm, Attempt, Call, Entry, Exit, Expr, Form, Header, Hint, Import, InPlace,
+    InvalidPython, Loop, Module, Operator, Parameter, ParameterKind, Passing, Scope, ScopeKind,
+    Statement,
 )
 
 OPERATORS = {
@@ -19,6 +20,13 @@ OPERATORS = {
     ast.Sub: Operator.difference,
     ast.BitAnd: Operator.difference,
     ast.BitXor: Operator.difference,
+}
+
+# As in __iadd__.
+METHODS = {
+    ast.Add: "add", ast.Sub: "sub", ast.Mult: "mul", ast.Div: "truediv", ast.FloorDiv: "floordiv",
+    ast.Mod: "mod", ast.Pow: "pow", ast.MatMult: "matmul", ast.BitAnd: "and", ast.BitOr: "or",
+    ast.BitXor: "xor", ast.LShift: "lshift", ast.RShift: "rshift",
 }
 
 # Stet takes a result of up to 256 levels, and one level of syntax needs up to four.
@@ -149,6 +157,8 @@ class Rewriter:
                 parts = inside.elts if isinstance(inside, ast.Tuple) else [inside]
                 with self.nested():
                     arguments = [self.hints(part) for part in parts]
+                if last_name(name) == "Annotated" and arguments:
+                    return arguments[0]
                 if last_name(name) in ("Optional", "Union", "Final"):
                     return [hint for argument in arguments for hint in argument]
                 return [Hint(self.expression(name), arguments)]
@@ -173,7 +183,7 @@ class Rewriter:
                 if value:
                     yield Statement.assign([self.expression(target)], self.expression(value))
             case ast.AugAssign(target, op, value):
-                operator = OPERATORS.get(type(op))
+                operator = InPlace(METHODS[type(op)], OPERATORS.get(type(op)))
                 yield Statement.update(self.expression(target), operator, self.expression(value))
             case ast.Delete(targets):
                 yield from map(Statement.delete, self.expressions(targets))

@@ -43,6 +43,9 @@ pub table Operator | method: Str {
   difference       | "sub"
 }
 
+// `method` is the "add" of __iadd__. `operator` is none if no list, set or dict has it.
+pub data InPlace { method: Text, operator: Operator? }
+
 // In a Call and an Argument, `source` is how the code spells the callee or the value.
 pub data Call { callee: Expr, source: Text, arguments: List<Argument> }
 pub data Argument { passing: Passing, value: Expr, source: Text }
@@ -57,8 +60,8 @@ pub data Hint { name: Expr, arguments: List<List<Hint>> }
 pub type Statement =
   | evaluate(Expr)
   | assign(List<Expr>, Expr)
-  | annotate(Expr, List<Hint>)     // a target, and the types that it may have
-  | update(Expr, Operator?, Expr)  // `+=` and the like, with none for an operator of numbers
+  | annotate(Expr, List<Hint>)   // a target, and the types that it may have
+  | update(Expr, InPlace, Expr)  // `+=` and the like
   | delete(Expr)
   | branch(List<Arm>)
   | repeat(Loop)

@@ -12,8 +12,8 @@ import ./program { Program }
 import ./state { State }
 import ./summary { ChangeLog, Summary }
 import ./syntax {
-  Arm, Attempt, Call, Entry, Exit, Expr, Location, Loop, Operator, Parameter, Passing, ScopeId,
-  Statement,
+  Arm, Attempt, Call, Entry, Exit, Expr, InPlace, Location, Loop, Operator, Parameter, Passing,
+  ScopeId, Statement,
 }
 import ./values { Object, PlaceIndex, Value, union_of }
 
