@@ -3,13 +3,23 @@ part of walk
 
 fn Walk.default_value(edit self, default: Variable) -> Value {
   if @state.variables.get(default) is some(assigned) { return assigned }
-  value = @value_of(default)
-  if @is_aside { value } else { value.union(@shared_by_default(default)) }
+  kept = @value_of(default)
+  if @is_aside { return kept }
+
+  // A function or a number is no data, and new data that shares nothing is just what was kept.
+  again = @evaluate_aside(default)
+  if again.places().is_empty() { return again }
+  shared = @state.heap.roots_in(again).filter(root => root is not :made(_) or root.is_cached())
+  for root in shared {
+    if root is :outer(variable) { @reads.add(variable) }
+  }
+
+  if shared.is_empty() { kept } else { kept.union(again) }
 }
 
 // Where the definition isn't in view, we evaluate the default again to see what other data it
 // shares, as `stock=STOCK` does. Its code doesn't really run again, so it changes and uses nothing.
-fn Walk.shared_by_default(edit self, default: Variable) -> Value {
+fn Walk.evaluate_aside(edit self, default: Variable) -> Value {
   altered = replace(edit @state.altered, Map())
   now = @take_state()
   var aside = Walk {
@@ -27,13 +37,7 @@ fn Walk.shared_by_default(edit self, default: Variable) -> Value {
   @state = State { ..aside.take_state(), altered }
   @effort = aside.effort
   @consulted.add_all(aside.consulted)
-
-  shared = @state.heap.roots_in(value).filter(root => root is not :made(_) or root.is_cached())
-  for root in shared {
-    if root is :outer(variable) { @reads.add(variable) }
-  }
-
-  if shared.is_empty() { Value() } else { value }
+  value
 }
 
 // Returns the parameter's default, if a call with these arguments may use it, and it can change.

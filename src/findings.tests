@@ -196,6 +196,11 @@ test "a default of None, a number or a string is never reported" {
   expect findings_in("{constants}\ndef g(n={default}): mystery(n)\n{calls}").is_empty()
 }
 
+test "nor is a default that's a function or a class" {
+  default = each("show", "list", "sys.intern", "lambda: 0")
+  expect findings_in("import sys\ndef g(x={default}): x()\ndef f(): g(); g()").is_empty()
+}
+
 test "a default that goes to unknown code may be altered" {
   expect reported("def g(x=[]): mystery(x)\ng()\ng()") == "2>3?"
   expect reported("def g(x=[]): mystery(x)\ng()\ng(b)") == ""
