@@ -6,7 +6,8 @@ const foreign_piece = 1
 const tuple_piece = 2
 const star_piece = 3
 const double_star_piece = 4
-const first_field_piece = 5
+const method_result_piece = 5
+const first_field_piece = 6
 
 fn is_understood(behavior: Behavior, arguments: [Passed]) -> Bool {
   arguments.all(argument => match argument.passing {

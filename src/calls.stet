@@ -218,7 +218,7 @@ fn Walk.run_unknown(
     return @make(at, library.result_kind(name), foreign_piece)
   }
 
-  @make(at, :foreign, foreign_piece)
+  @make(at, :foreign, method_result_piece)
 }
 
 // The callee never gets the container of `*items` or `**options` itself.

@@ -186,8 +186,9 @@ test "a caller can show the class that an operator is applied to" {
   expect with_operator("def g(x, y): x OP= y\ndef f(a: Ledger): g(a, 2)", "+") == "a!"
 }
 
-test "where the type isn't shown, an operator with a number only replaces a number" {
+test "an operator passes nothing to unknown code where the type isn't shown" {
   expect with_operator("def f(a): a OP= 1", "+") == ""
   expect with_operator("def f(a: Ledger): a.litres OP= 1", "-") == "a"
   expect with_operator("def f(a: Ledger): x = a[1:]; x OP= 1", "+") == ""
+  expect with_operator("def f(a, b): x = a.total(); x OP= b", "+") == "a!"
 }

@@ -171,7 +171,15 @@ fn Program.look_up(self, variable: Variable, edit seen: Set<Variable>) -> Value 
   }
 
   for source in namespace.star_imports {
-    path = @find_module(variable.scope, source) else continue
+    path = @find_module(variable.scope, source) else {
+      name = "{source.path.join(".")}.{variable.name}"
+      if library.result_kind(name) == :constant or library.is_plain_decorator(name) {
+        value.add(:external(name))
+      }
+
+      continue
+    }
+
     value.include(@look_in(path, variable.name, edit seen))
   }
 

@@ -47,3 +47,9 @@ test "a name that two files only import from each other is unknown" {
   program = program_of([("a.py", "from b import f"), ("b.py", "from a import f")])
   expect program.global("f").objects.keys() is [:external(_)]
 }
+
+test "a star import brings in the standard constants and caches" {
+  program = program_of([("a.py", "from decimal import *\nfrom functools import *")])
+  expect program.global("Decimal") == Value.of(:external("decimal.Decimal"))
+  expect program.global("cache") == Value.of(:external("functools.cache"))
+}
