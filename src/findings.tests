@@ -235,3 +235,17 @@ test "nor is a date or a path, which can't change" {
     """
   expect findings_in(source).is_empty()
 }
+
+test "a record's default field shares what it was given" {
+  record = "import typing\nS = dict(water=[1])\nclass P(typing.NamedTuple):\n  stock: dict = S\n"
+  expect findings_in(record + "def f(): drain(P().stock); show(S)") is [_]
+}
+
+test "stock that's imported from a file that wasn't given is watched too" {
+  start = "from depots import STOCK, send\n"
+  expect findings_in(start + "drain(STOCK); show(STOCK)") is [_]
+  expect findings_in(start + "def f(): drain(STOCK)\nf(); f()") is [_]
+  expect findings_in(start + "def f(x=STOCK): x.take(1)\nf(); f()") is [_]
+  expect findings_in(start + "drain(copy.deepcopy(STOCK)); STOCK.take(1); send(STOCK); show(STOCK)")
+    .is_empty()
+}
