@@ -12,7 +12,7 @@ import sys
 import types
 
 PRELUDE = """\
-import copy, functools, json
+import copy, functools, json, typing
 from functools import cache, cached_property, lru_cache
 BASE = {"north": {"water": 900}}
 def try_convoy(stock):
@@ -67,6 +67,7 @@ DEFAULTS = [
     ("def run(stock=COPY_): DRAIN", "run(copy.deepcopy(STOCK_))"),
     ("def run(stock=COPY_): print(stock)", "run()"),
     ("def run(stock=None):\n  if stock is None: stock = COPY_\n  try_convoy(stock)", "run()"),
+    ("class Run(typing.NamedTuple):\n  stock: dict = COPY_", "try_convoy(Run().stock)"),
     ("def pick(stock=COPY_): return stock", "try_convoy(pick())"),
     ("class Run:\n  def __init__(self, stock=COPY_): DRAIN", "Run()"),
     ("class Run:\n  def __init__(self, s=COPY_): self.s = s\n  def go(self): try_convoy(self.s)",
@@ -84,11 +85,12 @@ class Ledger(dict):
     def take(self, litres): self["north"].take(litres)
     def copy(self): return Ledger(self)
 def read(): return Ledger(north=Depot(water=900))
+SHARED = read()
 def call(function, value): function(value)
 """
 RATIONS = """\
 import depots
-from depots import Ledger
+from depots import SHARED, Ledger
 def ration(stock): print(stock); stock.take(200)
 def typed(stock: Ledger): print(stock); stock.take(200)
 def relay(stock: Ledger): ration(stock)
@@ -103,6 +105,8 @@ OUTSIDE_SOURCES = [
     ("s: 'depots.Ledger | None'", "", "s", "depots.read()"),
     ("s: list[Ledger]", "", "s[0]", "[depots.read()]"),
     ("_", "s = depots.read()", "s", "0"),
+    ("_", "", "SHARED", "0"),
+    ("_", "from depots import SHARED as s", "s", "0"),
 ]
 OWN_CALLS = [
     "ration(STOCK_)", "typed(STOCK_)", "relay(STOCK_)", "Rations().give(STOCK_)", "ration(STOCK_.copy())",
@@ -144,9 +148,10 @@ def programs():
 def sees_drained_stock(stock, plan):
     printed = []
     scope = {"print": lambda value: printed.append(repr(value))}
-    module = sys.modules["stock"] = types.ModuleType("stock")
-    vars(module).update(scope)
-    exec(stock, vars(module))
+    for name, text in [("depots", DEPOTS), ("stock", stock)]:
+        module = sys.modules[name] = types.ModuleType(name)
+        vars(module).update(scope)
+        exec(text, vars(module))
     exec(plan, scope)
     return any("900" not in text for text in printed)
 
@@ -164,8 +169,6 @@ def reported(batch):
     return set(map(int, re.findall(r"^(\d+)/.*, which is used again$", run.stdout, re.M)))
 
 
-sys.modules["depots"] = types.ModuleType("depots")
-exec(DEPOTS, vars(sys.modules["depots"]))
 cases, missed, false_alarms = list(programs()), [], []
 for start in range(0, len(cases), 200):
     batch = cases[start:start + 200]
