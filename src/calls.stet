@@ -99,6 +99,7 @@ fn Walk.find_code(edit self, callee: Value, edit targets: Targets) {
       :external(name) if library.function(name) is some(behavior) => targets.add(:builtin(behavior))
       :definition(id) =>
         targets.add(if @program.is_class(id) { :constructor(id) } else { :function(id) })
+      :stored(place) if @is_import(place) => {}  // It's among the external objects too.
       :stored(_) => {
         targets.add_method(:unknown, Value.of(object))
         targets.may_be_own = true

@@ -104,6 +104,7 @@ pub fn Classes.declared_kinds(
 ) -> List<Kind> {
   var types = match place.root {
     :parameter(index) => @parameter_types(program, function, index)
+    :outer(variable) if program.is_imported_by_name(variable) => [Typed { kind: :foreign }]
     :outer(variable) =>
       @bound_types(program, program.namespaces[variable.scope].bindings[variable.name])
     :made(_) => untyped()

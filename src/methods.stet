@@ -292,6 +292,7 @@ fn Walk.field_default(edit self, class: ScopeId, name: Str, made: Creation) -> V
     some(
       :assigned(_, Expr { form: :text(_) | :position(_) | :scalar(_), .. }) | :annotated(_, _)
     ) => Value()
+    some(:assigned(_, _)) => @default_value(member)
     else => @value_of(member)
   }
 }

@@ -107,8 +107,8 @@ pub fn Program.cache_of(self, function: ScopeId) -> Variable? {
 }
 
 pub fn Program.default_expression(self, default: Variable) -> read Expr {
-  [:assigned(_, written)] =
-    @namespaces[default.scope].bindings[default.name] else panic("a default is assigned once")
+  [.., :assigned(_, written)] =
+    @namespaces[default.scope].bindings[default.name] else panic("a default is assigned")
   written
 }
 
@@ -145,6 +145,14 @@ pub fn Program.variable(self, scope: ScopeId, name: Str) -> Variable {
 
 pub fn Program.is_bound(self, variable: Variable) -> Bool {
   @namespaces[variable.scope].bindings.has(variable.name)
+}
+
+pub fn Program.is_imported_by_name(self, variable: Variable) -> Bool {
+  @namespaces[variable.scope].bindings.get(variable.name) is some(bindings)
+    and bindings.all(
+      each => each is :assigned(_, Expr { form: :imported(source), .. })
+        and source.member is not none
+    )
 }
 
 // What a variable may hold, as far as code in another scope can tell.

@@ -174,10 +174,10 @@ fn Walk.operate(edit self, current: Value, used: InPlace, operand: Value, target
   in_place.union(outside)
 }
 
-// Whether the code shows that. It doesn't for a part of such an object, a sum or what an unknown
-// method returns, which may well be numbers.
+// Whether the code shows that. It doesn't for a part of such an object, a sum, an import or what an
+// unknown method returns, which may well be numbers.
 fn Walk.is_of_outside_class(self, place: Place) -> Bool {
-  if not @kinds(place).has(:foreign) { return false }
+  if not @kinds(place).has(:foreign) or @is_import(place) { return false }
   if place.root is :made(made) and made.piece == method_result_piece { return false }
   if place.parent() is some(parent) { return not @kinds(parent).has(:foreign) }
   @state.heap.is_open(place)

@@ -113,6 +113,25 @@ fn Walk.location(self, at: Expr) -> Location { @program.location(@scope, at.line
 fn Walk.own(self, name: Str) -> Variable { Variable { scope: @function, name } }
 
 fn Walk.value_of(edit self, variable: Variable) -> Value {
+  var value = @bound_value(variable)
+
+  // It may be data, as in `from depots import STOCK`, and then it needs a place to be watched by.
+  if value.objects.any(object => object is :external(name) and not library.is_known_prefix(name))
+      and @program.is_imported_by_name(variable) {
+    value.add(:stored(Place { root: :outer(variable) }))
+    @reads.add(variable)
+  }
+
+  value
+}
+
+fn Walk.is_import(self, place: Place) -> Bool {
+  place.path.is_empty()
+    and place.root is :outer(variable)
+    and @program.is_imported_by_name(variable)
+}
+
+fn Walk.bound_value(edit self, variable: Variable) -> Value {
   assigned = @state.variables.get(variable) else Value()
   if variable.scope == @function and @state.variables.has(variable) { return assigned }
   outer = @program.outer_value(variable)
