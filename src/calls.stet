@@ -31,8 +31,14 @@ fn Targets.add_method(edit self, code: Code, receiver: Value) {
 
 fn Walk.call(edit self, call: Call, at: Expr) -> Value {
   :attribute(owner, name) = call.callee.form else {
-    callee = Passed { value: @evaluate(call.callee), source: call.source }
-    return @call_value(callee, @evaluate_arguments(call), at)
+    // A name that's called is no data, and needn't be watched.
+    value = if call.callee.form is :variable(called) {
+      @bound_value(@program.variable(@scope, called))
+    } else {
+      @evaluate(call.callee)
+    }
+
+    return @call_value(Passed { value, source: call.source }, @evaluate_arguments(call), at)
   }
 
   if owner.form is :call(inner)

@@ -219,7 +219,9 @@ fn Walk.unpack(self, from: Value, position: Size) -> Value {
 }
 
 fn Walk.record(edit self, change: Change, cause: Location) {
-  if change.place.root is not :made(_) { @changes.add(change, cause) }
+  // An imported object can't hold an input that hasn't gone to unknown code already.
+  is_imported = @is_import(Place { root: change.place.root })
+  if change.place.root is not :made(_) and not is_imported { @changes.add(change, cause) }
 }
 
 fn Walk.change(edit self, target: Value, slot: Step?, at: Expr) {
