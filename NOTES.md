@@ -1,29 +1,46 @@
 # Notes
 
 ## Open questions
-- Is a change that was meant, such as `restock(stock)` followed by `print(stock)`, worth a report?
-  The spec doesn't tell meant changes from accidents, so both are reported. That includes reading
-  a named copy after the call, but not a copy that's made in the call's own arguments.
-- Is `total += extra` "assigning a new value to a parameter's name"? Python changes a list in place
-  there, and only rebinds a number. So it counts as a change for a list, a set or a dict, and not
-  for a number or a string. Where the code doesn't show which it is, the report gives both answers.
+- Should a function that fetches the cached stock and changes it itself be reported, as in
+  `def attempt(): load_stock()["water"] -= 200`? Rule 6 could be read that way. But a cache is to be
+  reported just as one global is, and changing a global without passing it isn't. So it's not.
 
 ## Rules that must always hold
 1. If a function can change what I pass it, I'm told, even if it does so through an alias, a nested
    item or another function.
 2. Assigning a new value to a parameter's name never counts as changing my data.
 3. A shallow copy protects only the outer container.
-4. A function that passes my input to unknown code is never declared harmless.
+4. A function that passes my input to unknown code is never declared harmless, and a true annotation
+   never hides a call to my own function that really alters it.
 5. A copy of the depth that I'm told to make protects my data.
 6. If a call alters my data and I use that data again, the call is reported, with the line that
-   made the change.
+   made the change, whether the data came by an argument, a default or a cache.
 7. My code is only read. It's never run or changed.
 
 ## Other rules
+- A change that was meant, such as `restock(stock)` followed by `print(stock)`, is reported like any
+  other. That includes reading a named copy after the call, but not a copy that's made in the call's
+  own arguments.
+- `total += extra` is a change for a list, a set or a dict, and not for a number or a string. Where
+  the code doesn't show which it is, the report gives both answers.
+- Where the code shows that a value is of an outside class, every in-place operator passes it to
+  unknown code, along with a right-hand side that can change. An annotation, a base class or a call
+  of an outside name shows that. The standard numbers, strings, dates, times, durations and paths
+  are never changed by one.
 - "Used again" means that the altered part is read, returned, or passed on, whole or inside something
   else, later or in a loop's next round. Reading only another key or field doesn't count.
 - A loop's items are taken to be different objects, so altering each in turn isn't reported.
 - A direct change, such as `stops.append(x)`, is in the summary but isn't reported as a call.
+- Calling a method of an object of an outside class directly, as in `stock.take(200)`, is such a
+  change, and isn't reported. Nor is passing it straight to outside code. Passing it to one of my
+  functions is, or to code that may be mine, such as a callback. An object that unknown code
+  returned, or that's imported by name from a file that wasn't given, counts as one of these.
+- All the calls of a function that's marked `@cache` or `@lru_cache` share one result, whatever their
+  arguments, and each call uses it again. A `@cached_property` has one result for each object.
+- A default that's used is an input of that call, and a later call that uses the same default uses it
+  again. It's reported as "its default stock", with the parts spelled from the parameter's name. A
+  call with `*items` or `**options` may use any default that it doesn't otherwise pass.
+- A default that the code shows to be `None`, a number, a string, a date or a path is never reported.
 - A method's `self` is an input like any other, except while `__init__` is building it.
 - Changing a global without passing it isn't reported.
 - `*args` and `**kwargs` are summarized by what happens to each argument in them.
