@@ -249,3 +249,7 @@ test "stock that's imported from a file that wasn't given is watched too" {
   expect findings_in(start + "drain(copy.deepcopy(STOCK)); STOCK.take(1); send(STOCK); show(STOCK)")
     .is_empty()
 }
+
+test "a default may even be written in a loop's target" {
+  expect reported("for a[(lambda x=[]: x.pop())()] in b: pass") == ""
+}

@@ -146,6 +146,7 @@ pub fn each_statement(body: [Statement], visit: fn(Statement)) {
         each_statement(arm.body, visit)
       }
       :repeat(Loop { header, body: repeated, otherwise }) => {
+        if header is :each_item(target, _) { search(target, visit) }
         if header is :each_item(_, value) | :condition(value) { search(value, visit) }
         each_statement(repeated, visit)
         each_statement(otherwise, visit)
