@@ -27,27 +27,28 @@
   unknown code, along with a right-hand side that can change. An annotation, a base class or a call
   of an outside name shows that. The standard numbers, strings, dates, times, durations and paths
   are never changed by one.
-- "Used again" means that the altered part is read, returned, or passed on, whole or inside something
-  else, later or in a loop's next round. Reading only another key or field doesn't count.
+- "Used again" means that the altered part is read, returned, or passed on, whole or inside
+  something else, later or in a loop's next round. Reading only another key or field doesn't count.
 - A loop's items are taken to be different objects, so altering each in turn isn't reported.
 - A direct change, such as `stops.append(x)`, is in the summary but isn't reported as a call.
 - Calling a method of an object of an outside class directly, as in `stock.take(200)`, is such a
   change, and isn't reported. Nor is passing it straight to outside code. Passing it to one of my
   functions is, or to code that may be mine, such as a callback. An object that unknown code
   returned, or that's imported by name from a file that wasn't given, counts as one of these.
-- All the calls of a function that's marked `@cache` or `@lru_cache` share one result, whatever their
-  arguments, and each call uses it again. A `@cached_property` has one result for each object.
-- A default that's used is an input of that call, and a later call that uses the same default uses it
-  again. It's reported as "its default stock", with the parts spelled from the parameter's name. A
-  call with `*items` or `**options` may use any default that it doesn't otherwise pass.
-- A default that the code shows to be `None`, a number, a string, a date or a path is never reported.
+- All the calls of a function that's marked `@cache` or `@lru_cache` share one result, whatever
+  their arguments, and each call uses it again. A `@cached_property` has one result for each object.
+- A default that's used is an input of that call, and a later call that uses the same default uses
+  it again. It's reported as "its default stock", with the parts spelled from the parameter's name.
+  A call with `*items` or `**options` may use any default that it doesn't otherwise pass.
+- A default that the code shows to be `None`, a number, a string, a date or a path is never
+  reported.
 - A method's `self` is an input like any other, except while `__init__` is building it.
 - Changing a global without passing it isn't reported.
 - `*args` and `**kwargs` are summarized by what happens to each argument in them.
 - Functions with no parameters, and lambdas that change nothing, are left out of the summary.
 - A part that's changed on several lines is shown with the first that was found.
-- Data eight or more levels down is said to need a deep copy. So is data that's too tangled to follow
-  in good time, and the report says so.
+- Data eight or more levels down is said to need a deep copy. So is data that's too tangled to
+  follow in good time, and the report says so.
 - A folder is searched for `.py` files, except in hidden folders and `site-packages`. A link that
   leads out of it counts as a file that can't be read.
 - A file that can't be read or parsed is named on standard error, and the rest are still reported.

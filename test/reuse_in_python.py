@@ -36,8 +36,8 @@ SOURCES = [
     ("@cache\ndef read(): return DATA\ndef load(): return read()", "load()"),
     ("@cache\ndef read(): return DATA\ndef load(): return copy.deepcopy(read())", "load()"),
     ("@cache\ndef depots(): return {}\ndepots()['all'] = DATA", "depots()['all']"),
-    ("@cache\ndef load(): return Depot(DATA)\nclass Depot:\n  def __init__(self, s): self.stock = s",
-     "load().stock"),
+    ("@cache\ndef load(): return Depot(DATA)\n"
+     "class Depot:\n  def __init__(self, s): self.stock = s", "load().stock"),
     (PLANNER.format("@cache"), "planner.stock()"),
     (PLANNER.format("@property\n  @cache"), "planner.stock"),
     (PLANNER.format("@cached_property"), "planner.stock"),
@@ -72,7 +72,8 @@ DEFAULTS = [
     ("class Run:\n  def __init__(self, stock=COPY_): DRAIN", "Run()"),
     ("class Run:\n  def __init__(self, s=COPY_): self.s = s\n  def go(self): try_convoy(self.s)",
      "Run().go()"),
-    ("class Run:\n  def go(self, stock=COPY_): DRAIN\ndef run(untyped): untyped.go()", "run(Run())"),
+    ("class Run:\n  def go(self, stock=COPY_): DRAIN\ndef run(untyped): untyped.go()",
+     "run(Run())"),
 ]
 DEFAULT_SOURCES = [("STOCK = DATA", "STOCK"), ("ALL = [DATA]", "ALL[0]"), SOURCES[0], SOURCES[2]]
 DRAIN = 'print(stock); stock["north"]["water"] -= 200'
@@ -109,9 +110,10 @@ OUTSIDE_SOURCES = [
     ("_", "from depots import SHARED as s", "s", "0"),
 ]
 OWN_CALLS = [
-    "ration(STOCK_)", "typed(STOCK_)", "relay(STOCK_)", "Rations().give(STOCK_)", "ration(STOCK_.copy())",
-    "ration(copy.copy(STOCK_))", "ration(copy.deepcopy(STOCK_))", "ration(STOCK_['north'])",
-    "ration(STOCK_.get('north'))", "[ration(each) for each in STOCK_.values()]",
+    "ration(STOCK_)", "typed(STOCK_)", "relay(STOCK_)", "Rations().give(STOCK_)",
+    "ration(STOCK_.copy())", "ration(copy.copy(STOCK_))", "ration(copy.deepcopy(STOCK_))",
+    "ration(STOCK_['north'])", "ration(STOCK_.get('north'))",
+    "[ration(each) for each in STOCK_.values()]",
     "functools.partial(ration)(STOCK_)", "depots.call(ration, STOCK_)",
 ]
 UNSEEN_CALLS = [("other(STOCK_)", "ration"), ("other.give(STOCK_)", "Rations()")]
@@ -180,5 +182,6 @@ for start in range(0, len(cases), 200):
 for title, wrong in [("Missed", missed), ("False alarm", false_alarms)]:
     for text in wrong[:3]:
         print(f"{title}:\n{text.replace(PRELUDE, '')}\n")
-print(f"Of {len(cases)} programs, {len(missed)} are missed and {len(false_alarms)} are false alarms")
+print(f"Of {len(cases)} programs, {len(missed)} are missed",
+      f"and {len(false_alarms)} are false alarms")
 sys.exit(bool(missed or false_alarms))
