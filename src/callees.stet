@@ -40,12 +40,14 @@ fn Walk.run_function(
   summary = @summary_of(function)
   outer = union_of(summary.reads.keys(), variable => @value_of(variable))
   if not @can_afford(summary.value) {
+    @note_fetched(function, dispatch, [], at)
     @expose(outer, @location(at), :untraced)
     return @run_unknown(arguments, at, :untraced)
   }
 
   var translation = @translation(function, arguments, at)
   var changed_before = Set<Place>()  // through an earlier argument
+  var to_arguments = List<Impact>()
   for root, changes in summary.changes.by_root {
     var impacts = changes.map((made, cause) => {
       change = if dispatch == :guessed { as_guess(made) } else { made }
@@ -55,8 +57,10 @@ fn Walk.run_function(
     :parameter(index) = root else continue
     @mark_shared(edit translation, edit impacts, edit changed_before)
     @note_argument(function, index, arguments, impacts, at)
+    if not summary.fetched.effects.is_empty() { to_arguments.extend(impacts) }
   }
 
+  @note_fetched(function, dispatch, to_arguments, at)
   for alteration, objects in summary.exit.altered {
     translated = @translate_all(edit translation, objects)
     @state.altered.get_or_insert(alteration, Value()).include(translated)
@@ -69,7 +73,13 @@ fn Walk.run_function(
   is_sure = dispatch == :sole and translation.lifetime == :ordinary
   returned = @take_exit(edit translation, summary.exit, is_sure, at)
   @fill_cache(function, returned)
-  if not summary.is_too_large { @note_loaded(function, summary.exit, at) }
+  if summary.is_too_large {
+    // One object now stands for those that the callee made, and only its holder leads to it.
+    @note_fetched(function, dispatch, to_arguments, at)
+  } else {
+    @note_loaded(function, summary.exit, at)
+  }
+
   returned
 }
 
@@ -207,8 +217,15 @@ fn Walk.replay(
     return @expose(@translate(edit translation, change.place.top()), cause, change.certainty)
   }
 
-  target = @translate(edit translation, change.place)
-  var replayed = List<Change>(), exposed = Value()
+  var (replayed, exposed) = @land(change, @translate(edit translation, change.place))
+  for each in replayed { @record(each, cause) }
+  if not exposed.is_empty() { replayed.append(@expose(exposed, cause)) }
+  replayed
+}
+
+// Returns what a callee's change does to these objects, and those that it gives to unknown code.
+fn Walk.land(self, change: Change, target: Value) -> (List<Change>, Value) {
+  var landed = List<Change>(), exposed = Value()
   for place in target.places() {
     kinds = @kinds(place)
     if kinds.all(kind => kind.is_immutable()) { continue }
@@ -225,12 +242,10 @@ fn Walk.replay(
       change.certainty
     }
 
-    replayed.push(Change { place, slot: change.slot, certainty })
+    landed.push(Change { place, slot: change.slot, certainty })
   }
 
-  for each in replayed { @record(each, cause) }
-  if not exposed.is_empty() { replayed.append(@expose(exposed, cause)) }
-  replayed
+  (landed, exposed)
 }
 
 // Putting each of many objects in each of many others would swamp the heap.

@@ -1,10 +1,17 @@
 // Calls that alter an input, and the later uses of what they altered.
 import ./changes { Change, verdict }
+import ./places { Variable }
 import ./syntax { Location, ScopeId }
 
 // One input of one call. `callee` is none for unknown code, and then `index` counts the arguments
 // and not the parameters.
-pub data Input { site: Size, callee: ScopeId?, index: Size, is_default: Bool = false }
+pub data Input {
+  site: Size,
+  callee: ScopeId?,
+  index: Size = 0,
+  is_default: Bool = false,
+  holder: Variable? = none,  // It's no argument: the callee fetches it from this variable.
+}
 
 // The change's path starts at the input.
 pub data Alteration { input: Input, change: Change, cause: Location }
@@ -16,7 +23,7 @@ pub type Reuse =
 pub data AlteredInput {
   call: Location,
   callee: Text,
-  argument: Text,  // or the parameter's name, for a default
+  argument: Text,  // or the name of a default's parameter, or of a holder
   is_default: Bool,
   copied_at: Location?,          // where the argument was made as a shallow copy
   changes: Set<Change> = Set(),  // all that the call does to it, whether or not that's seen again

@@ -253,3 +253,88 @@ test "stock that's imported from a file that wasn't given is watched too" {
 test "a default may even be written in a loop's target" {
   expect reported("for a[(lambda x=[]: x.pop())()] in b: pass") == ""
 }
+
+const holders = """
+  import functools, heapq, random
+  from depots import SHARED, Ledger
+  S = dict(north=dict(water=[1]), south=dict(water=[1]))
+  @functools.cache
+  def load(): return dict(north=dict(water=[1]), south=dict(water=[1]))
+  """
+
+// Gives "f:S" for a call of f that alters S, with "?" for a doubt.
+fn altered_in(source: Str) -> Text {
+  findings_in("{holders}\n{source}")
+    .map(
+      each => "{each.input.callee}:{each.input.argument}{if each.is_known() { "" } else { "?" }}"
+    )
+    .join(" ")
+}
+
+// The same, where a function f with this body is called twice.
+fn altered_by(body: Str) -> Text {
+  altered_in("def f(n=0):\n  {body.replace("\n", "\n  ")}\nf(); f()")
+}
+
+test "a change to fetched data is reported however it's written" {
+  change = each("x.clear()", "del x[n]", "x |= dict(a=1)", "random.shuffle(x)", "x[n][0] = 1")
+  (fetch, name) = each(("S['north']", "S"), ("load()", "load()"))
+  expect altered_by("x = {fetch}; {change}") == "f:{name}"
+  expect altered_by("load()['north'] = 0; print(load())") == "f:load()"
+  expect altered_by("for x in S.values(): x.clear()") == "f:S"
+  expect altered_by("random.choice(list(S.values()))['water'].pop()") == "f:S"
+  expect altered_by("x = SHARED.copy(); x['north']['water'] -= 1") == "f:SHARED"
+  expect altered_by("for x in (S, load()): x.clear()") == "f:S f:load()"
+}
+
+test "but not if it starts from the holder's own name" {
+  change = each(
+    "S['north']['water'].pop()",
+    "S.get('north').clear()",
+    "S.setdefault(n, []).append(1)",
+    "heapq.heappush(S['north']['water'], 1)",
+    "global S; S |= dict(a=1)",
+    "global S; S = load(); S.clear()",
+    "S['all'] = load(); S[n].clear()",
+    "SHARED['north'] = 0; print(SHARED)",
+    "import plan; plan.S.clear()",
+  )
+  expect altered_by(change) == ""
+  expect altered_in("class K:\n  all = []\n  def add(): K.all.append(1)\nK.add(); K.add()") == ""
+}
+
+test "nor if the data is the function's own" {
+  expect altered_in("x = S.copy(); x['north'].clear(); load().clear(); print(S, load())") == ""
+  expect altered_by("x = []; S[n] = x; x.append(1)") == ""
+  expect altered_by("@functools.cache\ndef g(): return [1]\ng().pop()") == ""
+  expect altered_by("class K: all = []\nx = K.all; x.append(1)") == ""
+}
+
+test "nor for a number, or for a direct call of an outside object's method" {
+  expect altered_in("N = 2.5\ndef f(n): x = N; x += n\ndef g(n): f(n); f(n)") == ""
+  expect altered_in("L = Ledger()\ndef f(): x = L; x.take(1); send(x)\nf(); f()") == ""
+}
+
+test "a closure's stock outlasts the function that made it" {
+  maker = "def make():\n  s = [1]\n  def g(): x = s; x.pop()\n  return g\n"
+  expect altered_in(maker + "g = make(); g(); g()") == "make.g:s"
+}
+
+test "what a call alters by way of an argument isn't reported twice" {
+  expect altered_in("def f(x): (x or S).clear()\nf(S); print(S)") == "f:S"
+  expect altered_in(
+    "class K:\n  all = []\n  def add(s): x = s.all; x.pop()\nk = K(); k.add(); k.add()"
+  ) == "K.add:k"
+  expect altered_by("x = load(); drain(x['north'])") == "drain:x['north']"
+}
+
+test "a global that's set on the way to the call is still watched" {
+  source = "T = None\ndef f(): x = T; x.pop()\ndef g():\n  global T\n  T = [1]; f()\ng(); print(T)"
+  expect altered_in(source) == "f:T"
+}
+
+test "so is a cached result that's too large to follow" {
+  loader = "@functools.cache\ndef big(): return [{"[[0]], ".repeat(200)}]"
+  expect altered_in("{loader}\ndef f(): big()[0][0].pop()\nf(); {each("f()", "print(big())")}")
+    == "f:big()"
+}

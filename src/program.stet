@@ -21,6 +21,7 @@ pub type Program {
   pub readonly namespaces: List<Namespace> = [],  // one for each scope
   modules: Map<Text, ScopeId> = Map(),  // by path, which for an __init__.py is its folder's
   folders: Set<Text> = Set(),
+  keepers: Map<Text, ScopeId> = Map(),  // the function that each default or cache belongs to
   next_id: Size = 0,
 }
 
@@ -42,7 +43,11 @@ pub fn Program.add_file(edit self, name: Str, source: [u8]) {
   for offset, scope in module.scopes {
     id = top + offset
     @bind(id, syntax.raised_name, :other)
-    for parameter in scope.parameters { @bind(id, parameter.name, :other) }
+    for parameter in scope.parameters {
+      @bind(id, parameter.name, :other)
+      if parameter.fallback is some(default) { @keepers[default] = id }
+    }
+
     if scope.kind is :generator | :class_body { @bind_cache(id, :other) }
     syntax.each_statement(scope.body, statement => @note_bindings(id, statement))
   }
@@ -88,16 +93,41 @@ fn Program.bind(edit self, scope: ScopeId, name: Str, take binding: Binding) {
 fn Program.bind_cache(edit self, function: ScopeId, take binding: Binding) {
   if @scopes[function].decorators.is_empty() { return }
   cache = @cache_variable(function)
+  @keepers[cache.name] = function
   @bind(cache.scope, cache.name, binding)
 }
 
 fn Program.cache_variable(self, function: ScopeId) -> Variable {
-  var scope = function
-  while scope == function or @is_class(scope) {
-    scope = @scopes[scope].parent else panic("a function is inside a module")
+  enclosing = @scopes[function].parent else panic("a function is inside a module")
+  Variable { scope: @owner(enclosing), name: "<kept {@scopes[function].site}>" }
+}
+
+// The function or the top level whose code runs this scope, which is itself unless it's a class.
+pub fn Program.owner(self, scope: ScopeId) -> ScopeId {
+  if not @is_class(scope) { return scope }
+  @owner(@scopes[scope].parent else panic("a class is inside a module"))
+}
+
+// Returns the function whose results the variable keeps, if it's a cache.
+pub fn Program.cached_in(self, variable: Variable) -> ScopeId? {
+  function = try @keepers.get(variable.name)
+  if @cache_variable(function) == variable { function } else { none }
+}
+
+// Returns a name such as "STOCK", "Depot.stock" or "load_stock()". A default has its parameter's.
+pub fn Program.spelling(self, variable: Variable) -> Text {
+  if @cached_in(variable) is some(function) { return "{@full_name(function)}()" }
+  if @keepers.get(variable.name) is some(function)
+      and @scopes[function].parameters.first_where(each => each.fallback == variable.name)
+        is some(parameter) {
+    return parameter.name
   }
 
-  Variable { scope, name: "<kept {@scopes[function].site}>" }
+  if @is_class(variable.scope) {
+    "{@full_name(variable.scope)}.{variable.name}"
+  } else {
+    variable.name
+  }
 }
 
 // The hidden variable in which a cached function keeps its results, in the code that defines it.
@@ -325,6 +355,10 @@ pub fn Program.definitions_in(self, scope: ScopeId) -> List<ScopeId> {
   }
 
   found
+}
+
+pub fn Program.is_inside(self, id: ScopeId, outer: ScopeId) -> Bool {
+  @scopes[id].parent is some(parent) and (parent == outer or @is_inside(parent, outer))
 }
 
 // Whether there's a function around it, whose variables it could capture.

@@ -103,14 +103,16 @@ pub fn State.left_outside(self, function: ScopeId) -> Set<Root> {
 
 // A caller sees for itself that it's altered an argument, but has to be told about other variables,
 // and about the objects in caches. `loaded` has the site and the origin of those in handwritten
-// ones.
+// ones. What a callee fetched is kept for as long as it exists.
 pub fn State.keep_outer_alterations(edit self, loaded: Set<(Size, Size)>) {
-  for _, edit objects in @altered {
+  for alteration, edit objects in @altered {
     objects = Value.of_all(
       objects.objects.filter(
         object => object is :stored(place) and match place.root {
           :outer(_) => true
-          :made(made) => place.root.is_cached() or loaded.has((made.site, made.origin))
+          :made(made) => place.root.is_cached()
+            or loaded.has((made.site, made.origin))
+            or (alteration.input.holder is not none and @heap.trees.has(place.root))
           :parameter(_) => false
         }
       )

@@ -139,7 +139,7 @@ fn Walk.operate(edit self, current: Value, used: InPlace, operand: Value, target
     [Kind.unknown]
   }
 
-  var outside = Value(), in_place = Value(), replaced = Value()
+  var outside = Value(), in_place = Value(), replaced = Value(), changes = List<Change>()
   for place in current.places() {
     kinds = if annotated.all(kind => kind.is_immutable()) { copy annotated } else { @kinds(place) }
     if annotated.has(:foreign)
@@ -151,13 +151,14 @@ fn Walk.operate(edit self, current: Value, used: InPlace, operand: Value, target
 
     operator = used.operator else continue
     if in_place_certainty(kinds, operator, @kinds_of(operand)) is some(certainty) {
-      @record(Change { place, certainty }, @location(target))
+      changes.push(Change { place, certainty })
       in_place.add(:stored(place))
     } else {
       replaced.add(:stored(place))
     }
   }
 
+  @make_changes(changes, target)
   if not outside.is_empty() {
     @expose(outside.union(@changeable(operand)), @location(target))
   }

@@ -3,6 +3,7 @@ import ./changes { Change }
 import ./places { Place, Root, Variable }
 import ./state { State }
 import ./syntax { Location, ParameterKind }
+import ./values { Value }
 
 // The changes to what a function was given, each with the first line that makes it.
 pub type ChangeLog { pub readonly by_root: Map<Root, Map<Change, Location>> = Map() }
@@ -43,8 +44,26 @@ pub fn ChangeLog.to_argument(self, index: Size, kind: ParameterKind) -> Map<Chan
   Map.of_pairs(logged.filter_map((change, cause) => (try change.to_item(), cause)))
 }
 
+// A change that a function itself makes to data that it fetched. The change's path starts at the
+// holder, which is the global, the cache or the enclosing function's variable that has the data.
+pub data FetchedChange { holder: Variable, change: Change }
+
+// The first line that makes such a change, and all the places by which the changed object goes.
+pub data Effect { cause: Location, objects: Value }
+
+pub type FetchLog { pub readonly effects: Map<FetchedChange, Effect> = Map() }
+
+pub fn FetchLog.new() -> FetchLog { FetchLog {} }
+
+// Returns whether the log grew.
+pub fn FetchLog.add(edit self, fetched: FetchedChange, effect: Effect) -> ignorable Bool {
+  @effects.get_or_insert(fetched, Effect { ..effect, objects: Value() }).objects
+    .include(effect.objects)
+}
+
 pub data Summary {
   changes: ChangeLog = ChangeLog(),
+  fetched: FetchLog = FetchLog(),
   reads: Set<Variable> = Set(),       // the data that it uses from other scopes
   exit: State = State.unreachable(),  // what it returns, and what it leaves in its inputs
   is_too_large: Bool = false,
@@ -75,6 +94,10 @@ pub fn Summary.join(edit self, take other: Summary, function: Location) -> Bool 
     for change, cause in changes {
       if @changes.add(change, cause) { has_grown = true }
     }
+  }
+
+  for fetched, effect in other.fetched.effects {
+    if @fetched.add(fetched, effect) { has_grown = true }
   }
 
   has_grown

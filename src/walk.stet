@@ -1,5 +1,6 @@
 // Summarizes one function by stepping through it, with places in place of real objects.
 part statements, flow, expressions, calls, builtins, callees, methods, reuse, rounds, kept, defaults
+part fetched
 
 import ./changes { Certainty, Change }
 import ./classes { Classes }
@@ -10,7 +11,7 @@ import ./matching
 import ./places { Creation, Lifetime, Place, Root, Step, Variable }
 import ./program { Program }
 import ./state { State }
-import ./summary { ChangeLog, Summary }
+import ./summary { ChangeLog, Effect, FetchLog, FetchedChange, Summary }
 import ./syntax {
   Arm, Attempt, Call, Entry, Exit, Expr, InPlace, Location, Loop, Operator, Parameter, Passing,
   ScopeId, Statement,
@@ -32,6 +33,7 @@ type Walk {
   is_in_attempt: Bool = false,
   is_aside: Bool = false,  // It only looks at a default, for another walk.
   changes: ChangeLog = ChangeLog(),
+  fetched: FetchLog = FetchLog(),
   reads: Set<Variable> = Set(),
   consulted: Set<ScopeId> = Set(),
   findings: Findings = Findings {},
@@ -59,7 +61,7 @@ pub fn summarize(
   }
 
   Outcome {
-    summary: Summary { changes: walk.changes, reads: walk.reads, exit },
+    summary: Summary { changes: walk.changes, fetched: walk.fetched, reads: walk.reads, exit },
     findings: walk.findings,
     effort: walk.effort,
     consulted: walk.consulted,
@@ -225,7 +227,13 @@ fn Walk.record(edit self, change: Change, cause: Location) {
 }
 
 fn Walk.change(edit self, target: Value, slot: Step?, at: Expr) {
-  for place in target.places() { @record(Change { place, slot }, @location(at)) }
+  @make_changes(target.places().map(place => Change { place, slot }), at)
+}
+
+// Records what this function's own code does to one target.
+fn Walk.make_changes(edit self, changes: [Change], at: Expr) {
+  for change in changes { @record(change, @location(at)) }
+  @log_fetched(changes, @location(at), at)
 }
 
 // After this change, any of a list's items may be at any position.
