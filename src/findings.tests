@@ -318,6 +318,7 @@ test "nor for a number, or for a direct call of an outside object's method" {
 test "a closure's stock outlasts the function that made it" {
   maker = "def make():\n  s = [1]\n  def g(): x = s; x.pop()\n  return g\n"
   expect altered_in(maker + "g = make(); g(); g()") == "make.g:s"
+  expect altered_in(maker + "def f(): make()()\nf(); f()") == ""
 }
 
 test "what a call alters by way of an argument isn't reported twice" {
@@ -337,4 +338,21 @@ test "so is a cached result that's too large to follow" {
   loader = "@functools.cache\ndef big(): return [{"[[0]], ".repeat(200)}]"
   expect altered_in("{loader}\ndef f(): big()[0][0].pop()\nf(); {each("f()", "print(big())")}")
     == "f:big()"
+}
+
+test "a later call counts only if it uses the part that was altered" {
+  (fetch, name) = each(("S", "S"), ("load()", "load()"))
+  start = "def f(): x = {fetch}; x['north']['water'].pop()\ndef g(): x = {fetch}; "
+  use = each("print(x['PART'])", "len(x['PART']['water'])", "x['PART']['water'][0] = 0")
+  expect altered_in(start + "{use.replace("PART", "north")}\nf(); g()").starts_with("f:{name}")
+  expect altered_in(start + "{use.replace("PART", "south")}\nf(); g()") == ""
+  expect altered_in(start + "return x\nf(); print(g())") == "f:{name}"
+  expect altered_in(start + "return x\nf(); print(g()['south'])") == ""
+}
+
+test "a call in a loop over fetched data isn't taken to alter a new item each time" {
+  fetch = each("S", "load()")
+  drains = "def f():\n  for x in {fetch}.values(): x['water'].pop()\n"
+  expect altered_in(drains + "for x in {fetch}.values(): f()") == "f:{fetch}"
+  expect altered_in("def f(): x = T; x['water'].pop()\nfor T in {fetch}.values(): f()") == ""
 }

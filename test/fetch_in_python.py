@@ -63,8 +63,14 @@ SCENES = [
     "def run(): attempt()\nrun()\nprint(STOCK_)",
     "def run():\n  print(STOCK_)\n  attempt()\nrun()",
     "def run():\n  print(STOCK_)\n  attempt()\nrun()\nrun()",
-    "def look(): print(STOCK_['north']['water'])\nattempt()\nlook()",
+    "def look(): print(STOCK_['PART']['water'])\nattempt()\nlook()",
+    "attempt()\nprint(STOCK_['PART'])",
+    "def get(): return STOCK_\nattempt()\nprint(get()['PART'])",
+    "def look(): print(STOCK_['PART']['water'])\ndef run(): look()\nattempt()\nrun()",
+    "def run():\n  s = STOCK_\n  def look(): print(s['PART'])\n  look()\nattempt()\nrun()",
 ]
+SCENES = list(dict.fromkeys(
+    scene.replace("PART", part) for scene in SCENES for part in ["north", "south"]))
 
 
 def function(name, body):
