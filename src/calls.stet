@@ -187,8 +187,9 @@ fn with_receiver(receiver: Value?, source: Str, arguments: [Passed]) -> List<Pas
 // This comes before any target runs, so that one isn't taken to use what another has altered.
 fn Walk.use_arguments(edit self, targets: Targets, arguments: [Passed], at: Expr) {
   for code, receiver in targets.receivers {
-    if code is :function(id) | :guess(id)
-        and @program.scopes[id].parameters.any(each => each.fallback is not none) {
+    (:function(id) | :guess(id)) = code else continue
+    @use_fetched(id, is_followed: code is :function(_) and @effort <= max_effort, at)
+    if @program.scopes[id].parameters.any(each => each.fallback is not none) {
       @use_defaults(id, with_receiver(receiver, "", arguments), at)
     }
   }
@@ -202,7 +203,7 @@ fn Walk.use_arguments(edit self, targets: Targets, arguments: [Passed], at: Expr
   for code, receiver in targets.receivers {
     if receiver is some(value) { @use_all(value, at) }
     :function(id) = code else continue
-    for variable in @summary_of(id).reads { @use_all(@value_of(variable), at) }
+    for variable in @summary_of(id).reads { @notice_all(@value_of(variable), :passed, at) }
   }
 }
 

@@ -73,6 +73,14 @@ fn Walk.consume(edit self, at: Expr) -> ignorable Value {
   value
 }
 
+// Evaluates a result. That uses what was altered, but the caller sees for itself which parts of any
+// fetched data it goes on to read.
+fn Walk.hand_back(edit self, at: Expr) -> Value {
+  value = @evaluate(at)
+  @notice_all(value, :any, at)
+  value
+}
+
 // Evaluates something that's tested for being true.
 fn Walk.check(edit self, at: Expr) -> ignorable Value {
   value = @evaluate(at)

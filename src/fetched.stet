@@ -4,7 +4,7 @@ part of walk
 
 // Logs the changes that the code at `at` makes to one target, if that's fetched data.
 fn Walk.log_fetched(edit self, changes: [Change], cause: Location, at: Expr) {
-  if @program.scopes[@function].kind == :top_level { return }
+  if not @may_fetch() { return }
   for fetched, objects in @by_holder(changes) {
     if not @is_written_from(fetched.holder, at) { @fetched.add(fetched, Effect { cause, objects }) }
   }
@@ -41,26 +41,32 @@ fn Walk.by_holder(self, changes: [Change]) -> Map<FetchedChange, Value> {
   found
 }
 
-// A cached result's parts have places in the cache too, so only the result itself needs restating.
 fn Walk.as_fetched(self, change: Change) -> FetchedChange? {
-  holder = match change.place.root {
-    :outer(variable) => copy variable
-    :made(Creation { lifetime: :cached(function), .. }) if change.place.path.is_empty() => {
-      cache = try @program.cache_of(function)
-      if not (try @state.variables.get(cache)).objects.has(:stored(change.place.top())) {
-        return none
-      }
+  holder = try @holder_of(change.place)
+  FetchedChange {
+    holder,
+    change: Change { ..change, place: Place { ..change.place, root: :outer(holder) } },
+  }
+}
 
+// A cached result's parts have places in the cache too, so only the result itself is looked for.
+fn Walk.holder_of(self, place: Place) -> Variable? {
+  holder = match place.root {
+    :outer(variable) => copy variable
+    :made(Creation { lifetime: :cached(function), .. }) if place.path.is_empty() => {
+      cache = try @program.cache_of(function)
+      if not (try @state.variables.get(cache)).objects.has(:stored(place.top())) { return none }
       cache
     }
     :made(_) | :parameter(_) => return none
   }
 
-  if not @is_holder(holder) { return none }
-  FetchedChange {
-    holder,
-    change: Change { ..change, place: Place { ..change.place, root: :outer(holder) } },
-  }
+  if @is_holder(holder) { holder } else { none }
+}
+
+// Whether the code has read any shared variable so far, and has callers to tell.
+fn Walk.may_fetch(self) -> Bool {
+  not @reads.is_empty() and @program.scopes[@function].kind != :top_level
 }
 
 // Whether the variable keeps data from one call of this function to the next.
@@ -158,4 +164,57 @@ fn Walk.is_lasting(self, change: Change) -> Bool {
   :outer(variable) = change.place.root else return true
   @is_holder(variable)
     and (change.certainty == :known or not @classes.is_constant(@program, variable))
+}
+
+fn Walk.log_uses(edit self, used: Set<Object>, step: Step?) {
+  for object in used {
+    if object is :stored(place) { @log_use(place, step) }
+  }
+}
+
+// Logs that one part of the object is used, or with no step any part, if it's fetched data.
+fn Walk.log_use(edit self, place: Place, step: Step?) {
+  holder = @holder_of(place) else return
+  part = Place { ..place, root: :outer(holder) }.child(step else :any_item)
+  @uses.get_or_insert(holder, Value()).add(:stored(part))
+}
+
+// Uses the parts of shared data that a call of the function does. Unless the call is followed,
+// there's no seeing what becomes of its result, so that's used too.
+fn Walk.use_fetched(edit self, function: ScopeId, is_followed: Bool, at: Expr) {
+  summary = @summary_of(function)
+  for holder, parts in summary.uses { @use_held(holder, parts, at) }
+  if is_followed { return }
+  returned =
+    summary.exit.variables.get(Variable { scope: function, name: returned_name }) else return
+  for root in summary.exit.heap.roots_in(returned) {
+    if root is :outer(holder) { @use_held(holder, Value.at(Place { root }.whole()), at) }
+  }
+}
+
+fn Walk.use_held(edit self, holder: Variable, parts: Value, at: Expr) {
+  // As a rule this function hasn't touched the holder, and the places mean the same here.
+  if not (@has_altered() or @state.variables.has(holder) or @state.heap.trees.has(:outer(holder))) {
+    if @is_holder(holder) { @uses.get_or_insert(holder, Value()).include(parts) }
+    return
+  }
+
+  reads = replace(edit @reads, Set())  // Only looking doesn't make this function read it all.
+  whole = @value_of(holder)
+  var translation = Translation { site: at.id, lifetime: :ordinary, parameters: [] }
+  for part in parts.places() {
+    if part.parent() is some(parent) {
+      owners = @translate(edit translation, parent).objects
+      @notice(whole, owners, part.path.last(), :fetched, at)
+      @log_uses(owners, part.path.last())
+    }
+
+    if part.is_deep {
+      inside = @translate(edit translation, part).objects
+      @notice(whole, inside, none, :fetched, at)
+      @log_uses(inside, none)
+    }
+  }
+
+  @reads = reads
 }

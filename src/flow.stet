@@ -30,7 +30,7 @@ fn Walk.jump(edit self, exit: Exit) {
 }
 
 fn Walk.leave(edit self, exit: Exit, outcome: Expr) {
-  value = @consume(outcome)
+  value = if exit == :returns { @hand_back(outcome) } else { @consume(outcome) }
   @may_raise()
   if exit == :raises {
     @state.variables.get_or_insert(@own(syntax.raised_name), Value()).include(value)

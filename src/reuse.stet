@@ -94,26 +94,49 @@ fn Walk.describe(self, input: Input, given: [Passed], at: Expr) -> AlteredInput 
 
 // All of the value is read, however deep.
 fn Walk.use_all(edit self, value: Value, at: Expr) {
-  if @is_watching(value) { @notice(value, @state.heap.reach(value), none, at) }
+  @notice_all(value, :any, at)
+  if @may_fetch() { @log_uses(@state.heap.reach(value), none) }
 }
 
 // One part of the value is read, or with no step, its outer container.
 fn Walk.use_part(edit self, value: Value, step: Step?, at: Expr) {
-  if @is_watching(value) { @notice(value, value.objects, step, at) }
+  if @is_watching(value) { @notice(value, value.objects, step, :any, at) }
+  if @may_fetch() { @log_uses(value.objects, step) }
 }
 
-fn Walk.is_watching(self, value: Value) -> Bool {
-  not value.is_empty()
-    and (not @state.altered.is_empty() or @loops.any(rounds => not rounds.set_aside.is_empty()))
+// The kind of altered input that a use is checked against. A call is taken to use all of each
+// variable that it reads, where that was altered as an argument or a default.
+type Watched = any | passed | fetched
+
+fn Watched.covers(self, input: Input) -> Bool {
+  self == :any or (self == :fetched) == (input.holder is not none)
 }
 
-fn Walk.notice(edit self, value: Value, used: Set<Object>, step: Step?, at: Expr) {
+fn Walk.notice_all(edit self, value: Value, watched: Watched, at: Expr) {
+  if @is_watching(value) { @notice(value, @state.heap.reach(value), none, watched, at) }
+}
+
+fn Walk.is_watching(self, value: Value) -> Bool { not value.is_empty() and @has_altered() }
+
+fn Walk.has_altered(self) -> Bool {
+  not @state.altered.is_empty() or @loops.any(rounds => not rounds.set_aside.is_empty())
+}
+
+fn Walk.notice(
+  edit self,
+  value: Value,
+  used: Set<Object>,
+  step: Step?,
+  watched: Watched,
+  at: Expr,
+) {
   var seen = seen_alterations(@state.altered, used, step)
   for rounds in @loops {
     if @is_fixed(value, rounds) { seen.append(seen_alterations(rounds.set_aside, used, step)) }
   }
 
   for alteration in seen {
+    if not watched.covers(alteration.input) { continue }
     @state.altered.swap_remove(alteration)
     _ = @findings.reuses.get_or_insert(alteration, :later(@location(at)))
   }

@@ -64,7 +64,9 @@ pub fn FetchLog.add(edit self, fetched: FetchedChange, effect: Effect) -> ignora
 pub data Summary {
   changes: ChangeLog = ChangeLog(),
   fetched: FetchLog = FetchLog(),
-  reads: Set<Variable> = Set(),       // the data that it uses from other scopes
+  reads: Set<Variable> = Set(),  // the data that it uses from other scopes
+  // The parts that it reads or sets, by their holders. A deep place is read whole.
+  uses: Map<Variable, Value> = Map(),
   exit: State = State.unreachable(),  // what it returns, and what it leaves in its inputs
   is_too_large: Bool = false,
 }
@@ -84,6 +86,7 @@ pub fn Summary.join(edit self, take other: Summary, function: Location) -> Bool 
   if @is_too_large {
     for root in other.exit.forget_links() {
       other.changes.add(Change { place: Place { root }.whole(), certainty: :untraced }, function)
+      if root is :outer(holder) { other.uses[holder] = Value.at(Place { root }.whole()) }
     }
 
     if @exit.join(other.exit) { has_grown = true }
@@ -94,6 +97,10 @@ pub fn Summary.join(edit self, take other: Summary, function: Location) -> Bool 
     for change, cause in changes {
       if @changes.add(change, cause) { has_grown = true }
     }
+  }
+
+  for holder, parts in other.uses {
+    if @uses.get_or_insert(holder, Value()).include(parts) { has_grown = true }
   }
 
   for fetched, effect in other.fetched.effects {

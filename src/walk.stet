@@ -35,6 +35,7 @@ type Walk {
   changes: ChangeLog = ChangeLog(),
   fetched: FetchLog = FetchLog(),
   reads: Set<Variable> = Set(),
+  uses: Map<Variable, Value> = Map(),
   consulted: Set<ScopeId> = Set(),
   findings: Findings = Findings {},
   loaded: Set<(Size, Size)> = Set(),  // the sites and origins of what handwritten caches gave it
@@ -61,7 +62,13 @@ pub fn summarize(
   }
 
   Outcome {
-    summary: Summary { changes: walk.changes, fetched: walk.fetched, reads: walk.reads, exit },
+    summary: Summary {
+      changes: walk.changes,
+      fetched: walk.fetched,
+      reads: walk.reads,
+      uses: walk.uses,
+      exit,
+    },
     findings: walk.findings,
     effort: walk.effort,
     consulted: walk.consulted,
@@ -232,7 +239,11 @@ fn Walk.change(edit self, target: Value, slot: Step?, at: Expr) {
 
 // Records what this function's own code does to one target.
 fn Walk.make_changes(edit self, changes: [Change], at: Expr) {
-  for change in changes { @record(change, @location(at)) }
+  for change in changes {
+    @record(change, @location(at))
+    @log_use(change.place, change.slot)
+  }
+
   @log_fetched(changes, @location(at), at)
 }
 

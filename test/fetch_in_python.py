@@ -27,15 +27,19 @@ HOLDERS = [
     ("box = Box(fresh())", "box.stock", "box", ".stock"),
     ("STOCK = fresh()\ndef load(): return STOCK", "load()", "STOCK", ""),
     ("STOCK = fresh()\ndef load(): return 1, STOCK", "load()[1]", "STOCK", ""),
-    ("STOCK = fresh()\ndef load(stock=STOCK): return stock", "load()", "STOCK", ""),
-    ("def load(usual=fresh()): return usual", "load()", "usual", ""),
     ("class Depots:\n  STOCK = fresh()", "Depots.STOCK", "Depots.STOCK", ""),
     ("@cache\ndef load(): return fresh()", "load()", "load()", ""),
     ("@cache\ndef load(): return json.loads(json.dumps(BASE))", "load()", "load()", ""),
-    ("@cache\ndef load(): return dict(BASE)", "load()", "load()", ""),
     ("@lru_cache(9)\ndef load(day): return [day, fresh()]", "load(1)[1]", "load()", "[1]"),
     ("@cache\ndef read(): return Box(fresh())\ndef load(): return read().stock",
      "load()", "read()", ".stock"),
+]
+
+# These loaders take the whole stock as a default, copy it or test it, which counts as using it all.
+WHOLE_USERS = [
+    ("STOCK = fresh()\ndef load(stock=STOCK): return stock", "load()", "STOCK", ""),
+    ("def load(usual=fresh()): return usual", "load()", "usual", ""),
+    ("@cache\ndef load(): return dict(BASE)", "load()", "load()", ""),
     ("S = None\ndef load():\n  SHARED S\n  if S is None: S = fresh()\n  return S", "load()", "S", ""),
     ("S = {}\ndef load():\n  if not S: S['all'] = fresh()\n  return S['all']",
      "load()", "S", '["all"]'),
@@ -86,11 +90,16 @@ def placed(definitions, scene):
 
 
 def programs():
-    """Gives each program's text, with the input and the depth that a report of it should have."""
-    for (setup, stock, name, route), (body, rest), scene in itertools.product(HOLDERS, DRAINS, SCENES):
+    """Gives each program's text, whether it's to be reported, and with which input and depth."""
+    for holder, (body, rest), scene in itertools.product(HOLDERS + WHOLE_USERS, DRAINS, SCENES):
+        setup, stock, name, route = holder
         depth = 1 + len(re.findall(r"[.[]", route + rest))
+        # To copy BASE is to use the depots, but not the outer container that's in the cache.
+        is_all_used = holder in WHOLE_USERS and (rest or "dict(BASE)" not in setup)
         for text in placed(f"{setup}\n{function('attempt', body)}  # drains", scene):
-            yield PRELUDE + text.replace("STOCK_", stock), name, depth
+            text = PRELUDE + text.replace("STOCK_", stock)
+            as_run = text.replace("['south']", "['north']") if is_all_used else text
+            yield text, sees_drained_stock(as_run), name, depth
 
 
 def sees_drained_stock(text):
@@ -111,8 +120,8 @@ def reports(texts):
     return [[each for each in found if each.startswith(f"{name}:")] for name in names]
 
 
-def mistake(text, name, depth, found):
-    if not sees_drained_stock(text):
+def mistake(found, is_due, name, depth):
+    if not is_due:
         return "False alarm" if found else None
     if not found:
         return "Missed"
@@ -124,8 +133,8 @@ def mistake(text, name, depth, found):
 cases, wrong = list(programs()), {"Missed": [], "False alarm": [], "Misreported": []}
 for start in range(0, len(cases), 200):
     batch = cases[start:start + 200]
-    for (text, name, depth), found in zip(batch, reports([case[0] for case in batch])):
-        if title := mistake(text, name, depth, found):
+    for (text, *expected), found in zip(batch, reports([case[0] for case in batch])):
+        if title := mistake(found, *expected):
             wrong[title].append("\n".join([text.replace(PRELUDE, ""), *found]))
 
 for title, texts in wrong.items():
