@@ -15,6 +15,7 @@ pub fn analyze(program: Program) -> Analysis {
   var summaries = List.filled(count, Frozen.of(Summary {}))
   var found = List.filled(count, Findings {}), efforts = List.filled(count, 0)
   var callers = List.filled(count, Set<ScopeId>()), started = Set<ScopeId>()
+  var awaited = List.filled(count, Set<ScopeId>())  // the unfinished functions that each one calls
   for first, scope in program.scopes {
     if scope.kind == :class_body or started.has(first) { continue }
 
@@ -22,7 +23,7 @@ pub fn analyze(program: Program) -> Analysis {
     while waiting.pop() is some(function) {
       if not stale.has(function) { continue }
       started.add(function)
-      outcome = walk.summarize(program, hierarchy, summaries, function, efforts[function])
+      var outcome = walk.summarize(program, hierarchy, summaries, function, efforts[function])
       efforts[function] = outcome.effort
 
       // What was learned without a callee's summary would only blur this one, so it's dropped.
@@ -33,6 +34,11 @@ pub fn analyze(program: Program) -> Analysis {
         stale.extend(missing)
         continue
       }
+
+      var called = copy outcome.consulted
+      for callee in outcome.consulted { called.add_all(awaited[callee]) }
+      awaited[function] = called.intersection(stale)
+      outcome.summary.is_recursive = not awaited[function].is_empty()
 
       stale.swap_remove(function)
       found[function].renew(outcome.findings)

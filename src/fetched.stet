@@ -4,7 +4,7 @@ part of walk
 
 // Logs the changes that the code at `at` makes to one target, if that's fetched data.
 fn Walk.log_fetched(edit self, changes: [Change], cause: Location, at: Expr) {
-  if not @may_fetch() { return }
+  if @program.scopes[@function].kind == :top_level { return }
   for fetched, objects in @by_holder(changes) {
     if not @is_written_from(fetched.holder, at) { @fetched.add(fetched, Effect { cause, objects }) }
   }
@@ -64,11 +64,6 @@ fn Walk.holder_of(self, place: Place) -> Variable? {
   if @is_holder(holder) { holder } else { none }
 }
 
-// Whether the code has read any shared variable so far, and has callers to tell.
-fn Walk.may_fetch(self) -> Bool {
-  not @reads.is_empty() and @program.scopes[@function].kind != :top_level
-}
-
 // Whether the variable keeps data from one call of this function to the next.
 fn Walk.is_holder(self, variable: Variable) -> Bool {
   owner = @program.owner(variable.scope)
@@ -90,7 +85,9 @@ fn Walk.found_at(self, fetched: FetchedChange) -> PlaceIndex {
   var value = Value.at(Place { root: place.root })
   if @state.variables.get(fetched.holder) is some(assigned) { value.include(assigned) }
   for step in place.path { value = @state.heap.load(value, step) }
-  PlaceIndex.of(if place.is_deep { @state.heap.reach(value) } else { value.objects })
+  PlaceIndex.of(
+    value.map_places(each => Place { ..each, is_deep: each.is_deep or place.is_deep }).objects
+  )
 }
 
 // Whether the code that makes a change starts from the variable's name, as `LOG.append(x)` does.
@@ -166,6 +163,10 @@ fn Walk.is_lasting(self, change: Change) -> Bool {
     and (change.certainty == :known or not @classes.is_constant(@program, variable))
 }
 
+fn Walk.is_logging_uses(self) -> Bool {
+  @program.scopes[@function].kind != :top_level and not @summaries[@function].is_recursive
+}
+
 fn Walk.log_uses(edit self, used: Set<Object>, step: Step?) {
   for object in used {
     if object is :stored(place) { @log_use(place, step) }
@@ -174,6 +175,7 @@ fn Walk.log_uses(edit self, used: Set<Object>, step: Step?) {
 
 // Logs that one part of the object is used, or with no step any part, if it's fetched data.
 fn Walk.log_use(edit self, place: Place, step: Step?) {
+  if not @is_logging_uses() { return }
   holder = @holder_of(place) else return
   part = Place { ..place, root: :outer(holder) }.child(step else :any_item)
   @uses.get_or_insert(holder, Value()).add(:stored(part))
@@ -182,23 +184,30 @@ fn Walk.log_use(edit self, place: Place, step: Step?) {
 // Uses the parts of shared data that a call of the function does. Unless the call is followed,
 // there's no seeing what becomes of its result, so that's used too.
 fn Walk.use_fetched(edit self, function: ScopeId, is_followed: Bool, at: Expr) {
-  summary = @summary_of(function)
-  for holder, parts in summary.uses { @use_held(holder, parts, at) }
-  if is_followed { return }
-  returned =
-    summary.exit.variables.get(Variable { scope: function, name: returned_name }) else return
-  for root in summary.exit.heap.roots_in(returned) {
-    if root is :outer(holder) { @use_held(holder, Value.at(Place { root }.whole()), at) }
+  is_watching = @is_watching(:fetched)
+  if not (is_watching or @is_logging_uses()) { return }
+
+  summary = @summaries[function]  // Running the call will note that it's consulted.
+  var uses = copy summary.uses
+  if not is_followed
+      and summary.exit.variables.get(Variable { scope: function, name: returned_name })
+        is some(returned) {
+    for root in summary.exit.heap.roots_in(returned) {
+      if root is :outer(holder) { uses[holder] = Value.at(Place { root }.whole()) }
+    }
+  }
+
+  for holder, parts in uses {
+    if is_watching or @state.variables.has(holder) or @state.heap.trees.has(:outer(holder)) {
+      @use_held(holder, parts, at)
+    } else if @is_holder(holder) {
+      // This function hasn't touched the holder, so its places mean the same here.
+      @uses.get_or_insert(holder, Value()).include(parts)
+    }
   }
 }
 
 fn Walk.use_held(edit self, holder: Variable, parts: Value, at: Expr) {
-  // As a rule this function hasn't touched the holder, and the places mean the same here.
-  if not (@has_altered() or @state.variables.has(holder) or @state.heap.trees.has(:outer(holder))) {
-    if @is_holder(holder) { @uses.get_or_insert(holder, Value()).include(parts) }
-    return
-  }
-
   reads = replace(edit @reads, Set())  // Only looking doesn't make this function read it all.
   whole = @value_of(holder)
   var translation = Translation { site: at.id, lifetime: :ordinary, parameters: [] }

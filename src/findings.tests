@@ -356,3 +356,10 @@ test "a call in a loop over fetched data isn't taken to alter a new item each ti
   expect altered_in(drains + "for x in {fetch}.values(): f()") == "f:{fetch}"
   expect altered_in("def f(): x = T; x['water'].pop()\nfor T in {fetch}.values(): f()") == ""
 }
+
+test "a use is seen through a recursion" {
+  start = "def f(): x = S; x['north']['water'].pop()\n"
+  ring = "def g(): h(); print(S['north'])\ndef h(): k()\ndef k(): print(S['south']); g()\n"
+  expect altered_in(start + ring + "f(); {each("g", "h", "k")}()") == "f:S"
+  expect altered_in(start + "def g(n): n and g(n)\ndef h(): g(S['south'])\nf(); h()") == ""
+}

@@ -95,13 +95,13 @@ fn Walk.describe(self, input: Input, given: [Passed], at: Expr) -> AlteredInput 
 // All of the value is read, however deep.
 fn Walk.use_all(edit self, value: Value, at: Expr) {
   @notice_all(value, :any, at)
-  if @may_fetch() { @log_uses(@state.heap.reach(value), none) }
+  if @is_logging_uses() and not @reads.is_empty() { @log_uses(@state.heap.reach(value), none) }
 }
 
 // One part of the value is read, or with no step, its outer container.
 fn Walk.use_part(edit self, value: Value, step: Step?, at: Expr) {
-  if @is_watching(value) { @notice(value, value.objects, step, :any, at) }
-  if @may_fetch() { @log_uses(value.objects, step) }
+  if not value.is_empty() and @is_watching(:any) { @notice(value, value.objects, step, :any, at) }
+  @log_uses(value.objects, step)
 }
 
 // The kind of altered input that a use is checked against. A call is taken to use all of each
@@ -113,13 +113,14 @@ fn Watched.covers(self, input: Input) -> Bool {
 }
 
 fn Walk.notice_all(edit self, value: Value, watched: Watched, at: Expr) {
-  if @is_watching(value) { @notice(value, @state.heap.reach(value), none, watched, at) }
+  if not value.is_empty() and @is_watching(watched) {
+    @notice(value, @state.heap.reach(value), none, watched, at)
+  }
 }
 
-fn Walk.is_watching(self, value: Value) -> Bool { not value.is_empty() and @has_altered() }
-
-fn Walk.has_altered(self) -> Bool {
-  not @state.altered.is_empty() or @loops.any(rounds => not rounds.set_aside.is_empty())
+fn Walk.is_watching(self, watched: Watched) -> Bool {
+  @state.altered.any((each, _) => watched.covers(each.input))
+    or @loops.any(rounds => rounds.set_aside.any((each, _) => watched.covers(each.input)))
 }
 
 fn Walk.notice(

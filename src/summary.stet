@@ -69,6 +69,8 @@ pub data Summary {
   uses: Map<Variable, Value> = Map(),
   exit: State = State.unreachable(),  // what it returns, and what it leaves in its inputs
   is_too_large: Bool = false,
+  // Following parts around a recursion takes many more passes, so it uses all that it reads.
+  is_recursive: Bool = false,
 }
 
 // Every caller takes in the whole exit state, so one with more links than this isn't kept.
@@ -86,7 +88,6 @@ pub fn Summary.join(edit self, take other: Summary, function: Location) -> Bool 
   if @is_too_large {
     for root in other.exit.forget_links() {
       other.changes.add(Change { place: Place { root }.whole(), certainty: :untraced }, function)
-      if root is :outer(holder) { other.uses[holder] = Value.at(Place { root }.whole()) }
     }
 
     if @exit.join(other.exit) { has_grown = true }
@@ -96,6 +97,13 @@ pub fn Summary.join(edit self, take other: Summary, function: Location) -> Bool 
   for _, changes in other.changes.by_root {
     for change, cause in changes {
       if @changes.add(change, cause) { has_grown = true }
+    }
+  }
+
+  @is_recursive = @is_recursive or other.is_recursive
+  if @is_recursive or @is_too_large {
+    for holder in @reads {
+      other.uses[holder] = Value.at(Place { root: :outer(holder) }.whole())
     }
   }
 
