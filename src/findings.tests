@@ -335,9 +335,13 @@ test "a global that's set on the way to the call is still watched" {
 }
 
 test "so is a cached result that's too large to follow" {
-  loader = "@functools.cache\ndef big(): return [{"[[0]], ".repeat(200)}]"
-  expect altered_in("{loader}\ndef f(): big()[0][0].pop()\nf(); {each("f()", "print(big())")}")
-    == "f:big()"
+  rows = "[[0]], ".repeat(200)
+  (loader, expected) = each(
+    ("@functools.cache\ndef big(): return [{rows}]", "f:big()"),
+    ("T = None\ndef big():\n  global T\n  if not T: T = [{rows}]\n  return T", "f:T?"),
+  )
+  later = each("f()", "print(big())")
+  expect altered_in("{loader}\ndef f(): big()[0][0].pop()\nf(); {later}") == expected
 }
 
 test "a later call counts only if it uses the part that was altered" {
@@ -362,4 +366,52 @@ test "a use is seen through a recursion" {
   ring = "def g(): h(); print(S['north'])\ndef h(): k()\ndef k(): print(S['south']); g()\n"
   expect altered_in(start + ring + "f(); {each("g", "h", "k")}()") == "f:S"
   expect altered_in(start + "def g(n): n and g(n)\ndef h(): g(S['south'])\nf(); h()") == ""
+}
+
+test "a method that Python calls by itself makes its change for the function that fetched" {
+  start = """
+    class K:
+      def __init__(s): s.rows = [1]
+      def __isub__(s, n): s.rows.pop(); return s
+      def __enter__(s): s.rows.pop()
+      def __exit__(s, *error): pass
+      @property
+      def next(s): return s.rows.pop()
+    k = K()
+    def f():
+      global k
+    """
+  change = each("X -= 1", "X.next", "with X: pass")
+  end = "\nf(); print(k.rows)"
+  expect altered_in("{start}\n  x = k\n  {change.replace("X", "x")}{end}") == "f:k"
+  expect altered_in("{start}\n  {change.replace("X", "k")}{end}") == ""
+}
+
+test "but building a cached object isn't altering it" {
+  class = "@functools.cache\nclass K:\n  def __init__(s): s.rows = []\n"
+  expect altered_in(class + "def f(): print(K())\nf(); f()") == ""
+}
+
+test "an in-place operator may alter a fetched object of an outside class" {
+  start = "L = Ledger()\n@functools.cache\ndef read(): return Ledger()\n"
+  (fetch, name) = each(("L", "L"), ("read()", "read()"), ("L.copy()", "L"))
+  expect altered_in(start + "def f(): x = {fetch}; x -= 200\nf(); print(L, read())") == "f:{name}?"
+  expect altered_in(start + "def f():\n  global L\n  L -= 200\nf(); f()") == ""
+}
+
+test "so may a fetched list's method that's called by another name" {
+  expect altered_in("R = []\ndef f(): x = R; add = x.append; add(1)\nf(); print(R)") == "f:R?"
+  expect altered_in("R = dict(a=show)\ndef f(n): run = R[n]; run()\nf(1); print(R)") == ""
+}
+
+test "a method may alter what it fetches, though its object's class isn't known" {
+  (fetch, name) = each(("S", "S"), ("load()", "load()"))
+  class = "def f(): x = {fetch}; x['north'].clear()\nclass K:\n  def go(s): "
+  (body, expected) = each(("x = {fetch}; x['north'].clear()", "K.go:{name}?"), ("f()", "f:{name}"))
+  scene = each(
+    "def g(all):\n  for k in all: k.go()",
+    "def g(k): k.go()\ng(K()); g(K())",
+    "def g(k): k.go()\ng(K()); print({fetch})",
+  )
+  expect altered_in("{class}{body}\n{scene}") == expected
 }

@@ -45,17 +45,18 @@ WHOLE_USERS = [
      "load()", "S", '["all"]'),
 ]
 
-# Each is a function's body, whose last line makes the change, and the way to what it changes.
+# Each is a function's body, with the line that makes the change marked, and the way to what it changes.
 NORTH = '["north"]'
 DRAINS = [
-    ('s = STOCK_\ns["north"]["water"] -= 200', NORTH),
-    ('s = STOCK_\ns["north"] = {"water": 0}', ""),
-    ('s = STOCK_["north"]\ns.update(water=0)', NORTH),
-    ('s = STOCK_.copy()\ns["north"]["water"] -= 200', NORTH),
-    ('s = STOCK_.copy()\ns["north"] = {"water": 0}', ""),
-    ('dict(STOCK_)["north"]["water"] -= 200', NORTH),
-    ('s = {k: dict(v) for k, v in STOCK_.items()}\ns["north"]["water"] -= 200', NORTH),
-    ('s = copy.deepcopy(STOCK_)\ns["north"]["water"] -= 200', NORTH),
+    ('s = STOCK_\ns["north"]["water"] -= 200  # drains', NORTH),
+    ('s = STOCK_\ns["north"] = {"water": 0}  # drains', ""),
+    ('s = STOCK_["north"]\ns.update(water=0)  # drains', NORTH),
+    ('s = STOCK_.copy()\ns["north"]["water"] -= 200  # drains', NORTH),
+    ('s = STOCK_.copy()\ns["north"] = {"water": 0}  # drains', ""),
+    ('dict(STOCK_)["north"]["water"] -= 200  # drains', NORTH),
+    ('s = {k: dict(v) for k, v in STOCK_.items()}\ns["north"]["water"] -= 200  # drains', NORTH),
+    ('s = STOCK_\ndef take(): s["north"]["water"] -= 200  # drains\ntake()', NORTH),
+    ('s = copy.deepcopy(STOCK_)\ns["north"]["water"] -= 200  # drains', NORTH),
 ]
 
 SCENES = [
@@ -96,7 +97,7 @@ def programs():
         depth = 1 + len(re.findall(r"[.[]", route + rest))
         # To copy BASE is to use the depots, but not the outer container that's in the cache.
         is_all_used = holder in WHOLE_USERS and (rest or "dict(BASE)" not in setup)
-        for text in placed(f"{setup}\n{function('attempt', body)}  # drains", scene):
+        for text in placed(f"{setup}\n{function('attempt', body)}", scene):
             text = PRELUDE + text.replace("STOCK_", stock)
             as_run = text.replace("['south']", "['north']") if is_all_used else text
             yield text, sees_drained_stock(as_run), name, depth
