@@ -40,7 +40,7 @@ fn Walk.run_function(
   summary = @summary_of(function)
   outer = union_of(summary.reads.keys(), variable => @value_of(variable))
   if not @can_afford(summary.value) {
-    @note_fetched(function, dispatch, [], at)
+    @note_only_fetched(function, dispatch, at)
     @expose(outer, @location(at), :untraced)
     return @run_unknown(arguments, at, :untraced)
   }
@@ -134,6 +134,16 @@ fn Walk.note_argument(
   }
 
   @note_altered(input, given, impacts, at)
+
+  // Where Python calls the method by itself, there's no call to report but that of this function.
+  if given.all(each => each.source == "") and not given.is_empty() and not @is_builder(function) {
+    is_fetched = given.all(each => @is_fetched(each.value))
+    for impact in impacts {
+      if is_fetched or not impact.change.certainty.is_out_of_sight() {
+        @log_fetched(impact.landed, impact.cause, at)
+      }
+    }
+  }
 }
 
 // Takes in what the callee made and stored, and returns its result.
@@ -175,7 +185,8 @@ fn Walk.take_exit(
 }
 
 // Where a call counts as unknown code anyway, a guess at its method only makes the report clearer.
-// But the method's defaults aren't passed to that code, so they're watched here.
+// But the method's defaults and what it fetches aren't passed to that code, so they're watched
+// here.
 fn Walk.name_likely_changes(edit self, method: ScopeId, arguments: [Passed], at: Expr) {
   summary = @summary_of(method)
   var translation = @translation(method, arguments, at)
@@ -194,6 +205,8 @@ fn Walk.name_likely_changes(edit self, method: ScopeId, arguments: [Passed], at:
       @note_altered(input, [used], @hits(used.value, impacts), at)
     }
   }
+
+  @note_only_fetched(method, :guessed, at)
 }
 
 fn Walk.translation(edit self, function: ScopeId, arguments: [Passed], at: Expr) -> Translation {

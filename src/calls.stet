@@ -38,6 +38,7 @@ fn Walk.call(edit self, call: Call, at: Expr) -> Value {
       @evaluate(call.callee)
     }
 
+    if @is_fetched(value) and @is_bound_method(value) { @log_exposed(value, at) }
     return @call_value(Passed { value, source: call.source }, @evaluate_arguments(call), at)
   }
 
@@ -50,6 +51,14 @@ fn Walk.call(edit self, call: Call, at: Expr) -> Value {
 
   method = Passed { value: Value(), source: call.source, attribute: (@evaluate(owner), name) }
   @call_value(method, @evaluate_arguments(call), at)
+}
+
+// Whether a value that's called may be a method of some data, as after `add = route.append`.
+fn Walk.is_bound_method(self, callee: Value) -> Bool {
+  callee.places().any(
+    place => @kinds(place.top()).any(kind => kind is :list | :dict | :instance(_))
+      or (place.path.last() is some(:field(name)) and library.is_container_method(name))
+  )
 }
 
 fn Walk.evaluate_arguments(edit self, call: Call) -> List<Passed> {

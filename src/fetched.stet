@@ -4,49 +4,65 @@ part of walk
 
 // Logs the changes that the code at `at` makes to one target, if that's fetched data.
 fn Walk.log_fetched(edit self, changes: [Change], cause: Location, at: Expr) {
-  if @program.scopes[@function].kind == :top_level { return }
   for fetched, objects in @by_holder(changes) {
-    if not @is_written_from(fetched.holder, at) { @fetched.add(fetched, Effect { cause, objects }) }
+    @log_effect(
+      FetchedChange { ..fetched, is_plain: @is_written_from(fetched.holder, at) },
+      Effect { cause, objects },
+    )
   }
+}
+
+// A plain change matters only to the function that owns the variable, and may have fetched its
+// data.
+fn Walk.log_effect(edit self, fetched: FetchedChange, effect: Effect) {
+  owner = fetched.holder.scope
+  is_captured =
+    @program.scopes[owner].kind is :function | :generator and @program.is_inside(@function, owner)
+  if is_captured or not fetched.is_plain { @fetched.add(fetched, effect) }
+}
+
+// Logs that unknown code is run on the value, in a way that isn't reported as a call.
+fn Walk.log_exposed(edit self, value: Value, at: Expr) {
+  places = Value.of_all(@state.heap.reach(value)).places()
+  @log_fetched(places.map(place => Change { place, certainty: :unknown_code }), @location(at), at)
 }
 
 // Restates the changes to one target from their holders, each with the objects that it stands for.
 fn Walk.by_holder(self, changes: [Change]) -> Map<FetchedChange, Value> {
-  var found = Map<FetchedChange, Value>()
+  var found = Map<FetchedChange, Value>(), places = Map<FetchedChange, Place>()
+  if @program.scopes[@function].kind == :top_level { return found }
   for change in changes {
-    fetched = @as_fetched(change) else continue
-    there = @found_at(fetched)
-    edit objects = found.get_or_insert(fetched, Value())
-    for each in changes {
-      if each == change or (each.place.root is not :parameter(_) and there.overlaps(each.place)) {
-        objects.add(:stored(each.place))
-      }
-    }
+    holder = @holder_of(change.place) else continue
+    place = Place { ..copy change.place, root: :outer(holder) }
+    fetched = FetchedChange { holder, change: Change { ..change, place } }
+    found[fetched] = @found_at(holder, place)
+    places[fetched] = change.place
   }
 
   // One object has two holders where a cache holds a part of a global, and is still one input.
-  for fetched in found.keys() {
-    others = found.filter_map((other, objects) => {
-      is_better = objects.objects.has_all(found[fetched].objects)
-        or (@is_second_choice(fetched.holder) and not @is_second_choice(other.holder))
-      if is_better and other.holder != fetched.holder { other } else { none }
+  for fetched, place in places {
+    object = Object.stored(copy place)
+    is_second = @is_second_choice(fetched.holder)
+    var better = found.filter_map((other, objects) => {
+      if other.holder == fetched.holder { return none }
+      if objects.objects.has(object) or (is_second and not @is_second_choice(other.holder)) {
+        other
+      } else {
+        none
+      }
     })
 
-    if not others.is_empty() and found.swap_remove(fetched) is some(objects) {
-      for other in others { found[other].include(objects) }
+    // Nor need a part be listed beside the whole.
+    var whole = copy fetched
+    whole.change.place = fetched.change.place.whole()
+    if whole != fetched and found.has(whole) { better.push(whole) }
+
+    if not better.is_empty() and found.swap_remove(fetched) is some(objects) {
+      for other in better { found[other].include(objects) }
     }
   }
 
-  for fetched, edit objects in found { objects.add(:stored(fetched.change.place)) }
   found
-}
-
-fn Walk.as_fetched(self, change: Change) -> FetchedChange? {
-  holder = try @holder_of(change.place)
-  FetchedChange {
-    holder,
-    change: Change { ..change, place: Place { ..change.place, root: :outer(holder) } },
-  }
 }
 
 // A cached result's parts have places in the cache too, so only the result itself is looked for.
@@ -64,6 +80,13 @@ fn Walk.holder_of(self, place: Place) -> Variable? {
   if @is_holder(holder) { holder } else { none }
 }
 
+// Whether the value is fetched data, and not an argument that's merely linked to some.
+fn Walk.is_fetched(self, value: Value) -> Bool {
+  places = value.places()
+  places.any(place => @holder_of(place) is not none)
+    and not places.any(place => place.root is :parameter(_))
+}
+
 // Whether the variable keeps data from one call of this function to the next.
 fn Walk.is_holder(self, variable: Variable) -> Bool {
   owner = @program.owner(variable.scope)
@@ -79,15 +102,18 @@ fn Walk.is_second_choice(self, holder: Variable) -> Bool {
   syntax.is_kept(holder.name) or @program.is_class(holder.scope)
 }
 
-// Returns all that this function can get by following the change's path from its holder.
-fn Walk.found_at(self, fetched: FetchedChange) -> PlaceIndex {
-  place = fetched.change.place
-  var value = Value.at(Place { root: place.root })
-  if @state.variables.get(fetched.holder) is some(assigned) { value.include(assigned) }
+// Returns a place in the holder, and whatever else this function can get there, but for arguments.
+fn Walk.found_at(self, holder: Variable, place: Place) -> Value {
+  var value = @state.variables.get(holder) else Value()
+  value.add(:stored(Place { root: place.root }))
   for step in place.path { value = @state.heap.load(value, step) }
-  PlaceIndex.of(
-    value.map_places(each => Place { ..each, is_deep: each.is_deep or place.is_deep }).objects
-  )
+  var found = Value.at(place)
+  for each in value.places() {
+    if each.root is :parameter(_) { continue }
+    found.add(:stored(if place.is_deep { each.with_contents() } else { each }))
+  }
+
+  found
 }
 
 // Whether the code that makes a change starts from the variable's name, as `LOG.append(x)` does.
@@ -109,6 +135,11 @@ fn Walk.starts_from(self, holder: Variable, at: Expr) -> Bool {
   }
 
   match at.form {
+    // A `with` keeps its object in a hidden variable.
+    :variable(name)
+      if name.starts_with("<")
+        and @program.namespaces[@scope].bindings.get(name) is some([:assigned(_, written)]) =>
+          @starts_from(holder, written)
     :variable(name) => @program.variable(@scope, name) == holder
     :attribute(owner, name) =>
       (@program.is_class(holder.scope) and name == holder.name) or @starts_from(holder, owner)
@@ -128,15 +159,23 @@ fn Walk.note_fetched(
   at: Expr,
 ) {
   summary = @summary_of(function)
-  var translation = Translation {
-    site: at.id,
-    lifetime: @lifetime_of_result(function),
-    parameters: [],
-  }
-
+  if summary.fetched.effects.is_empty() { return }
+  var translation = @shared_translation(function, at)
   for fetched, Effect { cause, objects } in summary.fetched.effects {
     change = if dispatch == :guessed { as_guess(fetched.change) } else { fetched.change }
-    var (landed, _) = @land(change, @translate_all(edit translation, objects))
+    var (landed, exposed) = @land(change, @translate_all(edit translation, objects))
+    landed.append(exposed.places().map(place => Change { place, certainty: :unknown_code }))
+    if fetched.is_plain {
+      for again, there in @by_holder(landed) {
+        @log_effect(
+          FetchedChange { ..again, is_plain: again.holder == fetched.holder },
+          Effect { cause, objects: there },
+        )
+      }
+
+      continue
+    }
+
     landed.retain(
       each => @is_lasting(each)
         and not to_arguments.any(
@@ -153,6 +192,34 @@ fn Walk.note_fetched(
 
     input = Input { site: at.id, callee: function, holder }
     @note_altered(input, [given], [Impact { change, cause, landed }], at)
+  }
+}
+
+// Does as much for a call whose other effects aren't followed.
+fn Walk.note_only_fetched(edit self, function: ScopeId, dispatch: Dispatch, at: Expr) {
+  summary = @summary_of(function)
+  if summary.fetched.effects.is_empty() { return }
+
+  reads = replace(edit @reads, Set())  // That would change what counts as using an argument.
+  @note_fetched(function, dispatch, [], at)
+
+  // It may have filled a cache, which is where later calls will look for what it altered.
+  var filled = copy summary.exit
+  filled.variables.retain(
+    (variable, _) => summary.fetched.effects.any((each, _) => each.holder == variable)
+  )
+  filled.heap.keep_only(filled.heap.reach(union_of(filled.variables.values(), value => value)))
+  var translation = @shared_translation(function, at)
+  _ = @take_exit(edit translation, filled, false, at)
+  @reads = reads
+}
+
+// Translates the places of shared data, and leaves out the arguments.
+fn Walk.shared_translation(self, function: ScopeId, at: Expr) -> Translation {
+  Translation {
+    site: at.id,
+    lifetime: @lifetime_of_result(function),
+    parameters: List.filled(@program.scopes[function].parameters.size, Value()),
   }
 }
 
@@ -184,8 +251,8 @@ fn Walk.log_use(edit self, place: Place, step: Step?) {
 // Uses the parts of shared data that a call of the function does. Unless the call is followed,
 // there's no seeing what becomes of its result, so that's used too.
 fn Walk.use_fetched(edit self, function: ScopeId, is_followed: Bool, at: Expr) {
-  is_watching = @is_watching(:fetched)
-  if not (is_watching or @is_logging_uses()) { return }
+  watched = @fetched_roots()
+  if watched.is_empty() and not @is_logging_uses() { return }
 
   summary = @summaries[function]  // Running the call will note that it's consulted.
   var uses = copy summary.uses
@@ -198,11 +265,28 @@ fn Walk.use_fetched(edit self, function: ScopeId, is_followed: Bool, at: Expr) {
   }
 
   for holder, parts in uses {
-    if is_watching or @state.variables.has(holder) or @state.heap.trees.has(:outer(holder)) {
+    root = Root.outer(holder)
+    if watched.has(root) or @state.variables.has(holder) or @state.heap.trees.has(root) {
       @use_held(holder, parts, at)
-    } else if @is_holder(holder) {
+    } else if @is_logging_uses() and @is_holder(holder) {
       // This function hasn't touched the holder, so its places mean the same here.
       @uses.get_or_insert(holder, Value()).include(parts)
+    }
+  }
+}
+
+// The roots of the fetched data that has been altered, and not used since.
+fn Walk.fetched_roots(self) -> Set<Root> {
+  var roots = Set<Root>()
+  add_fetched_roots(@state.altered, edit roots)
+  for rounds in @loops { add_fetched_roots(rounds.set_aside, edit roots) }
+  roots
+}
+
+fn add_fetched_roots(altered: Map<Alteration, Value>, edit roots: Set<Root>) {
+  for alteration, objects in altered {
+    if Watched.fetched.covers(alteration.input) {
+      roots.extend(objects.places().map(place => place.root))
     }
   }
 }

@@ -334,14 +334,17 @@ test "a global that's set on the way to the call is still watched" {
   expect altered_in(source) == "f:T"
 }
 
-test "so is a cached result that's too large to follow" {
+test "so is a cache that's too large to follow" {
   rows = "[[0]], ".repeat(200)
   (loader, expected) = each(
     ("@functools.cache\ndef big(): return [{rows}]", "f:big()"),
-    ("T = None\ndef big():\n  global T\n  if not T: T = [{rows}]\n  return T", "f:T?"),
+    ("T = dict()\ndef big():\n  if not T: T[0] = [{rows}]\n  return T[0]", "f:T"),
+    ("T = None\ndef big():\n  global T\n  if not T: T = [{rows}]\n  return T", "f:T"),
   )
   later = each("f()", "print(big())")
-  expect altered_in("{loader}\ndef f(): big()[0][0].pop()\nf(); {later}") == expected
+  expect altered_in("{loader}\ndef f(): big()[0][0]{each(".pop()", "[0] = 1")}\nf(); {later}")
+    == expected
+  expect altered_in("{loader}\ndef f(): print(big()[0].copy())\nf(); {later}") == ""
 }
 
 test "a later call counts only if it uses the part that was altered" {
@@ -406,12 +409,11 @@ test "so may a fetched list's method that's called by another name" {
 
 test "a method may alter what it fetches, though its object's class isn't known" {
   (fetch, name) = each(("S", "S"), ("load()", "load()"))
-  class = "def f(): x = {fetch}; x['north'].clear()\nclass K:\n  def go(s): "
-  (body, expected) = each(("x = {fetch}; x['north'].clear()", "K.go:{name}?"), ("f()", "f:{name}"))
+  class = "class K:\n  def go(s): x = {fetch}; x['north'].clear()"
   scene = each(
     "def g(all):\n  for k in all: k.go()",
     "def g(k): k.go()\ng(K()); g(K())",
     "def g(k): k.go()\ng(K()); print({fetch})",
   )
-  expect altered_in("{class}{body}\n{scene}") == expected
+  expect altered_in("{class}\n{scene}") == "K.go:{name}?"
 }

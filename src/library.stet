@@ -115,6 +115,10 @@ pub table container_method(name: Str, count: Int) -> Behavior? {
   _                                         | _                        => none
 }
 
+pub fn is_container_method(name: Str) -> Bool {
+  [0, 1, 2].any(count => container_method(name, count) is not none)
+}
+
 const text_methods = by_name([
   (:reads, "join format lower upper title capitalize casefold replace zfill encode decode"),
   (:reads, "strip lstrip rstrip ljust rjust center startswith endswith removeprefix removesuffix"),

@@ -197,8 +197,7 @@ fn Walk.load_through_class(edit self, from: Value, step: Step, has_run_code: Boo
     }
   }
 
-  if name == "__dict__"
-      or [0, 1, 2].any(count => library.container_method(name, count) is not none) {
+  if name == "__dict__" or library.is_container_method(name) {
     for place in from.places() {
       if name == "__dict__" or @kinds(place).any(kind => kind.is_container()) {
         holders.add(:stored(place))

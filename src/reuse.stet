@@ -44,13 +44,15 @@ fn Walk.hits(self, value: Value, impacts: [Impact]) -> List<Impact> {
 
 // What outside code does to its own kind of object is like a direct change, and isn't watched.
 fn Walk.is_worth_watching(self, change: Change, is_own_code: Bool) -> Bool {
-  is_being_built = change.place.root == :parameter(0)
-    and @program.scopes[@function].name is "__init__" | "__post_init__"
-  if is_being_built { return false }
+  if change.place.root == :parameter(0) and @is_builder(@function) { return false }
   is_direct = not is_own_code and change.certainty != :untraced
   change.certainty == :known
     or not @kinds(change.place)
       .all(kind => kind.is_immutable() or kind == :file or (kind == :foreign and is_direct))
+}
+
+fn Walk.is_builder(self, function: ScopeId) -> Bool {
+  @program.scopes[function].name is "__init__" | "__post_init__"
 }
 
 // The objects that the code has a name for, and those inside them.

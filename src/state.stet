@@ -79,9 +79,14 @@ pub fn State.forget_links(edit self) -> Set<Root> {
     for place, _ in tree.nodes { small.scramble(Value.at(place), stand_in) }
   }
 
+  // A loader may be large with no argument mixed in. Its result keeps its place in shared data.
+  is_loader = inputs.all(root => root is :outer(_))
   @heap = small
   for _, edit value in @variables {
-    if not value.is_empty() { value = stand_in }
+    if value.is_empty() { continue }
+    held =
+      value.objects.filter(each => is_loader and each is :stored(place) and place.root is :outer(_))
+    value = stand_in.union(Value.of_all(held))
   }
 
   inputs

@@ -160,6 +160,7 @@ fn Walk.operate(edit self, current: Value, used: InPlace, operand: Value, target
 
   @make_changes(changes, target)
   if not outside.is_empty() {
+    @log_exposed(outside, target)
     @expose(outside.union(@changeable(operand)), @location(target))
   }
 

@@ -46,7 +46,11 @@ pub fn ChangeLog.to_argument(self, index: Size, kind: ParameterKind) -> Map<Chan
 
 // A change that a function itself makes to data that it fetched. The change's path starts at the
 // holder, which is the global, the cache or the enclosing function's variable that has the data.
-pub data FetchedChange { holder: Variable, change: Change }
+pub data FetchedChange {
+  holder: Variable,
+  change: Change,
+  is_plain: Bool = false,  // It's written from the holder's own name.
+}
 
 // The first line that makes such a change, and all the places by which the changed object goes.
 pub data Effect { cause: Location, objects: Value }
