@@ -65,12 +65,30 @@ pub fn FetchLog.add(edit self, fetched: FetchedChange, effect: Effect) -> ignora
     .include(effect.objects)
 }
 
+// The parts of fetched data that a function reads or sets. A deep place is read whole.
+pub type UseLog { pub readonly by_holder: Map<Variable, Frozen<Value>> = Map() }
+
+pub fn UseLog.new() -> UseLog { UseLog {} }
+
+// Returns whether the log grew.
+pub fn UseLog.add(edit self, holder: Variable, parts: Frozen<Value>) -> ignorable Bool {
+  edit logged = @by_holder.get(holder) else {
+    @by_holder[holder] = parts
+    return true
+  }
+
+  logged != parts and logged.edit_value(all => all.include(parts.value))
+}
+
+pub fn UseLog.add_whole(edit self, holder: Variable) {
+  @add(holder, Frozen.of(Value.at(Place { root: :outer(holder) }.whole())))
+}
+
 pub data Summary {
   changes: ChangeLog = ChangeLog(),
   fetched: FetchLog = FetchLog(),
   reads: Set<Variable> = Set(),  // the data that it uses from other scopes
-  // The parts that it reads or sets, by their holders. A deep place is read whole.
-  uses: Map<Variable, Value> = Map(),
+  uses: UseLog = UseLog(),
   exit: State = State.unreachable(),  // what it returns, and what it leaves in its inputs
   is_too_large: Bool = false,
   // Following parts around a recursion takes many more passes, so it uses all that it reads.
@@ -106,13 +124,11 @@ pub fn Summary.join(edit self, take other: Summary, function: Location) -> Bool 
 
   @is_recursive = @is_recursive or other.is_recursive
   if @is_recursive or @is_too_large {
-    for holder in @reads {
-      other.uses[holder] = Value.at(Place { root: :outer(holder) }.whole())
-    }
+    for holder in @reads { other.uses.add_whole(holder) }
   }
 
-  for holder, parts in other.uses {
-    if @uses.get_or_insert(holder, Value()).include(parts) { has_grown = true }
+  for holder, parts in other.uses.by_holder {
+    if @uses.add(holder, parts) { has_grown = true }
   }
 
   for fetched, effect in other.fetched.effects {

@@ -1,6 +1,6 @@
 // Summarizes one function by stepping through it, with places in place of real objects.
 part statements, flow, expressions, calls, builtins, callees, methods, reuse, rounds, kept, defaults
-part fetched
+part fetched, uses
 
 import ./changes { Certainty, Change }
 import ./classes { Classes }
@@ -11,7 +11,7 @@ import ./matching
 import ./places { Creation, Lifetime, Place, Root, Step, Variable }
 import ./program { Program }
 import ./state { State }
-import ./summary { ChangeLog, Effect, FetchLog, FetchedChange, Summary }
+import ./summary { ChangeLog, Effect, FetchLog, FetchedChange, Summary, UseLog }
 import ./syntax {
   Arm, Attempt, Call, Entry, Exit, Expr, InPlace, Location, Loop, Operator, Parameter, Passing,
   ScopeId, Statement,
@@ -35,7 +35,7 @@ type Walk {
   changes: ChangeLog = ChangeLog(),
   fetched: FetchLog = FetchLog(),
   reads: Set<Variable> = Set(),
-  uses: Map<Variable, Value> = Map(),
+  uses: UseLog = UseLog(),
   consulted: Set<ScopeId> = Set(),
   findings: Findings = Findings {},
   loaded: Set<(Size, Size)> = Set(),  // the sites and origins of what handwritten caches gave it
