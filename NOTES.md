@@ -1,9 +1,9 @@
 # Notes
 
 ## Open questions
-- Should a function that fetches the cached stock and changes it itself be reported, as in
-  `def attempt(): load_stock()["water"] -= 200`? Rule 6 could be read that way. But a cache is to be
-  reported just as one global is, and changing a global without passing it isn't. So it's not.
+- A later call that reads only another part of fetched data doesn't count as a use. Where the data
+  was altered as an argument or a default, any later call that fetches it does, as it always has.
+  Should those be as exact? It would remove some of today's reports, so they're left alone.
 
 ## Rules that must always hold
 1. If a function can change what I pass it, I'm told, even if it does so through an alias, a nested
@@ -14,7 +14,8 @@
    never hides a call to my own function that really alters it.
 5. A copy of the depth that I'm told to make protects my data.
 6. If a call alters my data and I use that data again, the call is reported, with the line that
-   made the change, whether the data came by an argument, a default or a cache.
+   made the change, whether the data came by an argument, a default or a cache, or the function
+   fetched it itself. README.md gives the limits.
 7. My code is only read. It's never run or changed.
 
 ## Other rules
@@ -36,14 +37,26 @@
   functions is, or to code that may be mine, such as a callback. An object that unknown code
   returned, or that's imported by name from a file that wasn't given, counts as one of these.
 - All the calls of a function that's marked `@cache` or `@lru_cache` share one result, whatever
-  their arguments, and each call uses it again. A `@cached_property` has one result for each object.
+  their arguments. If that was altered as an argument or a default, each call uses it again. A
+  `@cached_property` has one result for each object.
 - A default that's used is an input of that call, and a later call that uses the same default uses
   it again. It's reported as "its default stock", with the parts spelled from the parameter's name.
   A call with `*items` or `**options` may use any default that it doesn't otherwise pass.
 - A default that the code shows to be `None`, a number, a string, a date or a path is never
   reported.
 - A method's `self` is an input like any other, except while `__init__` is building it.
-- Changing a global without passing it isn't reported.
+- A fetched input is reported at the call of the function that changed it, and not at the calls that
+  lead there, nor if the same change is reported for an argument, there or at an inner call.
+- A later call uses the parts of a fetched input that it reads or sets. Only fetching or returning
+  it isn't a use. Copying it, comparing it (even with `None`), or taking it as an argument or a
+  default uses all of it, and so does a recursive function that reads any of it.
+- A class's variable counts as a global, named as `Depot.stock`. A cached method's result is named
+  as `Planner.stock()`, and a default that a loader returns by its parameter. Where a cache holds a
+  part of a global, the cache is named.
+- A change starts from the variable's own name in `STOCK.get(depot).clear()`, `stock.STOCK[x] = 1`
+  and `heapq.heappush(QUEUE, x)` too, but not in `load_stock()[x] = 1` or `dict(STOCK)[x].clear()`.
+- If a function fetches data into a variable, and its nested function changes it by that name, it's
+  the outer function's change. So is what a property, an operator or a `with` does to fetched data.
 - `*args` and `**kwargs` are summarized by what happens to each argument in them.
 - Functions with no parameters, and lambdas that change nothing, are left out of the summary.
 - A part that's changed on several lines is shown with the first that was found.

@@ -195,12 +195,12 @@ fn Walk.note_fetched(
   }
 }
 
-// Does as much for a call whose other effects aren't followed.
+// Does what `note_fetched` does, for a call whose other effects aren't followed.
 fn Walk.note_only_fetched(edit self, function: ScopeId, dispatch: Dispatch, at: Expr) {
   summary = @summary_of(function)
   if summary.fetched.effects.is_empty() { return }
 
-  reads = replace(edit @reads, Set())  // That would change what counts as using an argument.
+  reads = replace(edit @reads, Set())  // More reads would add reports about arguments.
   @note_fetched(function, dispatch, [], at)
 
   // It may have filled a cache, which is where later calls will look for what it altered.
@@ -223,7 +223,8 @@ fn Walk.shared_translation(self, function: ScopeId, at: Expr) -> Translation {
   }
 }
 
-// It isn't for a constant, nor for the place of a closure's variable, which its maker sets anew.
+// Whether a change can outlast the call. A constant can't change, and a closure's maker sets its
+// variables anew each time.
 fn Walk.is_lasting(self, change: Change) -> Bool {
   :outer(variable) = change.place.root else return true
   @is_holder(variable)

@@ -1,6 +1,6 @@
 #!/usr/bin/env python3
-"""Runs scenarios that fetch their own stock in Python, and checks that the call is reported just when
-drained stock is really seen again: once, with the right name, line and depth.
+"""Runs scenarios that fetch their own stock in Python, and checks that the call is reported just
+when drained stock is really seen again: once, with the right name, line and depth.
 
 Every holder of the stock is tried with every way of draining it, and every order of events.
 """
@@ -40,12 +40,13 @@ WHOLE_USERS = [
     ("STOCK = fresh()\ndef load(stock=STOCK): return stock", "load()", "STOCK", ""),
     ("def load(usual=fresh()): return usual", "load()", "usual", ""),
     ("@cache\ndef load(): return dict(BASE)", "load()", "load()", ""),
-    ("S = None\ndef load():\n  SHARED S\n  if S is None: S = fresh()\n  return S", "load()", "S", ""),
+    ("S = None\ndef load():\n  SHARED S\n  if S is None: S = fresh()\n  return S",
+     "load()", "S", ""),
     ("S = {}\ndef load():\n  if not S: S['all'] = fresh()\n  return S['all']",
      "load()", "S", '["all"]'),
 ]
 
-# Each is a function's body, with the line that makes the change marked, and the way to what it changes.
+# Each is a function's body, with a mark on the line that drains, and the way to what it changes.
 NORTH = '["north"]'
 DRAINS = [
     ('s = STOCK_\ns["north"]["water"] -= 200  # drains', NORTH),
@@ -115,7 +116,8 @@ def reports(texts):
     for name, text in zip(names, texts):
         with open(name, "w") as file:
             file.write(text)
-    run = subprocess.run([os.environ["PROGRAM"], *names], capture_output=True, text=True, timeout=120)
+    run = subprocess.run([os.environ["PROGRAM"], *names], capture_output=True, text=True,
+                         timeout=120)
     assert run.returncode in (0, 1) and not run.stderr, run.stderr
     found = run.stdout.replace("main.", "").split("\n\n")[1:-1]
     return [[each for each in found if each.startswith(f"{name}:")] for name in names]
