@@ -1,15 +1,16 @@
 #!/usr/bin/env python3
 """Runs planners' scenarios in Python, and checks that a call is reported just when drained stock is
-really seen again.
+really seen again: the very call that drained it, with the right input, lines and depth.
 
 Every way of getting the stock is tried with every copy, order of events and place for the code.
 """
+import ast
 import itertools
 import os
-import re
-import subprocess
 import sys
 import types
+
+from watching import DEEP, Tracer, reports_in, run_command
 
 PRELUDE = """\
 import copy, functools, json, typing
@@ -117,6 +118,7 @@ OWN_CALLS = [
     "functools.partial(ration)(STOCK_)", "depots.call(ration, STOCK_)",
 ]
 UNSEEN_CALLS = [("other(STOCK_)", "ration"), ("other.give(STOCK_)", "Rations()")]
+UNSEEN_CALLEES = ["functools.partial(ration)", "depots.call", "other", "other.give"]
 
 
 def placed(definitions, scene):
@@ -147,41 +149,86 @@ def programs():
         yield "", f"{PRELUDE}{RATIONS}def trial({header}, other):{body}\ntrial({argument}, {other})"
 
 
-def sees_drained_stock(stock, plan):
+def run_in_python(files):
+    """Returns whether drained stock is printed, and the changes to arguments that are."""
     printed = []
-    scope = {"print": lambda value: printed.append(repr(value))}
-    for name, text in [("depots", DEPOTS), ("stock", stock)]:
-        module = sys.modules[name] = types.ModuleType(name)
-        vars(module).update(scope)
-        exec(text, vars(module))
-    exec(plan, scope)
-    return any("900" not in text for text in printed)
+    with Tracer(*files) as tracer:
+        for name, (path, text) in zip(["depots", "stock", "plan"], [("", DEPOTS), *files.items()]):
+            module = sys.modules[name] = types.ModuleType(name)
+            module.print = lambda value: (printed.append(repr(value)), tracer.see(value))
+            exec(compile(text, path, "exec"), vars(module))
+    seen = [each for each in tracer.changes if each.seen_at]
+    return any("900" not in text for text in printed), seen
 
 
-def reported(batch):
-    """Returns the positions of the programs in which a call is reported."""
-    for position, texts in enumerate(batch):
-        os.makedirs(str(position), exist_ok=True)
-        for name, text in zip(["stock.py", "plan.py"], texts):
-            with open(f"{position}/{name}", "w") as file:
-                file.write(text)
-    run = subprocess.run([os.environ["PROGRAM"], *map(str, range(len(batch)))],
-                         capture_output=True, text=True, timeout=120)
-    assert run.returncode in (0, 1) and not run.stderr, run.stderr
-    return set(map(int, re.findall(r"^(\d+)/.*, which is used again$", run.stdout, re.M)))
+def written_calls(files, site):
+    """Gives the callee and the arguments of each call on a line, as the code spells them."""
+    name, line = site.split(":")
+    for node in ast.walk(ast.parse(files[name])):
+        if isinstance(node, ast.Call) and node.lineno == int(line):
+            yield ast.unparse(node.func), [ast.unparse(each) for each in node.args]
 
 
-cases, missed, false_alarms = list(programs()), [], []
+def describes(report, change, files):
+    """Whether all that the report says is true of the change."""
+    for call, parameter, depth in change.inputs:
+        if call.site != report.site or not report.uses <= change.seen_at:
+            continue
+
+        # The command can't tell which function such a call runs, so it stops at the call.
+        written = list(written_calls(files, call.site))
+        if report.callee in UNSEEN_CALLEES:
+            if (report.causes, report.depths) == ({call.site}, [DEEP]) and any(
+                    (callee, arguments[-1:]) == (report.callee, [report.input])
+                    for callee, arguments in written):
+                return True
+            continue
+
+        names = [f"its default {parameter}"]
+        for callee, arguments in written:
+            owner, _, method = callee.rpartition(".")
+            if method == call.function.split(".")[-1]:
+                given = [owner, *arguments] if owner else arguments
+                names += [each for name, each in zip(call.inputs, given) if name == parameter]
+        depths = [DEEP if type(change.container).__module__ == "depots" else depth]
+        if (report.callee, report.causes, report.depths) == (call.function, {change.line}, depths) \
+                and report.input in names:
+            return True
+    return False
+
+
+def mistake(files, reports):
+    is_due, changes = run_in_python(files)
+    if is_due != bool(reports):
+        return "Missed" if is_due else "False alarm"
+
+    # The object of an unseen method is given to unknown code too, and a loop uses it again.
+    reports = [each for each in reports if (each.callee, each.input, each.uses)
+               != ("other.give", "other", {each.site})]
+    is_right = (
+        all(any(describes(report, change, files) for change in changes) for report in reports)
+        and all(any(describes(report, change, files) for report in reports) for change in changes))
+    return None if is_right else "Misreported"
+
+
+cases, wrong = list(programs()), {"Missed": [], "False alarm": [], "Misreported": []}
 for start in range(0, len(cases), 200):
-    batch = cases[start:start + 200]
-    found = reported(batch)
-    for position, texts in enumerate(batch):
-        if sees_drained_stock(*texts) != (position in found):
-            (false_alarms if position in found else missed).append("\n".join(texts))
+    # An untyped object's `go` could be that of any class in the batch, so each gets its own name.
+    batch = [{f"{position}/{name}": text.replace("go(", f"go{position}(")
+              for name, text in zip(["stock.py", "plan.py"], texts)}
+             for position, texts in enumerate(cases[start:start + 200])]
+    for name, text in (file for files in batch for file in files.items()):
+        os.makedirs(os.path.dirname(name), exist_ok=True)
+        with open(name, "w") as file:
+            file.write(text)
+    reports = reports_in(run_command(*map(str, range(len(batch)))))
+    for files in batch:
+        found = [each for each in reports if each.site.split(":")[0] in files]
+        if title := mistake(files, found):
+            wrong[title].append("\n".join([*files.values(), *(each.text for each in found)]))
 
-for title, wrong in [("Missed", missed), ("False alarm", false_alarms)]:
-    for text in wrong[:3]:
+for title, texts in wrong.items():
+    for text in texts[:3]:
         print(f"{title}:\n{text.replace(PRELUDE, '')}\n")
-print(f"Of {len(cases)} programs, {len(missed)} are missed",
-      f"and {len(false_alarms)} are false alarms")
-sys.exit(bool(missed or false_alarms))
+print(f"Of {len(cases)} programs:", {title: len(texts) for title, texts in wrong.items()})
+sys.exit(any(wrong.values()))
