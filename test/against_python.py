@@ -1,142 +1,16 @@
 #!/usr/bin/env python3
 """Runs random programs in Python, and checks that the report covers all that they really change.
 
-Their data has one shape at each level: 3 is a dict, 2 a list, 1 a record and 0 a list of numbers.
 To try more programs, pass the first seed and the count.
 """
-import os
-import random
-import re
-import subprocess
 import sys
 
-PRELUDE = """\
-import copy
-from dataclasses import dataclass, replace
-@dataclass
-class Truck:
-    x: list
-    y: list
-    def unload(self): self.x.pop()
-    def hold(self, load): self.y = load
-    def cargo(self): return self.y
-"""
-
-# In a template, E2 is any expression of level 2, V2 a variable of that level, and B a block.
-EXPRESSIONS = [
-    ["[1, 2]", "E1.x", "E1.y", "E1.cargo()", "list(E0)", "(E0 + E0)[:4]", "getattr(E1, 'x')"],
-    ["Truck(E0, E0)", "Truck(y=E0, x=E0)", "E2[0]", "E2[1]", "E2[-1]", "E2.pop()", "next(iter(E2))",
-     "replace(E1, x=E0)", "max(E2, key=lambda t: len(t.x))"],
-    ["[E1, E1]", "E3['p']", "E3[key()]", "E3.get('q', E2)", "E3.setdefault('r', E2)", "E2[:]",
-     "list(E2)", "E2.copy()", "(E2 + E2[:2])", "(E2[:2] * 2)", "[*E2, E1]", "[t for t in E2 if flip()]",
-     "[copy.copy(t) for t in E2]", "list(reversed(E2))", "list(map(lambda t: E1, E2[:2]))",
-     "[t for ts in E3.values() for t in ts[:2]]", "sum(E3.values(), [])[:4]"],
-    ["{'p': E2, 'q': E2}", "dict(E3)", "E3.copy()", "{**E3, 'p': E2}", "dict(E3, q=E2)", "(E3 | E3)",
-     "{k: list(v) for k, v in E3.items()}", "dict(zip('pq', [E2, E2]))", "dict.fromkeys('pq', E2)"],
-]
-AT_ANY_LEVEL = ["copy.copy(E#)", "copy.deepcopy(E#)", "(E# if flip() else E#)", "(E# or E#)"]
-STATEMENTS = [
-    "V# = E#", "V# = E#", "V# = E#", "E#", "V#, V# = E#, E#", "E0.append(3)", "V0 += [3]", "V2 += E2[:2]",
-    "E1.x = E0", "E1.y += E0[:2]", "E1.unload()", "E1.hold(E0)", "E2[0] = E1", "V2[0] = E1",
-    "V2.reverse()", "E2.insert(0, E1)", "del E2[0]", "E2[:1] = E2[:2]", "V1, *V2 = E2", "E3['p'] = E2",
-    "E3[key()] = E2", "E3.update(E3)", "V3 |= E3", "if flip(): raise ValueError()",
-]
-COMPOUNDS = [
-    "if flip():B", "if flip():B\nelse:B", "for V1 in E2[:3]:B", "for _, V2 in list(E3.items()):B",
-    "for _ in range(3):B\n  if flip(): break", "try:B\nexcept ValueError:B", "try:B\nfinally:B",
-]
-
-
-class Generator:
-    def __init__(self, seed):
-        self.random = random.Random(seed)
-        self.functions = []  # Each has a name, its parameters' levels and its result's level.
-
-        # Each program uses only some of the templates, so that those often meet.
-        self.expressions = [self.random.sample(each + AT_ANY_LEVEL, 4) for each in EXPRESSIONS]
-        self.statements = self.random.sample(STATEMENTS, 7)
-        self.compounds = self.random.sample(COMPOUNDS, 2)
-
-    def fill(self, template, fuel):
-        def replacement(found):
-            if found[0] == "B":
-                return ("\n" + self.block(fuel - 1)).replace("\n", "\n  ")
-            level = int(found[0][1])
-            return self.expression(level, fuel) if found[0][0] == "E" else self.variable(level)
-
-        return re.sub(r"\b[EV]\d|\bB\b", replacement, template)
-
-    def variable(self, level):
-        return self.random.choice(self.variables[level])
-
-    def expression(self, level, fuel):
-        if fuel <= 0 or self.random.random() < 0.4:
-            return self.variable(level)
-        calls = [f"{name}(E{a}, E{b})" for name, (a, b), result in self.functions if result == level]
-        template = self.random.choice(self.expressions[level] + calls)
-        if self.random.random() < 0.01:
-            template = "mystery(E#)"
-        return self.fill(template.replace("#", str(level)), fuel - 1)
-
-    def block(self, fuel):
-        choices = self.statements + (self.compounds if fuel > 1 else [])
-        return "\n".join(
-            self.fill(self.random.choice(choices).replace("#", str(self.random.randrange(4))), fuel)
-            for _ in range(self.random.randint(1, 4)))
-
-    def function(self):
-        a, b, result = (self.random.randrange(4) for _ in range(3))
-        self.variables = [[f"v{level}"] for level in range(4)]
-        self.variables[a].append("a")
-        self.variables[b].append("b")
-        start = "v0 = [1, 2]; v1 = Truck([1], [2]); v2 = [v1, Truck(v0, [1])]; v3 = {'p': v2, 'q': [v1]}"
-        body = f"\ntick()\n{start}\n{self.block(3)}\nreturn {self.expression(result, 2)}"
-        name = f"f{len(self.functions)}"
-        self.functions.append((name, (a, b), result))
-        return f"def {name}(a, b):" + body.replace("\n", "\n  ") + (
-            f"\ndef try_{name}(a, b):\n  {name}(copy.copy(a), b)\n  print(a)\n")
-
-
-def build(level, truck):
-    if level == 0:
-        return [1, 2, 3]
-    first, second = build(level - 1, truck), build(level - 1, truck)
-    return [truck(first, second), [first, second], {"p": first, "q": second}][level - 1]
-
-
-def contents(value):
-    if isinstance(value, list):
-        return list(enumerate(value))
-    return list((value if isinstance(value, dict) else vars(value)).items())
-
-
-def snapshot(value, depth=1):
-    """Lists each container in the value, with its depth and what it holds now."""
-    if isinstance(value, int):
-        return []
-    held = contents(value)
-    return [(value, depth, held)] + [row for _, item in held for row in snapshot(item, depth + 1)]
+from random_code import PRELUDE, Generator, build, load, run
+from watching import Snapshot, run_command, summarized_depth
 
 
 def deepest_change(before):
-    def identities(held):
-        return [(key, id(item)) for key, item in held]
-
-    return max((depth for value, depth, held in before
-                if identities(contents(value)) != identities(held)), default=0)
-
-
-def mystery(value):
-    for container, _, held in snapshot(value):
-        if held and isinstance(held[0][1], int):
-            container.append(0)
-    return value
-
-
-def advised_depth(judgment):
-    if "deep copy" in judgment:
-        return 99
-    return max(map(int, re.findall(r"depth (\d+)", judgment)), default=0)
+    return max((depth for _, depth in before.take_changes()), default=0)
 
 
 def check(seed):
@@ -145,34 +19,24 @@ def check(seed):
     source = PRELUDE + "".join(generator.function() for _ in range(10))
     with open("plan.py", "w") as file:
         file.write(source)
-    run = subprocess.run([os.environ["PROGRAM"], "plan.py"], capture_output=True, text=True,
-                         timeout=60)
-    assert run.returncode in (0, 1) and not run.stderr, f"seed {seed}: {run.stderr}"
+    output = run_command("plan.py", timeout=60)
 
-    chance = generator.random
-    scope = {"flip": lambda: chance.random() < 0.5, "key": lambda: chance.choice("pq"),
-             "mystery": mystery}
-    exec(source, scope)
+    scope = load(source, generator.random)
     for name, levels, _ in generator.functions:
         observed = [0, 0]
         for _ in range(20):
             arguments = [build(level, scope["Truck"]) for level in levels]
-            before = [snapshot(argument) for argument in arguments]
-            scope["tick"] = iter(range(100)).__next__  # Ends a run that makes too many calls.
-            try:
-                scope[name](*arguments)
-            except (LookupError, ValueError, StopIteration):
-                pass  # What it changed before it failed still counts.
+            before = [Snapshot(argument) for argument in arguments]
+            run(scope, name, arguments)
             observed = [max(depth, deepest_change(each)) for depth, each in zip(observed, before)]
 
-        summary = re.search(rf"def {name}\n((?:  .*\n)+)", run.stdout)[1]
         for parameter, depth in zip("ab", observed):
-            advised = advised_depth(re.search(rf"^  {parameter}: (.*)", summary, re.M)[1])
+            advised = summarized_depth(output, name, parameter)
             assert advised >= depth, f"seed {seed}: {name} changes {parameter} at depth {depth}"
             yield advised, depth
         if observed[0] > 1:
             line = source.split("\n").index(f"def try_{name}(a, b):") + 2
-            assert f"\nplan.py:{line}: {name} " in run.stdout, f"seed {seed}: try_{name} is missed"
+            assert f"\nplan.py:{line}: {name} " in output, f"seed {seed}: try_{name} is missed"
 
 
 first, count = map(int, sys.argv[1:] or [0, 100])

@@ -109,9 +109,9 @@ class Tracer:
                 change.seen_at.update(self.running_lines(sys._getframe()))
 
 
-def run_command(*paths):
+def run_command(*paths, timeout=120):
     run = subprocess.run([os.environ["PROGRAM"], *paths], capture_output=True, text=True,
-                         timeout=120)
+                         timeout=timeout)
     assert not run.stderr, run.stderr
     assert run.returncode == (1 if ", which is used again\n" in run.stdout else 0)
     return run.stdout
@@ -120,6 +120,11 @@ def run_command(*paths):
 def advised_depths(words):
     """Returns the depth of each copy that some advice names. It may depend on the types."""
     return [int(depth or DEEP) for depth in re.findall(r"depth (\d+)|a deep copy", words)]
+
+
+def summarized_depth(output, function, parameter):
+    summary = re.search(rf"def {function}\n((?:  .*\n)+)", output)[1]
+    return max(advised_depths(re.search(rf"^  {parameter}: (.*)", summary, re.M)[1]), default=0)
 
 
 class Report:
