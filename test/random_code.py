@@ -18,6 +18,7 @@ class Truck:
     def hold(self, load): self.y = load
     def cargo(self): return self.y
 """
+START = "v0 = [1, 2]; v1 = Truck([1], [2]); v2 = [v1, Truck(v0, [1])]; v3 = {'p': v2, 'q': [v1]}"
 
 # In a template, E2 is any expression of level 2, V2 a variable of that level, and B a block.
 EXPRESSIONS = [
@@ -43,9 +44,22 @@ COMPOUNDS = [
     "for _ in range(3):B\n  if flip(): break", "try:B\nexcept ValueError:B", "try:B\nfinally:B",
 ]
 
+# These catch data in closures, which may be called later, or by another function.
+CLOSING_PRELUDE = """\
+def call(function): return function()
+def catch(value): return lambda: value
+"""
+CLOSING_EXPRESSIONS = [
+    "(lambda: E#)()", "(lambda t=E#: t)()", "catch(E#)()", "call(lambda: E#)", "[catch(E#)][0]()",
+]
+CLOSING_COMPOUNDS = [
+    "def g():\n  nonlocal a, b, v0, v1, v2, v3;B\nif flip(): g()",
+    "def g():\n  nonlocal a, b, v0, v1, v2, v3;B\nV2 = E2\ng()",
+]
+
 
 class Generator:
-    def __init__(self, seed):
+    def __init__(self, seed, has_closures=False):
         self.random = random.Random(seed)
         self.functions = []  # Each has a name, its parameters' levels and its result's level.
 
@@ -53,6 +67,9 @@ class Generator:
         self.expressions = [self.random.sample(each + AT_ANY_LEVEL, 4) for each in EXPRESSIONS]
         self.statements = self.random.sample(STATEMENTS, 7)
         self.compounds = self.random.sample(COMPOUNDS, 2)
+        if has_closures:
+            self.random.choice(self.expressions).append(self.random.choice(CLOSING_EXPRESSIONS))
+            self.compounds.append(self.random.choice(CLOSING_COMPOUNDS))
 
     def fill(self, template, fuel):
         def replacement(found):
@@ -86,18 +103,44 @@ class Generator:
         self.variables = [[f"v{level}"] for level in range(4)]
         self.variables[a].append("a")
         self.variables[b].append("b")
-        start = "v0 = [1, 2]; v1 = Truck([1], [2]); v2 = [v1, Truck(v0, [1])]; v3 = {'p': v2, 'q': [v1]}"
-        body = f"\ntick()\n{start}\n{self.block(3)}\nreturn {self.expression(result, 2)}"
+        body = f"\ntick()\n{START}\n{self.block(3)}\nreturn {self.expression(result, 2)}"
         name = f"f{len(self.functions)}"
         self.functions.append((name, (a, b), result))
         return f"def {name}(a, b):" + body.replace("\n", "\n  ") + (
             f"\ndef try_{name}(a, b):\n  {name}(copy.copy(a), b)\n  print(a)\n")
 
+    def caller(self, name, levels):
+        """Passes data whose parts are shared in ways that the code shows, and then uses it all."""
+        self.variables = [[f"v{level}"] for level in range(4)]
+        first, second = (self.expression(level, 2) for level in levels)
+        body = f"""
+{START}
+{self.block(1)}
+p = {first}; q = {second}
+{name}(p, q)
+print(p, q, v0, v1, v2, v3)"""
+        return f"def call_{name}():" + body.replace("\n", "\n  ") + "\n"
+
 
 def build(level, truck):
     if level == 0:
         return [1, 2, 3]
-    first, second = build(level - 1, truck), build(level - 1, truck)
+    return pair(level, truck, build(level - 1, truck), build(level - 1, truck))
+
+
+def build_shared(level, truck, chance, made):
+    """Like `build`, but any part may be one that's already in `made`, a list for each level."""
+    if made[level] and chance.random() < 0.4:
+        return chance.choice(made[level])
+    if level == 0:
+        made[0].append([1, 2, 3])
+    else:
+        first, second = (build_shared(level - 1, truck, chance, made) for _ in range(2))
+        made[level].append(pair(level, truck, first, second))
+    return made[level][-1]
+
+
+def pair(level, truck, first, second):
     return [truck(first, second), [first, second], {"p": first, "q": second}][level - 1]
 
 

@@ -1,4 +1,5 @@
 """Watches what Python code really does to its data, and reads what the command says about it."""
+import copy
 import os
 import re
 import subprocess
@@ -125,6 +126,22 @@ def advised_depths(words):
 def summarized_depth(output, function, parameter):
     summary = re.search(rf"def {function}\n((?:  .*\n)+)", output)[1]
     return max(advised_depths(re.search(rf"^  {parameter}: (.*)", summary, re.M)[1]), default=0)
+
+
+def copy_to_depth(value, depth):
+    """Makes the copy that README.md shows for the depth."""
+    if depth == DEEP:
+        return copy.deepcopy(value)
+    held = contents(value)
+    if depth == 0 or held is None:
+        return value
+    if isinstance(value, tuple):
+        return tuple(copy_to_depth(item, depth - 1) for item in value)
+    duplicate = copy.copy(value)
+    slots = duplicate if isinstance(value, (list, dict)) else vars(duplicate)
+    for slot, item in held:
+        slots[slot] = copy_to_depth(item, depth - 1)
+    return duplicate
 
 
 class Report:
