@@ -113,3 +113,35 @@ test "a cache's result is followed like any other, and so is what's put in it" {
   expect changed_by_f("{cached}[n]\ndef f(a, b): x = load(a); load(b)[0] = []; x[0].pop()")
     .starts_with("a")
 }
+
+test "what a callee stores by one route is found by another to the same object" {
+  callees = """
+    def pops(x, y, v): x['k'] = v; y['k'].pop()
+    def nests(x, y, v): x['k'] = [v]; y['k'][0].pop()
+    def chains(x, y, z, v): x['k'] = z; y['k']['z'] = v; z['z'].pop()
+    def gives(x, y, v): x['k'] = v; return y['k']
+    def copies(x, y, v): x['k'] = v; return dict(y)
+    def items(all, v): all[0]['k'] = v; all[1]['k'].pop()
+    def refills(x, y, v): x['k'] = []; y['k'] = v
+    """
+  call = each(
+    "pops(x, Y, a)",
+    "nests(x, Y, a)",
+    "chains(x, Y, dict(z=[1]), a)",
+    "gives(x, Y, a).pop()",
+    "copies(x, Y, a)['k'].pop()",
+    "items([x, Y], a)",
+    "refills(x, Y, a); x['k'].pop()",
+    "refills(Y, x, a); Y['k'].pop()",
+    "def g(): x['k'] = a; z['k'].pop()\n  z = Y; g()",
+  )
+  start = "{callees}\ndef f(a):\n  x = dict(k=[[1]]); y = dict(k=[[1]])\n  "
+  expect changed_by_f(start + call.replace("Y", "x")) == "a"
+  expect changed_by_f(start + call.replace("Y", "y")) == ""
+}
+
+test "and so is what it moves, or gives to unknown code" {
+  expect changed_by("def g(x, y): x.reverse(); y[0].pop()\nx = [a, b]; g(x, x)") == "a b"
+  expect changed_by("def g(x, y): x.append(a); mystery(y)\nx = []; g(x, [x])") == "a!"
+  expect changed_by("def g(x, y): x.append(a); mystery(y)\nx = []; g(x, [[]])") == ""
+}

@@ -46,6 +46,7 @@ fn Walk.run_function(
   }
 
   var translation = @translation(function, arguments, at)
+  @store_ahead(translation, summary.value, at)
   var changed_before = Set<Place>()  // through an earlier argument
   var to_arguments = List<Impact>()
   for root, changes in summary.changes.by_root {
@@ -166,10 +167,15 @@ fn Walk.take_exit(
     @state.heap.adopt(translation.made(made), Tree { shape, nodes: Map.of_pairs(pairs) })
   }
 
-  for (root, _, nodes) in stored {
-    if root is :made(_) { continue }
-    for (target, node) in nodes { @replay_stores(target, node, is_sole, at) }
+  // Two targets may be one object here, so every slot is emptied before any is filled.
+  to_inputs = stored.flat_map(((root, _, nodes)) => if root is :made(_) { [] } else { nodes })
+  if is_sole {
+    for (target, node) in to_inputs {
+      for step in node.replaced { @state.heap.assign(target, step, Value()) }
+    }
   }
+
+  for (target, node) in to_inputs { @replay_stores(target, node, at) }
 
   var returned = Value()
   for (variable, value) in assigned {
@@ -264,16 +270,12 @@ fn Walk.land(self, change: Change, target: Value) -> (List<Change>, Value) {
 // Putting each of many objects in each of many others would swamp the heap.
 const many = 24
 
-fn Walk.replay_stores(edit self, target: Value, node: Node, is_sole: Bool, at: Expr) {
+fn Walk.replay_stores(edit self, target: Value, node: Node, at: Expr) {
   held = node.held()
   if @is_foreign(target) { @expose(held, @location(at)) }
   if target.objects.size > many and held.objects.size > many {
     @expose(held, @location(at), :untraced)
     return @state.heap.scramble(target, Value.unseen())
-  }
-
-  if is_sole {
-    for step in node.replaced { @state.heap.assign(target, step, Value()) }
   }
 
   @state.heap.merge(target, node)

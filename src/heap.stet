@@ -391,6 +391,36 @@ pub fn Heap.all_held(self) -> Value {
   all
 }
 
+// What a function has put in, or moved around in, the objects that it didn't make.
+pub fn Heap.stores_in_inputs(self) -> Map<Place, Node> {
+  var stores = Map<Place, Node>()
+  for root, tree in @trees {
+    if root is :made(_) { continue }
+    for place, node in tree.nodes {
+      if node.is_reordered or not node.held().is_empty() { stores[place] = node }
+    }
+  }
+
+  stores
+}
+
+// Returns a heap with just these stores, and the new objects that they lead to.
+pub fn Heap.with_only(self, stores: Map<Place, Node>) -> Heap {
+  var part = copy self
+  part.keep_only(@reach(values.union_of(stores.values(), node => node.held())))
+  part.trees.retain((root, _) => root is :made(_))
+  for place, node in stores {
+    part.edit_node(place, kept => { kept.join(node) })
+  }
+
+  part
+}
+
+// Whether the step may now lead to something that it didn't.
+pub fn Node.affects(self, step: Step) -> Bool {
+  not @stays_put(step) or not @copy_of.is_empty() or @slots.any((slot, _) => slot.overlaps(step))
+}
+
 pub fn Node.held(self) -> Value {
   var all = copy @copy_of
   for _, value in @slots { all.include(value) }

@@ -156,11 +156,6 @@ fn seen_alterations(
       and step is some(wanted)
       and wanted.is_exact()
       and not slot.overlaps(wanted)
-    if not is_other_slot
-        and objects.objects.any(object => object is :stored(place) and index.overlaps(place)) {
-      alteration
-    } else {
-      none
-    }
+    if not is_other_slot and index.overlaps_any(objects) { alteration } else { none }
   })
 }

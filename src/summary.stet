@@ -95,6 +95,24 @@ pub data Summary {
   is_recursive: Bool = false,
 }
 
+// The places in its inputs that the function changes, stores in, keeps or returns.
+pub fn Summary.visited_places(self) -> Set<Place> {
+  var visited = Set<Place>()
+  for _, changes in @changes.by_root { visited.extend(changes.map((change, _) => change.place)) }
+  for _, value in @exit.variables { visited.extend(value.places()) }
+  for _, tree in @exit.heap.trees {
+    for place, node in tree.nodes {
+      visited.add(place)
+      for _, held in node.slots { visited.extend(held.places()) }
+      for source in node.copy_of.places() {
+        visited.extend([source.child(:any_item), source.child(:any_field)])
+      }
+    }
+  }
+
+  visited.filter(place => place.root is not :made(_))
+}
+
 // Every caller takes in the whole exit state, so one with more links than this isn't kept.
 const room_for_links = 300
 

@@ -111,3 +111,7 @@ pub fn PlaceIndex.of(objects: Set<Object>) -> PlaceIndex {
 pub fn PlaceIndex.overlaps(self, place: Place) -> Bool {
   @by_root.get(place.root) is some(others) and others.any(other => other.overlaps(place))
 }
+
+pub fn PlaceIndex.overlaps_any(self, value: Value) -> Bool {
+  value.objects.any(object => object is :stored(place) and @overlaps(place))
+}

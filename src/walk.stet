@@ -1,6 +1,6 @@
 // Summarizes one function by stepping through it, with places in place of real objects.
 part statements, flow, expressions, calls, builtins, callees, methods, reuse, rounds, kept, defaults
-part fetched, uses
+part fetched, uses, aliases
 
 import ./changes { Certainty, Change }
 import ./classes { Classes }

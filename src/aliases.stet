@@ -1,0 +1,44 @@
+// A summary takes a function's inputs, and their parts, to be different objects. Where a caller has
+// made two of them one, what's stored by way of the first can be found by way of the second.
+part of walk
+
+// Makes those of a callee's stores that it may find again by another route, before the rest of its
+// summary is applied. One such store can lead to the next.
+fn Walk.store_ahead(edit self, translation: Translation, callee: Summary, at: Expr) {
+  // To follow these around a recursion took a fifth more time on the standard library.
+  if callee.is_recursive { return }
+  stores = callee.exit.heap.stores_in_inputs()
+  if stores.is_empty() { return }
+
+  visited = callee.visited_places()
+  loop {
+    var routes = copy translation
+    for place in visited { _ = @translate(edit routes, place) }
+    found = stores.filter((place, node) => is_found_elsewhere(routes.known, place, node))
+    if found.is_empty() { return }
+
+    links = @state.heap.link_count()
+    _ = @take_exit(edit routes, State { heap: callee.exit.heap.with_only(found) }, false, at)
+    if @state.heap.link_count() <= links { return }
+  }
+}
+
+// `routes` gives the caller's objects for each place that the callee goes to.
+fn is_found_elsewhere(routes: Map<Place, Value>, stored_in: Place, node: Node) -> Bool {
+  // In a tangle, anything could be anything else, and to act on that would only tangle it further.
+  if stored_in.is_deep { return false }
+  targets = PlaceIndex.of(
+    routes[stored_in].objects.filter(each => each is :stored(place) and not place.is_deep)
+  )
+  routes.any((place, objects) => {
+    if place.is_deep {
+      return not place.overlaps(stored_in) and targets.overlaps_any(objects)
+    }
+
+    place.path.last() is some(step)
+      and node.affects(step)
+      and place.parent() is some(parent)
+      and not parent.overlaps(stored_in)
+      and targets.overlaps_any(routes[parent])
+  })
+}
