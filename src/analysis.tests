@@ -145,3 +145,15 @@ test "and so is what it moves, or gives to unknown code" {
   expect changed_by("def g(x, y): x.append(a); mystery(y)\nx = []; g(x, [x])") == "a!"
   expect changed_by("def g(x, y): x.append(a); mystery(y)\nx = []; g(x, [[]])") == ""
 }
+
+test "a copy of a function still has what that captured" {
+  copied = each("copy.copy", "copy.deepcopy")
+  expect changed_by("{copied}(lambda: a.pop())()").starts_with("a")
+  expect changed_by("x = {copied}(dict(go=[lambda: a.pop()], n=[])); x['go'][0]()").starts_with("a")
+  expect changed_by("x = {copied}(dict(go=[lambda: a.pop()], n=[])); mystery(x['n'])") == ""
+}
+
+test "even in data that holds itself many times over" {
+  start = "x = dict(go=lambda: a.pop())\n" + List.filled_by(30, n => "x['{n}'] = [x]\n").join("")
+  expect changed_by(start + "mystery(copy.deepcopy(x)['1'][0]['2'])") == "a!"
+}

@@ -78,8 +78,11 @@ fn Walk.run_builtin(edit self, behavior: Behavior, arguments: [Passed], at: Expr
     :makes_default_dict => return @make_default_dict(listed, others, at)
     :makes_dict_of_keys => return @make_entries(@members(first), others, at)
     :makes_record => return @with_fields(@make(at, :unknown), arguments)
-    :copies => return @with_fields(@shallow_copy(first, @kinds_of(first), at), arguments)
-    :copies_deeply => return @make_nested(at, @kinds_of(first))
+    :copies => {
+      duplicate = @with_fields(@shallow_copy(first, @kinds_of(first), at), arguments)
+      return duplicate.union(definitions_among(first.objects))
+    }
+    :copies_deeply => return @copy_deeply(first, at)
     :gets_attribute => return @part(first, as_field(step), at).union(third)
     :sets_attribute => @store(first, as_field(step), third, at)
     :gets => return @part(first, step, at).union(third)

@@ -27,6 +27,7 @@ pub data AlteredInput {
   is_default: Bool,
   copied_at: Location?,          // where the argument was made as a shallow copy
   changes: Set<Change> = Set(),  // all that the call does to it, whether or not that's seen again
+  uncopied: Set<Text> = Set(),   // the variables that it leads to, and that a copy would share
 }
 
 pub data Findings {

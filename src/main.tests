@@ -552,3 +552,35 @@ test "what's reported at an inner call isn't repeated" with scenarios {
     """
   expect_report(source, 1, expected)
 }
+
+test "no copy of a plan protects the stock that its function has captured" with scenarios {
+  source = """
+    import copy
+
+    def run(plan):
+        plan["step"]()
+
+    def compare(stock):
+        plan = \{"step": lambda: stock.pop()}
+        run(copy.deepcopy(plan))
+        print(stock)
+    """
+  expected = """
+    plan.py:3: def run
+      plan: may be changed; needs a deep copy
+        passes plan["step"] to unknown code at plan.py:4: plan["step"]()
+    plan.py:6: def compare
+      stock: may be changed; needs a deep copy
+        passes stock to unknown code at plan.py:4: plan["step"]()
+
+    plan.py:8: run may alter copy.deepcopy(plan), which is used again
+      passes copy.deepcopy(plan)["step"] to unknown code at plan.py:4: plan["step"]()
+      used again at plan.py:9: print(stock)
+      copying the input doesn't protect stock, which needs a deep copy of its own
+      needs a deep copy
+
+    Inputs that are used again: 0 altered, 1 possibly altered.
+
+    """
+  expect_report(source, 1, expected)
+}

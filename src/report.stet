@@ -53,6 +53,10 @@ fn finding_lines(program: Program, finding: Finding) -> List<Text> {
     details.push("the shallow copy at {position(program, at)} protects only the outer container")
   }
 
+  for name in input.uncopied {
+    details.push("copying the input doesn't protect {name}, which needs a deep copy of its own")
+  }
+
   details.push("needs {advice(changes)}")
   altered = if input.is_default { "its default {input.argument}" } else { input.argument }
   heading = "{position(program, input.call)}: {input.callee} {verb} {altered}, which is used again"

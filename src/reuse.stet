@@ -28,11 +28,17 @@ fn Walk.note_altered(edit self, input: Input, given: [Passed], impacts: [Impact]
       if impact.is_shared { @findings.reuses[alteration] = :shared }
       @state.altered.get_or_insert(alteration, Value()).add(:stored(landed.place))
     }
+
+    if @findings.inputs.has(input) {
+      names = @uncopied(union_of(given, each => @received(each)), impact)
+      @findings.inputs[input].uncopied.extend(names)
+    }
   }
 }
 
-// Keeps just what lands inside the value.
-fn Walk.hits(self, value: Value, impacts: [Impact]) -> List<Impact> {
+// Keeps just what lands inside the value, or in what its functions have captured.
+fn Walk.hits(edit self, take value: Value, impacts: [Impact]) -> List<Impact> {
+  if impacts.any(impact => impact.change.certainty.is_out_of_sight()) { @add_captured(edit value) }
   inside = PlaceIndex.of(@state.heap.reach(value))
   impacts
     .map(impact => Impact {

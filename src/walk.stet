@@ -1,6 +1,6 @@
 // Summarizes one function by stepping through it, with places in place of real objects.
 part statements, flow, expressions, calls, builtins, callees, methods, reuse, rounds, kept, defaults
-part fetched, uses, aliases
+part fetched, uses, aliases, uncopied
 
 import ./changes { Certainty, Change }
 import ./classes { Classes }
@@ -257,6 +257,15 @@ fn Walk.is_foreign(self, value: Value) -> Bool {
   value.objects.any(object => object is :external(_)) or @kinds_of(value).has(:foreign)
 }
 
+// The function or the class whose code comes along with the object.
+fn Walk.closure_of(self, object: Object) -> ScopeId? {
+  match object {
+    :definition(id) => id
+    :stored(place) if @state.heap.kinds(place) is [:instance(class)] => class
+    else => none
+  }
+}
+
 // Unknown code may change the value, anything inside it, and whatever a closure there has captured.
 fn Walk.expose(
   edit self,
@@ -267,13 +276,7 @@ fn Walk.expose(
   reached = @state.heap.reach(value)
   var has_grown = false
   for object in reached {
-    closure = match object {
-      :definition(id) => id
-      :stored(place) if @state.heap.kinds(place) is [:instance(class)] => class
-      else => continue
-    }
-
-    for variable in @captured_by(closure) {
+    for variable in @captured_by(@closure_of(object) else continue) {
       if value.include(@value_of(variable)) { has_grown = true }
     }
   }

@@ -154,6 +154,7 @@ class Report:
             r"(\S+): (.*) (?:alters|may alter) (.*), which is used again", heading).groups()
         self.causes = set(re.findall(r"^  (?:changes|passes) .*? at (\S+:\d+): ", text, re.M))
         self.uses = set(re.findall(r"^  used again at (\S+:\d+): ", text, re.M))
+        self.uncopied = set(re.findall(r"doesn't protect (.*), which needs a deep copy", text))
         self.depths = advised_depths(needs)
 
 

@@ -1,0 +1,94 @@
+#!/usr/bin/env python3
+"""Follows the advice on calls that get to the stock by way of code, and checks that it's then safe.
+
+A call has to be reported just when it drains the stock, even if its input is a copy already, and
+the report has to ask for a second copy just when no copy of the input would do.
+"""
+import itertools
+import re
+import sys
+
+from watching import DEEP, copy_to_depth, reports_in, run_command
+
+PRELUDE = """\
+import copy, functools
+def drain(stock): stock["north"]["water"] -= 200
+class Box:
+  def __init__(self, held): self.held = held
+"""
+
+# Each has some definitions, the input, and the body of the function `run` that's given it as x.
+CLOSURES = [
+    ("", "lambda: drain(stock)"),
+    ("", "lambda s=stock: drain(s)"),
+    ('def go(): stock["north"]["water"] -= 200', "go"),
+    ("def go(): drain(dict(stock))\ndef relay(): go()", "relay"),
+    ("def make(stock): return lambda: drain(stock)", "make(stock)"),
+]
+WRAPPINGS = [
+    ("GO", "x()"),
+    ("[GO]", "for each in x: each()"),
+    ("{'stock': stock, 'go': GO}", "x['go']()"),
+    ("Box({'steps': (0, GO)})", "x.held['steps'][1]()"),
+]
+WAYS = [(setup, wrapping.replace("GO", closure), body)
+        for (setup, closure), (wrapping, body) in itertools.product(CLOSURES, WRAPPINGS)]
+WAYS += [
+    ("", "stock", "drain(x)"),
+    ("", "Box([stock, stock])", "drain(x.held[1])"),
+    ("", "{'stock': stock, 'go': lambda s: drain(s)}", "x['go'](x['stock'])"),
+    ("", "{'stock': stock, 'go': lambda: drain(stock)}", "drain(x['stock'])"),
+    ("", "{'stock': {}, 'go': lambda: drain(stock)}", "x['stock'].clear()"),
+]
+
+COPIES = ["INPUT", "copy.copy(INPUT)", "copy.deepcopy(INPUT)"]
+SCENES = ["run(given)", "relay_to_run(given)", "collect(0, given)", "run(*[given])"]
+
+
+def program(setup, given, body, scene):
+    main = f"stock = original\n{setup}\ngiven = {given}\n{scene}  # call\nprint(original)"
+    return (f"{PRELUDE}def run(x):\n  {body}\ndef relay_to_run(x): run(x)\n"
+            "def collect(*all): run(all[1])\n"
+            "def main(original):\n  " + main.replace("\n", "\n  ") + "\n")
+
+
+def is_drained(text, depth=0, copies_stock=False):
+    if copies_stock:
+        text = text.replace("stock = original", "stock = copy.deepcopy(original)")
+    text = re.sub(r"(.*)given(.*# call)", rf"\1copy_to_depth(given, {depth})\2", text)
+    scope, original = {"print": id, "copy_to_depth": copy_to_depth}, {"north": {"water": 900}}
+    exec(text, scope)
+    scope["main"](original)
+    return original != {"north": {"water": 900}}
+
+
+def mistake(text, reports):
+    if is_drained(text) != bool(reports):
+        return "False alarm" if reports else "Missed"
+    for report in reports:
+        if is_drained(text, max(report.depths), bool(report.uncopied)):
+            return "Unsafe"
+        if bool(report.uncopied) != is_drained(text, DEEP) or report.uncopied - {"stock", "s"}:
+            return "Misadvised"
+    return None
+
+
+texts = [program(setup, copied.replace("INPUT", given), body, scene)
+         for (setup, given, body), copied, scene in itertools.product(WAYS, COPIES, SCENES)]
+for position, text in enumerate(texts):
+    with open(f"{position}.py", "w") as file:
+        file.write(text)
+reports = reports_in(run_command(*(f"{position}.py" for position in range(len(texts)))))
+
+wrong = {"Missed": [], "False alarm": [], "Unsafe": [], "Misadvised": []}
+for position, text in enumerate(texts):
+    line = text[:text.index("# call")].count("\n") + 1
+    found = [each for each in reports if each.site == f"{position}.py:{line}"]
+    if title := mistake(text, found):
+        wrong[title].append("\n".join([text.replace(PRELUDE, ""), *(each.text for each in found)]))
+
+for title, examples in wrong.items():
+    for text in examples[:3]:
+        print(f"{title}:\n{text}\n")
+print(f"Of {len(texts)} programs:", {title: len(examples) for title, examples in wrong.items()})
+sys.exit(any(wrong.values()))
