@@ -123,7 +123,7 @@ fn Walk.note_argument(
   sources = matching.sources(parameters, index, arguments.map(each => each.passing))
   var given = sources.map(source => arguments[source.argument])
   if given.size > 1 {
-    given.retain(each => not @hits(each.value, impacts).is_empty())
+    given.retain(each => not @hits(@received(each), impacts).is_empty())
   }
 
   input = Input { site: at.id, callee: function, index }
@@ -131,7 +131,7 @@ fn Walk.note_argument(
     // With `*items` or `**options`, it may get either.
     to_default = if given.is_empty() { copy impacts } else { @hits(default.value, impacts) }
     @note_altered(Input { ..input, is_default: true }, [default], to_default, at)
-    impacts = @hits(union_of(given, each => each.value), impacts)
+    impacts = @hits(union_of(given, each => @received(each)), impacts)
   }
 
   @note_altered(input, given, impacts, at)

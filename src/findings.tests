@@ -417,3 +417,10 @@ test "a method may alter what it fetches, though its object's class isn't known"
   )
   expect altered_in("{class}\n{scene}") == "K.go:{name}?"
 }
+
+test "a class's variable needs a copy of its own, unless the object has the field" {
+  (start, names) = each(("pass", "K.all"), ("s.all = []", ""))
+  class = "class K:\n  all = []\n  def __init__(s): {start}\n  def add(s): s.all.append(1)\n"
+  expect findings_in(class + "k = K(); k.add(); print(k.all)") is [finding]
+    and finding.input.uncopied.keys().join(" ") == names
+}

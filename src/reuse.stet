@@ -36,16 +36,16 @@ fn Walk.note_altered(edit self, input: Input, given: [Passed], impacts: [Impact]
   }
 }
 
-// Keeps just what lands inside the value, or in what its functions have captured.
-fn Walk.hits(edit self, take value: Value, impacts: [Impact]) -> List<Impact> {
-  if impacts.any(impact => impact.change.certainty.is_out_of_sight()) { @add_captured(edit value) }
-  inside = PlaceIndex.of(@state.heap.reach(value))
-  impacts
-    .map(impact => Impact {
-      ..impact,
-      landed: impact.landed.filter(each => inside.overlaps(each.place)),
-    })
-    .filter(impact => not impact.landed.is_empty())
+// Keeps just what lands inside the input, or in the variables that it leads to.
+fn Walk.hits(edit self, input: Value, impacts: [Impact]) -> List<Impact> {
+  inside = PlaceIndex.of(@state.heap.reach(input))
+  impacts.filter_map(impact => {
+    shared = union_of(@shared_by_copies(input, impact.change), variable => @value_of(variable))
+    beyond = PlaceIndex.of(@state.heap.reach(shared))
+    landed =
+      impact.landed.filter(each => inside.overlaps(each.place) or beyond.overlaps(each.place))
+    if landed.is_empty() { none } else { Impact { ..impact, landed } }
+  })
 }
 
 // What outside code does to its own kind of object is like a direct change, and isn't watched.

@@ -1,11 +1,23 @@
-// No copy of a function, however deep, duplicates the variables that it has captured.
+// No copy, however deep, duplicates the variables that a function has captured, or those of an
+// object's class.
 part of walk
 
-// Gives a deep copy the very functions that its source holds, in the same slots.
-fn Walk.keep_functions(edit self, duplicate: Place, source: Value, edit seen: Set<Object>) {
+fn Walk.copy_deeply(edit self, source: Value, at: Expr) -> Value {
+  duplicate = @make_nested(at, @kinds_of(source))
+  var seen = copy source.objects
+  @keep_code(Place { root: :made(creation(at)) }, source, edit seen, at)
+  duplicate.union(definitions_among(source.objects))
+}
+
+fn definitions_among(objects: Set<Object>) -> Value {
+  Value.of_all(objects.filter(object => object is :definition(_)))
+}
+
+// Gives a deep copy the functions and the classes that its source holds, in the same slots.
+fn Walk.keep_code(edit self, duplicate: Place, source: Value, edit seen: Set<Object>, at: Expr) {
   for slot, held in @state.heap.contents(source).slots {
-    @state.heap.insert(Value.at(duplicate), slot, definitions_among(held.objects))
-    inside = definitions_among(@state.heap.reach(union_of(held.places(), Value.at)))
+    @state.heap.insert(Value.at(duplicate), slot, @code_among(held.objects, at))
+    inside = @code_among(@state.heap.reach(union_of(held.places(), Value.at)), at)
     if inside.is_empty() { continue }
 
     part = duplicate.child(slot)
@@ -16,37 +28,72 @@ fn Walk.keep_functions(edit self, duplicate: Place, source: Value, edit seen: Se
       }
     } else {
       seen.add_all(held.objects)
-      @keep_functions(part, held, edit seen)
+      @keep_code(part, held, edit seen, at)
     }
   }
 }
 
-fn Walk.copy_deeply(edit self, source: Value, at: Expr) -> Value {
-  duplicate = @make_nested(at, @kinds_of(source))
-  var seen = copy source.objects
-  @keep_functions(Place { root: :made(creation(at)) }, source, edit seen)
-  duplicate.union(definitions_among(source.objects))
+// Returns the definitions, and a new object for each instance whose class may hold data.
+fn Walk.code_among(edit self, objects: Set<Object>, at: Expr) -> Value {
+  var code = definitions_among(objects)
+  for object in objects {
+    :stored(place) = object else continue
+    for kind in @kinds(place) {
+      if kind is :instance(class) and @may_hold_data(class) {
+        shape = Shape { kinds: [kind], is_open: true, is_many: true }
+        code.include(@state.heap.create(creation(at, first_field_piece + class), shape))
+      }
+    }
+  }
+
+  code
 }
 
-fn definitions_among(objects: Set<Object>) -> Value {
-  Value.of_all(objects.filter(object => object is :definition(_)))
+fn Walk.may_hold_data(edit self, class: ScopeId) -> Bool {
+  @program.is_nested(class)
+    or @classes.all[class].lineage.any(
+      scope => @program.namespaces[scope].bindings.any(
+        (name, _) => name != syntax.raised_name and @is_class_data(Variable { scope, name })
+      )
+    )
+}
+
+fn Walk.is_class_data(edit self, member: Variable) -> Bool {
+  not @classes.is_constant(@program, member) and not @class_value(member).places().is_empty()
 }
 
 // Names the variables that a change gets to by way of the input, though a copy of it shares them.
 fn Walk.uncopied(edit self, input: Value, impact: Impact) -> List<Text> {
-  if not impact.change.certainty.is_out_of_sight() { return [] }
-
-  var part = copy input
-  for step in impact.change.place.path { part = @state.heap.load(part, step) }
-  landed = PlaceIndex.of(Set.of(impact.landed.map(each => Object.stored(each.place))))
-  @add_captured(edit part)
-    .filter(variable => landed.overlaps_any(@value_of(variable)))
+  @shared_by_copies(input, impact.change)
+    .filter(variable => {
+      inside = PlaceIndex.of(@state.heap.reach(@value_of(variable)))
+      impact.landed.any(each => inside.overlaps(each.place))
+    })
     .map(variable => @program.spelling(variable))
 }
 
-// Adds what the functions in a value have captured, and so on for the functions in that. Returns
-// the captured variables.
-fn Walk.add_captured(edit self, edit value: Value) -> ignorable List<Variable> {
+// The variables on the change's way through the input that no copy of that would duplicate.
+fn Walk.shared_by_copies(edit self, input: Value, change: Change) -> List<Variable> {
+  var part = copy input, shared = List<Variable>()
+  for step in change.place.path {
+    if step is :field(name) { shared.append(@class_variables(part, name)) }
+    part = @state.heap.load(part, step)
+  }
+
+  if change.certainty.is_out_of_sight() { shared.append(@captured_in(part)) }
+  shared
+}
+
+// The variables that these objects get from their classes, for want of a field with the name.
+fn Walk.class_variables(edit self, owners: Value, name: Str) -> List<Variable> {
+  @having_member(owners, name).filter_map(((place, _, member)) => {
+    has_own = @state.heap.contents(Value.at(place)).replaced.has(:field(name))
+    if has_own or not @is_class_data(member) { none } else { member }
+  })
+}
+
+// The variables that the functions in a value have captured, and so on for the functions in those.
+fn Walk.captured_in(edit self, take value: Value) -> List<Variable> {
   var captured = Set<Variable>()
   loop {
     var has_grown = false

@@ -41,6 +41,16 @@ WAYS += [
     ("", "{'stock': {}, 'go': lambda: drain(stock)}", "x['stock'].clear()"),
 ]
 
+# An object's copy shares its class's variables, unless it has a field of the same name.
+CLASSES = [
+    "class Depot:\n  shared = stock",
+    "class Base:\n  shared = stock\nclass Depot(Base): pass",
+    "class Depot:\n  shared = {}\n  def __init__(self): self.shared = stock",
+]
+WAYS += [(setup, given, body) for setup, (given, body) in itertools.product(CLASSES, [
+    ("Depot()", "drain(x.shared)"), ("[Depot()]", "for each in x: drain(each.shared)")])]
+
+HOLDERS = {"stock", "s", "main.Depot.shared", "main.Base.shared"}
 COPIES = ["INPUT", "copy.copy(INPUT)", "copy.deepcopy(INPUT)"]
 SCENES = ["run(given)", "relay_to_run(given)", "collect(0, given)", "run(*[given])"]
 
@@ -68,7 +78,7 @@ def mistake(text, reports):
     for report in reports:
         if is_drained(text, max(report.depths), bool(report.uncopied)):
             return "Unsafe"
-        if bool(report.uncopied) != is_drained(text, DEEP) or report.uncopied - {"stock", "s"}:
+        if bool(report.uncopied) != is_drained(text, DEEP) or report.uncopied - HOLDERS:
             return "Misadvised"
     return None
 
