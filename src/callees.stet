@@ -7,6 +7,7 @@ type Translation {
   lifetime: Lifetime,  // of the objects that the callee makes
   parameters: List<Value>,
   known: Map<Place, Value> = Map(),
+  classes: Map<Place, List<ScopeId>> = Map(),
 }
 
 fn Translation.made(self, creation: Creation) -> Root {
@@ -50,10 +51,18 @@ fn Walk.run_function(
   var changed_before = Set<Place>()  // through an earlier argument
   var to_arguments = List<Impact>()
   for root, changes in summary.changes.by_root {
-    var impacts = changes.map((made, cause) => {
+    var impacts = List<Impact>()
+    for made, cause in changes {
       change = if dispatch == :guessed { as_guess(made) } else { made }
-      Impact { change, cause, landed: @replay(edit translation, change, cause) }
-    })
+      impacts.push(Impact { change, cause, landed: @replay(edit translation, change, cause) })
+      if @hidden_change(edit translation, function, change) is some(hidden) {
+        impacts.push(Impact {
+          change: hidden,
+          cause,
+          landed: @replay(edit translation, hidden, cause),
+        })
+      }
+    }
 
     :parameter(index) = root else continue
     @mark_shared(edit translation, edit impacts, edit changed_before)

@@ -161,7 +161,14 @@ fn Walk.note_fetched(
   summary = @summary_of(function)
   if summary.fetched.effects.is_empty() { return }
   var translation = @shared_translation(function, at)
-  for fetched, Effect { cause, objects } in summary.fetched.effects {
+  var effects = summary.fetched.effects.map((fetched, effect) => (fetched, effect))
+  for fetched, effect in summary.fetched.effects {
+    hidden = @hidden_change(edit translation, function, fetched.change) else continue
+    objects = Value.at(hidden.place)
+    effects.push((FetchedChange { ..fetched, change: hidden }, Effect { ..effect, objects }))
+  }
+
+  for (fetched, Effect { cause, objects }) in effects {
     change = if dispatch == :guessed { as_guess(fetched.change) } else { fetched.change }
     var (landed, exposed) = @land(change, @translate_all(edit translation, objects))
     landed.append(exposed.places().map(place => Change { place, certainty: :unknown_code }))

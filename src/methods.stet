@@ -176,15 +176,19 @@ fn Walk.call_property(
   @run_targets(targets, "", operands.map(value => Passed { value }), at)
 }
 
-// What a step gives by way of the object's class. A bound method holds its object, and a property
-// or a __getitem__ may return any part of it.
-fn Walk.load_through_class(edit self, from: Value, step: Step, has_run_code: Bool) -> Value {
-  name = match step {
-    :field(field) => field[..]
+// The member of an object's class that may decide what the step gives.
+fn reading_method(step: Step) -> Str {
+  match step {
+    :field(field) => field
     :member => "__iter__"
     else => "__getitem__"
   }
+}
 
+// What a step gives by way of the object's class. A bound method holds its object, and a property
+// or a __getitem__ may return any part of it.
+fn Walk.load_through_class(edit self, from: Value, step: Step, has_run_code: Bool) -> Value {
+  name = reading_method(step)
   var found = Value(), holders = Value()
   for (place, _, member) in @having_member(from, name) {
     for object in @class_value(member).objects {

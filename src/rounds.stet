@@ -104,8 +104,21 @@ fn Walk.is_shared_by_items(edit self, edit translation: Translation, impact: Imp
   at = changed.path.find(:member) else return false
   items =
     @translate(edit translation, Place { root: changed.root, path: copy changed.path[..at + 1] })
-  shared = @holdings(items).shared
-  impact.landed.any(landed => shared.overlaps(landed.place))
+  owner = @translate(edit translation, Place { root: changed.root, path: copy changed.path[..at] })
+
+  // With its own __iter__, those are all of the object's parts, and any of them may have the items.
+  groups: List<Value> = if @having_member(owner, "__iter__").is_empty() {
+    [items]
+  } else {
+    items.places()
+      .filter(place => not place.is_deep)
+      .map(place => @state.heap.load(Value.at(place), :any_item))
+  }
+
+  groups.any(group => {
+    shared = @holdings(group).shared
+    impact.landed.any(landed => shared.overlaps(landed.place))
+  })
 }
 
 // Marks the changes to one argument that the call also makes by another route.

@@ -113,6 +113,14 @@ pub fn Summary.visited_places(self) -> Set<Place> {
   visited.filter(place => place.root is not :made(_))
 }
 
+// Whether a method changes what's in one of its object's fields, or hands out a part of that.
+pub fn Summary.goes_below_fields(self) -> Bool {
+  changed = @changes.to_argument(0, :ordinary).keys().map(change => change.place)
+  changed.any(place => not place.path.is_empty())
+    or @visited_places()
+      .any(place => place.root == :parameter(0) and (place.is_deep or place.path.size > 1))
+}
+
 // Every caller takes in the whole exit state, so one with more links than this isn't kept.
 const room_for_links = 300
 

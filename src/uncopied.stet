@@ -74,13 +74,19 @@ fn Walk.uncopied(edit self, input: Value, impact: Impact) -> List<Text> {
 
 // The variables on the change's way through the input that no copy of that would duplicate.
 fn Walk.shared_by_copies(edit self, input: Value, change: Change) -> List<Variable> {
+  may_be_captured = @has_exposed_captures and change.certainty.is_out_of_sight()
+  if not may_be_captured
+      and not change.place.path.any(step => step is :field(name) and @classes.by_member.has(name)) {
+    return []
+  }
+
   var part = copy input, shared = List<Variable>()
   for step in change.place.path {
     if step is :field(name) { shared.append(@class_variables(part, name)) }
     part = @state.heap.load(part, step)
   }
 
-  if change.certainty.is_out_of_sight() { shared.append(@captured_in(part)) }
+  if may_be_captured { shared.append(@captured_in(part)) }
   shared
 }
 

@@ -1,6 +1,6 @@
 // Summarizes one function by stepping through it, with places in place of real objects.
 part statements, flow, expressions, calls, builtins, callees, methods, reuse, rounds, kept, defaults
-part fetched, uses, aliases, uncopied
+part fetched, uses, aliases, uncopied, hidden
 
 import ./changes { Certainty, Change }
 import ./classes { Classes }
@@ -38,8 +38,9 @@ type Walk {
   uses: UseLog = UseLog(),
   consulted: Set<ScopeId> = Set(),
   findings: Findings = Findings {},
-  loaded: Set<(Size, Size)> = Set(),  // the sites and origins of what handwritten caches gave it
-  effort: Int,                        // spent on this function, including in earlier passes
+  loaded: Set<(Size, Size)> = Set(),   // the sites and origins of what handwritten caches gave it
+  has_exposed_captures: Bool = false,  // Unknown code has got at some by way of a closure.
+  effort: Int,                         // spent on this function, including in earlier passes
 }
 
 // `consulted` lists the functions whose summaries this one depends on.
@@ -277,6 +278,7 @@ fn Walk.expose(
   var has_grown = false
   for object in reached {
     for variable in @captured_by(@closure_of(object) else continue) {
+      @has_exposed_captures = true
       if value.include(@value_of(variable)) { has_grown = true }
     }
   }

@@ -50,6 +50,22 @@ CLASSES = [
 WAYS += [(setup, given, body) for setup, (given, body) in itertools.product(CLASSES, [
     ("Depot()", "drain(x.shared)"), ("[Depot()]", "for each in x: drain(each.shared)")])]
 
+# The object's own code goes further down than the function, which doesn't know its class, can see.
+KEEPER = "class Keeper:\n  def __init__(self, stock): self.held = [stock]\n  "
+WAYS += [(KEEPER + method, given, body.replace("X", part)) for (method, body), (given, part) in
+         itertools.product([
+             ("@property\n  def stock(self): return self.held[0]", "drain(X.stock)"),
+             ("@functools.cached_property\n  def stock(self): return dict(self.held[0])",
+              "drain(X.stock)"),
+             ("def __getitem__(self, key): return self.held[0][key]", "X['north']['water'] = 0"),
+             ("def __iter__(self): return iter(self.held)", "for each in X: drain(each)"),
+             ("def __setitem__(self, key, n): self.held[0][key]['water'] = n", "X['north'] = 0"),
+             ("def __delitem__(self, key): del self.held[0][key]", "del X['north']"),
+             ("def __iadd__(self, more): drain(self.held[0])", "y = X; y += [1]"),
+             ("@property\n  def water(self): pass\n"
+              "  @water.setter\n  def water(self, n): drain(self.held[0])", "X.water = 0"),
+         ], [("Keeper(stock)", "x"), ("[Keeper(stock)]", "x[0]")])]
+
 HOLDERS = {"stock", "s", "main.Depot.shared", "main.Base.shared"}
 COPIES = ["INPUT", "copy.copy(INPUT)", "copy.deepcopy(INPUT)"]
 SCENES = ["run(given)", "relay_to_run(given)", "collect(0, given)", "run(*[given])"]
