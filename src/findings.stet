@@ -42,7 +42,20 @@ pub data Finding {
   reuses: List<Reuse> = [],
 }
 
-pub fn Finding.is_known(self) -> Bool { verdict(@causes.keys()) == :changed }
+pub fn Finding.is_known(self) -> Bool {
+  claim result == any change, _ in @causes { change.certainty == :known }
+
+  verdict(@causes.keys()) == :changed
+}
+
+// What a copy has to protect against, which includes the changes that aren't seen again.
+pub fn Finding.all_changes(self) -> List<Change> {
+  claim every change: Change {
+    result.has(change) == (@input.changes.has(change) or @causes.has(change))
+  }
+
+  @input.changes.keys() + @causes.keys()
+}
 
 // Puts together what was found in each function. An input may be altered in one and used in
 // another.

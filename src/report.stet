@@ -1,11 +1,11 @@
 // Puts the analysis into words.
 import printf
 import ./analysis { Analysis }
-import ./changes { Certainty, Change, Depth, needed_depth, verdict }
+import ./changes { Certainty, Change, Depth, needed_depth, protects, verdict }
 import ./findings { Finding }
 import ./program { Program }
 import ./summary { Summary }
-import ./syntax { Location, ScopeId }
+import ./syntax { Location, Parameter, ScopeId }
 
 // One line of a recursive function can change dozens of parts, and the first few show the pattern.
 const parts_named = 3
@@ -38,6 +38,12 @@ fn conclusion(found: [Finding]) -> Text {
 }
 
 fn finding_lines(program: Program, finding: Finding) -> List<Text> {
+  // It begins with the call's own file and line, and ends with the advice on all that it changes.
+  spec call = finding.input.call
+  claim result.first() is some(heading)
+    and heading.starts_with("{program.files[call.file].name}:{call.line}: {finding.input.callee} ")
+  claim result.last() == "  needs {advice(finding.all_changes())}"
+
   input = finding.input
   verb = if finding.is_known() { "alters" } else { "may alter" }
   var details = cause_lines(program, input.argument, finding.causes)
@@ -48,7 +54,6 @@ fn finding_lines(program: Program, finding: Finding) -> List<Text> {
     })
   }
 
-  changes = input.changes.keys() + finding.causes.keys()
   if input.copied_at is some(at) and needed_depth(finding.causes.keys()) != :levels(1) {
     details.push("the shallow copy at {position(program, at)} protects only the outer container")
   }
@@ -57,35 +62,91 @@ fn finding_lines(program: Program, finding: Finding) -> List<Text> {
     details.push("copying the input doesn't protect {name}, which needs a deep copy of its own")
   }
 
-  details.push("needs {advice(changes)}")
+  details.push("needs {advice(finding.all_changes())}")
   altered = if input.is_default { "its default {input.argument}" } else { input.argument }
   heading = "{position(program, input.call)}: {input.callee} {verb} {altered}, which is used again"
   [heading] + details.map(line => "  {line}")
 }
 
 fn function_lines(program: Program, id: ScopeId, summary: Summary) -> List<Text> {
+  // Each parameter is judged on its own changes.
+  claim every index, parameter in program.scopes[id].parameters {
+    result.has(parameter_line(parameter, summary.changes.to_argument(index, parameter.kind).keys()))
+  }
+
   scope = program.scopes[id]
   var lines: List<Text> = [
     "{position(program, program.location(id, scope.line))}: def {program.full_name(id)}",
   ]
   for index, parameter in scope.parameters {
     causes = summary.changes.to_argument(index, parameter.kind)
-    name = if parameter.kind.collects() { "{parameter.name}[*]" } else { parameter.name }
-    lines.push("  {name}: {judgment(causes.keys())}")
-    lines.append(cause_lines(program, name, causes).map(line => "    {line}"))
+    lines.push(parameter_line(parameter, causes.keys()))
+    lines.append(cause_lines(program, parameter_name(parameter), causes).map(line => "    {line}"))
   }
 
   lines
 }
 
+fn parameter_name(parameter: Parameter) -> Text {
+  if parameter.kind.collects() { "{parameter.name}[*]" } else { parameter.name }
+}
+
+fn parameter_line(parameter: Parameter, changes: [Change]) -> Text {
+  claim result.starts_with("  {parameter.name}") and result.ends_with(": {judgment(changes)}")
+
+  "  {parameter_name(parameter)}: {judgment(changes)}"
+}
+
 fn judgment(changes: [Change]) -> Text {
   claim (result == "not changed") == changes.is_empty()
+  claim if changes.any(change => change.certainty == :known) {
+    result == "changed; needs {advice(changes)}"
+  } else if not changes.is_empty() {
+    result == "may be changed; needs {advice(changes)}"
+  }
 
   decided = verdict(changes)
   if decided == :harmless { decided.wording } else { "{decided.wording}; needs {advice(changes)}" }
 }
 
+// What README.md calls each copy.
+spec fn copy_words(depth: Depth) -> [u8] {
+  :levels(count) = depth else return "a deep copy".bytes
+  if count == 0 { return "no copy".bytes }
+  if count == 1 {
+    "a shallow copy (depth 1)".bytes
+  } else {
+    "a copy of depth ".bytes + signed_decimal(count)
+  }
+}
+
+spec fn depends_on_types(change: Change) -> Bool {
+  change.certainty is :if_container | :if_instance
+}
+
 fn advice(changes: [Change]) -> Text {
+  // It names the depth that all the changes need. Where some depend on a type, and the rest need
+  // less, that comes first.
+  spec for_all = needed_depth(changes)
+  spec for_any_types = needed_depth(changes.filter(change => not depends_on_types(change)))
+  claim result.bytes
+    == if for_any_types == for_all {
+      copy_words(for_all)
+    } else {
+      copy_words(for_any_types)
+        + ", or ".bytes
+        + copy_words(for_all)
+        + ", depending on the types".bytes
+    }
+
+  // Nobody reads that no copy, or a shallow one, will do when it won't.
+  claim if result == "no copy" { changes.is_empty() }
+  claim if result == "a shallow copy (depth 1)" {
+    every change in changes { protects(:levels(1), change) }
+  }
+
+  claim if changes.any(change => change.certainty == :unknown_code) { result == "a deep copy" }
+
   safe = needed_depth(changes)
   least =
     needed_depth(changes.filter(change => change.certainty is :known | :unknown_code | :untraced))
@@ -97,6 +158,8 @@ fn advice(changes: [Change]) -> Text {
 }
 
 fn copy_name(depth: Depth) -> Text {
+  claim result.bytes == copy_words(depth)
+
   match depth {
     :levels(0) => "no copy"
     :levels(1) => "a shallow copy (depth 1)"
