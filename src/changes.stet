@@ -16,6 +16,14 @@ pub data Change { place: Place, slot: Step? = none, certainty: Certainty = :know
 // Restates a change to a container's contents as one to an item. It's none for the container
 // itself.
 pub fn Change.to_item(self) -> Change? {
+  // It's just one level less deep, and no less sure.
+  claim (result is none) == (@place.path.is_empty() and not @place.is_deep)
+  claim if result is some(to_item) {
+    to_item.certainty == @certainty
+      and to_item.place.is_deep == @place.is_deep
+      and to_item.place.path.size == max(@place.path.size - 1, 0)
+  }
+
   if @place.path.is_empty() {
     return if @place.is_deep { self } else { none }
   }

@@ -60,13 +60,47 @@ pub fn Finding.all_changes(self) -> List<Change> {
 // Puts together what was found in each function. An input may be altered in one and used in
 // another.
 pub fn gather(all: [Findings]) -> List<Finding> {
-  var inputs = Map<Input, AlteredInput>(), found = Map<Input, Finding>()
-  for findings in all {
-    for input, altered in findings.inputs { inputs[input] = altered }
+  // Each change that's seen again is reported for its own input, and nothing is if there's none.
+  claim every findings in all {
+    every alteration, _ in findings.reuses {
+      any finding in result {
+        finding.causes.has(alteration.change) and is_recorded(all, alteration.input, finding.input)
+      }
+    }
   }
 
+  claim result.is_empty() == every findings in all { findings.reuses.is_empty() }
+
+  var inputs = Map<Input, AlteredInput>(), found = Map<Input, Finding>()
   for findings in all {
+    invariant every input, altered in inputs { is_recorded(all, input, altered) }
+
+    for input, altered in findings.inputs {
+      invariant every each, recorded in inputs { is_recorded(all, each, recorded) }
+
+      inputs[input] = altered
+    }
+  }
+
+  for done, findings in all {
+    invariant every input, finding in found { is_recorded(all, input, finding.input) }
+    invariant every earlier in all[..done] {
+      every each, _ in earlier.reuses { is_found(found, each) }
+    }
+
+    invariant found.is_empty() == every earlier in all[..done] { earlier.reuses.is_empty() }
+
+    spec before = found
     for alteration, reuse in findings.reuses {
+      invariant every input, finding in found { is_recorded(all, input, finding.input) }
+      invariant every each: Alteration {
+        if is_found(before, each) { is_found(found, each) }
+      }
+
+      invariant every each, _ in findings.reuses { _rest.has(each) or is_found(found, each) }
+      invariant if findings.reuses.is_empty() { identical(found, before) }
+      invariant if not before.is_empty() { not found.is_empty() }
+
       edit finding =
         found.get_or_insert_by(alteration.input, () => Finding { input: inputs[alteration.input] })
       finding.causes[alteration.change] = alteration.cause
@@ -75,6 +109,16 @@ pub fn gather(all: [Findings]) -> List<Finding> {
   }
 
   found.values().sorted_by(finding => (finding.input.call.file, finding.input.call.line))
+}
+
+spec fn is_recorded(all: [Findings], input: Input, altered: AlteredInput) -> Bool {
+  any findings in all {
+    findings.inputs.get(input) is some(each) and identical(each, altered)
+  }
+}
+
+spec fn is_found(found: Map<Input, Finding>, alteration: Alteration) -> Bool {
+  found.get(alteration.input) is some(finding) and finding.causes.has(alteration.change)
 }
 
 // Takes in a later pass over the same function. The earlier one's inputs are kept, since callers

@@ -170,6 +170,10 @@ fn copy_name(depth: Depth) -> Text {
 
 // Returns a line for each line of code that's responsible.
 fn cause_lines(program: Program, name: Str, causes: Map<Change, Location>) -> List<Text> {
+  claim every _, cause in causes {
+    any line in result { line.ends_with(" at {quotation(program, cause)}") }
+  }
+
   var groups = Map<(Location, Certainty), List<Text>>()
   for (change, cause) in causes
       .map((change, cause) => (change, cause))

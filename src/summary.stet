@@ -1,5 +1,5 @@
 // What a caller needs to know about a function.
-import ./changes { Change }
+import ./changes { Change, Depth, protects }
 import ./places { Place, Root, Variable }
 import ./state { State }
 import ./syntax { Location, ParameterKind }
@@ -12,10 +12,27 @@ const room_for_changes = 32
 
 pub fn ChangeLog.new() -> ChangeLog { ChangeLog {} }
 
+// Whether a copy of this depth protects the input from all that's logged for it.
+spec fn ChangeLog.is_protected(self, root: Root, depth: Depth) -> Bool {
+  logged = @by_root.get(root) else return true
+  every change, _ in logged { protects(depth, change) }
+}
+
 // Returns whether the change is new.
 pub fn ChangeLog.add(edit self, change: Change, cause: Location) -> ignorable Bool {
   // However crowded the log is, the argument isn't left looking harmless.
   claim @by_root.get(change.place.root) is some(logged) and logged.size > 0
+
+  // Nor is its advice left too shallow, and no earlier change loses its place or its line.
+  claim every depth: Depth {
+    if @is_protected(change.place.root, depth) { protects(depth, change) }
+  }
+
+  claim every root, earlier in old @by_root {
+    every each, line in earlier {
+      @by_root.get(root) is some(logged) and logged.get(each) == line
+    }
+  }
 
   edit logged = @by_root.get_or_insert(change.place.root, Map())
   if logged.has(change) { return false }
@@ -37,6 +54,12 @@ pub fn ChangeLog.add(edit self, change: Change, cause: Location) -> ignorable Bo
 pub fn ChangeLog.to_argument(self, index: Size, kind: ParameterKind) -> Map<Change, Location> {
   claim if not kind.collects() and @by_root.get(:parameter(index)) is some(logged) {
     identical(result, logged)
+  }
+
+  claim if kind.collects() and @by_root.get(:parameter(index)) is some(logged) {
+    every change, _ in logged {
+      if change.to_item() is some(to_item) { result.has(to_item) }
+    }
   }
 
   logged = @by_root.get(:parameter(index)) else return Map()
