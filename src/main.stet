@@ -41,15 +41,49 @@ fn find_sources(given: cli.File) -> List<Source> {
 
 // Returns whether every file was read. Calls into one that wasn't count as unknown code.
 fn load(edit loaded: Program, paths: [cli.File]) -> Bool {
+  // Whatever goes wrong is said on standard error, and otherwise no file is left out.
+  claim result
+    == not (find_sources failed _
+      or io.read failed _
+      or Program.add_file failed _
+      or any find_sources(_) returned sources { sources.is_empty() })
+  claim result == not (io.print_error called)
+  claim if result {
+    find_sources.calls.size == paths.size and every find_sources(_) returned sources {
+      every source in sources { loaded.has_file(source.name) }
+    }
+  }
+
+  claim if result and not paths.is_empty() { not loaded.files.is_empty() }
+
   var problems = List<Text>(), seen = Set<Text>()
-  for given in paths {
+  for done, given in paths {
+    invariant if problems.is_empty() {
+      every name in seen { loaded.has_file(name) }
+    }
+
+    invariant if problems.is_empty() and done > 0 { not loaded.files.is_empty() }
+    invariant every find_sources(_) returned listed {
+      every each in listed { seen.has(each.name) }
+    }
+
     sources = find_sources(given) catch e {
       problems.push("{e.unquoted()}")
       continue
     }
 
     if sources.is_empty() { problems.push("{given.text()}: no Python files") }
-    for source in sources {
+    spec seen_before = seen
+    spec problems_before = problems.size
+    for at, source in sources {
+      invariant if problems.is_empty() {
+        every name in seen { loaded.has_file(name) }
+      }
+
+      invariant every name in seen_before { seen.has(name) }
+      invariant every each in sources[..at] { seen.has(each.name) }
+      invariant problems.size >= problems_before
+
       if not seen.add(source.name) { continue }
       loaded.add_file(source.name, io.read(source.path)) catch e {
         problems.push(match e {
@@ -64,10 +98,23 @@ fn load(edit loaded: Program, paths: [cli.File]) -> Bool {
   problems.is_empty()
 }
 
-fn main() -> u8 {
-  options = cli.read<Options>("who-changed") catch e { return cli.report(e) }
+// Prints the report, and returns the exit code.
+fn check(paths: Paths) -> u8 {
+  // It's 0 or 1 only if every file was read and the whole report was printed, and then it's 0 just
+  // if nothing was found.
+  claim result <= 2
+  claim if result != 2 {
+    load returned true and any analysis.analyze(program) returned found {
+      (result == 0) == found.findings.is_empty()
+        and io.printed() == report.write(program, found).bytes
+    }
+  }
+
+  // An unread file is never passed over, and nothing else but lost output gives 2.
+  claim (result == 2) == (load returned false or io.write_stdout failed _)
+
   var loaded = Program()
-  is_complete = load(edit loaded, options.paths)
+  is_complete = load(edit loaded, paths)
   if loaded.files.is_empty() { return 2 }
 
   found = analysis.analyze(loaded)
@@ -76,4 +123,11 @@ fn main() -> u8 {
   }
 
   if not is_complete { 2 } else if found.findings.is_empty() { 0 } else { 1 }
+}
+
+fn main() -> u8 {
+  claim cli.read<Options> failed _ or check returned result
+
+  options = cli.read<Options>("who-changed") catch e { return cli.report(e) }
+  check(options.paths)
 }

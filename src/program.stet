@@ -27,7 +27,16 @@ pub type Program {
 
 pub fn Program.new() -> Program { Program {} }
 
+pub spec fn Program.has_file(self, name: Str) -> Bool {
+  any file in @files { file.name == name }
+}
+
 pub fn Program.add_file(edit self, name: Str, source: [u8]) {
+  claim if succeeds { @has_file(name) }
+  claim every other: Text {
+    if (old self).has_file(other) { @has_file(other) }
+  }
+
   top = @scopes.size
   module = Parser.parse(source, top, @next_id)
   var folder: List<Text> =

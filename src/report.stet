@@ -11,8 +11,48 @@ import ./syntax { Location, Parameter, ScopeId }
 const parts_named = 3
 
 pub fn write(program: Program, found: Analysis) -> Text {
+  claim every line in all_lines(program, found) { result.contains(as_printed(line)) }
+  claim result.ends_with(as_printed(conclusion(found.findings)))
+
+  var text = ""
+  for line in all_lines(program, found) { text.add(as_printed(line)) }
+  text
+}
+
+fn as_printed(line: Str) -> Text {
+  claim result == line + "\n" or line.chars.any(each => each.is_unsafe_to_print())
+
+  printf.replace_control_chars(line) + "\n"
+}
+
+fn all_lines(program: Program, found: Analysis) -> List<Text> {
+  // Every named function that has parameters is written out, and so is every finding.
+  claim every id, scope in program.scopes {
+    if not scope.parameters.is_empty() and scope.name != "<lambda>" {
+      id < found.summaries.size
+        and every line in function_lines(program, id, found.summaries[id].value) {
+          result.has(line)
+        }
+    }
+  }
+
+  claim every finding in found.findings {
+    every line in finding_lines(program, finding) { result.has(line) }
+  }
+
+  claim result.last() == conclusion(found.findings)
+
   var lines = List<Text>()
   for id, scope in program.scopes {
+    invariant every done, earlier in program.scopes[..id] {
+      if not earlier.parameters.is_empty() and earlier.name != "<lambda>" {
+        done < found.summaries.size
+          and every line in function_lines(program, done, found.summaries[done].value) {
+            lines.has(line)
+          }
+      }
+    }
+
     summary = found.summaries[id].value
     is_idle_lambda = scope.name == "<lambda>"
       and not summary.changes.by_root.any((root, _) => root is :parameter(_))
@@ -21,9 +61,18 @@ pub fn write(program: Program, found: Analysis) -> Text {
     }
   }
 
-  for finding in found.findings { add_paragraph(edit lines, finding_lines(program, finding)) }
+  spec summaries = lines
+  for done, finding in found.findings {
+    invariant every line in summaries { lines.has(line) }
+    invariant every earlier in found.findings[..done] {
+      every line in finding_lines(program, earlier) { lines.has(line) }
+    }
+
+    add_paragraph(edit lines, finding_lines(program, finding))
+  }
+
   add_paragraph(edit lines, [conclusion(found.findings)])
-  lines.map(line => printf.replace_control_chars(line) + "\n").join("")
+  lines
 }
 
 fn add_paragraph(edit lines: List<Text>, paragraph: [Text]) {
@@ -32,6 +81,13 @@ fn add_paragraph(edit lines: List<Text>, paragraph: [Text]) {
 }
 
 fn conclusion(found: [Finding]) -> Text {
+  claim (result == "No altered input is used again.") == found.is_empty()
+  spec sure = found.count(finding => finding.is_known())
+  spec unsure = found.count(finding => not finding.is_known())
+  claim if not found.is_empty() {
+    result == "Inputs that are used again: {sure} altered, {unsure} possibly altered."
+  }
+
   if found.is_empty() { return "No altered input is used again." }
   known = found.count(finding => finding.is_known())
   "Inputs that are used again: {known} altered, {found.size - known} possibly altered."
