@@ -57,14 +57,9 @@ fn load(edit loaded: Program, paths: [cli.File]) -> Bool {
   claim if result and not paths.is_empty() { not loaded.files.is_empty() }
 
   var problems = List<Text>(), seen = Set<Text>()
-  for done, given in paths {
+  for given in paths {
     invariant if problems.is_empty() {
       every name in seen { loaded.has_file(name) }
-    }
-
-    invariant if problems.is_empty() and done > 0 { not loaded.files.is_empty() }
-    invariant every find_sources(_) returned listed {
-      every each in listed { seen.has(each.name) }
     }
 
     sources = find_sources(given) catch e {
@@ -73,17 +68,7 @@ fn load(edit loaded: Program, paths: [cli.File]) -> Bool {
     }
 
     if sources.is_empty() { problems.push("{given.text()}: no Python files") }
-    spec seen_before = seen
-    spec problems_before = problems.size
-    for at, source in sources {
-      invariant if problems.is_empty() {
-        every name in seen { loaded.has_file(name) }
-      }
-
-      invariant every name in seen_before { seen.has(name) }
-      invariant every each in sources[..at] { seen.has(each.name) }
-      invariant problems.size >= problems_before
-
+    for source in sources {
       if not seen.add(source.name) { continue }
       loaded.add_file(source.name, io.read(source.path)) catch e {
         problems.push(match e {

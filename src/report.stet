@@ -61,9 +61,7 @@ fn all_lines(program: Program, found: Analysis) -> List<Text> {
     }
   }
 
-  spec summaries = lines
   for done, finding in found.findings {
-    invariant every line in summaries { lines.has(line) }
     invariant every earlier in found.findings[..done] {
       every line in finding_lines(program, earlier) { lines.has(line) }
     }
