@@ -49,7 +49,7 @@ fn Walk.run_function(
   var translation = @translation(function, arguments, at)
   @store_ahead(translation, summary.value, at)
   var changed_before = Set<Place>()  // through an earlier argument
-  var to_arguments = List<Impact>()
+  var to_arguments = List<Impact>(), to_variables = Map<Variable, List<Impact>>()
   for root, changes in summary.changes.by_root {
     var impacts = List<Impact>()
     for made, cause in changes {
@@ -64,12 +64,14 @@ fn Walk.run_function(
       }
     }
 
+    if root is :outer(variable) { to_variables[variable] = impacts }
     :parameter(index) = root else continue
     @mark_shared(edit translation, edit impacts, edit changed_before)
     @note_argument(function, index, arguments, impacts, at)
     if not summary.fetched.effects.is_empty() { to_arguments.extend(impacts) }
   }
 
+  @note_bypasses(function, translation, to_variables)
   @note_fetched(function, dispatch, to_arguments, at)
   for alteration, objects in summary.exit.altered {
     translated = @translate_all(edit translation, objects)

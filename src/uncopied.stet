@@ -72,6 +72,29 @@ fn Walk.uncopied(edit self, input: Value, impact: Impact) -> List<Text> {
     .map(variable => @program.spelling(variable))
 }
 
+// A callee may also get to what it's given by way of a global, or of a variable that it's captured.
+fn Walk.note_bypasses(
+  edit self,
+  callee: ScopeId,
+  translation: Translation,
+  to_variables: Map<Variable, List<Impact>>,
+) {
+  if to_variables.is_empty() { return }
+  for index, given in translation.parameters {
+    for is_default in [false, true] {
+      input = Input { site: translation.site, callee, index, is_default }
+      if not @findings.inputs.has(input) { continue }
+      inside = PlaceIndex.of(@state.heap.reach(given))
+      for variable, impacts in to_variables {
+        if @classes.is_constant(@program, variable) { continue }
+        if impacts.any(impact => impact.landed.any(each => inside.overlaps(each.place))) {
+          @findings.inputs[input].uncopied.add(@program.spelling(variable))
+        }
+      }
+    }
+  }
+}
+
 // The variables on the change's way through the input that no copy of that would duplicate.
 fn Walk.shared_by_copies(edit self, input: Value, change: Change) -> List<Variable> {
   may_be_captured = @has_exposed_captures and change.certainty.is_out_of_sight()

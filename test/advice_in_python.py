@@ -66,7 +66,12 @@ WAYS += [(KEEPER + method, given, body.replace("X", part)) for (method, body), (
               "  @water.setter\n  def water(self, n): drain(self.held[0])", "X.water = 0"),
          ], [("Keeper(stock)", "x"), ("[Keeper(stock)]", "x[0]")])]
 
-HOLDERS = {"stock", "s", "main.Depot.shared", "main.Base.shared"}
+# These get to the stock both as their input and by a variable. Were the input a copy already, the
+# change that's left would be reported at another call, or be too plain to report.
+BOTH_WAYS = ['x["n"] = 1; SHARED["north"]["water"] = 0', 'x["n"] = 1; drain(SHARED)',
+             'for each in (x, SHARED): each["north"]["water"] = 0', 'x["n"] = SHARED["north"]']
+
+HOLDERS = {"stock", "s", "SHARED", "main.Depot.shared", "main.Base.shared"}
 COPIES = ["INPUT", "copy.copy(INPUT)", "copy.deepcopy(INPUT)"]
 SCENES = ["run(given)", "relay_to_run(given)", "collect(0, given)", "run(*[given])"]
 
@@ -101,6 +106,10 @@ def mistake(text, reports):
 
 texts = [program(setup, copied.replace("INPUT", given), body, scene)
          for (setup, given, body), copied, scene in itertools.product(WAYS, COPIES, SCENES)]
+for body, scene in itertools.product(BOTH_WAYS, SCENES):
+    texts.append(program("global SHARED; SHARED = stock", "stock", body, scene))
+    nested = "def run(x):\n  " + body.replace("SHARED", "stock")
+    texts.append(program(nested, "stock", "pass", scene))
 for position, text in enumerate(texts):
     with open(f"{position}.py", "w") as file:
         file.write(text)
