@@ -4,6 +4,8 @@
 - A later call that reads only another part of fetched data doesn't count as a use. Where the data
   was altered as an argument or a default, any later call that fetches it does, as it always has.
   Should those be as exact? It would remove some of today's reports, so they're left alone.
+- If a file can't be read and the rest are clean, the closing line is still "No altered input is
+  used again.", and only standard error and exit code 2 say otherwise. Should that line say so too?
 
 ## Rules that must always hold
 1. If a function can change what I pass it, I'm told, even if it does so through an alias, a nested
@@ -12,7 +14,8 @@
 3. A shallow copy protects only the outer container.
 4. A function that passes my input to unknown code is never declared harmless, and a true annotation
    never hides a call to my own function that really alters it.
-5. A copy of the depth that I'm told to make protects my data.
+5. A copy of the depth that I'm told to make protects my data. Where no copy of the input would, the
+   call's report names the variable that needs one. README.md gives the limits.
 6. If a call alters my data and I use that data again, the call is reported, with the line that
    made the change, whether the data came by an argument, a default or a cache, or the function
    fetched it itself. README.md gives the limits.
@@ -57,6 +60,8 @@
   and `heapq.heappush(QUEUE, x)` too, but not in `load_stock()[x] = 1` or `dict(STOCK)[x].clear()`.
 - If a function fetches data into a variable, and its nested function changes it by that name, it's
   the outer function's change. So is what a property, an operator or a `with` does to fetched data.
+- Where a property or a special method goes below its object's own fields, and the callee doesn't
+  know the class, the call is said to change "anything in" that object.
 - `*args` and `**kwargs` are summarized by what happens to each argument in them.
 - Functions with no parameters, and lambdas that change nothing, are left out of the summary.
 - A part that's changed on several lines is shown with the first that was found.
