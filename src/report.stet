@@ -98,6 +98,11 @@ fn finding_lines(program: Program, finding: Finding) -> List<Text> {
     and heading.starts_with("{program.files[call.file].name}:{call.line}: {finding.input.callee} ")
   claim result.last() == "  needs {advice(finding.all_changes())}"
 
+  // In between is the line behind each change.
+  claim every line in cause_lines(program, finding.input.argument, finding.causes) {
+    result.has("  {line}")
+  }
+
   input = finding.input
   verb = if finding.is_known() { "alters" } else { "may alter" }
   var details = cause_lines(program, input.argument, finding.causes)
@@ -268,5 +273,7 @@ fn part_name(name: Str, change: Change) -> Text {
 fn position(program: Program, at: Location) -> Text { "{program.files[at.file].name}:{at.line}" }
 
 fn quotation(program: Program, at: Location) -> Text {
+  claim result.starts_with("{program.files[at.file].name}:{at.line}: ")
+
   "{position(program, at)}: {program.files[at.file].lines[at.line - 1].trim()}"
 }
