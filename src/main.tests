@@ -601,3 +601,22 @@ test "no copy of a plan protects the stock that its function has captured" with 
     """
   expect_report(source, 1, expected)
 }
+
+test "the all-clear says so if a file wasn't read" with scenarios {
+  files = [
+    ("plan.py", "def total(stock):\n    return sum(stock.values())\n"),
+    ("broken.py", "def drain(stock:\n"),
+  ]
+  expected = """
+    plan.py:1: def total
+      stock: not changed
+
+    No altered input is used again in the files that were read.
+
+    """
+  with_files(files, () => {
+    result = run_command("plan.py broken.py")
+    expect result.exit_code == 2 and result.stdout == expected
+    expect result.stderr.contains("broken.py")
+  })
+}
