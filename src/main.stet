@@ -98,6 +98,11 @@ fn check(paths: Paths) -> u8 {
   // An unread file is never passed over, and nothing else but lost output gives 2.
   claim (result == 2) == (load returned false or io.write_stdout failed _)
 
+  // Nobody gets the plain all-clear unless every file was read.
+  claim if io.printed() is some(out) and out.ends_with("No altered input is used again.\n") {
+    load returned true
+  }
+
   var loaded = Program()
   is_complete = load(edit loaded, paths)
   if loaded.files.is_empty() { return 2 }
