@@ -1,11 +1,7 @@
 # Notes
 
 ## Open questions
-- A later call that reads only another part of fetched data doesn't count as a use. Where the data
-  was altered as an argument or a default, any later call that fetches it does, as it always has.
-  Should those be as exact? It would remove some of today's reports, so they're left alone.
-- If a file can't be read and the rest are clean, the closing line is still "No altered input is
-  used again.", and only standard error and exit code 2 say otherwise. Should that line say so too?
+None.
 
 ## Rules that must always hold
 1. If a function can change what I pass it, I'm told, even if it does so through an alias, a nested
@@ -20,6 +16,7 @@
    made the change, whether the data came by an argument, a default or a cache, or the function
    fetched it itself. README.md gives the limits.
 7. My code is only read. It's never run or changed.
+8. The plain all-clear is printed only if every file was read.
 
 ## Other rules
 - A change that was meant, such as `restock(stock)` followed by `print(stock)`, is reported like any
@@ -53,6 +50,8 @@
 - A later call uses the parts of a fetched input that it reads or sets. Only fetching or returning
   it isn't a use. Copying it, comparing it (even with `None`), or taking it as an argument or a
   default uses all of it, and so does a recursive function that reads any of it.
+- Where data was altered as an argument or a default, any later call that fetches it uses it, even
+  one that reads only another part, since a false alarm is the safe side.
 - A class's variable counts as a global, named as `Depot.stock`. A cached method's result is named
   as `Planner.stock()`, and a default that a loader returns by its parameter. Where a cache holds a
   part of a global, the cache is named.

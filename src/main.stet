@@ -91,7 +91,7 @@ fn check(paths: Paths) -> u8 {
   claim if result != 2 {
     load returned true and any analysis.analyze(program) returned found {
       (result == 0) == found.findings.is_empty()
-        and io.printed() == report.write(program, found).bytes
+        and io.printed() == report.write(program, found, true).bytes
     }
   }
 
@@ -108,7 +108,7 @@ fn check(paths: Paths) -> u8 {
   if loaded.files.is_empty() { return 2 }
 
   found = analysis.analyze(loaded)
-  io.write_stdout(report.write(loaded, found)) catch e {
+  io.write_stdout(report.write(loaded, found, is_complete)) catch e {
     return io.report(2, "who-changed: output was lost: {e}")
   }
 

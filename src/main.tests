@@ -74,13 +74,14 @@ test "a file that can't be read is reported, and counts as unknown code" with sc
 }
 
 test "the exit code and the closing line follow the findings and the unread files" with scenarios {
+  (paths, is_all_read) =
+    each(("a.py a.py", true), ("a.py broken.py", false), ("missing.py a.py", false), (".", false))
+  extent = if is_all_read { "" } else { " in the files that were read" }
   (calls, code, closing) = each(
-    ("", u8(0), "No altered input is used again."),
+    ("", u8(0), "No altered input is used again{extent}."),
     ("f(x)", 1, "Inputs that are used again: 1 altered, 0 possibly altered."),
     ("f(x); g(x); g(x)", 1, "Inputs that are used again: 1 altered, 2 possibly altered."),
   )
-  (paths, is_all_read) =
-    each(("a.py a.py", true), ("a.py broken.py", false), ("missing.py a.py", false), (".", false))
   source = "def f(x): x.pop()\nx = [1]\n{calls}\nprint(x)"
   with_files([("a.py", source), ("broken.py", "def")], () => {
     result = run_command(paths)

@@ -10,12 +10,14 @@ import ./syntax { Location, Parameter, ScopeId }
 // One line of a recursive function can change dozens of parts, and the first few show the pattern.
 const parts_named = 3
 
-pub fn write(program: Program, found: Analysis) -> Text {
-  claim every line in all_lines(program, found) { result.contains(as_printed(line)) }
-  claim result.ends_with(as_printed(conclusion(found.findings)))
+// `is_complete` says that every file was read.
+pub fn write(program: Program, found: Analysis, is_complete: Bool) -> Text {
+  claim every line in all_lines(program, found, is_complete) { result.contains(as_printed(line)) }
+  claim result.ends_with(as_printed(conclusion(found.findings, is_complete)))
+  claim if result.ends_with("No altered input is used again.\n") { is_complete }
 
   var text = ""
-  for line in all_lines(program, found) { text.add(as_printed(line)) }
+  for line in all_lines(program, found, is_complete) { text.add(as_printed(line)) }
   text
 }
 
@@ -25,7 +27,7 @@ fn as_printed(line: Str) -> Text {
   printf.replace_control_chars(line) + "\n"
 }
 
-fn all_lines(program: Program, found: Analysis) -> List<Text> {
+fn all_lines(program: Program, found: Analysis, is_complete: Bool) -> List<Text> {
   // Every named function that has parameters is written out, and so is every finding.
   claim every id, scope in program.scopes {
     if not scope.parameters.is_empty() and scope.name != "<lambda>" {
@@ -40,7 +42,7 @@ fn all_lines(program: Program, found: Analysis) -> List<Text> {
     every line in finding_lines(program, finding) { result.has(line) }
   }
 
-  claim result.last() == conclusion(found.findings)
+  claim result.last() == conclusion(found.findings, is_complete)
 
   var lines = List<Text>()
   for id, scope in program.scopes {
@@ -69,7 +71,7 @@ fn all_lines(program: Program, found: Analysis) -> List<Text> {
     add_paragraph(edit lines, finding_lines(program, finding))
   }
 
-  add_paragraph(edit lines, [conclusion(found.findings)])
+  add_paragraph(edit lines, [conclusion(found.findings, is_complete)])
   lines
 }
 
@@ -78,15 +80,21 @@ fn add_paragraph(edit lines: List<Text>, paragraph: [Text]) {
   lines.extend(paragraph)
 }
 
-fn conclusion(found: [Finding]) -> Text {
-  claim (result == "No altered input is used again.") == found.is_empty()
+fn conclusion(found: [Finding], is_complete: Bool) -> Text {
+  claim (result == "No altered input is used again.") == (found.is_empty() and is_complete)
+  claim (result == "No altered input is used again in the files that were read.")
+    == (found.is_empty() and not is_complete)
   spec sure = found.count(finding => finding.is_known())
   spec unsure = found.count(finding => not finding.is_known())
   claim if not found.is_empty() {
     result == "Inputs that are used again: {sure} altered, {unsure} possibly altered."
   }
 
-  if found.is_empty() { return "No altered input is used again." }
+  if found.is_empty() and is_complete { return "No altered input is used again." }
+  if found.is_empty() {
+    return "No altered input is used again in the files that were read."
+  }
+
   known = found.count(finding => finding.is_known())
   "Inputs that are used again: {known} altered, {found.size - known} possibly altered."
 }
