@@ -98,12 +98,13 @@ def depth_of(route):
     return 1 + len(re.findall(r"[.[]", route))
 
 
-def check(cases):
+def check(cases, is_judged=lambda report: True):
     """Each case has a program's text, whether it's to be reported, and a pattern for the report."""
     wrong = {"Missed": [], "False alarm": [], "Misreported": []}
     for start in range(0, len(cases), 200):
         batch = cases[start:start + 200]
         for (text, *expected), found in zip(batch, reports([case[0] for case in batch])):
+            found = list(filter(is_judged, found))
             if title := mistake(found, *expected):
                 wrong[title].append("\n".join([text.replace(PRELUDE, ""), *found]))
 

@@ -1,0 +1,68 @@
+#!/usr/bin/env python3
+"""Runs scenarios that aren't called by name in Python, and checks that there's a report just when
+drained stock is really seen again: once, with the right call, name, line, doubt and depth.
+
+Every way of running a scenario is tried with every holder of the stock, and every way of draining.
+"""
+import itertools
+import re
+
+from fetching import (
+    DRAINS, HOLDERS, PRELUDE, WHOLE_USERS, check, depth_of, function, placed, sees_drained_stock,
+)
+
+RUNNERS = """\
+import threading
+from concurrent.futures import ThreadPoolExecutor
+def compare(scenarios): return [run() for run in scenarios]
+def repeat(run): run(); run()
+def relay(*scenarios): compare(list(scenarios))
+def idle(): pass
+"""
+
+CALLED = "if it's called"
+
+# Each has a mark on the call that gets `attempt`, and runs that twice or looks at the stock later.
+# The second item has the words for the doubt.
+WAYS = [
+    ("compare([attempt, attempt])  # runs", CALLED),
+    ("compare({idle, attempt})  # runs\nprint(STOCK_)", CALLED),
+    ("repeat(run=attempt)  # runs", CALLED),
+    ("relay(attempt, idle, attempt)  # runs", CALLED),
+    ("def go(run=attempt): run(); run()\ngo()  # runs", CALLED),
+    ("def go(plan): repeat(plan['road'].stock)\ngo({'road': Box(attempt)})  # runs", CALLED),
+    ("def go(): compare([attempt])  # runs\ngo()\nprint(STOCK_)", CALLED),
+    ("def pick(): return [attempt]\ncompare(pick() * 2)  # runs", CALLED),
+    ("list(ThreadPoolExecutor(1).map(attempt, (1, 2)))  # runs", CALLED),
+    ("list(ThreadPoolExecutor(1).map(repeat, [attempt]))  # runs", CALLED),
+    ("threading.Thread(target=attempt).run()  # runs\nprint(STOCK_)", CALLED),
+    ("def go(run): functools.partial(run, 1)()\ngo(attempt)  # runs\nprint(STOCK_)", CALLED),
+
+    # These never run it.
+    ("print([len([attempt]), attempt.__name__])\nprint(STOCK_)", None),
+    ("def keep(kept, run): kept.append(Box(run))\nkeep([], attempt)\nprint(STOCK_)", None),
+    ("def go(plan): plan['air']()\ngo({'air': idle, 'road': attempt})\nprint(STOCK_)", None),
+]
+
+
+def programs():
+    for (setup, stock, name, route), (body, rest), (way, doubt), has_helper in itertools.product(
+            HOLDERS + WHOLE_USERS, DRAINS, WAYS, [False, True]):
+        callee, scene = "draw" if has_helper else "attempt", way
+        scenario = function(callee, f"print(STOCK_)\n{body}")
+        if has_helper:
+            scenario += "\ndef attempt(): draw()  # runs"
+            scene = way.replace("  # runs", "")
+        scenario = scenario.replace("def attempt()", "def attempt(n=0)")
+        for text in placed(f"{setup}\n{scenario}", scene):
+            text = PRELUDE + RUNNERS + text.replace("STOCK_", stock)
+            line = text.partition("# runs")[0].count("\n") + 1
+            pattern = (rf"\S+:{line}: {callee} may alter {re.escape(name)}, which is used again\n"
+                       rf"  changes .*, {doubt}, at .*# drains\n"
+                       rf"(.*\n)+  needs .*depth {depth_of(route + rest)}\)?")
+            yield text, sees_drained_stock(text), pattern
+
+
+# Unknown code that gets a closure may also do anything to what it has captured. That's a report on
+# the argument, which advice_in_python.py checks.
+check(list(programs()), is_judged=lambda report: "doesn't protect" not in report)
