@@ -48,6 +48,7 @@ fn Walk.run_function(
 
   var translation = @translation(function, arguments, at)
   @store_ahead(translation, summary.value, at)
+  handed = @handed_on(edit translation, summary.value)
   var changed_before = Set<Place>()  // through an earlier argument
   var to_arguments = List<Impact>(), to_variables = Map<Variable, List<Impact>>()
   for root, changes in summary.changes.by_root {
@@ -92,6 +93,7 @@ fn Walk.run_function(
     @note_loaded(function, summary.exit, at)
   }
 
+  if @is_supposing { @hand_over(handed, at) }
   returned
 }
 

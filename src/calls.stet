@@ -211,9 +211,12 @@ fn Walk.use_arguments(edit self, targets: Targets, arguments: [Passed], at: Expr
   for argument in arguments { @use_all(argument.value, at) }
   for code, receiver in targets.receivers {
     if receiver is some(value) { @use_all(value, at) }
-    :function(id) = code else continue
-    for variable in @summary_of(id).reads { @notice_all(@value_of(variable), :passed, at) }
+    if code is :function(id) { @use_variables(id, at) }
   }
+}
+
+fn Walk.use_variables(edit self, function: ScopeId, at: Expr) {
+  for variable in @summary_of(function).reads { @notice_all(@value_of(variable), :passed, at) }
 }
 
 // What it returns may be a part of an argument, but those are in doubt already.
@@ -230,6 +233,7 @@ fn Walk.run_unknown(
     @note_altered(Input { site: at.id, callee: none, index }, [argument], [impact], at)
   }
 
+  if @is_supposing { @hand_over(union_of(arguments, each => @received(each)), at) }
   if at.form is :call(call)
       and @program.meaning(@scope, call.callee).objects.keys() is [:external(name)] {
     return @make(at, library.result_kind(name), foreign_piece)

@@ -1,8 +1,10 @@
 // What a function does to an argument, and how deep a copy it takes to be safe from that.
 import ./places { Place, Step }
 
+// The surest comes first.
 pub type Certainty =
   | known         // the code shows the change, though not every run need reach it
+  | if_called     // by a function that isn't called by name, and may never be run
   | if_container  // an operator such as `+=`, which changes a list and only replaces a number
   | if_instance   // by a method of the right name, called on an object whose class isn't known
   | unknown_code  // code that we can't see was given it, and may change anything inside it
@@ -12,6 +14,15 @@ pub fn Certainty.is_out_of_sight(self) -> Bool { self is :unknown_code | :untrac
 
 // `slot` is the field or the item that's set, if the rest of the object is left alone.
 pub data Change { place: Place, slot: Step? = none, certainty: Certainty = :known }
+
+// Restates a change as that of a function which may or may not be run.
+pub fn Change.if_called(self) -> Change {
+  // It's never sure, and needs the same copy as it would in a direct call.
+  claim result.certainty != :known
+  claim every depth: Depth { protects(depth, result) == protects(depth, self) }
+
+  if @certainty == :known { Change { ..self, certainty: :if_called } } else { self }
+}
 
 // Restates a change to a container's contents as one to an item. It's none for the container
 // itself.

@@ -1,5 +1,5 @@
 // Calls that alter an input, and the later uses of what they altered.
-import ./changes { Change, verdict }
+import ./changes { Certainty, Change, verdict }
 import ./places { Variable }
 import ./syntax { Location, ScopeId }
 
@@ -15,6 +15,15 @@ pub data Input {
 
 // The change's path starts at the input.
 pub data Alteration { input: Input, change: Change, cause: Location }
+
+pub fn Alteration.if_called(self) -> Alteration {
+  Alteration { ..self, change: @change.if_called() }
+}
+
+// The same alteration may be found by several routes, each with its own doubt.
+fn Alteration.without_doubt(self) -> Alteration {
+  Alteration { ..self, change: Change { ..@change, certainty: :known } }
+}
 
 pub type Reuse =
   | later(Location)
@@ -119,6 +128,33 @@ spec fn is_recorded(all: [Findings], input: Input, altered: AlteredInput) -> Boo
 
 spec fn is_found(found: Map<Input, Finding>, alteration: Alteration) -> Bool {
   found.get(alteration.input) is some(finding) and finding.causes.has(alteration.change)
+}
+
+// Returns what supposing that functions are run has added to the findings about direct calls. A
+// change that those report isn't repeated, and any other is given by its surest route.
+pub fn additions(direct: [Findings], supposed: [Findings]) -> List<Findings> {
+  told = Set.of(direct.flat_map(each => each.reuses.keys()).map(each => each.without_doubt()))
+  reported = Set.of(told.map(each => each.input))
+  inputs = Map.of_pairs(supposed.flat_map(each => each.inputs.map((input, it) => (input, it))))
+
+  var surest = Map<Alteration, Certainty>()
+  for alteration in supposed.flat_map(each => each.reuses.keys()) {
+    certainty = alteration.change.certainty
+
+    // A closure went to unknown code. What it really does to its variables is found in its run.
+    is_captured = certainty.is_out_of_sight() and not inputs[alteration.input].uncopied.is_empty()
+    if is_captured or told.has(alteration.without_doubt()) { continue }
+    if certainty == :untraced { continue }  // Supposing may itself have made the tangle.
+    edit best = surest.get_or_insert(alteration.without_doubt(), certainty)
+    if Int(certainty) < Int(best) { best = certainty }
+  }
+
+  supposed.map(found => Findings {
+    inputs: found.inputs.filter((input, _) => not reported.has(input)),
+    reuses: found.reuses.filter(
+      (each, _) => surest.get(each.without_doubt()) == each.change.certainty
+    ),
+  })
 }
 
 // Takes in a later pass over the same function. The earlier one's inputs are kept, since callers

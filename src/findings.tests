@@ -461,3 +461,62 @@ test "an object's own __iter__ doesn't make its items shared, nor hide that they
   expect findings_in(start + "run(K([dict(a), dict(a)]))") is [finding]
     and finding.reuses == [:shared]
 }
+
+const runners = """
+  def road(n=0): x = S; x['north']['water'].pop()
+  def look(): print(S['north'])
+  def compare(all): return [run() for run in all]
+  """
+
+// Gives "road:S? 2>3" for a report at line 2 of the scene, on an input that's used again at line 3.
+fn told_of(scene: Str) -> Text {
+  start = "{holders}\n{runners}\n"
+  offset = start.count("\n")
+  findings_in(start + scene)
+    .map(finding => {
+      input = finding.input
+      doubt = if finding.is_known() { "" } else { "?" }
+      uses =
+        finding.reuses.map(each => if each is :later(at) { "{at.line - offset}" } else { "shared" })
+      "{input.callee}:{input.argument}{doubt} {input.call.line - offset}>{uses.join(",")}"
+    })
+    .join(" ")
+}
+
+test "a handed function may alter its default, or what it passes to a helper" {
+  expect told_of("def f(x=S): drain(x['north'])\ncompare([f])") == "f:x? 2>2"
+  expect told_of("def f(): drain(S['north'])\nmystery(f)") == "drain:S['north']? 1>2"
+  expect told_of("compare([lambda: load().clear()])") == "<lambda>:load()? 1>1"
+  expect told_of("compare([lambda: road()])") == "road:S? 1>1"
+  expect told_of("def f(run=road): run()\nmystery(f)") == "road:S? 2>2"
+}
+
+test "a handed function needs the copy that a direct call would" {
+  scenario = "{holders}\ndef f(n=0): x = S; {each("x[n] -= n", "x[n].clear()", "drain(x[n])")}\n"
+  [direct] = findings_in(scenario + "f(); f()") else panic("one call is reported")
+  [handed] = findings_in(scenario + "mystery(f)") else panic("one call is reported")
+  expect needed_depth(handed.all_changes()) == needed_depth(direct.all_changes())
+  expect not handed.is_known()
+}
+
+test "a handed function uses what an earlier call has altered" {
+  expect told_of("road()\ncompare([look])") == "road:S 1>2"
+  expect told_of("def f(): compare([look])\ndrain(S['north'])\nf()") == "drain:S['north'] 2>3"
+  expect told_of("def f(run): road(); run()\nf(look)") == "road:S 1>2"
+  expect told_of("road()\ncompare([lambda: print(S['south'])])") == ""
+}
+
+test "a report on a direct call is the same if a function is handed over too" {
+  expect told_of("road()\ncompare([look])\nlook()") == "road:S 1>3"
+  expect told_of("def f(): road()\nf()\nlook()\ncompare([f])") == "road:S 1>3"
+}
+
+test "a handed function that only reads isn't reported, though unknown code gets its data" {
+  expect told_of("mystery(look, S)") == ""
+  expect told_of("def f(x):\n  def g(): print(x)\n  mystery(g); mystery(g)") == ""
+}
+
+test "functions whose defaults lead to each other are each run" {
+  ring = List.filled_by(20, n => "def f{n}(x=all): mystery(x)\nall.append(f{n})\n").join("")
+  expect told_of("all = [road]\n{ring}mystery(f0)").contains("road:S? 42>42")
+}

@@ -14,7 +14,7 @@ pub fn changed_by_f(source: Str) -> Text {
     for change, _ in summary.changes.to_argument(index, parameter.kind) {
       mark = match change.certainty {
         :known => if change.place.is_deep { "..." } else { "" }
-        :if_container | :if_instance => "?"
+        :if_called | :if_container | :if_instance => "?"
         :unknown_code | :untraced => "!"
       }
 

@@ -215,8 +215,9 @@ fn advice(changes: [Change]) -> Text {
   claim if changes.any(change => change.certainty == :unknown_code) { result == "a deep copy" }
 
   safe = needed_depth(changes)
-  least =
-    needed_depth(changes.filter(change => change.certainty is :known | :unknown_code | :untraced))
+  least = needed_depth(
+    changes.filter(change => change.certainty is :known | :if_called | :unknown_code | :untraced)
+  )
   if least == safe {
     copy_name(safe)
   } else {
@@ -258,6 +259,7 @@ fn cause_lines(program: Program, name: Str, causes: Map<Change, Location>) -> Li
 fn deed(certainty: Certainty, parts: Str) -> Text {
   match certainty {
     :known => "changes {parts}"
+    :if_called => "changes {parts}, if it's called,"
     :if_container => "changes {parts}, if that's a list, set or dict,"
     :if_instance => "changes {parts}, if this class's method is the one called,"
     :untraced => "mixes {parts} with data that's too tangled to follow"

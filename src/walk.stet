@@ -1,6 +1,6 @@
 // Summarizes one function by stepping through it, with places in place of real objects.
 part statements, flow, expressions, calls, builtins, callees, methods, reuse, rounds, kept, defaults
-part fetched, uses, aliases, uncopied, hidden
+part fetched, uses, aliases, uncopied, hidden, handed
 
 import ./changes { Certainty, Change }
 import ./classes { Classes }
@@ -25,11 +25,13 @@ type Walk {
   program: read Program,
   classes: read Classes,
   summaries: [Frozen<Summary>],
+  is_supposing: Bool = false,  // It follows the functions that are handed over too.
   function: ScopeId,
   scope: ScopeId,  // the function, or the body of a class inside it
   state: State = State {},
   jumps: Jumps = Jumps {},
   loops: List<Rounds> = [],
+  handed: Set<ScopeId> = Set(),  // the functions that the current call is supposed to run
   is_in_attempt: Bool = false,
   is_aside: Bool = false,  // It only looks at a default, for another walk.
   changes: ChangeLog = ChangeLog(),
@@ -50,10 +52,11 @@ pub fn summarize(
   program: Program,
   classes: Classes,
   summaries: [Frozen<Summary>],
+  is_supposing: Bool,
   function: ScopeId,
   effort: Int,
 ) -> Outcome {
-  var walk = Walk { program, classes, summaries, function, scope: function, effort }
+  var walk = Walk { program, classes, summaries, is_supposing, function, scope: function, effort }
   walk.enter()
   walk.run_all(program.scopes[function].body)
   exit = if program.scopes[function].kind == :top_level {
