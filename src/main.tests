@@ -744,3 +744,35 @@ test "a function that's only counted, or makes a deep enough copy, isn't reporte
     """
   expect_report(source, 0, expected)
 }
+
+test "a helper behind a method of an unknown class is reported at its own call" with scenarios {
+  source = """
+    STOCK = \{"north": \{"water": 900}}
+    def draw():
+        trial = STOCK.copy()
+        trial["north"]["water"] -= 200
+        return trial["north"]["water"]
+    class Scenario:
+        def run(self):
+            return draw()
+    def compare(scenarios):
+        return [each.run() for each in scenarios]
+    print(compare([Scenario(), Scenario()]))
+    """
+  expected = """
+    plan.py:7: def Scenario.run
+      self: not changed
+    plan.py:9: def compare
+      scenarios: may be changed; needs a deep copy
+        passes scenarios[*] to unknown code at plan.py:10: return [each.run() for each in scenarios]
+
+    plan.py:8: draw may alter STOCK, which is used again
+      changes the entry STOCK["north"]["water"], if this class's method is the one called, at plan.py:4: trial["north"]["water"] -= 200
+      used again at plan.py:10: return [each.run() for each in scenarios]
+      needs no copy, or a copy of depth 2, depending on the types
+
+    Inputs that are used again: 0 altered, 1 possibly altered.
+
+    """
+  expect_report(source, 1, expected)
+}
