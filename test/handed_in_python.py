@@ -21,6 +21,7 @@ def idle(): pass
 """
 
 CALLED = "if it's called"
+GUESSED = "if this class's method is the one called"
 
 # Each has a mark on the call that gets `attempt`, and runs that twice or looks at the stock later.
 # The second item has the words for the doubt.
@@ -37,6 +38,13 @@ WAYS = [
     ("list(ThreadPoolExecutor(1).map(repeat, [attempt]))  # runs", CALLED),
     ("threading.Thread(target=attempt).run()  # runs\nprint(STOCK_)", CALLED),
     ("def go(run): functools.partial(run, 1)()\ngo(attempt)  # runs\nprint(STOCK_)", CALLED),
+
+    ("class Road:\n  def run(self): attempt()  # runs\n"
+     "def go(roads): [each.run() for each in roads]\ngo([Road(), Road()])", GUESSED),
+    ("class Road:\n  def run(self): attempt()  # runs\n"
+     "def go(road): road.run()\ngo(Road())\nprint(STOCK_)", GUESSED),
+    ("class Road:\n  def run(self): attempt()  # runs\n"
+     "def go(kind): kind().run()\ngo(Road)\ngo(Road)", GUESSED),
 
     # These never run it.
     ("print([len([attempt]), attempt.__name__])\nprint(STOCK_)", None),
