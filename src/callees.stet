@@ -54,7 +54,7 @@ fn Walk.run_function(
   for root, changes in summary.changes.by_root {
     var impacts = List<Impact>()
     for made, cause in changes {
-      change = if dispatch == :guessed { as_guess(made) } else { made }
+      change = if dispatch == :guessed { made.in_doubt(:guessed) } else { made }
       impacts.push(Impact { change, cause, landed: @replay(edit translation, change, cause) })
       if @hidden_change(edit translation, function, change) is some(hidden) {
         impacts.push(Impact {
@@ -95,14 +95,6 @@ fn Walk.run_function(
 
   if @is_supposing { @hand_over(handed, at) }
   returned
-}
-
-fn as_guess(change: Change) -> Change {
-  if change.certainty.is_out_of_sight() {
-    change
-  } else {
-    Change { ..change, certainty: :if_instance }
-  }
 }
 
 // This is about a second's work. Data that's shaped like a tree costs none of it, at any size.
@@ -215,7 +207,7 @@ fn Walk.name_likely_changes(edit self, method: ScopeId, arguments: [Passed], at:
     var impacts = List<Impact>()
     for made, cause in changes {
       if made.certainty != :known and default is none { continue }
-      change = as_guess(made)
+      change = made.in_doubt(:guessed)
       impacts.push(Impact { change, cause, landed: @replay(edit translation, change, cause) })
     }
 

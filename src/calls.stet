@@ -20,6 +20,7 @@ type Targets {
   is_complete: Bool = true,
   // The unknown code may be one of the program's functions, as a callback may.
   may_be_own: Bool = false,
+  guessed_methods: Set<ScopeId> = Set(),  // what the unknown code is supposed to be
 }
 
 fn Targets.add(edit self, code: Code) { _ = @receivers.get_or_insert(code, none) }
@@ -157,6 +158,13 @@ fn Walk.run_targets(
   }
 
   @use_arguments(targets, arguments, at)
+  after_self = if targets.guessed_methods.is_empty() {
+    []
+  } else {
+    with_receiver(Value(), "", arguments)
+  }
+
+  for method in targets.guessed_methods { @suppose_use(method, after_self, at) }
   may_be_own = targets.may_be_own
     or arguments.any(
       each => each.value.objects.any(
@@ -181,6 +189,10 @@ fn Walk.run_targets(
       :builtin(behavior) if is_understood(behavior, all) => @run_builtin(behavior, all, at)
       :builtin(_) | :unknown => @run_unknown(all, at)
     })
+  }
+
+  if targets.receivers.has(:unknown) {
+    for method in targets.guessed_methods { @suppose_run(method, :guessed, after_self, at) }
   }
 
   returned

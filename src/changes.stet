@@ -15,13 +15,20 @@ pub fn Certainty.is_out_of_sight(self) -> Bool { self is :unknown_code | :untrac
 // `slot` is the field or the item that's set, if the rest of the object is left alone.
 pub data Change { place: Place, slot: Step? = none, certainty: Certainty = :known }
 
+// Why a function may not be run: it's only handed over, or is just a method of the right name.
+pub type Doubt = uncalled | guessed
+
 // Restates a change as that of a function which may or may not be run.
-pub fn Change.if_called(self) -> Change {
+pub fn Change.in_doubt(self, doubt: Doubt) -> Change {
   // It's never sure, and needs the same copy as it would in a direct call.
   claim result.certainty != :known
   claim every depth: Depth { protects(depth, result) == protects(depth, self) }
 
-  if @certainty == :known { Change { ..self, certainty: :if_called } } else { self }
+  match doubt {
+    :uncalled if @certainty == :known => Change { ..self, certainty: :if_called }
+    :guessed if not @certainty.is_out_of_sight() => Change { ..self, certainty: :if_instance }
+    else => self
+  }
 }
 
 // Restates a change to a container's contents as one to an item. It's none for the container

@@ -169,7 +169,7 @@ fn Walk.note_fetched(
   }
 
   for (fetched, Effect { cause, objects }) in effects {
-    change = if dispatch == :guessed { as_guess(fetched.change) } else { fetched.change }
+    change = if dispatch == :guessed { fetched.change.in_doubt(:guessed) } else { fetched.change }
     var (landed, exposed) = @land(change, @translate_all(edit translation, objects))
     landed.append(exposed.places().map(place => Change { place, certainty: :unknown_code }))
     if fetched.is_plain {

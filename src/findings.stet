@@ -1,5 +1,5 @@
 // Calls that alter an input, and the later uses of what they altered.
-import ./changes { Certainty, Change, verdict }
+import ./changes { Certainty, Change, Doubt, verdict }
 import ./places { Variable }
 import ./syntax { Location, ScopeId }
 
@@ -16,8 +16,8 @@ pub data Input {
 // The change's path starts at the input.
 pub data Alteration { input: Input, change: Change, cause: Location }
 
-pub fn Alteration.if_called(self) -> Alteration {
-  Alteration { ..self, change: @change.if_called() }
+pub fn Alteration.in_doubt(self, doubt: Doubt) -> Alteration {
+  Alteration { ..self, change: @change.in_doubt(doubt) }
 }
 
 // The same alteration may be found by several routes, each with its own doubt.
@@ -131,11 +131,12 @@ spec fn is_found(found: Map<Input, Finding>, alteration: Alteration) -> Bool {
 }
 
 // Returns what supposing that functions are run has added to the findings about direct calls. A
-// change that those report isn't repeated, and any other is given by its surest route.
+// line that those blame for an input isn't repeated, and any other change is given by its surest
+// route.
 pub fn additions(direct: [Findings], supposed: [Findings]) -> List<Findings> {
-  told = Set.of(direct.flat_map(each => each.reuses.keys()).map(each => each.without_doubt()))
-  reported = Set.of(told.map(each => each.input))
-  inputs = Map.of_pairs(supposed.flat_map(each => each.inputs.map((input, it) => (input, it))))
+  told = Set.of(direct.flat_map(each => each.reuses.keys()).map(each => (each.input, each.cause)))
+  reported = Set.of(told.map(((input, _)) => input))
+  var inputs = Map.of_pairs(supposed.flat_map(each => each.inputs.map((input, it) => (input, it))))
 
   var surest = Map<Alteration, Certainty>()
   for alteration in supposed.flat_map(each => each.reuses.keys()) {
@@ -143,18 +144,27 @@ pub fn additions(direct: [Findings], supposed: [Findings]) -> List<Findings> {
 
     // A closure went to unknown code. What it really does to its variables is found in its run.
     is_captured = certainty.is_out_of_sight() and not inputs[alteration.input].uncopied.is_empty()
-    if is_captured or told.has(alteration.without_doubt()) { continue }
+    if is_captured or told.has((alteration.input, alteration.cause)) { continue }
     if certainty == :untraced { continue }  // Supposing may itself have made the tangle.
     edit best = surest.get_or_insert(alteration.without_doubt(), certainty)
     if Int(certainty) < Int(best) { best = certainty }
   }
 
-  supposed.map(found => Findings {
-    inputs: found.inputs.filter((input, _) => not reported.has(input)),
+  // Behind a guess at a method, all that a call does depends on the types, and so does the advice.
+  unguessed = Set.of(surest.filter((_, best) => best != :if_instance).map((each, _) => each.input))
+  inputs.retain((input, _) => not reported.has(input))
+  for input, edit altered in inputs {
+    if unguessed.has(input) { continue }
+    altered.changes = Set.of(altered.changes.map(change => change.in_doubt(:guessed)))
+  }
+
+  added = supposed.map(found => Findings {
     reuses: found.reuses.filter(
       (each, _) => surest.get(each.without_doubt()) == each.change.certainty
     ),
   })
+
+  [Findings { inputs }] + added
 }
 
 // Takes in a later pass over the same function. The earlier one's inputs are kept, since callers

@@ -520,3 +520,16 @@ test "functions whose defaults lead to each other are each run" {
   ring = List.filled_by(20, n => "def f{n}(x=all): mystery(x)\nall.append(f{n})\n").join("")
   expect told_of("all = [road]\n{ring}mystery(f0)").contains("road:S? 42>42")
 }
+
+test "a method of an unknown class may alter what it passes to a helper" {
+  class = "class K:\n  def go(s, x=None): drain(S['north'])\n"
+  expect told_of(class + "def f(all):\n  for k in all: k.go()") == "drain:S['north']? 2>4"
+  expect told_of(class + "def f(k): k.go()") == ""
+  expect told_of(class + "def f(k): k.go(1, 2); look()") == ""
+}
+
+test "a helper that's reached by name too is reported as it would be without the guess" {
+  source = "{holders}\n{runners}\nclass K:\n  def go(s): road()\nK().go(); look()\n"
+  [direct] = findings_in(source) else panic("one call is reported")
+  expect findings_in(source + "def f(a, b): a.go(); b.go(); mystery(f)") == [direct]
+}

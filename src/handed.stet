@@ -16,12 +16,12 @@ fn Walk.hand_over(edit self, value: Value, at: Expr) {
   // One run may use what another has altered, and the last one leaves it altered.
   var done = 0
   while done < @handed.size {
-    @suppose_run(copy @handed.key_at(done), at)
+    @suppose_run(copy @handed.key_at(done), :uncalled, [], at)
     done += 1
   }
 
-  for function in @handed.keys() { @suppose_use(function, at) }
-  for function in @handed.keys() { @suppose_run(function, at) }
+  for function in @handed.keys() { @suppose_use(function, [], at) }
+  for function in @handed.keys() { @suppose_run(function, :uncalled, [], at) }
   @handed.clear()
   @state.add_altered(exposed)
 }
@@ -49,14 +49,15 @@ fn Walk.functions_among(self, objects: Set<Object>) -> List<ScopeId> {
   })
 }
 
-fn Walk.suppose_use(edit self, function: ScopeId, at: Expr) {
+fn Walk.suppose_use(edit self, function: ScopeId, arguments: [Passed], at: Expr) {
   @use_fetched(function, is_followed: false, at)
-  @use_defaults(function, [], at)
+  @use_defaults(function, arguments, at)
   @use_variables(function, at)
 }
 
-// Alters what a direct call would, but leaves each change in doubt.
-fn Walk.suppose_run(edit self, function: ScopeId, at: Expr) {
+// Alters what a direct call would, but leaves each change in doubt. The arguments have gone to
+// unknown code already, so here they only tell which defaults are used.
+fn Walk.suppose_run(edit self, function: ScopeId, doubt: Doubt, arguments: [Passed], at: Expr) {
   summary = @summary_of(function)
   if summary.fetched.effects.is_empty()
       and summary.exit.altered.is_empty()
@@ -68,18 +69,19 @@ fn Walk.suppose_run(edit self, function: ScopeId, at: Expr) {
   logged = replace(edit @fetched, FetchLog())
   reuses = replace(edit @findings.reuses, Map())
   effort = @effort
-  _ = @run_function(function, [], :possible, at)
+  blanks = arguments.map(each => Passed { value: Value(), passing: each.passing })
+  _ = @run_function(function, blanks, :possible, at)
   @effort = effort
 
   for alteration, reuse in replace(edit @findings.reuses, reuses) {
-    _ = @findings.reuses.get_or_insert(alteration.if_called(), reuse)
+    _ = @findings.reuses.get_or_insert(alteration.in_doubt(doubt), reuse)
   }
 
   for fetched, effect in replace(edit @fetched, logged).effects {
-    @fetched.add(FetchedChange { ..fetched, change: fetched.change.if_called() }, effect)
+    @fetched.add(FetchedChange { ..fetched, change: fetched.change.in_doubt(doubt) }, effect)
   }
 
   for alteration, objects in replace(edit @state.altered, earlier) {
-    @state.altered.get_or_insert(alteration.if_called(), Value()).include(objects)
+    @state.altered.get_or_insert(alteration.in_doubt(doubt), Value()).include(objects)
   }
 }

@@ -13,6 +13,9 @@ fn Walk.find_method(
     :instance(class) = kind else {
       targets.add_method(builtin_method(kind, name, arguments), receiver)
       if kind == :unknown { @guess_methods(receiver, name, arguments, edit targets) }
+      if @is_supposing and (kind == :unknown or is_unknown_result(place)) {
+        targets.guessed_methods.extend(@methods_named(name, arguments))
+      }
 
       // An outside class's `get` or `copy` may well share what it holds, as a dict's does.
       if kind == :foreign
@@ -42,16 +45,30 @@ fn Walk.guess_methods(
   arguments: [Passed],
   edit targets: Targets,
 ) {
-  for scope in @classes.by_member.get(name) else return {
-    targets.may_be_own = true
+  if not @classes.by_member.has(name) { return }
+  targets.may_be_own = true
+  for id in @methods_named(name, arguments) { targets.add_method(:guess(id), receiver) }
+}
+
+// The methods of any class that have this name, and take these arguments.
+fn Walk.methods_named(self, name: Str, arguments: [Passed]) -> List<ScopeId> {
+  var found = List<ScopeId>()
+  for scope in @classes.by_member.get(name) else return found {
     for object in @program.outer_value(Variable { scope, name }).objects {
       :definition(id) = object else continue
       parameters = @program.scopes[id].parameters
       has_room = parameters.size > arguments.count(each => each.passing == :positional)
         or parameters.any(each => each.kind == :star)
-      if has_room and @program.role(id) == :method { targets.add_method(:guess(id), receiver) }
+      if has_room and @program.role(id) == :method { found.push(id) }
     }
   }
+
+  found
+}
+
+// What a callback or an unknown method returns may be an object of one of the program's classes.
+fn is_unknown_result(place: Place) -> Bool {
+  place.root is :made(made) and made.piece == method_result_piece
 }
 
 // `receiver` is none if the member is called on the class itself.

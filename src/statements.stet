@@ -180,7 +180,7 @@ fn Walk.operate(edit self, current: Value, used: InPlace, operand: Value, target
 // unknown method returns, which may well be numbers.
 fn Walk.is_of_outside_class(self, place: Place) -> Bool {
   if not @kinds(place).has(:foreign) or @is_import(place) { return false }
-  if place.root is :made(made) and made.piece == method_result_piece { return false }
+  if is_unknown_result(place) { return false }
   if place.parent() is some(parent) { return not @kinds(parent).has(:foreign) }
   @state.heap.is_open(place)
     or @state.heap.copied_by(Value.at(place).objects)

@@ -2,7 +2,7 @@
 part statements, flow, expressions, calls, builtins, callees, methods, reuse, rounds, kept, defaults
 part fetched, uses, aliases, uncopied, hidden, handed
 
-import ./changes { Certainty, Change }
+import ./changes { Certainty, Change, Doubt }
 import ./classes { Classes }
 import ./findings { Alteration, AlteredInput, Findings, Input }
 import ./heap { Heap, Kind, Node, Shape, Tree }

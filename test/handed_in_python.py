@@ -39,12 +39,12 @@ WAYS = [
     ("threading.Thread(target=attempt).run()  # runs\nprint(STOCK_)", CALLED),
     ("def go(run): functools.partial(run, 1)()\ngo(attempt)  # runs\nprint(STOCK_)", CALLED),
 
-    ("class Road:\n  def run(self): attempt()  # runs\n"
-     "def go(roads): [each.run() for each in roads]\ngo([Road(), Road()])", GUESSED),
-    ("class Road:\n  def run(self): attempt()  # runs\n"
-     "def go(road): road.run()\ngo(Road())\nprint(STOCK_)", GUESSED),
-    ("class Road:\n  def run(self): attempt()  # runs\n"
-     "def go(kind): kind().run()\ngo(Road)\ngo(Road)", GUESSED),
+    ("class Road:\n  def METHOD(self): attempt()  # runs\n"
+     "def go(roads): [each.METHOD() for each in roads]\ngo([Road(), Road()])", GUESSED),
+    ("class Road:\n  def METHOD(self): attempt()  # runs\n"
+     "def go(road): road.METHOD()\ngo(Road())\nprint(STOCK_)", GUESSED),
+    ("class Road:\n  def METHOD(self): attempt()  # runs\n"
+     "def go(kind): kind().METHOD()\ngo(Road)\ngo(Road)", GUESSED),
 
     # These never run it.
     ("print([len([attempt]), attempt.__name__])\nprint(STOCK_)", None),
@@ -54,6 +54,7 @@ WAYS = [
 
 
 def programs():
+    names = (f"run{n}" for n in itertools.count())  # A guess at a method goes across the files.
     for (setup, stock, name, route), (body, rest), (way, doubt), has_helper in itertools.product(
             HOLDERS + WHOLE_USERS, DRAINS, WAYS, [False, True]):
         callee, scene = "draw" if has_helper else "attempt", way
@@ -62,12 +63,13 @@ def programs():
             scenario += "\ndef attempt(): draw()  # runs"
             scene = way.replace("  # runs", "")
         scenario = scenario.replace("def attempt()", "def attempt(n=0)")
+        ending = ", depending on the types" if doubt == GUESSED else ""
         for text in placed(f"{setup}\n{scenario}", scene):
-            text = PRELUDE + RUNNERS + text.replace("STOCK_", stock)
+            text = PRELUDE + RUNNERS + text.replace("STOCK_", stock).replace("METHOD", next(names))
             line = text.partition("# runs")[0].count("\n") + 1
             pattern = (rf"\S+:{line}: {callee} may alter {re.escape(name)}, which is used again\n"
                        rf"  changes .*, {doubt}, at .*# drains\n"
-                       rf"(.*\n)+  needs .*depth {depth_of(route + rest)}\)?")
+                       rf"(.*\n)+  needs .*depth {depth_of(route + rest)}\)?{ending}")
             yield text, sees_drained_stock(text), pattern
 
 
