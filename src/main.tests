@@ -776,3 +776,30 @@ test "a helper behind a method of an unknown class is reported at its own call" 
     """
   expect_report(source, 1, expected)
 }
+
+test "a scenario that's taken from a global table is reported where it's called" with scenarios {
+  source = """
+    STOCK = \{"north": \{"water": 900}}
+    def by_road():
+        trial = STOCK.copy()
+        trial["north"]["water"] -= 200
+        return trial["north"]["water"]
+    def by_air():
+        return STOCK["north"]["water"] - 50
+    SCENARIOS = \{"road": by_road, "air": by_air}
+    def main():
+        for name, run in SCENARIOS.items():
+            print(name, run())
+    main()
+    """
+  expected = """
+    plan.py:11: by_road may alter STOCK, which is used again
+      changes the entry STOCK["north"]["water"], if it's called, at plan.py:4: trial["north"]["water"] -= 200
+      used again at plan.py:11: print(name, run())
+      needs a copy of depth 2
+
+    Inputs that are used again: 0 altered, 1 possibly altered.
+
+    """
+  expect_report(source, 1, expected)
+}
