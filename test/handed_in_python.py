@@ -39,6 +39,15 @@ WAYS = [
     ("threading.Thread(target=attempt).run()  # runs\nprint(STOCK_)", CALLED),
     ("def go(run): functools.partial(run, 1)()\ngo(attempt)  # runs\nprint(STOCK_)", CALLED),
 
+    ("T = {'road': attempt, 'air': idle}\ndef go(name): T[name]()  # runs\ngo('road'); go('road')",
+     CALLED),
+    ("T = [('road', attempt)] * 2\ndef go():\n  for name, run in T: run()  # runs\ngo()", CALLED),
+    ("T = [attempt]\ndef go(): compare(T * 2)  # runs\ngo()", CALLED),
+    ("T = attempt\ndef go(): T()  # runs\ngo()\nT = idle\nprint(STOCK_)", CALLED),
+    ("T = []\ndef add(run): T.append(run)\ndef go(): T[0](); print(STOCK_)  # runs\n"
+     "add(attempt)\ngo()", CALLED),
+    ("def wrap(run):\n  def go(): run()  # runs\n  return go\nrepeat(wrap(attempt))", CALLED),
+
     ("class Road:\n  def METHOD(self): attempt()  # runs\n"
      "def go(roads): [each.METHOD() for each in roads]\ngo([Road(), Road()])", GUESSED),
     ("class Road:\n  def METHOD(self): attempt()  # runs\n"
@@ -46,7 +55,11 @@ WAYS = [
     ("class Road:\n  def METHOD(self): attempt()  # runs\n"
      "def go(kind): kind().METHOD()\ngo(Road)\ngo(Road)", GUESSED),
 
-    # These never run it.
+    # These never run it, or only once.
+    ("T = {'road': attempt}\ndef go(): T['road']()\ngo()", None),
+    ("T = {'road': attempt, 'air': idle}\ndef go(): T['air']()\ngo()\nprint(STOCK_)", None),
+    ("T = {name: attempt for name in 'ab'}\ndef go(): threading.Thread(args=list(T))\n"
+     "go()\nprint(STOCK_)", None),
     ("print([len([attempt]), attempt.__name__])\nprint(STOCK_)", None),
     ("def keep(kept, run): kept.append(Box(run))\nkeep([], attempt)\nprint(STOCK_)", None),
     ("def go(plan): plan['air']()\ngo({'air': idle, 'road': attempt})\nprint(STOCK_)", None),
