@@ -1,13 +1,15 @@
 // Summarizes every function, callees first, until no summary grows.
 //
 // That's done in two stages. The first follows the calls whose code is in plain view, and gives the
-// summaries that are printed. The second also supposes that a function which is handed over is run.
-// It can only add findings, so a guess never blurs what the first stage is sure of.
+// summaries that are printed. The second also supposes that a function which is handed over or
+// looked up is run. It can only add findings, so a guess never blurs what the first is sure of.
 import ./classes { Classes }
-import ./findings { Finding, Findings }
+import ./findings { Finding, Findings, Told }
+import ./places { Variable }
 import ./program { Program }
 import ./summary { ChangeLog, Summary }
 import ./syntax { ScopeId }
+import ./tables { Tables }
 import ./walk
 
 // There's a summary for each scope. A class's is empty, as its body runs in the scope around it.
@@ -15,54 +17,51 @@ pub data Analysis { summaries: List<Frozen<Summary>>, findings: List<Finding> }
 
 // Each list has an item for each scope.
 type Solver {
+  program: read Program,
+  classes: read Classes,
   summaries: List<Frozen<Summary>>,
   found: List<Findings>,
-  efforts: List<Int>,       // spent in all the first stage's passes over the function
-  last_efforts: List<Int>,  // spent before the last of those
-  is_supposing: Bool = false,
+  callers: List<Set<ScopeId>>,
+  callees: List<Set<ScopeId>>,
+  efforts: List<Int>,  // spent on the function before the first stage's last pass
+  tables: Tables = Tables(),
 }
 
 pub fn analyze(program: Program) -> Analysis {
   hierarchy = Classes(program)
   count = program.scopes.size
   var solver = Solver {
+    program,
+    classes: hierarchy,
     summaries: List.filled(count, Frozen.of(Summary {})),
     found: List.filled(count, Findings {}),
+    callers: List.filled(count, Set<ScopeId>()),
+    callees: List.filled(count, Set<ScopeId>()),
     efforts: List.filled(count, 0),
-    last_efforts: List.filled(count, 0),
   }
 
-  callees_first = solver.solve(program, hierarchy, List.filled_by(count, id => ScopeId(id)))
+  solver.follow_calls()
   summaries = copy solver.summaries
   direct = copy solver.found
-
-  solver.is_supposing = true
-  _ = solver.solve(program, hierarchy, callees_first)
-  Analysis {
-    summaries,
-    findings: findings.gather(direct + findings.additions(direct, solver.found)),
-  }
+  told = Told.of(direct)
+  solver.suppose_calls(told)
+  Analysis { summaries, findings: findings.gather(direct + findings.additions(told, solver.found)) }
 }
 
-// Returns the functions in the order in which they were first summarized.
-fn Solver.solve(
-  edit self,
-  program: Program,
-  hierarchy: Classes,
-  order: [ScopeId],
-) -> List<ScopeId> {
-  count = program.scopes.size
-  var callers = List.filled(count, Set<ScopeId>())
-  var started = Set<ScopeId>(), finished = Set<ScopeId>()
+fn Solver.follow_calls(edit self) {
+  count = @program.scopes.size
+  var spent = List.filled(count, 0), started = Set<ScopeId>()
   var awaited = List.filled(count, Set<ScopeId>())  // the unfinished functions that each one calls
-  for first in order {
-    if program.is_class(first) or started.has(first) { continue }
+  for first in 0..count {
+    if @program.is_class(first) or started.has(first) { continue }
 
     var waiting: List<ScopeId> = [first], stale = Set.of(waiting)
     while waiting.pop() is some(function) {
       if not stale.has(function) { continue }
       started.add(function)
-      var outcome = @summarize(program, hierarchy, function)
+      @efforts[function] = spent[function]
+      var outcome = @summarize(function, is_supposing: false)
+      spent[function] = outcome.effort
 
       // What was learned without a callee's summary would only blur this one, so it's dropped.
       missing = outcome.consulted.difference(started).keys()
@@ -73,44 +72,82 @@ fn Solver.solve(
         continue
       }
 
-      if not @is_supposing {
-        var called = copy outcome.consulted
-        for callee in outcome.consulted { called.add_all(awaited[callee]) }
-        awaited[function] = called.intersection(stale)
-        outcome.summary.is_recursive = not awaited[function].is_empty()
-      }
+      var called = copy outcome.consulted
+      for callee in outcome.consulted { called.add_all(awaited[callee]) }
+      awaited[function] = called.intersection(stale)
+      outcome.summary.is_recursive = not awaited[function].is_empty()
 
       stale.swap_remove(function)
-      finished.add(function)
-      @found[function].renew(outcome.findings)
-      for callee in outcome.consulted { callers[callee].add(function) }
-      defined_at = program.location(function, program.scopes[function].line)
-      if @summaries[function].edit_value(summary => summary.join(outcome.summary, defined_at)) {
-        for caller in callers[function] {
+      if @take_in(function, outcome) {
+        for caller in @callers[function] {
           if stale.add(caller) { waiting.push(caller) }
         }
       }
     }
   }
-
-  finished.into_list()
 }
 
-// A pass of the second stage repeats the first stage's last one, apart from what it supposes.
-fn Solver.summarize(
-  edit self,
-  program: Program,
-  hierarchy: Classes,
-  function: ScopeId,
-) -> walk.Outcome {
-  if not @is_supposing { @last_efforts[function] = @efforts[function] }
-  var outcome =
-    walk.summarize(program, hierarchy, @summaries, @is_supposing, function, @last_efforts[function])
-  if @is_supposing {
-    outcome.summary.changes = ChangeLog()
-  } else {
-    @efforts[function] = outcome.effort
+// Callbacks join much of a program into one recursion. So this goes in sweeps, in each of which a
+// function is summarized just once. What's been told already needn't be watched any more.
+fn Solver.suppose_calls(edit self, told: Told) {
+  for edit summary in @summaries {
+    summary.edit_value(each => each.exit.altered.retain((it, _) => not told.has(it)))
   }
 
-  outcome
+  var stale = Set<ScopeId>(), searchers = Map<Variable, Set<ScopeId>>()
+  for id in 0..@program.scopes.size {
+    if not @program.is_class(id) { stale.add(id) }
+  }
+
+  while not stale.is_empty() {
+    var started = Set<ScopeId>(), swept = Set<ScopeId>(), waiting = stale.keys().reversed()
+    while waiting.pop() is some(function) {
+      if started.add(function) {
+        waiting.push(function)
+        waiting.extend(@callees[function].difference(started).keys())
+        continue
+      }
+
+      if not swept.add(function) or not stale.has(function) { continue }
+      var outcome = @summarize(function, is_supposing: true)
+      missing = outcome.consulted.difference(started).keys()
+      if not missing.is_empty() {
+        swept.swap_remove(function)
+        waiting.push(function)
+        waiting.extend(missing)
+        continue
+      }
+
+      stale.swap_remove(function)
+      for variable in outcome.searched { searchers.get_or_insert(variable, Set()).add(function) }
+      for variable in @tables.join(outcome.tabled) {
+        if searchers.get(variable) is some(others) { stale.add_all(others) }
+      }
+
+      outcome.summary.changes = ChangeLog()
+      outcome.summary.exit.altered.retain((each, _) => not told.has(each))
+      if @take_in(function, outcome) { stale.add_all(@callers[function]) }
+    }
+  }
+}
+
+fn Solver.summarize(self, function: ScopeId, is_supposing: Bool) -> walk.Outcome {
+  walk.summarize(
+    @program,
+    @classes,
+    @summaries,
+    @tables,
+    is_supposing,
+    function,
+    @efforts[function],
+  )
+}
+
+// Returns whether the function's summary grew.
+fn Solver.take_in(edit self, function: ScopeId, take outcome: walk.Outcome) -> Bool {
+  @callees[function].add_all(outcome.consulted)
+  @found[function].renew(outcome.findings)
+  for callee in outcome.consulted { @callers[callee].add(function) }
+  defined_at = @program.location(function, @program.scopes[function].line)
+  @summaries[function].edit_value(summary => summary.join(outcome.summary, defined_at))
 }

@@ -28,8 +28,9 @@ fn Walk.summary_of(edit self, function: ScopeId) -> Frozen<Summary> {
   @summaries[function]
 }
 
-// Whether a function is the only code that a call can run, one of several, or just a guess.
-type Dispatch = sole | possible | guessed
+// Whether a function is the only code that a call can run, one of several, or just a guess. One
+// that's only supposed to run is followed for what it alters, and adds no change to a summary.
+type Dispatch = sole | possible | guessed | supposed
 
 fn Walk.run_function(
   edit self,
@@ -47,11 +48,12 @@ fn Walk.run_function(
   }
 
   var translation = @translation(function, arguments, at)
-  @store_ahead(translation, summary.value, at)
+  if dispatch != :supposed { @store_ahead(translation, summary.value, at) }
   handed = @handed_on(edit translation, summary.value)
   var changed_before = Set<Place>()  // through an earlier argument
   var to_arguments = List<Impact>(), to_variables = Map<Variable, List<Impact>>()
   for root, changes in summary.changes.by_root {
+    if dispatch == :supposed and root is :outer(_) { continue }
     var impacts = List<Impact>()
     for made, cause in changes {
       change = if dispatch == :guessed { made.in_doubt(:guessed) } else { made }

@@ -20,7 +20,8 @@ type Targets {
   is_complete: Bool = true,
   // The unknown code may be one of the program's functions, as a callback may.
   may_be_own: Bool = false,
-  guessed_methods: Set<ScopeId> = Set(),  // what the unknown code is supposed to be
+  callees: Value = Value(),  // the objects that are called, where those count as unknown code
+  guessed_methods: Set<ScopeId> = Set(),
 }
 
 fn Targets.add(edit self, code: Code) { _ = @receivers.get_or_insert(code, none) }
@@ -118,6 +119,7 @@ fn Walk.find_code(edit self, callee: Value, edit targets: Targets) {
       :stored(place) if @is_import(place) => {}  // It's among the external objects too.
       :stored(_) => {
         targets.add_method(:unknown, Value.of(object))
+        targets.callees.add(object)
         targets.may_be_own = true
       }
       :external(_) | :module(_) => targets.add(:unknown)
@@ -158,13 +160,8 @@ fn Walk.run_targets(
   }
 
   @use_arguments(targets, arguments, at)
-  after_self = if targets.guessed_methods.is_empty() {
-    []
-  } else {
-    with_receiver(Value(), "", arguments)
-  }
-
-  for method in targets.guessed_methods { @suppose_use(method, after_self, at) }
+  supposed = @supposed_targets(targets, arguments)
+  @suppose_uses(supposed, at)
   may_be_own = targets.may_be_own
     or arguments.any(
       each => each.value.objects.any(
@@ -187,12 +184,12 @@ fn Walk.run_targets(
       :guess(id) => @run_function(id, all, :guessed, at)
       :constructor(class) => @construct(class, all, at)
       :builtin(behavior) if is_understood(behavior, all) => @run_builtin(behavior, all, at)
-      :builtin(_) | :unknown => @run_unknown(all, at)
+      :builtin(_) | :unknown => @run_unknown(all, at, callees: targets.callees)
     })
   }
 
   if targets.receivers.has(:unknown) {
-    for method in targets.guessed_methods { @suppose_run(method, :guessed, after_self, at) }
+    for each in supposed { @state.add_altered(@suppose_run(each, at)) }
   }
 
   returned
@@ -223,12 +220,12 @@ fn Walk.use_arguments(edit self, targets: Targets, arguments: [Passed], at: Expr
   for argument in arguments { @use_all(argument.value, at) }
   for code, receiver in targets.receivers {
     if receiver is some(value) { @use_all(value, at) }
-    if code is :function(id) { @use_variables(id, at) }
+    if code is :function(id) { @use_variables(@summary_of(id).reads, at) }
   }
 }
 
-fn Walk.use_variables(edit self, function: ScopeId, at: Expr) {
-  for variable in @summary_of(function).reads { @notice_all(@value_of(variable), :passed, at) }
+fn Walk.use_variables(edit self, variables: Set<Variable>, at: Expr) {
+  for variable in variables { @notice_all(@value_of(variable), :passed, at) }
 }
 
 // What it returns may be a part of an argument, but those are in doubt already.
@@ -237,6 +234,7 @@ fn Walk.run_unknown(
   arguments: [Passed],
   at: Expr,
   certainty: Certainty = :unknown_code,
+  callees: Value = Value(),  // These are run just once, and not handed over.
 ) -> Value {
   cause = @location(at)
   for index, argument in arguments {
@@ -245,7 +243,11 @@ fn Walk.run_unknown(
     @note_altered(Input { site: at.id, callee: none, index }, [argument], [impact], at)
   }
 
-  if @is_supposing { @hand_over(union_of(arguments, each => @received(each)), at) }
+  if @is_supposing {
+    given = union_of(arguments, each => @received(each))
+    @hand_over(Value.of_all(given.objects.difference(callees.objects)), at)
+  }
+
   if at.form is :call(call)
       and @program.meaning(@scope, call.callee).objects.keys() is [:external(name)] {
     return @make(at, library.result_kind(name), foreign_piece)

@@ -26,6 +26,7 @@ fn Walk.evaluate_aside(edit self, default: Variable) -> Value {
     program: @program,
     classes: @classes,
     summaries: @summaries,
+    tables: @tables,
     function: @function,
     scope: default.scope,
     state: now,

@@ -130,12 +130,24 @@ spec fn is_found(found: Map<Input, Finding>, alteration: Alteration) -> Bool {
   found.get(alteration.input) is some(finding) and finding.causes.has(alteration.change)
 }
 
+// The inputs that are reported, each with a line that's blamed for altering it.
+pub type Told { pairs: Set<(Input, Location)> }
+
+pub fn Told.of(all: [Findings]) -> Told {
+  Told {
+    pairs: Set.of(all.flat_map(each => each.reuses.keys()).map(each => (each.input, each.cause))),
+  }
+}
+
+pub fn Told.has(self, alteration: Alteration) -> Bool {
+  @pairs.has((alteration.input, alteration.cause))
+}
+
 // Returns what supposing that functions are run has added to the findings about direct calls. A
 // line that those blame for an input isn't repeated, and any other change is given by its surest
 // route.
-pub fn additions(direct: [Findings], supposed: [Findings]) -> List<Findings> {
-  told = Set.of(direct.flat_map(each => each.reuses.keys()).map(each => (each.input, each.cause)))
-  reported = Set.of(told.map(((input, _)) => input))
+pub fn additions(told: Told, supposed: [Findings]) -> List<Findings> {
+  reported = Set.of(told.pairs.map(((input, _)) => input))
   var inputs = Map.of_pairs(supposed.flat_map(each => each.inputs.map((input, it) => (input, it))))
 
   var surest = Map<Alteration, Certainty>()
@@ -144,7 +156,7 @@ pub fn additions(direct: [Findings], supposed: [Findings]) -> List<Findings> {
 
     // A closure went to unknown code. What it really does to its variables is found in its run.
     is_captured = certainty.is_out_of_sight() and not inputs[alteration.input].uncopied.is_empty()
-    if is_captured or told.has((alteration.input, alteration.cause)) { continue }
+    if is_captured or told.has(alteration) { continue }
     if certainty == :untraced { continue }  // Supposing may itself have made the tangle.
     edit best = surest.get_or_insert(alteration.without_doubt(), certainty)
     if Int(certainty) < Int(best) { best = certainty }

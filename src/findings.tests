@@ -533,3 +533,38 @@ test "a helper that's reached by name too is reported as it would be without the
   [direct] = findings_in(source) else panic("one call is reported")
   expect findings_in(source + "def f(a, b): a.go(); b.go(); mystery(f)") == [direct]
 }
+
+test "a function that's looked up runs once, and one that's handed on any number of times" {
+  table_of = "T = dict(a=road, b=look)\n"
+  expect told_of(table_of + "def f(): T['a']()") == ""
+  expect told_of(table_of + "def f(n): T[n]()") == ""
+  expect told_of(table_of + "def f():\n  T['a']()\n  T['b']()") == "road:S? 3>4"
+  expect told_of(table_of + "def f(): mystery(T)") == "road:S? 2>2"
+}
+
+test "a table is followed through copies, other names and other scopes" {
+  filled = each(
+    "A = dict(a=road); T = dict(A)",
+    "A = [road]; T = dict(a=A[0], b=A)",
+    "T = dict()\ndef fill(): T['a'] = road",
+    "A = dict(a=road)\ndef fill():\n  global T\n  T = A.copy()",
+    "A = dict(x=dict(a=road))\ndef fill():\n  global T\n  T = A['x']",
+  )
+  expect told_of("def f(): T['a'](); look()\n{filled}") == "road:S? 1>1"
+  expect told_of("def f(): T['c'](); look()\n{filled}") == ""
+}
+
+test "a function may be put deep inside a table that's made elsewhere" {
+  filled = each(
+    "T = dict(x=dict(y=[]))\ndef fill(): T['x']['y'].append(road)",
+    "T = copy.deepcopy(dict(x=dict(y=[road])))",
+  )
+  expect told_of("def f(): T['x']['y'][0](); look()\n{filled}") == "road:S? 1>1"
+}
+
+test "a table may be in another file" {
+  var loaded = Program()
+  loaded.add_file("plan.py", "from roads import T\nfor run in T: run()")
+  loaded.add_file("roads.py", "S = [1]\ndef road(): x = S; x.pop()\nT = [road]")
+  expect analysis.analyze(loaded).findings is [finding] and finding.input.callee == "road"
+}

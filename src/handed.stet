@@ -1,5 +1,26 @@
-// Supposes that a function is run where it's handed to code that may call it.
+// Supposes that a function is run where it's handed over or looked up, and not called by name.
 part of walk
+
+// A call that may be made. Its arguments have gone to unknown code already, so here they only tell
+// which defaults are used.
+data Supposed { function: ScopeId, doubt: Doubt = :uncalled, passings: List<Passing> = [] }
+
+fn Supposed.arguments(self) -> List<Passed> {
+  @passings.map(passing => Passed { value: Value(), passing })
+}
+
+// The functions that a call may run once, in place of unknown code.
+fn Walk.supposed_targets(edit self, targets: Targets, arguments: [Passed]) -> List<Supposed> {
+  if not @is_supposing { return [] }
+  passings = arguments.map(each => each.passing)
+  guessed = targets.guessed_methods.map(function => Supposed {
+    function,
+    doubt: :guessed,
+    passings: [Passing.positional] + passings,
+  })
+
+  @functions_among(targets.callees.objects).map(each => Supposed { ..each, passings }) + guessed
+}
 
 // Unknown code gets the value, or a callee calls it. So its functions may run any number of times.
 fn Walk.hand_over(edit self, value: Value, at: Expr) {
@@ -13,17 +34,18 @@ fn Walk.hand_over(edit self, value: Value, at: Expr) {
   )
   @state.altered.retain((each, _) => not exposed.has(each))
 
-  // One run may use what another has altered, and the last one leaves it altered.
-  var done = 0
-  while done < @handed.size {
-    @suppose_run(copy @handed.key_at(done), :uncalled, [], at)
-    done += 1
-  }
+  before = copy @state
+  var runs = List<Map<Alteration, Value>>()
+  while runs.size < @handed.size { runs.push(@suppose_run(copy @handed.key_at(runs.size), at)) }
 
-  for function in @handed.keys() { @suppose_use(function, [], at) }
-  for function in @handed.keys() { @suppose_run(function, :uncalled, [], at) }
-  @handed.clear()
+  // One run may use what another has altered, and the last one leaves it altered.
+  for altered in runs { @state.add_altered(altered) }
+  @suppose_uses(replace(edit @handed, Set()).into_list(), at)
+  for altered in runs { @state.add_altered(altered) }
   @state.add_altered(exposed)
+
+  // Whatever they stored has served to find that, and would only tangle the rest.
+  @state = State { ..before, altered: @state.altered }
 }
 
 // What a callee calls, or gives to unknown code, among the objects that it's passed.
@@ -31,46 +53,58 @@ fn Walk.handed_on(edit self, edit translation: Translation, callee: Summary) -> 
   var handed = Value()
   if not @is_supposing { return handed }
   for root, changes in callee.changes.by_root {
-    if root is not :parameter(_) { continue }
-    for change, _ in changes {
-      if change.certainty.is_out_of_sight() {
-        handed.include(@translate(edit translation, change.place.top()))
-      }
+    exposed = changes.keys().filter(change => change.certainty.is_out_of_sight())
+    if root is :outer(variable) {
+      // The callee looks these up for itself, but this function may yet give them new values.
+      if variable.scope == @function and not exposed.is_empty() { @note_table(variable) }
+      continue
+    }
+
+    for change in exposed {
+      handed.include(@translate(edit translation, change.place.top()))
     }
   }
 
   handed
 }
 
-fn Walk.functions_among(self, objects: Set<Object>) -> List<ScopeId> {
-  objects.filter_map(object => {
+// The program's functions that any of these objects may be.
+fn Walk.functions_among(edit self, objects: Set<Object>) -> List<Supposed> {
+  var all = objects.keys()
+  for object in objects {
+    if object is :stored(place) and place.root is :outer(_) {
+      all.extend(@tables.look_up(place, edit @searched).keys())
+    }
+  }
+
+  all.filter_map(object => {
     :definition(id) = object else return none
-    if @program.is_class(id) { none } else { id }
+    if @program.is_class(id) { none } else { Supposed { function: id } }
   })
 }
 
-fn Walk.suppose_use(edit self, function: ScopeId, arguments: [Passed], at: Expr) {
-  @use_fetched(function, is_followed: false, at)
-  @use_defaults(function, arguments, at)
-  @use_variables(function, at)
-}
-
-// Alters what a direct call would, but leaves each change in doubt. The arguments have gone to
-// unknown code already, so here they only tell which defaults are used.
-fn Walk.suppose_run(edit self, function: ScopeId, doubt: Doubt, arguments: [Passed], at: Expr) {
-  summary = @summary_of(function)
-  if summary.fetched.effects.is_empty()
-      and summary.exit.altered.is_empty()
-      and @program.scopes[function].parameters.all(each => each.fallback is none) {
-    return
+fn Walk.suppose_uses(edit self, calls: [Supposed], at: Expr) {
+  var variables = Set<Variable>()
+  for call in calls {
+    variables.add_all(@summary_of(call.function).reads)
+    @use_fetched(call.function, is_followed: false, at)
+    @use_defaults(call.function, call.arguments(), at)
   }
 
+  @use_variables(variables, at)
+}
+
+// Returns what a direct call would alter, with each change in doubt.
+fn Walk.suppose_run(edit self, call: Supposed, at: Expr) -> Map<Alteration, Value> {
+  Supposed { function, doubt, .. } = call
+  if not @may_alter_shared_data(function) { return Map() }
+
   earlier = replace(edit @state.altered, Map())
+  before = copy @state
   logged = replace(edit @fetched, FetchLog())
   reuses = replace(edit @findings.reuses, Map())
   effort = @effort
-  blanks = arguments.map(each => Passed { value: Value(), passing: each.passing })
-  _ = @run_function(function, blanks, :possible, at)
+  _ = @run_function(function, call.arguments(), :supposed, at)
   @effort = effort
 
   for alteration, reuse in replace(edit @findings.reuses, reuses) {
@@ -81,7 +115,24 @@ fn Walk.suppose_run(edit self, function: ScopeId, doubt: Doubt, arguments: [Pass
     @fetched.add(FetchedChange { ..fetched, change: fetched.change.in_doubt(doubt) }, effect)
   }
 
-  for alteration, objects in replace(edit @state.altered, earlier) {
-    @state.altered.get_or_insert(alteration.in_doubt(doubt), Value()).include(objects)
+  var altered = Map<Alteration, Value>()
+  for alteration, objects in @state.altered {
+    altered.get_or_insert(alteration.in_doubt(doubt), Value()).include(objects)
   }
+
+  // What it stores is kept only if that may lead to a new object that it altered, as a cache does.
+  roots = altered.values().flat_map(objects => objects.places()).map(place => place.root)
+  if roots.all(root => root is not :made(_) or before.heap.trees.has(root)) { @state = before }
+  @state.altered = earlier
+  altered
+}
+
+fn Walk.may_alter_shared_data(edit self, function: ScopeId) -> Bool {
+  summary = @summary_of(function)
+  parameters = @program.scopes[function].parameters
+  not summary.fetched.effects.is_empty()
+    or not summary.exit.altered.is_empty()
+    or summary.changes.by_root.any(
+      (root, _) => root is :parameter(index) and parameters[index].fallback is not none
+    )
 }

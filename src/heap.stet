@@ -200,6 +200,22 @@ pub fn Heap.contents(self, source: Value) -> Node {
   contents
 }
 
+// Returns what has been put in the objects, and their original parts that have had something put in
+// them, however far down.
+pub fn Heap.filled_parts(self, source: Value) -> Map<Step, Value> {
+  var parts = @contents(source).slots
+  for place in source.places() {
+    tree = @trees.get(place.root) else continue
+    for at, _ in tree.nodes {
+      if place.may_hold(at) and at.path.get(place.path.size) is some(step) {
+        parts.get_or_insert(step, Value()).add(:stored(place.child(step)))
+      }
+    }
+  }
+
+  parts
+}
+
 // Adds what the source holds, slot by slot, as a dict's `update` does.
 pub fn Heap.merge(edit self, into: Value, contents: Node) {
   for slot, held in contents.slots { @insert(into, slot, held) }

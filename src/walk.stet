@@ -1,6 +1,6 @@
 // Summarizes one function by stepping through it, with places in place of real objects.
 part statements, flow, expressions, calls, builtins, callees, methods, reuse, rounds, kept, defaults
-part fetched, uses, aliases, uncopied, hidden, handed
+part fetched, uses, aliases, uncopied, hidden, handed, tabled
 
 import ./changes { Certainty, Change, Doubt }
 import ./classes { Classes }
@@ -16,6 +16,7 @@ import ./syntax {
   Arm, Attempt, Call, Entry, Exit, Expr, InPlace, Location, Loop, Operator, Parameter, Passing,
   ScopeId, Statement,
 }
+import ./tables { Tables }
 import ./values { Object, PlaceIndex, Value, union_of }
 
 // The hidden variable that holds what the function returns.
@@ -25,13 +26,14 @@ type Walk {
   program: read Program,
   classes: read Classes,
   summaries: [Frozen<Summary>],
+  tables: read Tables,
   is_supposing: Bool = false,  // It follows the functions that are handed over too.
   function: ScopeId,
   scope: ScopeId,  // the function, or the body of a class inside it
   state: State = State {},
   jumps: Jumps = Jumps {},
   loops: List<Rounds> = [],
-  handed: Set<ScopeId> = Set(),  // the functions that the current call is supposed to run
+  handed: Set<Supposed> = Set(),  // the functions that the current call is supposed to run
   is_in_attempt: Bool = false,
   is_aside: Bool = false,  // It only looks at a default, for another walk.
   changes: ChangeLog = ChangeLog(),
@@ -39,26 +41,46 @@ type Walk {
   reads: Set<Variable> = Set(),
   uses: UseLog = UseLog(),
   consulted: Set<ScopeId> = Set(),
+  searched: Set<Variable> = Set(),
+  tabled: Tables = Tables(),
   findings: Findings = Findings {},
   loaded: Set<(Size, Size)> = Set(),   // the sites and origins of what handwritten caches gave it
   has_exposed_captures: Bool = false,  // Unknown code has got at some by way of a closure.
   effort: Int,                         // spent on this function, including in earlier passes
 }
 
-// `consulted` lists the functions whose summaries this one depends on.
-pub data Outcome { summary: Summary, findings: Findings, effort: Int, consulted: Set<ScopeId> }
+pub data Outcome {
+  summary: Summary,
+  findings: Findings,
+  effort: Int,
+  consulted: Set<ScopeId>,  // the functions whose summaries this one depends on
+  searched: Set<Variable>,  // and the variables whose tables it does
+  tabled: Tables,           // what it has put in any
+}
 
 pub fn summarize(
   program: Program,
   classes: Classes,
   summaries: [Frozen<Summary>],
+  tables: Tables,
   is_supposing: Bool,
   function: ScopeId,
   effort: Int,
 ) -> Outcome {
-  var walk = Walk { program, classes, summaries, is_supposing, function, scope: function, effort }
+  var walk = Walk {
+    program,
+    classes,
+    summaries,
+    tables,
+    is_supposing,
+    function,
+    scope: function,
+    effort,
+  }
+
   walk.enter()
   walk.run_all(program.scopes[function].body)
+  if is_supposing { walk.note_tables() }
   exit = if program.scopes[function].kind == :top_level {
     State.unreachable()
   } else {
@@ -76,6 +98,8 @@ pub fn summarize(
     findings: walk.findings,
     effort: walk.effort,
     consulted: walk.consulted,
+    searched: walk.searched,
+    tabled: walk.tabled,
   }
 }
 

@@ -2,10 +2,13 @@
 """Runs scenarios that aren't called by name in Python, and checks that there's a report just when
 drained stock is really seen again: once, with the right call, name, line, doubt and depth.
 
-Every way of running a scenario is tried with every holder of the stock, and every way of draining.
+With --all, every way of running a scenario is tried with every holder of the stock, and every way
+of draining it. That takes minutes, so otherwise each way gets a fixed sample of those.
 """
 import itertools
+import random
 import re
+import sys
 
 from fetching import (
     DRAINS, HOLDERS, PRELUDE, WHOLE_USERS, check, depth_of, function, placed, sees_drained_stock,
@@ -66,10 +69,16 @@ WAYS = [
 ]
 
 
+def combinations():
+    scenarios = list(itertools.product(HOLDERS + WHOLE_USERS, DRAINS, [False, True]))
+    for seed, way in enumerate(WAYS):
+        for each in scenarios if "--all" in sys.argv else random.Random(seed).sample(scenarios, 40):
+            yield way, *each
+
+
 def programs():
     names = (f"run{n}" for n in itertools.count())  # A guess at a method goes across the files.
-    for (setup, stock, name, route), (body, rest), (way, doubt), has_helper in itertools.product(
-            HOLDERS + WHOLE_USERS, DRAINS, WAYS, [False, True]):
+    for (way, doubt), (setup, stock, name, route), (body, rest), has_helper in combinations():
         callee, scene = "draw" if has_helper else "attempt", way
         scenario = function(callee, f"print(STOCK_)\n{body}")
         if has_helper:
