@@ -568,3 +568,18 @@ test "a table may be in another file" {
   loaded.add_file("roads.py", "S = [1]\ndef road(): x = S; x.pop()\nT = [road]")
   expect analysis.analyze(loaded).findings is [finding] and finding.input.callee == "road"
 }
+
+test "a bound method, an object that can be called and a class are run like any function" {
+  class = "class K:\n  def {each("go", "__call__", "__init__")}(s): x = S; x.clear()\n"
+  (handed, name) = if class.contains("go") {
+    ("K().go", "go")
+  } else if class.contains("call") {
+    ("K()", "__call__")
+  } else {
+    ("K", "__init__")
+  }
+
+  expect told_of(class + "compare([{handed}])") == "K.{name}:S? 3>3"
+  expect told_of(class + "T = [{handed}]\ndef f(): T[0](); look()") == "K.{name}:S? 4>4"
+  expect told_of(class + "print(len([{handed}]))") == ""
+}
