@@ -25,6 +25,7 @@ def idle(): pass
 
 CALLED = "if it's called"
 GUESSED = "if this class's method is the one called"
+ROAD = "class Road:\n  def METHOD(self, n=0): attempt()  # runs\n"
 
 # Each has a mark on the call that gets `attempt`, and runs that twice or looks at the stock later.
 # The second item has the words for the doubt.
@@ -51,12 +52,18 @@ WAYS = [
      "add(attempt)\ngo()", CALLED),
     ("def wrap(run):\n  def go(): run()  # runs\n  return go\nrepeat(wrap(attempt))", CALLED),
 
-    ("class Road:\n  def METHOD(self): attempt()  # runs\n"
-     "def go(roads): [each.METHOD() for each in roads]\ngo([Road(), Road()])", GUESSED),
-    ("class Road:\n  def METHOD(self): attempt()  # runs\n"
-     "def go(road): road.METHOD()\ngo(Road())\nprint(STOCK_)", GUESSED),
-    ("class Road:\n  def METHOD(self): attempt()  # runs\n"
-     "def go(kind): kind().METHOD()\ngo(Road)\ngo(Road)", GUESSED),
+    (f"{ROAD}def go(roads): [each.METHOD() for each in roads]\ngo([Road(), Road()])", GUESSED),
+    (f"{ROAD}def go(road): road.METHOD()\ngo(Road())\nprint(STOCK_)", GUESSED),
+    (f"{ROAD}def go(kind): kind().METHOD()\ngo(Road)\ngo(Road)", GUESSED),
+
+    (f"{ROAD}compare([Road().METHOD, Road().METHOD])", CALLED),
+    (f"{ROAD}road = Road()\ndef go(): list(ThreadPoolExecutor(1).map(road.METHOD, 'ab'))\ngo()",
+     CALLED),
+    (f"{ROAD}T = [Road().METHOD] * 2\ndef go(): [run() for run in T]\ngo()", CALLED),
+    (f"{ROAD}for run in [Road().METHOD, Road().METHOD]: run()", CALLED),
+    (f"{ROAD}def go(road): repeat(road.METHOD)\ngo(Road())", GUESSED),
+    (f"{ROAD.replace('METHOD', '__call__')}repeat(Road())", CALLED),
+    (f"{ROAD.replace('METHOD', '__init__')}repeat(Road)", CALLED),
 
     # These never run it, or only once.
     ("T = {'road': attempt}\ndef go(): T['road']()\ngo()", None),
