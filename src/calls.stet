@@ -21,7 +21,6 @@ type Targets {
   // The unknown code may be one of the program's functions, as a callback may.
   may_be_own: Bool = false,
   callees: Value = Value(),  // the objects that are called, where those count as unknown code
-  guessed_methods: Set<ScopeId> = Set(),
 }
 
 fn Targets.add(edit self, code: Code) { _ = @receivers.get_or_insert(code, none) }
@@ -117,6 +116,10 @@ fn Walk.find_code(edit self, callee: Value, edit targets: Targets) {
       :definition(id) =>
         targets.add(if @program.is_class(id) { :constructor(id) } else { :function(id) })
       :stored(place) if @is_import(place) => {}  // It's among the external objects too.
+      :callback(_, _) => {
+        targets.add(:unknown)
+        targets.callees.add(object)
+      }
       :stored(_) => {
         targets.add_method(:unknown, Value.of(object))
         targets.callees.add(object)

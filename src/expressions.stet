@@ -98,7 +98,12 @@ fn Walk.part(edit self, owner: Value, step: Step, at: Expr) -> Value {
     :any_field | :any_key => Value()
   }
 
-  computed.union(@load(owner, step, has_run_code: true))
+  found = computed.union(@load(owner, step, has_run_code: true))
+  if @is_supposing and step is :field(name) {
+    found.union(@bound_methods(owner, name))
+  } else {
+    found
+  }
 }
 
 fn item_step(index: Expr) -> Step {

@@ -13,13 +13,11 @@ fn Supposed.arguments(self) -> List<Passed> {
 fn Walk.supposed_targets(edit self, targets: Targets, arguments: [Passed]) -> List<Supposed> {
   if not @is_supposing { return [] }
   passings = arguments.map(each => each.passing)
-  guessed = targets.guessed_methods.map(function => Supposed {
-    function,
-    doubt: :guessed,
-    passings: [Passing.positional] + passings,
+  @functions_among(targets.callees.objects).map(each => {
+    is_bound = @program.class_of(each.function) is not none
+      and @program.role(each.function) != :static_method
+    Supposed { ..each, passings: if is_bound { [Passing.positional] + passings } else { passings } }
   })
-
-  @functions_among(targets.callees.objects).map(each => Supposed { ..each, passings }) + guessed
 }
 
 // Unknown code gets the value, or a callee calls it. So its functions may run any number of times.
@@ -70,17 +68,35 @@ fn Walk.handed_on(edit self, edit translation: Translation, callee: Summary) -> 
 
 // The program's functions that any of these objects may be.
 fn Walk.functions_among(edit self, objects: Set<Object>) -> List<Supposed> {
-  var all = objects.keys()
+  var all = Value()
   for object in objects {
+    all.include(@callbacks(object))
     if object is :stored(place) and place.root is :outer(_) {
-      all.extend(@tables.look_up(place, edit @searched).keys())
+      all.include(Value.of_all(@tables.look_up(place, edit @searched)))
     }
   }
 
-  all.filter_map(object => {
-    :definition(id) = object else return none
-    if @program.is_class(id) { none } else { Supposed { function: id } }
+  all.objects.filter_map(object => {
+    :callback(function, doubt) = object else return none
+    Supposed { function, doubt }
   })
+}
+
+// The functions that a call of the object itself runs. For an argument, that's left to the caller.
+fn Walk.callbacks(self, object: Object) -> Value {
+  match object {
+    :callback(_, _) => Value.of(object)
+    :definition(class) if @program.is_class(class) => union_of(
+      ["__init__", "__post_init__"].filter_map(name => @classes.member(class, name)),
+      member => @methods_in(member),
+    )
+    :definition(id) => Value.of(:callback(id, :uncalled))
+    :stored(place) if place.root is not :parameter(_) => union_of(
+      @having_member(Value.at(place.top()), "__call__"),
+      ((_, _, member)) => @methods_in(member),
+    )
+    else => Value()
+  }
 }
 
 fn Walk.suppose_uses(edit self, calls: [Supposed], at: Expr) {

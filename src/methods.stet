@@ -9,13 +9,14 @@ fn Walk.find_method(
   edit targets: Targets,
 ) {
   receiver = Value.at(place)
+  if @is_supposing and @is_of_any_class(place) {
+    for id in @methods_named(name, arguments) { targets.callees.add(:callback(id, :guessed)) }
+  }
+
   for kind in @kinds(place) {
     :instance(class) = kind else {
       targets.add_method(builtin_method(kind, name, arguments), receiver)
       if kind == :unknown { @guess_methods(receiver, name, arguments, edit targets) }
-      if @is_supposing and (kind == :unknown or is_unknown_result(place)) {
-        targets.guessed_methods.extend(@methods_named(name, arguments))
-      }
 
       // An outside class's `get` or `copy` may well share what it holds, as a dict's does.
       if kind == :foreign
@@ -50,6 +51,26 @@ fn Walk.guess_methods(
   for id in @methods_named(name, arguments) { targets.add_method(:guess(id), receiver) }
 }
 
+// The code of `owner.name`, if it's a method. Otherwise that's known only as the object it holds.
+fn Walk.bound_methods(self, owner: Value, name: Str) -> Value {
+  var found = Value()
+  if not @classes.by_member.has(name) { return found }
+  for (_, _, member) in @having_member(owner, name) { found.include(@methods_in(member)) }
+  if owner.places().any(place => @is_of_any_class(place)) {
+    for id in @methods_named(name, []) { found.add(:callback(id, :guessed)) }
+  }
+
+  found
+}
+
+fn Walk.methods_in(self, member: Variable) -> Value {
+  union_of(@program.outer_value(member).objects.keys(), object => match object {
+    :definition(id) if not @program.is_class(id) and @program.role(id) != :property =>
+      Value.of(:callback(id, :uncalled))
+    else => Value()
+  })
+}
+
 // The methods of any class that have this name, and take these arguments.
 fn Walk.methods_named(self, name: Str, arguments: [Passed]) -> List<ScopeId> {
   var found = List<ScopeId>()
@@ -66,7 +87,11 @@ fn Walk.methods_named(self, name: Str, arguments: [Passed]) -> List<ScopeId> {
   found
 }
 
-// What a callback or an unknown method returns may be an object of one of the program's classes.
+// What a callback or an unknown method returns may be of one of the program's classes too.
+fn Walk.is_of_any_class(self, place: Place) -> Bool {
+  @kinds(place).has(:unknown) or is_unknown_result(place)
+}
+
 fn is_unknown_result(place: Place) -> Bool {
   place.root is :made(made) and made.piece == method_result_piece
 }

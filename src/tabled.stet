@@ -49,9 +49,10 @@ fn Walk.note_rows(edit self, place: Place, value: Value, edit seen: Set<Object>)
 
 fn Walk.note_held(edit self, place: Place, objects: Set<Object>) {
   for object in objects {
-    if object is :definition(_)
-        or (object is :stored(other) and other.root is :outer(_) and other != place) {
-      @tabled.add(place, object)
+    if object is :stored(other) and other.root is :outer(_) {
+      if other != place { @tabled.add(place, object) }
+    } else {
+      for callback in @callbacks(object).objects { @tabled.add(place, callback) }
     }
   }
 }

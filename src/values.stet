@@ -1,12 +1,14 @@
 // What a Python expression may refer to.
+import ./changes { Doubt }
 import ./places { Place, Root }
 import ./syntax { ScopeId }
 
 pub type Object =
   | stored(Place)
   | definition(ScopeId)  // one of the program's functions or classes
-  | module(Text)         // one of its files or folders, by its path without ".py"
-  | external(Text)       // something from outside the program, by a name such as "copy.deepcopy"
+  | callback(ScopeId, Doubt)  // a function that a call of the value is supposed to run
+  | module(Text)  // one of its files or folders, by its path without ".py"
+  | external(Text)  // something from outside the program, by a name such as "copy.deepcopy"
 
 // Numbers, strings and None can't be changed, so they're left out, and such a value is empty.
 pub type Value { pub readonly objects: Set<Object> = Set() }
