@@ -25,6 +25,7 @@ type Solver {
   callees: List<Set<ScopeId>>,
   efforts: List<Int>,  // spent on the function before the first stage's last pass
   tables: Tables = Tables(),
+  searchers: Map<Variable, Set<ScopeId>> = Map(),  // the functions that look in each table
 }
 
 pub fn analyze(program: Program) -> Analysis {
@@ -42,18 +43,20 @@ pub fn analyze(program: Program) -> Analysis {
 
   solver.follow_calls()
   summaries = copy solver.summaries
-  direct = copy solver.found
-  told = Told.of(direct)
-  solver.suppose_calls(told)
-  Analysis { summaries, findings: findings.gather(direct + findings.additions(told, solver.found)) }
+  Analysis { summaries, findings: findings.gather(solver.suppose_calls()) }
+}
+
+// A file's top level counts as one.
+fn Solver.functions(self) -> List<ScopeId> {
+  List.filled_by(@program.scopes.size, id => ScopeId(id)).filter(id => not @program.is_class(id))
 }
 
 fn Solver.follow_calls(edit self) {
   count = @program.scopes.size
   var spent = List.filled(count, 0), started = Set<ScopeId>()
   var awaited = List.filled(count, Set<ScopeId>())  // the unfinished functions that each one calls
-  for first in 0..count {
-    if @program.is_class(first) or started.has(first) { continue }
+  for first in @functions() {
+    if started.has(first) { continue }
 
     var waiting: List<ScopeId> = [first], stale = Set.of(waiting)
     while waiting.pop() is some(function) {
@@ -87,47 +90,52 @@ fn Solver.follow_calls(edit self) {
   }
 }
 
-// Callbacks join much of a program into one recursion. So this goes in sweeps, in each of which a
-// function is summarized just once. What's been told already needn't be watched any more.
-fn Solver.suppose_calls(edit self, told: Told) {
-  for edit summary in @summaries {
-    summary.edit_value(each => each.exit.altered.retain((it, _) => not told.has(it)))
-  }
-
-  var stale = Set<ScopeId>(), searchers = Map<Variable, Set<ScopeId>>()
-  for id in 0..@program.scopes.size {
-    if not @program.is_class(id) { stale.add(id) }
-  }
-
+// Returns the first stage's findings, and what this one adds.
+fn Solver.suppose_calls(edit self) -> List<Findings> {
+  var all = copy @found, stale = Set.of(@functions())
   while not stale.is_empty() {
-    var started = Set<ScopeId>(), swept = Set<ScopeId>(), waiting = stale.keys().reversed()
-    while waiting.pop() is some(function) {
-      if started.add(function) {
-        waiting.push(function)
-        waiting.extend(@callees[function].difference(started).keys())
-        continue
-      }
-
-      if not swept.add(function) or not stale.has(function) { continue }
-      var outcome = @summarize(function, is_supposing: true)
-      missing = outcome.consulted.difference(started).keys()
-      if not missing.is_empty() {
-        swept.swap_remove(function)
-        waiting.push(function)
-        waiting.extend(missing)
-        continue
-      }
-
-      stale.swap_remove(function)
-      for variable in outcome.searched { searchers.get_or_insert(variable, Set()).add(function) }
-      for variable in @tables.join(outcome.tabled) {
-        if searchers.get(variable) is some(others) { stale.add_all(others) }
-      }
-
-      outcome.summary.changes = ChangeLog()
-      outcome.summary.exit.altered.retain((each, _) => not told.has(each))
-      if @take_in(function, outcome) { stale.add_all(@callers[function]) }
+    // What's been told already needn't be watched any more.
+    told = Told.of(all)
+    for edit summary in @summaries {
+      summary.edit_value(each => each.exit.altered.retain((it, _) => not told.has(it)))
     }
+
+    @sweep(edit stale, told)
+    all.append(told.additions(@found))
+  }
+
+  all
+}
+
+// Callbacks join much of a program into one recursion, so this summarizes each function just once.
+fn Solver.sweep(edit self, edit stale: Set<ScopeId>, told: Told) {
+  var started = Set<ScopeId>(), swept = Set<ScopeId>(), waiting = @functions().reversed()
+  while waiting.pop() is some(function) {
+    if started.add(function) {
+      waiting.push(function)
+      waiting.extend(@callees[function].difference(started).keys())
+      continue
+    }
+
+    if not swept.add(function) or not stale.has(function) { continue }
+    var outcome = @summarize(function, is_supposing: true)
+    missing = outcome.consulted.difference(started).keys()
+    if not missing.is_empty() {
+      swept.swap_remove(function)
+      waiting.push(function)
+      waiting.extend(missing)
+      continue
+    }
+
+    stale.swap_remove(function)
+    for variable in outcome.searched { @searchers.get_or_insert(variable, Set()).add(function) }
+    for variable in @tables.join(outcome.tabled) {
+      if @searchers.get(variable) is some(others) { stale.add_all(others) }
+    }
+
+    outcome.summary.changes = ChangeLog()
+    outcome.summary.exit.altered.retain((each, _) => not told.has(each))
+    if @take_in(function, outcome) { stale.add_all(@callers[function]) }
   }
 }
 

@@ -130,53 +130,67 @@ spec fn is_found(found: Map<Input, Finding>, alteration: Alteration) -> Bool {
   found.get(alteration.input) is some(finding) and finding.causes.has(alteration.change)
 }
 
-// The inputs that are reported, each with a line that's blamed for altering it.
-pub type Told { pairs: Set<(Input, Location)> }
+// The inputs that are reported, each with the lines that are blamed for altering it.
+pub type Told { causes: Map<Input, Set<Location>> }
 
 pub fn Told.of(all: [Findings]) -> Told {
-  Told {
-    pairs: Set.of(all.flat_map(each => each.reuses.keys()).map(each => (each.input, each.cause))),
+  var causes = Map<Input, Set<Location>>()
+  for findings in all {
+    for each, _ in findings.reuses { causes.get_or_insert(each.input, Set()).add(each.cause) }
   }
+
+  Told { causes }
 }
 
 pub fn Told.has(self, alteration: Alteration) -> Bool {
-  @pairs.has((alteration.input, alteration.cause))
+  @causes.get(alteration.input) is some(lines) and lines.has(alteration.cause)
 }
 
-// Returns what supposing that functions are run has added to the findings about direct calls. A
-// line that those blame for an input isn't repeated, and any other change is given by its surest
-// route.
-pub fn additions(told: Told, supposed: [Findings]) -> List<Findings> {
-  reported = Set.of(told.pairs.map(((input, _)) => input))
-  var inputs = Map.of_pairs(supposed.flat_map(each => each.inputs.map((input, it) => (input, it))))
+// Returns what's new in the findings that come of supposing that functions are run. A change that
+// was found by several routes is given by the surest.
+pub fn Told.additions(self, supposed: [Findings]) -> List<Findings> {
+  var inputs = Map<Input, read AlteredInput>()
+  for found in supposed {
+    for input, altered in found.inputs { inputs[input] = altered }
+  }
 
   var surest = Map<Alteration, Certainty>()
   for alteration in supposed.flat_map(each => each.reuses.keys()) {
+    if @has(alteration) or is_side_effect(alteration, inputs[alteration.input]) { continue }
     certainty = alteration.change.certainty
-
-    // A closure went to unknown code. What it really does to its variables is found in its run.
-    is_captured = certainty.is_out_of_sight() and not inputs[alteration.input].uncopied.is_empty()
-    if is_captured or told.has(alteration) { continue }
-    if certainty == :untraced { continue }  // Supposing may itself have made the tangle.
     edit best = surest.get_or_insert(alteration.without_doubt(), certainty)
     if Int(certainty) < Int(best) { best = certainty }
   }
 
   // Behind a guess at a method, all that a call does depends on the types, and so does the advice.
   unguessed = Set.of(surest.filter((_, best) => best != :if_instance).map((each, _) => each.input))
-  inputs.retain((input, _) => not reported.has(input))
-  for input, edit altered in inputs {
-    if unguessed.has(input) { continue }
-    altered.changes = Set.of(altered.changes.map(change => change.in_doubt(:guessed)))
+  var described = Findings {}
+  for Alteration { input, .. }, _ in surest {
+    if @causes.has(input) { continue }
+    var altered = copy inputs[input]
+    if not unguessed.has(input) {
+      altered.changes = Set.of(altered.changes.map(change => change.in_doubt(:guessed)))
+    }
+
+    described.inputs[input] = altered
   }
 
-  added = supposed.map(found => Findings {
-    reuses: found.reuses.filter(
+  added = supposed.map(
+    found => found.reuses.filter(
       (each, _) => surest.get(each.without_doubt()) == each.change.certainty
-    ),
-  })
+    )
+  )
+  [described] + added.filter(each => not each.is_empty()).map(reuses => Findings { reuses })
+}
 
-  [Findings { inputs }] + added
+// Supposing may itself make a tangle. And where a closure has gone to unknown code, its run shows
+// what it really does to its variables, so that run is no reason to say that they may be altered.
+fn is_side_effect(alteration: Alteration, input: AlteredInput) -> Bool {
+  match alteration.change.certainty {
+    :untraced => true
+    :unknown_code => not input.uncopied.is_empty()
+    else => false
+  }
 }
 
 // Takes in a later pass over the same function. The earlier one's inputs are kept, since callers
