@@ -583,3 +583,24 @@ test "a bound method, an object that can be called and a class are run like any 
   expect told_of(class + "T = [{handed}]\ndef f(): T[0](); look()") == "K.{name}:S? 4>4"
   expect told_of(class + "print(len([{handed}]))") == ""
 }
+
+const planner = """
+  class K:
+    def __init__(s, stock): s.stock = stock
+    def go(s): x = s.stock.copy(); x['north'].clear()
+    def count(s): s.runs = 1; mystery(s.stock)
+
+  """
+
+test "a bound method's next run uses what it has altered inside its object" {
+  expect told_of(planner + "k = K(S); mystery(k.go)") == "K.go:s? 5>5"
+  expect told_of(planner + "compare([K(S).go, K(S).go])") == "K.go:s? 5>5"
+  expect told_of(planner + "def f(k: K): mystery(k.go)") == "K.go:s? 5>5"
+  expect told_of(planner + "T = [K(S).go]\ndef f(): T[0](); T[0]()") == "K.go:s? 6>6"
+  expect told_of(planner + "compare([K(copy.deepcopy(S)).go])") == ""
+  expect told_of(planner + "k = K(S); mystery(k.count)") == ""
+}
+
+test "but that isn't repeated if the object is reported for going to unknown code" {
+  expect told_of(planner + "mystery(K(S).go)\nlook()") == "mystery:K(S).go? 5>6"
+}
