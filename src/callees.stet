@@ -43,6 +43,7 @@ fn Walk.run_function(
   outer = union_of(summary.reads.keys(), variable => @value_of(variable))
   if not @can_afford(summary.value) {
     @note_only_fetched(function, dispatch, at)
+    if dispatch == :supposed { return Value() }  // It's all gone to unknown code already.
     @expose(outer, @location(at), :untraced)
     return @run_unknown(arguments, at, :untraced)
   }
@@ -133,7 +134,7 @@ fn Walk.note_argument(
     given.retain(each => not @hits(@received(each), impacts).is_empty())
   }
 
-  input = Input { site: at.id, callee: function, index }
+  input = Input { site: at.id, callee: function, index, is_bound: given.any(each => each.is_bound) }
   if @default_input(function, index, arguments) is some(default) {
     // With `*items` or `**options`, it may get either.
     to_default = if given.is_empty() { copy impacts } else { @hits(default.value, impacts) }

@@ -10,6 +10,7 @@ pub data Input {
   callee: ScopeId?,
   index: Size = 0,
   is_default: Bool = false,
+  is_bound: Bool = false,    // It's the object of a method that isn't called by name.
   holder: Variable? = none,  // It's no argument: the callee fetches it from this variable.
 }
 
@@ -154,9 +155,14 @@ pub fn Told.additions(self, supposed: [Findings]) -> List<Findings> {
     for input, altered in found.inputs { inputs[input] = altered }
   }
 
+  // A bound method's object has gone to unknown code, and may be reported for that.
+  sites = Set.of(
+    @causes.map((input, _) => input).filter(each => each.holder is none).map(each => each.site)
+  )
   var surest = Map<Alteration, Certainty>()
   for alteration in supposed.flat_map(each => each.reuses.keys()) {
     if @has(alteration) or is_side_effect(alteration, inputs[alteration.input]) { continue }
+    if alteration.input.is_bound and sites.has(alteration.input.site) { continue }
     certainty = alteration.change.certainty
     edit best = surest.get_or_insert(alteration.without_doubt(), certainty)
     if Int(certainty) < Int(best) { best = certainty }

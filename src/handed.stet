@@ -3,21 +3,34 @@ part of walk
 
 // A call that may be made. Its arguments have gone to unknown code already, so here they only tell
 // which defaults are used.
-data Supposed { function: ScopeId, doubt: Doubt = :uncalled, passings: List<Passing> = [] }
+data Supposed {
+  function: ScopeId,
+  doubt: Doubt,
+  owners: List<Place> = [],  // the objects that a method may be bound to, where that matters
+  passings: List<Passing> = [],
+}
 
-fn Supposed.arguments(self) -> List<Passed> {
-  @passings.map(passing => Passed { value: Value(), passing })
+fn Walk.arguments_of(self, call: Supposed) -> List<Passed> {
+  blanks = call.passings.map(passing => Passed { value: Value(), passing })
+  if @program.class_of(call.function) is none or @program.role(call.function) == :static_method {
+    return blanks
+  }
+
+  receiver = if not call.owners.is_empty()
+      and @program.scopes[call.function].parameters.first() is some(first) {
+    Passed { value: union_of(call.owners, Value.at), source: first.name, is_bound: true }
+  } else {
+    Passed { value: Value() }
+  }
+
+  [receiver] + blanks
 }
 
 // The functions that a call may run once, in place of unknown code.
 fn Walk.supposed_targets(edit self, targets: Targets, arguments: [Passed]) -> List<Supposed> {
   if not @is_supposing { return [] }
   passings = arguments.map(each => each.passing)
-  @functions_among(targets.callees.objects).map(each => {
-    is_bound = @program.class_of(each.function) is not none
-      and @program.role(each.function) != :static_method
-    Supposed { ..each, passings: if is_bound { [Passing.positional] + passings } else { passings } }
-  })
+  @functions_among(targets.callees.objects).map(each => Supposed { ..each, passings })
 }
 
 // Unknown code gets the value, or a callee calls it. So its functions may run any number of times.
@@ -68,18 +81,47 @@ fn Walk.handed_on(edit self, edit translation: Translation, callee: Summary) -> 
 
 // The program's functions that any of these objects may be.
 fn Walk.functions_among(edit self, objects: Set<Object>) -> List<Supposed> {
-  var all = Value()
+  var owners = Map<Object, List<Place>>(), instances = List<Place>()
   for object in objects {
-    all.include(@callbacks(object))
-    if object is :stored(place) and place.root is :outer(_) {
-      all.include(Value.of_all(@tables.look_up(place, edit @searched)))
+    for callback in @callbacks(object).objects { _ = owners.get_or_insert(callback, []) }
+    :stored(place) = object else continue
+    if @kinds(place.top()).any(kind => kind is :instance(_)) { instances.push(place.top()) }
+    if place.root is not :outer(_) { continue }
+    for callback in @tables.look_up(place, edit @searched) {
+      owners.get_or_insert(callback, []).push(place)
     }
   }
 
-  all.objects.filter_map(object => {
-    :callback(function, doubt) = object else return none
-    Supposed { function, doubt }
-  })
+  var calls = List<Supposed>()
+  for callback, in_tables in owners {
+    :callback(function, doubt) = callback else panic("only callbacks were listed")
+    bound = if @changes_held_data(function) {
+      in_tables + instances.filter(place => @has_method(place, function))
+    } else {
+      []
+    }
+
+    calls.push(Supposed { function, doubt, owners: bound })
+  }
+
+  calls
+}
+
+// Whether it's a method that's seen to change something in one of its object's fields.
+fn Walk.changes_held_data(edit self, function: ScopeId) -> Bool {
+  @program.class_of(function) is not none
+    and @program.role(function) == :method
+    and not @is_builder(function)
+    and @summary_of(function).changes.to_argument(0, :ordinary).keys().any(is_to_held_data)
+}
+
+fn is_to_held_data(change: Change) -> Bool {
+  change.certainty == :known and (change.place.is_deep or not change.place.path.is_empty())
+}
+
+fn Walk.has_method(self, place: Place, method: ScopeId) -> Bool {
+  @having_member(Value.at(place), @program.scopes[method].name)
+    .any(((_, _, member)) => @program.class_of(method) == member.scope)
 }
 
 // The functions that a call of the object itself runs. For an argument, that's left to the caller.
@@ -103,8 +145,9 @@ fn Walk.suppose_uses(edit self, calls: [Supposed], at: Expr) {
   var variables = Set<Variable>()
   for call in calls {
     variables.add_all(@summary_of(call.function).reads)
+    @use_all(union_of(call.owners, Value.at), at)
     @use_fetched(call.function, is_followed: false, at)
-    @use_defaults(call.function, call.arguments(), at)
+    @use_defaults(call.function, @arguments_of(call), at)
   }
 
   @use_variables(variables, at)
@@ -113,15 +156,15 @@ fn Walk.suppose_uses(edit self, calls: [Supposed], at: Expr) {
 // Returns what a direct call would alter, with each change in doubt.
 fn Walk.suppose_run(edit self, call: Supposed, at: Expr) -> Map<Alteration, Value> {
   Supposed { function, doubt, .. } = call
-  if not @may_alter_shared_data(function) { return Map() }
+  if call.owners.is_empty() and not @may_alter_shared_data(function) { return Map() }
 
   earlier = replace(edit @state.altered, Map())
   before = copy @state
   logged = replace(edit @fetched, FetchLog())
   reuses = replace(edit @findings.reuses, Map())
-  effort = @effort
-  _ = @run_function(function, call.arguments(), :supposed, at)
-  @effort = effort
+  swap(edit @effort, edit @supposed_effort)
+  _ = @run_function(function, @arguments_of(call), :supposed, at)
+  swap(edit @effort, edit @supposed_effort)
 
   for alteration, reuse in replace(edit @findings.reuses, reuses) {
     _ = @findings.reuses.get_or_insert(alteration.in_doubt(doubt), reuse)
@@ -133,6 +176,7 @@ fn Walk.suppose_run(edit self, call: Supposed, at: Expr) -> Map<Alteration, Valu
 
   var altered = Map<Alteration, Value>()
   for alteration, objects in @state.altered {
+    if alteration.input.is_bound and not is_to_held_data(alteration.change) { continue }
     altered.get_or_insert(alteration.in_doubt(doubt), Value()).include(objects)
   }
 

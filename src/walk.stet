@@ -47,6 +47,7 @@ type Walk {
   loaded: Set<(Size, Size)> = Set(),   // the sites and origins of what handwritten caches gave it
   has_exposed_captures: Bool = false,  // Unknown code has got at some by way of a closure.
   effort: Int,                         // spent on this function, including in earlier passes
+  supposed_effort: Int = 0,            // spent in this pass on the calls that are only supposed
 }
 
 pub data Outcome {
