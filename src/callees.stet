@@ -50,7 +50,7 @@ fn Walk.run_function(
 
   var translation = @translation(function, arguments, at)
   if dispatch != :supposed { @store_ahead(translation, summary.value, at) }
-  handed = @handed_on(edit translation, summary.value)
+  if @is_supposing { @note_handed(edit translation, summary.value) }
   var changed_before = Set<Place>()  // through an earlier argument
   var to_arguments = List<Impact>(), to_variables = Map<Variable, List<Impact>>()
   for root, changes in summary.changes.by_root {
@@ -96,7 +96,6 @@ fn Walk.run_function(
     @note_loaded(function, summary.exit, at)
   }
 
-  if @is_supposing { @hand_over(handed, at) }
   returned
 }
 

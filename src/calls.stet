@@ -196,6 +196,7 @@ fn Walk.run_targets(
     for each in supposed { @state.add_altered(@suppose_run(each, at)) }
   }
 
+  @run_handed(at)
   returned
 }
 
@@ -249,7 +250,7 @@ fn Walk.run_unknown(
 
   if @is_supposing {
     given = union_of(arguments, each => @received(each))
-    @hand_over(Value.of_all(given.objects.difference(callees.objects)), at)
+    @hand_over(Value.of_all(given.objects.difference(callees.objects)))
   }
 
   if at.form is :call(call)

@@ -33,11 +33,9 @@ fn Walk.supposed_targets(edit self, targets: Targets, arguments: [Passed]) -> Li
   @functions_among(targets.callees.objects).map(each => Supposed { ..each, passings })
 }
 
-// Unknown code gets the value, or a callee calls it. So its functions may run any number of times.
-fn Walk.hand_over(edit self, value: Value, at: Expr) {
-  is_in_run = not @handed.is_empty()  // That of a handed function, whose default may be another.
-  @handed.extend(@functions_among(@state.heap.reach(value)))
-  if is_in_run or @handed.is_empty() { return }
+// Runs the functions that a call has been handed, any number of times.
+fn Walk.run_handed(edit self, at: Expr) {
+  if @handed.is_empty() { return }
 
   // That unknown code may change the call's arguments is no reason to say that they're used again.
   exposed = @state.altered.filter(
@@ -46,7 +44,7 @@ fn Walk.hand_over(edit self, value: Value, at: Expr) {
   @state.altered.retain((each, _) => not exposed.has(each))
 
   before = copy @state
-  var runs = List<Map<Alteration, Value>>()
+  var runs = List<Map<Alteration, Value>>()  // One may hand over another, as its default.
   while runs.size < @handed.size { runs.push(@suppose_run(copy @handed.key_at(runs.size), at)) }
 
   // One run may use what another has altered, and the last one leaves it altered.
@@ -59,10 +57,14 @@ fn Walk.hand_over(edit self, value: Value, at: Expr) {
   @state = State { ..before, altered: @state.altered }
 }
 
-// What a callee calls, or gives to unknown code, among the objects that it's passed.
-fn Walk.handed_on(edit self, edit translation: Translation, callee: Summary) -> Value {
+// Notes the functions in a value, for `run_handed`.
+fn Walk.hand_over(edit self, value: Value) {
+  @handed.extend(@functions_among(@state.heap.reach(value)))
+}
+
+// Notes what a callee calls, or gives to unknown code, among the objects that it's passed.
+fn Walk.note_handed(edit self, edit translation: Translation, callee: Summary) {
   var handed = Value()
-  if not @is_supposing { return handed }
   for root, changes in callee.changes.by_root {
     exposed = changes.keys().filter(change => change.certainty.is_out_of_sight())
     if root is :outer(variable) {
@@ -76,7 +78,7 @@ fn Walk.handed_on(edit self, edit translation: Translation, callee: Summary) -> 
     }
   }
 
-  handed
+  @hand_over(handed)
 }
 
 // The program's functions that any of these objects may be.

@@ -33,7 +33,7 @@ type Walk {
   state: State = State {},
   jumps: Jumps = Jumps {},
   loops: List<Rounds> = [],
-  handed: Set<Supposed> = Set(),  // the functions that the current call is supposed to run
+  handed: Set<Supposed> = Set(),  // the functions that the current call has been given to run
   is_in_attempt: Bool = false,
   is_aside: Bool = false,  // It only looks at a default, for another walk.
   changes: ChangeLog = ChangeLog(),
