@@ -604,3 +604,19 @@ test "a bound method's next run uses what it has altered inside its object" {
 test "but that isn't repeated if the object is reported for going to unknown code" {
   expect told_of(planner + "mystery(K(S).go)\nlook()") == "mystery:K(S).go? 5>6"
 }
+
+test "a table may be filled by one of the program's decorators" {
+  (registry, decorator) = each(
+    ("T = []\ndef add(f): T.append(f); return f", "add"),
+    ("T = []\ndef add(name): return lambda f: T.append(f) or f", "add('road')"),
+    ("T = []\nclass R:\n  def add(s, f): T.append(f); return f\nr = R()", "r.add"),
+  )
+  filled = "{registry}\n@{decorator}\ndef g(): x = S; x.clear()\n"
+  expect told_of("def f(): T[0](); look()\n" + filled) == "g:S? 1>1"
+  expect told_of(filled + "for run in T: run()").starts_with("g:S? ")
+  expect told_of(filled + "print(len(T), S)") == ""
+}
+
+test "but a decorator isn't taken to run its function" {
+  expect told_of("@mystery\ndef g(): x = S; x.clear()\nlook()") == ""
+}

@@ -50,6 +50,8 @@ WAYS = [
     ("T = attempt\ndef go(): T()  # runs\ngo()\nT = idle\nprint(STOCK_)", CALLED),
     ("T = []\ndef add(run): T.append(run)\ndef go(): T[0](); print(STOCK_)  # runs\n"
      "add(attempt)\ngo()", CALLED),
+    ("T = []\ndef add(run): T.append(run)\n@add\ndef road(): attempt()  # runs\ncompare(T * 2)",
+     CALLED),
     ("def wrap(run):\n  def go(): run()  # runs\n  return go\nrepeat(wrap(attempt))", CALLED),
 
     (f"{ROAD}def go(roads): [each.METHOD() for each in roads]\ngo([Road(), Road()])", GUESSED),
