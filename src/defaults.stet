@@ -20,6 +20,12 @@ fn Walk.default_value(edit self, default: Variable) -> Value {
 // Where the definition isn't in view, we evaluate the default again to see what other data it
 // shares, as `stock=STOCK` does. Its code doesn't really run again, so it changes and uses nothing.
 fn Walk.evaluate_aside(edit self, default: Variable) -> Value {
+  expression = @program.default_expression(default)
+  @walk_aside(default.scope, aside => aside.evaluate(expression))
+}
+
+// Keeps what the work makes and stores, but not what it changes or uses.
+fn Walk.walk_aside(edit self, scope: ScopeId, work: fn(edit Walk) -> Value) -> Value {
   altered = replace(edit @state.altered, Map())
   now = @take_state()
   var aside = Walk {
@@ -28,13 +34,13 @@ fn Walk.evaluate_aside(edit self, default: Variable) -> Value {
     summaries: @summaries,
     tables: @tables,
     function: @function,
-    scope: default.scope,
+    scope,
     state: now,
     is_aside: true,
     effort: @effort,
   }
 
-  value = aside.evaluate(@program.default_expression(default))
+  value = work(edit aside)
   @state = State { ..aside.take_state(), altered }
   @effort = aside.effort
   @consulted.add_all(aside.consulted)

@@ -188,5 +188,6 @@ fn Walk.define(edit self, id: ScopeId) -> Value {
   if @program.cache_of(id) is some(cache) { @write(cache, Value()) }
   defined = Value.of(:definition(id))
   if @program.unknown_decorator(id) is some(decorator) { @expose(defined, @location(decorator)) }
+  if @is_supposing { @note_decorated(id) }
   defined
 }

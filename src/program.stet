@@ -311,7 +311,8 @@ pub fn Program.meaning(self, scope: ScopeId, name: Expr) -> Value {
   }
 }
 
-fn Program.decorator_name(self, decorated: ScopeId, decorator: Expr) -> Text? {
+// Returns its dotted name, if it's from outside the program.
+pub fn Program.decorator_name(self, decorated: ScopeId, decorator: Expr) -> Text? {
   name = if decorator.form is :call(call) { call.callee } else { decorator }
   if @meaning(try @scopes[decorated].parent, name).objects.keys() is [:external(found)] {
     found

@@ -35,7 +35,7 @@ type Walk {
   loops: List<Rounds> = [],
   handed: Set<Supposed> = Set(),  // the functions that the current call has been given to run
   is_in_attempt: Bool = false,
-  is_aside: Bool = false,  // It only looks at a default, for another walk.
+  is_aside: Bool = false,  // It only looks at a default or a decorator, for another walk.
   changes: ChangeLog = ChangeLog(),
   fetched: FetchLog = FetchLog(),
   reads: Set<Variable> = Set(),
