@@ -620,3 +620,15 @@ test "a table may be filled by one of the program's decorators" {
 test "but a decorator isn't taken to run its function" {
   expect told_of("@mystery\ndef g(): x = S; x.clear()\nlook()") == ""
 }
+
+test "a static or a class method may be the one that's called, where the class isn't known" {
+  method = each("@staticmethod\n  def go(n)", "@classmethod\n  def go(c, n)")
+  expect told_of("class K:\n  {method}: road()\ndef f(all):\n  for k in all: k.go(1)")
+    == "road:S? 3>5"
+}
+
+test "every function in a long list is followed to its helper" {
+  each_one = List.filled_by(1200, n => "def f{n}(): road()\n").join("")
+  names = List.filled_by(1200, n => "f{n}").join(", ")
+  expect findings_in("{holders}\n{runners}\n{each_one}compare([{names}])").size == 1200
+}
