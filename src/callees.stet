@@ -41,9 +41,9 @@ fn Walk.run_function(
 ) -> Value {
   summary = @summary_of(function)
   outer = union_of(summary.reads.keys(), variable => @value_of(variable))
-  if not @can_afford(summary.value) {
+  is_affordable = @can_afford(summary.value)
+  if not is_affordable and dispatch != :supposed {
     @note_only_fetched(function, dispatch, at)
-    if dispatch == :supposed { return Value() }  // It's all gone to unknown code already.
     @expose(outer, @location(at), :untraced)
     return @run_unknown(arguments, at, :untraced)
   }
@@ -54,7 +54,7 @@ fn Walk.run_function(
   var changed_before = Set<Place>()  // through an earlier argument
   var to_arguments = List<Impact>(), to_variables = Map<Variable, List<Impact>>()
   for root, changes in summary.changes.by_root {
-    if dispatch == :supposed and root is :outer(_) { continue }
+    if dispatch == :supposed and (root is :outer(_) or not is_affordable) { continue }
     var impacts = List<Impact>()
     for made, cause in changes {
       change = if dispatch == :guessed { made.in_doubt(:guessed) } else { made }

@@ -48,7 +48,9 @@ fn Walk.guess_methods(
 ) {
   if not @classes.by_member.has(name) { return }
   targets.may_be_own = true
-  for id in @methods_named(name, arguments) { targets.add_method(:guess(id), receiver) }
+  for id in @methods_named(name, arguments) {
+    if @program.role(id) == :method { targets.add_method(:guess(id), receiver) }
+  }
 }
 
 // The code of `owner.name`, if it's a method. Otherwise that's known only as the object it holds.
@@ -78,9 +80,11 @@ fn Walk.methods_named(self, name: Str, arguments: [Passed]) -> List<ScopeId> {
     for object in @program.outer_value(Variable { scope, name }).objects {
       :definition(id) = object else continue
       parameters = @program.scopes[id].parameters
-      has_room = parameters.size > arguments.count(each => each.passing == :positional)
+      role = @program.role(id)
+      room = if role == :static_method { parameters.size } else { parameters.size - 1 }
+      has_room = room >= arguments.count(each => each.passing == :positional)
         or parameters.any(each => each.kind == :star)
-      if has_room and @program.role(id) == :method { found.push(id) }
+      if has_room and role != :property { found.push(id) }
     }
   }
 
