@@ -1,7 +1,9 @@
 # Notes
 
 ## Open questions
-None.
+- Should an unfamiliar decorator, such as `@scheduler.job`, count as running its function? For now
+  it doesn't, since most only wrap it, and each call by name is reported already. What one of my own
+  decorators puts in a table is followed.
 
 ## Rules that must always hold
 1. If a function can change what I pass it, I'm told, even if it does so through an alias, a nested
@@ -14,7 +16,8 @@ None.
    call's report names the variable that needs one. README.md gives the limits.
 6. If a call alters my data and I use that data again, the call is reported, with the line that
    made the change, whether the data came by an argument, a default or a cache, or the function
-   fetched it itself. README.md gives the limits.
+   fetched it itself, and also where my function was handed over or looked up, and not called by
+   name. README.md gives the limits.
 7. My code is only read. It's never run or changed.
 8. The plain all-clear is printed only if every file was read.
 
@@ -61,6 +64,16 @@ None.
   the outer function's change. So is what a property, an operator or a `with` does to fetched data.
 - Where a property or a special method goes below its object's own fields, and the callee doesn't
   know the class, the call is said to change "anything in" that object.
+- A handed function's defaults are all taken to be used, and what it reads is a use of what earlier
+  calls, or the call that it's handed to, have altered. Its runs never change a summary.
+- An object with `__call__` is run like a function, and a class runs its `__init__`. An object that
+  goes to unknown code hands over the functions that it holds, but not its other methods.
+- A bound method that changes something inside one of its object's fields is reported as altering
+  `self`, unless that call is reported for an argument. Setting one of those fields isn't.
+- A method of an object whose class isn't known may be any class's method of that name, whether it's
+  called or handed over. What a callback returns counts as such an object.
+- A change that's in doubt for another reason, such as unknown code, keeps its own words in place of
+  "if it's called". A line that's reported for a direct call isn't repeated for another route.
 - `*args` and `**kwargs` are summarized by what happens to each argument in them.
 - Functions with no parameters, and lambdas that change nothing, are left out of the summary.
 - A part that's changed on several lines is shown with the first that was found.
