@@ -73,7 +73,8 @@
 - A method of an object whose class isn't known may be any class's method of that name, whether it's
   called or handed over. What a callback returns counts as such an object.
 - A change that's in doubt for another reason, such as unknown code, keeps its own words in place of
-  "if it's called". A line that's reported for a direct call isn't repeated for another route.
+  "if it's called". A direct call's report is the same whatever else leads there, but it gains a
+  line for a sure change that only a handed or looked-up function uses.
 - `*args` and `**kwargs` are summarized by what happens to each argument in them.
 - Functions with no parameters, and lambdas that change nothing, are left out of the summary.
 - A part that's changed on several lines is shown with the first that was found.

@@ -143,8 +143,10 @@ pub fn Told.of(all: [Findings]) -> Told {
   Told { causes }
 }
 
+// An input's report stays as it is, unless another line is sure to make a change that's seen again.
 pub fn Told.has(self, alteration: Alteration) -> Bool {
-  @causes.get(alteration.input) is some(lines) and lines.has(alteration.cause)
+  @causes.get(alteration.input) is some(lines)
+    and (lines.has(alteration.cause) or alteration.change.certainty != :known)
 }
 
 // Returns what's new in the findings that come of supposing that functions are run. A change that

@@ -632,3 +632,16 @@ test "every function in a long list is followed to its helper" {
   names = List.filled_by(1200, n => "f{n}").join(", ")
   expect findings_in("{holders}\n{runners}\n{each_one}compare([{names}])").size == 1200
 }
+
+test "a direct call's report gains only a sure change that a handed function uses" {
+  (change, count) = each(("x['south'].clear()", 2), ("mystery(x['south'])", 1))
+  source = """
+    {holders}
+    {runners}
+    def f(x):
+      x['north'].clear()
+      {change}
+    f(S); print(S['north']); compare([lambda: print(S['south'])])
+    """
+  expect findings_in(source) is [finding] and finding.causes.size == count
+}
