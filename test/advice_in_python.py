@@ -93,7 +93,16 @@ def is_drained(text, depth=0, copies_stock=False):
     return original != {"north": {"water": 900}}
 
 
-def mistake(text, reports):
+def mistake(text, found):
+    # A handed function's own report is about the stock, and not about the call's argument.
+    reports = [each for each in found if each.input != "its default s"]
+    for report in set(found) - set(reports):
+        copied = f"stock = copy_to_depth(original, {max(report.depths)})"
+        if not is_drained(text):
+            return "False alarm"
+        if is_drained(text.replace("stock = original", copied)):
+            return "Unsafe"
+
     if is_drained(text) != bool(reports):
         return "False alarm" if reports else "Missed"
     for report in reports:
