@@ -45,7 +45,8 @@ for number in range(FILES):
     first = number * EACH
     with open(f"plans/part{number}.py", "w") as file:
         file.write("import copy\nfrom common import *\n")
-        file.write(f"from part{(number + 1) % FILES} import listed{(first + EACH) % (FILES * EACH)}\n")
+        following = (number + 1) % FILES
+        file.write(f"from part{following} import listed{following * EACH}\n")
         for n in range(first, first + EACH):
             file.write(SCENARIO.format(n=n, next=(n + 1) % (FILES * EACH)))
         file.write(RUNNERS)
