@@ -803,3 +803,62 @@ test "a scenario that's taken from a global table is reported where it's called"
     """
   expect_report(source, 1, expected)
 }
+
+test "stock that partial binds is used again by the next run" with scenarios {
+  source = """
+    from functools import partial
+    def try_convoy(stock, trucks):
+        stock["north"]["water"] -= 200
+        return stock["north"]["water"] / trucks
+    stock = \{"north": \{"water": 900}}
+    run = partial(try_convoy, stock)
+    for trucks in (2, 3):
+        print(run(trucks))
+    """
+  expected = """
+    plan.py:2: def try_convoy
+      stock: changed; needs a copy of depth 2
+        changes the entry stock["north"]["water"] at plan.py:3: stock["north"]["water"] -= 200
+      trucks: not changed
+
+    plan.py:6: try_convoy may alter stock, which is used again
+      changes the entry stock["north"]["water"], if it's called, at plan.py:3: stock["north"]["water"] -= 200
+      used again at plan.py:6: run = partial(try_convoy, stock)
+      every run gets the same data, so the copy must be made inside try_convoy
+      needs a copy of depth 2
+
+    Inputs that are used again: 0 altered, 1 possibly altered.
+
+    """
+  expect_report(source, 1, expected)
+}
+
+test "a copy that's bound by keyword is shared by all the runs" with scenarios {
+  source = """
+    import copy
+    import functools
+    def try_convoy(trucks, stock):
+        stock["north"]["water"] -= 200
+        return stock["north"]["water"] / trucks
+    stock = \{"north": \{"water": 900}}
+    trial = copy.deepcopy(stock)
+    print(max([2, 3], key=functools.partial(try_convoy, stock=trial)))
+    print(stock)
+    """
+  expected = """
+    plan.py:3: def try_convoy
+      trucks: not changed
+      stock: changed; needs a copy of depth 2
+        changes the entry stock["north"]["water"] at plan.py:4: stock["north"]["water"] -= 200
+
+    plan.py:8: try_convoy may alter trial, which is used again
+      changes the entry trial["north"]["water"], if it's called, at plan.py:4: stock["north"]["water"] -= 200
+      used again at plan.py:8: print(max([2, 3], key=functools.partial(try_convoy, stock=trial)))
+      every run gets the same data, so the copy must be made inside try_convoy
+      needs a copy of depth 2
+
+    Inputs that are used again: 0 altered, 1 possibly altered.
+
+    """
+  expect_report(source, 1, expected)
+}
