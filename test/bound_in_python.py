@@ -1,0 +1,75 @@
+#!/usr/bin/env python3
+"""Binds stock to scenarios in Python, and checks that there's a report just when one run really
+drains it for the next: once, with the right call, name, line and depth. It also makes the copy that
+the report asks for, and checks that then no run starts short.
+"""
+import itertools
+import re
+
+from fetching import PRELUDE, check, placed, sees_drained_stock
+
+RUNNERS = """\
+from functools import partial
+from concurrent.futures import ThreadPoolExecutor
+"""
+
+SCENARIO = """\
+def draw(s): s["north"]["water"] -= 200  # drains in a helper
+def attempt(PARAMETERS):
+  print(s)
+  route.append(1)
+  BODY
+"""
+
+# Each has the scenario's parameters, and a scene with a mark on the call that binds. `route` is
+# always changed, and is new in each run.
+WAYS = [
+    ("s, route", "run = partial(attempt, DATA)  # binds\nfor n in 'ab': run([])"),
+    ("route, s", "list(map(functools.partial(attempt, s=DATA), [[], []]))  # binds"),
+    ("n, s, /, route", "list(ThreadPoolExecutor(1).map(partial(attempt, [], DATA), [[], []]))  # binds"),
+    ("route, *, s, n=0", "run = partial(attempt, n=[], s=DATA)  # binds\nrun([]); run([])"),
+    ("route, s=fresh()", "run = partial(attempt, s=DATA)  # binds\nrun([]); run([])"),
+    ("s, route", "def make(): return partial(attempt, DATA)  # binds\nrun = make()\nrun([]); run([])"),
+    ("s, route", "T = {'road': attempt}\ndef make(name): return partial(T[name], DATA)  # binds\n"
+     "run = make('road')\nrun([]); run([])"),
+]
+
+DATA = ["STOCK", "STOCK.copy()", "copy.deepcopy(STOCK)", "fresh()", "Box(STOCK).stock"]
+
+# Each has the depth of copy that it needs.
+DRAINS = [
+    ('s["north"]["water"] -= 200  # drains', 2),
+    ('s["north"] = {"water": 0}  # drains', 1),
+    ("draw(s)", 2),
+    ("s = fresh(); draw(s)", 0),
+]
+
+# By their depths, as README.md shows them.
+COPIES = ["s", "dict(s)", "{name: dict(each) for name, each in s.items()}", "copy.deepcopy(s)"]
+
+
+def texts(parameters, scene, data, drain, depth):
+    scenario = SCENARIO.replace("PARAMETERS", parameters)
+    scenario = scenario.replace("BODY", f"s = {COPIES[depth]}; {drain}")
+    return [PRELUDE + RUNNERS + text
+            for text in placed(f"STOCK = fresh()\n{scenario}", scene.replace("DATA", data))]
+
+
+def programs():
+    for way, data, (drain, needed) in itertools.product(WAYS, DATA, DRAINS):
+        assert not any(map(sees_drained_stock, texts(*way, data, drain, needed)))
+        cause = "# drains" if "# drains" in drain else "# drains in a helper"
+        for depth in range(len(COPIES)):
+            for text in texts(*way, data, drain, depth):
+                line = text.partition("# binds")[0].count("\n") + 1
+                pattern = (rf"\S+:{line}: attempt may alter {re.escape(data)}, which is used again\n"
+                           rf"  changes .*, if it's called, at .*{cause}\n"
+                           rf"  used again at \S+:{line}: .*\n"
+                           rf"(  the shallow copy at .*\n)?"
+                           rf"  every run gets the same data, so the copy must be made inside attempt\n"
+                           rf"  needs .*depth {needed}\)?")
+                yield text, sees_drained_stock(text), pattern
+
+
+# Other scripts check the reports on defaults, and on what goes to unknown code.
+check(list(programs()), is_judged=lambda report: re.search(": attempt may alter (?!its default)", report))
