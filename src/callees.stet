@@ -133,7 +133,8 @@ fn Walk.note_argument(
     given.retain(each => not @hits(@received(each), impacts).is_empty())
   }
 
-  input = Input { site: at.id, callee: function, index, is_bound: given.any(each => each.is_bound) }
+  route = given.first_where(each => each.route != :direct)?.route else :direct
+  input = Input { site: at.id, callee: function, index, route }
   if @default_input(function, index, arguments) is some(default) {
     // With `*items` or `**options`, it may get either.
     to_default = if given.is_empty() { copy impacts } else { @hits(default.value, impacts) }

@@ -7,7 +7,7 @@ data Passed {
   source: Text = "",  // how the code spells it, unless Python passes it by itself
   passing: Passing = :positional,
   is_variable: Bool = false,
-  is_bound: Bool = false,            // It's the object of a method that's only supposed to run.
+  route: Route = :direct,
   may_reach_own_code: Bool = false,  // though the call counts as unknown code
   step: Step = :any_item,            // the item that it names when it's used as a key
   attribute: (Value, Text)? = none,  // its owner and its name, if it's written as `owner.name`
@@ -166,6 +166,7 @@ fn Walk.run_targets(
   @use_arguments(targets, arguments, at)
   supposed = @supposed_targets(targets, arguments)
   @suppose_uses(supposed, at)
+  if @is_supposing and targets.receivers.has(:unknown) { @suppose_binding(arguments, at) }
   may_be_own = targets.may_be_own
     or arguments.any(
       each => each.value.objects.any(

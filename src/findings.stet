@@ -3,16 +3,25 @@ import ./changes { Certainty, Change, Doubt, verdict }
 import ./places { Variable }
 import ./syntax { Location, ScopeId }
 
-// One input of one call. `callee` is none for unknown code, and then `index` counts the arguments
-// and not the parameters.
+// How an input gets to its function.
+pub type Route =
+  | direct
+  | method_object  // It's the object of a method that isn't called by name.
+  | bound          // Outside code passes it to every run.
+
+// One input of one call. `callee` is none for unknown code. For that and for bound data, `index`
+// counts the arguments and not the parameters.
 pub data Input {
   site: Size,
   callee: ScopeId?,
   index: Size = 0,
   is_default: Bool = false,
-  is_bound: Bool = false,    // It's the object of a method that isn't called by name.
+  route: Route = :direct,
   holder: Variable? = none,  // It's no argument: the callee fetches it from this variable.
 }
+
+// Whether outside code was given it to pass to the function.
+pub fn Input.is_passed_on(self) -> Bool { @route == :bound and not @is_default }
 
 // The change's path starts at the input.
 pub data Alteration { input: Input, change: Change, cause: Location }
@@ -35,6 +44,7 @@ pub data AlteredInput {
   callee: Text,
   argument: Text,  // or the name of a default's parameter, or of a holder
   is_default: Bool,
+  is_bound: Bool,                // Every run of the callee gets it.
   copied_at: Location?,          // where the argument was made as a shallow copy
   changes: Set<Change> = Set(),  // all that the call does to it, whether or not that's seen again
   uncopied: Set<Text> = Set(),   // the variables that it leads to, and that a copy would share
@@ -159,12 +169,15 @@ pub fn Told.additions(self, supposed: [Findings]) -> List<Findings> {
 
   // A bound method's object has gone to unknown code, and may be reported for that.
   sites = Set.of(
-    @causes.map((input, _) => input).filter(each => each.holder is none).map(each => each.site)
+    @causes
+      .map((input, _) => input)
+      .filter(each => each.holder is none and not each.is_passed_on())
+      .map(each => each.site)
   )
   var surest = Map<Alteration, Certainty>()
   for alteration in supposed.flat_map(each => each.reuses.keys()) {
     if @has(alteration) or is_side_effect(alteration, inputs[alteration.input]) { continue }
-    if alteration.input.is_bound and sites.has(alteration.input.site) { continue }
+    if alteration.input.route == :method_object and sites.has(alteration.input.site) { continue }
     certainty = alteration.change.certainty
     edit best = surest.get_or_insert(alteration.without_doubt(), certainty)
     if Int(certainty) < Int(best) { best = certainty }
@@ -194,6 +207,7 @@ pub fn Told.additions(self, supposed: [Findings]) -> List<Findings> {
 // Supposing may itself make a tangle. And where a closure has gone to unknown code, its run shows
 // what it really does to its variables, so that run is no reason to say that they may be altered.
 fn is_side_effect(alteration: Alteration, input: AlteredInput) -> Bool {
+  if alteration.input.is_passed_on() { return false }
   match alteration.change.certainty {
     :untraced => true
     :unknown_code => not input.uncopied.is_empty()

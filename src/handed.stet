@@ -10,15 +10,21 @@ data Supposed {
   passings: List<Passing> = [],
 }
 
+fn blanks_for(passings: [Passing]) -> List<Passed> {
+  passings.map(passing => Passed { value: Value(), passing })
+}
+
+fn Walk.takes_object(self, function: ScopeId) -> Bool {
+  @program.class_of(function) is not none and @program.role(function) != :static_method
+}
+
 fn Walk.arguments_of(self, call: Supposed) -> List<Passed> {
-  blanks = call.passings.map(passing => Passed { value: Value(), passing })
-  if @program.class_of(call.function) is none or @program.role(call.function) == :static_method {
-    return blanks
-  }
+  blanks = blanks_for(call.passings)
+  if not @takes_object(call.function) { return blanks }
 
   receiver = if not call.owners.is_empty()
       and @program.scopes[call.function].parameters.first() is some(first) {
-    Passed { value: union_of(call.owners, Value.at), source: first.name, is_bound: true }
+    Passed { value: union_of(call.owners, Value.at), source: first.name, route: :method_object }
   } else {
     Passed { value: Value() }
   }
@@ -178,7 +184,10 @@ fn Walk.suppose_run(edit self, call: Supposed, at: Expr) -> Map<Alteration, Valu
 
   var altered = Map<Alteration, Value>()
   for alteration, objects in @state.altered {
-    if alteration.input.is_bound and not is_to_held_data(alteration.change) { continue }
+    if alteration.input.route == :method_object and not is_to_held_data(alteration.change) {
+      continue
+    }
+
     altered.get_or_insert(alteration.in_doubt(doubt), Value()).include(objects)
   }
 

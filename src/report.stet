@@ -129,10 +129,15 @@ fn finding_lines(program: Program, finding: Finding) -> List<Text> {
     details.push("copying the input doesn't protect {name}, which needs a deep copy of its own")
   }
 
+  if input.is_bound { details.push(where_to_copy(input.callee)) }
   details.push("needs {advice(finding.all_changes())}")
   altered = if input.is_default { "its default {input.argument}" } else { input.argument }
   heading = "{position(program, input.call)}: {input.callee} {verb} {altered}, which is used again"
   [heading] + details.map(line => "  {line}")
+}
+
+fn where_to_copy(callee: Str) -> Text {
+  "every run gets the same data, so the copy must be made inside {callee}"
 }
 
 fn function_lines(program: Program, id: ScopeId, summary: Summary) -> List<Text> {

@@ -12,6 +12,9 @@ fn Walk.note_altered(edit self, input: Input, given: [Passed], impacts: [Impact]
   is_own_code = input.callee is not none or given.any(each => each.may_reach_own_code)
   for impact in impacts {
     for landed in impact.landed {
+      // An object that's being built is no input yet, unless it's bound for later runs.
+      is_being_built = landed.place.root == :parameter(0) and @is_builder(@function)
+      if is_being_built and input.route != :bound { continue }
       if not @is_worth_watching(landed, is_own_code) { continue }
       change = Change { ..impact.change, certainty: landed.certainty }
       if not @findings.inputs.has(input) { @findings.inputs[input] = @describe(input, given, at) }
@@ -50,7 +53,6 @@ fn Walk.hits(edit self, input: Value, impacts: [Impact]) -> List<Impact> {
 
 // What outside code does to its own kind of object is like a direct change, and isn't watched.
 fn Walk.is_worth_watching(self, change: Change, is_own_code: Bool) -> Bool {
-  if change.place.root == :parameter(0) and @is_builder(@function) { return false }
   is_direct = not is_own_code and change.certainty != :untraced
   change.certainty == :known
     or not @kinds(change.place)
@@ -87,6 +89,7 @@ fn Walk.describe(self, input: Input, given: [Passed], at: Expr) -> AlteredInput 
     call: @location(at),
     callee,
     is_default: input.is_default,
+    is_bound: input.route == :bound,
     argument: given
       .map(each => if each.passing is :star | :double_star {
         "{each.source}[*]"

@@ -1,7 +1,12 @@
 // What a Python expression may refer to.
 import ./changes { Doubt }
 import ./places { Place, Root }
-import ./syntax { ScopeId }
+import ./syntax { Passing, ScopeId }
+
+// One of the program's functions, with the number of its first parameters that are filled already.
+pub data Runnable { function: ScopeId, doubt: Doubt, positions: Size }
+
+pub fn Runnable.passings(self) -> List<Passing> { List.filled(@positions, Passing.positional) }
 
 pub type Object =
   | stored(Place)

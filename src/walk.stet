@@ -1,10 +1,10 @@
 // Summarizes one function by stepping through it, with places in place of real objects.
 part statements, flow, expressions, calls, builtins, callees, methods, reuse, rounds, kept, defaults
-part fetched, uses, aliases, uncopied, hidden, handed, tabled
+part fetched, uses, aliases, uncopied, hidden, handed, tabled, bound
 
 import ./changes { Certainty, Change, Doubt }
 import ./classes { Classes }
-import ./findings { Alteration, AlteredInput, Findings, Input }
+import ./findings { Alteration, AlteredInput, Findings, Input, Route }
 import ./heap { Heap, Kind, Node, Shape, Tree }
 import ./library { Behavior }
 import ./matching
@@ -17,7 +17,7 @@ import ./syntax {
   ScopeId, Statement,
 }
 import ./tables { Tables }
-import ./values { Object, PlaceIndex, Value, union_of }
+import ./values { Object, PlaceIndex, Runnable, Value, union_of }
 
 // The hidden variable that holds what the function returns.
 const returned_name = "<returned>"

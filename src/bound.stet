@@ -1,0 +1,89 @@
+// Follows the data that outside code is asked to pass to one of the program's functions.
+part of walk
+
+// Reports what the functions that a call of unknown code is given do to the data that it binds.
+fn Walk.suppose_binding(edit self, arguments: [Passed], at: Expr) {
+  if @is_partial(at) and arguments is [function, ..] and function.passing == :positional {
+    for each in @runnables(function) { @run_bound(each, [], arguments[1..], at) }
+  }
+}
+
+fn Walk.is_partial(self, at: Expr) -> Bool {
+  at.form is :call(call)
+    and @program.meaning(@scope, call.callee).objects
+      .any(object => object is :external("functools.partial" | "partial"))
+}
+
+// The program's functions that an argument may be.
+fn Walk.runnables(edit self, argument: Passed) -> Set<Runnable> {
+  // A method's value has all that its object holds, and the functions among that aren't meant.
+  var value = copy argument.value
+  if argument.attribute is some((owner, name))
+      and @having_member(owner, name).any(((_, _, member)) => not @methods_in(member).is_empty()) {
+    value = @bound_methods(owner, name)
+  }
+
+  var found = Set<Runnable>()
+  for object in value.objects {
+    // A method that's taken from its class has no object yet.
+    is_unbound =
+      object is :definition(id) and not @program.is_class(id) and @program.role(id) != :class_method
+    for Supposed { function, doubt, .. } in @functions_among(Set.of([object])) {
+      positions = if @takes_object(function) and not is_unbound { 1 } else { 0 }
+      found.add(Runnable { function, doubt, positions })
+    }
+  }
+
+  found
+}
+
+// Every run gets the same items, so whatever one run alters in them is used again.
+// `leading` is what the function is passed before them.
+fn Walk.run_bound(edit self, run: Runnable, leading: [Passing], items: [Passed], at: Expr) {
+  blanks = blanks_for(run.passings() + leading + items.map(each => each.passing))
+  for index, item in items {
+    if item.value.is_empty() { continue }
+
+    // Even a copy that's made in the call's own arguments is kept, as a variable's would be.
+    var arguments = copy blanks
+    arguments[blanks.size - items.size + index] = Passed {
+      ..item,
+      route: :bound,
+      is_variable: true,
+    }
+
+    rehearsal = @rehearse(aside => { _ = aside.run_function(run.function, arguments, :sole, at) })
+    input = Input { site: at.id, callee: run.function, index, route: :bound }
+    for alteration, _ in rehearsal.altered {
+      @note_supposed_input(input, rehearsal.findings.inputs[alteration.input], run.doubt)
+      doubtful = Alteration { ..alteration.in_doubt(run.doubt), input }
+      _ = @findings.reuses.get_or_insert(doubtful, :later(@location(at)))
+    }
+  }
+}
+
+fn Walk.note_supposed_input(edit self, input: Input, direct: AlteredInput, doubt: Doubt) {
+  edit noted = @findings.inputs.get_or_insert(input, AlteredInput { ..direct, changes: Set() })
+  noted.changes.extend(direct.changes.map(change => change.in_doubt(doubt)))
+  noted.uncopied.add_all(direct.uncopied)
+}
+
+// What some calls would do to the inputs that outside code passes on.
+data Rehearsal { findings: Findings, altered: Map<Alteration, Value> }
+
+// Makes the calls as if they were direct, but on a copy of the state.
+fn Walk.rehearse(edit self, calls: fn(edit Walk)) -> Rehearsal {
+  before = copy @state
+  effort = replace(edit @effort, 0)
+  var rehearsal = Rehearsal { findings: Findings {}, altered: Map() }
+  _ = @walk_aside(@scope, aside => {
+    calls(edit aside)
+    rehearsal = Rehearsal { findings: aside.findings, altered: aside.state.altered }
+    Value()
+  })
+
+  @state = before
+  @effort = effort
+  rehearsal.altered.retain((each, _) => each.input.is_passed_on())
+  rehearsal
+}
