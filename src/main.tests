@@ -862,3 +862,66 @@ test "a copy that's bound by keyword is shared by all the runs" with scenarios {
     """
   expect_report(source, 1, expected)
 }
+
+test "stock that's given to an optimizer as args is used again by the next run" with scenarios {
+  source = """
+    from scipy.optimize import minimize_scalar
+    def shortfall(share, stock):
+        trial = stock.copy()
+        trial["north"]["water"] -= 200
+        return abs(trial["north"]["water"] - share * 900)
+    stock = \{"north": \{"water": 900}}
+    print(minimize_scalar(shortfall, args=(stock,)))
+    """
+  expected = """
+    plan.py:2: def shortfall
+      share: not changed
+      stock: changed; needs a copy of depth 2
+        changes the entry stock["north"]["water"] at plan.py:4: trial["north"]["water"] -= 200
+
+    plan.py:7: shortfall may alter stock, which is used again
+      changes the entry stock["north"]["water"], if it's called, at plan.py:4: trial["north"]["water"] -= 200
+      used again at plan.py:7: print(minimize_scalar(shortfall, args=(stock,)))
+      every run gets the same data, so the copy must be made inside shortfall
+      needs a copy of depth 2
+
+    Inputs that are used again: 0 altered, 1 possibly altered.
+
+    """
+  expect_report(source, 1, expected)
+}
+
+test "the items of args fill the parameters in order" with scenarios {
+  source = """
+    from scipy.optimize import minimize_scalar
+    def draw(stock):
+        stock["north"]["water"] -= 200
+    def shortfall(share, prices, stock, trucks=2):
+        draw(stock)
+        return share * prices["fuel"] * trucks
+    prices = \{"fuel": 2}
+    stock = \{"north": \{"water": 900}}
+    print(minimize_scalar(shortfall, args=(prices, stock, 3)))
+    """
+  expected = """
+    plan.py:2: def draw
+      stock: changed; needs a copy of depth 2
+        changes the entry stock["north"]["water"] at plan.py:3: stock["north"]["water"] -= 200
+    plan.py:4: def shortfall
+      share: not changed
+      prices: not changed
+      stock: changed; needs a copy of depth 2
+        changes the entry stock["north"]["water"] at plan.py:3: stock["north"]["water"] -= 200
+      trucks: not changed
+
+    plan.py:9: shortfall may alter stock, which is used again
+      changes the entry stock["north"]["water"], if it's called, at plan.py:3: stock["north"]["water"] -= 200
+      used again at plan.py:9: print(minimize_scalar(shortfall, args=(prices, stock, 3)))
+      every run gets the same data, so the copy must be made inside shortfall
+      needs a copy of depth 2
+
+    Inputs that are used again: 0 altered, 1 possibly altered.
+
+    """
+  expect_report(source, 1, expected)
+}
