@@ -5,12 +5,20 @@ the report asks for, and checks that then no run starts short.
 """
 import itertools
 import re
+import sys
+import types
 
 from fetching import PRELUDE, check, placed, sees_drained_stock
+
+# This is unknown code to the command.
+sys.modules["optimizers"] = types.SimpleNamespace(
+    minimize=lambda function, args: [function([], *args) for _ in "ab"],
+    repeat=lambda target, args: [target(*args) for _ in "ab"])
 
 RUNNERS = """\
 from functools import partial
 from concurrent.futures import ThreadPoolExecutor
+from optimizers import minimize, repeat
 """
 
 SCENARIO = """\
@@ -22,16 +30,27 @@ def attempt(PARAMETERS):
 """
 
 # Each has the scenario's parameters, and a scene with a mark on the call that binds. `route` is
-# always changed, and is new in each run.
+# always changed, and is new in each run. A third item is the input's name, if that isn't DATA.
 WAYS = [
     ("s, route", "run = partial(attempt, DATA)  # binds\nfor n in 'ab': run([])"),
     ("route, s", "list(map(functools.partial(attempt, s=DATA), [[], []]))  # binds"),
-    ("n, s, /, route", "list(ThreadPoolExecutor(1).map(partial(attempt, [], DATA), [[], []]))  # binds"),
+    ("n, s, /, route", "run = partial(attempt, [], DATA)  # binds\n"
+     "list(ThreadPoolExecutor(1).map(run, [[], []]))"),
     ("route, *, s, n=0", "run = partial(attempt, n=[], s=DATA)  # binds\nrun([]); run([])"),
     ("route, s=fresh()", "run = partial(attempt, s=DATA)  # binds\nrun([]); run([])"),
-    ("s, route", "def make(): return partial(attempt, DATA)  # binds\nrun = make()\nrun([]); run([])"),
+    ("s, route", "def make(): return partial(attempt, DATA)  # binds\n"
+     "run = make()\nrun([]); run([])"),
     ("s, route", "T = {'road': attempt}\ndef make(name): return partial(T[name], DATA)  # binds\n"
      "run = make('road')\nrun([]); run([])"),
+
+    ("route, s", "minimize(attempt, args=(DATA,))  # binds"),
+    ("route, n, s", "minimize(args=[[], DATA], function=attempt)  # binds"),
+    ("route, s, n, m=0, *, k=0", "minimize(attempt, args=(DATA, 1))  # binds"),
+    ("route, s, *rest", "minimize(attempt, args=(DATA, 1, 2))  # binds"),
+    ("s, *, route=[]", "repeat(target=attempt, args=(DATA,))  # binds"),
+    ("route, s, n", "extra = (DATA, 1)\nminimize(attempt, args=extra)  # binds", "extra[0]"),
+    ("route, n, s", "extra = [1, DATA]\nminimize(attempt, args=extra)  # binds", "extra[1]"),
+    ("route, s", "X = (DATA,)\ndef go(): minimize(attempt, args=X)  # binds\ngo()", "X[0]"),
 ]
 
 DATA = ["STOCK", "STOCK.copy()", "copy.deepcopy(STOCK)", "fresh()", "Box(STOCK).stock"]
@@ -56,20 +75,22 @@ def texts(parameters, scene, data, drain, depth):
 
 
 def programs():
-    for way, data, (drain, needed) in itertools.product(WAYS, DATA, DRAINS):
+    for entry, data, (drain, needed) in itertools.product(WAYS, DATA, DRAINS):
+        *way, name = (*entry, data)[:3]
         assert not any(map(sees_drained_stock, texts(*way, data, drain, needed)))
         cause = "# drains" if "# drains" in drain else "# drains in a helper"
         for depth in range(len(COPIES)):
             for text in texts(*way, data, drain, depth):
                 line = text.partition("# binds")[0].count("\n") + 1
-                pattern = (rf"\S+:{line}: attempt may alter {re.escape(data)}, which is used again\n"
-                           rf"  changes .*, if it's called, at .*{cause}\n"
-                           rf"  used again at \S+:{line}: .*\n"
-                           rf"(  the shallow copy at .*\n)?"
-                           rf"  every run gets the same data, so the copy must be made inside attempt\n"
-                           rf"  needs .*depth {needed}\)?")
+                pattern = (
+                    rf"\S+:{line}: attempt may alter {re.escape(name)}, which is used again\n"
+                    rf"  changes .*, if it's called, at .*{cause}\n"
+                    rf"  used again at \S+:{line}: .*\n"
+                    rf"(  the shallow copy at .*\n)?"
+                    rf"  every run gets the same data, so the copy must be made inside attempt\n"
+                    rf"  needs .*depth {needed}\)?")
                 yield text, sees_drained_stock(text), pattern
 
 
 # Other scripts check the reports on defaults, and on what goes to unknown code.
-check(list(programs()), is_judged=lambda report: re.search(": attempt may alter (?!its default)", report))
+check(list(programs()), is_judged=re.compile(": attempt may alter (?!its default)").search)
