@@ -4,8 +4,84 @@ part of walk
 // Reports what the functions that a call of unknown code is given do to the data that it binds.
 fn Walk.suppose_binding(edit self, arguments: [Passed], at: Expr) {
   if @is_partial(at) and arguments is [function, ..] and function.passing == :positional {
-    for each in @runnables(function) { @run_bound(each, [], arguments[1..], at) }
+    runs = @runnables(function)
+    for run in runs { @run_bound(run, [], arguments[1..], at) }
+    if not runs.is_empty() { return }
   }
+
+  @suppose_args(arguments, at)
+}
+
+// The items of `args=` may go to any function that's given along with them, alone or in a
+// container.
+fn Walk.suppose_args(edit self, arguments: [Passed], at: Expr) {
+  extra = keyword(arguments, "args") else return
+  items = @items_of(extra)
+  if items.all(item => item.value.is_empty()) { return }
+
+  var runs = Set<Runnable>()
+  for argument in arguments {
+    if argument.passing == extra.passing { continue }
+    runs.add_all(@runnables(argument))
+    runs.add_all(@runnables(Passed { value: @state.heap.load(argument.value, :any_item) }))
+  }
+
+  passings = items.map(item => item.passing)
+  for run in runs {
+    parameters = @program.scopes[run.function].parameters
+    for leading in matching.placings(parameters, run.passings(), passings) {
+      @run_bound(run, leading, items, at)
+    }
+  }
+}
+
+// Evaluates a tuple or a list, and gives its items as the arguments that they will be.
+fn Walk.display_arguments(
+  edit self,
+  items: [Expr],
+  sources: [Text],
+  at: Expr,
+) -> (Value, List<Passed>) {
+  (made, values) = @display(items, at)
+  arguments = List.filled_by(items.size, index => if items[index].form is :starred(_) {
+    value = @make_list(items[index], values[index])
+    Passed { value, source: sources[index].trim_prefix("*"), passing: :star }
+  } else {
+    Passed { value: values[index], source: sources[index] }
+  })
+
+  (made, arguments)
+}
+
+// Where the number of items isn't known, they're passed as `*items` would be.
+fn Walk.items_of(self, sequence: Passed) -> List<Passed> {
+  if not sequence.items.is_empty() { return sequence.items }
+  places = sequence.value.places()
+    .filter(place => @kinds(place).any(kind => kind is :tuple | :list | :unknown))
+  value = union_of(places, Value.at)
+  [some(size)] = Set.of(places.map(place => @size_of(place))).keys()
+    else return [Passed { value, source: sequence.source, passing: :star }]
+
+  List.filled_by(size, index => Passed {
+    value: @state.heap.load(value, :position(index)),
+    source: "{sequence.source}[{index}]",
+  })
+}
+
+// Another scope's list may have grown since it was written out, but not its tuple.
+fn Walk.size_of(self, place: Place) -> Size? {
+  if place.is_deep or not place.path.is_empty() { return none }
+  match place.root {
+    :made(made) => try @sizes.get(made)
+    :outer(variable)
+      if @program.namespaces[variable.scope].bindings.get(variable.name)
+        is some([:assigned(_, Expr { form: :tuple(items), .. })]) => written_size(items)
+    else => none
+  }
+}
+
+fn written_size(items: [Expr]) -> Size? {
+  if items.any(item => item.form is :starred(_)) { none } else { items.size }
 }
 
 fn Walk.is_partial(self, at: Expr) -> Bool {

@@ -11,6 +11,7 @@ data Passed {
   may_reach_own_code: Bool = false,  // though the call counts as unknown code
   step: Step = :any_item,            // the item that it names when it's used as a key
   attribute: (Value, Text)? = none,  // its owner and its name, if it's written as `owner.name`
+  items: List<Passed> = [],          // if it's a tuple or a list that's written out as `args=`
 }
 
 type Code = function(ScopeId) | guess(ScopeId) | constructor(ScopeId) | builtin(Behavior) | unknown
@@ -77,6 +78,10 @@ fn Walk.evaluate_arguments(edit self, call: Call) -> List<Passed> {
       owner = @evaluate(inner)
       passed.value = @part(owner, :field(name), each.value)
       passed.attribute = (owner, name)
+    } else if @is_supposing
+        and not each.item_sources.is_empty()
+        and each.value.form is :list(items) | :tuple(items) {
+      (passed.value, passed.items) = @display_arguments(items, each.item_sources, each.value)
     } else {
       passed.value = @evaluate(each.value)
     }

@@ -22,8 +22,7 @@ fn Walk.evaluate(edit self, at: Expr) -> Value {
       for bound in bounds { @consume(bound) }
       @copy_items(container, @kinds_of(container), at)
     }
-    :list(items) => @display(items, :list, at)
-    :tuple(items) => @display(items, :tuple, at)
+    :list(items) | :tuple(items) => @display(items, at).0
     :starred(inner) => @part(@evaluate(inner), :member, at)
     :dict(entries) => @dict_display(entries, at)
     :operation(operator, left, right) => {
@@ -114,16 +113,19 @@ fn item_step(index: Expr) -> Step {
   }
 }
 
-fn Walk.display(edit self, items: [Expr], kind: Kind, at: Expr) -> Value {
-  made = @make(at, kind)
-  var is_position_known = true
+// Returns the new list or tuple, and the value of each item.
+fn Walk.display(edit self, items: [Expr], at: Expr) -> (Value, List<Value>) {
+  made = @make(at, if at.form is :tuple(_) { :tuple } else { :list })
+  var is_position_known = true, values = List<Value>()
   for position, item in items {
     if item.form is :starred(_) { is_position_known = false }
     value = @evaluate(item)
     @state.heap.insert(made, if is_position_known { :position(position) } else { :any_item }, value)
+    values.push(value)
   }
 
-  made
+  if @is_supposing { _ = @sizes.get_or_insert(creation(at), written_size(items)) }
+  (made, values)
 }
 
 fn Walk.dict_display(edit self, entries: [Entry], at: Expr) -> Value {

@@ -645,3 +645,101 @@ test "a direct call's report gains only a sure change that a handed function use
     """
   expect findings_in(source) is [finding] and finding.causes.size == count
 }
+
+// Gives the names of the inputs that are reported as bound, for a function f that has these
+// parameters and empties s.
+fn bound_in(parameters: Str, scene: Str) -> Text {
+  findings_in(
+    "from functools import partial\ndef f({parameters}): s.clear()\nA = []; B = []\n{scene}"
+  )
+    .filter(finding => finding.input.is_bound)
+    .map(finding => finding.input.argument)
+    .sorted()
+    .join(" ")
+}
+
+test "the items of args may be in any placing that leaves no required parameter after them" {
+  (parameters, names) = each(
+    ("a, s", "B"),
+    ("s, b", "A"),
+    ("s, a, b", ""),
+    ("x, s, b", "A"),
+    ("x, s, b=0", "A B"),
+    ("x, a, s=0, t=0", "A B"),
+    ("x, a, b, c=0, s=0", "B"),
+    ("s", ""),
+    ("s, *rest", "A"),
+    ("a, b, *, s", ""),
+    ("s, b, *, k", "A"),
+  )
+  expect bound_in(parameters, "mystery(f, args=(A, B))") == names
+}
+
+test "an item of args may be anywhere in *rest, and is reported once" {
+  scene = "def g(*rest): rest[3].clear(); rest[4].clear()\nmystery(g, args=(A,))"
+  expect bound_in("s", scene) == "A"
+}
+
+test "items whose number isn't known may go to any parameter" {
+  expect bound_in("x, s, n", "e = [A]; e.append(1); mystery(f, args=e)") == "e[*]"
+  expect bound_in("x, s, n", "def g(*e): mystery(f, args=e)") == "e[*]"
+  expect bound_in("x, s, n", "def g(e): mystery(f, args=(A, *e))") == "A e[*]"
+  expect bound_in("s, a", "e = [A]; mystery(f, args=e)") == ""
+}
+
+test "args goes to every function that unknown code is given along with it" {
+  scene = each(
+    "mystery(show, jac=f, args=(A,))",
+    "mystery([show, f], args=(A,))",
+    "partial(mystery, f, args=(A,))",
+    "class T(Thread): pass\nT(target=f, args=(A,))",
+    "class T(Thread):\n  def __init__(t): super().__init__(target=f, args=(A,))",
+  )
+  expect bound_in("s", scene) == "A"
+}
+
+test "other ways of passing data bind nothing" {
+  scene = each(
+    "mystery(f, A)",
+    "mystery(f, kwargs=dict(s=A))",
+    "mystery(f, args=dict(s=A))",
+    "mystery(args=(f, A))",
+    "def g(run, args): pass\ng(f, args=(A,))",
+    "partial(f, args=(A,))",
+  )
+  expect bound_in("s=0, args=0", scene) == ""
+}
+
+test "data may be bound to a method, a class, a callable object or a lambda" {
+  class = """
+    class K:
+      def __init__(k, s=0): k.other = f; s.clear()
+      def __call__(k, s): s.clear()
+      def go(k, s): s.clear()
+      def look(k, s): print(s)
+      @classmethod
+      def make(c, s): s.clear()
+      @staticmethod
+      def plain(s): s.clear()
+    k = K()
+    """
+  function = each("k.go", "k", "K", "K.make", "k.make", "K.plain", "k.plain", "lambda s: s.clear()")
+  scene = each("partial({function}, A)", "mystery({function}, args=(A,))")
+  expect bound_in("s", "{class}\n{scene}").words().has("A")
+  expect bound_in("s", "{class}\npartial(K.go, B, A)") == "A"
+  expect bound_in("s", "{class}\npartial(k.look, A)") == ""
+  expect bound_in("s", "{class}\ndef g(road): partial(road.go, A)") == "A"
+}
+
+test "an object that's being built may be bound for later runs" {
+  expect bound_in("s", "class K:\n  def __init__(k): k.run = partial(f, k)") == "k"
+}
+
+test "bound data that goes to unknown code is never harmless" {
+  expect bound_in("s", "partial(lambda s: mystery(s), A)") == "A"
+}
+
+test "a report on bound data stands beside the others about the same data" {
+  expect told_of("import functools\nfunctools.partial(drain, S['north'])\nlook()")
+    == "functools.partial:S['north']? 2>3 drain:S['north']? 2>2"
+}

@@ -62,3 +62,31 @@ fn takes_keyword(parameter: Parameter, name: Str) -> Bool {
 
 // Whether a parameter with these sources could still be left to its default.
 pub fn may_default(found: [Source]) -> Bool { found.all(source => source.taken_from is not none) }
+
+// Outside code may put arguments of its own between those that a function was given already and the
+// items of `args=`. Returns each such run of arguments that leaves no required parameter unfilled.
+pub fn placings(
+  parameters: [Parameter],
+  earlier: [Passing],
+  items: [Passing],
+) -> List<List<Passing>> {
+  // What's been given by keyword ends the parameters that can be filled by position.
+  room = parameters.find_where(
+    each => each.kind is not (:positional_only | :ordinary) or earlier.has(:keyword(each.name))
+  ) else parameters.size
+  required = parameters[..room].count(each => not each.is_optional)
+  has_star = parameters.get(room)?.kind == :star
+  filled = earlier.count(each => each == :positional)
+  count = items.count(each => each == :positional)
+
+  var found = List<List<Passing>>()
+  for start in filled..=max(room, filled) {
+    is_enough = start + count >= required or items.has(:star)
+    if not is_enough or (start + count > room and not has_star) { continue }
+    var leading = List.filled(start - filled, Passing.positional)
+    if start >= room { leading.push(:star) }  // They may be anywhere in `*args`.
+    found.push(leading)
+  }
+
+  found
+}

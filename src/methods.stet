@@ -292,6 +292,7 @@ fn Walk.construct(edit self, class: ScopeId, arguments: [Passed], at: Expr) -> V
   } else if @inherited_method(class, "__init__", arguments) is none {
     @hold_arguments(instance, union_of(arguments, each => @received(each)), at)
   } else {
+    if @is_supposing { @suppose_args(arguments, at) }
     @state.heap.scramble(instance, @run_unknown(arguments, at))
   }
 

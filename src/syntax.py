@@ -96,7 +96,7 @@ class Rewriter:
 
     def method_call(self, node, name, method, values=()):
         callee = self.new(node, Form.attribute(self.variable(node, name), method))
-        arguments = [Argument(Passing.positional, value, "") for value in values]
+        arguments = [Argument(Passing.positional, value, "", []) for value in values]
         return self.new(node, Form.call(Call(callee, "", arguments)))
 
     # Scopes
@@ -137,7 +137,8 @@ class Rewriter:
             if default and not isinstance(default, ast.Constant):
                 fallback = f"<kept {self.new_id()}>"
                 setup.append(self.bind(default, fallback, self.expression(default)))
-            parameters.append(Parameter(arg.arg, kind, self.hints(arg.annotation), fallback))
+            parameters.append(
+                Parameter(arg.arg, kind, self.hints(arg.annotation), fallback, bool(default)))
 
         scope = self.scope(node, ScopeKind.function, name, body, parameters)
         return setup, self.new(node, Form.definition(scope))
@@ -429,7 +430,9 @@ class Rewriter:
                 passing = Passing.star
             case value:
                 passing = Passing.positional
-        return Argument(passing, self.expression(value), spelling(value))
+        is_args = getattr(node, "arg", None) == "args" and isinstance(value, (ast.Tuple, ast.List))
+        items = [spelling(item) for item in value.elts] if is_args else []
+        return Argument(passing, self.expression(value), spelling(value), items)
 
     def comprehension(self, node):
         """Rewrites a comprehension as loops that fill a new list or dict."""

@@ -48,7 +48,14 @@ pub data InPlace { method: Text, operator: Operator? }
 
 // In a Call and an Argument, `source` is how the code spells the callee or the value.
 pub data Call { callee: Expr, source: Text, arguments: List<Argument> }
-pub data Argument { passing: Passing, value: Expr, source: Text }
+
+pub data Argument {
+  passing: Passing,
+  value: Expr,
+  source: Text,
+  item_sources: List<Text>,  // for a tuple or a list that's written out as `args=`
+}
+
 pub type Passing = positional | keyword(Text) | star | double_star
 
 // `level` counts the leading dots. `member` is the x of `from module import x`.
@@ -91,8 +98,9 @@ pub fn ParameterKind.collects(self) -> Bool { self is :star | :double_star }
 pub data Parameter {
   name: Text,
   kind: ParameterKind,
-  hints: List<Hint>,  // what its annotation allows
-  fallback: Text?,    // the hidden variable, in the enclosing scope, that holds its default
+  hints: List<Hint>,          // what its annotation allows
+  fallback: Text?,            // the hidden variable, in the enclosing scope, that holds its default
+  is_optional: Bool = false,  // It has a default, if only a constant that needs no variable.
 }
 
 pub type ScopeKind = top_level | class_body | function | generator

@@ -33,7 +33,8 @@ type Walk {
   state: State = State {},
   jumps: Jumps = Jumps {},
   loops: List<Rounds> = [],
-  handed: Set<Supposed> = Set(),  // the functions that the current call has been given to run
+  handed: Set<Supposed> = Set(),        // the functions that the current call has been given to run
+  sizes: Map<Creation, Size?> = Map(),  // of the lists and tuples that it writes out, until changed
   is_in_attempt: Bool = false,
   is_aside: Bool = false,  // It only looks at a default or a decorator, for another walk.
   changes: ChangeLog = ChangeLog(),
@@ -260,6 +261,12 @@ fn Walk.record(edit self, change: Change, cause: Location) {
   // An imported object can't hold an input that hasn't gone to unknown code already.
   is_imported = @is_import(Place { root: change.place.root })
   if change.place.root is not :made(_) and not is_imported { @changes.add(change, cause) }
+  if change.place.root is :made(made)
+      and change.place.path.is_empty()
+      and @state.heap.kinds(change.place) == [:list]
+      and edit @sizes.get(made) is some(size) {
+    size = none
+  }
 }
 
 fn Walk.change(edit self, target: Value, slot: Step?, at: Expr) {

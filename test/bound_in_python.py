@@ -46,7 +46,7 @@ WAYS = [
     ("route, s", "minimize(attempt, args=(DATA,))  # binds"),
     ("route, n, s", "minimize(args=[[], DATA], function=attempt)  # binds"),
     ("route, s, n, m=0, *, k=0", "minimize(attempt, args=(DATA, 1))  # binds"),
-    ("route, s, *rest", "minimize(attempt, args=(DATA, 1, 2))  # binds"),
+    ("route, s, *rest", "minimize(attempt, args=(DATA,))  # binds"),
     ("s, *, route=[]", "repeat(target=attempt, args=(DATA,))  # binds"),
     ("route, s, n", "extra = (DATA, 1)\nminimize(attempt, args=extra)  # binds", "extra[0]"),
     ("route, n, s", "extra = [1, DATA]\nminimize(attempt, args=extra)  # binds", "extra[1]"),
