@@ -925,3 +925,75 @@ test "the items of args fill the parameters in order" with scenarios {
     """
   expect_report(source, 1, expected)
 }
+
+test "a pool's map passes the items as the builtin does" with scenarios {
+  source = """
+    from concurrent.futures import ThreadPoolExecutor
+    def try_convoy(stock):
+        stock["north"]["water"] -= 200
+        return stock["north"]["water"]
+    stock = \{"north": \{"water": 900}}
+    trials = [stock.copy() for _ in range(3)]
+    pool = ThreadPoolExecutor(1)
+    print(list(pool.map(try_convoy, trials)))
+    """
+  expected = """
+    plan.py:2: def try_convoy
+      stock: changed; needs a copy of depth 2
+        changes the entry stock["north"]["water"] at plan.py:3: stock["north"]["water"] -= 200
+
+    plan.py:8: try_convoy may alter each item, which is used again
+      changes the entry each item["north"]["water"], if it's called, at plan.py:3: stock["north"]["water"] -= 200
+      used again at plan.py:8: print(list(pool.map(try_convoy, trials)))
+      the shallow copy at plan.py:6 protects only the outer container
+      needs a copy of depth 2
+
+    Inputs that are used again: 0 altered, 1 possibly altered.
+
+    """
+  expect_report(source, 1, expected)
+}
+
+test "a deep copy in each run is safe, and other parameters aren't put down to bound data"
+    with scenarios {
+  source = """
+    import copy
+    from concurrent.futures import ThreadPoolExecutor
+    from functools import partial
+    from scipy.optimize import minimize
+    def shortfall(shares, stock):
+        shares.sort()
+        trial = copy.deepcopy(stock)
+        trial["north"]["water"] -= 200
+        return abs(trial["north"]["water"] - shares[0] * 900)
+    def extend(prices, route):
+        route.append("north")
+        return prices["fuel"]
+    def try_convoy(stock):
+        stock["north"]["water"] -= 200
+        return stock["north"]["water"]
+    stock = \{"north": \{"water": 900}}
+    trials = [copy.deepcopy(stock) for _ in range(3)]
+    pool = ThreadPoolExecutor(1)
+    print(list(pool.map(try_convoy, trials)))
+    print(list(map(partial(extend, \{"fuel": 2}), [[], []])))
+    print(minimize(shortfall, [0.5], args=(stock,)))
+    """
+  expected = """
+    plan.py:5: def shortfall
+      shares: changed; needs a shallow copy (depth 1)
+        changes shares at plan.py:6: shares.sort()
+      stock: not changed
+    plan.py:10: def extend
+      prices: not changed
+      route: changed; needs a shallow copy (depth 1)
+        changes route at plan.py:11: route.append("north")
+    plan.py:13: def try_convoy
+      stock: changed; needs a copy of depth 2
+        changes the entry stock["north"]["water"] at plan.py:14: stock["north"]["water"] -= 200
+
+    No altered input is used again.
+
+    """
+  expect_report(source, 0, expected)
+}
