@@ -128,38 +128,87 @@ fn Walk.run_bound(edit self, run: Runnable, leading: [Passing], items: [Passed],
       is_variable: true,
     }
 
-    rehearsal = @rehearse(aside => { _ = aside.run_function(run.function, arguments, :sole, at) })
+    rehearsal =
+      @rehearse(run.doubt, aside => aside.run_function(run.function, arguments, :sole, at))
     input = Input { site: at.id, callee: run.function, index, route: :bound }
+    for _, altered in rehearsal.findings.inputs { @note_passed_on(input, altered) }
     for alteration, _ in rehearsal.altered {
-      @note_supposed_input(input, rehearsal.findings.inputs[alteration.input], run.doubt)
-      doubtful = Alteration { ..alteration.in_doubt(run.doubt), input }
-      _ = @findings.reuses.get_or_insert(doubtful, :later(@location(at)))
+      _ = @findings.reuses.get_or_insert(Alteration { ..alteration, input }, :later(@location(at)))
     }
   }
 }
 
-fn Walk.note_supposed_input(edit self, input: Input, direct: AlteredInput, doubt: Doubt) {
-  edit noted = @findings.inputs.get_or_insert(input, AlteredInput { ..direct, changes: Set() })
-  noted.changes.extend(direct.changes.map(change => change.in_doubt(doubt)))
-  noted.uncopied.add_all(direct.uncopied)
+// An outside object's `map` passes its function the items, as the builtin does.
+fn Walk.suppose_map(edit self, arguments: [Passed], at: Expr) -> List<Rehearsal> {
+  if not (at.form is :call(call) and call.callee.form is :attribute(_, "map")) { return [] }
+  listed =
+    arguments.filter(each => each.passing is :positional | :keyword("func") | :keyword("iterable"))
+  [function, _, ..] = listed else return []
+  items = listed[1..].map(each => @members(each.value))
+  if items.all(each => each.is_empty()) { return [] }
+
+  @runnables(function).map(run => {
+    var targets = Targets {}
+    targets.add(:function(run.function))
+    rehearsal = @rehearse(run.doubt, aside => aside.call_on_each(items, at, (walk, each) => {
+      passed = each.map(item => Passed { ..item, route: :mapped })
+      walk.run_targets(targets, "", blanks_for(run.passings()) + passed, at)
+    }))
+
+    for input, altered in rehearsal.findings.inputs { @note_passed_on(input, altered) }
+    for alteration, reuse in rehearsal.findings.reuses {
+      _ = @findings.reuses.get_or_insert(alteration, reuse)
+    }
+
+    rehearsal
+  })
 }
 
-// What some calls would do to the inputs that outside code passes on.
-data Rehearsal { findings: Findings, altered: Map<Alteration, Value> }
+// The results of a `map` are unknown code's, so to read them is to use whatever the runs returned.
+fn Walk.watch_mapped(edit self, rehearsal: Rehearsal, results: Value) {
+  returned = PlaceIndex.of(rehearsal.returned)
+  for alteration, objects in rehearsal.altered {
+    edit watched = @state.altered.get_or_insert(alteration, Value())
+    watched.include(objects)
+    if returned.overlaps_any(objects) {
+      watched.include(results.map_places(place => place.child(:any_item).with_contents()))
+    }
+  }
+}
 
-// Makes the calls as if they were direct, but on a copy of the state.
-fn Walk.rehearse(edit self, calls: fn(edit Walk)) -> Rehearsal {
+fn Walk.note_passed_on(edit self, input: Input, altered: AlteredInput) {
+  edit noted = @findings.inputs.get_or_insert(input, altered)
+  noted.changes.add_all(altered.changes)
+  noted.uncopied.add_all(altered.uncopied)
+}
+
+// What some calls may do to the inputs that outside code passes on, and all that their results
+// hold.
+data Rehearsal {
+  findings: Findings = Findings {},
+  altered: Map<Alteration, Value> = Map(),
+  returned: Set<Object> = Set(),
+}
+
+// Makes the calls as if they were direct, but on a copy of the state, and puts each change in
+// doubt.
+fn Walk.rehearse(edit self, doubt: Doubt, calls: fn(edit Walk) -> Value) -> Rehearsal {
   before = copy @state
   effort = replace(edit @effort, 0)
-  var rehearsal = Rehearsal { findings: Findings {}, altered: Map() }
+  var rehearsal = Rehearsal {}
   _ = @walk_aside(@scope, aside => {
-    calls(edit aside)
-    rehearsal = Rehearsal { findings: aside.findings, altered: aside.state.altered }
+    returned = calls(edit aside)
+    rehearsal.returned = aside.state.heap.reach(returned)
+    rehearsal.findings = aside.findings.passed_on(doubt)
+    for each, objects in aside.state.altered {
+      if not each.input.is_passed_on() { continue }
+      rehearsal.altered.get_or_insert(each.in_doubt(doubt), Value()).include(objects)
+    }
+
     Value()
   })
 
   @state = before
   @effort = effort
-  rehearsal.altered.retain((each, _) => each.input.is_passed_on())
   rehearsal
 }

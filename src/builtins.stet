@@ -133,13 +133,24 @@ fn Walk.choices(self, listed: [Passed]) -> Value {
 // Calls a function that was passed to a builtin. None is allowed there, and does nothing.
 fn Walk.call_back(edit self, function: Passed, items: [Value], at: Expr) -> ignorable Value {
   if function.value.is_empty() { return Value() }
+  @call_on_each(items, at, (walk, arguments) => walk.call_value(function, arguments, at))
+}
+
+// Makes a call any number of times, each with one of the items for each argument.
+fn Walk.call_on_each(
+  edit self,
+  items: [Value],
+  at: Expr,
+  call: fn(edit Walk, [Passed]) -> Value,
+) -> Value {
   arguments = items.map(value => Passed { value, source: "each item" })
   @begin_rounds(union_of(items, value => value), none)
   results = @own("<results {at.id}>")
   @write(results, Value())
   loop {
     var start = copy @state
-    @write(results, @call_value(function, arguments, at))
+    returned = call(edit self, arguments)
+    @write(results, returned)
     has_set_aside = @end_round()
     has_grown = start.join(@state)
     @state = start

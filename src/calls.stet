@@ -171,7 +171,9 @@ fn Walk.run_targets(
   @use_arguments(targets, arguments, at)
   supposed = @supposed_targets(targets, arguments)
   @suppose_uses(supposed, at)
-  if @is_supposing and targets.receivers.has(:unknown) { @suppose_binding(arguments, at) }
+  may_pass_on = @is_supposing and targets.receivers.has(:unknown)
+  if may_pass_on { @suppose_binding(arguments, at) }
+  mapped = if may_pass_on { @suppose_map(arguments, at) } else { [] }
   may_be_own = targets.may_be_own
     or arguments.any(
       each => each.value.objects.any(
@@ -203,6 +205,7 @@ fn Walk.run_targets(
   }
 
   @run_handed(at)
+  for rehearsal in mapped { @watch_mapped(rehearsal, returned) }
   returned
 }
 

@@ -8,6 +8,7 @@ pub type Route =
   | direct
   | method_object  // It's the object of a method that isn't called by name.
   | bound          // Outside code passes it to every run.
+  | mapped         // An outside object's `map` passes each run its own item.
 
 // One input of one call. `callee` is none for unknown code. For that and for bound data, `index`
 // counts the arguments and not the parameters.
@@ -21,7 +22,7 @@ pub data Input {
 }
 
 // Whether outside code was given it to pass to the function.
-pub fn Input.is_passed_on(self) -> Bool { @route == :bound and not @is_default }
+pub fn Input.is_passed_on(self) -> Bool { @route is :bound | :mapped and not @is_default }
 
 // The change's path starts at the input.
 pub data Alteration { input: Input, change: Change, cause: Location }
@@ -213,6 +214,22 @@ fn is_side_effect(alteration: Alteration, input: AlteredInput) -> Bool {
     :unknown_code => not input.uncopied.is_empty()
     else => false
   }
+}
+
+// Keeps just the inputs that outside code passes on, with each change in doubt.
+pub fn Findings.passed_on(self, doubt: Doubt) -> Findings {
+  var kept = Findings {}
+  for input, altered in @inputs {
+    if not input.is_passed_on() { continue }
+    changes = Set.of(altered.changes.map(change => change.in_doubt(doubt)))
+    kept.inputs[input] = AlteredInput { ..altered, changes }
+  }
+
+  for alteration, reuse in @reuses {
+    if alteration.input.is_passed_on() { kept.reuses[alteration.in_doubt(doubt)] = reuse }
+  }
+
+  kept
 }
 
 // Takes in a later pass over the same function. The earlier one's inputs are kept, since callers
