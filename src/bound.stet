@@ -2,14 +2,30 @@
 part of walk
 
 // Reports what the functions that a call of unknown code is given do to the data that it binds.
-fn Walk.suppose_binding(edit self, arguments: [Passed], at: Expr) {
+// Returns the partials that it makes of them.
+fn Walk.suppose_binding(edit self, arguments: [Passed], at: Expr) -> Value {
   if @is_partial(at) and arguments is [function, ..] and function.passing == :positional {
     runs = @runnables(function)
     for run in runs { @run_bound(run, [], arguments[1..], at) }
-    if not runs.is_empty() { return }
+    if not runs.is_empty() {
+      return union_of(runs.keys(), run => @partial_of(run, arguments[1..]))
+    }
   }
 
   @suppose_args(arguments, at)
+  Value()
+}
+
+// A loop may bind again and again, so this counts no more than there are parameters.
+fn Walk.partial_of(self, run: Runnable, bound: [Passed]) -> Value {
+  passings = run.passings() + bound.map(each => each.passing)
+  if passings.has(:star) { return Value() }
+  names = @program.scopes[run.function].parameters.map(each => each.name)
+  Value.of(:partial(Runnable {
+    ..run,
+    positions: min(passings.count(each => each == :positional), names.size),
+    keywords: names.filter(name => passings.has(:keyword(name))),
+  }))
 }
 
 // The items of `args=` may go to any function that's given along with them, alone or in a
@@ -104,7 +120,11 @@ fn Walk.runnables(edit self, argument: Passed) -> Set<Runnable> {
     // A method that's taken from its class has no object yet.
     is_unbound =
       object is :definition(id) and not @program.is_class(id) and @program.role(id) != :class_method
-    for Supposed { function, doubt, .. } in @functions_among(Set.of([object])) {
+    var held = @callbacks(object).objects
+    if object is :stored(place) { held.add_all(@tables.look_up(place, edit @searched)) }
+    for each in held {
+      if each is :partial(run) { found.add(run) }
+      :callback(function, doubt) = each else continue
       positions = if @takes_object(function) and not is_unbound { 1 } else { 0 }
       found.add(Runnable { function, doubt, positions })
     }
@@ -116,17 +136,14 @@ fn Walk.runnables(edit self, argument: Passed) -> Set<Runnable> {
 // Every run gets the same items, so whatever one run alters in them is used again.
 // `leading` is what the function is passed before them.
 fn Walk.run_bound(edit self, run: Runnable, leading: [Passing], items: [Passed], at: Expr) {
-  blanks = blanks_for(run.passings() + leading + items.map(each => each.passing))
+  earlier = List.filled(run.positions, Passing.positional) + leading
+  blanks = blanks_for(earlier + items.map(each => each.passing))
   for index, item in items {
     if item.value.is_empty() { continue }
 
     // Even a copy that's made in the call's own arguments is kept, as a variable's would be.
     var arguments = copy blanks
-    arguments[blanks.size - items.size + index] = Passed {
-      ..item,
-      route: :bound,
-      is_variable: true,
-    }
+    arguments[earlier.size + index] = Passed { ..item, route: :bound, is_variable: true }
 
     rehearsal =
       @rehearse(run.doubt, aside => aside.run_function(run.function, arguments, :sole, at))
@@ -152,7 +169,12 @@ fn Walk.suppose_map(edit self, arguments: [Passed], at: Expr) -> List<Rehearsal>
     targets.add(:function(run.function))
     rehearsal = @rehearse(run.doubt, aside => aside.call_on_each(items, at, (walk, each) => {
       passed = each.map(item => Passed { ..item, route: :mapped })
-      walk.run_targets(targets, "", blanks_for(run.passings()) + passed, at)
+      walk.run_targets(
+        targets,
+        "",
+        blanks_for(List.filled(run.positions, Passing.positional)) + passed,
+        at,
+      )
     }))
 
     for input, altered in rehearsal.findings.inputs { @note_passed_on(input, altered) }

@@ -131,7 +131,7 @@ fn Walk.find_code(edit self, callee: Value, edit targets: Targets) {
         targets.callees.add(object)
         targets.may_be_own = true
       }
-      :external(_) | :module(_) => targets.add(:unknown)
+      :partial(_) | :external(_) | :module(_) => targets.add(:unknown)
     }
   }
 }
@@ -172,7 +172,7 @@ fn Walk.run_targets(
   supposed = @supposed_targets(targets, arguments)
   @suppose_uses(supposed, at)
   may_pass_on = @is_supposing and targets.receivers.has(:unknown)
-  if may_pass_on { @suppose_binding(arguments, at) }
+  partials = if may_pass_on { @suppose_binding(arguments, at) } else { Value() }
   mapped = if may_pass_on { @suppose_map(arguments, at) } else { [] }
   may_be_own = targets.may_be_own
     or arguments.any(
@@ -206,7 +206,7 @@ fn Walk.run_targets(
 
   @run_handed(at)
   for rehearsal in mapped { @watch_mapped(rehearsal, returned) }
-  returned
+  returned.union(partials)
 }
 
 fn with_receiver(receiver: Value?, source: Str, arguments: [Passed]) -> List<Passed> {

@@ -731,6 +731,18 @@ test "data may be bound to a method, a class, a callable object or a lambda" {
   expect bound_in("s", "{class}\ndef g(road): partial(road.go, A)") == "A"
 }
 
+test "a partial passes on the items of a pool's map, after what it has bound" {
+  start = "from functools import partial\ndef f(a, s, n=0): s['north'].clear()\n"
+  copies = "[dict(S), dict(S)]"
+  expect told_of(start + "pool.map(partial(f, 1, n=2), {copies})") == "f:each item? 3>3"
+  expect told_of(start + "pool.map(partial(f, s=None), {copies})") == ""
+  expect told_of(start + "pool.map(partial(f, 1, dict()), {copies})") == ""
+}
+
+test "a partial may be bound again in a loop" {
+  expect bound_in("a, b, s", "g = f\nwhile B: g = partial(g, A)") == "A"
+}
+
 test "an object that's being built may be bound for later runs" {
   expect bound_in("s", "class K:\n  def __init__(k): k.run = partial(f, k)") == "k"
 }

@@ -102,7 +102,8 @@ fn Walk.functions_among(edit self, objects: Set<Object>) -> List<Supposed> {
 
   var calls = List<Supposed>()
   for callback, in_tables in owners {
-    :callback(function, doubt) = callback else panic("only callbacks were listed")
+    // A partial's function was run where it was bound.
+    :callback(function, doubt) = callback else continue
     bound = if @changes_held_data(function) {
       in_tables + instances.filter(place => @has_method(place, function))
     } else {
@@ -135,7 +136,7 @@ fn Walk.has_method(self, place: Place, method: ScopeId) -> Bool {
 // The functions that a call of the object itself runs. For an argument, that's left to the caller.
 fn Walk.callbacks(self, object: Object) -> Value {
   match object {
-    :callback(_, _) => Value.of(object)
+    :callback(_, _) | :partial(_) => Value.of(object)
     :definition(class) if @program.is_class(class) => union_of(
       ["__init__", "__post_init__"].filter_map(name => @classes.member(class, name)),
       member => @methods_in(member),

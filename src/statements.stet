@@ -98,7 +98,7 @@ fn Walk.store(edit self, owner: Value, step: Step, value: Value, at: Expr) {
       :module(path) => if @program.module_variable(path, name) is some(variable) {
         @write(variable, value)
       }
-      :stored(_) | :callback(_, _) | :external(_) => {}
+      :stored(_) | :callback(_, _) | :partial(_) | :external(_) => {}
     }
   }
 }

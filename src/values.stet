@@ -3,15 +3,18 @@ import ./changes { Doubt }
 import ./places { Place, Root }
 import ./syntax { Passing, ScopeId }
 
-// One of the program's functions, with the number of its first parameters that are filled already.
-pub data Runnable { function: ScopeId, doubt: Doubt, positions: Size }
+// One of the program's functions, with the parameters that its object or a partial has filled.
+pub data Runnable { function: ScopeId, doubt: Doubt, positions: Size, keywords: List<Text> = [] }
 
-pub fn Runnable.passings(self) -> List<Passing> { List.filled(@positions, Passing.positional) }
+pub fn Runnable.passings(self) -> List<Passing> {
+  List.filled(@positions, Passing.positional) + @keywords.map(name => Passing.keyword(name))
+}
 
 pub type Object =
   | stored(Place)
   | definition(ScopeId)  // one of the program's functions or classes
   | callback(ScopeId, Doubt)  // a function that a call of the value is supposed to run
+  | partial(Runnable)  // what the result of `partial` passes any further arguments to
   | module(Text)  // one of its files or folders, by its path without ".py"
   | external(Text)  // something from outside the program, by a name such as "copy.deepcopy"
 

@@ -43,7 +43,12 @@ WAYS = [
     ("s, route", "T = {'road': attempt}\ndef make(name): return partial(T[name], DATA)  # binds\n"
      "run = make('road')\nrun([]); run([])"),
 
+    ("n, s, route", "first = partial(attempt, [])\nrun = partial(first, DATA)  # binds\n"
+     "run([]); run([])"),
+
     ("route, s", "minimize(attempt, args=(DATA,))  # binds"),
+    ("n, route, s", "minimize(partial(attempt, []), args=(DATA,))  # binds"),
+    ("route, s, n", "R = partial(attempt, n=1)\ndef go(): minimize(R, args=(DATA,))  # binds\ngo()"),
     ("route, n, s", "minimize(args=[[], DATA], function=attempt)  # binds"),
     ("route, s, n, m=0, *, k=0", "minimize(attempt, args=(DATA, 1))  # binds"),
     ("route, s, *rest", "minimize(attempt, args=(DATA,))  # binds"),
