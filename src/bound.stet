@@ -121,7 +121,11 @@ fn Walk.runnables(edit self, argument: Passed) -> Set<Runnable> {
     is_unbound =
       object is :definition(id) and not @program.is_class(id) and @program.role(id) != :class_method
     var held = @callbacks(object).objects
-    if object is :stored(place) { held.add_all(@tables.look_up(place, edit @searched)) }
+    if object is :stored(place) {
+      if place.root is :parameter(_) { @runs.add(object) }
+      held.add_all(@tables.look_up(in_table(@function, place), edit @searched))
+    }
+
     for each in held {
       if each is :partial(run) { found.add(run) }
       :callback(function, doubt) = each else continue
@@ -131,6 +135,28 @@ fn Walk.runnables(edit self, argument: Passed) -> Set<Runnable> {
   }
 
   found
+}
+
+// A helper may bind data to a function that it's given. So each of its parameters has a table, as a
+// global does, of the functions that its callers pass.
+fn in_table(function: ScopeId, place: Place) -> Place {
+  :parameter(index) = place.root else return place
+  Place { ..place, root: :outer(Variable { scope: function, name: "<parameter {index}>" }) }
+}
+
+// Fills those tables at a call of the helper.
+fn Walk.note_runs(edit self, edit translation: Translation, callee: ScopeId, runs: Value) {
+  for place in runs.places() {
+    given = @translate(edit translation, place)
+    for each in given.places() {
+      if each.root is :parameter(_) { @runs.add(:stored(each)) }
+    }
+
+    for object in given.objects {
+      held = if object is :stored(each) { Object.stored(in_table(@function, each)) } else { object }
+      @note_held(in_table(callee, place), Set.of([held]))
+    }
+  }
 }
 
 // Every run gets the same items, so whatever one run alters in them is used again.

@@ -50,7 +50,11 @@ fn Walk.run_function(
 
   var translation = @translation(function, arguments, at)
   if dispatch != :supposed { @store_ahead(translation, summary.value, at) }
-  if @is_supposing { @note_handed(edit translation, summary.value) }
+  if @is_supposing {
+    @note_handed(edit translation, summary.value)
+    @note_runs(edit translation, function, summary.runs)
+  }
+
   var changed_before = Set<Place>()  // through an earlier argument
   var to_arguments = List<Impact>(), to_variables = Map<Variable, List<Impact>>()
   for root, changes in summary.changes.by_root {

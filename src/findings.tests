@@ -739,6 +739,14 @@ test "a partial passes on the items of a pool's map, after what it has bound" {
   expect told_of(start + "pool.map(partial(f, 1, dict()), {copies})") == ""
 }
 
+test "a helper binds data only to the functions that it's given for that" {
+  helper = "def g(run, other): other(); partial(run, A)\n"
+  expect bound_in("s", helper + "g(f, show)") == "A"
+  expect bound_in("s", helper + "g(show, f)") == ""
+  expect bound_in("s", helper + "T = [f]\ndef h(): g(T[0], show)") == "A"
+  expect bound_in("s", "def g(run): partial(run, A); g(run.next)\ng(f)") == "A"
+}
+
 test "a partial may be bound again in a loop" {
   expect bound_in("a, b, s", "g = f\nwhile B: g = partial(g, A)") == "A"
 }

@@ -112,6 +112,7 @@ pub data Summary {
   fetched: FetchLog = FetchLog(),
   reads: Set<Variable> = Set(),  // the data that it uses from other scopes
   uses: UseLog = UseLog(),
+  runs: Value = Value(),  // the parts of its arguments that it has outside code pass data to
   exit: State = State.unreachable(),  // what it returns, and what it leaves in its inputs
   is_too_large: Bool = false,
   // Following parts around a recursion takes many more passes, so it uses all that it reads.
@@ -165,6 +166,7 @@ pub fn Summary.join(edit self, take other: Summary, function: Location) -> Bool 
   }
 
   @reads.add_all(other.reads)
+  if @runs.include(other.runs) { has_grown = true }
   for _, changes in other.changes.by_root {
     for change, cause in changes {
       if @changes.add(change, cause) { has_grown = true }

@@ -41,6 +41,7 @@ type Walk {
   fetched: FetchLog = FetchLog(),
   reads: Set<Variable> = Set(),
   uses: UseLog = UseLog(),
+  runs: Value = Value(),
   consulted: Set<ScopeId> = Set(),
   searched: Set<Variable> = Set(),
   tabled: Tables = Tables(),
@@ -95,6 +96,7 @@ pub fn summarize(
       fetched: walk.fetched,
       reads: walk.reads,
       uses: walk.uses,
+      runs: walk.runs,
       exit,
     },
     findings: walk.findings,

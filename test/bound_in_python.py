@@ -56,6 +56,12 @@ WAYS = [
     ("route, s, n", "extra = (DATA, 1)\nminimize(attempt, args=extra)  # binds", "extra[0]"),
     ("route, n, s", "extra = [1, DATA]\nminimize(attempt, args=extra)  # binds", "extra[1]"),
     ("route, s", "X = (DATA,)\ndef go(): minimize(attempt, args=X)  # binds\ngo()", "X[0]"),
+
+    ("route, s", "def tune(run, data): minimize(run, args=(data,))  # binds\ntune(attempt, DATA)",
+     "data"),
+    ("s, route", "def bind(run): return partial(run, DATA)  # binds\ndef relay(run): return bind(run)\n"
+     "run = relay(attempt)\nrun([]); run([])"),
+    ("route, s", "def tune(box): minimize(box.stock, args=(DATA,))  # binds\ntune(Box(attempt))"),
 ]
 
 DATA = ["STOCK", "STOCK.copy()", "copy.deepcopy(STOCK)", "fresh()", "Box(STOCK).stock"]
