@@ -7,7 +7,7 @@ import ./classes { Classes }
 import ./findings { Finding, Findings, Told }
 import ./places { Variable }
 import ./program { Program }
-import ./summary { ChangeLog, Summary }
+import ./summary { Summary }
 import ./syntax { ScopeId }
 import ./tables { Tables }
 import ./walk
@@ -133,7 +133,7 @@ fn Solver.sweep(edit self, edit stale: Set<ScopeId>, told: Told) {
       if @searchers.get(variable) is some(others) { stale.add_all(others) }
     }
 
-    outcome.summary.changes = ChangeLog()
+    outcome.summary.changes = outcome.summary.changes.only_if_called()
     outcome.summary.exit.altered.retain((each, _) => not told.has(each))
     if @take_in(function, outcome) { stale.add_all(@callers[function]) }
   }

@@ -208,6 +208,13 @@ fn Walk.suppose_map(edit self, arguments: [Passed], at: Expr) -> List<Rehearsal>
       _ = @findings.reuses.get_or_insert(alteration, reuse)
     }
 
+    // Only a caller can tell whether the items of an argument share what's changed.
+    for each, objects in rehearsal.altered {
+      for place in objects.places() {
+        if place.root is :parameter(_) { @record(Change { ..each.change, place }, each.cause) }
+      }
+    }
+
     rehearsal
   })
 }

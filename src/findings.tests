@@ -731,6 +731,18 @@ test "data may be bound to a method, a class, a callable object or a lambda" {
   expect bound_in("s", "{class}\ndef g(road): partial(road.go, A)") == "A"
 }
 
+test "a helper's pool may map over items that its caller knows to be shared" {
+  start = """
+    def f(s): s['north'].clear()
+    def g(trials): pool.map(f, trials)
+    def h(trials): g(trials)
+
+    """
+  helper = each("g", "h")
+  expect told_of(start + "{helper}([dict(S), dict(S)])") == "{helper}:[dict(S), dict(S)]? 4>shared"
+  expect told_of(start + "{helper}([copy.deepcopy(S), copy.deepcopy(S)])") == ""
+}
+
 test "a partial passes on the items of a pool's map, after what it has bound" {
   start = "from functools import partial\ndef f(a, s, n=0): s['north'].clear()\n"
   copies = "[dict(S), dict(S)]"

@@ -49,6 +49,18 @@ pub fn ChangeLog.add(edit self, change: Change, cause: Location) -> ignorable Bo
   true
 }
 
+// Keeps just what's done by the functions that a `map` of outside code may run.
+pub fn ChangeLog.only_if_called(self) -> ChangeLog {
+  var kept = ChangeLog()
+  for _, logged in @by_root {
+    for change, cause in logged {
+      if change.certainty == :if_called { kept.add(change, cause) }
+    }
+  }
+
+  kept
+}
+
 // The tuple or dict of `*args` or `**kwargs` is the function's own, so for those the changes are
 // given as they affect each argument in it.
 pub fn ChangeLog.to_argument(self, index: Size, kind: ParameterKind) -> Map<Change, Location> {
