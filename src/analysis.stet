@@ -2,18 +2,24 @@
 //
 // That's done in two stages. The first follows the calls whose code is in plain view, and gives the
 // summaries that are printed. The second also supposes that a function which is handed over or
-// looked up is run. It can only add findings, so a guess never blurs what the first is sure of.
+// looked up is run. It can only add findings, so a guess never blurs what the first is sure of, and
+// only the second gives way to limit.stet.
 import ./classes { Classes }
 import ./findings { Finding, Findings, Told }
+import ./limit { Limit }
 import ./places { Variable }
 import ./program { Program }
 import ./summary { Summary }
-import ./syntax { ScopeId }
+import ./syntax { Location, ScopeId }
 import ./tables { Tables }
 import ./walk
 
 // There's a summary for each scope. A class's is empty, as its body runs in the scope around it.
-pub data Analysis { summaries: List<Frozen<Summary>>, findings: List<Finding> }
+pub data Analysis {
+  summaries: List<Frozen<Summary>>,
+  findings: List<Finding>,
+  gaps: List<Location>,  // the calls at which the second stage gave up
+}
 
 // Each list has an item for each scope.
 type Solver {
@@ -25,10 +31,12 @@ type Solver {
   callees: List<Set<ScopeId>>,
   efforts: List<Int>,  // spent on the function before the first stage's last pass
   tables: Tables = Tables(),
+  limit: Limit = Limit.lenient(),
   searchers: Map<Variable, Set<ScopeId>> = Map(),  // the functions that look in each table
 }
 
-pub fn analyze(program: Program) -> Analysis {
+// `steps` is for following everything that's handed over or looked up.
+pub fn analyze(program: Program, steps: Int = limit.steps_for_all) -> Analysis {
   hierarchy = Classes(program)
   count = program.scopes.size
   var solver = Solver {
@@ -42,8 +50,20 @@ pub fn analyze(program: Program) -> Analysis {
   }
 
   solver.follow_calls()
-  summaries = copy solver.summaries
-  Analysis { summaries, findings: findings.gather(solver.suppose_calls()) }
+  var all = copy solver.found, second = Solver { ..solver, limit: Limit.lenient(steps) }
+  second.suppose_calls(edit all)
+
+  // What was learned of a tangle would slow down all the rest, so this starts again without that.
+  if second.limit.is_spent() {
+    second = Solver { ..solver, limit: Limit.strict() }
+    second.suppose_calls(edit all)
+  }
+
+  Analysis {
+    summaries: solver.summaries,
+    findings: findings.gather(all),
+    gaps: second.limit.gaps.keys().sorted_by(at => (at.file, at.line)),
+  }
 }
 
 // A file's top level counts as one.
@@ -90,9 +110,9 @@ fn Solver.follow_calls(edit self) {
   }
 }
 
-// Returns the first stage's findings, and what this one adds.
-fn Solver.suppose_calls(edit self) -> List<Findings> {
-  var all = copy @found, stale = Set.of(@functions())
+// Adds this stage's findings to the earlier ones.
+fn Solver.suppose_calls(edit self, edit all: List<Findings>) {
+  var stale = Set.of(@functions())
   while not stale.is_empty() {
     // What's been told already needn't be watched any more.
     told = Told.of(all)
@@ -101,10 +121,9 @@ fn Solver.suppose_calls(edit self) -> List<Findings> {
     }
 
     @sweep(edit stale, told)
+    if @limit.is_spent() { return }
     all.append(told.additions(@found))
   }
-
-  all
 }
 
 // Callbacks join much of a program into one recursion, so this summarizes each function just once.
@@ -119,6 +138,7 @@ fn Solver.sweep(edit self, edit stale: Set<ScopeId>, told: Told) {
 
     if not swept.add(function) or not stale.has(function) { continue }
     var outcome = @summarize(function, is_supposing: true)
+    if @limit.is_spent() { return }
     missing = outcome.consulted.difference(started).keys()
     if not missing.is_empty() {
       swept.swap_remove(function)
@@ -139,12 +159,13 @@ fn Solver.sweep(edit self, edit stale: Set<ScopeId>, told: Told) {
   }
 }
 
-fn Solver.summarize(self, function: ScopeId, is_supposing: Bool) -> walk.Outcome {
+fn Solver.summarize(edit self, function: ScopeId, is_supposing: Bool) -> walk.Outcome {
   walk.summarize(
     @program,
     @classes,
     @summaries,
     @tables,
+    edit @limit,
     is_supposing,
     function,
     @efforts[function],

@@ -123,7 +123,7 @@ fn Walk.runnables(edit self, argument: Passed) -> Set<Runnable> {
     var held = @callbacks(object).objects
     if object is :stored(place) {
       if place.root is :parameter(_) { @runs.add(object) }
-      held.add_all(@tables.look_up(in_table(@function, place), edit @searched))
+      held.add_all(@look_up(in_table(@function, place)))
     }
 
     for each in held {

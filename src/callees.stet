@@ -41,7 +41,7 @@ fn Walk.run_function(
 ) -> Value {
   summary = @summary_of(function)
   outer = union_of(summary.reads.keys(), variable => @value_of(variable))
-  is_affordable = @can_afford(summary.value)
+  is_affordable = @can_afford(summary.value, dispatch)
   if not is_affordable and dispatch != :supposed {
     @note_only_fetched(function, dispatch, at)
     @expose(outer, @location(at), :untraced)
@@ -107,12 +107,19 @@ fn Walk.run_function(
 const max_effort = 1_000_000
 
 // Where objects all point at each other, calls get so slow that at some point they aren't followed.
-fn Walk.can_afford(edit self, callee: Summary) -> Bool {
+fn Walk.can_afford(edit self, callee: Summary, dispatch: Dispatch) -> Bool {
   if @effort > max_effort { return false }
   size =
     callee.changes.by_root.map((_, changes) => changes.size).sum() + callee.exit.heap.link_count()
   if size > 0 {
-    @effort += size * max(@state.heap.link_count() - 4 * @state.heap.trees.size, 0)
+    // The functions in a long list mustn't count against each other.
+    links = if dispatch == :supposed {
+      @state.heap.nested_link_count()
+    } else {
+      @state.heap.link_count()
+    }
+
+    @effort += size * max(links - 4 * @state.heap.trees.size, 0)
   }
 
   true
@@ -308,6 +315,7 @@ fn Walk.translate(edit self, edit translation: Translation, place: Place) -> Val
     :outer(variable) => @value_of(variable)
   }
 
+  @limit.spend(1 + value.objects.size)
   translation.known[place] = value
   value
 }

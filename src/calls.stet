@@ -169,7 +169,7 @@ fn Walk.run_targets(
   }
 
   @use_arguments(targets, arguments, at)
-  supposed = @supposed_targets(targets, arguments)
+  supposed = @supposed_targets(targets, arguments, at)
   @suppose_uses(supposed, at)
   may_pass_on = @is_supposing and targets.receivers.has(:unknown)
   partials = if may_pass_on { @suppose_binding(arguments, at) } else { Value() }

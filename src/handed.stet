@@ -33,10 +33,17 @@ fn Walk.arguments_of(self, call: Supposed) -> List<Passed> {
 }
 
 // The functions that a call may run once, in place of unknown code.
-fn Walk.supposed_targets(edit self, targets: Targets, arguments: [Passed]) -> List<Supposed> {
+fn Walk.supposed_targets(
+  edit self,
+  targets: Targets,
+  arguments: [Passed],
+  at: Expr,
+) -> List<Supposed> {
   if not @is_supposing { return [] }
   passings = arguments.map(each => each.passing)
-  @functions_among(targets.callees.objects).map(each => Supposed { ..each, passings })
+  @functions_among(targets.callees.objects)
+    .filter(each => @follows(each.function, at))
+    .map(each => Supposed { ..each, passings })
 }
 
 // Runs the functions that a call has been handed, any number of times.
@@ -50,17 +57,47 @@ fn Walk.run_handed(edit self, at: Expr) {
   @state.altered.retain((each, _) => not exposed.has(each))
 
   before = copy @state
-  var runs = List<Map<Alteration, Value>>()  // One may hand over another, as its default.
-  while runs.size < @handed.size { runs.push(@suppose_run(copy @handed.key_at(runs.size), at)) }
+  var calls = List<Supposed>(), runs = List<Map<Alteration, Value>>(), next = 0
+  while next < @handed.size {  // One may hand over another, as its default.
+    call = copy @handed.key_at(next)
+    next += 1
+    if not @follows(call.function, at) { continue }
+    runs.push(@suppose_run(call, at))
+    calls.push(call)
+  }
+
+  @handed.clear()
 
   // One run may use what another has altered, and the last one leaves it altered.
   for altered in runs { @state.add_altered(altered) }
-  @suppose_uses(replace(edit @handed, Set()).into_list(), at)
+  @suppose_uses(calls, at)
   for altered in runs { @state.add_altered(altered) }
   @state.add_altered(exposed)
 
   // Whatever they stored has served to find that, and would only tangle the rest.
   @state = State { ..before, altered: @state.altered }
+}
+
+// Whether the limit lets the function be followed at this call. If not, the report will say so.
+fn Walk.follows(edit self, function: ScopeId, at: Expr) -> Bool {
+  summary = @summary_of(function)
+  shared = summary.reads.size + summary.uses.by_holder.size + summary.exit.altered.size
+  @limit.spend(1 + shared + summary.fetched.effects.size + summary.exit.heap.link_count())
+  @limit.follows(Candidate {
+    function,
+    is_method: @program.is_in_class(function),
+    shared,
+    site: at.id,
+    at: @location(at),
+  })
+}
+
+// The tables stay the same throughout a walk.
+fn Walk.look_up(edit self, place: Place) -> Set<Object> {
+  if @looked_up.get(place) is some(known) { return known }
+  found = @tables.look_up(place, edit @searched)
+  @looked_up[place] = found
+  found
 }
 
 // Notes the functions in a value, for `run_handed`.
@@ -95,9 +132,7 @@ fn Walk.functions_among(edit self, objects: Set<Object>) -> List<Supposed> {
     :stored(place) = object else continue
     if @kinds(place.top()).any(kind => kind is :instance(_)) { instances.push(place.top()) }
     if place.root is not :outer(_) { continue }
-    for callback in @tables.look_up(place, edit @searched) {
-      owners.get_or_insert(callback, []).push(place)
-    }
+    for callback in @look_up(place) { owners.get_or_insert(callback, []).push(place) }
   }
 
   var calls = List<Supposed>()

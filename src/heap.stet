@@ -397,6 +397,19 @@ pub fn Heap.link_count(self) -> Int {
   count
 }
 
+// The same, without the links to functions and to other code.
+pub fn Heap.nested_link_count(self) -> Int {
+  var count = 0
+  for _, tree in @trees {
+    for _, node in tree.nodes {
+      count += node.copy_of.objects.size
+      for _, held in node.slots { count += held.objects.count(each => each is :stored(_)) }
+    }
+  }
+
+  count
+}
+
 // All that has been put in any object.
 pub fn Heap.all_held(self) -> Value {
   var all = Value()

@@ -371,6 +371,11 @@ pub fn Program.is_inside(self, id: ScopeId, outer: ScopeId) -> Bool {
   @scopes[id].parent is some(parent) and (parent == outer or @is_inside(parent, outer))
 }
 
+// Whether it's a method, or is defined inside one.
+pub fn Program.is_in_class(self, id: ScopeId) -> Bool {
+  @scopes[id].parent is some(parent) and (@is_class(parent) or @is_in_class(parent))
+}
+
 // Whether there's a function around it, whose variables it could capture.
 pub fn Program.is_nested(self, id: ScopeId) -> Bool {
   parent = @scopes[id].parent else return false

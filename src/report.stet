@@ -10,6 +10,9 @@ import ./syntax { Location, Parameter, ScopeId }
 // One line of a recursive function can change dozens of parts, and the first few show the pattern.
 const parts_named = 3
 
+// A tangle has hundreds of calls.
+const gaps_named = 5
+
 // `is_complete` says that every file was read.
 pub fn write(program: Program, found: Analysis, is_complete: Bool) -> Text {
   claim every line in all_lines(program, found, is_complete) { result.contains(as_printed(line)) }
@@ -42,6 +45,7 @@ fn all_lines(program: Program, found: Analysis, is_complete: Bool) -> List<Text>
     every line in finding_lines(program, finding) { result.has(line) }
   }
 
+  claim every line in gap_lines(program, found.gaps) { result.has(line) }
   claim result.last() == conclusion(found.findings, is_complete)
 
   var lines = List<Text>()
@@ -71,6 +75,7 @@ fn all_lines(program: Program, found: Analysis, is_complete: Bool) -> List<Text>
     add_paragraph(edit lines, finding_lines(program, finding))
   }
 
+  if not found.gaps.is_empty() { add_paragraph(edit lines, gap_lines(program, found.gaps)) }
   add_paragraph(edit lines, [conclusion(found.findings, is_complete)])
   lines
 }
@@ -97,6 +102,23 @@ fn conclusion(found: [Finding], is_complete: Bool) -> Text {
 
   known = found.count(finding => finding.is_known())
   "Inputs that are used again: {known} altered, {found.size - known} possibly altered."
+}
+
+fn gap_lines(program: Program, gaps: [Location]) -> List<Text> {
+  // If there's any gap, a call is named.
+  claim result.is_empty() == gaps.is_empty()
+  claim if gaps.first() is some(at) { result.has("  stopped at {quotation(program, at)}") }
+
+  if gaps.is_empty() { return [] }
+  var lines: List<Text> = [
+    "Some handed or looked-up functions are too tangled to follow, so reports may be missing.",
+  ]
+  lines.append(gaps.first_items(gaps_named).map(at => "  stopped at {quotation(program, at)}"))
+  if gaps.size > gaps_named {
+    lines.push("  and on {(gaps.size - gaps_named).with_noun("more line", "more lines")}")
+  }
+
+  lines
 }
 
 fn finding_lines(program: Program, finding: Finding) -> List<Text> {

@@ -17,23 +17,45 @@ fn Walk.note_tables(edit self) {
   @state = finished
 }
 
-fn Walk.note_table(edit self, variable: Variable) {
-  top = Place { root: :outer(variable) }
-  var seen = Set<Object>()
-  @note_rows(top, Value.at(top).union(@state.variables.get(variable) else Value()), edit seen)
+// The objects that have been met in one variable.
+type Survey {
+  room: Int,  // for meeting more, or the same ones again
+  seen: Set<Object> = Set(),
+  barren: Set<Object> = Set(),  // those that lead to nothing worth noting, as the stock does
 }
 
-fn Walk.note_rows(edit self, place: Place, value: Value, edit seen: Set<Object>) {
+fn Walk.note_table(edit self, variable: Variable) {
+  top = Place { root: :outer(variable) }
+  value = Value.at(top).union(@state.variables.get(variable) else Value())
+  reached = @state.heap.reach(value)
+
+  // Each object in a tree is met once. In a tangle, any function is taken to be anywhere.
+  var survey = Survey { room: 1000 + 8 * reached.size }
+  @note_rows(top, value, edit survey)
+  if survey.room < 0 { @note_held(top.whole(), reached) }
+}
+
+fn Walk.note_rows(edit self, place: Place, value: Value, edit survey: Survey) {
+  survey.room -= value.objects.size
+  if survey.room < 0 { return }
   @note_held(place, value.objects)
   containers = Value.of_all(value.objects.filter(object => object is :stored(_)))
   if containers.is_empty() { return }
 
   // There may be countless routes through shared data, so this one isn't followed again.
-  if seen.has_all(containers.objects) {
-    return @note_held(place.with_contents(), @state.heap.reach(containers))
+  if survey.seen.has_all(containers.objects) {
+    if survey.barren.has_all(containers.objects) { return }
+    reached = @state.heap.reach(containers)
+    if @note_held(place.with_contents(), reached) {
+      survey.room -= reached.size
+    } else {
+      survey.barren.add_all(containers.objects.union(reached))
+    }
+
+    return
   }
 
-  seen.add_all(containers.objects)
+  survey.seen.add_all(containers.objects)
   made = containers.places().filter(each => each.root is :made(_))
   if Set.of(made.flat_map(each => @kinds(each))).keys() == [:dict] { @tabled.add_dict(place) }
   contents = @state.heap.contents(containers)
@@ -42,19 +64,23 @@ fn Walk.note_rows(edit self, place: Place, value: Value, edit seen: Set<Object>)
     @note_rows(
       place.child(if contents.stays_put(slot) { slot } else { :any_item }),
       held,
-      edit seen,
+      edit survey,
     )
   }
 }
 
-fn Walk.note_held(edit self, place: Place, objects: Set<Object>) {
+// Returns whether there was a function, or another variable's data, among the objects.
+fn Walk.note_held(edit self, place: Place, objects: Set<Object>) -> ignorable Bool {
+  var has_any = false
   for object in objects {
-    if object is :stored(other) and other.root is :outer(_) {
-      if other != place { @tabled.add(place, object) }
-    } else {
-      for callback in @callbacks(object).objects { @tabled.add(place, callback) }
+    is_alias = object is :stored(other) and other.root is :outer(_)
+    for held in (if is_alias { Value.of(object) } else { @callbacks(object) }).objects {
+      has_any = true
+      if not (held is :stored(same) and same == place) { @tabled.add(place, held) }
     }
   }
+
+  has_any
 }
 
 // One of the program's decorators may put its function in a table.

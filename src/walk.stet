@@ -7,6 +7,7 @@ import ./classes { Classes }
 import ./findings { Alteration, AlteredInput, Findings, Input, Route }
 import ./heap { Heap, Kind, Node, Shape, Tree }
 import ./library { Behavior }
+import ./limit { Candidate, Limit }
 import ./matching
 import ./places { Creation, Lifetime, Place, Root, Step, Variable }
 import ./program { Program }
@@ -28,6 +29,7 @@ type Walk {
   summaries: [Frozen<Summary>],
   tables: read Tables,
   is_supposing: Bool = false,  // It follows the functions that are handed over too.
+  limit: Limit = Limit.lenient(),
   function: ScopeId,
   scope: ScopeId,  // the function, or the body of a class inside it
   state: State = State {},
@@ -44,6 +46,7 @@ type Walk {
   runs: Value = Value(),
   consulted: Set<ScopeId> = Set(),
   searched: Set<Variable> = Set(),
+  looked_up: Map<Place, Set<Object>> = Map(),
   tabled: Tables = Tables(),
   findings: Findings = Findings {},
   loaded: Set<(Size, Size)> = Set(),   // the sites and origins of what handwritten caches gave it
@@ -66,6 +69,7 @@ pub fn summarize(
   classes: Classes,
   summaries: [Frozen<Summary>],
   tables: Tables,
+  edit limit: Limit,
   is_supposing: Bool,
   function: ScopeId,
   effort: Int,
@@ -76,6 +80,7 @@ pub fn summarize(
     summaries,
     tables,
     is_supposing,
+    limit: replace(edit limit, Limit.lenient()),
     function,
     scope: function,
     effort,
@@ -90,6 +95,7 @@ pub fn summarize(
     walk.finish()
   }
 
+  limit = take walk.limit
   Outcome {
     summary: Summary {
       changes: walk.changes,

@@ -1,0 +1,55 @@
+// How far the functions that are handed over or looked up are followed, and where that stopped.
+// Work is counted in steps and not in seconds, so that every machine gives the same answer.
+import ./syntax { Location, ScopeId }
+
+// A step is to take in one item of a summary, or one object at a call. These take a few seconds.
+pub const steps_for_all = 2_000_000
+
+// Once those are spent, each function is followed at this many calls,
+const calls_for_each = 64
+
+// and a method only if it uses or alters no more than this many pieces of shared data.
+const shared_for_method = 15
+
+pub type Limit {
+  is_strict: Bool = false,
+  steps_left: Int = 0,
+  followed: Map<ScopeId, Set<Size>> = Map(),  // the sites of each function's calls, if it's strict
+  pub readonly gaps: Set<Location> = Set(),
+}
+
+// Follows everything, until the steps are spent.
+pub fn Limit.lenient(steps: Int = steps_for_all) -> Limit { Limit { steps_left: steps } }
+
+// Leaves out what's tangled, and so never runs out.
+pub fn Limit.strict() -> Limit { Limit { is_strict: true } }
+
+pub fn Limit.is_spent(self) -> Bool { not @is_strict and @steps_left < 0 }
+
+pub fn Limit.spend(edit self, steps: Size) { @steps_left -= steps }
+
+// A function that a call may run. `shared` counts the shared data that it uses or alters.
+pub data Candidate { function: ScopeId, is_method: Bool, shared: Size, site: Size, at: Location }
+
+pub fn Limit.follows(edit self, run: Candidate) -> Bool {
+  // Nothing is left out in silence, and no earlier gap is forgotten.
+  claim result or @gaps.has(run.at)
+  claim @gaps.has_all(old @gaps)
+
+  is_followed = if @is_strict {
+    (not run.is_method or run.shared <= shared_for_method) and @has_room(run)
+  } else {
+    not @is_spent()
+  }
+
+  if not is_followed { @give_up(run.at) }
+  is_followed
+}
+
+fn Limit.has_room(edit self, run: Candidate) -> Bool {
+  edit sites = @followed.get_or_insert(run.function, Set())
+  if sites.size < calls_for_each { sites.add(run.site) }
+  sites.has(run.site)
+}
+
+pub fn Limit.give_up(edit self, at: Location) { @gaps.add(at) }
