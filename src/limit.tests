@@ -85,3 +85,53 @@ test "a report goes missing only where a gap is owned up to" (bodies: List<List<
   expect whole.gaps.is_empty()
   expect found.findings == whole.findings or not found.gaps.is_empty()
 }
+
+test "every function in a long list is seen to alter its default" {
+  source = repeated(1200, "def f#(s=S): s['north']['water'].pop()")
+  found = analyzed("{source}\nmystery([{repeated(1200, "f#", ", ")}])", steps_for_all)
+  expect found.findings.size == 1200 and found.gaps.is_empty()
+}
+
+test "a table that's too long to return is a gap, at its builder's call" {
+  (count, reports, gaps) = each((200, 200, 0), (400, 0, 1))
+  source = """
+    mystery(build())
+    def build(): return [{repeated(count, "f#", ", ")}]
+    {repeated(count, "def f#(): {drains}")}
+    """
+  found = analyzed("def main():\n  " + source, steps_for_all)
+  expect found.findings.size == reports
+  expect found.gaps == List.filled(gaps, Location { file: 0, line: 3 })
+}
+
+test "one that a function puts in a global isn't" {
+  source = """
+    T = []
+    def fill(): T.extend([{repeated(400, "f#", ", ")}])
+    def main(): fill(); mystery(T)
+    {repeated(400, "def f#(): {drains}")}
+    """
+  found = analyzed(source, steps_for_all)
+  expect found.findings.count(finding => finding.input.callee.starts_with("f")) >= 400
+  expect found.gaps.is_empty()
+}
+
+test "a handed function's helper that's too tangled to follow is a gap" {
+  source = """
+    def mix(s): return [{repeated(400, "[s]", ", ")}]
+    def f(): mix(S)
+    mystery(f)
+    """
+  found = analyzed(source, steps_for_all)
+  expect found.findings.is_empty() and found.gaps == [Location { file: 0, line: 3 }]
+}
+
+test "so is a run whose default isn't followed, because the caller's data is tangled" {
+  source = """
+    all = [{repeated(150, "[]", ", ")}]
+    for each in all: each.extend(all)
+    mystery([{repeated(100, "lambda s=S: s.clear()", ", ")}])
+    """
+  found = analyzed(source, steps_for_all)
+  expect found.findings.size < 100 and found.gaps == [Location { file: 0, line: 4 }]
+}

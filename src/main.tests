@@ -997,3 +997,21 @@ test "a deep copy in each run is safe, and other parameters aren't put down to b
     """
   expect_report(source, 0, expected)
 }
+
+test "a gap is owned up to above the closing line, which stays as it is" with scenarios {
+  names = List.filled(400, "[by_road]").join(", ")
+  source = "def by_road(): pass\ndef build(): return [{names}]\n" + "compare(build())\n".repeat(7)
+  expected = """
+    Some handed or looked-up functions are too tangled to follow, so reports may be missing.
+      stopped at plan.py:3: compare(build())
+      stopped at plan.py:4: compare(build())
+      stopped at plan.py:5: compare(build())
+      stopped at plan.py:6: compare(build())
+      stopped at plan.py:7: compare(build())
+      and on 2 more lines
+
+    No altered input is used again.
+
+    """
+  expect_report(source, 0, expected)
+}
