@@ -122,6 +122,7 @@ fn Solver.suppose_calls(edit self, edit all: List<Findings>) {
 
     @sweep(edit stale, told)
     if @limit.is_spent() { return }
+    for call in told.untraced(@found) { @limit.give_up(call) }
     all.append(told.additions(@found))
   }
 }

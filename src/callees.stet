@@ -42,6 +42,7 @@ fn Walk.run_function(
   summary = @summary_of(function)
   outer = union_of(summary.reads.keys(), variable => @value_of(variable))
   is_affordable = @can_afford(summary.value, dispatch)
+  if @is_supposing and dispatch != :supposed { @note_lost(summary.value, is_affordable, at) }
   if not is_affordable and dispatch != :supposed {
     @note_only_fetched(function, dispatch, at)
     @expose(outer, @location(at), :untraced)
@@ -58,7 +59,15 @@ fn Walk.run_function(
   var changed_before = Set<Place>()  // through an earlier argument
   var to_arguments = List<Impact>(), to_variables = Map<Variable, List<Impact>>()
   for root, changes in summary.changes.by_root {
-    if dispatch == :supposed and (root is :outer(_) or not is_affordable) { continue }
+    if dispatch == :supposed and root is :outer(_) { continue }
+    if not is_affordable {
+      if root is :parameter(index) and not translation.parameters[index].is_empty() {
+        @limit.give_up(@location(at))
+      }
+
+      continue
+    }
+
     var impacts = List<Impact>()
     for made, cause in changes {
       change = if dispatch == :guessed { made.in_doubt(:guessed) } else { made }

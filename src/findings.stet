@@ -205,6 +205,25 @@ pub fn Told.additions(self, supposed: [Findings]) -> List<Findings> {
   [described] + added.filter(each => not each.is_empty()).map(reuses => Findings { reuses })
 }
 
+// The calls that `additions` leaves out, because what they alter is too tangled to follow.
+pub fn Told.untraced(self, supposed: [Findings]) -> List<Location> {
+  lost = Set.of(
+    supposed
+      .flat_map(each => each.reuses.keys())
+      .filter(
+        each => each.change.certainty == :untraced
+          and not each.input.is_passed_on()
+          and not @has(each)
+      )
+      .map(each => each.input)
+  )
+  supposed.flat_map(found => found.inputs.filter_map((input, altered) => if lost.has(input) {
+    altered.call
+  } else {
+    none
+  }))
+}
+
 // Supposing may itself make a tangle. And where a closure has gone to unknown code, its run shows
 // what it really does to its variables, so that run is no reason to say that they may be altered.
 fn is_side_effect(alteration: Alteration, input: AlteredInput) -> Bool {

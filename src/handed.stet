@@ -92,6 +92,29 @@ fn Walk.follows(edit self, function: ScopeId, at: Expr) -> Bool {
   })
 }
 
+// A call that isn't followed loses the functions that it hands out, and what those that it runs
+// have altered. One whose summary is too large loses just the first.
+fn Walk.note_lost(edit self, callee: Summary, is_affordable: Bool, at: Expr) {
+  is_lost = if is_affordable {
+    callee.is_too_large and callee.hands_out_functions
+  } else {
+    callee.hands_out_functions
+      or callee.exit.altered.any((each, _) => each.change.certainty == :if_called)
+  }
+
+  if is_lost { @limit.give_up(@location(at)) }
+}
+
+// Those that it leaves in other scopes' variables don't count, as the tables have them.
+fn hands_out_functions(exit: State, function: ScopeId) -> Bool {
+  var out = exit.variables.get(Variable { scope: function, name: returned_name }) else Value()
+  for root, _ in exit.heap.trees {
+    if root is :parameter(_) { out.add(:stored(Place { root })) }
+  }
+
+  exit.heap.reach(out).any(object => object is :definition(_) | :callback(_, _) | :partial(_))
+}
+
 // The tables stay the same throughout a walk.
 fn Walk.look_up(edit self, place: Place) -> Set<Object> {
   if @looked_up.get(place) is some(known) { return known }

@@ -127,6 +127,7 @@ pub data Summary {
   runs: Value = Value(),  // the parts of its arguments that it has outside code pass data to
   exit: State = State.unreachable(),  // what it returns, and what it leaves in its inputs
   is_too_large: Bool = false,
+  hands_out_functions: Bool = false,  // in its result, or by putting them in an argument
   // Following parts around a recursion takes many more passes, so it uses all that it reads.
   is_recursive: Bool = false,
 }
@@ -179,6 +180,10 @@ pub fn Summary.join(edit self, take other: Summary, function: Location) -> Bool 
 
   @reads.add_all(other.reads)
   if @runs.include(other.runs) { has_grown = true }
+  if other.hands_out_functions and not replace(edit @hands_out_functions, true) and @is_too_large {
+    has_grown = true
+  }
+
   for _, changes in other.changes.by_root {
     for change, cause in changes {
       if @changes.add(change, cause) { has_grown = true }

@@ -103,6 +103,7 @@ pub fn summarize(
       reads: walk.reads,
       uses: walk.uses,
       runs: walk.runs,
+      hands_out_functions: is_supposing and hands_out_functions(exit, function),
       exit,
     },
     findings: walk.findings,
