@@ -771,6 +771,14 @@ test "bound data that goes to unknown code is never harmless" {
   expect bound_in("s", "partial(lambda s: mystery(s), A)") == "A"
 }
 
+test "a run that also gets to its data by a global is told that no copy protects that" {
+  scene =
+    each("functools.partial(f, S)", "mystery(f, args=(S,))", "pool.map(f, [dict(S), dict(S)])")
+  scenario = "def f(s): s['north'].clear(); S['south'].clear()"
+  found = findings_in("{holders}\n{scenario}\n{scene}").filter(each => each.input.callee == "f")
+  expect found is [finding] and finding.input.uncopied.keys() == ["S"]
+}
+
 test "a report on bound data stands beside the others about the same data" {
   expect told_of("import functools\nfunctools.partial(drain, S['north'])\nlook()")
     == "functools.partial:S['north']? 2>3 drain:S['north']? 2>2"

@@ -81,8 +81,9 @@ fn Walk.note_bypasses(
 ) {
   if to_variables.is_empty() { return }
   for index, given in translation.parameters {
-    for is_default in [false, true] {
-      input = Input { site: translation.site, callee, index, is_default }
+    direct = Input { site: translation.site, callee, index }
+    for input in Route.all.map(route => Input { ..direct, route })
+        + [Input { ..direct, is_default: true }] {
       if not @findings.inputs.has(input) { continue }
       inside = PlaceIndex.of(@state.heap.reach(given))
       for variable, impacts in to_variables {
