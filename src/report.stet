@@ -128,6 +128,12 @@ fn finding_lines(program: Program, finding: Finding) -> List<Text> {
     and heading.starts_with("{program.files[call.file].name}:{call.line}: {finding.input.callee} ")
   claim result.last() == "  needs {advice(finding.all_changes())}"
 
+  // For bound data, the line above that says where the copy has to be made.
+  claim if finding.input.is_bound {
+    result.get(result.size - 2)
+      == "  every run gets the same data, so the copy must be made inside {finding.input.callee}"
+  }
+
   // In between is the line behind each change.
   claim every line in cause_lines(program, finding.input.argument, finding.causes) {
     result.has("  {line}")
@@ -151,15 +157,14 @@ fn finding_lines(program: Program, finding: Finding) -> List<Text> {
     details.push("copying the input doesn't protect {name}, which needs a deep copy of its own")
   }
 
-  if input.is_bound { details.push(where_to_copy(input.callee)) }
+  if input.is_bound {
+    details.push("every run gets the same data, so the copy must be made inside {input.callee}")
+  }
+
   details.push("needs {advice(finding.all_changes())}")
   altered = if input.is_default { "its default {input.argument}" } else { input.argument }
   heading = "{position(program, input.call)}: {input.callee} {verb} {altered}, which is used again"
   [heading] + details.map(line => "  {line}")
-}
-
-fn where_to_copy(callee: Str) -> Text {
-  "every run gets the same data, so the copy must be made inside {callee}"
 }
 
 fn function_lines(program: Program, id: ScopeId, summary: Summary) -> List<Text> {
