@@ -1,9 +1,8 @@
 # Notes
 
 ## Open questions
-- Should an unfamiliar decorator, such as `@scheduler.job`, count as running its function? For now
-  it doesn't, since most only wrap it, and each call by name is reported already. What one of my own
-  decorators puts in a table is followed.
+- Should a gap change the exit code? For now it doesn't, so a run that stopped early and found
+  nothing exits with 0, and has the usual closing line below the notice.
 
 ## Rules that must always hold
 1. If a function can change what I pass it, I'm told, even if it does so through an alias, a nested
@@ -20,6 +19,10 @@
    name. README.md gives the limits.
 7. My code is only read. It's never run or changed.
 8. The plain all-clear is printed only if every file was read.
+9. If one run of my function alters data that's bound to it for the next, I'm told, with the line
+   that made the change. A copy that's made as the report says protects each run from the others.
+10. Where it gives up for the sake of speed, the report says so. It never gives up a direct call's
+    report, nor one because a plain list or table of scenarios is long. README.md gives the limits.
 
 ## Other rules
 - A change that was meant, such as `restock(stock)` followed by `print(stock)`, is reported like any
@@ -66,6 +69,18 @@
   know the class, the call is said to change "anything in" that object.
 - A handed function's defaults are all taken to be used, and what it reads is a use of what earlier
   calls, or the call that it's handed to, have altered. Its runs never change a summary.
+- An unfamiliar decorator, such as `@scheduler.job`, doesn't count as running its function. What one
+  of my own decorators puts in a table is followed.
+- Each bound item has its own report, whichever parameters it may fill. That's beside any report
+  that the same data went to unknown code. Even a copy that's made in the call itself is reported.
+- An item of `args=extra` is named `extra[0]`. Where the code doesn't show how many items there are,
+  as for a parameter, a global list or a list that was changed, it's `extra[*]`, and may fill any
+  positional parameter.
+- `args=` goes to every function of mine among that call's other arguments, or in a container that's
+  one of them. Those, and the function that `partial` or `map` is given, may be a partial, or a
+  parameter of my own helper. The report is then at the helper's line that binds the data.
+- Where my helper gives an outside `map` the items of its argument, and they share what's altered,
+  the helper's call is reported. It needs a deep copy, as the helper's summary says.
 - An object with `__call__` is run like a function, and a class runs its `__init__`. An object that
   goes to unknown code hands over the functions that it holds, but not its other methods.
 - A bound method that changes something inside one of its object's fields is reported as altering
