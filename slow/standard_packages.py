@@ -1,15 +1,16 @@
 #!/usr/bin/env python3
 """Times the real packages that have been slow, where this Python has them.
 
-Run this with the built program's path in PROGRAM. Each limit is five times what the package took
-before handed functions were followed.
+Run this with the built program's path in PROGRAM. Each limit is about five times what the
+package's direct calls take.
 """
 import os
 import subprocess
 import sysconfig
 import time
 
-SECONDS = {"tkinter": 30, "idlelib": 25, "site-packages/pip/_vendor/rich": 20, "unittest": 15}
+SECONDS = {"tkinter": 30, "idlelib": 25, "site-packages/pip/_vendor/rich": 20, "unittest": 15,
+           "site-packages/jinja2": 100}
 
 for name, limit in SECONDS.items():
     parent, package = os.path.split(os.path.join(sysconfig.get_path("stdlib"), name))
