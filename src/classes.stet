@@ -1,4 +1,6 @@
 // The program's classes, and the types that its annotations and constructors imply.
+part declared
+
 import ./heap { Kind }
 import ./library
 import ./places { Place, Step, Variable }
@@ -18,6 +20,7 @@ pub type Classes {
   pub readonly by_member: Map<Text, List<ScopeId>> = Map(),
   pub readonly cached_names: Set<Text> = Set(),  // of all the cached properties
   fields: Map<Variable, List<Binding>> = Map(),
+  declared: Declarations = Declarations {},
 }
 
 pub fn Classes.new(program: Program) -> Classes {
@@ -31,6 +34,7 @@ pub fn Classes.new(program: Program) -> Classes {
     for ancestor in copy classes.all[id].lineage { classes.all[ancestor].family.push(id) }
   }
 
+  classes.declared = classes.declarations(program)
   classes
 }
 
@@ -94,34 +98,6 @@ pub fn Classes.member(self, class: ScopeId, name: Str, after: ScopeId? = none) -
 data Typed { kind: Kind, scope: ScopeId = 0, arguments: List<List<Hint>> = [] }
 
 fn untyped() -> List<Typed> { [Typed { kind: :unknown }] }
-
-// Returns what the code declares about a place in one of the function's inputs.
-pub fn Classes.declared_kinds(
-  self,
-  program: Program,
-  function: ScopeId,
-  place: Place,
-) -> List<Kind> {
-  var types = match place.root {
-    :parameter(index) => @parameter_types(program, function, index)
-    :outer(variable) if program.is_imported_by_name(variable) => [Typed { kind: :foreign }]
-    :outer(variable) =>
-      @bound_types(program, program.namespaces[variable.scope].bindings[variable.name])
-    :made(_) => untyped()
-  }
-
-  for step in place.path {
-    types = Set.of(types.flat_map(typed => @part_types(program, typed, step))).into_list()
-  }
-
-  Set.of(
-    types.map(typed => if place.is_deep and typed.kind is not (:scalar | :constant | :foreign) {
-      Kind.unknown
-    } else {
-      typed.kind
-    })
-  ).into_list()
-}
 
 fn Classes.parameter_types(self, program: Program, function: ScopeId, index: Size) -> List<Typed> {
   parameter = program.scopes[function].parameters[index]
@@ -201,12 +177,6 @@ fn Classes.assigned_types(self, program: Program, scope: ScopeId, value: Expr) -
   }
 
   [Typed { kind }]
-}
-
-// Whether the code shows that a variable holds only what can't change, such as a number.
-pub fn Classes.is_constant(self, program: Program, variable: Variable) -> Bool {
-  var seen = Set<Variable>()
-  @holds_constant(program, variable, edit seen)
 }
 
 fn Classes.holds_constant(

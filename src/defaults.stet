@@ -54,8 +54,8 @@ fn Walk.default_input(edit self, function: ScopeId, index: Size, arguments: [Pas
   default = Variable { scope: try callee.parent, name: try parameter.fallback }
   sources = matching.sources(callee.parameters, index, arguments.map(each => each.passing))
   if not matching.may_default(sources)
-      or @classes.declared_kinds(@program, function, Place { root: :parameter(index) }) == [:scalar]
-      or @classes.is_constant(@program, default) {
+      or @classes.declared_kinds(function, Place { root: :parameter(index) }) == [:scalar]
+      or @classes.is_constant(default) {
     return none
   }
 

@@ -234,6 +234,5 @@ fn Walk.shared_translation(self, function: ScopeId, at: Expr) -> Translation {
 // variables anew each time.
 fn Walk.is_lasting(self, change: Change) -> Bool {
   :outer(variable) = change.place.root else return true
-  @is_holder(variable)
-    and (change.certainty == :known or not @classes.is_constant(@program, variable))
+  @is_holder(variable) and (change.certainty == :known or not @classes.is_constant(variable))
 }

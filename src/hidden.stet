@@ -27,7 +27,7 @@ fn Walk.hidden_change(
         (none, _) => changing_methods.any(name => @goes_further(class, name))
       }
 
-      if is_hidden and not @classes.declared_kinds(@program, callee, owner).has(:instance(class)) {
+      if is_hidden and not @classes.declared_kinds(callee, owner).has(:instance(class)) {
         return Change { place: owner.with_contents(), certainty: change.certainty }
       }
     }

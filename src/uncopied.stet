@@ -59,7 +59,7 @@ fn Walk.may_hold_data(edit self, class: ScopeId) -> Bool {
 }
 
 fn Walk.is_class_data(edit self, member: Variable) -> Bool {
-  not @classes.is_constant(@program, member) and not @class_value(member).places().is_empty()
+  not @classes.is_constant(member) and not @class_value(member).places().is_empty()
 }
 
 // Names the variables that a change gets to by way of the input, though a copy of it shares them.
@@ -87,7 +87,7 @@ fn Walk.note_bypasses(
       if not @findings.inputs.has(input) { continue }
       inside = PlaceIndex.of(@state.heap.reach(given))
       for variable, impacts in to_variables {
-        if @classes.is_constant(@program, variable) { continue }
+        if @classes.is_constant(variable) { continue }
         if impacts.any(impact => impact.landed.any(each => inside.overlaps(each.place))) {
           @findings.inputs[input].uncopied.add(@program.spelling(variable))
         }

@@ -201,7 +201,7 @@ fn Walk.kinds(self, place: Place) -> List<Kind> {
   if place.root is :made(_) {
     @state.heap.kinds(place)
   } else {
-    @classes.declared_kinds(@program, @function, place)
+    @classes.declared_kinds(@function, place)
   }
 }
 
