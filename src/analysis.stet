@@ -79,7 +79,11 @@ fn Solver.follow_calls(edit self) {
     if started.has(first) { continue }
 
     var waiting: List<ScopeId> = [first], stale = Set.of(waiting)
-    while waiting.pop() is some(function) {
+
+    // A recursion's functions take turns, since to settle a few before the rest have had theirs
+    // takes far more passes.
+    var again = Deque<ScopeId>()
+    while (again.pop_front() else waiting.pop()) is some(function) {
       if not stale.has(function) { continue }
       started.add(function)
       @efforts[function] = spent[function]
@@ -103,7 +107,7 @@ fn Solver.follow_calls(edit self) {
       stale.swap_remove(function)
       if @take_in(function, outcome) {
         for caller in @callers[function] {
-          if stale.add(caller) { waiting.push(caller) }
+          if stale.add(caller) { again.push_back(caller) }
         }
       }
     }
