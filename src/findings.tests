@@ -783,3 +783,13 @@ test "a report on bound data stands beside the others about the same data" {
   expect told_of("import functools\nfunctools.partial(drain, S['north'])\nlook()")
     == "functools.partial:S['north']? 2>3 drain:S['north']? 2>2"
 }
+
+test "trials that are made ahead share their depots, however each was copied" {
+  trial = each("list(a)", "a[:]", "[d for d in a if d is not closed]")
+  expect reported("trials = [{trial} for closed in a]\nfor x in trials: drain(x[0])") == "2>2"
+}
+
+test "a product gives the same depot to several rounds" {
+  expect reported("import itertools\nfor x, _ in itertools.product(a, b): drain(x)") == "2>2"
+  expect reported("import itertools\nfor n, _ in itertools.product(a, b): drain(a[n])") == "2>2"
+}
