@@ -7,14 +7,15 @@ const tuple_piece = 2
 const star_piece = 3
 const double_star_piece = 4
 const method_result_piece = 5
-const first_field_piece = 6
+const combination_piece = 6
+const first_field_piece = 7
 
 fn is_understood(behavior: Behavior, arguments: [Passed]) -> Bool {
   arguments.all(argument => match argument.passing {
     :positional => true
     :keyword(name) =>
       behavior.understands(name) or (behavior == :reads and arguments[0].value.is_empty())
-    :star => behavior is :reads | :collects | :zips | :picks
+    :star => behavior is :reads | :collects | :zips | :crosses | :picks
     :double_star => behavior is :makes_dict | :updates
   })
 }
@@ -70,9 +71,12 @@ fn Walk.run_builtin(edit self, behavior: Behavior, arguments: [Passed], at: Expr
     :sums => return @combine(:add, others, @members(first).union(others), at)
     :picks => return @choices(listed).union(keyword(arguments, "default")?.value else Value())
     :takes_one => return @members(first).union(others)
-    :zips if listed.all(each => each.passing == :positional) =>
-      return @make_rows(values.map(value => @members(value)), at)
-    :zips | :combines => return @make_list(at, @make_list(at, @members(all), tuple_piece))
+    :zips | :crosses if listed.all(each => each.passing == :positional) => {
+      piece = if behavior == :zips { tuple_piece } else { combination_piece }
+      return @make_rows(values.map(value => @members(value)), at, piece)
+    }
+    :zips => return @make_list(at, @make_list(at, @members(all), tuple_piece))
+    :crosses | :combines => return @make_list(at, @make_list(at, @members(all), combination_piece))
     :enumerates => return @make_rows([Value(), @members(first)], at)
     :makes_dict => return @make_dict(first, arguments, at)
     :makes_default_dict => return @make_default_dict(listed, others, at)
@@ -93,7 +97,7 @@ fn Walk.run_builtin(edit self, behavior: Behavior, arguments: [Passed], at: Expr
       if behavior == :inserts { @reorder(first, at) }
       @store(first, :any_item, values.last() else Value(), at)
     }
-    :extends => @store(first, :any_item, @members(others), at)
+    :extends => @store_items(first, others, at)
     :updates => {
       @change(first, none, at)
       @update_entries(first, others, arguments)
@@ -172,8 +176,8 @@ fn Walk.hold_arguments(edit self, error: Value, held: Value, at: Expr) -> ignora
 }
 
 // Makes a list of tuples.
-fn Walk.make_rows(edit self, columns: [Value], at: Expr) -> Value {
-  row = @make(at, :tuple, tuple_piece)
+fn Walk.make_rows(edit self, columns: [Value], at: Expr, piece: Size = tuple_piece) -> Value {
+  row = @make(at, :tuple, piece)
   for position, column in columns { @state.heap.insert(row, :position(position), column) }
   @make_list(at, row)
 }
@@ -218,6 +222,7 @@ fn Walk.split_sequences(self, value: Value) -> (Value, Value) {
 fn Walk.update_entries(edit self, target: Value, source: Value, arguments: [Passed]) {
   (sequences, mappings) = @split_sequences(source)
   @state.heap.merge(target, @state.heap.contents(mappings))
+  @note_filled(target, @state.heap.sweeps(source))
   pairs = @members(sequences)
   if @kinds_of(target) != [:dict] { @state.heap.insert(target, :member, pairs) }
   if @kinds_of(target) != [:list] {

@@ -118,7 +118,11 @@ fn Walk.display(edit self, items: [Expr], at: Expr) -> (Value, List<Value>) {
   made = @make(at, if at.form is :tuple(_) { :tuple } else { :list })
   var is_position_known = true, values = List<Value>()
   for position, item in items {
-    if item.form is :starred(_) { is_position_known = false }
+    if item.form is :starred(_) {
+      is_position_known = false
+      @note_filled(made, 1)
+    }
+
     value = @evaluate(item)
     @state.heap.insert(made, if is_position_known { :position(position) } else { :any_item }, value)
     values.push(value)
@@ -156,7 +160,7 @@ fn Walk.shallow_copy(edit self, source: Value, kinds: [Kind], at: Expr) -> Value
 // Makes a sequence of the same items, in any order.
 fn Walk.copy_items(edit self, source: Value, kinds: [Kind], at: Expr) -> Value {
   made = @state.heap.create(creation(at), Shape { kinds, copied_at: @location(at) })
-  @state.heap.insert(made, :any_item, @members(source))
+  @take_items(made, :add, source)
   made
 }
 
@@ -178,6 +182,8 @@ fn Walk.take_items(edit self, into: Value, operator: Operator, source: Value) {
   } else {
     @state.heap.insert(into, :any_item, @members(source))
   }
+
+  @note_filled(into, @state.heap.sweeps(source))
 }
 
 fn Walk.define(edit self, id: ScopeId) -> Value {

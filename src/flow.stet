@@ -50,9 +50,9 @@ fn Walk.is_generator(self) -> Bool { @program.scopes[@function].kind == :generat
 
 // A generator is taken to run when it's called, and to return a list of what it yields.
 fn Walk.yield_value(edit self, value: Value) {
-  if @state.variables.get(@own(returned_name)) is some(yields) {
-    @state.heap.insert(yields, :any_item, value)
-  }
+  yields = copy @state.variables.get(@own(returned_name)) else return
+  @state.heap.insert(yields, :any_item, value)
+  @note_filled(yields, 0)
 }
 
 fn Walk.branch(edit self, arms: [Arm]) {

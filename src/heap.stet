@@ -27,6 +27,8 @@ pub data Shape {
   is_open: Bool = false,
   is_many: Bool = false,  // It stands for several objects, so a store can't replace what it holds.
   copied_at: Location? = none,  // It's a shallow copy.
+  // How many levels of `[*]` it has all of: 1 for `list(depots)`, and 0 for a loop's `[depot]`.
+  sweeps: Size = 0,
 }
 
 // What has been put in one object.
@@ -75,6 +77,22 @@ pub fn Heap.is_open(self, place: Place) -> Bool { @trees.get(place.root)?.shape.
 // Whether the place stands for exactly one object.
 pub fn Heap.is_single(self, place: Place) -> Bool {
   place.is_exact() and not (@trees.get(place.root)?.shape.is_many else false)
+}
+
+// What a container that has all these containers' items would have as its `sweeps`.
+pub fn Heap.sweeps(self, source: Value) -> Size {
+  source.places()
+      .map(place => if @is_open(place) { 1 } else { @trees[place.root].shape.sweeps })
+      .max()
+    else 0
+}
+
+pub fn Heap.note_sweeps(edit self, into: Value, sweeps: Size) {
+  for place in into.places() {
+    if not @is_open(place) and @trees[place.root].shape.sweeps < sweeps {
+      @trees[place.root].edit_value(tree => { tree.shape.sweeps = sweeps })
+    }
+  }
 }
 
 // Returns what the step means for this kind of container, or none if it has no such part.
@@ -232,7 +250,7 @@ pub fn Heap.merge(edit self, into: Value, contents: Node) {
 // Makes a new outer container, which holds the very same items.
 pub fn Heap.shallow_copy(edit self, source: Value, creation: Creation, shape: Shape) -> Value {
   contents = @contents(source)
-  duplicate = @create(creation, shape)
+  duplicate = @create(creation, Shape { ..shape, sweeps: @sweeps(source) })
   @merge(duplicate, contents)
   for step in contents.replaced {
     @assign(duplicate, step, contents.slots.get(step) else Value())
@@ -328,6 +346,7 @@ fn Shape.join(edit self, other: Shape) -> Bool {
   for kind in other.kinds { @kinds.push_unique(kind) }
   @is_open = @is_open or other.is_open
   @is_many = @is_many or other.is_many
+  @sweeps = max(@sweeps, other.sweeps)
   self != before
 }
 

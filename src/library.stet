@@ -21,6 +21,7 @@ pub type Behavior =
   | picks      // returns one of its items, or one of the arguments
   | takes_one  // returns one of its items, or else its second argument
   | zips
+  | crosses  // the same, but puts each item in several tuples
   | enumerates
   | combines  // returns a list of tuples of its items
   | makes_dict
@@ -74,7 +75,8 @@ const functions = by_name([
   (:sums, "sum"),
   (:picks, "min max"),
   (:takes_one, "next random.choice"),
-  (:zips, "zip itertools.zip_longest itertools.product"),
+  (:zips, "zip itertools.zip_longest"),
+  (:crosses, "itertools.product"),
   (:enumerates, "enumerate"),
   (:combines, "itertools.combinations itertools.permutations itertools.pairwise"),
   (:makes_dict, "dict collections.OrderedDict collections.Counter"),

@@ -89,7 +89,7 @@ pub fn Step.spelling(self) -> Text {
 pub data Place { root: Root, path: List<Step> = [], is_deep: Bool = false }
 
 // A loop or a recursion can go down forever, so a place that's this far down is made deep.
-const max_steps = 8
+pub const max_steps = 8
 
 pub fn Place.child(self, step: Step) -> Place {
   // Going down never loses a level.

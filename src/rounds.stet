@@ -10,8 +10,26 @@ type Rounds {
 }
 
 fn Walk.begin_rounds(edit self, items: Value, target: read Expr?) {
-  variables = if target is some(names) { variables_in(names) } else { [] }
+  is_each_new = not items.places().any(is_combination)
+  variables = if is_each_new and target is some(names) { variables_in(names) } else { [] }
   @loops.push(Rounds { before: @state.heap, items, variables })
+}
+
+// Whether it's one of the tuples of `product` or the like, which have items in common.
+fn is_combination(place: Place) -> Bool {
+  place.root is :made(made) and made.piece == combination_piece
+}
+
+// Notes that items are added to a container. If it's the same one in each round of some loops, it
+// gets all of theirs.
+fn Walk.note_filled(edit self, container: Value, sweeps: Size) {
+  loops = if container.only_place() is some(place) and @state.heap.is_single(place) {
+    @loops.count(rounds => rounds.before.trees.has(place.root))
+  } else {
+    0
+  }
+
+  @state.heap.note_sweeps(container, min(loops + sweeps, places.max_steps))
 }
 
 fn variables_in(target: Expr) -> List<Text> {
@@ -70,24 +88,61 @@ fn Walk.is_fixed(self, value: Value, rounds: Rounds) -> Bool {
 data Holdings { held: PlaceIndex, shared: PlaceIndex }
 
 fn Walk.holdings(self, items: Value) -> Holdings {
-  var held = Set<Object>(), shared = Set<Object>()
+  var held = Set<Object>(), shared = Value()
   for item in @without_rows(items).places() {
-    reached = @state.heap.reach(Value.at(item))
-    copied = @state.heap.copied_by(reached)
-    for object in reached {
+    is_many = is_combination(item) or not @state.heap.is_single(item)
+    swept = PlaceIndex.of(@state.heap.reach(@swept_by(item)))
+    for object in @state.heap.reach(Value.at(item)) {
       :stored(place) = object else continue
-      is_repeated = not held.add(object) or not @state.heap.is_single(item)
+      is_repeated = not held.add(object) or is_many
 
-      // Items that each hold some `stock[*]` needn't share one, unless they're copies of all of
-      // stock.
-      is_copied = place.parent() is some(parent)
-        and copied.objects.has(:stored(parent))
-        and @state.heap.is_single(parent)
-      if is_repeated and (is_copied or @state.heap.is_single(place.top())) { shared.add(object) }
+      // Items that each hold some `stock[*]` needn't share one, unless they hold all of those.
+      if is_repeated and (@state.heap.is_single(place.top()) or swept.has(place)) {
+        shared.add(object)
+      }
     }
   }
 
-  Holdings { held: PlaceIndex.of(held), shared: PlaceIndex.of(shared) }
+  Holdings { held: PlaceIndex.of(held), shared: PlaceIndex.of(@state.heap.reach(shared)) }
+}
+
+// The places that stand for several objects, all of which the item holds.
+fn Walk.swept_by(self, item: Place) -> Value {
+  var found = Value(), met = Set.of([(item, 0)]), next = 0
+  while next < met.size {
+    (place, sweeps) = copy met.key_at(next)
+    next += 1
+    if sweeps > 0 and @is_covered(place, sweeps) { found.add(:stored(place)) }
+    if @state.heap.is_open(place) { continue }
+
+    contents = @state.heap.contents(Value.at(place))
+    further = min(sweeps + @state.heap.sweeps(Value.at(place)), places.max_steps)
+    for slot, held in contents.slots {
+      by_slot = if is_combination(place) { 1 } else if slot.is_exact() { sweeps } else { further }
+      met.extend(held.places().map(each => (each, by_slot)))
+    }
+
+    for source in contents.copy_of.places() {
+      met.extend([Step.any_item, Step.any_field].map(step => (source.child(step), further)))
+    }
+  }
+
+  found
+}
+
+// Whether that many levels of `[*]` take in all the objects that a place stands for.
+fn Walk.is_covered(self, place: Place, sweeps: Int) -> Bool {
+  if @state.heap.is_single(Place { root: place.root }) {
+    return 0 < place.path.count(step => not step.is_exact()) <= sweeps
+  }
+
+  // These may have been made for each item, unless one other container has them all.
+  object = Object.stored(place)
+  @state.heap.trees.any(
+    (_, tree) => not tree.shape.is_many
+      and tree.shape.sweeps <= sweeps
+      and tree.nodes.any((_, node) => node.slots.any((_, held) => held.objects.has(object)))
+  )
 }
 
 // Replaces the tuples that `zip`, `enumerate` and `items` make with what they hold.

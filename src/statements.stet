@@ -38,7 +38,7 @@ fn Walk.assign(edit self, target: Expr, value: Value) {
       (owner, step) = @slot(target)
       if target.form is :slice(_, _) {
         @reorder(owner, target)
-        @store(owner, step, @members(value), target)
+        @store_items(owner, value, target)
       } else {
         @store(owner, step, value, target)
       }
@@ -85,6 +85,7 @@ fn Walk.store(edit self, owner: Value, step: Step, value: Value, at: Expr) {
   @change(owner, step, at)
   if @is_foreign(owner) { @expose(value, @location(at)) }
   @state.heap.assign(owner, step, value)
+  if not step.is_exact() { @note_filled(owner, 0) }
 
   :field(name) = step else {
     @call_special(owner, "__setitem__", [Value(), value], at)
@@ -101,6 +102,11 @@ fn Walk.store(edit self, owner: Value, step: Step, value: Value, at: Expr) {
       :stored(_) | :callback(_, _) | :partial(_) | :external(_) => {}
     }
   }
+}
+
+fn Walk.store_items(edit self, owner: Value, source: Value, at: Expr) {
+  @store(owner, :any_item, @members(source), at)
+  @note_filled(owner, @state.heap.sweeps(source))
 }
 
 fn Walk.delete(edit self, target: Expr) {

@@ -122,6 +122,12 @@ pub fn PlaceIndex.overlaps(self, place: Place) -> Bool {
   @by_root.get(place.root) is some(others) and others.any(other => other.overlaps(place))
 }
 
+// Whether it's one of them, or is inside a deep one.
+pub fn PlaceIndex.has(self, place: Place) -> Bool {
+  @by_root.get(place.root) is some(others)
+    and others.any(other => other.path.size <= place.path.size and other.overlaps(place))
+}
+
 pub fn PlaceIndex.overlaps_any(self, value: Value) -> Bool {
   value.objects.any(object => object is :stored(place) and @overlaps(place))
 }

@@ -228,6 +228,7 @@ fn Walk.make(edit self, at: Expr, kind: Kind, piece: Size = 0) -> Value {
 fn Walk.make_list(edit self, at: Expr, items: Value, piece: Size = 0) -> Value {
   list = @make(at, :list, piece)
   @state.heap.insert(list, :any_item, items)
+  @note_filled(list, 1)
   list
 }
 

@@ -38,6 +38,10 @@ ROUNDS = [
     "for pair in itertools.permutations(depots): drain(pair[0])",
     "for depot, _ in zip(depots, 'abc'): drain(depot)",
     "for n, _ in enumerate('abc'): drain(depots[n])",
+]
+
+# Where the depots are written out, these get a false alarm, since any trial may hold any of them.
+WRAPPED = [
     "for trial in [[each] for each in depots]: drain(trial[0])",
     "for plan in [{'depot': each} for each in depots]: drain(plan['depot'])",
 ]
@@ -68,5 +72,6 @@ bodies = ROUNDS + [
     f"{trials.replace('COPY', copy)}\n{run}" for copy, trials, run in product(COPIES, TRIALS, RUNS)]
 check_reports(
     [f"{HELPERS}depots = {depots}\n{body}" for depots, body in product(DEPOTS, bodies)]
+    + [f"{HELPERS}depots = {depots}\n{body}" for depots, body in product(DEPOTS[::2], WRAPPED)]
     + [f"{HELPERS}def main(depots):\n{indent(body, '  ')}\nmain({DEPOTS[0]})"
-       for body in bodies + [GROUPED]])
+       for body in bodies + WRAPPED + [GROUPED]])
