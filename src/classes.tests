@@ -192,3 +192,13 @@ test "an operator passes nothing to unknown code where the type isn't shown" {
   expect with_operator("def f(a: Ledger): x = a[1:]; x OP= 1", "+") == ""
   expect with_operator("def f(a, b): x = a.total(); x OP= b", "+") == "a!"
 }
+
+test "a builtin that loops over an object runs its __iter__" {
+  fleet = """
+    class Fleet:
+      def __init__(self, trucks): self.trucks = trucks
+      def __iter__(self): return iter(self.trucks)
+    """
+  body = each("for _, x in enumerate(Fleet(a)): x.pop()", "x, _ = Fleet(a); x.pop()")
+  expect changed_by_f("{fleet}\ndef f(a):\n  {body}") == "a[*]"
+}

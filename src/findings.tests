@@ -793,3 +793,8 @@ test "a product gives the same depot to several rounds" {
   expect reported("import itertools\nfor x, _ in itertools.product(a, b): drain(x)") == "2>2"
   expect reported("import itertools\nfor n, _ in itertools.product(a, b): drain(a[n])") == "2>2"
 }
+
+test "to unpack an altered list, or to return a closure that holds it, is to use it" {
+  later = each("first, second = a['water']", "b[:] = a['water']", "return lambda: show(a)")
+  expect reported("drain(a)\n{later}") == "1>2"
+}
