@@ -8,7 +8,9 @@ const star_piece = 3
 const double_star_piece = 4
 const method_result_piece = 5
 const combination_piece = 6
-const first_field_piece = 7
+const own_items_piece = 7
+const own_entries_piece = 8
+const first_field_piece = 9
 
 fn is_understood(behavior: Behavior, arguments: [Passed]) -> Bool {
   arguments.all(argument => match argument.passing {
@@ -25,7 +27,7 @@ fn keyword(arguments: [Passed], name: Str) -> read Passed? {
 }
 
 fn Walk.run_builtin(edit self, behavior: Behavior, arguments: [Passed], at: Expr) -> Value {
-  listed = arguments.filter(each => each.passing is :positional | :star)
+  listed = @opened_for(behavior, arguments, at)
   values = listed.map(each => @received(each))
   first = values.first() else Value()
   others = union_of(values.last_items(max(values.size - 1, 0)), value => value)
@@ -67,7 +69,7 @@ fn Walk.run_builtin(edit self, behavior: Behavior, arguments: [Passed], at: Expr
         @copy_items(others, [:list], at)
       }
     }
-    :flattens => return @copy_items(@members(first), [:list], at)
+    :flattens => return @copy_items(@as_iterable(@members(first), at), [:list], at)
     :sums => return @combine(:add, others, @members(first).union(others), at)
     :picks => return @choices(listed).union(keyword(arguments, "default")?.value else Value())
     :takes_one => return @members(first).union(others)

@@ -86,6 +86,8 @@ fn Walk.evaluate_arguments(edit self, call: Call) -> List<Passed> {
       passed.value = @evaluate(each.value)
     }
 
+    if each.passing == :star { passed.value = @as_iterable(passed.value, each.value) }
+    if each.passing == :double_star { passed.value = @as_mapping(passed.value, each.value) }
     passed
   })
 }

@@ -20,7 +20,7 @@ fn Walk.evaluate(edit self, at: Expr) -> Value {
     :slice(owner, bounds) => {
       container = @consume(owner)
       for bound in bounds { @consume(bound) }
-      @copy_items(container, @kinds_of(container), at)
+      @copy_items(container, @kinds_of(container), at).union(@own_entries(container, at))
     }
     :list(items) | :tuple(items) => @display(items, at).0
     :starred(inner) => @part(@evaluate(inner), :member, at)
@@ -76,7 +76,11 @@ fn Walk.consume(edit self, at: Expr) -> ignorable Value {
 // fetched data it goes on to read.
 fn Walk.hand_back(edit self, at: Expr) -> Value {
   value = @evaluate(at)
-  @notice_all(value, :any, at)
+  if @is_watching(:any) {
+    captured = union_of(@captured_in(value), variable => @value_of(variable))
+    @notice_all(value.union(captured), :any, at)
+  }
+
   value
 }
 
@@ -91,9 +95,8 @@ fn Walk.part(edit self, owner: Value, step: Step, at: Expr) -> Value {
   @use_part(owner, step, at)
   computed = match step {
     :field(name) => @call_property(owner, name, [], at)
-    :member => @members(@call_special(owner, "__iter__", [], at))
-      .union(@call_special(owner, "__next__", [], at))
-    :key(_) | :position(_) | :any_item => @call_special(owner, "__getitem__", [Value()], at)
+    :member => @own_items(owner, at)
+    :key(_) | :position(_) | :any_item => @own_entries(owner, at)
     :any_field | :any_key => Value()
   }
 
@@ -135,7 +138,7 @@ fn Walk.display(edit self, items: [Expr], at: Expr) -> (Value, List<Value>) {
 fn Walk.dict_display(edit self, entries: [Entry], at: Expr) -> Value {
   is_copy = entries is [Entry { key: none, .. }, ..]
   made = if is_copy {
-    @shallow_copy(@consume(entries[0].value), [:dict], at)
+    @shallow_copy(@as_mapping(@consume(entries[0].value), at), [:dict], at)
   } else {
     @make(at, :dict)
   }
@@ -145,7 +148,7 @@ fn Walk.dict_display(edit self, entries: [Entry], at: Expr) -> Value {
       @state.heap.insert(made, :any_key, @evaluate(key))
       @state.heap.assign(made, item_step(key), @evaluate(entry.value))
     } else {
-      source = @consume(entry.value)
+      source = @as_mapping(@consume(entry.value), at)
       @state.heap.merge(made, @state.heap.contents(source))
     }
   }

@@ -22,7 +22,7 @@ fn Walk.hidden_change(
     if size > 0 { owner.path.push(path[size - 1]) }
     for class in @classes_at(edit translation, owner) {
       is_hidden = match (path.get(size), change.slot) {
-        (some(step), _) => @goes_further(class, reading_method(step))
+        (some(step), _) => reading_methods(step).any(name => @goes_further(class, name))
         (none, some(:field(name))) => @goes_further(class, name)
         (none, _) => changing_methods.any(name => @goes_further(class, name))
       }

@@ -248,3 +248,15 @@ pub fn Behavior.reads_contents(self) -> Bool {
   self is :reads | :lists_scalars | :loads | :raises | :sums | :picks | :collects | :freezes
     | :filters | :flattens | :makes_dict | :copies | :copies_deeply | :updates | :extends
 }
+
+// Whether it loops over the positional argument at this position, of `count`.
+pub fn Behavior.takes_items_of(self, position: Int, count: Int) -> Bool {
+  match self {
+    :collects | :freezes | :zips | :crosses => true
+    :filters | :maps | :extends | :updates => position > 0
+    :picks => count == 1
+    :flattens | :sums | :takes_one | :enumerates | :combines | :makes_dict | :makes_dict_of_keys =>
+      position == 0
+    else => false
+  }
+}

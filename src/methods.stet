@@ -197,6 +197,7 @@ fn Walk.call_special(
     @find_member(class, member, Value.at(place), edit targets)
   }
 
+  if targets.receivers.is_empty() { return Value() }
   @run_targets(targets, "", operands.map(value => Passed { value }), at)
 }
 
@@ -222,21 +223,22 @@ fn Walk.call_property(
   @run_targets(targets, "", operands.map(value => Passed { value }), at)
 }
 
-// The member of an object's class that may decide what the step gives.
-fn reading_method(step: Step) -> Str {
+// The members of an object's class that may decide what the step gives. A position may be that of
+// an item that's unpacked.
+fn reading_methods(step: Step) -> List<Str> {
   match step {
-    :field(field) => field
-    :member => "__iter__"
-    else => "__getitem__"
+    :field(field) => [field]
+    :member => ["__iter__", "__aiter__", "__getitem__"]
+    :position(_) => ["__getitem__", "__iter__"]
+    else => ["__getitem__"]
   }
 }
 
 // What a step gives by way of the object's class. A bound method holds its object, and a property
 // or a __getitem__ may return any part of it.
 fn Walk.load_through_class(edit self, from: Value, step: Step, has_run_code: Bool) -> Value {
-  name = reading_method(step)
   var found = Value(), holders = Value()
-  for (place, _, member) in @having_member(from, name) {
+  for (place, _, member) in reading_methods(step).flat_map(name => @having_member(from, name)) {
     for object in @class_value(member).objects {
       if object is :definition(id) and not @program.is_class(id) {
         is_bound_method = step is :field(_) and @program.role(id) != :property
@@ -247,7 +249,7 @@ fn Walk.load_through_class(edit self, from: Value, step: Step, has_run_code: Boo
     }
   }
 
-  if name == "__dict__" or library.is_container_method(name) {
+  if step is :field(name) and (name == "__dict__" or library.is_container_method(name)) {
     for place in from.places() {
       if name == "__dict__" or @kinds(place).any(kind => kind.is_container()) {
         holders.add(:stored(place))

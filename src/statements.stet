@@ -33,12 +33,12 @@ fn Walk.assign(edit self, target: Expr, value: Value) {
 
   match target.form {
     :variable(name) => @write(@program.variable(@scope, name), value)
-    :list(items) | :tuple(items) => @assign_each(items, value)
+    :list(items) | :tuple(items) => @assign_each(items, @unpacked(value, target))
     else => {
       (owner, step) = @slot(target)
       if target.form is :slice(_, _) {
         @reorder(owner, target)
-        @store_items(owner, value, target)
+        @store_items(owner, @unpacked(value, target), target)
       } else {
         @store(owner, step, value, target)
       }
@@ -170,7 +170,10 @@ fn Walk.operate(edit self, current: Value, used: InPlace, operand: Value, target
     @expose(outside.union(@changeable(operand)), @location(target))
   }
 
-  if used.operator is some(operator) { @take_items(in_place, operator, operand) }
+  if used.operator is some(operator) and not in_place.is_empty() {
+    @take_items(in_place, operator, @as_iterable(operand, target))
+  }
+
   for prefix in ["__i", "__"] {
     in_place.include(@call_special(current, "{prefix}{used.method}__", [copy operand], target))
   }

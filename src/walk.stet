@@ -1,6 +1,6 @@
 // Summarizes one function by stepping through it, with places in place of real objects.
 part statements, flow, expressions, calls, builtins, callees, methods, reuse, rounds, kept, defaults
-part fetched, uses, aliases, uncopied, hidden, handed, tabled, bound
+part fetched, uses, aliases, uncopied, hidden, handed, tabled, bound, iteration
 
 import ./changes { Certainty, Change, Doubt }
 import ./classes { Classes }
