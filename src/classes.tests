@@ -202,3 +202,12 @@ test "a builtin that loops over an object runs its __iter__" {
   body = each("for _, x in enumerate(Fleet(a)): x.pop()", "x, _ = Fleet(a); x.pop()")
   expect changed_by_f("{fleet}\ndef f(a):\n  {body}") == "a[*]"
 }
+
+test "a dataclass's arguments go where its __init__ puts them" {
+  (fields, use) = each(
+    ("log: list = field(init=False)\n  stock: dict", "Plan(a).stock.clear()"),
+    ("stock: InitVar[dict]\n  def __post_init__(self, stock): stock.clear()", "Plan(a)"),
+  )
+  start = "from dataclasses import InitVar, dataclass, field\n@dataclass\nclass Plan:"
+  expect changed_by_f("{start}\n  {fields}\ndef f(a): {use}") == "a"
+}

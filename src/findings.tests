@@ -798,3 +798,13 @@ test "to unpack an altered list, or to return a closure that holds it, is to use
   later = each("first, second = a['water']", "b[:] = a['water']", "return lambda: show(a)")
   expect reported("drain(a)\n{later}") == "1>2"
 }
+
+test "a dataclass's factory may share the stock, and its __post_init__ may drain it" {
+  start = "from dataclasses import dataclass, field\nS = dict(water=[1])\n"
+  (member, use) = each(
+    ("stock: dict = field(default_factory=lambda: dict(S))", "drain(Plan().stock)"),
+    ("stock: dict\n  def __post_init__(self): self.stock['water'].pop()", "Plan(S)"),
+  )
+  expect findings_in("{start}@dataclass\nclass Plan:\n  {member}\n{use}\nshow(S)") is [finding]
+    and needed_depth(finding.all_changes()) == :levels(2)
+}
