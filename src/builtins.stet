@@ -10,7 +10,7 @@ const method_result_piece = 5
 const combination_piece = 6
 const own_items_piece = 7
 const own_entries_piece = 8
-const first_field_piece = 9
+const first_class_piece = 9
 
 fn is_understood(behavior: Behavior, arguments: [Passed]) -> Bool {
   arguments.all(argument => match argument.passing {
@@ -88,6 +88,7 @@ fn Walk.run_builtin(edit self, behavior: Behavior, arguments: [Passed], at: Expr
       duplicate = @with_fields(@shallow_copy(first, @kinds_of(first), at), arguments)
       return duplicate.union(definitions_among(first.objects))
     }
+    :replaces => return @replace_fields(first, arguments, at)
     :copies_deeply => return @copy_deeply(first, at)
     :gets_attribute => return @part(first, as_field(step), at).union(third)
     :sets_attribute => @store(first, as_field(step), third, at)

@@ -248,20 +248,80 @@ pub fn Classes.kind_of(self, class: ScopeId) -> Kind {
   if @all[class].outside_bases.has("typing.TypedDict") { :dict } else { :instance(class) }
 }
 
-// Returns the fields of a dataclass or a named tuple, in the order that its constructor takes them.
-pub fn Classes.record_fields(self, program: Program, class: ScopeId) -> List<Text> {
-  var fields = List<Text>()
+// Returns the fields of a dataclass or a named tuple, in the order in which they're declared.
+pub fn Classes.record_fields(self, program: Program, class: ScopeId) -> List<Field> {
+  var fields = Map<Text, Field>()
   for _, ancestor in reverse @all[class].lineage {
-    if not @is_named_tuple(class) and not program.has_decorator(ancestor, "dataclasses.dataclass") {
-      continue
-    }
+    decorator = dataclass_decorator(program, ancestor)
+    if decorator is none and not @is_named_tuple(class) { continue }
 
+    var is_by_keyword = decorator is some(written) and flag(written, "kw_only") == true
     for name, bindings in program.namespaces[ancestor].bindings {
-      if bindings.any(each => each is :annotated(_, _)) { fields.push_unique(name) }
+      some(:annotated(_, hints)) =
+        bindings.first_where(each => each is :annotated(_, _)) else continue
+      meaning = hints.flat_map(hint => program.meaning(ancestor, hint.name).objects.keys())
+      if meaning is [:external("dataclasses.KW_ONLY")] {
+        is_by_keyword = true
+        continue
+      }
+
+      var field = Field {
+        name,
+        is_by_keyword,
+        is_stored: meaning is not [:external("dataclasses.InitVar")],
+      }
+
+      if bindings.last() is some(:assigned(_, default)) { field.take_options(default) }
+      fields[name] = field
     }
   }
 
-  fields
+  fields.values()
+}
+
+pub data Field {
+  name: Text,
+  is_by_keyword: Bool,
+  is_stored: Bool,  // An InitVar goes to __post_init__ instead.
+  is_argument: Bool = true,
+  factory: ScopeId? = none,
+}
+
+fn Field.take_options(edit self, default: Expr) {
+  @is_by_keyword = flag(default, "kw_only") else @is_by_keyword
+  @is_argument = flag(default, "init") else true
+  if option(default, "default_factory")?.form is some(:block(_, made))
+      and made.form is :definition(id) {
+    @factory = id
+  }
+}
+
+fn dataclass_decorator(program: Program, class: ScopeId) -> read Expr? {
+  program.scopes[class].decorators.first_where(
+    each => program.decorator_name(class, each) == "dataclasses.dataclass"
+  )
+}
+
+// The keyword argument of a call.
+fn option(written: Expr, name: Str) -> read Expr? {
+  :call(call) = written.form else return none
+  (try call.arguments.first_where(each => each.passing == :keyword(name))).value
+}
+
+// To the parser, True and False are numbers.
+fn flag(written: Expr, name: Str) -> Bool? {
+  :position(number) = (try option(written, name)).form else return none
+  number != 0
+}
+
+// Returns the __init__ that makes its objects, unless that's one that Python writes.
+pub fn Classes.written_init(self, program: Program, class: ScopeId) -> Variable? {
+  member = try @member(class, "__init__")
+  lineage = @all[class].lineage
+  is_replaced = lineage[..try lineage.find(member.scope)].any(
+    each => dataclass_decorator(program, each) is some(written) and flag(written, "init") != false
+  )
+  if is_replaced { none } else { member }
 }
 
 pub fn Classes.is_named_tuple(self, class: ScopeId) -> Bool {

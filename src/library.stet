@@ -29,6 +29,7 @@ pub type Behavior =
   | makes_dict_of_keys
   | makes_record
   | copies
+  | replaces  // the same, for a record that's given some new fields
   | copies_deeply
   | gets_attribute
   | sets_attribute
@@ -83,7 +84,8 @@ const functions = by_name([
   (:makes_default_dict, "collections.defaultdict"),
   (:makes_dict_of_keys, "dict.fromkeys"),
   (:makes_record, "object types.SimpleNamespace"),
-  (:copies, "copy.copy dataclasses.replace"),
+  (:copies, "copy.copy"),
+  (:replaces, "dataclasses.replace"),
   (:copies_deeply, "copy.deepcopy"),
   (:gets_attribute, "getattr"),
   (:sets_attribute, "setattr delattr object.__setattr__"),
@@ -97,7 +99,8 @@ const functions = by_name([
 pub table container_method(name: Str, count: Int) -> Behavior? {
   "count" or "index" or "issubset" or "issuperset" or "isdisjoint" | 1 => :reads
   "union" or "intersection" or "difference" | _                        => :collects
-  "copy" or "_replace"                      | 0                        => :copies
+  "copy"                                    | 0                        => :copies
+  "_replace"                                | 0                        => :replaces
   "get"                                     | 1..=2                    => :gets
   "keys"                                    | 0                        => :lists_keys
   "values"                                  | 0                        => :lists_values
@@ -174,7 +177,7 @@ pub fn file_method(name: Str) -> Behavior? { file_methods.get(name) }
 // Any other keyword could pass a hook or a filler, as `default=` does to json.dumps.
 pub fn Behavior.understands(self, keyword: Str) -> Bool {
   match self {
-    :makes_dict | :makes_record | :copies | :updates => true
+    :makes_dict | :makes_record | :copies | :replaces | :updates => true
     :picks if keyword == "default" => true
     :enumerates if keyword == "start" => true
     else => plain_keywords.has(keyword)
@@ -241,12 +244,15 @@ pub fn is_plain_base(name: Str) -> Bool {
 }
 
 // Whether it returns what the object holds, or a shallow copy, and changes nothing.
-pub fn Behavior.hands_out(self) -> Bool { self is :gets | :lists_values | :lists_entries | :copies }
+pub fn Behavior.hands_out(self) -> Bool {
+  self is :gets | :lists_values | :lists_entries | :copies | :replaces
+}
 
 // Whether a call counts as using all that's inside its arguments. The rest only pass it along.
 pub fn Behavior.reads_contents(self) -> Bool {
   self is :reads | :lists_scalars | :loads | :raises | :sums | :picks | :collects | :freezes
-    | :filters | :flattens | :makes_dict | :copies | :copies_deeply | :updates | :extends
+    | :filters | :flattens | :makes_dict | :copies | :replaces | :copies_deeply | :updates
+    | :extends
 }
 
 // Whether it loops over the positional argument at this position, of `count`.

@@ -135,7 +135,8 @@ fn Walk.find_member(
 // Returns none if the class has no outside base that could have the method.
 fn Walk.inherited_method(self, class: ScopeId, name: Str, arguments: [Passed]) -> Code? {
   bases = @classes.all[class].outside_bases.filter(base => not library.is_plain_base(base))
-  if name == "_replace" { return :builtin(:copies) }
+  if name == "_replace" { return :builtin(:replaces) }
+  if name == "_asdict" { return :unknown }
   match bases {
     [] => none
     [base] => builtin_method(library.type_kind(base), name, arguments)
@@ -264,7 +265,7 @@ fn Walk.load_through_class(edit self, from: Value, step: Step, has_run_code: Boo
 fn Walk.class_value(edit self, member: Variable) -> Value {
   bindings = @program.namespaces[member.scope].bindings[member.name]
   is_field = bindings.all(each => each is :annotated(_, _))
-    or @classes.record_fields(@program, member.scope).has(member.name)
+    or @classes.record_fields(@program, member.scope).any(field => field.name == member.name)
   if is_field { Value() } else { @value_of(member) }
 }
 
@@ -278,19 +279,12 @@ fn Walk.construct(edit self, class: ScopeId, arguments: [Passed], at: Expr) -> V
   }
 
   fields = @classes.record_fields(@program, class)
-  if @classes.member(class, "__init__") is some(member)
-      and (member.scope == class or not @program.has_decorator(class, "dataclasses.dataclass")) {
+  if @classes.written_init(@program, class) is some(member) {
     var targets = Targets {}
     @find_member(class, member, instance, edit targets)
     _ = @run_targets(targets, "", arguments, at)
   } else if not fields.is_empty() {
     @fill_record(instance, class, fields, arguments, at)
-    var targets = Targets {}
-    if @classes.member(class, "__post_init__") is some(member) {
-      @find_member(class, member, instance, edit targets)
-    }
-
-    _ = @run_targets(targets, "", [], at)
   } else if @inherited_method(class, "__init__", arguments) is none {
     @hold_arguments(instance, union_of(arguments, each => @received(each)), at)
   } else {
@@ -311,40 +305,4 @@ fn Walk.make_instance(edit self, class: ScopeId, at: Expr) -> Value {
   )
   @fill_cache(class, instance)
   instance
-}
-
-// Does what the __init__ that Python writes for a dataclass or a named tuple would.
-fn Walk.fill_record(
-  edit self,
-  instance: Value,
-  class: ScopeId,
-  fields: [Text],
-  arguments: [Passed],
-  at: Expr,
-) {
-  parameters = fields.map(name => Parameter { name, kind: :ordinary, hints: [], fallback: none })
-  passings = arguments.map(each => each.passing)
-  for index, given in @bind(parameters, class, arguments, at) {
-    var value = copy given
-    if matching.may_default(matching.sources(parameters, index, passings)) {
-      value.include(@field_default(class, fields[index], creation(at, first_field_piece + index)))
-    }
-
-    @state.heap.insert(instance, :field(fields[index]), value)
-    if @classes.is_named_tuple(class) { @state.heap.insert(instance, :position(index), value) }
-  }
-}
-
-fn Walk.field_default(edit self, class: ScopeId, name: Str, made: Creation) -> Value {
-  member = @classes.member(class, name) else panic("a field is a member of its class")
-  match @program.namespaces[member.scope].bindings[name].last() {
-    some(:assigned(_, Expr { form: :call(call), .. }))
-      if call.arguments.any(each => each.passing == :keyword("default_factory")) =>
-        @state.heap.create(made, Shape { is_open: true })
-    some(
-      :assigned(_, Expr { form: :text(_) | :position(_) | :scalar(_), .. }) | :annotated(_, _)
-    ) => Value()
-    some(:assigned(_, _)) => @default_value(member)
-    else => @value_of(member)
-  }
 }

@@ -430,9 +430,14 @@ class Rewriter:
                 passing = Passing.star
             case value:
                 passing = Passing.positional
+        if getattr(node, "arg", None) == "default_factory" and self.is_in_class():
+            value = as_lambda(value)
         is_args = getattr(node, "arg", None) == "args" and isinstance(value, (ast.Tuple, ast.List))
         items = [spelling(item) for item in value.elts] if is_args else []
         return Argument(passing, self.expression(value), spelling(value), items)
+
+    def is_in_class(self):
+        return self.scopes[self.current].kind == ScopeKind.class_body
 
     def comprehension(self, node):
         """Rewrites a comprehension as loops that fill a new list or dict."""
@@ -467,6 +472,16 @@ def alternative_depth(pattern):
     """How deeply a pattern's `|` are nested, since each becomes a branch."""
     below = max(map(alternative_depth, ast.iter_child_nodes(pattern)), default=0)
     return below + isinstance(pattern, ast.MatchOr)
+
+
+def as_lambda(factory):
+    """Wraps a field's factory, so that it has a summary like any function's."""
+    if isinstance(factory, ast.Lambda):
+        return factory
+    wrapper = ast.parse("lambda: _()", mode="eval").body
+    wrapper.body.func = factory
+    ast.copy_location(wrapper.body, factory)
+    return ast.copy_location(wrapper, factory)
 
 
 def spelling(node):

@@ -41,7 +41,7 @@ fn Walk.code_among(edit self, objects: Set<Object>, at: Expr) -> Value {
     for kind in @kinds(place) {
       if kind is :instance(class) and @may_hold_data(class) {
         shape = Shape { kinds: [kind], is_open: true, is_many: true }
-        code.include(@state.heap.create(creation(at, first_field_piece + class), shape))
+        code.include(@state.heap.create(creation(at, first_class_piece + class), shape))
       }
     }
   }

@@ -1,14 +1,14 @@
 // Summarizes one function by stepping through it, with places in place of real objects.
 part statements, flow, expressions, calls, builtins, callees, methods, reuse, rounds, kept, defaults
-part fetched, uses, aliases, uncopied, hidden, handed, tabled, bound, iteration
+part fetched, uses, aliases, uncopied, hidden, handed, tabled, bound, iteration, records
 
 import ./changes { Certainty, Change, Doubt }
-import ./classes { Classes }
+import ./classes { Classes, Field }
 import ./findings { Alteration, AlteredInput, Findings, Input, Route }
 import ./heap { Heap, Kind, Node, Shape, Tree }
 import ./library { Behavior }
 import ./limit { Candidate, Limit }
-import ./matching
+import ./matching { Source }
 import ./places { Creation, Lifetime, Place, Root, Step, Variable }
 import ./program { Program }
 import ./state { State }

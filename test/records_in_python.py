@@ -12,7 +12,7 @@ RECORDS = [
     "@dataclass(kw_only=True)\nclass Base:\n  days: int = 1\n@dataclass\nclass Plan(Base):\n  stock: dict",
     "@dataclass\nclass Base:\n  _: KW_ONLY\n  days: int = 1\n@dataclass\nclass Plan(Base):\n  stock: dict",
     "class Root:\n  def __init__(self): pass\n@dataclass\nclass Base(Root):\n  stock: dict\n"
-    "class Plan(Base):\n  pass",
+    "  def __post_init__(self): pass\nclass Plan(Base):\n  pass",
     "class Base:\n  def __init__(self, stock): self.stock = stock\n"
     "@dataclass(init=False)\nclass Plan(Base):\n  days: int = 1\n  stock: dict = None",
 ]
