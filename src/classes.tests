@@ -211,3 +211,16 @@ test "a dataclass's arguments go where its __init__ puts them" {
   start = "from dataclasses import InitVar, dataclass, field\n@dataclass\nclass Plan:"
   expect changed_by_f("{start}\n  {fields}\ndef f(a): {use}") == "a"
 }
+
+test "a member needn't be written as a def" {
+  (member, use) = each(
+    ("def wipe(s): s.held.clear()\n  reset = wipe", "D(a).reset()"),
+    ("def __getattr__(s, name): return s.held", "D(a).stock.clear()"),
+  )
+  source = "class D:\n  def __init__(s, held): s.held = held\n  {member}\ndef f(a): {use}"
+  expect changed_by_f(source) == "a"
+}
+
+test "a function's attribute isn't its variable of the same name" {
+  expect changed_by_f("def f(a):\n  f.a = 0\n  a.clear()") == "a"
+}
