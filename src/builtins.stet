@@ -70,7 +70,10 @@ fn Walk.run_builtin(edit self, behavior: Behavior, arguments: [Passed], at: Expr
       }
     }
     :flattens => return @copy_items(@as_iterable(@members(first), at), [:list], at)
-    :sums => return @combine(:add, others, @members(first).union(others), at)
+    :sums => {
+      terms = @members(first).union(others)
+      return @combine(:add, others, terms, at).union(@own_operation(:add, terms, terms, at))
+    }
     :picks => return @choices(listed).union(keyword(arguments, "default")?.value else Value())
     :takes_one => return @members(first).union(others)
     :zips | :crosses if listed.all(each => each.passing == :positional) => {

@@ -42,6 +42,15 @@ fn Walk.call(edit self, call: Call, at: Expr) -> Value {
     }
 
     if @is_fetched(value) and @is_bound_method(value) { @log_exposed(value, at) }
+
+    // Only a method that's called on it at once is followed.
+    if call.source == "super" and @program.scopes[@function].parameters.first() is some(receiver) {
+      return @run_unknown(
+        [Passed { value: @value_of(@own(receiver.name)) }] + @evaluate_arguments(call),
+        at,
+      )
+    }
+
     return @call_value(Passed { value, source: call.source }, @evaluate_arguments(call), at)
   }
 

@@ -94,6 +94,24 @@ pub fn Classes.member(self, class: ScopeId, name: Str, after: ScopeId? = none) -
   Variable { scope: try lineage[start..].first_where(each => owners.has(each)), name }
 }
 
+// Whether the class gives its objects the name, as a member or as a field that its methods set.
+pub fn Classes.declares(self, class: ScopeId, name: Str) -> Bool {
+  @all[class].lineage.any(scope => @fields.has(Variable { scope, name }))
+}
+
+// Whether a class's variable holds code that's given the object, as after `water = property(get)`.
+pub fn Classes.is_descriptor(self, program: Program, member: Variable) -> Bool {
+  program.namespaces[member.scope].bindings[member.name].any(
+    binding => binding is :assigned(scope, Expr { form: :call(call), .. })
+      and program.meaning(scope, call.callee).objects.any(maker => match maker {
+        :external(name) => library.makes_descriptor(name)
+        :definition(class) if program.is_class(class) =>
+          ["__get__", "__set__"].any(name => @member(class, name) is not none)
+        else => false
+      })
+  )
+}
+
 // A kind, with the types of its items as they're written in `scope`.
 data Typed { kind: Kind, scope: ScopeId = 0, arguments: List<List<Hint>> = [] }
 

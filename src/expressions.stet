@@ -28,8 +28,7 @@ fn Walk.evaluate(edit self, at: Expr) -> Value {
     :operation(operator, left, right) => {
       first = @consume(left)
       second = @consume(right)
-      @combine(operator, first, second, at)
-        .union(@call_special(first, "__{operator.method}__", [second], at))
+      @combine(operator, first, second, at).union(@own_operation(operator, first, second, at))
     }
     :choice(condition, first, second) => {
       @check(condition)
@@ -95,6 +94,7 @@ fn Walk.part(edit self, owner: Value, step: Step, at: Expr) -> Value {
   @use_part(owner, step, at)
   computed = match step {
     :field(name) => @call_property(owner, name, [], at)
+      .union(@call_special(@lacking_field(owner, name), "__getattr__", [Value()], at))
     :member => @own_items(owner, at)
     :key(_) | :position(_) | :any_item => @own_entries(owner, at)
     :any_field | :any_key => Value()
@@ -177,6 +177,12 @@ fn Walk.combine(edit self, operator: Operator, left: Value, right: Value, at: Ex
   made = @state.heap.create(creation(at), Shape { kinds: @kinds_of(both) })
   @take_items(made, operator, both)
   made
+}
+
+// Either side's class may have the operator.
+fn Walk.own_operation(edit self, operator: Operator, left: Value, right: Value, at: Expr) -> Value {
+  @call_special(left, "__{operator.method}__", [copy right], at)
+    .union(@call_special(right, "__r{operator.method}__", [copy left], at))
 }
 
 fn Walk.take_items(edit self, into: Value, operator: Operator, source: Value) {

@@ -198,6 +198,11 @@ pub fn is_plain_decorator(name: Str) -> Bool {
   plain_decorators.has(name) or caching_decorators.has(name)
 }
 
+// Whether what it returns, as a class's variable, runs a function on each of the class's objects.
+pub fn makes_descriptor(name: Str) -> Bool {
+  name is "property" | "functools.cached_property" | "functools.partialmethod"
+}
+
 // The standard numbers, dates, times, durations and paths, apart from Python's builtin ones.
 const constant_types = [
   "decimal.Decimal", "fractions.Fraction", "numbers.Number", "numbers.Complex", "numbers.Real",

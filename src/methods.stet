@@ -108,6 +108,10 @@ fn Walk.find_member(
   receiver: Value?,
   edit targets: Targets,
 ) {
+  if receiver is some(value) and @classes.is_descriptor(@program, member) {
+    targets.add_method(:unknown, value)
+  }
+
   for object in @value_of(member).objects {
     id = if object is :definition(found) and not @program.is_class(found) {
       found
@@ -212,6 +216,7 @@ fn Walk.call_property(
 ) -> ignorable Value {
   var targets = Targets { is_complete: false }
   for (place, _, member) in @having_member(owner, name) {
+    if @classes.is_descriptor(@program, member) { targets.add_method(:unknown, Value.at(place)) }
     for object in @program.outer_value(member).objects {
       if object is :definition(id)
           and @program.role(id) == :property
@@ -222,6 +227,16 @@ fn Walk.call_property(
   }
 
   @run_targets(targets, "", operands.map(value => Passed { value }), at)
+}
+
+// The objects whose __getattr__ may be asked for the field.
+fn Walk.lacking_field(self, value: Value, name: Str) -> Value {
+  lacking = @having_member(value, "__getattr__").filter(((place, class, _)) => {
+    is_set = @state.heap.contents(Value.at(place)).slots.has(:field(name))
+    not is_set and not @classes.declares(class, name)
+  })
+
+  union_of(lacking, ((place, _, _)) => Value.at(place))
 }
 
 // The members of an object's class that may decide what the step gives. A position may be that of
@@ -240,6 +255,7 @@ fn reading_methods(step: Step) -> List<Str> {
 fn Walk.load_through_class(edit self, from: Value, step: Step, has_run_code: Bool) -> Value {
   var found = Value(), holders = Value()
   for (place, _, member) in reading_methods(step).flat_map(name => @having_member(from, name)) {
+    if @classes.is_descriptor(@program, member) { holders.add(:stored(place)) }
     for object in @class_value(member).objects {
       if object is :definition(id) and not @program.is_class(id) {
         is_bound_method = step is :field(_) and @program.role(id) != :property
@@ -250,6 +266,7 @@ fn Walk.load_through_class(edit self, from: Value, step: Step, has_run_code: Boo
     }
   }
 
+  if step is :field(name) and not has_run_code { holders.include(@lacking_field(from, name)) }
   if step is :field(name) and (name == "__dict__" or library.is_container_method(name)) {
     for place in from.places() {
       if name == "__dict__" or @kinds(place).any(kind => kind.is_container()) {

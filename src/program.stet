@@ -212,6 +212,9 @@ fn Program.look_up(self, variable: Variable, edit seen: Set<Variable>) -> Value 
         :assigned(_, Expr { form: :definition(id), .. }) => value.add(:definition(id))
         :assigned(scope, Expr { form: :imported(source), .. }) =>
           value.include(@follow(scope, source, edit seen))
+        :assigned(scope, written)
+          if @is_class(scope) and @function_in(scope, written) is some(id) =>
+            value.add(:definition(id))
         else => value.add(:stored(Place { root: :outer(variable) }))
       }
     }
@@ -231,6 +234,29 @@ fn Program.look_up(self, variable: Variable, edit seen: Set<Variable>) -> Value 
   }
 
   value
+}
+
+// The function that a class is given as a method, by a lambda or as in `reset = clear`.
+fn Program.function_in(self, class: ScopeId, written: Expr) -> ScopeId? {
+  variable = match written.form {
+    :block(_, Expr { form: :definition(id), .. }) => return id
+    :variable(name) => @variable(class, name)
+    :attribute(Expr { form: :variable(owner), .. }, name) => Variable {
+      scope: try @defined_as(@variable(class, owner)),
+      name,
+    }
+    else => return none
+  }
+
+  id = try @defined_as(variable)
+  if @is_class(id) { none } else { id }
+}
+
+// The function or the class, if that's all that the variable is given.
+fn Program.defined_as(self, variable: Variable) -> ScopeId? {
+  [:assigned(_, Expr { form: :definition(id), .. })] =
+    (try @namespaces[variable.scope].bindings.get(variable.name)) else return none
+  id
 }
 
 pub fn Program.imported(self, scope: ScopeId, source: Import) -> Value {

@@ -93,9 +93,16 @@ fn Walk.store(edit self, owner: Value, step: Step, value: Value, at: Expr) {
   }
 
   @call_property(owner, name, [value], at)
+  @call_special(owner, "__setattr__", [Value(), value], at)
+  if name == "__dict__" { @expose(value, @location(at)) }
   for object in owner.objects {
     match object {
-      :definition(scope) => @write(Variable { scope, name }, value)
+      :definition(class)
+        if @program.is_class(class) and @classes.member(class, name) is some(member) =>
+          @write(member, value)
+
+      // Nothing declares it, so there's no telling what code gets it from there.
+      :definition(_) => @expose(value, @location(at))
       :module(path) => if @program.module_variable(path, name) is some(variable) {
         @write(variable, value)
       }
@@ -121,7 +128,7 @@ fn Walk.delete(edit self, target: Expr) {
 }
 
 fn Walk.remove(edit self, owner: Value, step: Step, at: Expr) {
-  if step is not :field(_) { @call_special(owner, "__delitem__", [Value()], at) }
+  @call_special(owner, if step is :field(_) { "__delattr__" } else { "__delitem__" }, [Value()], at)
   if step is :field(_) | :key(_) { @change(owner, step, at) } else { @reorder(owner, at) }
 }
 

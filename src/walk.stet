@@ -241,12 +241,10 @@ fn Walk.load(edit self, from: Value, step: Step, has_run_code: Bool = false) -> 
     match (object, step) {
       (:external(name), :field(field)) if library.is_known_prefix("{name}.{field}") =>
         found.add(:external("{name}.{field}"))
-      (:definition(class), :field(name)) if @program.is_class(class) => if @classes.member(
-        class, name,
-      ) is some(member) {
-        found.include(@value_of(member))
-      }
-      (:external(_), _) => found.include(Value.unseen())
+      (:definition(class), :field(name))
+        if @program.is_class(class) and @classes.member(class, name) is some(member) =>
+          found.include(@value_of(member))
+      (:definition(_), :field(_)) | (:external(_), _) => found.include(Value.unseen())
       (:module(path), :field(name)) => {
         found.include(@program.module_member(path, name))
         if @program.module_variable(path, name) is some(variable) and @program.is_bound(variable) {

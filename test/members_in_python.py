@@ -35,7 +35,7 @@ FOLLOWED = [
     ("pass", "f.stock = None; deed(stock)"),
 ]
 
-# These count as unknown code.
+# These count as unknown code, or as a change to anything in the object.
 DOUBTED = [
     ("stock = property(lambda self: self.held)", "deed(Depot(stock).stock)"),
     ("stock = property(lambda self: self.held)", "blind(Depot(stock))"),
@@ -46,6 +46,7 @@ DOUBTED = [
     ("def run(self): later = super().method; later()", "Depot(stock).run()"),
     ("def __getattr__(self, name): return getattr(self.held, name)", "Depot(stock).clear()"),
     ("pass", "depot = Depot(None); depot.__dict__ = stock; depot.north = 0"),
+    ("def __setattr__(self, *_): deed(self.held)", "def reset(it): it.water = 0\n  reset(Depot(stock))"),
     ("pass", "Depot.last = stock; deed(Depot.last)"),
     ("pass", "blind.last = stock; deed(blind.last)"),
 ]
