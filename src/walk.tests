@@ -91,3 +91,7 @@ test "a comprehension copies as many levels as it rebuilds" {
   expect changed_by("x = [row[:] for row in a]; x[0][0] = 1") == ""
   expect changed_by("x = [a[:] for a in a]; x[0][0].n = 1; a[0] = 1") == "a a[*][*]"
 }
+
+test "a decorator's arguments go to it" {
+  expect changed_by("@scheduler.job(args=[a])\ndef g(): pass") == "a!"
+}
