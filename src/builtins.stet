@@ -58,7 +58,8 @@ fn Walk.run_builtin(edit self, behavior: Behavior, arguments: [Passed], at: Expr
     :opens => return @make(at, :file)
     :passes => return values.last() else Value()
     :raises => return @hold_arguments(@make(at, :unknown), all, at)
-    :collects => return @copy_items(all, [:list], at)
+    :iterates if listed is [function, _] => return @make_list(at, @call_back(function, [], at))
+    :collects | :iterates => return @copy_items(all, [:list], at)
     :freezes => return @copy_items(all, [:tuple], at)
     :filters | :maps => {
       [function, _, ..] = listed else return @run_unknown(arguments, at)

@@ -196,6 +196,16 @@ fn Walk.take_items(edit self, into: Value, operator: Operator, source: Value) {
 }
 
 fn Walk.define(edit self, id: ScopeId) -> Value {
+  for base in @program.scopes[id].bases { _ = @evaluate(base) }
+  for decorator in @program.scopes[id].decorators {
+    // These do nothing with their arguments, such as the function that `wraps` is given.
+    if decorator.form is :call(call) and @program.is_plain_decorator(id, decorator) {
+      _ = @evaluate_arguments(call)
+    } else {
+      _ = @evaluate(decorator)
+    }
+  }
+
   if @program.scopes[id].kind == :class_body {
     enclosing = replace(edit @scope, id)
     @run_all(@program.scopes[id].body)

@@ -15,6 +15,7 @@ pub type Behavior =
   | filters        // the same, after calling its first argument on each
   | maps           // returns a list of what its first argument returns
   | flattens       // returns a list of its items' items
+  | iterates       // collects its items, or given two arguments, what the first returns
   | names_type
   | sees_variables  // can get at any of the caller's variables, as `eval` can
   | sums
@@ -65,8 +66,9 @@ const functions = by_name([
     :raises,
     "AssertionError AttributeError NotImplementedError FileNotFoundError StopIteration SystemExit",
   ),
-  (:collects, "list set sorted reversed iter collections.deque random.sample random.choices"),
+  (:collects, "list set sorted reversed collections.deque random.sample random.choices"),
   (:collects, "itertools.chain itertools.islice itertools.cycle heapq.nsmallest heapq.nlargest"),
+  (:iterates, "iter"),
   (:freezes, "tuple frozenset"),
   (:filters, "filter itertools.filterfalse itertools.takewhile itertools.dropwhile"),
   (:names_type, "type"),
@@ -255,15 +257,15 @@ pub fn Behavior.hands_out(self) -> Bool {
 
 // Whether a call counts as using all that's inside its arguments. The rest only pass it along.
 pub fn Behavior.reads_contents(self) -> Bool {
-  self is :reads | :lists_scalars | :loads | :raises | :sums | :picks | :collects | :freezes
-    | :filters | :flattens | :makes_dict | :copies | :replaces | :copies_deeply | :updates
-    | :extends
+  self is :reads | :lists_scalars | :loads | :raises | :sums | :picks | :collects | :iterates
+    | :freezes | :filters | :flattens | :makes_dict | :copies | :replaces | :copies_deeply
+    | :updates | :extends
 }
 
 // Whether it loops over the positional argument at this position, of `count`.
 pub fn Behavior.takes_items_of(self, position: Int, count: Int) -> Bool {
   match self {
-    :collects | :freezes | :zips | :crosses => true
+    :collects | :iterates | :freezes | :zips | :crosses => true
     :filters | :maps | :extends | :updates => position > 0
     :picks => count == 1
     :flattens | :sums | :takes_one | :enumerates | :combines | :makes_dict | :makes_dict_of_keys =>

@@ -59,6 +59,11 @@ pub fn Program.add_file(edit self, name: Str, source: [u8]) {
 
     if scope.kind is :generator | :class_body { @bind_cache(id, :other) }
     syntax.each_statement(scope.body, statement => @note_bindings(id, statement))
+    parent = scope.parent else continue
+    syntax.search_all(
+      scope.decorators + scope.bases,
+      statement => @note_bindings(parent, statement),
+    )
   }
 }
 
@@ -347,10 +352,12 @@ pub fn Program.decorator_name(self, decorated: ScopeId, decorator: Expr) -> Text
   }
 }
 
+pub fn Program.is_plain_decorator(self, decorated: ScopeId, decorator: Expr) -> Bool {
+  @decorator_name(decorated, decorator) is some(name) and library.is_plain_decorator(name)
+}
+
 pub fn Program.unknown_decorator(self, id: ScopeId) -> read Expr? {
-  @scopes[id].decorators.first_where(
-    each => not (@decorator_name(id, each) is some(name) and library.is_plain_decorator(name))
-  )
+  @scopes[id].decorators.first_where(each => not @is_plain_decorator(id, each))
 }
 
 pub fn Program.is_class(self, id: ScopeId) -> Bool { @scopes[id].kind == :class_body }

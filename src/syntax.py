@@ -194,6 +194,7 @@ class Rewriter:
                 yield self.bind(node, node.name, function)
             case ast.ClassDef():
                 scope = self.scope(node, ScopeKind.class_body, node.name, node.body)
+                yield from self.class_options(node)
                 yield self.bind(node, node.name, self.new(node, Form.definition(scope)))
             case ast.If():
                 yield Statement.branch(list(self.arms(node)))
@@ -229,6 +230,14 @@ class Rewriter:
                 yield Statement.evaluate(self.new(node, Form.scalar(self.operands(node))))
             case _ if type(node).__name__ not in ("Pass", "TypeAlias"):
                 raise unsupported(node)
+
+    def class_options(self, node):
+        """A class's keywords go to an __init_subclass__ or a metaclass, which count as unknown."""
+        options = [self.argument(each) for each in node.keywords if each.arg != "metaclass"]
+        if options:
+            callee = self.variable(node, "__init_subclass__")
+            call = Call(callee, f"{node.name}.__init_subclass__", options)
+            yield Statement.evaluate(self.new(node, Form.call(call)))
 
     def arms(self, node):
         rest = [node]
@@ -275,12 +284,21 @@ class Rewriter:
         yield self.bind(node, name, self.expression(node.subject))
         arms = []
         for case in node.cases:
-            with self.nested(alternative_depth(case.pattern)):
-                setup = list(self.captures(case.pattern, self.variable(node, name)))
-            setup.append(Statement.evaluate(self.optional(node, case.guard)))
-            condition = self.new(node, Form.scalar([self.variable(node, name)]))
-            arms.append(Arm(condition, setup + self.statements(case.body)))
+            # A guard that fails has still been run, so it's part of the arm's test.
+            tried = []
+            if case.guard:
+                with self.nested(2):
+                    guard = self.case_setup(case, name)
+                    guard.append(Statement.evaluate(self.expression(case.guard)))
+                tried = [Statement.branch([Arm(self.nothing(node), guard)])]
+            subject = self.new(node, Form.scalar([self.variable(node, name)]))
+            condition = self.new(node, Form.block(tried, subject))
+            arms.append(Arm(condition, self.case_setup(case, name) + self.statements(case.body)))
         yield Statement.branch(arms)
+
+    def case_setup(self, case, subject):
+        with self.nested(alternative_depth(case.pattern)):
+            return list(self.captures(case.pattern, self.variable(case.pattern, subject)))
 
     def captures(self, node, value):
         name = self.hidden_name()

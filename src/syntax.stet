@@ -170,7 +170,8 @@ pub fn each_statement(body: [Statement], visit: fn(Statement)) {
   }
 }
 
-fn search_all(expressions: [Expr], visit: fn(Statement)) {
+// Visits the statements inside some expressions.
+pub fn search_all(expressions: [Expr], visit: fn(Statement)) {
   for expression in expressions { search(expression, visit) }
 }
 
