@@ -1015,3 +1015,14 @@ test "a gap is owned up to above the closing line, which stays as it is" with sc
     """
   expect_report(source, 0, expected)
 }
+
+test "a script may import the file beside it, even in a package" with scenarios {
+  files = [
+    ("app/__init__.py", ""),
+    ("app/depots.py", "STOCK = [[1]]\ndef attempt(): list(STOCK)[0].pop()"),
+    ("app/main.py", "from depots import attempt\nattempt()\nattempt()"),
+  ]
+  with_files(files, () => {
+    expect run_command("app").stdout.starts_with("app/main.py:2: attempt alters STOCK")
+  })
+}
