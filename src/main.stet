@@ -21,22 +21,36 @@ data Options {
 
 Options is cli.Cli { paths as "PATH" }
 
-data Source { name: Text, path: Path }
+data Source { name: Text, location: Text, path: Path }
 
 // Hidden folders and installed packages aren't the user's own code.
 fn is_searched(folder: Str) -> Bool {
   folder.split('/').all(name => not name.starts_with(".") and name != "site-packages")
 }
 
+// Imports go by where a file is, and not by where the command was run. But a link that renames it
+// gives the name that it's imported by, and a pipe is nowhere.
+fn locate(given: cli.File) -> Text {
+  written = given.text().trim_suffix("/")
+  real = io.real_path(given.path()) catch _ { return written }
+  name = written.split('/').last() else ""
+  if name is "" | "." | ".." or real.ends_with("/{name}") { real } else { written }
+}
+
 fn find_sources(given: cli.File) -> List<Source> {
+  location = locate(given)
   if io.stat(given.path())?.kind != :folder {
-    return [Source { name: given.text().trim_prefix("./"), path: given.path() }]
+    return [Source { name: given.text().trim_prefix("./"), location, path: given.path() }]
   }
 
   folder = given.text().trim_suffix("/")
   io.walk(given.path(), is_searched)
     .filter(entry => entry.name.ends_with(".py") and entry.stat.kind != :folder)
-    .map(entry => Source { name: "{folder}/{entry.name}".trim_prefix("./"), path: entry.path })
+    .map(entry => Source {
+      name: "{folder}/{entry.name}".trim_prefix("./"),
+      location: "{location}/{entry.name}",
+      path: entry.path,
+    })
 }
 
 // Returns whether every file was read. Calls into one that wasn't count as unknown code.
@@ -50,7 +64,7 @@ fn load(edit loaded: Program, paths: [cli.File]) -> Bool {
   claim result == not (io.print_error called)
   claim if result {
     find_sources.calls.size == paths.size and every find_sources(_) returned sources {
-      every source in sources { loaded.has_file(source.name) }
+      every source in sources { loaded.has_file(source.location) }
     }
   }
 
@@ -59,7 +73,7 @@ fn load(edit loaded: Program, paths: [cli.File]) -> Bool {
   var problems = List<Text>(), seen = Set<Text>()
   for given in paths {
     invariant if problems.is_empty() {
-      every name in seen { loaded.has_file(name) }
+      every location in seen { loaded.has_file(location) }
     }
 
     sources = find_sources(given) catch e {
@@ -69,8 +83,8 @@ fn load(edit loaded: Program, paths: [cli.File]) -> Bool {
 
     if sources.is_empty() { problems.push("{given.text()}: no Python files") }
     for source in sources {
-      if not seen.add(source.name) { continue }
-      loaded.add_file(source.name, io.read(source.path)) catch e {
+      if not seen.add(source.location) { continue }
+      loaded.add_file(source.name, io.read(source.path), source.location) catch e {
         problems.push(match e {
           io.Error(failure) => "{failure.unquoted()}"
           syntax.InvalidPython(invalid) => "{source.name}:{invalid.line}: {invalid.message}"

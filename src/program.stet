@@ -4,7 +4,8 @@ import ./places { Place, Variable }
 import ./syntax { Expr, Hint, Import, Location, Parser, Scope, ScopeId, Statement }
 import ./values { Value }
 
-pub data File { name: Text, folder: List<Text>, lines: List<Text>, top: ScopeId }
+// `name` is how the user spells it, and `location` is where it really is.
+pub data File { name: Text, location: Text, folder: List<Text>, lines: List<Text>, top: ScopeId }
 
 // One way in which the code gives a name a value or a type. The scope is where that's written.
 pub type Binding = assigned(ScopeId, Expr) | annotated(ScopeId, List<Hint>) | other
@@ -27,26 +28,27 @@ pub type Program {
 
 pub fn Program.new() -> Program { Program {} }
 
-pub spec fn Program.has_file(self, name: Str) -> Bool {
-  any file in @files { file.name == name }
+pub spec fn Program.has_file(self, location: Str) -> Bool {
+  any file in @files { file.location == location }
 }
 
-pub fn Program.add_file(edit self, name: Str, source: [u8]) {
-  claim if succeeds { @has_file(name) }
+pub fn Program.add_file(edit self, name: Str, source: [u8], found_at: Str? = none) {
+  claim if succeeds { @has_file(found_at else name) }
   claim every other: Text {
     if (old self).has_file(other) { @has_file(other) }
   }
 
+  location = found_at else name
   top = @scopes.size
   module = Parser.parse(source, top, @next_id)
   var folder: List<Text> =
-    name.split('/').filter(piece => piece != "" and piece != ".").map(piece => copy piece)
+    location.split('/').filter(piece => piece != "" and piece != ".").map(piece => copy piece)
   stem = copy (folder.pop() else "").trim_suffix(".py")
   @modules[if stem == "__init__" { folder.join("/") } else { below(folder.join("/"), stem) }] = top
   for size in 0..=folder.size { @folders.put(folder[..size].join("/")) }
 
   for _ in module.scopes { @namespaces.push(Namespace { file: @files.size }) }
-  @files.push(File { name, folder, lines: module.lines, top })
+  @files.push(File { name, location, folder, lines: module.lines, top })
   @scopes.extend(module.scopes)
   @next_id = module.next_id
   for offset, scope in module.scopes {
@@ -303,22 +305,38 @@ fn Program.look_in(self, path: Str, name: Str, edit seen: Set<Variable>) -> Valu
 
 fn Program.has_module(self, path: Str) -> Bool { @modules.has(path) or @folders.has(path) }
 
-// We don't know Python's search path. So an absolute import is looked for in the folders around the
-// file, nearest first, and then in any other, if only one has it. A package is never on the path.
+// We don't know Python's search path, so an absolute import is looked for in the likeliest places
+// first. A package is on the path only for a script that's run from inside it.
 fn Program.find_module(self, scope: ScopeId, source: Import) -> Text? {
-  folder = @file_of(scope).folder
+  file = @file_of(scope)
   wanted = source.path.join("/")
   if source.level > 0 {
-    path = below(folder[..try Size.of(folder.size + 1 - source.level)].join("/"), wanted)
+    path = below(file.folder[..try Size.of(file.folder.size + 1 - source.level)].join("/"), wanted)
     return if @has_module(path) { path } else { none }
   }
 
-  for size in reverse 0..folder.size + 1 {
-    base = folder[..size].join("/")
-    if not @modules.has(base) and @has_module(below(base, wanted)) { return below(base, wanted) }
+  // A plain folder hides no standard module, and one that holds this file may just share a name.
+  var enclosing: Text? = none
+  for size in reverse 0..file.folder.size + 1 {
+    base = file.folder[..size].join("/")
+    path = below(base, wanted)
+    if @modules.has(base) { continue }
+    if @modules.has(path) { return path }
+    if source.is_standard or not @folders.has(path) { continue }
+    if not file.folder[size..].starts_with(source.path) { return path }
+    enclosing = enclosing else path
   }
 
-  bases = @folders.filter(base => not @modules.has(base) and @modules.has(below(base, wanted)))
+  if source.is_standard { return none }
+  if @only_place(wanted, path => @modules.has(path)) is some(path) { return path }
+  beside = below(file.folder.join("/"), wanted)
+  if @has_module(beside) and @modules.get(beside) != file.top { return beside }
+  enclosing else @only_place(wanted, path => @folders.has(path))
+}
+
+// Looks in every folder but the packages.
+fn Program.only_place(self, wanted: Str, exists: fn(Str) -> Bool) -> Text? {
+  bases = @folders.filter(base => not @modules.has(base) and exists(below(base, wanted)))
   if bases.size == 1 { below(bases.key_at(0), wanted) } else { none }
 }
 

@@ -5,6 +5,7 @@ The variables that a rewrite adds have names in angle brackets, which no Python 
 import ast
 import contextlib
 import importlib.util
+import sys
 import warnings
 
 from stet import (
@@ -339,12 +340,12 @@ class Rewriter:
     def imported(self, node, alias):
         if isinstance(node, ast.Import):
             path = alias.name.split(".")
-            name, source = alias.asname or path[0], Import(0, path if alias.asname else path[:1], None)
+            name, source = alias.asname or path[0], import_of(0, path if alias.asname else path[:1])
         else:
             path = node.module.split(".") if node.module else []
             if alias.name == "*":
-                return Statement.import_all(Import(node.level, path, None))
-            name, source = alias.asname or alias.name, Import(node.level, path, alias.name)
+                return Statement.import_all(import_of(node.level, path))
+            name, source = alias.asname or alias.name, import_of(node.level, path, alias.name)
         return self.bind(node, name, self.new(node, Form.imported(source)))
 
     # Expressions
@@ -490,6 +491,10 @@ def alternative_depth(pattern):
     """How deeply a pattern's `|` are nested, since each becomes a branch."""
     below = max(map(alternative_depth, ast.iter_child_nodes(pattern)), default=0)
     return below + isinstance(pattern, ast.MatchOr)
+
+
+def import_of(level, path, member=None):
+    return Import(level, path, member, level == 0 and path[0] in sys.stdlib_module_names)
 
 
 def as_lambda(factory):

@@ -59,7 +59,12 @@ pub data Argument {
 pub type Passing = positional | keyword(Text) | star | double_star
 
 // `level` counts the leading dots. `member` is the x of `from module import x`.
-pub data Import { level: Size, path: List<Text>, member: Text? }
+pub data Import {
+  level: Size,
+  path: List<Text>,
+  member: Text?,
+  is_standard: Bool,  // Python comes with a module of this name.
+}
 
 // One of the types that an annotation allows. `dict[str, A | B]` has the arguments [[str], [A, B]].
 pub data Hint { name: Expr, arguments: List<List<Hint>> }
