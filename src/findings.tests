@@ -808,3 +808,10 @@ test "a dataclass's factory may share the stock, and its __post_init__ may drain
   expect findings_in("{start}@dataclass\nclass Plan:\n  {member}\n{use}\nshow(S)") is [finding]
     and needed_depth(finding.all_changes()) == :levels(2)
 }
+
+test "a callee may alter one input, and then read it by way of another" {
+  callee = "def compare(trial, base):\n  trial['water'].pop()\n  show(base)"
+  expect reported("{callee}\ncompare(dict(a), a)") == "4>3"
+  expect reported("{callee}\ncompare(copy.deepcopy(a), a)") == ""
+  expect reported("{callee}\ncompare(a[b], a[b + 1])") == ""
+}
