@@ -42,3 +42,45 @@ fn is_found_elsewhere(routes: Map<Place, Value>, stored_in: Place, node: Node) -
       and targets.overlaps_any(routes[parent])
   })
 }
+
+// Notices where a callee reads, by way of one input, what it has changed by way of another.
+fn Walk.notice_revisits(edit self, edit translation: Translation, callee: Revisits) {
+  if @state.altered.is_empty() or callee.visits.is_empty() { return }
+  changed = callee.changed.map(place => (place, PlaceIndex.of(@surely_at(edit translation, place))))
+  for visit, timing in callee.visits {
+    var used = Set<Object>()
+    for object in @surely_at(edit translation, visit.place) {
+      :stored(place) = object else continue
+
+      // What's on the way to a change is no other route to it.
+      is_changed = changed[..timing.changes].any(
+        ((route, objects)) => objects.overlaps(place) and not visit.place.may_hold(route)
+      )
+      if is_changed { used.add(object) }
+    }
+
+    if used.is_empty() { continue }
+    for alteration in seen_alterations(@state.altered, used, visit.step) {
+      _ = @findings.reuses.get_or_insert(alteration, :later(timing.at))
+    }
+  }
+}
+
+// The objects at a callee's place. There are none if it starts from just some item, as in
+// `compare(depots[i], depots[j])`, since two items are taken to be different.
+fn Walk.surely_at(edit self, edit translation: Translation, place: Place) -> Set<Object> {
+  var prefix = Place { root: place.root }, steps = place.path.reversed()
+  loop {
+    some(start) =
+      without_doubles(@translate(edit translation, prefix)).only_place() else return Set()
+    if not @state.heap.is_single(start) { return Set() }
+
+    // A container that has all of another's items has whichever of them is meant.
+    if @state.heap.sweeps(Value.at(start)) > 0 { break }
+    step = steps.pop() else break
+    if not step.is_exact() { break }
+    prefix.path.push(step)
+  }
+
+  @translate(edit translation, place).objects
+}

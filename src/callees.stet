@@ -57,6 +57,7 @@ fn Walk.run_function(
   }
 
   var changed_before = Set<Place>()  // through an earlier argument
+  var is_shared = false              // It's reported for changing the same data twice.
   var to_arguments = List<Impact>(), to_variables = Map<Variable, List<Impact>>()
   for root, changes in summary.changes.by_root {
     if dispatch == :supposed and root is :outer(_) { continue }
@@ -84,6 +85,7 @@ fn Walk.run_function(
     if root is :outer(variable) { to_variables[variable] = impacts }
     :parameter(index) = root else continue
     @mark_shared(edit translation, edit impacts, edit changed_before)
+    if impacts.any(impact => impact.is_shared) { is_shared = true }
     @note_argument(function, index, arguments, impacts, at)
     if not summary.fetched.effects.is_empty() { to_arguments.extend(impacts) }
   }
@@ -97,6 +99,8 @@ fn Walk.run_function(
       if place.root is :made(made) { @loaded.add((at.id, made.origin)) }
     }
   }
+
+  if not is_shared { @notice_revisits(edit translation, summary.revisits) }
 
   // A cached function's code doesn't run on every call.
   is_sure = dispatch == :sole and translation.lifetime == :ordinary

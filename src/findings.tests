@@ -814,4 +814,6 @@ test "a callee may alter one input, and then read it by way of another" {
   expect reported("{callee}\ncompare(dict(a), a)") == "4>3"
   expect reported("{callee}\ncompare(copy.deepcopy(a), a)") == ""
   expect reported("{callee}\ncompare(a[b], a[b + 1])") == ""
+  written = "x = [dict(water=[1]), dict(water=[2])]"
+  expect reported("{callee}\n{written}\ncompare(x[b], x[b + 1])") == ""
 }

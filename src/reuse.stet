@@ -113,6 +113,7 @@ fn Walk.use_all(edit self, value: Value, at: Expr) {
 fn Walk.use_part(edit self, value: Value, step: Step?, at: Expr) {
   if not value.is_empty() and @is_watching(:any) { @notice(value, value.objects, step, :any, at) }
   @log_uses(value.objects, step)
+  if not @revisits.changed.is_empty() { @revisits.note_use(value.objects, step, @location(at)) }
 }
 
 // The kind of altered input that a use is checked against. A call is taken to use all of each
@@ -126,6 +127,10 @@ fn Watched.covers(self, input: Input) -> Bool {
 fn Walk.notice_all(edit self, value: Value, watched: Watched, at: Expr) {
   if not value.is_empty() and @is_watching(watched) {
     @notice(value, @state.heap.reach(value), none, watched, at)
+  }
+
+  if not @revisits.changed.is_empty() {
+    @revisits.note_use(@state.heap.reach(value), none, @location(at))
   }
 }
 

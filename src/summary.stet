@@ -1,6 +1,7 @@
 // What a caller needs to know about a function.
 import ./changes { Change, Depth, protects }
 import ./places { Place, Root, Variable }
+import ./revisits { Revisits }
 import ./state { State }
 import ./syntax { Location, ParameterKind }
 import ./values { Value }
@@ -124,6 +125,7 @@ pub data Summary {
   fetched: FetchLog = FetchLog(),
   reads: Set<Variable> = Set(),  // the data that it uses from other scopes
   uses: UseLog = UseLog(),
+  revisits: Revisits = Revisits(),  // from the latest pass alone, since they're in order
   runs: Value = Value(),  // the parts of its arguments that it has outside code pass data to
   exit: State = State.unreachable(),  // what it returns, and what it leaves in its inputs
   is_too_large: Bool = false,
@@ -179,6 +181,7 @@ pub fn Summary.join(edit self, take other: Summary, function: Location) -> Bool 
   }
 
   @reads.add_all(other.reads)
+  @revisits = other.revisits
   if @runs.include(other.runs) { has_grown = true }
   if other.hands_out_functions and not replace(edit @hands_out_functions, true) and @is_too_large {
     has_grown = true

@@ -11,6 +11,7 @@ import ./limit { Candidate, Limit }
 import ./matching { Source }
 import ./places { Creation, Lifetime, Place, Root, Step, Variable }
 import ./program { Program }
+import ./revisits { Revisits }
 import ./state { State }
 import ./summary { ChangeLog, Effect, FetchLog, FetchedChange, Summary, UseLog }
 import ./syntax {
@@ -43,6 +44,7 @@ type Walk {
   fetched: FetchLog = FetchLog(),
   reads: Set<Variable> = Set(),
   uses: UseLog = UseLog(),
+  revisits: Revisits = Revisits(),
   runs: Value = Value(),
   consulted: Set<ScopeId> = Set(),
   searched: Set<Variable> = Set(),
@@ -102,6 +104,7 @@ pub fn summarize(
       fetched: walk.fetched,
       reads: walk.reads,
       uses: walk.uses,
+      revisits: walk.revisits,
       runs: walk.runs,
       hands_out_functions: is_supposing and hands_out_functions(exit, function),
       exit,
@@ -268,7 +271,12 @@ fn Walk.unpack(self, from: Value, position: Size) -> Value {
 fn Walk.record(edit self, change: Change, cause: Location) {
   // An imported object can't hold an input that hasn't gone to unknown code already.
   is_imported = @is_import(Place { root: change.place.root })
-  if change.place.root is not :made(_) and not is_imported { @changes.add(change, cause) }
+  if change.place.root is not :made(_) and not is_imported and @changes.add(change, cause) {
+    if change.certainty == :known and not change.place.is_deep and not @is_supposing {
+      @revisits.note_change(change.place)
+    }
+  }
+
   if change.place.root is :made(made)
       and change.place.path.is_empty()
       and @state.heap.kinds(change.place) == [:list]
