@@ -22,11 +22,11 @@ fn Walk.hidden_change(
     if size > 0 { owner.path.push(path[size - 1]) }
     for class in @classes_at(edit translation, owner) {
       is_hidden = match (path.get(size), change.slot) {
-        (some(:field(name)), _) if not @classes.declares(class, name) =>
+        (some(:field(name)), _) if not is_private(name) and not @classes.declares(class, name) =>
           @goes_further(class, "__getattr__")
         (some(step), _) => reading_methods(step).any(name => @goes_further(class, name))
-        (none, some(:field(name))) =>
-          @goes_further(class, name) or @goes_further(class, "__setattr__")
+        (none, some(:field(name))) => @goes_further(class, name)
+          or (not is_private(name) and @goes_further(class, "__setattr__"))
         (none, _) => changing_methods.any(name => @goes_further(class, name))
       }
 

@@ -229,8 +229,13 @@ fn Walk.call_property(
   @run_targets(targets, "", operands.map(value => Passed { value }), at)
 }
 
+// Such a name is taken to be an object's own field, which its attribute hooks leave alone. To run
+// them on these too made unittest four times slower.
+fn is_private(name: Str) -> Bool { name.starts_with("_") }
+
 // The objects whose __getattr__ may be asked for the field.
 fn Walk.lacking_field(self, value: Value, name: Str) -> Value {
+  if is_private(name) { return Value() }
   lacking = @having_member(value, "__getattr__").filter(((place, class, _)) => {
     is_set = @state.heap.contents(Value.at(place)).slots.has(:field(name))
     not is_set and not @classes.declares(class, name)

@@ -93,7 +93,7 @@ fn Walk.store(edit self, owner: Value, step: Step, value: Value, at: Expr) {
   }
 
   @call_property(owner, name, [value], at)
-  @call_special(owner, "__setattr__", [Value(), value], at)
+  if not is_private(name) { @call_special(owner, "__setattr__", [Value(), value], at) }
   if name == "__dict__" { @expose(value, @location(at)) }
   for object in owner.objects {
     match object {
