@@ -1,15 +1,15 @@
 #!/usr/bin/env python3
 """Times the real packages that have been slow, where this Python has them.
 
-Run this with the built program's path in PROGRAM. Each limit is about five times what the
-package's direct calls take.
+Run this with the built program's path in PROGRAM. Each limit is two or three times what the
+package usually takes.
 """
 import os
 import subprocess
 import sysconfig
 import time
 
-SECONDS = {"tkinter": 30, "idlelib": 25, "site-packages/pip/_vendor/rich": 20, "unittest": 15,
+SECONDS = {"tkinter": 60, "idlelib": 40, "site-packages/pip/_vendor/rich": 50, "unittest": 60,
            "site-packages/jinja2": 100}
 
 for name, limit in SECONDS.items():

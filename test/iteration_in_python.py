@@ -30,7 +30,8 @@ def unpack(pair):
 
 # Each leaves one of the two items in `item`.
 WAYS = [
-    "for item in ITEMS: pass", "item, _ = ITEMS", "*_, item = ITEMS", "_, *rest = ITEMS; item = rest[0]",
+    "for item in ITEMS: pass", "item, _ = ITEMS", "*_, item = ITEMS",
+    "_, *rest = ITEMS; item = rest[0]",
     "item = list(ITEMS)[0]", "item = tuple(ITEMS)[0]", "item = [*ITEMS][0]",
     "item = sorted(ITEMS, key=id)[0]", "item = max(ITEMS, key=id)", "item = next(iter(ITEMS))",
     "for _, item in enumerate(ITEMS): pass", "for _, item in zip('ab', ITEMS): pass",
@@ -46,7 +47,8 @@ WAYS = [
 pairs = list(product(FLEETS, WAYS)) + [
     (FLEETS[2], "item = ITEMS[:1][0]"),
     *((f"{FLEETS[2]}\n  def keys(self): return [0]", way) for way in [
-        "item = dict(ITEMS)[0]", "item = {**ITEMS}[0]", "some = {}; some.update(ITEMS); item = some[0]"]),
+        "item = dict(ITEMS)[0]", "item = {**ITEMS}[0]",
+        "some = {}; some.update(ITEMS); item = some[0]"]),
     ("async def __aiter__(self): yield self.depots[0]",
      "some = []\n  async def run(): some.extend([each async for each in ITEMS])\n"
      "  for _ in run().__await__(): pass\n  item = some[0]"),

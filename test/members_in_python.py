@@ -46,7 +46,8 @@ DOUBTED = [
     ("def run(self): later = super().method; later()", "Depot(stock).run()"),
     ("def __getattr__(self, name): return getattr(self.held, name)", "Depot(stock).clear()"),
     ("pass", "depot = Depot(None); depot.__dict__ = stock; depot.north = 0"),
-    ("def __setattr__(self, *_): deed(self.held)", "def reset(it): it.water = 0\n  reset(Depot(stock))"),
+    ("def __setattr__(self, *_): deed(self.held)",
+     "def reset(it): it.water = 0\n  reset(Depot(stock))"),
     ("pass", "Depot.last = stock; deed(Depot.last)"),
     ("pass", "blind.last = stock; deed(blind.last)"),
 ]

@@ -9,8 +9,10 @@ RECORDS = [
     "@dataclass\nclass Plan:\n  stock: dict",
     "@dataclass\nclass Plan:\n  log: list = field(init=False, default_factory=list)\n  stock: dict",
     "@dataclass\nclass Plan:\n  log: list = field(kw_only=True, default=None)\n  stock: dict",
-    "@dataclass(kw_only=True)\nclass Base:\n  days: int = 1\n@dataclass\nclass Plan(Base):\n  stock: dict",
-    "@dataclass\nclass Base:\n  _: KW_ONLY\n  days: int = 1\n@dataclass\nclass Plan(Base):\n  stock: dict",
+    "@dataclass(kw_only=True)\nclass Base:\n  days: int = 1\n"
+    "@dataclass\nclass Plan(Base):\n  stock: dict",
+    "@dataclass\nclass Base:\n  _: KW_ONLY\n  days: int = 1\n"
+    "@dataclass\nclass Plan(Base):\n  stock: dict",
     "class Root:\n  def __init__(self): pass\n@dataclass\nclass Base(Root):\n  stock: dict\n"
     "  def __post_init__(self): pass\nclass Plan(Base):\n  pass",
     "class Base:\n  def __init__(self, stock): self.stock = stock\n"

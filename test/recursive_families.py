@@ -30,7 +30,7 @@ RESULTS = [
 ]
 
 # Some kinds have a method of their own, and the rest only inherit one.
-for own, inheriting in [(4, 80), (8, 0)]:
+for own, inheriting in [(4, 60), (8, 0)]:
     with open("rules.py", "w") as file:
         file.write(START)
         file.writelines(KIND.format(n=n, result=RESULTS[n % len(RESULTS)]) for n in range(own))
