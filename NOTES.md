@@ -3,6 +3,15 @@
 ## Open questions
 - Should a gap change the exit code? For now it doesn't, so a run that stopped early and found
   nothing exits with 0, and has the usual closing line below the notice.
+- Should `db.add(stock)` count as unknown code when nothing shows what `db` is? For now it's taken
+  for a set's `add`, so `stock` is "not changed". The spec's last rule could be read to forbid that,
+  but then every `append` to an unannotated parameter would put its item in doubt.
+- Should a folder that's reached by a link be searched, or count as unread? For now it's passed over
+  without a word, since links to data and to Python itself are common, and can't be told from it.
+- Should stock that goes by `submit`, `imap`, `starmap` or `kwargs=` be followed, and scenarios that
+  are found by `getattr`? For now they can drain the next run's stock and get the all-clear.
+- Should sharing be followed from one file's top level into another's, and through more than one
+  call? For now it isn't. README.md lists these, and the smaller gaps, under "What it assumes".
 
 ## Rules that must always hold
 1. If a function can change what I pass it, I'm told, even if it does so through an alias, a nested
@@ -36,7 +45,13 @@
   are never changed by one.
 - "Used again" means that the altered part is read, returned, or passed on, whole or inside
   something else, later or in a loop's next round. Reading only another key or field doesn't count.
-- A loop's items are taken to be different objects, so altering each in turn isn't reported.
+- A loop's items are taken to be different objects, so altering each in turn isn't reported. The
+  tuples of `product`, `combinations`, `permutations` and `pairwise` share theirs. So do trials that
+  were each filled from one container, even by a slice or a filter that keeps them apart.
+- What `__post_init__` alters in a field is reported for the argument that the field was given.
+- `__getattr__` and `__setattr__` aren't run for a name that begins with an underscore. A descriptor
+  that isn't written with a decorator is unknown code, and so is a `super()` with no method call. So
+  is putting data in a function's attribute, or in one that a class doesn't declare.
 - A direct change, such as `stops.append(x)`, is in the summary but isn't reported as a call.
 - Calling a method of an object of an outside class directly, as in `stock.take(200)`, is such a
   change, and isn't reported. Nor is passing it straight to outside code. Passing it to one of my
@@ -95,8 +110,11 @@
 - A part that's changed on several lines is shown with the first that was found.
 - Data eight or more levels down is said to need a deep copy. So is data that's too tangled to
   follow in good time, and the report says so.
-- A folder is searched for `.py` files, except in hidden folders and `site-packages`. A link that
-  leads out of it counts as a file that can't be read.
+- A folder is searched for `.py` files, except in hidden folders and `site-packages`. A link whose
+  name ends in `.py`, and that leads out of it, counts as a file that can't be read.
+- A file that's named twice is read once. An import is looked for in the folders around the file,
+  then in any other if just one has it, and then beside the file in its package. Only the first of
+  those can hide a standard module.
 - A file that can't be read or parsed is named on standard error, and the rest are still reported.
   That includes syntax that's nested over 60 levels deep, as a chain of 30 method calls is, since
   Stet takes no deeper tree from Python.
