@@ -1,15 +1,15 @@
 #!/usr/bin/env python3
 """Times the real packages that have been slow, where this Python has them.
 
-Run this with the built program's path in PROGRAM. Each limit is two or three times what the
-package usually takes.
+Run this with the built program's path in PROGRAM. The limits are the owner's, so a package that
+passes one calls for a faster program.
 """
 import os
 import subprocess
 import sysconfig
 import time
 
-SECONDS = {"tkinter": 60, "idlelib": 40, "site-packages/pip/_vendor/rich": 50, "unittest": 60,
+SECONDS = {"tkinter": 30, "idlelib": 25, "site-packages/pip/_vendor/rich": 20, "unittest": 15,
            "site-packages/jinja2": 100}
 
 for name, limit in SECONDS.items():
