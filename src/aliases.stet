@@ -7,39 +7,59 @@ part of walk
 fn Walk.store_ahead(edit self, translation: Translation, callee: Summary, at: Expr) {
   // To follow these around a recursion took a fifth more time on the standard library.
   if callee.is_recursive { return }
-  stores = callee.exit.heap.stores_in_inputs()
+
+  // In a tangle, anything could be anything else, and to act on that would only tangle it further.
+  stores = callee.exit.heap.stores_in_inputs().filter((place, _) => not place.is_deep)
   if stores.is_empty() { return }
 
-  visited = callee.visited_places()
+  // A step matters only if one of the stores can alter where it leads.
+  routes = with_parents(callee.visited_places()).filter(
+    place => place.is_deep
+      or (place.path.last() is some(step) and stores.any((_, node) => node.affects(step)))
+  )
   loop {
-    var routes = copy translation
-    for place in visited { _ = @translate(edit routes, place) }
-    found = stores.filter((place, node) => is_found_elsewhere(routes.known, place, node))
+    var ahead = copy translation
+    sources = routes.map(place => (place, @translate(edit ahead, source_of(place))))
+    found = stores.filter(
+      (place, node) => is_found_elsewhere(sources, place, @translate(edit ahead, place), node)
+    )
     if found.is_empty() { return }
 
     links = @state.heap.link_count()
-    _ = @take_exit(edit routes, State { heap: callee.exit.heap.with_only(found) }, false, at)
+    _ = @take_exit(edit ahead, State { heap: callee.exit.heap.with_only(found) }, false, at)
     if @state.heap.link_count() <= links { return }
   }
 }
 
-// `routes` gives the caller's objects for each place that the callee goes to.
-fn is_found_elsewhere(routes: Map<Place, Value>, stored_in: Place, node: Node) -> Bool {
-  // In a tangle, anything could be anything else, and to act on that would only tangle it further.
-  if stored_in.is_deep { return false }
-  targets = PlaceIndex.of(
-    routes[stored_in].objects.filter(each => each is :stored(place) and not place.is_deep)
-  )
-  routes.any((place, objects) => {
-    if place.is_deep {
-      return not place.overlaps(stored_in) and targets.overlaps_any(objects)
-    }
+fn with_parents(take places: Set<Place>) -> Set<Place> {
+  var next = 0
+  while next < places.size {
+    place = copy places.key_at(next)
+    next += 1
+    places.put(if place.is_deep { place.top() } else { source_of(place) })
+  }
 
-    place.path.last() is some(step)
-      and node.affects(step)
-      and place.parent() is some(parent)
-      and not parent.overlaps(stored_in)
-      and targets.overlaps_any(routes[parent])
+  places
+}
+
+// Where the callee gets a place's objects from, which for a deep one is anywhere inside it.
+fn source_of(place: Place) -> Place {
+  if place.is_deep { place } else { place.parent() else place }
+}
+
+// `sources` has each place that the callee goes to, with the caller's objects at its source.
+fn is_found_elsewhere(
+  sources: [(Place, Frozen<Value>)],
+  stored_in: Place,
+  objects_there: Value,
+  node: Node,
+) -> Bool {
+  targets = PlaceIndex.of(
+    objects_there.objects.filter(each => each is :stored(place) and not place.is_deep)
+  )
+  sources.any(((place, objects)) => {
+    is_affected = place.is_deep or (place.path.last() is some(step) and node.affects(step))
+    is_affected and not source_of(place).overlaps(stored_in) and targets.overlaps_any(objects)
   })
 }
 

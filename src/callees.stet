@@ -6,7 +6,7 @@ type Translation {
   site: Size,
   lifetime: Lifetime,  // of the objects that the callee makes
   parameters: List<Value>,
-  known: Map<Place, Value> = Map(),
+  known: Map<Place, Frozen<Value>> = Map(),
   classes: Map<Place, List<ScopeId>> = Map(),
 }
 
@@ -313,10 +313,10 @@ fn Walk.replay_stores(edit self, target: Value, node: Node, at: Expr) {
   @state.heap.merge(target, node)
 }
 
-fn Walk.translate(edit self, edit translation: Translation, place: Place) -> Value {
+fn Walk.translate(edit self, edit translation: Translation, place: Place) -> Frozen<Value> {
   if translation.known.get(place) is some(known) { return known }
   value = match place.root {
-    :made(made) => return Value.at(Place { ..place, root: translation.made(made) })
+    :made(made) => return Frozen.of(Value.at(Place { ..place, root: translation.made(made) }))
     _ if place.is_deep => {
       top = @translate(edit translation, place.top())
       Value.of_all(@state.heap.reach(top))
@@ -329,8 +329,9 @@ fn Walk.translate(edit self, edit translation: Translation, place: Place) -> Val
   }
 
   @limit.spend(1 + value.objects.size)
-  translation.known[place] = value
-  value
+  shared = Frozen.of(value)
+  translation.known[place] = shared
+  shared
 }
 
 fn Walk.translate_all(edit self, edit translation: Translation, value: Value) -> Value {

@@ -8,7 +8,9 @@ fn Walk.note_altered(edit self, input: Input, given: [Passed], impacts: [Impact]
   if given.all(each => each.source == "") { return }
 
   is_named = given.all(each => each.is_variable)
-  held = if is_named or impacts.is_empty() { none } else { some(@held_roots()) }
+  may_be_new = not is_named
+    and impacts.any(impact => impact.landed.any(landed => landed.place.root is :made(_)))
+  held = if may_be_new { some(@held_roots()) } else { none }
   is_own_code = input.callee is not none or given.any(each => each.may_reach_own_code)
   for impact in impacts {
     for landed in impact.landed {

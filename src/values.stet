@@ -27,7 +27,12 @@ pub fn Value.new() -> Value { Value {} }
 
 pub fn Value.of(object: Object) -> Value { Value { objects: Set.of([object]) } }
 
-pub fn Value.of_all(objects: Set<Object>) -> Value {
+pub fn Value.of_all(take objects: Set<Object>) -> Value {
+  // Only the places below a root are ever merged.
+  if not objects.any(each => each is :stored(place) and not place.path.is_empty()) {
+    return Value { objects }
+  }
+
   var value = Value()
   for object in objects { value.add(object) }
   value
@@ -63,6 +68,11 @@ pub fn Value.add(edit self, object: Object) -> ignorable Bool {
 
 // Returns whether the value grew.
 pub fn Value.include(edit self, other: Value) -> ignorable Bool {
+  if @is_empty() {
+    self = other
+    return not @is_empty()
+  }
+
   var has_grown = false
   for object in other.objects {
     if @add(object) { has_grown = true }
