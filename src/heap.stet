@@ -3,6 +3,7 @@
 // An argument is *open*: we don't know what it holds, so its contents are named by their paths as
 // they're asked for. A list that the function builds is closed, and holds only what was put in it.
 import ./places { Creation, Place, Root, Step }
+import ./recent { Recent }
 import ./syntax { Location, ScopeId }
 import ./values { Object, Value }
 
@@ -261,20 +262,34 @@ pub fn Heap.shallow_copy(edit self, source: Value, creation: Creation, shape: Sh
 
 // Returns the objects, and all that's inside them.
 pub fn Heap.reach(self, from: Value) -> Set<Object> {
-  var reached = Set<Object>(), opened = Set<Place>(), next = 0
-  @add_whole(from, edit reached)
+  var reached = Set<Object>(), opened = Set<(Size, Size)>(), next = 0, recent = Recent()
+  for object in from.objects { @add_whole(object, edit reached) }
   while next < reached.size {
-    object = copy reached.key_at(next)
     next += 1
-    :stored(place) = object else continue
-    tree = @trees.get(place.root) else continue
-    for at, node in tree.nodes {
-      if not place.may_hold(at) or not opened.add(at) { continue }
-      for _, held in node.slots { @add_whole(held, edit reached) }
+    :stored(place) = reached.key_at(next - 1) else continue
+    index = @trees.position(place.root) else continue
+    nodes = @trees.value_at(index).nodes
+    var inside = List<Size>()
+    for position in 0..nodes.size {
+      if place.may_hold(nodes.key_at(position)) and opened.add((index, position)) {
+        inside.push(position)
+      }
+    }
+
+    for position in inside {
+      node = nodes.value_at(position)
+      for _, held in node.slots {
+        for object in held.objects {
+          if not recent.has_met(object) { @add_whole(object, edit reached) }
+        }
+      }
+
       if node.copy_of.is_empty() { continue }
       for step in [Step.any_item, Step.any_field, Step.any_key] {
-        if @fit(at, step) is none { continue }
-        @add_whole(node.copy_of.map_places(source => source.child(step)), edit reached)
+        if @fit(nodes.key_at(position), step) is none { continue }
+        for object in node.copy_of.map_places(source => source.child(step)).objects {
+          @add_whole(object, edit reached)
+        }
       }
     }
   }
@@ -288,13 +303,11 @@ pub fn Heap.roots_in(self, value: Value) -> Set<Root> {
     .filter_map(object => if object is :stored(place) { place.root } else { none }))
 }
 
-fn Heap.add_whole(self, value: Value, edit reached: Set<Object>) {
-  for object in value.objects {
-    if object is :stored(place) and @is_open(place) {
-      reached.put(:stored(place.with_contents()))
-    } else {
-      reached.add(object)
-    }
+fn Heap.add_whole(self, object: Object, edit reached: Set<Object>) {
+  if object is :stored(place) and not place.is_deep and @is_open(place) {
+    reached.put(:stored(place.with_contents()))
+  } else {
+    reached.add(object)
   }
 }
 
