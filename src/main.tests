@@ -998,7 +998,7 @@ test "a deep copy in each run is safe, and other parameters aren't put down to b
   expect_report(source, 0, expected)
 }
 
-test "a gap is owned up to above the closing line, which stays as it is" with scenarios {
+test "a run that stops early says so, and gives no plain all-clear" with scenarios {
   names = List.filled(400, "[by_road]").join(", ")
   source = "def by_road(): pass\ndef build(): return [{names}]\n" + "compare(build())\n".repeat(7)
   expected = """
@@ -1010,10 +1010,25 @@ test "a gap is owned up to above the closing line, which stays as it is" with sc
       stopped at plan.py:7: compare(build())
       and on 2 more lines
 
-    No altered input is used again.
+    No altered input is used again in the code that was followed.
 
     """
-  expect_report(source, 0, expected)
+  expect_report(source, 3, expected)
+}
+
+test "findings and unread files come before an early stop" with scenarios {
+  names = List.filled(400, "[by_road]").join(", ")
+  gap = "def by_road(): pass\ndef build(): return [{names}]\ncompare(build())"
+  (paths, code, closing) = each(
+    ("gap.py drains.py", u8(1), "Inputs that are used again: 1 altered, 0 possibly altered."),
+    ("gap.py broken.py", 2, "No altered input is used again in the files that were read."),
+  )
+  drains = "def f(x): x.pop()\nx = [1]\nf(x)\nprint(x)"
+  with_files([("gap.py", gap), ("drains.py", drains), ("broken.py", "def")], () => {
+    result = run_command(paths)
+    expect result.exit_code == code and result.stdout.contains("stopped at gap.py:3")
+    expect result.stdout.ends_with("\n\n{closing}\n")
+  })
 }
 
 test "a script may import the file beside it, even in a package" with scenarios {
