@@ -117,6 +117,14 @@ fn check(paths: Paths) -> u8 {
     load returned true
   }
 
+  // Nor does a run that stopped early get that, or exit with 0.
+  claim every analysis.analyze(_) returned found {
+    if not found.gaps.is_empty() {
+      result != 0
+        and not (io.printed() is some(out) and out.ends_with("No altered input is used again.\n"))
+    }
+  }
+
   var loaded = Program()
   is_complete = load(edit loaded, paths)
   if loaded.files.is_empty() { return 2 }
