@@ -1,8 +1,6 @@
 # Notes
 
 ## Open questions
-- Should a gap change the exit code? For now it doesn't, so a run that stopped early and found
-  nothing exits with 0, and has the usual closing line below the notice.
 - Should `db.add(stock)` count as unknown code when nothing shows what `db` is? For now it's taken
   for a set's `add`, so `stock` is "not changed". The spec's last rule could be read to forbid that,
   but then every `append` to an unannotated parameter would put its item in doubt.
@@ -27,7 +25,8 @@
    fetched it itself, and also where my function was handed over or looked up, and not called by
    name. README.md gives the limits.
 7. My code is only read. It's never run or changed.
-8. The plain all-clear is printed only if every file was read.
+8. The plain all-clear is printed only if every file was read. A run that stopped early never prints
+   it, or exits with 0.
 9. If one run of my function alters data that's bound to it for the next, I'm told, with the line
    that made the change. A copy that's made as the report says protects each run from the others.
 10. Where it gives up for the sake of speed, the report says so. It never gives up a direct call's

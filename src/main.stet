@@ -13,8 +13,8 @@ claim never uses programs
 type Paths = List<cli.File> where it.size > 0
 
 // Works out which Python functions change the lists and records that are passed to them, and how
-// deep a copy would protect the caller. Exits with 1 if an altered input is used again, and with 2
-// if a file can't be read.
+// deep a copy would protect the caller. Exits with 1 if an altered input is used again, with 2 if
+// a file can't be read, and with 3 if it found nothing but stopped early.
 data Options {
   paths: Paths,  // Python files, or folders to search for them
 }
@@ -99,12 +99,13 @@ fn load(edit loaded: Program, paths: [cli.File]) -> Bool {
 
 // Prints the report, and returns the exit code.
 fn check(paths: Paths) -> u8 {
-  // It's 0 or 1 only if every file was read and the whole report was printed, and then it's 0 just
-  // if nothing was found.
-  claim result <= 2
+  // Unless it's 2, every file was read and the whole report was printed. Then it's 1 just if
+  // something was found, and 0 just if nothing was and it didn't stop early.
+  claim result <= 3
   claim if result != 2 {
     load returned true and any analysis.analyze(program) returned found {
-      (result == 0) == found.findings.is_empty()
+      (result == 1) == not found.findings.is_empty()
+        and (result == 0) == (found.findings.is_empty() and found.gaps.is_empty())
         and io.printed() == report.write(program, found, true).bytes
     }
   }
@@ -134,7 +135,9 @@ fn check(paths: Paths) -> u8 {
     return io.report(2, "who-changed: output was lost: {e}")
   }
 
-  if not is_complete { 2 } else if found.findings.is_empty() { 0 } else { 1 }
+  if not is_complete { return 2 }
+  if not found.findings.is_empty() { return 1 }
+  if found.gaps.is_empty() { 0 } else { 3 }
 }
 
 fn main() -> u8 {

@@ -16,8 +16,10 @@ const gaps_named = 5
 // `is_complete` says that every file was read.
 pub fn write(program: Program, found: Analysis, is_complete: Bool) -> Text {
   claim every line in all_lines(program, found, is_complete) { result.contains(as_printed(line)) }
-  claim result.ends_with(as_printed(conclusion(found.findings, is_complete)))
-  claim if result.ends_with("No altered input is used again.\n") { is_complete }
+  claim result.ends_with(as_printed(conclusion(found, is_complete)))
+  claim if result.ends_with("No altered input is used again.\n") {
+    is_complete and found.gaps.is_empty()
+  }
 
   var text = ""
   for line in all_lines(program, found, is_complete) { text.add(as_printed(line)) }
@@ -46,7 +48,7 @@ fn all_lines(program: Program, found: Analysis, is_complete: Bool) -> List<Text>
   }
 
   claim every line in gap_lines(program, found.gaps) { result.has(line) }
-  claim result.last() == conclusion(found.findings, is_complete)
+  claim result.last() == conclusion(found, is_complete)
 
   var lines = List<Text>()
   for id, scope in program.scopes {
@@ -76,7 +78,7 @@ fn all_lines(program: Program, found: Analysis, is_complete: Bool) -> List<Text>
   }
 
   if not found.gaps.is_empty() { add_paragraph(edit lines, gap_lines(program, found.gaps)) }
-  add_paragraph(edit lines, [conclusion(found.findings, is_complete)])
+  add_paragraph(edit lines, [conclusion(found, is_complete)])
   lines
 }
 
@@ -85,19 +87,29 @@ fn add_paragraph(edit lines: List<Text>, paragraph: [Text]) {
   lines.extend(paragraph)
 }
 
-fn conclusion(found: [Finding], is_complete: Bool) -> Text {
-  claim (result == "No altered input is used again.") == (found.is_empty() and is_complete)
+fn conclusion(analysis: Analysis, is_complete: Bool) -> Text {
+  spec is_clear = analysis.findings.is_empty()
+  spec has_stopped = not analysis.gaps.is_empty()
+  claim (result == "No altered input is used again.")
+    == (is_clear and is_complete and not has_stopped)
+  claim (result == "No altered input is used again in the code that was followed.")
+    == (is_clear and is_complete and has_stopped)
   claim (result == "No altered input is used again in the files that were read.")
-    == (found.is_empty() and not is_complete)
-  spec sure = found.count(finding => finding.is_known())
-  spec unsure = found.count(finding => not finding.is_known())
-  claim if not found.is_empty() {
+    == (is_clear and not is_complete)
+  spec sure = analysis.findings.count(finding => finding.is_known())
+  spec unsure = analysis.findings.count(finding => not finding.is_known())
+  claim if not is_clear {
     result == "Inputs that are used again: {sure} altered, {unsure} possibly altered."
   }
 
-  if found.is_empty() and is_complete { return "No altered input is used again." }
+  found = analysis.findings
   if found.is_empty() {
-    return "No altered input is used again in the files that were read."
+    if not is_complete {
+      return "No altered input is used again in the files that were read."
+    }
+
+    if analysis.gaps.is_empty() { return "No altered input is used again." }
+    return "No altered input is used again in the code that was followed."
   }
 
   known = found.count(finding => finding.is_known())
