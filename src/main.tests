@@ -1,4 +1,5 @@
-import server/scenarios { CommandResult, run_command }
+import file_details
+import server/scenarios { CommandResult, main_host, run_command }
 
 fn with_files(files: [(Str, Str)], scene: fn()) {
   scenarios.run(main, autostart: false, files: files.map(x => (x.0, x.1.bytes)), scene)
@@ -1039,5 +1040,23 @@ test "a script may import the file beside it, even in a package" with scenarios 
   ]
   with_files(files, () => {
     expect run_command("app").stdout.starts_with("app/main.py:2: attempt alters STOCK")
+  })
+}
+
+test "a linked folder that's passed over is named" with scenarios {
+  with_files([("app/plan.py", ""), ("depots/stock.py", "")], () => {
+    main_host().edit_disk(disk => {
+      with Fs, Disk, FileInfo, FileControl = edit disk {
+        file_details.make_symlink("../depots", "app/depots") catch _ { panic("the name is free") }
+      }
+    })
+
+    expect run_command("app") == CommandResult {
+      stdout: "No altered input is used again in the files that were read.\n",
+      stderr: "who-changed: app/depots: linked folder, not searched\n",
+    }
+
+    expect run_command("app depots")
+      == CommandResult { stdout: "No altered input is used again.\n" }
   })
 }
