@@ -4,8 +4,6 @@
 - Should `db.add(stock)` count as unknown code when nothing shows what `db` is? For now it's taken
   for a set's `add`, so `stock` is "not changed". The spec's last rule could be read to forbid that,
   but then every `append` to an unannotated parameter would put its item in doubt.
-- Should a folder that's reached by a link be searched, or count as unread? For now it's passed over
-  without a word, since links to data and to Python itself are common, and can't be told from it.
 - Should stock that goes by `submit`, `imap`, `starmap` or `kwargs=` be followed, and scenarios that
   are found by `getattr`? For now they can drain the next run's stock and get the all-clear.
 - Should sharing be followed from one file's top level into another's, and through more than one
@@ -25,8 +23,8 @@
    fetched it itself, and also where my function was handed over or looked up, and not called by
    name. README.md gives the limits.
 7. My code is only read. It's never run or changed.
-8. The plain all-clear is printed only if every file was read. A run that stopped early never prints
-   it, or exits with 0.
+8. The plain all-clear is printed only if every file was read, and no linked folder was passed over.
+   A run that stopped early never prints it, or exits with 0.
 9. If one run of my function alters data that's bound to it for the next, I'm told, with the line
    that made the change. A copy that's made as the report says protects each run from the others.
 10. Where it gives up for the sake of speed, the report says so. It never gives up a direct call's
@@ -109,8 +107,9 @@
 - A part that's changed on several lines is shown with the first that was found.
 - Data eight or more levels down is said to need a deep copy. So is data that's too tangled to
   follow in good time, and the report says so.
-- A folder is searched for `.py` files, except in hidden folders and `site-packages`. A link whose
-  name ends in `.py`, and that leads out of it, counts as a file that can't be read.
+- A folder is searched for `.py` files, except in hidden folders and `site-packages`. A link with
+  such a name, like `.venv`, isn't named as passed over, and nor is one that can't be followed. A
+  link to a file, whose name ends in `.py` and that leads out of the folder, can't be read.
 - A file that's named twice is read once. An import is looked for in the folders around the file,
   then in any other if just one has it, and then beside the file in its package. Only the first of
   those can hide a standard module.

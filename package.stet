@@ -2,6 +2,9 @@ stet 55 sha384:26ddffcae810c9e652173bd82c143449b901fbec22662ef3d37be99e9c436ea6b
 
 // All that this program may access. If its code needs more, stet check says what to add.
 limits src/main.stet
-  may read args
+  // To tell a linked folder from a linked file takes a look at where the link leads. Files are read
+  // only from the paths on the command line, since no other module can follow a link out of those.
+  may read anything
+  only src/folders may use system.Path.any_links
 
 foreign src/syntax sandboxed

@@ -2,8 +2,9 @@ import cli
 import io
 import system
 import ./analysis
+import ./folders
 import ./program { Program }
-import ./report
+import ./report { Reading }
 import ./syntax
 
 // The user's code is only read.
@@ -23,11 +24,6 @@ Options is cli.Cli { paths as "PATH" }
 
 data Source { name: Text, location: Text, path: Path }
 
-// Hidden folders and installed packages aren't the user's own code.
-fn is_searched(folder: Str) -> Bool {
-  folder.split('/').all(name => not name.starts_with(".") and name != "site-packages")
-}
-
 // Imports go by where a file is, and not by where the command was run. But a link that renames it
 // gives the name that it's imported by, and a pipe is nowhere.
 fn locate(given: cli.File) -> Text {
@@ -43,11 +39,11 @@ fn find_sources(given: cli.File) -> List<Source> {
     return [Source { name: given.text().trim_prefix("./"), location, path: given.path() }]
   }
 
-  folder = given.text().trim_suffix("/")
-  io.walk(given.path(), is_searched)
-    .filter(entry => entry.name.ends_with(".py") and entry.stat.kind != :folder)
+  io.walk(given.path(), folders.is_searched)
+    .filter(entry => entry.name.ends_with(".py"))
+    .filter(entry => entry.stat.kind != :folder and folders.linked_by(entry) is none)
     .map(entry => Source {
-      name: "{folder}/{entry.name}".trim_prefix("./"),
+      name: folders.spelling(given, entry),
       location: "{location}/{entry.name}",
       path: entry.path,
     })
@@ -97,6 +93,20 @@ fn load(edit loaded: Program, paths: [cli.File]) -> Bool {
   problems.is_empty()
 }
 
+// Returns whether any linked folder was passed over.
+fn name_links(paths: [cli.File]) -> Bool {
+  claim any folders.passed_over(_) returned links {
+    result == not links.is_empty() and io.print_error.calls.size == links.size
+  }
+
+  links = folders.passed_over(paths)
+  for link in links {
+    io.print_error("who-changed: {link}: linked folder, not searched")
+  }
+
+  not links.is_empty()
+}
+
 // Prints the report, and returns the exit code.
 fn check(paths: Paths) -> u8 {
   // Unless it's 2, every file was read and the whole report was printed. Then it's 1 just if
@@ -106,16 +116,21 @@ fn check(paths: Paths) -> u8 {
     load returned true and any analysis.analyze(program) returned found {
       (result == 1) == not found.findings.is_empty()
         and (result == 0) == (found.findings.is_empty() and found.gaps.is_empty())
-        and io.printed() == report.write(program, found, true).bytes
+        and io.printed()
+          == report.write(
+            program,
+            found,
+            if name_links returned true { :but_links } else { :all },
+          ).bytes
     }
   }
 
   // An unread file is never passed over, and nothing else but lost output gives 2.
   claim (result == 2) == (load returned false or io.write_stdout failed _)
 
-  // Nobody gets the plain all-clear unless every file was read.
+  // Nobody gets the plain all-clear unless every file was read, and no folder was passed over.
   claim if io.printed() is some(out) and out.ends_with("No altered input is used again.\n") {
-    load returned true
+    load returned true and name_links returned false
   }
 
   // Nor does a run that stopped early get that, or exit with 0.
@@ -128,10 +143,12 @@ fn check(paths: Paths) -> u8 {
 
   var loaded = Program()
   is_complete = load(edit loaded, paths)
+  has_links = name_links(paths)
   if loaded.files.is_empty() { return 2 }
 
+  reading: Reading = if not is_complete { :failed } else if has_links { :but_links } else { :all }
   found = analysis.analyze(loaded)
-  io.write_stdout(report.write(loaded, found, is_complete)) catch e {
+  io.write_stdout(report.write(loaded, found, reading)) catch e {
     return io.report(2, "who-changed: output was lost: {e}")
   }
 

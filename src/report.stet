@@ -13,16 +13,21 @@ const parts_named = 3
 // A tangle has hundreds of calls.
 const gaps_named = 5
 
-// `is_complete` says that every file was read.
-pub fn write(program: Program, found: Analysis, is_complete: Bool) -> Text {
-  claim every line in all_lines(program, found, is_complete) { result.contains(as_printed(line)) }
-  claim result.ends_with(as_printed(conclusion(found, is_complete)))
+// How much of what was given has been read.
+pub type Reading =
+  | all
+  | but_links  // A linked folder was passed over.
+  | failed     // A file couldn't be read.
+
+pub fn write(program: Program, found: Analysis, reading: Reading) -> Text {
+  claim every line in all_lines(program, found, reading) { result.contains(as_printed(line)) }
+  claim result.ends_with(as_printed(conclusion(found, reading)))
   claim if result.ends_with("No altered input is used again.\n") {
-    is_complete and found.gaps.is_empty()
+    reading == :all and found.gaps.is_empty()
   }
 
   var text = ""
-  for line in all_lines(program, found, is_complete) { text.add(as_printed(line)) }
+  for line in all_lines(program, found, reading) { text.add(as_printed(line)) }
   text
 }
 
@@ -32,7 +37,7 @@ fn as_printed(line: Str) -> Text {
   printf.replace_control_chars(line) + "\n"
 }
 
-fn all_lines(program: Program, found: Analysis, is_complete: Bool) -> List<Text> {
+fn all_lines(program: Program, found: Analysis, reading: Reading) -> List<Text> {
   // Every named function that has parameters is written out, and so is every finding.
   claim every id, scope in program.scopes {
     if not scope.parameters.is_empty() and scope.name != "<lambda>" {
@@ -48,7 +53,7 @@ fn all_lines(program: Program, found: Analysis, is_complete: Bool) -> List<Text>
   }
 
   claim every line in gap_lines(program, found.gaps) { result.has(line) }
-  claim result.last() == conclusion(found, is_complete)
+  claim result.last() == conclusion(found, reading)
 
   var lines = List<Text>()
   for id, scope in program.scopes {
@@ -78,7 +83,7 @@ fn all_lines(program: Program, found: Analysis, is_complete: Bool) -> List<Text>
   }
 
   if not found.gaps.is_empty() { add_paragraph(edit lines, gap_lines(program, found.gaps)) }
-  add_paragraph(edit lines, [conclusion(found, is_complete)])
+  add_paragraph(edit lines, [conclusion(found, reading)])
   lines
 }
 
@@ -87,15 +92,15 @@ fn add_paragraph(edit lines: List<Text>, paragraph: [Text]) {
   lines.extend(paragraph)
 }
 
-fn conclusion(analysis: Analysis, is_complete: Bool) -> Text {
+fn conclusion(analysis: Analysis, reading: Reading) -> Text {
   spec is_clear = analysis.findings.is_empty()
   spec has_stopped = not analysis.gaps.is_empty()
   claim (result == "No altered input is used again.")
-    == (is_clear and is_complete and not has_stopped)
+    == (is_clear and reading == :all and not has_stopped)
   claim (result == "No altered input is used again in the code that was followed.")
-    == (is_clear and is_complete and has_stopped)
+    == (is_clear and reading != :failed and has_stopped)
   claim (result == "No altered input is used again in the files that were read.")
-    == (is_clear and not is_complete)
+    == (is_clear and (reading == :failed or (reading == :but_links and not has_stopped)))
   spec sure = analysis.findings.count(finding => finding.is_known())
   spec unsure = analysis.findings.count(finding => not finding.is_known())
   claim if not is_clear {
@@ -104,12 +109,12 @@ fn conclusion(analysis: Analysis, is_complete: Bool) -> Text {
 
   found = analysis.findings
   if found.is_empty() {
-    if not is_complete {
-      return "No altered input is used again in the files that were read."
+    return match (reading, analysis.gaps.is_empty()) {
+      (:all, true) => "No altered input is used again."
+      (:failed, _) | (:but_links, true) =>
+        "No altered input is used again in the files that were read."
+      (_, false) => "No altered input is used again in the code that was followed."
     }
-
-    if analysis.gaps.is_empty() { return "No altered input is used again." }
-    return "No altered input is used again in the code that was followed."
   }
 
   known = found.count(finding => finding.is_known())
