@@ -1060,3 +1060,36 @@ test "a linked folder that's passed over is named" with scenarios {
       == CommandResult { stdout: "No altered input is used again.\n" }
   })
 }
+
+test "a wrapper's callee may drain the trial and then read the baseline" with scenarios {
+  source = """
+    def compare(trial, base):
+        trial["north"]["water"] -= 200
+        return base["north"]["water"]
+    def show(trial, base):
+        print(compare(trial, base))
+    stock = \{"north": \{"water": 900}}
+    trial = stock.copy()
+    show(trial, stock)
+    """
+  expected = """
+    plan.py:1: def compare
+      trial: changed; needs a copy of depth 2
+        changes the entry trial["north"]["water"] at plan.py:2: trial["north"]["water"] -= 200
+      base: not changed
+    plan.py:4: def show
+      trial: changed; needs a copy of depth 2
+        changes the entry trial["north"]["water"] at plan.py:2: trial["north"]["water"] -= 200
+      base: not changed
+
+    plan.py:8: show alters trial, which is used again
+      changes the entry trial["north"]["water"] at plan.py:2: trial["north"]["water"] -= 200
+      used again at plan.py:3: return base["north"]["water"]
+      the shallow copy at plan.py:7 protects only the outer container
+      needs a copy of depth 2
+
+    Inputs that are used again: 1 altered, 0 possibly altered.
+
+    """
+  expect_report(source, 1, expected)
+}
