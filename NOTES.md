@@ -45,6 +45,9 @@
 - A loop's items are taken to be different objects, so altering each in turn isn't reported. The
   tuples of `product`, `combinations`, `permutations` and `pairwise` share theirs. So do trials that
   were each filled from one container, even by a slice or a filter that keeps them apart.
+- If a function changes one input and then reads another, as `compare(stock.copy(), stock)` may, the
+  report is at the call that's given the shared data. It goes by the order of the lines, so a read in
+  an `else` counts as coming after a change in the `if`.
 - What `__post_init__` alters in a field is reported for the argument that the field was given.
 - `__getattr__` and `__setattr__` aren't run for a name that begins with an underscore. A descriptor
   that isn't written with a decorator is unknown code, and so is a `super()` with no method call. So

@@ -86,6 +86,37 @@ fn Walk.notice_revisits(edit self, edit translation: Translation, callee: Revisi
   }
 }
 
+// Only a caller further out may know that the inputs share data. So what the callee reads after its
+// changes is noted as this function's own. Those are the changes after the first `earlier`.
+fn Walk.pass_on_revisits(
+  edit self,
+  edit translation: Translation,
+  callee: Revisits,
+  earlier: Size,
+) {
+  if callee.visits.is_empty() or @revisits.changed.size == earlier { return }
+
+  // They were replayed one input at a time, so they're put back in the order of the callee's code.
+  replayed = @revisits.take_changes_after(earlier)
+  var counts: List<Size> = [earlier]
+  for place in callee.changed {
+    for each in @translate(edit translation, place).places() {
+      if replayed.has(each) { @revisits.note_change(each) }
+    }
+
+    counts.push(@revisits.changed.size)
+  }
+
+  for each in replayed { @revisits.note_change(each) }
+  for visit, timing in callee.visits {
+    changes = counts[timing.changes]
+    if changes == earlier { continue }
+    for place in @translate(edit translation, visit.place).places() {
+      @revisits.note_visit(Visit { ..visit, place }, Timing { ..timing, changes })
+    }
+  }
+}
+
 // The objects at a callee's place. There are none if it starts from just some item, as in
 // `compare(depots[i], depots[j])`, since two items are taken to be different.
 fn Walk.surely_at(edit self, edit translation: Translation, place: Place) -> Set<Object> {

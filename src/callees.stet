@@ -56,6 +56,7 @@ fn Walk.run_function(
     @note_runs(edit translation, function, summary.runs)
   }
 
+  earlier_changes = @revisits.changed.size
   var changed_before = Set<Place>()  // through an earlier argument
   var is_shared = false              // It's reported for changing the same data twice.
   var to_arguments = List<Impact>(), to_variables = Map<Variable, List<Impact>>()
@@ -101,6 +102,7 @@ fn Walk.run_function(
   }
 
   if not is_shared { @notice_revisits(edit translation, summary.revisits) }
+  @pass_on_revisits(edit translation, summary.revisits, earlier_changes)
 
   // A cached function's code doesn't run on every call.
   is_sure = dispatch == :sole and translation.lifetime == :ordinary

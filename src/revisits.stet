@@ -18,6 +18,13 @@ pub fn Revisits.new() -> Revisits { Revisits {} }
 
 pub fn Revisits.note_change(edit self, place: Place) { @changed.add(place) }
 
+// Removes and returns all but the first `count` changes.
+pub fn Revisits.take_changes_after(edit self, count: Size) -> Set<Place> {
+  later = Set.of(@changed.keys()[count..])
+  @changed.retain(place => not later.has(place))
+  later
+}
+
 // To read what the function knows that it has changed is nothing new.
 pub fn Revisits.note_use(edit self, used: Set<Object>, step: Step?, at: Location) {
   inputs = used.keys()
@@ -31,4 +38,15 @@ pub fn Revisits.note_use(edit self, used: Set<Object>, step: Step?, at: Location
   for place in inputs {
     @visits[Visit { place, step }] = Timing { at, changes: @changed.size }
   }
+}
+
+// The same, for a callee's read, which may have come before some of the changes.
+pub fn Revisits.note_visit(edit self, visit: Visit, timing: Timing) {
+  if visit.place.root is :made(_) { return }
+  for position in 0..timing.changes {
+    if @changed.key_at(position).overlaps(visit.place) { return }
+  }
+
+  edit last = @visits.get_or_insert(visit, timing)
+  if last.changes < timing.changes { last = timing }
 }

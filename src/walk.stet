@@ -11,7 +11,7 @@ import ./limit { Candidate, Limit }
 import ./matching { Source }
 import ./places { Creation, Lifetime, Place, Root, Step, Variable }
 import ./program { Program }
-import ./revisits { Revisits }
+import ./revisits { Revisits, Timing, Visit }
 import ./state { State }
 import ./summary { ChangeLog, Effect, FetchLog, FetchedChange, Summary, UseLog }
 import ./syntax {
