@@ -1093,3 +1093,96 @@ test "a wrapper's callee may drain the trial and then read the baseline" with sc
     """
   expect_report(source, 1, expected)
 }
+
+test "trials that the top level made to share their stock do so in a function" with scenarios {
+  source = """
+    STOCK = \{"north": \{"water": 900}}
+    TRIALS = [\{"stock": STOCK, "trucks": n} for n in (2, 3)]
+    def try_convoy(trial):
+        trial["stock"]["north"]["water"] -= 200
+    def main():
+        for trial in TRIALS:
+            try_convoy(trial)
+    main()
+    """
+  expected = """
+    plan.py:3: def try_convoy
+      trial: changed; needs a copy of depth 3
+        changes the entry trial["stock"]["north"]["water"] at plan.py:4: trial["stock"]["north"]["water"] -= 200
+
+    plan.py:7: try_convoy alters trial, which is used again
+      changes the entry trial["stock"]["north"]["water"] at plan.py:4: trial["stock"]["north"]["water"] -= 200
+      used again at plan.py:7: try_convoy(trial)
+      needs a copy of depth 3
+
+    Inputs that are used again: 1 altered, 0 possibly altered.
+
+    """
+  expect_report(source, 1, expected)
+}
+
+test "and in a file that imports them" with scenarios {
+  depots = """
+    STOCK = \{"north": \{"water": 900}}
+    TRIAL = \{"stock": STOCK, "trucks": 2}
+    """
+  source = """
+    from depots import STOCK, TRIAL
+    def try_convoy(trial):
+        trial["stock"]["north"]["water"] -= 200
+    try_convoy(TRIAL)
+    print(STOCK["north"]["water"])
+    """
+  expected = """
+    plan.py:2: def try_convoy
+      trial: changed; needs a copy of depth 3
+        changes the entry trial["stock"]["north"]["water"] at plan.py:3: trial["stock"]["north"]["water"] -= 200
+
+    plan.py:4: try_convoy alters TRIAL, which is used again
+      changes the entry TRIAL["stock"]["north"]["water"] at plan.py:3: trial["stock"]["north"]["water"] -= 200
+      used again at plan.py:5: print(STOCK["north"]["water"])
+      needs a copy of depth 3
+
+    Inputs that are used again: 1 altered, 0 possibly altered.
+
+    """
+  with_files([("depots.py", depots), ("plan.py", source)], () => {
+    expect run_command("depots.py plan.py") == CommandResult { exit_code: 1, stdout: expected }
+  })
+}
+
+test "deep copies that share nothing aren't reported, wherever they're made" with scenarios {
+  source = """
+    import copy
+    from multiprocessing.pool import ThreadPool
+    STOCK = \{"north": \{"water": 900}}
+    TRIALS = [copy.deepcopy(STOCK) for _ in range(3)]
+    def try_convoy(stock, prices):
+        stock["north"]["water"] -= 200
+        return prices["fuel"]
+    def note(log, stock):
+        log.append(stock)
+    def main():
+        prices = \{"fuel": 2}
+        for trial in TRIALS:
+            try_convoy(trial, prices)
+        jobs = [(copy.deepcopy(STOCK), prices) for _ in range(3)]
+        print(ThreadPool(1).starmap(try_convoy, jobs))
+    note([], STOCK)
+    main()
+    """
+  expected = """
+    plan.py:5: def try_convoy
+      stock: changed; needs a copy of depth 2
+        changes the entry stock["north"]["water"] at plan.py:6: stock["north"]["water"] -= 200
+      prices: not changed
+    plan.py:8: def note
+      log: changed; needs a shallow copy (depth 1)
+        changes log at plan.py:9: log.append(stock)
+      stock: not changed
+
+    No altered input is used again.
+
+    """
+  expect_report(source, 0, expected)
+}
