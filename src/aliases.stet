@@ -74,7 +74,9 @@ fn Walk.notice_revisits(edit self, edit translation: Translation, callee: Revisi
 
       // What's on the way to a change is no other route to it.
       is_changed = changed[..timing.changes].any(
-        ((route, objects)) => objects.overlaps(place) and not visit.place.may_hold(route)
+        ((route, objects)) => objects.overlaps(place)
+          and not visit.place.may_hold(route)
+          and not @is_in_each_item(edit translation, place, route, visit.place)
       )
       if is_changed { used.add(object) }
     }
@@ -84,6 +86,27 @@ fn Walk.notice_revisits(edit self, edit translation: Translation, callee: Revisi
       _ = @findings.reuses.get_or_insert(alteration, :later(timing.at))
     }
   }
+}
+
+// Whether two of a callee's places are in different items of a container, as in `trials[0]` and
+// `trials[1]`, and each item has its own of the objects that `found` stands for.
+fn Walk.is_in_each_item(
+  edit self,
+  edit translation: Translation,
+  found: Place,
+  first: Place,
+  second: Place,
+) -> Bool {
+  if first.root != second.root or @state.heap.is_single(found.top()) { return false }
+  for size in 0..min(first.path.size, second.path.size) {
+    if first.path[size].overlaps(second.path[size]) { continue }
+    container = @translate(edit translation, Place { root: first.root, path: first.path[..size] })
+    items = @state.heap.load(container, first.path[size])
+    return items == @state.heap.load(container, second.path[size])
+      and not @holdings(items).shared.overlaps(found)
+  }
+
+  false
 }
 
 // Only a caller further out may know that the inputs share data. So what the callee reads after its

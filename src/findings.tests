@@ -817,3 +817,13 @@ test "a callee may alter one input, and then read it by way of another" {
   written = "x = [dict(water=[1]), dict(water=[2])]"
   expect reported("{callee}\n{written}\ncompare(x[b], x[b + 1])") == ""
 }
+
+test "two deep copies in one list are no routes to the same data" {
+  helpers = """
+    def compare(trial, base): trial['water'].pop(); show(base)
+    def both(trials): compare(trials[0], trials[1])
+    """
+  scene = helpers + "\nboth([COPY for _ in b])"
+  expect reported(scene.replace("COPY", "copy.deepcopy(a)")) == ""
+  expect reported(scene.replace("COPY", "dict(a)")) == "3>1"
+}
