@@ -6,8 +6,6 @@
   but then every `append` to an unannotated parameter would put its item in doubt.
 - Should stock that goes by `submit`, `imap`, `starmap` or `kwargs=` be followed, and scenarios that
   are found by `getattr`? For now they can drain the next run's stock and get the all-clear.
-- Should sharing be followed from one file's top level into another's, and through more than one
-  call? For now it isn't. README.md lists these, and the smaller gaps, under "What it assumes".
 
 ## Rules that must always hold
 1. If a function can change what I pass it, I'm told, even if it does so through an alias, a nested
@@ -29,8 +27,13 @@
    that made the change. A copy that's made as the report says protects each run from the others.
 10. Where it gives up for the sake of speed, the report says so. It never gives up a direct call's
     report, nor one because a plain list or table of scenarios is long. README.md gives the limits.
+11. If trials share data and one call drains it for another, I'm told, whether the loop stands at top
+    level, in a function or in another file. Deep copies that share nothing get no report for that.
 
 ## Other rules
+- A function may begin with a global as any top level leaves it, or as it is at any top-level call
+  that reads it. So sharing that's undone in between, or that another script sets up, still counts.
+- A function that loops over fetched trials, and changes what they share, is reported at its call.
 - A change that was meant, such as `restock(stock)` followed by `print(stock)`, is reported like any
   other. That includes reading a named copy after the call, but not a copy that's made in the call's
   own arguments.

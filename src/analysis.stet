@@ -9,10 +9,11 @@ import ./findings { Finding, Findings, Told }
 import ./limit { Limit }
 import ./places { Variable }
 import ./program { Program }
+import ./state { State }
 import ./summary { Summary }
 import ./syntax { Location, ScopeId }
 import ./tables { Tables }
-import ./walk
+import ./walk { SetUp }
 
 // There's a summary for each scope. A class's is empty, as its body runs in the scope around it.
 pub data Analysis {
@@ -21,7 +22,7 @@ pub data Analysis {
   gaps: List<Location>,  // the calls at which the second stage gave up
 }
 
-// Each list has an item for each scope.
+// Each list has an item for each scope, though `found` gets more at the end.
 type Solver {
   program: read Program,
   classes: read Classes,
@@ -30,6 +31,7 @@ type Solver {
   callers: List<Set<ScopeId>>,
   callees: List<Set<ScopeId>>,
   efforts: List<Int>,  // spent on the function before the first stage's last pass
+  setups: List<State>,
   tables: Tables = Tables(),
   limit: Limit = Limit.lenient(),
   searchers: Map<Variable, Set<ScopeId>> = Map(),  // the functions that look in each table
@@ -47,18 +49,23 @@ pub fn analyze(program: Program, steps: Int = limit.steps_for_all) -> Analysis {
     callers: List.filled(count, Set<ScopeId>()),
     callees: List.filled(count, Set<ScopeId>()),
     efforts: List.filled(count, 0),
+    setups: List.filled(count, State.unreachable()),
   }
 
   solver.follow_calls()
+  set_up =
+    walk.link(program, hierarchy, solver.summaries, solver.tables, replace(edit solver.setups, []))
   var all = copy solver.found, second = Solver { ..solver, limit: Limit.lenient(steps) }
-  second.suppose_calls(edit all)
+  second.suppose_calls(set_up, edit all)
 
   // What was learned of a tangle would slow down all the rest, so this starts again without that.
   if second.limit.is_spent() {
     second = Solver { ..solver, limit: Limit.strict() }
-    second.suppose_calls(edit all)
+    second.suppose_calls(set_up, edit all)
   }
 
+  solver.begin_with(set_up, is_supposing: false)
+  all.append(Told.of(all).additions(solver.found, are_direct: true))
   Analysis {
     summaries: solver.summaries,
     findings: findings.gather(all),
@@ -89,6 +96,7 @@ fn Solver.follow_calls(edit self) {
       @efforts[function] = spent[function]
       var outcome = @summarize(function, is_supposing: false)
       spent[function] = outcome.effort
+      @setups[function] = replace(edit outcome.setup, State.unreachable())
 
       // What was learned without a callee's summary would only blur this one, so it's dropped.
       missing = outcome.consulted.difference(started).keys()
@@ -115,7 +123,7 @@ fn Solver.follow_calls(edit self) {
 }
 
 // Adds this stage's findings to the earlier ones.
-fn Solver.suppose_calls(edit self, edit all: List<Findings>) {
+fn Solver.suppose_calls(edit self, set_up: SetUp, edit all: List<Findings>) {
   var stale = Set.of(@functions())
   while not stale.is_empty() {
     // What's been told already needn't be watched any more.
@@ -126,8 +134,23 @@ fn Solver.suppose_calls(edit self, edit all: List<Findings>) {
 
     @sweep(edit stale, told)
     if @limit.is_spent() { return }
-    for call in told.untraced(@found) { @limit.give_up(call) }
-    all.append(told.additions(@found))
+    @add_supposed(told, edit all)
+  }
+
+  @begin_with(set_up, is_supposing: true)
+  if not @limit.is_spent() { @add_supposed(Told.of(all), edit all) }
+}
+
+fn Solver.add_supposed(edit self, told: Told, edit all: List<Findings>) {
+  for call in told.untraced(@found) { @limit.give_up(call) }
+  all.append(told.additions(@found))
+}
+
+// Adds what's found in each function when it begins with the data that's been set up for it.
+fn Solver.begin_with(edit self, set_up: SetUp, is_supposing: Bool) {
+  for function in @functions() {
+    outcome = @summarize(function, is_supposing, set_up)
+    @found.push(outcome.findings)
   }
 }
 
@@ -164,7 +187,12 @@ fn Solver.sweep(edit self, edit stale: Set<ScopeId>, told: Told) {
   }
 }
 
-fn Solver.summarize(edit self, function: ScopeId, is_supposing: Bool) -> walk.Outcome {
+fn Solver.summarize(
+  edit self,
+  function: ScopeId,
+  is_supposing: Bool,
+  set_up: read SetUp? = none,
+) -> walk.Outcome {
   walk.summarize(
     @program,
     @classes,
@@ -174,6 +202,7 @@ fn Solver.summarize(edit self, function: ScopeId, is_supposing: Bool) -> walk.Ou
     is_supposing,
     function,
     @efforts[function],
+    set_up,
   )
 }
 

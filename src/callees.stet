@@ -12,8 +12,8 @@ type Translation {
 
 fn Translation.made(self, creation: Creation) -> Root {
   :made(match (creation.lifetime, @lifetime) {
-    (:cached(_), _) => creation
-    (_, :cached(_)) => Creation { ..creation, lifetime: @lifetime }
+    (:cached(_), _) | (:recomputed, :set_up) => creation
+    (_, :cached(_) | :set_up) => Creation { ..creation, lifetime: @lifetime }
     (lifetime, :ordinary) | (_, lifetime) => Creation {
       ..creation,
       site: @site,
@@ -41,6 +41,7 @@ fn Walk.run_function(
 ) -> Value {
   summary = @summary_of(function)
   outer = union_of(summary.reads.keys(), variable => @value_of(variable))
+  @note_setup(summary.reads)
   is_affordable = @can_afford(summary.value, dispatch)
   if @is_supposing and dispatch != :supposed { @note_lost(summary.value, is_affordable, at) }
   if not is_affordable and dispatch != :supposed {
@@ -94,8 +95,10 @@ fn Walk.run_function(
   @note_bypasses(function, translation, to_variables)
   @note_fetched(function, dispatch, to_arguments, at)
   for alteration, objects in summary.exit.altered {
-    translated = @translate_all(edit translation, objects)
-    @state.altered.get_or_insert(alteration, Value()).include(translated)
+    for place in @translate_all(edit translation, objects).places() {
+      if @is_news(place) { @watch(alteration, place, at) }
+    }
+
     for place in objects.places() {
       if place.root is :made(made) { @loaded.add((at.id, made.origin)) }
     }

@@ -37,6 +37,8 @@ fn Walk.walk_aside(edit self, scope: ScopeId, work: fn(edit Walk) -> Value) -> V
     scope,
     state: now,
     is_aside: true,
+    given: copy @given,
+    shared: copy @shared,
     effort: @effort,
   }
 

@@ -51,7 +51,14 @@ fn Walk.evaluate(edit self, at: Expr) -> Value {
     }
     :call(call) => @call(call, at)
     :definition(id) => @define(id)
-    :imported(source) => @program.imported(@scope, source)
+    :imported(source) => {
+      value = @program.imported(@scope, source)
+      for place in value.places() {
+        if place.root is :outer(variable) { @reads.add(variable) }
+      }
+
+      @as_given(value)
+    }
     :yielded(inner) => {
       value = @consume(inner)
       @yield_value(value)

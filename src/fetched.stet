@@ -30,7 +30,7 @@ fn Walk.log_exposed(edit self, value: Value, at: Expr) {
 // Restates the changes to one target from their holders, each with the objects that it stands for.
 fn Walk.by_holder(self, changes: [Change]) -> Map<FetchedChange, Value> {
   var found = Map<FetchedChange, Value>(), places = Map<FetchedChange, Place>()
-  if @program.scopes[@function].kind == :top_level { return found }
+  if @program.is_top_level(@function) { return found }
   for change in changes {
     holder = @holder_of(change.place) else continue
     place = Place { ..copy change.place, root: :outer(holder) }
@@ -90,7 +90,7 @@ fn Walk.is_fetched(self, value: Value) -> Bool {
 // Whether the variable keeps data from one call of this function to the next.
 fn Walk.is_holder(self, variable: Variable) -> Bool {
   owner = @program.owner(variable.scope)
-  @program.scopes[owner].kind == :top_level
+  @program.is_top_level(owner)
     or @program.is_inside(@function, owner)
     or @program.is_imported_by_name(variable)
 }
@@ -198,7 +198,12 @@ fn Walk.note_fetched(
     }
 
     input = Input { site: at.id, callee: function, holder }
-    @note_altered(input, [given], [Impact { change, cause, landed }], at)
+    var impact = Impact { change, cause, landed }
+    if change.certainty == :known {
+      impact.is_shared = @is_shared_by_items(edit translation, impact)
+    }
+
+    @note_altered(input, [given], [impact], at)
   }
 }
 

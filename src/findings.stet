@@ -161,8 +161,8 @@ pub fn Told.has(self, alteration: Alteration) -> Bool {
 }
 
 // Returns what's new in the findings that come of supposing that functions are run. A change that
-// was found by several routes is given by the surest.
-pub fn Told.additions(self, supposed: [Findings]) -> List<Findings> {
+// was found by several routes is given by the surest. If they `are_direct`, nothing was supposed.
+pub fn Told.additions(self, supposed: [Findings], are_direct: Bool = false) -> List<Findings> {
   var inputs = Map<Input, read AlteredInput>()
   for found in supposed {
     for input, altered in found.inputs { inputs[input] = altered }
@@ -177,7 +177,8 @@ pub fn Told.additions(self, supposed: [Findings]) -> List<Findings> {
   )
   var surest = Map<Alteration, Certainty>()
   for alteration in supposed.flat_map(each => each.reuses.keys()) {
-    if @has(alteration) or is_side_effect(alteration, inputs[alteration.input]) { continue }
+    if @has(alteration) { continue }
+    if not are_direct and is_side_effect(alteration, inputs[alteration.input]) { continue }
     if alteration.input.route == :method_object and sites.has(alteration.input.site) { continue }
     certainty = alteration.change.certainty
     edit best = surest.get_or_insert(alteration.without_doubt(), certainty)

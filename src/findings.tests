@@ -827,3 +827,38 @@ test "two deep copies in one list are no routes to the same data" {
   expect reported(scene.replace("COPY", "copy.deepcopy(a)")) == ""
   expect reported(scene.replace("COPY", "dict(a)")) == "3>1"
 }
+
+test "sharing may be set up in a class, a cache or data from a file that wasn't given" {
+  (setup, trial, baseline) = each(
+    ("class K:\n  T = dict(S)", "K.T", "S"),
+    ("T = dict(load())", "T", "load()"),
+    ("T = dict(SHARED)", "T", "SHARED"),
+    ("T = None\ndef fill():\n  global T\n  T = dict(S)\nfill()", "T", "S"),
+    ("T = dict(trial=dict(S), base=S)", "T['trial']", "T['base']"),
+  )
+  expect altered_in("{setup}\ndef main(): drain({trial}['north']); show({baseline})")
+    == "drain:{trial}['north']"
+}
+
+test "a function that gives the global a copy of its own shares nothing" {
+  body = "global T; T = copy.deepcopy(S); drain(T['north']); show(S)"
+  expect altered_in("T = dict(S)\ndef main(): {body}") == ""
+}
+
+test "one file may fill another's list, whatever order they're given in" {
+  files = [
+    ("depots.py", "import plan\nS = \{}\nTRIALS = []"),
+    ("load.py", "import depots\ndepots.S['north'] = [1]"),
+    ("trials.py", "from depots import *\nfor _ in 'ab': TRIALS.append(dict(S))"),
+    (
+      "plan.py",
+      "import depots\ndef f(s): s['north'].pop()\ndef main(): [f(s) for s in depots.TRIALS]",
+    ),
+  ]
+  var loaded = Program()
+  for (name, source) in if each(true, false) { files.reversed() } else { copy files[..] } {
+    loaded.add_file(name, source)
+  }
+
+  expect analysis.analyze(loaded).findings.map(finding => finding.input.callee) == ["f"]
+}

@@ -54,9 +54,9 @@ pub fn Heap.create(edit self, creation: Creation, shape: Shape) -> Value {
 }
 
 // Adds a new object. If its root is taken, that now stands for both, unless it's the same cached
-// one.
+// or set-up one.
 pub fn Heap.adopt(edit self, root: Root, take tree: Tree) {
-  if @trees.has(root) and not root.is_cached() { tree.shape.is_many = true }
+  if @trees.has(root) and root.lifetime() is :ordinary | :recomputed { tree.shape.is_many = true }
   @absorb(root, Frozen.of(tree))
 }
 
@@ -64,6 +64,25 @@ pub fn Heap.keep_only(edit self, objects: Set<Object>) {
   roots =
     Set.of(objects.filter_map(object => if object is :stored(place) { place.root } else { none }))
   @trees.retain((root, _) => roots.has(root))
+}
+
+// Returns a heap with just these objects and what they lead to.
+pub fn Heap.part_for(self, from: Value) -> Heap {
+  var part = Heap()
+  for root in @roots_in(from) {
+    if @trees.get(root) is some(tree) { part.trees[root] = tree }
+  }
+
+  // Containers that each have all of some objects share those only if another has them all too.
+  if part.trees.any((_, tree) => tree.shape.is_many and tree.shape.sweeps > 0) {
+    many =
+      Set.of(part.trees.filter_map((root, tree) => if tree.shape.is_many { root } else { none }))
+    for root, tree in @trees {
+      if not tree.shape.is_many and tree.value.mentions(many) { part.trees[root] = tree }
+    }
+  }
+
+  part
 }
 
 pub fn Heap.kinds(self, place: Place) -> List<Kind> {
@@ -440,6 +459,21 @@ pub fn Heap.nested_link_count(self) -> Int {
   }
 
   count
+}
+
+const links_in_tangle = 100
+
+// Whether many of its objects lead to each other. Trials that share their depots don't, however
+// many links that takes.
+pub fn Heap.is_tangled(self) -> Bool {
+  if @nested_link_count() <= links_in_tangle { return false }
+  var circling = Set.of(@trees.keys())
+  loop {
+    holding =
+      circling.filter(root => @trees[root].nodes.any((_, node) => node.held().mentions(circling)))
+    if holding.size == circling.size { return not circling.is_empty() }
+    circling = holding
+  }
 }
 
 // All that has been put in any object.

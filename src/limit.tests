@@ -135,3 +135,17 @@ test "so is a run whose default isn't followed, because the caller's data is tan
   found = analyzed(source, steps_for_all)
   expect found.findings.size < 100 and found.gaps == [Location { file: 0, line: 4 }]
 }
+
+test "so is a call that alters a global which was set up as a tangle, but not as many trials" {
+  (setup, reports, gaps) = each(
+    ("T = [{repeated(20, "[]", ", ")}]\nfor each in T: each.extend(T)", 0, 1),
+    (
+      "S = dict({repeated(60, "d#=[]", ", ")})\nT = [{repeated(60, "list(S.values())", ", ")}]",
+      1,
+      0,
+    ),
+  )
+  found = analyzed("{setup}\ndef f(s): s[0].clear()\ndef main(): [f(s) for s in T]", steps_for_all)
+  expect found.findings.size == reports
+  expect found.gaps == List.filled(gaps, Location { file: 0, line: 5 })
+}

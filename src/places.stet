@@ -8,6 +8,7 @@ pub type Lifetime =
   | ordinary         // Each run of the code makes a new object.
   | cached(ScopeId)  // It's made once, for all the calls of this cached function.
   | recomputed       // A cached property's code made it, as a double of what the object holds.
+  | set_up           // It was made before the function began.
 
 // Identifies an object by the code that made it.
 pub data Creation {

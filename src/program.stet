@@ -380,6 +380,10 @@ pub fn Program.unknown_decorator(self, id: ScopeId) -> read Expr? {
 
 pub fn Program.is_class(self, id: ScopeId) -> Bool { @scopes[id].kind == :class_body }
 
+pub fn Program.is_top_level(self, id: ScopeId) -> Bool { @scopes[id].kind == :top_level }
+
+pub fn Program.has_inner_scope(self, id: ScopeId) -> Bool { @scopes.get(id + 1)?.parent == id }
+
 pub fn Program.class_of(self, method: ScopeId) -> ScopeId? {
   parent = try @scopes[method].parent
   if @is_class(parent) { parent } else { none }

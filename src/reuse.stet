@@ -22,6 +22,8 @@ fn Walk.note_altered(edit self, input: Input, given: [Passed], impacts: [Impact]
       if not @findings.inputs.has(input) { @findings.inputs[input] = @describe(input, given, at) }
       @findings.inputs[input].changes.add(change)
 
+      if not @is_news(landed.place) { continue }
+
       // An object that was made just to be passed, such as a copy, isn't the caller's data.
       if landed.place.root is :made(_)
           and held is some(roots)
@@ -31,7 +33,7 @@ fn Walk.note_altered(edit self, input: Input, given: [Passed], impacts: [Impact]
 
       alteration = Alteration { input, change, cause: impact.cause }
       if impact.is_shared { @findings.reuses[alteration] = :shared }
-      @state.altered.get_or_insert(alteration, Value()).add(:stored(landed.place))
+      @watch(alteration, landed.place, at)
     }
 
     if @findings.inputs.has(input) {
@@ -39,6 +41,11 @@ fn Walk.note_altered(edit self, input: Input, given: [Passed], impacts: [Impact]
       @findings.inputs[input].uncopied.extend(names)
     }
   }
+}
+
+fn Walk.watch(edit self, alteration: Alteration, place: Place, at: Expr) {
+  @state.altered.get_or_insert(alteration, Value()).add(:stored(place))
+  if place.root is :outer(variable) { _ = @drained.get_or_insert(variable, @location(at)) }
 }
 
 // Keeps just what lands inside the input, or in the variables that it leads to.

@@ -88,6 +88,12 @@ fn Walk.is_fixed(self, value: Value, rounds: Rounds) -> Bool {
 data Holdings { held: PlaceIndex, shared: PlaceIndex }
 
 fn Walk.holdings(self, items: Value) -> Holdings {
+  (held, shared) = @held_by(items)
+  Holdings { held: PlaceIndex.of(held), shared: PlaceIndex.of(@state.heap.reach(shared)) }
+}
+
+// The same, without what's further inside the shared objects.
+fn Walk.held_by(self, items: Value) -> (Set<Object>, Value) {
   var held = Set<Object>(), shared = Value()
   for item in @without_rows(items).places() {
     is_many = is_combination(item) or not @state.heap.is_single(item)
@@ -103,7 +109,7 @@ fn Walk.holdings(self, items: Value) -> Holdings {
     }
   }
 
-  Holdings { held: PlaceIndex.of(held), shared: PlaceIndex.of(@state.heap.reach(shared)) }
+  (held, shared)
 }
 
 // The places that stand for several objects, all of which the item holds.

@@ -92,6 +92,19 @@ pub fn State.forget_links(edit self) -> Set<Root> {
   inputs
 }
 
+// Keeps just these variables, and what they lead to.
+pub fn State.part_for(self, wanted: Set<Variable>) -> State {
+  var part = State {}, kept = Value()
+  for variable in wanted {
+    kept.add(:stored(Place { root: :outer(variable) }))
+    value = @variables.get(variable) else continue
+    part.variables[variable] = value
+    kept.include(value)
+  }
+
+  State { ..part, heap: @heap.part_for(kept) }
+}
+
 // The objects that a function, which ends in this state, has left in the variables of other scopes.
 pub fn State.left_outside(self, function: ScopeId) -> Set<Root> {
   var outer = Value()

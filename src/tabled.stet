@@ -6,7 +6,7 @@ fn Walk.note_tables(edit self) {
   finished = copy @state
   @state.join(@jumps.returns)
   @state.join(@jumps.raises)
-  has_inner_scope = @program.scopes.get(@function + 1)?.parent == @function
+  has_inner_scope = @program.has_inner_scope(@function)
   var shared =
     Set.of(@state.variables.keys().filter(each => has_inner_scope or each.scope != @function))
   for root, _ in @state.heap.trees {

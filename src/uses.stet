@@ -2,7 +2,7 @@
 part of walk
 
 fn Walk.is_logging_uses(self) -> Bool {
-  @program.scopes[@function].kind != :top_level and not @summaries[@function].is_recursive
+  not @program.is_top_level(@function) and not @summaries[@function].is_recursive
 }
 
 fn Walk.log_uses(edit self, used: Set<Object>, step: Step?) {

@@ -1,6 +1,6 @@
 // Summarizes one function by stepping through it, with places in place of real objects.
 part statements, flow, expressions, calls, builtins, callees, methods, reuse, rounds, kept, defaults
-part fetched, uses, aliases, uncopied, hidden, handed, tabled, bound, iteration, records
+part fetched, uses, aliases, uncopied, hidden, handed, tabled, bound, iteration, records, setups
 
 import ./changes { Certainty, Change, Doubt }
 import ./classes { Classes, Field }
@@ -53,8 +53,12 @@ type Walk {
   findings: Findings = Findings {},
   loaded: Set<(Size, Size)> = Set(),   // the sites and origins of what handwritten caches gave it
   has_exposed_captures: Bool = false,  // Unknown code has got at some by way of a closure.
-  effort: Int,                         // spent on this function, including in earlier passes
-  supposed_effort: Int = 0,            // spent in this pass on the calls that are only supposed
+  drained: Map<Variable, Location> = Map(),
+  setup: State = State.unreachable(),  // what it leaves for the functions that read its variables
+  given: Set<Variable> = Set(),  // the variables that it began with the set-up data of
+  shared: PlaceIndex = PlaceIndex.of(Set()),  // what those lead to by more than one route
+  effort: Int,  // spent on this function, including in earlier passes
+  supposed_effort: Int = 0,  // spent in this pass on the calls that are only supposed
 }
 
 pub data Outcome {
@@ -64,8 +68,10 @@ pub data Outcome {
   consulted: Set<ScopeId>,  // the functions whose summaries this one depends on
   searched: Set<Variable>,  // and the variables whose tables it does
   tabled: Tables,           // what it has put in any
+  setup: State,
 }
 
+// Given the data that's been set up, it finds only what comes of the sharing in that.
 pub fn summarize(
   program: Program,
   classes: Classes,
@@ -75,6 +81,7 @@ pub fn summarize(
   is_supposing: Bool,
   function: ScopeId,
   effort: Int,
+  set_up: read SetUp?,
 ) -> Outcome {
   var walk = Walk {
     program,
@@ -88,13 +95,14 @@ pub fn summarize(
     effort,
   }
 
-  walk.enter()
-  walk.run_all(program.scopes[function].body)
-  if is_supposing { walk.note_tables() }
-  exit = if program.scopes[function].kind == :top_level {
-    State.unreachable()
+  var exit = State.unreachable()
+  if set_up is some(start) {
+    if walk.begin_with(start) { walk.run_body() }
   } else {
-    walk.finish()
+    walk.run_body()
+    if is_supposing { walk.note_tables() }
+    walk.finish_setup()
+    if not program.is_top_level(function) { exit = walk.finish() }
   }
 
   limit = take walk.limit
@@ -106,6 +114,7 @@ pub fn summarize(
       uses: walk.uses,
       revisits: walk.revisits,
       runs: walk.runs,
+      drained: walk.drained,
       hands_out_functions: is_supposing and hands_out_functions(exit, function),
       exit,
     },
@@ -114,7 +123,13 @@ pub fn summarize(
     consulted: walk.consulted,
     searched: walk.searched,
     tabled: walk.tabled,
+    setup: walk.setup,
   }
+}
+
+fn Walk.run_body(edit self) {
+  @enter()
+  @run_all(@program.scopes[@function].body)
 }
 
 fn Walk.finish(edit self) -> State {
@@ -184,16 +199,21 @@ fn Walk.is_import(self, place: Place) -> Bool {
 
 fn Walk.bound_value(edit self, variable: Variable) -> Value {
   assigned = @state.variables.get(variable) else Value()
-  if variable.scope == @function and @state.variables.has(variable) { return assigned }
+  if @is_own(variable) and @state.variables.has(variable) { return assigned }
   outer = @program.outer_value(variable)
   if outer.objects.any(object => object is :stored(_)) { @reads.add(variable) }
-  outer.union(assigned)
+  @as_given(outer).union(assigned)
+}
+
+// Whether the state has all that the variable may hold.
+fn Walk.is_own(self, variable: Variable) -> Bool {
+  variable.scope == @function or @given.has(variable)
 }
 
 fn Walk.write(edit self, variable: Variable, take value: Value) {
   claim identical(@changes, old @changes) and identical(@state.heap, old @state.heap)
 
-  if variable.scope == @function {
+  if @is_own(variable) {
     @state.variables[variable] = value
   } else {
     @state.variables.get_or_insert(variable, Value()).include(value)
@@ -249,7 +269,7 @@ fn Walk.load(edit self, from: Value, step: Step, has_run_code: Bool = false) -> 
           found.include(@value_of(member))
       (:definition(_), :field(_)) | (:external(_), _) => found.include(Value.unseen())
       (:module(path), :field(name)) => {
-        found.include(@program.module_member(path, name))
+        found.include(@as_given(@program.module_member(path, name)))
         if @program.module_variable(path, name) is some(variable) and @program.is_bound(variable) {
           found.include(@value_of(variable))
         }
