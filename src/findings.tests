@@ -862,3 +862,12 @@ test "one file may fill another's list, whatever order they're given in" {
 
   expect analysis.analyze(loaded).findings.map(finding => finding.input.callee) == ["f"]
 }
+
+test "a helper may loop over shared trials by their keys, or over one stock many times" {
+  (rounds, trials) = each(
+    ("for x in all.values(): drain(x)", "\{n: dict(a) for n in b}"),
+    ("for n in range(3): drain(all[n])", "[dict(a) for _ in b]"),
+    ("for x in all: drain(x)", "[a] * 3"),
+  )
+  expect reported("def run_all(all):\n  {rounds}\nrun_all({trials})") == "3>shared"
+}
