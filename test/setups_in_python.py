@@ -26,7 +26,7 @@ STOCKS = [
     """STOCK = json.loads('{"north": {"water": 900}, "south": {"water": 400}}')\n""",
     'STOCK = {name: {"water": 900} for name in ("north", "south")}\n',
 ]
-COPIES = ["STOCK.copy()", "{name: each for name, each in STOCK.items()}",
+COPIES = ["STOCK", "STOCK.copy()", "{name: each for name, each in STOCK.items()}",
           "copy.deepcopy(STOCK)", "{name: dict(each) for name, each in STOCK.items()}"]
 
 MANY = "TRIALS = [COPY for _ in range(3)]\n"
