@@ -46,6 +46,7 @@
 - "Used again" means that the altered part is read, returned, or passed on, whole or inside
   something else, later or in a loop's next round. Reading only another key or field doesn't count.
 - A loop's items are taken to be different objects, so altering each in turn isn't reported. The
+  items of `[stock] * 3` or `dict.fromkeys` aren't, nor is one that a loop adds again and again. The
   tuples of `product`, `combinations`, `permutations` and `pairwise` share theirs. So do trials that
   were each filled from one container, even by a slice or a filter that keeps them apart.
 - If a function changes one input and then reads another, as `compare(stock.copy(), stock)` may, the

@@ -86,7 +86,11 @@ fn Walk.run_builtin(edit self, behavior: Behavior, arguments: [Passed], at: Expr
     :enumerates => return @make_rows([Value(), @members(first)], at)
     :makes_dict => return @make_dict(first, arguments, at)
     :makes_default_dict => return @make_default_dict(listed, others, at)
-    :makes_dict_of_keys => return @make_entries(@members(first), others, at)
+    :makes_dict_of_keys => {
+      dict = @make_entries(@members(first), others, at)
+      @state.heap.note_repeats(dict)
+      return dict
+    }
     :makes_record => return @with_fields(@make(at, :unknown), arguments)
     :copies => {
       duplicate = @with_fields(@shallow_copy(first, @kinds_of(first), at), arguments)

@@ -86,12 +86,13 @@ fn Walk.run_function(
 
     if root is :outer(variable) { to_variables[variable] = impacts }
     :parameter(index) = root else continue
-    @mark_shared(edit translation, edit impacts, edit changed_before)
+    @mark_shared(edit translation, summary.value, edit impacts, edit changed_before)
     if impacts.any(impact => impact.is_shared) { is_shared = true }
     @note_argument(function, index, arguments, impacts, at)
     if not summary.fetched.effects.is_empty() { to_arguments.extend(impacts) }
   }
 
+  for item in @translate_all(edit translation, summary.looped).places() { @note_looped(item) }
   @note_bypasses(function, translation, to_variables)
   @note_fetched(function, dispatch, to_arguments, at)
   for alteration, objects in summary.exit.altered {

@@ -182,7 +182,9 @@ fn Walk.combine(edit self, operator: Operator, left: Value, right: Value, at: Ex
   }
 
   made = @state.heap.create(creation(at), Shape { kinds: @kinds_of(both) })
+
   @take_items(made, operator, both)
+  if operator == :multiply { @state.heap.note_repeats(made) }
   made
 }
 

@@ -200,7 +200,7 @@ fn Walk.note_fetched(
     input = Input { site: at.id, callee: function, holder }
     var impact = Impact { change, cause, landed }
     if change.certainty == :known {
-      impact.is_shared = @is_shared_by_items(edit translation, impact)
+      impact.is_shared = @is_shared_by_items(edit translation, summary.value, impact)
     }
 
     @note_altered(input, [given], [impact], at)

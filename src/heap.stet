@@ -30,6 +30,7 @@ pub data Shape {
   copied_at: Location? = none,  // It's a shallow copy.
   // How many levels of `[*]` it has all of: 1 for `list(depots)`, and 0 for a loop's `[depot]`.
   sweeps: Size = 0,
+  repeats: Bool = false,  // It may hold one object many times, as `[stock] * 3` does.
 }
 
 // What has been put in one object.
@@ -111,6 +112,20 @@ pub fn Heap.note_sweeps(edit self, into: Value, sweeps: Size) {
   for place in into.places() {
     if not @is_open(place) and @trees[place.root].shape.sweeps < sweeps {
       @trees[place.root].edit_value(tree => { tree.shape.sweeps = sweeps })
+    }
+  }
+}
+
+pub fn Heap.repeats(self, container: Value) -> Bool {
+  container.places().any(place => not @is_open(place) and @trees[place.root].shape.repeats)
+}
+
+// Says that of what's in it now. A `[None] * 3` may yet be given three different objects.
+pub fn Heap.note_repeats(edit self, container: Value) {
+  if @load(container, :any_item).is_empty() { return }
+  for place in container.places() {
+    if not @is_open(place) {
+      @trees[place.root].edit_value(tree => { tree.shape.repeats = true })
     }
   }
 }
@@ -378,6 +393,7 @@ fn Shape.join(edit self, other: Shape) -> Bool {
   for kind in other.kinds { @kinds.push_unique(kind) }
   @is_open = @is_open or other.is_open
   @is_many = @is_many or other.is_many
+  @repeats = @repeats or other.repeats
   @sweeps = max(@sweeps, other.sweeps)
   self != before
 }

@@ -7,6 +7,7 @@ type Rounds {
   items: Value,                // the objects of which each round takes its own
   variables: List<Text> = [],  // the loop's own, by which `stock[name]` is such an item too
   set_aside: Map<Alteration, Value> = Map(),
+  changed: Set<Place> = Set(),  // in the function's inputs
 }
 
 fn Walk.begin_rounds(edit self, items: Value, target: read Expr?) {
@@ -72,12 +73,27 @@ fn Walk.end_round(edit self) -> Bool {
 
 // Returns what was set aside, for the code after the loop.
 fn Walk.finish_rounds(edit self) -> Map<Alteration, Value> {
-  (@loops.pop() else panic("begin_rounds comes first")).set_aside
+  rounds = @loops.pop() else panic("begin_rounds comes first")
+  for item in @without_rows(rounds.items).places() {
+    if rounds.changed.any(place => item.may_hold(place)) { @note_looped(item) }
+  }
+
+  rounds.set_aside
+}
+
+// Notes that each of an input's entries is changed in turn. Its place doesn't show that, as a
+// list's `member` does, since `trials[name]` may be just one.
+fn Walk.note_looped(edit self, item: Place) {
+  if item.root is not :made(_) and not item.is_deep and item.path.last() == :any_item {
+    @looped.add(:stored(item))
+  }
 }
 
 // Whether the value is the same object in every round, such as the whole list or its first item.
 fn Walk.is_fixed(self, value: Value, rounds: Rounds) -> Bool {
-  without_doubles(value).only_place() is some(place)
+  // Unknown code may have put something else there, but it may well not have.
+  own = Value.of_all(value.objects.difference(Value.unseen().objects))
+  without_doubles(own).only_place() is some(place)
     and @state.heap.is_single(place)
     and (place.root is not :made(_)
       or place.root.is_cached()
@@ -87,16 +103,17 @@ fn Walk.is_fixed(self, value: Value, rounds: Rounds) -> Bool {
 // What's inside any of some items, and what's known to be inside more than one.
 data Holdings { held: PlaceIndex, shared: PlaceIndex }
 
-fn Walk.holdings(self, items: Value) -> Holdings {
-  (held, shared) = @held_by(items)
+// If their container `repeats`, each of them may be there many times.
+fn Walk.holdings(self, items: Value, repeats: Bool = false) -> Holdings {
+  (held, shared) = @held_by(items, repeats)
   Holdings { held: PlaceIndex.of(held), shared: PlaceIndex.of(@state.heap.reach(shared)) }
 }
 
 // The same, without what's further inside the shared objects.
-fn Walk.held_by(self, items: Value) -> (Set<Object>, Value) {
+fn Walk.held_by(self, items: Value, repeats: Bool = false) -> (Set<Object>, Value) {
   var held = Set<Object>(), shared = Value()
   for item in @without_rows(items).places() {
-    is_many = is_combination(item) or not @state.heap.is_single(item)
+    is_many = repeats or is_combination(item) or not @state.heap.is_single(item)
     swept = PlaceIndex.of(@state.heap.reach(@swept_by(item)))
     for object in @state.heap.reach(Value.at(item)) {
       :stored(place) = object else continue
@@ -160,9 +177,18 @@ fn Walk.without_rows(self, items: Value) -> Value {
 }
 
 // Whether the callee loops over items of its argument, and several of them hold this object.
-fn Walk.is_shared_by_items(edit self, edit translation: Translation, impact: Impact) -> Bool {
+fn Walk.is_shared_by_items(
+  edit self,
+  edit translation: Translation,
+  callee: Summary,
+  impact: Impact,
+) -> Bool {
   changed = impact.change.place
-  at = changed.path.find(:member) else return false
+  at = changed.path.find(:member)
+    else callee.looped.places()
+      .first_where(item => item.may_hold(changed) and item.path.size <= changed.path.size)
+      .map(item => item.path.size - 1)
+    else return false
   items =
     @translate(edit translation, Place { root: changed.root, path: copy changed.path[..at + 1] })
   owner = @translate(edit translation, Place { root: changed.root, path: copy changed.path[..at] })
@@ -177,7 +203,7 @@ fn Walk.is_shared_by_items(edit self, edit translation: Translation, impact: Imp
   }
 
   groups.any(group => {
-    shared = @holdings(group).shared
+    shared = @holdings(group, repeats: @state.heap.repeats(owner)).shared
     impact.landed.any(landed => shared.overlaps(landed.place))
   })
 }
@@ -186,13 +212,14 @@ fn Walk.is_shared_by_items(edit self, edit translation: Translation, impact: Imp
 fn Walk.mark_shared(
   edit self,
   edit translation: Translation,
+  callee: Summary,
   edit impacts: [Impact],
   edit changed_before: Set<Place>,
 ) {
   var changed = List<Place>()
   for edit impact in impacts {
     if impact.change.certainty is not (:known | :if_called) { continue }
-    impact.is_shared = @is_shared_by_items(edit translation, impact)
+    impact.is_shared = @is_shared_by_items(edit translation, callee, impact)
     if @sure_place(impact.landed) is some(only) and @state.heap.is_single(only) {
       if changed_before.has(only) { impact.is_shared = true }
       changed.push(only)

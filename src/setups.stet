@@ -153,10 +153,8 @@ fn Walk.shared_in_variables(self) -> Value {
       for slot, held in node.slots {
         is_any = not slot.is_exact()
         links.extend(held.places().map(place => (place, is_any and tree.shape.sweeps > 0)))
-
-        // It may be there many times, as in `[stock] * 3`.
-        if is_any and held.only_place() is some(place) and @state.heap.is_single(place) {
-          links.push((place, true))
+        if is_any and tree.shape.repeats {
+          links.extend(held.places().map(place => (place, false)))
         }
       }
     }

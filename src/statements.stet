@@ -85,7 +85,12 @@ fn Walk.store(edit self, owner: Value, step: Step, value: Value, at: Expr) {
   @change(owner, step, at)
   if @is_foreign(owner) { @expose(value, @location(at)) }
   @state.heap.assign(owner, step, value)
-  if not step.is_exact() { @note_filled(owner, 0) }
+  if not step.is_exact() {
+    @note_filled(owner, 0)
+    if @loops.last() is some(rounds) and @is_fixed(owner, rounds) and @is_fixed(value, rounds) {
+      @state.heap.note_repeats(owner)
+    }
+  }
 
   :field(name) = step else {
     @call_special(owner, "__setitem__", [Value(), value], at)

@@ -126,6 +126,7 @@ pub data Summary {
   reads: Set<Variable> = Set(),  // the data that it uses from other scopes
   uses: UseLog = UseLog(),
   revisits: Revisits = Revisits(),  // from the latest pass alone, since they're in order
+  looped: Value = Value(),  // the entries of its inputs that it changes one after another
   runs: Value = Value(),  // the parts of its arguments that it has outside code pass data to
   drained: Map<Variable, Location> = Map(),  // the first call that alters each variable's data
   exit: State = State.unreachable(),  // what it returns, and what it leaves in its inputs
@@ -183,6 +184,7 @@ pub fn Summary.join(edit self, take other: Summary, function: Location) -> Bool 
 
   @reads.add_all(other.reads)
   @revisits = other.revisits
+  @looped.include(other.looped)
   for variable, call in other.drained { _ = @drained.get_or_insert(variable, call) }
   if @runs.include(other.runs) { has_grown = true }
   if other.hands_out_functions and not replace(edit @hands_out_functions, true) and @is_too_large {

@@ -45,6 +45,7 @@ type Walk {
   reads: Set<Variable> = Set(),
   uses: UseLog = UseLog(),
   revisits: Revisits = Revisits(),
+  looped: Value = Value(),
   runs: Value = Value(),
   consulted: Set<ScopeId> = Set(),
   searched: Set<Variable> = Set(),
@@ -113,6 +114,7 @@ pub fn summarize(
       reads: walk.reads,
       uses: walk.uses,
       revisits: walk.revisits,
+      looped: walk.looped,
       runs: walk.runs,
       drained: walk.drained,
       hands_out_functions: is_supposing and hands_out_functions(exit, function),
@@ -295,6 +297,10 @@ fn Walk.record(edit self, change: Change, cause: Location) {
     if change.certainty == :known and not change.place.is_deep and not @is_supposing {
       @revisits.note_change(change.place)
     }
+  }
+
+  if change.place.root is not :made(_) and change.certainty is :known | :if_called {
+    for edit rounds in @loops { rounds.changed.add(change.place) }
   }
 
   if change.place.root is :made(made)

@@ -32,6 +32,7 @@ DICTS = EITHER + [
 MADE = [
     ("[COPY for _ in range(3)]", LISTS),
     ("[COPY] * 3", LISTS),
+    ("[None] * 3\nfor n in range(3): trials[n] = COPY", LISTS),
     ("{n: COPY for n in range(3)}", DICTS),
     ("dict.fromkeys(range(3), COPY)", DICTS),
     ("{0: COPY, 1: copy.deepcopy(STOCK), 2: copy.deepcopy(STOCK)}", DICTS),
