@@ -1186,3 +1186,29 @@ test "deep copies that share nothing aren't reported, wherever they're made" wit
     """
   expect_report(source, 0, expected)
 }
+
+test "stock that a helper adds to an outside object goes to unknown code" with scenarios {
+  source = """
+    import ledger
+    def save(db, stock):
+        db.add(stock)
+    stock = \{"north": \{"water": 900}}
+    save(ledger.connect(), stock)
+    print(stock)
+    """
+  expected = """
+    plan.py:2: def save
+      db: changed; needs a shallow copy (depth 1)
+        changes db at plan.py:3: db.add(stock)
+      stock: not changed
+
+    plan.py:5: save may alter stock, which is used again
+      passes stock to unknown code at plan.py:3: db.add(stock)
+      used again at plan.py:6: print(stock)
+      needs a deep copy
+
+    Inputs that are used again: 0 altered, 1 possibly altered.
+
+    """
+  expect_report(source, 1, expected)
+}
