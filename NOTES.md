@@ -1,9 +1,6 @@
 # Notes
 
 ## Open questions
-- Should `db.add(stock)` count as unknown code when nothing shows what `db` is? For now it's taken
-  for a set's `add`, so `stock` is "not changed". The spec's last rule could be read to forbid that,
-  but then every `append` to an unannotated parameter would put its item in doubt.
 - Should stock that goes by `submit`, `imap`, `starmap` or `kwargs=` be followed, and scenarios that
   are found by `getattr`? For now they can drain the next run's stock and get the all-clear.
 
@@ -61,6 +58,10 @@
   change, and isn't reported. Nor is passing it straight to outside code. Passing it to one of my
   functions is, or to code that may be mine, such as a callback. An object that unknown code
   returned, or that's imported by name from a file that wasn't given, counts as one of these.
+- Where a call shows that a helper's receiver is such an object, what the helper gives to its `add`,
+  `append`, `extend`, `update` or `setdefault` goes to unknown code, and that call is reported. So it
+  does if the object's class inherits the method from an outside one. A receiver that may be any of
+  more than four objects shows nothing.
 - All the calls of a function that's marked `@cache` or `@lru_cache` share one result, whatever
   their arguments. If that was altered as an argument or a default, each call uses it again. A
   `@cached_property` has one result for each object.

@@ -57,6 +57,12 @@ fn Walk.run_function(
     @note_runs(edit translation, function, summary.runs)
   }
 
+  var deposited = if is_affordable and not summary.deposits.all.is_empty() {
+    @follow_deposits(copy translation, summary.deposits)
+  } else {
+    Map()
+  }
+
   earlier_changes = @revisits.changed.size
   var changed_before = Set<Place>()  // through an earlier argument
   var is_shared = false              // It's reported for changing the same data twice.
@@ -88,11 +94,13 @@ fn Walk.run_function(
     :parameter(index) = root else continue
     @mark_shared(edit translation, summary.value, edit impacts, edit changed_before)
     if impacts.any(impact => impact.is_shared) { is_shared = true }
+    impacts.append(deposited.swap_remove(root) else [])
     @note_argument(function, index, arguments, impacts, at)
     if not summary.fetched.effects.is_empty() { to_arguments.extend(impacts) }
   }
 
   for item in @translate_all(edit translation, summary.looped).places() { @note_looped(item) }
+  @note_deposited(function, deposited, arguments, at)
   @note_bypasses(function, translation, to_variables)
   @note_fetched(function, dispatch, to_arguments, at)
   for alteration, objects in summary.exit.altered {

@@ -122,6 +122,10 @@ fn Walk.call_value(edit self, callee: Passed, arguments: [Passed], at: Expr) -> 
     }
   }
 
+  if library.takes_in(name) and targets.receivers.any((code, _) => code is :builtin(_)) {
+    @note_deposit(receiver, name, union_of(arguments, each => @received(each)), @location(at))
+  }
+
   @run_targets(targets, callee.source.trim_suffix(".{name}"), arguments, at)
 }
 

@@ -184,27 +184,30 @@ fn Walk.note_fetched(
     }
 
     landed.retain(
-      each => @is_lasting(each)
-        and not to_arguments.any(
-          impact => impact.cause == cause and impact.landed.any(other => other.place == each.place)
-        )
+      each => not to_arguments.any(
+        impact => impact.cause == cause and impact.landed.any(other => other.place == each.place)
+      )
     )
 
-    holder = fetched.holder
-    given = Passed {
-      value: if syntax.is_kept(holder.name) { Value() } else { @value_of(holder) },
-      source: @program.spelling(holder),
-      is_variable: true,
-    }
-
-    input = Input { site: at.id, callee: function, holder }
     var impact = Impact { change, cause, landed }
     if change.certainty == :known {
       impact.is_shared = @is_shared_by_items(edit translation, summary.value, impact)
     }
 
-    @note_altered(input, [given], [impact], at)
+    @note_holder(function, fetched.holder, impact, at)
   }
+}
+
+// Watches what a call of the function alters in one holder's data.
+fn Walk.note_holder(edit self, function: ScopeId, holder: Variable, take impact: Impact, at: Expr) {
+  impact.landed.retain(each => @is_lasting(each))
+  given = Passed {
+    value: if syntax.is_kept(holder.name) { Value() } else { @value_of(holder) },
+    source: @program.spelling(holder),
+    is_variable: true,
+  }
+
+  @note_altered(Input { site: at.id, callee: function, holder }, [given], [impact], at)
 }
 
 // Does what `note_fetched` does, for a call whose other effects aren't followed.

@@ -126,6 +126,11 @@ pub fn is_container_method(name: Str) -> Bool {
   [0, 1, 2].any(count => container_method(name, count) is not none)
 }
 
+// The methods of a container that take data in, whose names outside classes often have too.
+pub fn takes_in(method: Str) -> Bool {
+  method is "add" | "append" | "extend" | "update" | "setdefault"
+}
+
 const text_methods = by_name([
   (:reads, "join format lower upper title capitalize casefold replace zfill encode decode"),
   (:reads, "strip lstrip rstrip ljust rjust center startswith endswith removeprefix removesuffix"),

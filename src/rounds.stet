@@ -91,13 +91,17 @@ fn Walk.note_looped(edit self, item: Place) {
 
 // Whether the value is the same object in every round, such as the whole list or its first item.
 fn Walk.is_fixed(self, value: Value, rounds: Rounds) -> Bool {
-  // Unknown code may have put something else there, but it may well not have.
-  own = Value.of_all(value.objects.difference(Value.unseen().objects))
-  without_doubles(own).only_place() is some(place)
+  without_doubles(without_unseen(value)).only_place() is some(place)
     and @state.heap.is_single(place)
     and (place.root is not :made(_)
       or place.root.is_cached()
       or rounds.before.trees.has(place.root))
+}
+
+// Unknown code may have put something in place of an object that's known, but may well not have.
+fn without_unseen(value: Value) -> Value {
+  if value.places().is_empty() { return value }
+  Value.of_all(value.objects.difference(Value.unseen().objects))
 }
 
 // What's inside any of some items, and what's known to be inside more than one.

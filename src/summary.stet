@@ -120,12 +120,39 @@ pub fn UseLog.add_whole(edit self, holder: Variable) {
   @add(holder, Frozen.of(Value.at(Place { root: :outer(holder) }.whole())))
 }
 
+// A call such as `db.add(stock)`, on an input whose kind the function can't tell.
+// There's no receiver once it's known to be an outside object.
+pub data Deposit { receiver: Place?, method: Text }
+
+// What each would do to the function's inputs, if its receiver were an outside object.
+pub type Deposits { pub readonly all: Map<Deposit, ChangeLog> = Map() }
+
+pub fn Deposits.new() -> Deposits { Deposits {} }
+
+pub fn Deposits.add(edit self, take deposit: Deposit, change: Change, cause: Location) {
+  // Code that walks a tree has countless receivers.
+  if @all.size >= room_for_changes and not @all.has(deposit) {
+    deposit.receiver = deposit.receiver?.blurred()
+  }
+
+  @all.get_or_insert(deposit, ChangeLog()).add(change, cause)
+}
+
+fn Deposits.join(edit self, other: Deposits) {
+  for deposit, log in other.all {
+    for _, changes in log.by_root {
+      for change, cause in changes { @add(deposit, change, cause) }
+    }
+  }
+}
+
 pub data Summary {
   changes: ChangeLog = ChangeLog(),
   fetched: FetchLog = FetchLog(),
   reads: Set<Variable> = Set(),  // the data that it uses from other scopes
   uses: UseLog = UseLog(),
   revisits: Revisits = Revisits(),  // from the latest pass alone, since they're in order
+  deposits: Deposits = Deposits(),
   looped: Value = Value(),  // the entries of its inputs that it changes one after another
   runs: Value = Value(),  // the parts of its arguments that it has outside code pass data to
   drained: Map<Variable, Location> = Map(),  // the first call that alters each variable's data
@@ -183,9 +210,14 @@ pub fn Summary.join(edit self, take other: Summary, function: Location) -> Bool 
   }
 
   @reads.add_all(other.reads)
+
+  // A caller gets these along with the changes that they go with, so they're no growth by
+  // themselves.
   @revisits = other.revisits
   @looped.include(other.looped)
+  @deposits.join(other.deposits)
   for variable, call in other.drained { _ = @drained.get_or_insert(variable, call) }
+
   if @runs.include(other.runs) { has_grown = true }
   if other.hands_out_functions and not replace(edit @hands_out_functions, true) and @is_too_large {
     has_grown = true

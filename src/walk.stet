@@ -1,6 +1,17 @@
 // Summarizes one function by stepping through it, with places in place of real objects.
 part statements, flow, expressions, calls, builtins, callees, methods, reuse, rounds, kept, defaults
-part fetched, uses, aliases, uncopied, hidden, handed, tabled, bound, iteration, records, setups
+part fetched
+part uses
+part aliases
+part uncopied
+part hidden
+part handed
+part tabled
+part bound
+part iteration
+part records
+part setups
+part deposits
 
 import ./changes { Certainty, Change, Doubt }
 import ./classes { Classes, Field }
@@ -13,7 +24,7 @@ import ./places { Creation, Lifetime, Place, Root, Step, Variable }
 import ./program { Program }
 import ./revisits { Revisits, Timing, Visit }
 import ./state { State }
-import ./summary { ChangeLog, Effect, FetchLog, FetchedChange, Summary, UseLog }
+import ./summary { ChangeLog, Deposit, Deposits, Effect, FetchLog, FetchedChange, Summary, UseLog }
 import ./syntax {
   Arm, Attempt, Call, Entry, Exit, Expr, InPlace, Location, Loop, Operator, Parameter, Passing,
   ScopeId, Statement,
@@ -45,6 +56,7 @@ type Walk {
   reads: Set<Variable> = Set(),
   uses: UseLog = UseLog(),
   revisits: Revisits = Revisits(),
+  deposits: Deposits = Deposits(),
   looped: Value = Value(),
   runs: Value = Value(),
   consulted: Set<ScopeId> = Set(),
@@ -114,6 +126,7 @@ pub fn summarize(
       reads: walk.reads,
       uses: walk.uses,
       revisits: walk.revisits,
+      deposits: walk.deposits,
       looped: walk.looped,
       runs: walk.runs,
       drained: walk.drained,

@@ -61,7 +61,7 @@ sources = [
 
 def mistake(source, output):
     is_drained = "700" in printed_by(source)[0]
-    is_reported = any("to unknown code" in report.text and report.input.endswith(("STOCK", "stock"))
+    is_reported = any("to unknown code" in report.text and "stock" in report.input.lower()
                       for report in reports_in(output))
     return None if is_drained == is_reported else "Missed" if is_drained else "False alarm"
 
