@@ -1212,3 +1212,31 @@ test "stock that a helper adds to an outside object goes to unknown code" with s
     """
   expect_report(source, 1, expected)
 }
+
+test "a pool's starmap spreads each item over my function's parameters" with scenarios {
+  source = """
+    from multiprocessing.pool import ThreadPool
+    def try_convoy(stock, trucks):
+        stock["north"]["water"] -= 200
+        return trucks
+    stock = \{"north": \{"water": 900}}
+    jobs = [(stock, trucks) for trucks in (2, 3)]
+    pool = ThreadPool(1)
+    print(pool.starmap(try_convoy, jobs))
+    """
+  expected = """
+    plan.py:2: def try_convoy
+      stock: changed; needs a copy of depth 2
+        changes the entry stock["north"]["water"] at plan.py:3: stock["north"]["water"] -= 200
+      trucks: not changed
+
+    plan.py:8: try_convoy may alter each item, which is used again
+      changes the entry each item[0]["north"]["water"], if it's called, at plan.py:3: stock["north"]["water"] -= 200
+      used again at plan.py:8: print(pool.starmap(try_convoy, jobs))
+      needs a copy of depth 3
+
+    Inputs that are used again: 0 altered, 1 possibly altered.
+
+    """
+  expect_report(source, 1, expected)
+}
