@@ -1,7 +1,7 @@
 # Notes
 
 ## Open questions
-- Should stock that goes by `submit`, `imap`, `starmap` or `kwargs=` be followed, and scenarios that
+- Should stock that goes by `kwargs=` be followed, and scenarios that
   are found by `getattr`? For now they can drain the next run's stock and get the all-clear.
 
 ## Rules that must always hold

@@ -4,7 +4,9 @@ part of walk
 // Reports what the functions that a call of unknown code is given do to the data that it binds.
 // Returns the partials that it makes of them.
 fn Walk.suppose_binding(edit self, arguments: [Passed], at: Expr) -> Value {
-  if @is_partial(at) and arguments is [function, ..] and function.passing == :positional {
+  if @is_call_of(at, "functools", "partial")
+      and arguments is [function, ..]
+      and function.passing == :positional {
     runs = @runnables(function)
     for run in runs { @run_bound(run, [], arguments[1..], at) }
     if not runs.is_empty() {
@@ -100,10 +102,12 @@ fn written_size(items: [Expr]) -> Size? {
   if items.any(item => item.form is :starred(_)) { none } else { items.size }
 }
 
-fn Walk.is_partial(self, at: Expr) -> Bool {
+// After `from module import *`, only the function's own name is known.
+fn Walk.is_call_of(self, at: Expr, module: Str, function: Str) -> Bool {
   at.form is :call(call)
-    and @program.meaning(@scope, call.callee).objects
-      .any(object => object is :external("functools.partial" | "partial"))
+    and @program.meaning(@scope, call.callee).objects.any(
+      object => object is :external(name) and (name == function or name == "{module}.{function}")
+    )
 }
 
 // The program's functions that an argument may be.
@@ -181,20 +185,27 @@ fn Walk.run_bound(edit self, run: Runnable, leading: [Passing], items: [Passed],
   }
 }
 
+// How an outside call passes each item to its function, if it's a kind of `map`.
+fn Walk.mapping(self, at: Expr) -> Passing? {
+  :call(call) = at.form else return none
+  if call.callee.form is :attribute(_, name) { return library.pool_map(name) }
+  if @is_call_of(at, "itertools", "starmap") { :star } else { none }
+}
+
 // An outside object's `map` passes its function the items, as the builtin does.
 fn Walk.suppose_map(edit self, arguments: [Passed], at: Expr) -> List<Rehearsal> {
-  if not (at.form is :call(call) and call.callee.form is :attribute(_, "map")) { return [] }
+  passing = @mapping(at) else return []
   listed =
     arguments.filter(each => each.passing is :positional | :keyword("func") | :keyword("iterable"))
-  [function, _, ..] = listed else return []
-  items = listed[1..].map(each => @members(each.value))
+  [function, first, ..] = listed else return []
+  items = (if passing == :star { [first] } else { listed[1..] }).map(each => @members(each.value))
   if items.all(each => each.is_empty()) { return [] }
 
   @runnables(function).map(run => {
     var targets = Targets {}
     targets.add(:function(run.function))
     rehearsal = @rehearse(run.doubt, aside => aside.call_on_each(items, at, (walk, each) => {
-      passed = each.map(item => Passed { ..item, route: :mapped })
+      passed = each.map(item => Passed { ..item, passing, route: :mapped })
       walk.run_targets(
         targets,
         "",

@@ -180,6 +180,13 @@ fn Walk.note_argument(
     impacts = @hits(union_of(given, each => @received(each)), impacts)
   }
 
+  // An item that's spread over the parameters is one input, and its parts are counted from itself.
+  if route == :mapped and sources is [Source { taken_from: some(step), .. }] and given is [item] {
+    in_item = impacts.map(each => Impact { ..each, change: each.change.within(step) })
+    whole = Passed { ..item, passing: :positional }
+    return @note_altered(Input { ..input, index: 0 }, [whole], in_item, at)
+  }
+
   @note_altered(input, given, impacts, at)
 
   // Where Python calls the method by itself, there's no call to report but that of this function.

@@ -49,6 +49,16 @@ pub fn Change.to_item(self) -> Change? {
   Change { ..self, place: Place { ..@place, path: @place.path[1..] } }
 }
 
+// Restates a change to an item as one to the container that has it at this step.
+pub fn Change.within(self, step: Step) -> Change {
+  // It's just one level deeper, and no less sure.
+  claim result.certainty == @certainty
+    and result.place.is_deep == @place.is_deep
+    and result.place.path.size == @place.path.size + 1
+
+  Change { ..self, place: Place { ..@place, path: [step] + @place.path } }
+}
+
 // How many levels of containers a copy duplicates. A shallow copy has one.
 pub type Depth = levels(Int) | deep
 

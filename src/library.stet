@@ -1,4 +1,5 @@
 // What Python's own functions and methods do. Anything that isn't listed here is unknown code.
+import ./syntax { Passing }
 import ./heap { Kind }
 
 // "It" is the first argument, or the object whose method is called.
@@ -129,6 +130,15 @@ pub fn is_container_method(name: Str) -> Bool {
 // The methods of a container that take data in, whose names outside classes often have too.
 pub fn takes_in(method: Str) -> Bool {
   method is "add" | "append" | "extend" | "update" | "setdefault"
+}
+
+// How one of a pool's maps passes each item to its function.
+pub fn pool_map(method: Str) -> Passing? {
+  match method {
+    "map" | "imap" | "imap_unordered" | "map_async" => :positional
+    "starmap" | "starmap_async" => :star
+    else => none
+  }
 }
 
 const text_methods = by_name([

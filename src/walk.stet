@@ -20,6 +20,7 @@ import ./heap { Heap, Kind, Node, Shape, Tree }
 import ./library { Behavior }
 import ./limit { Candidate, Limit }
 import ./matching { Source }
+import ./matching { Source }
 import ./places { Creation, Lifetime, Place, Root, Step, Variable }
 import ./program { Program }
 import ./revisits { Revisits, Timing, Visit }
