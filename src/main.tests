@@ -1240,3 +1240,38 @@ test "a pool's starmap spreads each item over my function's parameters" with sce
     """
   expect_report(source, 1, expected)
 }
+
+test "stock is bound by kwargs=, and by an args= that lacks its comma" with scenarios {
+  source = """
+    from scipy.optimize import least_squares, minimize
+    def shortfall(shares, stock):
+        stock["north"]["water"] -= 200
+        return stock["north"]["water"] - shares[0]
+    wet = \{"north": \{"water": 900}}
+    dry = \{"north": \{"water": 300}}
+    print(least_squares(shortfall, [0.5], kwargs=\{"stock": wet}))
+    print(minimize(shortfall, [0.5], args=(dry)))
+    """
+  expected = """
+    plan.py:2: def shortfall
+      shares: not changed
+      stock: changed; needs a copy of depth 2
+        changes the entry stock["north"]["water"] at plan.py:3: stock["north"]["water"] -= 200
+
+    plan.py:7: shortfall may alter wet, which is used again
+      changes the entry wet["north"]["water"], if it's called, at plan.py:3: stock["north"]["water"] -= 200
+      used again at plan.py:7: print(least_squares(shortfall, [0.5], kwargs=\{"stock": wet}))
+      every run gets the same data, so the copy must be made inside shortfall
+      needs a copy of depth 2
+
+    plan.py:8: shortfall may alter dry, which is used again
+      changes the entry dry["north"]["water"], if it's called, at plan.py:3: stock["north"]["water"] -= 200
+      used again at plan.py:8: print(minimize(shortfall, [0.5], args=(dry)))
+      every run gets the same data, so the copy must be made inside shortfall
+      needs a copy of depth 2
+
+    Inputs that are used again: 0 altered, 2 possibly altered.
+
+    """
+  expect_report(source, 1, expected)
+}
