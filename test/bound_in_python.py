@@ -12,7 +12,8 @@ from fetching import PRELUDE, check, placed, sees_drained_stock
 
 # This is unknown code to the command.
 sys.modules["optimizers"] = types.SimpleNamespace(
-    minimize=lambda function, args: [function([], *args) for _ in "ab"],
+    minimize=lambda function, args=(), kwargs={}: [
+        function([], *args if isinstance(args, (tuple, list)) else [args], **kwargs) for _ in "ab"],
     repeat=lambda target, args: [target(*args) for _ in "ab"])
 
 RUNNERS = """\
@@ -56,6 +57,16 @@ WAYS = [
     ("route, s, n", "extra = (DATA, 1)\nminimize(attempt, args=extra)  # binds", "extra[0]"),
     ("route, n, s", "extra = [1, DATA]\nminimize(attempt, args=extra)  # binds", "extra[1]"),
     ("route, s", "X = (DATA,)\ndef go(): minimize(attempt, args=X)  # binds\ngo()", "X[0]"),
+
+    ("route, s", "minimize(attempt, kwargs={'s': DATA})  # binds"),
+    ("route, *, n, s=None", "minimize(attempt, kwargs=dict(n=[], s=DATA))  # binds"),
+    ("route, n, s", "minimize(attempt, args=([],), kwargs={'s': DATA})  # binds"),
+    ("route, s, n", "minimize(attempt, args=(DATA,), kwargs={'n': 1})  # binds"),
+    ("route, s, n", "more = dict(n=1)\nminimize(attempt, args=(DATA,), kwargs=more)  # binds"),
+    ("route, s, n", "more = {'s': DATA}\nmore['n'] = 1\nminimize(attempt, kwargs=more)  # binds",
+     'more["s"]'),
+    ("route, s", "minimize(attempt, args=(DATA))  # binds"),
+    ("route, s", "def tune(data: dict): minimize(attempt, args=(data))  # binds\ntune(DATA)", "data"),
 
     ("route, s", "def tune(run, data): minimize(run, args=(data,))  # binds\ntune(attempt, DATA)",
      "data"),
