@@ -1,8 +1,7 @@
 # Notes
 
 ## Open questions
-- Should stock that goes by `kwargs=` be followed, and scenarios that
-  are found by `getattr`? For now they can drain the next run's stock and get the all-clear.
+- Should scenarios that are found by `getattr` be followed? For now they get the all-clear.
 
 ## Rules that must always hold
 1. If a function can change what I pass it, I'm told, even if it does so through an alias, a nested
@@ -24,8 +23,8 @@
    that made the change. A copy that's made as the report says protects each run from the others.
 10. Where it gives up for the sake of speed, the report says so. It never gives up a direct call's
     report, nor one because a plain list or table of scenarios is long. README.md gives the limits.
-11. If trials share data and one call drains it for another, I'm told, whether the loop stands at top
-    level, in a function or in another file. Deep copies that share nothing get no report for that.
+11. If trials share data and one call drains it for another, I'm told, whether the loop stands at
+    top level, in a function or in another file. Deep copies that share nothing get no such report.
 
 ## Other rules
 - A function may begin with a global as any top level leaves it, or as it is at any top-level call
@@ -47,8 +46,8 @@
   tuples of `product`, `combinations`, `permutations` and `pairwise` share theirs. So do trials that
   were each filled from one container, even by a slice or a filter that keeps them apart.
 - If a function changes one input and then reads another, as `compare(stock.copy(), stock)` may, the
-  report is at the call that's given the shared data. It goes by the order of the lines, so a read in
-  an `else` counts as coming after a change in the `if`.
+  report is at the call that's given the shared data. It goes by the order of the lines, so a read
+  in an `else` counts as coming after a change in the `if`.
 - What `__post_init__` alters in a field is reported for the argument that the field was given.
 - `__getattr__` and `__setattr__` aren't run for a name that begins with an underscore. A descriptor
   that isn't written with a decorator is unknown code, and so is a `super()` with no method call. So
@@ -59,9 +58,9 @@
   functions is, or to code that may be mine, such as a callback. An object that unknown code
   returned, or that's imported by name from a file that wasn't given, counts as one of these.
 - Where a call shows that a helper's receiver is such an object, what the helper gives to its `add`,
-  `append`, `extend`, `update` or `setdefault` goes to unknown code, and that call is reported. So it
-  does if the object's class inherits the method from an outside one. A receiver that may be any of
-  more than four objects shows nothing.
+  `append`, `extend`, `update` or `setdefault` goes to unknown code, and that call is reported. So
+  it does if the object's class inherits the method from an outside one. A receiver that may be any
+  of more than four objects shows nothing.
 - All the calls of a function that's marked `@cache` or `@lru_cache` share one result, whatever
   their arguments. If that was altered as an argument or a default, each call uses it again. A
   `@cached_property` has one result for each object.
@@ -96,9 +95,13 @@
 - An item of `args=extra` is named `extra[0]`. Where the code doesn't show how many items there are,
   as for a parameter, a global list or a list that was changed, it's `extra[*]`, and may fill any
   positional parameter.
-- `args=` goes to every function of mine among that call's other arguments, or in a container that's
-  one of them. Those, and the function that `partial` or `map` is given, may be a partial, or a
-  parameter of my own helper. The report is then at the helper's line that binds the data.
+- A value of `kwargs=` is named as it's spelled in a dict that's written out there, or else as
+  `options["stock"]`. Where the code doesn't show all the keys, as for a parameter or a global, it's
+  `options[*]`, and may fill any parameter. A named tuple in `args=` is a tuple, and not one item.
+- `args=` or `kwargs=` goes to every function of mine among that call's other arguments, or in a
+  container that's one of them. Those, and the function that `partial` or `map` is given, may be a
+  partial, or a parameter of my own helper. The report is then at the helper's line that binds the
+  data.
 - Where my helper gives an outside `map` the items of its argument, and they share what's altered,
   the helper's call is reported. It needs a deep copy, as the helper's summary says.
 - An object with `__call__` is run like a function, and a class runs its `__init__`. An object that

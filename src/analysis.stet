@@ -13,7 +13,7 @@ import ./state { State }
 import ./summary { Summary }
 import ./syntax { Location, ScopeId }
 import ./tables { Tables }
-import ./walk { SetUp }
+import ./walk { SetUp, Start }
 
 // There's a summary for each scope. A class's is empty, as its body runs in the scope around it.
 pub data Analysis {
@@ -32,6 +32,7 @@ type Solver {
   callees: List<Set<ScopeId>>,
   efforts: List<Int>,  // spent on the function before the first stage's last pass
   setups: List<State>,
+  set_up: SetUp = SetUp {},  // all of those together, once the first stage is over
   tables: Tables = Tables(),
   limit: Limit = Limit.lenient(),
   searchers: Map<Variable, Set<ScopeId>> = Map(),  // the functions that look in each table
@@ -53,18 +54,18 @@ pub fn analyze(program: Program, steps: Int = limit.steps_for_all) -> Analysis {
   }
 
   solver.follow_calls()
-  set_up =
+  solver.set_up =
     walk.link(program, hierarchy, solver.summaries, solver.tables, replace(edit solver.setups, []))
   var all = copy solver.found, second = Solver { ..solver, limit: Limit.lenient(steps) }
-  second.suppose_calls(set_up, edit all)
+  second.suppose_calls(edit all)
 
   // What was learned of a tangle would slow down all the rest, so this starts again without that.
   if second.limit.is_spent() {
     second = Solver { ..solver, limit: Limit.strict() }
-    second.suppose_calls(set_up, edit all)
+    second.suppose_calls(edit all)
   }
 
-  solver.begin_with(set_up, is_supposing: false)
+  solver.begin_with_set_up(is_supposing: false)
   all.append(Told.of(all).additions(solver.found, are_direct: true))
   Analysis {
     summaries: solver.summaries,
@@ -123,7 +124,7 @@ fn Solver.follow_calls(edit self) {
 }
 
 // Adds this stage's findings to the earlier ones.
-fn Solver.suppose_calls(edit self, set_up: SetUp, edit all: List<Findings>) {
+fn Solver.suppose_calls(edit self, edit all: List<Findings>) {
   var stale = Set.of(@functions())
   while not stale.is_empty() {
     // What's been told already needn't be watched any more.
@@ -137,7 +138,7 @@ fn Solver.suppose_calls(edit self, set_up: SetUp, edit all: List<Findings>) {
     @add_supposed(told, edit all)
   }
 
-  @begin_with(set_up, is_supposing: true)
+  @begin_with_set_up(is_supposing: true)
   if not @limit.is_spent() { @add_supposed(Told.of(all), edit all) }
 }
 
@@ -147,9 +148,9 @@ fn Solver.add_supposed(edit self, told: Told, edit all: List<Findings>) {
 }
 
 // Adds what's found in each function when it begins with the data that's been set up for it.
-fn Solver.begin_with(edit self, set_up: SetUp, is_supposing: Bool) {
+fn Solver.begin_with_set_up(edit self, is_supposing: Bool) {
   for function in @functions() {
-    outcome = @summarize(function, is_supposing, set_up)
+    outcome = @summarize(function, is_supposing, :set_up)
     @found.push(outcome.findings)
   }
 }
@@ -191,18 +192,19 @@ fn Solver.summarize(
   edit self,
   function: ScopeId,
   is_supposing: Bool,
-  set_up: read SetUp? = none,
+  start: Start = :afresh,
 ) -> walk.Outcome {
   walk.summarize(
     @program,
     @classes,
     @summaries,
     @tables,
+    @set_up,
     edit @limit,
     is_supposing,
     function,
     @efforts[function],
-    set_up,
+    start,
   )
 }
 

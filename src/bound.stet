@@ -30,27 +30,90 @@ fn Walk.partial_of(self, run: Runnable, bound: [Passed]) -> Value {
   }))
 }
 
-// The items of `args=` may go to any function that's given along with them, alone or in a
-// container.
+// The items of `args=` and the values of `kwargs=` may go to any function that's given along with
+// them, alone or in a container.
 fn Walk.suppose_args(edit self, arguments: [Passed], at: Expr) {
-  extra = keyword(arguments, "args") else return
-  items = @items_of(extra)
-  if items.all(item => item.value.is_empty()) { return }
+  named = if keyword(arguments, "kwargs") is some(mapping) { @values_of(mapping) } else { [] }
+  readings = if keyword(arguments, "args") is some(extra) { @readings_of(extra) } else { [[]] }
+  if (readings.flatten() + named).all(item => item.value.is_empty()) { return }
 
   var runs = Set<Runnable>()
   for argument in arguments {
-    if argument.passing == extra.passing { continue }
+    if argument.passing is :keyword("args") | :keyword("kwargs") { continue }
     runs.add_all(@runnables(argument))
     runs.add_all(@runnables(Passed { value: @state.heap.load(argument.value, :any_item) }))
   }
 
-  passings = items.map(item => item.passing)
   for run in runs {
     parameters = @program.scopes[run.function].parameters
-    for leading in matching.placings(parameters, run.passings(), passings) {
-      @run_bound(run, leading, items, at)
+    keywords = named.map(each => each.passing)
+    earlier = run.passings() + keywords
+    for items in readings {
+      passings = items.map(item => item.passing)
+      for leading in matching.placings(parameters, earlier, passings) {
+        @run_bound(run, leading, copy items + blanks_for(keywords), at)
+      }
+
+      @run_bound(run, [], blanks_for(passings) + copy named, at)
     }
   }
+}
+
+// An `args=` that's a dict or an object of the program's is the one item, as in `args=(stock)`.
+fn Walk.readings_of(self, extra: Passed) -> List<List<Passed>> {
+  lone = extra.value.places().filter(
+    place => @seen_kinds(place)
+      .any(kind => kind is :dict | :instance(_) and not @may_be_sequence(kind))
+  )
+
+  var readings: List<List<Passed>> = [@items_of(extra)]
+  if not lone.is_empty() {
+    readings.push([Passed { value: union_of(lone, Value.at), source: extra.source }])
+  }
+
+  readings
+}
+
+fn Walk.may_be_sequence(self, kind: Kind) -> Bool {
+  kind is :tuple | :list | :unknown or (kind is :instance(class) and @classes.is_named_tuple(class))
+}
+
+// Where the keys aren't all known, the values are passed as `**options` would be.
+fn Walk.values_of(self, mapping: Passed) -> List<Passed> {
+  contents = @state.heap.contents(mapping.value)
+  if not contents.copy_of.is_empty() or contents.slots.has(:any_item) {
+    return [Passed { value: mapping.value, source: mapping.source, passing: :double_star }]
+  }
+
+  Set.of(contents.slots.keys()).union(contents.replaced).filter_map(step => {
+    :key(name) = step else return none
+    Passed {
+      value: @state.heap.load(mapping.value, step),
+      source: keyword(mapping.items, name)?.source else mapping.source + step.spelling(),
+      passing: :keyword(name),
+    }
+  })
+}
+
+// Says how the code spells the values of a dict that's written out, by their keys.
+fn written_values(argument: Argument) -> List<Passed> {
+  var values = List<Passed>()
+  match argument.value.form {
+    :dict(entries) => for index, entry in entries {
+      some(:text(key)) = entry.key?.form else continue
+      values.push(Passed {
+        value: Value(),
+        source: argument.item_sources[index],
+        passing: :keyword(key),
+      })
+    }
+    :call(call) if call.source == "dict" => for each in call.arguments {
+      values.push(Passed { value: Value(), source: each.source, passing: each.passing })
+    }
+    else => {}
+  }
+
+  values
 }
 
 // Evaluates a tuple or a list, and gives its items as the arguments that they will be.
@@ -74,8 +137,8 @@ fn Walk.display_arguments(
 // Where the number of items isn't known, they're passed as `*items` would be.
 fn Walk.items_of(self, sequence: Passed) -> List<Passed> {
   if not sequence.items.is_empty() { return sequence.items }
-  places = sequence.value.places()
-    .filter(place => @kinds(place).any(kind => kind is :tuple | :list | :unknown))
+  places =
+    sequence.value.places().filter(place => @seen_kinds(place).any(kind => @may_be_sequence(kind)))
   value = union_of(places, Value.at)
   [some(size)] = Set.of(places.map(place => @size_of(place))).keys()
     else return [Passed { value, source: sequence.source, passing: :star }]

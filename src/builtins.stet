@@ -93,7 +93,7 @@ fn Walk.run_builtin(edit self, behavior: Behavior, arguments: [Passed], at: Expr
     }
     :makes_record => return @with_fields(@make(at, :unknown), arguments)
     :copies => {
-      duplicate = @with_fields(@shallow_copy(first, @kinds_of(first), at), arguments)
+      duplicate = @with_fields(@shallow_copy(first, @kinds_of_copy(first), at), arguments)
       return duplicate.union(definitions_among(first.objects))
     }
     :replaces => return @replace_fields(first, arguments, at)

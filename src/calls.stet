@@ -11,7 +11,7 @@ data Passed {
   may_reach_own_code: Bool = false,  // though the call counts as unknown code
   step: Step = :any_item,            // the item that it names when it's used as a key
   attribute: (Value, Text)? = none,  // its owner and its name, if it's written as `owner.name`
-  items: List<Passed> = [],          // if it's a tuple or a list that's written out as `args=`
+  items: List<Passed> = [],          // if it's written out as `args=` or `kwargs=`
 }
 
 type Code = function(ScopeId) | guess(ScopeId) | constructor(ScopeId) | builtin(Behavior) | unknown
@@ -95,6 +95,7 @@ fn Walk.evaluate_arguments(edit self, call: Call) -> List<Passed> {
       passed.value = @evaluate(each.value)
     }
 
+    if each.passing == :keyword("kwargs") { passed.items = written_values(each) }
     if each.passing == :star { passed.value = @as_iterable(passed.value, each.value) }
     if each.passing == :double_star { passed.value = @as_mapping(passed.value, each.value) }
     passed

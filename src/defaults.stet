@@ -33,6 +33,7 @@ fn Walk.walk_aside(edit self, scope: ScopeId, work: fn(edit Walk) -> Value) -> V
     classes: @classes,
     summaries: @summaries,
     tables: @tables,
+    set_up: @set_up,
     function: @function,
     scope,
     state: now,

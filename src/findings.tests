@@ -698,11 +698,38 @@ test "args goes to every function that unknown code is given along with it" {
   expect bound_in("s", scene) == "A"
 }
 
+test "the values of kwargs are bound by keyword" {
+  (scene, names) = each(
+    ("mystery(f, kwargs=dict(s=A, n=B))", "A"),
+    ("mystery(f, kwargs=\{'n': A, 's': B}, args=(A,))", "B"),
+    ("D = dict(s=A)\nmystery(f, kwargs=\{**D, 'n': B})", "\{**D, 'n': B}[\"s\"]"),
+    ("mystery(f, kwargs=\{key: A})", "\{key: A}[*]"),
+    ("def g(options): mystery(f, kwargs=options)", "options[*]"),
+    ("D = dict(n=B, s=A)\ndef g(): mystery(f, kwargs=D)", "D[*]"),
+    ("def g(options): mystery(f, args=(A,), kwargs=options)", "A options[*]"),
+    ("import threading\nclass T(threading.Thread): pass\nT(target=f, kwargs=dict(s=A))", "A"),
+  )
+  expect bound_in("x, s, n", scene) == names
+}
+
+test "an args that's a dict or an object of my own class is the one item" {
+  (scene, names) = each(
+    ("mystery(f, args=dict(s=A))", "dict(s=A)"),
+    ("D = dict(s=A)\ndef g(): mystery(f, args=(D))", "D"),
+    ("class K(dict): pass\nk = K()\nmystery(f, args=(k))", "k"),
+    ("class K:\n  def clear(k): k.n = 0\nk = K()\nmystery(f, args=(k))", "k"),
+    ("import typing\nclass K(typing.NamedTuple): s: list\nmystery(f, args=K(A))", "K(A)[*]"),
+  )
+  expect bound_in("x, s", scene) == names
+}
+
 test "other ways of passing data bind nothing" {
   scene = each(
     "mystery(f, A)",
-    "mystery(f, kwargs=dict(s=A))",
-    "mystery(f, args=dict(s=A))",
+    "mystery(f, kwargs=dict(t=A))",
+    "mystery(f, options=dict(s=A))",
+    "mystery(f, [], (A,))",
+    "pool.submit(f, A)",
     "mystery(args=(f, A))",
     "def g(run, args): pass\ng(f, args=(A,))",
     "partial(f, args=(A,))",

@@ -81,7 +81,7 @@ pub fn placings(
 
   var found = List<List<Passing>>()
   for start in filled..=max(room, filled) {
-    is_enough = start + count >= required or items.has(:star)
+    is_enough = start + count >= required or items.has(:star) or earlier.has(:double_star)
     if not is_enough or (start + count > room and not has_star) { continue }
     var leading = List.filled(start - filled, Passing.positional)
     if start >= room { leading.push(:star) }  // They may be anywhere in `*args`.

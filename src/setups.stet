@@ -24,7 +24,7 @@ fn Walk.finish_setup(edit self) {
 }
 
 // What all the scopes have set up, and the variables that are left out as too tangled.
-pub data SetUp { state: State, tangled: Set<Variable> }
+pub data SetUp { state: State = State {}, tangled: Set<Variable> = Set() }
 
 // Puts together what each scope has set up in the variables that others read. One file's data may
 // be made from another's, in any order, so this goes on until it all has been.
@@ -35,7 +35,8 @@ pub fn link(
   tables: Tables,
   setups: [State],
 ) -> SetUp {
-  var walk = Walk { program, classes, summaries, tables, function: 0, scope: 0, effort: 0 }
+  set_up = SetUp {}
+  var walk = Walk { program, classes, summaries, tables, set_up, function: 0, scope: 0, effort: 0 }
   var reads = Set<Variable>(), tangled = Set<Variable>()
   for summary in summaries { reads.add_all(summary.reads) }
   wanted = walk.holders_behind(reads)
@@ -104,16 +105,16 @@ fn Walk.take_setup(edit self, scope: ScopeId, setup: State) {
 
 // Starts from the data that's been set up, in those variables that share some of it. Returns
 // whether a call alters any of those.
-fn Walk.begin_with(edit self, set_up: SetUp) -> Bool {
+fn Walk.begin_with_set_up(edit self) -> Bool {
   summary = @summaries[@function]
   drained = summary.drained.filter((variable, _) => @is_set_up_elsewhere(variable))
   if drained.is_empty() { return false }
   for variable, call in drained {
-    if set_up.tangled.has(variable) { @limit.give_up(call) }
+    if @set_up.tangled.has(variable) { @limit.give_up(call) }
   }
 
   holders = @holders_behind(summary.reads).filter(each => @is_set_up_elsewhere(each))
-  @state = set_up.state.part_for(holders)
+  @state = @set_up.state.part_for(holders)
   if @state.heap.is_tangled() {
     for _, call in drained { @limit.give_up(call) }
     return false
@@ -182,3 +183,27 @@ fn Walk.as_given(self, take value: Value) -> Value {
 
 // Once it's begun with what was set up, only the data that's shared there is news.
 fn Walk.is_news(self, place: Place) -> Bool { @given.is_empty() or @shared.overlaps(place) }
+
+// Where nothing's declared of a shared variable's data, what's been set up there shows its kind.
+fn Walk.seen_kinds(self, place: Place) -> List<Kind> {
+  declared = @kinds(place)
+  :outer(variable) = place.root else return declared
+  if place.is_deep or not declared.has(:unknown) { return declared }
+
+  var value = @set_up.state.variables.get(variable) else Value()
+  for step in place.path { value = @set_up.state.heap.load(value, step) }
+  if value.places().is_empty() { return declared }
+  Set.of(value.places().flat_map(each => if each.root is :made(_) {
+    @set_up.state.heap.kinds(each)
+  } else {
+    @kinds(each)
+  })).into_list()
+}
+
+fn Walk.kinds_of_copy(self, source: Value) -> List<Kind> {
+  if @is_supposing and source.only_place() is some(place) {
+    @seen_kinds(place)
+  } else {
+    @kinds_of(source)
+  }
+}

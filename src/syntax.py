@@ -451,9 +451,12 @@ class Rewriter:
                 passing = Passing.positional
         if getattr(node, "arg", None) == "default_factory" and self.is_in_class():
             value = as_lambda(value)
-        is_args = getattr(node, "arg", None) == "args" and isinstance(value, (ast.Tuple, ast.List))
-        items = [spelling(item) for item in value.elts] if is_args else []
-        return Argument(passing, self.expression(value), spelling(value), items)
+        match getattr(node, "arg", None), value:
+            case ("args", ast.Tuple(items) | ast.List(items)) | ("kwargs", ast.Dict(_, items)):
+                sources = [spelling(item) for item in items]
+            case _:
+                sources = []
+        return Argument(passing, self.expression(value), spelling(value), sources)
 
     def is_in_class(self):
         return self.scopes[self.current].kind == ScopeKind.class_body

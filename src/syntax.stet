@@ -53,7 +53,7 @@ pub data Argument {
   passing: Passing,
   value: Expr,
   source: Text,
-  item_sources: List<Text>,  // for a tuple or a list that's written out as `args=`
+  item_sources: List<Text>,  // for a sequence that's written out as `args=`, or a dict as `kwargs=`
 }
 
 pub type Passing = positional | keyword(Text) | star | double_star

@@ -3,7 +3,7 @@
 part of walk
 
 fn Walk.copy_deeply(edit self, source: Value, at: Expr) -> Value {
-  duplicate = @make_nested(at, @kinds_of(source))
+  duplicate = @make_nested(at, @kinds_of_copy(source))
   var seen = copy source.objects
   @keep_code(Place { root: :made(creation(at)) }, source, edit seen, at)
   duplicate.union(definitions_among(source.objects))

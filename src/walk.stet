@@ -27,8 +27,8 @@ import ./revisits { Revisits, Timing, Visit }
 import ./state { State }
 import ./summary { ChangeLog, Deposit, Deposits, Effect, FetchLog, FetchedChange, Summary, UseLog }
 import ./syntax {
-  Arm, Attempt, Call, Entry, Exit, Expr, InPlace, Location, Loop, Operator, Parameter, Passing,
-  ScopeId, Statement,
+  Argument, Arm, Attempt, Call, Entry, Exit, Expr, InPlace, Location, Loop, Operator, Parameter,
+  Passing, ScopeId, Statement,
 }
 import ./tables { Tables }
 import ./values { Object, PlaceIndex, Runnable, Value, union_of }
@@ -41,6 +41,7 @@ type Walk {
   classes: read Classes,
   summaries: [Frozen<Summary>],
   tables: read Tables,
+  set_up: read SetUp,
   is_supposing: Bool = false,  // It follows the functions that are handed over too.
   limit: Limit = Limit.lenient(),
   function: ScopeId,
@@ -85,23 +86,27 @@ pub data Outcome {
   setup: State,
 }
 
-// Given the data that's been set up, it finds only what comes of the sharing in that.
+// Starting from the data that's been set up, a walk finds only what comes of the sharing in that.
+pub type Start = afresh | set_up
+
 pub fn summarize(
   program: Program,
   classes: Classes,
   summaries: [Frozen<Summary>],
   tables: Tables,
+  set_up: SetUp,
   edit limit: Limit,
   is_supposing: Bool,
   function: ScopeId,
   effort: Int,
-  set_up: read SetUp?,
+  start: Start,
 ) -> Outcome {
   var walk = Walk {
     program,
     classes,
     summaries,
     tables,
+    set_up,
     is_supposing,
     limit: replace(edit limit, Limit.lenient()),
     function,
@@ -110,8 +115,8 @@ pub fn summarize(
   }
 
   var exit = State.unreachable()
-  if set_up is some(start) {
-    if walk.begin_with(start) { walk.run_body() }
+  if start == :set_up {
+    if walk.begin_with_set_up() { walk.run_body() }
   } else {
     walk.run_body()
     if is_supposing { walk.note_tables() }
