@@ -1275,3 +1275,33 @@ test "stock is bound by kwargs=, and by an args= that lacks its comma" with scen
     """
   expect_report(source, 1, expected)
 }
+
+test "a scenario that's found by getattr may be any of the object's methods" with scenarios {
+  source = """
+    STOCK = \{"north": \{"water": 900}}
+    class Plans:
+        def by_road(self):
+            trial = STOCK.copy()
+            trial["north"]["water"] -= 200
+        def by_air(self):
+            return STOCK["north"]["water"]
+    plans = Plans()
+    for mode in ("road", "air"):
+        getattr(plans, "by_" + mode)()
+    """
+  expected = """
+    plan.py:3: def Plans.by_road
+      self: not changed
+    plan.py:6: def Plans.by_air
+      self: not changed
+
+    plan.py:10: Plans.by_road may alter STOCK, which is used again
+      changes the entry STOCK["north"]["water"], if it's called, at plan.py:5: trial["north"]["water"] -= 200
+      used again at plan.py:10: getattr(plans, "by_" + mode)()
+      needs a copy of depth 2
+
+    Inputs that are used again: 0 altered, 1 possibly altered.
+
+    """
+  expect_report(source, 1, expected)
+}
