@@ -1,7 +1,7 @@
 # Notes
 
 ## Open questions
-- Should scenarios that are found by `getattr` be followed? For now they get the all-clear.
+None.
 
 ## Rules that must always hold
 1. If a function can change what I pass it, I'm told, even if it does so through an alias, a nested
@@ -104,6 +104,9 @@
   data.
 - Where my helper gives an outside `map` the items of its argument, and they share what's altered,
   the helper's call is reported. It needs a deep copy, as the helper's summary says.
+- `getattr` with a computed name finds inherited methods, and functions that a module has imported
+  from a given file. It doesn't go by how the name begins, as in `"by_" + mode`. Where only a
+  helper's caller shows the class, the methods count as handed to the helper at that call.
 - An object with `__call__` is run like a function, and a class runs its `__init__`. An object that
   goes to unknown code hands over the functions that it holds, but not its other methods.
 - A bound method that changes something inside one of its object's fields is reported as altering

@@ -98,7 +98,14 @@ fn Walk.run_builtin(edit self, behavior: Behavior, arguments: [Passed], at: Expr
     }
     :replaces => return @replace_fields(first, arguments, at)
     :copies_deeply => return @copy_deeply(first, at)
-    :gets_attribute => return @part(first, as_field(step), at).union(third)
+    :gets_attribute => {
+      found = @part(first, as_field(step), at).union(third)
+      return if @is_supposing and step is not :key(_) {
+        found.union(@found_by_name(first, at))
+      } else {
+        found
+      }
+    }
     :sets_attribute => @store(first, as_field(step), third, at)
     :gets => return @part(first, step, at).union(third)
     :lists_keys => return @make_list(at, @load(first, :any_key))

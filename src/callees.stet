@@ -54,6 +54,7 @@ fn Walk.run_function(
   if dispatch != :supposed { @store_ahead(translation, summary.value, at) }
   if @is_supposing {
     @note_handed(edit translation, summary.value)
+    @hand_over_by_name(edit translation, summary.value, at)
     @note_runs(edit translation, function, summary.runs)
   }
 

@@ -898,3 +898,31 @@ test "a helper may loop over shared trials by their keys, or over one stock many
   )
   expect reported("def run_all(all):\n  {rounds}\nrun_all({trials})") == "3>shared"
 }
+
+test "a computed name may find a method of a class, of its object, or of what a helper is given" {
+  source = """
+    S = dict(north=[1])
+    def drain(stock): stock['north'].pop()
+    class K:
+      def __init__(k): k.own = dict(north=[1])
+      @staticmethod
+      def road(): dict(S)['north'].pop()
+      def air(k): k.own['north'].pop()
+    def run(plans): getattr(plans, name)()
+    def show(plans): print(getattr(plans, name))
+    k = K()
+    for name in names:
+    """
+  (scene, names) = each(
+    ("getattr(K, name)()", "K.road"),
+    ("getattr(k, name)()", "K.air K.road"),
+    ("pool.submit(getattr(K, name))", "K.road"),
+    ("run(K)", "K.road"),
+    ("getattr(K, 'air')(K())", ""),
+    ("show(k)", ""),
+    ("getattr(mystery, name)()", ""),
+    ("globals()[name]()", ""),
+  )
+  found = findings_in("{source} {scene}").map(finding => finding.input.callee)
+  expect found.filter(callee => callee.starts_with("K.")).sorted().join(" ") == names
+}

@@ -8,8 +8,11 @@ pub const steps_for_all = 2_000_000
 // Once those are spent, each function is followed at this many calls,
 const calls_for_each = 64
 
-// and a method only if it uses or alters no more than this many pieces of shared data.
+// a method only if it uses or alters no more than this many pieces of shared data,
 const shared_for_method = 15
+
+// and a `getattr` only if it may find no more than this many functions.
+const found_by_name = 32
 
 pub type Limit {
   is_strict: Bool = false,
@@ -44,6 +47,17 @@ pub fn Limit.follows(edit self, run: Candidate) -> Bool {
 
   if not is_followed { @give_up(run.at) }
   is_followed
+}
+
+// Whether a `getattr` that may find this many functions is followed.
+pub fn Limit.takes_all(edit self, functions: Size, at: Location) -> Bool {
+  claim result or @gaps.has(at)
+  claim @gaps.has_all(old @gaps)
+
+  @spend(functions)
+  is_taken = functions <= found_by_name or not (@is_strict or @is_spent())
+  if not is_taken { @give_up(at) }
+  is_taken
 }
 
 fn Limit.has_room(edit self, run: Candidate) -> Bool {

@@ -43,6 +43,15 @@ test "once the steps run out, a function is followed at 64 calls, and the next i
   expect analyzed(source, steps_for_all).findings.size == count
 }
 
+test "and a getattr is followed if it may find 32 functions, and named if it may find more" {
+  (count, findings, gaps) = each((32, 32, 0), (33, 0, 1))
+  source = "class K:\n{repeated(count, "  def f#(k): {drains}")}\nfor n in N: getattr(K(), n)()"
+  found = analyzed(source, 0)
+  expect found.findings.size == findings
+    and found.gaps == List.filled(gaps, Location { file: 0, line: 36 })
+  expect analyzed(source, steps_for_all).findings.size == count
+}
+
 test "and a method that uses much shared data isn't, though a function is" {
   body = "{drains}; print({repeated(20, "A#", ", ")})"
   source = """

@@ -20,7 +20,8 @@ pub type Program {
   pub readonly files: List<File> = [],
   pub readonly scopes: List<Scope> = [],
   pub readonly namespaces: List<Namespace> = [],  // one for each scope
-  modules: Map<Text, ScopeId> = Map(),  // by path, which for an __init__.py is its folder's
+  // by path, which for an __init__.py is its folder's
+  pub readonly modules: Map<Text, ScopeId> = Map(),
   folders: Set<Text> = Set(),
   keepers: Map<Text, ScopeId> = Map(),  // the function that each default or cache belongs to
   next_id: Size = 0,

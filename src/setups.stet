@@ -184,14 +184,18 @@ fn Walk.as_given(self, take value: Value) -> Value {
 // Once it's begun with what was set up, only the data that's shared there is news.
 fn Walk.is_news(self, place: Place) -> Bool { @given.is_empty() or @shared.overlaps(place) }
 
+fn Walk.set_up_at(self, place: Place) -> Value {
+  :outer(variable) = place.root else return Value()
+  var value = @set_up.state.variables.get(variable) else Value()
+  for step in place.path { value = @set_up.state.heap.load(value, step) }
+  value
+}
+
 // Where nothing's declared of a shared variable's data, what's been set up there shows its kind.
 fn Walk.seen_kinds(self, place: Place) -> List<Kind> {
   declared = @kinds(place)
-  :outer(variable) = place.root else return declared
   if place.is_deep or not declared.has(:unknown) { return declared }
-
-  var value = @set_up.state.variables.get(variable) else Value()
-  for step in place.path { value = @set_up.state.heap.load(value, step) }
+  value = @set_up_at(place)
   if value.places().is_empty() { return declared }
   Set.of(value.places().flat_map(each => if each.root is :made(_) {
     @set_up.state.heap.kinds(each)

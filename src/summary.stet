@@ -155,6 +155,7 @@ pub data Summary {
   deposits: Deposits = Deposits(),
   looped: Value = Value(),  // the entries of its inputs that it changes one after another
   runs: Value = Value(),  // the parts of its arguments that it has outside code pass data to
+  searched_by_name: Value = Value(),  // those of unknown class that it gives to `getattr`
   drained: Map<Variable, Location> = Map(),  // the first call that alters each variable's data
   exit: State = State.unreachable(),  // what it returns, and what it leaves in its inputs
   is_too_large: Bool = false,
@@ -219,6 +220,7 @@ pub fn Summary.join(edit self, take other: Summary, function: Location) -> Bool 
   for variable, call in other.drained { _ = @drained.get_or_insert(variable, call) }
 
   if @runs.include(other.runs) { has_grown = true }
+  if @searched_by_name.include(other.searched_by_name) { has_grown = true }
   if other.hands_out_functions and not replace(edit @hands_out_functions, true) and @is_too_large {
     has_grown = true
   }

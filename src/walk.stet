@@ -12,6 +12,7 @@ part iteration
 part records
 part setups
 part deposits
+part named
 
 import ./changes { Certainty, Change, Doubt }
 import ./classes { Classes, Field }
@@ -61,6 +62,7 @@ type Walk {
   deposits: Deposits = Deposits(),
   looped: Value = Value(),
   runs: Value = Value(),
+  searched_by_name: Value = Value(),
   consulted: Set<ScopeId> = Set(),
   searched: Set<Variable> = Set(),
   looked_up: Map<Place, Set<Object>> = Map(),
@@ -135,6 +137,7 @@ pub fn summarize(
       deposits: walk.deposits,
       looped: walk.looped,
       runs: walk.runs,
+      searched_by_name: walk.searched_by_name,
       drained: walk.drained,
       hands_out_functions: is_supposing and hands_out_functions(exit, function),
       exit,
