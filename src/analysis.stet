@@ -6,7 +6,7 @@
 // only the second gives way to limit.stet.
 import ./classes { Classes }
 import ./findings { Finding, Findings, Told }
-import ./limit { Limit }
+import ./limit { Limit, Pass }
 import ./places { Variable }
 import ./program { Program }
 import ./state { State }
@@ -30,7 +30,9 @@ type Solver {
   found: List<Findings>,
   callers: List<Set<ScopeId>>,
   callees: List<Set<ScopeId>>,
-  efforts: List<Int>,  // spent on the function before the first stage's last pass
+  efforts: List<Int>,        // spent on the function before the first stage's last pass
+  passes: List<Pass>,        // the latest
+  is_tangled: Bool = false,  // The first stage met objects that all point at each other.
   setups: List<State>,
   set_up: SetUp = SetUp {},  // all of those together, once the first stage is over
   tables: Tables = Tables(),
@@ -50,6 +52,7 @@ pub fn analyze(program: Program, steps: Int = limit.steps_for_all) -> Analysis {
     callers: List.filled(count, Set<ScopeId>()),
     callees: List.filled(count, Set<ScopeId>()),
     efforts: List.filled(count, 0),
+    passes: List.filled(count, Pass {}),
     setups: List.filled(count, State.unreachable()),
   }
 
@@ -57,11 +60,14 @@ pub fn analyze(program: Program, steps: Int = limit.steps_for_all) -> Analysis {
   solver.set_up =
     walk.link(program, hierarchy, solver.summaries, solver.tables, replace(edit solver.setups, []))
   var all = copy solver.found, second = Solver { ..solver, limit: Limit.lenient(steps) }
-  second.suppose_calls(edit all)
+
+  // A tangle is gone over several times, so it's no use trying where once was this costly.
+  is_hopeless = solver.is_tangled and 3 * solver.passes.map(pass => pass.steps).sum() > steps
+  if not is_hopeless { second.suppose_calls(edit all) }
 
   // What was learned of a tangle would slow down all the rest, so this starts again without that.
-  if second.limit.is_spent() {
-    second = Solver { ..solver, limit: Limit.strict() }
+  if is_hopeless or second.limit.is_spent() {
+    second = Solver { ..solver, limit: Limit.strict(min(steps, limit.steps_for_tangles)) }
     second.suppose_calls(edit all)
   }
 
@@ -97,6 +103,7 @@ fn Solver.follow_calls(edit self) {
       @efforts[function] = spent[function]
       var outcome = @summarize(function, is_supposing: false)
       spent[function] = outcome.effort
+      if outcome.effort > walk.max_effort / 10 { @is_tangled = true }
       @setups[function] = replace(edit outcome.setup, State.unreachable())
 
       // What was learned without a callee's summary would only blur this one, so it's dropped.
@@ -125,6 +132,7 @@ fn Solver.follow_calls(edit self) {
 
 // Adds this stage's findings to the earlier ones.
 fn Solver.suppose_calls(edit self, edit all: List<Findings>) {
+  for edit pass in @passes { pass = Pass {} }
   var stale = Set.of(@functions())
   while not stale.is_empty() {
     // What's been told already needn't be watched any more.
@@ -150,6 +158,7 @@ fn Solver.add_supposed(edit self, told: Told, edit all: List<Findings>) {
 // Adds what's found in each function when it begins with the data that's been set up for it.
 fn Solver.begin_with_set_up(edit self, is_supposing: Bool) {
   for function in @functions() {
+    if not @limit.repeats(@passes[function]) { continue }
     outcome = @summarize(function, is_supposing, :set_up)
     @found.push(outcome.findings)
   }
@@ -166,10 +175,16 @@ fn Solver.sweep(edit self, edit stale: Set<ScopeId>, told: Told) {
     }
 
     if not swept.add(function) or not stale.has(function) { continue }
+    if not @limit.repeats(@passes[function]) {
+      stale.swap_remove(function)
+      continue
+    }
+
     var outcome = @summarize(function, is_supposing: true)
     if @limit.is_spent() { return }
     missing = outcome.consulted.difference(started).keys()
     if not missing.is_empty() {
+      @passes[function] = Pass {}
       swept.swap_remove(function)
       waiting.push(function)
       waiting.extend(missing)
@@ -194,7 +209,8 @@ fn Solver.summarize(
   is_supposing: Bool,
   start: Start = :afresh,
 ) -> walk.Outcome {
-  walk.summarize(
+  earlier = copy @limit.so_far
+  outcome = walk.summarize(
     @program,
     @classes,
     @summaries,
@@ -206,6 +222,9 @@ fn Solver.summarize(
     @efforts[function],
     start,
   )
+
+  @passes[function] = @limit.since(earlier)
+  outcome
 }
 
 // Returns whether the function's summary grew.

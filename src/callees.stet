@@ -132,7 +132,7 @@ fn Walk.run_function(
 }
 
 // This is about a second's work. Data that's shaped like a tree costs none of it, at any size.
-const max_effort = 1_000_000
+pub const max_effort = 1_000_000
 
 // Where objects all point at each other, calls get so slow that at some point they aren't followed.
 fn Walk.can_afford(edit self, callee: Summary, dispatch: Dispatch) -> Bool {

@@ -14,9 +14,19 @@ const shared_for_method = 15
 // and a `getattr` only if it may find no more than this many functions.
 const found_by_name = 32
 
+// After this many more steps, a function that has stopped somewhere isn't gone over again,
+pub const steps_for_tangles = 1_000_000
+
+// unless that took no more than this many.
+const steps_for_small_function = 2_000
+
+// What one pass over a function took.
+pub data Pass { steps: Int = 0, stops: Int = 0 }
+
 pub type Limit {
   is_strict: Bool = false,
   steps_left: Int = 0,
+  pub readonly so_far: Pass = Pass {},        // all the passes together
   followed: Map<ScopeId, Set<Size>> = Map(),  // the sites of each function's calls, if it's strict
   pub readonly gaps: Set<Location> = Set(),
 }
@@ -25,11 +35,26 @@ pub type Limit {
 pub fn Limit.lenient(steps: Int = steps_for_all) -> Limit { Limit { steps_left: steps } }
 
 // Leaves out what's tangled, and so never runs out.
-pub fn Limit.strict() -> Limit { Limit { is_strict: true } }
+pub fn Limit.strict(steps: Int) -> Limit { Limit { is_strict: true, steps_left: steps } }
 
 pub fn Limit.is_spent(self) -> Bool { not @is_strict and @steps_left < 0 }
 
-pub fn Limit.spend(edit self, steps: Size) { @steps_left -= steps }
+pub fn Limit.spend(edit self, steps: Size) {
+  @steps_left -= steps
+  @so_far.steps += steps
+}
+
+pub fn Limit.since(self, earlier: Pass) -> Pass {
+  Pass { steps: @so_far.steps - earlier.steps, stops: @so_far.stops - earlier.stops }
+}
+
+// Whether a function is gone over again, given its last pass.
+pub fn Limit.repeats(self, last: Pass) -> Bool {
+  // It refuses only where a gap has been noted already.
+  claim result or last.stops != 0
+
+  not @is_strict or @steps_left >= 0 or last.stops == 0 or last.steps <= steps_for_small_function
+}
 
 // A function that a call may run. `shared` counts the shared data that it uses or alters.
 pub data Candidate { function: ScopeId, is_method: Bool, shared: Size, site: Size, at: Location }
@@ -66,4 +91,7 @@ fn Limit.has_room(edit self, run: Candidate) -> Bool {
   sites.has(run.site)
 }
 
-pub fn Limit.give_up(edit self, at: Location) { @gaps.add(at) }
+pub fn Limit.give_up(edit self, at: Location) {
+  @gaps.add(at)
+  @so_far.stops += 1
+}

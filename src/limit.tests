@@ -43,6 +43,28 @@ test "once the steps run out, a function is followed at 64 calls, and the next i
   expect analyzed(source, steps_for_all).findings.size == count
 }
 
+test "and a large function that has stopped somewhere isn't gone over again, though others are" {
+  (extra, count, is_found) =
+    each(("mystery(K().go)", 1, true), ("mystery(K().go)", 900, false), ("pass", 900, true))
+  source = """
+    {repeated(20, "A# = []", "; ")}
+    class K:
+      def go(k): print({repeated(20, "A#", ", ")})
+    def f(): {drains}
+    def look(a): a['n'].pop()
+    def main(a):
+      {extra}
+      {repeated(count, "look(a)", "; ")}
+      for name in T: T[name]()
+    T = dict(road=f)
+    main(dict(n=[]))
+    """
+  found = analyzed(source, 0)
+  expect found.findings.any(finding => finding.input.callee == "f") == is_found
+  expect found.gaps.is_empty() == (extra == "pass")
+  expect analyzed(source, steps_for_all).findings.any(finding => finding.input.callee == "f")
+}
+
 test "and a getattr is followed if it may find 32 functions, and named if it may find more" {
   (count, findings, gaps) = each((32, 32, 0), (33, 0, 1))
   source = "class K:\n{repeated(count, "  def f#(k): {drains}")}\nfor n in N: getattr(K(), n)()"
