@@ -28,6 +28,16 @@ pub fn write(program: Program, found: Analysis, reading: Reading) -> Text {
 
   var text = ""
   for line in all_lines(program, found, reading) { text.add(as_printed(line)) }
+
+  // No other closing line ends as the plain all-clear does.
+  spec closing = as_printed(conclusion(found, reading))
+  prove text.ends_with(closing)
+  prove if text.ends_with("No altered input is used again.\n") {
+    conclusion(found, reading) == "No altered input is used again."
+  } by {
+    cases found.findings.is_empty()
+  }
+
   text
 }
 
