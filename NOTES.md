@@ -1,7 +1,10 @@
 # Notes
 
 ## Open questions
-None.
+- Is one run's effect on the next, in a handed or bound function, "used again within the call"? I
+  took it that it isn't, so `meant` on the reported line accepts it.
+- Should `harmless` on `route += extra` hold where a caller shows that `route` is a list? I took it
+  that it shouldn't, since the change is then no doubt, and the report stays.
 
 ## Rules that must always hold
 1. If a function can change what I pass it, I'm told, even if it does so through an alias, a nested
@@ -15,24 +18,40 @@ None.
 6. If a call alters my data and I use that data again, the call is reported, with the line that
    made the change, whether the data came by an argument, a default or a cache, or the function
    fetched it itself, and also where my function was handed over or looked up, and not called by
-   name. README.md gives the limits.
+   name. Only a mark of mine takes such a report away. README.md gives the limits.
 7. My code is only read. It's never run or changed.
-8. The plain all-clear is printed only if every file was read, and no linked folder was passed over.
-   A run that stopped early never prints it, or exits with 0.
+8. The plain all-clear is printed only if every file was read, and no linked folder was passed over,
+   and no report was accepted. A run that stopped early never prints it, or exits with 0.
 9. If one run of my function alters data that's bound to it for the next, I'm told, with the line
    that made the change. A copy that's made as the report says protects each run from the others.
 10. Where it gives up for the sake of speed, the report says so. It never gives up a direct call's
     report, nor one because a plain list or table of scenarios is long. README.md gives the limits.
 11. If trials share data and one call drains it for another, I'm told, whether the loop stands at
     top level, in a function or in another file. Deep copies that share nothing get no such report.
+12. A mark hides only what it names. Every other altered input that's used again is still reported.
+13. No `meant` mark hides a change that gets through a copy that's too shallow. README.md gives the
+    limits.
+14. Marks never change a summary. With `--no-marks`, or with no marks, they change nothing.
 
 ## Other rules
 - A function may begin with a global as any top level leaves it, or as it is at any top-level call
   that reads it. So sharing that's undone in between, or that another script sets up, still counts.
 - A function that loops over fetched trials, and changes what they share, is reported at its call.
 - A change that was meant, such as `restock(stock)` followed by `print(stock)`, is reported like any
-  other. That includes reading a named copy after the call, but not a copy that's made in the call's
-  own arguments.
+  other, unless it's marked. That includes reading a named copy after the call, but not a copy
+  that's made in the call's own arguments.
+- A mark has its own `#`, and its names are plain identifiers, with commas between them. If a
+  comment has `who-changed:` twice, the last may be a mark, and the line is named as ill-formed too.
+- A lambda that's in the summary counts as a `def`. A run by a builtin such as `map` is no direct
+  call, and what `__post_init__` does to a field isn't done to a parameter.
+- The caches whose data a `def`'s mark doesn't accept include cached properties and handwritten
+  ones. It goes by what the calling function can see of where the data came from.
+- Data is used again within a call if several items or arguments share it, or if the callee changes
+  it by way of one input and then reads it by way of another.
+- Once a report is accepted, its change to fetched data counts as the calling function's own, and so
+  on outward. It's then not reported if it's written from the variable's own name, as in
+  `DEPOT.take(200)`, or if it's to a default that shares nothing.
+- Where one call has several reports on the same data, each is counted as accepted by itself.
 - `total += extra` is a change for a list, a set or a dict, and not for a number or a string. Where
   the code doesn't show which it is, the report gives both answers.
 - Where the code shows that a value is of an outside class, every in-place operator passes it to
@@ -71,7 +90,8 @@ None.
   reported.
 - A method's `self` is an input like any other, except while `__init__` is building it.
 - A fetched input is reported at the call of the function that changed it, and not at the calls that
-  lead there, nor if the same change is reported for an argument, there or at an inner call.
+  lead there, nor if the same change is reported for an argument, there or at an inner call. An
+  accepted report doesn't count for any of that.
 - A later call uses the parts of a fetched input that it reads or sets. Only fetching or returning
   it isn't a use. Copying it, comparing it (even with `None`), or taking it as an argument or a
   default uses all of it, and so does a recursive function that reads any of it.
@@ -110,7 +130,8 @@ None.
 - An object with `__call__` is run like a function, and a class runs its `__init__`. An object that
   goes to unknown code hands over the functions that it holds, but not its other methods.
 - A bound method that changes something inside one of its object's fields is reported as altering
-  `self`, unless that call is reported for an argument. Setting one of those fields isn't.
+  `self`, unless that call is reported for an argument, and that isn't accepted. Setting one of
+  those fields isn't.
 - A method of an object whose class isn't known may be any class's method of that name, whether it's
   called or handed over. What a callback returns counts as such an object.
 - A change that's in doubt for another reason, such as unknown code, keeps its own words in place of
