@@ -3,9 +3,10 @@ import io
 import system
 import ./analysis
 import ./folders
+import ./marks { Marks }
 import ./program { Program }
 import ./report { Reading }
-import ./syntax
+import ./syntax { Location }
 
 // The user's code is only read.
 claim never uses files except [files.read]
@@ -17,10 +18,11 @@ type Paths = List<cli.File> where it.size > 0
 // deep a copy would protect the caller. Exits with 1 if an altered input is used again, with 2 if
 // a file can't be read, and with 3 if it found nothing but stopped early.
 data Options {
-  paths: Paths,  // Python files, or folders to search for them
+  paths: Paths,    // Python files, or folders to search for them
+  no_marks: Bool,  // ignore the `# who-changed:` comments that accept reports
 }
 
-Options is cli.Cli { paths as "PATH" }
+Options is cli.Cli { paths as "PATH", no_marks as "--no-marks" }
 
 data Source { name: Text, location: Text, path: Path }
 
@@ -107,8 +109,14 @@ fn name_links(paths: [cli.File]) -> Bool {
   not links.is_empty()
 }
 
+fn name_marks(loaded: Program, lines: [Location], problem: Str) {
+  for at in lines {
+    io.print_error("who-changed: {report.position(loaded, at)}: {problem}")
+  }
+}
+
 // Prints the report, and returns the exit code.
-fn check(paths: Paths) -> u8 {
+fn check(paths: Paths, obeys_marks: Bool) -> u8 {
   // Unless it's 2, every file was read and the whole report was printed. Then it's 1 just if
   // something was found, and 0 just if nothing was and it didn't stop early.
   claim result <= 3
@@ -147,6 +155,8 @@ fn check(paths: Paths) -> u8 {
   if loaded.files.is_empty() { return 2 }
 
   reading: Reading = if not is_complete { :failed } else if has_links { :but_links } else { :all }
+  marked = if obeys_marks { marks.read_from(loaded) } else { Marks {} }
+  name_marks(loaded, marked.ill_formed, "not a well-formed mark")
   found = analysis.analyze(loaded)
   io.write_stdout(report.write(loaded, found, reading)) catch e {
     return io.report(2, "who-changed: output was lost: {e}")
@@ -161,5 +171,5 @@ fn main() -> u8 {
   claim cli.read<Options> failed _ or check returned result
 
   options = cli.read<Options>("who-changed") catch e { return cli.report(e) }
-  check(options.paths)
+  check(options.paths, obeys_marks: not options.no_marks)
 }

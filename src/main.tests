@@ -5,9 +5,9 @@ fn with_files(files: [(Str, Str)], scene: fn()) {
   scenarios.run(main, autostart: false, files: files.map(x => (x.0, x.1.bytes)), scene)
 }
 
-fn expect_report(source: Str, exit_code: u8, stdout: Str) {
+fn expect_report(source: Str, exit_code: u8, stdout: Str, stderr: Str = "") {
   with_files([("plan.py", source)], () => {
-    expect run_command("plan.py") == CommandResult { exit_code, stdout }
+    expect run_command("plan.py") == CommandResult { exit_code, stdout, stderr }
   })
 }
 
@@ -1304,4 +1304,44 @@ test "a scenario that's found by getattr may be any of the object's methods" wit
 
     """
   expect_report(source, 1, expected)
+}
+
+test "an ill-formed mark is named, and a string is no mark" with scenarios {
+  source = """
+    def restock(stock, note: str):
+        stock["water"] = 900
+
+    stock = \{"water": 0}
+    restock(stock, "# who-changed: meant stock")
+    print(stock)
+    restock(stock, "again")  # who-changed: ment stock
+    print(stock)
+    """
+  expected = """
+    plan.py:1: def restock
+      stock: changed; needs a shallow copy (depth 1)
+        changes the entry stock["water"] at plan.py:2: stock["water"] = 900
+      note: not changed
+
+    plan.py:5: restock alters stock, which is used again
+      changes the entry stock["water"] at plan.py:2: stock["water"] = 900
+      used again at plan.py:6: print(stock)
+      needs a shallow copy (depth 1)
+
+    plan.py:7: restock alters stock, which is used again
+      changes the entry stock["water"] at plan.py:2: stock["water"] = 900
+      used again at plan.py:8: print(stock)
+      needs a shallow copy (depth 1)
+
+    Inputs that are used again: 2 altered, 0 possibly altered.
+
+    """
+  expect_report(source, 1, expected, "who-changed: plan.py:7: not a well-formed mark\n")
+}
+
+test "with --no-marks, an ill-formed mark isn't named" with scenarios {
+  with_files([("plan.py", "pass  # who-changed: ment")], () => {
+    expect run_command("--no-marks plan.py")
+      == CommandResult { stdout: "No altered input is used again.\n" }
+  })
 }

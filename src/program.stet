@@ -1,11 +1,18 @@
 // The files that are analyzed together, and what each name in them refers to.
 import ./library
 import ./places { Place, Variable }
-import ./syntax { Expr, Hint, Import, Location, Parser, Scope, ScopeId, Statement }
+import ./syntax { Comment, Expr, Hint, Import, Location, Parser, Scope, ScopeId, Statement }
 import ./values { Value }
 
 // `name` is how the user spells it, and `location` is where it really is.
-pub data File { name: Text, location: Text, folder: List<Text>, lines: List<Text>, top: ScopeId }
+pub data File {
+  name: Text,
+  location: Text,
+  folder: List<Text>,
+  lines: List<Text>,
+  comments: List<Comment>,
+  top: ScopeId,
+}
 
 // One way in which the code gives a name a value or a type. The scope is where that's written.
 pub type Binding = assigned(ScopeId, Expr) | annotated(ScopeId, List<Hint>) | other
@@ -49,7 +56,7 @@ pub fn Program.add_file(edit self, name: Str, source: [u8], found_at: Str? = non
   for size in 0..=folder.size { @folders.put(folder[..size].join("/")) }
 
   for _ in module.scopes { @namespaces.push(Namespace { file: @files.size }) }
-  @files.push(File { name, location, folder, lines: module.lines, top })
+  @files.push(File { name, location, folder, lines: module.lines, comments: module.comments, top })
   @scopes.extend(module.scopes)
   @next_id = module.next_id
   for offset, scope in module.scopes {

@@ -339,7 +339,9 @@ fn part_name(name: Str, change: Change) -> Text {
   }
 }
 
-fn position(program: Program, at: Location) -> Text { "{program.files[at.file].name}:{at.line}" }
+pub fn position(program: Program, at: Location) -> Text {
+  "{program.files[at.file].name}:{at.line}"
+}
 
 fn quotation(program: Program, at: Location) -> Text {
   claim result.starts_with("{program.files[at.file].name}:{at.line}: ")

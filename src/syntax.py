@@ -5,11 +5,13 @@ The variables that a rewrite adds have names in angle brackets, which no Python 
 import ast
 import contextlib
 import importlib.util
+import io
 import sys
+import tokenize
 import warnings
 
 from stet import (
-    Argument, Arm, Attempt, Call, Entry, Exit, Expr, Form, Header, Hint, Import, InPlace,
+    Argument, Arm, Attempt, Call, Comment, Entry, Exit, Expr, Form, Header, Hint, Import, InPlace,
     InvalidPython, Loop, Module, Operator, Parameter, ParameterKind, Passing, Scope, ScopeKind,
     Statement,
 )
@@ -44,14 +46,23 @@ def parse(source, first_scope, first_id):
         tree = ast.parse(source)
         rewriter = Rewriter(first_scope, first_id)
         rewriter.scope(tree, ScopeKind.top_level, "<module>", tree.body)
-        lines = importlib.util.decode_source(source).split("\n")
+        text = valid_text(importlib.util.decode_source(source))
     except SyntaxError as error:
         raise InvalidPython(max(error.lineno or 1, 1), valid_text(error.msg))
     except ValueError as error:
         raise InvalidPython(1, valid_text(str(error)))
     except (RecursionError, MemoryError):
         raise InvalidPython(1, "the code is nested too deeply")
-    return Module(rewriter.scopes, [valid_text(line) for line in lines], rewriter.next_id)
+    return Module(rewriter.scopes, text.split("\n"), comments_for_us(text), rewriter.next_id)
+
+
+def comments_for_us(text):
+    if "who-changed:" not in text:
+        return []
+    # In brackets, tokenize ignores indentation, which it judges more strictly than the compiler.
+    tokens = tokenize.generate_tokens(io.StringIO(f"({text}\n)").readline)
+    return [Comment(token.start[0], token.string) for token in tokens
+            if token.type == tokenize.COMMENT and "who-changed:" in token.string]
 
 
 def valid_text(text):

@@ -124,8 +124,14 @@ pub data Scope {
   body: List<Statement>,
 }
 
-// The first scope is the file's top level. `next_id` is above the id of every expression.
-pub data Module { scopes: List<Scope>, lines: List<Text>, next_id: Size }
+pub data Comment { line: Size, text: Text }
+
+pub data Module {
+  scopes: List<Scope>,  // The first is the file's top level.
+  lines: List<Text>,
+  comments: List<Comment>,  // just those that have "who-changed:"
+  next_id: Size,            // above the id of every expression
+}
 
 pub data InvalidPython { line: Size, message: Text }
 

@@ -1,0 +1,48 @@
+// The comments by which the user accepts a report, such as `# who-changed: meant stock`.
+import ./program { Program }
+import ./syntax { Location }
+
+const prefix = "who-changed:"
+
+pub type Mark = meant(List<Text>) | shared(List<Text>) | harmless
+
+pub data Marks { by_line: Map<Location, Mark> = Map(), ill_formed: List<Location> = [] }
+
+pub fn read_from(program: Program) -> Marks {
+  var marks = Marks {}
+  for file, each in program.files {
+    for comment in each.comments {
+      at = Location { file, line: comment.line }
+      mark = parse(comment.text)
+      if mark is none or comment.text.count(prefix) > 1 { marks.ill_formed.push(at) }
+      if mark is some(found) { marks.by_line[at] = found }
+    }
+  }
+
+  marks
+}
+
+// Returns the mark that a comment ends with.
+fn parse(comment: Str) -> Mark? {
+  last = try comment.cut_last('#').1
+  words = (try last.trim().strip_prefix(prefix)).trim()
+  if words == "harmless" { return :harmless }
+
+  verb = try words.words().first()
+  names: List<Text> = words.trim_prefix(verb).split(',').map(name => copy name.trim())
+  if not names.all(name => is_name(name)) { return none }
+  match verb {
+    "meant" => :meant(names)
+    "shared" => :shared(names)
+    else => none
+  }
+}
+
+// A name may have letters from any script.
+fn is_in_word(byte: u8) -> Bool {
+  byte.is_letter() or byte.is_digit() or byte == '_' or byte > 127
+}
+
+fn is_name(text: Str) -> Bool {
+  not text.is_empty() and not text[0].is_digit() and text.bytes.all(is_in_word)
+}
