@@ -7,6 +7,7 @@
 import ./classes { Classes }
 import ./findings { Finding, Findings, Told }
 import ./limit { Limit, Pass }
+import ./marks { Marks }
 import ./places { Variable }
 import ./program { Program }
 import ./state { State }
@@ -20,6 +21,8 @@ pub data Analysis {
   summaries: List<Frozen<Summary>>,
   findings: List<Finding>,
   gaps: List<Location>,  // the calls at which the second stage gave up
+  accepted: Size = 0,    // the reports that there would be without marks, and aren't
+  idle_marks: List<Location> = [],
 }
 
 // Each list has an item for each scope, though `found` gets more at the end.
@@ -41,7 +44,21 @@ type Solver {
 }
 
 // `steps` is for following everything that's handed over or looked up.
-pub fn analyze(program: Program, steps: Int = limit.steps_for_all) -> Analysis {
+pub fn analyze(
+  program: Program,
+  steps: Int = limit.steps_for_all,
+  marks: Marks = Marks {},
+) -> Analysis {
+  plain = solve(program, steps)
+  Analysis {
+    ..plain,
+    findings: plain.findings.filter(each => not marks.accepts(each.input)),
+    accepted: plain.findings.count(each => marks.accepts(each.input)),
+    idle_marks: marks.idle(plain.findings),
+  }
+}
+
+fn solve(program: Program, steps: Int) -> Analysis {
   hierarchy = Classes(program)
   count = program.scopes.size
   var solver = Solver {

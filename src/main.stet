@@ -157,7 +157,8 @@ fn check(paths: Paths, obeys_marks: Bool) -> u8 {
   reading: Reading = if not is_complete { :failed } else if has_links { :but_links } else { :all }
   marked = if obeys_marks { marks.read_from(loaded) } else { Marks {} }
   name_marks(loaded, marked.ill_formed, "not a well-formed mark")
-  found = analysis.analyze(loaded)
+  found = analysis.analyze(loaded, marks: marked)
+  name_marks(loaded, found.idle_marks, "this mark accepts no report")
   io.write_stdout(report.write(loaded, found, reading)) catch e {
     return io.report(2, "who-changed: output was lost: {e}")
   }

@@ -1345,3 +1345,33 @@ test "with --no-marks, an ill-formed mark isn't named" with scenarios {
       == CommandResult { stdout: "No altered input is used again.\n" }
   })
 }
+
+test "accepted reports are counted above the closing line, and not in the exit code"
+    with scenarios {
+  (paths, last, code, closing) = each(
+    ("a.py", "", u8(0), "No other altered input is used again."),
+    ("a.py", "f(y); f(y)", 1, "Inputs that are used again: 1 altered, 0 possibly altered."),
+    ("a.py missing.py", "", 2, "No other altered input is used again in the files that were read."),
+  )
+  source =
+    "def f(x): x.pop()\nx = [1]; y = [2]\nf(x); g(x)  # who-changed: shared x\nprint(x)\n{last}"
+  with_files([("a.py", source)], () => {
+    result = run_command(paths)
+    expect result.exit_code == code and not result.stdout.contains("a.py:3")
+    expect result.stdout.ends_with("\n\nReports accepted by marks: 2.\n{closing}\n")
+  })
+}
+
+test "a mark that accepts nothing is named, and changes nothing else" with scenarios {
+  source = """
+    def f(x): x.pop()  # who-changed: shared x
+    x = [1]  # who-changed: harmless
+    f(x)  # who-changed: shared y
+    print(x)  # who-changed: meant x
+    """
+  with_files([("a.py", source)], () => {
+    stderr =
+      [1, 3, 4].map(line => "who-changed: a.py:{line}: this mark accepts no report\n").join("")
+    expect run_command("a.py") == CommandResult { ..run_command("--no-marks a.py"), stderr }
+  })
+}

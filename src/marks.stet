@@ -1,4 +1,5 @@
 // The comments by which the user accepts a report, such as `# who-changed: meant stock`.
+import ./findings { AlteredInput, Finding }
 import ./program { Program }
 import ./syntax { Location }
 
@@ -38,6 +39,13 @@ fn parse(comment: Str) -> Mark? {
   }
 }
 
+// Whether one of the names is a whole word of an input's spelling.
+fn covers(names: [Text], spelling: Str) -> Bool {
+  spelling.bytes
+    .split_where(byte => not is_in_word(byte))
+    .any(word => names.any(name => name.bytes == word))
+}
+
 // A name may have letters from any script.
 fn is_in_word(byte: u8) -> Bool {
   byte.is_letter() or byte.is_digit() or byte == '_' or byte > 127
@@ -45,4 +53,14 @@ fn is_in_word(byte: u8) -> Bool {
 
 fn is_name(text: Str) -> Bool {
   not text.is_empty() and not text[0].is_digit() and text.bytes.all(is_in_word)
+}
+
+pub fn Marks.accepts(self, altered: AlteredInput) -> Bool {
+  @by_line.get(altered.call) is some(:shared(names)) and covers(names, altered.argument)
+}
+
+// The marks that were put there to accept a call's report, and accept none.
+pub fn Marks.idle(self, found: [Finding]) -> List<Location> {
+  used = Set.of(found.filter(each => @accepts(each.input)).map(each => each.input.call))
+  @by_line.filter((at, mark) => mark != :harmless and not used.has(at)).keys()
 }

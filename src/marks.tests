@@ -54,3 +54,11 @@ test "a mark is found on its own line, however the lines before it end" {
   expect marks_in("{before}f('#')  # who-changed: harmless").by_line.keys()
     == [Location { file: 0, line: 3 }]
 }
+
+test "a name covers a spelling that has it as a whole word" {
+  expect covers(
+    ["log", "stock"],
+    each("stock", "stock[name]", "self.stock", "dict(stock)", "a['stock']"),
+  )
+  expect not covers(["stock"], each("stocks", "load_stock()", "stock2", "stocké", "Stock", ""))
+}

@@ -93,7 +93,13 @@ fn all_lines(program: Program, found: Analysis, reading: Reading) -> List<Text> 
   }
 
   if not found.gaps.is_empty() { add_paragraph(edit lines, gap_lines(program, found.gaps)) }
-  add_paragraph(edit lines, [conclusion(found, reading)])
+  count: List<Text> = if found.accepted > 0 {
+    ["Reports accepted by marks: {found.accepted}."]
+  } else {
+    []
+  }
+
+  add_paragraph(edit lines, count + [conclusion(found, reading)])
   lines
 }
 
@@ -105,11 +111,14 @@ fn add_paragraph(edit lines: List<Text>, paragraph: [Text]) {
 fn conclusion(analysis: Analysis, reading: Reading) -> Text {
   spec is_clear = analysis.findings.is_empty()
   spec has_stopped = not analysis.gaps.is_empty()
+  spec opening = if analysis.accepted == 0 { "No altered input" } else { "No other altered input" }
   claim (result == "No altered input is used again.")
-    == (is_clear and reading == :all and not has_stopped)
-  claim (result == "No altered input is used again in the code that was followed.")
+    == (is_clear and reading == :all and not has_stopped and analysis.accepted == 0)
+  claim (result == "No other altered input is used again.")
+    == (is_clear and reading == :all and not has_stopped and analysis.accepted > 0)
+  claim (result == "{opening} is used again in the code that was followed.")
     == (is_clear and reading != :failed and has_stopped)
-  claim (result == "No altered input is used again in the files that were read.")
+  claim (result == "{opening} is used again in the files that were read.")
     == (is_clear and (reading == :failed or (reading == :but_links and not has_stopped)))
   spec sure = analysis.findings.count(finding => finding.is_known())
   spec unsure = analysis.findings.count(finding => not finding.is_known())
@@ -119,12 +128,14 @@ fn conclusion(analysis: Analysis, reading: Reading) -> Text {
 
   found = analysis.findings
   if found.is_empty() {
-    return match (reading, analysis.gaps.is_empty()) {
-      (:all, true) => "No altered input is used again."
-      (:failed, _) | (:but_links, true) =>
-        "No altered input is used again in the files that were read."
-      (_, false) => "No altered input is used again in the code that was followed."
+    extent = match (reading, analysis.gaps.is_empty()) {
+      (:all, true) => ""
+      (:failed, _) | (:but_links, true) => " in the files that were read"
+      (_, false) => " in the code that was followed"
     }
+
+    other = if analysis.accepted > 0 { "other " } else { "" }
+    return "No {other}altered input is used again{extent}."
   }
 
   known = found.count(finding => finding.is_known())
