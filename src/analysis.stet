@@ -29,6 +29,7 @@ pub data Analysis {
 type Solver {
   program: read Program,
   classes: read Classes,
+  marks: read Marks,
   summaries: List<Frozen<Summary>>,
   found: List<Findings>,
   callers: List<Set<ScopeId>>,
@@ -49,21 +50,30 @@ pub fn analyze(
   steps: Int = limit.steps_for_all,
   marks: Marks = Marks {},
 ) -> Analysis {
-  plain = solve(program, steps)
+  plain = solve(program, steps, Marks {})
+  if marks.by_line.is_empty() { return plain }
+
+  // Marks change what a function passes on to its callers, but not the summary that's printed.
+  marked = solve(program, steps, marks)
+  left = marked.findings.filter(each => not marks.accepts(each.input))
+  printed = Set.of(left.map(each => each.key))
   Analysis {
-    ..plain,
-    findings: plain.findings.filter(each => not marks.accepts(each.input)),
-    accepted: plain.findings.count(each => marks.accepts(each.input)),
-    idle_marks: marks.idle(plain.findings),
+    summaries: plain.summaries,
+    findings: left,
+    gaps: Set.of(plain.gaps + marked.gaps).keys().sorted_by(at => (at.file, at.line)),
+    accepted: plain.findings.count(each => not printed.has(each.key)),
+    idle_marks: marks.idle(marked.findings),
   }
 }
 
-fn solve(program: Program, steps: Int) -> Analysis {
+// The findings include those that the marks accept.
+fn solve(program: Program, steps: Int, marks: Marks) -> Analysis {
   hierarchy = Classes(program)
   count = program.scopes.size
   var solver = Solver {
     program,
     classes: hierarchy,
+    marks,
     summaries: List.filled(count, Frozen.of(Summary {})),
     found: List.filled(count, Findings {}),
     callers: List.filled(count, Set<ScopeId>()),
@@ -89,7 +99,7 @@ fn solve(program: Program, steps: Int) -> Analysis {
   }
 
   solver.begin_with_set_up(is_supposing: false)
-  all.append(Told.of(all).additions(solver.found, are_direct: true))
+  all.append(Told.of(all).additions(solver.found, marks.accepted_in(all), are_direct: true))
   Analysis {
     summaries: solver.summaries,
     findings: findings.gather(all),
@@ -169,7 +179,7 @@ fn Solver.suppose_calls(edit self, edit all: List<Findings>) {
 
 fn Solver.add_supposed(edit self, told: Told, edit all: List<Findings>) {
   for call in told.untraced(@found) { @limit.give_up(call) }
-  all.append(told.additions(@found))
+  all.append(told.additions(@found, @marks.accepted_in(all)))
 }
 
 // Adds what's found in each function when it begins with the data that's been set up for it.
@@ -230,6 +240,7 @@ fn Solver.summarize(
   outcome = walk.summarize(
     @program,
     @classes,
+    @marks,
     @summaries,
     @tables,
     @set_up,

@@ -97,7 +97,10 @@ fn Walk.run_function(
     if impacts.any(impact => impact.is_shared) { is_shared = true }
     impacts.append(deposited.swap_remove(root) else [])
     @note_argument(function, index, arguments, impacts, at)
-    if not summary.fetched.effects.is_empty() { to_arguments.extend(impacts) }
+    if not summary.fetched.effects.is_empty()
+        and not inputs_for(at.id, function, index).any(input => @is_accepted(input)) {
+      to_arguments.extend(impacts)
+    }
   }
 
   for item in @translate_all(edit translation, summary.looped).places() { @note_looped(item) }

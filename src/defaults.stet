@@ -1,6 +1,10 @@
 // A default is made once, where its function is defined, and is an input of each call that uses it.
 part of walk
 
+fn Walk.is_default(self, variable: Variable) -> Bool {
+  syntax.is_kept(variable.name) and @program.cached_in(variable) is none
+}
+
 fn Walk.default_value(edit self, default: Variable) -> Value {
   if @state.variables.get(default) is some(assigned) { return assigned }
   kept = @value_of(default)
@@ -31,6 +35,7 @@ fn Walk.walk_aside(edit self, scope: ScopeId, work: fn(edit Walk) -> Value) -> V
   var aside = Walk {
     program: @program,
     classes: @classes,
+    marks: @marks,
     summaries: @summaries,
     tables: @tables,
     set_up: @set_up,

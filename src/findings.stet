@@ -58,6 +58,7 @@ pub data Findings {
 
 // A call to report, with the line behind each change that's seen again.
 pub data Finding {
+  key: Input,
   input: AlteredInput,
   causes: Map<Change, Location> = Map(),
   reuses: List<Reuse> = [],
@@ -122,8 +123,11 @@ pub fn gather(all: [Findings]) -> List<Finding> {
       invariant if findings.reuses.is_empty() { identical(found, before) }
       invariant if not before.is_empty() { not found.is_empty() }
 
-      edit finding =
-        found.get_or_insert_by(alteration.input, () => Finding { input: inputs[alteration.input] })
+      edit finding = found.get_or_insert_by(alteration.input, () => Finding {
+        key: alteration.input,
+        input: inputs[alteration.input],
+      })
+
       finding.causes[alteration.change] = alteration.cause
       finding.reuses.push_unique(reuse)
     }
@@ -162,7 +166,12 @@ pub fn Told.has(self, alteration: Alteration) -> Bool {
 
 // Returns what's new in the findings that come of supposing that functions are run. A change that
 // was found by several routes is given by the surest. If they `are_direct`, nothing was supposed.
-pub fn Told.additions(self, supposed: [Findings], are_direct: Bool = false) -> List<Findings> {
+pub fn Told.additions(
+  self,
+  supposed: [Findings],
+  accepted: Set<Input> = Set(),
+  are_direct: Bool = false,
+) -> List<Findings> {
   var inputs = Map<Input, read AlteredInput>()
   for found in supposed {
     for input, altered in found.inputs { inputs[input] = altered }
@@ -172,7 +181,7 @@ pub fn Told.additions(self, supposed: [Findings], are_direct: Bool = false) -> L
   sites = Set.of(
     @causes
       .map((input, _) => input)
-      .filter(each => each.holder is none and not each.is_passed_on())
+      .filter(each => each.holder is none and not each.is_passed_on() and not accepted.has(each))
       .map(each => each.site)
   )
   var surest = Map<Alteration, Certainty>()

@@ -1375,3 +1375,39 @@ test "a mark that accepts nothing is named, and changes nothing else" with scena
     expect run_command("a.py") == CommandResult { ..run_command("--no-marks a.py"), stderr }
   })
 }
+
+test "an accepted report doesn't stand in for the one on fetched data" with scenarios {
+  source = """
+    from functools import cache
+
+    @cache
+    def load_stock():
+        return \{"water": 900}
+
+    def take(stock):
+        stock["water"] = stock["water"] - 200
+
+    def by_road():
+        stock = load_stock()
+        take(stock)  # who-changed: shared stock
+        return stock["water"]
+
+    for day in range(3):
+        print(by_road())
+    """
+  expected = """
+    plan.py:7: def take
+      stock: changed; needs a shallow copy (depth 1)
+        changes the entry stock["water"] at plan.py:8: stock["water"] = stock["water"] - 200
+
+    plan.py:16: by_road alters load_stock(), which is used again
+      changes the entry load_stock()["water"] at plan.py:8: stock["water"] = stock["water"] - 200
+      used again at plan.py:16: print(by_road())
+      needs a shallow copy (depth 1)
+
+    Reports accepted by marks: 1.
+    Inputs that are used again: 1 altered, 0 possibly altered.
+
+    """
+  expect_report(source, 1, expected)
+}

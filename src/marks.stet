@@ -1,5 +1,5 @@
 // The comments by which the user accepts a report, such as `# who-changed: meant stock`.
-import ./findings { AlteredInput, Finding }
+import ./findings { AlteredInput, Finding, Findings, Input }
 import ./program { Program }
 import ./syntax { Location }
 
@@ -57,6 +57,18 @@ fn is_name(text: Str) -> Bool {
 
 pub fn Marks.accepts(self, altered: AlteredInput) -> Bool {
   @by_line.get(altered.call) is some(:shared(names)) and covers(names, altered.argument)
+}
+
+pub fn Marks.accepted_in(self, all: [Findings]) -> Set<Input> {
+  var accepted = Set<Input>()
+  if @by_line.is_empty() { return accepted }
+  for found in all {
+    for input, altered in found.inputs {
+      if @accepts(altered) { accepted.add(input) }
+    }
+  }
+
+  accepted
 }
 
 // The marks that were put there to accept a call's report, and accept none.

@@ -1,3 +1,5 @@
+import ./analysis
+
 fn marks_in(source: Str) -> Marks {
   var loaded = Program()
   loaded.add_file("plan.py", source)
@@ -61,4 +63,84 @@ test "a name covers a spelling that has it as a whole word" {
     each("stock", "stock[name]", "self.stock", "dict(stock)", "a['stock']"),
   )
   expect not covers(["stock"], each("stocks", "load_stock()", "stock2", "stocké", "Stock", ""))
+}
+
+const callees = """
+  import copy, functools, sheets
+  def drain(stock): stock['north']['water'] = 0
+  def fill(depot): depot['water'] = 900
+  """
+
+// Lists each report as "line callee input", with "?" for a doubt, and then the number accepted. In
+// the source, "##" begins a mark.
+fn reported(source: Str) -> Text {
+  var loaded = Program()
+  loaded.add_file("plan.py", "{source.replace("##", "# who-changed:")}\n{callees}")
+  found = analysis.analyze(loaded, marks: read_from(loaded))
+  reports = found.findings.map(each => {
+    doubt = if each.is_known() { "" } else { "?" }
+    "{each.input.call.line} {each.input.callee} {each.input.argument}{doubt}"
+  })
+
+  (reports + ["{found.accepted} accepted"]).join(", ")
+}
+
+test "each accepted report on fetched data leaves it to the next call out" {
+  (inner, middle, outer, expected) = each(
+    ("", "", "", "1 drain STOCK, 0 accepted"),
+    ("## shared STOCK", "", "", "2 by_road STOCK, 1 accepted"),
+    ("## shared STOCK", "## shared STOCK", "", "4 day STOCK, 1 accepted"),
+    ("## shared STOCK", "## shared STOCK", "## shared STOCK", "1 accepted"),
+  )
+  source = """
+    def by_road(): drain(STOCK)  {inner}
+    def day(): by_road()  {middle}
+    STOCK = dict(north=\{})
+    for _ in range(3): day()  {outer}
+    """
+  expect reported(source) == expected
+}
+
+test "an accepted argument doesn't stand in for the same change to fetched data" {
+  source = """
+    def empty(depot): (depot or HUB).clear()
+    HUB = \{}; here = HUB
+    empty(here)  MARK
+    print(HUB)
+    """
+  expect reported(source.replace("MARK", "")) == "3 empty here, 0 accepted"
+  expect reported(source.replace("MARK", "## shared here")) == "3 empty HUB, 1 accepted"
+}
+
+test "nor for a bound method's object" {
+  source = """
+    class Depot:
+      def take(self): self.loads.pop()
+    depot = Depot(); depot.loads = [1]
+    sheets.each(depot.take)  MARK
+    print(depot)
+    """
+  expect reported(source.replace("MARK", "")) == "4 sheets.each depot.take?, 0 accepted"
+  expect reported(source.replace("MARK", "## shared depot")) == "4 Depot.take self?, 1 accepted"
+}
+
+test "an accepted default is fetched data only if it's shared with some" {
+  (default, expected) = each(("[]", "1 accepted"), ("LOG", "5 day LOG, 1 accepted"))
+  source = """
+    LOG = []
+    def note(log={default}): log.append(1)
+    def day():
+      note()  ## shared log
+    day(); print(day())
+    """
+  expect reported(source) == expected
+}
+
+test "a handed function's accepted report leaves a doubt at the call that it's handed to" {
+  source = """
+    STOCK = dict(north=\{})
+    def by_road(plan): drain(STOCK)  ## shared STOCK
+    sheets.each(by_road)
+    """
+  expect reported(source) == "3 by_road STOCK?, 1 accepted"
 }

@@ -41,6 +41,27 @@ fn Walk.note_altered(edit self, input: Input, given: [Passed], impacts: [Impact]
       @findings.inputs[input].uncopied.extend(names)
     }
   }
+
+  if @is_accepted(input) { @log_accepted(input, impacts, is_own_code, at) }
+}
+
+fn Walk.is_accepted(self, input: Input) -> Bool {
+  not @marks.by_line.is_empty()
+    and @findings.inputs.get(input) is some(altered)
+    and @marks.accepts(altered)
+}
+
+// An accepted report stands in for nothing, so its changes to fetched data are this function's own.
+fn Walk.log_accepted(edit self, input: Input, impacts: [Impact], is_own_code: Bool, at: Expr) {
+  for impact in impacts {
+    changes = impact.landed.filter(each => {
+      is_the_default =
+        input.is_default and each.place.root is :outer(variable) and @is_default(variable)
+      not is_the_default and @is_worth_watching(each, is_own_code)
+    })
+
+    @log_fetched(changes, impact.cause, at)
+  }
 }
 
 fn Walk.watch(edit self, alteration: Alteration, place: Place, at: Expr) {

@@ -36,7 +36,19 @@ pub fn link(
   setups: [State],
 ) -> SetUp {
   set_up = SetUp {}
-  var walk = Walk { program, classes, summaries, tables, set_up, function: 0, scope: 0, effort: 0 }
+  marks = Marks {}
+  var walk = Walk {
+    program,
+    classes,
+    marks,
+    summaries,
+    tables,
+    set_up,
+    function: 0,
+    scope: 0,
+    effort: 0,
+  }
+
   var reads = Set<Variable>(), tangled = Set<Variable>()
   for summary in summaries { reads.add_all(summary.reads) }
   wanted = walk.holders_behind(reads)
@@ -132,8 +144,7 @@ fn Walk.begin_with_set_up(edit self) -> Bool {
 
 // A default is evaluated again wherever it's used, which shows what it shares.
 fn Walk.is_set_up_elsewhere(self, variable: Variable) -> Bool {
-  is_default = syntax.is_kept(variable.name) and @program.cached_in(variable) is none
-  not is_default and @is_holder(variable) and @program.owner(variable.scope) != @function
+  not @is_default(variable) and @is_holder(variable) and @program.owner(variable.scope) != @function
 }
 
 // The objects that the variables are sure to lead to by more than one route. Two that are each just

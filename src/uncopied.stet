@@ -72,6 +72,12 @@ fn Walk.uncopied(edit self, input: Value, impact: Impact) -> List<Text> {
     .map(variable => @program.spelling(variable))
 }
 
+// The inputs that may fill one parameter at a call.
+fn inputs_for(site: Size, callee: ScopeId, index: Size) -> List<Input> {
+  direct = Input { site, callee, index }
+  Route.all.map(route => Input { ..direct, route }) + [Input { ..direct, is_default: true }]
+}
+
 // A callee may also get to what it's given by way of a global, or of a variable that it's captured.
 fn Walk.note_bypasses(
   edit self,
@@ -81,9 +87,7 @@ fn Walk.note_bypasses(
 ) {
   if to_variables.is_empty() { return }
   for index, given in translation.parameters {
-    direct = Input { site: translation.site, callee, index }
-    for input in Route.all.map(route => Input { ..direct, route })
-        + [Input { ..direct, is_default: true }] {
+    for input in inputs_for(translation.site, callee, index) {
       if not @findings.inputs.has(input) { continue }
       inside = PlaceIndex.of(@state.heap.reach(given))
       for variable, impacts in to_variables {

@@ -20,7 +20,7 @@ import ./findings { Alteration, AlteredInput, Findings, Input, Route }
 import ./heap { Heap, Kind, Node, Shape, Tree }
 import ./library { Behavior }
 import ./limit { Candidate, Limit }
-import ./matching { Source }
+import ./marks { Marks }
 import ./matching { Source }
 import ./places { Creation, Lifetime, Place, Root, Step, Variable }
 import ./program { Program }
@@ -40,6 +40,7 @@ const returned_name = "<returned>"
 type Walk {
   program: read Program,
   classes: read Classes,
+  marks: read Marks,
   summaries: [Frozen<Summary>],
   tables: read Tables,
   set_up: read SetUp,
@@ -94,6 +95,7 @@ pub type Start = afresh | set_up
 pub fn summarize(
   program: Program,
   classes: Classes,
+  marks: Marks,
   summaries: [Frozen<Summary>],
   tables: Tables,
   set_up: SetUp,
@@ -106,6 +108,7 @@ pub fn summarize(
   var walk = Walk {
     program,
     classes,
+    marks,
     summaries,
     tables,
     set_up,
