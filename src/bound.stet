@@ -283,14 +283,18 @@ fn Walk.suppose_map(edit self, arguments: [Passed], at: Expr) -> List<Rehearsal>
     }
 
     // Only a caller can tell whether the items of an argument share what's changed.
-    for each, objects in rehearsal.altered {
-      for place in objects.places() {
-        if place.root is :parameter(_) { @record(Change { ..each.change, place }, each.cause) }
-      }
-    }
-
+    @record_for_callers(rehearsal.altered)
     rehearsal
   })
+}
+
+// Puts in the summary what supposed runs do to this function's arguments.
+fn Walk.record_for_callers(edit self, altered: Map<Alteration, Value>) {
+  for each, objects in altered {
+    for place in objects.places() {
+      if place.root is :parameter(_) { @record(Change { ..each.change, place }, each.cause) }
+    }
+  }
 }
 
 // The results of a `map` are unknown code's, so to read them is to use whatever the runs returned.

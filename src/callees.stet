@@ -8,6 +8,7 @@ type Translation {
   parameters: List<Value>,
   known: Map<Place, Frozen<Value>> = Map(),
   classes: Map<Place, List<ScopeId>> = Map(),
+  cleared: Set<Object> = Set(),  // what the callee's harmless lines may give to outside objects
 }
 
 fn Translation.made(self, creation: Creation) -> Root {
@@ -62,6 +63,10 @@ fn Walk.run_function(
     @follow_deposits(copy translation, summary.deposits)
   } else {
     Map()
+  }
+
+  if @marks.has_harmless and is_affordable {
+    translation.cleared = @cleared_deposits(copy translation, summary.deposits)
   }
 
   earlier_changes = @revisits.changed.size
@@ -232,7 +237,7 @@ fn Walk.take_exit(
     }
   }
 
-  for (target, node) in to_inputs { @replay_stores(target, node, at) }
+  for (target, node) in to_inputs { @replay_stores(target, node, translation.cleared, at) }
 
   var returned = Value()
   for (variable, value) in assigned {
@@ -295,6 +300,7 @@ fn Walk.replay(
 
   var (replayed, exposed) = @land(change, @translate(edit translation, change.place))
   for each in replayed { @record(each, cause) }
+  replayed.retain(each => not each.is_cleared)
   if not exposed.is_empty() { replayed.append(@expose(exposed, cause)) }
   replayed
 }
@@ -318,7 +324,9 @@ fn Walk.land(self, change: Change, target: Value) -> (List<Change>, Value) {
       change.certainty
     }
 
-    landed.push(Change { place, slot: change.slot, certainty })
+    // Where the caller shows that it's a list, there's no doubt left to clear.
+    is_cleared = change.is_cleared and certainty != :known
+    landed.push(Change { place, slot: change.slot, certainty, is_cleared })
   }
 
   (landed, exposed)
@@ -327,9 +335,9 @@ fn Walk.land(self, change: Change, target: Value) -> (List<Change>, Value) {
 // Putting each of many objects in each of many others would swamp the heap.
 const many = 24
 
-fn Walk.replay_stores(edit self, target: Value, node: Node, at: Expr) {
+fn Walk.replay_stores(edit self, target: Value, node: Node, cleared: Set<Object>, at: Expr) {
   held = node.held()
-  if @is_foreign(target) { @expose(held, @location(at)) }
+  if @is_foreign(target) { @expose(held_in_doubt(node, cleared), @location(at)) }
   if target.objects.size > many and held.objects.size > many {
     @expose(held, @location(at), :untraced)
     return @state.heap.scramble(target, Value.unseen())

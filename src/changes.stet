@@ -13,7 +13,12 @@ pub type Certainty =
 pub fn Certainty.is_out_of_sight(self) -> Bool { self is :unknown_code | :untraced }
 
 // `slot` is the field or the item that's set, if the rest of the object is left alone.
-pub data Change { place: Place, slot: Step? = none, certainty: Certainty = :known }
+pub data Change {
+  place: Place,
+  slot: Step? = none,
+  certainty: Certainty = :known,
+  is_cleared: Bool = false,  // It's a doubt, and its line is marked harmless.
+}
 
 // Why a function may not be run: it's only handed over, or is just a method of the right name.
 pub type Doubt = uncalled | guessed

@@ -18,7 +18,7 @@ fn Walk.unsure_receivers(self, receiver: Value) -> List<Place> {
 fn Walk.log_deposit(edit self, deposit: Deposit, given: Value, cause: Location) {
   for object in @state.heap.reach(given) {
     if object is :stored(place) and place.root is not :made(_) {
-      @deposits.add(deposit, Change { place, certainty: :unknown_code }, cause)
+      @deposits.add(deposit, @as_marked(Change { place, certainty: :unknown_code }, cause), cause)
     }
   }
 }
@@ -59,6 +59,11 @@ fn Walk.follow_deposits(
         if not is_outside { continue }
 
         if @is_supposing { @hand_over(given) }
+        if change.is_cleared {
+          @expose(given, cause)
+          continue
+        }
+
         landed = given.places().map(place => Change { place, certainty: :unknown_code })
         impacts.get_or_insert(root, []).push(Impact { change, cause, landed })
       }

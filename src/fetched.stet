@@ -23,6 +23,7 @@ fn Walk.log_effect(edit self, fetched: FetchedChange, effect: Effect) {
 
 // Logs that unknown code is run on the value, in a way that isn't reported as a call.
 fn Walk.log_exposed(edit self, value: Value, at: Expr) {
+  if @marks.clears(:unknown_code, @location(at)) { return }
   places = Value.of_all(@state.heap.reach(value)).places()
   @log_fetched(places.map(place => Change { place, certainty: :unknown_code }), @location(at), at)
 }
@@ -171,7 +172,10 @@ fn Walk.note_fetched(
   for (fetched, Effect { cause, objects }) in effects {
     change = if dispatch == :guessed { fetched.change.in_doubt(:guessed) } else { fetched.change }
     var (landed, exposed) = @land(change, @translate_all(edit translation, objects))
-    landed.append(exposed.places().map(place => Change { place, certainty: :unknown_code }))
+    if not change.is_cleared {
+      landed.append(exposed.places().map(place => Change { place, certainty: :unknown_code }))
+    }
+
     if fetched.is_plain {
       for again, there in @by_holder(landed) {
         @log_effect(
@@ -200,7 +204,7 @@ fn Walk.note_fetched(
 
 // Watches what a call of the function alters in one holder's data.
 fn Walk.note_holder(edit self, function: ScopeId, holder: Variable, take impact: Impact, at: Expr) {
-  impact.landed.retain(each => @is_lasting(each))
+  impact.landed.retain(each => @is_lasting(each) and not each.is_cleared)
   given = Passed {
     value: if syntax.is_kept(holder.name) { Value() } else { @value_of(holder) },
     source: @program.spelling(holder),

@@ -250,6 +250,11 @@ fn Walk.suppose_run(edit self, call: Supposed, at: Expr) -> Map<Alteration, Valu
     altered.get_or_insert(alteration.in_doubt(doubt), Value()).include(objects)
   }
 
+  // A harmless line leaves callers no other word of what a method does to its object.
+  if @marks.has_harmless {
+    @record_for_callers(altered.filter((each, _) => each.input.route == :method_object))
+  }
+
   // What it stores is kept only if that may lead to a new object that it altered, as a cache does.
   roots = altered.values().flat_map(objects => objects.places()).map(place => place.root)
   if roots.all(root => root is not :made(_) or before.heap.trees.has(root)) { @state = before }

@@ -31,7 +31,7 @@ fn Walk.hidden_change(
       }
 
       if is_hidden and not @classes.declared_kinds(callee, owner).has(:instance(class)) {
-        return Change { place: owner.with_contents(), certainty: change.certainty }
+        return Change { ..change, place: owner.with_contents(), slot: none }
       }
     }
   }

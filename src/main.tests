@@ -1411,3 +1411,55 @@ test "an accepted report doesn't stand in for the one on fetched data" with scen
     """
   expect_report(source, 1, expected)
 }
+
+test "a harmless line's doubts are left out, and the rest of each report stays" with scenarios {
+  source = """
+    import sheets
+    from tabulate import tabulate
+
+    def take(stock, name, item, litres):
+        stock[name][item] -= litres  # who-changed: harmless
+
+    def publish(camps):
+        print(tabulate(camps))  # who-changed: harmless
+        sheets.upload(camps)
+
+    def plan(stock, camps):
+        take(stock, "north", "water", 200)
+        publish(camps)
+        print(stock, camps)
+    """
+  expected = """
+    plan.py:4: def take
+      stock: changed; needs a copy of depth 2, or a copy of depth 3, depending on the types
+        changes stock[*] at plan.py:5: stock[name][item] -= litres  # who-changed: harmless
+        changes stock[*][*], if that's a list, set or dict, at plan.py:5: stock[name][item] -= litres  # who-changed: harmless
+      name: not changed
+      item: not changed
+      litres: not changed
+    plan.py:7: def publish
+      camps: may be changed; needs a deep copy
+        passes camps to unknown code at plan.py:8: print(tabulate(camps))  # who-changed: harmless
+    plan.py:11: def plan
+      stock: changed; needs a copy of depth 2, or a copy of depth 3, depending on the types
+        changes stock[*] at plan.py:5: stock[name][item] -= litres  # who-changed: harmless
+        changes stock[*][*], if that's a list, set or dict, at plan.py:5: stock[name][item] -= litres  # who-changed: harmless
+      camps: may be changed; needs a deep copy
+        passes camps to unknown code at plan.py:8: print(tabulate(camps))  # who-changed: harmless
+
+    plan.py:12: take alters stock, which is used again
+      changes stock[*] at plan.py:5: stock[name][item] -= litres  # who-changed: harmless
+      used again at plan.py:14: print(stock, camps)
+      needs a copy of depth 2
+
+    plan.py:13: publish may alter camps, which is used again
+      passes camps to unknown code at plan.py:9: sheets.upload(camps)
+      used again at plan.py:14: print(stock, camps)
+      needs a deep copy
+
+    Reports accepted by marks: 1.
+    Inputs that are used again: 1 altered, 1 possibly altered.
+
+    """
+  expect_report(source, 1, expected)
+}

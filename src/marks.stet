@@ -1,4 +1,5 @@
 // The comments by which the user accepts a report, such as `# who-changed: meant stock`.
+import ./changes { Certainty }
 import ./findings { AlteredInput, Finding, Findings, Input }
 import ./program { Program }
 import ./syntax { Location }
@@ -7,7 +8,11 @@ const prefix = "who-changed:"
 
 pub type Mark = meant(List<Text>) | shared(List<Text>) | harmless
 
-pub data Marks { by_line: Map<Location, Mark> = Map(), ill_formed: List<Location> = [] }
+pub data Marks {
+  by_line: Map<Location, Mark> = Map(),
+  ill_formed: List<Location> = [],
+  has_harmless: Bool = false,
+}
 
 pub fn read_from(program: Program) -> Marks {
   var marks = Marks {}
@@ -16,6 +21,7 @@ pub fn read_from(program: Program) -> Marks {
       at = Location { file, line: comment.line }
       mark = parse(comment.text)
       if mark is none or comment.text.count(prefix) > 1 { marks.ill_formed.push(at) }
+      if mark is some(:harmless) { marks.has_harmless = true }
       if mark is some(found) { marks.by_line[at] = found }
     }
   }
@@ -53,6 +59,11 @@ fn is_in_word(byte: u8) -> Bool {
 
 fn is_name(text: Str) -> Bool {
   not text.is_empty() and not text[0].is_digit() and text.bytes.all(is_in_word)
+}
+
+// Whether a change that's made at this line is left out of the reports.
+pub fn Marks.clears(self, certainty: Certainty, cause: Location) -> Bool {
+  certainty is :unknown_code | :if_container and @by_line.get(cause) is some(:harmless)
 }
 
 pub fn Marks.accepts(self, altered: AlteredInput) -> Bool {

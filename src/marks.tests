@@ -144,3 +144,86 @@ test "a handed function's accepted report leaves a doubt at the call that it's h
     """
   expect reported(source) == "3 by_road STOCK?, 1 accepted"
 }
+
+test "a harmless line is left out however the data gets to it" {
+  doubt = each(
+    "sheets.show(x)",
+    "x.publish()",
+    "north = x['north']; north += y",
+    "db.add(x)",
+    "db.extend(x.values())",
+    "db.update(x)",
+  )
+  run = each(
+    "stock = dict(north=json.loads(''))\nouter(stock, json.loads(''))\nprint(stock)",
+    "STOCK = json.loads('')\ndef day(): outer(STOCK, json.loads(''))\nday(); day()",
+  )
+  source = """
+    import json
+    def inner(db, x, y): {doubt}  MARK
+    def outer(x, y): inner(sheets.connect(), x, y)
+    """
+    + "\n{run}"
+  expect reported(source.replace("MARK", "")).ends_with("?, 0 accepted")
+  expect reported(source.replace("MARK", "## harmless")) == "1 accepted"
+}
+
+test "and so it is for data that its function fetches" {
+  doubt = each("sheets.show(x)", "north = x['north']; north += y", "save(sheets.connect(), x)")
+  source = """
+    STOCK = dict(north=load())
+    def day(y):
+      x = STOCK
+      {doubt}  MARK
+    def save(db, x): db.add(x)  MARK
+    day(1); day(2)
+    """
+  expect reported(source.replace("MARK", "")).ends_with("?, 0 accepted")
+  expect reported(source.replace("MARK", "## harmless")) == "1 accepted"
+}
+
+test "a harmless line's sure changes stay" {
+  (line, argument) =
+    each(("x += y", "[1]"), ("sheets.show(x.pop())", "[[1]]"), ("x[0] += y", "[1]"))
+  source = "def f(x, y): {line}  ## harmless\nx = {argument}\nf(x, load())\nprint(x)"
+  expect reported(source) == "3 f x, 0 accepted"
+}
+
+test "nothing is put down to what a harmless line might have stored" {
+  source = """
+    def f(stock):
+      rows = [[]]
+      sheets.show(rows)  MARK
+      rows[0].append(stock)
+    stock = \{}
+    f(stock); print(stock)
+    """
+  expect reported(source.replace("MARK", "")) == "3 sheets.show rows?, 6 f stock?, 0 accepted"
+  expect reported(source.replace("MARK", "## harmless")) == "2 accepted"
+}
+
+test "a function that a harmless line hands over is still followed" {
+  line = each("sheets.each(job)", "job()", "sheets.connect().add(job)")
+  source = """
+    STOCK = dict(north=\{})
+    def by_road(): dict(STOCK)['north'].clear()
+    def run(job): {line}  ## harmless
+    def run_all(job): run(job)
+    run_all(by_road)
+    """
+  expect reported(source) == "5 by_road STOCK?, 0 accepted"
+}
+
+test "and so is what it does to the argument that it's captured, or is a method of" {
+  job = each("lambda: drain(depot.stock)", "lambda: show(depot)", "depot.take")
+  source = """
+    class Depot:
+      def take(self): self.stock.clear()
+    def show(depot): sheets.show(depot)
+    def plan(depot: Depot): sheets.each({job})  ## harmless
+    depot = Depot(); depot.stock = dict(north=\{})
+    plan(depot)
+    print(depot)
+    """
+  expect reported(source).contains("6 plan depot?, ")
+}

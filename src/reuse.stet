@@ -18,7 +18,7 @@ fn Walk.note_altered(edit self, input: Input, given: [Passed], impacts: [Impact]
       is_being_built = landed.place.root == :parameter(0) and @is_builder(@function)
       if is_being_built and input.route != :bound { continue }
       if not @is_worth_watching(landed, is_own_code) { continue }
-      change = Change { ..impact.change, certainty: landed.certainty }
+      change = Change { ..impact.change, certainty: landed.certainty, is_cleared: false }
       if not @findings.inputs.has(input) { @findings.inputs[input] = @describe(input, given, at) }
       @findings.inputs[input].changes.add(change)
 

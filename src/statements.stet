@@ -169,7 +169,7 @@ fn Walk.operate(edit self, current: Value, used: InPlace, operand: Value, target
 
     operator = used.operator else continue
     if in_place_certainty(kinds, operator, @kinds_of(operand)) is some(certainty) {
-      changes.push(Change { place, certainty })
+      changes.push(@as_marked(Change { place, certainty }, @location(target)))
       in_place.add(:stored(place))
     } else {
       replaced.add(:stored(place))

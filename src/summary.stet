@@ -164,10 +164,14 @@ pub data Summary {
   is_recursive: Bool = false,
 }
 
+fn changed_places(changes: Map<Change, Location>) -> List<Place> {
+  changes.filter_map((change, _) => if change.is_cleared { none } else { change.place })
+}
+
 // The places in its inputs that the function changes, stores in, keeps or returns.
 pub fn Summary.visited_places(self) -> Set<Place> {
   var visited = Set<Place>()
-  for _, changes in @changes.by_root { visited.extend(changes.map((change, _) => change.place)) }
+  for _, changes in @changes.by_root { visited.extend(changed_places(changes)) }
   for _, value in @exit.variables { visited.extend(value.places()) }
   for _, tree in @exit.heap.trees {
     for place, node in tree.nodes {
@@ -184,8 +188,7 @@ pub fn Summary.visited_places(self) -> Set<Place> {
 
 // Whether a method changes what's in one of its object's fields, or hands out a part of that.
 pub fn Summary.goes_below_fields(self) -> Bool {
-  changed = @changes.to_argument(0, :ordinary).keys().map(change => change.place)
-  changed.any(place => not place.path.is_empty())
+  changed_places(@changes.to_argument(0, :ordinary)).any(place => not place.path.is_empty())
     or @visited_places()
       .any(place => place.root == :parameter(0) and (place.is_deep or place.path.size > 1))
 }

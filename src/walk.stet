@@ -13,6 +13,7 @@ part records
 part setups
 part deposits
 part named
+part harmless
 
 import ./changes { Certainty, Change, Doubt }
 import ./classes { Classes, Field }
@@ -387,10 +388,16 @@ fn Walk.expose(
 
   if has_grown { return @expose(value, cause, certainty) }
   changes = reached.filter_map(object => if object is :stored(place) {
-    Change { place, certainty }
+    @as_marked(Change { place, certainty }, cause)
   } else {
     none
   })
+
+  if @marks.clears(certainty, cause) {
+    for change in changes { @record(change, cause) }
+    @record_closures(reached)
+    return []
+  }
 
   for change in changes {
     @record(change, cause)
