@@ -67,7 +67,7 @@ pub fn analyze(
 }
 
 // The findings include those that the marks accept.
-fn solve(program: Program, steps: Int, marks: Marks) -> Analysis {
+pub fn solve(program: Program, steps: Int, marks: Marks) -> Analysis {
   hierarchy = Classes(program)
   count = program.scopes.size
   var solver = Solver {

@@ -59,16 +59,18 @@ fn Walk.run_builtin(edit self, behavior: Behavior, arguments: [Passed], at: Expr
     :passes => return values.last() else Value()
     :raises => return @hold_arguments(@make(at, :unknown), all, at)
     :iterates if listed is [function, _] => return @make_list(at, @call_back(function, [], at))
-    :collects | :iterates => return @copy_items(all, [:list], at)
-    :freezes => return @copy_items(all, [:tuple], at)
+    :collects | :iterates | :freezes => {
+      made = @copy_items(all, [if behavior == :freezes { :tuple } else { :list }], at)
+      @note_collected(made, all, at)
+      return made
+    }
     :filters | :maps => {
       [function, _, ..] = listed else return @run_unknown(arguments, at)
       results = @call_back(function, values[1..].map(value => @members(value)), at)
-      return if behavior == :maps {
-        @make_list(at, results)
-      } else {
-        @copy_items(others, [:list], at)
-      }
+      if behavior == :maps { return @make_list(at, results) }
+      made = @copy_items(others, [:list], at)
+      @note_filling(made, :selected)
+      return made
     }
     :flattens => return @copy_items(@as_iterable(@members(first), at), [:list], at)
     :sums => {
@@ -123,7 +125,9 @@ fn Walk.run_builtin(edit self, behavior: Behavior, arguments: [Passed], at: Expr
     :sets_default => {
       @change(first, step, at)
       @state.heap.insert(first, :any_key, values.get(1) else Value())
+      filling = @filling_by(first, step, third)
       @state.heap.insert(first, step, third)
+      @note_filling(first, filling)
       return @part(first, step, at)
     }
     :reorders => @reorder(first, at)
@@ -248,10 +252,14 @@ fn Walk.update_entries(edit self, target: Value, source: Value, arguments: [Pass
     @state.heap.insert(target, :any_item, @unpack(pairs, 1))
   }
 
+  @note_copy(target, source)
   for argument in arguments {
     match argument.passing {
       :keyword(name) => @state.heap.assign(target, :key(name), argument.value)
-      :double_star => @state.heap.merge(target, @state.heap.contents(argument.value))
+      :double_star => {
+        @state.heap.merge(target, @state.heap.contents(argument.value))
+        @note_copy(target, argument.value)
+      }
       :positional | :star => {}
     }
   }

@@ -343,7 +343,9 @@ fn Walk.replay_stores(edit self, target: Value, node: Node, cleared: Set<Object>
     return @state.heap.scramble(target, Value.unseen())
   }
 
+  fillings = node.slots.map((step, value) => @filling_by(target, step, value))
   @state.heap.merge(target, node)
+  for filling in fillings + [node.filling] { @note_filling(target, filling) }
 }
 
 fn Walk.translate(edit self, edit translation: Translation, place: Place) -> Frozen<Value> {
@@ -388,6 +390,7 @@ fn Walk.translate_nodes(
   tree.nodes.map((place, node) => {
     var translated = @state.heap.contents(@translate_all(edit translation, node.copy_of))
     if place.root is not :made(_) { translated.replaced.clear() }
+    translated.filling = node.filling
     translated.is_reordered = translated.is_reordered or node.is_reordered
     for step in node.replaced {
       if translated.stays_put(step) { translated.slots.swap_remove(step) }

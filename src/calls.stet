@@ -222,6 +222,7 @@ fn Walk.run_targets(
 
   @run_handed(at)
   for rehearsal in mapped { @watch_mapped(rehearsal, returned) }
+  @note_made(returned, at)
   returned.union(partials)
 }
 

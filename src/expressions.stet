@@ -20,7 +20,9 @@ fn Walk.evaluate(edit self, at: Expr) -> Value {
     :slice(owner, bounds) => {
       container = @consume(owner)
       for bound in bounds { @consume(bound) }
-      @copy_items(container, @kinds_of(container), at).union(@own_entries(container, at))
+      made = @copy_items(container, @kinds_of(container), at)
+      @note_copy(made, container)
+      made.union(@own_entries(container, at))
     }
     :list(items) | :tuple(items) => @display(items, at).0
     :starred(inner) => @part(@evaluate(inner), :member, at)
@@ -108,6 +110,7 @@ fn Walk.part(edit self, owner: Value, step: Step, at: Expr) -> Value {
   }
 
   found = computed.union(@load(owner, step, has_run_code: true))
+  @note_read(step, found)
   if @is_supposing and step is :field(name) {
     found.union(@bound_methods(owner, name))
   } else {
@@ -138,6 +141,7 @@ fn Walk.display(edit self, items: [Expr], at: Expr) -> (Value, List<Value>) {
     values.push(value)
   }
 
+  if is_position_known { @note_made(made, at) } else { @note_filling(made, :copied) }
   if @is_supposing { _ = @sizes.get_or_insert(creation(at), written_size(items)) }
   (made, values)
 }
@@ -157,14 +161,18 @@ fn Walk.dict_display(edit self, entries: [Entry], at: Expr) -> Value {
     } else {
       source = @as_mapping(@consume(entry.value), at)
       @state.heap.merge(made, @state.heap.contents(source))
+      @note_copy(made, source)
     }
   }
 
+  @note_made(made, at)
   made
 }
 
 fn Walk.shallow_copy(edit self, source: Value, kinds: [Kind], at: Expr) -> Value {
-  @state.heap.shallow_copy(source, creation(at), Shape { kinds, copied_at: @location(at) })
+  made = @state.heap.shallow_copy(source, creation(at), Shape { kinds, copied_at: @location(at) })
+  @note_copy(made, source)
+  made
 }
 
 // Makes a sequence of the same items, in any order.
@@ -184,6 +192,7 @@ fn Walk.combine(edit self, operator: Operator, left: Value, right: Value, at: Ex
   made = @state.heap.create(creation(at), Shape { kinds: @kinds_of(both) })
 
   @take_items(made, operator, both)
+  @note_copy(made, both)
   if operator == :multiply { @state.heap.note_repeats(made) }
   made
 }

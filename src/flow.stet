@@ -57,6 +57,7 @@ fn Walk.yield_value(edit self, value: Value) {
 
 fn Walk.branch(edit self, arms: [Arm]) {
   var ends = State.unreachable()
+  was_selecting = @loops.last()?.is_selecting else false
   for arm in arms {
     var skipped = State.unreachable()
     if arm.condition is some(condition) {
@@ -64,10 +65,12 @@ fn Walk.branch(edit self, arms: [Arm]) {
       skipped = @state
     }
 
+    @set_selecting(was_selecting or arms is [Arm { condition: some(_), .. }])
     @run_all(arm.body)
     ends.join(replace(edit @state, skipped))
   }
 
+  @set_selecting(was_selecting or arms.any(arm => arm.body is [:leave(:continues, _)]))
   @state.join(ends)
 }
 
@@ -80,8 +83,10 @@ fn Walk.repeat(edit self, repeated: Loop) {
     @members(container),
     if repeated.header is :each_item(target, _) { target } else { none },
   )
+  is_selection = @is_selection(container)
   var start = copy @state, finished = State.unreachable()
   loop {
+    @set_selecting(is_selection)
     match repeated.header {
       :each_item(target, items) => {
         item = @part(container, :member, items)

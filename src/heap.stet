@@ -33,6 +33,9 @@ pub data Shape {
   repeats: Bool = false,  // It may hold one object many times, as `[stock] * 3` does.
 }
 
+// How a container came by its parts. A sorted or filtered list has `selected` them.
+pub type Filling = plain | selected | copied
+
 // What has been put in one object.
 pub data Node {
   slots: Map<Step, Value> = Map(),
@@ -40,6 +43,7 @@ pub data Node {
   copy_of: Value = Value(),    // open places, whose original contents it shares
   // slots that are sure to have lost their original or shared contents
   replaced: Set<Step> = Set(),
+  filling: Filling = :plain,
 }
 
 // A root, and the places below it that have had something put in them.
@@ -126,6 +130,20 @@ pub fn Heap.note_repeats(edit self, container: Value) {
   for place in container.places() {
     if not @is_open(place) {
       @trees[place.root].edit_value(tree => { tree.shape.repeats = true })
+    }
+  }
+}
+
+pub fn Heap.filling(self, place: Place) -> Filling {
+  tree = @trees.get(place.root) else return :plain
+  tree.nodes.get(place)?.filling else :plain
+}
+
+// A container that nothing has been put in is left as it is.
+pub fn Heap.note_filling(edit self, container: Value, filling: Filling) {
+  for place in container.places() {
+    if @trees.get(place.root) is some(tree) and tree.nodes.has(tree.value.admitted(place)) {
+      @edit_node(place, node => { node.join_filling(filling) })
     }
   }
 }
@@ -401,12 +419,20 @@ fn Shape.join(edit self, other: Shape) -> Bool {
 fn Node.join(edit self, other: Node) -> ignorable Bool {
   var has_grown = @copy_of.include(other.copy_of) or not other.replaced.has_all(@replaced)
   @replaced.retain_all(other.replaced)
+  if @join_filling(other.filling) { has_grown = true }
   if other.is_reordered and not replace(edit @is_reordered, true) { has_grown = true }
   for slot, held in other.slots {
     if @slots.get_or_insert(slot, Value()).include(held) { has_grown = true }
   }
 
   has_grown
+}
+
+// What may be a copy is taken for one. Returns whether that's a change.
+fn Node.join_filling(edit self, filling: Filling) -> ignorable Bool {
+  if Int(filling) <= Int(@filling) { return false }
+  @filling = filling
+  true
 }
 
 // Folds each of these objects into the one that stands for its like from earlier rounds of a loop.

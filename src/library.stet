@@ -1,6 +1,6 @@
 // What Python's own functions and methods do. Anything that isn't listed here is unknown code.
 import ./syntax { Passing }
-import ./heap { Kind }
+import ./heap { Filling, Kind }
 
 // "It" is the first argument, or the object whose method is called.
 pub type Behavior =
@@ -190,6 +190,16 @@ pub fn function(name: Str) -> Behavior? {
 pub fn text_method(name: Str) -> Behavior? { text_methods.get(name) }
 
 pub fn file_method(name: Str) -> Behavior? { file_methods.get(name) }
+
+// For the functions that collect items, and make no copy by that. The plain ones only iterate.
+pub fn filling_of(name: Str) -> Filling? {
+  match name {
+    "sorted" | "heapq.nsmallest" | "heapq.nlargest" | "random.sample" | "random.choices"
+      | "itertools.islice" => :selected
+    "iter" | "reversed" | "itertools.chain" | "itertools.cycle" => :plain
+    else => none
+  }
+}
 
 // Any other keyword could pass a hook or a filler, as `default=` does to json.dumps.
 pub fn Behavior.understands(self, keyword: Str) -> Bool {

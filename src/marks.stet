@@ -11,6 +11,7 @@ pub type Mark = meant(List<Text>) | shared(List<Text>) | harmless
 pub data Marks {
   by_line: Map<Location, Mark> = Map(),
   ill_formed: List<Location> = [],
+  has_meant: Bool = false,
   has_harmless: Bool = false,
 }
 
@@ -21,6 +22,7 @@ pub fn read_from(program: Program) -> Marks {
       at = Location { file, line: comment.line }
       mark = parse(comment.text)
       if mark is none or comment.text.count(prefix) > 1 { marks.ill_formed.push(at) }
+      if mark is some(:meant(_)) { marks.has_meant = true }
       if mark is some(:harmless) { marks.has_harmless = true }
       if mark is some(found) { marks.by_line[at] = found }
     }

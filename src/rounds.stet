@@ -8,6 +8,12 @@ type Rounds {
   variables: List<Text> = [],  // the loop's own, by which `stock[name]` is such an item too
   set_aside: Map<Alteration, Value> = Map(),
   changed: Set<Place> = Set(),  // in the function's inputs
+  is_selecting: Bool = false,   // Only some of the items get to the code that's being walked.
+}
+
+// Whether the object is new in one of the rounds.
+fn Rounds.has_made(self, place: Place) -> Bool {
+  place.root is :made(_) and not place.root.is_cached() and not @before.trees.has(place.root)
 }
 
 fn Walk.begin_rounds(edit self, items: Value, target: read Expr?) {
@@ -93,9 +99,7 @@ fn Walk.note_looped(edit self, item: Place) {
 fn Walk.is_fixed(self, value: Value, rounds: Rounds) -> Bool {
   without_doubles(without_unseen(value)).only_place() is some(place)
     and @state.heap.is_single(place)
-    and (place.root is not :made(_)
-      or place.root.is_cached()
-      or rounds.before.trees.has(place.root))
+    and not rounds.has_made(place)
 }
 
 // Unknown code may have put something in place of an object that's known, but may well not have.

@@ -52,7 +52,9 @@ fn Walk.assign_each(edit self, targets: [Expr], value: Value) {
   for position, target in targets {
     if target.form is :starred(_) {
       is_position_known = false
-      parts.push(@copy_items(value, [:list], target))
+      rest = @copy_items(value, [:list], target)
+      @note_copy(rest, value)
+      parts.push(rest)
     } else {
       parts.push(if is_position_known { @unpack(value, position) } else { @members(value) })
     }
@@ -84,7 +86,9 @@ fn Walk.slot(edit self, target: Expr) -> (Value, Step) {
 fn Walk.store(edit self, owner: Value, step: Step, value: Value, at: Expr) {
   @change(owner, step, at)
   if @is_foreign(owner) { @expose(value, @location(at)) }
+  filling = @filling_by(owner, step, value)
   @state.heap.assign(owner, step, value)
+  @note_filling(owner, filling)
   if not step.is_exact() {
     @note_filled(owner, 0)
     if @loops.last() is some(rounds) and @is_fixed(owner, rounds) and @is_fixed(value, rounds) {
@@ -119,6 +123,7 @@ fn Walk.store(edit self, owner: Value, step: Step, value: Value, at: Expr) {
 fn Walk.store_items(edit self, owner: Value, source: Value, at: Expr) {
   @store(owner, :any_item, @members(source), at)
   @note_filled(owner, @state.heap.sweeps(source))
+  @note_copy(owner, source)
 }
 
 fn Walk.delete(edit self, target: Expr) {
@@ -184,6 +189,7 @@ fn Walk.operate(edit self, current: Value, used: InPlace, operand: Value, target
 
   if used.operator is some(operator) and not in_place.is_empty() {
     @take_items(in_place, operator, @as_iterable(operand, target))
+    @note_copy(in_place, operand)
   }
 
   for prefix in ["__i", "__"] {

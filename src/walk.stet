@@ -14,11 +14,12 @@ part setups
 part deposits
 part named
 part harmless
+part copies
 
 import ./changes { Certainty, Change, Doubt }
 import ./classes { Classes, Field }
 import ./findings { Alteration, AlteredInput, Findings, Input, Route }
-import ./heap { Heap, Kind, Node, Shape, Tree }
+import ./heap { Filling, Heap, Kind, Node, Shape, Tree }
 import ./library { Behavior }
 import ./limit { Candidate, Limit }
 import ./marks { Marks }
@@ -54,6 +55,7 @@ type Walk {
   loops: List<Rounds> = [],
   handed: Set<Supposed> = Set(),        // the functions that the current call has been given to run
   sizes: Map<Creation, Size?> = Map(),  // of the lists and tuples that it writes out, until changed
+  read_at: Set<(Step, Place)> = Set(),  // the parts that it has read by their keys
   is_in_attempt: Bool = false,
   is_aside: Bool = false,  // It only looks at a default or a decorator, for another walk.
   changes: ChangeLog = ChangeLog(),

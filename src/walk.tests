@@ -1,3 +1,4 @@
+import ./analysis
 import ./helpers { changed_by }
 
 test "a store changes the container that it's made in" {
@@ -94,4 +95,76 @@ test "a comprehension copies as many levels as it rebuilds" {
 
 test "a decorator's arguments go to it" {
   expect changed_by("@scheduler.job(args=[a])\ndef g(): pass") == "a!"
+}
+
+// How the `trial` that this body makes from `stock` came by its parts.
+fn filling_of_trial(body: Str) -> Filling {
+  source = """
+    def f(stock):
+      {body.replace("\n", "\n  ")}
+      return trial  # who-changed: meant trial
+    import copy, dataclasses, itertools
+    class Plan:
+      def __init__(self, depots): self.depots = depots
+    def clone(stock): return \{name: stock[name] for name in stock}
+    def refill(trial, stock): trial.update(stock)
+    def push(trial, depot): trial.append(depot)
+    """
+  var loaded = Program()
+  loaded.add_file("plan.py", source)
+  exit = analysis.solve(loaded, limit.steps_for_all, marks.read_from(loaded)).summaries[1].exit
+  exit.heap.filling(exit.variables[Variable { scope: 1, name: returned_name }].places()[0])
+}
+
+test "a copy is known by what it does, however it's written" {
+  body = each(
+    "trial = stock.copy()",
+    "trial = dict(**stock)",
+    "trial = \{'day': 1, **stock}",
+    "trial = stock | \{}",
+    "trial = tuple(stock)",
+    "trial = [*stock]",
+    "trial = stock[:]",
+    "_, *trial = stock",
+    "trial = dataclasses.replace(stock, day=1)",
+    "trial = [each for each in stock]",
+    "trial = \{k: v for k, v in stock.items() if k}",
+    "trial = dict(sorted(stock.items()))",
+    "ranked = sorted(stock)\ntrial = list(ranked)",
+    "trial = []\nif stock: trial += stock",
+    "trial = []\nfor each in stock:\n  if each: trial.append(dict(each))\n  else: trial.append(each)",
+    "trial = []\nfor each in stock: push(trial, each)",
+    "trial = \{}\nfor k in stock: trial.setdefault(k, stock[k])",
+    "trial = \{}\nrefill(trial, stock)",
+    "trial = clone(stock)",
+    "trial = \{'north': stock['north']}",
+    "trial = Plan(stock.depots)",
+    "trial = Plan([])\ntrial.depots = stock.depots",
+  )
+  expect filling_of_trial(body) == :copied
+}
+
+test "a sorted or filtered list is none" {
+  body = each(
+    "trial = sorted(stock)",
+    "trial = sorted(stock)[:3]",
+    "trial = list(filter(None, stock))",
+    "trial = [each for each in stock if each]",
+    "trial = [each for _, each in sorted(stock.items())]",
+    "trial = list(each for each in stock if each)",
+    "trial = []\nfor each in stock:\n  if not each: continue\n  trial.append(each)",
+  )
+  expect filling_of_trial(body) == :selected
+}
+
+test "nor is a container that only holds the data, or new parts" {
+  body = each(
+    "trial = [stock]",
+    "trial = Plan(stock)",
+    "trial = dict(depot=stock['north'])",
+    "trial = stock.values()",
+    "trial = reversed(stock)",
+    "trial = [dict(each) for each in stock]",
+  )
+  expect filling_of_trial(body) == :plain
 }

@@ -1,0 +1,78 @@
+// Tells which containers are shallow copies, however they're written. Only a `meant` mark needs
+// that, so it's done just where there is one.
+part of walk
+
+// Notes that a container has been given all that's in the source.
+fn Walk.note_copy(edit self, container: Value, source: Value) {
+  if not @marks.has_meant or source.places().is_empty() { return }
+  is_selection = @kinds_of(container).all(kind => kind is :list | :tuple) and @is_selection(source)
+  @note_filling(container, if is_selection { :selected } else { :copied })
+}
+
+fn Walk.note_filling(edit self, container: Value, filling: Filling) {
+  if @marks.has_meant and filling != :plain { @state.heap.note_filling(container, filling) }
+}
+
+// Whether it's a sorted or filtered list that has no name, so that `list(…)` only spells it out.
+fn Walk.is_selection(self, value: Value) -> Bool {
+  @marks.has_meant
+    and not value.is_empty()
+    and value.objects.all(
+      each => each is :stored(place) and @state.heap.filling(place) == :selected
+    )
+    and not value.mentions(@held_roots())
+}
+
+// Does so for a builtin that makes a sequence of its arguments' items.
+fn Walk.note_collected(edit self, made: Value, source: Value, at: Expr) {
+  if not @marks.has_meant { return }
+  if at.form is :call(call)
+      and @program.meaning(@scope, call.callee).objects.keys() is [:external(name)]
+      and library.filling_of(name) is some(filling) {
+    return @note_filling(made, filling)
+  }
+
+  @note_copy(made, source)
+}
+
+// What a store that's about to be made shows of its container. A handwritten copy puts a part in
+// the slot that it was read from, as `new.stock = old.stock` does, or is filled by a loop.
+fn Walk.filling_by(self, container: Value, step: Step, value: Value) -> Filling {
+  if not @marks.has_meant { return :plain }
+  parts = Value.of_all(value.objects.difference(@state.heap.load(container, step).objects))
+  if step.is_exact() {
+    return if @was_read_at(step, parts) { :copied } else { :plain }
+  }
+
+  rounds = @loops.last() else return :plain
+  if parts.places().all(place => rounds.has_made(place)) { return :plain }
+  if rounds.is_selecting and @kinds_of(container) == [:list] { :selected } else { :copied }
+}
+
+// The same, for the objects that an expression has just made, as `Plan(old.stock)` does.
+fn Walk.note_made(edit self, value: Value, at: Expr) {
+  if not @marks.has_meant { return }
+  for place in value.places() {
+    if place.root is :made(made)
+        and made.site == at.id
+        and @state.heap.contents(Value.at(place)).slots
+          .any((step, held) => @was_read_at(step, held)) {
+      @note_filling(Value.at(place), :copied)
+    }
+  }
+}
+
+fn Walk.was_read_at(self, step: Step, parts: Value) -> Bool {
+  parts.places().any(place => @read_at.has((step, place)))
+}
+
+fn Walk.note_read(edit self, step: Step, parts: Value) {
+  if @marks.has_meant and step.is_exact() {
+    @read_at.extend(parts.places().map(place => (step, place)))
+  }
+}
+
+// Sets whether the innermost loop passes over some of its items here.
+fn Walk.set_selecting(edit self, is_selecting: Bool) {
+  if not @loops.is_empty() { @innermost_loop().is_selecting = is_selecting }
+}
