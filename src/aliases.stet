@@ -84,6 +84,7 @@ fn Walk.notice_revisits(edit self, edit translation: Translation, callee: Revisi
     if used.is_empty() { continue }
     for alteration in seen_alterations(@state.altered, used, visit.step) {
       _ = @findings.reuses.get_or_insert(alteration, :later(timing.at))
+      if alteration.input.site == translation.site { @object_to(alteration.input) }
     }
   }
 }

@@ -5,7 +5,7 @@
 // looked up is run. It can only add findings, so a guess never blurs what the first is sure of, and
 // only the second gives way to limit.stet.
 import ./classes { Classes }
-import ./findings { Finding, Findings, Told }
+import ./findings { Finding, Findings, Input, Objection, Told }
 import ./limit { Limit, Pass }
 import ./marks { Marks }
 import ./places { Variable }
@@ -21,7 +21,8 @@ pub data Analysis {
   summaries: List<Frozen<Summary>>,
   findings: List<Finding>,
   gaps: List<Location>,  // the calls at which the second stage gave up
-  accepted: Size = 0,    // the reports that there would be without marks, and aren't
+  objections: Set<(Input, Objection)> = Set(),
+  accepted: Size = 0,  // the reports that there would be without marks, and aren't
   idle_marks: List<Location> = [],
 }
 
@@ -54,15 +55,27 @@ pub fn analyze(
   if marks.by_line.is_empty() { return plain }
 
   // Marks change what a function passes on to its callers, but not the summary that's printed.
-  marked = solve(program, steps, marks)
-  left = marked.findings.filter(each => not marks.accepts(each.input))
+  var judged = copy marks
+  marked = solve_with_marks(program, steps, edit judged)
+  left = marked.findings.filter(each => not judged.accepts(each.key, each.input))
   printed = Set.of(left.map(each => each.key))
   Analysis {
     summaries: plain.summaries,
     findings: left,
     gaps: Set.of(plain.gaps + marked.gaps).keys().sorted_by(at => (at.file, at.line)),
     accepted: plain.findings.count(each => not printed.has(each.key)),
-    idle_marks: marks.idle(marked.findings),
+    idle_marks: judged.idle(marked.findings),
+  }
+}
+
+// A report that's accepted makes way for others, and may turn out later to be one that mustn't be.
+// So this starts again until none does.
+fn solve_with_marks(program: Program, steps: Int, edit marks: Marks) -> Analysis {
+  loop {
+    found = solve(program, steps, marks)
+    accepted = found.findings.filter(each => marks.accepts(each.key, each.input))
+    marks.objections.add_all(found.objections)
+    if accepted.all(each => marks.accepts(each.key, each.input)) { return found }
   }
 }
 
@@ -103,6 +116,7 @@ pub fn solve(program: Program, steps: Int, marks: Marks) -> Analysis {
   Analysis {
     summaries: solver.summaries,
     findings: findings.gather(all),
+    objections: findings.objections_in(all),
     gaps: second.limit.gaps.keys().sorted_by(at => (at.file, at.line)),
   }
 }

@@ -242,6 +242,12 @@ fn Walk.run_bound(edit self, run: Runnable, leading: [Passing], items: [Passed],
       @rehearse(run.doubt, aside => aside.run_function(run.function, arguments, :sole, at))
     input = Input { site: at.id, callee: run.function, index, route: :bound }
     for _, altered in rehearsal.findings.inputs { @note_passed_on(input, altered) }
+    @take_objections(rehearsal, each => if rehearsal.findings.inputs.has(each) {
+      copy input
+    } else {
+      each
+    })
+
     for alteration, _ in rehearsal.altered {
       _ = @findings.reuses.get_or_insert(Alteration { ..alteration, input }, :later(@location(at)))
     }
@@ -278,6 +284,7 @@ fn Walk.suppose_map(edit self, arguments: [Passed], at: Expr) -> List<Rehearsal>
     }))
 
     for input, altered in rehearsal.findings.inputs { @note_passed_on(input, altered) }
+    @take_objections(rehearsal, input => input)
     for alteration, reuse in rehearsal.findings.reuses {
       _ = @findings.reuses.get_or_insert(alteration, reuse)
     }

@@ -169,7 +169,7 @@ fn Walk.call_on_each(
   at: Expr,
   call: fn(edit Walk, [Passed]) -> Value,
 ) -> Value {
-  arguments = items.map(value => Passed { value, source: "each item" })
+  arguments = items.map(value => Passed { value, source: "each item", is_item: true })
   @begin_rounds(union_of(items, value => value), none)
   results = @own("<results {at.id}>")
   @write(results, Value())

@@ -7,6 +7,7 @@ data Passed {
   source: Text = "",  // how the code spells it, unless Python passes it by itself
   passing: Passing = :positional,
   is_variable: Bool = false,
+  is_item: Bool = false,  // A builtin or a `map` passes each item in turn.
   route: Route = :direct,
   may_reach_own_code: Bool = false,  // though the call counts as unknown code
   step: Step = :any_item,            // the item that it names when it's used as a key
@@ -184,6 +185,15 @@ fn Walk.run_targets(
     :possible
   }
 
+  passed = if @marks.has_meant {
+    union_of(arguments, each => each.value)
+      .union(union_of(targets.receivers.values(), each => each else Value()))
+  } else {
+    Value()
+  }
+
+  enclosing = copy @in_call
+  @in_call.include(passed)
   @use_arguments(targets, arguments, at)
   supposed = @supposed_targets(targets, arguments, at)
   @suppose_uses(supposed, at)
@@ -223,6 +233,8 @@ fn Walk.run_targets(
   @run_handed(at)
   for rehearsal in mapped { @watch_mapped(rehearsal, returned) }
   @note_made(returned, at)
+  @note_opened(passed, returned)
+  @in_call = enclosing
   returned.union(partials)
 }
 

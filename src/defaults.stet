@@ -43,6 +43,8 @@ fn Walk.walk_aside(edit self, scope: ScopeId, work: fn(edit Walk) -> Value) -> V
     scope,
     state: now,
     is_aside: true,
+    opened: copy @opened,
+    in_call: copy @in_call,
     given: copy @given,
     shared: copy @shared,
     effort: @effort,

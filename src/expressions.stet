@@ -111,6 +111,7 @@ fn Walk.part(edit self, owner: Value, step: Step, at: Expr) -> Value {
 
   found = computed.union(@load(owner, step, has_run_code: true))
   @note_read(step, found)
+  @note_opened(owner, found)
   if @is_supposing and step is :field(name) {
     found.union(@bound_methods(owner, name))
   } else {

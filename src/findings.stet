@@ -51,9 +51,14 @@ pub data AlteredInput {
   uncopied: Set<Text> = Set(),   // the variables that it leads to, and that a copy would share
 }
 
+// Why a `meant` mark mustn't accept an input.
+pub type Objection =
+  | shared  // The change may reach a part that a copy shares, or be seen within the call.
+
 pub data Findings {
   inputs: Map<Input, AlteredInput> = Map(),
   reuses: Map<Alteration, Reuse> = Map(),
+  objections: Set<(Input, Objection)> = Set(),
 }
 
 // A call to report, with the line behind each change that's seen again.
@@ -146,6 +151,10 @@ spec fn is_found(found: Map<Input, Finding>, alteration: Alteration) -> Bool {
   found.get(alteration.input) is some(finding) and finding.causes.has(alteration.change)
 }
 
+pub fn objections_in(all: [Findings]) -> Set<(Input, Objection)> {
+  Set.of(all.flat_map(each => each.objections.keys()))
+}
+
 // The inputs that are reported, each with the lines that are blamed for altering it.
 pub type Told { causes: Map<Input, Set<Location>> }
 
@@ -196,7 +205,7 @@ pub fn Told.additions(
 
   // Behind a guess at a method, all that a call does depends on the types, and so does the advice.
   unguessed = Set.of(surest.filter((_, best) => best != :if_instance).map((each, _) => each.input))
-  var described = Findings {}
+  var described = Findings { objections: objections_in(supposed) }
   for Alteration { input, .. }, _ in surest {
     if @causes.has(input) { continue }
     var altered = copy inputs[input]
@@ -247,7 +256,7 @@ fn is_side_effect(alteration: Alteration, input: AlteredInput) -> Bool {
 
 // Keeps just the inputs that outside code passes on, with each change in doubt.
 pub fn Findings.passed_on(self, doubt: Doubt) -> Findings {
-  var kept = Findings {}
+  var kept = Findings { objections: @objections }
   for input, altered in @inputs {
     if not input.is_passed_on() { continue }
     changes = Set.of(altered.changes.map(change => change.in_doubt(doubt)))
@@ -266,4 +275,5 @@ pub fn Findings.passed_on(self, doubt: Doubt) -> Findings {
 pub fn Findings.renew(edit self, take later: Findings) {
   for input, altered in later.inputs { @inputs[input] = altered }
   @reuses = later.reuses
+  @objections.add_all(later.objections)
 }

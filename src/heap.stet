@@ -477,6 +477,42 @@ pub fn Heap.copied_by(self, objects: Set<Object>) -> Value {
   copied
 }
 
+pub fn Heap.has_copies(self) -> Bool {
+  @trees.any((_, tree) => tree.nodes.any((_, node) => node.filling == :copied))
+}
+
+// A container may have a part in a slot. Where that's any part of an open place, `replaced` has the
+// ones that it's sure to have lost.
+pub data Link {
+  holder: Place,
+  filling: Filling,
+  step: Step,
+  part: Place,
+  replaced: List<Place> = [],
+}
+
+pub fn Heap.links(self) -> List<Link> {
+  var links = List<Link>()
+  for _, tree in @trees {
+    for holder, node in tree.nodes {
+      filling = node.filling
+      for step, held in node.slots {
+        links.extend(held.places().map(part => Link { holder, filling, step, part }))
+      }
+
+      for source in node.copy_of.places() {
+        replaced = if source.is_deep { [] } else { node.replaced.map(step => source.child(step)) }
+        for step in [Step.any_item, Step.any_field] {
+          if @fit(holder, step) is none { continue }
+          links.push(Link { holder, filling, step, part: source.child(step), replaced })
+        }
+      }
+    }
+  }
+
+  links
+}
+
 // Counts the links between objects.
 pub fn Heap.link_count(self) -> Int {
   var count = 0

@@ -1389,7 +1389,7 @@ test "an accepted report doesn't stand in for the one on fetched data" with scen
 
     def by_road():
         stock = load_stock()
-        take(stock)  # who-changed: shared stock
+        take(stock)  # who-changed: meant stock
         return stock["water"]
 
     for day in range(3):
@@ -1462,4 +1462,91 @@ test "a harmless line's doubts are left out, and the rest of each report stays" 
 
     """
   expect_report(source, 1, expected)
+}
+
+test "a meant mark accepts its line's reports on the inputs that it names" with scenarios {
+  source = """
+    def load(stock, route):
+        stock["water"] = stock["water"] - 200
+        route.append("north")
+
+    stock = \{"north": \{"water": 900}}
+    route = []
+    load(stock["north"], route)  # the first convoy  # who-changed: meant stock
+    print(stock, route)  # who-changed: meant route
+    """
+  expected = """
+    plan.py:1: def load
+      stock: changed; needs a shallow copy (depth 1)
+        changes the entry stock["water"] at plan.py:2: stock["water"] = stock["water"] - 200
+      route: changed; needs a shallow copy (depth 1)
+        changes route at plan.py:3: route.append("north")
+
+    plan.py:7: load alters route, which is used again
+      changes route at plan.py:3: route.append("north")
+      used again at plan.py:8: print(stock, route)  # who-changed: meant route
+      needs a shallow copy (depth 1)
+
+    Reports accepted by marks: 1.
+    Inputs that are used again: 1 altered, 0 possibly altered.
+
+    """
+  expect_report(source, 1, expected, "who-changed: plan.py:8: this mark accepts no report\n")
+}
+
+test "marks give exit 0, and --no-marks ignores them" with scenarios {
+  source = """
+    import copy
+    from tabulate import tabulate
+
+    def simulate(stock):
+        stock["north"]["water"] = 0
+
+    def show(rows):
+        print(tabulate(rows))  # who-changed: harmless
+
+    stock = \{"north": \{"water": 900}}
+    for day in range(3):
+        show(stock)
+        trial = copy.deepcopy(stock)
+        simulate(trial)  # who-changed: meant trial
+        print(trial)
+    """
+  expected = """
+    plan.py:4: def simulate
+      stock: changed; needs a copy of depth 2
+        changes the entry stock["north"]["water"] at plan.py:5: stock["north"]["water"] = 0
+    plan.py:7: def show
+      rows: may be changed; needs a deep copy
+        passes rows to unknown code at plan.py:8: print(tabulate(rows))  # who-changed: harmless
+
+    Reports accepted by marks: 2.
+    No other altered input is used again.
+
+    """
+  expect_report(source, 0, expected)
+  unmarked = """
+    plan.py:4: def simulate
+      stock: changed; needs a copy of depth 2
+        changes the entry stock["north"]["water"] at plan.py:5: stock["north"]["water"] = 0
+    plan.py:7: def show
+      rows: may be changed; needs a deep copy
+        passes rows to unknown code at plan.py:8: print(tabulate(rows))  # who-changed: harmless
+
+    plan.py:12: show may alter stock, which is used again
+      passes stock to unknown code at plan.py:8: print(tabulate(rows))  # who-changed: harmless
+      used again at plan.py:13: trial = copy.deepcopy(stock)
+      needs a deep copy
+
+    plan.py:14: simulate alters trial, which is used again
+      changes the entry trial["north"]["water"] at plan.py:5: stock["north"]["water"] = 0
+      used again at plan.py:15: print(trial)
+      needs a copy of depth 2
+
+    Inputs that are used again: 1 altered, 1 possibly altered.
+
+    """
+  with_files([("plan.py", source)], () => {
+    expect run_command("--no-marks plan.py") == CommandResult { exit_code: 1, stdout: unmarked }
+  })
 }

@@ -1,6 +1,6 @@
 // The comments by which the user accepts a report, such as `# who-changed: meant stock`.
 import ./changes { Certainty }
-import ./findings { AlteredInput, Finding, Findings, Input }
+import ./findings { AlteredInput, Finding, Findings, Input, Objection }
 import ./program { Program }
 import ./syntax { Location }
 
@@ -13,6 +13,7 @@ pub data Marks {
   ill_formed: List<Location> = [],
   has_meant: Bool = false,
   has_harmless: Bool = false,
+  objections: Set<(Input, Objection)> = Set(),  // those that have been found so far
 }
 
 pub fn read_from(program: Program) -> Marks {
@@ -68,8 +69,18 @@ pub fn Marks.clears(self, certainty: Certainty, cause: Location) -> Bool {
   certainty is :unknown_code | :if_container and @by_line.get(cause) is some(:harmless)
 }
 
-pub fn Marks.accepts(self, altered: AlteredInput) -> Bool {
-  @by_line.get(altered.call) is some(:shared(names)) and covers(names, altered.argument)
+// Whether a `meant` mark names the input, whatever there is against that.
+pub fn Marks.means(self, altered: AlteredInput) -> Bool {
+  @by_line.get(altered.call) is some(:meant(names)) and covers(names, altered.argument)
+}
+
+pub fn Marks.accepts(self, input: Input, altered: AlteredInput) -> Bool {
+  mark = @by_line.get(altered.call) else return false
+  match mark {
+    :shared(names) => covers(names, altered.argument)
+    :meant(names) => covers(names, altered.argument) and not @objections.has((input, :shared))
+    :harmless => false
+  }
 }
 
 pub fn Marks.accepted_in(self, all: [Findings]) -> Set<Input> {
@@ -77,7 +88,7 @@ pub fn Marks.accepted_in(self, all: [Findings]) -> Set<Input> {
   if @by_line.is_empty() { return accepted }
   for found in all {
     for input, altered in found.inputs {
-      if @accepts(altered) { accepted.add(input) }
+      if @accepts(input, altered) { accepted.add(input) }
     }
   }
 
@@ -86,6 +97,6 @@ pub fn Marks.accepted_in(self, all: [Findings]) -> Set<Input> {
 
 // The marks that were put there to accept a call's report, and accept none.
 pub fn Marks.idle(self, found: [Finding]) -> List<Location> {
-  used = Set.of(found.filter(each => @accepts(each.input)).map(each => each.input.call))
+  used = Set.of(found.filter(each => @accepts(each.key, each.input)).map(each => each.input.call))
   @by_line.filter((at, mark) => mark != :harmless and not used.has(at)).keys()
 }

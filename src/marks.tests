@@ -227,3 +227,77 @@ test "and so is what it does to the argument that it's captured, or is a method 
     """
   expect reported(source).contains("6 plan depot?, ")
 }
+
+fn is_reported_at(source: Str, line: Int) -> Bool {
+  reported(source)
+    .split_text(", ")
+    .any(each => each.starts_with("{line} ") and not each.ends_with(" accepted"))
+}
+
+// Whether the marked line of this code is still reported. It's tried at top level and in a
+// function.
+fn is_kept(code: Str) -> Bool {
+  stock = each("dict(north=dict(water=9), south=dict(water=4))", "json.loads('')")
+  body = "stock = {stock}\n{code}\nprint(stock)"
+  source = each(body, "def main():\n  {body.replace("\n", "\n  ")}") + "\nimport json"
+  line = (source.lines().find_where(each => each.contains("##")) else panic("there's a mark")) + 1
+  expect is_reported_at(source.replace("##", "#"), line)
+  is_reported_at(source, line)
+}
+
+test "meant doesn't accept a change to what a copy shares" {
+  expect is_kept(
+    each(
+      "trial = stock.copy()\ndrain(trial)  ## meant trial",
+      "before = stock.copy()\ndrain(stock)  ## meant stock",
+      "drain(dict(stock))  ## meant stock",
+      "trial = \{k: v for k, v in stock.items()}\nfill(trial['south'])  ## meant trial",
+      "depot = stock.copy()['north']\nfill(depot)  ## meant depot",
+      "north, south = list(stock.values())\nfill(north)  ## meant north",
+      "before = list(stock.items())\ndrain(stock)  ## meant stock",
+      "a, b = dict(stock), dict(stock)\nstock = b\ndrain(a)  ## meant a",
+      "trial = dict(stock)\nsheets.show(trial)  ## meant trial",
+      "sheets.each(drain, args=(dict(stock),))  ## meant stock",
+    )
+  )
+}
+
+test "it does accept one that no copy shares" {
+  expect not is_kept(
+    each(
+      "drain(stock)  ## meant stock\nafter = stock.copy()",
+      "print(dict(stock))\ndrain(stock)  ## meant stock",
+      "before = dict(stock)\ndel before\ndrain(stock)  ## meant stock",
+      "stock = dict(stock)\ndrain(stock)  ## meant stock",
+      "trial = dict(stock)\nfill(trial)  ## meant trial\nprint(trial)",
+      "trial = \{k: dict(v) for k, v in stock.items()}\ndrain(trial)  ## meant trial\nprint(trial)",
+      "t = dict(stock)\nt['north'] = dict(t['north'])\ndrain(t)  ## meant t\nprint(t)",
+      "t = dict(stock)\nt['north'] = dict(t['north'])\ndrain(stock)  ## meant stock",
+      "plans = [dict(stock=stock), dict(stock=stock)]\ndrain(plans[0]['stock'])  ## meant plans",
+      "for depot in stock.values(): fill(depot)  ## meant depot",
+      "for depot in sorted(stock.values(), key=len): fill(depot)  ## meant depot",
+      "low = [each for each in stock.values() if each]\nfor depot in low: fill(depot)  ## meant depot",
+      "stock = dict(stock)\nranked = sorted(stock.values())\ndrain(stock)  ## meant stock",
+      "sheets.each(drain, args=(stock,))  ## meant stock",
+    )
+  )
+}
+
+test "nor does it accept data that's used again within the call, though shared does" {
+  code = each(
+    "def both(a, b): drain(a); print(b)\nboth(stock, stock)  ## meant stock",
+    "def every(trials):\n  for each in trials: drain(each)\nevery([stock] * 2)  ## meant stock",
+    "list(map(drain, [stock] * 2))  ## meant item",
+  )
+  mark = each("meant", "shared")
+  expect is_kept(code.replace("meant", mark)) == (mark == "meant")
+}
+
+test "a report that's kept stands in for the one on fetched data, as before" {
+  source = """
+    STOCK = dict(north=\{})
+    def by_road(): drain(dict(STOCK))  ## meant STOCK
+    by_road(); by_road()
+    """
+  expect reported(source) == "2 drain dict(STOCK), 0 accepted"
+}

@@ -42,13 +42,14 @@ fn Walk.note_altered(edit self, input: Input, given: [Passed], impacts: [Impact]
     }
   }
 
+  if @is_meant(input) { @note_objections(input, given, impacts) }
   if @is_accepted(input) { @log_accepted(input, impacts, is_own_code, at) }
 }
 
 fn Walk.is_accepted(self, input: Input) -> Bool {
   not @marks.by_line.is_empty()
     and @findings.inputs.get(input) is some(altered)
-    and @marks.accepts(altered)
+    and @marks.accepts(input, altered)
 }
 
 // An accepted report stands in for nothing, so its changes to fetched data are this function's own.
@@ -94,7 +95,9 @@ fn Walk.is_builder(self, function: ScopeId) -> Bool {
 }
 
 // The objects that the code has a name for, and those inside them.
-fn Walk.held_roots(self) -> Set<Root> {
+fn Walk.held_roots(self) -> Set<Root> { @state.heap.roots_in(@named_objects()) }
+
+fn Walk.named_objects(self) -> Value {
   var named = Value()
   for variable, value in @state.variables {
     if not variable.name.starts_with("<") or syntax.is_kept(variable.name) { named.include(value) }
@@ -104,7 +107,7 @@ fn Walk.held_roots(self) -> Set<Root> {
     if root is not :made(_) { named.add(:stored(Place { root })) }
   }
 
-  @state.heap.roots_in(named)
+  named
 }
 
 fn Walk.describe(self, input: Input, given: [Passed], at: Expr) -> AlteredInput {

@@ -178,11 +178,14 @@ fn Walk.is_covered(self, place: Place, sweeps: Int) -> Bool {
 
 // Replaces the tuples that `zip`, `enumerate` and `items` make with what they hold.
 fn Walk.without_rows(self, items: Value) -> Value {
-  union_of(items.places(), place => {
-    is_row = place.root is :made(made) and made.piece == tuple_piece
-    if is_row { @members(Value.at(place)) } else { Value.at(place) }
+  union_of(items.places(), place => if is_row(place) {
+    @members(Value.at(place))
+  } else {
+    Value.at(place)
   })
 }
+
+fn is_row(place: Place) -> Bool { place.root is :made(made) and made.piece == tuple_piece }
 
 // Whether the callee loops over items of its argument, and several of them hold this object.
 fn Walk.is_shared_by_items(

@@ -60,6 +60,7 @@ fn Walk.assign_each(edit self, targets: [Expr], value: Value) {
     }
   }
 
+  for each in parts { @note_opened(value, each) }
   for position, target in targets {
     @assign(if target.form is :starred(inner) { inner } else { target }, parts[position])
   }

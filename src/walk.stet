@@ -15,11 +15,13 @@ part deposits
 part named
 part harmless
 part copies
+part sharing
+part objections
 
 import ./changes { Certainty, Change, Doubt }
 import ./classes { Classes, Field }
 import ./findings { Alteration, AlteredInput, Findings, Input, Route }
-import ./heap { Filling, Heap, Kind, Node, Shape, Tree }
+import ./heap { Filling, Heap, Kind, Link, Node, Shape, Tree }
 import ./library { Behavior }
 import ./limit { Candidate, Limit }
 import ./marks { Marks }
@@ -56,6 +58,8 @@ type Walk {
   handed: Set<Supposed> = Set(),        // the functions that the current call has been given to run
   sizes: Map<Creation, Size?> = Map(),  // of the lists and tuples that it writes out, until changed
   read_at: Set<(Step, Place)> = Set(),  // the parts that it has read by their keys
+  opened: Set<Creation> = Set(),        // the copies that it has taken parts from
+  in_call: Value = Value(),             // the arguments of the calls that are being made
   is_in_attempt: Bool = false,
   is_aside: Bool = false,  // It only looks at a default or a decorator, for another walk.
   changes: ChangeLog = ChangeLog(),

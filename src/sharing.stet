@@ -1,0 +1,121 @@
+// Which parts a copy still shares with its original, or with another copy.
+part of walk
+
+// All that's inside some shared parts, apart from the slots that their copy has replaced.
+data SharedParts { inside: PlaceIndex, replaced: List<Place> = [] }
+
+type Sharing { groups: List<SharedParts> = [] }
+
+fn Sharing.overlaps(self, place: Place) -> Bool {
+  @groups.any(
+    group => group.inside.overlaps(place)
+      and not group.replaced.any(
+        slot => slot.root == place.root and place.path.starts_with(slot.path)
+      )
+  )
+}
+
+fn Walk.sharing(self) -> Sharing {
+  var sharing = Sharing {}, parts = Value()
+  for link in @shared_links() {
+    if link.replaced.is_empty() {
+      parts.add(:stored(link.part))
+    } else {
+      sharing.groups.push(SharedParts {
+        inside: @index_inside(Value.at(link.part)),
+        replaced: link.replaced,
+      })
+    }
+  }
+
+  if not parts.is_empty() {
+    sharing.groups.push(SharedParts { inside: @index_inside(parts) })
+  }
+
+  sharing
+}
+
+fn Walk.index_inside(self, value: Value) -> PlaceIndex { PlaceIndex.of(@state.heap.reach(value)) }
+
+// The links from copies to the parts that they share.
+fn Walk.shared_links(self) -> List<Link> {
+  if not @state.heap.has_copies() { return [] }
+
+  // A copy of `stock.items()` shares what's in its rows.
+  links = @state.heap.links().flat_map(link => if is_row(link.holder) {
+    []
+  } else if is_row(link.part) {
+    @members(Value.at(link.part)).places().map(part => Link { ..link, part })
+  } else {
+    [link]
+  })
+
+  by_part = links.group_by(link => link.part.root)
+  live = @index_inside(@named_objects().union(@in_call))
+  links.filter(
+    link => link.filling == :copied
+      and not @is_cache_double(link)
+      and @still_counts(link.holder, live)
+      and @is_held_elsewhere(link, by_part[link.part.root], live)
+  )
+}
+
+// A cached result goes by its cache's place too, which doesn't make it two objects.
+fn Walk.is_cache_double(self, link: Link) -> Bool {
+  link.holder.root.lifetime() is :cached(function)
+    and link.part.root is :outer(variable)
+    and @program.cache_of(function) == variable
+}
+
+// A container counts for as long as the code can get at it. So does a copy that a part was taken
+// from, since a change to that part has got through it.
+fn Walk.still_counts(self, container: Place, live: PlaceIndex) -> Bool {
+  :made(made) = container.root else return true
+  live.has(container) or @opened.has(Creation { ..made, is_earlier: false })
+}
+
+// `others` has all the links that may lead to the same part.
+fn Walk.is_held_elsewhere(self, link: Link, others: [Link], live: PlaceIndex) -> Bool {
+  if link.part.is_deep { return true }
+
+  // The copies that were made of one object share its parts, even once it's gone.
+  is_many = not @state.heap.is_single(Place { root: link.holder.root })
+  if is_many and @state.heap.is_single(link.part) { return true }
+
+  var originals =
+    others.filter_map(other => if may_be_original(other, link) { other.holder } else { none })
+  if link.part.parent() is some(parent) { originals.push(parent) }
+  originals.any(
+    each => each != link.holder
+      and (@still_counts(each, live) or (is_many and @state.heap.is_single(each)))
+  )
+}
+
+// Whether a container has a copy's part in the same slot. A list that's sorted from a copy is no
+// original of it.
+fn may_be_original(other: Link, of_copy: Link) -> Bool {
+  is_later = other.holder.root is :made(made)
+    and of_copy.holder.root is :made(copied)
+    and (made.site, made.origin) > (copied.site, copied.origin)
+  other.step.overlaps(of_copy.step)
+    and other.part.overlaps(of_copy.part)
+    and not (other.filling == :selected and is_later)
+}
+
+// Notes the copies among some containers, if a value that came from them has any of their parts.
+fn Walk.note_opened(edit self, containers: Value, found: Value) {
+  if not @marks.has_meant { return }
+  for place in containers.places() {
+    :made(made) = place.root else continue
+    if @state.heap.filling(place) != :copied { continue }
+    held = @index_inside(
+      union_of([Step.any_item, Step.any_field], step => @state.heap.load(Value.at(place), step))
+    )
+    taken = found.places()
+      .filter(each => each.root != place.root and @state.heap.filling(each) != :selected)
+    if @state.heap.reach(union_of(taken, Value.at))
+        .any(each => each is :stored(part) and held.has(part)) {
+      @opened.add(Creation { ..made, is_earlier: false })
+    }
+  }
+}
