@@ -11,7 +11,7 @@ import ./marks { Marks }
 import ./places { Variable }
 import ./program { Program }
 import ./state { State }
-import ./summary { Summary }
+import ./summary { CopyLog, Summary }
 import ./syntax { Location, ScopeId }
 import ./tables { Tables }
 import ./walk { SetUp, Start }
@@ -97,8 +97,8 @@ pub fn solve(program: Program, steps: Int, marks: Marks) -> Analysis {
   }
 
   solver.follow_calls()
-  solver.set_up =
-    walk.link(program, hierarchy, solver.summaries, solver.tables, replace(edit solver.setups, []))
+  setups = replace(edit solver.setups, [])
+  solver.set_up = walk.link(program, hierarchy, solver.summaries, solver.tables, setups)
   var all = copy solver.found, second = Solver { ..solver, limit: Limit.lenient(steps) }
 
   // A tangle is gone over several times, so it's no use trying where once was this costly.
@@ -113,12 +113,25 @@ pub fn solve(program: Program, steps: Int, marks: Marks) -> Analysis {
 
   solver.begin_with_set_up(is_supposing: false)
   all.append(Told.of(all).additions(solver.found, marks.accepted_in(all), are_direct: true))
+  if marks.has_meant { all.push(solver.objections_in(setups, second.summaries)) }
   Analysis {
     summaries: solver.summaries,
     findings: findings.gather(all),
     objections: findings.objections_in(all),
     gaps: second.limit.gaps.keys().sorted_by(at => (at.file, at.line)),
   }
+}
+
+// Those that come of the copies among shared variables. `latest` has both stages' summaries.
+fn Solver.objections_in(self, setups: [State], latest: [Frozen<Summary>]) -> Findings {
+  var uncalled = CopyLog {}
+  for function, summary in latest {
+    if @callers[function].is_empty() or summary.is_recursive { uncalled.join(summary.copies) }
+  }
+
+  if uncalled.meant.is_empty() { return Findings {} }
+  set_up = walk.link(@program, @classes, @summaries, @tables, setups, is_for_copies: true)
+  walk.objections_in_set_up(@program, @classes, @marks, set_up, uncalled.meant)
 }
 
 // A file's top level counts as one.

@@ -328,6 +328,7 @@ data Rehearsal {
   findings: Findings = Findings {},
   altered: Map<Alteration, Value> = Map(),
   returned: Set<Object> = Set(),
+  copies: CopyLog = CopyLog {},
 }
 
 // Makes the calls as if they were direct, but on a copy of the state, and puts each change in
@@ -339,6 +340,7 @@ fn Walk.rehearse(edit self, doubt: Doubt, calls: fn(edit Walk) -> Value) -> Rehe
   _ = @walk_aside(@scope, aside => {
     returned = calls(edit aside)
     rehearsal.returned = aside.state.heap.reach(returned)
+    rehearsal.copies = aside.copies
     rehearsal.findings = aside.findings.passed_on(doubt)
     for each, objects in aside.state.altered {
       if not each.input.is_passed_on() { continue }

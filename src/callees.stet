@@ -47,6 +47,7 @@ fn Walk.run_function(
   if @is_supposing and dispatch != :supposed { @note_lost(summary.value, is_affordable, at) }
   if not is_affordable and dispatch != :supposed {
     @note_only_fetched(function, dispatch, at)
+    @give_up_on_copies(summary.value, at)
     @expose(outer, @location(at), :untraced)
     return @run_unknown(arguments, at, :untraced)
   }
@@ -112,6 +113,7 @@ fn Walk.run_function(
   @note_deposited(function, deposited, arguments, at)
   @note_bypasses(function, translation, to_variables)
   @note_fetched(function, dispatch, to_arguments, at)
+  @trace_copies(edit translation, summary.value)
   for alteration, objects in summary.exit.altered {
     for place in @translate_all(edit translation, objects).places() {
       if @is_news(place) { @watch(alteration, place, at) }
@@ -127,7 +129,9 @@ fn Walk.run_function(
 
   // A cached function's code doesn't run on every call.
   is_sure = dispatch == :sole and translation.lifetime == :ordinary
+  handed_out = @translate_all(edit translation, summary.copies.handed_out)
   returned = @take_exit(edit translation, summary.exit, is_sure, at)
+  if @marks.has_meant { @note_lent(handed_out, summary.value, returned) }
   @fill_cache(function, returned)
   if summary.is_too_large {
     // One object now stands for those that the callee made, and only its holder leads to it.
@@ -275,6 +279,9 @@ fn Walk.name_likely_changes(edit self, method: ScopeId, arguments: [Passed], at:
   }
 
   @note_only_fetched(method, :guessed, at)
+  reads = replace(edit @reads, Set())  // Only looking doesn't make this function read them.
+  @trace_copies(edit translation, summary.value)
+  @reads = reads
 }
 
 fn Walk.translation(edit self, function: ScopeId, arguments: [Passed], at: Expr) -> Translation {

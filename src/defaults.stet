@@ -44,6 +44,7 @@ fn Walk.walk_aside(edit self, scope: ScopeId, work: fn(edit Walk) -> Value) -> V
     state: now,
     is_aside: true,
     opened: copy @opened,
+    lent: copy @lent,
     in_call: copy @in_call,
     given: copy @given,
     shared: copy @shared,

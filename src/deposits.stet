@@ -16,11 +16,15 @@ fn Walk.unsure_receivers(self, receiver: Value) -> List<Place> {
 }
 
 fn Walk.log_deposit(edit self, deposit: Deposit, given: Value, cause: Location) {
+  var changes = List<Change>()
   for object in @state.heap.reach(given) {
     if object is :stored(place) and place.root is not :made(_) {
-      @deposits.add(deposit, @as_marked(Change { place, certainty: :unknown_code }, cause), cause)
+      changes.push(@as_marked(Change { place, certainty: :unknown_code }, cause))
     }
   }
+
+  for change in changes { @deposits.add(deposit, change, cause) }
+  @log_if_shared(changes.filter(change => not change.is_cleared))
 }
 
 // In a tangle, a receiver may be all sorts of objects, and that shows nothing of what it is.

@@ -301,3 +301,60 @@ test "a report that's kept stands in for the one on fetched data, as before" {
     """
   expect reported(source) == "2 drain dict(STOCK), 0 accepted"
 }
+
+test "a copy counts if a callee makes it, or takes a part from it" {
+  expect is_kept(
+    each(
+      "def run(s): drain(dict(s))\nrun(stock)  ## meant stock",
+      "def run(s): dict(s)['north'].clear()\ndef day(s): run(s)\nday(stock)  ## meant stock",
+      "def run(s): before = s.copy(); drain(s); print(before)\nrun(stock)  ## meant stock",
+      "def run(s): sheets.show(dict(s))\nrun(stock)  ## meant stock",
+      "def run(): drain(dict(stock))  # who-changed: shared stock\nrun()  ## meant stock",
+      "def run(s): drain(dict(s))\nsheets.each(run, args=(stock,))  ## meant stock",
+      "def north(s): return dict(s)['north']\nfill(north(stock))  ## meant stock",
+    )
+  )
+}
+
+test "or if a caller does, however far out" {
+  call = each(
+    "day(dict(stock))",
+    "before = dict(stock)\nday(stock)",
+    "sheets.each(day, args=(dict(stock),))",
+  )
+  expect is_kept("def run(s): drain(s); print(s)  ## meant s\ndef day(s): run(s)\n{call}")
+}
+
+test "but not one that's deep enough, or shares other parts" {
+  expect not is_kept(
+    each(
+      "def run(s): drain(s); print(s)  ## meant s\nrun(copy.deepcopy(stock))\nrun(stock)",
+      "def run(): drain(stock); print(stock)  ## meant stock\nrun()\nafter = dict(stock)",
+      "def run(s): drain(s); return dict(s)\nrun(stock)  ## meant stock",
+      "def run(a, b): drain(a); drain(dict(b))\nrun(stock, copy.deepcopy(stock))  ## meant stock",
+      "def run(s):\n  for name in sorted(s): fill(s[name])\nrun(stock)  ## meant stock",
+    )
+  )
+}
+
+test "a copy counts where it's set up for a function that nothing calls, or for another file" {
+  (copying, expected) = each(("dict", 1), ("copy.deepcopy", 0))
+  use = "drain(TRIAL); print(TRIAL)  # who-changed: meant TRIAL"
+  var loaded = Program()
+  loaded.add_file("depots.py", "{callees}\nSTOCK = dict(north=\{})\nTRIAL = {copying}(STOCK)")
+  loaded.add_file("plan.py", "from depots import drain, TRIAL\n" + each(use, "def run(): {use}"))
+  expect analysis.analyze(loaded, marks: read_from(loaded)).findings.size == expected
+}
+
+test "a cached result is no copy of itself, but a copy of it is one" {
+  (copying, expected) = each(("dict", "5 run load(), 0 accepted"), ("", "1 accepted"))
+  source = """
+    import functools
+    @functools.cache
+    def load(): return dict(\{'north': \{}})
+    def run(): {copying}(load())['north'].clear()
+    run()  ## meant load
+    run()
+    """
+  expect reported(source) == expected
+}

@@ -129,5 +129,10 @@ fn Walk.finish_record(
   }
 
   _ = @run_targets(targets, "", passed_on, at)
-  for (input, argument, impacts) in noted { @note_altered(input, [argument], impacts, at) }
+  for (input, argument, impacts) in noted {
+    @note_altered(input, [argument], impacts, at)
+    if input.callee is some(method) and not @summaries[method].copies.changed.is_empty() {
+      @object_to(input)
+    }
+  }
 }

@@ -13,7 +13,7 @@ type Rounds {
 
 // Whether the object is new in one of the rounds.
 fn Rounds.has_made(self, place: Place) -> Bool {
-  place.root is :made(_) and not place.root.is_cached() and not @before.trees.has(place.root)
+  not is_input(place) and not @before.trees.has(place.root)
 }
 
 fn Walk.begin_rounds(edit self, items: Value, target: read Expr?) {

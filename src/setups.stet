@@ -34,9 +34,10 @@ pub fn link(
   summaries: [Frozen<Summary>],
   tables: Tables,
   setups: [State],
+  is_for_copies: Bool = false,  // A copy counts whether or not it's read elsewhere.
 ) -> SetUp {
   set_up = SetUp {}
-  marks = Marks {}
+  marks = Marks { has_meant: is_for_copies }
   var walk = Walk {
     program,
     classes,
@@ -51,7 +52,13 @@ pub fn link(
 
   var reads = Set<Variable>(), tangled = Set<Variable>()
   for summary in summaries { reads.add_all(summary.reads) }
-  wanted = walk.holders_behind(reads)
+  var wanted = walk.holders_behind(reads)
+  if is_for_copies {
+    wanted.extend(
+      setups.flat_map(each => each.variables.keys()).filter(each => not each.name.starts_with("<"))
+    )
+  }
+
   filled = List.filled_by(
     setups.size,
     scope => filled_by(program, scope, setups[scope]).intersection(wanted),

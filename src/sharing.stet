@@ -16,7 +16,7 @@ fn Sharing.overlaps(self, place: Place) -> Bool {
 }
 
 fn Walk.sharing(self) -> Sharing {
-  var sharing = Sharing {}, parts = Value()
+  var sharing = Sharing {}, parts = copy @lent
   for link in @shared_links() {
     if link.replaced.is_empty() {
       parts.add(:stored(link.part))
@@ -119,3 +119,42 @@ fn Walk.note_opened(edit self, containers: Value, found: Value) {
     }
   }
 }
+
+// Logs the shared parts that outlive the function, where their copy or their original doesn't.
+fn Walk.log_handed_out(edit self) {
+  var out = copy @state.variables.get(@own(returned_name)) else Value()
+  for _, node in @state.heap.stores_in_inputs() { out.include(node.held()) }
+  kept = @state.heap.roots_in(out)
+
+  var parts = copy @lent
+  earlier = replace(edit @in_call, copy out)
+  for link in @shared_links() {
+    if link.holder.root is not :made(_) { continue }
+    is_unseen = if kept.has(link.holder.root) {
+      not @state.heap.is_single(link.holder) and link.part.root is :made(_)
+    } else {
+      is_input(link.part)
+    }
+
+    if is_unseen { parts.add(:stored(link.part)) }
+  }
+
+  @in_call = earlier
+  inside = @index_inside(parts)
+  @copies.handed_out = Value.of_all(
+    @state.heap.reach(out).filter(each => each is :stored(place) and inside.has(place))
+  )
+}
+
+// Takes those to be shared from now on. A summary that's too large can't show which parts are.
+fn Walk.note_lent(edit self, handed_out: Value, callee: Summary, returned: Value) {
+  var parts = copy handed_out
+  if callee.is_too_large { parts.include(returned) }
+  for place in parts.places() {
+    @lent.add(:stored(place))
+    @lent.add(:stored(place.aged(Set.of([place.root]))))
+  }
+}
+
+// Whether it's data that the function's callers may have too.
+fn is_input(place: Place) -> Bool { place.root is not :made(_) or place.root.is_cached() }

@@ -1,5 +1,6 @@
 // What a caller needs to know about a function.
 import ./changes { Change, Depth, protects }
+import ./findings { Input }
 import ./places { Place, Root, Variable }
 import ./revisits { Revisits }
 import ./state { State }
@@ -146,6 +147,25 @@ fn Deposits.join(edit self, other: Deposits) {
   }
 }
 
+// What a `meant` mark needs to know about the copies that are made in other functions.
+pub data CopyLog {
+  changed: Value = Value(),     // the parts of its inputs that it changes while a copy shares them
+  handed_out: Value = Value(),  // shared parts that it gives its caller, who can't see the sharing
+  // what the marked calls in it, or below it, alter in its inputs
+  meant: Map<Input, Value> = Map(),
+}
+
+// Returns whether the log grew.
+pub fn CopyLog.join(edit self, other: CopyLog) -> ignorable Bool {
+  var has_grown = @changed.include(other.changed)
+  if @handed_out.include(other.handed_out) { has_grown = true }
+  for input, parts in other.meant {
+    if @meant.get_or_insert(input, Value()).include(parts) { has_grown = true }
+  }
+
+  has_grown
+}
+
 pub data Summary {
   changes: ChangeLog = ChangeLog(),
   fetched: FetchLog = FetchLog(),
@@ -153,6 +173,7 @@ pub data Summary {
   uses: UseLog = UseLog(),
   revisits: Revisits = Revisits(),  // from the latest pass alone, since they're in order
   deposits: Deposits = Deposits(),
+  copies: CopyLog = CopyLog {},
   looped: Value = Value(),  // the entries of its inputs that it changes one after another
   runs: Value = Value(),  // the parts of its arguments that it has outside code pass data to
   searched_by_name: Value = Value(),  // those of unknown class that it gives to `getattr`
@@ -222,6 +243,7 @@ pub fn Summary.join(edit self, take other: Summary, function: Location) -> Bool 
   @deposits.join(other.deposits)
   for variable, call in other.drained { _ = @drained.get_or_insert(variable, call) }
 
+  if @copies.join(other.copies) { has_grown = true }
   if @runs.include(other.runs) { has_grown = true }
   if @searched_by_name.include(other.searched_by_name) { has_grown = true }
   if other.hands_out_functions and not replace(edit @hands_out_functions, true) and @is_too_large {

@@ -30,7 +30,9 @@ import ./places { Creation, Lifetime, Place, Root, Step, Variable }
 import ./program { Program }
 import ./revisits { Revisits, Timing, Visit }
 import ./state { State }
-import ./summary { ChangeLog, Deposit, Deposits, Effect, FetchLog, FetchedChange, Summary, UseLog }
+import ./summary {
+  ChangeLog, CopyLog, Deposit, Deposits, Effect, FetchLog, FetchedChange, Summary, UseLog,
+}
 import ./syntax {
   Argument, Arm, Attempt, Call, Entry, Exit, Expr, InPlace, Location, Loop, Operator, Parameter,
   Passing, ScopeId, Statement,
@@ -59,6 +61,7 @@ type Walk {
   sizes: Map<Creation, Size?> = Map(),  // of the lists and tuples that it writes out, until changed
   read_at: Set<(Step, Place)> = Set(),  // the parts that it has read by their keys
   opened: Set<Creation> = Set(),        // the copies that it has taken parts from
+  lent: Value = Value(),                // the shared parts that callees have handed out
   in_call: Value = Value(),             // the arguments of the calls that are being made
   is_in_attempt: Bool = false,
   is_aside: Bool = false,  // It only looks at a default or a decorator, for another walk.
@@ -68,6 +71,7 @@ type Walk {
   uses: UseLog = UseLog(),
   revisits: Revisits = Revisits(),
   deposits: Deposits = Deposits(),
+  copies: CopyLog = CopyLog {},
   looped: Value = Value(),
   runs: Value = Value(),
   searched_by_name: Value = Value(),
@@ -145,6 +149,7 @@ pub fn summarize(
       uses: walk.uses,
       revisits: walk.revisits,
       deposits: walk.deposits,
+      copies: walk.copies,
       looped: walk.looped,
       runs: walk.runs,
       searched_by_name: walk.searched_by_name,
@@ -181,6 +186,7 @@ fn Walk.finish(edit self) -> State {
   }
 
   if @program.cache_of(@function) is some(cache) { @reads.add(cache) }
+  if @marks.has_meant { @log_handed_out() }
   var exit = @outliving(@take_state())
   exit.join(@outliving(@take_jumps(:raises)))
   exit
@@ -355,6 +361,7 @@ fn Walk.make_changes(edit self, changes: [Change], at: Expr) {
   }
 
   @log_fetched(changes, @location(at), at)
+  @log_if_shared(changes)
 }
 
 // After this change, any of a list's items may be at any position.
@@ -405,6 +412,7 @@ fn Walk.expose(
     return []
   }
 
+  @log_if_shared(changes)
   for change in changes {
     @record(change, cause)
     if not @state.heap.is_open(change.place) {
