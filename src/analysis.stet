@@ -64,8 +64,21 @@ pub fn analyze(
     findings: left,
     gaps: Set.of(plain.gaps + marked.gaps).keys().sorted_by(at => (at.file, at.line)),
     accepted: plain.findings.count(each => not printed.has(each.key)),
-    idle_marks: judged.idle(marked.findings),
+    idle_marks: judged.idle(marked.findings, def_lines(program, plain.summaries)),
   }
+}
+
+// A lambda counts as a `def` if it changes an argument, as it does in the summary.
+fn def_lines(program: Program, summaries: [Frozen<Summary>]) -> Set<Location> {
+  var lines = Set<Location>()
+  for id, scope in program.scopes {
+    if scope.kind is :function | :generator
+        and (scope.name != "<lambda>" or summaries[id].value.changes_argument()) {
+      lines.add(program.location(id, scope.line))
+    }
+  }
+
+  lines
 }
 
 // A report that's accepted makes way for others, and may turn out later to be one that mustn't be.

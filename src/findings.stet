@@ -53,7 +53,8 @@ pub data AlteredInput {
 
 // Why a `meant` mark mustn't accept an input.
 pub type Objection =
-  | shared  // The change may reach a part that a copy shares, or be seen within the call.
+  | shared    // The change may reach a part that a copy shares, or be seen within the call.
+  | indirect  // It's a cache's data, or a builtin makes the call, so a `def`'s mark won't do.
 
 pub data Findings {
   inputs: Map<Input, AlteredInput> = Map(),

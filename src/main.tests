@@ -1550,3 +1550,110 @@ test "marks give exit 0, and --no-marks ignores them" with scenarios {
     expect run_command("--no-marks plan.py") == CommandResult { exit_code: 1, stdout: unmarked }
   })
 }
+
+test "a mark on a def accepts what's passed at direct calls, but no default or outer call"
+    with scenarios {
+  source = """
+    def take(depot, log=[]):  # who-changed: meant depot, log
+        depot["water"] = depot["water"] - 200
+        log.append(len(log))
+
+    def load(stock):
+        for name in sorted(stock):
+            take(stock[name], [])
+        print(stock)
+
+    stock = \{"north": \{"water": 900}}
+    load(stock)
+    take(depot=stock["north"])
+    take(stock["north"])
+    """
+  expected = """
+    plan.py:1: def take
+      depot: changed; needs a shallow copy (depth 1)
+        changes the entry depot["water"] at plan.py:2: depot["water"] = depot["water"] - 200
+      log: changed; needs a shallow copy (depth 1)
+        changes log at plan.py:3: log.append(len(log))
+    plan.py:5: def load
+      stock: changed; needs a copy of depth 2
+        changes the entry stock[*]["water"] at plan.py:2: depot["water"] = depot["water"] - 200
+
+    plan.py:11: load alters stock, which is used again
+      changes the entry stock[*]["water"] at plan.py:2: depot["water"] = depot["water"] - 200
+      used again at plan.py:12: take(depot=stock["north"])
+      needs a copy of depth 2
+
+    plan.py:12: take alters its default log, which is used again
+      changes log at plan.py:3: log.append(len(log))
+      used again at plan.py:13: take(stock["north"])
+      needs a shallow copy (depth 1)
+
+    Reports accepted by marks: 2.
+    Inputs that are used again: 2 altered, 0 possibly altered.
+
+    """
+  expect_report(source, 1, expected)
+}
+
+test "no meant mark hides a change that gets through a shallow copy" with scenarios {
+  source = """
+    def clone(stock):
+        return \{name: depot for name, depot in stock.items()}
+
+    def drain(stock):  # who-changed: meant stock
+        stock["north"]["water"] = 0
+
+    def by_road():
+        stock = \{"north": \{"water": 900}}
+        trial = clone(stock)
+        drain(trial)
+        print(stock)
+
+    def by_air():
+        stock = \{"north": \{"water": 900}}
+        before = stock.copy()
+        drain(stock)
+        print(before)
+
+    def by_sea():
+        stock = \{"north": \{"water": 900}}
+        drain(dict(stock))  # who-changed: shared stock
+        print(stock)
+    """
+  expected = """
+    plan.py:1: def clone
+      stock: not changed
+    plan.py:4: def drain
+      stock: changed; needs a copy of depth 2
+        changes the entry stock["north"]["water"] at plan.py:5: stock["north"]["water"] = 0
+
+    plan.py:10: drain alters trial, which is used again
+      changes the entry trial["north"]["water"] at plan.py:5: stock["north"]["water"] = 0
+      used again at plan.py:11: print(stock)
+      needs a copy of depth 2
+
+    plan.py:16: drain alters stock, which is used again
+      changes the entry stock["north"]["water"] at plan.py:5: stock["north"]["water"] = 0
+      used again at plan.py:17: print(before)
+      needs a copy of depth 2
+
+    Reports accepted by marks: 1.
+    Inputs that are used again: 2 altered, 0 possibly altered.
+
+    """
+  expect_report(source, 1, expected)
+}
+
+test "a mark on a def counts in other files, and isn't named if it accepts nothing" with scenarios {
+  depots = """
+    def restock(stock, log): stock.clear()  # who-changed: meant stock, log
+    def idle(): pass  # who-changed: meant stock
+    key = lambda stock: stock  # who-changed: meant stock
+    """
+  plan = "from depots import restock\nx = [1]\nrestock(x, [])\nprint(x)"
+  with_files([("depots.py", depots), ("plan.py", plan)], () => {
+    result = run_command(".")
+    expect result.exit_code == 0 and result.stdout.contains("Reports accepted by marks: 1.")
+    expect result.stderr == "who-changed: depots.py:3: this mark accepts no report\n"
+  })
+}

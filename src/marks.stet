@@ -2,7 +2,7 @@
 import ./changes { Certainty }
 import ./findings { AlteredInput, Finding, Findings, Input, Objection }
 import ./program { Program }
-import ./syntax { Location }
+import ./syntax { Location, ScopeId }
 
 const prefix = "who-changed:"
 
@@ -11,6 +11,7 @@ pub type Mark = meant(List<Text>) | shared(List<Text>) | harmless
 pub data Marks {
   by_line: Map<Location, Mark> = Map(),
   ill_formed: List<Location> = [],
+  parameters: Set<(ScopeId, Size)> = Set(),  // those that a `meant` on their function's line names
   has_meant: Bool = false,
   has_harmless: Bool = false,
   objections: Set<(Input, Objection)> = Set(),  // those that have been found so far
@@ -26,6 +27,14 @@ pub fn read_from(program: Program) -> Marks {
       if mark is some(:meant(_)) { marks.has_meant = true }
       if mark is some(:harmless) { marks.has_harmless = true }
       if mark is some(found) { marks.by_line[at] = found }
+    }
+  }
+
+  for id, scope in program.scopes {
+    mark = marks.by_line.get(program.location(id, scope.line)) else continue
+    :meant(names) = mark else continue
+    for index, parameter in scope.parameters {
+      if names.has(parameter.name) { marks.parameters.add((id, index)) }
     }
   }
 
@@ -69,18 +78,34 @@ pub fn Marks.clears(self, certainty: Certainty, cause: Location) -> Bool {
   certainty is :unknown_code | :if_container and @by_line.get(cause) is some(:harmless)
 }
 
-// Whether a `meant` mark names the input, whatever there is against that.
-pub fn Marks.means(self, altered: AlteredInput) -> Bool {
-  @by_line.get(altered.call) is some(:meant(names)) and covers(names, altered.argument)
+// Whether the mark on the call's own line names the input.
+fn Marks.names_at_call(self, altered: AlteredInput) -> Bool {
+  mark = @by_line.get(altered.call) else return false
+  mark is :meant(names) | :shared(names) and covers(names, altered.argument)
+}
+
+// Whether the mark on the callee's `def` names the parameter that it's passed to.
+fn Marks.names_at_def(self, input: Input) -> Bool {
+  callee = input.callee else return false
+  input.route == :direct
+    and not input.is_default
+    and input.holder is none
+    and @parameters.has((callee, input.index))
+}
+
+// Whether a mark names the input, whatever there is against that.
+pub fn Marks.names(self, input: Input, altered: AlteredInput) -> Bool {
+  @names_at_call(altered) or @names_at_def(input)
+}
+
+fn Marks.accepts_at_call(self, input: Input, altered: AlteredInput) -> Bool {
+  @names_at_call(altered)
+    and (@by_line[altered.call] is :shared(_) or not @objections.has((input, :shared)))
 }
 
 pub fn Marks.accepts(self, input: Input, altered: AlteredInput) -> Bool {
-  mark = @by_line.get(altered.call) else return false
-  match mark {
-    :shared(names) => covers(names, altered.argument)
-    :meant(names) => covers(names, altered.argument) and not @objections.has((input, :shared))
-    :harmless => false
-  }
+  is_objected_to = @objections.has((input, :shared)) or @objections.has((input, :indirect))
+  @accepts_at_call(input, altered) or (@names_at_def(input) and not is_objected_to)
 }
 
 pub fn Marks.accepted_in(self, all: [Findings]) -> Set<Input> {
@@ -95,8 +120,18 @@ pub fn Marks.accepted_in(self, all: [Findings]) -> Set<Input> {
   accepted
 }
 
-// The marks that were put there to accept a call's report, and accept none.
-pub fn Marks.idle(self, found: [Finding]) -> List<Location> {
-  used = Set.of(found.filter(each => @accepts(each.key, each.input)).map(each => each.input.call))
-  @by_line.filter((at, mark) => mark != :harmless and not used.has(at)).keys()
+// The marks that accept none of their line's reports, apart from a `meant` on one of the `defs`.
+pub fn Marks.idle(self, found: [Finding], defs: Set<Location>) -> List<Location> {
+  used = Set.of(
+    found.filter(each => @accepts_at_call(each.key, each.input)).map(each => each.input.call)
+  )
+  @by_line
+    .filter(
+      (at, mark) => not used.has(at) and match mark {
+        :meant(_) => not defs.has(at)
+        :shared(_) => true
+        :harmless => false
+      }
+    )
+    .keys()
 }

@@ -358,3 +358,48 @@ test "a cached result is no copy of itself, but a copy of it is one" {
     """
   expect reported(source) == expected
 }
+
+test "a mark on a def accepts the parameters that it names" {
+  (definition, call, expected) = each(
+    ("def f(a, b): a.pop(); b.pop()  ## meant a", "f(b=y, a=x)", "3 f y, 1 accepted"),
+    ("def f(*all): all[0].pop()  ## meant all", "f(x)", "1 accepted"),
+    ("f = lambda a: a.pop()  ## meant a", "f(x)", "1 accepted"),
+    ("def f(a): a.pop()  ## meant x", "f(x)", "3 f x, 0 accepted"),
+    ("def f(a): a.pop()  ## shared a", "f(x)", "3 f x, 0 accepted"),
+    ("def f(a): a.pop()  ## meant a", "list(map(f, [x, y]))", "3 f each item, 0 accepted"),
+    (
+      "def f(a): a.pop()  ## meant a",
+      "sheets.each(f, args=(x,))",
+      "3 sheets.each (x,)?, 3 f x?, 0 accepted",
+    ),
+  )
+  expect reported("{definition}\nx = [1]; y = [2]\n{call}\nprint(x, y)") == expected
+}
+
+test "and so a method's object" {
+  source = """
+    class Depot:
+      def take(self): self.water = 0  ## meant self
+    depot = Depot(); depot.take(); print(depot)
+    """
+  expect reported(source) == "1 accepted"
+}
+
+test "it doesn't accept data from a cache, though a mark on the call does" {
+  source = """
+    import functools
+    def take(stock): stock.clear()  ## meant stock
+    @functools.cache
+    def load(): return \{}
+    KEPT = \{}
+    def look_up(): return KEPT.setdefault('stock', \{})
+    class Plan:
+      @functools.cached_property
+      def stock(self): return \{}
+    plan = Plan()
+    """
+  code = "stock = {each("load()", "look_up()", "plan.stock")}; take(stock); print(stock)"
+  line = each(code, "def run(): {code}")
+  expect reported("{source}\n{line}") == "11 take stock, 0 accepted"
+  expect reported("{source}\n{line}  ## meant stock") == "1 accepted"
+}

@@ -1,12 +1,12 @@
 // Finds the reasons why a `meant` mark mustn't accept an input that it names.
 part of walk
 
-fn Walk.is_meant(self, input: Input) -> Bool {
-  @marks.has_meant and @findings.inputs.get(input) is some(altered) and @marks.means(altered)
+fn Walk.is_marked(self, input: Input) -> Bool {
+  @marks.has_meant and @findings.inputs.get(input) is some(altered) and @marks.names(input, altered)
 }
 
 fn Walk.object_to(edit self, input: Input) {
-  if @is_meant(input) { @findings.objections.add((input, :shared)) }
+  if @is_marked(input) { @findings.objections.add((input, :shared)) }
 }
 
 // Does so for what a call alters, as far as this function can see. Its callers look at the rest.
@@ -20,10 +20,23 @@ fn Walk.note_objections(edit self, input: Input, given: [Passed], impacts: [Impa
 
   @log_meant(input, landed.map(each => each.place))
 
+  if given.any(each => each.is_item) or landed.any(each => @is_from_cache(each.place)) {
+    @findings.objections.add((input, :indirect))
+  }
+
   // Where a builtin's items are all one object, there's no telling how often it has that.
   for items in given.filter(each => each.is_item) {
     shared = @holdings(items.value, repeats: items.value.only_place() is not none).shared
     if landed.any(each => shared.overlaps(each.place)) { @object_to(input) }
+  }
+}
+
+fn Walk.is_from_cache(self, place: Place) -> Bool {
+  @is_in_cached_property(place) or match place.root {
+    :made(made) =>
+      made.lifetime is :cached(_) | :recomputed or @loaded.has((made.site, made.origin))
+    :outer(variable) => @program.cached_in(variable) is not none
+    :parameter(_) => false
   }
 }
 

@@ -77,8 +77,7 @@ fn all_lines(program: Program, found: Analysis, reading: Reading) -> List<Text> 
     }
 
     summary = found.summaries[id].value
-    is_idle_lambda = scope.name == "<lambda>"
-      and not summary.changes.by_root.any((root, _) => root is :parameter(_))
+    is_idle_lambda = scope.name == "<lambda>" and not summary.changes_argument()
     if not scope.parameters.is_empty() and not is_idle_lambda {
       lines.append(function_lines(program, id, summary))
     }

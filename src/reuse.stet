@@ -42,7 +42,7 @@ fn Walk.note_altered(edit self, input: Input, given: [Passed], impacts: [Impact]
     }
   }
 
-  if @is_meant(input) { @note_objections(input, given, impacts) }
+  if @is_marked(input) { @note_objections(input, given, impacts) }
   if @is_accepted(input) { @log_accepted(input, impacts, is_own_code, at) }
 }
 

@@ -185,6 +185,10 @@ pub data Summary {
   is_recursive: Bool = false,
 }
 
+pub fn Summary.changes_argument(self) -> Bool {
+  @changes.by_root.any((root, _) => root is :parameter(_))
+}
+
 fn changed_places(changes: Map<Change, Location>) -> List<Place> {
   changes.filter_map((change, _) => if change.is_cleared { none } else { change.place })
 }
