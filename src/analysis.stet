@@ -55,8 +55,8 @@ pub fn analyze(
   if marks.by_line.is_empty() { return plain }
 
   // Marks change what a function passes on to its callers, but not the summary that's printed.
-  var judged = copy marks
-  marked = solve_with_marks(program, steps, edit judged)
+  judged = Marks { ..marks, approved: approved_by(marks, program, steps) }
+  marked = solve(program, steps, judged)
   left = marked.findings.filter(each => not judged.accepts(each.key, each.input))
   printed = Set.of(left.map(each => each.key))
   Analysis {
@@ -81,15 +81,16 @@ fn def_lines(program: Program, summaries: [Frozen<Summary>]) -> Set<Location> {
   lines
 }
 
-// A report that's accepted makes way for others, and may turn out later to be one that mustn't be.
-// So this starts again until none does.
-fn solve_with_marks(program: Program, steps: Int, edit marks: Marks) -> Analysis {
-  loop {
-    found = solve(program, steps, marks)
-    accepted = found.findings.filter(each => marks.accepts(each.key, each.input))
-    marks.objections.add_all(found.objections)
-    if accepted.all(each => marks.accepts(each.key, each.input)) { return found }
-  }
+// The inputs for which a `meant` mark holds. Tracing copies takes steps, which in a tangle would
+// cost other reports, so that's all that this analysis is used for.
+fn approved_by(marks: Marks, program: Program, steps: Int) -> Set<Input> {
+  if not marks.by_line.any((_, mark) => mark is :meant(_)) { return Set() }
+  traced = solve(program, steps, Marks { ..marks, is_tracing: true })
+  Set.of(
+    traced.findings
+      .filter(each => marks.approves(each.key, each.input, traced.objections))
+      .map(each => each.key)
+  )
 }
 
 // The findings include those that the marks accept.
@@ -126,7 +127,7 @@ pub fn solve(program: Program, steps: Int, marks: Marks) -> Analysis {
 
   solver.begin_with_set_up(is_supposing: false)
   all.append(Told.of(all).additions(solver.found, marks.accepted_in(all), are_direct: true))
-  if marks.has_meant { all.push(solver.objections_in(setups, second.summaries)) }
+  if marks.is_tracing { all.push(solver.objections_in(setups, second.summaries)) }
   Analysis {
     summaries: solver.summaries,
     findings: findings.gather(all),

@@ -131,7 +131,7 @@ fn Walk.run_function(
   is_sure = dispatch == :sole and translation.lifetime == :ordinary
   handed_out = @translate_all(edit translation, summary.copies.handed_out)
   returned = @take_exit(edit translation, summary.exit, is_sure, at)
-  if @marks.has_meant { @note_lent(handed_out, summary.value, returned) }
+  if @marks.is_tracing { @note_lent(handed_out, summary.value, returned) }
   @fill_cache(function, returned)
   if summary.is_too_large {
     // One object now stands for those that the callee made, and only its holder leads to it.

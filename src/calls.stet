@@ -185,7 +185,7 @@ fn Walk.run_targets(
     :possible
   }
 
-  passed = if @marks.has_meant {
+  passed = if @marks.is_tracing {
     union_of(arguments, each => each.value)
       .union(union_of(targets.receivers.values(), each => each else Value()))
   } else {

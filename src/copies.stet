@@ -1,21 +1,21 @@
 // Tells which containers are shallow copies, however they're written. Only a `meant` mark needs
-// that, so it's done just where there is one.
+// that, so it's done just while copies are traced for one.
 part of walk
 
 // Notes that a container has been given all that's in the source.
 fn Walk.note_copy(edit self, container: Value, source: Value) {
-  if not @marks.has_meant or source.places().is_empty() { return }
+  if not @marks.is_tracing or source.places().is_empty() { return }
   is_selection = @kinds_of(container).all(kind => kind is :list | :tuple) and @is_selection(source)
   @note_filling(container, if is_selection { :selected } else { :copied })
 }
 
 fn Walk.note_filling(edit self, container: Value, filling: Filling) {
-  if @marks.has_meant and filling != :plain { @state.heap.note_filling(container, filling) }
+  if @marks.is_tracing and filling != :plain { @state.heap.note_filling(container, filling) }
 }
 
 // Whether it's a sorted or filtered list that has no name, so that `list(…)` only spells it out.
 fn Walk.is_selection(self, value: Value) -> Bool {
-  @marks.has_meant
+  @marks.is_tracing
     and not value.is_empty()
     and value.objects.all(
       each => each is :stored(place) and @state.heap.filling(place) == :selected
@@ -25,7 +25,7 @@ fn Walk.is_selection(self, value: Value) -> Bool {
 
 // Does so for a builtin that makes a sequence of its arguments' items.
 fn Walk.note_collected(edit self, made: Value, source: Value, at: Expr) {
-  if not @marks.has_meant { return }
+  if not @marks.is_tracing { return }
   if at.form is :call(call)
       and @program.meaning(@scope, call.callee).objects.keys() is [:external(name)]
       and library.filling_of(name) is some(filling) {
@@ -38,7 +38,7 @@ fn Walk.note_collected(edit self, made: Value, source: Value, at: Expr) {
 // What a store that's about to be made shows of its container. A handwritten copy puts a part in
 // the slot that it was read from, as `new.stock = old.stock` does, or is filled by a loop.
 fn Walk.filling_by(self, container: Value, step: Step, value: Value) -> Filling {
-  if not @marks.has_meant { return :plain }
+  if not @marks.is_tracing { return :plain }
   parts = Value.of_all(value.objects.difference(@state.heap.load(container, step).objects))
   if step.is_exact() {
     return if @was_read_at(step, parts) { :copied } else { :plain }
@@ -51,7 +51,7 @@ fn Walk.filling_by(self, container: Value, step: Step, value: Value) -> Filling 
 
 // The same, for the objects that an expression has just made, as `Plan(old.stock)` does.
 fn Walk.note_made(edit self, value: Value, at: Expr) {
-  if not @marks.has_meant { return }
+  if not @marks.is_tracing { return }
   for place in value.places() {
     if place.root is :made(made)
         and made.site == at.id
@@ -67,7 +67,7 @@ fn Walk.was_read_at(self, step: Step, parts: Value) -> Bool {
 }
 
 fn Walk.note_read(edit self, step: Step, parts: Value) {
-  if @marks.has_meant and step.is_exact() {
+  if @marks.is_tracing and step.is_exact() {
     @read_at.extend(parts.places().map(place => (step, place)))
   }
 }

@@ -251,7 +251,7 @@ fn Walk.suppose_run(edit self, call: Supposed, at: Expr) -> Map<Alteration, Valu
   }
 
   // A harmless line leaves callers no other word of what a method does to its object.
-  if @marks.has_harmless {
+  if @marks.has_harmless and call.owners.any(owner => @is_cleared(owner.root)) {
     @record_for_callers(altered.filter((each, _) => each.input.route == :method_object))
   }
 

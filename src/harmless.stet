@@ -8,6 +8,11 @@ fn Walk.as_marked(self, take change: Change, cause: Location) -> Change {
   change
 }
 
+// Whether a harmless line has been given some of the input.
+fn Walk.is_cleared(self, input: Root) -> Bool {
+  @changes.by_root.get(input) is some(logged) and logged.any((change, _) => change.is_cleared)
+}
+
 // That unknown code may change what a closure has captured covers what the closure itself does.
 // Once that's cleared, the closure's own changes are needed in its place.
 fn Walk.record_closures(edit self, handed: Set<Object>) {

@@ -12,9 +12,10 @@ pub data Marks {
   by_line: Map<Location, Mark> = Map(),
   ill_formed: List<Location> = [],
   parameters: Set<(ScopeId, Size)> = Set(),  // those that a `meant` on their function's line names
-  has_meant: Bool = false,
   has_harmless: Bool = false,
-  objections: Set<(Input, Objection)> = Set(),  // those that have been found so far
+  // Copies are being traced, and each `meant` is taken to hold meanwhile.
+  is_tracing: Bool = false,
+  approved: Set<Input> = Set(),  // the inputs for which it did
 }
 
 pub fn read_from(program: Program) -> Marks {
@@ -24,7 +25,6 @@ pub fn read_from(program: Program) -> Marks {
       at = Location { file, line: comment.line }
       mark = parse(comment.text)
       if mark is none or comment.text.count(prefix) > 1 { marks.ill_formed.push(at) }
-      if mark is some(:meant(_)) { marks.has_meant = true }
       if mark is some(:harmless) { marks.has_harmless = true }
       if mark is some(found) { marks.by_line[at] = found }
     }
@@ -98,14 +98,21 @@ pub fn Marks.names(self, input: Input, altered: AlteredInput) -> Bool {
   @names_at_call(altered) or @names_at_def(input)
 }
 
-fn Marks.accepts_at_call(self, input: Input, altered: AlteredInput) -> Bool {
-  @names_at_call(altered)
-    and (@by_line[altered.call] is :shared(_) or not @objections.has((input, :shared)))
+// Whether a `meant` mark holds for the input, given all that's been found against any.
+pub fn Marks.approves(
+  self,
+  input: Input,
+  altered: AlteredInput,
+  objections: Set<(Input, Objection)>,
+) -> Bool {
+  not objections.has((input, :shared))
+    and (@names_at_call(altered)
+      or (@names_at_def(input) and not objections.has((input, :indirect))))
 }
 
 pub fn Marks.accepts(self, input: Input, altered: AlteredInput) -> Bool {
-  is_objected_to = @objections.has((input, :shared)) or @objections.has((input, :indirect))
-  @accepts_at_call(input, altered) or (@names_at_def(input) and not is_objected_to)
+  is_shared = @names_at_call(altered) and @by_line[altered.call] is :shared(_)
+  is_shared or (@names(input, altered) and (@is_tracing or @approved.has(input)))
 }
 
 pub fn Marks.accepted_in(self, all: [Findings]) -> Set<Input> {
@@ -123,7 +130,9 @@ pub fn Marks.accepted_in(self, all: [Findings]) -> Set<Input> {
 // The marks that accept none of their line's reports, apart from a `meant` on one of the `defs`.
 pub fn Marks.idle(self, found: [Finding], defs: Set<Location>) -> List<Location> {
   used = Set.of(
-    found.filter(each => @accepts_at_call(each.key, each.input)).map(each => each.input.call)
+    found
+      .filter(each => @names_at_call(each.input) and @accepts(each.key, each.input))
+      .map(each => each.input.call)
   )
   @by_line
     .filter(

@@ -2,7 +2,9 @@
 part of walk
 
 fn Walk.is_marked(self, input: Input) -> Bool {
-  @marks.has_meant and @findings.inputs.get(input) is some(altered) and @marks.names(input, altered)
+  @marks.is_tracing
+    and @findings.inputs.get(input) is some(altered)
+    and @marks.names(input, altered)
 }
 
 fn Walk.object_to(edit self, input: Input) {
@@ -50,7 +52,7 @@ fn Walk.log_meant(edit self, input: Input, altered: [Place]) {
 
 // Logs the changes to this function's inputs that a copy shares, or may in a tangle.
 fn Walk.log_if_shared(edit self, changes: [Change]) {
-  if not @marks.has_meant { return }
+  if not @marks.is_tracing { return }
   unlogged = changes.filter(
     each => is_input(each.place) and not @copies.changed.objects.has(:stored(each.place))
   )
@@ -65,7 +67,7 @@ fn Walk.log_if_shared(edit self, changes: [Change]) {
 // Sets the callee's copies against this call's inputs, and this function's against the marked calls
 // in the callee. It comes before the callee's stores take effect.
 fn Walk.trace_copies(edit self, edit translation: Translation, callee: Summary) {
-  if not @marks.has_meant { return }
+  if not @marks.is_tracing { return }
   through_copies = @translate_all(edit translation, callee.copies.changed)
   @copies.changed.include(union_of(through_copies.places().filter(is_input), Value.at))
   index = PlaceIndex.of(through_copies.objects)
@@ -102,7 +104,7 @@ fn Walk.trace_copies(edit self, edit translation: Translation, callee: Summary) 
 
 // A call that isn't followed settles nothing.
 fn Walk.give_up_on_copies(edit self, callee: Summary, at: Expr) {
-  if not @marks.has_meant { return }
+  if not @marks.is_tracing { return }
   for input, _ in callee.copies.meant { @findings.objections.add((input, :shared)) }
   for each in @state.altered.keys() {
     if each.input.site == at.id { @object_to(each.input) }

@@ -37,7 +37,7 @@ pub fn link(
   is_for_copies: Bool = false,  // A copy counts whether or not it's read elsewhere.
 ) -> SetUp {
   set_up = SetUp {}
-  marks = Marks { has_meant: is_for_copies }
+  marks = Marks { is_tracing: is_for_copies }
   var walk = Walk {
     program,
     classes,

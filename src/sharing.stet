@@ -104,7 +104,7 @@ fn may_be_original(other: Link, of_copy: Link) -> Bool {
 
 // Notes the copies among some containers, if a value that came from them has any of their parts.
 fn Walk.note_opened(edit self, containers: Value, found: Value) {
-  if not @marks.has_meant { return }
+  if not @marks.is_tracing { return }
   for place in containers.places() {
     :made(made) = place.root else continue
     if @state.heap.filling(place) != :copied { continue }

@@ -186,7 +186,7 @@ fn Walk.finish(edit self) -> State {
   }
 
   if @program.cache_of(@function) is some(cache) { @reads.add(cache) }
-  if @marks.has_meant { @log_handed_out() }
+  if @marks.is_tracing { @log_handed_out() }
   var exit = @outliving(@take_state())
   exit.join(@outliving(@take_jumps(:raises)))
   exit

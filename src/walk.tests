@@ -102,7 +102,7 @@ fn filling_of_trial(body: Str) -> Filling {
   source = """
     def f(stock):
       {body.replace("\n", "\n  ")}
-      return trial  # who-changed: meant trial
+      return trial
     import copy, dataclasses, itertools
     class Plan:
       def __init__(self, depots): self.depots = depots
@@ -112,7 +112,7 @@ fn filling_of_trial(body: Str) -> Filling {
     """
   var loaded = Program()
   loaded.add_file("plan.py", source)
-  exit = analysis.solve(loaded, limit.steps_for_all, marks.read_from(loaded)).summaries[1].exit
+  exit = analysis.solve(loaded, limit.steps_for_all, Marks { is_tracing: true }).summaries[1].exit
   exit.heap.filling(exit.variables[Variable { scope: 1, name: returned_name }].places()[0])
 }
 
