@@ -254,6 +254,7 @@ test "meant doesn't accept a change to what a copy shares" {
       "trial = \{k: v for k, v in stock.items()}\nfill(trial['south'])  ## meant trial",
       "depot = stock.copy()['north']\nfill(depot)  ## meant depot",
       "north, south = list(stock.values())\nfill(north)  ## meant north",
+      "def move(d, _): fill(d)\nfor d in list(stock.values()): move(d, stock)  ## meant d",
       "before = list(stock.items())\ndrain(stock)  ## meant stock",
       "a, b = dict(stock), dict(stock)\nstock = b\ndrain(a)  ## meant a",
       "trial = dict(stock)\nsheets.show(trial)  ## meant trial",
@@ -269,6 +270,7 @@ test "it does accept one that no copy shares" {
       "print(dict(stock))\ndrain(stock)  ## meant stock",
       "before = dict(stock)\ndel before\ndrain(stock)  ## meant stock",
       "stock = dict(stock)\ndrain(stock)  ## meant stock",
+      "for each in list(stock.items()): print(each)\ndrain(stock)  ## meant stock",
       "trial = dict(stock)\nfill(trial)  ## meant trial\nprint(trial)",
       "trial = \{k: dict(v) for k, v in stock.items()}\ndrain(trial)  ## meant trial\nprint(trial)",
       "t = dict(stock)\nt['north'] = dict(t['north'])\ndrain(t)  ## meant t\nprint(t)",

@@ -43,6 +43,7 @@ fn Walk.is_from_cache(self, place: Place) -> Bool {
 }
 
 fn Walk.log_meant(edit self, input: Input, altered: [Place]) {
+  if @findings.objections.has((input, :shared)) { return }
   for place in altered {
     if is_input(place) {
       @copies.meant.get_or_insert(input, Value()).add(:stored(place))

@@ -51,12 +51,13 @@ fn Walk.shared_links(self) -> List<Link> {
   })
 
   by_part = links.group_by(link => link.part.root)
+  passed = @index_inside(@in_call)
   live = @index_inside(@named_objects().union(@in_call))
   links.filter(
     link => link.filling == :copied
       and not @is_cache_double(link)
       and @still_counts(link.holder, live)
-      and @is_held_elsewhere(link, by_part[link.part.root], live)
+      and @is_held_elsewhere(link, by_part[link.part.root], live, passed)
   )
 }
 
@@ -75,7 +76,13 @@ fn Walk.still_counts(self, container: Place, live: PlaceIndex) -> Bool {
 }
 
 // `others` has all the links that may lead to the same part.
-fn Walk.is_held_elsewhere(self, link: Link, others: [Link], live: PlaceIndex) -> Bool {
+fn Walk.is_held_elsewhere(
+  self,
+  link: Link,
+  others: [Link],
+  live: PlaceIndex,
+  passed: PlaceIndex,
+) -> Bool {
   if link.part.is_deep { return true }
 
   // The copies that were made of one object share its parts, even once it's gone.
@@ -85,10 +92,16 @@ fn Walk.is_held_elsewhere(self, link: Link, others: [Link], live: PlaceIndex) ->
   var originals =
     others.filter_map(other => if may_be_original(other, link) { other.holder } else { none })
   if link.part.parent() is some(parent) { originals.push(parent) }
-  originals.any(
-    each => each != link.holder
-      and (@still_counts(each, live) or (is_many and @state.heap.is_single(each)))
-  )
+  originals.retain(each => each != link.holder)
+
+  // Nothing gets through a copy that's gone, if a call is given the original in place of the part.
+  is_gone = not is_input(link.holder) and not live.has(link.holder)
+  if is_gone and originals.any(each => passed.has(each)) {
+    inside = @index_inside(Value.at(link.part))
+    if not @in_call.places().any(each => inside.has(each)) { return false }
+  }
+
+  originals.any(each => @still_counts(each, live) or (is_many and @state.heap.is_single(each)))
 }
 
 // Whether a container has a copy's part in the same slot. A list that's sorted from a copy is no
