@@ -38,6 +38,7 @@ fn Walk.run_builtin(edit self, behavior: Behavior, arguments: [Passed], at: Expr
     @use_part(if behavior is :appends | :inserts { first } else { all }, none, at)
   }
 
+  if behavior is :lists_keys | :lists_values | :lists_entries { @note_dicts(first) }
   if keyword(arguments, "key") is some(key) {
     @call_back(key, [if behavior == :picks { @choices(listed) } else { @members(all) }], at)
   }

@@ -72,6 +72,24 @@ fn Walk.note_read(edit self, step: Step, parts: Value) {
   }
 }
 
+// Notes the containers that are used as dicts, by one of their methods or by one of their own keys.
+fn Walk.note_dicts(edit self, containers: Value, key: Value? = none) {
+  if not @marks.is_tracing { return }
+  @dicts.extend(
+    containers.places().filter(
+      each => key is none
+        or (key is some(given) and given.objects.has(:stored(each.child(:member))))
+    )
+  )
+}
+
+// Whether it's what a loop over a dict gives, so that a list of them is no copy.
+fn Walk.is_key(self, part: Place) -> Bool {
+  part.path.last() == :member
+    and part.parent() is some(owner)
+    and (@dicts.has(owner) or @kinds(owner) == [:dict])
+}
+
 // Sets whether the innermost loop passes over some of its items here.
 fn Walk.set_selecting(edit self, is_selecting: Bool) {
   if not @loops.is_empty() { @innermost_loop().is_selecting = is_selecting }

@@ -12,7 +12,8 @@ fn Walk.evaluate(edit self, at: Expr) -> Value {
     :any_attribute(owner) => @part(@evaluate(owner), :any_field, at)
     :subscript(owner, index) => {
       container = @evaluate(owner)
-      _ = @evaluate(index)
+      key = @evaluate(index)
+      @note_dicts(container, key)
       item = @part(container, item_step(index), at)
       @note_indexed(index, item)
       item

@@ -270,6 +270,8 @@ test "it does accept one that no copy shares" {
       "print(dict(stock))\ndrain(stock)  ## meant stock",
       "before = dict(stock)\ndel before\ndrain(stock)  ## meant stock",
       "stock = dict(stock)\ndrain(stock)  ## meant stock",
+      "for name in list(stock): fill(stock[name])  ## meant stock",
+      "names = list(stock)\nfor depot in stock.values(): fill(depot)  ## meant depot",
       "for each in list(stock.items()): print(each)\ndrain(stock)  ## meant stock",
       "trial = dict(stock)\nfill(trial)  ## meant trial\nprint(trial)",
       "trial = \{k: dict(v) for k, v in stock.items()}\ndrain(trial)  ## meant trial\nprint(trial)",

@@ -56,6 +56,7 @@ fn Walk.shared_links(self) -> List<Link> {
   links.filter(
     link => link.filling == :copied
       and not @is_cache_double(link)
+      and not @is_key(link.part)
       and @still_counts(link.holder, live)
       and @is_held_elsewhere(link, by_part[link.part.root], live, passed)
   )

@@ -60,6 +60,7 @@ type Walk {
   handed: Set<Supposed> = Set(),        // the functions that the current call has been given to run
   sizes: Map<Creation, Size?> = Map(),  // of the lists and tuples that it writes out, until changed
   read_at: Set<(Step, Place)> = Set(),  // the parts that it has read by their keys
+  dicts: Set<Place> = Set(),            // the inputs that it has used as dicts
   opened: Set<Creation> = Set(),        // the copies that it has taken parts from
   lent: Value = Value(),                // the shared parts that callees have handed out
   in_call: Value = Value(),             // the arguments of the calls that are being made
