@@ -54,17 +54,38 @@ pub fn analyze(
   plain = solve(program, steps, Marks {})
   if marks.by_line.is_empty() { return plain }
 
-  // Marks change what a function passes on to its callers, but not the summary that's printed.
-  judged = Marks { ..marks, approved: approved_by(marks, program, steps) }
+  judged = Marks { ..marks, approved: approved_by(marks, program, steps), is_tracing: false }
   marked = solve(program, steps, judged)
-  left = marked.findings.filter(each => not judged.accepts(each.key, each.input))
+  idle_marks = judged.idle(marked.findings, def_lines(program, plain.summaries))
+  Analysis { ..without_accepted(plain, marked, judged), idle_marks }
+}
+
+// Puts together the analyses without the marks and with them. Marks change what a function passes
+// on to its callers, but not the summary that's printed.
+fn without_accepted(plain: Analysis, marked: Analysis, marks: Marks) -> Analysis {
+  claim identical(result.summaries, plain.summaries)
+
+  // A finding that no mark names is kept whole, and no early stop is forgotten.
+  claim every finding in marked.findings {
+    marks.names(finding.key, finding.input)
+      or any kept in result.findings { identical(kept, finding) }
+  }
+
+  claim every finding in result.findings { not marks.accepts(finding.key, finding.input) }
+  claim result.gaps.is_empty() == (plain.gaps.is_empty() and marked.gaps.is_empty())
+
+  // No report goes without a word.
+  claim (result.accepted == 0) == every finding in plain.findings {
+    any kept in result.findings { kept.key == finding.key }
+  }
+
+  left = marked.findings.filter(each => not marks.accepts(each.key, each.input))
   printed = Set.of(left.map(each => each.key))
   Analysis {
     summaries: plain.summaries,
     findings: left,
     gaps: Set.of(plain.gaps + marked.gaps).keys().sorted_by(at => (at.file, at.line)),
     accepted: plain.findings.count(each => not printed.has(each.key)),
-    idle_marks: judged.idle(marked.findings, def_lines(program, plain.summaries)),
   }
 }
 
@@ -84,6 +105,10 @@ fn def_lines(program: Program, summaries: [Frozen<Summary>]) -> Set<Location> {
 // The inputs for which a `meant` mark holds. Tracing copies takes steps, which in a tangle would
 // cost other reports, so that's all that this analysis is used for.
 fn approved_by(marks: Marks, program: Program, steps: Int) -> Set<Input> {
+  claim every input in result {
+    any solve(_, _, _) returned traced { not traced.objections.has((input, :shared)) }
+  }
+
   if not marks.by_line.any((_, mark) => mark is :meant(_)) { return Set() }
   traced = solve(program, steps, Marks { ..marks, is_tracing: true })
   Set.of(

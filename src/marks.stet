@@ -75,6 +75,11 @@ fn is_name(text: Str) -> Bool {
 
 // Whether a change that's made at this line is left out of the reports.
 pub fn Marks.clears(self, certainty: Certainty, cause: Location) -> Bool {
+  // It's never a change that the code shows, nor one on another line.
+  claim if result {
+    certainty is not (:known | :if_called) and @by_line.has(cause)
+  }
+
   certainty is :unknown_code | :if_container and @by_line.get(cause) is some(:harmless)
 }
 
@@ -111,6 +116,20 @@ pub fn Marks.approves(
 }
 
 pub fn Marks.accepts(self, input: Input, altered: AlteredInput) -> Bool {
+  // With no mark on the call's line, it's only ever an argument of a direct call.
+  claim if result and not @by_line.has(altered.call) {
+    input.route == :direct
+      and not input.is_default
+      and input.holder is none
+      and input.callee is some(callee)
+      and @parameters.has((callee, input.index))
+  }
+
+  // Only `shared` gets past an objection.
+  claim if result and not @is_tracing and not @approved.has(input) {
+    @by_line.get(altered.call) is some(:shared(names)) and covers(names, altered.argument)
+  }
+
   is_shared = @names_at_call(altered) and @by_line[altered.call] is :shared(_)
   is_shared or (@names(input, altered) and (@is_tracing or @approved.has(input)))
 }

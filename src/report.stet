@@ -23,7 +23,7 @@ pub fn write(program: Program, found: Analysis, reading: Reading) -> Text {
   claim every line in all_lines(program, found, reading) { result.contains(as_printed(line)) }
   claim result.ends_with(as_printed(conclusion(found, reading)))
   claim if result.ends_with("No altered input is used again.\n") {
-    reading == :all and found.gaps.is_empty()
+    reading == :all and found.gaps.is_empty() and found.accepted == 0
   }
 
   var text = ""
@@ -64,6 +64,9 @@ fn all_lines(program: Program, found: Analysis, reading: Reading) -> List<Text> 
 
   claim every line in gap_lines(program, found.gaps) { result.has(line) }
   claim result.last() == conclusion(found, reading)
+  claim if found.accepted > 0 {
+    result.get(result.size - 2) == "Reports accepted by marks: {found.accepted}."
+  }
 
   var lines = List<Text>()
   for id, scope in program.scopes {
