@@ -24,3 +24,19 @@ plan.py:25004: f0 alters stock, which is used again
 
 Inputs that are used again: 1 altered, 0 possibly altered.
 END
+
+# The change gets through those copies, so only `shared` accepts it.
+sed 's/^f0(stock, \[\])$/&  # who-changed: meant stock/' plan.py > marked
+mv marked plan.py
+"$PROGRAM" . > report 2> errors || true
+tail -n 1 report | grep -qx 'Inputs that are used again: 1 altered, 0 possibly altered.'
+echo 'who-changed: plan.py:25004: this mark accepts no report' | diff - errors
+
+sed 's/meant/shared/' plan.py > marked
+mv marked plan.py
+"$PROGRAM" . > report
+tail -n 2 report > ending
+diff - ending <<'END'
+Reports accepted by marks: 1.
+No other altered input is used again.
+END
