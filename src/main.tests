@@ -1657,3 +1657,23 @@ test "a mark on a def counts in other files, and isn't named if it accepts nothi
     expect result.stderr == "who-changed: depots.py:3: this mark accepts no report\n"
   })
 }
+
+test "a run that stops early still exits with 3 once its reports are accepted" with scenarios {
+  names = List.filled(400, "[by_road]").join(", ")
+  source = """
+    def by_road(): pass
+    def build(): return [{names}]
+    compare(build())
+    x = [1]
+    publish(x); print(x)  # who-changed: harmless
+    """
+  expected = """
+    Some handed or looked-up functions are too tangled to follow, so reports may be missing.
+      stopped at plan.py:3: compare(build())
+
+    Reports accepted by marks: 1.
+    No other altered input is used again in the code that was followed.
+
+    """
+  expect_report(source, 3, expected)
+}
