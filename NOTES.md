@@ -49,8 +49,8 @@
 - Data is used again within a call if several items or arguments share it, or if the callee changes
   it by way of one input and then reads it by way of another.
 - Once a report is accepted, its change to fetched data counts as the calling function's own, and so
-  on outward. It's then not reported if it's written from the variable's own name, as in
-  `DEPOT.take(200)`, or if it's to a default that shares nothing.
+  on outward. That's so even if the call starts from the variable's name, as `DEPOT.take(200)` does,
+  but not for a default that shares nothing.
 - Where one call has several reports on the same data, each is counted as accepted by itself.
 - `total += extra` is a change for a list, a set or a dict, and not for a number or a string. Where
   the code doesn't show which it is, the report gives both answers.

@@ -101,6 +101,17 @@ test "each accepted report on fetched data leaves it to the next call out" {
   expect reported(source) == expected
 }
 
+test "so does one on a method that's called on the variable itself" {
+  source = """
+    class Depot:
+      def take(self): self.water = 0
+    DEPOT = Depot()
+    def by_road(): DEPOT.take()  ## shared DEPOT
+    by_road(); by_road()
+    """
+  expect reported(source) == "5 by_road DEPOT, 1 accepted"
+}
+
 test "an accepted argument doesn't stand in for the same change to fetched data" {
   source = """
     def empty(depot): (depot or HUB).clear()

@@ -43,7 +43,7 @@ fn Walk.note_altered(edit self, input: Input, given: [Passed], impacts: [Impact]
   }
 
   if @is_marked(input) { @note_objections(input, given, impacts) }
-  if @is_accepted(input) { @log_accepted(input, impacts, is_own_code, at) }
+  if @is_accepted(input) { @log_accepted(input, impacts, is_own_code) }
 }
 
 fn Walk.is_accepted(self, input: Input) -> Bool {
@@ -53,7 +53,8 @@ fn Walk.is_accepted(self, input: Input) -> Bool {
 }
 
 // An accepted report stands in for nothing, so its changes to fetched data are this function's own.
-fn Walk.log_accepted(edit self, input: Input, impacts: [Impact], is_own_code: Bool, at: Expr) {
+// None is plain to see, since the callee makes it.
+fn Walk.log_accepted(edit self, input: Input, impacts: [Impact], is_own_code: Bool) {
   for impact in impacts {
     changes = impact.landed.filter(each => {
       is_the_default =
@@ -61,7 +62,9 @@ fn Walk.log_accepted(edit self, input: Input, impacts: [Impact], is_own_code: Bo
       not is_the_default and @is_worth_watching(each, is_own_code)
     })
 
-    @log_fetched(changes, impact.cause, at)
+    for fetched, objects in @by_holder(changes) {
+      @log_effect(fetched, Effect { cause: impact.cause, objects })
+    }
   }
 }
 
