@@ -69,7 +69,7 @@ def is_shallow(depots, making):
     return printed_by(IMPORTS + source.replace("DEF", "")) == ["(True,)"]
 
 
-sources, lines, are_leaks = [], [], []
+sources, lines, are_leaks, errors = [], [], [], []
 for depots, making, scene, (is_nested, place) in product(
         DEPOTS, COPIES + VIEWS, SCENES, [(False, "CALL"), (True, "DEF")]):
     body = f"depots = {depots}\n{scene.replace('COPY', making)}"
@@ -80,9 +80,11 @@ for depots, making, scene, (is_nested, place) in product(
     lines.append(source[:source.index("CALL")].count("\n") + 1)
     sources.append(source.replace(place, MARK).replace("CALL", "").replace("DEF", ""))
     are_leaks.append(making in COPIES and is_shallow(depots, making))
+    idle = f"who-changed: plan{len(errors)}.py:{lines[-1]}: this mark accepts no report\n"
+    errors.append(idle if are_leaks[-1] and place == "CALL" else "")
 
 mistakes = []
-for output, line, is_leak in zip(outputs_for(sources), lines, are_leaks):
+for output, line, is_leak in zip(outputs_for(sources, errors), lines, are_leaks):
     is_kept = any(report.site.endswith(f":{line}") for report in reports_in(output))
     mistakes.append(None if is_kept == is_leak else "Hidden" if is_leak else "Not accepted")
 conclude(sources, mistakes)

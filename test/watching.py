@@ -110,10 +110,10 @@ class Tracer:
                 change.seen_at.update(self.running_lines(sys._getframe()))
 
 
-def run_command(*paths, timeout=120):
+def run_command(*paths, timeout=120, stderr=""):
     run = subprocess.run([os.environ["PROGRAM"], *paths], capture_output=True, text=True,
                          timeout=timeout)
-    assert not run.stderr, run.stderr
+    assert run.stderr == stderr, (paths, run.stderr)
     assert run.returncode == (1 if ", which is used again\n" in run.stdout else 0)
     return run.stdout
 
