@@ -1,10 +1,9 @@
 # Notes
 
 ## Open questions
-- Is one run's effect on the next, in a handed or bound function, "used again within the call"? I
-  took it that it isn't, so `meant` on the reported line accepts it.
-- Should `harmless` on `route += extra` hold where a caller shows that `route` is a list? I took it
-  that it shouldn't, since the change is then no doubt, and the report stays.
+- Should `--suggest` offer a line that can be pasted, but wouldn't mend the call? I took it that it
+  shouldn't. So there's none under "copying the input doesn't protect", for an input whose own items
+  share what's altered, or for one that Python can't copy, such as `stock.values()`.
 
 ## Rules that must always hold
 1. If a function can change what I pass it, I'm told, even if it does so through an alias, a nested
@@ -32,6 +31,10 @@
 13. No `meant` mark hides a change that gets through a copy that's too shallow. README.md gives the
     limits.
 14. Marks never change a summary. With `--no-marks`, or with no marks, they change nothing.
+15. `--suggest` only adds a last line to some reports. The summaries, the reports, the counts and
+    the exit code are the same with it and without.
+16. A suggestion wraps an input that's written in the call, in a copy that's at least as deep as the
+    printed advice. README.md says when there's none, and gives the limits.
 
 ## Other rules
 - A function may begin with a global as any top level leaves it, or as it is at any top-level call
@@ -47,7 +50,10 @@
 - The caches whose data a `def`'s mark doesn't accept include cached properties and handwritten
   ones. It goes by what the calling function can see of where the data came from.
 - Data is used again within a call if several items or arguments share it, or if the callee changes
-  it by way of one input and then reads it by way of another.
+  it by way of one input and then reads it by way of another. One run's effect on the next, in a
+  handed or bound function, isn't that, so `meant` on the reported line accepts it.
+- Each report's suggestion goes by that report alone. So where bound or mapped data also went to
+  unknown code, that report has one, and the report on the runs has none.
 - Once a report is accepted, its change to fetched data counts as the calling function's own, and so
   on outward. That's so even if the call starts from the variable's name, as `DEPOT.take(200)` does,
   but not for a default that shares nothing.
