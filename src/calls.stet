@@ -7,7 +7,8 @@ data Passed {
   source: Text = "",  // how the code spells it, unless Python passes it by itself
   passing: Passing = :positional,
   is_variable: Bool = false,
-  is_item: Bool = false,  // A builtin or a `map` passes each item in turn.
+  is_written: Bool = false,  // `source` is an expression in the call, and gives just this value.
+  is_item: Bool = false,     // A builtin or a `map` passes each item in turn.
   route: Route = :direct,
   may_reach_own_code: Bool = false,  // though the call counts as unknown code
   step: Step = :any_item,            // the item that it names when it's used as a key
@@ -81,6 +82,7 @@ fn Walk.evaluate_arguments(edit self, call: Call) -> List<Passed> {
       source: each.source,
       passing: each.passing,
       is_variable: each.value.form is :variable(_),
+      is_written: each.passing is :positional | :keyword(_),
       step: item_step(each.value),
     }
 
@@ -128,7 +130,7 @@ fn Walk.call_value(edit self, callee: Passed, arguments: [Passed], at: Expr) -> 
     @note_deposit(receiver, name, union_of(arguments, each => @received(each)), @location(at))
   }
 
-  @run_targets(targets, callee.source.trim_suffix(".{name}"), arguments, at)
+  @run_targets(targets, callee.source.trim_suffix(".{name}"), arguments, at, is_written: true)
 }
 
 fn Walk.find_code(edit self, callee: Value, edit targets: Targets) {
@@ -178,6 +180,7 @@ fn Walk.run_targets(
   receiver_source: Str,
   arguments: [Passed],
   at: Expr,
+  is_written: Bool = false,  // The call spells the receiver, as `super().visit()` doesn't.
 ) -> Value {
   dispatch = if targets.is_complete and targets.receivers.size == 1 {
     Dispatch.sole
@@ -208,7 +211,7 @@ fn Walk.run_targets(
     )
   var returned = Value()
   for code, receiver in targets.receivers {
-    var all = with_receiver(receiver, receiver_source, arguments)
+    var all = with_receiver(receiver, receiver_source, arguments, is_written)
     for edit argument in all[all.size - arguments.size..] {
       argument.may_reach_own_code = may_be_own
     }
@@ -238,9 +241,14 @@ fn Walk.run_targets(
   returned.union(partials)
 }
 
-fn with_receiver(receiver: Value?, source: Str, arguments: [Passed]) -> List<Passed> {
+fn with_receiver(
+  receiver: Value?,
+  source: Str,
+  arguments: [Passed],
+  is_written: Bool = false,
+) -> List<Passed> {
   var all = List<Passed>()
-  if receiver is some(value) { all.push(Passed { value, source }) }
+  if receiver is some(value) { all.push(Passed { value, source, is_written }) }
   all.extend(arguments)
   all
 }

@@ -24,6 +24,9 @@ pub data Input {
 // Whether outside code was given it to pass to the function.
 pub fn Input.is_passed_on(self) -> Bool { @route is :bound | :mapped and not @is_default }
 
+// Whether the call itself passes it, as it does a method's object.
+pub fn Input.is_argument(self) -> Bool { @route == :direct and not @is_default and @holder is none }
+
 // The change's path starts at the input.
 pub data Alteration { input: Input, change: Change, cause: Location }
 
@@ -46,6 +49,7 @@ pub data AlteredInput {
   argument: Text,  // or the name of a default's parameter, or of a holder
   is_default: Bool,
   is_bound: Bool,                // Every run of the callee gets it.
+  is_replaceable: Bool,          // A copy of `argument` can take its place in the call.
   copied_at: Location?,          // where the argument was made as a shallow copy
   changes: Set<Change> = Set(),  // all that the call does to it, whether or not that's seen again
   uncopied: Set<Text> = Set(),   // the variables that it leads to, and that a copy would share
@@ -83,6 +87,11 @@ pub fn Finding.all_changes(self) -> List<Change> {
   }
 
   @input.changes.keys() + @causes.keys()
+}
+
+// Whether it's any use to wrap the input in a copy, where the call spells it.
+pub fn Finding.can_copy_in_call(self) -> Bool {
+  @key.is_argument() and @input.is_replaceable and @input.uncopied.is_empty()
 }
 
 // Puts together what was found in each function. An input may be altered in one and used in

@@ -20,9 +20,12 @@ type Paths = List<cli.File> where it.size > 0
 data Options {
   paths: Paths,    // Python files, or folders to search for them
   no_marks: Bool,  // ignore the `# who-changed:` comments that accept reports
+  suggest: Bool,   // spell out the copy to paste in place of each reported input
 }
 
-Options is cli.Cli { paths as "PATH", no_marks as "--no-marks" }
+Options is cli.Cli {
+  paths as "PATH", no_marks as "--no-marks", suggest as "--suggest"
+}
 
 data Source { name: Text, location: Text, path: Path }
 
@@ -116,7 +119,7 @@ fn name_marks(loaded: Program, lines: [Location], problem: Str) {
 }
 
 // Prints the report, and returns the exit code.
-fn check(paths: Paths, obeys_marks: Bool) -> u8 {
+fn check(paths: Paths, obeys_marks: Bool, suggests: Bool) -> u8 {
   // Unless it's 2, every file was read and the whole report was printed. Then it's 1 just if
   // something was found, and 0 just if nothing was and it didn't stop early.
   claim result <= 3
@@ -129,6 +132,7 @@ fn check(paths: Paths, obeys_marks: Bool) -> u8 {
             program,
             found,
             if name_links returned true { :but_links } else { :all },
+            suggests,
           ).bytes
     }
   }
@@ -159,7 +163,7 @@ fn check(paths: Paths, obeys_marks: Bool) -> u8 {
   name_marks(loaded, marked.ill_formed, "not a well-formed mark")
   found = analysis.analyze(loaded, marks: marked)
   name_marks(loaded, found.idle_marks, "this mark accepts no report")
-  io.write_stdout(report.write(loaded, found, reading)) catch e {
+  io.write_stdout(report.write(loaded, found, reading, suggests)) catch e {
     return io.report(2, "who-changed: output was lost: {e}")
   }
 
@@ -172,5 +176,5 @@ fn main() -> u8 {
   claim cli.read<Options> failed _ or check returned result
 
   options = cli.read<Options>("who-changed") catch e { return cli.report(e) }
-  check(options.paths, obeys_marks: not options.no_marks)
+  check(options.paths, obeys_marks: not options.no_marks, suggests: options.suggest)
 }

@@ -92,10 +92,7 @@ fn Marks.names_at_call(self, altered: AlteredInput) -> Bool {
 // Whether the mark on the callee's `def` names the parameter that it's passed to.
 fn Marks.names_at_def(self, input: Input) -> Bool {
   callee = input.callee else return false
-  input.route == :direct
-    and not input.is_default
-    and input.holder is none
-    and @parameters.has((callee, input.index))
+  input.is_argument() and @parameters.has((callee, input.index))
 }
 
 // Whether a mark names the input, whatever there is against that.

@@ -19,15 +19,18 @@ pub type Reading =
   | but_links  // A linked folder was passed over.
   | failed     // A file couldn't be read.
 
-pub fn write(program: Program, found: Analysis, reading: Reading) -> Text {
-  claim every line in all_lines(program, found, reading) { result.contains(as_printed(line)) }
+pub fn write(program: Program, found: Analysis, reading: Reading, suggests: Bool) -> Text {
+  claim every line in all_lines(program, found, reading, suggests) {
+    result.contains(as_printed(line))
+  }
+
   claim result.ends_with(as_printed(conclusion(found, reading)))
   claim if result.ends_with("No altered input is used again.\n") {
     reading == :all and found.gaps.is_empty() and found.accepted == 0
   }
 
   var text = ""
-  for line in all_lines(program, found, reading) { text.add(as_printed(line)) }
+  for line in all_lines(program, found, reading, suggests) { text.add(as_printed(line)) }
 
   // No other closing line ends as the plain all-clear does.
   spec closing = as_printed(conclusion(found, reading))
@@ -47,7 +50,7 @@ fn as_printed(line: Str) -> Text {
   printf.replace_control_chars(line) + "\n"
 }
 
-fn all_lines(program: Program, found: Analysis, reading: Reading) -> List<Text> {
+fn all_lines(program: Program, found: Analysis, reading: Reading, suggests: Bool) -> List<Text> {
   // Every named function that has parameters is written out, and so is every finding.
   claim every id, scope in program.scopes {
     if not scope.parameters.is_empty() and scope.name != "<lambda>" {
@@ -59,7 +62,7 @@ fn all_lines(program: Program, found: Analysis, reading: Reading) -> List<Text> 
   }
 
   claim every finding in found.findings {
-    every line in finding_lines(program, finding) { result.has(line) }
+    every line in finding_paragraph(program, finding, suggests) { result.has(line) }
   }
 
   claim every line in gap_lines(program, found.gaps) { result.has(line) }
@@ -88,10 +91,10 @@ fn all_lines(program: Program, found: Analysis, reading: Reading) -> List<Text> 
 
   for done, finding in found.findings {
     invariant every earlier in found.findings[..done] {
-      every line in finding_lines(program, earlier) { lines.has(line) }
+      every line in finding_paragraph(program, earlier, suggests) { lines.has(line) }
     }
 
-    add_paragraph(edit lines, finding_lines(program, finding))
+    add_paragraph(edit lines, finding_paragraph(program, finding, suggests))
   }
 
   if not found.gaps.is_empty() { add_paragraph(edit lines, gap_lines(program, found.gaps)) }
@@ -159,6 +162,18 @@ fn gap_lines(program: Program, gaps: [Location]) -> List<Text> {
   }
 
   lines
+}
+
+fn finding_paragraph(program: Program, finding: Finding, suggests: Bool) -> List<Text> {
+  var lines = finding_lines(program, finding)
+  if suggests and finding.can_copy_in_call() { lines.push(suggestion(finding)) }
+  lines
+}
+
+// Where the advice depends on the types, this goes by the deeper copy.
+fn suggestion(finding: Finding) -> Text {
+  function = if needed_depth(finding.all_changes()) == :levels(1) { "copy" } else { "deepcopy" }
+  "  use copy.{function}({finding.input.argument}) in this call"
 }
 
 fn finding_lines(program: Program, finding: Finding) -> List<Text> {

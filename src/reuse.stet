@@ -126,6 +126,7 @@ fn Walk.describe(self, input: Input, given: [Passed], at: Expr) -> AlteredInput 
     callee,
     is_default: input.is_default,
     is_bound: input.route == :bound,
+    is_replaceable: given is [only] and only.is_written,
     argument: given
       .map(each => if each.passing is :star | :double_star {
         "{each.source}[*]"

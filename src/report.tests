@@ -1,0 +1,94 @@
+const callees = """
+  import functools
+  from dataclasses import dataclass, replace
+  def close(depot): depot['open'] = False
+  def drain(stock): stock['water'].pop()
+  def spend(stock, amount): stock['water'] -= amount
+  def lengthen(route, more): route += more
+  def close_all(*depots, **named):
+    for each in depots: close(each)
+    for each in named.values(): close(each)
+  class Convoy:
+    def stop(self, camp=None): self.is_moving = False
+  @dataclass
+  class Plan:
+    stops: list
+    days: int = 1
+    def __post_init__(self): self.stops.sort()
+  """
+
+// Gives the copy that's suggested in each report, or else its input after "no".
+fn suggested_in(source: Str) -> Text {
+  var loaded = Program()
+  loaded.add_file("plan.py", "{callees}\n{source}")
+  analysis.analyze(loaded).findings
+    .map(finding => {
+      last =
+        finding_paragraph(loaded, finding, suggests: true).last() else panic("it has a heading")
+      if last.strip_prefix("  use ") is some(rest) {
+        copy rest.trim_suffix(" in this call")
+      } else {
+        "no {finding.input.argument}"
+      }
+    })
+    .join("; ")
+}
+
+// The same, for a function f(a, b) that runs this and then prints them.
+fn suggested(body: Str) -> Text {
+  suggested_in("def f(a, b):\n  {body.replace("\n", "\n  ")}\n  print(a, b)")
+}
+
+test "where the advice depends on the types, the deeper copy is suggested" {
+  expect suggested("spend(a, b)") == "copy.deepcopy(a)"
+  expect suggested("lengthen(a, b)") == "copy.copy(a)"
+}
+
+test "a suggestion allows for the changes that aren't seen again, as the advice does" {
+  source = "def both(x): x['open'] = 0; x['water'].pop()\ndef f(a): both(a); print(a['open'])"
+  expect suggested_in(source) == "copy.deepcopy(a)"
+}
+
+test "any one expression that the call spells is wrapped" {
+  expect suggested("close(a or b)") == "copy.copy(a or b)"
+  expect suggested("close(a['[*]'])") == "copy.copy(a['[*]'])"
+  expect suggested("close_all(a)") == "copy.copy(a)"
+  expect suggested("close_all(north=a)") == "copy.copy(a)"
+  expect suggested("Plan(a)") == "copy.copy(a)"
+  expect suggested("replace(Plan([]), stops=a)") == "copy.copy(a)"
+  expect suggested("a.crew.radio()") == "copy.deepcopy(a.crew)"
+  expect suggested("c = Convoy()\nlist(map(c.stop, a))\nprint(c)") == "copy.copy(c)"
+}
+
+test "nothing is suggested for an input that's one of several arguments or items" {
+  expect suggested("close_all(a, b)") == "no a or b"
+  expect suggested("close(*a)") == "no a[*]"
+  expect suggested("close(**a)") == "no a[*]"
+  expect suggested("publish(*a)") == "no a[*]"
+  expect suggested("list(map(close, a))") == "no each item"
+  expect suggested("sorted(a, key=close)") == "no each item"
+}
+
+test "bound and mapped data get a suggestion only for going to unknown code" {
+  expect suggested("functools.partial(close, a)") == "copy.deepcopy(a); no a"
+  expect suggested("minimize(close, args=(a,))") == "copy.deepcopy((a,)); no a"
+  expect suggested("pool.map(close, a)") == "copy.deepcopy(a); no each item"
+}
+
+test "nothing is suggested for an object or a field that the call doesn't spell" {
+  subclass = "class Slow(Convoy):\n  def halt(self): CALL; print(self)"
+  expect suggested_in(subclass.replace("CALL", "super().stop()")) == "no self"
+  expect suggested_in(subclass.replace("CALL", "Convoy.stop(self)")) == "copy.copy(self)"
+  expect suggested("Plan(*a)") == "no stops"
+  expect suggested("plan = Plan([])\nreplace(plan, days=2)\nprint(plan)") == "no plan.stops"
+
+  handed = """
+    class Planner:
+      def __init__(self): self.stops = [1]
+      def step(self): self.stops.pop()
+    planner = Planner()
+    STEPS = [planner.step]
+    def f(n): STEPS[n](); STEPS[n]()
+    """
+  expect suggested_in(handed) == "no self"
+}
