@@ -130,7 +130,9 @@ fn Walk.call_value(edit self, callee: Passed, arguments: [Passed], at: Expr) -> 
     @note_deposit(receiver, name, union_of(arguments, each => @received(each)), @location(at))
   }
 
-  @run_targets(targets, callee.source.trim_suffix(".{name}"), arguments, at, is_written: true)
+  // What's called through a module or a class gets its own data, and not what's before the dot.
+  is_written = not may_be_code(receiver)
+  @run_targets(targets, callee.source.trim_suffix(".{name}"), arguments, at, is_written)
 }
 
 fn Walk.find_code(edit self, callee: Value, edit targets: Targets) {

@@ -29,6 +29,7 @@ pub type Program {
   pub readonly namespaces: List<Namespace> = [],  // one for each scope
   // by path, which for an __init__.py is its folder's
   pub readonly modules: Map<Text, ScopeId> = Map(),
+  pub readonly lazy_sites: Set<Size> = Set(),  // where generators and views of dicts are made
   folders: Set<Text> = Set(),
   keepers: Map<Text, ScopeId> = Map(),  // the function that each default or cache belongs to
   next_id: Size = 0,
@@ -58,6 +59,7 @@ pub fn Program.add_file(edit self, name: Str, source: [u8], found_at: Str? = non
   for _ in module.scopes { @namespaces.push(Namespace { file: @files.size }) }
   @files.push(File { name, location, folder, lines: module.lines, comments: module.comments, top })
   @scopes.extend(module.scopes)
+  @lazy_sites.extend(module.lazy_sites)
   @next_id = module.next_id
   for offset, scope in module.scopes {
     id = top + offset

@@ -20,6 +20,7 @@ const callees = """
 // Gives the copy that's suggested in each report, or else its input after "no".
 fn suggested_in(source: Str) -> Text {
   var loaded = Program()
+  loaded.add_file("depots.py", "stops = []\nadd = stops.append")
   loaded.add_file("plan.py", "{callees}\n{source}")
   analysis.analyze(loaded).findings
     .map(finding => {
@@ -91,4 +92,35 @@ test "nothing is suggested for an object or a field that the call doesn't spell"
     def f(n): STEPS[n](); STEPS[n]()
     """
   expect suggested_in(handed) == "no self"
+}
+
+test "nothing is suggested where copying the input doesn't protect the data" {
+  source = "def run(job): job()\ndef f(a): run([lambda: a.clear()]); print(a)"
+  expect suggested_in(source) == "no [lambda: a.clear()]"
+}
+
+test "nothing is suggested for a generator or a view, but it is for their items" {
+  made = each("a.values()", "(x for x in a)", "each_of(a)")
+  helpers = "def each_of(xs): yield from xs\ndef shut(xs):\n  for x in xs: close(x)\n"
+  expect suggested("{helpers}shut({made})") == "no {made}"
+  expect suggested("{helpers}xs = {made}\nshut(xs)") == "no xs"
+  expect suggested("{helpers}xs = list({made})\nshut(xs)") == "copy.deepcopy(xs)"
+  expect suggested("{helpers}for x in {made}: close(x)") == "copy.copy(x)"
+}
+
+test "a field or a method of my own isn't taken for a dict's" {
+  expect suggested("close(a.items)") == "copy.copy(a.items)"
+  expect suggested("for row in a.items(): publish(row)") == "copy.deepcopy(row)"
+  shelf = "class Shelf:\n  def __init__(self, x): self.x = x\n  def items(self): return [self.x]\n"
+  expect suggested_in("{shelf}def f(a): publish(Shelf(a).items()); print(a)")
+    == "copy.deepcopy(Shelf(a).items())"
+}
+
+test "nothing is suggested for a class, a module or a list's own method" {
+  helpers = "import depots\nclass Depot: stops = []\ndef wipe(x): x.stops.clear()\n"
+  (call, input) =
+    each(("wipe(Depot)", "Depot"), ("wipe(depots)", "depots"), ("depots.add(1)", "depots"))
+  source = "{helpers}def f(): {call}; print(Depot.stops, depots.stops, depots.add)"
+  expect suggested_in(source) == "no {input}"
+  expect suggested("route = []\npublish(route.append)\nprint(route)") == "no route.append"
 }

@@ -126,7 +126,7 @@ fn Walk.describe(self, input: Input, given: [Passed], at: Expr) -> AlteredInput 
     callee,
     is_default: input.is_default,
     is_bound: input.route == :bound,
-    is_replaceable: given is [only] and only.is_written,
+    is_replaceable: given is [only] and only.is_written and @can_copy(only),
     argument: given
       .map(each => if each.passing is :star | :double_star {
         "{each.source}[*]"
@@ -138,6 +138,22 @@ fn Walk.describe(self, input: Input, given: [Passed], at: Expr) -> AlteredInput 
       .filter_map(place => @state.heap.trees.get(place.root)?.shape.copied_at)
       .first(),
   }
+}
+
+// Python's `copy` refuses a module, a generator or a dict's view. It gives back a class, a function
+// or a container's own method as it is.
+fn Walk.can_copy(self, input: Passed) -> Bool {
+  is_builtin_method = input.attribute is some((owner, name))
+    and library.is_container_method(name)
+    and @kinds_of(owner).any(kind => kind.is_container())
+  is_lazy = input.value.places().any(
+    place => place.root is :made(made) and made.piece == 0 and @program.lazy_sites.has(made.origin)
+  )
+  not is_builtin_method and not is_lazy and not may_be_code(input.value)
+}
+
+fn may_be_code(value: Value) -> Bool {
+  value.objects.any(object => object is :definition(_) | :module(_))
 }
 
 // All of the value is read, however deep.

@@ -53,7 +53,8 @@ def parse(source, first_scope, first_id):
         raise InvalidPython(1, valid_text(str(error)))
     except (RecursionError, MemoryError):
         raise InvalidPython(1, "the code is nested too deeply")
-    return Module(rewriter.scopes, text.split("\n"), comments_for_us(text), rewriter.next_id)
+    return Module(rewriter.scopes, text.split("\n"), comments_for_us(text), rewriter.lazy_sites,
+                  rewriter.next_id)
 
 
 def comments_for_us(text):
@@ -75,6 +76,7 @@ class Rewriter:
         self.first_scope = first_scope
         self.next_id = first_id
         self.scopes = []
+        self.lazy_sites = []
         self.current = None  # The position in `scopes` of the one that's being rewritten.
         self.renamed = {}  # The hidden names of the enclosing comprehensions' variables.
         self.depth = 0
@@ -363,7 +365,11 @@ class Rewriter:
 
     def expression(self, node):
         with self.nested():
-            return self.new(node, self.form(node))
+            made = self.new(node, self.form(node))
+        match node:
+            case ast.Call(ast.Attribute(_, "keys" | "values" | "items"), [], []):
+                self.lazy_sites.append(made.id)
+        return made
 
     def expressions(self, nodes):
         return [self.expression(node) for node in nodes]
@@ -448,6 +454,7 @@ class Rewriter:
         scope = self.scopes[self.current]
         if scope.kind == ScopeKind.function:
             self.scopes[self.current] = scope._replace(kind=ScopeKind.generator)
+            self.lazy_sites.append(scope.site)
         return Form.yielded(value)
 
     def argument(self, node):
@@ -497,7 +504,10 @@ class Rewriter:
             for condition in reversed(conditions):
                 fill = Statement.branch([Arm(condition, [fill])])
             fill = Statement.repeat(Loop(header, [fill], []))
-        start = self.bind(node, result, self.new(node, empty))
+        made = self.new(node, empty)
+        if isinstance(node, ast.GeneratorExp):
+            self.lazy_sites.append(made.id)
+        start = self.bind(node, result, made)
         return Form.block([start, fill], self.variable(node, result))
 
 

@@ -130,6 +130,7 @@ pub data Module {
   scopes: List<Scope>,  // The first is the file's top level.
   lines: List<Text>,
   comments: List<Comment>,  // just those that have "who-changed:"
+  lazy_sites: List<Size>,   // the ids of the code that makes generators and views of dicts
   next_id: Size,            // above the id of every expression
 }
 
