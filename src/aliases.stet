@@ -68,23 +68,34 @@ fn Walk.notice_revisits(edit self, edit translation: Translation, callee: Revisi
   if @state.altered.is_empty() or callee.visits.is_empty() { return }
   changed = callee.changed.map(place => (place, PlaceIndex.of(@surely_at(edit translation, place))))
   for visit, timing in callee.visits {
-    var used = Set<Object>()
+    var used = Set<Object>(), is_one_input = false
     for object in @surely_at(edit translation, visit.place) {
       :stored(place) = object else continue
 
       // What's on the way to a change is no other route to it.
-      is_changed = changed[..timing.changes].any(
-        ((route, objects)) => objects.overlaps(place)
-          and not visit.place.may_hold(route)
-          and not @is_in_each_item(edit translation, place, route, visit.place)
-      )
-      if is_changed { used.add(object) }
+      for (route, objects) in changed[..timing.changes] {
+        if objects.overlaps(place)
+            and not visit.place.may_hold(route)
+            and not @is_in_each_item(edit translation, place, route, visit.place) {
+          used.add(object)
+          if route.root == visit.place.root { is_one_input = true }
+        }
+      }
     }
 
     if used.is_empty() { continue }
     for alteration in seen_alterations(@state.altered, used, visit.step) {
       _ = @findings.reuses.get_or_insert(alteration, :later(timing.at))
-      if alteration.input.site == translation.site { @object_to(alteration.input) }
+      input = alteration.input
+      if input.site != translation.site { continue }
+      @object_to(input)
+
+      // If both routes are in one argument, they'd meet in its deep copy too.
+      if is_one_input
+          and visit.place.root == :parameter(input.index)
+          and edit @findings.inputs.get(input) is some(altered) {
+        altered.is_replaceable = false
+      }
     }
   }
 }

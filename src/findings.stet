@@ -49,7 +49,7 @@ pub data AlteredInput {
   argument: Text,  // or the name of a default's parameter, or of a holder
   is_default: Bool,
   is_bound: Bool,                // Every run of the callee gets it.
-  is_replaceable: Bool,          // A copy of `argument` can take its place in the call.
+  is_replaceable: Bool,          // A copy can take `argument`'s place, and mend the call.
   copied_at: Location?,          // where the argument was made as a shallow copy
   changes: Set<Change> = Set(),  // all that the call does to it, whether or not that's seen again
   uncopied: Set<Text> = Set(),   // the variables that it leads to, and that a copy would share

@@ -124,3 +124,21 @@ test "nothing is suggested for a class, a module or a list's own method" {
   expect suggested_in(source) == "no {input}"
   expect suggested("route = []\npublish(route.append)\nprint(route)") == "no route.append"
 }
+
+test "a deep copy parts two arguments, but not the items of one" {
+  helpers = """
+    def drain_all(trials):
+      for trial in trials: drain(trial)
+    def drain_both(x, y): drain(x); drain(y)
+    def compare(trial, baseline): drain(trial); print(baseline)
+    def compare_pair(pair): drain(pair[0]); print(pair[1])
+
+    """
+  expect suggested("{helpers}drain_both(a, a)") == "copy.deepcopy(a); copy.deepcopy(a)"
+  expect suggested("{helpers}compare(a.copy(), a)") == "copy.deepcopy(a.copy())"
+  expect suggested("{helpers}drain_all([a, b])") == "copy.deepcopy([a, b])"
+  expect suggested("{helpers}compare_pair([a, b])") == "copy.deepcopy([a, b])"
+  expect suggested("{helpers}drain_all([a.copy(), a.copy()])") == "no [a.copy(), a.copy()]"
+  expect suggested("{helpers}drain_all([a] * 3)") == "no [a] * 3"
+  expect suggested("{helpers}compare_pair([a.copy(), a])") == "no [a.copy(), a]"
+}

@@ -2,7 +2,13 @@
 part of walk
 
 // A change that a call makes, and the caller's objects that it lands on.
-data Impact { change: Change, cause: Location, landed: List<Change>, is_shared: Bool = false }
+data Impact {
+  change: Change,
+  cause: Location,
+  landed: List<Change>,
+  is_shared: Bool = false,
+  is_shared_inside: Bool = false,  // by the argument's own items, as it would be in a deep copy
+}
 
 fn Walk.note_altered(edit self, input: Input, given: [Passed], impacts: [Impact], at: Expr) {
   if given.all(each => each.source == "") { return }
@@ -39,6 +45,7 @@ fn Walk.note_altered(edit self, input: Input, given: [Passed], impacts: [Impact]
     if @findings.inputs.has(input) {
       names = @uncopied(union_of(given, each => @received(each)), impact)
       @findings.inputs[input].uncopied.extend(names)
+      if impact.is_shared_inside { @findings.inputs[input].is_replaceable = false }
     }
   }
 

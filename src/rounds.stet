@@ -230,7 +230,8 @@ fn Walk.mark_shared(
   var changed = List<Place>()
   for edit impact in impacts {
     if impact.change.certainty is not (:known | :if_called) { continue }
-    impact.is_shared = @is_shared_by_items(edit translation, callee, impact)
+    impact.is_shared_inside = @is_shared_by_items(edit translation, callee, impact)
+    impact.is_shared = impact.is_shared_inside
     if @sure_place(impact.landed) is some(only) and @state.heap.is_single(only) {
       if changed_before.has(only) { impact.is_shared = true }
       changed.push(only)
