@@ -25,6 +25,9 @@ plan.py:25004: f0 alters stock, which is used again
 Inputs that are used again: 1 altered, 0 possibly altered.
 END
 
+"$PROGRAM" --suggest . > suggested || test $? = 1
+awk '{ print } /^  needs / { print "  use copy.deepcopy(stock) in this call" }' report | diff - suggested
+
 # The change gets through those copies, so only `shared` accepts it.
 sed 's/^f0(stock, \[\])$/&  # who-changed: meant stock/' plan.py > marked
 mv marked plan.py
