@@ -165,6 +165,20 @@ fn gap_lines(program: Program, gaps: [Location]) -> List<Text> {
 }
 
 fn finding_paragraph(program: Program, finding: Finding, suggests: Bool) -> List<Text> {
+  // The report stays whole, and gains at most a last line, only if that's asked for.
+  spec plain = finding_lines(program, finding)
+  claim result
+    == if suggests and finding.can_copy_in_call() { plain + [suggestion(finding)] } else { plain }
+
+  // Nobody is told to copy what the call doesn't pass, what all the runs would still share, or what
+  // a copy doesn't protect.
+  claim if finding.key.is_default
+      or finding.key.holder is not none
+      or finding.key.route != :direct
+      or not finding.input.uncopied.is_empty() {
+    result == plain
+  }
+
   var lines = finding_lines(program, finding)
   if suggests and finding.can_copy_in_call() { lines.push(suggestion(finding)) }
   lines
@@ -172,6 +186,13 @@ fn finding_paragraph(program: Program, finding: Finding, suggests: Bool) -> List
 
 // Where the advice depends on the types, this goes by the deeper copy.
 fn suggestion(finding: Finding) -> Text {
+  spec shallow = "  use copy.copy({finding.input.argument}) in this call"
+  spec deep = "  use copy.deepcopy({finding.input.argument}) in this call"
+  claim result == if needed_depth(finding.all_changes()) == :levels(1) { shallow } else { deep }
+
+  // No change gets through the copy.
+  claim result == deep or every change in finding.all_changes() { protects(:levels(1), change) }
+
   function = if needed_depth(finding.all_changes()) == :levels(1) { "copy" } else { "deepcopy" }
   "  use copy.{function}({finding.input.argument}) in this call"
 }
