@@ -90,8 +90,10 @@ fn Walk.notice_revisits(edit self, edit translation: Translation, callee: Revisi
       if input.site != translation.site { continue }
       @object_to(input)
 
-      // If both routes are in one argument, they'd meet in its deep copy too.
+      // If both routes are in one argument, they'd meet in its deep copy too. A loop's items
+      // don't show that, as an object's own __iter__ is taken to give any part of it.
       if is_one_input
+          and visit.place.path.all(step => step.is_exact())
           and visit.place.root == :parameter(input.index)
           and edit @findings.inputs.get(input) is some(altered) {
         altered.is_replaceable = false

@@ -131,7 +131,7 @@ fn Walk.call_value(edit self, callee: Passed, arguments: [Passed], at: Expr) -> 
   }
 
   // What's called through a module or a class gets its own data, and not what's before the dot.
-  is_written = not may_be_code(receiver)
+  is_written = not is_code(receiver)
   @run_targets(targets, callee.source.trim_suffix(".{name}"), arguments, at, is_written)
 }
 

@@ -142,3 +142,19 @@ test "a deep copy parts two arguments, but not the items of one" {
   expect suggested("{helpers}drain_all([a] * 3)") == "no [a] * 3"
   expect suggested("{helpers}compare_pair([a.copy(), a])") == "no [a.copy(), a]"
 }
+
+test "data keeps its suggestion beside a function, or behind its own __iter__" {
+  expect suggested("table = \{'job': close, 'stock': a}\ndrain(table[b])")
+    == "copy.deepcopy(table[b])"
+
+  source = """
+    class Route:
+      def __init__(self): self.stops, self.log = [], []
+      def __iter__(self): return iter(self.stops)
+    def drive(route):
+      route.log.append(1)
+      for stop in route: print(stop)
+    def f(): route = Route(); drive(route); print(route)
+    """
+  expect suggested_in(source) == "copy.deepcopy(route)"
+}

@@ -156,12 +156,10 @@ fn Walk.can_copy(self, input: Passed) -> Bool {
   is_lazy = input.value.places().any(
     place => place.root is :made(made) and made.piece == 0 and @program.lazy_sites.has(made.origin)
   )
-  not is_builtin_method and not is_lazy and not may_be_code(input.value)
+  not is_builtin_method and not is_lazy and not is_code(input.value)
 }
 
-fn may_be_code(value: Value) -> Bool {
-  value.objects.any(object => object is :definition(_) | :module(_))
-}
+fn is_code(value: Value) -> Bool { value.objects.all(object => object is not :stored(_)) }
 
 // All of the value is read, however deep.
 fn Walk.use_all(edit self, value: Value, at: Expr) {
