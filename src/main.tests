@@ -1679,12 +1679,12 @@ test "a run that stops early still exits with 3 once its reports are accepted" w
 }
 
 // Without the option, the output has to be the same but for the suggestions.
-fn expect_suggestions(command: Str, source: Str, exit_code: u8, stdout: Str) {
+fn expect_suggestions(command: Str, source: Str, exit_code: u8, stdout: Str, stderr: Str = "") {
   plain = stdout.split('\n').filter(line => not line.starts_with("  use copy.")).join("\n")
   with_files([("plan.py", source)], () => {
-    expect run_command(command) == CommandResult { exit_code, stdout }
+    expect run_command(command) == CommandResult { exit_code, stdout, stderr }
     expect run_command(command.replace("--suggest", "").trim())
-      == CommandResult { exit_code, stdout: plain }
+      == CommandResult { exit_code, stdout: plain, stderr }
   })
 }
 
@@ -2002,4 +2002,75 @@ test "a pasted suggestion gives the all-clear" with scenarios {
 
     """
   expect_suggestions("--suggest plan.py", source, 0, expected)
+}
+
+test "trials that are the very same stock are used again within the call" with scenarios {
+  source = """
+    def drain(stock):
+        stock["north"]["water"] -= 100
+        return stock["north"]["water"]
+
+    def compare(trials):
+        for name, trial in trials.items():
+            print(name, drain(trial))
+
+    stock = \{"north": \{"water": 500}, "south": \{"water": 300}}
+    compare(\{"road": stock, "air": stock})
+    """
+  expected = """
+    plan.py:1: def drain
+      stock: changed; needs a copy of depth 2
+        changes the entry stock["north"]["water"] at plan.py:2: stock["north"]["water"] -= 100
+    plan.py:5: def compare
+      trials: changed; needs a copy of depth 3
+        changes the entry trials[*]["north"]["water"] at plan.py:2: stock["north"]["water"] -= 100
+
+    plan.py:10: compare alters \{'road': stock, 'air': stock}, which is used again
+      changes the entry \{'road': stock, 'air': stock}[*]["north"]["water"] at plan.py:2: stock["north"]["water"] -= 100
+      used again within the call, since several items or arguments share it
+      needs a copy of depth 3
+
+    Inputs that are used again: 1 altered, 0 possibly altered.
+
+    """
+  expect_report(source, 1, expected)
+}
+
+test "the very same stock gets no suggestion, and meant doesn't accept it" with scenarios {
+  source = """
+    def drain(stock):
+        stock["north"]["water"] -= 100
+        return stock["north"]["water"]
+
+    def run_all(trials):
+        for trial in trials:
+            print(drain(trial))
+
+    stock = \{"north": \{"water": 500}, "south": \{"water": 300}}
+    run_all([stock, stock])  # who-changed: meant stock
+    print(stock)
+    """
+  expected = """
+    plan.py:1: def drain
+      stock: changed; needs a copy of depth 2
+        changes the entry stock["north"]["water"] at plan.py:2: stock["north"]["water"] -= 100
+    plan.py:5: def run_all
+      trials: changed; needs a copy of depth 3
+        changes the entry trials[*]["north"]["water"] at plan.py:2: stock["north"]["water"] -= 100
+
+    plan.py:10: run_all alters [stock, stock], which is used again
+      changes the entry [stock, stock][*]["north"]["water"] at plan.py:2: stock["north"]["water"] -= 100
+      used again within the call, since several items or arguments share it
+      needs a copy of depth 3
+
+    Inputs that are used again: 1 altered, 0 possibly altered.
+
+    """
+  expect_suggestions(
+    "--suggest plan.py",
+    source,
+    1,
+    expected,
+    "who-changed: plan.py:10: this mark accepts no report\n",
+  )
 }
