@@ -1,9 +1,7 @@
 # Notes
 
 ## Open questions
-- Should `--suggest` offer a line that can be pasted, but wouldn't mend the call? I took it that it
-  shouldn't. So there's none under "copying the input doesn't protect", for an input whose own items
-  share what's altered, or for one that Python can't copy, such as `stock.values()`.
+None.
 
 ## Rules that must always hold
 1. If a function can change what I pass it, I'm told, even if it does so through an alias, a nested
@@ -26,7 +24,8 @@
 10. Where it gives up for the sake of speed, the report says so. It never gives up a direct call's
     report, nor one because a plain list or table of scenarios is long. README.md gives the limits.
 11. If trials share data and one call drains it for another, I'm told, whether the loop stands at
-    top level, in a function or in another file. Deep copies that share nothing get no such report.
+    top level, in a function or in another file, and also if they're the very same object. Trials
+    that each have their own deep copy get no such report.
 12. A mark hides only what it names. Every other altered input that's used again is still reported.
 13. No `meant` mark hides a change that gets through a copy that's too shallow. README.md gives the
     limits.
@@ -34,7 +33,7 @@
 15. `--suggest` only adds a last line to some reports. The summaries, the reports, the counts and
     the exit code are the same with it and without.
 16. A suggestion wraps an input that's written in the call, in a copy that's at least as deep as the
-    printed advice. README.md says when there's none, and gives the limits.
+    printed advice. There's none where it wouldn't mend the call. README.md gives the limits.
 
 ## Other rules
 - A function may begin with a global as any top level leaves it, or as it is at any top-level call
@@ -67,9 +66,16 @@
 - "Used again" means that the altered part is read, returned, or passed on, whole or inside
   something else, later or in a loop's next round. Reading only another key or field doesn't count.
 - A loop's items are taken to be different objects, so altering each in turn isn't reported. The
-  items of `[stock] * 3` or `dict.fromkeys` aren't, nor is one that a loop adds again and again. The
-  tuples of `product`, `combinations`, `permutations` and `pairwise` share theirs. So do trials that
-  were each filled from one container, even by a slice or a filter that keeps them apart.
+  items of `[stock] * 3`, `dict.fromkeys` or `itertools.repeat` aren't, nor is one that's put in
+  twice, and that holds in any slice or copy of the container. The tuples of `product`,
+  `combinations`, `permutations` and `pairwise` share theirs. So do trials that were each filled
+  from one container, even by a slice or a filter that keeps them apart.
+- Two values that may each be any of several objects are one item if they're spelled alike, as in
+  `[given, given]`, or have just one object in common. An item that's taken out and put back isn't
+  there twice.
+- Where the items of an argument share what's altered, it's reported even if nothing else holds it.
+- A function that gives its own argument to `itertools.repeat` is summarized as passing it to
+  unknown code. Other data doesn't go to unknown code there.
 - If a function changes one input and then reads another, as `compare(stock.copy(), stock)` may, the
   report is at the call that's given the shared data. It goes by the order of the lines, so a read
   in an `else` counts as coming after a change in the `if`.

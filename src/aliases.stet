@@ -117,7 +117,7 @@ fn Walk.is_in_each_item(
     container = @translate(edit translation, Place { root: first.root, path: first.path[..size] })
     items = @state.heap.load(container, first.path[size])
     return items == @state.heap.load(container, second.path[size])
-      and not @holdings(items).shared.overlaps(found)
+      and not @holdings(items, @state.heap.repeated(container)).shared.overlaps(found)
   }
 
   false
@@ -158,13 +158,18 @@ fn Walk.pass_on_revisits(
 // `compare(depots[i], depots[j])`, since two items are taken to be different.
 fn Walk.surely_at(edit self, edit translation: Translation, place: Place) -> Set<Object> {
   var prefix = Place { root: place.root }, steps = place.path.reversed()
+  var repeated = copy translation.repeated
   loop {
-    some(start) =
-      without_doubles(@translate(edit translation, prefix)).only_place() else return Set()
-    if not @state.heap.is_single(start) { return Set() }
+    start = without_doubles(@translate(edit translation, prefix))
+    if not (start.only_place() is some(only) and @state.heap.is_single(only)) {
+      // Whichever object it is, it's the same one each time, as in `[given, given]`.
+      if repeated.objects.has_any(start.objects) { break }
+      return Set()
+    }
 
     // A container that has all of another's items has whichever of them is meant.
-    if @state.heap.sweeps(Value.at(start)) > 0 { break }
+    if @state.heap.sweeps(start) > 0 { break }
+    repeated = @state.heap.repeated(start)
     step = steps.pop() else break
     if not step.is_exact() { break }
     prefix.path.push(step)

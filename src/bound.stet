@@ -267,13 +267,15 @@ fn Walk.suppose_map(edit self, arguments: [Passed], at: Expr) -> List<Rehearsal>
   listed =
     arguments.filter(each => each.passing is :positional | :keyword("func") | :keyword("iterable"))
   [function, first, ..] = listed else return []
-  items = (if passing == :star { [first] } else { listed[1..] }).map(each => @members(each.value))
+  containers = (if passing == :star { [first] } else { listed[1..] }).map(each => each.value)
+  items = containers.map(each => @members(each))
   if items.all(each => each.is_empty()) { return [] }
 
+  all = union_of(containers, each => each)
   @runnables(function).map(run => {
     var targets = Targets {}
     targets.add(:function(run.function))
-    rehearsal = @rehearse(run.doubt, aside => aside.call_on_each(items, at, (walk, each) => {
+    rehearsal = @rehearse(run.doubt, aside => aside.call_on_each(items, all, at, (walk, each) => {
       passed = each.map(item => Passed { ..item, passing, route: :mapped })
       walk.run_targets(
         targets,

@@ -62,12 +62,18 @@ fn Walk.run_builtin(edit self, behavior: Behavior, arguments: [Passed], at: Expr
     :iterates if listed is [function, _] => return @make_list(at, @call_back(function, [], at))
     :collects | :iterates | :freezes => {
       made = @copy_items(all, [if behavior == :freezes { :tuple } else { :list }], at)
+      if values.size > 1 and @is_call_of(at, "itertools", "chain") { @note_joined(made, values) }
       @note_collected(made, all, at)
+      return made
+    }
+    :repeats => {
+      made = @make_list(at, first)
+      @state.heap.repeat_items(made)
       return made
     }
     :filters | :maps => {
       [function, _, ..] = listed else return @run_unknown(arguments, at)
-      results = @call_back(function, values[1..].map(value => @members(value)), at)
+      results = @call_back(function, values[1..].map(value => @members(value)), at, others)
       if behavior == :maps { return @make_list(at, results) }
       made = @copy_items(others, [:list], at)
       @note_filling(made, :selected)
@@ -82,16 +88,16 @@ fn Walk.run_builtin(edit self, behavior: Behavior, arguments: [Passed], at: Expr
     :takes_one => return @members(first).union(others)
     :zips | :crosses if listed.all(each => each.passing == :positional) => {
       piece = if behavior == :zips { tuple_piece } else { combination_piece }
-      return @make_rows(values.map(value => @members(value)), at, piece)
+      return @with_repeats(@make_rows(values.map(value => @members(value)), at, piece), all)
     }
     :zips => return @make_list(at, @make_list(at, @members(all), tuple_piece))
     :crosses | :combines => return @make_list(at, @make_list(at, @members(all), combination_piece))
-    :enumerates => return @make_rows([Value(), @members(first)], at)
+    :enumerates => return @with_repeats(@make_rows([Value(), @members(first)], at), first)
     :makes_dict => return @make_dict(first, arguments, at)
     :makes_default_dict => return @make_default_dict(listed, others, at)
     :makes_dict_of_keys => {
       dict = @make_entries(@members(first), others, at)
-      @state.heap.note_repeats(dict)
+      @state.heap.repeat_items(dict)
       return dict
     }
     :makes_record => return @with_fields(@make(at, :unknown), arguments)
@@ -112,11 +118,13 @@ fn Walk.run_builtin(edit self, behavior: Behavior, arguments: [Passed], at: Expr
     :sets_attribute => @store(first, as_field(step), third, at)
     :gets => return @part(first, step, at).union(third)
     :lists_keys => return @make_list(at, @load(first, :any_key))
-    :lists_values => return @make_list(at, @part(first, :any_item, at))
-    :lists_entries => return @make_rows(@entries(first, at), at)
+    :lists_values => return @with_repeats(@make_list(at, @part(first, :any_item, at)), first)
+    :lists_entries => return @with_repeats(@make_rows(@entries(first, at), at), first)
     :appends | :inserts => {
       if behavior == :inserts { @reorder(first, at) }
-      @store(first, :any_item, values.last() else Value(), at)
+      item = values.last() else Value()
+      if not is_set_method(at) { @note_added(first, :any_item, item, listed.last()?.name()) }
+      @store(first, :any_item, item, at)
     }
     :extends => @store_items(first, others, at)
     :updates => {
@@ -127,15 +135,20 @@ fn Walk.run_builtin(edit self, behavior: Behavior, arguments: [Passed], at: Expr
       @change(first, step, at)
       @state.heap.insert(first, :any_key, values.get(1) else Value())
       filling = @filling_by(first, step, third)
+      @note_added(first, step, third, listed.get(2)?.name())
       @state.heap.insert(first, step, third)
       @note_filling(first, filling)
       return @part(first, step, at)
     }
     :reorders => @reorder(first, at)
+    :removes => {
+      @reorder(first, at)
+      @take_out(first, :any_item)
+    }
     :pops => {
       popped = @part(first, step, at).union(third)
       @remove(first, step, at)
-      if not @loops.is_empty() { @innermost_loop().items.include(popped) }
+      if not @loops.is_empty() { @note_items(@loops.size - 1, popped, first) }
       return popped
     }
     :pops_entry => {
@@ -158,20 +171,32 @@ fn Walk.choices(self, listed: [Passed]) -> Value {
 }
 
 // Calls a function that was passed to a builtin. None is allowed there, and does nothing.
-fn Walk.call_back(edit self, function: Passed, items: [Value], at: Expr) -> ignorable Value {
+fn Walk.call_back(
+  edit self,
+  function: Passed,
+  items: [Value],
+  at: Expr,
+  containers: Value = Value(),
+) -> ignorable Value {
   if function.value.is_empty() { return Value() }
-  @call_on_each(items, at, (walk, arguments) => walk.call_value(function, arguments, at))
+  @call_on_each(
+    items,
+    containers,
+    at,
+    (walk, arguments) => walk.call_value(function, arguments, at),
+  )
 }
 
 // Makes a call any number of times, each with one of the items for each argument.
 fn Walk.call_on_each(
   edit self,
   items: [Value],
+  containers: Value,  // that they come from
   at: Expr,
   call: fn(edit Walk, [Passed]) -> Value,
 ) -> Value {
   arguments = items.map(value => Passed { value, source: "each item", is_item: true })
-  @begin_rounds(union_of(items, value => value), none)
+  @begin_rounds(union_of(items, value => value), containers, none)
   results = @own("<results {at.id}>")
   @write(results, Value())
   loop {
@@ -244,19 +269,28 @@ fn Walk.split_sequences(self, value: Value) -> (Value, Value) {
 // A dict takes a mapping, a list of pairs or keywords, and a set takes any items.
 fn Walk.update_entries(edit self, target: Value, source: Value, arguments: [Passed]) {
   (sequences, mappings) = @split_sequences(source)
+  if not mappings.is_empty() { @note_joined(target, [copy target, copy mappings]) }
   @state.heap.merge(target, @state.heap.contents(mappings))
   @note_filled(target, @state.heap.sweeps(source))
   pairs = @members(sequences)
   if @kinds_of(target) != [:dict] { @state.heap.insert(target, :member, pairs) }
   if @kinds_of(target) != [:list] {
     @state.heap.insert(target, :any_key, @unpack(pairs, 0))
-    @state.heap.insert(target, :any_item, @unpack(pairs, 1))
+    items = @unpack(pairs, 1)
+    @state.heap.insert(target, :any_item, items)
+    if not items.is_empty() {
+      shared = @held_by(pairs, @state.heap.repeated(sequences)).1
+      @state.heap.note_repeated(target, @inside(shared, items))
+    }
   }
 
   @note_copy(target, source)
   for argument in arguments {
     match argument.passing {
-      :keyword(name) => @state.heap.assign(target, :key(name), argument.value)
+      :keyword(name) => {
+        @note_added(target, :key(name), argument.value, argument.name())
+        @state.heap.assign(target, :key(name), argument.value)
+      }
       :double_star => {
         @state.heap.merge(target, @state.heap.contents(argument.value))
         @note_copy(target, argument.value)

@@ -6,6 +6,7 @@ type Translation {
   site: Size,
   lifetime: Lifetime,  // of the objects that the callee makes
   parameters: List<Value>,
+  repeated: Value = Value(),  // what the call passes more than once
   known: Map<Place, Frozen<Value>> = Map(),
   classes: Map<Place, List<ScopeId>> = Map(),
   cleared: Set<Object> = Set(),  // what the callee's harmless lines may give to outside objects
@@ -241,7 +242,14 @@ fn Walk.take_exit(
     }
   }
 
-  for (target, node) in to_inputs { @replay_stores(target, node, translation.cleared, at) }
+  for (target, node) in to_inputs {
+    if node.is_reordered { @take_out(target, :any_item) }
+    if is_sole {
+      for step, value in node.slots { @note_added(target, step, value) }
+    }
+
+    @replay_stores(target, node, translation.cleared, at)
+  }
 
   var returned = Value()
   for (variable, value) in assigned {
@@ -291,6 +299,7 @@ fn Walk.translation(edit self, function: ScopeId, arguments: [Passed], at: Expr)
     site: at.id,
     lifetime: @lifetime_of_result(function),
     parameters: @bind(callee.parameters, enclosing, arguments, at),
+    repeated: @repeated_arguments(arguments),
   }
 }
 
@@ -398,6 +407,7 @@ fn Walk.translate_nodes(
     var translated = @state.heap.contents(@translate_all(edit translation, node.copy_of))
     if place.root is not :made(_) { translated.replaced.clear() }
     translated.filling = node.filling
+    translated.repeated.include(@translate_repeats(edit translation, node))
     translated.is_reordered = translated.is_reordered or node.is_reordered
     for step in node.replaced {
       if translated.stays_put(step) { translated.slots.swap_remove(step) }
@@ -440,9 +450,15 @@ fn Walk.bind(
 
       if source.put_in is some(step) {
         @state.heap.insert(value, step, given)
+        if source.taken_from is not none { @pass_on_repeats(value, whole) }
       } else {
         value.include(given)
       }
+    }
+
+    if parameter.kind.collects() {
+      collected = sources.map(source => arguments[source.argument])
+      @state.heap.note_repeated(value, @repeated_arguments(collected))
     }
 
     if parameter.fallback is some(name) and matching.may_default(sources) {
@@ -499,9 +515,8 @@ fn Walk.outliving(edit self, take end: State) -> State {
 
     if kept.size == size {
       end.heap.keep_only(reached)
-      end.variables = kept
       end.keep_outer_alterations(@loaded)
-      return end
+      return State { ..end, variables: kept, placed: Map(), taken_out: Value() }
     }
   }
 }

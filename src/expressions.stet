@@ -15,7 +15,7 @@ fn Walk.evaluate(edit self, at: Expr) -> Value {
       key = @evaluate(index)
       @note_dicts(container, key)
       item = @part(container, item_step(index), at)
-      @note_indexed(index, item)
+      @note_indexed(index, item, container)
       item
     }
     :slice(owner, bounds) => {
@@ -64,7 +64,7 @@ fn Walk.evaluate(edit self, at: Expr) -> Value {
     }
     :yielded(inner) => {
       value = @consume(inner)
-      @yield_value(value)
+      @yield_value(value, name_of(inner))
       if inner.form is :starred(_) { value } else { Value() }
     }
     :block(body, value) => {
@@ -133,16 +133,22 @@ fn Walk.display(edit self, items: [Expr], at: Expr) -> (Value, List<Value>) {
   made = @make(at, if at.form is :tuple(_) { :tuple } else { :list })
   var is_position_known = true, values = List<Value>()
   for position, item in items {
-    if item.form is :starred(_) {
+    value = if item.form is :starred(inner) {
       is_position_known = false
       @note_filled(made, 1)
+      source = @evaluate(inner)
+      @pass_on_repeats(made, source)
+      @part(source, :member, item)
+    } else {
+      @evaluate(item)
     }
 
-    value = @evaluate(item)
     @state.heap.insert(made, if is_position_known { :position(position) } else { :any_item }, value)
     values.push(value)
   }
 
+  @note_written(made, List.filled_by(items.size, index => (route_of(items[index]), values[index])))
+  @note_rows_written(made, items)
   if is_position_known { @note_made(made, at) } else { @note_filling(made, :copied) }
   if @is_supposing { _ = @sizes.get_or_insert(creation(at), written_size(items)) }
   (made, values)
@@ -156,17 +162,23 @@ fn Walk.dict_display(edit self, entries: [Entry], at: Expr) -> Value {
     @make(at, :dict)
   }
 
+  var items = List<(Text?, Value)>()
   for entry in entries[if is_copy { 1 } else { 0 }..] {
     if entry.key is some(key) {
       @state.heap.insert(made, :any_key, @evaluate(key))
-      @state.heap.assign(made, item_step(key), @evaluate(entry.value))
+      value = @evaluate(entry.value)
+      if is_copy { @note_added(made, item_step(key), value) }
+      @state.heap.assign(made, item_step(key), value)
+      items.push((route_of(entry.value), value))
     } else {
       source = @as_mapping(@consume(entry.value), at)
+      @note_joined(made, [copy made, copy source])
       @state.heap.merge(made, @state.heap.contents(source))
       @note_copy(made, source)
     }
   }
 
+  @note_written(made, items)
   @note_made(made, at)
   made
 }
@@ -195,7 +207,8 @@ fn Walk.combine(edit self, operator: Operator, left: Value, right: Value, at: Ex
 
   @take_items(made, operator, both)
   @note_copy(made, both)
-  if operator == :multiply { @state.heap.note_repeats(made) }
+  if operator == :multiply { @state.heap.repeat_items(made) }
+  if operator is :add | :union { @note_joined(made, [copy left, copy right]) }
   made
 }
 
@@ -210,6 +223,7 @@ fn Walk.take_items(edit self, into: Value, operator: Operator, source: Value) {
     @state.heap.merge(into, @state.heap.contents(source))
   } else {
     @state.heap.insert(into, :any_item, @members(source))
+    @pass_on_repeats(into, source)
   }
 
   @note_filled(into, @state.heap.sweeps(source))

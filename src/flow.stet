@@ -49,8 +49,9 @@ fn Walk.may_raise(edit self) {
 fn Walk.is_generator(self) -> Bool { @program.scopes[@function].kind == :generator }
 
 // A generator is taken to run when it's called, and to return a list of what it yields.
-fn Walk.yield_value(edit self, value: Value) {
+fn Walk.yield_value(edit self, value: Value, name: Text? = none) {
   yields = copy @state.variables.get(@own(returned_name)) else return
+  @note_added(yields, :any_item, value, name)
   @state.heap.insert(yields, :any_item, value)
   @note_filled(yields, 0)
 }
@@ -81,6 +82,7 @@ fn Walk.repeat(edit self, repeated: Loop) {
   enclosing_continues = @take_jumps(:continues)
   @begin_rounds(
     @members(container),
+    container,
     if repeated.header is :each_item(target, _) { target } else { none },
   )
   is_selection = @is_selection(container)
@@ -111,6 +113,10 @@ fn Walk.repeat(edit self, repeated: Loop) {
   set_aside = @finish_rounds()
   broken.add_altered(set_aside)
   finished.add_altered(set_aside)
+
+  // The last round may have added an item again, and nothing else.
+  broken.heap.join_repeats(start.heap)
+  finished.heap.join_repeats(start.heap)
   @jumps.continues = enclosing_continues
   @state = finished
   @run_all(repeated.otherwise)

@@ -30,7 +30,6 @@ pub data Shape {
   copied_at: Location? = none,  // It's a shallow copy.
   // How many levels of `[*]` it has all of: 1 for `list(depots)`, and 0 for a loop's `[depot]`.
   sweeps: Size = 0,
-  repeats: Bool = false,  // It may hold one object many times, as `[stock] * 3` does.
 }
 
 // How a container came by its parts. A sorted or filtered list has `selected` them.
@@ -44,6 +43,7 @@ pub data Node {
   // slots that are sure to have lost their original or shared contents
   replaced: Set<Step> = Set(),
   filling: Filling = :plain,
+  repeated: Value = Value(),  // what several of its items may be, as in `[stock] * 3`
 }
 
 // A root, and the places below it that have had something put in them.
@@ -120,18 +120,65 @@ pub fn Heap.note_sweeps(edit self, into: Value, sweeps: Size) {
   }
 }
 
-pub fn Heap.repeats(self, container: Value) -> Bool {
-  container.places().any(place => not @is_open(place) and @trees[place.root].shape.repeats)
-}
-
-// Says that of what's in it now. A `[None] * 3` may yet be given three different objects.
-pub fn Heap.note_repeats(edit self, container: Value) {
-  if @load(container, :any_item).is_empty() { return }
-  for place in container.places() {
-    if not @is_open(place) {
-      @trees[place.root].edit_value(tree => { tree.shape.repeats = true })
+// The objects that the containers may have more than once.
+pub fn Heap.repeated(self, containers: Value) -> Value {
+  var repeated = Value()
+  for place in containers.places() {
+    tree = @trees.get(place.root) else continue
+    for at, node in tree.nodes {
+      if node.repeated.is_empty() or not at.overlaps(place) { continue }
+      for object in node.repeated.objects {
+        if tree.shape.is_open or not node.has_just_once(object) { repeated.add(object) }
+      }
     }
   }
+
+  repeated
+}
+
+// That's so once the other slots that had it have been given something else.
+fn Node.has_just_once(self, object: Object) -> Bool {
+  @slots.filter_map((slot, held) => if held.objects.has(object) { slot } else { none }) is [only]
+    and only.is_exact()
+}
+
+pub fn Heap.note_repeated(edit self, containers: Value, objects: Value) {
+  repeated = values.union_of(objects.places(), Value.at)
+  if repeated.is_empty() { return }
+  for place in containers.places() {
+    @edit_node(place, node => { node.repeated.include(repeated) })
+  }
+}
+
+// Says that of all that's in it now. A `[None] * 3` may yet be given three different objects.
+pub fn Heap.repeat_items(edit self, container: Value) {
+  @note_repeated(container, @load(container, :any_item))
+}
+
+// Takes in the repeats of a heap that has no more in its containers than this one.
+pub fn Heap.join_repeats(edit self, other: Heap) {
+  for root, tree in other.trees {
+    for place, node in tree.nodes {
+      if node.repeated.is_empty() or not @trees.has(root) { continue }
+      @note_repeated(Value.at(place), node.repeated)
+    }
+  }
+}
+
+// Those of the value's objects that have been put among the containers' items, at some other step.
+pub fn Heap.held_beside(self, containers: Value, step: Step, value: Value) -> Set<Object> {
+  var found = Set<Object>()
+  for place in containers.places() {
+    node = (@trees.get(place.root) else continue).nodes.get(place) else continue
+    for slot, held in node.slots {
+      if not slot.is_item() or (slot == step and step.is_exact()) { continue }
+      for object in value.objects {
+        if held.objects.has(object) { found.add(object) }
+      }
+    }
+  }
+
+  found
 }
 
 pub fn Heap.filling(self, place: Place) -> Filling {
@@ -291,6 +338,7 @@ pub fn Heap.filled_parts(self, source: Value) -> Map<Step, Value> {
 pub fn Heap.merge(edit self, into: Value, contents: Node) {
   for slot, held in contents.slots { @insert(into, slot, held) }
   if contents.is_reordered { @reorder(into) }
+  @note_repeated(into, contents.repeated)
   if contents.copy_of.is_empty() { return }
   for place in into.places() {
     @edit_node(place, node => {
@@ -411,7 +459,6 @@ fn Shape.join(edit self, other: Shape) -> Bool {
   for kind in other.kinds { @kinds.push_unique(kind) }
   @is_open = @is_open or other.is_open
   @is_many = @is_many or other.is_many
-  @repeats = @repeats or other.repeats
   @sweeps = max(@sweeps, other.sweeps)
   self != before
 }
@@ -420,6 +467,7 @@ fn Node.join(edit self, other: Node) -> ignorable Bool {
   var has_grown = @copy_of.include(other.copy_of) or not other.replaced.has_all(@replaced)
   @replaced.retain_all(other.replaced)
   if @join_filling(other.filling) { has_grown = true }
+  @repeated.include(other.repeated)  // It leads to no new object, so it's no growth by itself.
   if other.is_reordered and not replace(edit @is_reordered, true) { has_grown = true }
   for slot, held in other.slots {
     if @slots.get_or_insert(slot, Value()).include(held) { has_grown = true }
@@ -459,7 +507,8 @@ fn Tree.mentions(self, roots: Set<Root>) -> Bool {
 fn Tree.aged(self, young: Set<Root>) -> Tree {
   nodes = @nodes.map((place, node) => {
     slots = Map.of_pairs(node.slots.map((slot, held) => (slot, held.aged(young))))
-    (place.aged(young), Node { ..node, slots, copy_of: node.copy_of.aged(young) })
+    (copy_of, repeated) = (node.copy_of.aged(young), node.repeated.aged(young))
+    (place.aged(young), Node { ..node, slots, copy_of, repeated })
   })
 
   Tree { shape: copy @shape, nodes: Map.of_pairs(nodes) }

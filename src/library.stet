@@ -12,6 +12,7 @@ pub type Behavior =
   | passes         // returns its last argument
   | raises         // makes an exception, which holds the arguments
   | collects       // returns a new list of the arguments' items
+  | repeats        // returns a list that has it many times
   | freezes        // the same, but the result can't be changed
   | filters        // the same, after calling its first argument on each
   | maps           // returns a list of what its first argument returns
@@ -44,7 +45,8 @@ pub type Behavior =
   | extends
   | updates
   | sets_default
-  | reorders  // moves or removes items
+  | reorders  // moves items
+  | removes   // the same, and takes some out
   | pops
   | pops_entry
 
@@ -69,6 +71,7 @@ const functions = by_name([
   ),
   (:collects, "list set sorted reversed collections.deque random.sample random.choices"),
   (:collects, "itertools.chain itertools.islice itertools.cycle heapq.nsmallest heapq.nlargest"),
+  (:repeats, "itertools.repeat"),
   (:iterates, "iter"),
   (:freezes, "tuple frozenset"),
   (:filters, "filter itertools.filterfalse itertools.takewhile itertools.dropwhile"),
@@ -115,9 +118,11 @@ pub table container_method(name: Str, count: Int) -> Behavior? {
   "extend"                                  | 1                        => :extends
   "update" or "subtract"                    | 0..=1                    => :updates
   "setdefault"                              | 1..=2                    => :sets_default
-  "sort" or "reverse" or "clear"            | 0                        => :reorders
-  "remove" or "discard" or "rotate" or "move_to_end" | 1               => :reorders
-  "difference_update" or "intersection_update" | 1                     => :reorders
+  "sort" or "reverse"                       | 0                        => :reorders
+  "rotate" or "move_to_end"                 | 1                        => :reorders
+  "clear"                                   | 0                        => :removes
+  "remove" or "discard"                     | 1                        => :removes
+  "difference_update" or "intersection_update" | 1                     => :removes
   "pop" or "popleft"                        | 0..=2                    => :pops
   "popitem"                                 | 0                        => :pops_entry
   _                                         | _                        => none
@@ -206,6 +211,7 @@ pub fn Behavior.understands(self, keyword: Str) -> Bool {
   match self {
     :makes_dict | :makes_record | :copies | :replaces | :updates => true
     :picks if keyword == "default" => true
+    :repeats if keyword == "times" => true
     :enumerates if keyword == "start" => true
     else => plain_keywords.has(keyword)
   }

@@ -28,7 +28,8 @@ fn Walk.note_objections(edit self, input: Input, given: [Passed], impacts: [Impa
 
   // Where a builtin's items are all one object, there's no telling how often it has that.
   for items in given.filter(each => each.is_item) {
-    shared = @holdings(items.value, repeats: items.value.only_place() is not none).shared
+    repeated = if items.value.only_place() is none { Value() } else { copy items.value }
+    shared = @holdings(items.value, repeated).shared
     if landed.any(each => shared.overlaps(each.place)) { @object_to(input) }
   }
 }

@@ -62,6 +62,8 @@ table meets(wide: Step, narrow: Step) -> Bool {
 
 pub fn Step.is_exact(self) -> Bool { self is :field(_) | :key(_) | :position(_) }
 
+pub fn Step.is_item(self) -> Bool { self is :key(_) | :position(_) | :any_item }
+
 // Forgets which field or item it was.
 pub fn Step.blurred(self) -> Step {
   claim every other: Step {

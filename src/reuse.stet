@@ -16,7 +16,7 @@ fn Walk.note_altered(edit self, input: Input, given: [Passed], impacts: [Impact]
   is_named = given.all(each => each.is_variable)
   may_be_new = not is_named
     and impacts.any(impact => impact.landed.any(landed => landed.place.root is :made(_)))
-  held = if may_be_new { some(@held_roots()) } else { none }
+  held = if may_be_new { some(@held_roots().union(@met_again(given))) } else { none }
   is_own_code = input.callee is not none or given.any(each => each.may_reach_own_code)
   for impact in impacts {
     for landed in impact.landed {
@@ -30,8 +30,10 @@ fn Walk.note_altered(edit self, input: Input, given: [Passed], impacts: [Impact]
 
       if not @is_news(landed.place) { continue }
 
-      // An object that was made just to be passed, such as a copy, isn't the caller's data.
+      // An object that was made just to be passed, such as a copy, isn't the caller's data. But
+      // the call itself may meet it again.
       if landed.place.root is :made(_)
+          and not impact.is_shared
           and held is some(roots)
           and not roots.has(landed.place.root) {
         continue
@@ -51,6 +53,13 @@ fn Walk.note_altered(edit self, input: Input, given: [Passed], impacts: [Impact]
 
   if @is_marked(input) { @note_objections(input, given, impacts) }
   if @is_accepted(input) { @log_accepted(input, impacts, is_own_code) }
+}
+
+// What several of the items that a builtin or a `map` passes have in common.
+fn Walk.met_again(self, given: [Passed]) -> Set<Root> {
+  if not given.any(each => each.is_item) { return Set() }
+  rounds = @loops.last() else panic("each item is passed in a round")
+  @state.heap.roots_in(@held_by(rounds.items, rounds.repeated).1)
 }
 
 fn Walk.is_accepted(self, input: Input) -> Bool {

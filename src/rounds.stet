@@ -5,6 +5,7 @@ part of walk
 type Rounds {
   before: Heap,                // as it was when the loop began
   items: Value,                // the objects of which each round takes its own
+  repeated: Value,             // those that several rounds may take
   variables: List<Text> = [],  // the loop's own, by which `stock[name]` is such an item too
   set_aside: Map<Alteration, Value> = Map(),
   changed: Set<Place> = Set(),  // in the function's inputs
@@ -16,10 +17,11 @@ fn Rounds.has_made(self, place: Place) -> Bool {
   not is_input(place) and not @before.trees.has(place.root)
 }
 
-fn Walk.begin_rounds(edit self, items: Value, target: read Expr?) {
+fn Walk.begin_rounds(edit self, items: Value, containers: Value, target: read Expr?) {
   is_each_new = not items.places().any(is_combination)
   variables = if is_each_new and target is some(names) { variables_in(names) } else { [] }
-  @loops.push(Rounds { before: @state.heap, items, variables })
+  repeated = @state.heap.repeated(containers)
+  @loops.push(Rounds { before: @state.heap, items, repeated, variables })
 }
 
 // Whether it's one of the tuples of `product` or the like, which have items in common.
@@ -50,11 +52,15 @@ fn variables_in(target: Expr) -> List<Text> {
 fn Walk.innermost_loop(self) -> edit Rounds { @loops[@loops.size - 1] }
 
 // Notes that the value is one of a loop's items, if the index is that loop's variable.
-fn Walk.note_indexed(edit self, index: Expr, value: Value) {
+fn Walk.note_indexed(edit self, index: Expr, value: Value, container: Value) {
   :variable(name) = index.form else return
-  if edit @loops.last_where(rounds => rounds.variables.has(name)) is some(rounds) {
-    rounds.items.include(value)
-  }
+  depth = @loops.find_last_where(rounds => rounds.variables.has(name)) else return
+  @note_items(depth, value, container)
+}
+
+fn Walk.note_items(edit self, depth: Size, items: Value, container: Value) {
+  @loops[depth].items.include(items)
+  @loops[depth].repeated.include(@state.heap.repeated(container))
 }
 
 // Returns whether more was set aside, which the next round might yet use.
@@ -62,7 +68,7 @@ fn Walk.end_round(edit self) -> Bool {
   @state.end_round(@loops[@loops.size - 1].before)
   if @state.altered.is_empty() { return false }
 
-  holdings = @holdings(@innermost_loop().items)
+  holdings = @holdings(@innermost_loop().items, @innermost_loop().repeated)
   var has_grown = false
   for (alteration, objects) in replace(edit @state.altered, Map()).into_list() {
     for place in objects.places() {
@@ -97,9 +103,13 @@ fn Walk.note_looped(edit self, item: Place) {
 
 // Whether the value is the same object in every round, such as the whole list or its first item.
 fn Walk.is_fixed(self, value: Value, rounds: Rounds) -> Bool {
-  without_doubles(without_unseen(value)).only_place() is some(place)
-    and @state.heap.is_single(place)
-    and not rounds.has_made(place)
+  @one_object(value) is some(place) and not rounds.has_made(place)
+}
+
+// Returns the place, if the value is sure to be that one object.
+fn Walk.one_object(self, value: Value) -> Place? {
+  place = try without_doubles(without_unseen(value)).only_place()
+  if @state.heap.is_single(place) { place } else { none }
 }
 
 // Unknown code may have put something in place of an object that's known, but may well not have.
@@ -111,17 +121,17 @@ fn without_unseen(value: Value) -> Value {
 // What's inside any of some items, and what's known to be inside more than one.
 data Holdings { held: PlaceIndex, shared: PlaceIndex }
 
-// If their container `repeats`, each of them may be there many times.
-fn Walk.holdings(self, items: Value, repeats: Bool = false) -> Holdings {
-  (held, shared) = @held_by(items, repeats)
+// Those that are `repeated` may be there many times.
+fn Walk.holdings(self, items: Value, repeated: Value = Value()) -> Holdings {
+  (held, shared) = @held_by(items, repeated)
   Holdings { held: PlaceIndex.of(held), shared: PlaceIndex.of(@state.heap.reach(shared)) }
 }
 
 // The same, without what's further inside the shared objects.
-fn Walk.held_by(self, items: Value, repeats: Bool = false) -> (Set<Object>, Value) {
-  var held = Set<Object>(), shared = Value()
+fn Walk.held_by(self, items: Value, repeated: Value = Value()) -> (Set<Object>, Value) {
+  var held = Set<Object>(), shared = @without_rows(repeated)
   for item in @without_rows(items).places() {
-    is_many = repeats or is_combination(item) or not @state.heap.is_single(item)
+    is_many = is_combination(item) or not @state.heap.is_single(item)
     swept = PlaceIndex.of(@state.heap.reach(@swept_by(item)))
     for object in @state.heap.reach(Value.at(item)) {
       :stored(place) = object else continue
@@ -195,28 +205,47 @@ fn Walk.is_shared_by_items(
   impact: Impact,
 ) -> Bool {
   changed = impact.change.place
-  at = changed.path.find(:member)
-    else callee.looped.places()
-      .first_where(item => item.may_hold(changed) and item.path.size <= changed.path.size)
-      .map(item => item.path.size - 1)
-    else return false
-  items =
-    @translate(edit translation, Place { root: changed.root, path: copy changed.path[..at + 1] })
-  owner = @translate(edit translation, Place { root: changed.root, path: copy changed.path[..at] })
+  var is_outermost = true
+  for at in looped_steps(callee, changed) {
+    var place = Place { root: changed.root, path: copy changed.path[..at] }
+    owner = @translate(edit translation, place)
+    place.path.push(changed.path[at])
 
-  // With its own __iter__, those are all of the object's parts, and any of them may have the items.
-  groups: List<Value> = if @having_member(owner, "__iter__").is_empty() {
-    [items]
-  } else {
-    items.places()
-      .filter(place => not place.is_deep)
-      .map(place => @state.heap.load(Value.at(place), :any_item))
+    // An inner loop's items are those of all its runs, so they show no more than a repeat.
+    items = if is_outermost { @translate(edit translation, place).value } else { Value() }
+    is_outermost = false
+
+    // A callee's loop over `trials.values()` is a loop over this function's own input.
+    if @state.heap.sweeps(owner) > 0 {
+      for item in @without_rows(items).places() { @note_looped(item) }
+    }
+
+    // With its own __iter__, those are all of the object's parts, and any of them may have the
+    // items.
+    groups: List<(Value, Value)> = if @having_member(owner, "__iter__").is_empty() {
+      [(owner.value, items)]
+    } else {
+      items.places()
+        .filter(each => not each.is_deep)
+        .map(each => (Value.at(each), @state.heap.load(Value.at(each), :any_item)))
+    }
+
+    for (container, group) in groups {
+      shared = @holdings(group, @state.heap.repeated(container)).shared
+      if impact.landed.any(landed => shared.overlaps(landed.place)) { return true }
+    }
   }
 
-  groups.any(group => {
-    shared = @holdings(group, repeats: @state.heap.repeats(owner)).shared
-    impact.landed.any(landed => shared.overlaps(landed.place))
-  })
+  false
+}
+
+// The positions in a path at which a callee takes each item in turn.
+fn looped_steps(callee: Summary, changed: Place) -> List<Size> {
+  entries = callee.looped.places()
+    .filter(item => item.may_hold(changed) and item.path.size <= changed.path.size)
+    .map(item => item.path.size - 1)
+  members = List.filled_by(changed.path.size, at => at).filter(at => changed.path[at] == :member)
+  Set.of(members + entries).map(at => Size(at))
 }
 
 // Marks the changes to one argument that the call also makes by another route.

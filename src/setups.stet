@@ -158,7 +158,7 @@ fn Walk.is_set_up_elsewhere(self, variable: Variable) -> Bool {
 // some item, as after `wet, dry = trials`, are taken to be different.
 fn Walk.shared_in_variables(self) -> Value {
   var links = List<(Place, Bool)>()  // each with whether it leads to all that the place stands for
-  var all = Value()
+  var all = Value(), repeated = Value()
   for _, value in @state.variables {
     links.extend(value.places().map(place => (place, false)))
     all.include(value)
@@ -166,21 +166,19 @@ fn Walk.shared_in_variables(self) -> Value {
 
   for root in @state.heap.roots_in(all) {
     tree = @state.heap.trees.get(root) else continue
+    repeated.include(@state.heap.repeated(Value.at(Place { root })))
     if tree.shape.is_many { continue }
     for _, node in tree.nodes {
       links.extend(node.copy_of.places().map(place => (place, false)))
       for slot, held in node.slots {
         is_any = not slot.is_exact()
         links.extend(held.places().map(place => (place, is_any and tree.shape.sweeps > 0)))
-        if is_any and tree.shape.repeats {
-          links.extend(held.places().map(place => (place, false)))
-        }
       }
     }
   }
 
   items = links.map(((place, _)) => place).filter(place => not @state.heap.is_single(place))
-  var (_, shared) = @held_by(union_of(items, Value.at))
+  var (_, shared) = @held_by(union_of(items, Value.at), repeated)
   for root, group in links.group_by(((place, _)) => place.root) {
     is_sure = group.any(((place, is_all)) => is_all or @state.heap.is_single(place))
     if is_sure and group.size > 1 { shared.add(:stored(Place { root })) }

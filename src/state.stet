@@ -10,6 +10,10 @@ pub data State {
   variables: Map<Variable, Value> = Map(),
   heap: Heap = Heap(),
   altered: Map<Alteration, Value> = Map(),  // what calls have changed, and nothing has used since
+  // the containers that have been given a variable's present value
+  placed: Map<Text, Value> = Map(),
+  // the items that may have left their container, and not been put back
+  taken_out: Value = Value(),
 }
 
 pub fn State.unreachable() -> State { State { is_reachable: false } }
@@ -27,7 +31,16 @@ pub fn State.join(edit self, other: State) -> ignorable Bool {
     if @variables.get_or_insert(variable, Value()).include(value) { has_grown = true }
   }
 
+  // These matter only along with a store, so they're no growth by themselves.
+  for name, containers in other.placed { @placed.get_or_insert(name, Value()).include(containers) }
+  @taken_out.include(other.taken_out)
   @add_altered(other.altered) or has_grown
+}
+
+pub fn State.put_back(edit self, items: Value) {
+  if @taken_out.objects.has_any(items.objects) {
+    @taken_out = Value.of_all(@taken_out.objects.difference(items.objects))
+  }
 }
 
 // Returns whether any of them is new.
@@ -54,6 +67,8 @@ pub fn State.end_round(edit self, before_loop: Heap) {
   if young.is_empty() { return }
   @heap.age(young)
   for _, edit objects in @altered { objects = objects.aged(young) }
+  for _, edit containers in @placed { containers = containers.aged(young) }
+  @taken_out = @taken_out.aged(young)
   for _, edit value in @variables {
     if value.mentions(young) { value = value.aged(young) }
   }

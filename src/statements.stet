@@ -13,7 +13,7 @@ fn Walk.run(edit self, statement: Statement) {
     :evaluate(value) => _ = @evaluate(value)
     :assign(targets, source) => {
       value = @evaluate(source)
-      for target in targets { @assign(target, value) }
+      for target in targets { @assign(target, value, name_of(source)) }
     }
     :update(target, operator, operand) => @update(target, operator, operand)
     :branch(arms) => @branch(arms)
@@ -25,7 +25,8 @@ fn Walk.run(edit self, statement: Statement) {
   }
 }
 
-fn Walk.assign(edit self, target: Expr, value: Value) {
+// `source` is the variable that the value is taken from.
+fn Walk.assign(edit self, target: Expr, value: Value, source: Text? = none) {
   // Giving a name a new value changes no object, whatever the name held.
   claim if target.form is :variable(_) {
     identical(@changes, old @changes) and identical(@state.heap, old @state.heap)
@@ -38,8 +39,10 @@ fn Walk.assign(edit self, target: Expr, value: Value) {
       (owner, step) = @slot(target)
       if target.form is :slice(_, _) {
         @reorder(owner, target)
+        @take_out(owner, :any_item)
         @store_items(owner, @unpacked(value, target), target)
       } else {
+        @note_added(owner, step, value, source)
         @store(owner, step, value, target)
       }
     }
@@ -93,7 +96,7 @@ fn Walk.store(edit self, owner: Value, step: Step, value: Value, at: Expr) {
   if not step.is_exact() {
     @note_filled(owner, 0)
     if @loops.last() is some(rounds) and @is_fixed(owner, rounds) and @is_fixed(value, rounds) {
-      @state.heap.note_repeats(owner)
+      @state.heap.note_repeated(owner, value)
     }
   }
 
@@ -122,6 +125,8 @@ fn Walk.store(edit self, owner: Value, step: Step, value: Value, at: Expr) {
 }
 
 fn Walk.store_items(edit self, owner: Value, source: Value, at: Expr) {
+  @note_joined(owner, [copy owner, copy source])
+  @pass_on_repeats(owner, source)
   @store(owner, :any_item, @members(source), at)
   @note_filled(owner, @state.heap.sweeps(source))
   @note_copy(owner, source)
@@ -140,6 +145,7 @@ fn Walk.delete(edit self, target: Expr) {
 
 fn Walk.remove(edit self, owner: Value, step: Step, at: Expr) {
   @call_special(owner, if step is :field(_) { "__delattr__" } else { "__delitem__" }, [Value()], at)
+  @take_out(owner, step)
   if step is :field(_) | :key(_) { @change(owner, step, at) } else { @reorder(owner, at) }
 }
 
@@ -189,6 +195,7 @@ fn Walk.operate(edit self, current: Value, used: InPlace, operand: Value, target
   }
 
   if used.operator is some(operator) and not in_place.is_empty() {
+    if operator is :add | :union { @note_joined(in_place, [copy in_place, copy operand]) }
     @take_items(in_place, operator, @as_iterable(operand, target))
     @note_copy(in_place, operand)
   }

@@ -17,6 +17,7 @@ part harmless
 part copies
 part sharing
 part objections
+part repeats
 
 import ./changes { Certainty, Change, Doubt }
 import ./classes { Classes, Field }
@@ -254,6 +255,7 @@ fn Walk.is_own(self, variable: Variable) -> Bool {
 fn Walk.write(edit self, variable: Variable, take value: Value) {
   claim identical(@changes, old @changes) and identical(@state.heap, old @state.heap)
 
+  @state.placed.swap_remove(variable.name)
   if @is_own(variable) {
     @state.variables[variable] = value
   } else {

@@ -40,14 +40,10 @@ CALLS = [
     "take_all(list({0: X}.values()))", "take(*[X])", "take(**{'x': X})", "list(map(take, [X]))",
     "take_all({0: X}.values())", "take_all((x for x in [X]))", "take_all(once(X))",
     "take_all([given] * 2)", "take_all([given for _ in range(2)])",
+    "take_all([given, given])", "take_all(itertools.repeat(given, 2))",
     "compare_pair([given, given])", "take_held(Shelf)", "take_held(Shelf())",
     "job = functools.partial(take, given); job(); job()",
 ]
-
-# Sharing within a call isn't seen for a variable that may be either of two objects. So these are
-# reported for the caller's later use alone, and that's all that their suggestion mends.
-UNSEEN = [(LEVELS[4], "take_all([given for _ in range(2)])"),
-          (LEVELS[4], "compare_pair([given, given])")]
 
 
 def suggestions_for(sources):
@@ -85,8 +81,7 @@ def is_mended(source, spelled, copy):
     except TypeError as error:
         assert "cannot pickle" in str(error), pasted
         return False
-    is_unseen = any(source == program(*level, call) for level, call in UNSEEN)
-    return seen == [900, 700, 900] if is_unseen else set(seen) == {900}
+    return set(seen) == {900}
 
 
 def mistake(source, found):
