@@ -2074,3 +2074,39 @@ test "the very same stock gets no suggestion, and meant doesn't accept it" with 
     "who-changed: plan.py:10: this mark accepts no report\n",
   )
 }
+
+test "one deep copy of all the trials keeps them shared" with scenarios {
+  source = """
+    import copy
+
+    def drain(stock):
+        stock["north"]["water"] -= 100
+        return stock["north"]["water"]
+
+    def run_all(trials):
+        for trial in trials:
+            print(drain(trial))
+
+    stock = \{"north": \{"water": 500}, "south": \{"water": 300}}
+    trials = [dict(stock) for _ in range(3)]
+    run_all(copy.deepcopy(trials))
+    print(stock)
+    """
+  expected = """
+    plan.py:3: def drain
+      stock: changed; needs a copy of depth 2
+        changes the entry stock["north"]["water"] at plan.py:4: stock["north"]["water"] -= 100
+    plan.py:7: def run_all
+      trials: changed; needs a copy of depth 3
+        changes the entry trials[*]["north"]["water"] at plan.py:4: stock["north"]["water"] -= 100
+
+    plan.py:13: run_all alters copy.deepcopy(trials), which is used again
+      changes the entry copy.deepcopy(trials)[*]["north"]["water"] at plan.py:4: stock["north"]["water"] -= 100
+      used again within the call, since several items or arguments share it
+      needs a copy of depth 3
+
+    Inputs that are used again: 1 altered, 0 possibly altered.
+
+    """
+  expect_suggestions("--suggest plan.py", source, 1, expected)
+}
