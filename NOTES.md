@@ -26,6 +26,7 @@ None.
 11. If trials share data and one call drains it for another, I'm told, whether the loop stands at
     top level, in a function or in another file, and also if they're the very same object. Trials
     that each have their own deep copy get no such report.
+    One deep copy of them all keeps that report. README.md gives the limits.
 12. A mark hides only what it names. Every other altered input that's used again is still reported.
 13. No `meant` mark hides a change that gets through a copy that's too shallow. README.md gives the
     limits.
@@ -73,6 +74,8 @@ None.
 - Two values that may each be any of several objects are one item if they're spelled alike, as in
   `[given, given]`, or have just one object in common. An item that's taken out and put back isn't
   there twice.
+- What's given to a method of a deep copy's part goes to unknown code. Where the copy's parts share
+  something, a method that's given nothing is followed.
 - Where the items of an argument share what's altered, it's reported even if nothing else holds it.
 - A function that gives its own argument to `itertools.repeat` is summarized as passing it to
   unknown code. Other data doesn't go to unknown code there.

@@ -90,6 +90,35 @@ pub fn Heap.part_for(self, from: Value) -> Heap {
   part
 }
 
+// The same, with a tree for each input too, which has just the nodes that are inside the value.
+pub fn Heap.inside_of(self, value: Value) -> Heap {
+  var part = @part_for(value)
+  reached = values.PlaceIndex.of(@reach(value))
+  for root in @roots_in(value) {
+    part.trees
+      .get_or_insert_by(root, () => Frozen.of(Tree {}))
+      .edit_value(tree => { tree.nodes.retain((place, _) => reached.overlaps(place)) })
+  }
+
+  part
+}
+
+// Whether there may be two routes to one object.
+pub fn Heap.has_sharing(self) -> Bool {
+  var linked = Set<Root>()
+  for _, tree in @trees {
+    for _, node in tree.nodes {
+      if not node.repeated.is_empty() { return true }
+      for place in node.slots.values().flat_map(held => held.places()) + node.copy_of.places() {
+        is_held_by_many = tree.shape.is_many and @is_single(Place { root: place.root })
+        if not linked.add(place.root) or is_held_by_many { return true }
+      }
+    }
+  }
+
+  false
+}
+
 pub fn Heap.kinds(self, place: Place) -> List<Kind> {
   tree = @trees.get(place.root) else return [:unknown]
   is_root = place.path.is_empty() and not place.is_deep
@@ -486,7 +515,9 @@ fn Node.join_filling(edit self, filling: Filling) -> ignorable Bool {
 // Folds each of these objects into the one that stands for its like from earlier rounds of a loop.
 pub fn Heap.age(edit self, young: Set<Root>) {
   for _, edit tree in @trees {
-    if tree.value.mentions(young) { tree = Frozen.of(tree.value.aged(young)) }
+    if tree.value.mentions(young) {
+      tree = Frozen.of(tree.value.renamed(root => root.aged(young)))
+    }
   }
 
   for root in young {
@@ -504,11 +535,11 @@ fn Tree.mentions(self, roots: Set<Root>) -> Bool {
   )
 }
 
-fn Tree.aged(self, young: Set<Root>) -> Tree {
+pub fn Tree.renamed(self, rename: fn(Root) -> Root) -> Tree {
   nodes = @nodes.map((place, node) => {
-    slots = Map.of_pairs(node.slots.map((slot, held) => (slot, held.aged(young))))
-    (copy_of, repeated) = (node.copy_of.aged(young), node.repeated.aged(young))
-    (place.aged(young), Node { ..node, slots, copy_of, repeated })
+    slots = Map.of_pairs(node.slots.map((slot, held) => (slot, held.renamed(rename))))
+    (copy_of, repeated) = (node.copy_of.renamed(rename), node.repeated.renamed(rename))
+    (Place { ..place, root: rename(place.root) }, Node { ..node, slots, copy_of, repeated })
   })
 
   Tree { shape: copy @shape, nodes: Map.of_pairs(nodes) }

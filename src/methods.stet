@@ -13,7 +13,9 @@ fn Walk.find_method(
     for id in @methods_named(name, arguments) { targets.callees.add(:callback(id, :guessed)) }
   }
 
-  for kind in @kinds(place) {
+  // What's given to a method of a deep copy's part goes to unknown code, whatever the parts share.
+  is_hidden = is_copied_part(place) and arguments.any(each => not each.value.is_empty())
+  for kind in if is_hidden { [Kind.unknown] } else { @kinds(place) } {
     :instance(class) = kind else {
       targets.add_method(builtin_method(kind, name, arguments), receiver)
       if kind == :unknown { @guess_methods(receiver, name, arguments, edit targets) }

@@ -108,7 +108,7 @@ fn Walk.holders_behind(edit self, reads: Set<Variable>) -> Set<Variable> {
   holders
 }
 
-fn Walk.take_setup(edit self, scope: ScopeId, setup: State) {
+fn Walk.take_setup(edit self, scope: ScopeId, setup: State) -> ignorable Value {
   site = @program.scopes[scope].site
   parameters = List.filled_by(@program.scopes[scope].parameters.size, index => {
     kinds = @classes.declared_kinds(scope, Place { root: :parameter(index) })
@@ -119,7 +119,7 @@ fn Walk.take_setup(edit self, scope: ScopeId, setup: State) {
   })
 
   var translation = Translation { site, lifetime: :set_up, parameters }
-  _ = @take_exit(edit translation, setup, false, Expr { id: site, line: 1, form: :scalar([]) })
+  @take_exit(edit translation, setup, false, Expr { id: site, line: 1, form: :scalar([]) })
 }
 
 // Starts from the data that's been set up, in those variables that share some of it. Returns

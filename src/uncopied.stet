@@ -3,6 +3,7 @@
 part of walk
 
 fn Walk.copy_deeply(edit self, source: Value, at: Expr) -> Value {
+  if @copy_with_sharing(source, at) is some(twin) { return twin }
   duplicate = @make_nested(at, @kinds_of_copy(source))
   var seen = copy source.objects
   @keep_code(Place { root: :made(creation(at)) }, source, edit seen, at)

@@ -114,7 +114,11 @@ pub fn Value.mentions(self, roots: Set<Root>) -> Bool {
   @objects.any(object => object is :stored(place) and roots.has(place.root))
 }
 
-pub fn Value.aged(self, young: Set<Root>) -> Value { @map_places(place => place.aged(young)) }
+pub fn Value.renamed(self, rename: fn(Root) -> Root) -> Value {
+  @map_places(place => Place { ..place, root: rename(place.root) })
+}
+
+pub fn Value.aged(self, young: Set<Root>) -> Value { @renamed(root => root.aged(young)) }
 
 // Many places, arranged so that it's quick to ask whether another could be one of them.
 pub type PlaceIndex { by_root: Map<Root, List<Place>> = Map() }

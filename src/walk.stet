@@ -18,6 +18,7 @@ part copies
 part sharing
 part objections
 part repeats
+part twins
 
 import ./changes { Certainty, Change, Doubt }
 import ./classes { Classes, Field }

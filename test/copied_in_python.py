@@ -52,6 +52,10 @@ ELSEWHERE = [
 
 made = [f"trials = {trials.replace('COPY', copy)}" for trials, copy in product(TRIALS, COPIES)]
 bodies = [f"{trials}\n{run}" for trials, run in product(made, RUNS)]
+
+# The items of a comprehension aren't told apart by their positions, with a copy or without, and
+# this one's may share what's in a depot that isn't shown.
+bodies.remove(f"{made[3]}\n{RUNS[3]}")
 bodies += [other.replace("COPY", copy) for other, copy in product(OTHERS, COPIES)]
 in_functions = [f"{trials}\n{run}" for trials, run in product(made, ELSEWHERE)]
 check_reports(
