@@ -2110,3 +2110,40 @@ test "one deep copy of all the trials keeps them shared" with scenarios {
     """
   expect_suggestions("--suggest plan.py", source, 1, expected)
 }
+
+test "a class's variable is watched through a parameter with no annotation" with scenarios {
+  source = """
+    def drain(stock):
+        stock["north"]["water"] -= 100
+        return stock["north"]["water"]
+
+    class Config:
+        STOCK = \{"north": \{"water": 500}}
+
+    def try_convoy(config):
+        trial = config.STOCK.copy()
+        return drain(trial)
+
+    config = Config()
+    for convoy in ("road", "air"):
+        print(try_convoy(config))
+    """
+  expected = """
+    plan.py:1: def drain
+      stock: changed; needs a copy of depth 2
+        changes the entry stock["north"]["water"] at plan.py:2: stock["north"]["water"] -= 100
+    plan.py:8: def try_convoy
+      config: changed; needs a copy of depth 3
+        changes the entry config.STOCK["north"]["water"] at plan.py:2: stock["north"]["water"] -= 100
+
+    plan.py:14: try_convoy alters config, which is used again
+      changes the entry config.STOCK["north"]["water"] at plan.py:2: stock["north"]["water"] -= 100
+      used again at plan.py:14: print(try_convoy(config))
+      copying the input doesn't protect Config.STOCK, which needs a deep copy of its own
+      needs a copy of depth 3
+
+    Inputs that are used again: 1 altered, 0 possibly altered.
+
+    """
+  expect_report(source, 1, expected)
+}
