@@ -11,11 +11,11 @@ from typing import NamedTuple
 """
 
 
-def outputs_for(sources, errors=None):
+def outputs_for(sources, errors=None, others=()):
     def output_for(number, source):
         with open(f"plan{number}.py", "w") as file:
             file.write(source)
-        return run_command(f"plan{number}.py", stderr=errors[number] if errors else "")
+        return run_command(f"plan{number}.py", *others, stderr=errors[number] if errors else "")
 
     with ThreadPoolExecutor(2) as pool:
         return list(pool.map(output_for, range(len(sources)), sources))
