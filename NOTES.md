@@ -112,6 +112,8 @@ None.
   default uses all of it, and so does a recursive function that reads any of it.
 - Where data was altered as an argument or a default, any later call that fetches it uses it, even
   one that reads only another part, since a false alarm is the safe side.
+- A call uses all of a class's or a module's variable if its function reads that as an attribute of
+  an argument. To pass the object, the class or the module is no use of it otherwise.
 - A class's variable counts as a global, named as `Depot.stock`. A cached method's result is named
   as `Planner.stock()`, and a default that a loader returns by its parameter. Where a cache holds a
   part of a global, the cache is named.

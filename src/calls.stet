@@ -276,7 +276,9 @@ fn Walk.use_arguments(edit self, targets: Targets, arguments: [Passed], at: Expr
   for argument in arguments { @use_all(argument.value, at) }
   for code, receiver in targets.receivers {
     if receiver is some(value) { @use_all(value, at) }
-    if code is :function(id) { @use_variables(@summary_of(id).reads, at) }
+    :function(id) = code else continue
+    @use_variables(@summary_of(id).reads, at)
+    @use_attributes(id, with_receiver(receiver, "", arguments), at)
   }
 }
 

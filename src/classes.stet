@@ -19,6 +19,8 @@ pub type Classes {
   pub readonly all: Map<ScopeId, Class> = Map(),
   pub readonly by_member: Map<Text, List<ScopeId>> = Map(),
   pub readonly cached_names: Set<Text> = Set(),  // of all the cached properties
+  // of the classes' and the modules' variables with data
+  pub readonly data_names: Set<Text> = Set(),
   fields: Map<Variable, List<Binding>> = Map(),
   declared: Declarations = Declarations {},
 }
@@ -35,6 +37,15 @@ pub fn Classes.new(program: Program) -> Classes {
   }
 
   classes.declared = classes.declarations(program)
+  for id, scope in program.scopes {
+    if scope.kind is not (:class_body | :top_level) { continue }
+    for name, _ in program.namespaces[id].bindings {
+      if not program.outer_value(Variable { scope: id, name }).places().is_empty() {
+        classes.data_names.add(name)
+      }
+    }
+  }
+
   classes
 }
 

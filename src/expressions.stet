@@ -102,6 +102,7 @@ fn Walk.check(edit self, at: Expr) -> ignorable Value {
 
 fn Walk.part(edit self, owner: Value, step: Step, at: Expr) -> Value {
   @use_part(owner, step, at)
+  if step is :field(name) { @note_attribute(owner, name) }
   computed = match step {
     :field(name) => @call_property(owner, name, [], at)
       .union(@call_special(@lacking_field(owner, name), "__getattr__", [Value()], at))

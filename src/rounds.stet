@@ -233,6 +233,7 @@ fn Walk.is_shared_by_items(
     for (container, group) in groups {
       shared = @holdings(group, @state.heap.repeated(container)).shared
       if impact.landed.any(landed => shared.overlaps(landed.place)) { return true }
+      if @share_variable(container, changed.path[at + 1..]) { return true }
     }
   }
 

@@ -175,6 +175,7 @@ pub data Summary {
   deposits: Deposits = Deposits(),
   copies: CopyLog = CopyLog {},
   looped: Value = Value(),  // the entries of its inputs that it changes one after another
+  attributes: Value = Value(),  // those of its inputs that it reads, and that may be variables
   runs: Value = Value(),  // the parts of its arguments that it has outside code pass data to
   searched_by_name: Value = Value(),  // those of unknown class that it gives to `getattr`
   drained: Map<Variable, Location> = Map(),  // the first call that alters each variable's data
@@ -244,6 +245,7 @@ pub fn Summary.join(edit self, take other: Summary, function: Location) -> Bool 
   // themselves.
   @revisits = other.revisits
   @looped.include(other.looped)
+  @attributes.include(other.attributes)
   @deposits.join(other.deposits)
   for variable, call in other.drained { _ = @drained.get_or_insert(variable, call) }
 

@@ -76,6 +76,7 @@ type Walk {
   deposits: Deposits = Deposits(),
   copies: CopyLog = CopyLog {},
   looped: Value = Value(),
+  attributes: Value = Value(),
   runs: Value = Value(),
   searched_by_name: Value = Value(),
   consulted: Set<ScopeId> = Set(),
@@ -154,6 +155,7 @@ pub fn summarize(
       deposits: walk.deposits,
       copies: walk.copies,
       looped: walk.looped,
+      attributes: walk.attributes,
       runs: walk.runs,
       searched_by_name: walk.searched_by_name,
       drained: walk.drained,

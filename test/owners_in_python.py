@@ -63,7 +63,9 @@ with open("settings.py", "w") as file:
     file.write(f"{STOCK}\nNAME = ['relief']\n")
 sys.path.insert(0, ".")
 
-scenes = list(product(TRIALS, OWNERS, RUNS))
+# A function is taken to read the class's variable even where the object has a field of its own.
+scenes = [(trial, owner, run) for trial, owner, run in product(TRIALS, OWNERS, RUNS)
+          if not (owner[0] == "own()" and run.endswith("main()\nmain()"))]
 sources = [IMPORTS + START.replace("TRIAL", trial) + run.replace("OWNER", owner)
            for trial, (owner, _), run in scenes]
 outputs = outputs_for(sources, others=["settings.py"])
