@@ -2147,3 +2147,40 @@ test "a class's variable is watched through a parameter with no annotation" with
     """
   expect_report(source, 1, expected)
 }
+
+test "trials that come from a maker are reported as if it were called by name" with scenarios {
+  source = """
+    def drain(stock):
+        stock["north"]["water"] -= 100
+        return stock["north"]["water"]
+
+    def compare(make):
+        for convoy in ("road", "air"):
+            trial = make()
+            print(drain(trial))
+
+    def make_trial():
+        return stock.copy()
+
+    stock = \{"north": \{"water": 500}, "south": \{"water": 300}}
+    compare(make_trial)
+    """
+  expected = """
+    plan.py:1: def drain
+      stock: changed; needs a copy of depth 2
+        changes the entry stock["north"]["water"] at plan.py:2: stock["north"]["water"] -= 100
+    plan.py:5: def compare
+      make: may be changed; needs a deep copy
+        passes make to unknown code at plan.py:7: trial = make()
+
+    plan.py:8: drain alters trial, which is used again
+      changes the entry trial["north"]["water"] at plan.py:2: stock["north"]["water"] -= 100
+      used again at plan.py:7: trial = make()
+      the shallow copy at plan.py:11 protects only the outer container
+      needs a copy of depth 2
+
+    Inputs that are used again: 1 altered, 0 possibly altered.
+
+    """
+  expect_report(source, 1, expected)
+}
