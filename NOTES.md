@@ -24,9 +24,9 @@ None.
 10. Where it gives up for the sake of speed, the report says so. It never gives up a direct call's
     report, nor one because a plain list or table of scenarios is long. README.md gives the limits.
 11. If trials share data and one call drains it for another, I'm told, whether the loop stands at
-    top level, in a function or in another file, and also if they're the very same object. Trials
-    that each have their own deep copy get no such report.
-    One deep copy of them all keeps that report. README.md gives the limits.
+    top level, in a function or in another file, and also if they're the very same object or come
+    from a maker. One deep copy of them all keeps that report, and trials that each have their own
+    get none. README.md gives the limits.
 12. A mark hides only what it names. Every other altered input that's used again is still reported.
 13. No `meant` mark hides a change that gets through a copy that's too shallow. README.md gives the
     limits.
@@ -125,6 +125,10 @@ None.
   know the class, the call is said to change "anything in" that object.
 - A handed function's defaults are all taken to be used, and what it reads is a use of what earlier
   calls, or the call that it's handed to, have altered. Its runs never change a summary.
+- A call of a maker still counts as unknown code, for its arguments and in a summary. Its result is
+  what a direct call's would be, so the report says "alters". Each call of a helper goes by the
+  makers that it's handed there, and a call of a table by all that it may find.
+- What a maker holds is named as it's spelled where it's bound, or as `self` for an object.
 - An unfamiliar decorator, such as `@scheduler.job`, doesn't count as running its function. What one
   of my own decorators puts in a table is followed.
 - Each bound item has its own report, whichever parameters it may fill. That's beside any report

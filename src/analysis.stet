@@ -39,7 +39,8 @@ type Solver {
   passes: List<Pass>,        // the latest
   is_tangled: Bool = false,  // The first stage met objects that all point at each other.
   setups: List<State>,
-  set_up: SetUp = SetUp {},  // all of those together, once the first stage is over
+  set_up: SetUp = SetUp {},      // all of those together, once the first stage is over
+  has_new_setups: Bool = false,  // The second stage has added to them.
   tables: Tables = Tables(),
   limit: Limit = Limit.lenient(),
   searchers: Map<Variable, Set<ScopeId>> = Map(),  // the functions that look in each table
@@ -136,8 +137,7 @@ pub fn solve(program: Program, steps: Int, marks: Marks) -> Analysis {
   }
 
   solver.follow_calls()
-  setups = replace(edit solver.setups, [])
-  solver.set_up = walk.link(program, hierarchy, solver.summaries, solver.tables, setups)
+  solver.link()
   var all = copy solver.found, second = Solver { ..solver, limit: Limit.lenient(steps) }
 
   // A tangle is gone over several times, so it's no use trying where once was this costly.
@@ -152,7 +152,7 @@ pub fn solve(program: Program, steps: Int, marks: Marks) -> Analysis {
 
   solver.begin_with_set_up(is_supposing: false)
   all.append(Told.of(all).additions(solver.found, marks.accepted_in(all), are_direct: true))
-  if marks.is_tracing { all.push(solver.objections_in(setups, second.summaries)) }
+  if marks.is_tracing { all.push(solver.objections_in(second)) }
   Analysis {
     summaries: solver.summaries,
     findings: findings.gather(all),
@@ -161,15 +161,19 @@ pub fn solve(program: Program, steps: Int, marks: Marks) -> Analysis {
   }
 }
 
-// Those that come of the copies among shared variables. `latest` has both stages' summaries.
-fn Solver.objections_in(self, setups: [State], latest: [Frozen<Summary>]) -> Findings {
+fn Solver.link(edit self) {
+  @set_up = walk.link(@program, @classes, @summaries, @tables, @setups)
+}
+
+// Those that come of the copies among shared variables. `later` has been through both stages.
+fn Solver.objections_in(self, later: Solver) -> Findings {
   var uncalled = CopyLog {}
-  for function, summary in latest {
+  for function, summary in later.summaries {
     if @callers[function].is_empty() or summary.is_recursive { uncalled.join(summary.copies) }
   }
 
   if uncalled.meant.is_empty() { return Findings {} }
-  set_up = walk.link(@program, @classes, @summaries, @tables, setups, is_for_copies: true)
+  set_up = walk.link(@program, @classes, @summaries, @tables, later.setups, is_for_copies: true)
   walk.objections_in_set_up(@program, @classes, @marks, set_up, uncalled.meant)
 }
 
@@ -239,6 +243,7 @@ fn Solver.suppose_calls(edit self, edit all: List<Findings>) {
     @add_supposed(told, edit all)
   }
 
+  if @has_new_setups { @link() }
   @begin_with_set_up(is_supposing: true)
   if not @limit.is_spent() { @add_supposed(Told.of(all), edit all) }
 }
@@ -285,6 +290,7 @@ fn Solver.sweep(edit self, edit stale: Set<ScopeId>, told: Told) {
     }
 
     stale.swap_remove(function)
+    if @setups[function].join(outcome.setup) { @has_new_setups = true }
     for variable in outcome.searched { @searchers.get_or_insert(variable, Set()).add(function) }
     for variable in @tables.join(outcome.tabled) {
       if @searchers.get(variable) is some(others) { stale.add_all(others) }

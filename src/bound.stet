@@ -9,9 +9,9 @@ fn Walk.suppose_binding(edit self, arguments: [Passed], at: Expr) -> Value {
       and function.passing == :positional {
     runs = @runnables(function)
     for run in runs { @run_bound(run, [], arguments[1..], at) }
-    if not runs.is_empty() {
-      return union_of(runs.keys(), run => @partial_of(run, arguments[1..]))
-    }
+    if runs.is_empty() { @suppose_args(arguments, at) }
+    return union_of(runs.keys(), run => @partial_of(run, arguments[1..]))
+      .union(@partial_makers(function, arguments[1..], at))
   }
 
   @suppose_args(arguments, at)

@@ -27,7 +27,11 @@ fn Translation.made(self, creation: Creation) -> Root {
 
 fn Walk.summary_of(edit self, function: ScopeId) -> Frozen<Summary> {
   @consulted.add(function)
-  @summaries[function]
+  @summary_here(function)
+}
+
+fn Walk.summary_here(self, function: ScopeId) -> Frozen<Summary> {
+  @informed_here.get(function) else @summaries[function]
 }
 
 // Whether a function is the only code that a call can run, one of several, or just a guess. One
@@ -43,6 +47,7 @@ fn Walk.run_function(
 ) -> Value {
   summary = @summary_of(function)
   outer = union_of(summary.reads.keys(), variable => @value_of(variable))
+  if summary.has_made { @has_made = true }
   @note_setup(summary.reads)
   is_affordable = @can_afford(summary.value, dispatch)
   if @is_supposing and dispatch != :supposed { @note_lost(summary.value, is_affordable, at) }
@@ -261,7 +266,7 @@ fn Walk.take_exit(
     }
   }
 
-  returned
+  @held_anew(returned, assigned, at)
 }
 
 // Where a call counts as unknown code anyway, a guess at its method only makes the report clearer.
@@ -505,8 +510,13 @@ fn Walk.outliving(edit self, take end: State) -> State {
     size = kept.size
     reached = end.heap.reach(roots)
     for object in reached {
-      :definition(closure) = object else continue
-      for variable in @captured_by(closure) {
+      captured = match object {
+        :definition(closure) => @captured_by(closure)
+        :maker(maker) => maker.value.variables()
+        else => continue
+      }
+
+      for variable in captured {
         value = end.variables.get(variable) else continue
         kept[variable] = value
         roots.include(value)

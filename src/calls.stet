@@ -26,9 +26,14 @@ type Targets {
   // The unknown code may be one of the program's functions, as a callback may.
   may_be_own: Bool = false,
   callees: Value = Value(),  // the objects that are called, where those count as unknown code
+  fields: Value = Value(),   // that a method call may be of, where its object's class isn't known
 }
 
 fn Targets.add(edit self, code: Code) { _ = @receivers.get_or_insert(code, none) }
+
+fn Targets.runs(self, id: ScopeId) -> Bool {
+  @receivers.has(:function(id)) or @receivers.has(:constructor(id))
+}
 
 fn Targets.add_method(edit self, code: Code, receiver: Value) {
   edit all = @receivers.get_or_insert(code, none)
@@ -154,6 +159,7 @@ fn Walk.find_code(edit self, callee: Value, edit targets: Targets) {
         targets.callees.add(object)
         targets.may_be_own = true
       }
+      :maker(_) => targets.callees.add(object)  // The value says what else it is.
       :partial(_) | :external(_) | :module(_) => targets.add(:unknown)
     }
   }
@@ -201,6 +207,8 @@ fn Walk.run_targets(
 
   enclosing = copy @in_call
   @in_call.include(passed)
+  informed = replace(edit @informed_here, Map())
+  if @is_supposing { @informed_here = @informed_summaries(targets, arguments, at) }
   @use_arguments(targets, arguments, at)
   supposed = @supposed_targets(targets, arguments, at)
   @suppose_uses(supposed, at)
@@ -213,7 +221,8 @@ fn Walk.run_targets(
         object => object is :definition(id) and not @program.is_class(id)
       )
     )
-  var returned = Value()
+  var (returned, is_all_made) = @run_makers(targets, arguments, at)
+  is_known = is_all_made and not returned.is_empty()
   for code, receiver in targets.receivers {
     var all = with_receiver(receiver, receiver_source, arguments, is_written)
     for edit argument in all[all.size - arguments.size..] {
@@ -230,7 +239,10 @@ fn Walk.run_targets(
       :constructor(class) => @construct(class, all, at)
       :builtin(:repeats) if not @follows_repeat(all) => @run_unknown(all, at)
       :builtin(behavior) if is_understood(behavior, all) => @run_builtin(behavior, all, at)
-      :builtin(_) | :unknown => @run_unknown(all, at, callees: targets.callees)
+      :builtin(_) | :unknown => {
+        result = @run_unknown(all, at, callees: targets.callees)
+        if is_known { Value() } else { result }
+      }
     })
   }
 
@@ -243,6 +255,7 @@ fn Walk.run_targets(
   @note_made(returned, at)
   @note_opened(passed, returned)
   @in_call = enclosing
+  @informed_here = informed
   returned.union(partials)
 }
 
@@ -283,7 +296,18 @@ fn Walk.use_arguments(edit self, targets: Targets, arguments: [Passed], at: Expr
 }
 
 fn Walk.use_variables(edit self, variables: Set<Variable>, at: Expr) {
-  for variable in variables { @notice_all(@value_of(variable), :passed, at) }
+  for variable in variables {
+    // A maker's data went to unknown code when the maker was bound or handed over.
+    is_held = syntax.held_source(variable.name) is not none
+    exposed = if is_held {
+      @set_aside_if(each => each.change.certainty.is_out_of_sight())
+    } else {
+      Map()
+    }
+
+    @notice_all(@value_of(variable), :passed, at)
+    @state.add_altered(exposed)
+  }
 }
 
 // What it returns may be a part of an argument, but those are in doubt already.

@@ -21,6 +21,7 @@ pub type Classes {
   pub readonly cached_names: Set<Text> = Set(),  // of all the cached properties
   // of the classes' and the modules' variables with data
   pub readonly data_names: Set<Text> = Set(),
+  pub readonly field_names: Set<Text> = Set(),  // of what the classes declare, apart from methods
   fields: Map<Variable, List<Binding>> = Map(),
   declared: Declarations = Declarations {},
 }
@@ -34,6 +35,12 @@ pub fn Classes.new(program: Program) -> Classes {
 
   for id in classes.all.keys() {
     for ancestor in copy classes.all[id].lineage { classes.all[ancestor].family.push(id) }
+  }
+
+  for field, bindings in classes.fields {
+    if not bindings.any(each => each is :assigned(_, Expr { form: :definition(_), .. })) {
+      classes.field_names.add(field.name)
+    }
   }
 
   classes.declared = classes.declarations(program)

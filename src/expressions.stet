@@ -53,6 +53,7 @@ fn Walk.evaluate(edit self, at: Expr) -> Value {
       value
     }
     :call(call) => @call(call, at)
+    :definition(id) if @is_supposing => @define(id).union(@closure_maker(id, at))
     :definition(id) => @define(id)
     :imported(source) => {
       value = @program.imported(@scope, source)
@@ -115,7 +116,9 @@ fn Walk.part(edit self, owner: Value, step: Step, at: Expr) -> Value {
   @note_read(step, found)
   @note_opened(owner, found)
   if @is_supposing and step is :field(name) {
-    found.union(@bound_methods(owner, name))
+    found
+      .union(@bound_methods(owner, name))
+      .union(if name == "copy" { @copier(owner, at) } else { Value() })
   } else {
     found
   }

@@ -191,9 +191,14 @@ pub fn Told.additions(
   accepted: Set<Input> = Set(),
   are_direct: Bool = false,
 ) -> List<Findings> {
-  var inputs = Map<Input, read AlteredInput>()
+  var inputs = Map<Input, read AlteredInput>(), copies = Map<Input, Location>()
   for found in supposed {
-    for input, altered in found.inputs { inputs[input] = altered }
+    for input, altered in found.inputs {
+      inputs[input] = altered
+
+      // Only one of the walks over a call may have seen where its input was copied.
+      if altered.copied_at is some(at) { copies[input] = at }
+    }
   }
 
   // A bound method's object has gone to unknown code, and may be reported for that.
@@ -218,7 +223,7 @@ pub fn Told.additions(
   var described = Findings { objections: objections_in(supposed) }
   for Alteration { input, .. }, _ in surest {
     if @causes.has(input) { continue }
-    var altered = copy inputs[input]
+    var altered = AlteredInput { ..inputs[input], copied_at: copies.get(input) }
     if not unguessed.has(input) {
       altered.changes = Set.of(altered.changes.map(change => change.in_doubt(:guessed)))
     }
@@ -286,4 +291,11 @@ pub fn Findings.renew(edit self, take later: Findings) {
   for input, altered in later.inputs { @inputs[input] = altered }
   @reuses = later.reuses
   @objections.add_all(later.objections)
+}
+
+// Takes in what another walk has found, which knew more of its function's inputs.
+pub fn Findings.include(edit self, other: Findings) {
+  for input, altered in other.inputs { @inputs[input] = altered }
+  for alteration, reuse in other.reuses { _ = @reuses.get_or_insert(alteration, reuse) }
+  @objections.add_all(other.objections)
 }

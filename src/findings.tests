@@ -926,3 +926,20 @@ test "a computed name may find a method of a class, of its object, or of what a 
   found = findings_in("{source} {scene}").map(finding => finding.input.callee)
   expect found.filter(callee => callee.starts_with("K.")).sorted().join(" ") == names
 }
+
+test "a maker may be a class, and only the one that's called counts" {
+  trial = "class T:\n  def __init__(s): s.stock = S.copy()\n"
+  run = "def f(make):\n  for _ in S: drain(make().stock['north'])\n"
+  expect told_of("{trial}{run}f(T)") == "drain:make().stock['north'] 4>4"
+
+  named = "def f(makers):\n  for _ in S: drain(makers['a']()['north'])\n"
+  deep = "lambda: copy.deepcopy(S)"
+  expect told_of("{named}f(dict(a={deep}, b=lambda: dict(S)))") == ""
+  expect told_of("{named}f(dict(b={deep}, a=lambda: dict(S)))") != ""
+}
+
+test "a helper may loop over more tables than a summary has room for" {
+  loops = List.filled_by(40, n => "  for k in b: drain(a{".x".repeat(n % 5)}.t{n}[k])\n")
+  expect findings_in("def g(a, b):\n{loops.join("")}def f(a, b): g(a, b); show(a)")
+    .any(each => each.input.callee == "g")
+}

@@ -51,9 +51,16 @@ fn Walk.run_handed(edit self, at: Expr) {
   if @handed.is_empty() { return }
 
   // That unknown code may change the call's arguments is no reason to say that they're used again.
-  exposed = @state.altered.filter(
-    (each, _) => each.input.site == at.id and each.change.certainty.is_out_of_sight()
-  )
+  // And a callee that knew its makers has shown whether they run again.
+  exposed = @state.altered.filter((each, _) => if each.input.site == at.id {
+    each.change.certainty.is_out_of_sight()
+      or (each.input.holder is not none
+        and each.input.callee is some(id)
+        and @informed_here.has(id))
+  } else {
+    @informed_here.any((_, summary) => summary.exit.altered.has(each))
+  })
+
   @state.altered.retain((each, _) => not exposed.has(each))
 
   before = copy @state
@@ -194,7 +201,7 @@ fn Walk.has_method(self, place: Place, method: ScopeId) -> Bool {
 // The functions that a call of the object itself runs. For an argument, that's left to the caller.
 fn Walk.callbacks(self, object: Object) -> Value {
   match object {
-    :callback(_, _) | :partial(_) => Value.of(object)
+    :callback(_, _) | :partial(_) | :maker(_) => Value.of(object)
     :definition(class) if @program.is_class(class) => union_of(
       ["__init__", "__post_init__"].filter_map(name => @classes.member(class, name)),
       member => @methods_in(member),

@@ -19,6 +19,9 @@ fn Walk.find_method(
     :instance(class) = kind else {
       targets.add_method(builtin_method(kind, name, arguments), receiver)
       if kind == :unknown { @guess_methods(receiver, name, arguments, edit targets) }
+      if kind == :unknown and @is_supposing and @classes.field_names.has(name) {
+        targets.fields.include(@state.heap.load(receiver, :field(name)))
+      }
 
       // An outside class's `get` or `copy` may well share what it holds, as a dict's does.
       if kind == :foreign

@@ -142,6 +142,7 @@ pub fn Program.cached_in(self, variable: Variable) -> ScopeId? {
 
 // Returns a name such as "STOCK", "Depot.stock" or "load_stock()". A default has its parameter's.
 pub fn Program.spelling(self, variable: Variable) -> Text {
+  if syntax.held_source(variable.name) is some(source) { return source }
   if @cached_in(variable) is some(function) { return "{@full_name(function)}()" }
   if @keepers.get(variable.name) is some(function)
       and @scopes[function].parameters.first_where(each => each.fallback == variable.name)
@@ -213,6 +214,10 @@ pub fn Program.is_imported_by_name(self, variable: Variable) -> Bool {
 
 // What a variable may hold, as far as code in another scope can tell.
 pub fn Program.outer_value(self, variable: Variable) -> Value {
+  if syntax.held_source(variable.name) is not none {
+    return Value.at(Place { root: :outer(variable) })
+  }
+
   var seen = Set<Variable>()
   value = @look_up(variable, edit seen)
   if value.is_empty() { Value.of(:external(variable.name)) } else { value }

@@ -89,6 +89,13 @@ fn Walk.watch(edit self, alteration: Alteration, place: Place, at: Expr) {
   if place.root is :outer(variable) { _ = @drained.get_or_insert(variable, @location(at)) }
 }
 
+// Stops watching some alterations, and returns them.
+fn Walk.set_aside_if(edit self, is_wanted: fn(Alteration) -> Bool) -> Map<Alteration, Value> {
+  found = @state.altered.filter((each, _) => is_wanted(each))
+  @state.altered.retain((each, _) => not found.has(each))
+  found
+}
+
 // Keeps just what lands inside the input, or in the variables that it leads to.
 fn Walk.hits(edit self, input: Value, impacts: [Impact]) -> List<Impact> {
   inside = PlaceIndex.of(@state.heap.reach(input))
@@ -117,7 +124,7 @@ fn Walk.is_builder(self, function: ScopeId) -> Bool {
 fn Walk.held_roots(self) -> Set<Root> { @state.heap.roots_in(@named_objects()) }
 
 fn Walk.named_objects(self) -> Value {
-  var named = Value()
+  var named = copy @made_from
   for variable, value in @state.variables {
     if not variable.name.starts_with("<") or syntax.is_kept(variable.name) { named.include(value) }
   }

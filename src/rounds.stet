@@ -243,7 +243,7 @@ fn Walk.is_shared_by_items(
 // The positions in a path at which a callee takes each item in turn.
 fn looped_steps(callee: Summary, changed: Place) -> List<Size> {
   entries = callee.looped.places()
-    .filter(item => item.may_hold(changed) and item.path.size <= changed.path.size)
+    .filter(item => item.may_hold(changed) and 0 < item.path.size <= changed.path.size)
     .map(item => item.path.size - 1)
   members = List.filled_by(changed.path.size, at => at).filter(at => changed.path[at] == :member)
   Set.of(members + entries).map(at => Size(at))

@@ -4,8 +4,9 @@
 part of walk
 
 fn Walk.is_setting_up(self) -> Bool {
-  is_first_stage = not @is_supposing and not @is_aside and @given.is_empty()
-  is_first_stage and (@program.is_top_level(@function) or @program.has_inner_scope(@function))
+  // The second stage sets up nothing new but by way of makers.
+  is_news = (not @is_supposing or @has_made) and not @is_aside and @given.is_empty()
+  is_news and (@program.is_top_level(@function) or @program.has_inner_scope(@function))
 }
 
 // Keeps what a call finds in this scope's variables, since they may yet be given new values.

@@ -10,7 +10,10 @@ fn Walk.run_all(edit self, body: [Statement]) {
 
 fn Walk.run(edit self, statement: Statement) {
   match statement {
-    :evaluate(value) => _ = @evaluate(value)
+    :evaluate(value) => {
+      @discarded = value.id
+      _ = @evaluate(value)
+    }
     :assign(targets, source) => {
       value = @evaluate(source)
       for target in targets { @assign(target, value, name_of(source)) }
@@ -119,7 +122,7 @@ fn Walk.store(edit self, owner: Value, step: Step, value: Value, at: Expr) {
       :module(path) => if @program.module_variable(path, name) is some(variable) {
         @write(variable, value)
       }
-      :stored(_) | :callback(_, _) | :partial(_) | :external(_) => {}
+      :stored(_) | :callback(_, _) | :partial(_) | :maker(_) | :external(_) => {}
     }
   }
 }

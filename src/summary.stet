@@ -176,6 +176,8 @@ pub data Summary {
   copies: CopyLog = CopyLog {},
   looped: Value = Value(),  // the entries of its inputs that it changes one after another
   attributes: Value = Value(),  // those of its inputs that it reads, and that may be variables
+  called: Value = Value(),  // the parts of its inputs that it calls for their results
+  has_made: Bool = false,  // It has followed a maker, or one of its callees has.
   runs: Value = Value(),  // the parts of its arguments that it has outside code pass data to
   searched_by_name: Value = Value(),  // those of unknown class that it gives to `getattr`
   drained: Map<Variable, Location> = Map(),  // the first call that alters each variable's data
@@ -246,10 +248,12 @@ pub fn Summary.join(edit self, take other: Summary, function: Location) -> Bool 
   @revisits = other.revisits
   @looped.include(other.looped)
   @attributes.include(other.attributes)
+  @called.include(other.called)
   @deposits.join(other.deposits)
   for variable, call in other.drained { _ = @drained.get_or_insert(variable, call) }
 
   if @copies.join(other.copies) { has_grown = true }
+  if other.has_made and not replace(edit @has_made, true) { has_grown = true }
   if @runs.include(other.runs) { has_grown = true }
   if @searched_by_name.include(other.searched_by_name) { has_grown = true }
   if other.hands_out_functions and not replace(edit @hands_out_functions, true) and @is_too_large {

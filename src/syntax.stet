@@ -142,6 +142,11 @@ pub const raised_name = "<raised>"
 // Whether it's a hidden variable that keeps data from one call to the next: a default or a cache.
 pub fn is_kept(name: Str) -> Bool { name.starts_with("<kept ") }
 
+// Names a hidden variable for the data that a maker holds. `source` is how the code spells that.
+pub fn held_name(site: Str, source: Str) -> Text { "<held {site}>{source}" }
+
+pub fn held_source(name: Str) -> Str? { (try name.strip_prefix("<held ")).cut('>').1 }
+
 pub port Parser {
   parse(source: [u8], first_scope: ScopeId, first_id: Size) readonly -> Module fails InvalidPython
 }

@@ -25,7 +25,7 @@ fn Walk.use_fetched(edit self, function: ScopeId, is_followed: Bool, at: Expr) {
   watched = @fetched_roots()
   if watched.is_empty() and not @is_logging_uses() { return }
 
-  summary = @summaries[function]  // Running the call will note that it's consulted.
+  summary = @summary_here(function)  // Running the call will note that it's consulted.
   var uses = copy summary.uses
   if not is_followed
       and summary.exit.variables.get(Variable { scope: function, name: returned_name })

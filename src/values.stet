@@ -1,7 +1,7 @@
 // What a Python expression may refer to.
 import ./changes { Doubt }
-import ./places { Place, Root }
-import ./syntax { Passing, ScopeId }
+import ./places { Place, Root, Variable }
+import ./syntax { Location, Passing, ScopeId }
 
 // One of the program's functions, with the parameters that its object or a partial has filled.
 pub data Runnable { function: ScopeId, doubt: Doubt, positions: Size, keywords: List<Text> = [] }
@@ -10,11 +10,34 @@ pub fn Runnable.passings(self) -> List<Passing> {
   List.filled(@positions, Passing.positional) + @keywords.map(name => Passing.keyword(name))
 }
 
+// Code that's called for its result, with the places of the data that it's passed first.
+pub data Maker {
+  code: MakerCode,
+  bound: List<(Passing, Place?)> = [],
+  bound_at: List<Location> = [],     // the calls of `partial` that gave it those
+  known: List<(Place, Maker)> = [],  // the makers that it has captured
+}
+
+pub type MakerCode = definition(ScopeId) | external(Text) | copy_method
+
+pub fn Maker.nesting(self) -> Int {
+  1 + (@known.map(((_, maker)) => maker.nesting()).max() else 0)
+}
+
+pub fn Maker.variables(self) -> List<Variable> {
+  @bound.filter_map(((_, place)) => if (try place).root is :outer(variable) {
+    variable
+  } else {
+    none
+  }) + @known.flat_map(((_, maker)) => maker.variables())
+}
+
 pub type Object =
   | stored(Place)
   | definition(ScopeId)  // one of the program's functions or classes
   | callback(ScopeId, Doubt)  // a function that a call of the value is supposed to run
   | partial(Runnable)  // what the result of `partial` passes any further arguments to
+  | maker(Frozen<Maker>)  // what a call of the value runs for its result
   | module(Text)  // one of its files or folders, by its path without ".py"
   | external(Text)  // something from outside the program, by a name such as "copy.deepcopy"
 

@@ -19,6 +19,7 @@ part sharing
 part objections
 part repeats
 part twins
+part makers
 
 import ./changes { Certainty, Change, Doubt }
 import ./classes { Classes, Field }
@@ -40,7 +41,7 @@ import ./syntax {
   Passing, ScopeId, Statement,
 }
 import ./tables { Tables }
-import ./values { Object, PlaceIndex, Runnable, Value, union_of }
+import ./values { Maker, Object, PlaceIndex, Runnable, Value, union_of }
 
 // The hidden variable that holds what the function returns.
 const returned_name = "<returned>"
@@ -77,6 +78,14 @@ type Walk {
   copies: CopyLog = CopyLog {},
   looped: Value = Value(),
   attributes: Value = Value(),
+  called: Value = Value(),
+  has_made: Bool = false,
+  made_from: Value = Value(),  // the data that the makers which it has run hold
+  known_makers: List<(Place, Maker)> = [],  // what one call has put at the places that it calls
+  informed: Map<(ScopeId, List<(Place, Maker)>), Frozen<Summary>> = Map(),  // callees, given those
+  informed_here: Map<ScopeId, Frozen<Summary>> = Map(),  // the same, for the current call
+  nesting: Int = 0,  // the walks that are waiting for this one
+  discarded: Size? = none,  // the expression whose value the current statement drops
   runs: Value = Value(),
   searched_by_name: Value = Value(),
   consulted: Set<ScopeId> = Set(),
@@ -144,30 +153,36 @@ pub fn summarize(
     if not program.is_top_level(function) { exit = walk.finish() }
   }
 
-  limit = take walk.limit
+  limit = replace(edit walk.limit, Limit.lenient())
+  walk.outcome(exit)
+}
+
+fn Walk.outcome(take self, take exit: State) -> Outcome {
   Outcome {
     summary: Summary {
-      changes: walk.changes,
-      fetched: walk.fetched,
-      reads: walk.reads,
-      uses: walk.uses,
-      revisits: walk.revisits,
-      deposits: walk.deposits,
-      copies: walk.copies,
-      looped: walk.looped,
-      attributes: walk.attributes,
-      runs: walk.runs,
-      searched_by_name: walk.searched_by_name,
-      drained: walk.drained,
-      hands_out_functions: is_supposing and hands_out_functions(exit, function),
+      changes: @changes,
+      fetched: @fetched,
+      reads: @reads,
+      uses: @uses,
+      revisits: @revisits,
+      deposits: @deposits,
+      copies: @copies,
+      looped: @looped,
+      attributes: @attributes,
+      called: @called,
+      has_made: @has_made,
+      runs: @runs,
+      searched_by_name: @searched_by_name,
+      drained: @drained,
+      hands_out_functions: @is_supposing and hands_out_functions(exit, @function),
       exit,
     },
-    findings: walk.findings,
-    effort: walk.effort,
-    consulted: walk.consulted,
-    searched: walk.searched,
-    tabled: walk.tabled,
-    setup: walk.setup,
+    findings: @findings,
+    effort: @effort,
+    consulted: @consulted,
+    searched: @searched,
+    tabled: @tabled,
+    setup: @setup,
   }
 }
 

@@ -1,0 +1,373 @@
+// A *maker* is code that's called for its result, and not by its name. The call counts as unknown
+// code, but where the maker is shown, the result shares what it would in a direct call.
+part of walk
+
+// One that's inside this many others isn't followed.
+const max_nesting = 6
+
+// Runs the makers that a call may be of. Returns their results, and whether that's all of them.
+fn Walk.run_makers(edit self, targets: Targets, arguments: [Passed], at: Expr) -> (Value, Bool) {
+  if not @is_supposing or at.id == @discarded { return (Value(), false) }
+  makers = @makers_in(targets.callees.union(targets.fields), at)
+    .filter(maker => not (maker.code is :definition(id) and targets.runs(id)))
+
+  // The arguments have gone to unknown code already, and are reported for that.
+  blanks = blanks_for(arguments.map(each => each.passing))
+  sharing = makers.filter(maker => @may_share(maker))
+  (union_of(sharing, maker => @run_maker(maker, blanks, at)), sharing.size == makers.size)
+}
+
+// Takes in what the maker makes, stores and uses. What it alters is for handed.stet to suppose.
+fn Walk.run_maker(edit self, maker: Maker, arguments: [Passed], at: Expr) -> Value {
+  if maker.code is :definition(id) and not @follows(id, at) { return Value() }
+  if not @has_room_to_nest(at) { return Value() }
+
+  var translation = Translation { site: at.id, lifetime: :ordinary, parameters: [] }
+  bound = maker.bound.map(((passing, place)) => Passed {
+    value: if place is some(held) { @translate(edit translation, held).value } else { Value() },
+    passing,
+  })
+
+  var reads = Set<Variable>()
+  made = @suppose_aside(aside => {
+    var callee = Passed { value: Value.of(:maker(Frozen.of(copy maker))) }
+    var given = copy bound + arguments
+    match maker.code {
+      :definition(id) => callee.value.add(:definition(id))
+      :external(name) => callee.value = Value.of(:external(name))
+      :copy_method => callee = Passed { value: Value(), attribute: (given.remove(0).value, "copy") }
+    }
+
+    result = aside.call_value(callee, given, at)
+    reads = aside.reads
+    result
+  })
+
+  @has_made = true
+  for variable in reads {
+    if syntax.held_source(variable.name) is not none { @made_from.include(@value_of(variable)) }
+  }
+
+  for each in bound { @made_from.include(each.value) }
+
+  // That `partial` is unknown code is no reason to say that its maker uses altered data.
+  exposed = @set_aside_if(
+    each => each.change.certainty.is_out_of_sight() and maker.bound_at.has(each.cause)
+  )
+  @use_variables(reads, at)
+  for each in bound { @use_all(each.value, at) }
+  @use_all(made, at)
+  @state.add_altered(exposed)
+  made
+}
+
+fn Walk.has_room_to_nest(edit self, at: Expr) -> Bool {
+  if @nesting >= max_nesting { @limit.give_up(@location(at)) }
+  @nesting < max_nesting
+}
+
+// Does what `walk_aside` does, but follows the makers there too.
+fn Walk.suppose_aside(edit self, work: fn(edit Walk) -> Value) -> Value {
+  var limit = replace(edit @limit, Limit.lenient()), informed = replace(edit @informed, Map())
+  var searched = Set<Variable>(), lent = Value()
+  (known, nesting) = (copy @known_makers, @nesting + 1)
+  swap(edit @effort, edit @supposed_effort)
+  value = @walk_aside(@scope, aside => {
+    aside.is_supposing = true
+    aside.known_makers = copy known
+    aside.nesting = nesting
+    swap(edit aside.limit, edit limit)
+    swap(edit aside.informed, edit informed)
+    result = work(edit aside)
+    swap(edit aside.limit, edit limit)
+    swap(edit aside.informed, edit informed)
+    searched = aside.searched
+    lent = aside.lent
+    result
+  })
+
+  swap(edit @effort, edit @supposed_effort)
+  @limit = limit
+  @informed = informed
+  @searched.add_all(searched)
+  @lent = lent
+  value
+}
+
+// The makers that a value may be. Where that's up to this function's callers, it's noted for them.
+fn Walk.makers_in(edit self, value: Value, at: Expr) -> List<Maker> {
+  var makers = Set<Maker>()
+  for object in value.objects {
+    :stored(place) = object else {
+      makers.extend(@as_makers(object, value, at))
+      continue
+    }
+
+    if place.is_deep { continue }
+
+    // A bound method's value has its object too.
+    is_owner = value.objects.any(each => each is :callback(id, _) and @has_method(place, id))
+    var found = if is_owner { Value() } else { @callbacks_of_object(place) }
+    if @is_passed_in(place) {
+      @called.add(object)
+      makers.extend(@known_makers.filter_map(((at_place, maker)) => {
+        if at_place.overlaps(place) { maker } else { none }
+      }))
+    } else if place.root is :outer(_) {
+      found.include(Value.of_all(@look_up(place)))
+    }
+
+    for each in found.objects {
+      makers.extend(@as_makers(each, Value.at(place), at, is_owner: true))
+    }
+  }
+
+  makers.into_list()
+}
+
+fn Walk.callbacks_of_object(self, place: Place) -> Value {
+  union_of(@having_member(Value.at(place), "__call__"), ((_, _, member)) => @methods_in(member))
+}
+
+// Whether it's in an argument of this function, or of one that this is defined in.
+fn Walk.is_passed_in(self, place: Place) -> Bool {
+  :outer(variable) = place.root else return place.root is :parameter(_)
+  @program.scopes[variable.scope].parameters.any(each => each.name == variable.name)
+}
+
+// A method's object is among the `owners`.
+fn Walk.as_makers(
+  edit self,
+  object: Object,
+  owners: Value,
+  at: Expr,
+  is_owner: Bool = false,
+) -> List<Maker> {
+  match object {
+    :maker(maker) => [maker.value]
+    :definition(id) => [Maker { code: :definition(id) }]
+    :callback(id, :uncalled) if @is_builder(id) and @program.class_of(id) is some(class) => [
+      Maker { code: :definition(class) },
+    ]
+    :callback(id, :uncalled) if @takes_object(id) and @returns_shared(id, is_bound: true) => {
+      places = owners.places().filter(place => is_owner or @has_method(place.top(), id))
+      owner = @hold(union_of(places, place => Value.at(place.top())), "self", at, id)
+      [Maker { code: :definition(id), bound: [(:positional, owner)] }]
+    }
+    :callback(id, :uncalled) => [Maker { code: :definition(id) }]
+    else => []
+  }
+}
+
+// Whether its result may share something with other data, or among its own parts.
+fn Walk.may_share(edit self, maker: Maker) -> Bool {
+  is_bound = maker.bound.any(((_, place)) => place is not none)
+  :definition(id) = maker.code else return is_bound
+  not maker.known.is_empty() or @returns_shared(id, is_bound)
+}
+
+fn Walk.returns_shared(edit self, id: ScopeId, is_bound: Bool) -> Bool {
+  if @program.cache_of(id) is not none { return true }
+  if @program.is_class(id) { return is_bound or @copies_fetched_data(id) }
+
+  exit = @summary_of(id).exit
+  returned = exit.variables.get(Variable { scope: id, name: returned_name }) else return false
+  if returned.places().is_empty() { return false }
+  left = exit.left_outside(id)
+  parameters = @program.scopes[id].parameters
+  exit.heap.part_for(returned).has_sharing()
+    or exit.heap.roots_in(returned).any(root => match root {
+      :outer(variable) => not @classes.is_constant(variable)
+      :parameter(index) => is_bound or parameters[index].fallback is not none
+      :made(_) => root.is_cached() or left.has(root)
+    })
+}
+
+// To follow every class whose objects lead to shared data made email three times slower.
+fn Walk.copies_fetched_data(edit self, class: ScopeId) -> Bool {
+  @callbacks(:definition(class)).objects.any(each => {
+    :callback(builder, _) = each else return false
+    heap = @summary_of(builder).exit.heap
+    heap.copied_by(heap.all_held().objects).places().any(place => place.root is :outer(_))
+  })
+}
+
+// Gives data a place that means the same in any function, as a captured variable's does.
+fn Walk.hold(edit self, value: Value, source: Str, at: Expr, index: Size = 0) -> Place? {
+  if value.is_empty() { return none }
+  variable = @own(syntax.held_name("{at.id}.{index}", source))
+  @write(variable, copy value)
+  @has_made = true
+  Place { root: :outer(variable) }
+}
+
+// The maker that `stock.copy` is.
+fn Walk.copier(edit self, owner: Value, at: Expr) -> Value {
+  :attribute(written, _) = at.form else return Value()
+  if owner.places().is_empty() or not @having_member(owner, "copy").is_empty() { return Value() }
+  held = @hold(owner, route_of(written) else "the copied data", at)
+  as_value([Maker { code: :copy_method, bound: [(:positional, held)] }])
+}
+
+fn as_value(makers: [Maker]) -> Value {
+  union_of(makers, maker => Value.of(:maker(Frozen.of(copy maker))))
+}
+
+// The makers that a call of `partial` returns.
+fn Walk.partial_makers(edit self, function: Passed, given: [Passed], at: Expr) -> Value {
+  var makers = @makers_in(function.value, at)
+  if at.form is :call(call) and call.arguments.first() is some(first) {
+    makers.extend(@program.meaning(@scope, first.value).objects.filter_map(object => {
+      :external(name) = object else return none
+      if library.function(name) is none { none } else { Maker { code: :external(name) } }
+    }))
+  }
+
+  makers.retain(
+    maker => not (maker.code is :definition(id)
+      and maker.known.is_empty()
+      and not @returns_shared(id, is_bound: true))
+  )
+  if makers.is_empty() { return Value() }
+  bound = List.filled_by(
+    given.size,
+    index => (given[index].passing, @hold(given[index].value, given[index].source, at, index)),
+  )
+
+  // A loop may bind again and again.
+  here = @location(at)
+  as_value(makers
+    .filter(maker => not maker.bound_at.has(here))
+    .map(maker => Maker { ..maker, bound: maker.bound + bound, bound_at: maker.bound_at + [here] }))
+}
+
+// A closure that calls what its function was passed goes along with the makers that those are.
+fn Walk.closure_maker(edit self, closure: ScopeId, at: Expr) -> Value {
+  if not @program.is_nested(closure) or @program.is_class(closure) { return Value() }
+  var translation = @shared_translation(closure, at)
+  known = @makers_at(edit translation, @summary_of(closure).called, at)
+  maker = Maker { code: :definition(closure), known }
+  if known.is_empty() { return Value() }
+  if maker.nesting() > max_nesting {
+    @limit.give_up(@location(at))
+    return Value()
+  }
+
+  as_value([maker])
+}
+
+// The makers that are worth following at some of a callee's places.
+fn Walk.makers_at(
+  edit self,
+  edit translation: Translation,
+  called: Value,
+  at: Expr,
+) -> List<(Place, Maker)> {
+  called.places().flat_map(place => {
+    // A finished function's variable has what all its calls were passed.
+    if place.root is :outer(variable) and not @is_in_view(variable) { return [] }
+    @makers_in(@translate(edit translation, place), at)
+      .filter(maker => @may_share(maker))
+      .map(maker => (place, maker))
+  })
+}
+
+fn Walk.is_in_view(self, variable: Variable) -> Bool {
+  variable.scope == @function or @program.is_inside(@function, variable.scope)
+}
+
+fn Walk.informed_summaries(
+  edit self,
+  targets: Targets,
+  arguments: [Passed],
+  at: Expr,
+) -> Map<ScopeId, Frozen<Summary>> {
+  Map.of_pairs(targets.receivers.filter_map((code, receiver) => {
+    :function(id) = code else return none
+    (id, try @informed_summary(id, targets.callees, with_receiver(receiver, "", arguments), at))
+  }))
+}
+
+// Returns a summary of the callee for just this call, if it's handed makers that it calls.
+fn Walk.informed_summary(
+  edit self,
+  callee: ScopeId,
+  callees: Value,
+  arguments: [Passed],
+  at: Expr,
+) -> Frozen<Summary>? {
+  general = @summary_of(callee)
+  if general.called.is_empty() { return none }
+
+  // The call will make the containers of `*args` and `**kwargs` for itself.
+  heap = copy @state.heap
+  var translation = @translation(callee, arguments, at)
+  var known = @makers_at(edit translation, general.called, at)
+  @state.heap = heap
+  for object in callees.objects {
+    if object is :maker(maker) and maker.code == :definition(callee) { known.extend(maker.known) }
+  }
+
+  if known.is_empty() { return none }
+  key = (callee, known)
+  if @informed.get(key) is some(summary) { return summary }
+  if not @follows(callee, at) or not @has_room_to_nest(at) { return none }
+
+  @informed[key] = general  // A recursion gets this meanwhile.
+  var walk = Walk {
+    program: @program,
+    classes: @classes,
+    marks: @marks,
+    summaries: @summaries,
+    tables: @tables,
+    set_up: @set_up,
+    is_supposing: true,
+    limit: replace(edit @limit, Limit.lenient()),
+    function: callee,
+    scope: callee,
+    known_makers: copy known,
+    informed: replace(edit @informed, Map()),
+    nesting: @nesting + 1,
+    effort: 0,
+  }
+
+  walk.run_body()
+  exit = walk.finish()
+  @limit = replace(edit walk.limit, Limit.lenient())
+  @informed = replace(edit walk.informed, Map())
+  outcome = walk.outcome(exit)
+  @findings.include(outcome.findings)
+  @consulted.add_all(outcome.consulted)
+  @searched.add_all(outcome.searched)
+
+  // What it does to its arguments is as the printed summary says.
+  var summary = Summary {}
+  _ = summary.join(outcome.summary, @program.location(callee, @program.scopes[callee].line))
+  summary.changes = general.changes
+  summary.revisits = general.revisits
+  informed = Frozen.of(summary)
+  @informed[key] = informed
+  informed
+}
+
+// A function that returns a maker gives it new data each time, so that's held anew for each call.
+fn Walk.held_anew(
+  edit self,
+  take returned: Value,
+  assigned: [(Variable, Value)],
+  at: Expr,
+) -> Value {
+  if not returned.objects.any(object => object is :maker(_)) { return returned }
+  union_of(returned.objects.keys(), object => {
+    :maker(maker) = object else return Value.of(object)
+    bound = maker.bound.map(((passing, place)) => {
+      index = assigned.find_where(((variable, _)) => place?.root == :outer(variable))
+        else return (passing, place)
+      (variable, value) = assigned[index]
+      source = syntax.held_source(variable.name) else return (passing, place)
+      (passing, @hold(value, source, at, index))
+    })
+
+    as_value([Maker { ..maker.value, bound }])
+  })
+}
