@@ -2184,3 +2184,150 @@ test "trials that come from a maker are reported as if it were called by name" w
     """
   expect_report(source, 1, expected)
 }
+
+test "the stock that a decorator of the user's keeps is the same each time" with scenarios {
+  source = """
+    def drain(stock):
+        stock["north"]["water"] -= 100
+        return stock["north"]["water"]
+
+    def memoize(function):
+        cache = \{}
+        def wrapper(*args):
+            if args not in cache:
+                cache[args] = function(*args)
+            return cache[args]
+        return wrapper
+
+    @memoize
+    def load():
+        return \{"north": \{"water": 500}}
+
+    for convoy in ("road", "air"):
+        trial = load().copy()
+        print(drain(trial))
+    """
+  expected = """
+    plan.py:1: def drain
+      stock: changed; needs a copy of depth 2
+        changes the entry stock["north"]["water"] at plan.py:2: stock["north"]["water"] -= 100
+    plan.py:5: def memoize
+      function: not changed
+    plan.py:7: def memoize.wrapper
+      args[*]: may be changed; needs a deep copy
+        passes args[*] to unknown code at plan.py:9: cache[args] = function(*args)
+
+    plan.py:19: drain alters trial, which is used again
+      changes the entry trial["north"]["water"] at plan.py:2: stock["north"]["water"] -= 100
+      used again at plan.py:18: trial = load().copy()
+      the shallow copy at plan.py:18 protects only the outer container
+      needs a copy of depth 2
+
+    Inputs that are used again: 1 altered, 0 possibly altered.
+
+    """
+  expect_report(source, 1, expected)
+}
+
+test "a standard cache is seen without its @" with scenarios {
+  source = """
+    import functools
+
+    def drain(stock):
+        stock["north"]["water"] -= 100
+        return stock["north"]["water"]
+
+    def read_stock():
+        return \{"north": \{"water": 500}}
+
+    load = functools.cache(read_stock)
+    for convoy in ("road", "air"):
+        trial = load().copy()
+        print(drain(trial))
+    """
+  expected = """
+    plan.py:3: def drain
+      stock: changed; needs a copy of depth 2
+        changes the entry stock["north"]["water"] at plan.py:4: stock["north"]["water"] -= 100
+
+    plan.py:13: drain alters trial, which is used again
+      changes the entry trial["north"]["water"] at plan.py:4: stock["north"]["water"] -= 100
+      used again at plan.py:12: trial = load().copy()
+      the shallow copy at plan.py:12 protects only the outer container
+      needs a copy of depth 2
+
+    Inputs that are used again: 1 altered, 0 possibly altered.
+
+    """
+  expect_report(source, 1, expected)
+}
+
+test "trials that each have their own deep copy aren't reported, however they're made"
+    with scenarios {
+  source = """
+    import copy
+
+    def drain(stock):
+        stock["north"]["water"] -= 100
+        return stock["north"]["water"]
+
+    def run_all(trials):
+        for trial in trials:
+            print(drain(trial))
+
+    def compare(make):
+        for convoy in ("road", "air"):
+            trial = make()
+            print(drain(trial))
+
+    def memoize(function):
+        cache = \{}
+        def wrapper(*args):
+            if args not in cache:
+                cache[args] = function(*args)
+            return cache[args]
+        return wrapper
+
+    @memoize
+    def load():
+        return \{"north": \{"water": 500}}
+
+    class Config:
+        STOCK = \{"north": \{"water": 500}}
+
+    def try_convoy(config):
+        return drain(copy.deepcopy(config.STOCK))
+
+    stock = \{"north": \{"water": 500}, "south": \{"water": 300}}
+    run_all([copy.deepcopy(stock), copy.deepcopy(stock)])
+    trials = [copy.deepcopy(stock) for _ in range(2)]
+    run_all(copy.deepcopy(trials))
+    compare(lambda: copy.deepcopy(stock))
+    config = Config()
+    for convoy in ("road", "air"):
+        print(try_convoy(config), drain(copy.deepcopy(load())))
+    print(stock, trials)
+    """
+  expected = """
+    plan.py:3: def drain
+      stock: changed; needs a copy of depth 2
+        changes the entry stock["north"]["water"] at plan.py:4: stock["north"]["water"] -= 100
+    plan.py:7: def run_all
+      trials: changed; needs a copy of depth 3
+        changes the entry trials[*]["north"]["water"] at plan.py:4: stock["north"]["water"] -= 100
+    plan.py:11: def compare
+      make: may be changed; needs a deep copy
+        passes make to unknown code at plan.py:13: trial = make()
+    plan.py:16: def memoize
+      function: not changed
+    plan.py:18: def memoize.wrapper
+      args[*]: may be changed; needs a deep copy
+        passes args[*] to unknown code at plan.py:20: cache[args] = function(*args)
+    plan.py:31: def try_convoy
+      config: not changed
+
+    No altered input is used again.
+
+    """
+  expect_report(source, 0, expected)
+}
