@@ -35,6 +35,8 @@ None.
     the exit code are the same with it and without.
 16. A suggestion wraps an input that's written in the call, in a copy that's at least as deep as the
     printed advice. There's none where it wouldn't mend the call. README.md gives the limits.
+17. For my own decorators and the standard caches, stock that's reported with the `@` is reported
+    without it, and the other way round.
 
 ## Other rules
 - A function may begin with a global as any top level leaves it, or as it is at any top-level call
@@ -95,9 +97,9 @@ None.
   `append`, `extend`, `update` or `setdefault` goes to unknown code, and that call is reported. So
   it does if the object's class inherits the method from an outside one. A receiver that may be any
   of more than four objects shows nothing.
-- All the calls of a function that's marked `@cache` or `@lru_cache` share one result, whatever
-  their arguments. If that was altered as an argument or a default, each call uses it again. A
-  `@cached_property` has one result for each object.
+- All the calls of a function that `cache` or `lru_cache` wraps share one result, whatever their
+  arguments. If that was altered as an argument or a default, each call uses it again. After
+  `load = cache(read_stock)` it's named `load()`. A `@cached_property` has one for each object.
 - A default that's used is an input of that call, and a later call that uses the same default uses
   it again. It's reported as "its default stock", with the parts spelled from the parameter's name.
   A call with `*items` or `**options` may use any default that it doesn't otherwise pass.
@@ -130,7 +132,10 @@ None.
   makers that it's handed there, and a call of a table by all that it may find.
 - What a maker holds is named as it's spelled where it's bound, or as `self` for an object.
 - An unfamiliar decorator, such as `@scheduler.job`, doesn't count as running its function. What one
-  of my own decorators puts in a table is followed.
+  of my own decorators puts in a table is followed. A call of its function is taken to run both the
+  function and the wrapper, and may return the result of either.
+- All the functions that one of my decorators wraps share the wrapper's variables. So a call of any
+  that's wrapped by `@memoize` uses what was altered in another's result.
 - Each bound item has its own report, whichever parameters it may fill. That's beside any report
   that the same data went to unknown code. Even a copy that's made in the call itself is reported.
 - An item of `args=extra` is named `extra[0]`. Where the code doesn't show how many items there are,

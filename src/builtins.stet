@@ -10,7 +10,8 @@ const method_result_piece = 5
 const combination_piece = 6
 const own_items_piece = 7
 const own_entries_piece = 8
-const first_class_piece = 9
+const cached_result_piece = 9
+const first_class_piece = 10
 
 fn is_understood(behavior: Behavior, arguments: [Passed]) -> Bool {
   arguments.all(argument => match argument.passing {

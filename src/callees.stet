@@ -48,6 +48,9 @@ fn Walk.run_function(
   summary = @summary_of(function)
   outer = union_of(summary.reads.keys(), variable => @value_of(variable))
   if summary.has_made { @has_made = true }
+
+  // A closure that this function has had made gets new variables each time.
+  @note_kept(summary.kept.filter(each => each.scope == @function or not @state.variables.has(each)))
   @note_setup(summary.reads)
   is_affordable = @can_afford(summary.value, dispatch)
   if @is_supposing and dispatch != :supposed { @note_lost(summary.value, is_affordable, at) }

@@ -147,6 +147,10 @@ fn Walk.find_code(edit self, callee: Value, edit targets: Targets) {
   for object in callee.objects {
     match object {
       :external(name) if library.function(name) is some(behavior) => targets.add(:builtin(behavior))
+      :external(name) if library.caching_decorators.has(name) => {
+        targets.add(:unknown)
+        targets.callees.add(object)
+      }
       :definition(id) =>
         targets.add(if @program.is_class(id) { :constructor(id) } else { :function(id) })
       :stored(place) if @is_import(place) => {}  // It's among the external objects too.
@@ -213,7 +217,11 @@ fn Walk.run_targets(
   supposed = @supposed_targets(targets, arguments, at)
   @suppose_uses(supposed, at)
   may_pass_on = @is_supposing and targets.receivers.has(:unknown)
-  partials = if may_pass_on { @suppose_binding(arguments, at) } else { Value() }
+  var wrapped = Value()
+  if may_pass_on {
+    wrapped = @suppose_binding(arguments, at).union(@cache_maker(targets, arguments, at))
+  }
+
   mapped = if may_pass_on { @suppose_map(arguments, at) } else { [] }
   may_be_own = targets.may_be_own
     or arguments.any(
@@ -223,6 +231,10 @@ fn Walk.run_targets(
     )
   var (returned, is_all_made) = @run_makers(targets, arguments, at)
   is_known = is_all_made and not returned.is_empty()
+  if @is_supposing and at.id != @discarded {
+    returned.include(@run_wrappers(targets, arguments, at))
+  }
+
   for code, receiver in targets.receivers {
     var all = with_receiver(receiver, receiver_source, arguments, is_written)
     for edit argument in all[all.size - arguments.size..] {
@@ -246,8 +258,10 @@ fn Walk.run_targets(
     })
   }
 
-  if targets.receivers.has(:unknown) {
-    for each in supposed { @state.add_altered(@suppose_run(each, at)) }
+  for each in supposed {
+    if targets.receivers.has(:unknown) or each.is_wrapper {
+      @state.add_altered(@suppose_run(each, at))
+    }
   }
 
   @run_handed(at)
@@ -256,7 +270,7 @@ fn Walk.run_targets(
   @note_opened(passed, returned)
   @in_call = enclosing
   @informed_here = informed
-  returned.union(partials)
+  returned.union(wrapped)
 }
 
 fn with_receiver(
@@ -298,7 +312,8 @@ fn Walk.use_arguments(edit self, targets: Targets, arguments: [Passed], at: Expr
 fn Walk.use_variables(edit self, variables: Set<Variable>, at: Expr) {
   for variable in variables {
     // A maker's data went to unknown code when the maker was bound or handed over.
-    is_held = syntax.held_source(variable.name) is not none
+    is_held =
+      syntax.held_source(variable.name) is not none and not syntax.is_held_cache(variable.name)
     exposed = if is_held {
       @set_aside_if(each => each.change.certainty.is_out_of_sight())
     } else {

@@ -94,9 +94,7 @@ fn Walk.is_holder(self, variable: Variable) -> Bool {
   @program.is_top_level(owner)
     or @program.is_inside(@function, owner)
     or @program.is_imported_by_name(variable)
-    or (not @known_makers.is_empty()
-      and owner != @function
-      and not @program.is_inside(owner, @function))
+    or @kept.has(variable)
 }
 
 // A default, a class's field and a cached property often double as another variable's data, which

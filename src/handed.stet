@@ -8,6 +8,8 @@ data Supposed {
   doubt: Doubt,
   owners: List<Place> = [],  // the objects that a method may be bound to, where that matters
   passings: List<Passing> = [],
+  // One of the program's decorators put it around the function that's called.
+  is_wrapper: Bool = false,
 }
 
 fn blanks_for(passings: [Passing]) -> List<Passed> {
@@ -41,7 +43,13 @@ fn Walk.supposed_targets(
 ) -> List<Supposed> {
   if not @is_supposing { return [] }
   passings = arguments.map(each => each.passing)
-  @functions_among(targets.callees.objects)
+  named = targets.receivers.filter_map((code, _) => if code is :function(id) | :constructor(id) {
+    id
+  } else {
+    none
+  })
+
+  (@functions_among(targets.callees.objects) + @wrappers_among(named))
     .filter(each => @follows(each.function, at))
     .map(each => Supposed { ..each, passings })
 }
@@ -154,8 +162,13 @@ fn Walk.note_handed(edit self, edit translation: Translation, callee: Summary) {
   @hand_over(handed)
 }
 
-// The program's functions that any of these objects may be.
+// The program's functions that any of these objects may be, and their wrappers.
 fn Walk.functions_among(edit self, objects: Set<Object>) -> List<Supposed> {
+  calls = @plain_functions_among(objects)
+  calls + @wrappers_among(calls.filter(call => call.doubt == :uncalled).map(call => call.function))
+}
+
+fn Walk.plain_functions_among(edit self, objects: Set<Object>) -> List<Supposed> {
   var owners = Map<Object, List<Place>>(), instances = List<Place>()
   for object in objects {
     for callback in @callbacks(object).objects { _ = owners.get_or_insert(callback, []) }

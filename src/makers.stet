@@ -34,21 +34,27 @@ fn Walk.run_maker(edit self, maker: Maker, arguments: [Passed], at: Expr) -> Val
     var given = copy bound + arguments
     match maker.code {
       :definition(id) => callee.value.add(:definition(id))
+      :cache => return given[0].value
       :external(name) => callee.value = Value.of(:external(name))
       :copy_method => callee = Passed { value: Value(), attribute: (given.remove(0).value, "copy") }
     }
 
     result = aside.call_value(callee, given, at)
-    reads = aside.reads
+    reads = copy aside.reads
     result
   })
 
   @has_made = true
-  for variable in reads {
-    if syntax.held_source(variable.name) is not none { @made_from.include(@value_of(variable)) }
-  }
+  reads.extend(maker.variables())
+  @note_kept(reads)
 
-  for each in bound { @made_from.include(each.value) }
+  // What it has made and kept is a cache's.
+  kept = @state.heap.roots_in(union_of(reads.keys(), each => @value_of(each)))
+  for root in @state.heap.roots_in(made).intersection(kept) {
+    if root is :made(new) and (new.site == at.id or maker.code == :cache) {
+      @loaded.add((new.site, new.origin))
+    }
+  }
 
   // That `partial` is unknown code is no reason to say that its maker uses altered data.
   exposed = @set_aside_if(
@@ -61,6 +67,14 @@ fn Walk.run_maker(edit self, maker: Maker, arguments: [Passed], at: Expr) -> Val
   made
 }
 
+// The variables that a maker reads outlast its calls, though their function may have ended.
+fn Walk.note_kept(edit self, variables: Set<Variable>) {
+  for variable in variables {
+    if syntax.held_source(variable.name) is not none { @made_from.include(@value_of(variable)) }
+    if @program.owner(variable.scope) != @function { @kept.add(variable) }
+  }
+}
+
 fn Walk.has_room_to_nest(edit self, at: Expr) -> Bool {
   if @nesting >= max_nesting { @limit.give_up(@location(at)) }
   @nesting < max_nesting
@@ -70,11 +84,12 @@ fn Walk.has_room_to_nest(edit self, at: Expr) -> Bool {
 fn Walk.suppose_aside(edit self, work: fn(edit Walk) -> Value) -> Value {
   var limit = replace(edit @limit, Limit.lenient()), informed = replace(edit @informed, Map())
   var searched = Set<Variable>(), lent = Value()
-  (known, nesting) = (copy @known_makers, @nesting + 1)
+  (known, wrapped, nesting) = (copy @known_makers, copy @wrapped, @nesting + 1)
   swap(edit @effort, edit @supposed_effort)
   value = @walk_aside(@scope, aside => {
     aside.is_supposing = true
     aside.known_makers = copy known
+    aside.wrapped = copy wrapped
     aside.nesting = nesting
     swap(edit aside.limit, edit limit)
     swap(edit aside.informed, edit informed)
@@ -122,7 +137,8 @@ fn Walk.makers_in(edit self, value: Value, at: Expr) -> List<Maker> {
     }
   }
 
-  makers.into_list()
+  // A wrapper's function has been run already, by the call that names it.
+  makers.keys().filter(maker => not (maker.code is :definition(id) and @wrapped.has(id)))
 }
 
 fn Walk.callbacks_of_object(self, place: Place) -> Value {
@@ -160,14 +176,14 @@ fn Walk.as_makers(
 }
 
 // Whether its result may share something with other data, or among its own parts.
-fn Walk.may_share(edit self, maker: Maker) -> Bool {
-  is_bound = maker.bound.any(((_, place)) => place is not none)
+fn Walk.may_share(edit self, maker: Maker, is_given_data: Bool = false) -> Bool {
+  is_bound = is_given_data or maker.bound.any(((_, place)) => place is not none)
   :definition(id) = maker.code else return is_bound
   not maker.known.is_empty() or @returns_shared(id, is_bound)
 }
 
 fn Walk.returns_shared(edit self, id: ScopeId, is_bound: Bool) -> Bool {
-  if @program.cache_of(id) is not none { return true }
+  if @program.cache_of(id) is not none or not @layers_of(id).is_empty() { return true }
   if @program.is_class(id) { return is_bound or @copies_fetched_data(id) }
 
   exit = @summary_of(id).exit
@@ -327,6 +343,7 @@ fn Walk.informed_summary(
     scope: callee,
     known_makers: copy known,
     informed: replace(edit @informed, Map()),
+    wrapped: copy @wrapped,
     nesting: @nesting + 1,
     effort: 0,
   }

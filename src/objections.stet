@@ -38,7 +38,8 @@ fn Walk.is_from_cache(self, place: Place) -> Bool {
   @is_in_cached_property(place) or match place.root {
     :made(made) =>
       made.lifetime is :cached(_) | :recomputed or @loaded.has((made.site, made.origin))
-    :outer(variable) => @program.cached_in(variable) is not none
+    :outer(variable) =>
+      @program.cached_in(variable) is not none or syntax.is_held_cache(variable.name)
     :parameter(_) => false
   }
 }

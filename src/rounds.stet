@@ -138,7 +138,8 @@ fn Walk.held_by(self, items: Value, repeated: Value = Value()) -> (Set<Object>, 
       is_repeated = not held.add(object) or is_many
 
       // Items that each hold some `stock[*]` needn't share one, unless they hold all of those.
-      if is_repeated and (@state.heap.is_single(place.top()) or swept.has(place)) {
+      if is_repeated
+          and (@state.heap.is_single(place.top()) or swept.has(place) or @is_memoized(place)) {
         shared.add(object)
       }
     }

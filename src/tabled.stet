@@ -82,20 +82,3 @@ fn Walk.note_held(edit self, place: Place, objects: Set<Object>) -> ignorable Bo
 
   has_any
 }
-
-// One of the program's decorators may put its function in a table.
-fn Walk.note_decorated(edit self, id: ScopeId) {
-  for decorator in @program.scopes[id].decorators {
-    if @program.decorator_name(id, decorator) is not none { continue }
-    decorated = Passed { value: @callbacks(:definition(id)) }
-    _ = @walk_aside(@scope, aside => {
-      callee = if decorator.form is :attribute(owner, name) {
-        Passed { value: Value(), attribute: (aside.evaluate(owner), name) }
-      } else {
-        Passed { value: aside.evaluate(decorator) }
-      }
-
-      aside.call_value(callee, [copy decorated], decorator)
-    })
-  }
-}

@@ -18,7 +18,7 @@ pub data Maker {
   known: List<(Place, Maker)> = [],  // the makers that it has captured
 }
 
-pub type MakerCode = definition(ScopeId) | external(Text) | copy_method
+pub type MakerCode = definition(ScopeId) | external(Text) | copy_method | cache
 
 pub fn Maker.nesting(self) -> Int {
   1 + (@known.map(((_, maker)) => maker.nesting()).max() else 0)

@@ -20,6 +20,7 @@ part objections
 part repeats
 part twins
 part makers
+part decorated
 
 import ./changes { Certainty, Change, Doubt }
 import ./classes { Classes, Field }
@@ -80,10 +81,12 @@ type Walk {
   attributes: Value = Value(),
   called: Value = Value(),
   has_made: Bool = false,
+  kept: Set<Variable> = Set(),
   made_from: Value = Value(),  // the data that the makers which it has run hold
   known_makers: List<(Place, Maker)> = [],  // what one call has put at the places that it calls
   informed: Map<(ScopeId, List<(Place, Maker)>), Frozen<Summary>> = Map(),  // callees, given those
   informed_here: Map<ScopeId, Frozen<Summary>> = Map(),  // the same, for the current call
+  wrapped: List<ScopeId> = [],  // the functions whose own decorators are at work
   nesting: Int = 0,  // the walks that are waiting for this one
   discarded: Size? = none,  // the expression whose value the current statement drops
   runs: Value = Value(),
@@ -171,6 +174,7 @@ fn Walk.outcome(take self, take exit: State) -> Outcome {
       attributes: @attributes,
       called: @called,
       has_made: @has_made,
+      kept: @kept,
       runs: @runs,
       searched_by_name: @searched_by_name,
       drained: @drained,

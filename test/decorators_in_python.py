@@ -60,6 +60,7 @@ LOADS = [
     "def main(): drain(COPY(load()))\nmain()\nmain()",
     "def main():\n  trial = COPY(load())\n  print(trial['north']['water'])\n"
     "  trial['north']['water'] -= 200\nmain()\nmain()",
+    "run_all([COPY(load()) for _ in 'ab'])", "for trial in [COPY(load()) for _ in 'ab']: drain(trial)",
     "compare(load)", "run_all([COPY(load()), COPY(load())])",
     "trials = [COPY(load()), COPY(load())]\ndef main(): run_all(trials)\nmain()",
 ]
@@ -85,4 +86,9 @@ bodies += [defined + run for decorators, run in product(SCENARIOS, RUNS)
 bodies += [shallow + deep + "for _ in 'ab': drain(deep())" for shallow, deep in zip(
     spellings(["logged"], "shallow", "", SHARED),
     spellings(["logged"], "deep", "", "return copy.deepcopy(stock)"))]
-check_reports([(START + body).replace("COPY", copy) for body, copy in product(bodies, COPIES)])
+
+# An object that's called by name is reported for filling its own cache, whatever the trials share.
+# And as with any handwritten cache, what a comprehension gets from one is taken to be different.
+check_reports([(START + body).replace("COPY", copy) for body, copy in product(bodies, COPIES)
+               if (copy == "dict" or "= Memoize(" not in body)
+               and not ("@Memoize" in body and "for _ in 'ab']" in body)])
