@@ -117,6 +117,10 @@ fn Walk.repeat(edit self, repeated: Loop) {
   // The last round may have added an item again, and nothing else.
   broken.heap.join_repeats(start.heap)
   finished.heap.join_repeats(start.heap)
+  for variable in @refilled_by(repeated) {
+    finished.heap.forget_written_repeats(finished.variables.get(variable) else continue)
+  }
+
   @jumps.continues = enclosing_continues
   @state = finished
   @run_all(repeated.otherwise)

@@ -184,6 +184,16 @@ pub fn Heap.repeat_items(edit self, container: Value) {
   @note_repeated(container, @load(container, :any_item))
 }
 
+// Says that the items which were put in by their keys or positions have all been replaced.
+pub fn Heap.forget_written_repeats(edit self, container: Value) {
+  place = container.only_place() else return
+  if @repeated(container).is_empty() { return }
+  @edit_node(place, node => {
+    others = node.slots.get(:any_item) else Value()
+    node.repeated = Value.of_all(node.repeated.objects.intersection(others.objects))
+  })
+}
+
 // Takes in the repeats of a heap that has no more in its containers than this one.
 pub fn Heap.join_repeats(edit self, other: Heap) {
   for root, tree in other.trees {

@@ -103,6 +103,30 @@ fn Walk.take_out(edit self, container: Value, step: Step) {
   @state.taken_out.include(@state.heap.load(container, step))
 }
 
+// The variables whose items a loop replaces one by one, as `for name in trials: trials[name] = …`
+// does.
+fn Walk.refilled_by(self, repeated: Loop) -> List<Variable> {
+  :each_item(target, items) = repeated.header else return []
+  repeated.body.filter_map(statement => {
+    :assign([Expr { form: :subscript(container, index), .. }], _) = statement else return none
+    name = try name_of(container)
+    if not variables_in(target).has(try name_of(index)) or not covers(items, name) { return none }
+    @program.variable(@scope, name)
+  })
+}
+
+// Whether a loop over the items is taken to go through all of the variable's keys or positions.
+fn covers(items: Expr, name: Str) -> Bool {
+  match items.form {
+    :variable(other) => other == name
+    :attribute(owner, _) => covers(owner, name)
+    :call(call) => call.source == "range"
+      or covers(call.callee, name)
+      or call.arguments.any(each => covers(each.value, name))
+    else => false
+  }
+}
+
 // The objects of the value that are in the whole.
 fn Walk.inside(self, whole: Value, value: Value) -> Value {
   if whole.is_empty() { return Value() }

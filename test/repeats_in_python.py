@@ -70,13 +70,17 @@ REPEATED = [
     "for trial in itertools.repeat(A, 2): drain(copy.deepcopy(trial))",
 ]
 
-# A trial that's only moved is still there just once.
+# A trial that's only moved, or has been replaced, is there just once.
 MOVES = [
     "trials.append(trials.pop(0))", "trials.remove(stock)\ntrials.append(stock)",
     "trials.clear()\ntrials.extend([stock, other])", "trials = trials[:1] + trials[1:]",
     "trials[0], trials[1] = trials[1], trials[0]", "for n, each in enumerate(trials): trials[n] = each",
     "if stock: stock, other = other, stock\ntrials = [stock, other]",
     "trials = []\nfor each in stocks:\n  if each: trials.append(each)\n  else: trials.insert(0, each)",
+    "trials = [stock, stock]\ntrials[1] = other",
+    "trials = [stock, stock]\nfor n in range(2): trials[n] = copy.deepcopy(stock)",
+    "named = {'a': stock, 'b': stock}\nfor name in named: named[name] = copy.deepcopy(named[name])\n"
+    "trials = named.values()",
     "named = {'a': stock, 'b': other}\nnamed['c'] = named.pop('a')\ntrials = named.values()",
 ]
 
