@@ -29,7 +29,15 @@ fn is_set_method(at: Expr) -> Bool { at.form is :call(call) and call.source.ends
 // objects, as after `wet, dry = trials`, are taken to be different.
 fn Walk.repeated_by(self, value: Value, was_met: fn(Object) -> Bool) -> Value {
   common = Value.of_all(value.objects.filter(object => object is :stored(_) and was_met(object)))
-  if @one_object(common) is none { Value() } else { common }
+  if @is_one_trial(common) { common } else { Value() }
+}
+
+// After `given = stock or {}`, there's only one object with anything to alter.
+fn Walk.is_one_trial(self, value: Value) -> Bool {
+  filled = value.places().filter(
+    place => @state.heap.is_open(place) or not @state.heap.trees[place.root].nodes.is_empty()
+  )
+  @one_object(value) is not none or @one_object(union_of(filled, Value.at)) is not none
 }
 
 // What's repeated among the values of one expression, each with its route if it has one.
@@ -153,7 +161,7 @@ fn Walk.note_joined(edit self, container: Value, sources: [Value]) {
       source.places().all(place => @state.heap.trees.get(place.root)?.shape.copied_at is none)
     var held = Map<Object, (Step, Bool)>()
     for slot, value in @state.heap.contents(source).slots {
-      is_sure = @one_object(value) is not none
+      is_sure = @is_one_trial(value)
       if not slot.is_item() or not (is_sure or is_whole) { continue }
       for object in value.objects.difference(@state.taken_out.objects) {
         held[object] = (slot, is_sure)

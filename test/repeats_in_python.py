@@ -27,6 +27,8 @@ def both(first, second):
 stock = {"north": {"water": 900}}
 other = copy.deepcopy(stock)
 given = stock or {}
+also = given
+either = stock if stock else other
 stocks = [copy.deepcopy(stock) for _ in range(3)]
 one, two, _ = stocks
 """
@@ -97,7 +99,8 @@ def runs(trials, ways):
 if __name__ == "__main__":
     bodies = (
         filled(runs(LISTS, ON_LISTS) + runs(DICTS, ON_DICTS) + CALLS, PAIRS)
-        + filled(runs(JOINED, ON_LISTS), PAIRS[:1] + PAIRS[4:])
+        + filled(runs(JOINED, ON_LISTS), PAIRS[:2] + PAIRS[3:])
+        + filled(CALLS, [("given", "also"), ("either", "either")])
         + filled(REPEATED, PAIRS[:3] + PAIRS[-1:])
         + [f"trials = [stock, other]\n{move}\nrun_all(trials)" for move in MOVES])
     in_function = filled(runs(LISTS, ON_LISTS[:1]) + CALLS + REPEATED, [PAIRS[0], PAIRS[4]])
