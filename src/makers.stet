@@ -329,7 +329,17 @@ fn Walk.informed_summary(
   if @informed.get(key) is some(summary) { return summary }
   if not @follows(callee, at) or not @has_room_to_nest(at) { return none }
 
-  @informed[key] = general  // A recursion gets this meanwhile.
+  // A recursive call gets the earlier summary, so it takes a second pass to see the next run.
+  @informed[key] = general
+  for _ in 0..if general.is_recursive { 2 } else { 1 } {
+    summary = @summarize_knowing(callee, known)
+    @informed[key] = summary
+  }
+
+  @informed[key]
+}
+
+fn Walk.summarize_knowing(edit self, callee: ScopeId, known: [(Place, Maker)]) -> Frozen<Summary> {
   var walk = Walk {
     program: @program,
     classes: @classes,
@@ -360,11 +370,9 @@ fn Walk.informed_summary(
   // What it does to its arguments is as the printed summary says.
   var summary = Summary {}
   _ = summary.join(outcome.summary, @program.location(callee, @program.scopes[callee].line))
-  summary.changes = general.changes
-  summary.revisits = general.revisits
-  informed = Frozen.of(summary)
-  @informed[key] = informed
-  informed
+  summary.changes = @summaries[callee].changes
+  summary.revisits = @summaries[callee].revisits
+  Frozen.of(summary)
 }
 
 // A function that returns a maker gives it new data each time, so that's held anew for each call.

@@ -28,6 +28,9 @@ def careful(make):
 def build(make): return [make() for _ in "ab"]
 def run_all(trials):
   for trial in trials: drain(trial)
+def recur(make, count):
+  drain(make())
+  if count: recur(make, count - 1)
 def runner(make): return lambda: drain(make())
 class Study:
   def __init__(self, make): self.make = make
@@ -64,7 +67,7 @@ RUNS = [
     "table = [MAKER]\ndef main(): compare(table[0])\nmain()",
     "trials = build(MAKER)\ndef main(): run_all(trials)\nmain()",
     "def main(make=MAKER): compare(make)\nmain()",
-    "careful(MAKER)", "once(MAKER)", "by_hand(MAKER)",
+    "recur(MAKER, 1)", "careful(MAKER)", "once(MAKER)", "by_hand(MAKER)",
 ]
 
 # These use the maker or its stock after the call that it's handed to.
