@@ -263,7 +263,8 @@ fn Walk.mark_shared(
     if impact.change.certainty is not (:known | :if_called) { continue }
     impact.is_shared_inside = @is_shared_by_items(edit translation, callee, impact)
     impact.is_shared = impact.is_shared_inside
-    if @sure_place(impact.landed) is some(only) and @state.heap.is_single(only) {
+    place = @sure_place(impact.landed) else @place_in_class(edit translation, impact)
+    if place is some(only) and @state.heap.is_single(only) {
       if changed_before.has(only) { impact.is_shared = true }
       changed.push(only)
     }

@@ -178,6 +178,15 @@ fn Walk.share_variable(edit self, container: Value, path: [Step]) -> Bool {
   false
 }
 
+// The place of a change to an argument, if it's sure to be in a class's variable.
+fn Walk.place_in_class(edit self, edit translation: Translation, impact: Impact) -> Place? {
+  input = @translate(edit translation, Place { root: impact.change.place.root })
+  [variable] = @shared_by_copies(input, impact.change) else return none
+  places = impact.landed.map(each => each.place)
+  if places.any(place => place.root is :parameter(_)) { return none }
+  copy places.first_where(place => place.root == :outer(variable))
+}
+
 // Notes an attribute of an input whose class only a caller can tell.
 fn Walk.note_attribute(edit self, owners: Value, name: Str) {
   if not @classes.data_names.has(name) { return }

@@ -21,6 +21,7 @@ def relay(config): try_convoy(config)
 def try_held(held): try_convoy(held["config"])
 def try_all(configs):
   for config in configs: try_convoy(config)
+def try_both(first, second): try_convoy(first); try_convoy(second)
 def show(config): print(config.STOCK["north"]["water"])
 def describe(config): print(config.NAME)
 def own():
@@ -41,6 +42,7 @@ RUNS = [
     "for each in (OWNER, OWNER): try_convoy(each)", "try_convoy(OWNER)\nshow(OWNER)",
     "def main():\n  for _ in 'ab': try_convoy(OWNER)\nmain()",
     "def main(): try_convoy(OWNER)\nmain()\nmain()",
+    "try_both(OWNER, OWNER)",
     "show(OWNER)\ntry_convoy(OWNER)", "try_convoy(OWNER)\ndescribe(OWNER)",
 ]
 
