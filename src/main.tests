@@ -2331,3 +2331,13 @@ test "trials that each have their own deep copy aren't reported, however they're
     """
   expect_report(source, 0, expected)
 }
+
+test "a maker is followed from a file that has no functions" with scenarios {
+  files = [
+    ("p/depots.py", "stock = dict(north=[1])\nmake = stock.copy"),
+    ("p/plan.py", "from depots import make\ndef f(x): x['north'].pop()\nf(make()); f(make())"),
+  ]
+  with_files(files, () => {
+    expect run_command("p").stdout.contains("p/plan.py:3: f alters make(), which is used again")
+  })
+}

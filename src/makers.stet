@@ -3,7 +3,7 @@
 part of walk
 
 // One that's inside this many others isn't followed.
-const max_nesting = 6
+const max_nesting = 20
 
 // Runs the makers that a call may be of. Returns their results, and whether that's all of them.
 fn Walk.run_makers(edit self, targets: Targets, arguments: [Passed], at: Expr) -> (Value, Bool) {

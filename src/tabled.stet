@@ -6,9 +6,8 @@ fn Walk.note_tables(edit self) {
   finished = copy @state
   @state.join(@jumps.returns)
   @state.join(@jumps.raises)
-  has_inner_scope = @program.has_inner_scope(@function)
-  var shared =
-    Set.of(@state.variables.keys().filter(each => has_inner_scope or each.scope != @function))
+  is_seen = @program.has_inner_scope(@function) or @program.is_top_level(@function)
+  var shared = Set.of(@state.variables.keys().filter(each => is_seen or each.scope != @function))
   for root, _ in @state.heap.trees {
     if root is :outer(variable) { shared.add(variable) }
   }
