@@ -251,9 +251,12 @@ fn Walk.take_exit(
   }
 
   for (target, node) in to_inputs {
-    if node.is_reordered { @take_out(target, :any_item) }
-    if is_sole {
-      for step, value in node.slots { @note_added(target, step, value) }
+    // In a tangle, the target may be all sorts of objects, and shows nothing of what it holds.
+    if target.objects.size <= few_receivers {
+      if node.is_reordered { @take_out(target, :any_item) }
+      for step, value in node.slots {
+        if is_sole { @note_added(target, step, value) }
+      }
     }
 
     @replay_stores(target, node, translation.cleared, at)

@@ -129,12 +129,12 @@ pub fn Place.may_hold(self, other: Place) -> Bool {
 }
 
 fn Place.shares_route(self, other: Place) -> Bool {
-  if @root != other.root { return false }
   for at in 0..min(@path.size, other.path.size) {
     if not @path[at].overlaps(other.path[at]) { return false }
   }
 
-  true
+  // Most callers know that the roots are alike, so that's compared last.
+  @root == other.root
 }
 
 // Code that walks a tree reaches a number of places that's exponential in their depth. So once a

@@ -53,6 +53,7 @@ fn Walk.repeated_among(self, values: [(Text?, Value)]) -> Value {
 }
 
 fn Walk.repeated_arguments(self, arguments: [Passed]) -> Value {
+  if arguments.count(each => not each.value.is_empty()) < 2 { return Value() }
   @repeated_among(arguments.map(each => (each.spelled_route, each.value)))
 }
 

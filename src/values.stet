@@ -71,17 +71,26 @@ pub fn Value.is_empty(self) -> Bool { @objects.is_empty() }
 // Returns whether the value grew.
 pub fn Value.add(edit self, object: Object) -> ignorable Bool {
   :stored(place) = object else return @objects.add(object)
-  if @objects.has(object) { return false }
   if place.path.is_empty() {
-    if place.is_deep {
+    if place.is_deep and not @objects.has(object) {
       @objects.retain(each => not (each is :stored(other) and other.is_below(place.root)))
     }
 
     return @objects.add(object)
   }
 
-  if @objects.has(:stored(place.whole())) { return false }
-  if @objects.size < room_for_places { return @objects.add(object) }
+  // To look through a few places is quicker than to hash one.
+  if @objects.size < room_for_places {
+    has_whole = @objects.any(
+      each => each is :stored(other)
+        and other.is_deep
+        and other.path.is_empty()
+        and other.root == place.root
+    )
+    return not has_whole and @objects.add(object)
+  }
+
+  if @objects.has(object) or @objects.has(:stored(place.whole())) { return false }
   if @objects.has(:stored(place.blurred())) { return false }
 
   crowd = @objects.count(each => each is :stored(other) and other.root == place.root)
