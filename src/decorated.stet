@@ -54,6 +54,7 @@ fn Walk.run_wrappers(edit self, targets: Targets, arguments: [Passed], at: Expr)
     (:function(id) | :constructor(id)) = code else continue
     outermost = copy @layers_of(id).first() else continue
     given = with_receiver(receiver, "", arguments)
+      .map(each => Passed { value: each.value, passing: each.passing })
     @wrapped.push(id)
     for maker in @makers_in(@value_of(outermost), at) {
       // A wrapper may keep its results in the object of a method.

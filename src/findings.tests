@@ -943,3 +943,10 @@ test "a helper may loop over more tables than a summary has room for" {
   expect findings_in("def g(a, b):\n{loops.join("")}def f(a, b): g(a, b); show(a)")
     .any(each => each.input.callee == "g")
 }
+
+test "a function may be wrapped again and again, or mapped with its wrapper" {
+  logged = "def logged(f):\n  def w(x): x.clear(); return f(x)\n  return w\n"
+  looped = "m = lambda _: S.copy()\nfor _ in S: m = logged(m)\nfor _ in S: drain(m([])['north'])"
+  expect told_of(logged + looped).contains("drain:m([])['north'] 6>6")
+  expect told_of(logged + "@logged\ndef g(x): return x\nlist(map(g, [[1], [2]]))") == ""
+}

@@ -264,7 +264,9 @@ fn Walk.closure_maker(edit self, closure: ScopeId, at: Expr) -> Value {
   known = @makers_at(edit translation, @summary_of(closure).called, at)
   maker = Maker { code: :definition(closure), known }
   if known.is_empty() { return Value() }
-  if maker.nesting() > max_nesting {
+
+  // A loop may wrap a function again and again.
+  if maker.wrapper_count() > max_nesting {
     @limit.give_up(@location(at))
     return Value()
   }

@@ -20,8 +20,9 @@ pub data Maker {
 
 pub type MakerCode = definition(ScopeId) | external(Text) | copy_method | cache
 
-pub fn Maker.nesting(self) -> Int {
-  1 + (@known.map(((_, maker)) => maker.nesting()).max() else 0)
+// Counts the closures in it that have captured makers, as wrappers do.
+pub fn Maker.wrapper_count(self) -> Int {
+  if @known.is_empty() { 0 } else { 1 + @known.map(((_, maker)) => maker.wrapper_count()).sum() }
 }
 
 pub fn Maker.variables(self) -> List<Variable> {
