@@ -59,17 +59,16 @@ fn Walk.run_handed(edit self, at: Expr) {
   if @handed.is_empty() { return }
 
   // That unknown code may change the call's arguments is no reason to say that they're used again.
-  // And a callee that knew its makers has shown whether they run again.
-  exposed = @state.altered.filter((each, _) => if each.input.site == at.id {
-    each.change.certainty.is_out_of_sight()
-      or (each.input.holder is not none
-        and each.input.callee is some(id)
-        and @informed_here.has(id))
-  } else {
-    @informed_here.any((_, summary) => summary.exit.altered.has(each))
-  })
+  exposed =
+    @set_aside_if(each => each.input.site == at.id and each.change.certainty.is_out_of_sight())
 
-  @state.altered.retain((each, _) => not exposed.has(each))
+  // And a callee that knew its makers has shown whether those run again.
+  informed = copy @informed_here
+  from_makers = @set_aside_if(each => if each.input.site == at.id {
+    each.input.holder is not none and each.input.callee is some(id) and informed.has(id)
+  } else {
+    informed.any((_, summary) => summary.exit.altered.has(each))
+  })
 
   before = copy @state
   var calls = List<Supposed>(), runs = List<Map<Alteration, Value>>(), next = 0
@@ -86,6 +85,10 @@ fn Walk.run_handed(edit self, at: Expr) {
   // One run may use what another has altered, and the last one leaves it altered.
   for altered in runs { @state.add_altered(altered) }
   @suppose_uses(calls, at)
+  if @state.add_altered(from_makers) {
+    @suppose_uses(calls.filter(call => not @is_known_maker(call)), at)
+  }
+
   for altered in runs { @state.add_altered(altered) }
   @state.add_altered(exposed)
 

@@ -60,7 +60,6 @@ fn Walk.run_maker(edit self, maker: Maker, arguments: [Passed], at: Expr) -> Val
   exposed = @set_aside_if(
     each => each.change.certainty.is_out_of_sight() and maker.bound_at.has(each.cause)
   )
-  @use_variables(reads, at)
   for each in bound { @use_all(each.value, at) }
   @use_all(made, at)
   @state.add_altered(exposed)
@@ -339,6 +338,18 @@ fn Walk.informed_summary(
   }
 
   @informed[key]
+}
+
+// Whether the current call's callee has been summarized with the function as one of its makers.
+fn Walk.is_known_maker(self, call: Supposed) -> Bool {
+  call.is_wrapper
+    or @informed.any(
+      ((callee, known), _) => @informed_here.has(callee)
+        and known.any(
+          ((_, maker)) => maker.code is :definition(id)
+            and (id == call.function or id == @program.class_of(call.function))
+        )
+    )
 }
 
 fn Walk.summarize_knowing(edit self, callee: ScopeId, known: [(Place, Maker)]) -> Frozen<Summary> {

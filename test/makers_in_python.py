@@ -31,6 +31,7 @@ def run_all(trials):
 def recur(make, count):
   drain(make())
   if count: recur(make, count - 1)
+def then(make, show): drain(make()); show()
 def runner(make): return lambda: drain(make())
 class Study:
   def __init__(self, make): self.make = make
@@ -76,7 +77,7 @@ LATER = [
     "once(make_deep)\nprint(stock)\nonce(MAKER)", "by_hand(make_deep)\nprint(stock)\nby_hand(MAKER)",
     "make = MAKER\ndef main():\n  drain(make())\n  print(stock)\nmain()",
     "Study(MAKER).run()\nprint(stock)", "run_study(Study(MAKER))\nprint(stock)",
-    "run = runner(MAKER)\nrun()\nrun()",
+    "then(MAKER, lambda: print(stock))", "run = runner(MAKER)\nrun()\nrun()",
 ]
 
 
@@ -90,4 +91,8 @@ programs = (scenes(RUNS + LATER, FUNCTIONS, COPIES) + scenes(RUNS, HOLDERS, COPI
             + scenes(RUNS, ["stock.copy"], COPIES[:1])
             + scenes(LATER, HOLDERS + ["stock.copy"], COPIES[:1]))
 programs.remove(scenes(LATER[5:6], ["closure(stock)"], COPIES[:1])[0])
+
+# To keep a list of its trials doesn't make a maker use them.
+programs += scenes(["made = []\ndef keep():\n  made.append(trial := MAKER())\n  return trial\n"
+                    "compare(keep)"], FUNCTIONS, COPIES)
 check_reports(programs)
