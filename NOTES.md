@@ -1,41 +1,37 @@
 # Notes
 
-## Open questions
-None.
-
 ## Rules that must always hold
+README.md gives the limits, which say where the program falls short of these.
+
 1. If a function can change what I pass it, I'm told, even if it does so through an alias, a nested
    item or another function.
 2. Assigning a new value to a parameter's name never counts as changing my data.
 3. A shallow copy protects only the outer container.
 4. A function that passes my input to unknown code is never declared harmless, and a true annotation
    never hides a call to my own function that really alters it.
-5. A copy of the depth that I'm told to make protects my data. Where no copy of the input would, the
-   call's report names the variable that needs one. README.md gives the limits.
-6. If a call alters my data and I use that data again, the call is reported, with the line that
-   made the change, whether the data came by an argument, a default or a cache, or the function
-   fetched it itself, and also where my function was handed over or looked up, and not called by
-   name. Only a mark of mine takes such a report away. README.md gives the limits.
+5. A copy that's made as the report says protects my data, and where the data is bound to a
+   function, it protects each run from the others. Where no copy of the input would, the call's
+   report names the variable that needs one.
+6. If a call alters my data and that data is used again, the call is reported, with the line that
+   made the change. Only a mark of mine takes such a report away. That holds:
+   - whether the data came by an argument, a default or a cache, was bound to the function, or was
+     fetched by it;
+   - whether my function was called by name, handed over or looked up;
+   - whether the data is used by my later code, by the function's next run or by another trial that
+     shares it, in a loop at top level, in a function or in another file;
+   - for trials that are the very same object, come from a maker or were deep-copied all together.
+     Trials that each have their own deep copy get no report.
 7. My code is only read. It's never run or changed.
-8. The plain all-clear is printed only if every file was read, and no linked folder was passed over,
-   and no report was accepted. A run that stopped early never prints it, or exits with 0.
-9. If one run of my function alters data that's bound to it for the next, I'm told, with the line
-   that made the change. A copy that's made as the report says protects each run from the others.
-10. Where it gives up for the sake of speed, the report says so. It never gives up a direct call's
-    report, nor one because a plain list or table of scenarios is long. README.md gives the limits.
-11. If trials share data and one call drains it for another, I'm told, whether the loop stands at
-    top level, in a function or in another file, and also if they're the very same object or come
-    from a maker. One deep copy of them all keeps that report, and trials that each have their own
-    get none. README.md gives the limits.
-12. A mark hides only what it names. Every other altered input that's used again is still reported.
-13. No `meant` mark hides a change that gets through a copy that's too shallow. README.md gives the
-    limits.
-14. Marks never change a summary. With `--no-marks`, or with no marks, they change nothing.
-15. `--suggest` only adds a last line to some reports. The summaries, the reports, the counts and
-    the exit code are the same with it and without.
-16. A suggestion wraps an input that's written in the call, in a copy that's at least as deep as the
-    printed advice. There's none where it wouldn't mend the call. README.md gives the limits.
-17. For my own decorators and the standard caches, stock that's reported with the `@` is reported
+8. The plain all-clear is printed only if every file was read, no linked folder was passed over, no
+   report was accepted and the run didn't stop early. Where it gives up for the sake of speed, it
+   says so, and doesn't exit with 0. It never gives up a direct call's report, nor one because a
+   plain list or table of scenarios is long.
+9. A mark hides only what it names, and no `meant` mark hides a change that gets through a copy
+   that's too shallow. Marks never change a summary, and with `--no-marks` they change nothing.
+10. `--suggest` only adds a last line to some reports. That wraps an input that's written in the
+    call, in a copy that's at least as deep as the printed advice. There's none where it wouldn't
+    mend the call.
+11. For my own decorators and the standard caches, stock that's reported with the `@` is reported
     without it, and the other way round.
 
 ## Other rules
