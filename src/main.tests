@@ -2341,3 +2341,249 @@ test "a maker is followed from a file that has no functions" with scenarios {
     expect run_command("p").stdout.contains("p/plan.py:3: f alters make(), which is used again")
   })
 }
+
+test "a folder's hidden folders and other files are passed over, and its globals are shared"
+    with scenarios {
+  depots = """
+    STOCK = \{"north": \{"water": 500}}
+
+    def drain(stock):
+        stock["north"]["water"] -= 100
+    """
+  plan = """
+    from depots import STOCK, drain
+
+    drain(STOCK.copy())
+    print(STOCK)
+    """
+  expected = """
+    relief/depots.py:3: def drain
+      stock: changed; needs a copy of depth 2
+        changes the entry stock["north"]["water"] at relief/depots.py:4: stock["north"]["water"] -= 100
+
+    relief/plan.py:3: drain alters STOCK.copy(), which is used again
+      changes the entry STOCK.copy()["north"]["water"] at relief/depots.py:4: stock["north"]["water"] -= 100
+      used again at relief/plan.py:4: print(STOCK)
+      the shallow copy at relief/plan.py:3 protects only the outer container
+      needs a copy of depth 2
+
+    Inputs that are used again: 1 altered, 0 possibly altered.
+
+    """
+  files = [
+    ("relief/depots.py", depots[..]),
+    ("relief/plan.py", plan[..]),
+    ("relief/.old/plan.py", "def broken(:\n"),
+    ("relief/notes.txt", "Not Python.\n"),
+  ]
+  with_files(files, () => {
+    expect run_command("relief") == CommandResult { exit_code: 1, stdout: expected }
+  })
+}
+
+test "a folder with no Python files is refused" with scenarios {
+  with_files([("relief/notes.txt", "Not Python.\n")], () => {
+    expect run_command("relief")
+      == CommandResult { exit_code: 2, stderr: "who-changed: relief: no Python files\n" }
+  })
+}
+
+test "a dataclass's replace is a shallow copy, and the suggestion wraps it" with scenarios {
+  source = """
+    from dataclasses import dataclass, replace
+
+    @dataclass
+    class Plan:
+        convoy: str
+        stock: dict
+
+    def rename(plan):
+        plan.convoy = "spare"
+
+    def load(plan):
+        plan.stock["water"] -= 100
+
+    base = Plan("none", \{"water": 500})
+    rename(replace(base, convoy="road"))
+    load(replace(base, convoy="air"))
+    print(base)
+    """
+  expected = """
+    plan.py:8: def rename
+      plan: changed; needs a shallow copy (depth 1)
+        changes the field plan.convoy at plan.py:9: plan.convoy = "spare"
+    plan.py:11: def load
+      plan: changed; needs a copy of depth 2
+        changes the entry plan.stock["water"] at plan.py:12: plan.stock["water"] -= 100
+
+    plan.py:16: load alters replace(base, convoy='air'), which is used again
+      changes the entry replace(base, convoy='air').stock["water"] at plan.py:12: plan.stock["water"] -= 100
+      used again at plan.py:17: print(base)
+      the shallow copy at plan.py:16 protects only the outer container
+      needs a copy of depth 2
+      use copy.deepcopy(replace(base, convoy='air')) in this call
+
+    Inputs that are used again: 1 altered, 0 possibly altered.
+
+    """
+  expect_suggestions("--suggest plan.py", source, 1, expected)
+}
+
+test "a rebound name, a handler and collected arguments are each summarized" with scenarios {
+  source = """
+    def reset(stock):
+        stock = \{}
+        stock["water"] = 0
+
+    def refill(stock, spare):
+        try:
+            depot = stock["north"]
+        except KeyError:
+            depot = spare
+        depot["water"] = 500
+
+    def empty(*depots, **routes):
+        for depot in depots:
+            depot["water"] = 0
+        routes["road"] = []
+    """
+  expected = """
+    plan.py:1: def reset
+      stock: not changed
+    plan.py:5: def refill
+      stock: changed; needs a copy of depth 2
+        changes the entry stock["north"]["water"] at plan.py:10: depot["water"] = 500
+      spare: changed; needs a shallow copy (depth 1)
+        changes the entry spare["water"] at plan.py:10: depot["water"] = 500
+    plan.py:12: def empty
+      depots[*]: changed; needs a shallow copy (depth 1)
+        changes the entry depots[*]["water"] at plan.py:14: depot["water"] = 0
+      routes[*]: not changed
+
+    No altered input is used again.
+
+    """
+  expect_report(source, 0, expected)
+}
+
+test "a property leads to the stock that an object was built with" with scenarios {
+  source = """
+    class Depot:
+        def __init__(self, stock):
+            self.held = [stock]
+
+        @property
+        def stock(self):
+            return self.held[0]
+
+    def drain(depot):
+        depot.stock["water"] -= 100
+
+    stock = \{"water": 500}
+    drain(Depot(stock))
+    print(stock)
+    """
+  expected = """
+    plan.py:2: def Depot.__init__
+      self: changed; needs a shallow copy (depth 1)
+        changes the field self.held at plan.py:3: self.held = [stock]
+      stock: not changed
+    plan.py:6: def Depot.stock
+      self: not changed
+    plan.py:9: def drain
+      depot: changed; needs a copy of depth 2
+        changes the entry depot.stock["water"] at plan.py:10: depot.stock["water"] -= 100
+
+    plan.py:13: drain alters Depot(stock), which is used again
+      changes anything in Depot(stock), the entry Depot(stock).stock["water"] at plan.py:10: depot.stock["water"] -= 100
+      used again at plan.py:14: print(stock)
+      needs a deep copy
+
+    Inputs that are used again: 1 altered, 0 possibly altered.
+
+    """
+  expect_report(source, 1, expected)
+}
+
+test "a product gives a depot to several rounds, and a zip to one" with scenarios {
+  source = """
+    import itertools
+
+    def take(depot):
+        depot["water"] -= 100
+        print(depot["water"])
+
+    def by_pairs(depots):
+        for depot, convoy in itertools.product(depots, ["road", "air"]):
+            take(depot)
+
+    def in_turn(depots):
+        for depot, convoy in zip(depots, ["road", "air"]):
+            take(depot)
+    """
+  expected = """
+    plan.py:3: def take
+      depot: changed; needs a shallow copy (depth 1)
+        changes the entry depot["water"] at plan.py:4: depot["water"] -= 100
+    plan.py:7: def by_pairs
+      depots: changed; needs a copy of depth 2
+        changes the entry depots[*]["water"] at plan.py:4: depot["water"] -= 100
+    plan.py:11: def in_turn
+      depots: changed; needs a copy of depth 2
+        changes the entry depots[*]["water"] at plan.py:4: depot["water"] -= 100
+
+    plan.py:9: take alters depot, which is used again
+      changes the entry depot["water"] at plan.py:4: depot["water"] -= 100
+      used again at plan.py:9: take(depot)
+      needs a shallow copy (depth 1)
+
+    Inputs that are used again: 1 altered, 0 possibly altered.
+
+    """
+  expect_report(source, 1, expected)
+}
+
+test "a container's copy method is a maker, in a global table too" with scenarios {
+  source = """
+    stock = \{"north": \{"water": 500}}
+
+    def drain(trial):
+        trial["north"]["water"] -= 100
+        print(trial["north"]["water"])
+
+    MAKERS = \{"quick": stock.copy}
+
+    def main():
+        for convoy in ("road", "air"):
+            drain(MAKERS["quick"]())
+
+    main()
+    """
+  expected = """
+    plan.py:3: def drain
+      trial: changed; needs a copy of depth 2
+        changes the entry trial["north"]["water"] at plan.py:4: trial["north"]["water"] -= 100
+
+    plan.py:11: drain alters MAKERS['quick'](), which is used again
+      changes the entry MAKERS['quick']()["north"]["water"] at plan.py:4: trial["north"]["water"] -= 100
+      used again at plan.py:11: drain(MAKERS["quick"]())
+      the shallow copy at plan.py:11 protects only the outer container
+      needs a copy of depth 2
+
+    Inputs that are used again: 1 altered, 0 possibly altered.
+
+    """
+  expect_report(source, 1, expected)
+}
+
+test "a returned table that's too large is named where it's handed over" with scenarios {
+  source = "def idle(): pass\ndef build(): return [{"[idle], ".repeat(400)}]\ncompare(build())\n"
+  expected = """
+    Some handed or looked-up functions are too tangled to follow, so reports may be missing.
+      stopped at plan.py:3: compare(build())
+
+    No altered input is used again in the code that was followed.
+
+    """
+  expect_report(source, 3, expected)
+}
