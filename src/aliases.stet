@@ -131,25 +131,25 @@ fn Walk.pass_on_revisits(
   callee: Revisits,
   earlier: Size,
 ) {
-  if callee.visits.is_empty() or @revisits.changed.size == earlier { return }
+  if callee.visits.is_empty() or @summary.revisits.changed.size == earlier { return }
 
   // They were replayed one input at a time, so they're put back in the order of the callee's code.
-  replayed = @revisits.take_changes_after(earlier)
+  replayed = @summary.revisits.take_changes_after(earlier)
   var counts: List<Size> = [earlier]
   for place in callee.changed {
     for each in @translate(edit translation, place).places() {
-      if replayed.has(each) { @revisits.note_change(each) }
+      if replayed.has(each) { @summary.revisits.note_change(each) }
     }
 
-    counts.push(@revisits.changed.size)
+    counts.push(@summary.revisits.changed.size)
   }
 
-  for each in replayed { @revisits.note_change(each) }
+  for each in replayed { @summary.revisits.note_change(each) }
   for visit, timing in callee.visits {
     changes = counts[timing.changes]
     if changes == earlier { continue }
     for place in @translate(edit translation, visit.place).places() {
-      @revisits.note_visit(Visit { ..visit, place }, Timing { ..timing, changes })
+      @summary.revisits.note_visit(Visit { ..visit, place }, Timing { ..timing, changes })
     }
   }
 }

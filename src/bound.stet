@@ -189,7 +189,7 @@ fn Walk.runnables(edit self, argument: Passed) -> Set<Runnable> {
       object is :definition(id) and not @program.is_class(id) and @program.role(id) != :class_method
     var held = @callbacks(object).objects
     if object is :stored(place) {
-      if place.root is :parameter(_) { @runs.add(object) }
+      if place.root is :parameter(_) { @summary.runs.add(object) }
       held.add_all(@look_up(in_table(@function, place)))
     }
 
@@ -216,7 +216,7 @@ fn Walk.note_runs(edit self, edit translation: Translation, callee: ScopeId, run
   for place in runs.places() {
     given = @translate(edit translation, place)
     for each in given.places() {
-      if each.root is :parameter(_) { @runs.add(:stored(each)) }
+      if each.root is :parameter(_) { @summary.runs.add(:stored(each)) }
     }
 
     for object in given.objects {
@@ -342,7 +342,7 @@ fn Walk.rehearse(edit self, doubt: Doubt, calls: fn(edit Walk) -> Value) -> Rehe
   _ = @walk_aside(@scope, aside => {
     returned = calls(edit aside)
     rehearsal.returned = aside.state.heap.reach(returned)
-    rehearsal.copies = aside.copies
+    rehearsal.copies = aside.summary.copies
     rehearsal.findings = aside.findings.passed_on(doubt)
     for each, objects in aside.state.altered {
       if not each.input.is_passed_on() { continue }

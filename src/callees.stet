@@ -47,7 +47,7 @@ fn Walk.run_function(
 ) -> Value {
   summary = @summary_of(function)
   outer = union_of(summary.reads.keys(), variable => @value_of(variable))
-  if summary.has_made { @has_made = true }
+  if summary.has_made { @summary.has_made = true }
 
   // A closure that this function has had made gets new variables each time.
   @note_kept(summary.kept.filter(each => each.scope == @function or not @state.variables.has(each)))
@@ -79,7 +79,7 @@ fn Walk.run_function(
     translation.cleared = @cleared_deposits(copy translation, summary.deposits)
   }
 
-  earlier_changes = @revisits.changed.size
+  earlier_changes = @summary.revisits.changed.size
   var changed_before = Set<Place>()  // through an earlier argument
   var is_shared = false              // It's reported for changing the same data twice.
   var to_arguments = List<Impact>(), to_variables = Map<Variable, List<Impact>>()
@@ -298,9 +298,9 @@ fn Walk.name_likely_changes(edit self, method: ScopeId, arguments: [Passed], at:
   }
 
   @note_only_fetched(method, :guessed, at)
-  reads = replace(edit @reads, Set())  // Only looking doesn't make this function read them.
+  reads = replace(edit @summary.reads, Set())  // Only looking doesn't make this function read them.
   @trace_copies(edit translation, summary.value)
-  @reads = reads
+  @summary.reads = reads
 }
 
 fn Walk.translation(edit self, function: ScopeId, arguments: [Passed], at: Expr) -> Translation {

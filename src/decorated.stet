@@ -100,7 +100,7 @@ fn Walk.cache_maker(edit self, targets: Targets, arguments: [Passed], at: Expr) 
   if @is_unchangeable(result) { return Value() }
   cache = @own(syntax.cache_name(at.id, "{@name_given_to(at) else function.source}()"))
   @write(cache, result)
-  @has_made = true
+  @summary.has_made = true
   as_value([Maker { code: :cache, bound: [(:positional, Place { root: :outer(cache) })] }])
 }
 

@@ -15,7 +15,7 @@ fn Walk.default_value(edit self, default: Variable) -> Value {
   if again.places().is_empty() { return again }
   shared = @state.heap.roots_in(again).filter(root => root is not :made(_) or root.is_cached())
   for root in shared {
-    if root is :outer(variable) { @reads.add(variable) }
+    if root is :outer(variable) { @summary.reads.add(variable) }
   }
 
   if shared.is_empty() { kept } else { kept.union(again) }

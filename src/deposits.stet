@@ -23,7 +23,7 @@ fn Walk.log_deposit(edit self, deposit: Deposit, given: Value, cause: Location) 
     }
   }
 
-  for change in changes { @deposits.add(deposit, change, cause) }
+  for change in changes { @summary.deposits.add(deposit, change, cause) }
   @log_if_shared(changes.filter(change => not change.is_cleared))
 }
 

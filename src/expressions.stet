@@ -58,7 +58,7 @@ fn Walk.evaluate(edit self, at: Expr) -> Value {
     :imported(source) => {
       value = @program.imported(@scope, source)
       for place in value.places() {
-        if place.root is :outer(variable) { @reads.add(variable) }
+        if place.root is :outer(variable) { @summary.reads.add(variable) }
       }
 
       @as_given(value)

@@ -18,7 +18,7 @@ fn Walk.log_effect(edit self, fetched: FetchedChange, effect: Effect) {
   owner = fetched.holder.scope
   is_captured =
     @program.scopes[owner].kind is :function | :generator and @program.is_inside(@function, owner)
-  if is_captured or not fetched.is_plain { @fetched.add(fetched, effect) }
+  if is_captured or not fetched.is_plain { @summary.fetched.add(fetched, effect) }
 }
 
 // Logs that unknown code is run on the value, in a way that isn't reported as a call.
@@ -94,7 +94,7 @@ fn Walk.is_holder(self, variable: Variable) -> Bool {
   @program.is_top_level(owner)
     or @program.is_inside(@function, owner)
     or @program.is_imported_by_name(variable)
-    or @kept.has(variable)
+    or @summary.kept.has(variable)
 }
 
 // A default, a class's field and a cached property often double as another variable's data, which
@@ -220,7 +220,7 @@ fn Walk.note_only_fetched(edit self, function: ScopeId, dispatch: Dispatch, at: 
   summary = @summary_of(function)
   if summary.fetched.effects.is_empty() { return }
 
-  reads = replace(edit @reads, Set())  // More reads would add reports about arguments.
+  reads = replace(edit @summary.reads, Set())  // More reads would add reports about arguments.
   @note_fetched(function, dispatch, [], at)
 
   // It may have filled a cache, which is where later calls will look for what it altered.
@@ -231,7 +231,7 @@ fn Walk.note_only_fetched(edit self, function: ScopeId, dispatch: Dispatch, at: 
   filled.heap.keep_only(filled.heap.reach(union_of(filled.variables.values(), value => value)))
   var translation = @shared_translation(function, at)
   _ = @take_exit(edit translation, filled, false, at)
-  @reads = reads
+  @summary.reads = reads
 }
 
 // Translates the places of shared data, and leaves out the arguments.

@@ -250,7 +250,7 @@ fn Walk.suppose_run(edit self, call: Supposed, at: Expr) -> Map<Alteration, Valu
 
   earlier = replace(edit @state.altered, Map())
   before = copy @state
-  logged = replace(edit @fetched, FetchLog())
+  logged = replace(edit @summary.fetched, FetchLog())
   reuses = replace(edit @findings.reuses, Map())
   swap(edit @effort, edit @supposed_effort)
   _ = @run_function(function, @arguments_of(call), :supposed, at)
@@ -260,8 +260,11 @@ fn Walk.suppose_run(edit self, call: Supposed, at: Expr) -> Map<Alteration, Valu
     _ = @findings.reuses.get_or_insert(alteration.in_doubt(doubt), reuse)
   }
 
-  for fetched, effect in replace(edit @fetched, logged).effects {
-    @fetched.add(FetchedChange { ..fetched, change: fetched.change.in_doubt(doubt) }, effect)
+  for fetched, effect in replace(edit @summary.fetched, logged).effects {
+    @summary.fetched.add(
+      FetchedChange { ..fetched, change: fetched.change.in_doubt(doubt) },
+      effect,
+    )
   }
 
   var altered = Map<Alteration, Value>()

@@ -10,7 +10,8 @@ fn Walk.as_marked(self, take change: Change, cause: Location) -> Change {
 
 // Whether a harmless line has been given some of the input.
 fn Walk.is_cleared(self, input: Root) -> Bool {
-  @changes.by_root.get(input) is some(logged) and logged.any((change, _) => change.is_cleared)
+  @summary.changes.by_root.get(input) is some(logged)
+    and logged.any((change, _) => change.is_cleared)
 }
 
 // That unknown code may change what a closure has captured covers what the closure itself does.

@@ -40,11 +40,11 @@ fn Walk.run_maker(edit self, maker: Maker, arguments: [Passed], at: Expr) -> Val
     }
 
     result = aside.call_value(callee, given, at)
-    reads = copy aside.reads
+    reads = copy aside.summary.reads
     result
   })
 
-  @has_made = true
+  @summary.has_made = true
   reads.extend(maker.variables())
   @note_kept(reads)
 
@@ -70,7 +70,7 @@ fn Walk.run_maker(edit self, maker: Maker, arguments: [Passed], at: Expr) -> Val
 fn Walk.note_kept(edit self, variables: Set<Variable>) {
   for variable in variables {
     if syntax.held_source(variable.name) is not none { @made_from.include(@value_of(variable)) }
-    if @program.owner(variable.scope) != @function { @kept.add(variable) }
+    if @program.owner(variable.scope) != @function { @summary.kept.add(variable) }
   }
 }
 
@@ -123,7 +123,7 @@ fn Walk.makers_in(edit self, value: Value, at: Expr) -> List<Maker> {
     is_owner = value.objects.any(each => each is :callback(id, _) and @has_method(place, id))
     var found = if is_owner { Value() } else { @callbacks_of_object(place) }
     if @is_passed_in(place) {
-      @called.add(object)
+      @summary.called.add(object)
       makers.extend(@known_makers.filter_map(((at_place, maker)) => {
         if at_place.overlaps(place) { maker } else { none }
       }))
@@ -212,7 +212,7 @@ fn Walk.hold(edit self, value: Value, source: Str, at: Expr, index: Size = 0) ->
   if value.is_empty() { return none }
   variable = @own(syntax.held_name("{at.id}.{index}", source))
   @write(variable, copy value)
-  @has_made = true
+  @summary.has_made = true
   Place { root: :outer(variable) }
 }
 

@@ -10,7 +10,10 @@ fn Walk.found_by_name(edit self, owner: Value, at: Expr) -> Value {
       :definition(class) if @program.is_class(class) => found.include(@methods_of(class))
       :stored(place) => {
         for kind in @seen_kinds(place) {
-          if kind == :unknown and place.root is :parameter(_) { @searched_by_name.add(object) }
+          if kind == :unknown and place.root is :parameter(_) {
+            @summary.searched_by_name.add(object)
+          }
+
           :instance(class) = kind else continue
           methods = @methods_of(class)
           found.include(methods)

@@ -48,7 +48,7 @@ fn Walk.log_meant(edit self, input: Input, altered: [Place]) {
   if @findings.objections.has((input, :shared)) { return }
   for place in altered {
     if is_input(place) {
-      @copies.meant.get_or_insert(input, Value()).add(:stored(place))
+      @summary.copies.meant.get_or_insert(input, Value()).add(:stored(place))
     }
   }
 }
@@ -57,13 +57,15 @@ fn Walk.log_meant(edit self, input: Input, altered: [Place]) {
 fn Walk.log_if_shared(edit self, changes: [Change]) {
   if not @marks.is_tracing { return }
   unlogged = changes.filter(
-    each => is_input(each.place) and not @copies.changed.objects.has(:stored(each.place))
+    each => is_input(each.place) and not @summary.copies.changed.objects.has(:stored(each.place))
   )
   if unlogged.is_empty() { return }
 
   sharing = @sharing()
   for Change { place, certainty, .. } in unlogged {
-    if certainty == :untraced or sharing.overlaps(place) { @copies.changed.add(:stored(place)) }
+    if certainty == :untraced or sharing.overlaps(place) {
+      @summary.copies.changed.add(:stored(place))
+    }
   }
 }
 
@@ -72,7 +74,7 @@ fn Walk.log_if_shared(edit self, changes: [Change]) {
 fn Walk.trace_copies(edit self, edit translation: Translation, callee: Summary) {
   if not @marks.is_tracing { return }
   through_copies = @translate_all(edit translation, callee.copies.changed)
-  @copies.changed.include(union_of(through_copies.places().filter(is_input), Value.at))
+  @summary.copies.changed.include(union_of(through_copies.places().filter(is_input), Value.at))
   index = PlaceIndex.of(through_copies.objects)
   for each in @state.altered
       .filter(
@@ -160,6 +162,6 @@ fn Walk.take_objections(edit self, rehearsal: Rehearsal, reported_as: fn(Input) 
     @findings.objections.add((reported_as(input), objection))
   }
 
-  @copies.changed.include(rehearsal.copies.changed)
+  @summary.copies.changed.include(rehearsal.copies.changed)
   for input, parts in rehearsal.copies.meant { @log_meant(reported_as(input), parts.places()) }
 }

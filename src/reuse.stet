@@ -86,7 +86,7 @@ fn Walk.log_accepted(edit self, input: Input, impacts: [Impact], is_own_code: Bo
 
 fn Walk.watch(edit self, alteration: Alteration, place: Place, at: Expr) {
   @state.altered.get_or_insert(alteration, Value()).add(:stored(place))
-  if place.root is :outer(variable) { _ = @drained.get_or_insert(variable, @location(at)) }
+  if place.root is :outer(variable) { _ = @summary.drained.get_or_insert(variable, @location(at)) }
 }
 
 // Stops watching some alterations, and returns them.
@@ -180,14 +180,18 @@ fn is_code(value: Value) -> Bool { value.objects.all(object => object is not :st
 // All of the value is read, however deep.
 fn Walk.use_all(edit self, value: Value, at: Expr) {
   @notice_all(value, :any, at)
-  if @is_logging_uses() and not @reads.is_empty() { @log_uses(@state.heap.reach(value), none) }
+  if @is_logging_uses() and not @summary.reads.is_empty() {
+    @log_uses(@state.heap.reach(value), none)
+  }
 }
 
 // One part of the value is read, or with no step, its outer container.
 fn Walk.use_part(edit self, value: Value, step: Step?, at: Expr) {
   if not value.is_empty() and @is_watching(:any) { @notice(value, value.objects, step, :any, at) }
   @log_uses(value.objects, step)
-  if not @revisits.changed.is_empty() { @revisits.note_use(value.objects, step, @location(at)) }
+  if not @summary.revisits.changed.is_empty() {
+    @summary.revisits.note_use(value.objects, step, @location(at))
+  }
 }
 
 // The kind of altered input that a use is checked against. A call is taken to use all of each
@@ -203,8 +207,8 @@ fn Walk.notice_all(edit self, value: Value, watched: Watched, at: Expr) {
     @notice(value, @state.heap.reach(value), none, watched, at)
   }
 
-  if not @revisits.changed.is_empty() {
-    @revisits.note_use(@state.heap.reach(value), none, @location(at))
+  if not @summary.revisits.changed.is_empty() {
+    @summary.revisits.note_use(@state.heap.reach(value), none, @location(at))
   }
 }
 

@@ -97,7 +97,7 @@ fn Walk.finish_rounds(edit self) -> Map<Alteration, Value> {
 // list's `member` does, since `trials[name]` may be just one.
 fn Walk.note_looped(edit self, item: Place) {
   if item.root is not :made(_) and not item.is_deep and item.path.last() == :any_item {
-    @looped.add(:stored(item))
+    @summary.looped.add(:stored(item))
   }
 }
 

@@ -5,7 +5,7 @@ part of walk
 
 fn Walk.is_setting_up(self) -> Bool {
   // The second stage sets up nothing new but by way of makers.
-  is_news = (not @is_supposing or @has_made) and not @is_aside and @given.is_empty()
+  is_news = (not @is_supposing or @summary.has_made) and not @is_aside and @given.is_empty()
   is_news and (@program.is_top_level(@function) or @program.has_inner_scope(@function))
 }
 

@@ -155,7 +155,7 @@ fn Walk.log_handed_out(edit self) {
 
   @in_call = earlier
   inside = @index_inside(parts)
-  @copies.handed_out = Value.of_all(
+  @summary.copies.handed_out = Value.of_all(
     @state.heap.reach(out).filter(each => each is :stored(place) and inside.has(place))
   )
 }

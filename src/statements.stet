@@ -32,7 +32,7 @@ fn Walk.run(edit self, statement: Statement) {
 fn Walk.assign(edit self, target: Expr, value: Value, source: Text? = none) {
   // Giving a name a new value changes no object, whatever the name held.
   claim if target.form is :variable(_) {
-    identical(@changes, old @changes) and identical(@state.heap, old @state.heap)
+    identical(@summary.changes, old @summary.changes) and identical(@state.heap, old @state.heap)
   }
 
   match target.form {

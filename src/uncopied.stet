@@ -190,7 +190,9 @@ fn Walk.place_in_class(edit self, edit translation: Translation, impact: Impact)
 // Notes an attribute of an input whose class only a caller can tell.
 fn Walk.note_attribute(edit self, owners: Value, name: Str) {
   if not @classes.data_names.has(name) { return }
-  for owner in @unsure_receivers(owners) { @attributes.add(:stored(owner.child(:field(name)))) }
+  for owner in @unsure_receivers(owners) {
+    @summary.attributes.add(:stored(owner.child(:field(name))))
+  }
 }
 
 // A call uses the variables that the callee reads as attributes of what it's given.
@@ -211,7 +213,7 @@ fn Walk.use_attributes(edit self, callee: ScopeId, arguments: [Passed], at: Expr
 
   @state.heap = heap
   for variable in variables {
-    if @drained.has(variable) or @has_data(variable) { @use_all(@value_of(variable), at) }
+    if @summary.drained.has(variable) or @has_data(variable) { @use_all(@value_of(variable), at) }
   }
 }
 

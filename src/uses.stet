@@ -16,7 +16,7 @@ fn Walk.log_use(edit self, place: Place, step: Step?) {
   if not @is_logging_uses() { return }
   holder = @holder_of(place) else return
   part = Place { ..place, root: :outer(holder) }.child(step else :any_item)
-  @uses.add(holder, Frozen.of(Value.at(part)))
+  @summary.uses.add(holder, Frozen.of(Value.at(part)))
 }
 
 // Uses the parts of shared data that a call of the function does. Unless the call is followed,
@@ -41,7 +41,7 @@ fn Walk.use_fetched(edit self, function: ScopeId, is_followed: Bool, at: Expr) {
       @use_held(holder, parts.value, at)
     } else if @is_logging_uses() and @is_holder(holder) {
       // This function hasn't touched the holder, so its places mean the same here.
-      @uses.add(holder, parts)
+      @summary.uses.add(holder, parts)
     }
   }
 }
@@ -63,7 +63,8 @@ fn add_fetched_roots(altered: Map<Alteration, Value>, edit roots: Set<Root>) {
 }
 
 fn Walk.use_held(edit self, holder: Variable, parts: Value, at: Expr) {
-  reads = replace(edit @reads, Set())  // Only looking doesn't make this function read it all.
+  // Only looking doesn't make this function read it all.
+  reads = replace(edit @summary.reads, Set())
   whole = @value_of(holder)
   var translation = Translation { site: at.id, lifetime: :ordinary, parameters: [] }
   for part in parts.places() {
@@ -80,5 +81,5 @@ fn Walk.use_held(edit self, holder: Variable, parts: Value, at: Expr) {
     }
   }
 
-  @reads = reads
+  @summary.reads = reads
 }

@@ -70,18 +70,7 @@ type Walk {
   in_call: Value = Value(),             // the arguments of the calls that are being made
   is_in_attempt: Bool = false,
   is_aside: Bool = false,  // It only looks at a default or a decorator, for another walk.
-  changes: ChangeLog = ChangeLog(),
-  fetched: FetchLog = FetchLog(),
-  reads: Set<Variable> = Set(),
-  uses: UseLog = UseLog(),
-  revisits: Revisits = Revisits(),
-  deposits: Deposits = Deposits(),
-  copies: CopyLog = CopyLog {},
-  looped: Value = Value(),
-  attributes: Value = Value(),
-  called: Value = Value(),
-  has_made: Bool = false,
-  kept: Set<Variable> = Set(),
+  summary: Summary = Summary {},  // so far, and without its exit
   made_from: Value = Value(),  // the data that the makers which it has run hold
   known_makers: List<(Place, Maker)> = [],  // what one call has put at the places that it calls
   informed: Map<(ScopeId, List<(Place, Maker)>), Frozen<Summary>> = Map(),  // callees, given those
@@ -89,16 +78,13 @@ type Walk {
   wrapped: List<ScopeId> = [],  // the functions whose own decorators are at work
   nesting: Int = 0,  // the walks that are waiting for this one
   discarded: Size? = none,  // the expression whose value the current statement drops
-  runs: Value = Value(),
-  searched_by_name: Value = Value(),
   consulted: Set<ScopeId> = Set(),
   searched: Set<Variable> = Set(),
   looked_up: Map<Place, Set<Object>> = Map(),
   tabled: Tables = Tables(),
   findings: Findings = Findings {},
-  loaded: Set<(Size, Size)> = Set(),   // the sites and origins of what handwritten caches gave it
+  loaded: Set<(Size, Size)> = Set(),  // the sites and origins of what handwritten caches gave it
   has_exposed_captures: Bool = false,  // Unknown code has got at some by way of a closure.
-  drained: Map<Variable, Location> = Map(),
   setup: State = State.unreachable(),  // what it leaves for the functions that read its variables
   given: Set<Variable> = Set(),  // the variables that it began with the set-up data of
   shared: PlaceIndex = PlaceIndex.of(Set()),  // what those lead to by more than one route
@@ -161,26 +147,10 @@ pub fn summarize(
 }
 
 fn Walk.outcome(take self, take exit: State) -> Outcome {
+  @summary.hands_out_functions = @is_supposing and hands_out_functions(exit, @function)
+  @summary.exit = exit
   Outcome {
-    summary: Summary {
-      changes: @changes,
-      fetched: @fetched,
-      reads: @reads,
-      uses: @uses,
-      revisits: @revisits,
-      deposits: @deposits,
-      copies: @copies,
-      looped: @looped,
-      attributes: @attributes,
-      called: @called,
-      has_made: @has_made,
-      kept: @kept,
-      runs: @runs,
-      searched_by_name: @searched_by_name,
-      drained: @drained,
-      hands_out_functions: @is_supposing and hands_out_functions(exit, @function),
-      exit,
-    },
+    summary: @summary,
     findings: @findings,
     effort: @effort,
     consulted: @consulted,
@@ -209,7 +179,7 @@ fn Walk.finish(edit self) -> State {
     @state.variables.get_or_insert(@own(returned_name), Value()).include(returned)
   }
 
-  if @program.cache_of(@function) is some(cache) { @reads.add(cache) }
+  if @program.cache_of(@function) is some(cache) { @summary.reads.add(cache) }
   if @marks.is_tracing { @log_handed_out() }
   var exit = @outliving(@take_state())
   exit.join(@outliving(@take_jumps(:raises)))
@@ -249,7 +219,7 @@ fn Walk.value_of(edit self, variable: Variable) -> Value {
   if value.objects.any(object => object is :external(name) and not library.is_known_prefix(name))
       and @program.is_imported_by_name(variable) {
     value.add(:stored(Place { root: :outer(variable) }))
-    @reads.add(variable)
+    @summary.reads.add(variable)
   }
 
   value
@@ -265,7 +235,7 @@ fn Walk.bound_value(edit self, variable: Variable) -> Value {
   assigned = @state.variables.get(variable) else Value()
   if @is_own(variable) and @state.variables.has(variable) { return assigned }
   outer = @program.outer_value(variable)
-  if outer.objects.any(object => object is :stored(_)) { @reads.add(variable) }
+  if outer.objects.any(object => object is :stored(_)) { @summary.reads.add(variable) }
   @as_given(outer).union(assigned)
 }
 
@@ -275,7 +245,8 @@ fn Walk.is_own(self, variable: Variable) -> Bool {
 }
 
 fn Walk.write(edit self, variable: Variable, take value: Value) {
-  claim identical(@changes, old @changes) and identical(@state.heap, old @state.heap)
+  claim identical(@summary.changes, old @summary.changes)
+    and identical(@state.heap, old @state.heap)
 
   @state.placed.swap_remove(variable.name)
   if @is_own(variable) {
@@ -356,9 +327,9 @@ fn Walk.unpack(self, from: Value, position: Size) -> Value {
 fn Walk.record(edit self, change: Change, cause: Location) {
   // An imported object can't hold an input that hasn't gone to unknown code already.
   is_imported = @is_import(Place { root: change.place.root })
-  if change.place.root is not :made(_) and not is_imported and @changes.add(change, cause) {
+  if change.place.root is not :made(_) and not is_imported and @summary.changes.add(change, cause) {
     if change.certainty == :known and not change.place.is_deep and not @is_supposing {
-      @revisits.note_change(change.place)
+      @summary.revisits.note_change(change.place)
     }
   }
 
