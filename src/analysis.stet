@@ -204,7 +204,7 @@ fn Solver.follow_calls(edit self) {
       @setups[function] = replace(edit outcome.setup, State.unreachable())
 
       // What was learned without a callee's summary would only blur this one, so it's dropped.
-      missing = outcome.consulted.difference(started).keys()
+      missing = outcome.depends_on.summaries.difference(started).keys()
       if not missing.is_empty() {
         waiting.push(function)
         waiting.extend(missing)
@@ -212,8 +212,8 @@ fn Solver.follow_calls(edit self) {
         continue
       }
 
-      var called = copy outcome.consulted
-      for callee in outcome.consulted { called.add_all(awaited[callee]) }
+      var called = copy outcome.depends_on.summaries
+      for callee in outcome.depends_on.summaries { called.add_all(awaited[callee]) }
       awaited[function] = called.intersection(stale)
       outcome.summary.is_recursive = not awaited[function].is_empty()
 
@@ -280,7 +280,7 @@ fn Solver.sweep(edit self, edit stale: Set<ScopeId>, told: Told) {
 
     var outcome = @summarize(function, is_supposing: true)
     if @limit.is_spent() { return }
-    missing = outcome.consulted.difference(started).keys()
+    missing = outcome.depends_on.summaries.difference(started).keys()
     if not missing.is_empty() {
       @passes[function] = Pass {}
       swept.swap_remove(function)
@@ -291,7 +291,10 @@ fn Solver.sweep(edit self, edit stale: Set<ScopeId>, told: Told) {
 
     stale.swap_remove(function)
     if @setups[function].join(outcome.setup) { @has_new_setups = true }
-    for variable in outcome.searched { @searchers.get_or_insert(variable, Set()).add(function) }
+    for variable in outcome.depends_on.tables {
+      @searchers.get_or_insert(variable, Set()).add(function)
+    }
+
     for variable in @tables.join(outcome.tabled) {
       if @searchers.get(variable) is some(others) { stale.add_all(others) }
     }
@@ -329,9 +332,9 @@ fn Solver.summarize(
 
 // Returns whether the function's summary grew.
 fn Solver.take_in(edit self, function: ScopeId, take outcome: walk.Outcome) -> Bool {
-  @callees[function].add_all(outcome.consulted)
+  @callees[function].add_all(outcome.depends_on.summaries)
   @found[function].renew(outcome.findings)
-  for callee in outcome.consulted { @callers[callee].add(function) }
+  for callee in outcome.depends_on.summaries { @callers[callee].add(function) }
   defined_at = @program.location(function, @program.scopes[function].line)
   @summaries[function].edit_value(summary => summary.join(outcome.summary, defined_at))
 }

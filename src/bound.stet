@@ -153,7 +153,7 @@ fn Walk.items_of(self, sequence: Passed) -> List<Passed> {
 fn Walk.size_of(self, place: Place) -> Size? {
   if place.is_deep or not place.path.is_empty() { return none }
   match place.root {
-    :made(made) => try @sizes.get(made)
+    :made(made) => try @notes.sizes.get(made)
     :outer(variable)
       if @program.namespaces[variable.scope].bindings.get(variable.name)
         is some([:assigned(_, Expr { form: :tuple(items), .. })]) => written_size(items)
@@ -322,37 +322,4 @@ fn Walk.note_passed_on(edit self, input: Input, altered: AlteredInput) {
   edit noted = @findings.inputs.get_or_insert(input, altered)
   noted.changes.add_all(altered.changes)
   noted.uncopied.add_all(altered.uncopied)
-}
-
-// What some calls may do to the inputs that outside code passes on, and all that their results
-// hold.
-data Rehearsal {
-  findings: Findings = Findings {},
-  altered: Map<Alteration, Value> = Map(),
-  returned: Set<Object> = Set(),
-  copies: CopyLog = CopyLog {},
-}
-
-// Makes the calls as if they were direct, but on a copy of the state, and puts each change in
-// doubt.
-fn Walk.rehearse(edit self, doubt: Doubt, calls: fn(edit Walk) -> Value) -> Rehearsal {
-  before = copy @state
-  effort = replace(edit @effort, 0)
-  var rehearsal = Rehearsal {}
-  _ = @walk_aside(@scope, aside => {
-    returned = calls(edit aside)
-    rehearsal.returned = aside.state.heap.reach(returned)
-    rehearsal.copies = aside.summary.copies
-    rehearsal.findings = aside.findings.passed_on(doubt)
-    for each, objects in aside.state.altered {
-      if not each.input.is_passed_on() { continue }
-      rehearsal.altered.get_or_insert(each.in_doubt(doubt), Value()).include(objects)
-    }
-
-    Value()
-  })
-
-  @state = before
-  @effort = effort
-  rehearsal
 }

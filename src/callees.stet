@@ -26,12 +26,12 @@ fn Translation.made(self, creation: Creation) -> Root {
 }
 
 fn Walk.summary_of(edit self, function: ScopeId) -> Frozen<Summary> {
-  @consulted.add(function)
+  @depends_on.summaries.add(function)
   @summary_here(function)
 }
 
 fn Walk.summary_here(self, function: ScopeId) -> Frozen<Summary> {
-  @informed_here.get(function) else @summaries[function]
+  @current.informed.get(function) else @summaries[function]
 }
 
 // Whether a function is the only code that a call can run, one of several, or just a guess. One
@@ -129,7 +129,7 @@ fn Walk.run_function(
     }
 
     for place in objects.places() {
-      if place.root is :made(made) { @loaded.add((at.id, made.origin)) }
+      if place.root is :made(made) { @notes.loaded.add((at.id, made.origin)) }
     }
   }
 
@@ -531,7 +531,7 @@ fn Walk.outliving(edit self, take end: State) -> State {
 
     if kept.size == size {
       end.heap.keep_only(reached)
-      end.keep_outer_alterations(@loaded)
+      end.keep_outer_alterations(@notes.loaded)
       return State { ..end, variables: kept, placed: Map(), taken_out: Value() }
     }
   }

@@ -17,6 +17,12 @@ data Passed {
   items: List<Passed> = [],          // if it's written out as `args=` or `kwargs=`
 }
 
+// What's known of the call that's being made.
+data CurrentCall {
+  handed: Set<Supposed> = Set(),                    // the functions that it has been given to run
+  informed: Map<ScopeId, Frozen<Summary>> = Map(),  // its callees' summaries, given their makers
+}
+
 type Code = function(ScopeId) | guess(ScopeId) | constructor(ScopeId) | builtin(Behavior) | unknown
 
 // Each piece of code that a call may run, with the object that it's a method of, if it is one.
@@ -209,10 +215,13 @@ fn Walk.run_targets(
     Value()
   }
 
-  enclosing = copy @in_call
-  @in_call.include(passed)
-  informed = replace(edit @informed_here, Map())
-  if @is_supposing { @informed_here = @informed_summaries(targets, arguments, at) }
+  enclosing = copy @in_use.passed
+  @in_use.passed.include(passed)
+  informed = replace(edit @current.informed, Map())
+  if @is_supposing {
+    @current.informed = @informed_summaries(targets, arguments, at)
+  }
+
   @use_arguments(targets, arguments, at)
   supposed = @supposed_targets(targets, arguments, at)
   @suppose_uses(supposed, at)
@@ -268,8 +277,8 @@ fn Walk.run_targets(
   for rehearsal in mapped { @watch_mapped(rehearsal, returned) }
   @note_made(returned, at)
   @note_opened(passed, returned)
-  @in_call = enclosing
-  @informed_here = informed
+  @in_use.passed = enclosing
+  @current.informed = informed
   returned.union(wrapped)
 }
 

@@ -63,19 +63,19 @@ fn Walk.note_made(edit self, value: Value, at: Expr) {
 }
 
 fn Walk.was_read_at(self, step: Step, parts: Value) -> Bool {
-  parts.places().any(place => @read_at.has((step, place)))
+  parts.places().any(place => @notes.read_at.has((step, place)))
 }
 
 fn Walk.note_read(edit self, step: Step, parts: Value) {
   if @marks.is_tracing and step.is_exact() {
-    @read_at.extend(parts.places().map(place => (step, place)))
+    @notes.read_at.extend(parts.places().map(place => (step, place)))
   }
 }
 
 // Notes the containers that are used as dicts, by one of their methods or by one of their own keys.
 fn Walk.note_dicts(edit self, containers: Value, key: Value? = none) {
   if not @marks.is_tracing { return }
-  @dicts.extend(
+  @notes.dicts.extend(
     containers.places().filter(
       each => key is none
         or (key is some(given) and given.objects.has(:stored(each.child(:member))))
@@ -87,7 +87,7 @@ fn Walk.note_dicts(edit self, containers: Value, key: Value? = none) {
 fn Walk.is_key(self, part: Place) -> Bool {
   part.path.last() == :member
     and part.parent() is some(owner)
-    and (@dicts.has(owner) or @kinds(owner) == [:dict])
+    and (@notes.dicts.has(owner) or @kinds(owner) == [:dict])
 }
 
 // Sets whether the innermost loop passes over some of its items here.

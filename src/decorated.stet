@@ -18,7 +18,7 @@ fn Walk.layers_of(self, id: ScopeId) -> List<Variable> {
 fn Walk.note_decorated(edit self, id: ScopeId) {
   plain = @callbacks(:definition(id))
   var layers = @layers_of(id), inner = Value()
-  @wrapped.push(id)
+  @making.wrapped.push(id)
   for _, decorator in reverse @program.scopes[id].decorators {
     if @program.decorator_name(id, decorator) is not none { continue }
     decorated = Passed { value: (copy plain).union(inner) }
@@ -36,7 +36,7 @@ fn Walk.note_decorated(edit self, id: ScopeId) {
     @write(layers.pop() else panic("each of them has a layer"), copy inner)
   }
 
-  _ = @wrapped.pop()
+  _ = @making.wrapped.pop()
 }
 
 // All the wrappers that calls of the functions run. One that's an object may fill its own cache.
@@ -55,13 +55,13 @@ fn Walk.run_wrappers(edit self, targets: Targets, arguments: [Passed], at: Expr)
     outermost = copy @layers_of(id).first() else continue
     given = with_receiver(receiver, "", arguments)
       .map(each => Passed { value: each.value, passing: each.passing })
-    @wrapped.push(id)
+    @making.wrapped.push(id)
     for maker in @makers_in(@value_of(outermost), at) {
       // A wrapper may keep its results in the object of a method.
       if @may_share(maker, is_given_data: true) { returned.include(@run_maker(maker, given, at)) }
     }
 
-    _ = @wrapped.pop()
+    _ = @making.wrapped.pop()
   }
 
   returned

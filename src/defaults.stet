@@ -21,43 +21,6 @@ fn Walk.default_value(edit self, default: Variable) -> Value {
   if shared.is_empty() { kept } else { kept.union(again) }
 }
 
-// Where the definition isn't in view, we evaluate the default again to see what other data it
-// shares, as `stock=STOCK` does. Its code doesn't really run again, so it changes and uses nothing.
-fn Walk.evaluate_aside(edit self, default: Variable) -> Value {
-  expression = @program.default_expression(default)
-  @walk_aside(default.scope, aside => aside.evaluate(expression))
-}
-
-// Keeps what the work makes and stores, but not what it changes or uses.
-fn Walk.walk_aside(edit self, scope: ScopeId, work: fn(edit Walk) -> Value) -> Value {
-  altered = replace(edit @state.altered, Map())
-  now = @take_state()
-  var aside = Walk {
-    program: @program,
-    classes: @classes,
-    marks: @marks,
-    summaries: @summaries,
-    tables: @tables,
-    set_up: @set_up,
-    function: @function,
-    scope,
-    state: now,
-    is_aside: true,
-    opened: copy @opened,
-    lent: copy @lent,
-    in_call: copy @in_call,
-    given: copy @given,
-    shared: copy @shared,
-    effort: @effort,
-  }
-
-  value = work(edit aside)
-  @state = State { ..aside.take_state(), altered }
-  @effort = aside.effort
-  @consulted.add_all(aside.consulted)
-  value
-}
-
 // Returns the parameter's default, if a call with these arguments may use it, and it can change.
 fn Walk.default_input(edit self, function: ScopeId, index: Size, arguments: [Passed]) -> Passed? {
   callee = @program.scopes[function]

@@ -154,7 +154,10 @@ fn Walk.display(edit self, items: [Expr], at: Expr) -> (Value, List<Value>) {
   @note_written(made, List.filled_by(items.size, index => (route_of(items[index]), values[index])))
   @note_rows_written(made, items)
   if is_position_known { @note_made(made, at) } else { @note_filling(made, :copied) }
-  if @is_supposing { _ = @sizes.get_or_insert(creation(at), written_size(items)) }
+  if @is_supposing {
+    _ = @notes.sizes.get_or_insert(creation(at), written_size(items))
+  }
+
   (made, values)
 }
 

@@ -56,14 +56,14 @@ fn Walk.supposed_targets(
 
 // Runs the functions that a call has been handed, any number of times.
 fn Walk.run_handed(edit self, at: Expr) {
-  if @handed.is_empty() { return }
+  if @current.handed.is_empty() { return }
 
   // That unknown code may change the call's arguments is no reason to say that they're used again.
   exposed =
     @set_aside_if(each => each.input.site == at.id and each.change.certainty.is_out_of_sight())
 
   // And a callee that knew its makers has shown whether those run again.
-  informed = copy @informed_here
+  informed = copy @current.informed
   from_makers = @set_aside_if(each => if each.input.site == at.id {
     each.input.holder is not none and each.input.callee is some(id) and informed.has(id)
   } else {
@@ -72,15 +72,15 @@ fn Walk.run_handed(edit self, at: Expr) {
 
   before = copy @state
   var calls = List<Supposed>(), runs = List<Map<Alteration, Value>>(), next = 0
-  while next < @handed.size {  // One may hand over another, as its default.
-    call = copy @handed.key_at(next)
+  while next < @current.handed.size {  // One may hand over another, as its default.
+    call = copy @current.handed.key_at(next)
     next += 1
     if not @follows(call.function, at) { continue }
     runs.push(@suppose_run(call, at))
     calls.push(call)
   }
 
-  @handed.clear()
+  @current.handed.clear()
 
   // One run may use what another has altered, and the last one leaves it altered.
   for altered in runs { @state.add_altered(altered) }
@@ -135,15 +135,15 @@ fn hands_out_functions(exit: State, function: ScopeId) -> Bool {
 
 // The tables stay the same throughout a walk.
 fn Walk.look_up(edit self, place: Place) -> Set<Object> {
-  if @looked_up.get(place) is some(known) { return known }
-  found = @tables.look_up(place, edit @searched)
-  @looked_up[place] = found
+  if @notes.looked_up.get(place) is some(known) { return known }
+  found = @tables.look_up(place, edit @depends_on.tables)
+  @notes.looked_up[place] = found
   found
 }
 
 // Notes the functions in a value, for `run_handed`.
 fn Walk.hand_over(edit self, value: Value) {
-  @handed.extend(@functions_among(@state.heap.reach(value)))
+  @current.handed.extend(@functions_among(@state.heap.reach(value)))
 }
 
 // Notes what a callee calls, or gives to unknown code, among the objects that it's passed.
@@ -245,27 +245,14 @@ fn Walk.suppose_uses(edit self, calls: [Supposed], at: Expr) {
 
 // Returns what a direct call would alter, with each change in doubt.
 fn Walk.suppose_run(edit self, call: Supposed, at: Expr) -> Map<Alteration, Value> {
-  Supposed { function, doubt, .. } = call
-  if call.owners.is_empty() and not @may_alter_shared_data(function) { return Map() }
+  if call.owners.is_empty() and not @may_alter_shared_data(call.function) { return Map() }
 
   earlier = replace(edit @state.altered, Map())
   before = copy @state
-  logged = replace(edit @summary.fetched, FetchLog())
-  reuses = replace(edit @findings.reuses, Map())
-  swap(edit @effort, edit @supposed_effort)
-  _ = @run_function(function, @arguments_of(call), :supposed, at)
-  swap(edit @effort, edit @supposed_effort)
-
-  for alteration, reuse in replace(edit @findings.reuses, reuses) {
-    _ = @findings.reuses.get_or_insert(alteration.in_doubt(doubt), reuse)
-  }
-
-  for fetched, effect in replace(edit @summary.fetched, logged).effects {
-    @summary.fetched.add(
-      FetchedChange { ..fetched, change: fetched.change.in_doubt(doubt) },
-      effect,
-    )
-  }
+  @run_in_doubt(
+    call.doubt,
+    walk => walk.run_function(call.function, walk.arguments_of(call), :supposed, at),
+  )
 
   var altered = Map<Alteration, Value>()
   for alteration, objects in @state.altered {
@@ -273,7 +260,7 @@ fn Walk.suppose_run(edit self, call: Supposed, at: Expr) -> Map<Alteration, Valu
       continue
     }
 
-    altered.get_or_insert(alteration.in_doubt(doubt), Value()).include(objects)
+    altered.get_or_insert(alteration.in_doubt(call.doubt), Value()).include(objects)
   }
 
   // A harmless line leaves callers no other word of what a method does to its object.

@@ -31,7 +31,7 @@ fn Walk.note_loaded(edit self, function: ScopeId, exit: State, at: Expr) {
   left = exit.left_outside(function)
   if left.is_empty() { return }
   for root in exit.heap.roots_in(returned) {
-    if root is :made(made) and left.has(root) { @loaded.add((at.id, made.origin)) }
+    if root is :made(made) and left.has(root) { @notes.loaded.add((at.id, made.origin)) }
   }
 }
 

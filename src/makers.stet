@@ -5,6 +5,15 @@ part of walk
 // One that's inside this many others isn't followed.
 const max_nesting = 20
 
+// What the walks that follow makers, one inside another, tell each other.
+data Making {
+  known: List<(Place, Maker)> = [],  // what one call has put at the places that the function calls
+  wrapped: List<ScopeId> = [],       // the functions whose own decorators are at work
+  nesting: Int = 0,                  // the walks that are waiting for this one
+  // each callee's summary for one set of known makers, which is worked out just once
+  informed: Map<(ScopeId, List<(Place, Maker)>), Frozen<Summary>> = Map(),
+}
+
 // Runs the makers that a call may be of. Returns their results, and whether that's all of them.
 fn Walk.run_makers(edit self, targets: Targets, arguments: [Passed], at: Expr) -> (Value, Bool) {
   if not @is_supposing or at.id == @discarded { return (Value(), false) }
@@ -52,7 +61,7 @@ fn Walk.run_maker(edit self, maker: Maker, arguments: [Passed], at: Expr) -> Val
   kept = @state.heap.roots_in(union_of(reads.keys(), each => @value_of(each)))
   for root in @state.heap.roots_in(made).intersection(kept) {
     if root is :made(new) and (new.site == at.id or maker.code == :cache) {
-      @loaded.add((new.site, new.origin))
+      @notes.loaded.add((new.site, new.origin))
     }
   }
 
@@ -69,43 +78,17 @@ fn Walk.run_maker(edit self, maker: Maker, arguments: [Passed], at: Expr) -> Val
 // The variables that a maker reads outlast its calls, though their function may have ended.
 fn Walk.note_kept(edit self, variables: Set<Variable>) {
   for variable in variables {
-    if syntax.held_source(variable.name) is not none { @made_from.include(@value_of(variable)) }
+    if syntax.held_source(variable.name) is not none {
+      @notes.made_from.include(@value_of(variable))
+    }
+
     if @program.owner(variable.scope) != @function { @summary.kept.add(variable) }
   }
 }
 
 fn Walk.has_room_to_nest(edit self, at: Expr) -> Bool {
-  if @nesting >= max_nesting { @limit.give_up(@location(at)) }
-  @nesting < max_nesting
-}
-
-// Does what `walk_aside` does, but follows the makers there too.
-fn Walk.suppose_aside(edit self, work: fn(edit Walk) -> Value) -> Value {
-  var limit = replace(edit @limit, Limit.lenient()), informed = replace(edit @informed, Map())
-  var searched = Set<Variable>(), lent = Value()
-  (known, wrapped, nesting) = (copy @known_makers, copy @wrapped, @nesting + 1)
-  swap(edit @effort, edit @supposed_effort)
-  value = @walk_aside(@scope, aside => {
-    aside.is_supposing = true
-    aside.known_makers = copy known
-    aside.wrapped = copy wrapped
-    aside.nesting = nesting
-    swap(edit aside.limit, edit limit)
-    swap(edit aside.informed, edit informed)
-    result = work(edit aside)
-    swap(edit aside.limit, edit limit)
-    swap(edit aside.informed, edit informed)
-    searched = aside.searched
-    lent = aside.lent
-    result
-  })
-
-  swap(edit @effort, edit @supposed_effort)
-  @limit = limit
-  @informed = informed
-  @searched.add_all(searched)
-  @lent = lent
-  value
+  if @making.nesting >= max_nesting { @limit.give_up(@location(at)) }
+  @making.nesting < max_nesting
 }
 
 // The makers that a value may be. Where that's up to this function's callers, it's noted for them.
@@ -124,7 +107,7 @@ fn Walk.makers_in(edit self, value: Value, at: Expr) -> List<Maker> {
     var found = if is_owner { Value() } else { @callbacks_of_object(place) }
     if @is_passed_in(place) {
       @summary.called.add(object)
-      makers.extend(@known_makers.filter_map(((at_place, maker)) => {
+      makers.extend(@making.known.filter_map(((at_place, maker)) => {
         if at_place.overlaps(place) { maker } else { none }
       }))
     } else if place.root is :outer(_) {
@@ -137,7 +120,7 @@ fn Walk.makers_in(edit self, value: Value, at: Expr) -> List<Maker> {
   }
 
   // A wrapper's function has been run already, by the call that names it.
-  makers.keys().filter(maker => not (maker.code is :definition(id) and @wrapped.has(id)))
+  makers.keys().filter(maker => not (maker.code is :definition(id) and @making.wrapped.has(id)))
 }
 
 fn Walk.callbacks_of_object(self, place: Place) -> Value {
@@ -327,65 +310,29 @@ fn Walk.informed_summary(
 
   if known.is_empty() { return none }
   key = (callee, known)
-  if @informed.get(key) is some(summary) { return summary }
+  if @making.informed.get(key) is some(summary) { return summary }
   if not @follows(callee, at) or not @has_room_to_nest(at) { return none }
 
   // A recursive call gets the earlier summary, so it takes a second pass to see the next run.
-  @informed[key] = general
+  @making.informed[key] = general
   for _ in 0..if general.is_recursive { 2 } else { 1 } {
     summary = @summarize_knowing(callee, known)
-    @informed[key] = summary
+    @making.informed[key] = summary
   }
 
-  @informed[key]
+  @making.informed[key]
 }
 
 // Whether the current call's callee has been summarized with the function as one of its makers.
 fn Walk.is_known_maker(self, call: Supposed) -> Bool {
   call.is_wrapper
-    or @informed.any(
-      ((callee, known), _) => @informed_here.has(callee)
+    or @making.informed.any(
+      ((callee, known), _) => @current.informed.has(callee)
         and known.any(
           ((_, maker)) => maker.code is :definition(id)
             and (id == call.function or id == @program.class_of(call.function))
         )
     )
-}
-
-fn Walk.summarize_knowing(edit self, callee: ScopeId, known: [(Place, Maker)]) -> Frozen<Summary> {
-  var walk = Walk {
-    program: @program,
-    classes: @classes,
-    marks: @marks,
-    summaries: @summaries,
-    tables: @tables,
-    set_up: @set_up,
-    is_supposing: true,
-    limit: replace(edit @limit, Limit.lenient()),
-    function: callee,
-    scope: callee,
-    known_makers: copy known,
-    informed: replace(edit @informed, Map()),
-    wrapped: copy @wrapped,
-    nesting: @nesting + 1,
-    effort: 0,
-  }
-
-  walk.run_body()
-  exit = walk.finish()
-  @limit = replace(edit walk.limit, Limit.lenient())
-  @informed = replace(edit walk.informed, Map())
-  outcome = walk.outcome(exit)
-  @findings.include(outcome.findings)
-  @consulted.add_all(outcome.consulted)
-  @searched.add_all(outcome.searched)
-
-  // What it does to its arguments is as the printed summary says.
-  var summary = Summary {}
-  _ = summary.join(outcome.summary, @program.location(callee, @program.scopes[callee].line))
-  summary.changes = @summaries[callee].changes
-  summary.revisits = @summaries[callee].revisits
-  Frozen.of(summary)
 }
 
 // A function that returns a maker gives it new data each time, so that's held anew for each call.

@@ -60,7 +60,7 @@ fn Walk.hand_over_by_name(edit self, edit translation: Translation, callee: Summ
       and changes.any((each, _) => each.certainty.is_out_of_sight() and each.place.overlaps(found))
     if is_run {
       methods = @found_by_name(@translate(edit translation, place), at)
-      @handed.extend(@functions_among(methods.objects))
+      @current.handed.extend(@functions_among(methods.objects))
     }
   }
 }

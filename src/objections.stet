@@ -37,7 +37,7 @@ fn Walk.note_objections(edit self, input: Input, given: [Passed], impacts: [Impa
 fn Walk.is_from_cache(self, place: Place) -> Bool {
   @is_in_cached_property(place) or match place.root {
     :made(made) =>
-      made.lifetime is :cached(_) | :recomputed or @loaded.has((made.site, made.origin))
+      made.lifetime is :cached(_) | :recomputed or @notes.loaded.has((made.site, made.origin))
     :outer(variable) =>
       @program.cached_in(variable) is not none or syntax.is_held_cache(variable.name)
     :parameter(_) => false
@@ -127,19 +127,8 @@ pub fn objections_in_set_up(
 ) -> Findings {
   tables = Tables()
   summaries = List<Frozen<Summary>>()
-  walk = Walk {
-    program,
-    classes,
-    marks,
-    summaries,
-    tables,
-    set_up,
-    function: 0,
-    scope: 0,
-    state: copy set_up.state,
-    effort: 0,
-  }
-
+  var walk = Walk(program, classes, marks, summaries, tables, set_up)
+  walk.state = copy set_up.state
   sharing = walk.sharing()
   var found = Findings {}
   for input, parts in meant {

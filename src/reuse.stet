@@ -124,7 +124,7 @@ fn Walk.is_builder(self, function: ScopeId) -> Bool {
 fn Walk.held_roots(self) -> Set<Root> { @state.heap.roots_in(@named_objects()) }
 
 fn Walk.named_objects(self) -> Value {
-  var named = copy @made_from
+  var named = copy @notes.made_from
   for variable, value in @state.variables {
     if not variable.name.starts_with("<") or syntax.is_kept(variable.name) { named.include(value) }
   }

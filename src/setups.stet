@@ -3,9 +3,13 @@
 // *set up* for it by the files' top levels, and by any function around it.
 part of walk
 
+// The variables whose set-up data a walk began with, and what they lead to by more than one route.
+data Given { variables: Set<Variable> = Set(), shared: PlaceIndex = PlaceIndex.of(Set()) }
+
 fn Walk.is_setting_up(self) -> Bool {
   // The second stage sets up nothing new but by way of makers.
-  is_news = (not @is_supposing or @summary.has_made) and not @is_aside and @given.is_empty()
+  is_news =
+    (not @is_supposing or @summary.has_made) and not @is_aside and @given.variables.is_empty()
   is_news and (@program.is_top_level(@function) or @program.has_inner_scope(@function))
 }
 
@@ -39,18 +43,7 @@ pub fn link(
 ) -> SetUp {
   set_up = SetUp {}
   marks = Marks { is_tracing: is_for_copies }
-  var walk = Walk {
-    program,
-    classes,
-    marks,
-    summaries,
-    tables,
-    set_up,
-    function: 0,
-    scope: 0,
-    effort: 0,
-  }
-
+  var walk = Walk(program, classes, marks, summaries, tables, set_up)
   var reads = Set<Variable>(), tangled = Set<Variable>()
   for summary in summaries { reads.add_all(summary.reads) }
   var wanted = walk.holders_behind(reads)
@@ -76,7 +69,7 @@ pub fn link(
     for variable, _ in part.variables { walk.state.variables[variable] = Value() }
   }
 
-  walk.given = Set.of(walk.state.variables.keys())
+  walk.given.variables = Set.of(walk.state.variables.keys())
   loop {
     var before = copy walk.state
     for scope, part in parts {
@@ -140,14 +133,14 @@ fn Walk.begin_with_set_up(edit self) -> Bool {
     return false
   }
 
-  @given = Set.of(@state.variables.keys())
+  @given.variables = Set.of(@state.variables.keys())
   for holder in holders { @state.variables[holder] = @value_of(holder) }
-  @shared = PlaceIndex.of(@state.heap.reach(@shared_in_variables()))
-  @given = holders.filter(
-    each => @shared.overlaps_any(Value.of_all(@state.heap.reach(@state.variables[each])))
+  @given.shared = PlaceIndex.of(@state.heap.reach(@shared_in_variables()))
+  @given.variables = holders.filter(
+    each => @given.shared.overlaps_any(Value.of_all(@state.heap.reach(@state.variables[each])))
   )
-  @state = @state.part_for(@given)
-  drained.any((variable, _) => @given.has(variable))
+  @state = @state.part_for(@given.variables)
+  drained.any((variable, _) => @given.variables.has(variable))
 }
 
 // A default is evaluated again wherever it's used, which shows what it shares.
@@ -190,16 +183,18 @@ fn Walk.shared_in_variables(self) -> Value {
 
 // Puts what's been set up in place of the variables that stand for it.
 fn Walk.as_given(self, take value: Value) -> Value {
-  if @given.is_empty() { return value }
+  if @given.variables.is_empty() { return value }
   union_of(value.objects.keys(), object => match object {
-    :stored(Place { root: :outer(variable), .. }) if @given.has(variable) =>
+    :stored(Place { root: :outer(variable), .. }) if @given.variables.has(variable) =>
       @state.variables.get(variable) else Value()
     else => Value.of(object)
   })
 }
 
 // Once it's begun with what was set up, only the data that's shared there is news.
-fn Walk.is_news(self, place: Place) -> Bool { @given.is_empty() or @shared.overlaps(place) }
+fn Walk.is_news(self, place: Place) -> Bool {
+  @given.variables.is_empty() or @given.shared.overlaps(place)
+}
 
 fn Walk.set_up_at(self, place: Place) -> Value {
   :outer(variable) = place.root else return Value()

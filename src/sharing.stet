@@ -1,6 +1,13 @@
 // Which parts a copy still shares with its original, or with another copy.
 part of walk
 
+// What still counts as shared, though no variable may lead to it.
+data InUse {
+  opened: Set<Creation> = Set(),  // the copies that parts have been taken from
+  lent: Value = Value(),          // the shared parts that callees have handed out
+  passed: Value = Value(),        // the arguments of the calls that are being made
+}
+
 // All that's inside some shared parts, apart from the slots that their copy has replaced.
 data SharedParts { inside: PlaceIndex, replaced: List<Place> = [] }
 
@@ -16,7 +23,7 @@ fn Sharing.overlaps(self, place: Place) -> Bool {
 }
 
 fn Walk.sharing(self) -> Sharing {
-  var sharing = Sharing {}, parts = copy @lent
+  var sharing = Sharing {}, parts = copy @in_use.lent
   for link in @shared_links() {
     if link.replaced.is_empty() {
       parts.add(:stored(link.part))
@@ -51,8 +58,8 @@ fn Walk.shared_links(self) -> List<Link> {
   })
 
   by_part = links.group_by(link => link.part.root)
-  passed = @index_inside(@in_call)
-  live = @index_inside(@named_objects().union(@in_call))
+  passed = @index_inside(@in_use.passed)
+  live = @index_inside(@named_objects().union(@in_use.passed))
   links.filter(
     link => link.filling == :copied
       and not @is_cache_double(link)
@@ -73,7 +80,7 @@ fn Walk.is_cache_double(self, link: Link) -> Bool {
 // from, since a change to that part has got through it.
 fn Walk.still_counts(self, container: Place, live: PlaceIndex) -> Bool {
   :made(made) = container.root else return true
-  live.has(container) or @opened.has(Creation { ..made, is_earlier: false })
+  live.has(container) or @in_use.opened.has(Creation { ..made, is_earlier: false })
 }
 
 // `others` has all the links that may lead to the same part.
@@ -99,7 +106,7 @@ fn Walk.is_held_elsewhere(
   is_gone = not is_input(link.holder) and not live.has(link.holder)
   if is_gone and originals.any(each => passed.has(each)) {
     inside = @index_inside(Value.at(link.part))
-    if not @in_call.places().any(each => inside.has(each)) { return false }
+    if not @in_use.passed.places().any(each => inside.has(each)) { return false }
   }
 
   originals.any(each => @still_counts(each, live) or (is_many and @state.heap.is_single(each)))
@@ -129,7 +136,7 @@ fn Walk.note_opened(edit self, containers: Value, found: Value) {
       .filter(each => each.root != place.root and @state.heap.filling(each) != :selected)
     if @state.heap.reach(union_of(taken, Value.at))
         .any(each => each is :stored(part) and held.has(part)) {
-      @opened.add(Creation { ..made, is_earlier: false })
+      @in_use.opened.add(Creation { ..made, is_earlier: false })
     }
   }
 }
@@ -140,8 +147,8 @@ fn Walk.log_handed_out(edit self) {
   for _, node in @state.heap.stores_in_inputs() { out.include(node.held()) }
   kept = @state.heap.roots_in(out)
 
-  var parts = copy @lent
-  earlier = replace(edit @in_call, copy out)
+  var parts = copy @in_use.lent
+  earlier = replace(edit @in_use.passed, copy out)
   for link in @shared_links() {
     if link.holder.root is not :made(_) { continue }
     is_unseen = if kept.has(link.holder.root) {
@@ -153,7 +160,7 @@ fn Walk.log_handed_out(edit self) {
     if is_unseen { parts.add(:stored(link.part)) }
   }
 
-  @in_call = earlier
+  @in_use.passed = earlier
   inside = @index_inside(parts)
   @summary.copies.handed_out = Value.of_all(
     @state.heap.reach(out).filter(each => each is :stored(place) and inside.has(place))
@@ -165,8 +172,8 @@ fn Walk.note_lent(edit self, handed_out: Value, callee: Summary, returned: Value
   var parts = copy handed_out
   if callee.is_too_large { parts.include(returned) }
   for place in parts.places() {
-    @lent.add(:stored(place))
-    @lent.add(:stored(place.aged(Set.of([place.root]))))
+    @in_use.lent.add(:stored(place))
+    @in_use.lent.add(:stored(place.aged(Set.of([place.root]))))
   }
 }
 

@@ -40,12 +40,12 @@ fn Walk.with_set_up(edit self, value: Value) -> (Value, Heap) {
   if holders.is_empty() { return (value, part) }
 
   state = replace(edit @state, @set_up.state.part_for(holders))
-  given = replace(edit @given, holders)
+  given = replace(edit @given.variables, holders)
   variables = Map.of_pairs([(@own(returned_name), value)])
   found = @take_setup(@function, State { variables, heap: part })
   inside = @state.heap.inside_of(found)
   @state = state
-  @given = given
+  @given.variables = given
   (found, inside)
 }
 

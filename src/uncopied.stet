@@ -103,7 +103,7 @@ fn Walk.note_bypasses(
 
 // The variables on the change's way through the input that no copy of that would duplicate.
 fn Walk.shared_by_copies(edit self, input: Value, change: Change) -> List<Variable> {
-  may_be_captured = @has_exposed_captures and change.certainty.is_out_of_sight()
+  may_be_captured = @notes.has_exposed_captures and change.certainty.is_out_of_sight()
   if not may_be_captured
       and not change.place.path.any(
         step => step is :field(name) and @classes.data_names.has(name)

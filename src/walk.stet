@@ -21,6 +21,7 @@ part repeats
 part twins
 part makers
 part decorated
+part nested
 
 import ./changes { Certainty, Change, Doubt }
 import ./classes { Classes, Field }
@@ -47,59 +48,90 @@ import ./values { Maker, Object, PlaceIndex, Runnable, Value, union_of }
 // The hidden variable that holds what the function returns.
 const returned_name = "<returned>"
 
+// The fields are grouped by how long they last. Some code is followed by a walk inside this one,
+// and nested.stet says which groups go into such a walk and which come back.
 type Walk {
+  // What's known of the whole program. No walk changes it.
   program: read Program,
   classes: read Classes,
   marks: read Marks,
   summaries: [Frozen<Summary>],
   tables: read Tables,
   set_up: read SetUp,
-  is_supposing: Bool = false,  // It follows the functions that are handed over too.
-  limit: Limit = Limit.lenient(),
+
+  // What's being walked, and how.
   function: ScopeId,
-  scope: ScopeId,  // the function, or the body of a class inside it
+  scope: ScopeId,              // the function, or the body of a class inside it
+  is_supposing: Bool = false,  // It follows the functions that are handed over too.
+  is_aside: Bool = false,      // It only looks at some code, for another walk of the function.
+
+  // The data at the point that it has got to. An aside goes on from there.
   state: State = State {},
+  given: Given = Given {},
+  in_use: InUse = InUse {},
+
+  // What it has spent on the calls in plain view, in earlier passes too, and on the supposed ones.
+  effort: Int = 0,
+  supposed_effort: Int = 0,
+
+  // These are lent to each walk inside it that follows makers.
+  limit: Limit = Limit.lenient(),
+  making: Making = Making {},
+
+  // These begin empty in every walk, and end with it.
   jumps: Jumps = Jumps {},
   loops: List<Rounds> = [],
-  handed: Set<Supposed> = Set(),        // the functions that the current call has been given to run
+  is_in_attempt: Bool = false,
+  discarded: Size? = none,  // the expression whose value the current statement drops
+  current: CurrentCall = CurrentCall {},
+  notes: Notes = Notes {},
+
+  // These begin empty too, and end up in its outcome.
+  summary: Summary = Summary {},
+  findings: Findings = Findings {},
+  depends_on: Dependencies = Dependencies {},
+  tabled: Tables = Tables(),
+  setup: State = State.unreachable(),
+}
+
+fn Walk.new(
+  program: Program,
+  classes: Classes,
+  marks: Marks,
+  summaries: [Frozen<Summary>],
+  tables: Tables,
+  set_up: SetUp,
+  function: ScopeId = 0,  // It doesn't matter to a walk that runs no code.
+) -> Walk {
+  Walk { program, classes, marks, summaries, tables, set_up, function, scope: function }
+}
+
+// What a walk has learned along the way, and no other needs.
+data Notes {
   sizes: Map<Creation, Size?> = Map(),  // of the lists and tuples that it writes out, until changed
   read_at: Set<(Step, Place)> = Set(),  // the parts that it has read by their keys
   dicts: Set<Place> = Set(),            // the inputs that it has used as dicts
-  opened: Set<Creation> = Set(),        // the copies that it has taken parts from
-  lent: Value = Value(),                // the shared parts that callees have handed out
-  in_call: Value = Value(),             // the arguments of the calls that are being made
-  is_in_attempt: Bool = false,
-  is_aside: Bool = false,  // It only looks at a default or a decorator, for another walk.
-  summary: Summary = Summary {},  // so far, and without its exit
-  made_from: Value = Value(),  // the data that the makers which it has run hold
-  known_makers: List<(Place, Maker)> = [],  // what one call has put at the places that it calls
-  informed: Map<(ScopeId, List<(Place, Maker)>), Frozen<Summary>> = Map(),  // callees, given those
-  informed_here: Map<ScopeId, Frozen<Summary>> = Map(),  // the same, for the current call
-  wrapped: List<ScopeId> = [],  // the functions whose own decorators are at work
-  nesting: Int = 0,  // the walks that are waiting for this one
-  discarded: Size? = none,  // the expression whose value the current statement drops
-  consulted: Set<ScopeId> = Set(),
-  searched: Set<Variable> = Set(),
+  made_from: Value = Value(),           // the data that's held by the makers which it has run
+  loaded: Set<(Size, Size)> = Set(),    // the sites and origins of what handwritten caches gave it
+  has_exposed_captures: Bool = false,   // Unknown code has got at some by way of a closure.
   looked_up: Map<Place, Set<Object>> = Map(),
-  tabled: Tables = Tables(),
-  findings: Findings = Findings {},
-  loaded: Set<(Size, Size)> = Set(),  // the sites and origins of what handwritten caches gave it
-  has_exposed_captures: Bool = false,  // Unknown code has got at some by way of a closure.
-  setup: State = State.unreachable(),  // what it leaves for the functions that read its variables
-  given: Set<Variable> = Set(),  // the variables that it began with the set-up data of
-  shared: PlaceIndex = PlaceIndex.of(Set()),  // what those lead to by more than one route
-  effort: Int,  // spent on this function, including in earlier passes
-  supposed_effort: Int = 0,  // spent in this pass on the calls that are only supposed
+}
+
+// A function has to be walked again when there's news of any of these.
+pub data Dependencies { summaries: Set<ScopeId> = Set(), tables: Set<Variable> = Set() }
+
+fn Dependencies.add_all(edit self, other: Dependencies) {
+  @summaries.add_all(other.summaries)
+  @tables.add_all(other.tables)
 }
 
 pub data Outcome {
   summary: Summary,
   findings: Findings,
+  depends_on: Dependencies,
+  tabled: Tables,  // the functions that it has put in variables
+  setup: State,    // what it leaves for the functions that read its variables
   effort: Int,
-  consulted: Set<ScopeId>,  // the functions whose summaries this one depends on
-  searched: Set<Variable>,  // and the variables whose tables it does
-  tabled: Tables,           // what it has put in any
-  setup: State,
 }
 
 // Starting from the data that's been set up, a walk finds only what comes of the sharing in that.
@@ -118,19 +150,10 @@ pub fn summarize(
   effort: Int,
   start: Start,
 ) -> Outcome {
-  var walk = Walk {
-    program,
-    classes,
-    marks,
-    summaries,
-    tables,
-    set_up,
-    is_supposing,
-    limit: replace(edit limit, Limit.lenient()),
-    function,
-    scope: function,
-    effort,
-  }
+  var walk = Walk(program, classes, marks, summaries, tables, set_up, function)
+  walk.is_supposing = is_supposing
+  walk.effort = effort
+  swap(edit walk.limit, edit limit)
 
   var exit = State.unreachable()
   if start == :set_up {
@@ -142,7 +165,7 @@ pub fn summarize(
     if not program.is_top_level(function) { exit = walk.finish() }
   }
 
-  limit = replace(edit walk.limit, Limit.lenient())
+  swap(edit walk.limit, edit limit)
   walk.outcome(exit)
 }
 
@@ -152,11 +175,10 @@ fn Walk.outcome(take self, take exit: State) -> Outcome {
   Outcome {
     summary: @summary,
     findings: @findings,
-    effort: @effort,
-    consulted: @consulted,
-    searched: @searched,
+    depends_on: @depends_on,
     tabled: @tabled,
     setup: @setup,
+    effort: @effort,
   }
 }
 
@@ -241,7 +263,7 @@ fn Walk.bound_value(edit self, variable: Variable) -> Value {
 
 // Whether the state has all that the variable may hold.
 fn Walk.is_own(self, variable: Variable) -> Bool {
-  variable.scope == @function or @given.has(variable)
+  variable.scope == @function or @given.variables.has(variable)
 }
 
 fn Walk.write(edit self, variable: Variable, take value: Value) {
@@ -340,7 +362,7 @@ fn Walk.record(edit self, change: Change, cause: Location) {
   if change.place.root is :made(made)
       and change.place.path.is_empty()
       and @state.heap.kinds(change.place) == [:list]
-      and edit @sizes.get(made) is some(size) {
+      and edit @notes.sizes.get(made) is some(size) {
     size = none
   }
 }
@@ -390,7 +412,7 @@ fn Walk.expose(
   var has_grown = false
   for object in reached {
     for variable in @captured_by(@closure_of(object) else continue) {
-      @has_exposed_captures = true
+      @notes.has_exposed_captures = true
       if value.include(@value_of(variable)) { has_grown = true }
     }
   }
