@@ -10,24 +10,11 @@ fn Walk.suppose_binding(edit self, arguments: [Passed], at: Expr) -> Value {
     runs = @runnables(function)
     for run in runs { @run_bound(run, [], arguments[1..], at) }
     if runs.is_empty() { @suppose_args(arguments, at) }
-    return union_of(runs.keys(), run => @partial_of(run, arguments[1..]))
-      .union(@partial_makers(function, arguments[1..], at))
+    return @partial(function, runs, arguments[1..], at)
   }
 
   @suppose_args(arguments, at)
   Value()
-}
-
-// A loop may bind again and again, so this counts no more than there are parameters.
-fn Walk.partial_of(self, run: Runnable, bound: [Passed]) -> Value {
-  passings = run.passings() + bound.map(each => each.passing)
-  if passings.has(:star) { return Value() }
-  names = @program.scopes[run.function].parameters.map(each => each.name)
-  Value.of(:partial(Runnable {
-    ..run,
-    positions: min(passings.count(each => each == :positional), names.size),
-    keywords: names.filter(name => passings.has(:keyword(name))),
-  }))
 }
 
 // The items of `args=` and the values of `kwargs=` may go to any function that's given along with
@@ -171,37 +158,6 @@ fn Walk.is_call_of(self, at: Expr, module: Str, function: Str) -> Bool {
     and @program.meaning(@scope, call.callee).objects.any(
       object => object is :external(name) and (name == function or name == "{module}.{function}")
     )
-}
-
-// The program's functions that an argument may be.
-fn Walk.runnables(edit self, argument: Passed) -> Set<Runnable> {
-  // A method's value has all that its object holds, and the functions among that aren't meant.
-  var value = copy argument.value
-  if argument.attribute is some((owner, name))
-      and @having_member(owner, name).any(((_, _, member)) => not @methods_in(member).is_empty()) {
-    value = @bound_methods(owner, name)
-  }
-
-  var found = Set<Runnable>()
-  for object in value.objects {
-    // A method that's taken from its class has no object yet.
-    is_unbound =
-      object is :definition(id) and not @program.is_class(id) and @program.role(id) != :class_method
-    var held = @callbacks(object).objects
-    if object is :stored(place) {
-      if place.root is :parameter(_) { @summary.runs.add(object) }
-      held.add_all(@look_up(in_table(@function, place)))
-    }
-
-    for each in held {
-      if each is :partial(run) { found.add(run) }
-      :callback(function, doubt) = each else continue
-      positions = if @takes_object(function) and not is_unbound { 1 } else { 0 }
-      found.add(Runnable { function, doubt, positions })
-    }
-  }
-
-  found
 }
 
 // A helper may bind data to a function that it's given. So each of its parameters has a table, as a

@@ -1,17 +1,6 @@
 // Supposes that a function is run where it's handed over or looked up, and not called by name.
 part of walk
 
-// A call that may be made. Its arguments have gone to unknown code already, so here they only tell
-// which defaults are used.
-data Supposed {
-  function: ScopeId,
-  doubt: Doubt,
-  owners: List<Place> = [],  // the objects that a method may be bound to, where that matters
-  passings: List<Passing> = [],
-  // One of the program's decorators put it around the function that's called.
-  is_wrapper: Bool = false,
-}
-
 fn blanks_for(passings: [Passing]) -> List<Passed> {
   passings.map(passing => Passed { value: Value(), passing })
 }
@@ -133,14 +122,6 @@ fn hands_out_functions(exit: State, function: ScopeId) -> Bool {
   exit.heap.reach(out).any(object => object is :definition(_) | :callback(_, _) | :partial(_))
 }
 
-// The tables stay the same throughout a walk.
-fn Walk.look_up(edit self, place: Place) -> Set<Object> {
-  if @notes.looked_up.get(place) is some(known) { return known }
-  found = @tables.look_up(place, edit @depends_on.tables)
-  @notes.looked_up[place] = found
-  found
-}
-
 // Notes the functions in a value, for `run_handed`.
 fn Walk.hand_over(edit self, value: Value) {
   @current.handed.extend(@functions_among(@state.heap.reach(value)))
@@ -165,38 +146,6 @@ fn Walk.note_handed(edit self, edit translation: Translation, callee: Summary) {
   @hand_over(handed)
 }
 
-// The program's functions that any of these objects may be, and their wrappers.
-fn Walk.functions_among(edit self, objects: Set<Object>) -> List<Supposed> {
-  calls = @plain_functions_among(objects)
-  calls + @wrappers_among(calls.filter(call => call.doubt == :uncalled).map(call => call.function))
-}
-
-fn Walk.plain_functions_among(edit self, objects: Set<Object>) -> List<Supposed> {
-  var owners = Map<Object, List<Place>>(), instances = List<Place>()
-  for object in objects {
-    for callback in @callbacks(object).objects { _ = owners.get_or_insert(callback, []) }
-    :stored(place) = object else continue
-    if @kinds(place.top()).any(kind => kind is :instance(_)) { instances.push(place.top()) }
-    if place.root is not :outer(_) { continue }
-    for callback in @look_up(place) { owners.get_or_insert(callback, []).push(place) }
-  }
-
-  var calls = List<Supposed>()
-  for callback, in_tables in owners {
-    // A partial's function was run where it was bound.
-    :callback(function, doubt) = callback else continue
-    bound = if @changes_held_data(function) {
-      in_tables + instances.filter(place => @has_method(place, function))
-    } else {
-      []
-    }
-
-    calls.push(Supposed { function, doubt, owners: bound })
-  }
-
-  calls
-}
-
 // Whether it's a method that's seen to change something in one of its object's fields.
 fn Walk.changes_held_data(edit self, function: ScopeId) -> Bool {
   @program.class_of(function) is not none
@@ -212,23 +161,6 @@ fn is_to_held_data(change: Change) -> Bool {
 fn Walk.has_method(self, place: Place, method: ScopeId) -> Bool {
   @having_member(Value.at(place), @program.scopes[method].name)
     .any(((_, _, member)) => @program.class_of(method) == member.scope)
-}
-
-// The functions that a call of the object itself runs. For an argument, that's left to the caller.
-fn Walk.callbacks(self, object: Object) -> Value {
-  match object {
-    :callback(_, _) | :partial(_) | :maker(_) => Value.of(object)
-    :definition(class) if @program.is_class(class) => union_of(
-      ["__init__", "__post_init__"].filter_map(name => @classes.member(class, name)),
-      member => @methods_in(member),
-    )
-    :definition(id) => Value.of(:callback(id, :uncalled))
-    :stored(place) if place.root is not :parameter(_) => union_of(
-      @having_member(Value.at(place.top()), "__call__"),
-      ((_, _, member)) => @methods_in(member),
-    )
-    else => Value()
-  }
 }
 
 fn Walk.suppose_uses(edit self, calls: [Supposed], at: Expr) {

@@ -91,72 +91,6 @@ fn Walk.has_room_to_nest(edit self, at: Expr) -> Bool {
   @making.nesting < max_nesting
 }
 
-// The makers that a value may be. Where that's up to this function's callers, it's noted for them.
-fn Walk.makers_in(edit self, value: Value, at: Expr) -> List<Maker> {
-  var makers = Set<Maker>()
-  for object in value.objects {
-    :stored(place) = object else {
-      makers.extend(@as_makers(object, value, at))
-      continue
-    }
-
-    if place.is_deep { continue }
-
-    // A bound method's value has its object too.
-    is_owner = value.objects.any(each => each is :callback(id, _) and @has_method(place, id))
-    var found = if is_owner { Value() } else { @callbacks_of_object(place) }
-    if @is_passed_in(place) {
-      @summary.called.add(object)
-      makers.extend(@making.known.filter_map(((at_place, maker)) => {
-        if at_place.overlaps(place) { maker } else { none }
-      }))
-    } else if place.root is :outer(_) {
-      found.include(Value.of_all(@look_up(place)))
-    }
-
-    for each in found.objects {
-      makers.extend(@as_makers(each, Value.at(place), at, is_owner: true))
-    }
-  }
-
-  // A wrapper's function has been run already, by the call that names it.
-  makers.keys().filter(maker => not (maker.code is :definition(id) and @making.wrapped.has(id)))
-}
-
-fn Walk.callbacks_of_object(self, place: Place) -> Value {
-  union_of(@having_member(Value.at(place), "__call__"), ((_, _, member)) => @methods_in(member))
-}
-
-// Whether it's in an argument of this function, or of one that this is defined in.
-fn Walk.is_passed_in(self, place: Place) -> Bool {
-  :outer(variable) = place.root else return place.root is :parameter(_)
-  @program.scopes[variable.scope].parameters.any(each => each.name == variable.name)
-}
-
-// A method's object is among the `owners`.
-fn Walk.as_makers(
-  edit self,
-  object: Object,
-  owners: Value,
-  at: Expr,
-  is_owner: Bool = false,
-) -> List<Maker> {
-  match object {
-    :maker(maker) => [maker.value]
-    :definition(id) => [Maker { code: :definition(id) }]
-    :callback(id, :uncalled) if @is_builder(id) and @program.class_of(id) is some(class) => [
-      Maker { code: :definition(class) },
-    ]
-    :callback(id, :uncalled) if @takes_object(id) and @returns_shared(id, is_bound: true) => {
-      places = owners.places().filter(place => is_owner or @has_method(place.top(), id))
-      owner = @hold(union_of(places, place => Value.at(place.top())), "self", at, id)
-      [Maker { code: :definition(id), bound: [(:positional, owner)] }]
-    }
-    :callback(id, :uncalled) => [Maker { code: :definition(id) }]
-    else => []
-  }
-}
-
 // Whether its result may share something with other data, or among its own parts.
 fn Walk.may_share(edit self, maker: Maker, is_given_data: Bool = false) -> Bool {
   is_bound = is_given_data or maker.bound.any(((_, place)) => place is not none)
@@ -209,34 +143,6 @@ fn Walk.copier(edit self, owner: Value, at: Expr) -> Value {
 
 fn as_value(makers: [Maker]) -> Value {
   union_of(makers, maker => Value.of(:maker(Frozen.of(copy maker))))
-}
-
-// The makers that a call of `partial` returns.
-fn Walk.partial_makers(edit self, function: Passed, given: [Passed], at: Expr) -> Value {
-  var makers = @makers_in(function.value, at)
-  if at.form is :call(call) and call.arguments.first() is some(first) {
-    makers.extend(@program.meaning(@scope, first.value).objects.filter_map(object => {
-      :external(name) = object else return none
-      if library.function(name) is none { none } else { Maker { code: :external(name) } }
-    }))
-  }
-
-  makers.retain(
-    maker => not (maker.code is :definition(id)
-      and maker.known.is_empty()
-      and not @returns_shared(id, is_bound: true))
-  )
-  if makers.is_empty() { return Value() }
-  bound = List.filled_by(
-    given.size,
-    index => (given[index].passing, @hold(given[index].value, given[index].source, at, index)),
-  )
-
-  // A loop may bind again and again.
-  here = @location(at)
-  as_value(makers
-    .filter(maker => not maker.bound_at.has(here))
-    .map(maker => Maker { ..maker, bound: maker.bound + bound, bound_at: maker.bound_at + [here] }))
 }
 
 // A closure that calls what its function was passed goes along with the makers that those are.

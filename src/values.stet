@@ -4,6 +4,7 @@ import ./places { Place, Root, Variable }
 import ./syntax { Location, Passing, ScopeId }
 
 // One of the program's functions, with the parameters that its object or a partial has filled.
+// indirect.stet says how this differs from a Maker.
 pub data Runnable { function: ScopeId, doubt: Doubt, positions: Size, keywords: List<Text> = [] }
 
 pub fn Runnable.passings(self) -> List<Passing> {

@@ -22,6 +22,7 @@ part twins
 part makers
 part decorated
 part nested
+part indirect
 
 import ./changes { Certainty, Change, Doubt }
 import ./classes { Classes, Field }
