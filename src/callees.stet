@@ -1,4 +1,4 @@
-// Applies a function's summary at a call of it.
+// Restates what a callee's summary says in its caller's terms, for the steps in invocation.stet.
 part of walk
 
 // Restates a callee's places as the caller's, as they are just before the call.
@@ -32,124 +32,6 @@ fn Walk.summary_of(edit self, function: ScopeId) -> Frozen<Summary> {
 
 fn Walk.summary_here(self, function: ScopeId) -> Frozen<Summary> {
   @current.informed.get(function) else @summaries[function]
-}
-
-// Whether a function is the only code that a call can run, one of several, or just a guess. One
-// that's only supposed to run is followed for what it alters, and adds no change to a summary.
-type Dispatch = sole | possible | guessed | supposed
-
-fn Walk.run_function(
-  edit self,
-  function: ScopeId,
-  arguments: [Passed],
-  dispatch: Dispatch,
-  at: Expr,
-) -> Value {
-  summary = @summary_of(function)
-  outer = union_of(summary.reads.keys(), variable => @value_of(variable))
-  if summary.has_made { @summary.has_made = true }
-
-  // A closure that this function has had made gets new variables each time.
-  @note_kept(summary.kept.filter(each => each.scope == @function or not @state.variables.has(each)))
-  @note_setup(summary.reads)
-  is_affordable = @can_afford(summary.value, dispatch)
-  if @is_supposing and dispatch != :supposed { @note_lost(summary.value, is_affordable, at) }
-  if not is_affordable and dispatch != :supposed {
-    @note_only_fetched(function, dispatch, at)
-    @give_up_on_copies(summary.value, at)
-    @expose(outer, @location(at), :untraced)
-    return @run_unknown(arguments, at, :untraced)
-  }
-
-  var translation = @translation(function, arguments, at)
-  if dispatch != :supposed { @store_ahead(translation, summary.value, at) }
-  if @is_supposing {
-    @note_handed(edit translation, summary.value)
-    @hand_over_by_name(edit translation, summary.value, at)
-    @note_runs(edit translation, function, summary.runs)
-  }
-
-  var deposited = if is_affordable and not summary.deposits.all.is_empty() {
-    @follow_deposits(copy translation, summary.deposits)
-  } else {
-    Map()
-  }
-
-  if @marks.has_harmless and is_affordable {
-    translation.cleared = @cleared_deposits(copy translation, summary.deposits)
-  }
-
-  earlier_changes = @summary.revisits.changed.size
-  var changed_before = Set<Place>()  // through an earlier argument
-  var is_shared = false              // It's reported for changing the same data twice.
-  var to_arguments = List<Impact>(), to_variables = Map<Variable, List<Impact>>()
-  for root, changes in summary.changes.by_root {
-    if dispatch == :supposed and root is :outer(_) { continue }
-    if not is_affordable {
-      if root is :parameter(index) and not translation.parameters[index].is_empty() {
-        @limit.give_up(@location(at))
-      }
-
-      continue
-    }
-
-    var impacts = List<Impact>()
-    for made, cause in changes {
-      change = if dispatch == :guessed { made.in_doubt(:guessed) } else { made }
-      impacts.push(Impact { change, cause, landed: @replay(edit translation, change, cause) })
-      if @hidden_change(edit translation, function, change) is some(hidden) {
-        impacts.push(Impact {
-          change: hidden,
-          cause,
-          landed: @replay(edit translation, hidden, cause),
-        })
-      }
-    }
-
-    if root is :outer(variable) { to_variables[variable] = impacts }
-    :parameter(index) = root else continue
-    @mark_shared(edit translation, summary.value, edit impacts, edit changed_before)
-    if impacts.any(impact => impact.is_shared) { is_shared = true }
-    impacts.append(deposited.swap_remove(root) else [])
-    @note_argument(function, index, arguments, impacts, at)
-    if not summary.fetched.effects.is_empty()
-        and not inputs_for(at.id, function, index).any(input => @is_accepted(input)) {
-      to_arguments.extend(impacts)
-    }
-  }
-
-  for item in @translate_all(edit translation, summary.looped).places() { @note_looped(item) }
-  @note_deposited(function, deposited, arguments, at)
-  @note_bypasses(function, translation, to_variables)
-  @note_fetched(function, dispatch, to_arguments, at)
-  @trace_copies(edit translation, summary.value)
-  for alteration, objects in summary.exit.altered {
-    for place in @translate_all(edit translation, objects).places() {
-      if @is_news(place) { @watch(alteration, place, at) }
-    }
-
-    for place in objects.places() {
-      if place.root is :made(made) { @notes.loaded.add((at.id, made.origin)) }
-    }
-  }
-
-  if not is_shared { @notice_revisits(edit translation, summary.revisits) }
-  @pass_on_revisits(edit translation, summary.revisits, earlier_changes)
-
-  // A cached function's code doesn't run on every call.
-  is_sure = dispatch == :sole and translation.lifetime == :ordinary
-  handed_out = @translate_all(edit translation, summary.copies.handed_out)
-  returned = @take_exit(edit translation, summary.exit, is_sure, at)
-  if @marks.is_tracing { @note_lent(handed_out, summary.value, returned) }
-  @fill_cache(function, returned)
-  if summary.is_too_large {
-    // One object now stands for those that the callee made, and only its holder leads to it.
-    @note_fetched(function, dispatch, to_arguments, at)
-  } else {
-    @note_loaded(function, summary.exit, at)
-  }
-
-  returned
 }
 
 // This is about a second's work. Data that's shaped like a tree costs none of it, at any size.

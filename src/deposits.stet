@@ -31,6 +31,22 @@ fn Walk.log_deposit(edit self, deposit: Deposit, given: Value, cause: Location) 
 const few_receivers = 4
 
 // Returns what a callee gives to the objects that are seen here to be outside ones, by its inputs.
+// It's found by a copy of the translation, which would else remember what it saw before the
+// changes.
+fn Walk.take_deposits(
+  edit self,
+  edit translation: Translation,
+  callee: Summary,
+) -> Map<Root, List<Impact>> {
+  if callee.deposits.all.is_empty() { return Map() }
+  impacts = @follow_deposits(copy translation, callee.deposits)
+  if @marks.has_harmless {
+    translation.cleared = @cleared_deposits(copy translation, callee.deposits)
+  }
+
+  impacts
+}
+
 fn Walk.follow_deposits(
   edit self,
   take translation: Translation,

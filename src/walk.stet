@@ -23,6 +23,7 @@ part makers
 part decorated
 part nested
 part indirect
+part invocation
 
 import ./changes { Certainty, Change, Doubt }
 import ./classes { Classes, Field }
