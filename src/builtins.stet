@@ -13,7 +13,10 @@ const own_entries_piece = 8
 const cached_result_piece = 9
 const first_class_piece = 10
 
-fn is_understood(behavior: Behavior, arguments: [Passed]) -> Bool {
+// Whether the builtin is followed with these arguments. If not, it counts as unknown code.
+fn Walk.understands(self, behavior: Behavior, arguments: [Passed]) -> Bool {
+  // The first stage's summaries say that an argument which is repeated goes to unknown code.
+  if behavior == :repeats and not @is_supposing and @has_parameter(arguments) { return false }
   arguments.all(argument => match argument.passing {
     :positional => true
     :keyword(name) =>
@@ -21,6 +24,11 @@ fn is_understood(behavior: Behavior, arguments: [Passed]) -> Bool {
     :star => behavior is :reads | :collects | :zips | :crosses | :picks
     :double_star => behavior is :makes_dict | :updates
   })
+}
+
+// Whether they lead to any of what this function was passed.
+fn Walk.has_parameter(self, arguments: [Passed]) -> Bool {
+  @state.heap.roots_in(union_of(arguments, each => each.value)).any(root => root is :parameter(_))
 }
 
 fn keyword(arguments: [Passed], name: Str) -> read Passed? {

@@ -194,6 +194,7 @@ fn builtin_method(kind: Kind, name: Str, arguments: [Passed]) -> Code {
   if behavior is some(known) { :builtin(known) } else { :unknown }
 }
 
+// Runs each piece of code that the call may be of, and returns all that they may.
 fn Walk.run_targets(
   edit self,
   targets: Targets,
@@ -202,84 +203,118 @@ fn Walk.run_targets(
   at: Expr,
   is_written: Bool = false,  // The call spells the receiver, as `super().visit()` doesn't.
 ) -> Value {
-  dispatch = if targets.is_complete and targets.receivers.size == 1 {
-    Dispatch.sole
-  } else {
-    :possible
-  }
-
-  passed = if @marks.is_tracing {
-    union_of(arguments, each => each.value)
-      .union(union_of(targets.receivers.values(), each => each else Value()))
-  } else {
-    Value()
-  }
-
+  // Calls are made inside this one, so it puts back what it found when it's done.
+  passed = @traced_arguments(targets, arguments)
   enclosing = copy @in_use.passed
   @in_use.passed.include(passed)
-  informed = replace(edit @current.informed, Map())
-  if @is_supposing {
-    @current.informed = @informed_summaries(targets, arguments, at)
-  }
+  informed = @inform_callees(targets, arguments, at)
 
   @use_arguments(targets, arguments, at)
-  supposed = @supposed_targets(targets, arguments, at)
-  @suppose_uses(supposed, at)
-  may_pass_on = @is_supposing and targets.receivers.has(:unknown)
-  var wrapped = Value()
-  if may_pass_on {
-    wrapped = @suppose_binding(arguments, at).union(@cache_maker(targets, arguments, at))
-  }
+  supposed = if @is_supposing { @suppose_before(targets, arguments, at) } else { Supposition {} }
 
-  mapped = if may_pass_on { @suppose_map(arguments, at) } else { [] }
-  may_be_own = targets.may_be_own
-    or arguments.any(
-      each => each.value.objects.any(
-        object => object is :definition(id) and not @program.is_class(id)
-      )
-    )
-  var (returned, is_all_made) = @run_makers(targets, arguments, at)
-  is_known = is_all_made and not returned.is_empty()
-  if @is_supposing and at.id != @discarded {
-    returned.include(@run_wrappers(targets, arguments, at))
-  }
-
+  var returned = copy supposed.made
+  may_be_own = targets.may_be_own or arguments.any(each => @has_function(each.value))
   for code, receiver in targets.receivers {
     var all = with_receiver(receiver, receiver_source, arguments, is_written)
     for edit argument in all[all.size - arguments.size..] {
       argument.may_reach_own_code = may_be_own
     }
 
-    returned.include(match code {
-      :function(id) => @run_function(id, all, dispatch, at)
-      :guess(id) if targets.receivers.has(:unknown) => {
-        @name_likely_changes(id, all, at)
-        Value()
-      }
-      :guess(id) => @run_function(id, all, :guessed, at)
-      :constructor(class) => @construct(class, all, at)
-      :builtin(:repeats) if not @follows_repeat(all) => @run_unknown(all, at)
-      :builtin(behavior) if is_understood(behavior, all) => @run_builtin(behavior, all, at)
-      :builtin(_) | :unknown => {
-        result = @run_unknown(all, at, callees: targets.callees)
-        if is_known { Value() } else { result }
-      }
-    })
+    returned.include(@run_code(code, targets, all, supposed.is_result_known, at))
   }
 
-  for each in supposed {
+  if @is_supposing { @suppose_after(supposed, targets, returned, at) }
+  @note_made(returned, at)
+  @note_opened(passed, returned)
+  @in_use.passed = enclosing
+  @current.informed = informed
+  returned.union(supposed.callables)
+}
+
+// All that the call is passed, if copies are being traced. Those count while the call lasts.
+fn Walk.traced_arguments(self, targets: Targets, arguments: [Passed]) -> Value {
+  if not @marks.is_tracing { return Value() }
+  union_of(arguments, each => each.value)
+    .union(union_of(targets.receivers.values(), each => each else Value()))
+}
+
+fn Walk.has_function(self, value: Value) -> Bool {
+  value.objects.any(object => object is :definition(id) and not @program.is_class(id))
+}
+
+// Runs one of a call's targets. The arguments begin with its object, if it has one.
+fn Walk.run_code(
+  edit self,
+  code: Code,
+  targets: Targets,
+  arguments: [Passed],
+  is_result_known: Bool,
+  at: Expr,
+) -> Value {
+  match code {
+    :function(id) => {
+      is_sole = targets.is_complete and targets.receivers.size == 1
+      @run_function(id, arguments, if is_sole { :sole } else { :possible }, at)
+    }
+    :guess(id) if targets.receivers.has(:unknown) => {
+      @name_likely_changes(id, arguments, at)
+      Value()
+    }
+    :guess(id) => @run_function(id, arguments, :guessed, at)
+    :constructor(class) => @construct(class, arguments, at)
+    :builtin(behavior) if @understands(behavior, arguments) => @run_builtin(behavior, arguments, at)
+    :builtin(_) | :unknown => {
+      result = @run_unknown(arguments, at, callees: targets.callees)
+      if is_result_known { Value() } else { result }
+    }
+  }
+}
+
+// What the second stage adds to a call. indirect.stet tells these kinds of code apart.
+data Supposition {
+  calls: List<Supposed> = [],     // that may be made in place of unknown code, or around a function
+  mapped: List<Rehearsal> = [],   // the runs by an outside `map`
+  made: Value = Value(),          // what makers and wrappers return
+  is_result_known: Bool = false,  // That's all that the unknown code may return.
+  callables: Value = Value(),     // the partials or the cache that the call returns
+}
+
+// These steps need the arguments as they are before unknown code has been taken to alter them.
+fn Walk.suppose_before(edit self, targets: Targets, arguments: [Passed], at: Expr) -> Supposition {
+  var supposed = Supposition { calls: @supposed_targets(targets, arguments, at) }
+
+  // As in `use_arguments`, the uses come before anything is altered.
+  @suppose_uses(supposed.calls, at)
+  if targets.receivers.has(:unknown) {
+    supposed.callables = @suppose_binding(arguments, at).union(@cache_maker(targets, arguments, at))
+    supposed.mapped = @suppose_map(arguments, at)
+  }
+
+  // Makers and wrappers are run only for their results.
+  if at.id == @discarded { return supposed }
+  (made, is_all_made) = @run_makers(targets, arguments, at)
+  supposed.is_result_known = is_all_made and not made.is_empty()
+  supposed.made = made.union(@run_wrappers(targets, arguments, at))
+  supposed
+}
+
+// These wait for the targets, which mustn't be taken to use what a supposed run alters. Only then
+// is it known which functions they were handed, and what a `map` returns.
+fn Walk.suppose_after(
+  edit self,
+  supposed: Supposition,
+  targets: Targets,
+  returned: Value,
+  at: Expr,
+) {
+  for each in supposed.calls {
     if targets.receivers.has(:unknown) or each.is_wrapper {
       @state.add_altered(@suppose_run(each, at))
     }
   }
 
   @run_handed(at)
-  for rehearsal in mapped { @watch_mapped(rehearsal, returned) }
-  @note_made(returned, at)
-  @note_opened(passed, returned)
-  @in_use.passed = enclosing
-  @current.informed = informed
-  returned.union(wrapped)
+  for rehearsal in supposed.mapped { @watch_mapped(rehearsal, returned) }
 }
 
 fn with_receiver(

@@ -30,7 +30,6 @@ fn Walk.supposed_targets(
   arguments: [Passed],
   at: Expr,
 ) -> List<Supposed> {
-  if not @is_supposing { return [] }
   passings = arguments.map(each => each.passing)
   named = targets.receivers.filter_map((code, _) => if code is :function(id) | :constructor(id) {
     id

@@ -16,7 +16,6 @@ data Making {
 
 // Runs the makers that a call may be of. Returns their results, and whether that's all of them.
 fn Walk.run_makers(edit self, targets: Targets, arguments: [Passed], at: Expr) -> (Value, Bool) {
-  if not @is_supposing or at.id == @discarded { return (Value(), false) }
   makers = @makers_in(targets.callees.union(targets.fields), at)
     .filter(maker => not (maker.code is :definition(id) and targets.runs(id)))
 
@@ -182,16 +181,22 @@ fn Walk.is_in_view(self, variable: Variable) -> Bool {
   variable.scope == @function or @program.is_inside(@function, variable.scope)
 }
 
-fn Walk.informed_summaries(
+// Gives the call's callees their summaries for the makers that it hands them, before any step reads
+// a summary. Returns those of the enclosing call, which mustn't be used to work these out.
+fn Walk.inform_callees(
   edit self,
   targets: Targets,
   arguments: [Passed],
   at: Expr,
 ) -> Map<ScopeId, Frozen<Summary>> {
-  Map.of_pairs(targets.receivers.filter_map((code, receiver) => {
+  enclosing = replace(edit @current.informed, Map())
+  if not @is_supposing { return enclosing }
+  @current.informed = Map.of_pairs(targets.receivers.filter_map((code, receiver) => {
     :function(id) = code else return none
     (id, try @informed_summary(id, targets.callees, with_receiver(receiver, "", arguments), at))
   }))
+
+  enclosing
 }
 
 // Returns a summary of the callee for just this call, if it's handed makers that it calls.

@@ -217,10 +217,3 @@ fn Walk.translate_repeats(edit self, edit translation: Translation, node: Node) 
 
   repeated.union(@repeated_among(items))
 }
-
-// Whether it's `itertools.repeat`, and is followed here. A summary counts it as unknown code.
-fn Walk.follows_repeat(self, arguments: [Passed]) -> Bool {
-  @is_supposing
-    or not @state.heap.roots_in(union_of(arguments, each => each.value))
-      .any(root => root is :parameter(_))
-}
