@@ -164,7 +164,7 @@ fn Walk.is_call_of(self, at: Expr, module: Str, function: Str) -> Bool {
 // global does, of the functions that its callers pass.
 fn in_table(function: ScopeId, place: Place) -> Place {
   :parameter(index) = place.root else return place
-  Place { ..place, root: :outer(Variable { scope: function, name: "<parameter {index}>" }) }
+  Place { ..place, root: :outer(Variable { scope: function, name: names.parameter_table(index) }) }
 }
 
 // Fills those tables at a call of the helper.

@@ -206,7 +206,7 @@ fn Walk.call_on_each(
 ) -> Value {
   arguments = items.map(value => Passed { value, source: "each item", is_item: true })
   @begin_rounds(union_of(items, value => value), containers, none)
-  results = @own("<results {at.id}>")
+  results = @own(names.results(at.id))
   @write(results, Value())
   loop {
     var start = copy @state

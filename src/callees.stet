@@ -146,10 +146,10 @@ fn Walk.take_exit(
 
   var returned = Value()
   for (variable, value) in assigned {
-    if variable.name == returned_name {
+    if variable.name == names.returned {
       returned = value
     } else {
-      target = if variable.name == syntax.raised_name { @own(variable.name) } else { variable }
+      target = if variable.name == names.raised { @own(variable.name) } else { variable }
       @state.variables.get_or_insert(target, Value()).include(value)
     }
   }
@@ -386,8 +386,8 @@ fn Walk.captured_by(edit self, function: ScopeId) -> List<Variable> {
 fn Walk.outliving(edit self, take end: State) -> State {
   var kept = end.variables.filter(
     (variable, _) => variable.scope != @function
-      or variable.name == returned_name
-      or variable.name == syntax.raised_name
+      or variable.name == names.returned
+      or variable.name == names.raised
   )
   var roots = union_of(kept.values(), value => value)
   for root, _ in end.heap.trees {

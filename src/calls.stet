@@ -356,9 +356,7 @@ fn Walk.use_arguments(edit self, targets: Targets, arguments: [Passed], at: Expr
 fn Walk.use_variables(edit self, variables: Set<Variable>, at: Expr) {
   for variable in variables {
     // A maker's data went to unknown code when the maker was bound or handed over.
-    is_held =
-      syntax.held_source(variable.name) is not none and not syntax.is_held_cache(variable.name)
-    exposed = if is_held {
+    exposed = if names.kind(variable.name) == :held {
       @set_aside_if(each => each.change.certainty.is_out_of_sight())
     } else {
       Map()

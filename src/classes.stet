@@ -3,6 +3,7 @@ part declared
 
 import ./heap { Kind }
 import ./library
+import ./names
 import ./places { Place, Step, Variable }
 import ./program { Binding, Program }
 import ./syntax { Expr, Hint, ScopeId }

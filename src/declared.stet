@@ -75,7 +75,7 @@ fn Row.part(self, step: Step) -> [TypeId] {
 pub fn Classes.declared_kinds(self, function: ScopeId, place: Place) -> List<Kind> {
   var types = match place.root {
     :parameter(index) => copy @declared.parameters[(function, index)]
-    :outer(variable) if syntax.held_source(variable.name) is not none => return [:unknown]
+    :outer(variable) if names.kind(variable.name) is :held | :wrapped => return [:unknown]
     :outer(variable) => copy @declared.variables[variable]
     :made(_) => return [:unknown]
   }

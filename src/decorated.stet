@@ -9,7 +9,7 @@ fn Walk.layers_of(self, id: ScopeId) -> List<Variable> {
     if @program.decorator_name(id, decorator) is not none { return none }
     Variable {
       scope: @program.owner(try @program.scopes[id].parent),
-      name: syntax.cache_name(decorator.id, "{@program.full_name(id)}()"),
+      name: names.wrapped(decorator.id, "{@program.full_name(id)}()"),
     }
   })
 }
@@ -98,7 +98,7 @@ fn Walk.cache_maker(edit self, targets: Targets, arguments: [Passed], at: Expr) 
   }
 
   if @is_unchangeable(result) { return Value() }
-  cache = @own(syntax.cache_name(at.id, "{@name_given_to(at) else function.source}()"))
+  cache = @own(names.wrapped(at.id, "{@name_given_to(at) else function.source}()"))
   @write(cache, result)
   @summary.has_made = true
   as_value([Maker { code: :cache, bound: [(:positional, Place { root: :outer(cache) })] }])

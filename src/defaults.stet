@@ -2,7 +2,7 @@
 part of walk
 
 fn Walk.is_default(self, variable: Variable) -> Bool {
-  syntax.is_kept(variable.name) and @program.cached_in(variable) is none
+  names.kind(variable.name) == :default_or_cache and @program.cached_in(variable) is none
 }
 
 fn Walk.default_value(edit self, default: Variable) -> Value {

@@ -101,7 +101,7 @@ fn Walk.is_holder(self, variable: Variable) -> Bool {
 // then gives the input its name.
 fn Walk.is_second_choice(self, holder: Variable) -> Bool {
   if @program.cached_in(holder) is some(function) { return @program.is_cached_property(function) }
-  syntax.is_kept(holder.name) or @program.is_class(holder.scope)
+  names.kind(holder.name) == :default_or_cache or @program.is_class(holder.scope)
 }
 
 // Returns a place in the holder, and whatever else this function can get there, but for arguments.
@@ -139,7 +139,7 @@ fn Walk.starts_from(self, holder: Variable, at: Expr) -> Bool {
   match at.form {
     // A `with` keeps its object in a hidden variable.
     :variable(name)
-      if name.starts_with("<")
+      if names.kind(name) != :written
         and @program.namespaces[@scope].bindings.get(name) is some([:assigned(_, written)]) =>
           @starts_from(holder, written)
     :variable(name) => @program.variable(@scope, name) == holder
@@ -207,7 +207,7 @@ fn Walk.note_fetched(
 fn Walk.note_holder(edit self, function: ScopeId, holder: Variable, take impact: Impact, at: Expr) {
   impact.landed.retain(each => @is_lasting(each) and not each.is_cleared)
   given = Passed {
-    value: if syntax.is_kept(holder.name) { Value() } else { @value_of(holder) },
+    value: if names.kind(holder.name) == :default_or_cache { Value() } else { @value_of(holder) },
     source: @program.spelling(holder),
     is_variable: true,
   }

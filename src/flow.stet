@@ -33,9 +33,9 @@ fn Walk.leave(edit self, exit: Exit, outcome: Expr) {
   value = if exit == :returns { @hand_back(outcome) } else { @consume(outcome) }
   @may_raise()
   if exit == :raises {
-    @state.variables.get_or_insert(@own(syntax.raised_name), Value()).include(value)
+    @state.variables.get_or_insert(@own(names.raised), Value()).include(value)
   } else if exit == :returns {
-    if @is_generator() { @yield_value(value) } else { @write(@own(returned_name), value) }
+    if @is_generator() { @yield_value(value) } else { @write(@own(names.returned), value) }
   }
 
   @jump(exit)
@@ -50,7 +50,7 @@ fn Walk.is_generator(self) -> Bool { @program.scopes[@function].kind == :generat
 
 // A generator is taken to run when it's called, and to return a list of what it yields.
 fn Walk.yield_value(edit self, value: Value, name: Text? = none) {
-  yields = copy @state.variables.get(@own(returned_name)) else return
+  yields = copy @state.variables.get(@own(names.returned)) else return
   @note_added(yields, :any_item, value, name)
   @state.heap.insert(yields, :any_item, value)
   @note_filled(yields, 0)

@@ -27,7 +27,7 @@ fn Walk.fill_cache(edit self, function: ScopeId, returned: Value) {
 
 // A handwritten cache is a function that returns a new object, and leaves it in a global too.
 fn Walk.note_loaded(edit self, function: ScopeId, exit: State, at: Expr) {
-  returned = exit.variables.get(Variable { scope: function, name: returned_name }) else return
+  returned = exit.variables.get(Variable { scope: function, name: names.returned }) else return
   left = exit.left_outside(function)
   if left.is_empty() { return }
   for root in exit.heap.roots_in(returned) {
@@ -56,7 +56,7 @@ fn without_doubles(value: Value) -> Value {
   Value.of_all(value.objects.filter(object => {
     :stored(place) = object else return true
     match place.root {
-      :outer(variable) if syntax.is_kept(variable.name) => value.objects.size == 1
+      :outer(variable) if names.kind(variable.name) == :default_or_cache => value.objects.size == 1
       else => place.root.lifetime() != :recomputed
     }
   }))

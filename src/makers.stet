@@ -77,7 +77,7 @@ fn Walk.run_maker(edit self, maker: Maker, arguments: [Passed], at: Expr) -> Val
 // The variables that a maker reads outlast its calls, though their function may have ended.
 fn Walk.note_kept(edit self, variables: Set<Variable>) {
   for variable in variables {
-    if syntax.held_source(variable.name) is not none {
+    if names.kind(variable.name) is :held | :wrapped {
       @notes.made_from.include(@value_of(variable))
     }
 
@@ -102,7 +102,7 @@ fn Walk.returns_shared(edit self, id: ScopeId, is_bound: Bool) -> Bool {
   if @program.is_class(id) { return is_bound or @copies_fetched_data(id) }
 
   exit = @summary_of(id).exit
-  returned = exit.variables.get(Variable { scope: id, name: returned_name }) else return false
+  returned = exit.variables.get(Variable { scope: id, name: names.returned }) else return false
   if returned.places().is_empty() { return false }
   left = exit.left_outside(id)
   parameters = @program.scopes[id].parameters
@@ -126,7 +126,7 @@ fn Walk.copies_fetched_data(edit self, class: ScopeId) -> Bool {
 // Gives data a place that means the same in any function, as a captured variable's does.
 fn Walk.hold(edit self, value: Value, source: Str, at: Expr, index: Size = 0) -> Place? {
   if value.is_empty() { return none }
-  variable = @own(syntax.held_name("{at.id}.{index}", source))
+  variable = @own(names.held(at.id, index, source))
   @write(variable, copy value)
   @summary.has_made = true
   Place { root: :outer(variable) }
@@ -260,7 +260,7 @@ fn Walk.held_anew(
       index = assigned.find_where(((variable, _)) => place?.root == :outer(variable))
         else return (passing, place)
       (variable, value) = assigned[index]
-      source = syntax.held_source(variable.name) else return (passing, place)
+      source = names.source_of(variable.name) else return (passing, place)
       (passing, @hold(value, source, at, index))
     })
 

@@ -48,7 +48,7 @@ fn Walk.functions_of_module(self, path: Str) -> Value {
 
 fn Walk.names_to_find(self, scope: ScopeId) -> List<Text> {
   @program.namespaces[scope].bindings.keys()
-    .filter(name => not name.starts_with("__") and not name.starts_with("<"))
+    .filter(name => not name.starts_with("__") and names.kind(name) == :written)
 }
 
 // A helper may not know the class of what it's given. If it calls what it finds there, or gives

@@ -39,7 +39,7 @@ fn Walk.is_from_cache(self, place: Place) -> Bool {
     :made(made) =>
       made.lifetime is :cached(_) | :recomputed or @notes.loaded.has((made.site, made.origin))
     :outer(variable) =>
-      @program.cached_in(variable) is not none or syntax.is_held_cache(variable.name)
+      @program.cached_in(variable) is not none or names.kind(variable.name) == :wrapped
     :parameter(_) => false
   }
 }

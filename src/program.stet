@@ -1,5 +1,6 @@
 // The files that are analyzed together, and what each name in them refers to.
 import ./library
+import ./names
 import ./places { Place, Variable }
 import ./syntax { Comment, Expr, Hint, Import, Location, Parser, Scope, ScopeId, Statement }
 import ./values { Value }
@@ -63,7 +64,7 @@ pub fn Program.add_file(edit self, name: Str, source: [u8], found_at: Str? = non
   @next_id = module.next_id
   for offset, scope in module.scopes {
     id = top + offset
-    @bind(id, syntax.raised_name, :other)
+    @bind(id, names.raised, :other)
     for parameter in scope.parameters {
       @bind(id, parameter.name, :other)
       if parameter.fallback is some(default) { @keepers[default] = id }
@@ -125,7 +126,7 @@ fn Program.bind_cache(edit self, function: ScopeId, take binding: Binding) {
 
 fn Program.cache_variable(self, function: ScopeId) -> Variable {
   enclosing = @scopes[function].parent else panic("a function is inside a module")
-  Variable { scope: @owner(enclosing), name: "<kept {@scopes[function].site}>" }
+  Variable { scope: @owner(enclosing), name: names.cache(@scopes[function].site) }
 }
 
 // The function or the top level whose code runs this scope, which is itself unless it's a class.
@@ -142,7 +143,7 @@ pub fn Program.cached_in(self, variable: Variable) -> ScopeId? {
 
 // Returns a name such as "STOCK", "Depot.stock" or "load_stock()". A default has its parameter's.
 pub fn Program.spelling(self, variable: Variable) -> Text {
-  if syntax.held_source(variable.name) is some(source) { return source }
+  if names.source_of(variable.name) is some(source) { return source }
   if @cached_in(variable) is some(function) { return "{@full_name(function)}()" }
   if @keepers.get(variable.name) is some(function)
       and @scopes[function].parameters.first_where(each => each.fallback == variable.name)
@@ -214,7 +215,7 @@ pub fn Program.is_imported_by_name(self, variable: Variable) -> Bool {
 
 // What a variable may hold, as far as code in another scope can tell.
 pub fn Program.outer_value(self, variable: Variable) -> Value {
-  if syntax.held_source(variable.name) is not none {
+  if names.kind(variable.name) is :held | :wrapped {
     return Value.at(Place { root: :outer(variable) })
   }
 

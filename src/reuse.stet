@@ -126,7 +126,7 @@ fn Walk.held_roots(self) -> Set<Root> { @state.heap.roots_in(@named_objects()) }
 fn Walk.named_objects(self) -> Value {
   var named = copy @notes.made_from
   for variable, value in @state.variables {
-    if not variable.name.starts_with("<") or syntax.is_kept(variable.name) { named.include(value) }
+    if names.kind(variable.name) is :written | :default_or_cache { named.include(value) }
   }
 
   for root, _ in @state.heap.trees {

@@ -49,7 +49,9 @@ pub fn link(
   var wanted = walk.holders_behind(reads)
   if is_for_copies {
     wanted.extend(
-      setups.flat_map(each => each.variables.keys()).filter(each => not each.name.starts_with("<"))
+      setups
+        .flat_map(each => each.variables.keys())
+        .filter(each => names.kind(each.name) == :written)
     )
   }
 

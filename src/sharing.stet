@@ -143,7 +143,7 @@ fn Walk.note_opened(edit self, containers: Value, found: Value) {
 
 // Logs the shared parts that outlive the function, where their copy or their original doesn't.
 fn Walk.log_handed_out(edit self) {
-  var out = copy @state.variables.get(@own(returned_name)) else Value()
+  var out = copy @state.variables.get(@own(names.returned)) else Value()
   for _, node in @state.heap.stores_in_inputs() { out.include(node.held()) }
   kept = @state.heap.roots_in(out)
 

@@ -103,6 +103,7 @@ class Rewriter:
         return self.new(node, Form.variable(name))
 
     def hidden_name(self):
+        """names.stet tells the kinds of hidden variable apart."""
         return f"<{self.new_id()}>"
 
     def bind(self, node, name, value):

@@ -136,22 +136,6 @@ pub data Module {
 
 pub data InvalidPython { line: Size, message: Text }
 
-// The hidden variable from which an `except … as` takes its value.
-pub const raised_name = "<raised>"
-
-// Whether it's a hidden variable that keeps data from one call to the next: a default or a cache.
-pub fn is_kept(name: Str) -> Bool { name.starts_with("<kept ") }
-
-// Names a hidden variable for the data that a maker holds. `source` is how the code spells that.
-pub fn held_name(site: Str, source: Str) -> Text { "<held {site}>{source}" }
-
-// The same, for one that keeps a function's results, or what a decorator made of the function.
-pub fn cache_name(site: Size, source: Str) -> Text { held_name("cache {site}", source) }
-
-pub fn is_held_cache(name: Str) -> Bool { name.starts_with("<held cache ") }
-
-pub fn held_source(name: Str) -> Str? { (try name.strip_prefix("<held ")).cut('>').1 }
-
 pub port Parser {
   parse(source: [u8], first_scope: ScopeId, first_id: Size) readonly -> Module fails InvalidPython
 }

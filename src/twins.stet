@@ -41,7 +41,7 @@ fn Walk.with_set_up(edit self, value: Value) -> (Value, Heap) {
 
   state = replace(edit @state, @set_up.state.part_for(holders))
   given = replace(edit @given.variables, holders)
-  variables = Map.of_pairs([(@own(returned_name), value)])
+  variables = Map.of_pairs([(@own(names.returned), value)])
   found = @take_setup(@function, State { variables, heap: part })
   inside = @state.heap.inside_of(found)
   @state = state

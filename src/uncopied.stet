@@ -54,7 +54,7 @@ fn Walk.may_hold_data(edit self, class: ScopeId) -> Bool {
   @program.is_nested(class)
     or @classes.all[class].lineage.any(
       scope => @program.namespaces[scope].bindings.any(
-        (name, _) => name != syntax.raised_name and @is_class_data(Variable { scope, name })
+        (name, _) => name != names.raised and @is_class_data(Variable { scope, name })
       )
     )
 }

@@ -28,7 +28,7 @@ fn Walk.use_fetched(edit self, function: ScopeId, is_followed: Bool, at: Expr) {
   summary = @summary_here(function)  // Running the call will note that it's consulted.
   var uses = copy summary.uses
   if not is_followed
-      and summary.exit.variables.get(Variable { scope: function, name: returned_name })
+      and summary.exit.variables.get(Variable { scope: function, name: names.returned })
         is some(returned) {
     for root in summary.exit.heap.roots_in(returned) {
       if root is :outer(holder) { uses.add_whole(holder) }

@@ -33,6 +33,7 @@ import ./library { Behavior }
 import ./limit { Candidate, Limit }
 import ./marks { Marks }
 import ./matching { Source }
+import ./names
 import ./places { Creation, Lifetime, Place, Root, Step, Variable }
 import ./program { Program }
 import ./revisits { Revisits, Timing, Visit }
@@ -46,9 +47,6 @@ import ./syntax {
 }
 import ./tables { Tables }
 import ./values { Maker, Object, PlaceIndex, Runnable, Value, union_of }
-
-// The hidden variable that holds what the function returns.
-const returned_name = "<returned>"
 
 // The fields are grouped by how long they last. Some code is followed by a walk inside this one,
 // and nested.stet says which groups go into such a walk and which come back.
@@ -200,7 +198,7 @@ fn Walk.finish(edit self) -> State {
     }
 
     returned = @make(decorator, :foreign)
-    @state.variables.get_or_insert(@own(returned_name), Value()).include(returned)
+    @state.variables.get_or_insert(@own(names.returned), Value()).include(returned)
   }
 
   if @program.cache_of(@function) is some(cache) { @summary.reads.add(cache) }
@@ -211,11 +209,11 @@ fn Walk.finish(edit self) -> State {
 }
 
 fn Walk.enter(edit self) {
-  @write(@own(syntax.raised_name), Value())
+  @write(@own(names.raised), Value())
   if @is_generator() {
     site = @program.scopes[@function].site
     @write(
-      @own(returned_name),
+      @own(names.returned),
       @state.heap.create(Creation { site, origin: site }, Shape { kinds: [:list] }),
     )
   }

@@ -113,7 +113,7 @@ fn filling_of_trial(body: Str) -> Filling {
   var loaded = Program()
   loaded.add_file("plan.py", source)
   exit = analysis.solve(loaded, limit.steps_for_all, Marks { is_tracing: true }).summaries[1].exit
-  exit.heap.filling(exit.variables[Variable { scope: 1, name: returned_name }].places()[0])
+  exit.heap.filling(exit.variables[Variable { scope: 1, name: names.returned }].places()[0])
 }
 
 test "a copy is known by what it does, however it's written" {
