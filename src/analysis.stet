@@ -165,7 +165,7 @@ fn Solver.link(edit self) {
   @set_up = walk.link(@program, @classes, @summaries, @tables, @setups)
 }
 
-// Those that come of the copies among shared variables. `later` has been through both stages.
+// The objections that come of copies among shared variables. `later` has been through both stages.
 fn Solver.objections_in(self, later: Solver) -> Findings {
   var uncalled = CopyLog {}
   for function, summary in later.summaries {
@@ -295,7 +295,7 @@ fn Solver.sweep(edit self, edit stale: Set<ScopeId>, told: Told) {
       @searchers.get_or_insert(variable, Set()).add(function)
     }
 
-    for variable in @tables.join(outcome.tabled) {
+    for variable in @tables.join(outcome.surveyed) {
       if @searchers.get(variable) is some(others) { stale.add_all(others) }
     }
 

@@ -7,9 +7,9 @@ data Passed {
   source: Text = "",  // how the code spells it, unless Python passes it by itself
   passing: Passing = :positional,
   is_variable: Bool = false,
-  is_written: Bool = false,     // `source` is an expression in the call, and gives just this value.
-  spelled_route: Text? = none,  // if it gives the same object each time that it's written
-  is_item: Bool = false,        // A builtin or a `map` passes each item in turn.
+  is_written: Bool = false,  // `source` is an expression in the call, and gives just this value.
+  fixed_spelling: Text? = none,  // if it gives the same object each time that it's written
+  is_item: Bool = false,  // A builtin or a `map` passes each item in turn.
   route: Route = :direct,
   may_reach_own_code: Bool = false,  // though the call counts as unknown code
   step: Step = :any_item,            // the item that it names when it's used as a key
@@ -95,7 +95,7 @@ fn Walk.evaluate_arguments(edit self, call: Call) -> List<Passed> {
       passing: each.passing,
       is_variable: each.value.form is :variable(_),
       is_written: each.passing is :positional | :keyword(_),
-      spelled_route: route_of(each.value),
+      fixed_spelling: fixed_spelling_of(each.value),
       step: item_step(each.value),
     }
 

@@ -23,7 +23,7 @@ fn Walk.is_selection(self, value: Value) -> Bool {
     and not value.mentions(@held_roots())
 }
 
-// Does so for a builtin that makes a sequence of its arguments' items.
+// Notes how a builtin has filled a sequence with its arguments' items.
 fn Walk.note_collected(edit self, made: Value, source: Value, at: Expr) {
   if not @marks.is_tracing { return }
   if at.form is :call(call)
@@ -49,7 +49,7 @@ fn Walk.filling_by(self, container: Value, step: Step, value: Value) -> Filling 
   if rounds.is_selecting and @kinds_of(container) == [:list] { :selected } else { :copied }
 }
 
-// The same, for the objects that an expression has just made, as `Plan(old.stock)` does.
+// Notes the handwritten copies that an expression has just made, as `Plan(old.stock)` does.
 fn Walk.note_made(edit self, value: Value, at: Expr) {
   if not @marks.is_tracing { return }
   for place in value.places() {

@@ -7,10 +7,10 @@ fn Walk.is_default(self, variable: Variable) -> Bool {
 
 fn Walk.default_value(edit self, default: Variable) -> Value {
   if @state.variables.get(default) is some(assigned) { return assigned }
-  kept = @value_of(default)
-  if @is_aside { return kept }
+  stored = @value_of(default)
+  if @is_aside { return stored }
 
-  // A function or a number is no data, and new data that shares nothing is just what was kept.
+  // A function or a number is no data, and new data that shares nothing is just the default itself.
   again = @evaluate_aside(default)
   if again.places().is_empty() { return again }
   shared = @state.heap.roots_in(again).filter(root => root is not :made(_) or root.is_cached())
@@ -18,7 +18,7 @@ fn Walk.default_value(edit self, default: Variable) -> Value {
     if root is :outer(variable) { @summary.reads.add(variable) }
   }
 
-  if shared.is_empty() { kept } else { kept.union(again) }
+  if shared.is_empty() { stored } else { stored.union(again) }
 }
 
 // Returns the parameter's default, if a call with these arguments may use it, and it can change.

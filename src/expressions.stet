@@ -151,7 +151,10 @@ fn Walk.display(edit self, items: [Expr], at: Expr) -> (Value, List<Value>) {
     values.push(value)
   }
 
-  @note_written(made, List.filled_by(items.size, index => (route_of(items[index]), values[index])))
+  @note_written(
+    made,
+    List.filled_by(items.size, index => (fixed_spelling_of(items[index]), values[index])),
+  )
   @note_rows_written(made, items)
   if is_position_known { @note_made(made, at) } else { @note_filling(made, :copied) }
   if @is_supposing {
@@ -176,7 +179,7 @@ fn Walk.dict_display(edit self, entries: [Entry], at: Expr) -> Value {
       value = @evaluate(entry.value)
       if is_copy { @note_added(made, item_step(key), value) }
       @state.heap.assign(made, item_step(key), value)
-      items.push((route_of(entry.value), value))
+      items.push((fixed_spelling_of(entry.value), value))
     } else {
       source = @as_mapping(@consume(entry.value), at)
       @note_joined(made, [copy made, copy source])

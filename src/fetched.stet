@@ -94,7 +94,7 @@ fn Walk.is_holder(self, variable: Variable) -> Bool {
   @program.is_top_level(owner)
     or @program.is_inside(@function, owner)
     or @program.is_imported_by_name(variable)
-    or @summary.kept.has(variable)
+    or @summary.read_by_makers.has(variable)
 }
 
 // A default, a class's field and a cached property often double as another variable's data, which

@@ -111,7 +111,7 @@ fn Walk.note_lost(edit self, callee: Summary, is_affordable: Bool, at: Expr) {
   if is_lost { @limit.give_up(@location(at)) }
 }
 
-// Those that it leaves in other scopes' variables don't count, as the tables have them.
+// The functions that it leaves in other scopes' variables don't count, as the tables have them.
 fn hands_out_functions(exit: State, function: ScopeId) -> Bool {
   var out = exit.variables.get(Variable { scope: function, name: names.returned }) else Value()
   for root, _ in exit.heap.trees {

@@ -59,7 +59,9 @@ fn Walk.take_reads(edit self, callee: Summary) -> Value {
   if callee.has_made { @summary.has_made = true }
 
   // A closure that this function has had made gets new variables each time.
-  @note_kept(callee.kept.filter(each => each.scope == @function or not @state.variables.has(each)))
+  @note_read_by_makers(
+    callee.read_by_makers.filter(each => each.scope == @function or not @state.variables.has(each))
+  )
   @note_setup(callee.reads)
   outer
 }

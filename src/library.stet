@@ -12,9 +12,9 @@ pub type Behavior =
   | passes         // returns its last argument
   | raises         // makes an exception, which holds the arguments
   | collects       // returns a new list of the arguments' items
+  | freezes        // collects them in a result that can't be changed
+  | filters        // collects them, after calling its first argument on each
   | repeats        // returns a list that has it many times
-  | freezes        // the same, but the result can't be changed
-  | filters        // the same, after calling its first argument on each
   | maps           // returns a list of what its first argument returns
   | flattens       // returns a list of its items' items
   | iterates       // collects its items, or given two arguments, what the first returns

@@ -54,11 +54,11 @@ fn Walk.run_maker(edit self, maker: Maker, arguments: [Passed], at: Expr) -> Val
 
   @summary.has_made = true
   reads.extend(maker.variables())
-  @note_kept(reads)
+  @note_read_by_makers(reads)
 
   // What it has made and kept is a cache's.
-  kept = @state.heap.roots_in(union_of(reads.keys(), each => @value_of(each)))
-  for root in @state.heap.roots_in(made).intersection(kept) {
+  lasting = @state.heap.roots_in(union_of(reads.keys(), each => @value_of(each)))
+  for root in @state.heap.roots_in(made).intersection(lasting) {
     if root is :made(new) and (new.site == at.id or maker.code == :cache) {
       @notes.loaded.add((new.site, new.origin))
     }
@@ -75,13 +75,13 @@ fn Walk.run_maker(edit self, maker: Maker, arguments: [Passed], at: Expr) -> Val
 }
 
 // The variables that a maker reads outlast its calls, though their function may have ended.
-fn Walk.note_kept(edit self, variables: Set<Variable>) {
+fn Walk.note_read_by_makers(edit self, variables: Set<Variable>) {
   for variable in variables {
     if names.kind(variable.name) is :held | :wrapped {
       @notes.made_from.include(@value_of(variable))
     }
 
-    if @program.owner(variable.scope) != @function { @summary.kept.add(variable) }
+    if @program.owner(variable.scope) != @function { @summary.read_by_makers.add(variable) }
   }
 }
 
@@ -136,7 +136,7 @@ fn Walk.hold(edit self, value: Value, source: Str, at: Expr, index: Size = 0) ->
 fn Walk.copier(edit self, owner: Value, at: Expr) -> Value {
   :attribute(written, _) = at.form else return Value()
   if owner.places().is_empty() or not @having_member(owner, "copy").is_empty() { return Value() }
-  held = @hold(owner, route_of(written) else "the copied data", at)
+  held = @hold(owner, fixed_spelling_of(written) else "the copied data", at)
   as_value([Maker { code: :copy_method, bound: [(:positional, held)] }])
 }
 

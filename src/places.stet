@@ -16,7 +16,7 @@ pub data Creation {
   origin: Size,              // the expression that really made it, which may be in a callee
   piece: Size = 0,           // tells apart the objects that one expression makes
   is_earlier: Bool = false,  // stands for all those from a loop's finished rounds
-  twin: u32 = 0,             // and those that one deep copy does, counting from 1
+  twin: u32 = 0,             // tells apart the objects that one deep copy makes, counting from 1
   lifetime: Lifetime = :ordinary,
 }
 

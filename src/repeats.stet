@@ -3,13 +3,13 @@
 part of walk
 
 // Spells an expression that gives the same object each time, as `stocks[name]` does.
-fn route_of(written: Expr) -> Text? {
+fn fixed_spelling_of(written: Expr) -> Text? {
   match written.form {
     :variable(name) => name
     :text(text) => "'{text}'"
     :position(index) => "{index}"
-    :attribute(owner, name) => "{try route_of(owner)}.{name}"
-    :subscript(owner, index) => "{try route_of(owner)}[{try route_of(index)}]"
+    :attribute(owner, name) => "{try fixed_spelling_of(owner)}.{name}"
+    :subscript(owner, index) => "{try fixed_spelling_of(owner)}[{try fixed_spelling_of(index)}]"
     else => none
   }
 }
@@ -19,7 +19,7 @@ fn name_of(written: Expr) -> Text? {
 }
 
 fn Passed.name(self) -> Text? {
-  if @is_variable { @spelled_route } else { none }
+  if @is_variable { @fixed_spelling } else { none }
 }
 
 // A set has each item once, however often it's added.
@@ -40,11 +40,11 @@ fn Walk.is_one_trial(self, value: Value) -> Bool {
   @one_object(value) is not none or @one_object(union_of(filled, Value.at)) is not none
 }
 
-// What's repeated among the values of one expression, each with its route if it has one.
+// What's repeated among the values of one expression, each with its fixed spelling if it has one.
 fn Walk.repeated_among(self, values: [(Text?, Value)]) -> Value {
-  var met = Set<Object>(), routes = Set<Text>(), repeated = Value()
-  for (route, value) in values {
-    if route is some(spelled) and not routes.add(spelled) { repeated.include(value) }
+  var met = Set<Object>(), spellings = Set<Text>(), repeated = Value()
+  for (spelling, value) in values {
+    if spelling is some(spelled) and not spellings.add(spelled) { repeated.include(value) }
     repeated.include(@repeated_by(value, object => met.has(object)))
     met.add_all(value.objects)
   }
@@ -54,13 +54,13 @@ fn Walk.repeated_among(self, values: [(Text?, Value)]) -> Value {
 
 fn Walk.repeated_arguments(self, arguments: [Passed]) -> Value {
   if arguments.count(each => not each.value.is_empty()) < 2 { return Value() }
-  @repeated_among(arguments.map(each => (each.spelled_route, each.value)))
+  @repeated_among(arguments.map(each => (each.fixed_spelling, each.value)))
 }
 
 // Notes the items of a list, a tuple or a dict that's written out.
 fn Walk.note_written(edit self, container: Value, items: [(Text?, Value)]) {
   @state.heap.note_repeated(container, @repeated_among(items))
-  for (route, value) in items { @note_placed(container, value, route) }
+  for (spelling, value) in items { @note_placed(container, value, spelling) }
 }
 
 // The same goes for a variable that's written in several rows, as in `[(1, given), (2, given)]`.

@@ -178,7 +178,7 @@ pub data Summary {
   attributes: Value = Value(),  // those of its inputs that it reads, and that may be variables
   called: Value = Value(),  // the parts of its inputs that it calls for their results
   has_made: Bool = false,  // It has followed a maker, or one of its callees has.
-  kept: Set<Variable> = Set(),  // the variables that those makers read
+  read_by_makers: Set<Variable> = Set(),  // the variables that outlast those makers' calls
   runs: Value = Value(),  // the parts of its arguments that it has outside code pass data to
   searched_by_name: Value = Value(),  // those of unknown class that it gives to `getattr`
   drained: Map<Variable, Location> = Map(),  // the first call that alters each variable's data
@@ -250,7 +250,7 @@ pub fn Summary.join(edit self, take other: Summary, function: Location) -> Bool 
   @looped.include(other.looped)
   @attributes.include(other.attributes)
   @called.include(other.called)
-  @kept.add_all(other.kept)
+  @read_by_makers.add_all(other.read_by_makers)
   @deposits.join(other.deposits)
   for variable, call in other.drained { _ = @drained.get_or_insert(variable, call) }
 

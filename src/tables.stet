@@ -1,5 +1,6 @@
 // Which functions a global or an enclosing function's variable may hold, at any time. A summary has
-// only places for what's in those, so it can't tell what `SCENARIOS[name]()` runs.
+// only places for what's in those, so it can't tell what `SCENARIOS[name]()` runs. survey.stet
+// finds what goes in these tables.
 import ./places { Place, Variable }
 import ./values { Object, Value }
 

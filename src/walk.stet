@@ -1,12 +1,22 @@
 // Summarizes one function by stepping through it, with places in place of real objects.
-part statements, flow, expressions, calls, builtins, callees, methods, reuse, rounds, kept, defaults
+part statements
+part flow
+part expressions
+part calls
+part builtins
+part callees
+part methods
+part reuse
+part rounds
+part caches
+part defaults
 part fetched
 part uses
 part aliases
 part uncopied
 part hidden
 part handed
-part tabled
+part survey
 part bound
 part iteration
 part records
@@ -90,7 +100,7 @@ type Walk {
   summary: Summary = Summary {},
   findings: Findings = Findings {},
   depends_on: Dependencies = Dependencies {},
-  tabled: Tables = Tables(),
+  surveyed: Tables = Tables(),
   setup: State = State.unreachable(),
 }
 
@@ -129,8 +139,8 @@ pub data Outcome {
   summary: Summary,
   findings: Findings,
   depends_on: Dependencies,
-  tabled: Tables,  // the functions that it has put in variables
-  setup: State,    // what it leaves for the functions that read its variables
+  surveyed: Tables,  // the functions that it has put in variables
+  setup: State,      // what it leaves for the functions that read its variables
   effort: Int,
 }
 
@@ -176,7 +186,7 @@ fn Walk.outcome(take self, take exit: State) -> Outcome {
     summary: @summary,
     findings: @findings,
     depends_on: @depends_on,
-    tabled: @tabled,
+    surveyed: @surveyed,
     setup: @setup,
     effort: @effort,
   }

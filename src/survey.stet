@@ -1,7 +1,7 @@
-// Notes the functions that are put in the variables which other code can see.
+// Fills the tables of tables.stet, by a survey of the variables that other code can see.
 part of walk
 
-// Does so for all of them, however the function has ended.
+// Notes the functions in all those variables, however the function has ended.
 fn Walk.note_tables(edit self) {
   finished = copy @state
   @state.join(@jumps.returns)
@@ -56,7 +56,7 @@ fn Walk.note_rows(edit self, place: Place, value: Value, edit survey: Survey) {
 
   survey.seen.add_all(containers.objects)
   made = containers.places().filter(each => each.root is :made(_))
-  if Set.of(made.flat_map(each => @kinds(each))).keys() == [:dict] { @tabled.add_dict(place) }
+  if Set.of(made.flat_map(each => @kinds(each))).keys() == [:dict] { @surveyed.add_dict(place) }
   contents = @state.heap.contents(containers)
   @note_held(place, contents.copy_of.objects)
   for slot, held in @state.heap.filled_parts(containers) {
@@ -75,7 +75,7 @@ fn Walk.note_held(edit self, place: Place, objects: Set<Object>) -> ignorable Bo
     is_alias = object is :stored(other) and other.root is :outer(_)
     for held in (if is_alias { Value.of(object) } else { @callbacks(object) }).objects {
       has_any = true
-      if not (held is :stored(same) and same == place) { @tabled.add(place, held) }
+      if not (held is :stored(same) and same == place) { @surveyed.add(place, held) }
     }
   }
 

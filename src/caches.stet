@@ -51,7 +51,7 @@ fn Walk.fill_cached_properties(edit self, instance: Value, class: ScopeId, at: E
   }
 }
 
-// Kept data can go by a second place, which doesn't make it a second object.
+// A default or a cached result can go by a second place, which doesn't make it a second object.
 fn without_doubles(value: Value) -> Value {
   Value.of_all(value.objects.filter(object => {
     :stored(place) = object else return true
