@@ -1,39 +1,54 @@
 // Summarizes one function by stepping through it, with places in place of real objects.
+
+// Python's syntax and builtins
 part statements
 part flow
 part expressions
-part calls
 part builtins
-part callees
-part methods
-part reuse
-part rounds
-part caches
-part defaults
-part fetched
-part uses
-part aliases
-part uncopied
-part hidden
-part handed
-part survey
-part bound
 part iteration
 part records
-part setups
+part deep_copies
+
+// Calls, and how a summary is applied at one
+part calls
+part methods
+part invocation
+part callees
+part aliases
+part hidden
 part deposits
+
+// Data that outlasts a call
+part defaults
+part caches
+part fetched
+part uses
+part attributes
+part setups
+
+// What's altered, shared and used again
+part reuse
+part rounds
+part repeats
+part uncopied
+
+// Code that isn't called by name, which indirect.stet introduces
+part indirect
+part handed
 part named
+part survey
+part bound
+part makers
+part decorated
+
+// Marks
 part harmless
 part copies
 part sharing
 part objections
-part repeats
-part twins
-part makers
-part decorated
+
+// Walks inside a walk
 part nested
-part indirect
-part invocation
 
 import ./changes { Certainty, Change, Doubt }
 import ./classes { Classes, Field }
