@@ -6,9 +6,9 @@ the report has to ask for a second copy just when no copy of the input would do.
 """
 import itertools
 import re
-import sys
 
-from watching import DEEP, copy_to_depth, reports_in, run_command
+from harness import conclude, reports_in, run_command, write_numbered
+from watching import DEEP, copy_to_depth
 
 PRELUDE = """\
 import copy, functools
@@ -119,20 +119,13 @@ for body, scene in itertools.product(BOTH_WAYS, SCENES):
     texts.append(program("global SHARED; SHARED = stock", "stock", body, scene))
     nested = "def run(x):\n  " + body.replace("SHARED", "stock")
     texts.append(program(nested, "stock", "pass", scene))
-for position, text in enumerate(texts):
-    with open(f"{position}.py", "w") as file:
-        file.write(text)
-reports = reports_in(run_command(*(f"{position}.py" for position in range(len(texts)))))
+paths = write_numbered(texts)
+reports = reports_in(run_command(*paths))
 
-wrong = {"Missed": [], "False alarm": [], "Unsafe": [], "Misadvised": []}
-for position, text in enumerate(texts):
+shown, mistakes = [], []
+for path, text in zip(paths, texts):
     line = text[:text.index("# call")].count("\n") + 1
-    found = [each for each in reports if each.site == f"{position}.py:{line}"]
-    if title := mistake(text, found):
-        wrong[title].append("\n".join([text.replace(PRELUDE, ""), *(each.text for each in found)]))
-
-for title, examples in wrong.items():
-    for text in examples[:3]:
-        print(f"{title}:\n{text}\n")
-print(f"Of {len(texts)} programs:", {title: len(examples) for title, examples in wrong.items()})
-sys.exit(any(wrong.values()))
+    found = [each for each in reports if each.site == f"{path}:{line}"]
+    shown.append("\n".join([text.replace(PRELUDE, ""), *(each.text for each in found)]))
+    mistakes.append(mistake(text, found))
+conclude(shown, mistakes)

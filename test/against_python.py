@@ -5,8 +5,9 @@ To try more programs, pass the first seed and the count.
 """
 import sys
 
+from harness import run_command, summarized_depth, write_files
 from random_code import PRELUDE, Generator, build, load, run
-from watching import Snapshot, run_command, summarized_depth
+from watching import Snapshot
 
 
 def deepest_change(before):
@@ -17,8 +18,7 @@ def check(seed):
     """Returns a pair of depths, advised and observed, for each argument of each function."""
     generator = Generator(seed)
     source = PRELUDE + "".join(generator.function() for _ in range(10))
-    with open("plan.py", "w") as file:
-        file.write(source)
+    write_files({"plan.py": source})
     output = run_command("plan.py", timeout=60)
 
     scope = load(source, generator.random)

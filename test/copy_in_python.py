@@ -8,8 +8,9 @@ programs, pass the first seed and the count.
 import collections
 import sys
 
+from harness import reports_in, run_command, summarized_depth, write_files
 from random_code import CLOSING_PRELUDE, PRELUDE, Generator, build_shared, load, run
-from watching import Snapshot, copy_to_depth, reports_in, run_command, summarized_depth
+from watching import Snapshot, copy_to_depth
 
 tally = collections.Counter()
 
@@ -31,8 +32,7 @@ def check(seed):
     generator = Generator(seed, has_closures=True)
     source = PRELUDE + CLOSING_PRELUDE + "".join(generator.function() for _ in range(6))
     source += "".join(generator.caller(name, levels) for name, levels, _ in generator.functions)
-    with open("plan.py", "w") as file:
-        file.write(source)
+    write_files({"plan.py": source})
     output = run_command("plan.py")
     advised = {(each.site, each.input): max(each.depths) for each in reports_in(output)}
 

@@ -4,8 +4,8 @@ import sys
 import types
 from itertools import product
 
-from scenes import IMPORTS, conclude, outputs_for, printed_by
-from watching import reports_in
+from harness import conclude, reports_in
+from scenes import IMPORTS, outputs_for, printed_by
 
 
 class Ledger:

@@ -1,8 +1,7 @@
 """Parts for scenarios that fetch their own stock, and a check of what's reported about them."""
-import os
 import re
-import subprocess
-import sys
+
+from harness import batches, conclude, run_command, write_numbered
 
 PRELUDE = """\
 import copy, functools, json
@@ -75,14 +74,8 @@ def sees_drained_stock(text):
 
 def reports(texts):
     """Returns the paragraphs that are written about each program."""
-    names = [f"{position}.py" for position in range(len(texts))]
-    for name, text in zip(names, texts):
-        with open(name, "w") as file:
-            file.write(text)
-    run = subprocess.run([os.environ["PROGRAM"], *names], capture_output=True, text=True,
-                         timeout=120)
-    assert run.returncode in (0, 1) and not run.stderr, run.stderr
-    found = run.stdout.replace("main.", "").split("\n\n")[1:-1]
+    names = write_numbered(texts)
+    found = run_command(*names).replace("main.", "").split("\n\n")[1:-1]
     return [[each for each in found if each.startswith(f"{name}:")] for name in names]
 
 
@@ -100,16 +93,10 @@ def depth_of(route):
 
 def check(cases, is_judged=lambda report: True):
     """Each case has a program's text, whether it's to be reported, and a pattern for the report."""
-    wrong = {"Missed": [], "False alarm": [], "Misreported": []}
-    for start in range(0, len(cases), 200):
-        batch = cases[start:start + 200]
+    shown, mistakes = [], []
+    for batch in batches(cases):
         for (text, *expected), found in zip(batch, reports([case[0] for case in batch])):
             found = list(filter(is_judged, found))
-            if title := mistake(found, *expected):
-                wrong[title].append("\n".join([text.replace(PRELUDE, ""), *found]))
-
-    for title, texts in wrong.items():
-        for text in texts[:3]:
-            print(f"{title}:\n{text}\n")
-    print(f"Of {len(cases)} programs:", {title: len(texts) for title, texts in wrong.items()})
-    sys.exit(any(wrong.values()))
+            shown.append("\n".join([text.replace(PRELUDE, ""), *found]))
+            mistakes.append(mistake(found, *expected))
+    conclude(shown, mistakes)

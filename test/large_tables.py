@@ -2,7 +2,7 @@
 """Checks a package of 10,000 lines, in which no scenario is called by name, within a time limit."""
 import os
 
-from watching import reports_in, run_command
+from harness import reports_in, run_command
 
 FILES, EACH = 20, 28
 

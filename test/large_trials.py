@@ -2,7 +2,7 @@
 """Checks long tables of trials and of makers, each within a time limit."""
 import time
 
-from watching import reports_in, run_command
+from harness import reports_in, run_command
 
 START = """\
 import copy, functools

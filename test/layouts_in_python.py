@@ -8,7 +8,7 @@ import sys
 from itertools import product
 from pathlib import Path
 
-from watching import reports_in, run_command
+from harness import reports_in, run_command
 
 DEPOTS = """\
 import copy

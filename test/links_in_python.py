@@ -3,9 +3,10 @@
 doesn't search, and its closing line and exit code must say how much it looked at.
 """
 import os
-import subprocess
 from itertools import product
 from pathlib import Path
+
+from harness import run_unchecked
 
 ALL_CLEAR = "No altered input is used again"
 GAP = f"def f(): pass\ndef build(): return [{'[f], ' * 400}]\ncompare(build())"
@@ -31,7 +32,7 @@ def check(paths, source="", is_broken=False):
     hidden = {link for _, links in own_folders(paths) for link in links
               if os.path.realpath(link) not in searched}
 
-    run = subprocess.run([os.environ["PROGRAM"], *paths], capture_output=True, text=True, timeout=60)
+    run = run_unchecked(*paths, timeout=60)
     said = [line.split(": ")[1] for line in run.stderr.splitlines()]
     assert sorted(said) == sorted([*hidden] + ["app/sub/more.py:1"] * is_broken), (paths, run.stderr)
 
@@ -68,5 +69,5 @@ for paths, source, is_broken in product([["app"], ["app", "app/link"]], ["", GAP
 Path("app/sub/more.py").write_text("")
 Path("other/private.py").write_text("def private(key): pass")
 os.symlink("../other/private.py", "app/private.py")
-run = subprocess.run([os.environ["PROGRAM"], "app"], capture_output=True, text=True, timeout=60)
+run = run_unchecked("app", timeout=60)
 assert run.returncode == 2 and "private" not in run.stdout

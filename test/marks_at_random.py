@@ -3,23 +3,19 @@
 
 To try more programs, pass the first seed and the count.
 """
-import os
 import re
-import subprocess
 import sys
 
+from harness import reports_in, run_unchecked, write_files
 from random_code import CLOSING_PRELUDE, PRELUDE, Generator
-from watching import reports_in
 
 NAMES = ["a", "b", "p", "q", "v0", "v1", "v2", "v3"]
 
 
 def output_for(lines, *options):
     """Returns the summaries, the reports and the number accepted, with no marks in what's quoted."""
-    with open("plan.py", "w") as file:
-        file.write("\n".join(lines))
-    run = subprocess.run([os.environ["PROGRAM"], *options, "plan.py"], capture_output=True,
-                         text=True, timeout=120)
+    write_files({"plan.py": "\n".join(lines)})
+    run = run_unchecked(*options, "plan.py")
     output = re.sub(r"  # who-changed.*", "", run.stdout)
     reports = reports_in(output)
     assert run.returncode == bool(reports), run.stderr

@@ -3,8 +3,8 @@
 from itertools import product
 from textwrap import indent
 
-from scenes import IMPORTS, conclude, outputs_for, printed_by
-from watching import reports_in
+from harness import conclude, reports_in
+from scenes import IMPORTS, outputs_for, printed_by
 
 # The analysis sees these in different ways: as open data, as two objects, and as many.
 DEPOTS = [

@@ -6,8 +6,8 @@ import sys
 import types
 from itertools import product
 
-from scenes import conclude, printed_by
-from watching import reports_in, run_command
+from harness import conclude, reports_in, run_command, write_files
+from scenes import printed_by
 
 METHODS = """\
 class Base:
@@ -62,9 +62,7 @@ def programs():
 
 
 def mistake(name, module, scene):
-    for path, text in ("scenarios.py", module), ("plan.py", scene):
-        with open(path, "w") as file:
-            file.write(text)
+    write_files({"scenarios.py": module, "plan.py": scene})
     printed = []
     scenarios = sys.modules["scenarios"] = types.ModuleType("scenarios")
     scenarios.print = printed.append

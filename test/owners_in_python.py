@@ -3,8 +3,8 @@
 import sys
 from itertools import product
 
-from scenes import IMPORTS, conclude, outputs_for, printed_by
-from watching import reports_in
+from harness import conclude, reports_in
+from scenes import IMPORTS, outputs_for, printed_by
 
 STOCK = 'STOCK = {"north": {"water": 900}}'
 START = """\

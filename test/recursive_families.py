@@ -2,7 +2,7 @@
 """Checks that a family of classes whose methods all call each other gets a prompt answer."""
 import time
 
-from watching import reports_in, run_command
+from harness import reports_in, run_command
 
 START = """\
 class Rule:

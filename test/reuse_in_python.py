@@ -6,11 +6,11 @@ Every way of getting the stock is tried with every copy, order of events and pla
 """
 import ast
 import itertools
-import os
 import sys
 import types
 
-from watching import DEEP, Tracer, reports_in, run_command
+from harness import batches, conclude, reports_in, run_command, write_files
+from watching import DEEP, Tracer
 
 PRELUDE = """\
 import copy, functools, json, typing
@@ -211,24 +211,17 @@ def mistake(files, reports):
     return None if is_right else "Misreported"
 
 
-cases, wrong = list(programs()), {"Missed": [], "False alarm": [], "Misreported": []}
-for start in range(0, len(cases), 200):
+shown, mistakes = [], []
+for cases in batches(list(programs())):
     # An untyped object's `go` could be that of any class in the batch, so each gets its own name.
     batch = [{f"{position}/{name}": text.replace("go(", f"go{position}(")
               for name, text in zip(["stock.py", "plan.py"], texts)}
-             for position, texts in enumerate(cases[start:start + 200])]
-    for name, text in (file for files in batch for file in files.items()):
-        os.makedirs(os.path.dirname(name), exist_ok=True)
-        with open(name, "w") as file:
-            file.write(text)
+             for position, texts in enumerate(cases)]
+    for files in batch:
+        write_files(files)
     reports = reports_in(run_command(*map(str, range(len(batch)))))
     for files in batch:
         found = [each for each in reports if each.site.split(":")[0] in files]
-        if title := mistake(files, found):
-            wrong[title].append("\n".join([*files.values(), *(each.text for each in found)]))
-
-for title, texts in wrong.items():
-    for text in texts[:3]:
-        print(f"{title}:\n{text.replace(PRELUDE, '')}\n")
-print(f"Of {len(cases)} programs:", {title: len(texts) for title, texts in wrong.items()})
-sys.exit(any(wrong.values()))
+        shown.append("\n".join([*files.values(), *(each.text for each in found)]).replace(PRELUDE, ""))
+        mistakes.append(mistake(files, found))
+conclude(shown, mistakes)

@@ -1,8 +1,8 @@
 """Compares what the command says of some small programs with what they really do in Python."""
-import sys
 from concurrent.futures import ThreadPoolExecutor
 
-from watching import Snapshot, reports_in, run_command, summarized_depth
+from harness import conclude, reports_in, run_command, summarized_depth, write_files
+from watching import Snapshot
 
 IMPORTS = """\
 import asyncio, collections, copy, functools, itertools, json
@@ -13,20 +13,11 @@ from typing import NamedTuple
 
 def outputs_for(sources, errors=None, others=()):
     def output_for(number, source):
-        with open(f"plan{number}.py", "w") as file:
-            file.write(source)
+        write_files({f"plan{number}.py": source})
         return run_command(f"plan{number}.py", *others, stderr=errors[number] if errors else "")
 
     with ThreadPoolExecutor(2) as pool:
         return list(pool.map(output_for, range(len(sources)), sources))
-
-
-def conclude(sources, mistakes):
-    counts = {kind: sum(each == kind for each in mistakes) for kind in mistakes if kind}
-    print(f"Of {len(sources)} programs, these were wrong: {counts}")
-    for source, mistake in zip(sources, mistakes):
-        if mistake:
-            sys.exit(f"{mistake}:\n{source}")
 
 
 def printed_by(source):

@@ -7,8 +7,8 @@ from itertools import product
 from pathlib import Path
 from textwrap import indent
 
-from scenes import IMPORTS, conclude, printed_by
-from watching import reports_in, run_command
+from harness import conclude, reports_in, run_command
+from scenes import IMPORTS, printed_by
 
 HELPERS = """\
 from multiprocessing.dummy import Pool

@@ -7,9 +7,9 @@ the option may only add those lines.
 import itertools
 import re
 
+from harness import conclude, reports_in, run_command, write_numbered
 from random_code import CLOSING_PRELUDE, PRELUDE, Generator
-from scenes import IMPORTS, conclude
-from watching import reports_in, run_command
+from scenes import IMPORTS
 
 # Each has an input and a change to it, at one depth.
 LEVELS = [
@@ -48,11 +48,7 @@ CALLS = [
 
 def suggestions_for(sources):
     """Returns each report with its suggestion or None, once it's checked that nothing else differs."""
-    paths = [f"{number}.py" for number in range(len(sources))]
-    for path, source in zip(paths, sources):
-        with open(path, "w") as file:
-            file.write(source)
-
+    paths = write_numbered(sources)
     found = []
     plain, suggested = run_command(*paths), run_command("--suggest", *paths)
     for before, after in zip(plain.split("\n\n"), suggested.split("\n\n"), strict=True):

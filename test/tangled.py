@@ -5,7 +5,7 @@ which owns up to where it stopped, and still has every report that mustn't be gi
 import os
 import re
 
-from watching import reports_in, run_command
+from harness import reports_in, run_command
 
 COMMANDS, WIDGETS, SCENARIOS = 500, 60, 1500
 

@@ -1,8 +1,5 @@
-"""Watches what Python code really does to its data, and reads what the command says about it."""
+"""Watches what Python code really does to its data. It knows nothing of the command."""
 import copy
-import os
-import re
-import subprocess
 import sys
 from dataclasses import dataclass
 
@@ -110,24 +107,6 @@ class Tracer:
                 change.seen_at.update(self.running_lines(sys._getframe()))
 
 
-def run_command(*paths, timeout=120, stderr=""):
-    run = subprocess.run([os.environ["PROGRAM"], *paths], capture_output=True, text=True,
-                         timeout=timeout)
-    assert run.stderr == stderr, (paths, run.stderr)
-    assert run.returncode == (1 if ", which is used again\n" in run.stdout else 0)
-    return run.stdout
-
-
-def advised_depths(words):
-    """Returns the depth of each copy that some advice names. It may depend on the types."""
-    return [int(depth or DEEP) for depth in re.findall(r"depth (\d+)|a deep copy", words)]
-
-
-def summarized_depth(output, function, parameter):
-    summary = re.search(rf"def {function}\n((?:  .*\n)+)", output)[1]
-    return max(advised_depths(re.search(rf"^  {parameter}: (.*)", summary, re.M)[1]), default=0)
-
-
 def copy_to_depth(value, depth):
     """Makes the copy that README.md shows for the depth."""
     if depth == DEEP:
@@ -142,21 +121,3 @@ def copy_to_depth(value, depth):
     for slot, item in held:
         slots[slot] = copy_to_depth(item, depth - 1)
     return duplicate
-
-
-class Report:
-    """A paragraph about one input of one call."""
-
-    def __init__(self, text):
-        self.text = text
-        heading, *details, needs = text.split("\n")
-        self.site, self.callee, self.input = re.fullmatch(
-            r"(\S+): (.*) (?:alters|may alter) (.*), which is used again", heading).groups()
-        self.causes = set(re.findall(r"^  (?:changes|passes) .*? at (\S+:\d+): ", text, re.M))
-        self.uses = set(re.findall(r"^  used again at (\S+:\d+): ", text, re.M))
-        self.uncopied = set(re.findall(r"doesn't protect (.*), which needs a deep copy", text))
-        self.depths = advised_depths(needs)
-
-
-def reports_in(output):
-    return [Report(text) for text in output.split("\n\n") if ", which is used again\n" in text]
