@@ -4,10 +4,11 @@ from itertools import product
 
 from scenes import check_reports, check_summaries
 
+INDEXED = "def __getitem__(self, at): return self.depots[at]"
 FLEETS = [
     "def __iter__(self): return iter(self.depots)",
     "def __iter__(self): yield from self.depots",
-    "def __getitem__(self, at): return self.depots[at]",
+    INDEXED,
     "def __iter__(self): return Cursor(self.depots)",
 ]
 CLASSES = """\
@@ -45,8 +46,8 @@ WAYS = [
     "item = dict(enumerate(ITEMS))[0]",
 ]
 pairs = list(product(FLEETS, WAYS)) + [
-    (FLEETS[2], "item = ITEMS[:1][0]"),
-    *((f"{FLEETS[2]}\n  def keys(self): return [0]", way) for way in [
+    (INDEXED, "item = ITEMS[:1][0]"),
+    *((f"{INDEXED}\n  def keys(self): return [0]", way) for way in [
         "item = dict(ITEMS)[0]", "item = {**ITEMS}[0]",
         "some = {}; some.update(ITEMS); item = some[0]"]),
     ("async def __aiter__(self): yield self.depots[0]",

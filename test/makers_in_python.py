@@ -71,11 +71,13 @@ RUNS = [
     "recur(MAKER, 1)", "careful(MAKER)", "once(MAKER)", "by_hand(MAKER)",
 ]
 
+READS_GLOBAL = "make = MAKER\ndef main():\n  drain(make())\n  print(stock)\nmain()"
+
 # These use the maker or its stock after the call that it's handed to.
 LATER = [
     "once(MAKER)\nprint(stock)", "by_hand(MAKER)\nprint(stock)", "by_hand(MAKER)\nby_hand(MAKER)",
     "once(make_deep)\nprint(stock)\nonce(MAKER)", "by_hand(make_deep)\nprint(stock)\nby_hand(MAKER)",
-    "make = MAKER\ndef main():\n  drain(make())\n  print(stock)\nmain()",
+    READS_GLOBAL,
     "Study(MAKER).run()\nprint(stock)", "run_study(Study(MAKER))\nprint(stock)",
     "then(MAKER, lambda: print(stock))", "run = runner(MAKER)\nrun()\nrun()",
 ]
@@ -86,11 +88,13 @@ def scenes(runs, makers, copies):
             for run, maker, copy in product(runs, makers, copies)]
 
 
-# A function isn't told that what a closure has captured is a global too.
 programs = (scenes(RUNS + LATER, FUNCTIONS, COPIES) + scenes(RUNS, HOLDERS, COPIES)
-            + scenes(RUNS, ["stock.copy"], COPIES[:1])
-            + scenes(LATER, HOLDERS + ["stock.copy"], COPIES[:1]))
-programs.remove(scenes(LATER[5:6], ["closure(stock)"], COPIES[:1])[0])
+            + scenes(RUNS, ["stock.copy"], ["dict"])
+            + scenes(LATER, HOLDERS + ["stock.copy"], ["dict"]))
+
+# A function isn't told that what a closure has captured is a global too.
+[missed] = scenes([READS_GLOBAL], ["closure(stock)"], ["dict"])
+programs.remove(missed)
 
 # To keep a list of its trials doesn't make a maker use them.
 programs += scenes(["made = []\ndef keep():\n  made.append(trial := MAKER())\n  return trial\n"

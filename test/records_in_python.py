@@ -15,9 +15,10 @@ RECORDS = [
     "@dataclass\nclass Plan(Base):\n  stock: dict",
     "class Root:\n  def __init__(self): pass\n@dataclass\nclass Base(Root):\n  stock: dict\n"
     "  def __post_init__(self): pass\nclass Plan(Base):\n  pass",
-    "class Base:\n  def __init__(self, stock): self.stock = stock\n"
-    "@dataclass(init=False)\nclass Plan(Base):\n  days: int = 1\n  stock: dict = None",
 ]
+HANDWRITTEN_INIT = (
+    "class Base:\n  def __init__(self, stock): self.stock = stock\n"
+    "@dataclass(init=False)\nclass Plan(Base):\n  days: int = 1\n  stock: dict = None")
 MAKERS = ["Plan(STOCK)", "Plan(stock=STOCK)", "replace(Plan({'north': {'water': 1}}), stock=STOCK)"]
 DEEDS = ['STOCK["north"]["water"] -= 200', 'len(STOCK)']
 
@@ -26,7 +27,7 @@ def scenes(deed):
     """Gives a class, and a line that does the deed to `stock` by way of one of its objects."""
     def to(stock): return deed.replace("STOCK", stock)
 
-    for record, maker in list(product(RECORDS[:-1], MAKERS)) + [(RECORDS[-1], MAKERS[0])]:
+    for record, maker in [*product(RECORDS, MAKERS), (HANDWRITTEN_INIT, "Plan(STOCK)")]:
         maker = maker.replace("STOCK", "stock")
         yield f"{record}\n  def run(self): {to('self.stock')}", f"{maker}.run()"
         yield f"{record}\n  def __post_init__(self): {to('self.stock')}", maker

@@ -34,8 +34,10 @@ one, two, _ = stocks
 """
 
 # A and B are one object, or each is its own deep copy.
-PAIRS = [("stock", "stock"), ("given", "given"), ("one", "one"), ("stock", "given"),
-         ("stock", "other"), ("one", "two"), ("copy.deepcopy(stock)", "copy.deepcopy(stock)")]
+SAME, APART, SAME_ITEM = ("stock", "stock"), ("stock", "other"), ("one", "one")
+SPELLED_ALIKE = [SAME, ("given", "given"), SAME_ITEM]
+NEW_COPIES = ("copy.deepcopy(stock)", "copy.deepcopy(stock)")
+PAIRS = [*SPELLED_ALIKE, ("stock", "given"), APART, ("one", "two"), NEW_COPIES]
 LISTS = [
     "trials = [A, B]", "trials = A, B", "trials = [A, stocks[2], B]",
     "trials = []\ntrials.append(A)\ntrials.append(B)", "trials = [A]\ntrials.insert(0, B)",
@@ -99,13 +101,13 @@ def runs(trials, ways):
 if __name__ == "__main__":
     bodies = (
         filled(runs(LISTS, ON_LISTS) + runs(DICTS, ON_DICTS) + CALLS, PAIRS)
-        + filled(runs(JOINED, ON_LISTS), PAIRS[:2] + PAIRS[3:])
+        + filled(runs(JOINED, ON_LISTS), [pair for pair in PAIRS if pair != SAME_ITEM])
         + filled(CALLS, [("given", "also"), ("either", "either")])
-        + filled(REPEATED, PAIRS[:3] + PAIRS[-1:])
+        + filled(REPEATED, [*SPELLED_ALIKE, NEW_COPIES])
         + [f"trials = [stock, other]\n{move}\nrun_all(trials)" for move in MOVES])
-    in_function = filled(runs(LISTS, ON_LISTS[:1]) + CALLS + REPEATED, [PAIRS[0], PAIRS[4]])
+    in_function = filled(runs(LISTS, ["run_all(trials)"]) + CALLS + REPEATED, [SAME, APART])
     check_reports(
         [START + body for body in bodies]
         + [f"{START}def main(stock, other):\n{indent(body, '  ')}\nmain(stock, other)"
            for body in in_function]
-        + [f"{START}{made}\ndef main(): {ON_LISTS[0]}\nmain()" for made in filled(LISTS, PAIRS)])
+        + [f"{START}{made}\ndef main(): run_all(trials)\nmain()" for made in filled(LISTS, PAIRS)])

@@ -24,7 +24,8 @@ def try_both(first, second):
     try_convoy(second)
 """
 
-DATA = ['{"north": {"water": 900}}', """json.loads('{"north": {"water": 900}}')""", "dict(BASE)"]
+WRITTEN_OUT = '{"north": {"water": 900}}'
+DATA = [WRITTEN_OUT, """json.loads('{"north": {"water": 900}}')""", "dict(BASE)"]
 
 # Each has some definitions, and then an expression that gets the stock.
 PLANNER = "class Planner:\n  {}\n  def stock(self): return DATA\nplanner = Planner()"
@@ -47,11 +48,13 @@ SOURCES = [
 
 COPIES = ["STOCK_", "dict(STOCK_)", "copy.deepcopy(STOCK_)"]
 
-SCENES = [
+PLAIN_SCENES = [
     "print(STOCK_)\ntry_convoy(COPY_)",
     "try_convoy(COPY_)\nprint(STOCK_)",
     "kept = STOCK_\ntry_convoy(COPY_)\nprint(kept)",
     "for n in range(3): try_convoy(COPY_)",
+]
+SCENES = PLAIN_SCENES + [
     "list(map(lambda n: try_convoy(COPY_), range(3)))",
     "def attempt(): try_convoy(COPY_)\nattempt()",
     "def attempt(): try_convoy(COPY_)\nattempt()\nattempt()",
@@ -76,7 +79,10 @@ DEFAULTS = [
     ("class Run:\n  def go(self, stock=COPY_): DRAIN\ndef run(untyped): untyped.go()",
      "run(Run())"),
 ]
-DEFAULT_SOURCES = [("STOCK = DATA", "STOCK"), ("ALL = [DATA]", "ALL[0]"), SOURCES[0], SOURCES[2]]
+DEFAULT_SOURCES = [
+    ("STOCK = DATA", "STOCK"), ("ALL = [DATA]", "ALL[0]"),
+    ("def load(): return DATA", "load()"), ("@cache\ndef load(): return DATA", "load()"),
+]
 DRAIN = 'print(stock); stock["north"]["water"] -= 200'
 
 # The command isn't given this module, so it's unknown code.
@@ -139,11 +145,11 @@ def programs():
             DEFAULT_SOURCES, DEFAULTS, COPIES, scenes):
         texts = [f"{setup}\n{run}", scene.replace("try_convoy(COPY_)", call)]
         setup, scene = (text.replace("COPY_", copied).replace("STOCK_", stock) for text in texts)
-        yield from placed(PRELUDE + setup.replace("DATA", DATA[0]).replace("DRAIN", DRAIN), scene)
+        yield from placed(PRELUDE + setup.replace("DATA", WRITTEN_OUT).replace("DRAIN", DRAIN), scene)
 
     calls = [(call, "0") for call in OWN_CALLS] + UNSEEN_CALLS
     for (header, start, stock, argument), (call, other), scene in itertools.product(
-            OUTSIDE_SOURCES, calls, SCENES[:4]):
+            OUTSIDE_SOURCES, calls, PLAIN_SCENES):
         scene = scene.replace("try_convoy(COPY_)", call).replace("STOCK_", stock)
         body = f"\n{start}\n{scene}".replace("\n", "\n  ")
         yield "", f"{PRELUDE}{RATIONS}def trial({header}, other):{body}\ntrial({argument}, {other})"

@@ -6,11 +6,9 @@ from textwrap import indent
 from scenes import check_reports
 
 # The analysis sees these in different ways: as open data, as three objects, and as many.
-DEPOTS = [
-    """json.loads('[{"water": 900}, {"water": 400}, {"water": 100}]')""",
-    '[{"water": 900}, {"water": 400}, {"water": 100}]',
-    '[{"water": litres} for litres in (900, 400, 100)]',
-]
+LOADED = """json.loads('[{"water": 900}, {"water": 400}, {"water": 100}]')"""
+BUILT = '[{"water": litres} for litres in (900, 400, 100)]'
+DEPOTS = [LOADED, '[{"water": 900}, {"water": 400}, {"water": 100}]', BUILT]
 
 # Each makes one trial from `depots`.
 COPIES = [
@@ -72,6 +70,6 @@ bodies = ROUNDS + [
     f"{trials.replace('COPY', copy)}\n{run}" for copy, trials, run in product(COPIES, TRIALS, RUNS)]
 check_reports(
     [f"{HELPERS}depots = {depots}\n{body}" for depots, body in product(DEPOTS, bodies)]
-    + [f"{HELPERS}depots = {depots}\n{body}" for depots, body in product(DEPOTS[::2], WRAPPED)]
-    + [f"{HELPERS}def main(depots):\n{indent(body, '  ')}\nmain({DEPOTS[0]})"
+    + [f"{HELPERS}depots = {depots}\n{body}" for depots, body in product([LOADED, BUILT], WRAPPED)]
+    + [f"{HELPERS}def main(depots):\n{indent(body, '  ')}\nmain({LOADED})"
        for body in bodies + WRAPPED + [GROUPED]])

@@ -19,17 +19,18 @@ routes = ["road", "air"]
 """
 
 # The analysis sees these in different ways: as open data, as a few objects, and as many.
+LOADED = """json.loads('{"north": {"water": 900}}')"""
 STOCKS = [
-    """json.loads('{"north": {"water": 900}}')""", '{"north": {"water": 900}}',
-    '{name: {"water": 900} for name in ("north", "south")}',
+    LOADED, '{"north": {"water": 900}}', '{name: {"water": 900} for name in ("north", "south")}',
 ]
 COPIES = ["stock", "dict(stock)", "copy.deepcopy(stock)", "{'north': dict(stock['north'])}"]
 TRIALS = ["[COPY for _ in range(3)]", "[COPY, COPY]", "[COPY] * 2"]
+BY_POSITION = "copies = copy.deepcopy(trials)\ndrain(copies[0])\ndrain(copies[1])"
 RUNS = [
     "run_all(copy.deepcopy(trials))",
     "for trial in copy.deepcopy(trials): drain(trial)",
     "copies = copy.deepcopy(copy.deepcopy(trials))\nrun_all(copies)",
-    "copies = copy.deepcopy(trials)\ndrain(copies[0])\ndrain(copies[1])",
+    BY_POSITION,
     "list(map(drain, copy.deepcopy(trials)))",
     "list(ThreadPoolExecutor(1).map(drain, copy.deepcopy(trials)))",
     "for _, trial in copy.deepcopy(list(zip('abc', trials))): drain(trial)",
@@ -55,9 +56,9 @@ bodies = [f"{trials}\n{run}" for trials, run in product(made, RUNS)]
 
 # The items of a comprehension aren't told apart by their positions, with a copy or without, and
 # this one's may share what's in a depot that isn't shown.
-bodies.remove(f"{made[3]}\n{RUNS[3]}")
+bodies.remove("trials = [{'north': dict(stock['north'])} for _ in range(3)]\n" + BY_POSITION)
 bodies += [other.replace("COPY", copy) for other, copy in product(OTHERS, COPIES)]
 in_functions = [f"{trials}\n{run}" for trials, run in product(made, ELSEWHERE)]
 check_reports(
     [f"{START}stock = {stock}\n{body}" for stock, body in product(STOCKS, bodies + in_functions)]
-    + [f"{START}def main(stock):\n{indent(body, '  ')}\nmain({STOCKS[0]})" for body in bodies])
+    + [f"{START}def main(stock):\n{indent(body, '  ')}\nmain({LOADED})" for body in bodies])
