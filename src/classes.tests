@@ -1,11 +1,7 @@
-import ./helpers { changed_by_f }
+import ./helpers { changed_by_f, plan_of }
 
 test "a shared base is searched last" {
-  var source = Program()
-  source.add_file(
-    "a.py",
-    "class A: x = 1\nclass B(A): pass\nclass C(A, V): x = 2\nclass D(B, C): pass",
-  )
+  source = plan_of("class A: x = 1\nclass B(A): pass\nclass C(A, V): x = 2\nclass D(B, C): pass")
   classes = Classes(source)
   expect classes.all[4] == Class { lineage: [4, 2, 3, 1], outside_bases: ["V"], family: [4] }
   expect classes.member(4, "x")?.scope == 3 and classes.member(4, "x", after: 3)?.scope == 1

@@ -1,6 +1,6 @@
 import ./analysis
 import ./changes { needed_depth }
-import ./program { Program }
+import ./helpers { plan_of, program_of }
 
 const callees = """
   import copy
@@ -13,8 +13,7 @@ const callees = """
   """
 
 fn findings_in(source: Str) -> List<Finding> {
-  var loaded = Program()
-  loaded.add_file("plan.py", "{source}\n{callees}")
+  loaded = plan_of("{source}\n{callees}")
   analysis.analyze(loaded).findings
 }
 
@@ -563,9 +562,10 @@ test "a function may be put deep inside a table that's made elsewhere" {
 }
 
 test "a table may be in another file" {
-  var loaded = Program()
-  loaded.add_file("plan.py", "from roads import T\nfor run in T: run()")
-  loaded.add_file("roads.py", "S = [1]\ndef road(): x = S; x.pop()\nT = [road]")
+  loaded = program_of([
+    ("plan.py", "from roads import T\nfor run in T: run()"),
+    ("roads.py", "S = [1]\ndef road(): x = S; x.pop()\nT = [road]"),
+  ])
   expect analysis.analyze(loaded).findings is [finding] and finding.input.callee == "road"
 }
 
@@ -882,11 +882,7 @@ test "one file may fill another's list, whatever order they're given in" {
       "import depots\ndef f(s): s['north'].pop()\ndef main(): [f(s) for s in depots.TRIALS]",
     ),
   ]
-  var loaded = Program()
-  for (name, source) in if each(true, false) { files.reversed() } else { copy files[..] } {
-    loaded.add_file(name, source)
-  }
-
+  loaded = program_of(if each(true, false) { files.reversed() } else { copy files[..] })
   expect analysis.analyze(loaded).findings.map(finding => finding.input.callee) == ["f"]
 }
 

@@ -1,11 +1,20 @@
 import ./analysis
 import ./program { Program }
 
+// Reads some files, each with its name.
+pub fn program_of(files: [(Str, Str)]) -> Program {
+  var program = Program()
+  for (name, source) in files { program.add_file(name, source) }
+  program
+}
+
+// Reads a program whose only file is plan.py.
+pub fn plan_of(source: Str) -> Program { program_of([("plan.py", source)]) }
+
 // Lists what the function named f may change. "?" marks a change that depends on a type, "!" one by
 // unknown code, and "..." one that's any distance further down.
 pub fn changed_by_f(source: Str) -> Text {
-  var program = Program()
-  program.add_file("plan.py", source)
+  program = plan_of(source)
   id = program.scopes.find_where(scope => scope.name == "f") else panic("the code defines f")
   summary = analysis.analyze(program).summaries[id]
 

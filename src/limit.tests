@@ -1,12 +1,11 @@
 import ./analysis { Analysis }
-import ./program { Program }
+import ./helpers { plan_of }
 
 const stock = "S = dict(north=dict(water=[1]))\n"
 const drains = "x = dict(S); x['north']['water'].pop()"
 
 fn analyzed(source: Str, steps: Int) -> Analysis {
-  var loaded = Program()
-  loaded.add_file("plan.py", stock + source)
+  loaded = plan_of(stock + source)
   analysis.analyze(loaded, steps)
 }
 

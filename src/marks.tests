@@ -1,8 +1,8 @@
 import ./analysis
+import ./helpers { plan_of, program_of }
 
 fn marks_in(source: Str) -> Marks {
-  var loaded = Program()
-  loaded.add_file("plan.py", source)
+  loaded = plan_of(source)
   read_from(loaded)
 }
 
@@ -74,8 +74,7 @@ const callees = """
 // Lists each report as "line callee input", with "?" for a doubt, and then the number accepted. In
 // the source, "##" begins a mark.
 fn reported(source: Str) -> Text {
-  var loaded = Program()
-  loaded.add_file("plan.py", "{source.replace("##", "# who-changed:")}\n{callees}")
+  loaded = plan_of("{source.replace("##", "# who-changed:")}\n{callees}")
   found = analysis.analyze(loaded, marks: read_from(loaded))
   reports = found.findings.map(each => {
     doubt = if each.is_known() { "" } else { "?" }
@@ -355,9 +354,10 @@ test "but not one that's deep enough, or shares other parts" {
 test "a copy counts where it's set up for a function that nothing calls, or for another file" {
   (copying, expected) = each(("dict", 1), ("copy.deepcopy", 0))
   use = "drain(TRIAL); print(TRIAL)  # who-changed: meant TRIAL"
-  var loaded = Program()
-  loaded.add_file("depots.py", "{callees}\nSTOCK = dict(north=\{})\nTRIAL = {copying}(STOCK)")
-  loaded.add_file("plan.py", "from depots import drain, TRIAL\n" + each(use, "def run(): {use}"))
+  loaded = program_of([
+    ("depots.py", "{callees}\nSTOCK = dict(north=\{})\nTRIAL = {copying}(STOCK)"),
+    ("plan.py", "from depots import drain, TRIAL\n" + each(use, "def run(): {use}")),
+  ])
   expect analysis.analyze(loaded, marks: read_from(loaded)).findings.size == expected
 }
 

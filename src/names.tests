@@ -1,4 +1,4 @@
-import ./program { Program }
+import ./helpers { plan_of }
 
 test "each name is of the kind that it was made as" {
   expect kind("stock") == :written and kind(cache(7)) == :default_or_cache
@@ -13,8 +13,7 @@ test "a source is given back whole" {
 }
 
 test "the parser's own names are of the right kinds" {
-  var program = Program()
-  program.add_file("plan.py", "def f(a=[]):\n  with a: pass")
+  program = plan_of("def f(a=[]):\n  with a: pass")
   expect kind(try program.scopes[1].parameters[0].fallback) == :default_or_cache
   expect Set.of(program.namespaces[1].bindings.keys().map(kind))
     == Set.of([NameKind.written, :temporary])

@@ -1,8 +1,4 @@
-fn program_of(files: [(Str, Str)]) -> Program {
-  var program = Program()
-  for (name, source) in files { program.add_file(name, source) }
-  program
-}
+import ./helpers { program_of }
 
 fn Program.global(self, name: Str) -> Value { @outer_value(Variable { scope: 0, name }) }
 

@@ -1,3 +1,5 @@
+import ./helpers { program_of }
+
 const callees = """
   import functools
   from dataclasses import dataclass, replace
@@ -19,9 +21,10 @@ const callees = """
 
 // Gives the copy that's suggested in each report, or else its input after "no".
 fn suggested_in(source: Str) -> Text {
-  var loaded = Program()
-  loaded.add_file("depots.py", "stops = []\nadd = stops.append")
-  loaded.add_file("plan.py", "{callees}\n{source}")
+  loaded = program_of([
+    ("depots.py", "stops = []\nadd = stops.append"),
+    ("plan.py", "{callees}\n{source}"),
+  ])
   analysis.analyze(loaded).findings
     .map(finding => {
       last =

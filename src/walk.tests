@@ -1,5 +1,5 @@
 import ./analysis
-import ./helpers { changed_by }
+import ./helpers { changed_by, plan_of }
 
 test "a store changes the container that it's made in" {
   expect changed_by("a['water'] = 0") == "a"
@@ -110,8 +110,7 @@ fn filling_of_trial(body: Str) -> Filling {
     def refill(trial, stock): trial.update(stock)
     def push(trial, depot): trial.append(depot)
     """
-  var loaded = Program()
-  loaded.add_file("plan.py", source)
+  loaded = plan_of(source)
   exit = analysis.solve(loaded, limit.steps_for_all, Marks { is_tracing: true }).summaries[1].exit
   exit.heap.filling(exit.variables[Variable { scope: 1, name: names.returned }].places()[0])
 }
