@@ -17,14 +17,24 @@ fn findings_in(source: Str) -> List<Finding> {
   analysis.analyze(loaded).findings
 }
 
-// Gives "2>3" for a call on line 2 of f's body whose input is used on line 3, and "?" for a doubt.
-fn reported(body: Str) -> Text {
-  findings_in("def f(a, b):\n  " + body.replace("\n", "\n  "))
+// Spells the reports on a scene that follows some other code. "road:S? 2>3" says that the call of
+// road on the scene's line 2 may alter S, which is used again on line 3. A sure report has no "?".
+fn reported_after(start: Str, scene: Str) -> Text {
+  offset = start.count("\n")
+  findings_in(start + scene)
     .map(finding => {
-      reuse = if finding.reuses[0] is :later(at) { "{at.line - 1}" } else { "shared" }
-      "{finding.input.call.line - 1}>{reuse}" + if finding.is_known() { "" } else { "?" }
+      input = finding.input
+      doubt = if finding.is_known() { "" } else { "?" }
+      uses =
+        finding.reuses.map(each => if each is :later(at) { "{at.line - offset}" } else { "shared" })
+      "{input.callee}:{input.argument}{doubt} {input.call.line - offset}>{uses.join(",")}"
     })
     .join(" ")
+}
+
+// The scene is the body of a function f(a, b).
+fn reported_in_body(body: Str) -> Text {
+  reported_after("def f(a, b):\n", "  " + body.replace("\n", "\n  "))
 }
 
 test "an altered input is reported when it's used again" {
@@ -38,39 +48,39 @@ test "an altered input is reported when it's used again" {
     "for x in a['water']: pass",
     `f'{a}'`,
   )
-  expect reported("drain(a)\n{later}") == "1>2"
+  expect reported_in_body("drain(a)\n{later}") == "drain:a 1>2"
 }
 
 test "it isn't reported if the altered part is never seen" {
   later = each("pass", "show(b)", "show(a['fuel'])", "len(a)", "a = []; show(a)", "b.append(a)")
-  expect reported("show(a)\ndrain(a)\n{later}") == ""
-  expect reported("reset(a)\nshow(a['fuel'])") == ""
-  expect reported("if b: drain(a)\nelse: show(a)") == ""
+  expect reported_in_body("show(a)\ndrain(a)\n{later}") == ""
+  expect reported_in_body("reset(a)\nshow(a['fuel'])") == ""
+  expect reported_in_body("if b: drain(a)\nelse: show(a)") == ""
 }
 
 test "a use through an alias counts" {
-  expect reported("x = a['water']\ndrain(a)\nshow(x)") == "2>3"
-  expect reported("x = dict(water=b)\ndrain(x)\nshow(b)") == "2>3"
-  expect reported("try: drain(a)\nexcept E: show(a)") == "1>2"
+  expect reported_in_body("x = a['water']\ndrain(a)\nshow(x)") == "drain:a 2>3"
+  expect reported_in_body("x = dict(water=b)\ndrain(x)\nshow(b)") == "drain:x 2>3"
+  expect reported_in_body("try: drain(a)\nexcept E: show(a)") == "drain:a 1>2"
 }
 
 test "only a deep enough copy protects the original" {
-  expect reported("reset(dict(a))\nshow(a)") == ""
-  expect reported("drain(dict(a))\nshow(a)") == "1>2"
-  expect reported("x = drain(\{k: list(v) for k, v in a.items()})\nshow([a, x])") == ""
-  expect reported("x = drain(copy.deepcopy(a))\nshow([a, x])") == ""
+  expect reported_in_body("reset(dict(a))\nshow(a)") == ""
+  expect reported_in_body("drain(dict(a))\nshow(a)") == "drain:dict(a) 1>2"
+  expect reported_in_body("x = drain(\{k: list(v) for k, v in a.items()})\nshow([a, x])") == ""
+  expect reported_in_body("x = drain(copy.deepcopy(a))\nshow([a, x])") == ""
 }
 
 test "a loop's next round uses what the last one altered" {
-  expect reported("for _ in b:\n  drain(a)") == "2>2"
-  expect reported("x = copy.deepcopy(a)\nfor _ in b: drain(x)") == "2>2"
-  expect reported("for _ in b:\n  x = copy.deepcopy(a)\n  drain(x)") == ""
-  expect reported("min(b, key=lambda route: reset(a))") == "1>1"
+  expect reported_in_body("for _ in b:\n  drain(a)") == "drain:a 2>2"
+  expect reported_in_body("x = copy.deepcopy(a)\nfor _ in b: drain(x)") == "drain:x 2>2"
+  expect reported_in_body("for _ in b:\n  x = copy.deepcopy(a)\n  drain(x)") == ""
+  expect reported_in_body("min(b, key=lambda route: reset(a))") == "reset:a 1>1"
 }
 
 test "unknown code may have altered it" {
-  expect reported("mystery(a)\nshow(a)") == "1>2?"
-  expect reported("mystery(copy.deepcopy(a))\nshow(a)") == ""
+  expect reported_in_body("mystery(a)\nshow(a)") == "mystery:a? 1>2"
+  expect reported_in_body("mystery(copy.deepcopy(a))\nshow(a)") == ""
 }
 
 test "a global is used again by the next call" {
@@ -93,29 +103,31 @@ test "building an object isn't altering it" {
 
 test "a loop's other items aren't uses of the one that was altered" {
   start = each("pass", "a = [dict(water=[1]), dict(water=[2])]", "a = [dict(water=[n]) for n in b]")
-  draining = each(
-    "for x in a: drain(x)",
-    "for n, x in enumerate(a): drain(dict(x))",
-    "for n in range(len(a)): drain(a[n])",
-    "while a: drain(a.pop())",
-    "map(drain, a)",
+  (draining, input) = each(
+    ("for x in a: drain(x)", "x"),
+    ("for n, x in enumerate(a): drain(dict(x))", "dict(x)"),
+    ("for n in range(len(a)): drain(a[n])", "a[n]"),
+    ("while a: drain(a.pop())", "a.pop()"),
+    ("map(drain, a)", "each item"),
   )
-  expect reported("{start}\n{draining}") == ""
-  expect reported("{start}\n{draining}\nshow(a)") == "2>3"
+  expect reported_in_body("{start}\n{draining}") == ""
+  expect reported_in_body("{start}\n{draining}\nshow(a)") == "drain:{input} 2>3"
 }
 
 test "but the whole list, a fixed item and a second pass are" {
-  expect reported("for x in a:\n  show(a)\n  drain(x)") == "3>2"
-  expect reported("for x in a: drain(a[0])") == "1>1"
-  expect reported("for _ in b:\n  for x in a: drain(x)") == "2>2"
+  expect reported_in_body("for x in a:\n  show(a)\n  drain(x)") == "drain:x 3>2"
+  expect reported_in_body("for x in a: drain(a[0])") == "drain:a[0] 1>1"
+  expect reported_in_body("for _ in b:\n  for x in a: drain(x)") == "drain:x 2>2"
 }
 
 test "scenarios that share their stock are reported" {
   scenarios = each("[dict(a), dict(a), dict(b)]", "[dict(a) for _ in b]")
-  expect reported("for x in {scenarios}: drain(x)") == "1>1"
-  expect reported("def run(all):\n  for x in all: drain(x)\nrun({scenarios})") == "3>shared"
-  expect reported("def run(x, y): drain(x); drain(y)\nrun(dict(a), dict(a))") == "2>shared"
-  expect reported("def run(x, y): drain(x); drain(y)\nrun(a, b)") == ""
+  expect reported_in_body("for x in {scenarios}: drain(x)") == "drain:x 1>1"
+  expect reported_in_body("def run(all):\n  for x in all: drain(x)\nrun({scenarios})")
+    == "f.run:{scenarios} 3>shared"
+  expect reported_in_body("def run(x, y): drain(x); drain(y)\nrun(dict(a), dict(a))")
+    == "f.run:dict(a) 2>shared"
+  expect reported_in_body("def run(x, y): drain(x); drain(y)\nrun(a, b)") == ""
 }
 
 test "of the arguments that a function collects, only the altered one is named" {
@@ -201,8 +213,8 @@ test "nor is a default that's a function or a class" {
 }
 
 test "a default that goes to unknown code may be altered" {
-  expect reported("def g(x=[]): mystery(x)\ng()\ng()") == "2>3?"
-  expect reported("def g(x=[]): mystery(x)\ng()\ng(b)") == ""
+  expect reported_in_body("def g(x=[]): mystery(x)\ng()\ng()") == "f.g:x? 2>3"
+  expect reported_in_body("def g(x=[]): mystery(x)\ng()\ng(b)") == ""
 }
 
 test "a default is told apart from the options that may replace it" {
@@ -219,7 +231,7 @@ test "a default's code isn't run again by a call" {
 
 test "an outside object that goes straight to outside code isn't reported" {
   call = each("x.take(200)", "x.get('north')", "mystery(x)", "connect().merge(x)")
-  expect reported("x = read_csv()\n{call}\nshow(x)") == ""
+  expect reported_in_body("x = read_csv()\n{call}\nshow(x)") == ""
 }
 
 test "nor is a date or a path, which can't change" {
@@ -250,7 +262,7 @@ test "stock that's imported from a file that wasn't given is watched too" {
 }
 
 test "a default may even be written in a loop's target" {
-  expect reported("for a[(lambda x=[]: x.pop())()] in b: pass") == ""
+  expect reported_in_body("for a[(lambda x=[]: x.pop())()] in b: pass") == ""
 }
 
 const holders = """
@@ -261,29 +273,22 @@ const holders = """
   def load(): return dict(north=dict(water=[1]), south=dict(water=[1]))
   """
 
-// Gives "f:S" for a call of f that alters S, with "?" for a doubt.
-fn altered_in(source: Str) -> Text {
-  findings_in("{holders}\n{source}")
-    .map(
-      each => "{each.input.callee}:{each.input.argument}{if each.is_known() { "" } else { "?" }}"
-    )
-    .join(" ")
-}
+fn with_holders(scene: Str) -> Text { reported_after("{holders}\n", scene) }
 
-// The same, where a function f with this body is called twice.
-fn altered_by(body: Str) -> Text {
-  altered_in("def f(n=0):\n  {body.replace("\n", "\n  ")}\nf(); f()")
+// Reports on a function f with this body, which is called twice on the line after it.
+fn called_twice(body: Str) -> Text {
+  with_holders("def f(n=0):\n  {body.replace("\n", "\n  ")}\nf(); f()")
 }
 
 test "a change to fetched data is reported however it's written" {
   change = each("x.clear()", "del x[n]", "x |= dict(a=1)", "random.shuffle(x)", "x[n][0] = 1")
   (fetch, name) = each(("S['north']", "S"), ("load()", "load()"))
-  expect altered_by("x = {fetch}; {change}") == "f:{name}"
-  expect altered_by("load()['north'] = 0; print(load())") == "f:load()"
-  expect altered_by("for x in S.values(): x.clear()") == "f:S"
-  expect altered_by("random.choice(list(S.values()))['water'].pop()") == "f:S"
-  expect altered_by("x = SHARED.copy(); x['north']['water'] -= 1") == "f:SHARED"
-  expect altered_by("for x in (S, load()): x.clear()") == "f:S f:load()"
+  expect called_twice("x = {fetch}; {change}") == "f:{name} 3>3"
+  expect called_twice("load()['north'] = 0; print(load())") == "f:load() 3>3"
+  expect called_twice("for x in S.values(): x.clear()") == "f:S 3>3"
+  expect called_twice("random.choice(list(S.values()))['water'].pop()") == "f:S 3>3"
+  expect called_twice("x = SHARED.copy(); x['north']['water'] -= 1") == "f:SHARED 3>3"
+  expect called_twice("for x in (S, load()): x.clear()") == "f:S 3>3 f:load() 3>3"
 }
 
 test "but not if it starts from the holder's own name" {
@@ -298,39 +303,39 @@ test "but not if it starts from the holder's own name" {
     "SHARED['north'] = 0; print(SHARED)",
     "import plan; plan.S.clear()",
   )
-  expect altered_by(change) == ""
-  expect altered_in("class K:\n  all = []\n  def add(): K.all.append(1)\nK.add(); K.add()") == ""
+  expect called_twice(change) == ""
+  expect with_holders("class K:\n  all = []\n  def add(): K.all.append(1)\nK.add(); K.add()") == ""
 }
 
 test "nor if the data is the function's own" {
-  expect altered_in("x = S.copy(); x['north'].clear(); load().clear(); print(S, load())") == ""
-  expect altered_by("x = []; S[n] = x; x.append(1)") == ""
-  expect altered_by("@functools.cache\ndef g(): return [1]\ng().pop()") == ""
-  expect altered_by("class K: all = []\nx = K.all; x.append(1)") == ""
+  expect with_holders("x = S.copy(); x['north'].clear(); load().clear(); print(S, load())") == ""
+  expect called_twice("x = []; S[n] = x; x.append(1)") == ""
+  expect called_twice("@functools.cache\ndef g(): return [1]\ng().pop()") == ""
+  expect called_twice("class K: all = []\nx = K.all; x.append(1)") == ""
 }
 
 test "nor for a number, or for a direct call of an outside object's method" {
-  expect altered_in("N = 2.5\ndef f(n): x = N; x += n\ndef g(n): f(n); f(n)") == ""
-  expect altered_in("L = Ledger()\ndef f(): x = L; x.take(1); send(x)\nf(); f()") == ""
+  expect with_holders("N = 2.5\ndef f(n): x = N; x += n\ndef g(n): f(n); f(n)") == ""
+  expect with_holders("L = Ledger()\ndef f(): x = L; x.take(1); send(x)\nf(); f()") == ""
 }
 
 test "a closure's stock outlasts the function that made it" {
   maker = "def make():\n  s = [1]\n  def g(): x = s; x.pop()\n  return g\n"
-  expect altered_in(maker + "g = make(); g(); g()") == "make.g:s"
-  expect altered_in(maker + "def f(): make()()\nf(); f()") == ""
+  expect with_holders(maker + "g = make(); g(); g()") == "make.g:s 5>5"
+  expect with_holders(maker + "def f(): make()()\nf(); f()") == ""
 }
 
 test "what a call alters by way of an argument isn't reported twice" {
-  expect altered_in("def f(x): (x or S).clear()\nf(S); print(S)") == "f:S"
-  expect altered_in(
+  expect with_holders("def f(x): (x or S).clear()\nf(S); print(S)") == "f:S 2>2"
+  expect with_holders(
     "class K:\n  all = []\n  def add(s): x = s.all; x.pop()\nk = K(); k.add(); k.add()"
-  ) == "K.add:k"
-  expect altered_by("x = load(); drain(x['north'])") == "drain:x['north']"
+  ) == "K.add:k 4>4"
+  expect called_twice("x = load(); drain(x['north'])") == "drain:x['north'] 2>3"
 }
 
 test "a global that's set on the way to the call is still watched" {
   source = "T = None\ndef f(): x = T; x.pop()\ndef g():\n  global T\n  T = [1]; f()\ng(); print(T)"
-  expect altered_in(source) == "f:T"
+  expect with_holders(source) == "f:T 5>6"
 }
 
 test "so is a cache that's too large to follow" {
@@ -341,33 +346,34 @@ test "so is a cache that's too large to follow" {
     ("T = None\ndef big():\n  global T\n  if not T: T = [{rows}]\n  return T", "f:T"),
   )
   later = each("f()", "print(big())")
-  expect altered_in("{loader}\ndef f(): big()[0][0]{each(".pop()", "[0] = 1")}\nf(); {later}")
-    == expected
-  expect altered_in("{loader}\ndef f(): print(big()[0].copy())\nf(); {later}") == ""
+  line = loader.lines().size + 2
+  expect with_holders("{loader}\ndef f(): big()[0][0]{each(".pop()", "[0] = 1")}\nf(); {later}")
+    == "{expected} {line}>{line}"
+  expect with_holders("{loader}\ndef f(): print(big()[0].copy())\nf(); {later}") == ""
 }
 
 test "a later call counts only if it uses the part that was altered" {
   (fetch, name) = each(("S", "S"), ("load()", "load()"))
   start = "def f(): x = {fetch}; x['north']['water'].pop()\ndef g(): x = {fetch}; "
   use = each("print(x['PART'])", "len(x['PART']['water'])", "x['PART']['water'][0] = 0")
-  expect altered_in(start + "{use.replace("PART", "north")}\nf(); g()").starts_with("f:{name}")
-  expect altered_in(start + "{use.replace("PART", "south")}\nf(); g()") == ""
-  expect altered_in(start + "return x\nf(); print(g())") == "f:{name}"
-  expect altered_in(start + "return x\nf(); print(g()['south'])") == ""
+  expect with_holders(start + "{use.replace("PART", "north")}\nf(); g()").starts_with("f:{name}")
+  expect with_holders(start + "{use.replace("PART", "south")}\nf(); g()") == ""
+  expect with_holders(start + "return x\nf(); print(g())") == "f:{name} 3>3"
+  expect with_holders(start + "return x\nf(); print(g()['south'])") == ""
 }
 
 test "a call in a loop over fetched data isn't taken to alter a new item each time" {
   fetch = each("S", "load()")
   drains = "def f():\n  for x in {fetch}.values(): x['water'].pop()\n"
-  expect altered_in(drains + "for x in {fetch}.values(): f()") == "f:{fetch}"
-  expect altered_in("def f(): x = T; x['water'].pop()\nfor T in {fetch}.values(): f()") == ""
+  expect with_holders(drains + "for x in {fetch}.values(): f()") == "f:{fetch} 3>3"
+  expect with_holders("def f(): x = T; x['water'].pop()\nfor T in {fetch}.values(): f()") == ""
 }
 
 test "a use is seen through a recursion" {
   start = "def f(): x = S; x['north']['water'].pop()\n"
   ring = "def g(): h(); print(S['north'])\ndef h(): k()\ndef k(): print(S['south']); g()\n"
-  expect altered_in(start + ring + "f(); {each("g", "h", "k")}()") == "f:S"
-  expect altered_in(start + "def g(n): n and g(n)\ndef h(): g(S['south'])\nf(); h()") == ""
+  expect with_holders(start + ring + "f(); {each("g", "h", "k")}()") == "f:S 5>5"
+  expect with_holders(start + "def g(n): n and g(n)\ndef h(): g(S['south'])\nf(); h()") == ""
 }
 
 test "a method that Python calls by itself makes its change for the function that fetched" {
@@ -385,36 +391,37 @@ test "a method that Python calls by itself makes its change for the function tha
     """
   change = each("X -= 1", "X.next", "with X: pass")
   end = "\nf(); print(k.rows)"
-  expect altered_in("{start}\n  x = k\n  {change.replace("X", "x")}{end}") == "f:k"
-  expect altered_in("{start}\n  {change.replace("X", "k")}{end}") == ""
+  expect with_holders("{start}\n  x = k\n  {change.replace("X", "x")}{end}") == "f:k 13>13"
+  expect with_holders("{start}\n  {change.replace("X", "k")}{end}") == ""
 }
 
 test "but building a cached object isn't altering it" {
   class = "@functools.cache\nclass K:\n  def __init__(s): s.rows = []\n"
-  expect altered_in(class + "def f(): print(K())\nf(); f()") == ""
+  expect with_holders(class + "def f(): print(K())\nf(); f()") == ""
 }
 
 test "an in-place operator may alter a fetched object of an outside class" {
   start = "L = Ledger()\n@functools.cache\ndef read(): return Ledger()\n"
   (fetch, name) = each(("L", "L"), ("read()", "read()"), ("L.copy()", "L"))
-  expect altered_in(start + "def f(): x = {fetch}; x -= 200\nf(); print(L, read())") == "f:{name}?"
-  expect altered_in(start + "def f():\n  global L\n  L -= 200\nf(); f()") == ""
+  expect with_holders(start + "def f(): x = {fetch}; x -= 200\nf(); print(L, read())")
+    == "f:{name}? 5>5"
+  expect with_holders(start + "def f():\n  global L\n  L -= 200\nf(); f()") == ""
 }
 
 test "so may a fetched list's method that's called by another name" {
-  expect altered_in("R = []\ndef f(): x = R; add = x.append; add(1)\nf(); print(R)") == "f:R?"
-  expect altered_in("R = dict(a=show)\ndef f(n): run = R[n]; run()\nf(1); print(R)") == ""
+  expect with_holders("R = []\ndef f(): x = R; add = x.append; add(1)\nf(); print(R)") == "f:R? 3>3"
+  expect with_holders("R = dict(a=show)\ndef f(n): run = R[n]; run()\nf(1); print(R)") == ""
 }
 
 test "a method may alter what it fetches, though its object's class isn't known" {
   (fetch, name) = each(("S", "S"), ("load()", "load()"))
   class = "class K:\n  def go(s): x = {fetch}; x['north'].clear()"
-  scene = each(
-    "def g(all):\n  for k in all: k.go()",
-    "def g(k): k.go()\ng(K()); g(K())",
-    "def g(k): k.go()\ng(K()); print({fetch})",
+  (scene, lines) = each(
+    ("def g(all):\n  for k in all: k.go()", "4>4"),
+    ("def g(k): k.go()\ng(K()); g(K())", "3>4"),
+    ("def g(k): k.go()\ng(K()); print({fetch})", "3>4"),
   )
-  expect altered_in("{class}\n{scene}") == "K.go:{name}?"
+  expect with_holders("{class}\n{scene}") == "K.go:{name}? {lines}"
 }
 
 test "a class's variable needs a copy of its own, unless the object has the field" {
@@ -467,27 +474,14 @@ const runners = """
   def compare(all): return [run() for run in all]
   """
 
-// Gives "road:S? 2>3" for a report at line 2 of the scene, on an input that's used again at line 3.
-fn told_of(scene: Str) -> Text {
-  start = "{holders}\n{runners}\n"
-  offset = start.count("\n")
-  findings_in(start + scene)
-    .map(finding => {
-      input = finding.input
-      doubt = if finding.is_known() { "" } else { "?" }
-      uses =
-        finding.reuses.map(each => if each is :later(at) { "{at.line - offset}" } else { "shared" })
-      "{input.callee}:{input.argument}{doubt} {input.call.line - offset}>{uses.join(",")}"
-    })
-    .join(" ")
-}
+fn with_runners(scene: Str) -> Text { reported_after("{holders}\n{runners}\n", scene) }
 
 test "a handed function may alter its default, or what it passes to a helper" {
-  expect told_of("def f(x=S): drain(x['north'])\ncompare([f])") == "f:x? 2>2"
-  expect told_of("def f(): drain(S['north'])\nmystery(f)") == "drain:S['north']? 1>2"
-  expect told_of("compare([lambda: load().clear()])") == "<lambda>:load()? 1>1"
-  expect told_of("compare([lambda: road()])") == "road:S? 1>1"
-  expect told_of("def f(run=road): run()\nmystery(f)") == "road:S? 2>2"
+  expect with_runners("def f(x=S): drain(x['north'])\ncompare([f])") == "f:x? 2>2"
+  expect with_runners("def f(): drain(S['north'])\nmystery(f)") == "drain:S['north']? 1>2"
+  expect with_runners("compare([lambda: load().clear()])") == "<lambda>:load()? 1>1"
+  expect with_runners("compare([lambda: road()])") == "road:S? 1>1"
+  expect with_runners("def f(run=road): run()\nmystery(f)") == "road:S? 2>2"
 }
 
 test "a handed function needs the copy that a direct call would" {
@@ -499,32 +493,32 @@ test "a handed function needs the copy that a direct call would" {
 }
 
 test "a handed function uses what an earlier call has altered" {
-  expect told_of("road()\ncompare([look])") == "road:S 1>2"
-  expect told_of("def f(): compare([look])\ndrain(S['north'])\nf()") == "drain:S['north'] 2>3"
-  expect told_of("def f(run): road(); run()\nf(look)") == "road:S 1>2"
-  expect told_of("road()\ncompare([lambda: print(S['south'])])") == ""
+  expect with_runners("road()\ncompare([look])") == "road:S 1>2"
+  expect with_runners("def f(): compare([look])\ndrain(S['north'])\nf()") == "drain:S['north'] 2>3"
+  expect with_runners("def f(run): road(); run()\nf(look)") == "road:S 1>2"
+  expect with_runners("road()\ncompare([lambda: print(S['south'])])") == ""
 }
 
 test "a report on a direct call is the same if a function is handed over too" {
-  expect told_of("road()\ncompare([look])\nlook()") == "road:S 1>3"
-  expect told_of("def f(): road()\nf()\nlook()\ncompare([f])") == "road:S 1>3"
+  expect with_runners("road()\ncompare([look])\nlook()") == "road:S 1>3"
+  expect with_runners("def f(): road()\nf()\nlook()\ncompare([f])") == "road:S 1>3"
 }
 
 test "a handed function that only reads isn't reported, though unknown code gets its data" {
-  expect told_of("mystery(look, S)") == ""
-  expect told_of("def f(x):\n  def g(): print(x)\n  mystery(g); mystery(g)") == ""
+  expect with_runners("mystery(look, S)") == ""
+  expect with_runners("def f(x):\n  def g(): print(x)\n  mystery(g); mystery(g)") == ""
 }
 
 test "functions whose defaults lead to each other are each run" {
   ring = List.filled_by(20, n => "def f{n}(x=all): mystery(x)\nall.append(f{n})\n").join("")
-  expect told_of("all = [road]\n{ring}mystery(f0)").contains("road:S? 42>42")
+  expect with_runners("all = [road]\n{ring}mystery(f0)").contains("road:S? 42>42")
 }
 
 test "a method of an unknown class may alter what it passes to a helper" {
   class = "class K:\n  def go(s, x=None): drain(S['north'])\n"
-  expect told_of(class + "def f(all):\n  for k in all: k.go()") == "drain:S['north']? 2>4"
-  expect told_of(class + "def f(k): k.go()") == ""
-  expect told_of(class + "def f(k): k.go(1, 2); look()") == ""
+  expect with_runners(class + "def f(all):\n  for k in all: k.go()") == "drain:S['north']? 2>4"
+  expect with_runners(class + "def f(k): k.go()") == ""
+  expect with_runners(class + "def f(k): k.go(1, 2); look()") == ""
 }
 
 test "a helper that's reached by name too is reported as it would be without the guess" {
@@ -535,10 +529,10 @@ test "a helper that's reached by name too is reported as it would be without the
 
 test "a function that's looked up runs once, and one that's handed on any number of times" {
   table_of = "T = dict(a=road, b=look)\n"
-  expect told_of(table_of + "def f(): T['a']()") == ""
-  expect told_of(table_of + "def f(n): T[n]()") == ""
-  expect told_of(table_of + "def f():\n  T['a']()\n  T['b']()") == "road:S? 3>4"
-  expect told_of(table_of + "def f(): mystery(T)") == "road:S? 2>2"
+  expect with_runners(table_of + "def f(): T['a']()") == ""
+  expect with_runners(table_of + "def f(n): T[n]()") == ""
+  expect with_runners(table_of + "def f():\n  T['a']()\n  T['b']()") == "road:S? 3>4"
+  expect with_runners(table_of + "def f(): mystery(T)") == "road:S? 2>2"
 }
 
 test "a table is followed through copies, other names and other scopes" {
@@ -549,8 +543,8 @@ test "a table is followed through copies, other names and other scopes" {
     "A = dict(a=road)\ndef fill():\n  global T\n  T = A.copy()",
     "A = dict(x=dict(a=road))\ndef fill():\n  global T\n  T = A['x']",
   )
-  expect told_of("def f(): T['a'](); look()\n{filled}") == "road:S? 1>1"
-  expect told_of("def f(): T['c'](); look()\n{filled}") == ""
+  expect with_runners("def f(): T['a'](); look()\n{filled}") == "road:S? 1>1"
+  expect with_runners("def f(): T['c'](); look()\n{filled}") == ""
 }
 
 test "a function may be put deep inside a table that's made elsewhere" {
@@ -558,7 +552,7 @@ test "a function may be put deep inside a table that's made elsewhere" {
     "T = dict(x=dict(y=[]))\ndef fill(): T['x']['y'].append(road)",
     "T = copy.deepcopy(dict(x=dict(y=[road])))",
   )
-  expect told_of("def f(): T['x']['y'][0](); look()\n{filled}") == "road:S? 1>1"
+  expect with_runners("def f(): T['x']['y'][0](); look()\n{filled}") == "road:S? 1>1"
 }
 
 test "a table may be in another file" {
@@ -579,9 +573,9 @@ test "a bound method, an object that can be called and a class are run like any 
     ("K", "__init__")
   }
 
-  expect told_of(class + "compare([{handed}])") == "K.{name}:S? 3>3"
-  expect told_of(class + "T = [{handed}]\ndef f(): T[0](); look()") == "K.{name}:S? 4>4"
-  expect told_of(class + "print(len([{handed}]))") == ""
+  expect with_runners(class + "compare([{handed}])") == "K.{name}:S? 3>3"
+  expect with_runners(class + "T = [{handed}]\ndef f(): T[0](); look()") == "K.{name}:S? 4>4"
+  expect with_runners(class + "print(len([{handed}]))") == ""
 }
 
 const planner = """
@@ -593,16 +587,16 @@ const planner = """
   """
 
 test "a bound method's next run uses what it has altered inside its object" {
-  expect told_of(planner + "k = K(S); mystery(k.go)") == "K.go:s? 5>5"
-  expect told_of(planner + "compare([K(S).go, K(S).go])") == "K.go:s? 5>5"
-  expect told_of(planner + "def f(k: K): mystery(k.go)") == "K.go:s? 5>5"
-  expect told_of(planner + "T = [K(S).go]\ndef f(): T[0](); T[0]()") == "K.go:s? 6>6"
-  expect told_of(planner + "compare([K(copy.deepcopy(S)).go])") == ""
-  expect told_of(planner + "k = K(S); mystery(k.count)") == ""
+  expect with_runners(planner + "k = K(S); mystery(k.go)") == "K.go:s? 5>5"
+  expect with_runners(planner + "compare([K(S).go, K(S).go])") == "K.go:s? 5>5"
+  expect with_runners(planner + "def f(k: K): mystery(k.go)") == "K.go:s? 5>5"
+  expect with_runners(planner + "T = [K(S).go]\ndef f(): T[0](); T[0]()") == "K.go:s? 6>6"
+  expect with_runners(planner + "compare([K(copy.deepcopy(S)).go])") == ""
+  expect with_runners(planner + "k = K(S); mystery(k.count)") == ""
 }
 
 test "but that isn't repeated if the object is reported for going to unknown code" {
-  expect told_of(planner + "mystery(K(S).go)\nlook()") == "mystery:K(S).go? 5>6"
+  expect with_runners(planner + "mystery(K(S).go)\nlook()") == "mystery:K(S).go? 5>6"
 }
 
 test "a table may be filled by one of the program's decorators" {
@@ -612,18 +606,18 @@ test "a table may be filled by one of the program's decorators" {
     ("T = []\nclass R:\n  def add(s, f): T.append(f); return f\nr = R()", "r.add"),
   )
   filled = "{registry}\n@{decorator}\ndef g(): x = S; x.clear()\n"
-  expect told_of("def f(): T[0](); look()\n" + filled) == "g:S? 1>1"
-  expect told_of(filled + "for run in T: run()").starts_with("g:S? ")
-  expect told_of(filled + "print(len(T), S)") == ""
+  expect with_runners("def f(): T[0](); look()\n" + filled) == "g:S? 1>1"
+  expect with_runners(filled + "for run in T: run()").starts_with("g:S? ")
+  expect with_runners(filled + "print(len(T), S)") == ""
 }
 
 test "but a decorator isn't taken to run its function" {
-  expect told_of("@mystery\ndef g(): x = S; x.clear()\nlook()") == ""
+  expect with_runners("@mystery\ndef g(): x = S; x.clear()\nlook()") == ""
 }
 
 test "a static or a class method may be the one that's called, where the class isn't known" {
   method = each("@staticmethod\n  def go(n)", "@classmethod\n  def go(c, n)")
-  expect told_of("class K:\n  {method}: road()\ndef f(all):\n  for k in all: k.go(1)")
+  expect with_runners("class K:\n  {method}: road()\ndef f(all):\n  for k in all: k.go(1)")
     == "road:S? 3>5"
 }
 
@@ -766,16 +760,17 @@ test "a helper's pool may map over items that its caller knows to be shared" {
 
     """
   helper = each("g", "h")
-  expect told_of(start + "{helper}([dict(S), dict(S)])") == "{helper}:[dict(S), dict(S)]? 4>shared"
-  expect told_of(start + "{helper}([copy.deepcopy(S), copy.deepcopy(S)])") == ""
+  expect with_runners(start + "{helper}([dict(S), dict(S)])")
+    == "{helper}:[dict(S), dict(S)]? 4>shared"
+  expect with_runners(start + "{helper}([copy.deepcopy(S), copy.deepcopy(S)])") == ""
 }
 
 test "a partial passes on the items of a pool's map, after what it has bound" {
   start = "from functools import partial\ndef f(a, s, n=0): s['north'].clear()\n"
   copies = "[dict(S), dict(S)]"
-  expect told_of(start + "pool.map(partial(f, 1, n=2), {copies})") == "f:each item? 3>3"
-  expect told_of(start + "pool.map(partial(f, s=None), {copies})") == ""
-  expect told_of(start + "pool.map(partial(f, 1, dict()), {copies})") == ""
+  expect with_runners(start + "pool.map(partial(f, 1, n=2), {copies})") == "f:each item? 3>3"
+  expect with_runners(start + "pool.map(partial(f, s=None), {copies})") == ""
+  expect with_runners(start + "pool.map(partial(f, 1, dict()), {copies})") == ""
 }
 
 test "a helper binds data only to the functions that it's given for that" {
@@ -807,23 +802,26 @@ test "a run that also gets to its data by a global is told that no copy protects
 }
 
 test "a report on bound data stands beside the others about the same data" {
-  expect told_of("import functools\nfunctools.partial(drain, S['north'])\nlook()")
+  expect with_runners("import functools\nfunctools.partial(drain, S['north'])\nlook()")
     == "functools.partial:S['north']? 2>3 drain:S['north']? 2>2"
 }
 
 test "trials that are made ahead share their depots, however each was copied" {
   trial = each("list(a)", "a[:]", "[d for d in a if d is not closed]")
-  expect reported("trials = [{trial} for closed in a]\nfor x in trials: drain(x[0])") == "2>2"
+  expect reported_in_body("trials = [{trial} for closed in a]\nfor x in trials: drain(x[0])")
+    == "drain:x[0] 2>2"
 }
 
 test "a product gives the same depot to several rounds" {
-  expect reported("import itertools\nfor x, _ in itertools.product(a, b): drain(x)") == "2>2"
-  expect reported("import itertools\nfor n, _ in itertools.product(a, b): drain(a[n])") == "2>2"
+  expect reported_in_body("import itertools\nfor x, _ in itertools.product(a, b): drain(x)")
+    == "drain:x 2>2"
+  expect reported_in_body("import itertools\nfor n, _ in itertools.product(a, b): drain(a[n])")
+    == "drain:a[n] 2>2"
 }
 
 test "to unpack an altered list, or to return a closure that holds it, is to use it" {
   later = each("first, second = a['water']", "b[:] = a['water']", "return lambda: show(a)")
-  expect reported("drain(a)\n{later}") == "1>2"
+  expect reported_in_body("drain(a)\n{later}") == "drain:a 1>2"
 }
 
 test "a dataclass's factory may share the stock, and its __post_init__ may drain it" {
@@ -838,11 +836,11 @@ test "a dataclass's factory may share the stock, and its __post_init__ may drain
 
 test "a callee may alter one input, and then read it by way of another" {
   callee = "def compare(trial, base):\n  trial['water'].pop()\n  show(base)"
-  expect reported("{callee}\ncompare(dict(a), a)") == "4>3"
-  expect reported("{callee}\ncompare(copy.deepcopy(a), a)") == ""
-  expect reported("{callee}\ncompare(a[b], a[b + 1])") == ""
+  expect reported_in_body("{callee}\ncompare(dict(a), a)") == "f.compare:dict(a) 4>3"
+  expect reported_in_body("{callee}\ncompare(copy.deepcopy(a), a)") == ""
+  expect reported_in_body("{callee}\ncompare(a[b], a[b + 1])") == ""
   written = "x = [dict(water=[1]), dict(water=[2])]"
-  expect reported("{callee}\n{written}\ncompare(x[b], x[b + 1])") == ""
+  expect reported_in_body("{callee}\n{written}\ncompare(x[b], x[b + 1])") == ""
 }
 
 test "two deep copies in one list are no routes to the same data" {
@@ -851,8 +849,8 @@ test "two deep copies in one list are no routes to the same data" {
     def both(trials): compare(trials[0], trials[1])
     """
   scene = helpers + "\nboth([COPY for _ in b])"
-  expect reported(scene.replace("COPY", "copy.deepcopy(a)")) == ""
-  expect reported(scene.replace("COPY", "dict(a)")) == "3>1"
+  expect reported_in_body(scene.replace("COPY", "copy.deepcopy(a)")) == ""
+  expect reported_in_body(scene.replace("COPY", "dict(a)")) == "f.both:[dict(a) for _ in b] 3>1"
 }
 
 test "sharing may be set up in a class, a cache or data from a file that wasn't given" {
@@ -863,13 +861,14 @@ test "sharing may be set up in a class, a cache or data from a file that wasn't 
     ("T = None\ndef fill():\n  global T\n  T = dict(S)\nfill()", "T", "S"),
     ("T = dict(trial=dict(S), base=S)", "T['trial']", "T['base']"),
   )
-  expect altered_in("{setup}\ndef main(): drain({trial}['north']); show({baseline})")
-    == "drain:{trial}['north']"
+  line = setup.lines().size + 1
+  expect with_holders("{setup}\ndef main(): drain({trial}['north']); show({baseline})")
+    == "drain:{trial}['north'] {line}>{line}"
 }
 
 test "a function that gives the global a copy of its own shares nothing" {
   body = "global T; T = copy.deepcopy(S); drain(T['north']); show(S)"
-  expect altered_in("T = dict(S)\ndef main(): {body}") == ""
+  expect with_holders("T = dict(S)\ndef main(): {body}") == ""
 }
 
 test "one file may fill another's list, whatever order they're given in" {
@@ -892,7 +891,8 @@ test "a helper may loop over shared trials by their keys, or over one stock many
     ("for n in range(3): drain(all[n])", "[dict(a) for _ in b]"),
     ("for x in all: drain(x)", "[a] * 3"),
   )
-  expect reported("def run_all(all):\n  {rounds}\nrun_all({trials})") == "3>shared"
+  expect reported_in_body("def run_all(all):\n  {rounds}\nrun_all({trials})")
+    == "f.run_all:{trials} 3>shared"
 }
 
 test "a computed name may find a method of a class, of its object, or of what a helper is given" {
@@ -926,12 +926,12 @@ test "a computed name may find a method of a class, of its object, or of what a 
 test "a maker may be a class, and only the one that's called counts" {
   trial = "class T:\n  def __init__(s): s.stock = S.copy()\n"
   run = "def f(make):\n  for _ in S: drain(make().stock['north'])\n"
-  expect told_of("{trial}{run}f(T)") == "drain:make().stock['north'] 4>4"
+  expect with_runners("{trial}{run}f(T)") == "drain:make().stock['north'] 4>4"
 
   named = "def f(makers):\n  for _ in S: drain(makers['a']()['north'])\n"
   deep = "lambda: copy.deepcopy(S)"
-  expect told_of("{named}f(dict(a={deep}, b=lambda: dict(S)))") == ""
-  expect told_of("{named}f(dict(b={deep}, a=lambda: dict(S)))") != ""
+  expect with_runners("{named}f(dict(a={deep}, b=lambda: dict(S)))") == ""
+  expect with_runners("{named}f(dict(b={deep}, a=lambda: dict(S)))") != ""
 }
 
 test "a helper may loop over more tables than a summary has room for" {
@@ -943,6 +943,6 @@ test "a helper may loop over more tables than a summary has room for" {
 test "a function may be wrapped again and again, or mapped with its wrapper" {
   logged = "def logged(f):\n  def w(x): x.clear(); return f(x)\n  return w\n"
   looped = "m = lambda _: S.copy()\nfor _ in S: m = logged(m)\nfor _ in S: drain(m([])['north'])"
-  expect told_of(logged + looped).contains("drain:m([])['north'] 6>6")
-  expect told_of(logged + "@logged\ndef g(x): return x\nlist(map(g, [[1], [2]]))") == ""
+  expect with_runners(logged + looped).contains("drain:m([])['north'] 6>6")
+  expect with_runners(logged + "@logged\ndef g(x): return x\nlist(map(g, [[1], [2]]))") == ""
 }
