@@ -1,5 +1,7 @@
 // Arguments that a call alters, and what counts as using them again.
+import server/scenarios { CommandResult, run_command }
 import ../changes { needed_depth }
+import ../main { with_files }
 import ./scenes { findings_in, reported_in_body }
 
 test "an altered input is reported when it's used again" {
@@ -93,4 +95,33 @@ test "of the arguments that a function collects, only the altered one is named" 
 test "to unpack an altered list, or to return a closure that holds it, is to use it" {
   later = each("first, second = a['water']", "b[:] = a['water']", "return lambda: show(a)")
   expect reported_in_body("drain(a)\n{later}") == "drain:a 1>2"
+}
+
+test "a scenario that drains the next one's stock is reported" with scenarios {
+  source = """
+    def attempt(stock):
+        stock["water"].pop()
+
+    stock = dict(water=[200, 200])
+    for route in ["north", "south"]:
+        trial = stock.copy()
+        attempt(trial)
+    """
+  expected = """
+    plan.py:1: def attempt
+      stock: changed; needs a copy of depth 2
+        changes stock["water"] at plan.py:2: stock["water"].pop()
+
+    plan.py:7: attempt alters trial, which is used again
+      changes trial["water"] at plan.py:2: stock["water"].pop()
+      used again at plan.py:6: trial = stock.copy()
+      the shallow copy at plan.py:6 protects only the outer container
+      needs a copy of depth 2
+
+    Inputs that are used again: 1 altered, 0 possibly altered.
+
+    """
+  with_files([("plan.py", source)], () => {
+    expect run_command("plan.py") == CommandResult { exit_code: 1, stdout: expected }
+  })
 }

@@ -1,4 +1,6 @@
 // Data that outside code passes on: by `partial`, `args=`, `kwargs=` or a pool's maps.
+import server/scenarios
+import ../main { expect_report }
 import ./scenes { findings_in, holders, with_runners }
 
 // Gives the names of the inputs that are reported as bound, for a function f that has these
@@ -165,4 +167,261 @@ test "a run that also gets to its data by a global is told that no copy protects
 test "a report on bound data stands beside the others about the same data" {
   expect with_runners("import functools\nfunctools.partial(drain, S['north'])\nlook()")
     == "functools.partial:S['north']? 2>3 drain:S['north']? 2>2"
+}
+
+test "stock that partial binds is used again by the next run" with scenarios {
+  source = """
+    from functools import partial
+    def try_convoy(stock, trucks):
+        stock["north"]["water"] -= 200
+        return stock["north"]["water"] / trucks
+    stock = \{"north": \{"water": 900}}
+    run = partial(try_convoy, stock)
+    for trucks in (2, 3):
+        print(run(trucks))
+    """
+  expected = """
+    plan.py:2: def try_convoy
+      stock: changed; needs a copy of depth 2
+        changes the entry stock["north"]["water"] at plan.py:3: stock["north"]["water"] -= 200
+      trucks: not changed
+
+    plan.py:6: try_convoy may alter stock, which is used again
+      changes the entry stock["north"]["water"], if it's called, at plan.py:3: stock["north"]["water"] -= 200
+      used again at plan.py:6: run = partial(try_convoy, stock)
+      every run gets the same data, so the copy must be made inside try_convoy
+      needs a copy of depth 2
+
+    Inputs that are used again: 0 altered, 1 possibly altered.
+
+    """
+  expect_report(source, 1, expected)
+}
+
+test "a copy that's bound by keyword is shared by all the runs" with scenarios {
+  source = """
+    import copy
+    import functools
+    def try_convoy(trucks, stock):
+        stock["north"]["water"] -= 200
+        return stock["north"]["water"] / trucks
+    stock = \{"north": \{"water": 900}}
+    trial = copy.deepcopy(stock)
+    print(max([2, 3], key=functools.partial(try_convoy, stock=trial)))
+    print(stock)
+    """
+  expected = """
+    plan.py:3: def try_convoy
+      trucks: not changed
+      stock: changed; needs a copy of depth 2
+        changes the entry stock["north"]["water"] at plan.py:4: stock["north"]["water"] -= 200
+
+    plan.py:8: try_convoy may alter trial, which is used again
+      changes the entry trial["north"]["water"], if it's called, at plan.py:4: stock["north"]["water"] -= 200
+      used again at plan.py:8: print(max([2, 3], key=functools.partial(try_convoy, stock=trial)))
+      every run gets the same data, so the copy must be made inside try_convoy
+      needs a copy of depth 2
+
+    Inputs that are used again: 0 altered, 1 possibly altered.
+
+    """
+  expect_report(source, 1, expected)
+}
+
+test "stock that's given to an optimizer as args is used again by the next run" with scenarios {
+  source = """
+    from scipy.optimize import minimize_scalar
+    def shortfall(share, stock):
+        trial = stock.copy()
+        trial["north"]["water"] -= 200
+        return abs(trial["north"]["water"] - share * 900)
+    stock = \{"north": \{"water": 900}}
+    print(minimize_scalar(shortfall, args=(stock,)))
+    """
+  expected = """
+    plan.py:2: def shortfall
+      share: not changed
+      stock: changed; needs a copy of depth 2
+        changes the entry stock["north"]["water"] at plan.py:4: trial["north"]["water"] -= 200
+
+    plan.py:7: shortfall may alter stock, which is used again
+      changes the entry stock["north"]["water"], if it's called, at plan.py:4: trial["north"]["water"] -= 200
+      used again at plan.py:7: print(minimize_scalar(shortfall, args=(stock,)))
+      every run gets the same data, so the copy must be made inside shortfall
+      needs a copy of depth 2
+
+    Inputs that are used again: 0 altered, 1 possibly altered.
+
+    """
+  expect_report(source, 1, expected)
+}
+
+test "the items of args fill the parameters in order" with scenarios {
+  source = """
+    from scipy.optimize import minimize_scalar
+    def draw(stock):
+        stock["north"]["water"] -= 200
+    def shortfall(share, prices, stock, trucks=2):
+        draw(stock)
+        return share * prices["fuel"] * trucks
+    prices = \{"fuel": 2}
+    stock = \{"north": \{"water": 900}}
+    print(minimize_scalar(shortfall, args=(prices, stock, 3)))
+    """
+  expected = """
+    plan.py:2: def draw
+      stock: changed; needs a copy of depth 2
+        changes the entry stock["north"]["water"] at plan.py:3: stock["north"]["water"] -= 200
+    plan.py:4: def shortfall
+      share: not changed
+      prices: not changed
+      stock: changed; needs a copy of depth 2
+        changes the entry stock["north"]["water"] at plan.py:3: stock["north"]["water"] -= 200
+      trucks: not changed
+
+    plan.py:9: shortfall may alter stock, which is used again
+      changes the entry stock["north"]["water"], if it's called, at plan.py:3: stock["north"]["water"] -= 200
+      used again at plan.py:9: print(minimize_scalar(shortfall, args=(prices, stock, 3)))
+      every run gets the same data, so the copy must be made inside shortfall
+      needs a copy of depth 2
+
+    Inputs that are used again: 0 altered, 1 possibly altered.
+
+    """
+  expect_report(source, 1, expected)
+}
+
+test "a pool's map passes the items as the builtin does" with scenarios {
+  source = """
+    from concurrent.futures import ThreadPoolExecutor
+    def try_convoy(stock):
+        stock["north"]["water"] -= 200
+        return stock["north"]["water"]
+    stock = \{"north": \{"water": 900}}
+    trials = [stock.copy() for _ in range(3)]
+    pool = ThreadPoolExecutor(1)
+    print(list(pool.map(try_convoy, trials)))
+    """
+  expected = """
+    plan.py:2: def try_convoy
+      stock: changed; needs a copy of depth 2
+        changes the entry stock["north"]["water"] at plan.py:3: stock["north"]["water"] -= 200
+
+    plan.py:8: try_convoy may alter each item, which is used again
+      changes the entry each item["north"]["water"], if it's called, at plan.py:3: stock["north"]["water"] -= 200
+      used again at plan.py:8: print(list(pool.map(try_convoy, trials)))
+      the shallow copy at plan.py:6 protects only the outer container
+      needs a copy of depth 2
+
+    Inputs that are used again: 0 altered, 1 possibly altered.
+
+    """
+  expect_report(source, 1, expected)
+}
+
+test "a deep copy in each run is safe, and other parameters aren't put down to bound data"
+    with scenarios {
+  source = """
+    import copy
+    from concurrent.futures import ThreadPoolExecutor
+    from functools import partial
+    from scipy.optimize import minimize
+    def shortfall(shares, stock):
+        shares.sort()
+        trial = copy.deepcopy(stock)
+        trial["north"]["water"] -= 200
+        return abs(trial["north"]["water"] - shares[0] * 900)
+    def extend(prices, route):
+        route.append("north")
+        return prices["fuel"]
+    def try_convoy(stock):
+        stock["north"]["water"] -= 200
+        return stock["north"]["water"]
+    stock = \{"north": \{"water": 900}}
+    trials = [copy.deepcopy(stock) for _ in range(3)]
+    pool = ThreadPoolExecutor(1)
+    print(list(pool.map(try_convoy, trials)))
+    print(list(map(partial(extend, \{"fuel": 2}), [[], []])))
+    print(minimize(shortfall, [0.5], args=(stock,)))
+    """
+  expected = """
+    plan.py:5: def shortfall
+      shares: changed; needs a shallow copy (depth 1)
+        changes shares at plan.py:6: shares.sort()
+      stock: not changed
+    plan.py:10: def extend
+      prices: not changed
+      route: changed; needs a shallow copy (depth 1)
+        changes route at plan.py:11: route.append("north")
+    plan.py:13: def try_convoy
+      stock: changed; needs a copy of depth 2
+        changes the entry stock["north"]["water"] at plan.py:14: stock["north"]["water"] -= 200
+
+    No altered input is used again.
+
+    """
+  expect_report(source, 0, expected)
+}
+
+test "a pool's starmap spreads each item over my function's parameters" with scenarios {
+  source = """
+    from multiprocessing.pool import ThreadPool
+    def try_convoy(stock, trucks):
+        stock["north"]["water"] -= 200
+        return trucks
+    stock = \{"north": \{"water": 900}}
+    jobs = [(stock, trucks) for trucks in (2, 3)]
+    pool = ThreadPool(1)
+    print(pool.starmap(try_convoy, jobs))
+    """
+  expected = """
+    plan.py:2: def try_convoy
+      stock: changed; needs a copy of depth 2
+        changes the entry stock["north"]["water"] at plan.py:3: stock["north"]["water"] -= 200
+      trucks: not changed
+
+    plan.py:8: try_convoy may alter each item, which is used again
+      changes the entry each item[0]["north"]["water"], if it's called, at plan.py:3: stock["north"]["water"] -= 200
+      used again at plan.py:8: print(pool.starmap(try_convoy, jobs))
+      needs a copy of depth 3
+
+    Inputs that are used again: 0 altered, 1 possibly altered.
+
+    """
+  expect_report(source, 1, expected)
+}
+
+test "stock is bound by kwargs=, and by an args= that lacks its comma" with scenarios {
+  source = """
+    from scipy.optimize import least_squares, minimize
+    def shortfall(shares, stock):
+        stock["north"]["water"] -= 200
+        return stock["north"]["water"] - shares[0]
+    wet = \{"north": \{"water": 900}}
+    dry = \{"north": \{"water": 300}}
+    print(least_squares(shortfall, [0.5], kwargs=\{"stock": wet}))
+    print(minimize(shortfall, [0.5], args=(dry)))
+    """
+  expected = """
+    plan.py:2: def shortfall
+      shares: not changed
+      stock: changed; needs a copy of depth 2
+        changes the entry stock["north"]["water"] at plan.py:3: stock["north"]["water"] -= 200
+
+    plan.py:7: shortfall may alter wet, which is used again
+      changes the entry wet["north"]["water"], if it's called, at plan.py:3: stock["north"]["water"] -= 200
+      used again at plan.py:7: print(least_squares(shortfall, [0.5], kwargs=\{"stock": wet}))
+      every run gets the same data, so the copy must be made inside shortfall
+      needs a copy of depth 2
+
+    plan.py:8: shortfall may alter dry, which is used again
+      changes the entry dry["north"]["water"], if it's called, at plan.py:3: stock["north"]["water"] -= 200
+      used again at plan.py:8: print(minimize(shortfall, [0.5], args=(dry)))
+      every run gets the same data, so the copy must be made inside shortfall
+      needs a copy of depth 2
+
+    Inputs that are used again: 0 altered, 2 possibly altered.
+
+    """
+  expect_report(source, 1, expected)
 }

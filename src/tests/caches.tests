@@ -1,4 +1,6 @@
 // The results of cached functions and properties.
+import server/scenarios
+import ../main { expect_report }
 import ./scenes { findings_in }
 
 test "a cache that's written by hand, or a cached class, keeps what was altered" {
@@ -53,4 +55,91 @@ test "a cached property is a part of its own object" {
   expect findings_in(source + "drain(p.stock); show(p)") is [_]
   expect findings_in(source + "for n in range(3): attempt(P()); attempt(copy.deepcopy(p))")
     .is_empty()
+}
+
+test "every round drains a cached loader's stock" with scenarios {
+  source = """
+    import copy, functools, json
+
+    @functools.lru_cache
+    def load_stock():
+        return json.load(open("stock.json"))
+
+    def try_convoy(stock):
+        stock["north"]["water"] -= 200
+
+    for n in range(3):
+        try_convoy(load_stock())
+    """
+  expected = """
+    plan.py:7: def try_convoy
+      stock: changed; needs a copy of depth 2
+        changes the entry stock["north"]["water"] at plan.py:8: stock["north"]["water"] -= 200
+
+    plan.py:11: try_convoy alters load_stock(), which is used again
+      changes the entry load_stock()["north"]["water"] at plan.py:8: stock["north"]["water"] -= 200
+      used again at plan.py:11: try_convoy(load_stock())
+      needs a copy of depth 2
+
+    Inputs that are used again: 1 altered, 0 possibly altered.
+
+    """
+  expect_report(source, 1, expected)
+}
+
+test "a shallow copy doesn't protect a cached result" with scenarios {
+  source = """
+    import copy, functools, json
+
+    @functools.cache
+    def load_stock():
+        return json.load(open("stock.json"))
+
+    def try_convoy(stock):
+        stock["north"]["water"] -= 200
+
+    try_convoy(dict(load_stock()))
+    print(load_stock())
+    """
+  expected = """
+    plan.py:7: def try_convoy
+      stock: changed; needs a copy of depth 2
+        changes the entry stock["north"]["water"] at plan.py:8: stock["north"]["water"] -= 200
+
+    plan.py:10: try_convoy alters dict(load_stock()), which is used again
+      changes the entry dict(load_stock())["north"]["water"] at plan.py:8: stock["north"]["water"] -= 200
+      used again at plan.py:11: print(load_stock())
+      the shallow copy at plan.py:10 protects only the outer container
+      needs a copy of depth 2
+
+    Inputs that are used again: 1 altered, 0 possibly altered.
+
+    """
+  expect_report(source, 1, expected)
+}
+
+test "a deep copy protects a cached result" with scenarios {
+  source = """
+    import copy, functools, json
+
+    @functools.lru_cache(maxsize=None)
+    def load_stock():
+        return json.load(open("stock.json"))
+
+    def try_convoy(stock):
+        stock["north"]["water"] -= 200
+
+    for n in range(3):
+        try_convoy(copy.deepcopy(load_stock()))
+    print(load_stock())
+    """
+  expected = """
+    plan.py:7: def try_convoy
+      stock: changed; needs a copy of depth 2
+        changes the entry stock["north"]["water"] at plan.py:8: stock["north"]["water"] -= 200
+
+    No altered input is used again.
+
+    """
+  expect_report(source, 0, expected)
 }

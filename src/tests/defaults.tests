@@ -1,4 +1,6 @@
 // Defaults, which are inputs of the calls that use them.
+import server/scenarios
+import ../main { expect_report }
 import ./scenes { findings_in, reported_in_body }
 
 test "a default of None, a number or a string is never reported" {
@@ -48,4 +50,57 @@ test "a record's default field shares what it was given" {
 
 test "a default may even be written in a loop's target" {
   expect reported_in_body("for a[(lambda x=[]: x.pop())()] in b: pass") == ""
+}
+
+test "a default is an input of the call that uses it" with scenarios {
+  source = """
+    STOCK = \{"north": \{"water": 900}}
+
+    def try_convoy(litres: int, stock=STOCK):
+        stock["north"]["water"] -= litres
+
+    try_convoy(200)
+    print(STOCK)
+    """
+  expected = """
+    plan.py:3: def try_convoy
+      litres: not changed
+      stock: changed; needs a copy of depth 2
+        changes the entry stock["north"]["water"] at plan.py:4: stock["north"]["water"] -= litres
+
+    plan.py:6: try_convoy alters its default stock, which is used again
+      changes the entry stock["north"]["water"] at plan.py:4: stock["north"]["water"] -= litres
+      used again at plan.py:7: print(STOCK)
+      needs a copy of depth 2
+
+    Inputs that are used again: 1 altered, 0 possibly altered.
+
+    """
+  expect_report(source, 1, expected)
+}
+
+test "a later call uses the same default again" with scenarios {
+  source = """
+    def add_stop(stop: str, route=[]):
+        route.append(stop)
+        return route
+
+    north = add_stop("north")
+    south = add_stop("south")
+    """
+  expected = """
+    plan.py:1: def add_stop
+      stop: not changed
+      route: changed; needs a shallow copy (depth 1)
+        changes route at plan.py:2: route.append(stop)
+
+    plan.py:5: add_stop alters its default route, which is used again
+      changes route at plan.py:2: route.append(stop)
+      used again at plan.py:6: south = add_stop("south")
+      needs a shallow copy (depth 1)
+
+    Inputs that are used again: 1 altered, 0 possibly altered.
+
+    """
+  expect_report(source, 1, expected)
 }

@@ -1,4 +1,6 @@
 // Data that a function fetches from a global, a cache or an enclosing function.
+import server/scenarios
+import ../main { expect_report }
 import ./scenes { called_twice, with_holders }
 
 test "a change to fetched data is reported however it's written" {
@@ -143,4 +145,233 @@ test "a method may alter what it fetches, though its object's class isn't known"
     ("def g(k): k.go()\ng(K()); print({fetch})", "3>4"),
   )
   expect with_holders("{class}\n{scene}") == "K.go:{name}? {lines}"
+}
+
+test "a scenario that fetches a cached loader's stock alters it" with scenarios {
+  source = """
+    from functools import cache
+
+    @cache
+    def load_stock():
+        return \{"north": \{"water": 900}}
+
+    def try_convoy(litres: int):
+        stock = load_stock()
+        stock["north"]["water"] -= litres
+        return stock["north"]["water"]
+
+    for litres in (200, 300):
+        print(try_convoy(litres))
+    """
+  expected = """
+    plan.py:7: def try_convoy
+      litres: not changed
+
+    plan.py:13: try_convoy alters load_stock(), which is used again
+      changes the entry load_stock()["north"]["water"] at plan.py:9: stock["north"]["water"] -= litres
+      used again at plan.py:13: print(try_convoy(litres))
+      needs a copy of depth 2
+
+    Inputs that are used again: 1 altered, 0 possibly altered.
+
+    """
+  expect_report(source, 1, expected)
+}
+
+test "a shallow copy of a global doesn't protect it" with scenarios {
+  source = """
+    STOCK = \{"north": \{"water": 900}}
+
+    def try_convoy(litres: int):
+        trial = STOCK.copy()
+        trial["north"]["water"] -= litres
+        return trial["north"]["water"]
+
+    print(try_convoy(200))
+    print(try_convoy(300))
+    """
+  expected = """
+    plan.py:3: def try_convoy
+      litres: not changed
+
+    plan.py:8: try_convoy alters STOCK, which is used again
+      changes the entry STOCK["north"]["water"] at plan.py:5: trial["north"]["water"] -= litres
+      used again at plan.py:9: print(try_convoy(300))
+      needs a copy of depth 2
+
+    Inputs that are used again: 1 altered, 0 possibly altered.
+
+    """
+  expect_report(source, 1, expected)
+}
+
+test "fetched data is reported at the call that changes it, and not at those that lead there"
+    with scenarios {
+  source = """
+    ROUTE = ["north", "south"]
+
+    def usual_route():
+        return ROUTE
+
+    def try_detour(stop: str):
+        route = usual_route()
+        route.append(stop)
+
+    def compare():
+        try_detour("east")
+
+    compare()
+    print(ROUTE)
+    """
+  expected = """
+    plan.py:6: def try_detour
+      stop: not changed
+
+    plan.py:11: try_detour alters ROUTE, which is used again
+      changes ROUTE at plan.py:8: route.append(stop)
+      used again at plan.py:14: print(ROUTE)
+      needs a shallow copy (depth 1)
+
+    Inputs that are used again: 1 altered, 0 possibly altered.
+
+    """
+  expect_report(source, 1, expected)
+}
+
+test "an enclosing function's stock is an input too" with scenarios {
+  source = """
+    def compare(stock):
+        def attempt(litres: int):
+            trial = dict(stock)
+            trial["north"]["water"] -= litres
+            return trial["north"]["water"]
+        first = attempt(200)
+        second = attempt(300)
+        return first, second
+
+    print(compare(\{"north": \{"water": 900}}))
+    """
+  expected = """
+    plan.py:1: def compare
+      stock: changed; needs a copy of depth 2
+        changes the entry stock["north"]["water"] at plan.py:4: trial["north"]["water"] -= litres
+    plan.py:2: def compare.attempt
+      litres: not changed
+
+    plan.py:6: compare.attempt alters stock, which is used again
+      changes the entry stock["north"]["water"] at plan.py:4: trial["north"]["water"] -= litres
+      used again at plan.py:7: second = attempt(300)
+      needs a copy of depth 2
+
+    Inputs that are used again: 1 altered, 0 possibly altered.
+
+    """
+  expect_report(source, 1, expected)
+}
+
+test "a deep enough copy protects fetched data" with scenarios {
+  source = """
+    import copy
+
+    STOCK = \{"north": \{"water": 900}, "south": \{"water": 400}}
+
+    def try_convoy(litres: int):
+        trial = copy.deepcopy(STOCK)
+        trial["north"]["water"] -= litres
+
+    def try_closing(depot: str):
+        trial = dict(STOCK)
+        del trial[depot]
+
+    for n in range(2):
+        try_convoy(200)
+        try_closing("south")
+    print(STOCK)
+    """
+  expected = """
+    plan.py:5: def try_convoy
+      litres: not changed
+    plan.py:9: def try_closing
+      depot: not changed
+
+    No altered input is used again.
+
+    """
+  expect_report(source, 0, expected)
+}
+
+test "a change that's written from the shared variable's own name isn't reported" with scenarios {
+  source = """
+    LOG = []
+    DISTANCES = \{}
+
+    def distance(depot: str):
+        LOG.append(depot)
+        if depot not in DISTANCES:
+            DISTANCES[depot] = len(depot)
+        return DISTANCES[depot]
+
+    print(distance("north"))
+    print(distance("north"))
+    print(LOG)
+    """
+  expected = """
+    plan.py:4: def distance
+      depot: not changed
+
+    No altered input is used again.
+
+    """
+  expect_report(source, 0, expected)
+}
+
+test "reading another part of fetched data isn't a use" with scenarios {
+  source = """
+    STOCK = \{"north": \{"water": 900}, "south": \{"water": 400}}
+
+    def try_convoy(litres: int):
+        trial = STOCK.copy()
+        trial["north"]["water"] -= litres
+        return trial["north"]["water"]
+
+    print(try_convoy(200))
+    print(STOCK["south"])
+    """
+  expected = """
+    plan.py:3: def try_convoy
+      litres: not changed
+
+    No altered input is used again.
+
+    """
+  expect_report(source, 0, expected)
+}
+
+test "what's reported at an inner call isn't repeated" with scenarios {
+  source = """
+    STOCK = \{"north": \{"water": 900}}
+
+    def take(stock):
+        stock["north"]["water"] -= 200
+
+    def try_convoy():
+        take(STOCK)
+
+    try_convoy()
+    print(STOCK)
+    """
+  expected = """
+    plan.py:3: def take
+      stock: changed; needs a copy of depth 2
+        changes the entry stock["north"]["water"] at plan.py:4: stock["north"]["water"] -= 200
+
+    plan.py:7: take alters STOCK, which is used again
+      changes the entry STOCK["north"]["water"] at plan.py:4: stock["north"]["water"] -= 200
+      used again at plan.py:10: print(STOCK)
+      needs a copy of depth 2
+
+    Inputs that are used again: 1 altered, 0 possibly altered.
+
+    """
+  expect_report(source, 1, expected)
 }

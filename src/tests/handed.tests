@@ -1,7 +1,9 @@
 // Functions that are handed over or looked up, and not called by name.
+import server/scenarios
 import ../analysis
 import ../changes { needed_depth }
 import ../helpers { program_of }
+import ../main { expect_report }
 import ./scenes { findings_in, holders, runners, with_runners }
 
 test "a handed function may alter its default, or what it passes to a helper" {
@@ -194,4 +196,216 @@ test "a computed name may find a method of a class, of its object, or of what a 
   )
   found = findings_in("{source} {scene}").map(finding => finding.input.callee)
   expect found.filter(callee => callee.starts_with("K.")).sorted().join(" ") == names
+}
+
+test "a scenario that's run from a list may alter the stock" with scenarios {
+  source = """
+    import copy
+    STOCK = \{"north": \{"water": 900}}
+    def by_road():
+        trial = STOCK.copy()
+        trial["north"]["water"] -= 200
+        return trial["north"]["water"]
+    def by_air():
+        trial = copy.deepcopy(STOCK)
+        trial["north"]["water"] -= 50
+        return trial["north"]["water"]
+    def compare(scenarios):
+        return [run() for run in scenarios]
+    print(compare([by_road, by_air]))
+    """
+  expected = """
+    plan.py:11: def compare
+      scenarios: may be changed; needs a deep copy
+        passes scenarios[*] to unknown code at plan.py:12: return [run() for run in scenarios]
+
+    plan.py:13: by_road may alter STOCK, which is used again
+      changes the entry STOCK["north"]["water"], if it's called, at plan.py:5: trial["north"]["water"] -= 200
+      used again at plan.py:13: print(compare([by_road, by_air]))
+      needs a copy of depth 2
+
+    Inputs that are used again: 0 altered, 1 possibly altered.
+
+    """
+  expect_report(source, 1, expected)
+}
+
+test "so may one that's handed to a pool" with scenarios {
+  source = """
+    from concurrent.futures import ThreadPoolExecutor
+    from functools import cache
+    @cache
+    def load_stock():
+        return \{"north": \{"water": 900}}
+    def try_convoy(trucks):
+        stock = load_stock()
+        stock["north"]["water"] -= 200
+        return stock["north"]["water"] / trucks
+    pool = ThreadPoolExecutor(1)
+    print(list(pool.map(try_convoy, (2, 3))))
+    """
+  expected = """
+    plan.py:6: def try_convoy
+      trucks: not changed
+
+    plan.py:11: try_convoy may alter load_stock(), which is used again
+      changes the entry load_stock()["north"]["water"], if it's called, at plan.py:8: stock["north"]["water"] -= 200
+      used again at plan.py:11: print(list(pool.map(try_convoy, (2, 3))))
+      needs a copy of depth 2
+
+    Inputs that are used again: 0 altered, 1 possibly altered.
+
+    """
+  expect_report(source, 1, expected)
+}
+
+test "a handed function's helper is reported at its own call" with scenarios {
+  source = """
+    from scipy.optimize import minimize_scalar
+    STOCK = \{"north": \{"water": 900}}
+    def draw(litres):
+        trial = dict(STOCK)
+        trial["north"]["water"] -= 200
+        return abs(trial["north"]["water"] - litres)
+    def shortfall(share):
+        return draw(share * 900)
+    minimize_scalar(shortfall)
+    """
+  expected = """
+    plan.py:3: def draw
+      litres: not changed
+    plan.py:7: def shortfall
+      share: not changed
+
+    plan.py:8: draw may alter STOCK, which is used again
+      changes the entry STOCK["north"]["water"], if it's called, at plan.py:5: trial["north"]["water"] -= 200
+      used again at plan.py:9: minimize_scalar(shortfall)
+      needs a copy of depth 2
+
+    Inputs that are used again: 0 altered, 1 possibly altered.
+
+    """
+  expect_report(source, 1, expected)
+}
+
+test "a function that's only counted, or makes a deep enough copy, isn't reported" with scenarios {
+  source = """
+    STOCK = \{"north": \{"water": 900}}
+    LOG = []
+    def by_road():
+        trial = \{name: dict(each) for name, each in STOCK.items()}
+        trial["north"]["water"] -= 200
+        LOG.append("road")
+        return trial["north"]["water"]
+    def by_air():
+        trial = STOCK.copy()
+        trial["north"]["water"] -= 50
+        return trial["north"]["water"]
+    def compare(scenarios):
+        return [run() for run in scenarios]
+    def count(scenarios):
+        return len(scenarios)
+    print(compare([by_road]), count([by_road, by_air]))
+    print(STOCK, LOG)
+    """
+  expected = """
+    plan.py:12: def compare
+      scenarios: may be changed; needs a deep copy
+        passes scenarios[*] to unknown code at plan.py:13: return [run() for run in scenarios]
+    plan.py:14: def count
+      scenarios: not changed
+
+    No altered input is used again.
+
+    """
+  expect_report(source, 0, expected)
+}
+
+test "a helper behind a method of an unknown class is reported at its own call" with scenarios {
+  source = """
+    STOCK = \{"north": \{"water": 900}}
+    def draw():
+        trial = STOCK.copy()
+        trial["north"]["water"] -= 200
+        return trial["north"]["water"]
+    class Scenario:
+        def run(self):
+            return draw()
+    def compare(scenarios):
+        return [each.run() for each in scenarios]
+    print(compare([Scenario(), Scenario()]))
+    """
+  expected = """
+    plan.py:7: def Scenario.run
+      self: not changed
+    plan.py:9: def compare
+      scenarios: may be changed; needs a deep copy
+        passes scenarios[*] to unknown code at plan.py:10: return [each.run() for each in scenarios]
+
+    plan.py:8: draw may alter STOCK, which is used again
+      changes the entry STOCK["north"]["water"], if this class's method is the one called, at plan.py:4: trial["north"]["water"] -= 200
+      used again at plan.py:10: return [each.run() for each in scenarios]
+      needs no copy, or a copy of depth 2, depending on the types
+
+    Inputs that are used again: 0 altered, 1 possibly altered.
+
+    """
+  expect_report(source, 1, expected)
+}
+
+test "a scenario that's taken from a global table is reported where it's called" with scenarios {
+  source = """
+    STOCK = \{"north": \{"water": 900}}
+    def by_road():
+        trial = STOCK.copy()
+        trial["north"]["water"] -= 200
+        return trial["north"]["water"]
+    def by_air():
+        return STOCK["north"]["water"] - 50
+    SCENARIOS = \{"road": by_road, "air": by_air}
+    def main():
+        for name, run in SCENARIOS.items():
+            print(name, run())
+    main()
+    """
+  expected = """
+    plan.py:11: by_road may alter STOCK, which is used again
+      changes the entry STOCK["north"]["water"], if it's called, at plan.py:4: trial["north"]["water"] -= 200
+      used again at plan.py:11: print(name, run())
+      needs a copy of depth 2
+
+    Inputs that are used again: 0 altered, 1 possibly altered.
+
+    """
+  expect_report(source, 1, expected)
+}
+
+test "a scenario that's found by getattr may be any of the object's methods" with scenarios {
+  source = """
+    STOCK = \{"north": \{"water": 900}}
+    class Plans:
+        def by_road(self):
+            trial = STOCK.copy()
+            trial["north"]["water"] -= 200
+        def by_air(self):
+            return STOCK["north"]["water"]
+    plans = Plans()
+    for mode in ("road", "air"):
+        getattr(plans, "by_" + mode)()
+    """
+  expected = """
+    plan.py:3: def Plans.by_road
+      self: not changed
+    plan.py:6: def Plans.by_air
+      self: not changed
+
+    plan.py:10: Plans.by_road may alter STOCK, which is used again
+      changes the entry STOCK["north"]["water"], if it's called, at plan.py:5: trial["north"]["water"] -= 200
+      used again at plan.py:10: getattr(plans, "by_" + mode)()
+      needs a copy of depth 2
+
+    Inputs that are used again: 0 altered, 1 possibly altered.
+
+    """
+  expect_report(source, 1, expected)
 }

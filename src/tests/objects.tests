@@ -1,5 +1,7 @@
 // Data that's reached by a class's variable, a property, a special method or a closure.
+import server/scenarios
 import ../changes { Depth, needed_depth }
+import ../main { expect_report }
 import ./scenes { findings_in }
 
 test "a class's variable needs a copy of its own, unless the object has the field" {
@@ -54,4 +56,112 @@ test "a dataclass's factory may share the stock, and its __post_init__ may drain
   )
   expect findings_in("{start}@dataclass\nclass Plan:\n  {member}\n{use}\nshow(S)") is [finding]
     and needed_depth(finding.all_changes()) == :levels(2)
+}
+
+test "no copy of a plan protects the stock that its function has captured" with scenarios {
+  source = """
+    import copy
+
+    def run(plan):
+        plan["step"]()
+
+    def compare(stock):
+        plan = \{"step": lambda: stock.pop()}
+        run(copy.deepcopy(plan))
+        print(stock)
+    """
+  expected = """
+    plan.py:3: def run
+      plan: may be changed; needs a deep copy
+        passes plan["step"] to unknown code at plan.py:4: plan["step"]()
+    plan.py:6: def compare
+      stock: may be changed; needs a deep copy
+        passes stock to unknown code at plan.py:4: plan["step"]()
+
+    plan.py:8: run may alter copy.deepcopy(plan), which is used again
+      passes copy.deepcopy(plan)["step"] to unknown code at plan.py:4: plan["step"]()
+      used again at plan.py:9: print(stock)
+      copying the input doesn't protect stock, which needs a deep copy of its own
+      needs a deep copy
+
+    Inputs that are used again: 0 altered, 1 possibly altered.
+
+    """
+  expect_report(source, 1, expected)
+}
+
+test "a class's variable is watched through a parameter with no annotation" with scenarios {
+  source = """
+    def drain(stock):
+        stock["north"]["water"] -= 100
+        return stock["north"]["water"]
+
+    class Config:
+        STOCK = \{"north": \{"water": 500}}
+
+    def try_convoy(config):
+        trial = config.STOCK.copy()
+        return drain(trial)
+
+    config = Config()
+    for convoy in ("road", "air"):
+        print(try_convoy(config))
+    """
+  expected = """
+    plan.py:1: def drain
+      stock: changed; needs a copy of depth 2
+        changes the entry stock["north"]["water"] at plan.py:2: stock["north"]["water"] -= 100
+    plan.py:8: def try_convoy
+      config: changed; needs a copy of depth 3
+        changes the entry config.STOCK["north"]["water"] at plan.py:2: stock["north"]["water"] -= 100
+
+    plan.py:14: try_convoy alters config, which is used again
+      changes the entry config.STOCK["north"]["water"] at plan.py:2: stock["north"]["water"] -= 100
+      used again at plan.py:14: print(try_convoy(config))
+      copying the input doesn't protect Config.STOCK, which needs a deep copy of its own
+      needs a copy of depth 3
+
+    Inputs that are used again: 1 altered, 0 possibly altered.
+
+    """
+  expect_report(source, 1, expected)
+}
+
+test "a property leads to the stock that an object was built with" with scenarios {
+  source = """
+    class Depot:
+        def __init__(self, stock):
+            self.held = [stock]
+
+        @property
+        def stock(self):
+            return self.held[0]
+
+    def drain(depot):
+        depot.stock["water"] -= 100
+
+    stock = \{"water": 500}
+    drain(Depot(stock))
+    print(stock)
+    """
+  expected = """
+    plan.py:2: def Depot.__init__
+      self: changed; needs a shallow copy (depth 1)
+        changes the field self.held at plan.py:3: self.held = [stock]
+      stock: not changed
+    plan.py:6: def Depot.stock
+      self: not changed
+    plan.py:9: def drain
+      depot: changed; needs a copy of depth 2
+        changes the entry depot.stock["water"] at plan.py:10: depot.stock["water"] -= 100
+
+    plan.py:13: drain alters Depot(stock), which is used again
+      changes anything in Depot(stock), the entry Depot(stock).stock["water"] at plan.py:10: depot.stock["water"] -= 100
+      used again at plan.py:14: print(stock)
+      needs a deep copy
+
+    Inputs that are used again: 1 altered, 0 possibly altered.
+
+    """
+  expect_report(source, 1, expected)
 }
